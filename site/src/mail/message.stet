@@ -1,0 +1,62 @@
+// A message, and the tests that a rule can make of one.
+import unicode
+
+// An email address, in lower case.
+pub type Address = Text
+
+pub table Attachments | label: Str {
+  nothing             | "No attachments"
+  small               | "Attachments, up to 10 MB"
+  large               | "Attachments, over 10 MB"
+}
+
+// A real subject line is one piece. Where nobody remembers it, a message that stands in for the
+// real one has a piece for each phrase that it's supposed to contain.
+pub data Subject { pieces: List<Text> }
+
+pub fn Subject.new(line: Str) -> Subject { Subject { pieces: [line] } }
+
+pub fn Subject.text(self) -> Text { @pieces.join(" … ") }
+
+pub fn Subject.has(self, phrase: Str) -> Bool { @pieces.any(piece => mentions(piece, phrase)) }
+
+// As in most mail programs, case is ignored and a phrase may be part of a longer word.
+pub fn mentions(text: Str, phrase: Str) -> Bool {
+  unicode.fold_simple(text).contains(unicode.fold_simple(phrase))
+}
+
+// `address` is the one that the sender wrote to. Groups and forwards don't change it.
+pub data Message { sender: Address, address: Address, subject: Subject, attachments: Attachments }
+
+// The four things that the interview may ask about.
+pub type Detail = address | sender | subject | attachments
+
+pub type Test =
+  | from(Address)
+  | from_domain(Text)
+  | sent_to(Address)
+  | subject_has(Text)
+  | has_attachments
+  | has_large_attachments
+
+pub fn Test.detail(self) -> Detail {
+  match self {
+    :from(_) | :from_domain(_) => :sender
+    :sent_to(_) => :address
+    :subject_has(_) => :subject
+    :has_attachments | :has_large_attachments => :attachments
+  }
+}
+
+pub fn Message.passes(self, test: Test) -> Bool {
+  match test {
+    :from(sender) => @sender == sender
+    :from_domain(domain) => domain_of(@sender) == domain
+    :sent_to(address) => @address == address
+    :subject_has(phrase) => @subject.has(phrase)
+    :has_attachments => @attachments != :nothing
+    :has_large_attachments => @attachments == :large
+  }
+}
+
+pub fn domain_of(address: Str) -> Str { address.cut('@').1 else "" }
