@@ -1,0 +1,100 @@
+// A company's groups and mailboxes, and what each does with a message.
+import ./graph { Graph, has_link }
+import ./message { Address, Message, domain_of }
+import ./rules { Rule, Verdict }
+
+pub data Group { name: Text, members: List<Address>, accepts_outsiders: Bool = true }
+
+// Forwarding comes before the rules, which only run if the mailbox keeps a copy.
+pub data Forwarding { to: Address, keeps_copy: Bool }
+
+pub data Mailbox { name: Text, role: Text, forwarding: Forwarding? = none, rules: List<Rule> = [] }
+
+pub fn Mailbox.runs_rules(self) -> Bool { @forwarding?.keeps_copy else true }
+
+pub type Entry = group(Group) | mailbox(Mailbox)
+
+// Someone who writes to the company from outside.
+pub data Contact { name: Text, address: Address }
+
+pub data Company { domain: Text, entries: Map<Address, Entry>, contacts: List<Contact> }
+
+// What happened to a message at one address.
+pub data Stop {
+  address: Address,
+  verdicts: List<Verdict> = [],
+  folder: Text? = none,
+  onward: List<Address> = [],
+  is_refused: Bool = false,
+}
+
+pub fn Company.handle(self, address: Address, message: Message) -> Stop {
+  claim result.address == address
+
+  match @entries.get(address) {
+    some(:group(group))
+      if group.accepts_outsiders or message.passes(:from_domain(@domain)) => Stop {
+        address,
+        onward: group.members,
+      }
+    some(:group(_)) => Stop { address, is_refused: true }
+    some(:mailbox(mailbox)) => receive(mailbox, address, message)
+    none => Stop { address }
+  }
+}
+
+fn receive(mailbox: Mailbox, address: Address, message: Message) -> Stop {
+  var onward = List<Address>()
+  if mailbox.forwarding is some(forwarding) { onward.push(forwarding.to) }
+  if not mailbox.runs_rules() { return Stop { address, onward } }
+
+  verdicts = rules.run(mailbox.rules, message)
+  onward.append(rules.targets(mailbox.rules, verdicts))
+  Stop { address, folder: rules.final_folder(mailbox.rules, verdicts), verdicts, onward }
+}
+
+// Every address that the settings mention, even in a rule that's turned off.
+pub fn Entry.targets(self) -> List<Address> {
+  match self {
+    :group(group) => group.members
+    :mailbox(mailbox) => {
+      var found = mailbox.rules.filter_map(rule => rule.action.target())
+      if mailbox.forwarding is some(forwarding) { found.insert(0, forwarding.to) }
+      found
+    }
+  }
+}
+
+// Every link that any message could take.
+pub fn Company.wiring(self) -> Graph {
+  claim every address, entry in @entries {
+    every to in entry.targets() { has_link(result, address, to) }
+  }
+
+  var links = Graph()
+  for address, entry in @entries { links[address] = entry.targets() }
+  links
+}
+
+pub fn Company.mailbox(self, address: Address) -> read Mailbox? {
+  if @entries.get(address) is some(:mailbox(mailbox)) { mailbox } else { none }
+}
+
+pub fn Company.group(self, address: Address) -> read Group? {
+  if @entries.get(address) is some(:group(group)) { group } else { none }
+}
+
+pub fn Company.mailboxes(self) -> List<Address> {
+  @entries.keys().filter(address => @mailbox(address) is not none)
+}
+
+pub fn Company.groups(self) -> List<Address> {
+  @entries.keys().filter(address => @group(address) is not none)
+}
+
+// Everyone whom a message could be from.
+pub fn Company.senders(self) -> List<Address> {
+  @contacts.map(contact => contact.address) + @mailboxes()
+}
+
+pub fn Company.is_inside(self, address: Address) -> Bool { domain_of(address) == @domain }

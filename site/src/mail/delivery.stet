@@ -1,0 +1,115 @@
+// The journey of one message through a company.
+import ./company { Company, Stop }
+import ./graph { Graph, has_link }
+import ./loops
+import ./message { Address, Message }
+
+// The stops are at the address that was written to, wherever a stop passes the message on, and
+// nowhere else.
+pub spec fn is_delivery(company: Company, message: Message, stops: [Stop]) -> Bool {
+  is_under_way(company, message, stops) and every stop in stops {
+    every to in stop.onward { visits(stops, to) }
+  }
+}
+
+spec fn is_under_way(company: Company, message: Message, stops: [Stop]) -> Bool {
+  stops.size > 0
+    and stops[0].address == message.address
+    and (every stop in stops { stop == company.handle(stop.address, message) })
+    and every at in 1..stops.size {
+      any earlier in 0..at { stops[earlier].onward.has(stops[at].address) }
+    }
+}
+
+pub fn visits(stops: [Stop], address: Address) -> Bool {
+  stops.any(stop => stop.address == address)
+}
+
+// An address handles a message once, and drops any copy that comes to it again. That's what ends a
+// loop.
+pub fn deliver(company: Company, message: Message) -> List<Stop> {
+  claim is_delivery(company, message, result)
+
+  var stops: List<Stop> = [company.handle(message.address, message)]
+  var done: Size = 0
+  while done < stops.size {
+    invariant done <= stops.size and is_under_way(company, message, stops)
+    invariant every at in 0..done {
+      every to in stops[at].onward { visits(stops, to) }
+    }
+
+    spec before = stops
+    onward = copy stops[done].onward
+    for at, to in onward {
+      invariant before.is_prefix_of(stops) and is_under_way(company, message, stops)
+      invariant every address: Address {
+        if visits(before, address) { visits(stops, address) }
+      }
+
+      invariant every earlier in 0..at { visits(stops, onward[earlier]) }
+
+      if not visits(stops, to) { stops.push(company.handle(to, message)) }
+    }
+
+    done += 1
+  }
+
+  stops
+}
+
+// A folder in someone's mailbox.
+pub data Place { mailbox: Address, folder: Text }
+
+// Where a copy of a message ends up.
+pub type Ending =
+  | landed(Place)
+  | refused(group: Address)
+  | left_company(to: Address)
+  | no_such_address(Address)
+
+pub fn endings(company: Company, stops: [Stop]) -> List<Ending> {
+  stops.filter_map(stop => ending(company, stop))
+}
+
+pub fn ending(company: Company, stop: Stop) -> Ending? {
+  if stop.folder is some(folder) { return :landed(Place { mailbox: stop.address, folder }) }
+  if stop.is_refused { return :refused(stop.address) }
+  if company.entries.has(stop.address) { return none }
+  if company.is_inside(stop.address) {
+    :no_such_address(stop.address)
+  } else {
+    :left_company(stop.address)
+  }
+}
+
+pub fn lands_in(stops: [Stop], place: Place) -> Bool {
+  stops.any(stop => stop.address == place.mailbox and stop.folder == place.folder)
+}
+
+// The links that the message took.
+pub fn route(stops: [Stop]) -> Graph {
+  claim every from: Address {
+    every to: Address {
+      has_link(result, from, to)
+        == any stop in stops { stop.address == from and stop.onward.has(to) }
+    }
+  }
+
+  var links = Graph()
+  for at, stop in stops {
+    invariant every from: Address {
+      every to: Address {
+        has_link(links, from, to)
+          == any done in 0..at { stops[done].address == from and stops[done].onward.has(to) }
+      }
+    }
+
+    links.get_or_insert(stop.address, []).extend(stop.onward)
+  }
+
+  links
+}
+
+pub fn loops_in(stops: [Stop]) -> List<List<Address>> {
+  loops.loops(route(stops), stops.map(stop => stop.address))
+}

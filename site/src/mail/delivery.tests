@@ -1,0 +1,49 @@
+import ./office { away, group, mail, mailbox, office, rule }
+
+fn ends(company: Company, message: Message) -> List<Ending> {
+  endings(company, deliver(company, message))
+}
+
+fn landed(mailbox: Address, folder: Str) -> Ending { :landed(Place { mailbox, folder }) }
+
+test "someone who's in a group twice gets one copy" {
+  company = office([
+    ("all@in", group(["team@in", "ada@in"])),
+    ("team@in", group(["ada@in", "bo@in"])),
+    ("ada@in", mailbox()),
+    ("bo@in", mailbox([rule([:sent_to("all@in")], :move("News"))])),
+  ])
+  expect ends(company, mail("all@in")) == [landed("ada@in", "Inbox"), landed("bo@in", "News")]
+  expect ends(company, mail("team@in")) == [landed("ada@in", "Inbox"), landed("bo@in", "Inbox")]
+  expect loops_in(deliver(company, mail("all@in"))).is_empty()
+}
+
+test "a closed group refuses only outsiders" {
+  company =
+    office([("team@in", group(["ada@in"], accepts_outsiders: false)), ("ada@in", mailbox())])
+  expect ends(company, mail("team@in")) == [:refused("team@in")]
+  expect ends(company, mail("team@in", sender: "ada@in")) == [landed("ada@in", "Inbox")]
+}
+
+test "a forwarded mailbox runs its rules only if it keeps a copy" {
+  rules = [rule([], :move("Kept")), rule([], :forward("cy@in"))]
+  gone = office([("ada@in", away("ada@home", rules: rules))])
+  expect ends(gone, mail("ada@in")) == [:left_company("ada@home")]
+
+  kept = office([("ada@in", away("ada@home", keeps_copy: true, rules: rules))])
+  expect ends(kept, mail("ada@in"))
+    == [landed("ada@in", "Kept"), :left_company("ada@home"), :no_such_address("cy@in")]
+}
+
+test "a loop through a forward, a group and a rule names all three" {
+  company = office([
+    ("front@in", group(["ada@in"])),
+    ("ada@in", away("cover@in")),
+    ("cover@in", group(["bo@in"])),
+    ("bo@in", mailbox([rule([:has_attachments], :redirect("ada@in"))])),
+  ])
+  stops = deliver(company, mail("front@in", attachments: :small))
+  expect loops_in(stops) == [["ada@in", "cover@in", "bo@in"]]
+  expect endings(company, stops).is_empty()
+  expect loops_in(deliver(company, mail("front@in"))).is_empty()
+}

@@ -1,0 +1,37 @@
+// Short ways to write a small company and its mail, for tests.
+import ./company { Company, Contact, Entry, Forwarding, Group, Mailbox }
+import ./message { Address, Attachments, Message, Subject, Test }
+import ./rules { Action, Condition, Rule }
+
+pub fn office(entries: [(Address, Entry)]) -> Company {
+  Company {
+    domain: "in",
+    entries: Map.of(entries, entry => entry),
+    contacts: ["xi@out", "yan@out", "zoe@far"].map(address => Contact { name: address, address }),
+  }
+}
+
+pub fn group(members: List<Address>, accepts_outsiders: Bool = true) -> Entry {
+  :group(Group { name: "A group", members, accepts_outsiders })
+}
+
+pub fn mailbox(rules: List<Rule> = []) -> Entry {
+  :mailbox(Mailbox { name: "Someone", role: "", rules })
+}
+
+pub fn away(to: Address, keeps_copy: Bool = false, rules: List<Rule> = []) -> Entry {
+  :mailbox(Mailbox { name: "Someone", role: "", forwarding: Forwarding { to, keeps_copy }, rules })
+}
+
+pub fn rule(tests: [Test], action: Action, stops: Bool = false) -> Rule {
+  Rule { name: "A rule", conditions: tests.map(test => Condition { test }), action, stops }
+}
+
+pub fn mail(
+  address: Address,
+  sender: Address = "xi@out",
+  subject: Str = "Hello",
+  attachments: Attachments = :nothing,
+) -> Message {
+  Message { sender, address, subject: Subject(subject), attachments }
+}
