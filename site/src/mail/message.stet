@@ -1,5 +1,5 @@
 // A message, and the tests that a rule can make of one.
-import unicode
+import ./subject { Phrase, Subject }
 
 // An email address, in lower case.
 pub type Address = Text
@@ -8,21 +8,6 @@ pub table Attachments | label: Str {
   nothing             | "No attachments"
   small               | "Attachments, up to 10 MB"
   large               | "Attachments, over 10 MB"
-}
-
-// A real subject line is one piece. Where nobody remembers it, a message that stands in for the
-// real one has a piece for each phrase that it's supposed to contain.
-pub data Subject { pieces: List<Text> }
-
-pub fn Subject.new(line: Str) -> Subject { Subject { pieces: [line] } }
-
-pub fn Subject.text(self) -> Text { @pieces.join(" … ") }
-
-pub fn Subject.has(self, phrase: Str) -> Bool { @pieces.any(piece => mentions(piece, phrase)) }
-
-// As in most mail programs, case is ignored and a phrase may be part of a longer word.
-pub fn mentions(text: Str, phrase: Str) -> Bool {
-  unicode.fold_simple(text).contains(unicode.fold_simple(phrase))
 }
 
 // `address` is the one that the sender wrote to. Groups and forwards don't change it.
@@ -35,7 +20,7 @@ pub type Test =
   | from(Address)
   | from_domain(Text)
   | sent_to(Address)
-  | subject_has(Text)
+  | subject_has(Phrase)
   | has_attachments
   | has_large_attachments
 

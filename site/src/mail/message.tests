@@ -1,3 +1,5 @@
+import ./subject { phrase_of }
+
 const order = Message {
   sender: "ines@cafe.example",
   address: "sales@here.example",
@@ -6,7 +8,7 @@ const order = Message {
 }
 
 test "a phrase matches in any case, even inside a word" {
-  expect order.passes(:subject_has("sale")) and order.passes(:subject_has("Café"))
+  expect order.passes(:subject_has("sale")) and order.passes(:subject_has(phrase_of("Café")))
   expect not order.passes(:subject_has("sales"))
 }
 

@@ -1,7 +1,8 @@
 // Short ways to write a small company and its mail, for tests.
 import ./company { Company, Contact, Entry, Forwarding, Group, Mailbox }
-import ./message { Address, Attachments, Message, Subject, Test }
+import ./message { Address, Attachments, Message, Test }
 import ./rules { Action, Condition, Rule }
+import ./subject { Subject }
 
 pub fn office(entries: [(Address, Entry)]) -> Company {
   Company {

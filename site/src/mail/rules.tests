@@ -1,4 +1,4 @@
-import ./message { Subject }
+import ./subject { Subject }
 
 const invoice = Message {
   sender: "ines@cafe.example",

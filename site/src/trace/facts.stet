@@ -1,0 +1,124 @@
+// What's known, or supposed, about a message that nobody has seen.
+import ../mail/message { Address, Attachments, Message, Test }
+import ../mail/subject { Phrase, Subject, phrases_nest }
+
+// The message is from one of these senders, has one of these kinds of attachments, and so on.
+pub type Facts {
+  pub readonly address: Address,
+  pub readonly senders: List<Address>,
+  pub readonly attachments: List<Attachments>,
+  // Either the whole subject, or just phrases that it has. Then it has none of `lacks`.
+  pub readonly subject: Subject,
+  pub readonly is_subject_whole: Bool,
+  pub readonly lacks: List<Phrase> = [],
+}
+  claim @senders.size > 0 and @attachments.size > 0
+  claim every phrase in @lacks { not @subject.has(phrase) }
+
+// Gives none if no message could fit.
+pub fn Facts.of(
+  address: Address,
+  senders: [Address],
+  attachments: [Attachments],
+  subject: Subject?,
+) -> Facts? {
+  claim every message: Message {
+    (result is some(facts) and facts.fits(message))
+      == (message.address == address
+        and senders.has(message.sender)
+        and attachments.has(message.attachments)
+        and (subject is none or subject == message.subject))
+  }
+
+  if senders.is_empty() or attachments.is_empty() { return none }
+  Facts {
+    address,
+    senders,
+    attachments,
+    is_subject_whole: subject is not none,
+    subject: subject else Subject {},
+  }
+}
+
+pub fn Facts.fits(self, message: Message) -> Bool {
+  message.address == @address
+    and @senders.has(message.sender)
+    and @attachments.has(message.attachments)
+    and (not @is_subject_whole or message.subject == @subject)
+    and (@is_subject_whole or @subject.pieces.all(phrase => message.subject.has(phrase)))
+    and @lacks.all(phrase => not message.subject.has(phrase))
+}
+
+// One message that fits, which can stand in for the others wherever the facts settle a test.
+pub fn Facts.example(self) -> Message {
+  claim @fits(result)
+
+  proof phrases_nest()
+  Message {
+    sender: @senders[0],
+    address: @address,
+    subject: @subject,
+    attachments: @attachments[0],
+  }
+}
+
+// The two paths that an unknown detail keeps open.
+pub data Fork { passing: Facts, failing: Facts }
+
+// The fork shares out the messages that fit, and neither loses nor adds any.
+pub spec fn divides(facts: Facts, fork: Fork) -> Bool {
+  every message: Message {
+    facts.fits(message) == (fork.passing.fits(message) or fork.failing.fits(message))
+  }
+}
+
+// Gives none if all the messages that fit would pass the test, or all would fail it.
+pub fn Facts.fork(self, test: Test) -> Fork? {
+  claim if result is some(fork) { divides(self, fork) }
+  claim every message: Message {
+    if result is none and @fits(message) { message.passes(test) == @example().passes(test) }
+  }
+
+  match test {
+    :from(_) | :from_domain(_) => @fork_on_sender(test)
+    :has_attachments | :has_large_attachments => @fork_on_attachments(test)
+    :subject_has(phrase) => @fork_on_subject(phrase)
+    :sent_to(_) => none
+  }
+}
+
+fn Facts.fork_on_sender(self, test: Test) -> Fork? {
+  example = @example()
+  passing = @senders.filter(sender => Message { ..example, sender }.passes(test))
+  failing = @senders.filter(sender => not Message { ..example, sender }.passes(test))
+  if passing.is_empty() or failing.is_empty() { return none }
+  Fork { passing: Facts { ..self, senders: passing }, failing: Facts { ..self, senders: failing } }
+}
+
+fn Facts.fork_on_attachments(self, test: Test) -> Fork? {
+  example = @example()
+  passing = @attachments.filter(attachments => Message { ..example, attachments }.passes(test))
+  failing = @attachments.filter(attachments => not Message { ..example, attachments }.passes(test))
+  if passing.is_empty() or failing.is_empty() { return none }
+  Fork {
+    passing: Facts { ..self, attachments: passing },
+    failing: Facts { ..self, attachments: failing },
+  }
+}
+
+// One phrase may be part of another. A subject that has "wholesale" has "sale" too, and one that
+// lacks "sale" lacks "wholesale".
+fn Facts.fork_on_subject(self, phrase: Phrase) -> Fork? {
+  claim if result is some(fork) { divides(self, fork) }
+  claim every message: Message {
+    if result is none and @fits(message) { message.subject.has(phrase) == @subject.has(phrase) }
+  }
+
+  proof phrases_nest()
+  if @is_subject_whole or @subject.has(phrase) { return none }
+  if @lacks.any(lacked => phrase.contains(lacked)) { return none }
+  Fork {
+    passing: Facts { ..self, subject: Subject { pieces: @subject.pieces + [phrase] } },
+    failing: Facts { ..self, lacks: @lacks + [phrase] },
+  }
+}

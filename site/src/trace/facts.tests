@@ -1,0 +1,29 @@
+fn unknown() -> Facts {
+  Facts.of("ada@in", ["xi@out", "yan@out", "bo@in"], Attachments.all, none) else panic("no facts")
+}
+
+fn forked(facts: Facts, test: Test) -> Fork { facts.fork(test) else panic("it's settled") }
+
+test "a fork on a domain shares out the senders" {
+  fork = forked(unknown(), :from_domain("out"))
+  expect fork.passing.senders == ["xi@out", "yan@out"] and fork.failing.senders == ["bo@in"]
+  expect fork.failing.fork(:from("xi@out")) is none
+}
+
+test "once a message has large attachments, it has attachments" {
+  fork = forked(unknown(), :has_large_attachments)
+  expect fork.passing.fork(:has_attachments) is none
+  expect forked(fork.failing, :has_attachments).passing.attachments == [:small]
+}
+
+test "a phrase settles the phrases that are part of it, and that it's part of" {
+  expect forked(unknown(), :subject_has("wholesale")).passing.fork(:subject_has("sale")) is none
+  sale = forked(unknown(), :subject_has("sale"))
+  expect sale.failing.fork(:subject_has("wholesale")) is none
+  expect sale.passing.fork(:subject_has("wholesale")) is not none
+}
+
+test "a known subject settles every phrase" {
+  facts = Facts.of("ada@in", ["xi@out"], [:small], Subject("Hello")) else panic("no facts")
+  expect facts.fork(:subject_has("hell")) is none and facts.fork(:subject_has("sale")) is none
+}
