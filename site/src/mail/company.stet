@@ -30,6 +30,7 @@ pub data Stop {
 
 pub fn Company.handle(self, address: Address, message: Message) -> Stop {
   claim result.address == address
+  claim every to in result.onward { @entries.get(address) is some(entry) and mentions(entry, to) }
 
   match @entries.get(address) {
     some(:group(group))
@@ -53,8 +54,20 @@ fn receive(mailbox: Mailbox, address: Address, message: Message) -> Stop {
   Stop { address, folder: rules.final_folder(mailbox.rules, verdicts), verdicts, onward }
 }
 
-// Every address that the settings mention, even in a rule that's turned off.
-pub fn Entry.targets(self) -> List<Address> {
+// Some setting names this address, if only in a rule that's turned off.
+pub spec fn mentions(entry: Entry, to: Address) -> Bool {
+  match entry {
+    :group(group) => group.members.has(to)
+    :mailbox(mailbox) => (mailbox.forwarding is some(forwarding) and forwarding.to == to)
+      or any rule in mailbox.rules { rule.action.target() == to }
+  }
+}
+
+fn Entry.targets(self) -> List<Address> {
+  claim every to: Address {
+    if mentions(self, to) { result.has(to) }
+  }
+
   match self {
     :group(group) => group.members
     :mailbox(mailbox) => {
@@ -68,7 +81,9 @@ pub fn Entry.targets(self) -> List<Address> {
 // Every link that any message could take.
 pub fn Company.wiring(self) -> Graph {
   claim every address, entry in @entries {
-    every to in entry.targets() { has_link(result, address, to) }
+    every to: Address {
+      if mentions(entry, to) { has_link(result, address, to) }
+    }
   }
 
   var links = Graph()

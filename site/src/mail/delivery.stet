@@ -15,10 +15,14 @@ pub spec fn is_delivery(company: Company, message: Message, stops: [Stop]) -> Bo
 spec fn is_under_way(company: Company, message: Message, stops: [Stop]) -> Bool {
   stops.size > 0
     and stops[0].address == message.address
-    and (every stop in stops { stop == company.handle(stop.address, message) })
+    and (every stop in stops { is_handled(company, message, stop) })
     and every at in 1..stops.size {
       any earlier in 0..at { stops[earlier].onward.has(stops[at].address) }
     }
+}
+
+pub spec fn is_handled(company: Company, message: Message, stop: Stop) -> Bool {
+  company.handle(stop.address, message) returns _ and stop == company.handle(stop.address, message)
 }
 
 pub fn visits(stops: [Stop], address: Address) -> Bool {

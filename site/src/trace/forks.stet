@@ -1,0 +1,90 @@
+// Finds the first setting on a message's path that could go either way.
+import ../mail/company { Company, Stop }
+import ../mail/message { Address, Message }
+import ../mail/rules { Rule }
+import ./facts { Facts, Fork, divides }
+
+// The two messages can't be handled differently at this address.
+pub spec fn treats_alike(company: Company, address: Address, one: Message, other: Message) -> Bool {
+  if company.handle(address, one) returns first {
+    if company.handle(address, other) returns second { first == second }
+  }
+}
+
+pub spec fn is_settled_at(company: Company, facts: Facts, address: Address) -> Bool {
+  every message: Message {
+    if facts.fits(message) { treats_alike(company, address, message, facts.example()) }
+  }
+}
+
+pub fn first_fork(company: Company, facts: Facts, stops: [Stop]) -> Fork? {
+  claim if result is some(fork) { divides(facts, fork) }
+  claim if result is none {
+    every stop in stops { is_settled_at(company, facts, stop.address) }
+  }
+
+  for stop in stops {
+    if fork_at(company, facts, stop.address) is some(fork) { return fork }
+  }
+
+  none
+}
+
+fn fork_at(company: Company, facts: Facts, address: Address) -> Fork? {
+  claim if result is some(fork) { divides(facts, fork) }
+  claim if result is none { is_settled_at(company, facts, address) }
+
+  match company.entries.get(address) {
+    some(:group(group)) if not group.accepts_outsiders => facts.fork(:from_domain(company.domain))
+    some(:mailbox(mailbox)) if mailbox.runs_rules() => fork_in_rules(facts, mailbox.rules)
+    else => none
+  }
+}
+
+fn fork_in_rules(facts: Facts, listed: [Rule]) -> Fork? {
+  claim if result is some(fork) { divides(facts, fork) }
+  claim every message: Message {
+    if result is none and facts.fits(message) {
+      rules.run(listed, message) == rules.run(listed, facts.example())
+    }
+  }
+
+  example = facts.example()
+  for at, rule in listed {
+    invariant every message: Message {
+      every above in 0..at {
+        if facts.fits(message) {
+          listed[above].matches(message) == listed[above].matches(example)
+        }
+      }
+    }
+
+    if fork_in_rule(facts, rule) is some(fork) { return fork }
+    if rule.stops and rule.matches(example) { return none }
+  }
+
+  none
+}
+
+fn fork_in_rule(facts: Facts, rule: Rule) -> Fork? {
+  claim if result is some(fork) { divides(facts, fork) }
+  claim every message: Message {
+    if result is none and facts.fits(message) {
+      rule.matches(message) == rule.matches(facts.example())
+    }
+  }
+
+  if not rule.is_on { return none }
+
+  // One condition that's sure to fail settles the rule, whatever the others would do.
+  example = facts.example()
+  for condition in rule.conditions {
+    if not condition.is_met(example) and facts.fork(condition.test) is none { return none }
+  }
+
+  for condition in rule.conditions {
+    if facts.fork(condition.test) is some(fork) { return fork }
+  }
+
+  none
+}

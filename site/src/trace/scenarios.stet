@@ -1,0 +1,175 @@
+// Every way that a partly known message could have gone.
+import ../mail/company { Company, Stop, mentions }
+import ../mail/delivery { deliver, is_delivery, is_handled, visits }
+import ../mail/message { Address, Message }
+import ./facts { Facts, Fork, divides }
+import ./forks { first_fork, treats_alike }
+
+// Each phrase that the rules look for can double the scenarios, if the subject isn't known. The
+// page asks for the subject when there are more than this, since working them out would freeze it.
+pub const max_scenarios = 3000
+
+// One way that things could have gone. It has only the stops at the addresses being followed.
+pub data Scenario { facts: Facts, stops: List<Stop> }
+
+// Nothing that isn't followed can pass mail to an address that is, so it's safe to ignore.
+pub spec fn is_sealed(company: Company, followed: [Address]) -> Bool {
+  every address, entry in company.entries {
+    every to in followed {
+      if mentions(entry, to) { followed.has(address) }
+    }
+  }
+}
+
+// At the followed addresses, any message that fits the scenario makes exactly the scenario's stops.
+pub spec fn is_faithful(company: Company, followed: [Address], scenario: Scenario) -> Bool {
+  every message: Message {
+    every real: List<Stop> {
+      if scenario.facts.fits(message) and is_delivery(company, message, real) {
+        agree(followed, real, scenario.stops)
+      }
+    }
+  }
+}
+
+pub spec fn agree(followed: [Address], real: [Stop], listed: [Stop]) -> Bool {
+  every stop: Stop {
+    listed.has(stop) == (real.has(stop) and followed.has(stop.address))
+  }
+}
+
+pub spec fn fits_any(all: [Facts], message: Message) -> Bool {
+  any facts in all { facts.fits(message) }
+}
+
+pub spec fn is_covered(scenarios: [Scenario], message: Message) -> Bool {
+  any scenario in scenarios { scenario.facts.fits(message) }
+}
+
+// Takes both paths at each fork, until none is left. Gives none if there are too many scenarios.
+pub fn explore(
+  company: Company,
+  followed: [Address],
+  starts: [Facts],
+  limit: Size = max_scenarios,
+) -> List<Scenario>? {
+  proved require is_sealed(company, followed)
+  claim if result is some(scenarios) {
+    (every message: Message { is_covered(scenarios, message) == fits_any(starts, message) })
+      and every scenario in scenarios { is_faithful(company, followed, scenario) }
+  }
+
+  var open = starts.reversed(), scenarios = List<Scenario>()
+  while open.pop() is some(facts) {
+    invariant every message: Message {
+      (is_covered(scenarios, message) or fits_any(open, message)) == fits_any(starts, message)
+    }
+
+    invariant every scenario in scenarios { is_faithful(company, followed, scenario) }
+
+    if scenarios.size + open.size >= limit { return none }
+    match try_out(company, followed, facts) {
+      :forks(fork) => {
+        open.push(fork.failing)
+        open.push(fork.passing)
+      }
+      :settled(scenario) => scenarios.push(scenario)
+    }
+  }
+
+  scenarios
+}
+
+type Trial = forks(Fork) | settled(Scenario)
+
+// Sends the facts' example through the company, to see if it meets a setting that they don't
+// settle.
+fn try_out(company: Company, followed: [Address], facts: Facts) -> Trial {
+  proved require is_sealed(company, followed)
+  claim match result {
+    :forks(fork) => divides(facts, fork)
+    :settled(scenario) => scenario.facts == facts and is_faithful(company, followed, scenario)
+  }
+
+  all_stops = deliver(company, facts.example())
+  stops = all_stops.filter(stop => followed.has(stop.address))
+  if first_fork(company, facts, stops) is some(fork) { return :forks(fork) }
+
+  prove every message: Message {
+    every real: List<Stop> {
+      if facts.fits(message) and is_delivery(company, message, real) {
+        agree(followed, real, stops)
+      }
+    }
+  } by {
+    go_the_same_way(company, followed, facts.example(), all_stops, message, real)
+  }
+
+  :settled(Scenario { facts, stops })
+}
+
+// If a message is handled as the example is wherever that went, it can't go anywhere else.
+proof fn go_the_same_way(
+  company: Company,
+  followed: [Address],
+  example: Message,
+  stops: [Stop],
+  message: Message,
+  real: [Stop],
+) {
+  require is_sealed(company, followed) and message.address == example.address
+  require is_delivery(company, example, stops) and is_delivery(company, message, real)
+  require every stop in stops {
+    if followed.has(stop.address) { treats_alike(company, stop.address, message, example) }
+  }
+
+  claim every stop in real {
+    if followed.has(stop.address) { stops.has(stop) }
+  }
+
+  claim every stop in stops {
+    if followed.has(stop.address) { real.has(stop) }
+  }
+
+  prove every at in 0..real.size {
+    if followed.has(real[at].address) { stops.has(real[at]) }
+  } by {
+    is_shared(company, followed, message, real, example, stops, at)
+  }
+
+  prove every at in 0..stops.size {
+    if followed.has(stops[at].address) { real.has(stops[at]) }
+  } by {
+    is_shared(company, followed, example, stops, message, real, at)
+  }
+}
+
+// A followed stop of one delivery is in the other too, since the stop that it came from is.
+proof fn is_shared(
+  company: Company,
+  followed: [Address],
+  one: Message,
+  stops: [Stop],
+  other: Message,
+  others: [Stop],
+  at: Int,
+) {
+  require is_sealed(company, followed) and one.address == other.address
+  require is_delivery(company, one, stops) and is_delivery(company, other, others)
+  require 0 <= at < stops.size and followed.has(stops[at].address)
+  require every stop in stops {
+    if followed.has(stop.address) and visits(others, stop.address) { others.has(stop) }
+  }
+
+  claim others.has(stops[at])
+  decreases at
+
+  address = stops[at].address
+  if at > 0 and stops[..at].find_where(stop => stop.onward.has(address)) is some(earlier) {
+    prove is_handled(company, one, stops[earlier])
+    prove followed.has(stops[earlier].address)
+    is_shared(company, followed, one, stops, other, others, earlier)
+  }
+
+  prove visits(others, address)
+}

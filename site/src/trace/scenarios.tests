@@ -1,0 +1,41 @@
+import ../mail/delivery { Ending, Place, endings }
+import ../mail/message { Attachments }
+import ../mail/office { mailbox, office, rule }
+import ../mail/rules { Rule }
+
+fn explore_rules(rules: List<Rule>, limit: Size = max_scenarios) -> List<Scenario>? {
+  company = office([("ada@in", mailbox(rules))])
+  facts = Facts.of("ada@in", company.senders(), Attachments.all, none) else panic("no facts")
+  explore(company, ["ada@in"], [facts], limit)
+}
+
+// The folder of each scenario, for a message of which only the address is known.
+fn folders(rules: List<Rule>) -> List<Text> {
+  scenarios = explore_rules(rules) else panic("too many")
+  scenarios.map(scenario => scenario.stops[0].folder else "")
+}
+
+test "an unknown detail keeps both paths open" {
+  expect folders([]) == ["Inbox"]
+  expect folders([rule([:has_attachments], :move("Files"))]) == ["Files", "Inbox"]
+}
+
+test "two rules on the same unknown detail go the same way" {
+  first = rule([:from("xi@out")], :move("First"), stops: true)
+  expect folders([first, rule([:from("xi@out")], :move("Never"))]) == ["First", "Inbox"]
+}
+
+test "a rule below a stop that always matches makes no fork" {
+  rules = [rule([], :move("All"), stops: true), rule([:has_attachments], :move("Files"))]
+  expect folders(rules) == ["All"]
+}
+
+test "a rule that's sure to miss makes no fork" {
+  expect folders([rule([:has_attachments, :sent_to("bo@in")], :move("Files"))]) == ["Inbox"]
+}
+
+test "too many scenarios are refused, and not cut short" {
+  rules = ["a", "b", "c"].map(phrase => rule([:subject_has(phrase)], :move(phrase)))
+  expect explore_rules(rules, limit: 8)?.size == 8
+  expect explore_rules(rules, limit: 7) is none
+}
