@@ -1,0 +1,73 @@
+// Which setting kept a message out of someone's Inbox.
+import ../mail/company { Company, Mailbox, Stop }
+import ../mail/delivery { visits }
+import ../mail/graph { upstream }
+import ../mail/message { Address }
+import ../mail/rules { inbox, last_word }
+
+// A rule, by its mailbox and its position in the list, from 0.
+pub data RuleId { mailbox: Address, position: Size }
+
+pub type Cause =
+  | in_inbox
+  | filed(RuleId)
+  | redirected(RuleId)
+  // The mailbox forwards everything and keeps no copy, so its rules never ran.
+  | forwarded(mailbox: Address)
+  | refused(group: Address)
+  // The rule that would have passed the message on is below a stop rule.
+  | hidden(rule: RuleId, stop: Size)
+  // The rule that would have passed it on didn't match, or is turned off.
+  | missed(RuleId)
+  // Nothing leads from the address that it was sent to, to the caller.
+  | left_out(Address)
+
+// The caller's own address, and each one whose mail could be passed on to it.
+pub fn ways_to(company: Company, caller: Address) -> List<Address> {
+  upstream(company.wiring(), [caller])
+}
+
+// `stops` is a delivery, or at least its stops at `ways`.
+pub fn cause_of(company: Company, caller: Address, ways: [Address], stops: [Stop]) -> Cause {
+  require stops.size > 0
+
+  if stops.first_where(stop => stop.address == caller) is some(own) {
+    mailbox = company.mailbox(caller) else panic("a caller has a mailbox")
+    return cause_on_arrival(mailbox, own)
+  }
+
+  unreached = ways.filter(way => not visits(stops, way))
+  for stop in stops {
+    if not ways.has(stop.address) { continue }
+    if stop.is_refused { return :refused(stop.address) }
+    mailbox = company.mailbox(stop.address) else continue
+    if cause_on_the_way(mailbox, stop, unreached) is some(cause) { return cause }
+  }
+
+  :left_out(stops[0].address)
+}
+
+fn cause_on_arrival(mailbox: Mailbox, stop: Stop) -> Cause {
+  if stop.folder == inbox { return :in_inbox }
+  if not mailbox.runs_rules() { return :forwarded(stop.address) }
+
+  position = last_word(mailbox.rules, stop.verdicts) else panic("only a rule moves a message")
+  rule = RuleId { mailbox: stop.address, position }
+  if stop.folder is none { :redirected(rule) } else { :filed(rule) }
+}
+
+// Looks for a rule here that could have sent the message toward the caller, and says why it didn't.
+fn cause_on_the_way(mailbox: Mailbox, stop: Stop, unreached: [Address]) -> Cause? {
+  onward = List
+    .filled_by(mailbox.rules.size, at => Size(at))
+    .filter(at => mailbox.rules[at].action.target() is some(to) and unreached.has(to))
+  position = onward.first_where(at => mailbox.rules[at].is_on) else try onward.first()
+  if not mailbox.runs_rules() { return :forwarded(stop.address) }
+
+  rule = RuleId { mailbox: stop.address, position }
+  if stop.verdicts[position] == :missed or not mailbox.rules[position].is_on {
+    return :missed(rule)
+  }
+
+  :hidden(rule, stop.verdicts.find_last_where(verdict => verdict == :ran) else panic("a stop ran"))
+}

@@ -1,0 +1,59 @@
+import ../mail/company { Entry }
+import ../mail/delivery { deliver }
+import ../mail/office { away, group, mail, mailbox, office, rule }
+import ../mail/rules { Rule }
+
+// Why Ada didn't get a message with an attachment that was sent to the first of these addresses.
+fn cause(entries: [(Address, Entry)]) -> Cause {
+  company = office(entries)
+  stops = deliver(company, mail(entries[0].0, attachments: :small))
+  cause_of(company, "ada@in", ways_to(company, "ada@in"), stops)
+}
+
+fn at(mailbox: Address, position: Size) -> RuleId { RuleId { mailbox, position } }
+
+test "the last rule to move a message is responsible, and not a later forward" {
+  rules = [rule([], :move("First")), rule([], :move("Second")), rule([], :forward("bo@in"))]
+  expect cause([("ada@in", mailbox(rules))]) == :filed(at("ada@in", 1))
+}
+
+test "nothing is blamed for a message that's in the Inbox" {
+  expect cause([("ada@in", mailbox())]) == :in_inbox
+  expect cause([("ada@in", mailbox([rule([], :move("Away")), rule([], :move("Inbox"))]))])
+    == :in_inbox
+  expect cause([("ada@in", away("bo@in", keeps_copy: true))]) == :in_inbox
+}
+
+test "a message can be sent away by forwarding or by a rule" {
+  redirect = rule([], :redirect("bo@in"))
+  expect cause([("ada@in", mailbox([redirect]))]) == :redirected(at("ada@in", 0))
+  expect cause([("ada@in", away("bo@in", rules: [redirect]))]) == :forwarded("ada@in")
+}
+
+test "only a closed group that leads to the caller is blamed" {
+  expect cause([
+    ("all@in", group(["other@in", "team@in"])),
+    ("other@in", group(["bo@in"], accepts_outsiders: false)),
+    ("team@in", group(["ada@in"], accepts_outsiders: false)),
+    ("ada@in", mailbox()),
+  ]) == :refused("team@in")
+}
+
+test "a group may simply not have the caller in it" {
+  expect cause([("team@in", group(["bo@in"])), ("ada@in", mailbox())]) == :left_out("team@in")
+}
+
+test "a rule that would pass the message on may be hidden, unmatched, off or skipped" {
+  ada = ("ada@in", mailbox())
+  (pass_on, stop) =
+    (rule([], :forward("ada@in")), rule([:has_attachments], :move("Files"), stops: true))
+  off = Rule { ..pass_on, is_on: false }
+  picky = rule([:has_large_attachments], :forward("ada@in"))
+
+  expect cause([("desk@in", mailbox([rule([], :move("All")), stop, pass_on])), ada])
+    == :hidden(at("desk@in", 2), 1)
+  expect cause([("desk@in", mailbox([picky, stop])), ada]) == :missed(at("desk@in", 0))
+  expect cause([("desk@in", mailbox([stop, off])), ada]) == :missed(at("desk@in", 1))
+  expect cause([("desk@in", mailbox([off, stop, pass_on])), ada]) == :hidden(at("desk@in", 2), 1)
+  expect cause([("desk@in", away("bo@in", rules: [pass_on])), ada]) == :forwarded("desk@in")
+}
