@@ -1,0 +1,74 @@
+// What the caller has said and where the technician has looked, and all that follows from those.
+import ../mail/company { Company, Stop }
+import ../mail/delivery { Place, is_delivery, lands_in }
+import ../mail/graph { reach, upstream }
+import ../mail/message { Address, Attachments, Detail, Message }
+import ../mail/subject { Subject }
+import ./causes { ways_to }
+import ./facts { Facts }
+import ./scenarios { Scenario, agree, explore, fits_any, is_covered, is_faithful, is_sealed }
+
+pub type Answer =
+  | address(Address)
+  | sender(Address)
+  | subject(Text)
+  | attachments(Attachments)
+  | unknown(Detail)
+
+pub data Look { place: Place, is_there: Bool }
+
+// A detail that's none is unknown, whether or not it has been asked about.
+pub data Interview {
+  company: Company,
+  caller: Address,
+  asked: List<Detail> = [],
+  address: Address? = none,
+  sender: Address? = none,
+  subject: Subject? = none,
+  attachments: Attachments? = none,
+  looks: List<Look> = [],
+}
+
+pub fn Interview.answer(edit self, answer: Answer) {
+  detail: Detail = match answer {
+    :address(_) => :address
+    :sender(_) => :sender
+    :subject(_) => :subject
+    :attachments(_) => :attachments
+    :unknown(detail) => detail
+  }
+
+  @forget(detail)
+  @asked.push(detail)
+  match answer {
+    :address(address) => @address = address
+    :sender(sender) => @sender = sender
+    :subject(line) => @subject = Subject(line)
+    :attachments(attachments) => @attachments = attachments
+    :unknown(_) => {}
+  }
+}
+
+// Takes back one answer. The others, and the looks, are as true as they were.
+pub fn Interview.forget(edit self, detail: Detail) {
+  @asked.retain(other => other != detail)
+  match detail {
+    :address => @address = none
+    :sender => @sender = none
+    :subject => @subject = none
+    :attachments => @attachments = none
+  }
+}
+
+pub fn Interview.look(edit self, place: Place, is_there: Bool) {
+  @forget_look(place)
+  @looks.push(Look { place, is_there })
+}
+
+pub fn Interview.forget_look(edit self, place: Place) { @looks.retain(look => look.place != place) }
+
+pub fn Interview.has_looked_in(self, place: Place) -> Bool {
+  @looks.any(look => look.place == place)
+}
+
+pub fn Interview.has_found_it(self) -> Bool { @looks.any(look => look.is_there) }

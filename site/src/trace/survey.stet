@@ -1,0 +1,206 @@
+// Where the message could be, given what an interview has found out so far.
+import ../mail/company { Company, Stop }
+import ../mail/delivery { Place, is_delivery, lands_in }
+import ../mail/graph { reach, upstream }
+import ../mail/message { Address, Attachments, Message }
+import ./causes { ways_to }
+import ./facts { Facts }
+import ./interview { Interview, Look }
+import ./scenarios { Scenario, agree, explore, fits_any, is_covered, is_faithful, is_sealed }
+
+pub data Survey {
+  // The addresses that lead to the caller.
+  ways: List<Address>,
+  // The addresses whose settings could matter.
+  followed: List<Address>,
+  // The scenarios that fit the answers, and those of them that fit the looks too.
+  scenarios: List<Scenario>,
+  remaining: List<Scenario>,
+  // The folders that hold the message in some remaining scenario.
+  places: List<Place>,
+}
+
+// The message is as the caller said. If the address isn't known, it's one of `ways`.
+pub spec fn fits_answers(
+  interview: Interview,
+  ways: [Address],
+  senders: [Address],
+  message: Message,
+) -> Bool {
+  (if interview.address is some(address) {
+    message.address == address
+  } else {
+    ways.has(message.address)
+  })
+    and (if interview.sender is some(sender) {
+      message.sender == sender
+    } else {
+      senders.has(message.sender)
+    })
+    and (interview.subject is none or interview.subject == message.subject)
+    and (interview.attachments is none or interview.attachments == message.attachments)
+}
+
+pub fn fits_looks(looks: [Look], stops: [Stop]) -> Bool {
+  looks.all(look => lands_in(stops, look.place) == look.is_there)
+}
+
+// Gives none if there are too many scenarios to work out.
+pub fn survey(interview: Interview) -> Survey? {
+  // The folder that really holds the message is never left off the list, whatever isn't known.
+  claim every message: Message {
+    every real: List<Stop> {
+      if result is some(found)
+          and fits_answers(interview, found.ways, interview.company.senders(), message)
+          and is_delivery(interview.company, message, real)
+          and fits_looks(interview.looks, real) {
+        every place: Place {
+          if lands_in(real, place) and found.followed.has(place.mailbox) { found.places.has(place) }
+        }
+      }
+    }
+  }
+
+  claim if result is some(found) { found.followed.has(interview.caller) }
+
+  // A folder that has been searched in vain is never on it.
+  claim every look in interview.looks {
+    if result is some(found) and found.places.has(look.place) { look.is_there }
+  }
+
+  ways = ways_to(interview.company, interview.caller)
+  followed = follow(interview, ways)
+  senders = interview.company.senders()
+  scenarios = try explore(interview.company, followed, starting_facts(interview, ways, senders))
+  remaining = scenarios.filter(scenario => fits_looks(interview.looks, scenario.stops))
+  places = places_in(remaining)
+
+  prove every message: Message {
+    every real: List<Stop> {
+      if fits_answers(interview, ways, senders, message)
+          and is_delivery(interview.company, message, real)
+          and fits_looks(interview.looks, real) {
+        every place: Place {
+          if lands_in(real, place) and followed.has(place.mailbox) { places.has(place) }
+        }
+      }
+    }
+  } by {
+    truth_remains(interview, followed, scenarios, remaining, message, real)
+  }
+
+  Survey { ways, followed, scenarios, remaining, places }
+}
+
+// A group gives the caller's colleagues copies of their own, which are beside the point. So this is
+// just the mailboxes on the way to the caller, wherever those send mail, and whatever leads there.
+fn follow(interview: Interview, ways: [Address]) -> List<Address> {
+  claim is_sealed(interview.company, result) and result.has(interview.caller)
+  claim every look in interview.looks { result.has(look.place.mailbox) }
+
+  wiring = interview.company.wiring()
+  var roots = ways.filter(way => interview.company.mailbox(way) is not none)
+  if interview.address is some(address) {
+    ahead = reach(wiring, [address])
+    roots = if ways.has(address) { roots.filter(root => ahead.has(root)) } else { [address] }
+  }
+
+  var ends = reach(wiring, roots)
+  ends.append(interview.looks.map(look => look.place.mailbox))
+  ends.push(interview.caller)
+  upstream(wiring, ends)
+}
+
+fn starting_facts(interview: Interview, ways: [Address], everyone: [Address]) -> List<Facts> {
+  claim every message: Message {
+    fits_any(result, message) == fits_answers(interview, ways, everyone, message)
+  }
+
+  addresses: List<Address> = if interview.address is some(address) { [address] } else { ways }
+  senders: List<Address> = if interview.sender is some(sender) { [sender] } else { everyone }
+  kinds: List<Attachments> = if interview.attachments is some(kind) {
+    [kind]
+  } else {
+    Attachments.all
+  }
+
+  var starts = List<Facts>()
+  for at, address in addresses {
+    invariant every message: Message {
+      fits_any(starts, message)
+        == (addresses[..at].has(message.address)
+          and senders.has(message.sender)
+          and kinds.has(message.attachments)
+          and (interview.subject is none or interview.subject == message.subject))
+    }
+
+    if Facts.of(address, senders, kinds, interview.subject) is some(facts) { starts.push(facts) }
+  }
+
+  starts
+}
+
+pub fn places_in(scenarios: [Scenario]) -> List<Place> {
+  claim every place: Place {
+    result.has(place) == any scenario in scenarios { lands_in(scenario.stops, place) }
+  }
+
+  var places = List<Place>()
+  for at, scenario in scenarios {
+    invariant every place: Place {
+      places.has(place) == any done in 0..at { lands_in(scenarios[done].stops, place) }
+    }
+
+    add_places(edit places, scenario.stops)
+  }
+
+  places
+}
+
+fn add_places(edit places: List<Place>, stops: [Stop]) {
+  claim every place: Place {
+    places.has(place) == ((old places).has(place) or lands_in(stops, place))
+  }
+
+  for at, stop in stops {
+    invariant every place: Place {
+      places.has(place) == ((old places).has(place) or lands_in(stops[..at], place))
+    }
+
+    place = Place { mailbox: stop.address, folder: stop.folder else continue }
+    if not places.has(place) { places.push(place) }
+  }
+}
+
+// Honest looks never rule out the scenario that really happened.
+proof fn truth_remains(
+  interview: Interview,
+  followed: [Address],
+  scenarios: [Scenario],
+  remaining: [Scenario],
+  message: Message,
+  real: [Stop],
+) {
+  require is_covered(scenarios, message) and is_delivery(interview.company, message, real)
+  require every scenario in scenarios { is_faithful(interview.company, followed, scenario) }
+  require every scenario in scenarios {
+    if fits_looks(interview.looks, scenario.stops) { remaining.has(scenario) }
+  }
+
+  require fits_looks(interview.looks, real)
+  require every look in interview.looks { followed.has(look.place.mailbox) }
+  claim every place: Place {
+    if lands_in(real, place) and followed.has(place.mailbox) {
+      any scenario in remaining { lands_in(scenario.stops, place) }
+    }
+  }
+
+  if scenarios.first_where(scenario => scenario.facts.fits(message)) is some(truth) {
+    prove agree(followed, real, truth.stops)
+    prove every place: Place {
+      if followed.has(place.mailbox) { lands_in(truth.stops, place) == lands_in(real, place) }
+    }
+
+    prove remaining.has(truth)
+  }
+}
