@@ -117,7 +117,7 @@ fn starting_facts(interview: Interview, ways: [Address], everyone: [Address]) ->
   }
 
   addresses: List<Address> = if interview.address is some(address) { [address] } else { ways }
-  senders: List<Address> = if interview.sender is some(sender) { [sender] } else { everyone }
+  senders: List<Address> = if interview.sender is some(sender) { [sender] } else { copy everyone }
   kinds: List<Attachments> = if interview.attachments is some(kind) {
     [kind]
   } else {

@@ -1,0 +1,146 @@
+// What's worth asking next.
+import ../mail/company { Company, Stop }
+import ../mail/delivery { visits }
+import ../mail/message { Address, Detail }
+import ../mail/rules { Rule, Verdict }
+import ./causes { RuleId }
+import ./scenarios { Scenario }
+
+pub type Reason =
+  | rule(RuleId)
+  | closed_group(Address)
+  // Only some of the possible addresses pass through this mailbox or closed group.
+  | detour(Address)
+  // The message is nowhere that the caller's own addresses lead.
+  | nowhere_else
+  | too_many_scenarios
+
+pub data Question { detail: Detail, reason: Reason }
+
+// The setting is on the message's path, and goes one way or the other because of this detail.
+pub spec fn is_justified(company: Company, scenarios: [Scenario], question: Question) -> Bool {
+  match question.reason {
+    :rule(id) => company.mailbox(id.mailbox) is some(mailbox)
+      and id.position < mailbox.rules.size
+      and (any scenario in scenarios { has_verdict(scenario, id, :ran) })
+      and any scenario in scenarios {
+        has_verdict(scenario, id, :missed)
+          and any condition in mailbox.rules[id.position].conditions {
+            condition.test.detail() == question.detail
+              and not condition.is_met(scenario.facts.example())
+          }
+      }
+    :closed_group(group) => question.detail == :sender and is_refusal_open(scenarios, group)
+    :detour(address) => question.detail == :address and is_detour(scenarios, address)
+    else => false
+  }
+}
+
+// The address comes first, since it says where the path begins. The rest are asked in the order
+// that the message meets them, so that one answer can make the later questions needless.
+pub fn next_question(
+  company: Company,
+  caller: Address,
+  scenarios: [Scenario],
+  asked: [Detail],
+) -> Question? {
+  claim if result is some(question) {
+    not asked.has(question.detail) and is_justified(company, scenarios, question)
+  }
+
+  open =
+    open_questions(company, caller, scenarios).filter(question => not asked.has(question.detail))
+  open.first_where(question => question.detail == :address) else try open.first()
+}
+
+// Every reason to ask something, in the order of the path.
+pub fn open_questions(company: Company, caller: Address, scenarios: [Scenario]) -> List<Question> {
+  claim every question in result { is_justified(company, scenarios, question) }
+
+  var questions = List<Question>()
+  for address in addresses_visited(scenarios) {
+    invariant every question in questions { is_justified(company, scenarios, question) }
+
+    if address != caller
+        and can_hold_back(company, scenarios, address)
+        and is_detour(scenarios, address) {
+      questions.push(Question { detail: :address, reason: :detour(address) })
+    }
+
+    if is_refusal_open(scenarios, address) {
+      questions.push(Question { detail: :sender, reason: :closed_group(address) })
+    }
+
+    questions.append(about_rules(company, scenarios, address))
+  }
+
+  questions
+}
+
+fn about_rules(company: Company, scenarios: [Scenario], address: Address) -> List<Question> {
+  claim every question in result { is_justified(company, scenarios, question) }
+
+  mailbox = company.mailbox(address) else return []
+  var questions = List<Question>()
+  for position, rule in mailbox.rules {
+    invariant every question in questions { is_justified(company, scenarios, question) }
+
+    id = RuleId { mailbox: address, position }
+    if not scenarios.any(scenario => has_verdict(scenario, id, :ran)) { continue }
+    for condition in rule.conditions {
+      invariant every question in questions { is_justified(company, scenarios, question) }
+
+      if scenarios.any(
+        scenario => has_verdict(scenario, id, :missed)
+          and not condition.is_met(scenario.facts.example())
+      ) {
+        questions.push(Question { detail: condition.test.detail(), reason: :rule(id) })
+      }
+    }
+  }
+
+  questions
+}
+
+pub fn has_verdict(scenario: Scenario, id: RuleId, verdict: Verdict) -> Bool {
+  scenario.stops.any(
+    stop => stop.address == id.mailbox and stop.verdicts.get(id.position) == verdict
+  )
+}
+
+fn is_refused(scenario: Scenario, group: Address, is_it: Bool) -> Bool {
+  scenario.stops.any(stop => stop.address == group and stop.is_refused == is_it)
+}
+
+// The group refuses the message in one scenario, and accepts it in another.
+fn is_refusal_open(scenarios: [Scenario], group: Address) -> Bool {
+  scenarios.any(scenario => is_refused(scenario, group, true))
+    and scenarios.any(scenario => is_refused(scenario, group, false))
+}
+
+// An open group passes everything on, so it makes no difference whether the message went by one.
+fn can_hold_back(company: Company, scenarios: [Scenario], address: Address) -> Bool {
+  company.mailbox(address) is not none
+    or scenarios.any(scenario => is_refused(scenario, address, true))
+}
+
+// Mail to one of the possible addresses can come by here, and mail to another never does.
+fn is_detour(scenarios: [Scenario], address: Address) -> Bool {
+  starts = Set.of(
+    scenarios
+      .filter(scenario => visits(scenario.stops, address))
+      .map(scenario => scenario.facts.address)
+  )
+  starts.size > 0 and scenarios.any(scenario => not starts.has(scenario.facts.address))
+}
+
+pub fn addresses_visited(scenarios: [Scenario]) -> List<Address> {
+  var addresses = List<Address>()
+  for scenario in scenarios {
+    for stop in scenario.stops {
+      if not addresses.has(stop.address) { addresses.push(stop.address) }
+    }
+  }
+
+  addresses
+}

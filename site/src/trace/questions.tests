@@ -1,0 +1,83 @@
+import ../mail/company { Entry }
+import ../mail/office { away, group, mailbox, office, rule }
+import ./interview { Answer, Interview }
+import ./survey { survey }
+
+// The question that Ada is asked after she has given these answers.
+fn asked_after(entries: [(Address, Entry)], answers: [Answer] = []) -> Question? {
+  var call = Interview { company: office(entries), caller: "ada@in" }
+  for answer in answers { call.answer(answer) }
+  found = survey(call) else panic("too many")
+  next_question(call.company, call.caller, found.remaining, call.asked)
+}
+
+fn detail_after(rules: List<Rule>, answers: [Answer] = []) -> Detail? {
+  asked_after([("ada@in", mailbox(rules)), ("all@in", group(["ada@in"]))], answers)?.detail
+}
+
+test "nothing is asked if no rule depends on anything" {
+  expect detail_after([]) is none
+  expect detail_after([rule([], :move("All"))]) is none
+  expect detail_after([Rule { ..rule([:has_attachments], :move("Files")), is_on: false }]) is none
+}
+
+test "a rule below a stop is asked about only while the stop might miss" {
+  rules = [
+    rule([:has_attachments], :move("Files"), stops: true),
+    rule([:from("xi@out")], :move("Xi")),
+  ]
+  expect detail_after(rules) == :attachments
+  expect detail_after(rules, [:attachments(:small)]) is none
+  expect detail_after(rules, [:attachments(:nothing)]) == :sender
+  expect detail_after(rules, [:unknown(:attachments)]) == :sender
+}
+
+test "a second condition is asked about only while the first might be met" {
+  rules = [rule([:from("xi@out"), :subject_has("sale")], :move("Offers"))]
+  expect detail_after(rules, [:sender("yan@out")]) is none
+  expect detail_after(rules, [:sender("xi@out")]) == :subject
+  expect detail_after(rules, [:unknown(:sender)]) == :subject
+  expect detail_after(rules, [:unknown(:sender), :unknown(:subject)]) is none
+}
+
+test "a rule that can never be reached with its condition met isn't asked about" {
+  rules = [
+    rule([:from("xi@out")], :move("Xi"), stops: true),
+    rule([:from("xi@out"), :has_attachments], :move("Files")),
+  ]
+  expect detail_after(rules, [:unknown(:sender)]) is none
+}
+
+test "the address is asked first, but only if it's one that could have been used" {
+  files = rule([:has_attachments], :move("Files"))
+  expect detail_after([files, rule([:sent_to("all@in")], :move("News"))]) == :address
+  expect detail_after([rule([:sent_to("other@in")], :move("News"))]) is none
+}
+
+test "a colleague's rules aren't asked about" {
+  expect asked_after([
+    ("all@in", group(["ada@in", "bo@in"])),
+    ("ada@in", mailbox()),
+    ("bo@in", mailbox([rule([:has_attachments], :move("Files"))])),
+  ]) is none
+}
+
+test "a closed group makes the address matter, and then the sender" {
+  entries: List<(Address, Entry)> = [
+    ("team@in", group(["ada@in"], accepts_outsiders: false)),
+    ("ada@in", mailbox()),
+  ]
+  expect asked_after(entries) == Question { detail: :address, reason: :detour("team@in") }
+  expect asked_after(entries, [:address("team@in")])
+    == Question { detail: :sender, reason: :closed_group("team@in") }
+  expect asked_after(entries, [:address("ada@in")]) is none
+}
+
+test "the rules of a mailbox that mail is forwarded to are asked about" {
+  entries: List<(Address, Entry)> = [
+    ("ada@in", away("bo@in")),
+    ("bo@in", mailbox([rule([:has_attachments], :move("Files"))])),
+  ]
+  expect asked_after(entries)
+    == Question { detail: :attachments, reason: :rule(RuleId { mailbox: "bo@in", position: 0 }) }
+}
