@@ -38,32 +38,24 @@ pub spec fn is_justified(company: Company, scenarios: [Scenario], question: Ques
 
 // The address comes first, since it says where the path begins. The rest are asked in the order
 // that the message meets them, so that one answer can make the later questions needless.
-pub fn next_question(
-  company: Company,
-  caller: Address,
-  scenarios: [Scenario],
-  asked: [Detail],
-) -> Question? {
+pub fn next_question(company: Company, scenarios: [Scenario], asked: [Detail]) -> Question? {
   claim if result is some(question) {
     not asked.has(question.detail) and is_justified(company, scenarios, question)
   }
 
-  open =
-    open_questions(company, caller, scenarios).filter(question => not asked.has(question.detail))
+  open = open_questions(company, scenarios).filter(question => not asked.has(question.detail))
   open.first_where(question => question.detail == :address) else try open.first()
 }
 
 // Every reason to ask something, in the order of the path.
-pub fn open_questions(company: Company, caller: Address, scenarios: [Scenario]) -> List<Question> {
+pub fn open_questions(company: Company, scenarios: [Scenario]) -> List<Question> {
   claim every question in result { is_justified(company, scenarios, question) }
 
   var questions = List<Question>()
   for address in addresses_visited(scenarios) {
     invariant every question in questions { is_justified(company, scenarios, question) }
 
-    if address != caller
-        and can_hold_back(company, scenarios, address)
-        and is_detour(scenarios, address) {
+    if can_hold_back(company, scenarios, address) and is_detour(scenarios, address) {
       questions.push(Question { detail: :address, reason: :detour(address) })
     }
 

@@ -8,7 +8,7 @@ fn asked_after(entries: [(Address, Entry)], answers: [Answer] = []) -> Question?
   var call = Interview { company: office(entries), caller: "ada@in" }
   for answer in answers { call.answer(answer) }
   found = survey(call) else panic("too many")
-  next_question(call.company, call.caller, found.remaining, call.asked)
+  next_question(call.company, found.remaining, call.asked)
 }
 
 fn detail_after(rules: List<Rule>, answers: [Answer] = []) -> Detail? {
@@ -80,4 +80,13 @@ test "the rules of a mailbox that mail is forwarded to are asked about" {
   ]
   expect asked_after(entries)
     == Question { detail: :attachments, reason: :rule(RuleId { mailbox: "bo@in", position: 0 }) }
+}
+
+test "the address is asked if mail to one of them can't get to the caller at all" {
+  entries: List<(Address, Entry)> = [
+    ("ada@in", away("team@in")),
+    ("team@in", group(["ada@in"], accepts_outsiders: false)),
+  ]
+  expect asked_after(entries, [:sender("xi@out")])
+    == Question { detail: :address, reason: :detour("ada@in") }
 }

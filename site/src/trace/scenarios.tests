@@ -1,4 +1,3 @@
-import ../mail/delivery { Ending, Place, endings }
 import ../mail/message { Attachments }
 import ../mail/office { mailbox, office, rule }
 import ../mail/rules { Rule }

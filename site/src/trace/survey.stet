@@ -116,7 +116,7 @@ fn starting_facts(interview: Interview, ways: [Address], everyone: [Address]) ->
     fits_any(result, message) == fits_answers(interview, ways, everyone, message)
   }
 
-  addresses: List<Address> = if interview.address is some(address) { [address] } else { ways }
+  addresses: List<Address> = if interview.address is some(address) { [address] } else { copy ways }
   senders: List<Address> = if interview.sender is some(sender) { [sender] } else { copy everyone }
   kinds: List<Attachments> = if interview.attachments is some(kind) {
     [kind]

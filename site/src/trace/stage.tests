@@ -1,0 +1,88 @@
+import ../mail/company { Entry }
+import ../mail/office { away, group, mailbox, office, rule }
+import ./causes { RuleId }
+import ./survey { survey }
+
+fn call_from_ada(entries: [(Address, Entry)]) -> Interview {
+  Interview { company: office(entries), caller: "ada@in" }
+}
+
+fn stage(call: Interview) -> Stage { stage_of(call, survey(call)) }
+
+fn findings(call: Interview) -> List<Finding> {
+  :conclude(found) = stage(call) else panic("it isn't over")
+  found
+}
+
+fn adas(folder: Str) -> Place { Place { mailbox: "ada@in", folder } }
+
+fn filed_by(position: Size) -> Cause { :filed(RuleId { mailbox: "ada@in", position }) }
+
+test "two rules that share a folder both stay open until the detail is known" {
+  var call = call_from_ada([
+    (
+      "ada@in",
+      mailbox([rule([:from("xi@out")], :move("Old")), rule([:from("yan@out")], :move("Old"))]),
+    ),
+  ])
+  call.answer(:unknown(:sender))
+  expect stage(call) == :look([adas("Old"), adas("Inbox")])
+  call.look(adas("Old"), true)
+  expect findings(call).map(finding => finding.cause) == [filed_by(0), filed_by(1)]
+  call.forget(:sender)
+  expect stage(call) is :ask(Question { detail: :sender, .. })
+  call.answer(:sender("yan@out"))
+  expect findings(call).map(finding => finding.cause) == [filed_by(1)]
+}
+
+test "a colleague's copy doesn't end the search" {
+  var call = call_from_ada([
+    ("ada@in", mailbox([rule([], :forward("abe@in")), rule([], :move("Old"))])),
+    ("abe@in", mailbox()),
+  ])
+  abes = Place { mailbox: "abe@in", folder: "Inbox" }
+  expect stage(call) == :look([adas("Old"), abes])
+  call.look(abes, true)
+  expect stage(call) == :look([adas("Old")])
+}
+
+test "when it's nowhere, the address is asked for once" {
+  var call =
+    call_from_ada([("ada@in", mailbox()), ("bo@in", mailbox()), ("team@in", group(["bo@in"]))])
+  call.look(adas("Inbox"), false)
+  expect stage(call) == :ask(Question { detail: :address, reason: :nowhere_else })
+  call.answer(:unknown(:address))
+  expect stage(call) == :dead_end
+  call.answer(:address("team@in"))
+  call.look(Place { mailbox: "bo@in", folder: "Inbox" }, true)
+  expect findings(call)[0].cause == :left_out("team@in")
+}
+
+test "a loop that can be entered at either end is reported once" {
+  var call = call_from_ada([("ada@in", away("bo@in")), ("bo@in", away("ada@in"))])
+  [finding] = findings(call) else panic("there's one cause")
+  expect finding.loops() == [Outcome<List<Address>> { what: ["ada@in", "bo@in"], is_certain: true }]
+  expect finding.endings(call.company).is_empty()
+}
+
+test "an ending that depends on an unknown detail isn't called certain" {
+  var call = call_from_ada([
+    ("ada@in", mailbox([rule([:has_attachments], :forward("ada@home")), rule([], :move("Old"))])),
+  ])
+  call.answer(:unknown(:attachments))
+  call.look(adas("Old"), true)
+  expect findings(call)[0].endings(call.company) == [
+    Outcome<Ending> { what: :landed(adas("Old")), is_certain: true },
+    Outcome<Ending> { what: :left_company("ada@home"), is_certain: false },
+  ]
+}
+
+test "the subject is asked for when there are too many scenarios without it" {
+  set_time_limit(120s)
+  var call = call_from_ada([
+    ("ada@in", mailbox(List.filled_by(12, i => rule([:subject_has("<{i}>")], :move("{i}"))))),
+  ])
+  expect stage(call) == :ask(Question { detail: :subject, reason: :too_many_scenarios })
+  call.answer(:subject("<3> <7>"))
+  expect stage(call) == :look([adas("7")])
+}
