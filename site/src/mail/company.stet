@@ -91,12 +91,29 @@ pub fn Company.wiring(self) -> Graph {
   links
 }
 
-pub fn Company.mailbox(self, address: Address) -> read Mailbox? {
-  if @entries.get(address) is some(:mailbox(mailbox)) { mailbox } else { none }
+pub fn Company.mailbox(self, address: Address) -> edit Mailbox? {
+  if edit @entries.get(address) is some(:mailbox(mailbox)) { mailbox } else { none }
 }
 
-pub fn Company.group(self, address: Address) -> read Group? {
-  if @entries.get(address) is some(:group(group)) { group } else { none }
+pub fn Company.group(self, address: Address) -> edit Group? {
+  if edit @entries.get(address) is some(:group(group)) { group } else { none }
+}
+
+pub fn Company.known_mailbox(self, address: Address) -> edit Mailbox {
+  @mailbox(address) else panic("there's no such mailbox")
+}
+
+pub fn Company.known_group(self, address: Address) -> edit Group {
+  @group(address) else panic("there's no such group")
+}
+
+// A stranger's name is their address.
+pub fn Company.name_of(self, address: Address) -> Text {
+  match @entries.get(address) {
+    some(:group(group)) => group.name
+    some(:mailbox(mailbox)) => mailbox.name
+    none => @contacts.first_where(contact => contact.address == address)?.name else address
+  }
 }
 
 pub fn Company.mailboxes(self) -> List<Address> {

@@ -1,0 +1,157 @@
+// Changes to the settings that might bring a missing message back.
+import unicode
+import ../mail/company { Company }
+import ../mail/message { Address, Test }
+import ../mail/rules { Action, Condition, Rule, inbox }
+import ../mail/subject { Phrase }
+import ./causes { RuleId }
+import ./interview { Interview }
+import ./stage { Finding }
+
+pub type Fix =
+  | add_exception(RuleId, Test)
+  | add_first_rule(mailbox: Address, rule: Rule)
+  | turn_off(RuleId)
+  | turn_on(RuleId)
+  | forward_instead(RuleId)
+  | move_up(RuleId, to: Size)
+  | stop_stopping(RuleId)
+  | keep_copy(mailbox: Address)
+  | stop_forwarding(mailbox: Address)
+  | accept_outsiders(group: Address)
+  | add_member(group: Address, member: Address)
+
+// The company as it would be. The fix has to be one that was suggested for this company.
+pub fn Fix.applied_to(self, take company: Company) -> Company {
+  match self {
+    :add_exception(id, test) =>
+      rule_at(edit company, id).conditions.push(Condition { test, is_exception: true })
+    :add_first_rule(mailbox, rule) => company.known_mailbox(mailbox).rules.insert(0, rule)
+    :turn_off(id) => rule_at(edit company, id).is_on = false
+    :turn_on(id) => rule_at(edit company, id).is_on = true
+    :forward_instead(id) => {
+      edit rule = rule_at(edit company, id)
+      rule.action =
+        :forward(rule.action.target() else panic("only a redirect can become a forward"))
+    }
+    :move_up(id, to) => {
+      edit listed = company.known_mailbox(id.mailbox).rules
+      rule = listed.remove(id.position)
+      listed.insert(to, rule)
+    }
+    :stop_stopping(id) => rule_at(edit company, id).stops = false
+    :keep_copy(mailbox) => {
+      if edit company.known_mailbox(mailbox).forwarding is some(forwarding) {
+        forwarding.keeps_copy = true
+      }
+    }
+    :stop_forwarding(mailbox) => company.known_mailbox(mailbox).forwarding = none
+    :accept_outsiders(group) => company.known_group(group).accepts_outsiders = true
+    :add_member(group, member) => company.known_group(group).members.push(member)
+  }
+
+  company
+}
+
+pub fn rule_at(company: Company, id: RuleId) -> edit Rule {
+  company.known_mailbox(id.mailbox).rules[id.position]
+}
+
+// These are only proposals. The preview says which of them would work.
+pub fn suggest(interview: Interview, finding: Finding) -> List<Fix> {
+  var fixes = for_cause(interview, finding)
+  for circle in finding.loops() {
+    for fix in loop_breakers(interview.company, circle.what) {
+      if not fixes.has(fix) { fixes.push(fix) }
+    }
+  }
+
+  fixes
+}
+
+fn for_cause(interview: Interview, finding: Finding) -> List<Fix> {
+  (to_inbox, to_caller) = (Action.move(inbox), Action.forward(interview.caller))
+  match finding.cause {
+    :in_inbox => []
+    :filed(id) =>
+      exceptions(interview, id) + first_rule(interview, id.mailbox, to_inbox) + [Fix.turn_off(id)]
+    :redirected(id) => [Fix.turn_off(id), Fix.forward_instead(id)] + exceptions(interview, id)
+    :forwarded(mailbox) => [:stop_forwarding(mailbox), :keep_copy(mailbox)]
+    :refused(group) => [:accept_outsiders(group)]
+    :hidden(id, stop) => [Fix.move_up(id, stop), Fix.stop_stopping(RuleId { ..id, position: stop })]
+      + first_rule(interview, id.mailbox, to_caller)
+    :missed(id) if not rule_at(interview.company, id).is_on => [:turn_on(id)]
+    :missed(id) => first_rule(interview, id.mailbox, to_caller) + [
+      Fix.add_first_rule(id.mailbox, Rule {
+        name: "Pass everything on",
+        conditions: [],
+        action: to_caller,
+      }),
+    ]
+    :left_out(group) if interview.company.group(group) is not none => [
+      :add_member(group, interview.caller),
+    ]
+    :left_out(_) => []
+  }
+}
+
+// A rule for this sender that comes before all the others.
+fn first_rule(interview: Interview, mailbox: Address, action: Action) -> List<Fix> {
+  sender = interview.sender else return []
+  conditions: List<Condition> = [Condition { test: :from(sender) }]
+  rule = Rule {
+    name: "From {interview.company.name_of(sender)}",
+    conditions,
+    stops: action is :move(_),
+    action,
+  }
+
+  [:add_first_rule(mailbox, rule)]
+}
+
+// Exceptions that would spare this message, made from what's known of it.
+fn exceptions(interview: Interview, id: RuleId) -> List<Fix> {
+  conditions = rule_at(interview.company, id).conditions
+  var fixes = List<Fix>()
+  for condition in conditions {
+    :subject_has(phrase) = condition.test else continue
+    if not condition.is_exception and longer_word(interview, phrase) is some(word) {
+      fixes.push(:add_exception(id, :subject_has(word)))
+    }
+  }
+
+  // To make an exception of a rule's only sender is just to turn it off.
+  if interview.sender is some(sender) and not conditions.has(Condition { test: :from(sender) }) {
+    fixes.push(:add_exception(id, :from(sender)))
+  }
+
+  fixes
+}
+
+// The word in the subject that a phrase was only part of, as "sale" is of "wholesale".
+fn longer_word(interview: Interview, phrase: Phrase) -> Phrase? {
+  subject = try interview.subject
+  words = subject.pieces.flat_map(
+    piece => unicode.split_where(piece, c => not unicode.is_word_char(c)).map(word => Text(word))
+  )
+  words.first_where(word => word != phrase and word.contains(phrase))
+}
+
+fn loop_breakers(company: Company, members: [Address]) -> List<Fix> {
+  var fixes = List<Fix>()
+  for address in members {
+    mailbox = company.mailbox(address) else continue
+    if mailbox.forwarding is some(forwarding) and members.has(forwarding.to) {
+      fixes.push(:stop_forwarding(address))
+    }
+
+    if not mailbox.runs_rules() { continue }
+    for position, rule in mailbox.rules {
+      if rule.is_on and rule.action.target() is some(to) and members.has(to) {
+        fixes.push(:turn_off(RuleId { mailbox: address, position }))
+      }
+    }
+  }
+
+  fixes
+}

@@ -1,0 +1,67 @@
+import ../mail/company { Entry }
+import ../mail/office { away, group, mailbox, office, rule }
+import ./interview { Answer }
+import ./stage { stage_of }
+import ./survey { survey }
+
+// What's suggested once Ada has given these answers, and the message is wherever it's first sought.
+fn suggested(entries: [(Address, Entry)], answers: [Answer]) -> List<Fix> {
+  var call = Interview { company: office(entries), caller: "ada@in" }
+  for answer in answers { call.answer(answer) }
+  if stage_of(call, survey(call)) is :look(places) { call.look(places[0], true) }
+  :conclude([finding]) = stage_of(call, survey(call)) else panic("there isn't one finding")
+  suggest(call, finding)
+}
+
+fn at(mailbox: Address, position: Size) -> RuleId { RuleId { mailbox, position } }
+
+test "a phrase that matched inside a word gets an exception for that word" {
+  entries: List<(Address, Entry)> = [
+    ("ada@in", mailbox([rule([:subject_has("sale")], :move("Offers"))])),
+  ]
+  id = at("ada@in", 0)
+  expect suggested(entries, [:subject("Re: Wholesale, please")])
+    == [:add_exception(id, :subject_has("wholesale")), :turn_off(id)]
+  expect suggested(entries, [:subject("Big sale!")]) == [:turn_off(id)]
+}
+
+test "each forward and rule of a loop is offered once" {
+  fixes =
+    suggested([("ada@in", away("bo@in")), ("bo@in", mailbox([rule([], :redirect("ada@in"))]))], [])
+  expect fixes == [:stop_forwarding("ada@in"), :keep_copy("ada@in"), :turn_off(at("bo@in", 0))]
+}
+
+test "a hidden rule can move above the stop, which keeps the others in order" {
+  (first, stop, other, pass_on) = (
+    rule([], :move("A")),
+    rule([], :move("B"), stops: true),
+    rule([], :move("C")),
+    rule([], :forward("ada@in")),
+  )
+  entries: List<(Address, Entry)> = [
+    ("desk@in", mailbox([first, stop, other, pass_on])),
+    ("ada@in", mailbox()),
+  ]
+  fixes = suggested(entries, [:address("desk@in")])
+  expect fixes == [:move_up(at("desk@in", 3), 1), :stop_stopping(at("desk@in", 1))]
+  expect fixes[0].applied_to(office(entries)).known_mailbox("desk@in").rules
+    == [first, pass_on, stop, other]
+}
+
+test "a rule that's off can be turned on" {
+  off = Rule { ..rule([], :forward("ada@in")), is_on: false }
+  entries: List<(Address, Entry)> = [("desk@in", mailbox([off])), ("ada@in", mailbox())]
+  fixes = suggested(entries, [:address("desk@in")])
+  expect fixes == [:turn_on(at("desk@in", 0))]
+  expect fixes[0].applied_to(office(entries)).known_mailbox("desk@in").rules[0].is_on
+}
+
+test "someone who was left out of a group can join it" {
+  entries: List<(Address, Entry)> = [
+    ("team@in", group(["bo@in"])),
+    ("ada@in", mailbox()),
+    ("bo@in", mailbox()),
+  ]
+  [fix] = suggested(entries, [:address("team@in")]) else panic("there's one fix")
+  expect fix.applied_to(office(entries)).known_group("team@in").members == ["bo@in", "ada@in"]
+}
