@@ -94,7 +94,7 @@ pub fn survey(interview: Interview) -> Survey? {
 
 // A group gives the caller's colleagues copies of their own, which are beside the point. So this is
 // just the mailboxes on the way to the caller, wherever those send mail, and whatever leads there.
-fn follow(interview: Interview, ways: [Address]) -> List<Address> {
+pub fn follow(interview: Interview, ways: [Address]) -> List<Address> {
   claim is_sealed(interview.company, result) and result.has(interview.caller)
   claim every look in interview.looks { result.has(look.place.mailbox) }
 

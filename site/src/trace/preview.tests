@@ -1,0 +1,63 @@
+import ../mail/company { Entry }
+import ../mail/office { away, group, mail, mailbox, office, rule }
+import ./causes { RuleId }
+import ./interview { Answer }
+import ./stage { stage_of }
+
+fn previewed(
+  entries: [(Address, Entry)],
+  answers: [Answer],
+  samples: [Message] = [],
+) -> List<Preview> {
+  var call = Interview { company: office(entries), caller: "ada@in" }
+  for answer in answers { call.answer(answer) }
+  if stage_of(call, survey.survey(call)) is :look(places) { call.look(places[0], true) }
+  :conclude([finding]) = stage_of(call, survey.survey(call)) else panic("there isn't one finding")
+  previews(call, finding, samples)
+}
+
+fn landed(mailbox: Address, folder: Str) -> Ending { :landed(Place { mailbox, folder }) }
+
+test "the fix that moves less comes first, and each lists what it moves" {
+  samples =
+    ["Hello", "Big sale", "Wholesale prices"].map(subject => mail("ada@in", subject: subject))
+  [narrow, broad] = previewed(
+    [("ada@in", mailbox([rule([:subject_has("sale")], :move("Offers"))]))],
+    [:subject("Wholesale")],
+    samples,
+  ) else panic("there are two fixes")
+  expect narrow.effect == :works and broad.effect == :works
+  expect narrow.moves
+    == [Move { sample: 2, lost: [landed("ada@in", "Offers")], gained: [landed("ada@in", "Inbox")] }]
+  expect broad.moves.map(move => move.sample) == [1, 2]
+}
+
+test "a fix lists mail that it moves for someone else" {
+  entries: List<(Address, Entry)> = [
+    ("ada@in", mailbox([rule([], :redirect("bo@in"))])),
+    ("bo@in", mailbox()),
+  ]
+  [off, ..] = previewed(entries, [], [mail("bo@in"), mail("ada@in")]) else panic("there's a fix")
+  expect off.moves
+    == [Move { sample: 1, lost: [landed("bo@in", "Inbox")], gained: [landed("ada@in", "Inbox")] }]
+}
+
+test "a fix that uncovers another rule only may work" {
+  rules = [rule([], :move("All"), stops: true), rule([:has_attachments], :move("Files"))]
+  [off] = previewed([("ada@in", mailbox(rules))], []) else panic("there's one fix")
+  expect off.effect == :may_work and off.other_folders == ["Files"]
+}
+
+test "a fix that leaves the message with an earlier rule doesn't work" {
+  [off] = previewed(
+    [("ada@in", mailbox([rule([], :move("First")), rule([], :move("Second"))]))],
+    [],
+  ) else panic("there's one fix")
+  expect off.effect == :fails_to_work and off.other_folders == ["First"]
+}
+
+test "keeping a copy doesn't end a loop, and says so" {
+  all = previewed([("ada@in", away("team@in")), ("team@in", group(["ada@in"]))], [])
+  expect all.map(it => it.fix) == [:stop_forwarding("ada@in"), :keep_copy("ada@in")]
+  expect all[0].loops.is_empty() and all[1].loops == [["ada@in", "team@in"]]
+}
