@@ -1,0 +1,60 @@
+import ../trace/causes { Cause, RuleId }
+import ../trace/interview { Answer, Interview }
+import ../trace/preview { previews }
+import ../trace/stage { Finding, stage_of }
+import ../trace/survey { survey }
+import ./harbor_finch { original }
+
+fn reply(ticket: Ticket, detail: Detail) -> Answer {
+  if ticket.forgotten.has(detail) { return :unknown(detail) }
+  match detail {
+    :address => :address(ticket.message.address)
+    :sender => :sender(ticket.message.sender)
+    :subject => :subject(ticket.message.subject.line)
+    :attachments => :attachments(ticket.message.attachments)
+  }
+}
+
+fn play(ticket: Ticket) -> (Interview, Finding) {
+  var call = Interview { company: original, caller: ticket.caller }
+  loop {
+    match stage_of(call, survey(call)) {
+      :ask(question) => call.answer(reply(ticket, question.detail))
+      :look(places) =>
+        call.look(places[0], ticket.folder_contents(original, places[0]).has(ticket.message))
+      :conclude([finding]) => return (call, finding)
+      else => panic("there isn't one finding")
+    }
+  }
+}
+
+fn rule_of(owner: Str, position: Size) -> RuleId { RuleId { mailbox: at(owner), position } }
+
+test "each ticket ends on the cause that it was written for" {
+  expect tickets.map(ticket => play(ticket).1.cause) == [
+    :filed(rule_of("priya", 1)),
+    :hidden(rule_of("invoices", 1), 0),
+    :forwarded(at("lena")),
+    :refused(at("jobs")),
+    :left_out(at("roastery")),
+    :filed(rule_of("elif", 2)),
+    :redirected(rule_of("noor", 0)),
+  ]
+}
+
+test "each ticket's best fix brings its message back, and closes no other ticket" {
+  for ticket in tickets {
+    (call, finding) = play(ticket)
+    best = previews(call, finding, samples.samples)[0]
+    fixed = best.fix.applied_to(original)
+    expect best.effect == :works
+    expect tickets.filter(other => other.is_fixed(fixed)) == [ticket]
+  }
+}
+
+test "every message is from someone whom the interview can name" {
+  messages = samples.samples + tickets.map(ticket => ticket.message)
+  expect messages.all(
+    message => original.senders().has(message.sender) and original.entries.has(message.address)
+  )
+}
