@@ -80,7 +80,7 @@ fn mailboxes() -> List<(Address, Entry)> {
       stop_rule("..", :subject_has("payment"), :redirect("nh.backup@quickmail.example")),
       rule("Sales chatter", :sent_to(at("sales")), :move("Sales")),
     ]),
-    mailbox("invoices", "Invoices", "Shared mailbox", [
+    mailbox("invoices", "Billing desk", "Shared mailbox", [
       stop_rule("Park big files", :has_large_attachments, :move("Large files")),
       rule("Invoices to Marcus", :subject_has("invoice"), :forward(at("marcus"))),
     ]),

@@ -16,7 +16,7 @@ pub const samples: List<Message> = [
   letter(offers, "priya", "Flash sale: 40% off paper cups"),
   letter(offers, "priya", "Last day of our winter sale"),
   letter(offers, "priya", "Wholesale prices on lids, this week only"),
-  letter(ines, "priya", "Can we move Thursday's delivery?"),
+  letter(ines, "priya", "Can we move Thursday’s delivery?"),
   letter(at("marcus"), "priya", "Sales figures for December", :small),
   letter(at("noor"), "sales", "Sales targets for spring"),
   letter(greta, "sales", "Do you do gift boxes?"),

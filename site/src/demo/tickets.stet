@@ -3,6 +3,7 @@ import ../mail/company { Company }
 import ../mail/delivery { Place, deliver, lands_in }
 import ../mail/message { Address, Detail, Message }
 import ../mail/rules { inbox }
+import ../trace/interview { Answer }
 import ./harbor_finch { at, bank, customs, greta, ines, mateo, yusuf }
 import ./samples { letter }
 
@@ -21,7 +22,7 @@ pub const tickets: List<Ticket> = [
     number: 101,
     caller: at("priya"),
     title: "The order that never came",
-    complaint: "Café Lumen swear they sent their February order. I've got nothing, and now they're out of beans.",
+    complaint: "Café Lumen swear they sent their February order. I’ve got nothing, and now they’re out of beans.",
     message: letter(ines, "sales", "Wholesale order for February", :small),
     forgotten: [:address],
   },
@@ -29,7 +30,7 @@ pub const tickets: List<Ticket> = [
     number: 102,
     caller: at("marcus"),
     title: "An invoice is overdue",
-    complaint: "Our grower is chasing an invoice that I've never seen. Those always get forwarded to me.",
+    complaint: "Our grower is chasing an invoice that I’ve never seen. Those always get forwarded to me.",
     message: letter(mateo, "invoices", "Invoice 2291 with scanned certificates", :large),
     forgotten: [:attachments],
   },
@@ -37,7 +38,7 @@ pub const tickets: List<Ticket> = [
     number: 103,
     caller: at("lena"),
     title: "Suspiciously quiet",
-    complaint: "I've been back from leave for three days. A customer says she wrote, but I haven't had a single email.",
+    complaint: "I’ve been back from leave for three days. A customer says she wrote, but I haven’t had a single email.",
     message: letter(greta, "support", "Where is my subscription box?"),
   },
   Ticket {
@@ -59,7 +60,7 @@ pub const tickets: List<Ticket> = [
     number: 106,
     caller: at("elif"),
     title: "Stuck at the port",
-    complaint: "We're paying storage on a container. The customs desk say they warned me last week.",
+    complaint: "We’re paying storage on a container. The customs desk say they warned me last week.",
     message: letter(customs, "elif", "Notice: container 4471 is held for inspection", :small),
     forgotten: [:subject, :attachments],
   },
@@ -67,11 +68,21 @@ pub const tickets: List<Ticket> = [
     number: 107,
     caller: at("noor"),
     title: "The bank says it wrote",
-    complaint: "The bank asked me to confirm something by email, apparently. I've been through my mail twice.",
+    complaint: "The bank asked me to confirm something by email, apparently. I’ve been through my mail twice.",
     message: letter(bank, "noor", "Please confirm a payment of $18,400"),
     forgotten: [:subject],
   },
 ]
+
+pub fn Ticket.reply(self, detail: Detail) -> Answer {
+  if @forgotten.has(detail) { return :unknown(detail) }
+  match detail {
+    :address => :address(@message.address)
+    :sender => :sender(@message.sender)
+    :subject => :subject(@message.subject.line)
+    :attachments => :attachments(@message.attachments)
+  }
+}
 
 // The same message would get to the caller's Inbox if it were sent again.
 pub fn Ticket.is_fixed(self, company: Company) -> Bool {

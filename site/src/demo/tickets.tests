@@ -1,25 +1,15 @@
 import ../trace/causes { Cause, RuleId }
-import ../trace/interview { Answer, Interview }
+import ../trace/interview { Interview }
 import ../trace/preview { previews }
 import ../trace/stage { Finding, stage_of }
 import ../trace/survey { survey }
 import ./harbor_finch { original }
 
-fn reply(ticket: Ticket, detail: Detail) -> Answer {
-  if ticket.forgotten.has(detail) { return :unknown(detail) }
-  match detail {
-    :address => :address(ticket.message.address)
-    :sender => :sender(ticket.message.sender)
-    :subject => :subject(ticket.message.subject.line)
-    :attachments => :attachments(ticket.message.attachments)
-  }
-}
-
 fn play(ticket: Ticket) -> (Interview, Finding) {
   var call = Interview { company: original, caller: ticket.caller }
   loop {
     match stage_of(call, survey(call)) {
-      :ask(question) => call.answer(reply(ticket, question.detail))
+      :ask(question) => call.answer(ticket.reply(question.detail))
       :look(places) =>
         call.look(places[0], ticket.folder_contents(original, places[0]).has(ticket.message))
       :conclude([finding]) => return (call, finding)

@@ -1,6 +1,5 @@
 import ../mail/company { Entry }
 import ../mail/office { away, group, mail, mailbox, office, rule }
-import ./causes { RuleId }
 import ./interview { Answer }
 import ./stage { stage_of }
 

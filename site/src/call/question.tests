@@ -1,0 +1,52 @@
+import test_tabs { css, open_tab }
+
+with test_tabs
+
+test "a ticket's caller answers, and each question says why it's asked" {
+  tab = open_tab("/tickets/101")
+  expect tab.texts(css(".step h2")) == ["Which address was it sent to?"]
+  expect tab.texts(css(".why")) == ["Priya’s rule 3, “Company news”, depends on the address."]
+  tab.click("Note that down")
+  expect tab.texts(css(".why")) == ["Priya’s rule 1, “From the boss”, depends on the sender."]
+  expect tab.texts(css(".reply span")) == ["It was from Inês Duarte."]
+  tab.click("Note that down")
+  expect tab.is_focused(css(".step h2"))
+  tab.click("Note that down")
+  expect tab.texts(css(".notes strong"))
+    == ["Not known", "Inês Duarte", "“Wholesale order for February”"]
+}
+
+test "the subject isn't asked for once a stop rule hides the rule that reads it" {
+  tab = open_tab("/callers/priya")
+  tab.click("priya@")
+  tab.type("Sender", "noor")
+  tab.press("enter")
+  expect not tab.is_visible("What was the subject?")
+  tab.click("Change the sender")
+  tab.type("Sender", "ines")
+  tab.press("enter")
+  expect tab.is_visible("What was the subject?")
+}
+
+test "a blank subject has to be chosen on purpose" {
+  tab = open_tab("/callers/noor")
+  tab.click("noor@")
+  tab.type("Subject", "  ")
+  tab.press("enter")
+  expect tab.is_disabled("Use this subject")
+  tab.click("It had none")
+  expect tab.texts(css(".notes strong")) == ["noor@", "No subject"]
+}
+
+test "each call keeps its own notes until it's started over" {
+  tab = open_tab("/tickets/101")
+  tab.click("sales@")
+  tab.click("Help desk")
+  tab.click("Priya Raman")
+  expect tab.count(css(".notes")) == 0 and tab.is_disabled("Start over")
+  tab.back()
+  tab.back()
+  expect tab.texts(css(".notes strong")) == ["sales@"]
+  tab.click("Start over")
+  expect tab.count(css(".notes")) == 0
+}

@@ -1,0 +1,61 @@
+// The words of the questions and answers.
+import ../mail/company { Company }
+import ../mail/message { Detail }
+import ../trace/interview { Answer, Interview }
+import ../trace/questions { Question }
+import ./names { noun, rule_name, short, who, whose }
+
+pub table prompt(detail: Detail) -> Str {
+  :address     => "Which address was it sent to?"
+  :sender      => "Who sent it?"
+  :subject     => "What was the subject?"
+  :attachments => "Did it have attachments?"
+}
+
+pub fn why(interview: Interview, question: Question) -> Text {
+  (company, caller) = (interview.company, interview.caller)
+  match question.reason {
+    :rule(id) => "{rule_name(company, id)}, depends on the {noun(question.detail)}."
+    :closed_group(group) =>
+      "The group {short(company, group)} takes mail only from inside the company."
+    :detour(address) if address == caller =>
+      "Mail to some of these addresses can’t get to {who(company, caller)}."
+    :detour(address) if company.group(address) is not none => "Only some mail for {who(company, caller)} comes by way of {short(company, address)}, which refuses outsiders."
+    :detour(address) => "Only some mail for {who(company, caller)} goes through {whose(company, address)} mailbox, which has settings of its own."
+    :nowhere_else => "It isn’t anywhere that mail for {who(company, caller)} could land. Perhaps it went to a group that {who(company, caller)} isn’t in."
+    :too_many_scenarios =>
+      "The rules look for so many phrases that there are too many cases to list without it."
+  }
+}
+
+// An answer as the notes have it.
+pub fn noted(interview: Interview, detail: Detail) -> Text {
+  known: Text? = match detail {
+    :address => interview.address.map(address => short(interview.company, address))
+    :sender => interview.sender.map(sender => interview.company.name_of(sender))
+    :subject => interview.subject.map(subject => if subject.line.is_empty() {
+      "No subject"
+    } else {
+      "“{subject.line}”"
+    })
+    :attachments => interview.attachments.map(kind => Text(kind.label))
+  }
+
+  known else "Not known"
+}
+
+// An answer as a caller would say it.
+pub fn spoken(company: Company, answer: Answer) -> Text {
+  match answer {
+    :address(address) => "It was sent to {short(company, address)}, I’m told."
+    :sender(sender) => "It was from {company.name_of(sender)}."
+    :subject(line) => "They say the subject was “{line}”."
+    :attachments(:nothing) => "No, there was nothing attached."
+    :attachments(:small) => "Yes, but only something small."
+    :attachments(:large) => "Yes, and it was huge. Well over 10 MB."
+    :unknown(:address) => "One of ours, I suppose. I didn’t ask which."
+    :unknown(:sender) => "I never caught the name."
+    :unknown(:subject) => "How would I know? I never got it."
+    :unknown(:attachments) => "It might have. I really couldn’t say."
+  }
+}

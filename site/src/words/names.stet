@@ -1,0 +1,52 @@
+// What the page calls addresses, folders and rules.
+import ../mail/company { Company }
+import ../mail/delivery { Ending, Place }
+import ../mail/message { Address, Detail }
+import ../trace/causes { RuleId }
+import ../trace/fixes { rule_at }
+
+pub fn local_part(address: Str) -> Str { address.cut('@').0 }
+
+// The company's own addresses are written without their domain, as in "sales@".
+pub fn short(company: Company, address: Address) -> Text {
+  if company.is_inside(address) { "{local_part(address)}@" } else { address }
+}
+
+// A person's first name, or else the address.
+pub fn who(company: Company, address: Address) -> Text {
+  mailbox = company.mailbox(address) else return short(company, address)
+  mailbox.name.cut(' ').0
+}
+
+pub fn whose(company: Company, address: Address) -> Text { "{who(company, address)}’s" }
+
+pub fn place_name(company: Company, place: Place) -> Text {
+  "{who(company, place.mailbox)} › {place.folder}"
+}
+
+pub fn ending_name(company: Company, ending: Ending) -> Text {
+  match ending {
+    :landed(place) => place_name(company, place)
+    :refused(group) => "Bounced by {short(company, group)}"
+    :left_company(to) => "Sent outside to {to}"
+    :no_such_address(to) => "Bounced, as there’s no {short(company, to)}"
+  }
+}
+
+// As in: Priya’s rule 2, “Shop offers”
+pub fn rule_name(company: Company, id: RuleId) -> Text {
+  "{whose(company, id.mailbox)} rule {id.position + 1}, “{rule_at(company, id).name}”"
+}
+
+pub table noun(detail: Detail) -> Str {
+  :address     => "address"
+  :sender      => "sender"
+  :subject     => "subject"
+  :attachments => "attachments"
+}
+
+// As in "a, b or c".
+pub fn listed(items: [Text], conjunction: Str = "and") -> Text {
+  last = items.last() else return ""
+  if items.size == 1 { last } else { "{items[..items.size - 1].join(", ")} {conjunction} {last}" }
+}
