@@ -16,3 +16,5 @@ li::before { content: ""; position: absolute; left: -6px; width: 10px; height: 1
 li div { flex: 1; min-width: 0; overflow-wrap: anywhere }
 small { display: block; color: var(--muted-foreground) }
 strong { font-weight: 600 }
+.found::before { background: var(--good) }
+.empty-handed::before { background: var(--muted-foreground) }

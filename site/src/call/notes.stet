@@ -1,11 +1,11 @@
-// What has been asked and answered so far. Any line can be taken back.
+// What has been asked, and where the technician has looked. Any line can be taken back.
 import ../desk { Line }
 import ../trace/interview { Interview }
 import ../words/asking { noted, prompt }
-import ../words/names { noun }
+import ../words/names { noun, place_name }
 
 pub view Notes(line: Line, interview: Interview) {
-  if interview.asked.is_empty() { return }
+  if interview.is_fresh() { return }
 
   <ol class="notes" aria-label="Notes">
     for detail in interview.asked {
@@ -17,6 +17,24 @@ pub view Notes(line: Line, interview: Interview) {
           on.click={desk.update(line, it => it.forget(detail))}
         >
           "Change"
+        </button>
+      </li>
+    }
+    for look in interview.looks key look.place {
+      name = place_name(interview.company, look.place)
+      <li class={if look.is_there { "found" } else { "empty-handed" }}>
+        <div>
+          <small>"Looked in {name}"</small>
+          <strong>
+            if look.is_there { "It’s there" } else { "Not there" }
+          </strong>
+        </div>
+        <button
+          class="ghost small"
+          aria-label="Look again in {name}"
+          on.click={desk.update(line, it => it.forget_look(look.place))}
+        >
+          "Look again"
         </button>
       </li>
     }

@@ -1,6 +1,7 @@
 // The screen for one call.
 import avatar { Avatar }
 import icons { Icon }
+import ./search { SearchCard }
 import ../app { Frame, NotFound }
 import ../demo/harbor_finch { at }
 import ../demo/tickets { tickets }
@@ -32,10 +33,7 @@ view Call(line: Line) {
   live stage = stage_of(@interview, @surveyed)
 
   <main class="call">
-    <Caller
-      line={line}
-      has_begun={not @interview.asked.is_empty() or not @interview.looks.is_empty()}
-    />
+    <Caller line={line} has_begun={not @interview.is_fresh()}/>
     <div class="conversation">
       <Notes line={line} interview={@interview}/>
       match @stage {
@@ -46,6 +44,9 @@ view Call(line: Line) {
           question={question}
           survey={@surveyed}
         />
+        :look(places) => if @surveyed is some(found) {
+          <SearchCard line={line} interview={@interview} survey={found} places={places}/>
+        }
         else => {}
       }
     </div>

@@ -72,3 +72,5 @@ pub fn Interview.has_looked_in(self, place: Place) -> Bool {
 }
 
 pub fn Interview.has_found_it(self) -> Bool { @looks.any(look => look.is_there) }
+
+pub fn Interview.is_fresh(self) -> Bool { @asked.is_empty() and @looks.is_empty() }

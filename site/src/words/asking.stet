@@ -1,9 +1,12 @@
 // The words of the questions and answers.
 import ../mail/company { Company }
+import ../mail/delivery { Place }
+import ../mail/rules { last_word }
+import ../trace/scenarios { Scenario }
 import ../mail/message { Detail }
 import ../trace/interview { Answer, Interview }
 import ../trace/questions { Question }
-import ./names { noun, rule_name, short, who, whose }
+import ./names { listed, noun, rule_name, short, who, whose }
 
 pub table prompt(detail: Detail) -> Str {
   :address     => "Which address was it sent to?"
@@ -58,4 +61,20 @@ pub fn spoken(company: Company, answer: Answer) -> Text {
     :unknown(:subject) => "How would I know? I never got it."
     :unknown(:attachments) => "It might have. I really couldn’t say."
   }
+}
+
+// Names the rules that could have put the message in this folder.
+pub fn how_it_gets_there(company: Company, scenarios: [Scenario], place: Place) -> Text {
+  listed_rules = company.known_mailbox(place.mailbox).rules
+  var deciders = Set<Size?>()
+  for scenario in scenarios {
+    stop = scenario.stops.first_where(
+      it => it.address == place.mailbox and it.folder == place.folder
+    ) else continue
+    deciders.add(last_word(listed_rules, stop.verdicts))
+  }
+
+  ways = deciders.keys()
+    .map(decider => if decider is some(at) { "by “{listed_rules[at].name}”" } else { "by default" })
+  "Put there {listed(ways, "or")}"
 }

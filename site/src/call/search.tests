@@ -1,0 +1,55 @@
+import test_tabs { css, open_tab }
+
+with test_tabs
+
+test "an unknown address leaves two folders, which hold the mail that lands in them" {
+  tab = open_tab("/tickets/101")
+  for _ in 0..3 { tab.click("Note that down") }
+  expect tab.texts(css(".step h2")) == ["It could be in 2 folders"]
+  expect tab.texts(css(".folders strong")) == ["Priya › Promotions", "Priya › Announcements"]
+  expect tab.texts(css(".folders small"))
+    == ["Put there by “Shop offers”", "Put there by “Company news”"]
+
+  tab.click("Open Priya › Announcements")
+  expect tab.texts(css(".mail .subject")) == ["Fire drill on Friday"]
+  tab.click("Not here")
+  expect tab.texts(css(".folders strong")) == ["Priya › Promotions"]
+    and tab.is_focused(css(".step h2"))
+
+  tab.click("Open Priya › Promotions")
+  expect tab.texts(css(".mail .subject")) == [
+    "Flash sale: 40% off paper cups",
+    "Last day of our winter sale",
+    "Sales figures for December",
+    "Wholesale order for February",
+    "Wholesale prices on lids, this week only",
+  ]
+}
+
+test "closing a folder records nothing, and a look can be taken back" {
+  tab = open_tab("/tickets/101")
+  for _ in 0..3 { tab.click("Note that down") }
+  tab.click("Open Priya › Promotions")
+  tab.press("escape")
+  expect tab.count(css(".notes li")) == 3 and tab.count(css(".folders li")) == 2
+
+  tab.click("Open Priya › Promotions")
+  tab.click("Not here")
+  expect tab.count(css(".folders li")) == 1
+  tab.click("Look again in Priya › Promotions")
+  expect tab.count(css(".notes li")) == 3 and tab.count(css(".folders li")) == 2
+}
+
+test "someone who has no rules is asked nothing" {
+  tab = open_tab("/callers/sam")
+  expect tab.texts(css(".folders strong")) == ["Sam › Inbox"]
+  tab.click("It isn’t in Sam › Inbox")
+  expect tab.texts(css(".choices button")) == ["sales@", "support@", "cover@", "roastery@", "jobs@"]
+}
+
+test "a caller who knows nothing leaves every folder open" {
+  tab = open_tab("/callers/elif")
+  for _ in 0..3 { tab.click("Don’t know") }
+  expect tab.texts(css(".folders strong")).sorted()
+    == ["Elif › Deleted Items", "Elif › Inbox", "Elif › Paperwork", "Elif › Tracking"]
+}
