@@ -1,5 +1,4 @@
 // The frame around every screen. Each screen has a file of its own.
-import calls { CallError }
 import icons { Icon }
 import router
 import ./call/screen
@@ -31,4 +30,4 @@ pub view NotFound() {
   </main>
 }
 
-view Lost(error: CallError) at else in Frame { <NotFound/> }
+view Lost() at else in Frame { <NotFound/> }

@@ -17,7 +17,7 @@ pub view QuestionCard(line: Line, interview: Interview, question: Question, surv
   fn record(answer: Answer) { desk.update(line, it => it.answer(answer)) }
 
   <section class="step">
-    <h2 tabindex="-1" autofocus>{prompt(question.detail)}</h2>
+    <h2 id="step" tabindex="-1" autofocus>{prompt(question.detail)}</h2>
     <p class="why"><Icon name={icons.split}/><span>{why(interview, question)}</span></p>
     if line.ticket is some(ticket) {
       reply = ticket.reply(question.detail)

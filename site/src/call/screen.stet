@@ -8,6 +8,7 @@ import ../demo/tickets { tickets }
 import ../desk { Line }
 import ../trace/stage { stage_of }
 import ../trace/survey { survey }
+import ./conclusion { Conclusion, DeadEnd }
 import ./notes { Notes }
 import ./question { QuestionCard }
 
@@ -47,7 +48,8 @@ view Call(line: Line) {
         :look(places) => if @surveyed is some(found) {
           <SearchCard line={line} interview={@interview} survey={found} places={places}/>
         }
-        else => {}
+        :conclude(findings) => <Conclusion line={line} interview={@interview} findings={findings}/>
+        :dead_end => <DeadEnd interview={@interview}/>
       }
     </div>
   </main>

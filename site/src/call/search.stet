@@ -16,13 +16,13 @@ pub view SearchCard(line: Line, interview: Interview, survey: Survey, places: Li
   fn record(place: Place, is_there: Bool) {
     @opened = none
     desk.update(line, it => it.look(place, is_there))
-    Window.focus("search")
+    Window.focus("step")
   }
 
   company = interview.company
 
   <section class="step">
-    <h2 id="search" tabindex="-1" autofocus>
+    <h2 id="step" tabindex="-1" autofocus>
       if interview.has_found_it() {
         "There may be another copy"
       } else if places.size == 1 {

@@ -46,6 +46,7 @@ fn mailboxes() -> List<(Address, Entry)> {
     ]),
     mailbox("marcus", "Marcus Bell", "Finance", [
       rule("Bank mail", :from_domain("tidewaterbank.example"), :move("Bank")),
+      rule("Statements", :subject_has("statement"), :move("Bank")),
     ]),
     (
       at("lena"),

@@ -1,0 +1,130 @@
+// The card that says where the message went, and which setting sent it there.
+import icons { Icon }
+import widgets/tabs
+import ../desk { Line }
+import ../mail/company { Company }
+import ../mail/delivery { Ending }
+import ../mail/message { Detail }
+import ../trace/interview { Interview }
+import ../trace/questions { open_questions }
+import ../trace/stage { Finding }
+import ../words/names { ending_name, listed, noun, short }
+import ../words/verdicts { verdict }
+
+pub view Conclusion(line: Line, interview: Interview, findings: List<Finding>) {
+  var chosen = 0
+  live shown = min(@chosen, findings.size - 1)
+
+  if findings.size == 1 {
+    <section class="step">
+      <Explanation interview={interview} finding={findings[0]} is_only/>
+    </section>
+  } else {
+    <section class="step">
+      <h2 id="step" tabindex="-1" autofocus>"There are {findings.size} possible explanations"</h2>
+      <AskAgain line={line} interview={interview} findings={findings}/>
+      <tabs.Tabs
+        id="findings"
+        aria-label="Explanations"
+        items={List.filled_by(findings.size, at => Int(at))}
+        selected={@shown}
+        on.select={@chosen = value}
+      >
+        view label(at) { "Explanation {at + 1}" }
+      </tabs.Tabs>
+      <tabs.Panel id="findings" class="explanation">
+        <Explanation key={@shown} interview={interview} finding={findings[@shown]} is_only={false}/>
+      </tabs.Panel>
+    </section>
+  }
+}
+
+// Offers the unknown details that could still tell the findings apart.
+view AskAgain(line: Line, interview: Interview, findings: List<Finding>) {
+  live open = open_questions(interview.company, findings.flat_map(finding => finding.scenarios))
+  live details = Detail.all.filter(detail => @open.any(question => question.detail == detail))
+
+  <p class="muted">
+    "They all fit what’s known. Finding out the {listed(@details.map(detail => Text(noun(detail))))} would settle it."
+  </p>
+  <div class="row">
+    for detail in @details {
+      <button on.click={desk.update(line, it => it.forget(detail))}>
+        "Ask about the {noun(detail)} again"
+      </button>
+    }
+  </div>
+}
+
+view Explanation(interview: Interview, finding: Finding, is_only: Bool) {
+  live said = verdict(interview.company, interview.caller, finding.cause)
+
+  <p class="stamp" class.is-fine={finding.cause == :in_inbox}>{@said.stamp}</p>
+  if is_only {
+    <h2 id="step" tabindex="-1" autofocus>{@said.headline}</h2>
+  } else {
+    <h3 class="headline">{@said.headline}</h3>
+  }
+  <p class="story">{@said.story}</p>
+  if @said.setting is some(setting) {
+    <div class="culprit">
+      <small>"Responsible"</small>
+      <strong>{setting.name}</strong>
+      <p>{setting.text}</p>
+    </div>
+  }
+  <Loops company={interview.company} finding={finding}/>
+  <Endings company={interview.company} finding={finding}/>
+}
+
+view Loops(company: Company, finding: Finding) {
+  for at, circle in finding.loops() key at {
+    <div class="loop">
+      <strong>
+        <Icon name={icons.repeat}/>
+        if circle.is_certain {
+          "It went round a forwarding loop"
+        } else {
+          "It may have gone round a forwarding loop"
+        }
+      </strong>
+      <ul aria-label="Addresses in the loop">
+        for address in circle.what { <li>{short(company, address)}</li> }
+      </ul>
+      <p>"The copy that came back round was dropped."</p>
+    </div>
+  }
+}
+
+view Endings(company: Company, finding: Finding) {
+  live endings = finding.endings(company)
+
+  <div class="endings">
+    <small>"Where it ended up"</small>
+    if @endings.is_empty() { <p>"Nowhere. No mailbox on its path kept a copy."</p> }
+    <ul>
+      for ending in @endings key ending.what {
+        <li>
+          <Icon name={if ending.what is :landed(_) { icons.folder } else { icons.mail_x }}/>
+          {ending_name(company, ending.what)}
+          if not ending.is_certain { " (perhaps)" }
+        </li>
+      }
+    </ul>
+  </div>
+}
+
+pub view DeadEnd(interview: Interview) {
+  <section class="step">
+    <p class="stamp">"No trace"</p>
+    <h2 id="step" tabindex="-1" autofocus>"No setting explains that"</h2>
+    <p>
+      "With these answers, the settings would have put it somewhere else. Go over the notes above, and change any that might be wrong."
+    </p>
+    if not interview.has_found_it() {
+      <p class="muted">
+        "If they’re all right, it was sent to an address that doesn’t lead here, or moved by hand, or never sent. Ask the sender for a copy."
+      </p>
+    }
+  </section>
+}

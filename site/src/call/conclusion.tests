@@ -1,0 +1,103 @@
+import test_tabs { css, open_tab }
+import ./steps { hear_out, look_in }
+
+with test_tabs
+
+test "a misfiled message names the rule, and says what it does" {
+  tab = open_tab("/tickets/101")
+  hear_out(tab)
+  look_in(tab, "Priya › Promotions", true)
+  expect tab.texts(css("#step")) == ["A rule moved it to Promotions"]
+    and tab.is_focused(css("#step"))
+  expect tab.texts(css(".culprit strong")) == ["Priya’s rule 2, “Shop offers”"]
+  expect tab.texts(css(".culprit p")) == ["If the subject contains “sale”, move it to Promotions."]
+  expect tab.texts(css(".endings li")) == ["Priya › Promotions"]
+}
+
+test "the stop rule is blamed for the forward that it hid" {
+  tab = open_tab("/tickets/102")
+  hear_out(tab)
+  look_in(tab, "Marcus › Inbox", false)
+  look_in(tab, "Billing › Large files", true)
+  expect tab.texts(css(".culprit strong")) == ["Billing’s rule 1, “Park big files”"]
+  expect tab.has_text(css(".story"), "Rule 2, “Invoices to Marcus”")
+}
+
+test "a loop is reported with its three addresses, and not the group that led into it" {
+  tab = open_tab("/tickets/103")
+  hear_out(tab)
+  expect tab.texts(css(".culprit strong")) == ["Lena’s forwarding"]
+  expect tab.texts(css(".loop li")) == ["lena@", "cover@", "tomas@"]
+  expect tab.is_visible("Nowhere. No mailbox on its path kept a copy.")
+}
+
+test "an empty Inbox leaves only the bounce" {
+  tab = open_tab("/tickets/104")
+  hear_out(tab)
+  look_in(tab, "Dana › Inbox", false)
+  expect tab.texts(css("#step")) == ["jobs@ turned it away"]
+  expect tab.texts(css(".endings li")) == ["Bounced by jobs@"]
+}
+
+test "a message for a group that the caller isn't in is found with its members" {
+  tab = open_tab("/tickets/105")
+  look_in(tab, "Sam › Inbox", false)
+  hear_out(tab)
+  look_in(tab, "Owen › Inbox", true)
+  expect tab.texts(css("#step")) == ["Sam isn’t in roastery@"]
+  expect tab.texts(css(".culprit p")) == ["Owen and Elif."]
+  expect tab.texts(css(".endings li")) == ["Owen › Inbox", "Elif › Inbox"]
+}
+
+test "a redirect out of the company comes with a warning" {
+  tab = open_tab("/tickets/107")
+  hear_out(tab)
+  look_in(tab, "Noor › Inbox", false)
+  expect tab.texts(css(".endings li")) == ["Sent outside to nh.backup@quickmail.example"]
+  expect tab.has_text(css(".story"), "someone else has the password")
+}
+
+test "looking is enough to settle it when nothing is known" {
+  tab = open_tab("/callers/noor")
+  tab.click("Don’t know")
+  tab.click("Don’t know")
+  tab.click("It’s in Noor › Inbox")
+  expect tab.texts(css("#step")) == ["It’s in Noor’s Inbox"] and tab.count(css(".culprit")) == 0
+
+  tab.visit("/callers/tomas")
+  while tab.is_visible("Don’t know") { tab.click("Don’t know") }
+  tab.click("It isn’t in Tomás › Refunds")
+  expect tab.texts(css(".culprit strong")) == ["Tomás’s rule 2, “Away until March”"]
+}
+
+test "a look that no setting explains is a dead end, until it's taken back" {
+  tab = open_tab("/tickets/106")
+  hear_out(tab)
+  for folder in ["Tracking", "Paperwork", "Deleted Items"] {
+    look_in(tab, "Elif › {folder}", false)
+  }
+
+  expect tab.texts(css("#step")) == ["Which address was it sent to?"]
+  tab.click("Note that down")
+  expect tab.texts(css("#step")) == ["No setting explains that"]
+  tab.click("Look again in Elif › Deleted Items")
+  look_in(tab, "Elif › Deleted Items", true)
+  expect tab.texts(css(".culprit strong")) == ["Elif’s rule 3, “Automatic notices”"]
+}
+
+test "two rules that share a folder both stay open, until a detail parts them" {
+  tab = open_tab("/callers/marcus")
+  tab.click("marcus@")
+  for _ in 0..2 { tab.click("Don’t know") }
+  tab.click("It’s in Marcus › Bank")
+  expect tab.texts(css("#step")) == ["There are 2 possible explanations"]
+  expect tab.texts(css(".culprit strong")) == ["Marcus’s rule 2, “Statements”"]
+  tab.click("Explanation 2")
+  expect tab.texts(css(".culprit strong")) == ["Marcus’s rule 1, “Bank mail”"]
+
+  tab.click("Ask about the subject again")
+  tab.type("Subject", "Your statement")
+  tab.press("enter")
+  expect tab.texts(css(".culprit strong")) == ["Marcus’s rule 2, “Statements”"]
+  expect tab.texts(css("#step")) == ["A rule moved it to Bank"]
+}

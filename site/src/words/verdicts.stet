@@ -1,0 +1,131 @@
+// The words of a conclusion.
+import ../mail/company { Company }
+import ../mail/message { Address }
+import ../mail/rules { Action }
+import ../trace/causes { Cause, RuleId }
+import ../trace/fixes { rule_at }
+import ./names { listed, rule_name, short, who, whose }
+import ./settings { forwarding_text, rule_text }
+
+// The setting that's responsible, and what it says.
+pub data Setting { owner: Address, name: Text, text: Text }
+
+pub data Verdict { stamp: Text, headline: Text, story: Text, setting: Setting? = none }
+
+pub fn verdict(company: Company, caller: Address, cause: Cause) -> Verdict {
+  match cause {
+    :in_inbox => Verdict {
+      stamp: "Delivered",
+      headline: "It’s in {whose(company, caller)} Inbox",
+      story: "No setting got in its way. Check that the Inbox isn’t filtered, or sorted in some odd order.",
+    }
+    :filed(id) => filed(company, id)
+    :redirected(id) => redirected(company, id)
+    :forwarded(mailbox) => forwarded(company, mailbox)
+    :refused(group) => refused(company, caller, group)
+    :hidden(id, stop) => hidden(company, caller, id, RuleId { ..id, position: stop })
+    :missed(id) => missed(company, caller, id)
+    :left_out(address) => left_out(company, caller, address)
+  }
+}
+
+fn rule_setting(company: Company, id: RuleId) -> Setting {
+  Setting {
+    owner: id.mailbox,
+    name: rule_name(company, id),
+    text: rule_text(company, rule_at(company, id)),
+  }
+}
+
+fn filed(company: Company, id: RuleId) -> Verdict {
+  :move(folder) = rule_at(company, id).action else panic("only a move files a message")
+  Verdict {
+    stamp: "Misfiled",
+    headline: "A rule moved it to {folder}",
+    story: "It did get to {whose(company, id.mailbox)} mailbox, and this was the last rule to move it.",
+    setting: rule_setting(company, id),
+  }
+}
+
+fn redirected(company: Company, id: RuleId) -> Verdict {
+  to = rule_at(company, id).action.target() else panic("a redirect has a target")
+  var story =
+    "It did get to {whose(company, id.mailbox)} mailbox, but a redirect leaves no copy behind."
+  if not company.is_inside(to) {
+    story.add(
+      " If {who(company, id.mailbox)} didn’t make this rule, someone else has the password."
+    )
+  }
+
+  Verdict {
+    stamp: "Redirected",
+    headline: "A rule sent it to {short(company, to)}",
+    story,
+    setting: rule_setting(company, id),
+  }
+}
+
+fn forwarded(company: Company, mailbox: Address) -> Verdict {
+  forwarding = company.known_mailbox(mailbox).forwarding else panic("the mailbox is forwarded")
+  Verdict {
+    stamp: "Forwarded",
+    headline: "{whose(company, mailbox)} mail all goes to {short(company, forwarding.to)}",
+    story: "The mailbox keeps no copy, so none of its folders or rules ever saw the message.",
+    setting: Setting {
+      owner: mailbox,
+      name: "{whose(company, mailbox)} forwarding",
+      text: forwarding_text(company, forwarding),
+    },
+  }
+}
+
+fn refused(company: Company, caller: Address, group: Address) -> Verdict {
+  Verdict {
+    stamp: "Bounced",
+    headline: "{short(company, group)} turned it away",
+    story: "The sender is outside the company, so they got a bounce and {who(company, caller)} got nothing.",
+    setting: Setting {
+      owner: group,
+      name: "Who may write to {short(company, group)}",
+      text: "Only people inside the company.",
+    },
+  }
+}
+
+fn hidden(company: Company, caller: Address, id: RuleId, stop: RuleId) -> Verdict {
+  Verdict {
+    stamp: "Held up",
+    headline: "A stop rule held it in {whose(company, id.mailbox)} mailbox",
+    story: "Rule {id.position + 1}, “{rule_at(company, id).name}”, is what passes mail on toward {who(company, caller)}. It never ran, because a rule above it said to stop.",
+    setting: rule_setting(company, stop),
+  }
+}
+
+fn missed(company: Company, caller: Address, id: RuleId) -> Verdict {
+  trouble = if rule_at(company, id).is_on {
+    "the message didn’t match it"
+  } else {
+    "it’s turned off"
+  }
+
+  Verdict {
+    stamp: "Held up",
+    headline: "{whose(company, id.mailbox)} mailbox never passed it on",
+    story: "This rule is what passes mail on toward {who(company, caller)}, but {trouble}.",
+    setting: rule_setting(company, id),
+  }
+}
+
+fn left_out(company: Company, caller: Address, address: Address) -> Verdict {
+  members = company.group(address)?.members.map(member => who(company, member)) else []
+  Verdict {
+    stamp: "Not on the list",
+    headline: "{who(company, caller)} isn’t in {short(company, address)}",
+    story: "Nothing leads from that address to {whose(company, caller)} mailbox.",
+    setting: Setting {
+      owner: address,
+      name: "The members of {short(company, address)}",
+      text: if members.is_empty() { "Nobody." } else { "{listed(members)}." },
+    },
+  }
+}
