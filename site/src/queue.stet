@@ -3,10 +3,12 @@ import avatar { Avatar }
 import ./app { Frame }
 import ./demo/harbor_finch
 import ./demo/tickets { Ticket, tickets }
-import ./desk
+import ./settings
 import ./words/names { local_part }
 
 view Queue() at "/" in Frame {
+  live fixed = tickets.count(ticket => ticket.is_fixed(settings.company))
+
   <main class="queue">
     <title>"Where Did That Email Go"</title>
     <header class="hero">
@@ -18,7 +20,9 @@ view Queue() at "/" in Frame {
       </div>
     </header>
     <section>
-      <header><h2>"Tickets"</h2></header>
+      <header>
+        <h2>"Tickets"</h2><p class="muted progress">"{@fixed} of {tickets.size} fixed"</p>
+      </header>
       <ul class="tickets">
         for ticket in tickets { <TicketCard ticket={ticket}/> }
       </ul>
@@ -29,8 +33,8 @@ view Queue() at "/" in Frame {
         <p class="muted">"Pick anyone, and make up the missing message as you go."</p>
       </header>
       <ul class="people">
-        for address in desk.company.mailboxes() {
-          name = desk.company.name_of(address)
+        for address in settings.company.mailboxes() {
+          name = settings.company.name_of(address)
           <li>
             <a href="/callers/{local_part(address)}">
               <Avatar name={name} aria-hidden="true"/><span>{name}</span>
@@ -43,7 +47,7 @@ view Queue() at "/" in Frame {
 }
 
 view TicketCard(ticket: Ticket) {
-  mailbox = desk.company.known_mailbox(ticket.caller)
+  mailbox = settings.company.known_mailbox(ticket.caller)
 
   <li class="ticket">
     <h3><a href="/tickets/{ticket.number}">{ticket.title}</a></h3>
@@ -51,6 +55,7 @@ view TicketCard(ticket: Ticket) {
     <footer>
       <Avatar name={mailbox.name} aria-hidden="true"/>
       <div>{mailbox.name}<small>{mailbox.role}</small></div>
+      if ticket.is_fixed(settings.company) { <span class="badge success">"Fixed"</span> }
     </footer>
   </li>
 }

@@ -5,38 +5,45 @@ import ../desk { Line }
 import ../mail/company { Company }
 import ../mail/delivery { Ending }
 import ../mail/message { Detail }
+import ../trace/causes { Cause }
 import ../trace/interview { Interview }
 import ../trace/questions { open_questions }
 import ../trace/stage { Finding }
 import ../words/names { ending_name, listed, noun, short }
 import ../words/verdicts { verdict }
 
-pub view Conclusion(line: Line, interview: Interview, findings: List<Finding>) {
-  var chosen = 0
-  live shown = min(@chosen, findings.size - 1)
+pub view Conclusion(
+  line: Line,
+  interview: Interview,
+  findings: List<Finding>,
+  shown: Finding,
+  is_closed: Bool,
+  on.choose: Cause,
+) {
+  live causes = findings.map(finding => finding.cause)
 
-  if findings.size == 1 {
-    <section class="step">
-      <Explanation interview={interview} finding={findings[0]} is_only/>
-    </section>
-  } else {
-    <section class="step">
+  <section class="step">
+    if findings.size == 1 {
+      <Explanation interview={interview} finding={shown} is_only/>
+    } else {
       <h2 id="step" tabindex="-1" autofocus>"There are {findings.size} possible explanations"</h2>
-      <AskAgain line={line} interview={interview} findings={findings}/>
+      if not is_closed {
+        <AskAgain line={line} interview={interview} findings={findings}/>
+      }
       <tabs.Tabs
         id="findings"
         aria-label="Explanations"
-        items={List.filled_by(findings.size, at => Int(at))}
-        selected={@shown}
-        on.select={@chosen = value}
+        items={@causes}
+        selected={shown.cause}
+        on.select={on.choose(value)}
       >
-        view label(at) { "Explanation {at + 1}" }
+        view label(cause) { "Explanation {@causes.find(cause).map(at => at + 1) else 0}" }
       </tabs.Tabs>
       <tabs.Panel id="findings" class="explanation">
-        <Explanation key={@shown} interview={interview} finding={findings[@shown]} is_only={false}/>
+        <Explanation key={shown.cause} interview={interview} finding={shown} is_only={false}/>
       </tabs.Panel>
-    </section>
-  }
+    }
+  </section>
 }
 
 // Offers the unknown details that could still tell the findings apart.

@@ -4,7 +4,7 @@ import ../trace/interview { Interview }
 import ../words/asking { noted, prompt }
 import ../words/names { noun, place_name }
 
-pub view Notes(line: Line, interview: Interview) {
+pub view Notes(line: Line, interview: Interview, is_closed: Bool) {
   if interview.is_fresh() { return }
 
   <ol class="notes" aria-label="Notes">
@@ -13,6 +13,7 @@ pub view Notes(line: Line, interview: Interview) {
         <div><small>{prompt(detail)}</small><strong>{noted(interview, detail)}</strong></div>
         <button
           class="ghost small"
+          hidden={is_closed}
           aria-label="Change the {noun(detail)}"
           on.click={desk.update(line, it => it.forget(detail))}
         >
@@ -31,6 +32,7 @@ pub view Notes(line: Line, interview: Interview) {
         </div>
         <button
           class="ghost small"
+          hidden={is_closed}
           aria-label="Look again in {name}"
           on.click={desk.update(line, it => it.forget_look(look.place))}
         >

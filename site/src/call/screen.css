@@ -1,6 +1,6 @@
 .call {
   display: grid;
-  grid-template-columns: minmax(0, 29rem) minmax(0, 1fr);
+  grid-template-columns: minmax(0, 27rem) minmax(0, 1fr);
   gap: 1.5rem 2rem;
   align-content: start;
   align-items: start;

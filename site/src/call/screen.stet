@@ -1,16 +1,19 @@
 // The screen for one call.
 import avatar { Avatar }
 import icons { Icon }
-import ./search { SearchCard }
 import ../app { Frame, NotFound }
 import ../demo/harbor_finch { at }
 import ../demo/tickets { tickets }
 import ../desk { Line }
+import ../settings
+import ../trace/causes { Cause }
 import ../trace/stage { stage_of }
 import ../trace/survey { survey }
 import ./conclusion { Conclusion, DeadEnd }
 import ./notes { Notes }
 import ./question { QuestionCard }
+import ./remedy { Applied, Remedies }
+import ./search { SearchCard }
 
 view TicketCall(number: Int) at "/tickets/{number}" in Frame {
   if tickets.first_where(ticket => ticket.number == number) is some(ticket) {
@@ -21,7 +24,7 @@ view TicketCall(number: Int) at "/tickets/{number}" in Frame {
 }
 
 view WalkIn(name: Text) at "/callers/{name}" in Frame {
-  if desk.company.mailbox(at(name)) is none {
+  if settings.company.mailbox(at(name)) is none {
     <NotFound/>
   } else {
     <Call line={Line { caller: at(name) }}/>
@@ -29,14 +32,25 @@ view WalkIn(name: Text) at "/callers/{name}" in Frame {
 }
 
 view Call(line: Line) {
-  live interview = desk.interview_on(line)
+  live call = desk.call_on(line)
+  live interview = @call.interview
   live surveyed = survey(@interview)
   live stage = stage_of(@interview, @surveyed)
 
-  <main class="call">
-    <Caller line={line} has_begun={not @interview.is_fresh()}/>
+  // Where several findings are open, the page shows one of them at a time.
+  var chosen: Cause? = none
+  live findings = if @stage is :conclude(all) { all } else { [] }
+  live finding = @findings.get(@findings.find_where(it => it.cause == @chosen) else 0)
+
+  <main class="call" class.is-concluded={@finding is not none}>
+    <Caller line={line} has_begun={not @interview.is_fresh() or @call.applied is not none}/>
     <div class="conversation">
-      <Notes line={line} interview={@interview}/>
+      if @call.has_lost_looks {
+        <p class="alert" role="status">
+          "The settings have changed, so the folders need another look."
+        </p>
+      }
+      <Notes line={line} interview={@interview} is_closed={@call.applied is not none}/>
       match @stage {
         :ask(question) => <QuestionCard
           key={question.detail}
@@ -48,15 +62,31 @@ view Call(line: Line) {
         :look(places) => if @surveyed is some(found) {
           <SearchCard line={line} interview={@interview} survey={found} places={places}/>
         }
-        :conclude(findings) => <Conclusion line={line} interview={@interview} findings={findings}/>
+        :conclude(all) => if @finding is some(shown) {
+          <Conclusion
+            line={line}
+            interview={@interview}
+            findings={all}
+            shown={shown}
+            is_closed={@call.applied is not none}
+            on.choose={@chosen = value}
+          />
+        }
         :dead_end => <DeadEnd interview={@interview}/>
+      }
+    </div>
+    <div class="remedy">
+      if @call.applied is some(fix) {
+        <Applied line={line} call={@call} fix={fix}/>
+      } else if @finding is some(shown) {
+        <Remedies key={shown.cause} line={line} interview={@interview} finding={shown}/>
       }
     </div>
   </main>
 }
 
 view Caller(line: Line, has_begun: Bool) {
-  mailbox = desk.company.known_mailbox(line.caller)
+  mailbox = settings.company.known_mailbox(line.caller)
 
   <header class="caller">
     <title>"{mailbox.name} · Where Did That Email Go"</title>

@@ -1,4 +1,5 @@
 // A company's groups and mailboxes, and what each does with a message.
+import json { Json }
 import ./graph { Graph, has_link }
 import ./message { Address, Message, domain_of }
 import ./rules { Rule, Verdict }
@@ -130,3 +131,8 @@ pub fn Company.senders(self) -> List<Address> {
 }
 
 pub fn Company.is_inside(self, address: Address) -> Bool { domain_of(address) == @domain }
+
+pub Group is Json
+pub Forwarding is Json
+pub Mailbox is Json
+pub Entry is Json

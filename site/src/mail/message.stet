@@ -1,4 +1,5 @@
 // A message, and the tests that a rule can make of one.
+import json { Json }
 import ./subject { Phrase, Subject }
 
 // An email address, in lower case.
@@ -45,3 +46,5 @@ pub fn Message.passes(self, test: Test) -> Bool {
 }
 
 pub fn domain_of(address: Str) -> Str { address.cut('@').1 else "" }
+
+pub Test is Json

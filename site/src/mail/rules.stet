@@ -1,4 +1,5 @@
 // Inbox rules, and the order in which they run.
+import json { Json }
 import ./message { Address, Message, Test }
 
 pub const inbox = "Inbox"
@@ -114,3 +115,7 @@ pub proof fn nothing_gets_past_a_stop(rules: [Rule], stop: Size, message: Messag
     any at in 0..=stop { rules[at].action.target() == address }
   }
 }
+
+pub Condition is Json
+pub Action is Json
+pub Rule is Json

@@ -1,0 +1,96 @@
+import test_tabs { BrowserTab, css, open_tab }
+import ./steps { hear_out, look_in }
+
+with test_tabs
+
+fn solve_priyas() -> BrowserTab {
+  tab = open_tab("/tickets/101")
+  hear_out(tab)
+  look_in(tab, "Priya › Promotions", true)
+  tab
+}
+
+test "each fix lists the samples that it would move, and the gentlest comes first" {
+  tab = solve_priyas()
+  expect tab.texts(css(".fixes strong")) == [
+    "Skip “Shop offers” when it’s from Inês Duarte",
+    "Give Priya a new first rule, “From Inês Duarte”",
+    "Skip “Shop offers” when the subject contains “wholesale”",
+    "Turn off Priya’s rule “Shop offers”",
+  ]
+  expect tab.texts(css(".fixes small"))
+    == ["Moves 0 samples", "Moves 0 samples", "Moves 1 sample", "Moves 4 samples"]
+  expect tab.texts(css(".preview h3")) == ["None of the 33 sample messages would move"]
+
+  // Noor's "Sales targets for spring" stays put, since a stop rule already kept it in the Inbox.
+  tab.click("Turn off Priya’s rule “Shop offers”")
+  expect tab.texts(css(".moves strong")) == [
+    "Flash sale: 40% off paper cups",
+    "Last day of our winter sale",
+    "Wholesale prices on lids, this week only",
+    "Sales figures for December",
+  ]
+  expect tab.texts(css(".moves del")) == List.filled(4, Text("Priya › Promotions"))
+  expect tab.texts(css(".moves ins")) == List.filled(4, Text("Priya › Inbox"))
+}
+
+test "the chosen fix is the one applied, and it lasts through a reload" {
+  tab = solve_priyas()
+  tab.click("Turn off Priya’s rule “Shop offers”")
+  tab.click("Apply this fix")
+  expect tab.is_visible("Turn off Priya’s rule “Shop offers”.")
+  expect not tab.is_visible("Change the sender")
+  tab.click("Next ticket")
+  expect tab.address() == "/tickets/102"
+
+  tab.visit("/")
+  tab.reload()
+  expect tab.texts(css(".progress")) == ["1 of 7 fixed"]
+  tab.visit("/callers/priya")
+  tab.click("priya@")
+  tab.click("Don’t know")
+  expect tab.texts(css(".folders strong")) == ["Priya › Inbox"]
+}
+
+test "a fix can be undone, but not over a later change" {
+  tab = solve_priyas()
+  tab.click("Apply this fix")
+  tab.click("Undo the fix")
+  expect tab.is_visible("Apply this fix") and tab.is_visible("Change the sender")
+  expect open_tab("/").texts(css(".progress")) == ["0 of 7 fixed"]
+
+  tab.click("Apply this fix")
+  other = open_tab("/tickets/103")
+  hear_out(other)
+  other.click("Apply this fix")
+  expect tab.is_visible("Fix applied") and not tab.is_visible("Undo the fix")
+  expect open_tab("/").texts(css(".progress")) == ["2 of 7 fixed"]
+}
+
+test "a fix that isn't enough says so, before and after it's applied" {
+  tab = open_tab("/tickets/106")
+  hear_out(tab)
+  look_in(tab, "Elif › Deleted Items", true)
+  expect tab.texts(css(".fixes .badge")) == ["Fixes it", "Not enough", "Not enough"]
+  tab.click("Turn off Elif’s rule “Automatic notices”")
+  expect tab.texts(css(".effect"))
+    == ["It still wouldn’t get to Elif’s Inbox, but could go to Paperwork or Tracking."]
+  tab.click("Apply this fix")
+  expect tab.has_text(css(".applied"), "the ticket stays open")
+}
+
+test "a fix that leaves a loop names its addresses" {
+  tab = open_tab("/tickets/103")
+  hear_out(tab)
+  tab.click("Keep a copy in Lena’s mailbox")
+  expect tab.is_visible("It could still loop through lena@, cover@ and tomas@.")
+}
+
+test "when the settings change under a call, its answers stay and its looks go" {
+  tab = solve_priyas()
+  other = open_tab("/tickets/103")
+  hear_out(other)
+  other.click("Apply this fix")
+  expect tab.is_visible("The settings have changed, so the folders need another look.")
+  expect tab.count(css(".notes li")) == 3 and tab.count(css(".folders li")) == 2
+}
