@@ -14,6 +14,7 @@
   --blame-tint: light-dark(#fcebe8, #3a1d1a);
   --good: light-dark(#1c6e46, #7fd6a6);
   --good-tint: light-dark(#e5f4ea, #16301f);
+  --faint: light-dark(#a9a294, #6b665c);
   --lift: 0 6px 20px -8px rgb(60 40 10 / 0.3);
 }
 
@@ -44,6 +45,10 @@ main h2 { font-family: var(--font-heading) }
   animation: arrive 0.3s;
 }
 .step > h2 { font-size: 1.45rem; line-height: 1.2; outline: none; scroll-margin-block: 6rem 16rem }
+
+.panel { display: grid; grid-template-columns: minmax(0, 1fr); gap: 0.75rem; padding: 1rem; border: 1px solid var(--border); border-radius: var(--radius); background: var(--card) }
+.panel > header { display: flex; flex-wrap: wrap; gap: 0.25rem 1rem; align-items: baseline; justify-content: space-between }
+.panel h2 { font-size: 1.2rem }
 
 @keyframes arrive { from { opacity: 0; translate: 0 6px } }
 

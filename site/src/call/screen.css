@@ -1,7 +1,7 @@
 .call {
   display: grid;
-  grid-template-columns: minmax(0, 27rem) minmax(0, 1fr);
-  gap: 1.5rem 2rem;
+  grid-template-columns: minmax(0, 1fr) minmax(0, 1.2fr) minmax(0, 1fr);
+  gap: 1.25rem;
   align-content: start;
   align-items: start;
   width: min(100%, 96rem);
@@ -16,6 +16,8 @@
 .caller small { font: 0.9rem var(--font-sans); letter-spacing: 0; color: var(--muted-foreground) }
 .caller p { font: italic 1.1rem/1.4 var(--font-heading) }
 
+.route { grid-area: 2 / 2 }
+.remedy { grid-area: 2 / 3 }
 .conversation { display: grid; grid-template-columns: minmax(0, 1fr); gap: 1rem }
 
 @media (width < 56rem) {

@@ -5,6 +5,7 @@ import ../app { Frame, NotFound }
 import ../demo/harbor_finch { at }
 import ../demo/tickets { tickets }
 import ../desk { Line }
+import ../map/picture { RouteMap }
 import ../settings
 import ../trace/causes { Cause }
 import ../trace/stage { stage_of }
@@ -82,6 +83,16 @@ view Call(line: Line) {
         <Remedies key={shown.cause} line={line} interview={@interview} finding={shown}/>
       }
     </div>
+    if @surveyed is some(found) {
+      <div class="route">
+        <RouteMap
+          interview={@interview}
+          survey={found}
+          blamed={@finding?.cause.owner()}
+          loops={@finding?.loops().map(outcome => outcome.what) else []}
+        />
+      </div>
+    }
   </main>
 }
 

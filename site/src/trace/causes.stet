@@ -22,6 +22,15 @@ pub type Cause =
   // Nothing leads from the address that it was sent to, to the caller.
   | left_out(Address)
 
+// The address whose settings are responsible.
+pub fn Cause.owner(self) -> Address? {
+  match self {
+    :in_inbox => none
+    :filed(id) | :redirected(id) | :hidden(id, _) | :missed(id) => id.mailbox
+    :forwarded(address) | :refused(address) | :left_out(address) => address
+  }
+}
+
 // The caller's own address, and each one whose mail could be passed on to it.
 pub fn ways_to(company: Company, caller: Address) -> List<Address> {
   upstream(company.wiring(), [caller])

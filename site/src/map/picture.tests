@@ -1,0 +1,32 @@
+import test_tabs { css, open_tab }
+import ../call/steps { hear_out, look_in }
+
+with test_tabs
+
+test "the map narrows with each answer, and crosses out an empty folder" {
+  tab = open_tab("/tickets/101")
+  expect tab.texts(css(".box.is-certain .name")) == ["Someone", "priya@"]
+  expect tab.texts(css(".box.is-possible .name")).sorted()
+    == ["Announcements", "Inbox", "Promotions", "everyone@", "sales@"]
+
+  hear_out(tab)
+  look_in(tab, "Priya › Promotions", true)
+  expect tab.texts(css(".box.is-found .name")) == ["Promotions"]
+  expect tab.texts(css(".box.is-blamed .name")) == ["priya@"]
+  expect tab.texts(css(".box.is-ruled_out .name")) == ["everyone@", "Announcements"]
+  expect tab.count(css(".hop.is-certain")) == 1 and tab.count(css(".hop.is-possible")) == 3
+}
+
+test "the links of a loop stand out from those that lead into it" {
+  tab = open_tab("/tickets/103")
+  hear_out(tab)
+  expect tab.count(css(".hop.in-loop")) == 3
+}
+
+test "the map shows where the way to the caller breaks off" {
+  tab = open_tab("/tickets/102")
+  hear_out(tab)
+  look_in(tab, "Billing › Large files", true)
+  expect tab.texts(css(".box.is-certain .name")) == ["Mateo Quispe", "invoices@", "Large files"]
+  expect tab.texts(css(".box.is-ruled_out .name")) == ["Inbox", "marcus@", "Inbox"]
+}
