@@ -1,26 +1,19 @@
 small { color: var(--muted-foreground) }
 
 .fixes { display: grid; gap: 0.5rem }
-.fixes label {
-  display: grid;
-  grid-template-columns: auto 1fr;
-  gap: 0.35rem 0.6rem;
-  align-items: start;
-  padding: 0.7rem 0.8rem;
-  border: 1px solid var(--border);
-  border-radius: var(--radius);
-  line-height: 1.3;
-  cursor: pointer;
-}
-.fixes label:hover { border-color: var(--route) }
-.fixes label:has(:checked) { border-color: var(--route); background: var(--route-tint) }
-.fixes label > span { grid-column: 2; display: flex; gap: 0.6rem; align-items: center; font-weight: 400 }
-.fixes strong { font-weight: 600 }
+.fix { border: 1px solid var(--border); border-radius: var(--radius); overflow: hidden }
+.fix:hover, .fix.is-chosen { border-color: var(--route) }
+.fix label { display: flex; gap: 0.6rem; align-items: start; padding: 0.65rem 0.75rem; line-height: 1.3; cursor: pointer }
+.fix input { flex: none; margin: 0.1rem 0 0 }
+.fix label div > span { display: flex; gap: 0.6rem; align-items: center; margin-top: 0.3rem; font-weight: 400 }
+.fix label strong { font-weight: 600 }
+.is-chosen label { background: var(--route-tint) }
 
-.preview { display: grid; grid-template-columns: minmax(0, 1fr); gap: 0.7rem }
+.preview { display: grid; grid-template-columns: minmax(0, 1fr); gap: 0.55rem; padding: 0.75rem; font-size: 0.93rem }
 .preview > button { justify-self: start }
-.new-rule { font: italic 1.1rem/1.35 var(--font-heading) }
-h3 { margin-top: 0.3rem; font-size: 0.95rem }
+.new-rule { font: italic 1.05rem/1.35 var(--font-heading) }
+h3 { font-size: 1em; text-wrap: wrap }
+.moves:empty { display: none }
 
 .moves { margin: 0; padding: 0; list-style: none }
 .moves li { display: flex; flex-wrap: wrap; gap: 0.25rem 1rem; align-items: center; margin: 0; padding: 0.5rem 0; border-top: 1px solid var(--border); line-height: 1.3 }

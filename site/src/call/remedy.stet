@@ -23,37 +23,48 @@ pub view Remedies(line: Line, interview: Interview, finding: Finding) {
   var chosen: Fix? = none
   live shown = @all.get(@all.find_where(it => it.fix == @chosen) else 0)
 
-  tried = @shown else return
+  if @all.is_empty() { return }
 
   <section class="step">
     <h2>"Try a fix"</h2>
     <div class="fixes" role="radiogroup" aria-label="Fixes">
-      for option in @all key option.fix {
-        title = fix_title(interview.company, option.fix)
-        (effect, tone) = effect_badge(option.effect)
-        <label>
-          <input
-            type="radio"
-            name="fix"
-            aria-label={title}
-            checked={option.fix == tried.fix}
-            on.change={@chosen = option.fix}
+      for tried in @all key tried.fix {
+        is_chosen = tried.fix == @shown?.fix
+        <div class="fix" class.is-chosen={is_chosen}>
+          <Choice
+            company={interview.company}
+            tried={tried}
+            is_chosen={is_chosen}
+            on.choose={@chosen = tried.fix}
           />
-          <strong>{title}</strong>
-          <span>
-            <span class={tone}>{effect}</span>
-            <small>"Moves {option.moves.size.with_noun("sample", "samples")}"</small>
-          </span>
-        </label>
+          if is_chosen {
+            <div class="preview">
+              <Consequences interview={interview} tried={tried}/>
+              <button class="primary" on.click={desk.apply(line, tried.fix)}>
+                <Icon name={icons.wrench}/>"Apply this fix"
+              </button>
+            </div>
+          }
+        </div>
       }
     </div>
-    <div class="preview">
-      <Consequences interview={interview} tried={tried}/>
-      <button class="primary" on.click={desk.apply(line, tried.fix)}>
-        <Icon name={icons.wrench}/>"Apply this fix"
-      </button>
-    </div>
   </section>
+}
+
+view Choice(company: Company, tried: Preview, is_chosen: Bool, on.choose) {
+  title = fix_title(company, tried.fix)
+  (effect, tone) = effect_badge(tried.effect)
+
+  <label>
+    <input type="radio" name="fix" aria-label={title} checked={is_chosen} on.change={on.choose()}/>
+    <div>
+      <strong>{title}</strong>
+      <span>
+        <span class={tone}>{effect}</span>
+        <small>"Moves {tried.moves.size.with_noun("sample", "samples")}"</small>
+      </span>
+    </div>
+  </label>
 }
 
 view Consequences(interview: Interview, tried: Preview) {

@@ -12,13 +12,13 @@ fn solve_priyas() -> BrowserTab {
 
 test "each fix lists the samples that it would move, and the gentlest comes first" {
   tab = solve_priyas()
-  expect tab.texts(css(".fixes strong")) == [
+  expect tab.texts(css(".fix label strong")) == [
     "Skip “Shop offers” when it’s from Inês Duarte",
     "Give Priya a new first rule, “From Inês Duarte”",
     "Skip “Shop offers” when the subject contains “wholesale”",
     "Turn off Priya’s rule “Shop offers”",
   ]
-  expect tab.texts(css(".fixes small"))
+  expect tab.texts(css(".fix label small"))
     == ["Moves 0 samples", "Moves 0 samples", "Moves 1 sample", "Moves 4 samples"]
   expect tab.texts(css(".preview h3")) == ["None of the 33 sample messages would move"]
 

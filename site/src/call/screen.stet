@@ -8,10 +8,13 @@ import ../desk { Line }
 import ../map/picture { RouteMap }
 import ../settings
 import ../trace/causes { Cause }
-import ../trace/stage { stage_of }
-import ../trace/survey { survey }
+import ../trace/interview { Interview }
+import ../trace/questions { Question }
+import ../trace/stage { Finding, Stage, stage_of }
+import ../trace/survey { Survey, survey }
 import ./conclusion { Conclusion, DeadEnd }
 import ./notes { Notes }
+import ./path_rules { PathRules }
 import ./question { QuestionCard }
 import ./remedy { Applied, Remedies }
 import ./search { SearchCard }
@@ -76,24 +79,38 @@ view Call(line: Line) {
         :dead_end => <DeadEnd interview={@interview}/>
       }
     </div>
-    <div class="remedy">
-      if @call.applied is some(fix) {
-        <Applied line={line} call={@call} fix={fix}/>
-      } else if @finding is some(shown) {
-        <Remedies key={shown.cause} line={line} interview={@interview} finding={shown}/>
-      }
-    </div>
-    if @surveyed is some(found) {
-      <div class="route">
-        <RouteMap
-          interview={@interview}
-          survey={found}
-          blamed={@finding?.cause.owner()}
-          loops={@finding?.loops().map(outcome => outcome.what) else []}
-        />
+    if @finding is some(shown) {
+      <div class="remedy">
+        if @call.applied is some(fix) {
+          <Applied line={line} call={@call} fix={fix}/>
+        } else {
+          <Remedies key={shown.cause} line={line} interview={@interview} finding={shown}/>
+        }
       </div>
     }
+    if @surveyed is some(found) {
+      <Evidence interview={@interview} survey={found} stage={@stage} finding={@finding}/>
+    }
   </main>
+}
+
+// Once there's a finding on show, the map and the rules are those of its scenarios alone.
+view Evidence(interview: Interview, survey: Survey, stage: Stage, finding: Finding?) {
+  live shown = Survey { ..survey, remaining: finding?.scenarios else survey.remaining }
+  live loops = finding?.loops().map(outcome => outcome.what) else []
+  live asked = if stage is :ask(Question { reason: :rule(id), .. }) { id } else { none }
+
+  <div class="evidence">
+    <RouteMap interview={interview} survey={@shown} blamed={finding?.cause.owner()} loops={@loops}/>
+    if not @shown.remaining.is_empty() {
+      <PathRules
+        company={interview.company}
+        scenarios={@shown.remaining}
+        asked={@asked}
+        blamed={finding?.cause.rule()}
+      />
+    }
+  </div>
 }
 
 view Caller(line: Line, has_begun: Bool) {

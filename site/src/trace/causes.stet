@@ -31,6 +31,15 @@ pub fn Cause.owner(self) -> Address? {
   }
 }
 
+// The rule that's responsible, if it's a rule.
+pub fn Cause.rule(self) -> RuleId? {
+  match self {
+    :filed(id) | :redirected(id) | :missed(id) => id
+    :hidden(id, stop) => RuleId { ..id, position: stop }
+    else => none
+  }
+}
+
 // The caller's own address, and each one whose mail could be passed on to it.
 pub fn ways_to(company: Company, caller: Address) -> List<Address> {
   upstream(company.wiring(), [caller])
