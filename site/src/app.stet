@@ -1,7 +1,9 @@
 // The frame around every screen. Each screen has a file of its own.
 import icons { Icon }
 import router
-import ./call/screen
+import widgets/dialog
+import ./admin/screen as admin
+import ./call/screen as call
 import ./demo/harbor_finch
 import ./queue
 
@@ -15,10 +17,14 @@ pub view Frame(children: view()) {
         <a href="/" aria-current={if @section is "" | "tickets" | "callers" { "page" }}>
           <Icon name={icons.headset}/>"Help desk"
         </a>
+        <a href="/settings" aria-current={if @section == "settings" { "page" }}>
+          <Icon name={icons.sliders_horizontal}/>"Settings"
+        </a>
       </nav>
       <div class="row muted wide-only">{harbor_finch.name}</div>
     </header>
     children()
+    <dialog.ConfirmDialog/>
   </div>
 }
 

@@ -1,4 +1,5 @@
 // The calls that are under way.
+import ./demo/harbor_finch { original }
 import ./demo/tickets { Ticket }
 import ./mail/message { Address }
 import ./settings
@@ -56,3 +57,8 @@ pub fn undo(line: Line) {
 }
 
 pub fn start_over(line: Line) { _ = @calls.swap_remove(line.id()) }
+
+pub fn reset() {
+  @calls.clear()
+  settings.replace(original)
+}

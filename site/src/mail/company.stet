@@ -1,6 +1,7 @@
 // A company's groups and mailboxes, and what each does with a message.
 import json { Json }
 import ./graph { Graph, has_link }
+import ./loops { loops }
 import ./message { Address, Message, domain_of }
 import ./rules { Rule, Verdict }
 
@@ -90,6 +91,19 @@ pub fn Company.wiring(self) -> Graph {
   var links = Graph()
   for address, entry in @entries { links[address] = entry.targets() }
   links
+}
+
+// The loops among the settings that are in force. It takes no account of the rules' conditions, so
+// there may be no message that goes all the way round.
+pub fn Company.possible_loops(self) -> List<List<Address>> {
+  var in_force = copy self
+  for address in @mailboxes() {
+    edit mailbox = in_force.known_mailbox(address)
+    runs_rules = mailbox.runs_rules()
+    mailbox.rules.retain(rule => runs_rules and rule.is_on)
+  }
+
+  loops(in_force.wiring(), @entries.keys())
 }
 
 pub fn Company.mailbox(self, address: Address) -> edit Mailbox? {

@@ -1,0 +1,77 @@
+// The screen where the company's groups and mailboxes are read and changed.
+import icons { Icon }
+import widgets/dialog
+import ../app { Frame, NotFound }
+import ../demo/harbor_finch { at, original }
+import ../desk
+import ../mail/message { Address }
+import ../settings
+import ../words/names { listed, local_part, short }
+import ./group { GroupSettings }
+import ./mailbox { MailboxSettings }
+
+view FirstSettings() at "/settings" in Frame {
+  <Settings address={settings.company.mailboxes()[0]}/>
+}
+
+view NamedSettings(name: Text) at "/settings/{name}" in Frame {
+  if settings.company.entries.has(at(name)) { <Settings address={at(name)}/> } else { <NotFound/> }
+}
+
+view Settings(address: Address) {
+  live loops = settings.company.possible_loops()
+
+  fn reset() {
+    if await dialog.confirm(
+      "Put back the original settings?",
+      detail: "Every fix and change will be lost, and the tickets will reopen.",
+      accept: "Put them back",
+      is_destructive: true,
+    ) {
+      desk.reset()
+    }
+  }
+
+  <main class="admin">
+    <title>"Settings for {short(settings.company, address)} · Where Did That Email Go"</title>
+    <header>
+      <hgroup>
+        <h1>"Mail settings"</h1>
+        <p class="muted">
+          "Change anything, then take a call to see what you’ve done. Changes stay in this browser."
+        </p>
+      </hgroup>
+      <button disabled={settings.company == original} on.click={await reset()}>
+        <Icon name={icons.rotate_ccw}/>"Reset the company"
+      </button>
+    </header>
+    for members in @loops key members {
+      <p class="alert warning loop-warning">
+        "Mail may go round a loop through {listed(members.map(member => short(settings.company, member)))}."
+      </p>
+    }
+    <nav aria-label="Addresses">
+      <Directory title="Mailboxes" addresses={settings.company.mailboxes()} current={address}/>
+      <Directory title="Groups" addresses={settings.company.groups()} current={address}/>
+    </nav>
+    <article class="panel">
+      <header>
+        <h2>{settings.company.name_of(address)}</h2><span class="muted">{address}</span>
+      </header>
+      match settings.company.entries[address] {
+        :mailbox(its_mailbox) => <MailboxSettings address={address} current={its_mailbox}/>
+        :group(its_group) => <GroupSettings address={address} current={its_group}/>
+      }
+    </article>
+  </main>
+}
+
+view Directory(title: Str, addresses: List<Address>, current: Address) {
+  <h2>{title}</h2>
+  for address in addresses {
+    <a href="/settings/{local_part(address)}" aria-current={if address == current { "page" }}>
+      {short(settings.company, address)}
+      if settings.company.entries[address] != original.entries[address] { <small>"changed"</small> }
+    </a>
+  }
+}

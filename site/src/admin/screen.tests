@@ -1,0 +1,65 @@
+import test_tabs { css, open_tab }
+import ../call/steps { hear_out, look_in }
+
+with test_tabs
+
+test "moving the forward above the stop rule fixes its ticket" {
+  tab = open_tab("/settings/invoices")
+  expect tab.texts(css(".rule strong")) == ["1. Park big files", "2. Invoices to Marcus"]
+  tab.focus(css(".rules li:last-child button:first-of-type"))
+  for key in ["space", "up", "space"] { tab.press(key) }
+  expect tab.texts(css(".rule strong")) == ["1. Invoices to Marcus", "2. Park big files"]
+  tab.click("Help desk")
+  expect tab.texts(css(".ticket:has(.badge) h3")) == ["An invoice is overdue"]
+}
+
+test "a rule that's turned off is no longer asked about" {
+  tab = open_tab("/settings/dana")
+  tab.click("Job boards is on")
+  tab.click("Take a call from Dana")
+  tab.click("dana@")
+  expect tab.texts(css(".folders strong")) == ["Dana › Inbox"]
+  expect tab.texts(css(".path-rule .badge")) == ["Off"]
+}
+
+test "loops are reported as they're made and broken" {
+  tab = open_tab("/settings/tomas")
+  expect tab.texts(css(".loop-warning"))
+    == ["Mail may go round a loop through lena@, cover@ and tomas@."]
+  tab.click("Away until March is on")
+  expect tab.count(css(".loop-warning")) == 0
+  tab.click("owen@")
+  tab.type("Forward everything to", "roastery@")
+  expect tab.is_checked("Keep a copy")
+  expect tab.texts(css(".loop-warning"))
+    == ["Mail may go round a loop through owen@ and roastery@."]
+  tab.type("Forward everything to", "Don’t forward")
+  expect tab.count(css(".loop-warning")) == 0
+}
+
+test "a group's members and its door can be changed" {
+  tab = open_tab("/settings/roastery")
+  tab.type("Members", "sam")
+  tab.click(css("[role=option]", text: "sam@"))
+  tab.visit("/settings/jobs")
+  tab.click("Accept mail from outside the company")
+  tab.click("Help desk")
+  expect tab.texts(css(".ticket:has(.badge) h3"))
+    == ["No applicants at all", "Everyone else got it"]
+}
+
+test "resetting asks first, and then reopens the tickets and their calls" {
+  tab = open_tab("/tickets/103")
+  hear_out(tab)
+  tab.click("Apply this fix")
+  tab.click("Settings")
+  tab.click("Reset the company")
+  tab.press("escape")
+  expect tab.texts(css(".admin nav small")) == ["changed"]
+
+  tab.click("Reset the company")
+  tab.click("Put them back")
+  expect tab.is_disabled("Reset the company")
+  tab.back()
+  expect tab.texts(css("#step")) == ["What was the subject?"]
+}
