@@ -2,6 +2,8 @@
 import icons { Icon }
 import router
 import widgets/dialog
+import widgets/toasts
+import widgets/tooltips
 import ./admin/screen as admin
 import ./call/screen as call
 import ./demo/harbor_finch
@@ -25,6 +27,8 @@ pub view Frame(children: view()) {
     </header>
     children()
     <dialog.ConfirmDialog/>
+    <toasts.ToastList/>
+    <tooltips.Tooltips/>
   </div>
 }
 

@@ -1,5 +1,8 @@
 // A mailbox's forwarding, and its rules in their order.
+import icons { Icon }
 import extra/sortable { Sortable }
+import widgets/toasts
+import ./rule_editor { Picked, RuleEditor }
 import ../mail/company { Forwarding, Mailbox }
 import ../mail/message { Address }
 import ../mail/rules { Rule }
@@ -19,8 +22,28 @@ fn rows_of(rules: [Rule]) -> List<Row> {
   })
 }
 
+action delete(address: Address, picked: Picked) {
+  overlap if running
+
+  before = copy settings.company.known_mailbox(address).rules
+  at = picked.find_in(before) else return
+  settings.change(it => _ = it.known_mailbox(address).rules.remove(at))
+  if not await toasts.show_with_button("Deleted “{picked.rule.name}”", "Undo") { return }
+
+  // A reset may have brought the rule back already.
+  settings.change(it => {
+    edit listed = it.known_mailbox(address).rules
+    if listed.count(rule => rule == picked.rule) < before.count(rule => rule == picked.rule) {
+      listed.insert(min(at, listed.size), picked.rule)
+    }
+  })
+}
+
+type Editing = new_rule | existing(Picked)
+
 pub view MailboxSettings(address: Address, current: Mailbox) {
   live rows = rows_of(current.rules)
+  var editing: Editing? = none
 
   fn move_rule(move: sortable.Move<Text>) {
     var moved = copy @rows
@@ -49,11 +72,21 @@ pub view MailboxSettings(address: Address, current: Mailbox) {
     class="rules"
     on.move={move_rule(value)}
   >
-    view row(it) { <RuleRow address={address} row={it}/> }
+    view row(it) {
+      <RuleRow address={address} row={it} on.edit_rule={@editing = :existing(value)}/>
+    }
   </Sortable>
   <footer>
+    <button on.click={@editing = :new_rule}><Icon name={icons.plus}/>"Add a rule"</button>
     <a href="/callers/{local_part(address)}">"Take a call from {who(settings.company, address)}"</a>
   </footer>
+  if @editing is some(which) {
+    <RuleEditor
+      address={address}
+      replacing={if which is :existing(picked) { picked } else { none }}
+      on.close={@editing = none}
+    />
+  }
 }
 
 view ForwardingField(address: Address, current: Forwarding?) {
@@ -84,7 +117,9 @@ view ForwardingField(address: Address, current: Forwarding?) {
   </div>
 }
 
-view RuleRow(address: Address, row: Row) {
+view RuleRow(address: Address, row: Row, on.edit_rule: Picked) {
+  picked = Picked { position: row.position, rule: row.rule }
+
   <div class="rule" class.is-off={not row.rule.is_on}>
     <div>
       <strong>"{row.position + 1}. {row.rule.name}"</strong>
@@ -99,5 +134,21 @@ view RuleRow(address: Address, row: Row) {
         it => it.known_mailbox(address).rules[row.position].is_on = checked
       )}
     />
+    <button
+      class="ghost icon"
+      aria-label="Edit {row.rule.name}"
+      data-tip="Edit"
+      on.click={on.edit_rule(picked)}
+    >
+      <Icon name={icons.pencil}/>
+    </button>
+    <button
+      class="ghost icon"
+      aria-label="Delete {row.rule.name}"
+      data-tip="Delete"
+      on.click={delete(address, picked)}
+    >
+      <Icon name={icons.trash_2}/>
+    </button>
   </div>
 }

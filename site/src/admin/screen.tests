@@ -6,7 +6,7 @@ with test_tabs
 test "moving the forward above the stop rule fixes its ticket" {
   tab = open_tab("/settings/invoices")
   expect tab.texts(css(".rule strong")) == ["1. Park big files", "2. Invoices to Marcus"]
-  tab.focus(css(".rules li:last-child button:first-of-type"))
+  tab.focus(css(".rules li:last-child > button"))
   for key in ["space", "up", "space"] { tab.press(key) }
   expect tab.texts(css(".rule strong")) == ["1. Invoices to Marcus", "2. Park big files"]
   tab.click("Help desk")

@@ -1,0 +1,174 @@
+// The dialog in which a rule is written or changed.
+import icons { Icon }
+import text_search
+import widgets/combobox { Combobox }
+import widgets/dialog { AlertDialog }
+import ../demo/samples { samples }
+import ../mail/company { Company }
+import ../mail/message { Address, domain_of }
+import ../mail/rules { Rule }
+import ../settings
+import ../trace/preview { moves }
+import ../words/names { short }
+import ./address_select { AddressSelect }
+import ./draft { ActionKind, Clause, RuleDraft, TestKind, folders_of }
+
+// A rule, and where it was in its list when it was picked.
+pub data Picked { position: Size, rule: Rule }
+
+// Another tab may have moved or deleted the rule since it was picked.
+pub fn Picked.find_in(self, listed: [Rule]) -> Size? {
+  if listed.get(@position) == @rule { @position } else { listed.find(@rule) }
+}
+
+fn with_rule(take company: Company, address: Address, replacing: Picked?, rule: Rule) -> Company {
+  edit listed = company.known_mailbox(address).rules
+  if replacing?.find_in(listed) is some(at) { listed[at] = rule } else { listed.push(rule) }
+  company
+}
+
+// A click outside doesn't close it, since that would lose what has been typed.
+pub view RuleEditor(address: Address, replacing: Picked?, on.close) {
+  var form = replacing.map(picked => RuleDraft.of(picked.rule)) else RuleDraft {}
+  var has_tried = false
+  live folders = folders_of(settings.company.known_mailbox(address).rules)
+  live finished = rule_or_advice(@form, @folders)
+  live changed = if @finished is :rule(rule) {
+    with_rule(settings.company, address, replacing, rule)
+  } else {
+    none
+  }
+
+  fn save() {
+    @has_tried = true
+    settings.replace(@changed else return)
+    on.close()
+  }
+
+  title = if replacing is none { "New rule" } else { "Edit rule" }
+
+  <AlertDialog aria-label={title} class="editor" on.close={on.close()}>
+    <form on.submit={save()}>
+      <h2>{title}</h2>
+      <label>"Name" <input autocomplete="off" value={edit @form.name}/></label>
+      <div class="clauses">
+        for at, _ in @form.clauses key at {
+          <ClauseFields
+            number={at + 1}
+            clause={edit @form.clauses[at]}
+            on.remove={_ = @form.clauses.remove(at)}
+          />
+        }
+        if @form.clauses.is_empty() {
+          <p class="muted">"With no conditions, it runs on every message."</p>
+        }
+        <button type="button" class="ghost small" on.click={@form.clauses.push(Clause {})}>
+          <Icon name={icons.plus}/>"Add a condition"
+        </button>
+      </div>
+      <ActionFields owner={address} folders={@folders} form={edit @form}/>
+      <label>
+        <input type="checkbox" checked={edit @form.stops}/>"Stop, and run no later rules"
+      </label>
+      if @changed is some(company) { <Impact after={company}/> }
+      if @has_tried and @finished is :advice(advice) {
+        <p class="alert danger" role="alert">{advice}</p>
+      }
+      <footer>
+        <button type="button" class="ghost" on.click={on.close()}>"Cancel"</button>
+        <button class="primary">"Save the rule"</button>
+      </footer>
+    </form>
+  </AlertDialog>
+}
+
+type Finished = rule(Rule) | advice(Text)
+
+fn rule_or_advice(form: RuleDraft, folders: [Text]) -> Finished {
+  :rule(form.finish(folders) catch gap { return :advice(gap.advice) })
+}
+
+view ClauseFields(number: Int, edit clause: Clause, on.remove) {
+  live choices = choices_for(settings.company, @clause.kind)
+
+  <div class="fields">
+    <select class="sense" aria-label="Condition {number}: if or unless" value={edit @clause.sense}>
+      <option value="when">"If"</option>
+      <option value="unless">"Unless"</option>
+    </select>
+    <select
+      aria-label="Condition {number}: test"
+      value={@clause.kind}
+      on.change={@clause = Clause { ..@clause, kind: value, text: "" }}
+    >
+      for kind in TestKind.all { <option value={kind.name}>{kind.label}</option> }
+    </select>
+    if @clause.kind == :subject_has {
+      <input aria-label="Condition {number}: phrase" autocomplete="off" value={edit @clause.text}/>
+    } else if not @choices.is_empty() {
+      <select key={@clause.kind} aria-label="Condition {number}: value" value={edit @clause.text}>
+        <option value="">"Choose…"</option>
+        for (text, words) in @choices key text { <option value={text}>{words}</option> }
+      </select>
+    }
+    <button
+      type="button"
+      class="ghost icon"
+      aria-label="Remove condition {number}"
+      on.click={on.remove()}
+    >
+      <Icon name={icons.x}/>
+    </button>
+  </div>
+}
+
+// Each value that a test can look for, and what it's called.
+fn choices_for(company: Company, kind: TestKind) -> List<(Text, Text)> {
+  match kind {
+    :from => company.senders().map(sender => (sender, company.name_of(sender)))
+    :from_domain => Set.of(company.senders().map(sender => Text(domain_of(sender))))
+      .keys()
+      .map(domain => (domain, domain))
+    :sent_to => company.entries.keys().map(address => (address, short(company, address)))
+    else => []
+  }
+}
+
+view ActionFields(owner: Address, folders: List<Text>, edit form: RuleDraft) {
+  <div class="fields">
+    <span class="sense">"Then"</span>
+    <select aria-label="Action" value={edit @form.action}>
+      for kind in ActionKind.all { <option value={kind.name}>{kind.label}</option> }
+    </select>
+    if @form.action == :move {
+      <Combobox
+        aria-label="Folder"
+        text={@form.folder}
+        options={folders.filter(folder => text_search.contains(folder, @form.folder))}
+        on.input={@form.folder = value}
+        on.pick={@form.folder = value}
+      >
+        view row(folder) { {folder} }
+      </Combobox>
+    } else {
+      <AddressSelect
+        label="Address"
+        owner={owner}
+        chosen={@form.to}
+        blank="Choose…"
+        on.choose={@form.to = value}
+      />
+    }
+  </div>
+}
+
+view Impact(after: Company) {
+  live moved = moves(settings.company, after, samples)
+
+  <div class="impact" role="status">
+    <strong>"Saving would move {@moved.size} of the {samples.size} sample messages."</strong>
+    <ul>
+      for move in @moved key move.sample { <li>{samples[move.sample].subject.line}</li> }
+    </ul>
+  </div>
+}

@@ -1,0 +1,66 @@
+import test_tabs { css, open_tab }
+
+with test_tabs
+
+test "a new rule is previewed, saved last, and then asked about on a call" {
+  tab = open_tab("/settings/owen")
+  tab.click("Add a rule")
+  tab.type("Name", "Tasting")
+  tab.type("Condition 1: phrase", "CUPPING")
+  tab.click("Add a condition")
+  tab.type("Condition 2: if or unless", "Unless")
+  tab.type("Condition 2: test", "it’s from")
+  tab.type("Condition 2: value", "Elif Kaya")
+  tab.type("Folder", "Lab")
+  expect tab.texts(css(".impact li")) == ["Cupping scores for the new lots"]
+  tab.click("Save the rule")
+  expect tab.texts(css(".rule p"))
+    == ["If the subject contains “cupping”, unless it’s from Elif Kaya, move it to Lab."]
+
+  tab.click("Take a call from Owen")
+  expect tab.texts(css(".why")) == ["Owen’s rule 1, “Tasting”, depends on the subject."]
+}
+
+test "a half-filled rule isn't saved, and canceling forgets it" {
+  tab = open_tab("/settings/owen")
+  tab.click("Add a rule")
+  tab.type("Name", "Half")
+  tab.click("Save the rule")
+  expect tab.texts(css("dialog .alert")) == ["Fill in each condition, or remove it."]
+  tab.click("Remove condition 1")
+  expect tab.texts(css("dialog .alert")) == ["Name the folder to move it to."]
+  tab.click("Cancel")
+  expect tab.count(css(".rule")) == 0
+  tab.click("Add a rule")
+  expect tab.value("Name") == ""
+}
+
+test "an edit lands on its own rule, even if another tab has deleted the one above" {
+  tab = open_tab("/settings/priya")
+  tab.click("Edit Shop offers")
+  tab.click("Stop, and run no later rules")
+  open_tab("/settings/priya").click("Delete From the boss")
+  tab.click("Save the rule")
+  expect tab.texts(css(".rule strong")) == ["1. Shop offers", "2. Company news"]
+  expect tab.texts(css(".rule p"))[0]
+    == "If the subject contains “sale”, move it to Promotions, and stop."
+}
+
+test "a deleted rule comes back where it was, even from another screen" {
+  tab = open_tab("/settings/priya")
+  tab.click("Delete Shop offers")
+  expect tab.texts(css(".rule strong")) == ["1. From the boss", "2. Company news"]
+  tab.click("marcus@")
+  tab.click("Undo")
+  tab.click("priya@")
+  expect tab.texts(css(".rule strong")) == ["1. From the boss", "2. Shop offers", "3. Company news"]
+}
+
+test "undoing a deletion after a reset doesn't double the rule" {
+  tab = open_tab("/settings/priya")
+  tab.click("Delete Shop offers")
+  tab.click("Reset the company")
+  tab.click("Put them back")
+  tab.click("Undo")
+  expect tab.count(css(".rule")) == 3
+}
