@@ -8,6 +8,7 @@ import ./admin/screen as admin
 import ./call/screen as call
 import ./demo/harbor_finch
 import ./queue
+import ./sample_mail
 
 pub view Frame(children: view()) {
   live section = router.segments().first() else ""
@@ -21,6 +22,9 @@ pub view Frame(children: view()) {
         </a>
         <a href="/settings" aria-current={if @section == "settings" { "page" }}>
           <Icon name={icons.sliders_horizontal}/>"Settings"
+        </a>
+        <a href="/samples" aria-current={if @section == "samples" { "page" }}>
+          <Icon name={icons.mails}/>"Sample mail"
         </a>
       </nav>
       <div class="row muted wide-only">{harbor_finch.name}</div>

@@ -1,0 +1,17 @@
+import test_tabs { becomes_true, css, open_tab }
+
+test "each sample shows every copy's ending, and follows the settings" with test_tabs {
+  tab = open_tab("/samples")
+  tab.type(css("input[type=search]"), "fire drill")
+  expect becomes_true(2s, () => tab.count(css(".outcomes")) == 1)
+  expect tab.texts(css(".outcomes li")).sorted() == [
+    "Dana › Inbox", "Elif › Inbox", "Loops through lena@, cover@ and tomas@", "Marcus › Inbox",
+    "Noor › Inbox", "Owen › Inbox", "Priya › Announcements", "Sam › Inbox",
+  ]
+
+  open_tab("/settings/lena").type("Forward everything to", "Don’t forward")
+  expect tab.texts(css(".outcomes li")).filter(text => text.starts_with("L")) == ["Lena › Inbox"]
+}
+
+// The table knows a row by its subject.
+expect Set.of(samples.map(sample => sample.subject.line)).size == samples.size
