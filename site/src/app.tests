@@ -1,4 +1,5 @@
-import test_tabs { css, open_tab }
+import test_tabs { BrowserTab, css, open_tab }
+import ./call/steps { hear_out, look_in }
 
 with test_tabs
 
@@ -12,4 +13,33 @@ test "the first screen lists the tickets, and each leads to its caller" {
 test "an address that leads nowhere says so" {
   tab = open_tab(each("/tickets/9", "/callers/sales", "/callers/nobody", "/elsewhere"))
   expect tab.texts(css("h1")) == ["Return to sender"]
+}
+
+test "the whole queue can be cleared, one call after another" {
+  tab = open_tab("/")
+  tab.click("Take the next call")
+  hear_out(tab)
+  look_in(tab, "Priya › Promotions", true)
+  fix_and_go_on(tab)
+  look_in(tab, "Billing › Large files", true)
+  fix_and_go_on(tab)
+  fix_and_go_on(tab)
+  look_in(tab, "Dana › Inbox", false)
+  fix_and_go_on(tab)
+  look_in(tab, "Sam › Inbox", false)
+  hear_out(tab)
+  look_in(tab, "Owen › Inbox", true)
+  fix_and_go_on(tab)
+  look_in(tab, "Elif › Deleted Items", true)
+  fix_and_go_on(tab)
+  look_in(tab, "Noor › Inbox", false)
+  tab.click("Apply this fix")
+  tab.click("Back to the help desk")
+  expect tab.texts(css(".progress")) == ["7 of 7 fixed"] and tab.count(css(".all-clear")) == 1
+}
+
+fn fix_and_go_on(tab: BrowserTab) {
+  tab.click("Apply this fix")
+  tab.click("Next ticket")
+  hear_out(tab)
 }

@@ -1,10 +1,13 @@
 .queue { display: grid; gap: 2.25rem; width: min(100%, 76rem); margin-inline: auto; padding: 2rem 1.5rem 4rem }
 
-.hero { display: grid; grid-template-columns: 1fr auto; gap: 1rem 4rem; align-items: center }
+.hero { display: grid; grid-template-columns: 1fr 30rem; gap: 1rem 3rem; align-items: center }
 .hero h1 { font-size: clamp(2.4rem, 6vw, 4.2rem); line-height: 1.05; letter-spacing: -0.02em }
 .hero p { max-width: 36rem; margin-top: 1rem; font-size: 1.15rem; color: var(--muted-foreground) }
 
-section > header { display: flex; flex-wrap: wrap; gap: 0.25rem 1rem; align-items: baseline; margin-bottom: 1rem }
+.hero .button { margin-top: 1.25rem }
+.hero .all-clear { color: var(--good) }
+
+section > header { display: flex; flex-wrap: wrap; gap: 0.25rem 1rem; align-items: baseline; margin-bottom: 0.75rem }
 section h2 { font-size: 1.4rem }
 ul { margin: 0; padding: 0; list-style: none }
 

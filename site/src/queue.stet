@@ -1,13 +1,16 @@
 // The first screen: the tickets that are waiting, and everyone who might walk in.
 import avatar { Avatar }
+import icons { Icon }
 import ./app { Frame }
 import ./demo/harbor_finch
 import ./demo/tickets { Ticket, tickets }
+import ./lost_letter { LostLetter }
 import ./settings
 import ./words/names { local_part }
 
 view Queue() at "/" in Frame {
   live fixed = tickets.count(ticket => ticket.is_fixed(settings.company))
+  live next = tickets.first_where(ticket => not ticket.is_fixed(settings.company))
 
   <main class="queue">
     <title>"Where Did That Email Go"</title>
@@ -17,7 +20,13 @@ view Queue() at "/" in Frame {
         <p>
           "It almost always did. You’re on the help desk at {harbor_finch.name}. Take a call, ask only what matters, and follow the message through groups, forwards and inbox rules to the setting that sent it astray."
         </p>
+        if @next is some(ticket) {
+          <a class="button primary" href="/tickets/{ticket.number}"><Icon name={icons.phone_call}/>"Take the next call"</a>
+        } else {
+          <p class="all-clear">"Every ticket is fixed. " <a href="/settings">"Break something in the settings"</a> ", or reset them there to start again."</p>
+        }
       </div>
+      <LostLetter/>
     </header>
     <section>
       <header>
