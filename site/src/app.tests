@@ -43,3 +43,10 @@ fn fix_and_go_on(tab: BrowserTab) {
   tab.click("Next ticket")
   hear_out(tab)
 }
+
+test "no screen is wider than a phone" {
+  tab = open_tab(each("/", "/tickets/103", "/callers/marcus", "/settings/noor", "/samples"))
+  tab.resize(360, 740)
+  hear_out(tab)
+  expect not tab.overflows_horizontally(css("html"))
+}

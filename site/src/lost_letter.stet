@@ -5,7 +5,10 @@ pub view LostLetter() {
   <svg class="lost-letter" viewBox="0 0 470 220" aria-hidden="true">
     <path class="not-taken" d="M245 110 C300 110 295 36 350 36"/>
     <path class="not-taken" d="M245 110 H350"/>
-    <path class="taken" d="M100 128 C150 150 190 120 176 82 C164 50 122 66 140 98 C154 122 210 110 245 110 C300 110 295 184 350 184"/>
+    <path
+      class="taken"
+      d="M100 128 C150 150 190 120 176 82 C164 50 122 66 140 98 C154 122 210 110 245 110 C300 110 295 184 350 184"
+    />
     <g transform="rotate(-8 60 120)">
       <rect class="envelope" x="8" y="86" width="104" height="68" rx="5"/>
       <rect class="stripes" x="13" y="91" width="94" height="58"/>
@@ -23,7 +26,13 @@ pub view LostLetter() {
 view Folder(top: Int, name: Str, is_found: Bool) {
   <g class="folder" class.is-found={is_found} transform="translate(350 {top})">
     <rect width="116" height="40" rx="8"/>
-    <Icon x="12" y="11" width="18" height="18" name={if is_found { icons.folder_check } else { icons.folder }}/>
+    <Icon
+      x="12"
+      y="11"
+      width="18"
+      height="18"
+      name={if is_found { icons.folder_check } else { icons.folder }}
+    />
     <text x="38" y="25">{name}</text>
   </g>
 }

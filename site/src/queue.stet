@@ -21,9 +21,15 @@ view Queue() at "/" in Frame {
           "It almost always did. You’re on the help desk at {harbor_finch.name}. Take a call, ask only what matters, and follow the message through groups, forwards and inbox rules to the setting that sent it astray."
         </p>
         if @next is some(ticket) {
-          <a class="button primary" href="/tickets/{ticket.number}"><Icon name={icons.phone_call}/>"Take the next call"</a>
+          <a class="button primary" href="/tickets/{ticket.number}">
+            <Icon name={icons.phone_call}/>"Take the next call"
+          </a>
         } else {
-          <p class="all-clear">"Every ticket is fixed. " <a href="/settings">"Break something in the settings"</a> ", or reset them there to start again."</p>
+          <p class="all-clear">
+            "Every ticket is fixed. "
+            <a href="/settings">"Break something in the settings"</a>
+            ", or reset them there to start again."
+          </p>
         }
       </div>
       <LostLetter/>

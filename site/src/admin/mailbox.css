@@ -9,4 +9,8 @@ h3 { font-size: 1rem }
 .rule strong { font-weight: 600 }
 .is-off > div { color: var(--muted-foreground); text-decoration: line-through }
 
+@media (width < 30rem) {
+  .rule > div { flex-basis: 100% }
+}
+
 footer { display: flex; flex-wrap: wrap; gap: 1rem; align-items: center; justify-content: space-between }

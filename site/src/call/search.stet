@@ -3,11 +3,10 @@ import icons { Icon }
 import widgets/dialog { Dialog }
 import ../demo/tickets { Ticket }
 import ../desk { Line }
-import ../mail/company { Company }
 import ../mail/delivery { Place }
 import ../trace/interview { Interview }
 import ../trace/survey { Survey }
-import ../words/asking { how_it_gets_there }
+import ../words/asking { how_it_gets_there, wanted }
 import ../words/names { place_name, short }
 
 pub view SearchCard(line: Line, interview: Interview, survey: Survey, places: List<Place>) {
@@ -42,10 +41,14 @@ pub view SearchCard(line: Line, interview: Interview, survey: Survey, places: Li
             <small>{how_it_gets_there(company, survey.remaining, place)}</small>
           </div>
           if line.ticket is none {
-            <button aria-label="It’s in {name}" on.click={record(place, true)}>"It’s here"</button>
-            <button aria-label="It isn’t in {name}" on.click={record(place, false)}>
-              "Not here"
-            </button>
+            <span class="answers">
+              <button aria-label="It’s in {name}" on.click={record(place, true)}>
+                "It’s here"
+              </button>
+              <button aria-label="It isn’t in {name}" on.click={record(place, false)}>
+                "Not here"
+              </button>
+            </span>
           } else {
             <button aria-label="Open {name}" on.click={@opened = place}>"Open"</button>
           }
@@ -54,7 +57,7 @@ pub view SearchCard(line: Line, interview: Interview, survey: Survey, places: Li
     </ul>
     if @opened is some(place) and line.ticket is some(ticket) {
       <Folder
-        company={company}
+        interview={interview}
         ticket={ticket}
         place={place}
         on.answer={record(place, value)}
@@ -64,12 +67,15 @@ pub view SearchCard(line: Line, interview: Interview, survey: Survey, places: Li
   </section>
 }
 
-view Folder(company: Company, ticket: Ticket, place: Place, on.answer: Bool, on.close) {
-  live messages = ticket.folder_contents(company, place)
+view Folder(interview: Interview, ticket: Ticket, place: Place, on.answer: Bool, on.close) {
+  live messages = ticket.folder_contents(interview.company, place)
+
+  company = interview.company
 
   <Dialog aria-label={place_name(company, place)} class="folder" on.close={on.close()}>
     <h2 tabindex="-1" autofocus><Icon name={icons.folder_open}/>{place_name(company, place)}</h2>
     <p class="muted">"“{ticket.complaint}”"</p>
+    <p class="wanted">{wanted(interview)}</p>
     if @messages.is_empty() { <p class="empty">"This folder is empty."</p> }
     <ul class="mail">
       for at, message in @messages key at {

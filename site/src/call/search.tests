@@ -12,6 +12,8 @@ test "an unknown address leaves two folders, which hold the mail that lands in t
 
   tab.click("Open Priya › Announcements")
   expect tab.texts(css(".mail .subject")) == ["Fire drill on Friday"]
+  expect tab.texts(css(".wanted"))
+    == ["Is it here? It’s from Inês Duarte. Its subject is “Wholesale order for February”."]
   tab.click("Not here")
   expect tab.texts(css(".folders strong")) == ["Priya › Promotions"]
     and tab.is_focused(css(".step h2"))

@@ -7,6 +7,7 @@ const lane_width = 8.0
 const gap = 10.0
 const row_pitch = 82.0
 const margin = 16.0
+const roomy_row = 3
 
 pub data Point { x: F64, y: F64 }
 
@@ -16,19 +17,22 @@ pub data Link { from: Size, to: Size }
 // A link's points go from the edge of one box to the edge of the other.
 pub data Layout { width: F64, height: F64, centers: List<Point>, paths: List<List<Point>> }
 
-// A box or a lane. `above` has the slots in the row above that lead to it.
-data Slot { row: Size, width: F64, above: List<Size> = [], x: F64 = 0.0 }
+// A box or a lane. `above` has the slots in the row above that lead to it. Of two that want
+// the same place, the one with the lower rank goes on the left.
+data Slot { row: Size, width: F64, rank: Int, above: List<Size> = [], x: F64 = 0.0 }
 
 pub fn lay_out(box_count: Size, links: [Link]) -> Layout {
-  rows = rows_of(box_count, links)
-  var slots = rows.map(row => Slot { row, width: box_width })
+  rows = staggered(rows_of(box_count, links), links)
+  var slots = List.filled_by(box_count, at => Slot { row: rows[at], width: box_width, rank: at })
 
   // Short links get the inner lanes, so that they needn't cross long ones to reach their boxes.
   var chains = List.filled(links.size, List<Size>())
   by_length = List
     .filled_by(links.size, at => at)
     .sorted_by(at => (Int(rows[links[at].to]) - rows[links[at].from]).abs())
-  for at in by_length { chains[at] = add_lanes(edit slots, links[at]) }
+  for at in by_length {
+    chains[at] = add_lanes(edit slots, links[at], is_leaf(links, links[at].to))
+  }
 
   row_count = (rows.max() else 0) + 1
   for row in 1..row_count { place_row(edit slots, row) }
@@ -60,6 +64,20 @@ fn rows_of(box_count: Size, links: [Link]) -> List<Size> {
   rows
 }
 
+// A crowded row would shrink the whole picture, so every other leaf in it drops to the next.
+fn staggered(rows: [Size], links: [Link]) -> List<Size> {
+  var lowered = List<Size>()
+  for box, row in rows {
+    is_crowded = rows.count(other => other == row) > roomy_row
+    is_second = rows[..box].count(other => other == row) % 2 == 1
+    lowered.push(if is_crowded and is_second and is_leaf(links, box) { row + 1 } else { row })
+  }
+
+  lowered
+}
+
+fn is_leaf(links: [Link], box: Size) -> Bool { links.all(link => link.from != box) }
+
 fn visit(links: [Link], box: Size, edit seen: List<Bool>, edit finished: List<Size>) {
   seen[box] = true
   for link in links {
@@ -70,7 +88,7 @@ fn visit(links: [Link], box: Size, edit seen: List<Bool>, edit finished: List<Si
 }
 
 // Gives the slots that a link passes through, from the upper box to the lower.
-fn add_lanes(edit slots: List<Slot>, link: Link) -> List<Size> {
+fn add_lanes(edit slots: List<Slot>, link: Link, is_to_leaf: Bool) -> List<Size> {
   if link.from == link.to { return [link.from] }
 
   (upper, lower) = if slots[link.from].row < slots[link.to].row {
@@ -83,7 +101,11 @@ fn add_lanes(edit slots: List<Slot>, link: Link) -> List<Size> {
   (first_row, end_row) = (slots[upper].row + 1, slots[lower].row)
   for row in first_row..end_row {
     chain.push(slots.size)
-    slots.push(Slot { row: Size(row), width: lane_width })
+    slots.push(Slot {
+      row: Size(row),
+      width: lane_width,
+      rank: if is_to_leaf { lower } else { slots.size },
+    })
   }
 
   chain.push(lower)
@@ -100,7 +122,7 @@ fn place_row(edit slots: List<Slot>, row: Int) {
     }
   }
 
-  wishes.sort_with((a, b) => a.0 < b.0)
+  wishes.sort_with((a, b) => a.0 < b.0 or (a.0 == b.0 and slots[a.1].rank < slots[b.1].rank))
   var edge: F64? = none, drift = 0.0
   for (wish, at) in wishes {
     half = slots[at].width / 2.0

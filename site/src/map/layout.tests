@@ -36,3 +36,9 @@ test "boxes never overlap, and a link touches only its own two" (
     )
   }
 }
+
+test "a fan of four leaves takes two rows" {
+  layout = lay_out(5, [link(0, 1), link(0, 2), link(0, 3), link(0, 4)])
+  expect layout.centers.map(point => point.y) == [39.0, 121.0, 203.0, 121.0, 203.0]
+  expect layout.width < 3.2 * box_width
+}

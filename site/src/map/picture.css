@@ -1,4 +1,5 @@
-svg[role="group"] { display: block; width: 100%; max-height: 44rem }
+/* The padding makes room for the zoom buttons. */
+svg[role="group"] { display: block; width: 100%; max-height: 46rem; padding-bottom: 2.5rem }
 
 .legend { display: flex; gap: 0.8rem; margin: 0; padding: 0; list-style: none; font-size: 0.8rem; color: var(--muted-foreground) }
 .legend li { display: flex; gap: 0.3rem; align-items: center; margin: 0 }

@@ -13,9 +13,6 @@ import ./routes { Hop, Odds, Spot, routes }
 // A narrow map is centered in a frame this wide, so that it isn't blown up to fill the panel.
 const least_width = 400.0
 
-// The zoom buttons sit over the bottom of the picture.
-const button_room = 36.0
-
 table odds_label(odds: Odds) -> Str {
   :certain   => "certain"
   :possible  => "possible"
@@ -48,7 +45,7 @@ pub view RouteMap(
     </header>
     <Zoomable label="The message’s route" most={3.0}>
       <svg
-        viewBox="{(@plan.width - @width) / 2.0} 0 {@width} {@plan.height + button_room}"
+        viewBox="{(@plan.width - @width) / 2.0} 0 {@width} {@plan.height}"
         role="group"
         aria-label="Route"
       >

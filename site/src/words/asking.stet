@@ -47,6 +47,17 @@ pub fn noted(interview: Interview, detail: Detail) -> Text {
   known else "Not known"
 }
 
+// Reminds the technician what to look for.
+pub fn wanted(interview: Interview) -> Text {
+  var text = "Is it here?"
+  if interview.sender is not none { text.add(" It’s from {noted(interview, :sender)}.") }
+  if interview.subject is some(subject) and not subject.line.is_empty() {
+    text.add(" Its subject is {noted(interview, :subject)}.")
+  }
+
+  text
+}
+
 // An answer as a caller would say it.
 pub fn spoken(company: Company, answer: Answer) -> Text {
   match answer {
