@@ -1,6 +1,8 @@
 // The card that says where the message went, and which setting sent it there.
+import browser
 import icons { Icon }
 import widgets/tabs
+import widgets/toasts
 import ../desk { Line }
 import ../mail/company { Company }
 import ../mail/delivery { Ending }
@@ -9,8 +11,8 @@ import ../trace/causes { Cause }
 import ../trace/interview { Interview }
 import ../trace/questions { open_questions }
 import ../trace/stage { Finding }
-import ../words/names { ending_name, listed, noun, short }
-import ../words/verdicts { verdict }
+import ../words/names { ending_name, listed, local_part, noun, short }
+import ../words/verdicts { caveat, summary, verdict }
 
 pub view Conclusion(
   line: Line,
@@ -52,7 +54,7 @@ view AskAgain(line: Line, interview: Interview, findings: List<Finding>) {
   live details = Detail.all.filter(detail => @open.any(question => question.detail == detail))
 
   <p class="muted">
-    "They all fit what’s known. Finding out the {listed(@details.map(detail => Text(noun(detail))))} would settle it."
+    "They all fit what’s known. Finding out the {listed(@details.map(detail => Text(noun(detail))))} could settle it."
   </p>
   <div class="row">
     for detail in @details {
@@ -78,10 +80,25 @@ view Explanation(interview: Interview, finding: Finding, is_only: Bool) {
       <small>"Responsible"</small>
       <strong>{setting.name}</strong>
       <p>{setting.text}</p>
+      <a href="/settings/{local_part(setting.owner)}">"See it in the settings"</a>
     </div>
   }
   <Loops company={interview.company} finding={finding}/>
   <Endings company={interview.company} finding={finding}/>
+  if caveat(interview) is some(text) { <p class="caveat">{text}</p> }
+  <button class="small copy" on.click={copy_out(summary(interview, finding))}>
+    <Icon name={icons.copy_icon}/>"Copy a summary"
+  </button>
+}
+
+action copy_out(text: Text) {
+  skip if running
+
+  if await Clipboard.write(text) {
+    toasts.show("Copied", kind: :success)
+  } else {
+    toasts.show("This browser wouldn’t copy it.", kind: :error)
+  }
 }
 
 view Loops(company: Company, finding: Finding) {

@@ -37,6 +37,7 @@ test "an empty Inbox leaves only the bounce" {
   look_in(tab, "Dana › Inbox", false)
   expect tab.texts(css("#step")) == ["jobs@ turned it away"]
   expect tab.texts(css(".endings li")) == ["Bounced by jobs@"]
+  expect tab.has_text(css(".caveat"), "an address that leads to Dana")
 }
 
 test "a message for a group that the caller isn't in is found with its members" {
@@ -100,4 +101,21 @@ test "two rules that share a folder both stay open, until a detail parts them" {
   tab.press("enter")
   expect tab.texts(css(".culprit strong")) == ["Marcus’s rule 2, “Statements”"]
   expect tab.texts(css("#step")) == ["A rule moved it to Bank"]
+}
+
+test "the summary can be copied, and the setting is a click away" {
+  tab = open_tab("/tickets/101")
+  hear_out(tab)
+  look_in(tab, "Priya › Promotions", true)
+  tab.click("Copy a summary")
+  expect tab.copied() == """
+    A rule moved it to Promotions. It did get to Priya’s mailbox, and this was the last rule to move it.
+    Responsible: Priya’s rule 2, “Shop offers”. If the subject contains “sale”, move it to Promotions.
+    Ended up: Priya › Promotions
+    """
+
+  tab.click("See it in the settings")
+  expect tab.address() == "/settings/priya"
+  tab.back()
+  expect tab.texts(css("#step")) == ["A rule moved it to Promotions"]
 }

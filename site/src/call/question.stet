@@ -10,7 +10,7 @@ import ../trace/interview { Answer, Interview }
 import ../trace/questions { Question }
 import ../trace/stage { other_groups }
 import ../trace/survey { Survey }
-import ../words/asking { prompt, spoken, why }
+import ../words/asking { if_unknown, prompt, spoken, why }
 import ../words/names { short, who }
 
 pub view QuestionCard(line: Line, interview: Interview, question: Question, survey: Survey?) {
@@ -49,7 +49,7 @@ pub view QuestionCard(line: Line, interview: Interview, question: Question, surv
     if survey is not none {
       <footer>
         <button on.click={record(:unknown(question.detail))}>"Don’t know"</button>
-        <small>"Every possibility stays open."</small>
+        <small>{if_unknown(interview, question)}</small>
       </footer>
     }
   </section>

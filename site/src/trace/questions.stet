@@ -126,13 +126,14 @@ fn is_detour(scenarios: [Scenario], address: Address) -> Bool {
   starts.size > 0 and scenarios.any(scenario => not starts.has(scenario.facts.address))
 }
 
+// Each goes by the latest that it comes in any scenario, which puts it after those that lead to it.
 pub fn addresses_visited(scenarios: [Scenario]) -> List<Address> {
-  var addresses = List<Address>()
+  var latest = Map<Address, Int>()
   for scenario in scenarios {
-    for stop in scenario.stops {
-      if not addresses.has(stop.address) { addresses.push(stop.address) }
+    for at, stop in scenario.stops {
+      latest[stop.address] = max(at, latest.get(stop.address) else 0)
     }
   }
 
-  addresses
+  latest.keys().sorted_by(address => latest[address])
 }

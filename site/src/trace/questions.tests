@@ -90,3 +90,11 @@ test "the address is asked if mail to one of them can't get to the caller at all
   expect asked_after(entries, [:sender("xi@out")])
     == Question { detail: :address, reason: :detour("ada@in") }
 }
+
+test "a mailbox on the way is asked about before the caller's own" {
+  entries: List<(Address, Entry)> = [
+    ("ada@in", mailbox([rule([:from("xi@out")], :move("Xi"))])),
+    ("desk@in", mailbox([rule([:has_attachments], :forward("ada@in"))])),
+  ]
+  expect asked_after(entries, [:unknown(:address)])?.detail == :attachments
+}

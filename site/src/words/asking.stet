@@ -31,6 +31,12 @@ pub fn why(interview: Interview, question: Question) -> Text {
   }
 }
 
+pub fn if_unknown(interview: Interview, question: Question) -> Text {
+  if question.reason == :nowhere_else { return "That ends the search." }
+  if question.detail != :address { return "Every possibility stays open." }
+  "Every way to {who(interview.company, interview.caller)} stays open."
+}
+
 // An answer as the notes have it.
 pub fn noted(interview: Interview, detail: Detail) -> Text {
   known: Text? = match detail {

@@ -4,7 +4,9 @@ import ../mail/message { Address }
 import ../mail/rules { Action }
 import ../trace/causes { Cause, RuleId }
 import ../trace/fixes { rule_at }
-import ./names { listed, rule_name, short, who, whose }
+import ../trace/interview { Interview }
+import ../trace/stage { Finding }
+import ./names { ending_name, listed, rule_name, short, who, whose }
 import ./settings { forwarding_text, rule_text }
 
 // The setting that's responsible, and what it says.
@@ -27,6 +29,34 @@ pub fn verdict(company: Company, caller: Address, cause: Cause) -> Verdict {
     :missed(id) => missed(company, caller, id)
     :left_out(address) => left_out(company, caller, address)
   }
+}
+
+// With no address and no sighting, a finding rests on the message having been sent this way at all.
+pub fn caveat(interview: Interview) -> Text? {
+  if interview.address is not none or interview.has_found_it() { return none }
+  "Nobody has seen the message, so this assumes that it was sent to an address that leads to {who(interview.company, interview.caller)}."
+}
+
+// The conclusion as plain text, to paste into a real ticket.
+pub fn summary(interview: Interview, finding: Finding) -> Text {
+  company = interview.company
+  said = verdict(company, interview.caller, finding.cause)
+  var lines: List<Text> = ["{said.headline}. {said.story}"]
+  if said.setting is some(setting) { lines.push("Responsible: {setting.name}. {setting.text}") }
+  for circle in finding.loops() {
+    lines.push(
+      "{if circle.is_certain { "Looped" } else { "May have looped" }} through: {circle.what.join(", ")}"
+    )
+  }
+
+  for ending in finding.endings(company) {
+    lines.push(
+      "{if ending.is_certain { "Ended" } else { "May have ended" }} up: {ending_name(company, ending.what)}"
+    )
+  }
+
+  if caveat(interview) is some(text) { lines.push(text) }
+  lines.join("\n")
 }
 
 fn rule_setting(company: Company, id: RuleId) -> Setting {
