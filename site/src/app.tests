@@ -50,3 +50,9 @@ test "no screen is wider than a phone" {
   hear_out(tab)
   expect not tab.overflows_horizontally(css("html"))
 }
+
+test "nothing that's clicked or typed at random breaks the page" {
+  set_time_limit(120s)
+  tab = open_tab(each("/tickets/102", "/tickets/105", "/callers/lena", "/settings/tomas"))
+  tab.run_random_steps(60)
+}

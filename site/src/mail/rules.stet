@@ -86,6 +86,14 @@ pub fn last_word(rules: [Rule], verdicts: [Verdict]) -> Size? {
 // The folder that the message ends in, or none if it was redirected away.
 pub fn final_folder(rules: [Rule], verdicts: [Verdict]) -> Text? {
   require verdicts.size == rules.size
+  claim match last_word(rules, verdicts) {
+    some(last) => if result is some(folder) {
+      rules[last].action == :move(folder)
+    } else {
+      rules[last].action is :redirect(_)
+    }
+    none => result == inbox
+  }
 
   at = last_word(rules, verdicts) else return inbox
   if rules[at].action is :move(folder) { folder } else { none }

@@ -59,35 +59,29 @@ pub fn rule_at(company: Company, id: RuleId) -> edit Rule {
 
 // These are only proposals. The preview says which of them would work.
 pub fn suggest(interview: Interview, finding: Finding) -> List<Fix> {
-  var fixes = for_cause(interview, finding)
-  for circle in finding.loops() {
-    for fix in loop_breakers(interview.company, circle.what) {
-      if not fixes.has(fix) { fixes.push(fix) }
-    }
-  }
-
-  fixes
+  breakers = finding.loops().flat_map(circle => loop_breakers(interview.company, circle.what))
+  Set.of(for_cause(interview, finding) + breakers).keys()
 }
 
 fn for_cause(interview: Interview, finding: Finding) -> List<Fix> {
-  (to_inbox, to_caller) = (Action.move(inbox), Action.forward(interview.caller))
   match finding.cause {
     :in_inbox => []
-    :filed(id) =>
-      exceptions(interview, id) + first_rule(interview, id.mailbox, to_inbox) + [Fix.turn_off(id)]
+    :filed(id) => exceptions(interview, id)
+      + first_rule(interview, id.mailbox, :move(inbox))
+      + [Fix.turn_off(id)]
     :redirected(id) => [Fix.turn_off(id), Fix.forward_instead(id)] + exceptions(interview, id)
     :forwarded(mailbox) => [:stop_forwarding(mailbox), :keep_copy(mailbox)]
     :refused(group) => [:accept_outsiders(group)]
-    :hidden(id, stop) => [Fix.move_up(id, stop), Fix.stop_stopping(RuleId { ..id, position: stop })]
-      + first_rule(interview, id.mailbox, to_caller)
-    :missed(id) if not rule_at(interview.company, id).is_on => [:turn_on(id)]
-    :missed(id) => first_rule(interview, id.mailbox, to_caller) + [
-      Fix.add_first_rule(id.mailbox, Rule {
-        name: "Pass everything on",
-        conditions: [],
-        action: to_caller,
-      }),
+    :hidden(id, stop) => [
+      :move_up(id, stop),
+      :stop_stopping(RuleId { ..id, position: stop }),
+      pass_on(interview, id.mailbox),
     ]
+    :missed(id) if not rule_at(interview.company, id).is_on => [
+      :turn_on(id),
+      pass_on(interview, id.mailbox),
+    ]
+    :missed(id) => [pass_on(interview, id.mailbox)]
     :left_out(group) if interview.company.group(group) is not none => [
       :add_member(group, interview.caller),
     ]
@@ -107,6 +101,13 @@ fn first_rule(interview: Interview, mailbox: Address, action: Action) -> List<Fi
   }
 
   [:add_first_rule(mailbox, rule)]
+}
+
+// Forwards the caller a copy of this sender's mail, or of everything if the sender isn't known.
+fn pass_on(interview: Interview, mailbox: Address) -> Fix {
+  action = Action.forward(interview.caller)
+  first_rule(interview, mailbox, action).first()
+    else :add_first_rule(mailbox, Rule { name: "Pass everything on", conditions: [], action })
 }
 
 // Exceptions that would spare this message, made from what's known of it.

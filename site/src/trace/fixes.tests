@@ -43,7 +43,11 @@ test "a hidden rule can move above the stop, which keeps the others in order" {
     ("ada@in", mailbox()),
   ]
   fixes = suggested(entries, [:address("desk@in")])
-  expect fixes == [:move_up(at("desk@in", 3), 1), :stop_stopping(at("desk@in", 1))]
+  expect fixes == [
+    :move_up(at("desk@in", 3), 1),
+    :stop_stopping(at("desk@in", 1)),
+    :add_first_rule("desk@in", Rule { ..pass_on, name: "Pass everything on" }),
+  ]
   expect fixes[0].applied_to(office(entries)).known_mailbox("desk@in").rules
     == [first, pass_on, stop, other]
 }
@@ -52,7 +56,8 @@ test "a rule that's off can be turned on" {
   off = Rule { ..rule([], :forward("ada@in")), is_on: false }
   entries: List<(Address, Entry)> = [("desk@in", mailbox([off])), ("ada@in", mailbox())]
   fixes = suggested(entries, [:address("desk@in")])
-  expect fixes == [:turn_on(at("desk@in", 0))]
+  everything = Rule { ..rule([], :forward("ada@in")), name: "Pass everything on" }
+  expect fixes == [:turn_on(at("desk@in", 0)), :add_first_rule("desk@in", everything)]
   expect fixes[0].applied_to(office(entries)).known_mailbox("desk@in").rules[0].is_on
 }
 
@@ -64,4 +69,11 @@ test "someone who was left out of a group can join it" {
   ]
   [fix] = suggested(entries, [:address("team@in")]) else panic("there's one fix")
   expect fix.applied_to(office(entries)).known_group("team@in").members == ["bo@in", "ada@in"]
+}
+
+test "two phrases in one word get one exception" {
+  entries: List<(Address, Entry)> = [
+    ("ada@in", mailbox([rule([:subject_has("whole"), :subject_has("sale")], :move("Offers"))])),
+  ]
+  expect suggested(entries, [:subject("Wholesale")]).size == 2
 }

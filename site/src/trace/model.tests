@@ -5,9 +5,10 @@ import ../mail/delivery { Place, deliver, loops_in }
 import ../mail/message { Address, Attachments, Detail, Message, Test }
 import ../mail/office { mail, office }
 import ../mail/rules { Action, Condition, Rule }
-import ./causes { cause_of, ways_to }
+import ./causes { Cause, cause_of, ways_to }
 import ./interview { Answer, Interview }
-import ./stage { stage_of }
+import ./preview { previews }
+import ./stage { Finding, stage_of }
 import ./survey { survey }
 
 const people: List<Address> = ["ada@in", "bo@in", "cy@in"]
@@ -226,10 +227,43 @@ fn check_honest_interview(edit rng: random.Rng, forgotten: [Detail]) {
         call.look(place, model(company, truth).places.has(place))
       }
       :conclude(findings) => {
-        expect findings.any(finding => finding.cause == true_cause)
+        finding = findings.first_where(it => it.cause == true_cause)
+          else panic("the true cause isn't listed")
+        check_cause(company, truth, true_cause)
+        check_previews(
+          call,
+          finding,
+          truth,
+          List.filled_by(4, _ => random_mail(edit rng, addresses)),
+        )
         return
       }
       :dead_end => panic("the truth was ruled out")
+    }
+  }
+}
+
+// Holds the cause to what the model says became of Ada's copy.
+fn check_cause(company: Company, truth: Message, cause: Cause) {
+  folder = model(company, truth).places.first_where(place => place.mailbox == "ada@in")?.folder
+  expect (cause == :in_inbox) == (folder == "Inbox")
+  expect cause is not :left_out(_)
+  if folder is some(name) and name != "Inbox" {
+    :filed(id) = cause else panic("no rule is blamed")
+    rule = company.known_mailbox(id.mailbox).rules[id.position]
+    expect id.mailbox == "ada@in" and rule.action == :move(name) and rule.matches(truth)
+  }
+}
+
+fn check_previews(call: Interview, finding: Finding, truth: Message, samples: [Message]) {
+  for tried in previews(call, finding, samples) {
+    fixed = tried.fix.applied_to(call.company)
+    arrives = model(fixed, truth).places.has(Place { mailbox: "ada@in", folder: "Inbox" })
+    expect tried.effect != if arrives { :fails_to_work } else { :works }
+
+    for at, sample in samples {
+      (was, now) = (model(call.company, sample).places, model(fixed, sample).places)
+      if Set.of(was) != Set.of(now) { expect tried.moves.any(move => move.sample == at) }
     }
   }
 }

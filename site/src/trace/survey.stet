@@ -63,6 +63,11 @@ pub fn survey(interview: Interview) -> Survey? {
 
   claim if result is some(found) { found.followed.has(interview.caller) }
 
+  // No address that could pass mail on to the caller is overlooked.
+  claim if result is some(found) {
+    found.ways.has(interview.caller) and is_sealed(interview.company, found.ways)
+  }
+
   // A folder that has been searched in vain is never on it.
   claim every look in interview.looks {
     if result is some(found) and found.places.has(look.place) { look.is_there }
