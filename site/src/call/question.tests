@@ -50,3 +50,29 @@ test "each call keeps its own notes until it's started over" {
   tab.click("Start over")
   expect tab.count(css(".notes")) == 0
 }
+
+// Saved settings that give Sam this many rules, each of which looks for a different phrase.
+fn phrase_rules(count: Int) -> Text {
+  listed = List.filled_by(
+    count,
+    at => `{"name":"R","conditions":[{"test":{"subject_has":"<N>"}}],"action":{"move":"FN"}}`.replace(
+      "N",
+      "{at}",
+    ),
+  )
+  `{"entries":{"sam@harborfinch.example":{"mailbox":{"name":"Sam","role":"","rules":[?]}}}}`.replace(
+    "?",
+    listed.join(","),
+  )
+}
+
+test "with too many cases to list, the subject has to be given" {
+  set_time_limit(120s)
+  tab = open_tab("/")
+  tab.store(:local, "settings", phrase_rules(12))
+  tab.visit("/callers/sam")
+  expect tab.has_text(css(".why"), "too many cases") and not tab.is_visible("Don’t know")
+  tab.type("Subject", "<7> and <3>")
+  tab.press("enter")
+  expect tab.texts(css(".folders strong")) == ["Sam › F7"]
+}
