@@ -30,3 +30,11 @@ test "the map shows where the way to the caller breaks off" {
   expect tab.texts(css(".box.is-certain .name")) == ["Mateo Quispe", "invoices@", "Large files"]
   expect tab.texts(css(".box.is-ruled_out .name")) == ["Inbox", "marcus@", "Inbox"]
 }
+
+test "a way back to the caller that starts from the caller's own disabled rule isn't drawn" {
+  tab = open_tab("/settings/tomas")
+  tab.click("Away until March is on")
+  tab.visit("/callers/tomas")
+  tab.click("tomas@")
+  expect tab.texts(css(".box .name")) == ["Someone", "tomas@", "Refunds", "Inbox"]
+}

@@ -69,10 +69,13 @@ fn hops_not_taken(interview: Interview, survey: Survey) -> List<Hop> {
     return [Hop { from: :address(address), to: :address(interview.caller) }]
   }
 
-  wiring = interview.company.wiring()
+  // The way ends at the caller, whatever their own settings might do next.
+  var wiring = interview.company.wiring()
+  wiring[interview.caller] = []
+
   var hops = List<Hop>()
   for from in reach(wiring, [address]) {
-    if from == interview.caller or not survey.ways.has(from) { continue }
+    if not survey.ways.has(from) { continue }
     for to in wiring.get(from) else [] {
       if survey.ways.has(to) { hops.push(Hop { from: :address(from), to: :address(to) }) }
     }

@@ -1,66 +1,16 @@
 // Plays whole interviews in generated companies, beside a slow model that shares no code with them.
 import random
-import ../mail/company { Company, Entry, Forwarding, Group, Mailbox }
+import ../mail/company { Company }
 import ../mail/delivery { Place, deliver, loops_in }
 import ../mail/message { Address, Attachments, Detail, Message, Test }
-import ../mail/office { mail, office }
-import ../mail/rules { Action, Condition, Rule }
+import ../mail/office { mail }
+import ../mail/random_office { addresses, pick, random_company, random_mail, subjects }
+import ../mail/rules { Rule }
 import ./causes { Cause, cause_of, ways_to }
 import ./interview { Answer, Interview }
 import ./preview { previews }
 import ./stage { Finding, stage_of }
 import ./survey { survey }
-
-const people: List<Address> = ["ada@in", "bo@in", "cy@in"]
-const addresses: List<Address> = ["ada@in", "bo@in", "cy@in", "all@in", "team@in"]
-const subjects: List<Text> = ["Hi", "Sale", "Wholesale", "Bill", "Sale bill", "Wholesale bill"]
-
-const tests: List<Test> = [
-  :from("xi@out"), :from_domain("out"), :sent_to("all@in"), :subject_has("sale"),
-  :subject_has("wholesale"), :subject_has("bill"), :has_attachments, :has_large_attachments,
-]
-
-fn pick<T: Copy + Owned>(edit rng: random.Rng, items: [T]) -> T { items[rng.below(items.size)] }
-
-fn random_rule(edit rng: random.Rng) -> Rule {
-  var conditions = List<Condition>()
-  for _ in 0..pick(edit rng, [0, 1, 1, 1, 2, 2]) {
-    conditions.push(Condition { test: pick(edit rng, tests), is_exception: rng.below(4) == 0 })
-  }
-
-  action: Action = match rng.below(5) {
-    0 => :forward(pick(edit rng, addresses))
-    1 => :redirect(pick(edit rng, addresses))
-    else => :move("Folder {rng.below(3)}")
-  }
-
-  Rule { name: "A rule", conditions, action, stops: rng.below(3) == 0, is_on: rng.below(8) > 0 }
-}
-
-fn random_company(edit rng: random.Rng) -> Company {
-  var entries = List<(Address, Entry)>()
-  for address in people {
-    var mailbox = Mailbox { name: address, role: "" }
-    for _ in 0..rng.below(4) { mailbox.rules.push(random_rule(edit rng)) }
-    if rng.below(5) == 0 {
-      mailbox.forwarding = Forwarding {
-        to: pick(edit rng, addresses),
-        keeps_copy: rng.below(2) == 0,
-      }
-    }
-
-    entries.push((address, :mailbox(mailbox)))
-  }
-
-  for address in addresses[people.size..] {
-    members: List<Address> = [pick(edit rng, addresses), pick(edit rng, addresses)]
-    entries.push(
-      (address, :group(Group { name: address, members, accepts_outsiders: rng.below(3) > 0 }))
-    )
-  }
-
-  office(entries)
-}
 
 fn model_passes(message: Message, test: Test) -> Bool {
   match test {
@@ -164,16 +114,6 @@ fn honest_answer(truth: Message, detail: Detail) -> Answer {
     :subject => :subject(truth.subject.line)
     :attachments => :attachments(truth.attachments)
   }
-}
-
-fn random_mail(edit rng: random.Rng, ways: [Address]) -> Message {
-  senders: List<Address> = ["xi@out", "yan@out", "zoe@far", "bo@in"]
-  mail(
-    pick(edit rng, ways),
-    pick(edit rng, senders),
-    pick(edit rng, subjects),
-    pick(edit rng, Attachments.all),
-  )
 }
 
 // Most random companies are dull, so each generated seed tries a batch of them.

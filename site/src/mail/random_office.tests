@@ -1,0 +1,67 @@
+// Small random companies and mail, for generated tests. Every company has "ada@in".
+import random
+import ./company { Company, Entry, Forwarding, Group, Mailbox }
+import ./message { Address, Attachments, Message, Test }
+import ./office { mail, office }
+import ./rules { Action, Condition, Rule }
+
+const people: List<Address> = ["ada@in", "bo@in", "cy@in"]
+pub const addresses: List<Address> = ["ada@in", "bo@in", "cy@in", "all@in", "team@in"]
+pub const subjects: List<Text> = ["Hi", "Sale", "Wholesale", "Bill", "Sale bill", "Wholesale bill"]
+
+const tests: List<Test> = [
+  :from("xi@out"), :from_domain("out"), :sent_to("all@in"), :subject_has("sale"),
+  :subject_has("wholesale"), :subject_has("bill"), :has_attachments, :has_large_attachments,
+]
+
+pub fn pick<T: Copy + Owned>(edit rng: random.Rng, items: [T]) -> T { items[rng.below(items.size)] }
+
+fn random_rule(edit rng: random.Rng) -> Rule {
+  var conditions = List<Condition>()
+  for _ in 0..pick(edit rng, [0, 1, 1, 1, 2, 2]) {
+    conditions.push(Condition { test: pick(edit rng, tests), is_exception: rng.below(4) == 0 })
+  }
+
+  action: Action = match rng.below(5) {
+    0 => :forward(pick(edit rng, addresses))
+    1 => :redirect(pick(edit rng, addresses))
+    else => :move("Folder {rng.below(3)}")
+  }
+
+  Rule { name: "A rule", conditions, action, stops: rng.below(3) == 0, is_on: rng.below(8) > 0 }
+}
+
+pub fn random_company(edit rng: random.Rng) -> Company {
+  var entries = List<(Address, Entry)>()
+  for address in people {
+    var mailbox = Mailbox { name: address, role: "" }
+    for _ in 0..rng.below(4) { mailbox.rules.push(random_rule(edit rng)) }
+    if rng.below(5) == 0 {
+      mailbox.forwarding = Forwarding {
+        to: pick(edit rng, addresses),
+        keeps_copy: rng.below(2) == 0,
+      }
+    }
+
+    entries.push((address, :mailbox(mailbox)))
+  }
+
+  for address in addresses[people.size..] {
+    members: List<Address> = [pick(edit rng, addresses), pick(edit rng, addresses)]
+    entries.push(
+      (address, :group(Group { name: address, members, accepts_outsiders: rng.below(3) > 0 }))
+    )
+  }
+
+  office(entries)
+}
+
+pub fn random_mail(edit rng: random.Rng, ways: [Address]) -> Message {
+  senders: List<Address> = ["xi@out", "yan@out", "zoe@far", "bo@in"]
+  mail(
+    pick(edit rng, ways),
+    pick(edit rng, senders),
+    pick(edit rng, subjects),
+    pick(edit rng, Attachments.all),
+  )
+}
