@@ -119,3 +119,12 @@ test "the summary can be copied, and the setting is a click away" {
   tab.back()
   expect tab.texts(css("#step")) == ["A rule moved it to Promotions"]
 }
+
+test "a mailbox that has lost its forward to the caller isn't called a group" {
+  tab = open_tab("/callers/marcus")
+  tab.click("invoices@")
+  open_tab("/settings/invoices").click("Delete Invoices to Marcus")
+  tab.click("No attachments")
+  tab.click("It’s in Billing › Inbox")
+  expect tab.texts(css("#step")) == ["It went to invoices@, and not to Marcus"]
+}

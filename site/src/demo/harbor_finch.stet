@@ -78,7 +78,7 @@ fn mailboxes() -> List<(Address, Entry)> {
       rule("Automatic notices", :subject_has("notice"), :move("Deleted Items")),
     ]),
     mailbox("noor", "Noor Haddad", "Managing director", [
-      stop_rule("..", :subject_has("payment"), :redirect("nh.backup@quickmail.example")),
+      stop_rule("Backup", :subject_has("payment"), :redirect("nh.backup@quickmail.example")),
       rule("Sales chatter", :sent_to(at("sales")), :move("Sales")),
     ]),
     mailbox("invoices", "Billing desk", "Shared mailbox", [

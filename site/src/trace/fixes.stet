@@ -69,6 +69,7 @@ fn for_cause(interview: Interview, finding: Finding) -> List<Fix> {
     :filed(id) => exceptions(interview, id)
       + first_rule(interview, id.mailbox, :move(inbox))
       + [Fix.turn_off(id)]
+    :redirected(id) if leaks(interview.company, id) => [:turn_off(id)]
     :redirected(id) => [Fix.turn_off(id), Fix.forward_instead(id)] + exceptions(interview, id)
     :forwarded(mailbox) => [:stop_forwarding(mailbox), :keep_copy(mailbox)]
     :refused(group) => [:accept_outsiders(group)]
@@ -87,6 +88,11 @@ fn for_cause(interview: Interview, finding: Finding) -> List<Fix> {
     ]
     :left_out(_) => []
   }
+}
+
+// A rule that sends mail out of the company may be an intruder's, so no fix leaves it running.
+fn leaks(company: Company, id: RuleId) -> Bool {
+  rule_at(company, id).action.target() is some(to) and not company.is_inside(to)
 }
 
 // A rule for this sender that comes before all the others.

@@ -77,3 +77,10 @@ test "two phrases in one word get one exception" {
   ]
   expect suggested(entries, [:subject("Wholesale")]).size == 2
 }
+
+test "a redirect out of the company can only be turned off" {
+  for (to, count) in [("bo@in", 3), ("ada@home", 1)] {
+    fixes = suggested([("ada@in", mailbox([rule([], :redirect(to))]))], [:sender("xi@out")])
+    expect fixes.size == count and fixes[0] == :turn_off(at("ada@in", 0))
+  }
+}

@@ -147,14 +147,22 @@ fn missed(company: Company, caller: Address, id: RuleId) -> Verdict {
 }
 
 fn left_out(company: Company, caller: Address, address: Address) -> Verdict {
-  members = company.group(address)?.members.map(member => who(company, member)) else []
+  (name, list) = (who(company, caller), short(company, address))
+  story = "Nothing leads from that address to {whose(company, caller)} mailbox."
+  group = company.group(address) else return Verdict {
+    stamp: "Wrong address",
+    headline: "It went to {list}, and not to {name}",
+    story,
+  }
+
+  members = group.members.map(member => who(company, member))
   Verdict {
     stamp: "Not on the list",
-    headline: "{who(company, caller)} isn’t in {short(company, address)}",
-    story: "Nothing leads from that address to {whose(company, caller)} mailbox.",
+    headline: "{name} isn’t in {list}",
+    story,
     setting: Setting {
       owner: address,
-      name: "The members of {short(company, address)}",
+      name: "The members of {list}",
       text: if members.is_empty() { "Nobody." } else { "{listed(members)}." },
     },
   }
