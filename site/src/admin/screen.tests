@@ -1,5 +1,5 @@
 import test_tabs { css, open_tab }
-import ../call/steps { hear_out, look_in }
+import ../call/steps { hear_out }
 
 with test_tabs
 

@@ -5,7 +5,6 @@ import widgets/tabs
 import widgets/toasts
 import ../desk { Line }
 import ../mail/company { Company }
-import ../mail/delivery { Ending }
 import ../mail/message { Detail }
 import ../trace/causes { Cause }
 import ../trace/interview { Interview }

@@ -1,4 +1,4 @@
-import ../trace/causes { Cause, RuleId }
+import ../trace/causes { RuleId }
 import ../trace/interview { Interview }
 import ../trace/preview { previews }
 import ../trace/stage { Finding, stage_of }

@@ -38,6 +38,8 @@ pub fn deliver(company: Company, message: Message) -> List<Stop> {
   var done: Size = 0
   while done < stops.size {
     invariant done <= stops.size and is_under_way(company, message, stops)
+
+    // Whatever the first `done` stops pass the message on to has been visited.
     invariant every at in 0..done {
       every to in stops[at].onward { visits(stops, to) }
     }
@@ -46,10 +48,6 @@ pub fn deliver(company: Company, message: Message) -> List<Stop> {
     onward = copy stops[done].onward
     for at, to in onward {
       invariant before.is_prefix_of(stops) and is_under_way(company, message, stops)
-      invariant every address: Address {
-        if visits(before, address) { visits(stops, address) }
-      }
-
       invariant every earlier in 0..at { visits(stops, onward[earlier]) }
 
       if not visits(stops, to) { stops.push(company.handle(to, message)) }

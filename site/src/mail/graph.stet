@@ -37,8 +37,6 @@ pub fn reach(graph: Graph, starts: [Address]) -> List<Address> {
 
   var done: Size = 0
   while done < found.size {
-    invariant done <= found.size and is_traced(graph, starts, found)
-    invariant every start in starts { found.has(start) }
     invariant every at in 0..done {
       every to: Address {
         if has_link(graph, found[at], to) { found.has(to) }
@@ -49,7 +47,6 @@ pub fn reach(graph: Graph, starts: [Address]) -> List<Address> {
     onward = graph.get(found[done]) else []
     for at, to in onward {
       invariant before.is_prefix_of(found) and is_traced(graph, starts, found)
-      invariant every address in before { found.has(address) }
       invariant every earlier in 0..at { found.has(onward[earlier]) }
 
       if not found.has(to) { found.push(to) }
@@ -133,9 +130,4 @@ pub fn downstream(graph: Graph, from: Address) -> List<Address> {
   }
 
   found
-}
-
-pub proof fn leads_on(graph: Graph, first: Address, second: Address, third: Address) {
-  require leads_to(graph, first, second) and leads_to(graph, second, third)
-  claim leads_to(graph, first, third)
 }

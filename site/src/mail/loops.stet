@@ -1,5 +1,5 @@
 // Forwarding loops.
-import ./graph { Graph, downstream, has_link, leads_on, leads_to }
+import ./graph { Graph, downstream, has_link, leads_to }
 import ./message { Address }
 
 // Mail that leaves this address comes back to it.
@@ -71,13 +71,10 @@ pub proof fn no_address_is_left_out(graph: Graph, addresses: [Address], circle: 
     every address in circle { members.has(address) }
   }
 
+  // The first address leads to each of the others, and counting backward, each leads to it.
   last = circle.size - 1
   prove every at in 0..circle.size { leads_to(graph, circle[0], circle[at]) }
   prove every back in 0..circle.size { leads_to(graph, circle[last - back], circle[0]) }
-  prove every at in 0..circle.size { leads_to(graph, circle[last - (last - at)], circle[0]) }
-  prove has_link(graph, circle[0], circle[min(1, last)])
-    and leads_to(graph, circle[min(1, last)], circle[0])
-  prove comes_back(graph, circle[0])
 
   prove every members in loops(graph, addresses) {
     if members.has(circle[0]) {
@@ -101,11 +98,4 @@ proof fn takes_in_the_circle(
 
   require any center in addresses { is_loop_of(graph, center, members) }
   claim every address in circle { members.has(address) }
-
-  if addresses.first_where(center => is_loop_of(graph, center, members)) is some(center) {
-    prove every address in circle { members.has(address) } by {
-      leads_on(graph, center, circle[0], address)
-      leads_on(graph, address, circle[0], center)
-    }
-  }
 }

@@ -6,7 +6,7 @@ import ../mail/company { Company }
 import ../mail/message { Address }
 import ../trace/interview { Interview }
 import ../trace/survey { Survey }
-import ../words/names { local_part, short, who, whose }
+import ../words/names { local_part, whose }
 import ./layout { Link, Point, arrowhead, box_height, box_width, curve, lay_out }
 import ./routes { Hop, Odds, Spot, routes }
 

@@ -1,5 +1,5 @@
 // What the map shows: every route that's still possible, and those that have been ruled out.
-import ../mail/company { Stop }
+import ../mail/company
 import ../mail/delivery { Place }
 import ../mail/graph { reach }
 import ../mail/message { Address }

@@ -1,6 +1,6 @@
 // What's known, or supposed, about a message that nobody has seen.
 import ../mail/message { Address, Attachments, Message, Test }
-import ../mail/subject { Phrase, Subject, phrases_nest }
+import ../mail/subject { Phrase, Subject }
 
 // The message is from one of these senders, has one of these kinds of attachments, and so on.
 pub type Facts {
@@ -53,7 +53,6 @@ pub fn Facts.fits(self, message: Message) -> Bool {
 pub fn Facts.example(self) -> Message {
   claim @fits(result)
 
-  proof phrases_nest()
   Message {
     sender: @senders[0],
     address: @address,
@@ -114,7 +113,6 @@ fn Facts.fork_on_subject(self, phrase: Phrase) -> Fork? {
     if result is none and @fits(message) { message.subject.has(phrase) == @subject.has(phrase) }
   }
 
-  proof phrases_nest()
   if @is_subject_whole or @subject.has(phrase) { return none }
   if @lacks.any(lacked => phrase.contains(lacked)) { return none }
   Fork {

@@ -1,12 +1,8 @@
-// What the caller has said and where the technician has looked, and all that follows from those.
-import ../mail/company { Company, Stop }
-import ../mail/delivery { Place, is_delivery, lands_in }
-import ../mail/graph { reach, upstream }
-import ../mail/message { Address, Attachments, Detail, Message }
+// What the caller has said, and where the technician has looked.
+import ../mail/company { Company }
+import ../mail/delivery { Place }
+import ../mail/message { Address, Attachments, Detail }
 import ../mail/subject { Subject }
-import ./causes { ways_to }
-import ./facts { Facts }
-import ./scenarios { Scenario, agree, explore, fits_any, is_covered, is_faithful, is_sealed }
 
 pub type Answer =
   | address(Address)

@@ -1,8 +1,8 @@
 // What's worth asking next.
-import ../mail/company { Company, Stop }
+import ../mail/company { Company }
 import ../mail/delivery { visits }
 import ../mail/message { Address, Detail }
-import ../mail/rules { Rule, Verdict }
+import ../mail/rules { Verdict }
 import ./causes { RuleId }
 import ./scenarios { Scenario }
 
@@ -19,6 +19,8 @@ pub data Question { detail: Detail, reason: Reason }
 
 // The setting is on the message's path, and goes one way or the other because of this detail.
 pub spec fn is_justified(company: Company, scenarios: [Scenario], question: Question) -> Bool {
+  opaque
+
   match question.reason {
     :rule(id) => company.mailbox(id.mailbox) is some(mailbox)
       and id.position < mailbox.rules.size
@@ -55,15 +57,24 @@ pub fn open_questions(company: Company, scenarios: [Scenario]) -> List<Question>
   for address in addresses_visited(scenarios) {
     invariant every question in questions { is_justified(company, scenarios, question) }
 
-    if can_hold_back(company, scenarios, address) and is_detour(scenarios, address) {
-      questions.push(Question { detail: :address, reason: :detour(address) })
-    }
-
-    if is_refusal_open(scenarios, address) {
-      questions.push(Question { detail: :sender, reason: :closed_group(address) })
-    }
-
+    questions.append(about_arrival(company, scenarios, address))
     questions.append(about_rules(company, scenarios, address))
+  }
+
+  questions
+}
+
+// Whether the message comes by this address at all, and whether it's let in.
+fn about_arrival(company: Company, scenarios: [Scenario], address: Address) -> List<Question> {
+  claim every question in result { is_justified(company, scenarios, question) }
+
+  var questions = List<Question>()
+  if can_hold_back(company, scenarios, address) and is_detour(scenarios, address) {
+    questions.push(Question { detail: :address, reason: :detour(address) })
+  }
+
+  if is_refusal_open(scenarios, address) {
+    questions.push(Question { detail: :sender, reason: :closed_group(address) })
   }
 
   questions

@@ -1,5 +1,6 @@
 import ../mail/company { Entry }
 import ../mail/office { away, group, mailbox, office, rule }
+import ../mail/rules { Rule }
 import ./interview { Answer, Interview }
 import ./survey { survey }
 

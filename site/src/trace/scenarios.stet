@@ -61,11 +61,10 @@ pub fn explore(
 
   var open = starts.reversed(), scenarios = List<Scenario>()
   while open.pop() is some(facts) {
+    // Every message that fits is still accounted for, in a scenario or in facts that are open.
     invariant every message: Message {
       (is_covered(scenarios, message) or fits_any(open, message)) == fits_any(starts, message)
     }
-
-    invariant every scenario in scenarios { is_faithful(company, followed, scenario) }
 
     if scenarios.size + open.size >= limit { return none }
     match try_out(company, followed, facts) {
@@ -167,9 +166,6 @@ proof fn is_shared(
   address = stops[at].address
   if at > 0 and stops[..at].find_where(stop => stop.onward.has(address)) is some(earlier) {
     prove is_handled(company, one, stops[earlier])
-    prove followed.has(stops[earlier].address)
     is_shared(company, followed, one, stops, other, others, earlier)
   }
-
-  prove visits(others, address)
 }

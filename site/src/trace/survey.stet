@@ -1,5 +1,5 @@
 // Where the message could be, given what an interview has found out so far.
-import ../mail/company { Company, Stop }
+import ../mail/company { Stop }
 import ../mail/delivery { Place, is_delivery, lands_in }
 import ../mail/graph { reach, upstream }
 import ../mail/message { Address, Attachments, Message }
@@ -151,13 +151,7 @@ pub fn places_in(scenarios: [Scenario]) -> List<Place> {
   }
 
   var places = List<Place>()
-  for at, scenario in scenarios {
-    invariant every place: Place {
-      places.has(place) == any done in 0..at { lands_in(scenarios[done].stops, place) }
-    }
-
-    add_places(edit places, scenario.stops)
-  }
+  for scenario in scenarios { add_places(edit places, scenario.stops) }
 
   places
 }
@@ -167,11 +161,7 @@ fn add_places(edit places: List<Place>, stops: [Stop]) {
     places.has(place) == ((old places).has(place) or lands_in(stops, place))
   }
 
-  for at, stop in stops {
-    invariant every place: Place {
-      places.has(place) == ((old places).has(place) or lands_in(stops[..at], place))
-    }
-
+  for stop in stops {
     place = Place { mailbox: stop.address, folder: stop.folder else continue }
     if not places.has(place) { places.push(place) }
   }

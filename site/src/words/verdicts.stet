@@ -1,7 +1,6 @@
 // The words of a conclusion.
 import ../mail/company { Company }
 import ../mail/message { Address }
-import ../mail/rules { Action }
 import ../trace/causes { Cause, RuleId }
 import ../trace/fixes { rule_at }
 import ../trace/interview { Interview }
