@@ -63,3 +63,11 @@ test "resetting asks first, and then reopens the tickets and their calls" {
   tab.back()
   expect tab.texts(css("#step")) == ["What was the subject?"]
 }
+
+test "a rule that can't run, since its mailbox keeps no copy, is in no loop" {
+  tab = open_tab("/settings/tomas")
+  tab.type("Forward everything to", "owen@")
+  expect tab.count(css(".loop-warning")) == 1
+  tab.click("Keep a copy")
+  expect tab.count(css(".loop-warning")) == 0
+}

@@ -95,6 +95,7 @@ test "two rules that share a folder both stay open, until a detail parts them" {
   expect tab.texts(css(".culprit strong")) == ["Marcus’s rule 2, “Statements”"]
   tab.click("Explanation 2")
   expect tab.texts(css(".culprit strong")) == ["Marcus’s rule 1, “Bank mail”"]
+  expect tab.texts(css(".path-rule .badge")) == ["Runs", "Doesn’t match"]
 
   tab.click("Ask about the subject again")
   tab.type("Subject", "Your statement")
@@ -127,4 +128,11 @@ test "a mailbox that has lost its forward to the caller isn't called a group" {
   tab.click("No attachments")
   tab.click("It’s in Billing › Inbox")
   expect tab.texts(css("#step")) == ["It went to invoices@, and not to Marcus"]
+}
+
+test "a copy that depends on an unknown detail is only a perhaps" {
+  tab = open_tab("/callers/marcus")
+  while tab.is_visible("Don’t know") { tab.click("Don’t know") }
+  tab.click("It’s in Marcus › Inbox")
+  expect tab.texts(css(".endings li")) == ["Marcus › Inbox", "Billing › Inbox (perhaps)"]
 }

@@ -30,6 +30,7 @@ test "each fix lists the samples that it would move, and the gentlest comes firs
     "Wholesale prices on lids, this week only",
     "Sales figures for December",
   ]
+  expect tab.texts(css(".preview h3")) == ["4 of the 33 sample messages would also move"]
   expect tab.texts(css(".moves del")) == List.filled(4, Text("Priya › Promotions"))
   expect tab.texts(css(".moves ins")) == List.filled(4, Text("Priya › Inbox"))
 }

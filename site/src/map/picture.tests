@@ -38,3 +38,14 @@ test "a way back to the caller that starts from the caller's own disabled rule i
   tab.click("tomas@")
   expect tab.texts(css(".box .name")) == ["Someone", "tomas@", "Refunds", "Inbox"]
 }
+
+test "a link is drawn from the bottom of one box to the top of the next" {
+  tab = open_tab("/callers/marcus")
+  tab.click("marcus@")
+
+  // The two folders make the map 310 wide, so the sender and the mailbox are centered on 155.
+  expect tab.attribute(css(".hop.is-certain .line"), "d")
+    == "M155.0 62.0 C155.0 80.0 155.0 80.0 155.0 98.0"
+  expect tab.attribute(css(".hop.is-certain + .hop .line"), "d")?.starts_with("M129.8 144.0")
+    == true
+}

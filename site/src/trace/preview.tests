@@ -60,3 +60,12 @@ test "keeping a copy doesn't end a loop, and says so" {
   expect all.map(it => it.fix) == [:stop_forwarding("ada@in"), :keep_copy("ada@in")]
   expect all[0].loops.is_empty() and all[1].loops == [["ada@in", "team@in"]]
 }
+
+test "forwarding instead of redirecting adds a copy, and takes none away" {
+  entries: List<(Address, Entry)> = [
+    ("ada@in", mailbox([rule([], :redirect("bo@in"))])),
+    ("bo@in", mailbox()),
+  ]
+  [_, instead] = previewed(entries, [], [mail("ada@in")]) else panic("there are two fixes")
+  expect instead.moves == [Move { sample: 0, lost: [], gained: [landed("ada@in", "Inbox")] }]
+}
