@@ -85,6 +85,7 @@ pub proof fn no_address_is_left_out(graph: Graph, addresses: [Address], circle: 
   }
 }
 
+// A loop that has one address of a circle has them all, since leading to an address is transitive.
 proof fn takes_in_the_circle(
   graph: Graph,
   addresses: [Address],
