@@ -1,4 +1,5 @@
 import test_tabs { css, open_tab }
+import ../call/steps { everything_to_sam, open_with }
 
 with test_tabs
 
@@ -63,4 +64,12 @@ test "undoing a deletion after a reset doesn't double the rule" {
   tab.click("Put them back")
   tab.click("Undo")
   expect tab.count(css(".rule")) == 3
+}
+
+test "an edit that would move every sample lists them all" {
+  tab = open_with(everything_to_sam(), "/settings/sam")
+  tab.click("Edit Put off")
+  tab.type("Folder", "Never")
+  expect tab.texts(css(".impact strong")) == ["Saving would move 33 of the 33 sample messages."]
+  expect tab.texts(css(".impact li")) == samples.map(sample => sample.subject.line)
 }

@@ -1,5 +1,5 @@
 import test_tabs { css, open_tab }
-import ../call/steps { hear_out }
+import ../call/steps { hear_out, open_with, two_loops }
 
 with test_tabs
 
@@ -70,4 +70,11 @@ test "a rule that can't run, since its mailbox keeps no copy, is in no loop" {
   expect tab.count(css(".loop-warning")) == 1
   tab.click("Keep a copy")
   expect tab.count(css(".loop-warning")) == 0
+}
+
+test "each loop has a warning of its own" {
+  expect open_with(two_loops(), "/settings").texts(css(".loop-warning")) == [
+    "Mail may go round a loop through lena@, cover@ and tomas@.",
+    "Mail may go round a loop through owen@ and roastery@.",
+  ]
 }

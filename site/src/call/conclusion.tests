@@ -1,5 +1,5 @@
 import test_tabs { css, open_tab }
-import ./steps { hear_out, look_in }
+import ./steps { hear_out, look_in, trace_two_loops }
 
 with test_tabs
 
@@ -135,4 +135,22 @@ test "a copy that depends on an unknown detail is only a perhaps" {
   while tab.is_visible("Don’t know") { tab.click("Don’t know") }
   tab.click("It’s in Marcus › Inbox")
   expect tab.texts(css(".endings li")) == ["Marcus › Inbox", "Billing › Inbox (perhaps)"]
+}
+
+test "every loop is shown, drawn and copied, and one that isn't certain says so" {
+  tab = trace_two_loops()
+  expect tab.texts(css(".loop strong"))
+    == ["It went round a forwarding loop", "It may have gone round a forwarding loop"]
+  expect tab.texts(css(".loop li")) == ["lena@", "cover@", "tomas@", "owen@", "roastery@"]
+  expect tab.count(css(".hop.in-loop")) == 5
+
+  tab.click("Copy a summary")
+  expect (tab.copied() else "").lines()[2..] == [
+    "Looped through: lena@harborfinch.example, cover@harborfinch.example, tomas@harborfinch.example",
+    "May have looped through: owen@harborfinch.example, roastery@harborfinch.example",
+    "Ended up: Sam › Later",
+    "May have ended up: Owen › Inbox",
+    "May have ended up: Elif › Paperwork",
+    "May have ended up: Elif › Inbox",
+  ]
 }

@@ -1,5 +1,6 @@
 import test_tabs { BrowserTab, css, open_tab }
-import ./steps { hear_out, look_in }
+import ../demo/samples { samples }
+import ./steps { everything_to_sam, hear_out, look_in, open_with, trace_two_loops }
 
 with test_tabs
 
@@ -94,4 +95,41 @@ test "when the settings change under a call, its answers stay and its looks go" 
   other.click("Apply this fix")
   expect tab.is_visible("The settings have changed, so the folders need another look.")
   expect tab.count(css(".notes li")) == 3 and tab.count(css(".folders li")) == 2
+}
+
+test "a fix that moves every sample lists them all" {
+  tab = open_with(everything_to_sam(), "/callers/sam")
+  tab.click("sam@")
+  tab.click("It’s in Sam › Later")
+  expect tab.texts(css(".fix label small")) == ["Moves 33 samples"]
+  expect tab.texts(css(".preview h3")) == ["33 of the 33 sample messages would also move"]
+  expect tab.texts(css(".moves strong")) == samples.map(sample => sample.subject.line)
+}
+
+test "a fix warns of each loop that it leaves, even one that isn't certain" {
+  tab = trace_two_loops()
+  tab.click("Turn off Sam’s rule “Put off”")
+  expect tab.texts(css(".preview .alert")) == [
+    "It could still loop through lena@, cover@ and tomas@.",
+    "It could still loop through owen@ and roastery@.",
+  ]
+  tab.click("Turn off Lena’s forwarding")
+  expect tab.texts(css(".preview .alert")) == ["It could still loop through owen@ and roastery@."]
+}
+
+test "a sample that would stop bouncing, or stop leaving the company, is listed" {
+  tab = open_tab("/tickets/104")
+  hear_out(tab)
+  look_in(tab, "Dana › Inbox", false)
+  expect tab.texts(css(".moves strong")) == ["Promote your listing today", "Weekend barista role"]
+  expect tab.texts(css(".moves del")) == ["Bounced by jobs@", "Bounced by jobs@"]
+  expect tab.texts(css(".moves ins")) == ["Dana › Job boards", "Dana › Inbox"]
+
+  tab.visit("/tickets/107")
+  hear_out(tab)
+  look_in(tab, "Noor › Inbox", false)
+  expect tab.texts(css(".moves strong"))
+    == ["Payment sent to Finca Clara", "Payment run for Friday"]
+  expect tab.texts(css(".moves del"))
+    == List.filled(2, Text("Sent outside to nh.backup@quickmail.example"))
 }

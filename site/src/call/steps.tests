@@ -1,5 +1,18 @@
 // What a technician does, for the page's tests.
-import test_tabs { BrowserTab }
+import json
+import test_tabs { BrowserTab, open_blank_tab }
+import ../demo/harbor_finch { at, original }
+import ../mail/company { Company, Forwarding }
+import ../mail/rules { Condition, Rule }
+
+// Opens the page in a browser that has this company's settings saved.
+pub fn open_with(company: Company, path: Str) -> BrowserTab {
+  tab = open_blank_tab()
+  tab.visit("/")
+  tab.store(:local, "settings", "\{\"entries\":{json.encode(company.entries)}}")
+  tab.visit(path)
+  tab
+}
 
 // Notes down whatever the caller says, until there are no more questions.
 pub fn hear_out(tab: BrowserTab) {
@@ -9,4 +22,45 @@ pub fn hear_out(tab: BrowserTab) {
 pub fn look_in(tab: BrowserTab, folder: Str, is_there: Bool) {
   tab.click("Open {folder}")
   tab.click(if is_there { "It’s here" } else { "Not here" })
+}
+
+// Sam files everything. He also sends it into Lena's loop, and any attachments into one of Owen's.
+pub fn two_loops() -> Company {
+  var company = original
+  company.known_group(at("everyone")).members.retain(member => member != at("sam"))
+  company.known_mailbox(at("owen")).forwarding = Forwarding { to: at("roastery"), keeps_copy: true }
+  company.known_mailbox(at("sam")).rules = [
+    Rule { name: "To Lena", conditions: [], action: :forward(at("lena")) },
+    Rule {
+      name: "To Owen",
+      conditions: [Condition { test: :has_attachments }],
+      action: :forward(at("owen")),
+    },
+    Rule { name: "Put off", conditions: [], action: :move("Later") },
+  ]
+  company
+}
+
+// Concludes a call in which one loop is certain, and the other depends on the attachments.
+pub fn trace_two_loops() -> BrowserTab {
+  tab = open_with(two_loops(), "/callers/sam")
+  tab.click("Don’t know")
+  tab.click("It had none")
+  tab.click("Don’t know")
+  tab.click("It’s in Sam › Later")
+  tab
+}
+
+// Every sample gets to Sam, who files it.
+pub fn everything_to_sam() -> Company {
+  var company = original
+  for address in original.mailboxes() {
+    company.known_mailbox(address).forwarding = Forwarding { to: at("sam"), keeps_copy: true }
+  }
+
+  company.known_group(at("jobs")).accepts_outsiders = true
+  edit sam = company.known_mailbox(at("sam"))
+  sam.forwarding = none
+  sam.rules = [Rule { name: "Put off", conditions: [], action: :move("Later") }]
+  company
 }
