@@ -7,6 +7,7 @@ import ./rules { Action, Condition, Rule }
 
 const people: List<Address> = ["ada@in", "bo@in", "cy@in"]
 pub const addresses: List<Address> = ["ada@in", "bo@in", "cy@in", "all@in", "team@in"]
+pub const senders: List<Address> = ["xi@out", "yan@out", "zoe@far", "bo@in"]
 pub const subjects: List<Text> = ["Hi", "Sale", "Wholesale", "Bill", "Sale bill", "Wholesale bill"]
 
 const tests: List<Test> = [
@@ -16,6 +17,15 @@ const tests: List<Test> = [
 
 pub fn pick<T: Copy + Owned>(edit rng: random.Rng, items: [T]) -> T { items[rng.below(items.size)] }
 
+// Now and then a setting sends mail out of the company, or to someone who has left it.
+fn random_target(edit rng: random.Rng) -> Address {
+  match rng.below(14) {
+    0 => "ada@home"
+    1 => "gone@in"
+    else => pick(edit rng, addresses)
+  }
+}
+
 fn random_rule(edit rng: random.Rng) -> Rule {
   var conditions = List<Condition>()
   for _ in 0..pick(edit rng, [0, 1, 1, 1, 2, 2]) {
@@ -23,8 +33,8 @@ fn random_rule(edit rng: random.Rng) -> Rule {
   }
 
   action: Action = match rng.below(5) {
-    0 => :forward(pick(edit rng, addresses))
-    1 => :redirect(pick(edit rng, addresses))
+    0 => :forward(random_target(edit rng))
+    1 => :redirect(random_target(edit rng))
     else => :move("Folder {rng.below(3)}")
   }
 
@@ -37,17 +47,14 @@ pub fn random_company(edit rng: random.Rng) -> Company {
     var mailbox = Mailbox { name: address, role: "" }
     for _ in 0..rng.below(4) { mailbox.rules.push(random_rule(edit rng)) }
     if rng.below(5) == 0 {
-      mailbox.forwarding = Forwarding {
-        to: pick(edit rng, addresses),
-        keeps_copy: rng.below(2) == 0,
-      }
+      mailbox.forwarding = Forwarding { to: random_target(edit rng), keeps_copy: rng.below(2) == 0 }
     }
 
     entries.push((address, :mailbox(mailbox)))
   }
 
   for address in addresses[people.size..] {
-    members: List<Address> = [pick(edit rng, addresses), pick(edit rng, addresses)]
+    members: List<Address> = [random_target(edit rng), random_target(edit rng)]
     entries.push(
       (address, :group(Group { name: address, members, accepts_outsiders: rng.below(3) > 0 }))
     )
@@ -57,7 +64,6 @@ pub fn random_company(edit rng: random.Rng) -> Company {
 }
 
 pub fn random_mail(edit rng: random.Rng, ways: [Address]) -> Message {
-  senders: List<Address> = ["xi@out", "yan@out", "zoe@far", "bo@in"]
   mail(
     pick(edit rng, ways),
     pick(edit rng, senders),

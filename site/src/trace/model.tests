@@ -1,120 +1,16 @@
-// Plays whole interviews in generated companies, beside a slow model that shares no code with them.
+// Plays whole interviews in generated companies, and holds all that they say to the slow model.
 import random
 import ../mail/company { Company }
-import ../mail/delivery { Place, deliver, loops_in }
-import ../mail/message { Address, Attachments, Detail, Message, Test }
+import ../mail/delivery { Ending, Place, deliver, endings, loops_in }
+import ../mail/message { Address, Attachments, Detail, Message }
 import ../mail/office { mail }
-import ../mail/random_office { addresses, pick, random_company, random_mail, subjects }
-import ../mail/rules { Rule }
+import ../mail/random_office { addresses, pick, random_company, random_mail, senders, subjects }
 import ./causes { Cause, cause_of, ways_to }
 import ./interview { Answer, Interview }
-import ./preview { previews }
-import ./stage { Finding, stage_of }
-import ./survey { survey }
-
-fn model_passes(message: Message, test: Test) -> Bool {
-  match test {
-    :from(sender) => message.sender == sender
-    :from_domain(domain) => message.sender.ends_with("@{domain}")
-    :sent_to(address) => message.address == address
-    :subject_has(phrase) => message.subject.line.lower_ascii().contains(phrase)
-    :has_attachments => message.attachments is :small | :large
-    :has_large_attachments => message.attachments is :large
-  }
-}
-
-// What every copy of a message did.
-data Trail { places: List<Place> = [], circles: List<List<Address>> = [] }
-
-// Follows each copy by itself, until it lands or comes back to somewhere that it has been.
-fn model_send(
-  company: Company,
-  message: Message,
-  to: Address,
-  been: List<Address>,
-  edit trail: Trail,
-) {
-  if been.find(to) is some(at) {
-    trail.circles.push(been[at..])
-    return
-  }
-
-  var onward = List<Address>(), folder: Text? = none
-  if company.entries.get(to) is some(:group(group)) {
-    if group.accepts_outsiders or message.sender.ends_with("@in") { onward = copy group.members }
-  } else if company.entries.get(to) is some(:mailbox(mailbox)) {
-    folder = "Inbox"
-    if mailbox.forwarding is some(forwarding) {
-      onward.push(forwarding.to)
-      if not forwarding.keeps_copy { folder = none }
-    }
-
-    if folder is not none {
-      model_rules(mailbox.rules, message, edit folder, edit onward)
-    }
-  }
-
-  if folder is some(name) { trail.places.push(Place { mailbox: to, folder: name }) }
-  for next in onward { model_send(company, message, next, been + [to], edit trail) }
-}
-
-fn model_rules(rules: [Rule], message: Message, edit folder: Text?, edit onward: List<Address>) {
-  for rule in rules {
-    if not rule.is_on
-        or rule.conditions.any(it => model_passes(message, it.test) == it.is_exception) {
-      continue
-    }
-
-    match rule.action {
-      :move(name) => folder = name
-      :forward(to) => onward.push(to)
-      :redirect(to) => {
-        onward.push(to)
-        folder = none
-      }
-    }
-
-    if rule.stops { return }
-  }
-}
-
-fn model(company: Company, message: Message) -> Trail {
-  var trail = Trail {}
-  model_send(company, message, message.address, [], edit trail)
-  trail
-}
-
-// Every message that would have got the same answers and looks, as far as the model can tell.
-fn lookalikes(call: Interview, ways: [Address]) -> List<Trail> {
-  var trails = List<Trail>()
-  for address in ways {
-    if call.address is some(known) and known != address { continue }
-    for sender in ["xi@out", "yan@out", "zoe@far", "bo@in"] {
-      if call.sender is some(known) and known != sender { continue }
-      for subject in subjects {
-        if call.subject is some(known) and known.line != subject { continue }
-        for attachments in Attachments.all {
-          if call.attachments is some(known) and known != attachments { continue }
-          trail = model(call.company, mail(address, sender, subject, attachments))
-          if call.looks.all(look => trail.places.has(look.place) == look.is_there) {
-            trails.push(trail)
-          }
-        }
-      }
-    }
-  }
-
-  trails
-}
-
-fn honest_answer(truth: Message, detail: Detail) -> Answer {
-  match detail {
-    :address => :address(truth.address)
-    :sender => :sender(truth.sender)
-    :subject => :subject(truth.subject.line)
-    :attachments => :attachments(truth.attachments)
-  }
-}
+import ./preview { Effect, Preview, previews }
+import ./slow_model { Trail, could_get, last_address, model }
+import ./stage { Finding, Outcome, stage_of }
+import ./survey { Survey, survey }
 
 // Most random companies are dull, so each generated seed tries a batch of them.
 const batch = 25
@@ -132,24 +28,73 @@ test "a caller who knows every answer gets one cause" (seed: u32) {
   for _ in 0..batch { check_full_answers(edit rng) }
 }
 
-test "the reported loops have just the addresses that some copy goes round" (seed: u32) {
+test "a message has the endings and the loops that its copies have" (seed: u32) {
   var rng = random.new(seed)
-  for _ in 0..batch { check_loops(edit rng) }
+  for _ in 0..batch { check_delivery(edit rng) }
+}
+
+test "the settings warn of the loops that mail would go round if every condition were met" (
+  seed: u32,
+) {
+  var rng = random.new(seed)
+  for _ in 0..batch { check_warnings(random_company(edit rng)) }
+}
+
+fn ways_to_ada(company: Company) -> List<Address> {
+  addresses.filter(address => could_get(company, address, "ada@in"))
+}
+
+fn honest_answer(truth: Message, detail: Detail) -> Answer {
+  match detail {
+    :address => :address(truth.address)
+    :sender => :sender(truth.sender)
+    :subject => :subject(truth.subject.line)
+    :attachments => :attachments(truth.attachments)
+  }
+}
+
+// A message, and what the model says becomes of it.
+data Case { message: Message, trail: Trail }
+
+// Every message that would have got the same answers and looks, as far as the model can tell.
+fn lookalikes(call: Interview) -> List<Case> {
+  var cases = List<Case>()
+  for address in addresses {
+    if call.address is some(known) and known != address { continue }
+    if call.address is none and not could_get(call.company, address, "ada@in") { continue }
+    for sender in senders {
+      if call.sender is some(known) and known != sender { continue }
+      for subject in subjects {
+        if call.subject is some(known) and known.line != subject { continue }
+        for attachments in Attachments.all {
+          if call.attachments is some(known) and known != attachments { continue }
+          message = mail(address, sender, subject, attachments)
+          trail = model(call.company, message)
+          if call.looks.all(look => trail.places().has(look.place) == look.is_there) {
+            cases.push(Case { message, trail })
+          }
+        }
+      }
+    }
+  }
+
+  cases
 }
 
 fn check_honest_interview(edit rng: random.Rng, forgotten: [Detail]) {
   company = random_company(edit rng)
-  ways = ways_to(company, "ada@in")
-  truth = random_mail(edit rng, ways)
+  ways = ways_to_ada(company)
+  truth = random_mail(edit rng, if rng.below(8) == 0 { addresses } else { ways })
+  samples = List.filled_by(8, _ => random_mail(edit rng, addresses))
   true_cause = cause_of(company, "ada@in", ways, deliver(company, truth))
 
+  // Until it's told otherwise, the page supposes that the address leads to the caller.
   var call = Interview { company, caller: "ada@in" }
+  if not ways.has(truth.address) { call.answer(:address(truth.address)) }
   loop {
     found = survey(call) else panic("too many")
-    possible = lookalikes(call, ways)
-      .flat_map(trail => trail.places)
-      .filter(place => found.followed.has(place.mailbox))
-    expect Set.of(found.places) == Set.of(possible)
+    cases = lookalikes(call)
+    check_survey(call, found, cases)
 
     match stage_of(call, found) {
       :ask(question) => {
@@ -163,19 +108,24 @@ fn check_honest_interview(edit rng: random.Rng, forgotten: [Detail]) {
         )
       }
       :look(places) => {
+        expect Set.of(places) == Set.of(found.places.filter(place => not call.has_looked_in(place)))
         place = pick(edit rng, places)
-        call.look(place, model(company, truth).places.has(place))
+        call.look(place, model(company, truth).places().has(place))
       }
       :conclude(findings) => {
-        finding = findings.first_where(it => it.cause == true_cause)
-          else panic("the true cause isn't listed")
+        expect findings.any(it => it.cause == true_cause)
         check_cause(company, truth, true_cause)
-        check_previews(
-          call,
-          finding,
-          truth,
-          List.filled_by(4, _ => random_mail(edit rng, addresses)),
-        )
+        expect cases.all(case => findings.count(finding => is_about(finding, case)) == 1)
+        for finding in findings {
+          its_cases = cases.filter(case => is_about(finding, case))
+          check_finding(call, found, finding, its_cases)
+          for tried in previews(call, finding, samples) {
+            fixed = tried.fix.applied_to(company)
+            check_effect(tried, its_cases.map(case => model(fixed, case.message)))
+            check_moves(tried, company, fixed, samples)
+          }
+        }
+
         return
       }
       :dead_end => panic("the truth was ruled out")
@@ -183,11 +133,32 @@ fn check_honest_interview(edit rng: random.Rng, forgotten: [Detail]) {
   }
 }
 
+fn is_about(finding: Finding, case: Case) -> Bool {
+  finding.scenarios.any(scenario => scenario.facts.fits(case.message))
+}
+
+fn check_survey(call: Interview, found: Survey, cases: [Case]) {
+  ways = ways_to_ada(call.company)
+  expect found.ways.sorted() == ways.sorted()
+
+  possible =
+    cases.flat_map(case => case.trail.places()).filter(place => found.followed.has(place.mailbox))
+  expect Set.of(found.places) == Set.of(possible)
+
+  // The only copies that may be ignored are those that a group gives to colleagues.
+  on_the_way = ways.filter(way => call.company.mailbox(way) is not none)
+  for path in Set.of(cases.flat_map(case => case.trail.paths)) {
+    if not ways.has(path[0]) or path.any(address => on_the_way.has(address)) {
+      expect path.all(address => found.followed.has(address))
+    }
+  }
+}
+
 // Holds the cause to what the model says became of Ada's copy.
 fn check_cause(company: Company, truth: Message, cause: Cause) {
-  folder = model(company, truth).places.first_where(place => place.mailbox == "ada@in")?.folder
+  folder = model(company, truth).places().first_where(place => place.mailbox == "ada@in")?.folder
   expect (cause == :in_inbox) == (folder == "Inbox")
-  expect cause is not :left_out(_)
+  expect (cause is :left_out(_)) == not could_get(company, truth.address, "ada@in")
   if folder is some(name) and name != "Inbox" {
     :filed(id) = cause else panic("no rule is blamed")
     rule = company.known_mailbox(id.mailbox).rules[id.position]
@@ -195,26 +166,65 @@ fn check_cause(company: Company, truth: Message, cause: Cause) {
   }
 }
 
-fn check_previews(call: Interview, finding: Finding, truth: Message, samples: [Message]) {
-  for tried in previews(call, finding, samples) {
-    fixed = tried.fix.applied_to(call.company)
-    arrives = model(fixed, truth).places.has(Place { mailbox: "ada@in", folder: "Inbox" })
-    expect tried.effect != if arrives { :fails_to_work } else { :works }
+fn check_finding(call: Interview, found: Survey, finding: Finding, cases: [Case]) {
+  expect not cases.is_empty()
+  check_outcomes(
+    finding.endings(call.company),
+    cases.map(case => case.trail.endings.filter(it => found.followed.has(last_address(it)))),
+  )
+  check_outcomes(
+    finding.loops().map(it => Outcome { what: it.what.sorted(), is_certain: it.is_certain }),
+    cases.map(case => case.trail.loops().filter(it => found.followed.has(it[0]))),
+  )
+}
 
-    for at, sample in samples {
-      (was, now) = (model(call.company, sample).places, model(fixed, sample).places)
-      if Set.of(was) != Set.of(now) { expect tried.moves.any(move => move.sample == at) }
-    }
+// Whatever happens in some case is listed once, and it's certain just if it happens in them all.
+fn check_outcomes<T: Equal + Copy + Owned>(listed: [Outcome<T>], by_case: [List<T>]) {
+  for happened in by_case {
+    expect happened.all(what => listed.count(outcome => outcome.what == what) == 1)
   }
+
+  for outcome in listed {
+    times = by_case.count(happened => happened.has(outcome.what))
+    expect times > 0 and outcome.is_certain == (times == by_case.size)
+  }
+}
+
+// `trails` are those of the finding's cases, once the fix is made.
+fn check_effect(tried: Preview, trails: [Trail]) {
+  folders =
+    trails.map(trail => trail.places().first_where(place => place.mailbox == "ada@in")?.folder)
+  arrivals = folders.count(folder => folder == "Inbox")
+  expect (tried.effect == :works) == (arrivals == trails.size)
+  expect (tried.effect == :fails_to_work) == (arrivals == 0)
+  expect tried.other_folders.sorted()
+    == Set.of(folders.filter_map(it => it)).keys().filter(it => it != "Inbox").sorted()
+
+  left = trails.flat_map(trail => trail.loops())
+  warned = tried.loops.map(members => members.sorted())
+  expect warned.all(members => left.has(members))
+  expect left.all(members => warned.has(members) or not members.has("ada@in"))
+}
+
+fn check_moves(tried: Preview, before: Company, after: Company, samples: [Message]) {
+  var expected = List<(Int, Set<Ending>, Set<Ending>)>()
+  for at, sample in samples {
+    (was, now) = (model(before, sample).endings, model(after, sample).endings)
+    (lost, gained) = (was.filter(it => not now.has(it)), now.filter(it => not was.has(it)))
+    if lost.size + gained.size > 0 { expected.push((at, Set.of(lost), Set.of(gained))) }
+  }
+
+  expect tried.moves.map(move => (Int(move.sample), Set.of(move.lost), Set.of(move.gained)))
+    == expected
 }
 
 fn check_full_answers(edit rng: random.Rng) {
   var call = Interview { company: random_company(edit rng), caller: "ada@in" }
-  truth = random_mail(edit rng, ways_to(call.company, "ada@in"))
+  truth = random_mail(edit rng, ways_to_ada(call.company))
   loop {
     match stage_of(call, survey(call)) {
       :ask(question) => call.answer(honest_answer(truth, question.detail))
-      :look(places) => call.look(places[0], model(call.company, truth).places.has(places[0]))
+      :look(places) => call.look(places[0], model(call.company, truth).places().has(places[0]))
       :conclude(findings) => {
         expect findings.size == 1
         return
@@ -224,12 +234,27 @@ fn check_full_answers(edit rng: random.Rng) {
   }
 }
 
-fn check_loops(edit rng: random.Rng) {
+fn check_delivery(edit rng: random.Rng) {
   company = random_company(edit rng)
   message = random_mail(edit rng, addresses)
-  circles = model(company, message).circles
-  reported = loops_in(deliver(company, message))
-  expect circles.all(circle => reported.any(members => circle.all(address => members.has(address))))
-  expect reported.flat_map(members => members).sorted()
-    == Set.of(circles.flat_map(circle => circle)).keys().sorted()
+  (stops, trail) = (deliver(company, message), model(company, message))
+  ends = endings(company, stops)
+  expect Set.of(ends) == Set.of(trail.endings) and ends.size == Set.of(ends).size
+  expect loops_in(stops).map(members => members.sorted()).sorted() == trail.loops().sorted()
+}
+
+fn check_warnings(company: Company) {
+  var eager = copy company
+  for _, edit entry in eager.entries {
+    if edit entry is :mailbox(mailbox) {
+      for edit rule in mailbox.rules {
+        rule.conditions.clear()
+        rule.stops = false
+      }
+    }
+  }
+
+  loops = addresses.flat_map(address => model(eager, mail(address, "bo@in")).loops())
+  expect company.possible_loops().map(members => members.sorted()).sorted()
+    == Set.of(loops).keys().sorted()
 }

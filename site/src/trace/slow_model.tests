@@ -1,0 +1,134 @@
+// A slow, plain model of delivery. It shares only types with the code that it checks.
+import ../mail/company { Company, Mailbox }
+import ../mail/delivery { Ending, Place }
+import ../mail/message { Address, Message, Test }
+import ../mail/rules { Rule }
+
+// What every copy of a message did.
+pub data Trail {
+  // The addresses that each copy had been to, each time that it came to a new one.
+  paths: List<List<Address>> = [],
+  endings: List<Ending> = [],
+  circles: List<List<Address>> = [],
+}
+
+pub fn model(company: Company, message: Message) -> Trail {
+  var trail = Trail {}
+  send(company, message, message.address, [], edit trail)
+  trail
+}
+
+pub fn Trail.places(self) -> List<Place> {
+  @endings.filter_map(ending => if ending is :landed(place) { place } else { none })
+}
+
+// Circles that share an address are one loop. Each loop's addresses are sorted.
+pub fn Trail.loops(self) -> List<List<Address>> {
+  var loops = List<List<Address>>()
+  for circle in @circles {
+    touching = loops.filter(members => members.any(member => circle.has(member)))
+    loops.retain(members => not touching.has(members))
+    loops.push(Set.of(circle + touching.flat_map(members => members)).keys().sorted())
+  }
+
+  loops
+}
+
+// Follows each copy by itself, until it lands or comes back to somewhere that it has been.
+fn send(company: Company, message: Message, to: Address, been: List<Address>, edit trail: Trail) {
+  if been.find(to) is some(at) {
+    trail.circles.push(been[at..])
+    return
+  }
+
+  path = been + [to]
+  trail.paths.push(path)
+  var onward = List<Address>()
+  match company.entries.get(to) {
+    some(:group(group)) => if group.accepts_outsiders or message.sender.ends_with("@in") {
+      onward = copy group.members
+    } else {
+      trail.endings.push(:refused(to))
+    }
+    some(:mailbox(mailbox)) => onward = open_mail(mailbox, to, message, edit trail)
+    none =>
+      trail.endings.push(if to.ends_with("@in") { :no_such_address(to) } else { :left_company(to) })
+  }
+
+  for next in onward { send(company, message, next, path, edit trail) }
+}
+
+// Gives the addresses that the mailbox sends the message on to.
+fn open_mail(
+  mailbox: Mailbox,
+  owner: Address,
+  message: Message,
+  edit trail: Trail,
+) -> List<Address> {
+  var onward = List<Address>()
+  if mailbox.forwarding is some(forwarding) {
+    onward.push(forwarding.to)
+    if not forwarding.keeps_copy { return onward }
+  }
+
+  var folder: Text? = "Inbox"
+  for rule in mailbox.rules {
+    if not applies(rule, message) { continue }
+    match rule.action {
+      :move(name) => folder = name
+      :forward(to) => onward.push(to)
+      :redirect(to) => {
+        onward.push(to)
+        folder = none
+      }
+    }
+
+    if rule.stops { break }
+  }
+
+  if folder is some(name) {
+    trail.endings.push(:landed(Place { mailbox: owner, folder: name }))
+  }
+
+  onward
+}
+
+fn applies(rule: Rule, message: Message) -> Bool {
+  rule.is_on and not rule.conditions.any(it => passes(message, it.test) == it.is_exception)
+}
+
+fn passes(message: Message, test: Test) -> Bool {
+  match test {
+    :from(sender) => message.sender == sender
+    :from_domain(domain) => message.sender.ends_with("@{domain}")
+    :sent_to(address) => message.address == address
+    :subject_has(phrase) => message.subject.line.lower_ascii().contains(phrase)
+    :has_attachments => message.attachments is :small | :large
+    :has_large_attachments => message.attachments is :large
+  }
+}
+
+// Some chain of settings, on or off, runs from one address to the other and keeps out of `avoided`.
+pub fn could_get(company: Company, from: Address, to: Address, avoided: [Address] = []) -> Bool {
+  if avoided.has(from) { return false }
+  named: List<Address> = match company.entries.get(from) {
+    some(:group(group)) => copy group.members
+    some(:mailbox(mailbox)) => mailbox.rules.filter_map(rule => target_of(rule))
+      + (mailbox.forwarding.map(it => [it.to].map(address => address)) else [])
+    none => []
+  }
+
+  from == to or named.any(next => could_get(company, next, to, avoided + [from]))
+}
+
+fn target_of(rule: Rule) -> Address? {
+  if rule.action is :forward(to) | :redirect(to) { to } else { none }
+}
+
+// The address at which a copy ends.
+pub fn last_address(ending: Ending) -> Address {
+  match ending {
+    :landed(place) => place.mailbox
+    :refused(address) | :left_company(address) | :no_such_address(address) => address
+  }
+}
