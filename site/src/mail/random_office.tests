@@ -35,7 +35,7 @@ fn random_rule(edit rng: random.Rng) -> Rule {
   action: Action = match rng.below(5) {
     0 => :forward(random_target(edit rng))
     1 => :redirect(random_target(edit rng))
-    else => :move("Folder {rng.below(3)}")
+    else => :move(if rng.below(8) == 0 { "Inbox" } else { "Folder {rng.below(3)}" })
   }
 
   Rule { name: "A rule", conditions, action, stops: rng.below(3) == 0, is_on: rng.below(8) > 0 }

@@ -45,24 +45,37 @@ pub fn ways_to(company: Company, caller: Address) -> List<Address> {
   upstream(company.wiring(), [caller])
 }
 
-// `stops` is a delivery, or at least its stops at `ways`.
-pub fn cause_of(company: Company, caller: Address, ways: [Address], stops: [Stop]) -> Cause {
-  require stops.size > 0
-
+// `stops` is the delivery of a message that was sent to `address`, or at least its stops on the
+// ways to the caller.
+pub fn cause_of(company: Company, caller: Address, address: Address, stops: [Stop]) -> Cause {
   if stops.first_where(stop => stop.address == caller) is some(own) {
     mailbox = company.mailbox(caller) else panic("a caller has a mailbox")
     return cause_on_arrival(mailbox, own)
   }
 
-  unreached = ways.filter(way => not visits(stops, way))
+  untried = untried_ways(company, caller, stops)
   for stop in stops {
-    if not ways.has(stop.address) { continue }
-    if stop.is_refused { return :refused(stop.address) }
-    mailbox = company.mailbox(stop.address) else continue
-    if cause_on_the_way(mailbox, stop, unreached) is some(cause) { return cause }
+    if cause_at(company, stop, untried) is some(cause) { return cause }
   }
 
-  :left_out(stops[0].address)
+  :left_out(address)
+}
+
+// The addresses that lead to the caller without going back to one of the stops. A setting that kept
+// the message from any other address changed nothing, since a stop drops a second copy.
+fn untried_ways(company: Company, caller: Address, stops: [Stop]) -> List<Address> {
+  var wiring = company.wiring()
+  wiring.retain((from, _) => not visits(stops, from))
+  upstream(wiring, [caller])
+}
+
+// The setting at this stop that kept the message from an untried way, if one did.
+fn cause_at(company: Company, stop: Stop, untried: [Address]) -> Cause? {
+  match try company.entries.get(stop.address) {
+    :group(group) if group.members.any(member => untried.has(member)) => :refused(stop.address)
+    :group(_) => none
+    :mailbox(mailbox) => cause_on_the_way(mailbox, stop, untried)
+  }
 }
 
 fn cause_on_arrival(mailbox: Mailbox, stop: Stop) -> Cause {
@@ -75,10 +88,10 @@ fn cause_on_arrival(mailbox: Mailbox, stop: Stop) -> Cause {
 }
 
 // Looks for a rule here that could have sent the message toward the caller, and says why it didn't.
-fn cause_on_the_way(mailbox: Mailbox, stop: Stop, unreached: [Address]) -> Cause? {
+fn cause_on_the_way(mailbox: Mailbox, stop: Stop, untried: [Address]) -> Cause? {
   onward = List
     .filled_by(mailbox.rules.size, at => Size(at))
-    .filter(at => mailbox.rules[at].action.target() is some(to) and unreached.has(to))
+    .filter(at => mailbox.rules[at].action.target() is some(to) and untried.has(to))
   position = onward.first_where(at => mailbox.rules[at].is_on) else try onward.first()
   if not mailbox.runs_rules() { return :forwarded(stop.address) }
 

@@ -7,7 +7,7 @@ import ../mail/rules { Rule }
 fn cause(entries: [(Address, Entry)]) -> Cause {
   company = office(entries)
   stops = deliver(company, mail(entries[0].0, attachments: :small))
-  cause_of(company, "ada@in", ways_to(company, "ada@in"), stops)
+  cause_of(company, "ada@in", entries[0].0, stops)
 }
 
 fn at(mailbox: Address, position: Size) -> RuleId { RuleId { mailbox, position } }
@@ -56,4 +56,25 @@ test "a rule that would pass the message on may be hidden, unmatched, off or ski
   expect cause([("desk@in", mailbox([stop, off])), ada]) == :missed(at("desk@in", 1))
   expect cause([("desk@in", mailbox([off, stop, pass_on])), ada]) == :hidden(at("desk@in", 2), 1)
   expect cause([("desk@in", away("bo@in", rules: [pass_on])), ada]) == :forwarded("desk@in")
+}
+
+test "a closed group isn't blamed if its members got the message anyway" {
+  expect cause([
+    ("all@in", group(["team@in", "desk@in"])),
+    ("team@in", group(["desk@in"], accepts_outsiders: false)),
+    ("desk@in", mailbox([rule([:has_large_attachments], :forward("ada@in"))])),
+    ("ada@in", mailbox()),
+  ]) == :missed(at("desk@in", 0))
+}
+
+test "a rule isn't blamed if it would only have sent the message round to where it has been" {
+  (round, pass_on) = (
+    rule([:from("yan@out")], :forward("bo@in")),
+    rule([:has_large_attachments], :forward("ada@in")),
+  )
+  expect cause([
+    ("desk@in", mailbox([round, pass_on])),
+    ("bo@in", away("desk@in")),
+    ("ada@in", mailbox()),
+  ]) == :missed(at("desk@in", 1))
 }

@@ -5,7 +5,6 @@ import ../mail/delivery { Ending, Place, deliver, endings, loops_in }
 import ../mail/message { Address, Attachments, Detail, Message }
 import ../mail/office { mail }
 import ../mail/random_office { addresses, pick, random_company, random_mail, senders, subjects }
-import ./causes { Cause, cause_of, ways_to }
 import ./interview { Answer, Interview }
 import ./preview { Effect, Preview, previews }
 import ./slow_model { Trail, could_get, last_address, model }
@@ -86,7 +85,6 @@ fn check_honest_interview(edit rng: random.Rng, forgotten: [Detail]) {
   ways = ways_to_ada(company)
   truth = random_mail(edit rng, if rng.below(8) == 0 { addresses } else { ways })
   samples = List.filled_by(8, _ => random_mail(edit rng, addresses))
-  true_cause = cause_of(company, "ada@in", ways, deliver(company, truth))
 
   // Until it's told otherwise, the page supposes that the address leads to the caller.
   var call = Interview { company, caller: "ada@in" }
@@ -113,8 +111,7 @@ fn check_honest_interview(edit rng: random.Rng, forgotten: [Detail]) {
         call.look(place, model(company, truth).places().has(place))
       }
       :conclude(findings) => {
-        expect findings.any(it => it.cause == true_cause)
-        check_cause(company, truth, true_cause)
+        expect cases.any(case => case.message == truth)
         expect cases.all(case => findings.count(finding => is_about(finding, case)) == 1)
         for finding in findings {
           its_cases = cases.filter(case => is_about(finding, case))
@@ -154,20 +151,12 @@ fn check_survey(call: Interview, found: Survey, cases: [Case]) {
   }
 }
 
-// Holds the cause to what the model says became of Ada's copy.
-fn check_cause(company: Company, truth: Message, cause: Cause) {
-  folder = model(company, truth).places().first_where(place => place.mailbox == "ada@in")?.folder
-  expect (cause == :in_inbox) == (folder == "Inbox")
-  expect (cause is :left_out(_)) == not could_get(company, truth.address, "ada@in")
-  if folder is some(name) and name != "Inbox" {
-    :filed(id) = cause else panic("no rule is blamed")
-    rule = company.known_mailbox(id.mailbox).rules[id.position]
-    expect id.mailbox == "ada@in" and rule.action == :move(name) and rule.matches(truth)
-  }
-}
-
 fn check_finding(call: Interview, found: Survey, finding: Finding, cases: [Case]) {
   expect not cases.is_empty()
+  for case in cases {
+    expect case.trail.causes(call.company, "ada@in").has(finding.cause)
+  }
+
   check_outcomes(
     finding.endings(call.company),
     cases.map(case => case.trail.endings.filter(it => found.followed.has(last_address(it)))),

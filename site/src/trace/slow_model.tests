@@ -3,6 +3,7 @@ import ../mail/company { Company, Mailbox }
 import ../mail/delivery { Ending, Place }
 import ../mail/message { Address, Message, Test }
 import ../mail/rules { Rule }
+import ./causes { Cause, RuleId }
 
 // What every copy of a message did.
 pub data Trail {
@@ -10,7 +11,13 @@ pub data Trail {
   paths: List<List<Address>> = [],
   endings: List<Ending> = [],
   circles: List<List<Address>> = [],
+  // What decided where each mailbox's own copy went.
+  fates: Map<Address, Cause> = Map(),
+  blocks: List<Block> = [],
 }
+
+// A setting kept a copy from going on to this address.
+data Block { cause: Cause, to: Address }
 
 pub fn model(company: Company, message: Message) -> Trail {
   var trail = Trail {}
@@ -34,6 +41,16 @@ pub fn Trail.loops(self) -> List<List<Address>> {
   loops
 }
 
+// Each cause that it would be fair to name. If the message never came, that's any setting that kept
+// it from an address where it would have had a new chance of getting to the caller.
+pub fn Trail.causes(self, company: Company, caller: Address) -> List<Cause> {
+  if @fates.get(caller) is some(fate) { return [fate] }
+
+  been = @paths.flat_map(path => path)
+  blocks = @blocks.filter(block => could_get(company, block.to, caller, been))
+  if blocks.is_empty() { [:left_out(been[0])] } else { blocks.map(block => block.cause) }
+}
+
 // Follows each copy by itself, until it lands or comes back to somewhere that it has been.
 fn send(company: Company, message: Message, to: Address, been: List<Address>, edit trail: Trail) {
   if been.find(to) is some(at) {
@@ -49,6 +66,7 @@ fn send(company: Company, message: Message, to: Address, been: List<Address>, ed
       onward = copy group.members
     } else {
       trail.endings.push(:refused(to))
+      for member in group.members { trail.blocks.push(Block { cause: :refused(to), to: member }) }
     }
     some(:mailbox(mailbox)) => onward = open_mail(mailbox, to, message, edit trail)
     none =>
@@ -68,22 +86,45 @@ fn open_mail(
   var onward = List<Address>()
   if mailbox.forwarding is some(forwarding) {
     onward.push(forwarding.to)
-    if not forwarding.keeps_copy { return onward }
+    if not forwarding.keeps_copy {
+      trail.fates[owner] = :forwarded(owner)
+      for to in mailbox.rules.filter_map(rule => target_of(rule)) {
+        trail.blocks.push(Block { cause: :forwarded(owner), to })
+      }
+
+      return onward
+    }
   }
 
-  var folder: Text? = "Inbox"
-  for rule in mailbox.rules {
-    if not applies(rule, message) { continue }
+  var folder: Text? = "Inbox", stopped_at: Size? = none
+  trail.fates[owner] = :in_inbox
+  for position, rule in mailbox.rules {
+    id = RuleId { mailbox: owner, position }
+    if stopped_at is not none or not applies(rule, message) {
+      cause: Cause = if rule.is_on and stopped_at is some(stop) {
+        :hidden(id, stop)
+      } else {
+        :missed(id)
+      }
+
+      if target_of(rule) is some(to) { trail.blocks.push(Block { cause, to }) }
+      continue
+    }
+
     match rule.action {
-      :move(name) => folder = name
+      :move(name) => {
+        folder = name
+        trail.fates[owner] = if name == "Inbox" { :in_inbox } else { :filed(id) }
+      }
       :forward(to) => onward.push(to)
       :redirect(to) => {
         onward.push(to)
         folder = none
+        trail.fates[owner] = :redirected(id)
       }
     }
 
-    if rule.stops { break }
+    if rule.stops { stopped_at = position }
   }
 
   if folder is some(name) {

@@ -61,7 +61,7 @@ pub fn other_groups(company: Company, survey: Survey) -> List<Address> {
 fn findings_in(interview: Interview, survey: Survey) -> List<Finding> {
   var findings = List<Finding>()
   for scenario in survey.remaining {
-    cause = cause_of(interview.company, interview.caller, survey.ways, scenario.stops)
+    cause = cause_of(interview.company, interview.caller, scenario.facts.address, scenario.stops)
     if edit findings.first_where(finding => finding.cause == cause) is some(finding) {
       finding.scenarios.push(scenario)
     } else {
