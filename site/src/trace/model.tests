@@ -118,7 +118,7 @@ fn check_honest_interview(edit rng: random.Rng, forgotten: [Detail]) {
           check_finding(call, found, finding, its_cases)
           for tried in previews(call, finding, samples) {
             fixed = tried.fix.applied_to(company)
-            check_effect(tried, its_cases.map(case => model(fixed, case.message)))
+            check_effect(tried, finding, its_cases.map(case => model(fixed, case.message)))
             check_moves(tried, company, fixed, samples)
           }
         }
@@ -180,7 +180,7 @@ fn check_outcomes<T: Equal + Copy + Owned>(listed: [Outcome<T>], by_case: [List<
 }
 
 // `trails` are those of the finding's cases, once the fix is made.
-fn check_effect(tried: Preview, trails: [Trail]) {
+fn check_effect(tried: Preview, finding: Finding, trails: [Trail]) {
   folders =
     trails.map(trail => trail.places().first_where(place => place.mailbox == "ada@in")?.folder)
   arrivals = folders.count(folder => folder == "Inbox")
@@ -192,7 +192,10 @@ fn check_effect(tried: Preview, trails: [Trail]) {
   left = trails.flat_map(trail => trail.loops())
   warned = tried.loops.map(members => members.sorted())
   expect warned.all(members => left.has(members))
-  expect left.all(members => warned.has(members) or not members.has("ada@in"))
+
+  // A colleague's loop may be left out, unless the conclusion followed the message there.
+  in_view = finding.scenarios.flat_map(it => it.stops.map(stop => stop.address)) + ["ada@in"]
+  expect left.all(members => warned.has(members) or not members.any(it => in_view.has(it)))
 }
 
 fn check_moves(tried: Preview, before: Company, after: Company, samples: [Message]) {

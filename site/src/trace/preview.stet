@@ -6,6 +6,7 @@ import ../mail/rules { inbox }
 import ./causes { ways_to }
 import ./fixes { Fix }
 import ./interview { Interview }
+import ./questions { addresses_visited }
 import ./scenarios { explore }
 import ./stage { Finding }
 import ./survey { follow }
@@ -92,9 +93,18 @@ fn preview(interview: Interview, finding: Finding, fix: Fix, samples: [Message])
   moved = moves(interview.company, fixed.company, samples)
 
   // The fix may uncover rules that nobody has asked about, so the scenarios are explored afresh.
-  followed = follow(fixed, ways_to(fixed.company, fixed.caller))
-  scenarios = explore(fixed.company, followed, finding.scenarios.map(scenario => scenario.facts))
-    else return Preview { fix, effect: :may_work, other_folders: [], loops: [], moves: moved }
+  // Wherever the message went is still followed, even if the fix cuts it off from the caller.
+  followed =
+    follow(fixed, ways_to(fixed.company, fixed.caller), also: addresses_visited(finding.scenarios))
+  scenarios = explore(
+    fixed.company,
+    followed,
+    finding.scenarios.map(scenario => scenario.facts),
+  ) else {
+    // With too many scenarios, any loop in the settings might be gone round.
+    loops = fixed.company.possible_loops().filter(members => members.any(it => followed.has(it)))
+    return Preview { fix, effect: :may_work, other_folders: [], loops, moves: moved }
+  }
 
   own_inbox = Place { mailbox: fixed.caller, folder: inbox }
   arrivals = scenarios.count(scenario => lands_in(scenario.stops, own_inbox))

@@ -69,3 +69,30 @@ test "forwarding instead of redirecting adds a copy, and takes none away" {
   [_, instead] = previewed(entries, [], [mail("ada@in")]) else panic("there are two fixes")
   expect instead.moves == [Move { sample: 0, lost: [], gained: [landed("ada@in", "Inbox")] }]
 }
+
+test "a loop that a fix only shortens is warned of, though it no longer leads to the caller" {
+  entries: List<(Address, Entry)> = [
+    ("bo@in", away("all@in", keeps_copy: true, rules: [rule([], :forward("team@in"))])),
+    ("all@in", group(["ada@in", "bo@in"])),
+    ("team@in", group(["bo@in"])),
+    ("ada@in", mailbox()),
+  ]
+  tried =
+    previewed(entries, [:unknown(:address)]).first_where(it => it.fix == :stop_forwarding("bo@in"))
+  expect tried?.loops == [["bo@in", "team@in"]]
+}
+
+test "a fix that uncovers too many cases still lists what it moves, and the loops it may leave" {
+  set_time_limit(120s)
+  phrases = List.filled_by(12, i => rule([:subject_has("<{i}>")], :move("{i}")))
+  entries: List<(Address, Entry)> = [
+    ("ada@in", away("team@in", rules: phrases)),
+    ("team@in", group(["ada@in"])),
+    ("bo@in", away("cy@in")),
+    ("cy@in", away("bo@in")),
+  ]
+  all = previewed(entries, [], [mail("ada@in")])
+  expect all.map(it => it.fix) == [:stop_forwarding("ada@in"), :keep_copy("ada@in")]
+  expect all.all(it => it.effect == :may_work and it.moves.size == 1)
+  expect all[0].loops.is_empty() and all[1].loops == [["ada@in", "team@in"]]
+}

@@ -99,9 +99,10 @@ pub fn survey(interview: Interview) -> Survey? {
 
 // A group gives the caller's colleagues copies of their own, which are beside the point. So this is
 // just the mailboxes on the way to the caller, wherever those send mail, and whatever leads there.
-pub fn follow(interview: Interview, ways: [Address]) -> List<Address> {
+pub fn follow(interview: Interview, ways: [Address], also: [Address] = []) -> List<Address> {
   claim is_sealed(interview.company, result) and result.has(interview.caller)
   claim every look in interview.looks { result.has(look.place.mailbox) }
+  claim every address in also { result.has(address) }
 
   wiring = interview.company.wiring()
   var roots = ways.filter(way => interview.company.mailbox(way) is not none)
@@ -112,6 +113,7 @@ pub fn follow(interview: Interview, ways: [Address]) -> List<Address> {
 
   var ends = reach(wiring, roots)
   ends.append(interview.looks.map(look => look.place.mailbox))
+  ends.extend(also)
   ends.push(interview.caller)
   upstream(wiring, ends)
 }
