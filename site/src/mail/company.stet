@@ -3,7 +3,7 @@ import json { Json }
 import ./graph { Graph, has_link }
 import ./loops { loops }
 import ./message { Address, Message, domain_of }
-import ./rules { Rule, Verdict }
+import ./rules { Rule, Verdict, are_verdicts, decides, inbox, runs }
 
 pub data Group { name: Text, members: List<Address>, accepts_outsiders: Bool = true }
 
@@ -30,8 +30,50 @@ pub data Stop {
   is_refused: Bool = false,
 }
 
+// The stop is what the settings at its address call for.
+pub spec fn obeys_settings(company: Company, message: Message, stop: Stop) -> Bool {
+  opaque
+
+  match company.entries.get(stop.address) {
+    some(:group(group)) => stop.folder is none
+      and stop.verdicts.is_empty()
+      and stop.is_refused
+        == (not group.accepts_outsiders and domain_of(message.sender) != company.domain)
+      and if stop.is_refused { stop.onward.is_empty() } else { stop.onward == group.members }
+    some(:mailbox(mailbox)) => not stop.is_refused
+      and is_sent_on(mailbox, message, stop.onward)
+      and if mailbox.forwarding is some(forwarding) and not forwarding.keeps_copy {
+        stop.folder is none and stop.verdicts.is_empty()
+      } else {
+        are_verdicts(mailbox.rules, message, stop.verdicts)
+          and is_filed(mailbox.rules, message, stop.folder)
+      }
+    none => stop == Stop { address: stop.address }
+  }
+}
+
+// It goes to the forwarding address and wherever a rule that runs sends it, and nowhere else.
+pub spec fn is_sent_on(mailbox: Mailbox, message: Message, onward: [Address]) -> Bool {
+  every to: Address {
+    onward.has(to)
+      == ((mailbox.forwarding is some(forwarding) and forwarding.to == to)
+        or (mailbox.runs_rules() and any at, rule in mailbox.rules {
+          runs(mailbox.rules, at, message) and rule.action.target() == to
+        }))
+  }
+}
+
+// It's where the deciding rule put it, or in the Inbox if no rule moved or redirected it.
+pub spec fn is_filed(listed: [Rule], message: Message, folder: Text?) -> Bool {
+  (every at, rule in listed {
+    if decides(listed, at, message) {
+      if rule.action is :move(name) { folder == name } else { folder is none }
+    }
+  }) and (folder == inbox or any at in 0..listed.size { decides(listed, at, message) })
+}
+
 pub fn Company.handle(self, address: Address, message: Message) -> Stop {
-  claim result.address == address
+  claim result.address == address and obeys_settings(self, message, result)
   claim every to in result.onward { @entries.get(address) is some(entry) and mentions(entry, to) }
 
   match @entries.get(address) {
@@ -141,6 +183,12 @@ pub fn Company.groups(self) -> List<Address> {
 
 // Everyone whom a message could be from.
 pub fn Company.senders(self) -> List<Address> {
+  claim every sender: Address {
+    result.has(sender)
+      == (@entries.get(sender) is some(:mailbox(_))
+        or any contact in @contacts { contact.address == sender })
+  }
+
   @contacts.map(contact => contact.address) + @mailboxes()
 }
 

@@ -69,7 +69,28 @@ pub type Ending =
   | left_company(to: Address)
   | no_such_address(Address)
 
+// A copy ends this way at one of the stops.
+pub spec fn has_ending(company: Company, stops: [Stop], ending: Ending) -> Bool {
+  match ending {
+    :landed(place) => lands_in(stops, place)
+    :refused(group) => any stop in stops {
+      stop.address == group and stop.is_refused and stop.folder is none
+    }
+    :left_company(to) => is_dead_letter(company, stops, to) and not company.is_inside(to)
+    :no_such_address(to) => is_dead_letter(company, stops, to) and company.is_inside(to)
+  }
+}
+
+// A copy was passed to this address, which is neither a group nor a mailbox.
+spec fn is_dead_letter(company: Company, stops: [Stop], address: Address) -> Bool {
+  not company.entries.has(address) and any stop in stops {
+    stop.address == address and not stop.is_refused and stop.folder is none
+  }
+}
+
 pub fn endings(company: Company, stops: [Stop]) -> List<Ending> {
+  claim every one: Ending { result.has(one) == has_ending(company, stops, one) }
+
   stops.filter_map(stop => ending(company, stop))
 }
 

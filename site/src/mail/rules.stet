@@ -39,13 +39,32 @@ pub spec fn is_hidden(rules: [Rule], position: Int, message: Message) -> Bool {
   any above in 0..min(position, rules.size) { rules[above].stops and rules[above].matches(message) }
 }
 
+// The rule at this position matches, and no stop rule hides it.
+pub spec fn runs(rules: [Rule], position: Int, message: Message) -> Bool {
+  0 <= position < rules.size
+    and rules[position].matches(message)
+    and not is_hidden(rules, position, message)
+}
+
+// The rule at this position is the last that runs and moves or redirects the message.
+pub spec fn decides(rules: [Rule], position: Int, message: Message) -> Bool {
+  runs(rules, position, message)
+    and rules[position].action is not :forward(_)
+    and every at, rule in rules {
+      if at > position and runs(rules, at, message) { rule.action is :forward(_) }
+    }
+}
+
+pub spec fn are_verdicts(rules: [Rule], message: Message, verdicts: [Verdict]) -> Bool {
+  verdicts.size == rules.size and every at in 0..rules.size {
+    (verdicts[at] == :hidden) == is_hidden(rules, at, message)
+      and (verdicts[at] == :ran) == runs(rules, at, message)
+  }
+}
+
 // Gives a verdict for each rule.
 pub fn run(rules: [Rule], message: Message) -> List<Verdict> {
-  claim result.size == rules.size
-  claim every at, rule in rules {
-    (result[at] == :hidden) == is_hidden(rules, at, message)
-      and (result[at] == :ran) == (rule.matches(message) and not is_hidden(rules, at, message))
-  }
+  claim are_verdicts(rules, message, result)
 
   var verdicts = List<Verdict>(), has_stopped = false
   for rule in rules {
