@@ -108,9 +108,7 @@ pub spec fn mentions(entry: Entry, to: Address) -> Bool {
 }
 
 fn Entry.targets(self) -> List<Address> {
-  claim every to: Address {
-    if mentions(self, to) { result.has(to) }
-  }
+  claim every to: Address { result.has(to) == mentions(self, to) }
 
   match self {
     :group(group) => group.members
@@ -124,9 +122,9 @@ fn Entry.targets(self) -> List<Address> {
 
 // Every link that any message could take.
 pub fn Company.wiring(self) -> Graph {
-  claim every address, entry in @entries {
+  claim every from: Address {
     every to: Address {
-      if mentions(entry, to) { has_link(result, address, to) }
+      has_link(result, from, to) == (@entries.get(from) is some(entry) and mentions(entry, to))
     }
   }
 

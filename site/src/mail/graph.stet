@@ -58,30 +58,54 @@ pub fn reach(graph: Graph, starts: [Address]) -> List<Address> {
   found
 }
 
+// No link leads into these addresses from any other.
+pub spec fn has_no_way_in(graph: Graph, addresses: [Address]) -> Bool {
+  every to in addresses {
+    every from: Address {
+      if has_link(graph, from, to) { addresses.has(from) }
+    }
+  }
+}
+
 // The ends, and all that lead to them.
 pub fn upstream(graph: Graph, ends: [Address]) -> List<Address> {
   claim every end in ends { result.has(end) }
-  claim every to in result {
-    every from: Address {
-      if has_link(graph, from, to) { result.has(from) }
+  claim has_no_way_in(graph, result)
+
+  // It has nothing else.
+  claim every from in result {
+    ends.has(from) or any to in result { has_link(graph, from, to) }
+  }
+
+  claim every others: List<Address> {
+    if has_no_way_in(graph, others) and every end in ends { others.has(end) } {
+      every address in result { others.has(address) }
     }
   }
 
-  reach(reversed(graph), ends)
+  back = reversed(graph)
+  found = reach(back, ends)
+  prove every others: List<Address> {
+    if has_no_way_in(graph, others) and every end in ends { others.has(end) } {
+      every address in found { others.has(address) }
+    }
+  } by {
+    stays_inside(back, ends, found, others)
+  }
+
+  found
 }
 
 fn reversed(graph: Graph) -> Graph {
   claim every from: Address {
-    every to: Address {
-      if has_link(graph, from, to) { has_link(result, to, from) }
-    }
+    every to: Address { has_link(result, to, from) == has_link(graph, from, to) }
   }
 
   var back = Graph()
   for from, onward in graph {
     invariant every done: Address {
       every to: Address {
-        if has_link(graph, done, to) and not _rest.has(done) { has_link(back, to, done) }
+        has_link(back, to, done) == (has_link(graph, done, to) and not _rest.has(done))
       }
     }
 
@@ -89,11 +113,9 @@ fn reversed(graph: Graph) -> Graph {
     for at, to in onward {
       invariant every a: Address {
         every b: Address {
-          if has_link(before, a, b) { has_link(back, a, b) }
+          has_link(back, a, b) == (has_link(before, a, b) or (b == from and onward[..at].has(a)))
         }
       }
-
-      invariant every earlier in 0..at { has_link(back, onward[earlier], from) }
 
       back.get_or_insert(to, []).push(from)
     }

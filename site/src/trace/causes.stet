@@ -1,9 +1,14 @@
 // Which setting kept a message out of someone's Inbox.
-import ../mail/company { Company, Mailbox, Stop }
-import ../mail/delivery { visits }
+import ../mail/company { Company, Mailbox, Stop, is_sent_on, mentions, obeys_settings }
+import ../mail/delivery { is_delivery, visits }
 import ../mail/graph { upstream }
-import ../mail/message { Address }
-import ../mail/rules { inbox, last_word }
+import ../mail/message { Address, Message }
+import ../mail/rules { are_verdicts, inbox, last_word }
+import ./blame {
+  blocks, explains, explains_arrival, has_untried_ways_in, holds_back, is_cut_off,
+  is_part_of_delivery, is_untried_way, outsiders_are_cut_off,
+}
+import ./scenarios { agree, is_sealed }
 
 // A rule, by its mailbox and its position in the list, from 0.
 pub data RuleId { mailbox: Address, position: Size }
@@ -48,6 +53,12 @@ pub fn ways_to(company: Company, caller: Address) -> List<Address> {
 // `stops` is the delivery of a message that was sent to `address`, or at least its stops on the
 // ways to the caller.
 pub fn cause_of(company: Company, caller: Address, address: Address, stops: [Stop]) -> Cause {
+  claim every message: Message {
+    if message.address == address and is_part_of_delivery(company, caller, message, stops) {
+      explains(company, caller, message, stops, result)
+    }
+  }
+
   if stops.first_where(stop => stop.address == caller) is some(own) {
     mailbox = company.mailbox(caller) else panic("a caller has a mailbox")
     return cause_on_arrival(mailbox, own)
@@ -58,12 +69,28 @@ pub fn cause_of(company: Company, caller: Address, address: Address, stops: [Sto
     if cause_at(company, stop, untried) is some(cause) { return cause }
   }
 
+  prove every message: Message {
+    if is_part_of_delivery(company, caller, message, stops) { is_sealed(company, untried) }
+  }
+
+  prove if is_sealed(company, untried) and not untried.has(address) {
+    is_cut_off(company, address, caller)
+  } by {
+    outsiders_are_cut_off(company, caller, untried)
+  }
+
   :left_out(address)
 }
 
 // The addresses that lead to the caller without going back to one of the stops. A setting that kept
 // the message from any other address changed nothing, since a stop drops a second copy.
 fn untried_ways(company: Company, caller: Address, stops: [Stop]) -> List<Address> {
+  proved require not visits(stops, caller)
+  claim result.has(caller) and has_untried_ways_in(company, stops, result)
+  claim every way in result {
+    is_untried_way(company, caller, stops, way) and not is_cut_off(company, way, caller)
+  }
+
   var wiring = company.wiring()
   wiring.retain((from, _) => not visits(stops, from))
   upstream(wiring, [caller])
@@ -71,6 +98,26 @@ fn untried_ways(company: Company, caller: Address, stops: [Stop]) -> List<Addres
 
 // The setting at this stop that kept the message from an untried way, if one did.
 fn cause_at(company: Company, stop: Stop, untried: [Address]) -> Cause? {
+  claim every message: Message {
+    if result is some(cause)
+        and obeys_settings(company, message, stop)
+        and every to in untried { not stop.onward.has(to) } {
+      cause is not :left_out(_)
+        and cause.owner() == stop.address
+        and any to in untried { blocks(company, message, cause, to) }
+    }
+  }
+
+  claim every message: Message {
+    if result is none
+        and obeys_settings(company, message, stop)
+        and company.entries.get(stop.address) is some(entry) {
+      every to in untried {
+        if mentions(entry, to) { stop.onward.has(to) }
+      }
+    }
+  }
+
   match try company.entries.get(stop.address) {
     :group(group) if group.members.any(member => untried.has(member)) => :refused(stop.address)
     :group(_) => none
@@ -89,6 +136,18 @@ fn cause_on_arrival(mailbox: Mailbox, stop: Stop) -> Cause {
 
 // Looks for a rule here that could have sent the message toward the caller, and says why it didn't.
 fn cause_on_the_way(mailbox: Mailbox, stop: Stop, untried: [Address]) -> Cause? {
+  claim (result is none)
+    == every rule in mailbox.rules { not (rule.action.target() is some(to) and untried.has(to)) }
+  claim every message: Message {
+    if result is some(cause)
+        and (not mailbox.runs_rules() or are_verdicts(mailbox.rules, message, stop.verdicts))
+        and is_sent_on(mailbox, message, stop.onward)
+        and every to in untried { not stop.onward.has(to) } {
+      cause.owner() == stop.address
+        and any to in untried { holds_back(mailbox, message, cause, to) }
+    }
+  }
+
   onward = List
     .filled_by(mailbox.rules.size, at => Size(at))
     .filter(at => mailbox.rules[at].action.target() is some(to) and untried.has(to))

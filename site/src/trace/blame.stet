@@ -1,0 +1,164 @@
+// What it takes for a cause to be true. It's worded from the settings and the message, and not from
+// the way that causes.stet picks one.
+import ../mail/company { Company, Mailbox, Stop, mentions, obeys_settings }
+import ../mail/delivery { Place, is_delivery, lands_in, visits }
+import ../mail/message { Address, Message, domain_of }
+import ../mail/rules { Rule, decides, inbox, runs }
+import ./causes { Cause, RuleId }
+import ./scenarios { agree, is_sealed }
+
+// The cause is true of this message, which made these stops.
+pub spec fn explains(
+  company: Company,
+  caller: Address,
+  message: Message,
+  stops: [Stop],
+  cause: Cause,
+) -> Bool {
+  opaque
+
+  if visits(stops, caller) {
+    company.entries.get(caller) is some(:mailbox(mailbox))
+      and explains_arrival(mailbox, caller, message, stops, cause)
+  } else if cause is :left_out(address) {
+    address == message.address and is_cut_off(company, address, caller)
+  } else {
+    cause.owner() is some(owner) and visits(stops, owner) and any to: Address {
+      is_untried_way(company, caller, stops, to) and blocks(company, message, cause, to)
+    }
+  }
+}
+
+// The message got to the caller's mailbox, and this is what became of it there.
+pub spec fn explains_arrival(
+  mailbox: Mailbox,
+  caller: Address,
+  message: Message,
+  stops: [Stop],
+  cause: Cause,
+) -> Bool {
+  match cause {
+    :in_inbox => lands_in(stops, Place { mailbox: caller, folder: inbox })
+    :filed(id) => id.mailbox == caller
+      and decides(mailbox.rules, id.position, message)
+      and mailbox.rules[id.position].action is :move(folder)
+      and folder != inbox
+      and lands_in(stops, Place { mailbox: caller, folder })
+    :redirected(id) => id.mailbox == caller
+      and mailbox.runs_rules()
+      and decides(mailbox.rules, id.position, message)
+      and mailbox.rules[id.position].action is :redirect(_)
+    :forwarded(address) => address == caller and not mailbox.runs_rules()
+    else => false
+  }
+}
+
+// The blamed setting keeps the message from going on to this address.
+pub spec fn blocks(company: Company, message: Message, cause: Cause, to: Address) -> Bool {
+  cause.owner() is some(owner) and match company.entries.get(owner) {
+    some(:group(group)) => cause is :refused(_)
+      and group.members.has(to)
+      and not group.accepts_outsiders
+      and domain_of(message.sender) != company.domain
+    some(:mailbox(mailbox)) => holds_back(mailbox, message, cause, to)
+    none => false
+  }
+}
+
+pub spec fn holds_back(mailbox: Mailbox, message: Message, cause: Cause, to: Address) -> Bool {
+  listed = mailbox.rules
+  match cause {
+    :forwarded(_) => not mailbox.runs_rules() and any rule in listed { rule.action.target() == to }
+    :hidden(id, stop) => mailbox.runs_rules()
+      and sends_to(listed, id, to)
+      and listed[id.position].is_on
+      and stop < id.position
+      and listed[stop].stops
+      and runs(listed, stop, message)
+    :missed(id) =>
+      mailbox.runs_rules() and sends_to(listed, id, to) and not listed[id.position].matches(message)
+    else => false
+  }
+}
+
+spec fn sends_to(listed: [Rule], id: RuleId, to: Address) -> Bool {
+  id.position < listed.size and listed[id.position].action.target() == to
+}
+
+// The message never got to this address, and from there the settings lead to the caller without
+// going back to a stop. So it's in every set that has the caller and all such ways into itself.
+pub spec fn is_untried_way(company: Company, caller: Address, stops: [Stop], way: Address) -> Bool {
+  not visits(stops, way) and every ways: List<Address> {
+    if ways.has(caller) and has_untried_ways_in(company, stops, ways) { ways.has(way) }
+  }
+}
+
+pub spec fn has_untried_ways_in(company: Company, stops: [Stop], ways: [Address]) -> Bool {
+  every from, entry in company.entries {
+    every to in ways {
+      if mentions(entry, to) and not visits(stops, from) { ways.has(from) }
+    }
+  }
+}
+
+// No chain of settings, on or off, leads from this address to the caller.
+pub spec fn is_cut_off(company: Company, address: Address, caller: Address) -> Bool {
+  any ways: List<Address> {
+    is_sealed(company, ways) and ways.has(caller) and not ways.has(address)
+  }
+}
+
+// The stops are the message's own, and any that are missing have no way to the caller.
+pub spec fn is_part_of_delivery(
+  company: Company,
+  caller: Address,
+  message: Message,
+  stops: [Stop],
+) -> Bool {
+  (every stop in stops { obeys_settings(company, message, stop) })
+    and (visits(stops, message.address) or is_cut_off(company, message.address, caller))
+    and every stop in stops {
+      every to in stop.onward { visits(stops, to) or is_cut_off(company, to, caller) }
+    }
+}
+
+pub proof fn outsiders_are_cut_off(company: Company, caller: Address, ways: List<Address>) {
+  require is_sealed(company, ways) and ways.has(caller)
+  claim every address: Address { ways.has(address) or is_cut_off(company, address, caller) }
+}
+
+// A scenario has only the followed stops, but a cause that's true of those is true of them all.
+pub proof fn followed_stops_are_enough(
+  company: Company,
+  caller: Address,
+  followed: List<Address>,
+  message: Message,
+  real: [Stop],
+  stops: [Stop],
+  cause: Cause,
+) {
+  require is_sealed(company, followed) and followed.has(caller)
+  require is_delivery(company, message, real) and agree(followed, real, stops)
+  claim is_part_of_delivery(company, caller, message, stops)
+  claim if explains(company, caller, message, stops, cause) {
+    explains(company, caller, message, real, cause)
+  }
+
+  outsiders_are_cut_off(company, caller, followed)
+  prove every address: Address {
+    visits(stops, address) == (visits(real, address) and followed.has(address))
+  }
+
+  prove every way: Address {
+    if is_untried_way(company, caller, stops, way) { is_untried_way(company, caller, real, way) }
+  } by {
+    prove followed.has(way)
+    prove every ways: List<Address> {
+      if ways.has(caller) and has_untried_ways_in(company, real, ways) { ways.has(way) }
+    } by {
+      spec near: List<Address> = ways.filter(address => followed.has(address))
+      prove near.has(caller) and has_untried_ways_in(company, stops, near)
+      prove near.has(way)
+    }
+  }
+}
