@@ -33,8 +33,26 @@ pub spec fn is_justified(company: Company, scenarios: [Scenario], question: Ques
           }
       }
     :closed_group(group) => question.detail == :sender and is_refusal_open(scenarios, group)
-    :detour(address) => question.detail == :address and is_detour(scenarios, address)
+    :detour(address) => question.detail == :address
+      and can_hold_back(company, scenarios, address)
+      and is_detour(scenarios, address)
     else => false
+  }
+}
+
+// No setting on the path depends on a detail that hasn't been asked about.
+pub spec fn has_asked_enough(company: Company, scenarios: [Scenario], asked: [Detail]) -> Bool {
+  every question: Question {
+    if is_justified(company, scenarios, question) { asked.has(question.detail) }
+  }
+}
+
+// The address whose setting the question is about.
+spec fn Question.owner(self) -> Address? {
+  match @reason {
+    :rule(id) => id.mailbox
+    :closed_group(address) | :detour(address) => address
+    else => none
   }
 }
 
@@ -45,20 +63,38 @@ pub fn next_question(company: Company, scenarios: [Scenario], asked: [Detail]) -
     not asked.has(question.detail) and is_justified(company, scenarios, question)
   }
 
+  claim if result is none { has_asked_enough(company, scenarios, asked) }
+
   open = open_questions(company, scenarios).filter(question => not asked.has(question.detail))
   open.first_where(question => question.detail == :address) else try open.first()
 }
 
 // Every reason to ask something, in the order of the path.
 pub fn open_questions(company: Company, scenarios: [Scenario]) -> List<Question> {
-  claim every question in result { is_justified(company, scenarios, question) }
+  claim every question: Question {
+    result.has(question) == is_justified(company, scenarios, question)
+  }
 
   var questions = List<Question>()
-  for address in addresses_visited(scenarios) {
-    invariant every question in questions { is_justified(company, scenarios, question) }
+  visited = addresses_visited(scenarios)
+  for at, address in visited {
+    invariant every question: Question {
+      questions.has(question)
+        == (is_justified(company, scenarios, question)
+          and any done in 0..at { question.owner() == visited[done] })
+    }
 
     questions.append(about_arrival(company, scenarios, address))
     questions.append(about_rules(company, scenarios, address))
+  }
+
+  prove every question: Question {
+    if is_justified(company, scenarios, question) {
+      question.owner() is some(owner)
+        and any scenario in scenarios { visits(scenario.stops, owner) }
+    }
+  } by {
+    cases question.reason
   }
 
   questions
@@ -66,7 +102,12 @@ pub fn open_questions(company: Company, scenarios: [Scenario]) -> List<Question>
 
 // Whether the message comes by this address at all, and whether it's let in.
 fn about_arrival(company: Company, scenarios: [Scenario], address: Address) -> List<Question> {
-  claim every question in result { is_justified(company, scenarios, question) }
+  claim every question: Question {
+    result.has(question)
+      == (is_justified(company, scenarios, question)
+        and question.owner() == address
+        and question.reason is not :rule(_))
+  }
 
   var questions = List<Question>()
   if can_hold_back(company, scenarios, address) and is_detour(scenarios, address) {
@@ -81,17 +122,54 @@ fn about_arrival(company: Company, scenarios: [Scenario], address: Address) -> L
 }
 
 fn about_rules(company: Company, scenarios: [Scenario], address: Address) -> List<Question> {
-  claim every question in result { is_justified(company, scenarios, question) }
+  claim every question in result {
+    is_justified(company, scenarios, question) and question.owner() == address
+  }
+
+  claim every question: Question {
+    if is_justified(company, scenarios, question)
+        and question.reason is :rule(id)
+        and id.mailbox == address {
+      result.has(question)
+    }
+  }
 
   mailbox = company.mailbox(address) else return []
   var questions = List<Question>()
   for position, rule in mailbox.rules {
-    invariant every question in questions { is_justified(company, scenarios, question) }
+    invariant every question in questions {
+      is_justified(company, scenarios, question) and question.owner() == address
+    }
+
+    invariant every question: Question {
+      if is_justified(company, scenarios, question)
+          and question.reason is :rule(done)
+          and done.mailbox == address
+          and done.position < position {
+        questions.has(question)
+      }
+    }
 
     id = RuleId { mailbox: address, position }
     if not scenarios.any(scenario => has_verdict(scenario, id, :ran)) { continue }
-    for condition in rule.conditions {
-      invariant every question in questions { is_justified(company, scenarios, question) }
+    spec before = questions
+    for at, condition in rule.conditions {
+      invariant every question in questions {
+        is_justified(company, scenarios, question) and question.owner() == address
+      }
+
+      invariant before.is_prefix_of(questions)
+      invariant every done in 0..at {
+        every scenario in scenarios {
+          if has_verdict(scenario, id, :missed)
+              and not rule.conditions[done].is_met(scenario.facts.example()) {
+            questions.has(Question {
+              detail: rule.conditions[done].test.detail(),
+              reason: :rule(id),
+            })
+          }
+        }
+      }
 
       if scenarios.any(
         scenario => has_verdict(scenario, id, :missed)
@@ -129,6 +207,13 @@ fn can_hold_back(company: Company, scenarios: [Scenario], address: Address) -> B
 
 // Mail to one of the possible addresses can come by here, and mail to another never does.
 fn is_detour(scenarios: [Scenario], address: Address) -> Bool {
+  claim result
+    == ((any scenario in scenarios { visits(scenario.stops, address) }) and any other in scenarios {
+      every scenario in scenarios {
+        if scenario.facts.address == other.facts.address { not visits(scenario.stops, address) }
+      }
+    })
+
   starts = Set.of(
     scenarios
       .filter(scenario => visits(scenario.stops, address))
@@ -139,9 +224,24 @@ fn is_detour(scenarios: [Scenario], address: Address) -> Bool {
 
 // Each goes by the latest that it comes in any scenario, which puts it after those that lead to it.
 pub fn addresses_visited(scenarios: [Scenario]) -> List<Address> {
+  claim every address: Address {
+    result.has(address) == any scenario in scenarios { visits(scenario.stops, address) }
+  }
+
   var latest = Map<Address, Int>()
-  for scenario in scenarios {
+  for done, scenario in scenarios {
+    invariant every address: Address {
+      latest.has(address) == any earlier in 0..done { visits(scenarios[earlier].stops, address) }
+    }
+
+    spec before = latest
     for at, stop in scenario.stops {
+      invariant every address: Address {
+        latest.has(address)
+          == (before.has(address)
+            or any earlier in 0..at { scenario.stops[earlier].address == address })
+      }
+
       latest[stop.address] = max(at, latest.get(stop.address) else 0)
     }
   }
