@@ -1,3 +1,4 @@
+import ../mail/message { Attachments }
 import ../trace/causes { RuleId }
 import ../trace/interview { Interview }
 import ../trace/preview { previews }
@@ -47,4 +48,10 @@ test "every message is from someone whom the interview can name" {
   expect messages.all(
     message => original.senders().has(message.sender) and original.entries.has(message.address)
   )
+}
+
+// The survey is proved not to give up within this bound, and no setting adds an address or a
+// sender.
+test "the subject alone is always enough to bring the cases under the limit" {
+  expect original.entries.size * original.senders().size * Attachments.all.size <= 3000
 }

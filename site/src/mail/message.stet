@@ -34,6 +34,11 @@ pub fn Test.detail(self) -> Detail {
   }
 }
 
+// The test looks for no phrase but these.
+pub spec fn Test.needs_only(self, phrases: [Phrase]) -> Bool {
+  if self is :subject_has(phrase) { phrases.has(phrase) }
+}
+
 pub fn Message.passes(self, test: Test) -> Bool {
   match test {
     :from(sender) => @sender == sender

@@ -30,6 +30,14 @@ pub fn Facts.of(
         and (subject is none or subject == message.subject))
   }
 
+  claim every phrases: List<Phrase> {
+    if result is some(facts) {
+      facts.most_cases(phrases)
+        <= senders.size * attachments.size
+          * if subject is none { two_to_the(phrases.size) } else { 1 }
+    }
+  }
+
   if senders.is_empty() or attachments.is_empty() { return none }
   Facts {
     address,
@@ -71,11 +79,51 @@ pub spec fn divides(facts: Facts, fork: Fork) -> Bool {
   }
 }
 
+// The most cases that forks can make of these facts, if the subject is searched only for these
+// phrases.
+pub spec fn Facts.most_cases(self, phrases: [Phrase]) -> Int {
+  opaque
+
+  claim result >= 1
+
+  @senders.size * @attachments.size * two_to_the(phrases.count(phrase => @is_open(phrase)))
+}
+
+pub spec fn Facts.is_open(self, phrase: Phrase) -> Bool {
+  not @is_subject_whole
+    and not @subject.has(phrase)
+    and every lacked in @lacks { not phrase.contains(lacked) }
+}
+
+pub spec fn two_to_the(power: Int) -> Int {
+  claim result >= 1
+
+  if power <= 0 { 1 } else { 2 * two_to_the(power - 1) }
+}
+
+pub proof fn powers_grow(low: Int, high: Int) {
+  require 0 <= low <= high
+  claim two_to_the(low) <= two_to_the(high)
+  claim if low < high { 2 * two_to_the(low) <= two_to_the(high) }
+  decreases high
+
+  if low < high { powers_grow(low, high - 1) }
+}
+
+// The two paths have no more cases between them than the facts had.
+pub spec fn adds_no_cases(facts: Facts, fork: Fork, phrases: [Phrase]) -> Bool {
+  fork.passing.most_cases(phrases) + fork.failing.most_cases(phrases) <= facts.most_cases(phrases)
+}
+
 // Gives none if all the messages that fit would pass the test, or all would fail it.
 pub fn Facts.fork(self, test: Test) -> Fork? {
   claim if result is some(fork) { divides(self, fork) }
   claim every message: Message {
     if result is none and @fits(message) { message.passes(test) == @example().passes(test) }
+  }
+
+  claim every phrases: List<Phrase> {
+    if result is some(fork) and test.needs_only(phrases) { adds_no_cases(self, fork, phrases) }
   }
 
   match test {
@@ -87,14 +135,35 @@ pub fn Facts.fork(self, test: Test) -> Fork? {
 }
 
 fn Facts.fork_on_sender(self, test: Test) -> Fork? {
+  claim every phrases: List<Phrase> {
+    if result is some(fork) { adds_no_cases(self, fork, phrases) }
+  }
+
   example = @example()
   passing = @senders.filter(sender => Message { ..example, sender }.passes(test))
   failing = @senders.filter(sender => not Message { ..example, sender }.passes(test))
   if passing.is_empty() or failing.is_empty() { return none }
-  Fork { passing: Facts { ..self, senders: passing }, failing: Facts { ..self, senders: failing } }
+  fork = Fork {
+    passing: Facts { ..self, senders: passing },
+    failing: Facts { ..self, senders: failing },
+  }
+
+  prove fork.passing.senders.size + fork.failing.senders.size == @senders.size
+  prove every phrases: List<Phrase> { adds_no_cases(self, fork, phrases) } by {
+    prove phrases.count(phrase => fork.passing.is_open(phrase))
+      == phrases.count(phrase => @is_open(phrase))
+    prove phrases.count(phrase => fork.failing.is_open(phrase))
+      == phrases.count(phrase => @is_open(phrase))
+  }
+
+  fork
 }
 
 fn Facts.fork_on_attachments(self, test: Test) -> Fork? {
+  claim every phrases: List<Phrase> {
+    if result is some(fork) { adds_no_cases(self, fork, phrases) }
+  }
+
   example = @example()
   passing = @attachments.filter(attachments => Message { ..example, attachments }.passes(test))
   failing = @attachments.filter(attachments => not Message { ..example, attachments }.passes(test))
@@ -113,10 +182,40 @@ fn Facts.fork_on_subject(self, phrase: Phrase) -> Fork? {
     if result is none and @fits(message) { message.subject.has(phrase) == @subject.has(phrase) }
   }
 
+  claim every phrases: List<Phrase> {
+    if result is some(fork) and phrases.has(phrase) { adds_no_cases(self, fork, phrases) }
+  }
+
   if @is_subject_whole or @subject.has(phrase) { return none }
   if @lacks.any(lacked => phrase.contains(lacked)) { return none }
-  Fork {
+  fork = Fork {
     passing: Facts { ..self, subject: Subject { pieces: @subject.pieces + [phrase] } },
     failing: Facts { ..self, lacks: @lacks + [phrase] },
   }
+
+  prove every phrases: List<Phrase> {
+    if phrases.has(phrase) { adds_no_cases(self, fork, phrases) }
+  } by {
+    settling_halves_the_cases(self, fork.passing, phrase, phrases)
+    settling_halves_the_cases(self, fork.failing, phrase, phrases)
+  }
+
+  fork
+}
+
+proof fn settling_halves_the_cases(was: Facts, now: Facts, settled: Phrase, phrases: [Phrase]) {
+  require now.senders.size == was.senders.size and now.attachments.size == was.attachments.size
+  require every phrase in phrases {
+    if now.is_open(phrase) { was.is_open(phrase) }
+  }
+
+  require phrases.has(settled) and was.is_open(settled) and not now.is_open(settled)
+  claim 2 * now.most_cases(phrases) <= was.most_cases(phrases)
+
+  prove phrases.count(phrase => now.is_open(phrase)) < phrases.count(phrase => was.is_open(phrase))
+
+  powers_grow(
+    phrases.count(phrase => now.is_open(phrase)),
+    phrases.count(phrase => was.is_open(phrase)),
+  )
 }

@@ -2,7 +2,8 @@
 import ../mail/company { Company, Stop }
 import ../mail/message { Address, Message }
 import ../mail/rules { Rule }
-import ./facts { Facts, Fork, divides }
+import ../mail/subject { Phrase }
+import ./facts { Facts, Fork, adds_no_cases, divides }
 
 // The two messages can't be handled differently at this address.
 pub spec fn treats_alike(company: Company, address: Address, one: Message, other: Message) -> Bool {
@@ -17,8 +18,25 @@ pub spec fn is_settled_at(company: Company, facts: Facts, address: Address) -> B
   }
 }
 
+// The rules at this address look for no phrase but these.
+pub spec fn needs_only(company: Company, address: Address, phrases: [Phrase]) -> Bool {
+  if company.entries.get(address) is some(:mailbox(mailbox)) {
+    every rule in mailbox.rules { rule_needs_only(rule, phrases) }
+  }
+}
+
+spec fn rule_needs_only(rule: Rule, phrases: [Phrase]) -> Bool {
+  every condition in rule.conditions { not rule.is_on or condition.test.needs_only(phrases) }
+}
+
 pub fn first_fork(company: Company, facts: Facts, stops: [Stop]) -> Fork? {
   claim if result is some(fork) { divides(facts, fork) }
+  claim every phrases: List<Phrase> {
+    if result is some(fork) and every stop in stops { needs_only(company, stop.address, phrases) } {
+      adds_no_cases(facts, fork, phrases)
+    }
+  }
+
   claim if result is none {
     every stop in stops { is_settled_at(company, facts, stop.address) }
   }
@@ -32,6 +50,12 @@ pub fn first_fork(company: Company, facts: Facts, stops: [Stop]) -> Fork? {
 
 fn fork_at(company: Company, facts: Facts, address: Address) -> Fork? {
   claim if result is some(fork) { divides(facts, fork) }
+  claim every phrases: List<Phrase> {
+    if result is some(fork) and needs_only(company, address, phrases) {
+      adds_no_cases(facts, fork, phrases)
+    }
+  }
+
   claim if result is none { is_settled_at(company, facts, address) }
 
   match company.entries.get(address) {
@@ -43,6 +67,12 @@ fn fork_at(company: Company, facts: Facts, address: Address) -> Fork? {
 
 fn fork_in_rules(facts: Facts, listed: [Rule]) -> Fork? {
   claim if result is some(fork) { divides(facts, fork) }
+  claim every phrases: List<Phrase> {
+    if result is some(fork) and every rule in listed { rule_needs_only(rule, phrases) } {
+      adds_no_cases(facts, fork, phrases)
+    }
+  }
+
   claim every message: Message {
     if result is none and facts.fits(message) {
       rules.run(listed, message) == rules.run(listed, facts.example())
@@ -68,6 +98,12 @@ fn fork_in_rules(facts: Facts, listed: [Rule]) -> Fork? {
 
 fn fork_in_rule(facts: Facts, rule: Rule) -> Fork? {
   claim if result is some(fork) { divides(facts, fork) }
+  claim every phrases: List<Phrase> {
+    if result is some(fork) and rule_needs_only(rule, phrases) {
+      adds_no_cases(facts, fork, phrases)
+    }
+  }
+
   claim every message: Message {
     if result is none and facts.fits(message) {
       rule.matches(message) == rule.matches(facts.example())

@@ -2,8 +2,9 @@
 import ../mail/company { Company, Stop, mentions }
 import ../mail/delivery { deliver, is_delivery, is_handled, visits }
 import ../mail/message { Address, Message }
-import ./facts { Facts, Fork, divides }
-import ./forks { first_fork, treats_alike }
+import ../mail/subject { Phrase }
+import ./facts { Facts, Fork, adds_no_cases, divides }
+import ./forks { first_fork, needs_only, treats_alike }
 
 // Each phrase that the rules look for can double the scenarios, if the subject isn't known. The
 // page asks for the subject when there are more than this, since working them out would freeze it.
@@ -46,6 +47,16 @@ pub spec fn is_covered(scenarios: [Scenario], message: Message) -> Bool {
   any scenario in scenarios { scenario.facts.fits(message) }
 }
 
+pub spec fn has_every_phrase(company: Company, followed: [Address], phrases: [Phrase]) -> Bool {
+  every address in followed { needs_only(company, address, phrases) }
+}
+
+pub spec fn most_cases(all: [Facts], phrases: [Phrase]) -> Int {
+  claim result >= all.size
+
+  all.sum(facts => facts.most_cases(phrases))
+}
+
 // Takes both paths at each fork, until none is left. Gives none if there are too many scenarios.
 pub fn explore(
   company: Company,
@@ -59,11 +70,23 @@ pub fn explore(
       and every scenario in scenarios { is_faithful(company, followed, scenario) }
   }
 
+  claim every phrases: List<Phrase> {
+    if result is none and has_every_phrase(company, followed, phrases) {
+      most_cases(starts, phrases) > limit
+    }
+  }
+
   var open = starts.reversed(), scenarios = List<Scenario>()
   while open.pop() is some(facts) {
     // Every message that fits is still accounted for, in a scenario or in facts that are open.
     invariant every message: Message {
       (is_covered(scenarios, message) or fits_any(open, message)) == fits_any(starts, message)
+    }
+
+    invariant every phrases: List<Phrase> {
+      if has_every_phrase(company, followed, phrases) {
+        scenarios.size + most_cases(open, phrases) <= most_cases(starts, phrases)
+      }
     }
 
     if scenarios.size + open.size >= limit { return none }
@@ -88,6 +111,12 @@ fn try_out(company: Company, followed: [Address], facts: Facts) -> Trial {
   claim match result {
     :forks(fork) => divides(facts, fork)
     :settled(scenario) => scenario.facts == facts and is_faithful(company, followed, scenario)
+  }
+
+  claim every phrases: List<Phrase> {
+    if result is :forks(fork) and has_every_phrase(company, followed, phrases) {
+      adds_no_cases(facts, fork, phrases)
+    }
   }
 
   all_stops = deliver(company, facts.example())

@@ -3,10 +3,14 @@ import ../mail/company { Stop }
 import ../mail/delivery { Place, is_delivery, lands_in }
 import ../mail/graph { reach, upstream }
 import ../mail/message { Address, Attachments, Message }
+import ../mail/subject { Phrase }
 import ./causes { ways_to }
-import ./facts { Facts }
+import ./facts { Facts, two_to_the }
 import ./interview { Interview, Look }
-import ./scenarios { Scenario, agree, explore, fits_any, is_covered, is_faithful, is_sealed }
+import ./scenarios {
+  Scenario, agree, explore, fits_any, has_every_phrase, is_covered, is_faithful, is_sealed,
+  most_cases,
+}
 
 pub data Survey {
   // The addresses that lead to the caller.
@@ -41,6 +45,20 @@ pub spec fn fits_answers(
     and (interview.attachments is none or interview.attachments == message.attachments)
 }
 
+// How many ways there are to fill in what isn't known. A subject either has or lacks each phrase.
+pub spec fn combinations(
+  interview: Interview,
+  ways: [Address],
+  senders: [Address],
+  phrases: [Phrase],
+) -> Int {
+  (if interview.address is none { ways.size } else { 1 }) * (
+    (if interview.sender is none { senders.size } else { 1 })
+      * (if interview.attachments is none { 3 } else { 1 })
+      * (if interview.subject is none { two_to_the(phrases.size) } else { 1 })
+  )
+}
+
 pub fn fits_looks(looks: [Look], stops: [Stop]) -> Bool {
   looks.all(look => lands_in(stops, look.place) == look.is_there)
 }
@@ -71,6 +89,15 @@ pub fn survey(interview: Interview) -> Survey? {
   // A folder that has been searched in vain is never on it.
   claim every look in interview.looks {
     if result is some(found) and found.places.has(look.place) { look.is_there }
+  }
+
+  // It gives up only past 3,000 cases, even counting just the phrases of the followed mailboxes.
+  spec its_ways = ways_to(interview.company, interview.caller)
+  claim every phrases: List<Phrase> {
+    if result is none
+        and has_every_phrase(interview.company, follow(interview, its_ways), phrases) {
+      combinations(interview, its_ways, interview.company.senders(), phrases) > 3000
+    }
   }
 
   ways = ways_to(interview.company, interview.caller)
@@ -123,6 +150,10 @@ fn starting_facts(interview: Interview, ways: [Address], everyone: [Address]) ->
     fits_any(result, message) == fits_answers(interview, ways, everyone, message)
   }
 
+  claim every phrases: List<Phrase> {
+    most_cases(result, phrases) <= combinations(interview, ways, everyone, phrases)
+  }
+
   addresses: List<Address> = if interview.address is some(address) { [address] } else { copy ways }
   senders: List<Address> = if interview.sender is some(sender) { [sender] } else { copy everyone }
   kinds: List<Attachments> = if interview.attachments is some(kind) {
@@ -139,6 +170,14 @@ fn starting_facts(interview: Interview, ways: [Address], everyone: [Address]) ->
           and senders.has(message.sender)
           and kinds.has(message.attachments)
           and (interview.subject is none or interview.subject == message.subject))
+    }
+
+    invariant every phrases: List<Phrase> {
+      most_cases(starts, phrases)
+        <= at * (
+          senders.size * kinds.size
+            * if interview.subject is none { two_to_the(phrases.size) } else { 1 }
+        )
     }
 
     if Facts.of(address, senders, kinds, interview.subject) is some(facts) { starts.push(facts) }
