@@ -25,7 +25,35 @@ pub data Interview {
   looks: List<Look> = [],
 }
 
+spec fn is_unknown(detail: Detail, interview: Interview) -> Bool {
+  match detail {
+    :address => interview.address is none
+    :sender => interview.sender is none
+    :subject => interview.subject is none
+    :attachments => interview.attachments is none
+  }
+}
+
+spec fn is_same_but_for(detail: Detail, now: Interview, was: Interview) -> Bool {
+  (detail == :address or now.address == was.address)
+    and (detail == :sender or now.sender == was.sender)
+    and (detail == :subject or now.subject == was.subject)
+    and (detail == :attachments or now.attachments == was.attachments)
+    and (every other: Detail {
+      other == detail or now.asked.has(other) == was.asked.has(other)
+    })
+    and now.looks == was.looks
+}
+
 pub fn Interview.answer(edit self, answer: Answer) {
+  claim match answer {
+    :address(address) => @address == address and is_same_but_for(:address, self, old self)
+    :sender(sender) => @sender == sender and is_same_but_for(:sender, self, old self)
+    :subject(line) => @subject == Subject(line) and is_same_but_for(:subject, self, old self)
+    :attachments(kind) => @attachments == kind and is_same_but_for(:attachments, self, old self)
+    :unknown(detail) => is_unknown(detail, self) and is_same_but_for(detail, self, old self)
+  }
+
   detail: Detail = match answer {
     :address(_) => :address
     :sender(_) => :sender
@@ -47,6 +75,10 @@ pub fn Interview.answer(edit self, answer: Answer) {
 
 // Takes back one answer. The others, and the looks, are as true as they were.
 pub fn Interview.forget(edit self, detail: Detail) {
+  claim is_unknown(detail, self)
+    and not @asked.has(detail)
+    and is_same_but_for(detail, self, old self)
+
   @asked.retain(other => other != detail)
   match detail {
     :address => @address = none
@@ -57,6 +89,11 @@ pub fn Interview.forget(edit self, detail: Detail) {
 }
 
 pub fn Interview.look(edit self, place: Place, is_there: Bool) {
+  claim every look: Look {
+    @looks.has(look)
+      == if look.place == place { look.is_there == is_there } else { (old @looks).has(look) }
+  }
+
   @forget_look(place)
   @looks.push(Look { place, is_there })
 }

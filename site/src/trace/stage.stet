@@ -1,12 +1,13 @@
 // How far an interview has got: asking, looking or concluding.
-import ../mail/company { Company }
-import ../mail/delivery { Ending, Place, endings, loops_in }
-import ../mail/message { Address }
+import ../mail/company { Company, Stop }
+import ../mail/delivery { Ending, Place, endings, is_delivery, lands_in, loops_in }
+import ../mail/message { Address, Message }
+import ./blame { explains, followed_stops_are_enough, is_part_of_delivery }
 import ./causes { Cause, cause_of }
 import ./interview { Interview }
-import ./questions { Question, next_question }
-import ./scenarios { Scenario }
-import ./survey { Survey }
+import ./questions { Question, has_asked_enough, is_justified, next_question }
+import ./scenarios { Scenario, agree, is_covered, is_faithful }
+import ./survey { Survey, are_faithful, is_candidate }
 
 pub type Stage =
   | ask(Question)
@@ -19,7 +20,68 @@ pub type Stage =
 // A cause, and the scenarios in which it's the one.
 pub data Finding { cause: Cause, scenarios: List<Scenario> }
 
+// The stage is the one that this survey calls for.
+pub spec fn is_due(interview: Interview, survey: Survey, stage: Stage) -> Bool {
+  (company, remaining, asked) = (interview.company, survey.remaining, interview.asked)
+  match stage {
+    :ask(question) => not asked.has(question.detail)
+      and if remaining.is_empty() {
+        question == Question { detail: :address, reason: :nowhere_else }
+      } else {
+        is_justified(company, remaining, question)
+      }
+    :look(places) => has_asked_enough(company, remaining, asked)
+      and not places.is_empty()
+      and every place: Place { places.has(place) == is_unsearched(interview, survey, place) }
+    :conclude(findings) => has_asked_enough(company, remaining, asked)
+      and not findings.is_empty()
+      and are_findings(interview, remaining, findings)
+      and every place in survey.places {
+        // A folder goes unsearched only if it's a colleague's, and can't change the answer.
+        interview.has_looked_in(place)
+          or (place.mailbox != interview.caller and interview.has_found_it() and findings.size == 1)
+      }
+    :dead_end => remaining.is_empty()
+  }
+}
+
+pub spec fn is_unsearched(interview: Interview, survey: Survey, place: Place) -> Bool {
+  survey.places.has(place) and every look in interview.looks { look.place != place }
+}
+
+// The findings share out the scenarios by their causes.
+pub spec fn are_findings(interview: Interview, scenarios: [Scenario], findings: [Finding]) -> Bool {
+  (every scenario in scenarios {
+    any finding in findings { finding.scenarios.has(scenario) }
+  })
+    and (every at, finding in findings {
+      every earlier in 0..at { findings[earlier].cause != finding.cause }
+    })
+    and every finding in findings {
+      not finding.scenarios.is_empty() and every scenario in finding.scenarios {
+        scenarios.has(scenario) and is_cause_in(interview, scenario, finding.cause)
+      }
+    }
+}
+
+pub spec fn is_cause_in(interview: Interview, scenario: Scenario, cause: Cause) -> Bool {
+  opaque
+
+  (company, caller) = (interview.company, interview.caller)
+  every message: Message {
+    if scenario.facts.fits(message)
+        and is_part_of_delivery(company, caller, message, scenario.stops) {
+      explains(company, caller, message, scenario.stops, cause)
+    }
+  }
+}
+
 pub fn stage_of(interview: Interview, surveyed: Survey?) -> Stage {
+  claim match surveyed {
+    some(found) => is_due(interview, found, result)
+    none => result == :ask(Question { detail: :subject, reason: :too_many_scenarios })
+  }
+
   survey = surveyed else return :ask(Question { detail: :subject, reason: :too_many_scenarios })
   if survey.remaining.is_empty() {
     if interview.asked.has(:address) or other_groups(interview.company, survey).is_empty() {
@@ -44,9 +106,7 @@ pub fn stage_of(interview: Interview, surveyed: Survey?) -> Stage {
 
 // The caller's own folders come first.
 pub fn left_to_search(interview: Interview, survey: Survey) -> List<Place> {
-  claim every place: Place {
-    result.has(place) == (survey.places.has(place) and not interview.has_looked_in(place))
-  }
+  claim every place: Place { result.has(place) == is_unsearched(interview, survey, place) }
 
   survey.places
     .filter(place => not interview.has_looked_in(place))
@@ -59,9 +119,14 @@ pub fn other_groups(company: Company, survey: Survey) -> List<Address> {
 }
 
 fn findings_in(interview: Interview, survey: Survey) -> List<Finding> {
+  claim are_findings(interview, survey.remaining, result)
+
   var findings = List<Finding>()
-  for scenario in survey.remaining {
+  for at, scenario in survey.remaining {
+    invariant are_findings(interview, survey.remaining[..at], findings)
+
     cause = cause_of(interview.company, interview.caller, scenario.facts.address, scenario.stops)
+    prove is_cause_in(interview, scenario, cause)
     if edit findings.first_where(finding => finding.cause == cause) is some(finding) {
       finding.scenarios.push(scenario)
     } else {
@@ -70,6 +135,66 @@ fn findings_in(interview: Interview, survey: Survey) -> List<Finding> {
   }
 
   findings
+}
+
+// Whatever the missing message was, if the answers and looks are true of it, the call isn't a dead
+// end, and a conclusion has a finding whose cause is true of that message.
+pub proof fn an_honest_call_finds_the_truth(
+  interview: Interview,
+  message: Message,
+  real: List<Stop>,
+) {
+  claim if survey.survey(interview) returns some(found)
+      and is_candidate(interview, found, message, real) {
+    if stage_of(interview, found) returns stage {
+      stage is not :dead_end
+        and if stage is :conclude(findings) {
+          any finding in findings { is_covered(finding.scenarios, message) }
+            and every finding in findings {
+              if is_covered(finding.scenarios, message) {
+                explains(interview.company, interview.caller, message, real, finding.cause)
+              }
+            }
+        }
+    }
+  }
+
+  if survey.survey(interview) returns some(found)
+      and is_candidate(interview, found, message, real) {
+    if stage_of(interview, found) returns :conclude(findings) {
+      prove is_due(interview, found, :conclude(findings))
+      prove are_faithful(interview, found.followed, found.remaining)
+      prove are_findings(interview, found.remaining, findings)
+      causes_are_true(interview, found, findings, message, real)
+    }
+  }
+}
+
+proof fn causes_are_true(
+  interview: Interview,
+  found: Survey,
+  findings: [Finding],
+  message: Message,
+  real: List<Stop>,
+) {
+  require are_faithful(interview, found.followed, found.remaining)
+  require are_findings(interview, found.remaining, findings)
+  require is_delivery(interview.company, message, real)
+  claim every finding in findings {
+    every scenario in finding.scenarios {
+      if scenario.facts.fits(message) {
+        explains(interview.company, interview.caller, message, real, finding.cause)
+      }
+    }
+  } by {
+    prove found.remaining.has(scenario) and is_cause_in(interview, scenario, finding.cause)
+    prove is_faithful(interview.company, found.followed, scenario)
+    prove agree(found.followed, real, scenario.stops)
+    followed_stops_are_enough(
+      interview.company, interview.caller, found.followed, message, real, scenario.stops,
+      finding.cause,
+    )
+  }
 }
 
 // Something that happened in all of a finding's scenarios, or just in some.

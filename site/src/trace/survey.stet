@@ -63,23 +63,55 @@ pub fn fits_looks(looks: [Look], stops: [Stop]) -> Bool {
   looks.all(look => lands_in(stops, look.place) == look.is_there)
 }
 
+// The message could be the missing one: it fits all that has been said and seen.
+pub spec fn is_candidate(
+  interview: Interview,
+  found: Survey,
+  message: Message,
+  real: [Stop],
+) -> Bool {
+  fits_answers(interview, found.ways, interview.company.senders(), message)
+    and is_delivery(interview.company, message, real)
+    and fits_looks(interview.looks, real)
+}
+
+// The scenarios are true to the settings, for the caller and for every address that's followed.
+pub spec fn are_faithful(interview: Interview, followed: [Address], scenarios: [Scenario]) -> Bool {
+  is_sealed(interview.company, followed)
+    and followed.has(interview.caller)
+    and every scenario in scenarios { is_faithful(interview.company, followed, scenario) }
+}
+
 // Gives none if there are too many scenarios to work out.
 pub fn survey(interview: Interview) -> Survey? {
+  claim if result is some(found) { are_faithful(interview, found.followed, found.remaining) }
+
+  // The remaining scenarios cover just the messages that fit the answers and the looks.
+  claim every message: Message {
+    every real: List<Stop> {
+      if result is some(found) and is_delivery(interview.company, message, real) {
+        is_covered(found.remaining, message) == is_candidate(interview, found, message, real)
+      }
+    }
+  }
+
+  // Each folder that's listed holds the message in one of those scenarios.
+  claim every place: Place {
+    if result is some(found) and found.places.has(place) {
+      any scenario in found.remaining { lands_in(scenario.stops, place) }
+    }
+  }
+
   // The folder that really holds the message is never left off the list, whatever isn't known.
   claim every message: Message {
     every real: List<Stop> {
-      if result is some(found)
-          and fits_answers(interview, found.ways, interview.company.senders(), message)
-          and is_delivery(interview.company, message, real)
-          and fits_looks(interview.looks, real) {
+      if result is some(found) and is_candidate(interview, found, message, real) {
         every place: Place {
           if lands_in(real, place) and found.followed.has(place.mailbox) { found.places.has(place) }
         }
       }
     }
   }
-
-  claim if result is some(found) { found.followed.has(interview.caller) }
 
   // No address that could pass mail on to the caller is overlooked.
   claim if result is some(found) {
@@ -109,16 +141,33 @@ pub fn survey(interview: Interview) -> Survey? {
 
   prove every message: Message {
     every real: List<Stop> {
-      if fits_answers(interview, ways, senders, message)
-          and is_delivery(interview.company, message, real)
-          and fits_looks(interview.looks, real) {
-        every place: Place {
-          if lands_in(real, place) and followed.has(place.mailbox) { places.has(place) }
+      if is_delivery(interview.company, message, real) {
+        is_covered(remaining, message)
+          == (is_covered(scenarios, message) and fits_looks(interview.looks, real))
+      }
+    }
+  } by {
+    prove every scenario in scenarios {
+      if scenario.facts.fits(message) {
+        fits_looks(interview.looks, scenario.stops) == fits_looks(interview.looks, real)
+      }
+    } by {
+      lands_alike(followed, real, scenario.stops)
+    }
+  }
+
+  prove every message: Message {
+    every real: List<Stop> {
+      every scenario in remaining {
+        if scenario.facts.fits(message) and is_delivery(interview.company, message, real) {
+          every place: Place {
+            if lands_in(real, place) and followed.has(place.mailbox) { places.has(place) }
+          }
         }
       }
     }
   } by {
-    truth_remains(interview, followed, scenarios, remaining, message, real)
+    lands_alike(followed, real, scenario.stops)
   }
 
   Survey { ways, followed, scenarios, remaining, places }
@@ -208,35 +257,10 @@ fn add_places(edit places: List<Place>, stops: [Stop]) {
   }
 }
 
-// Honest looks never rule out the scenario that really happened.
-proof fn truth_remains(
-  interview: Interview,
-  followed: [Address],
-  scenarios: [Scenario],
-  remaining: [Scenario],
-  message: Message,
-  real: [Stop],
-) {
-  require is_covered(scenarios, message) and is_delivery(interview.company, message, real)
-  require every scenario in scenarios { is_faithful(interview.company, followed, scenario) }
-  require every scenario in scenarios {
-    if fits_looks(interview.looks, scenario.stops) { remaining.has(scenario) }
-  }
-
-  require fits_looks(interview.looks, real)
-  require every look in interview.looks { followed.has(look.place.mailbox) }
+// So honest looks never rule out the scenario that really happened.
+pub proof fn lands_alike(followed: [Address], real: [Stop], listed: [Stop]) {
+  require agree(followed, real, listed)
   claim every place: Place {
-    if lands_in(real, place) and followed.has(place.mailbox) {
-      any scenario in remaining { lands_in(scenario.stops, place) }
-    }
-  }
-
-  if scenarios.first_where(scenario => scenario.facts.fits(message)) is some(truth) {
-    prove agree(followed, real, truth.stops)
-    prove every place: Place {
-      if followed.has(place.mailbox) { lands_in(truth.stops, place) == lands_in(real, place) }
-    }
-
-    prove remaining.has(truth)
+    lands_in(listed, place) == (lands_in(real, place) and followed.has(place.mailbox))
   }
 }
