@@ -1,7 +1,8 @@
 // A company's groups and mailboxes, and what each does with a message.
 import json { Json }
+import ./delivery { goes_round, includes, is_delivery, passes_on }
 import ./graph { Graph, has_link }
-import ./loops { loops }
+import ./loops { is_circle, loops, no_address_is_left_out }
 import ./message { Address, Message, domain_of }
 import ./rules { Rule, Verdict, are_verdicts, decides, inbox, runs }
 
@@ -136,14 +137,73 @@ pub fn Company.wiring(self) -> Graph {
 // The loops among the settings that are in force. It takes no account of the rules' conditions, so
 // there may be no message that goes all the way round.
 pub fn Company.possible_loops(self) -> List<List<Address>> {
-  var in_force = copy self
-  for address in @mailboxes() {
-    edit mailbox = in_force.known_mailbox(address)
-    runs_rules = mailbox.runs_rules()
-    mailbox.rules.retain(rule => runs_rules and rule.is_on)
+  // No message can go round a circle that isn't inside one of them.
+  claim every message: Message {
+    every stops: List<Stop> {
+      every circle: List<Address> {
+        if is_delivery(self, message, stops) and goes_round(stops, circle) {
+          any members in result { includes(members, circle) }
+        }
+      }
+    }
   }
 
-  loops(in_force.wiring(), @entries.keys())
+  var links = Graph()
+  for address, entry in @entries { links[address] = entry.targets_in_force() }
+  addresses = @entries.keys()
+  found = loops(links, addresses)
+  prove every from, entry in @entries {
+    every to: Address {
+      if is_in_force(entry, to) { has_link(links, from, to) }
+    }
+  }
+
+  prove every message: Message {
+    every stops: List<Stop> {
+      every circle: List<Address> {
+        if is_delivery(self, message, stops) and goes_round(stops, circle) {
+          any members in found { includes(members, circle) }
+        }
+      }
+    }
+  } by {
+    prove every stop in stops { obeys_settings(self, message, stop) }
+    takes_links_in_force(self, message, stops)
+    prove is_circle(links, circle)
+    prove addresses.has(circle[0]) by { cases circle.size == 1 }
+    no_address_is_left_out(links, addresses, circle)
+  }
+
+  found
+}
+
+// A setting that names this address is turned on, and isn't skipped by the mailbox's forwarding.
+spec fn is_in_force(entry: Entry, to: Address) -> Bool {
+  match entry {
+    :group(group) => group.members.has(to)
+    :mailbox(mailbox) => (mailbox.forwarding is some(forwarding) and forwarding.to == to)
+      or (mailbox.runs_rules()
+        and any rule in mailbox.rules { rule.is_on and rule.action.target() == to })
+  }
+}
+
+fn Entry.targets_in_force(self) -> List<Address> {
+  claim every to: Address { result.has(to) == is_in_force(self, to) }
+
+  :mailbox(mailbox) = self else return @targets()
+  in_force = mailbox.rules.filter(rule => mailbox.runs_rules() and rule.is_on)
+  Entry.mailbox(Mailbox { ..mailbox, rules: in_force }).targets()
+}
+
+proof fn takes_links_in_force(company: Company, message: Message, stops: [Stop]) {
+  require every stop in stops { obeys_settings(company, message, stop) }
+  claim every from: Address {
+    every to: Address {
+      if passes_on(stops, from, to) {
+        company.entries.get(from) is some(entry) and is_in_force(entry, to)
+      }
+    }
+  }
 }
 
 pub fn Company.mailbox(self, address: Address) -> edit Mailbox? {

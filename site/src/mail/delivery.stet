@@ -1,7 +1,7 @@
 // The journey of one message through a company.
 import ./company { Company, Stop }
-import ./graph { Graph, has_link }
-import ./loops
+import ./graph { Graph, has_link, leads_to }
+import ./loops { is_circle, no_address_is_left_out }
 import ./message { Address, Message }
 
 // The stops are at the address that was written to, wherever a stop passes the message on, and
@@ -133,6 +133,87 @@ pub fn route(stops: [Stop]) -> Graph {
   links
 }
 
+pub spec fn passes_on(stops: [Stop], from: Address, to: Address) -> Bool {
+  any stop in stops { stop.address == from and stop.onward.has(to) }
+}
+
+// Each address passed the message to the next, and the last passed it to the first.
+pub spec fn goes_round(stops: [Stop], circle: [Address]) -> Bool {
+  circle.size > 0
+    and passes_on(stops, circle[circle.size - 1], circle[0])
+    and every at in 1..circle.size { passes_on(stops, circle[at - 1], circle[at]) }
+}
+
+// The message got from one address to the other, in any number of steps.
+pub spec fn gets_to(stops: [Stop], from: Address, to: Address) -> Bool {
+  every closed: List<Address> {
+    if closed.has(from) and stays_within(stops, closed) { closed.has(to) }
+  }
+}
+
+spec fn stays_within(stops: [Stop], addresses: [Address]) -> Bool {
+  every stop in stops {
+    every to in stop.onward {
+      if addresses.has(stop.address) { addresses.has(to) }
+    }
+  }
+}
+
+// The message was passed among these addresses, and got from each of them to every other.
+pub spec fn is_loop_in(stops: [Stop], members: [Address]) -> Bool {
+  (any from in members {
+    any to in members { passes_on(stops, from, to) }
+  })
+    and every from in members {
+      every to in members { gets_to(stops, from, to) }
+    }
+}
+
+pub spec fn includes(members: [Address], circle: [Address]) -> Bool {
+  every address in circle { members.has(address) }
+}
+
+pub spec fn are_loops_in(stops: [Stop], listed: [List<Address>]) -> Bool {
+  (every members in listed { is_loop_in(stops, members) }) and every circle: List<Address> {
+    if goes_round(stops, circle) {
+      any members in listed { includes(members, circle) }
+    }
+  }
+}
+
 pub fn loops_in(stops: [Stop]) -> List<List<Address>> {
-  loops.loops(route(stops), stops.map(stop => stop.address))
+  claim are_loops_in(stops, result)
+
+  (links, addresses) = (route(stops), stops.map(stop => stop.address))
+  found = loops.loops(links, addresses)
+  prove every circle: List<Address> {
+    if goes_round(stops, circle) {
+      any members in found { includes(members, circle) }
+    }
+  } by {
+    prove is_circle(links, circle)
+    prove visits(stops, circle[0]) by { cases circle.size == 1 }
+    prove addresses.has(circle[0])
+    no_address_is_left_out(links, addresses, circle)
+  }
+
+  prove every from: Address {
+    every to: Address {
+      if leads_to(links, from, to) { gets_to(stops, from, to) }
+    }
+  }
+
+  prove every members in found {
+    any from in members {
+      any to in members { has_link(links, from, to) }
+    }
+  }
+
+  prove every members in found {
+    every from in members {
+      every to in members { leads_to(links, from, to) }
+    }
+  }
+
+  found
 }

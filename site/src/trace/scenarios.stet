@@ -1,6 +1,6 @@
 // Every way that a partly known message could have gone.
 import ../mail/company { Company, Stop, mentions }
-import ../mail/delivery { deliver, is_delivery, is_handled, visits }
+import ../mail/delivery { deliver, goes_round, is_delivery, is_handled, passes_on, visits }
 import ../mail/message { Address, Message }
 import ../mail/subject { Phrase }
 import ./facts { Facts, Fork, adds_no_cases, divides }
@@ -196,5 +196,33 @@ proof fn is_shared(
   if at > 0 and stops[..at].find_where(stop => stop.onward.has(address)) is some(earlier) {
     prove is_handled(company, one, stops[earlier])
     is_shared(company, followed, one, stops, other, others, earlier)
+  }
+}
+
+// Whatever leads to a followed address is followed, so a circle that starts at one is all there.
+pub proof fn circles_are_whole(
+  company: Company,
+  followed: [Address],
+  message: Message,
+  real: [Stop],
+  listed: [Stop],
+  circle: [Address],
+) {
+  require is_sealed(company, followed)
+    and is_delivery(company, message, real)
+    and agree(followed, real, listed)
+  require goes_round(real, circle) and followed.has(circle[0])
+  claim goes_round(listed, circle)
+
+  prove every from: Address {
+    every to in followed {
+      if passes_on(real, from, to) { followed.has(from) and passes_on(listed, from, to) }
+    }
+  }
+
+  last = circle.size - 1
+  prove every back in 0..circle.size { followed.has(circle[last - back]) }
+  prove every at in 0..circle.size { followed.has(circle[at]) } by {
+    prove followed.has(circle[last - (last - at)])
   }
 }

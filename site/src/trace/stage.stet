@@ -1,12 +1,15 @@
 // How far an interview has got: asking, looking or concluding.
 import ../mail/company { Company, Stop }
-import ../mail/delivery { Ending, Place, endings, is_delivery, lands_in, loops_in }
+import ../mail/delivery {
+  Ending, Place, are_loops_in, endings, goes_round, has_ending, includes, is_delivery, is_loop_in,
+  loops_in,
+}
 import ../mail/message { Address, Message }
 import ./blame { explains, followed_stops_are_enough, is_part_of_delivery }
 import ./causes { Cause, cause_of }
 import ./interview { Interview }
 import ./questions { Question, has_asked_enough, is_justified, next_question }
-import ./scenarios { Scenario, agree, is_covered, is_faithful }
+import ./scenarios { Scenario, agree, circles_are_whole, is_covered, is_faithful, is_sealed }
 import ./survey { Survey, are_faithful, is_candidate }
 
 pub type Stage =
@@ -201,23 +204,103 @@ proof fn causes_are_true(
 pub data Outcome<T> { what: T, is_certain: Bool }
 
 pub fn Finding.endings(self, company: Company) -> List<Outcome<Ending>> {
+  claim every ending: Ending {
+    (any outcome in result { outcome.what == ending })
+      == any scenario in @scenarios { has_ending(company, scenario.stops, ending) }
+  }
+
+  claim every outcome in result {
+    outcome.is_certain
+      == every scenario in @scenarios { has_ending(company, scenario.stops, outcome.what) }
+  }
+
   outcomes(@scenarios.map(scenario => endings(company, scenario.stops)))
 }
 
 // A loop is the same wherever the message enters it, so it's listed as it was first met.
 pub fn Finding.loops(self) -> List<Outcome<List<Address>>> {
+  // However the message goes round, in any scenario, one loop names every address that it passes.
+  claim every scenario in @scenarios {
+    every circle: List<Address> {
+      if goes_round(scenario.stops, circle) {
+        any outcome in result { includes(outcome.what, circle) }
+      }
+    }
+  }
+
+  // Each is gone round in some scenario, and a certain one in them all.
+  claim every outcome in result {
+    (any scenario in @scenarios { is_loop_in(scenario.stops, outcome.what) })
+      and if outcome.is_certain {
+        every scenario in @scenarios { is_loop_in(scenario.stops, outcome.what) }
+      }
+  }
+
   met = @scenarios.map(scenario => loops_in(scenario.stops))
   all = met.flat_map(loops => loops)
-  outcomes(
-    met.map(
-      loops => loops.map(
-        members => all.first_where(other => other.sorted() == members.sorted()) else members
-      )
-    )
-  )
+  named = met.map(loops => as_first_met(loops, all))
+  prove every at, scenario in @scenarios { are_loops_in(scenario.stops, named[at]) } by {
+    prove are_loops_in(scenario.stops, met[at])
+    order_is_no_matter(scenario.stops, met[at], named[at])
+  }
+
+  outcomes(named)
+}
+
+// Any circle that the real message went round, from a followed address, is in a finding's loop.
+pub proof fn real_loops_are_reported(
+  company: Company,
+  followed: List<Address>,
+  finding: Finding,
+  message: Message,
+  real: List<Stop>,
+  circle: List<Address>,
+) {
+  require is_sealed(company, followed) and is_covered(finding.scenarios, message)
+  require every scenario in finding.scenarios { is_faithful(company, followed, scenario) }
+  require is_delivery(company, message, real)
+    and goes_round(real, circle)
+    and followed.has(circle[0])
+  claim if finding.loops() returns reported {
+    any outcome in reported { includes(outcome.what, circle) }
+  }
+
+  if finding.scenarios.first_where(scenario => scenario.facts.fits(message)) is some(truth) {
+    prove is_faithful(company, followed, truth)
+    prove agree(followed, real, truth.stops)
+    circles_are_whole(company, followed, message, real, truth.stops, circle)
+  }
+}
+
+fn as_first_met(loops: [List<Address>], all: [List<Address>]) -> List<List<Address>> {
+  claim have_same_members(loops, result)
+
+  loops.map(members => all.first_where(other => other.sorted() == members.sorted()) else members)
+}
+
+spec fn have_same_members(loops: [List<Address>], others: [List<Address>]) -> Bool {
+  loops.size == others.size and every at in 0..loops.size {
+    includes(loops[at], others[at]) and includes(others[at], loops[at])
+  }
+}
+
+proof fn order_is_no_matter(stops: [Stop], loops: [List<Address>], others: [List<Address>]) {
+  require are_loops_in(stops, loops) and have_same_members(loops, others)
+  claim are_loops_in(stops, others)
 }
 
 fn outcomes<T: Equal + Copy + Owned>(by_scenario: [List<T>]) -> List<Outcome<T>> {
+  claim every happened in by_scenario {
+    every what in happened {
+      any outcome in result { outcome.what == what }
+    }
+  }
+
+  claim every outcome in result {
+    (any happened in by_scenario { happened.has(outcome.what) })
+      and outcome.is_certain == every happened in by_scenario { happened.has(outcome.what) }
+  }
+
   var found = List<Outcome<T>>()
   for happened in by_scenario {
     for what in happened {
