@@ -173,12 +173,17 @@ pub spec fn includes(members: [Address], circle: [Address]) -> Bool {
   every address in circle { members.has(address) }
 }
 
-pub spec fn are_loops_in(stops: [Stop], listed: [List<Address>]) -> Bool {
-  (every members in listed { is_loop_in(stops, members) }) and every circle: List<Address> {
+// However the message goes round, one of the loops names every address that it passes.
+pub spec fn has_every_circle(stops: [Stop], listed: [List<Address>]) -> Bool {
+  every circle: List<Address> {
     if goes_round(stops, circle) {
       any members in listed { includes(members, circle) }
     }
   }
+}
+
+pub spec fn are_loops_in(stops: [Stop], listed: [List<Address>]) -> Bool {
+  has_every_circle(stops, listed) and every members in listed { is_loop_in(stops, members) }
 }
 
 pub fn loops_in(stops: [Stop]) -> List<List<Address>> {

@@ -1,43 +1,58 @@
 // What a fix would do, to the missing message and to the sample mail.
-import ../mail/company { Company }
-import ../mail/delivery { Ending, Place, deliver, endings, lands_in }
+import ../mail/company { Company, Stop }
+import ../mail/delivery {
+  Ending, Place, deliver, endings, goes_round, has_ending, has_every_circle, includes, is_delivery,
+  lands_in, visits,
+}
 import ../mail/message { Address, Message }
 import ../mail/rules { inbox }
 import ./causes { ways_to }
 import ./fixes { Fix }
 import ./interview { Interview }
 import ./questions { addresses_visited }
-import ./scenarios { explore }
+import ./scenarios { Scenario, agree, circles_are_whole, explore, is_covered, is_faithful }
 import ./stage { Finding }
-import ./survey { follow }
+import ./survey { are_faithful, follow, lands_alike }
 
 // A sample message, by its position, and the endings that a fix takes from it and gives it.
 pub data Move { sample: Size, lost: List<Ending>, gained: List<Ending> }
 
 pub fn ends_up(company: Company, message: Message) -> List<Ending> {
+  claim any stops: List<Stop> {
+    is_delivery(company, message, stops)
+      and every ending: Ending { result.has(ending) == has_ending(company, stops, ending) }
+  }
+
   endings(company, deliver(company, message))
+}
+
+// No sample moves without being listed, and each that's listed does move, just as it says.
+pub spec fn are_the_moves(
+  before: Company,
+  after: Company,
+  samples: [Message],
+  listed: [Move],
+) -> Bool {
+  (every at, sample in samples {
+    every ending: Ending {
+      if ends_up(before, sample).has(ending) != ends_up(after, sample).has(ending) {
+        any move in listed { move.sample == at }
+      }
+    }
+  })
+    and every move in listed {
+      move.sample < samples.size
+        and is_the_difference(
+          move,
+          ends_up(before, samples[move.sample]),
+          ends_up(after, samples[move.sample]),
+        )
+    }
 }
 
 // Every copy counts, in anyone's mailbox or out of the company.
 pub fn moves(before: Company, after: Company, samples: [Message]) -> List<Move> {
-  // No sample moves without being listed.
-  claim every at, sample in samples {
-    every ending: Ending {
-      if ends_up(before, sample).has(ending) != ends_up(after, sample).has(ending) {
-        any move in result { move.sample == at }
-      }
-    }
-  }
-
-  // Each that's listed does move, and just as it says.
-  claim every move in result {
-    move.sample < samples.size
-      and is_the_difference(
-        move,
-        ends_up(before, samples[move.sample]),
-        ends_up(after, samples[move.sample]),
-      )
-  }
+  claim are_the_moves(before, after, samples, result)
 
   var found = List<Move>()
   for at, sample in samples {
@@ -81,14 +96,66 @@ pub data Preview {
   moves: List<Move>,
 }
 
+// The preview is true of the samples, and of any message that the finding covers.
+pub spec fn is_true_preview(
+  interview: Interview,
+  finding: Finding,
+  samples: [Message],
+  tried: Preview,
+) -> Bool {
+  opaque
+
+  if tried.fix.applied_to(interview.company) returns fixed {
+    are_the_moves(interview.company, fixed, samples, tried.moves) and every message: Message {
+      every real: List<Stop> {
+        if is_covered(finding.scenarios, message) and is_delivery(fixed, message, real) {
+          is_borne_out(tried.effect, interview.caller, real)
+            and warns_of_loops(tried.loops, interview.caller, finding, real)
+        }
+      }
+    }
+  }
+}
+
+spec fn is_borne_out(effect: Effect, caller: Address, real: [Stop]) -> Bool {
+  effect == :may_work
+    or (effect == :works) == lands_in(real, Place { mailbox: caller, folder: inbox })
+}
+
+// Every circle is inside one of the loops, if it's through the caller or anywhere that the finding
+// followed the message.
+spec fn warns_of_loops(
+  loops: [List<Address>],
+  caller: Address,
+  finding: Finding,
+  real: [Stop],
+) -> Bool {
+  every circle: List<Address> {
+    if goes_round(real, circle)
+        and (circle[0] == caller
+          or any scenario in finding.scenarios { visits(scenario.stops, circle[0]) }) {
+      any members in loops { includes(members, circle) }
+    }
+  }
+}
+
 // The fixes that work come first, and among those, the ones that disturb the least mail.
 pub fn previews(interview: Interview, finding: Finding, samples: [Message]) -> List<Preview> {
+  claim every tried in result { is_true_preview(interview, finding, samples, tried) }
+  claim every fix in fixes.suggest(interview, finding) {
+    any tried in result { tried.fix == fix }
+  }
+
+  claim every at in 1..result.size { Int(result[at - 1].effect) <= Int(result[at].effect) }
+
   fixes.suggest(interview, finding)
     .map(fix => preview(interview, finding, fix, samples))
     .sorted_by(it => (Int(it.effect), it.loops.size, it.moves.size))
 }
 
 fn preview(interview: Interview, finding: Finding, fix: Fix, samples: [Message]) -> Preview {
+  claim result.fix == fix and is_true_preview(interview, finding, samples, result)
+
   fixed = Interview { ..interview, company: fix.applied_to(interview.company) }
   moved = moves(interview.company, fixed.company, samples)
 
@@ -96,31 +163,99 @@ fn preview(interview: Interview, finding: Finding, fix: Fix, samples: [Message])
   // Wherever the message went is still followed, even if the fix cuts it off from the caller.
   followed =
     follow(fixed, ways_to(fixed.company, fixed.caller), also: addresses_visited(finding.scenarios))
-  scenarios = explore(
-    fixed.company,
-    followed,
-    finding.scenarios.map(scenario => scenario.facts),
-  ) else {
-    // With too many scenarios, any loop in the settings might be gone round.
-    loops = fixed.company.possible_loops().filter(members => members.any(it => followed.has(it)))
+  explored = explore(fixed.company, followed, finding.scenarios.map(scenario => scenario.facts))
+  scenarios = explored else {
+    loops = loops_in_settings(fixed.company, followed)
     return Preview { fix, effect: :may_work, other_folders: [], loops, moves: moved }
   }
 
+  prove every message: Message {
+    is_covered(scenarios, message) == is_covered(finding.scenarios, message)
+  }
+
   own_inbox = Place { mailbox: fixed.caller, folder: inbox }
-  arrivals = scenarios.count(scenario => lands_in(scenario.stops, own_inbox))
   others = survey.places_in(scenarios)
     .filter(place => place.mailbox == fixed.caller and place != own_inbox)
-  Preview {
-    fix,
-    effect: if arrivals == scenarios.size {
-      :works
-    } else if arrivals > 0 {
-      :may_work
-    } else {
-      :fails_to_work
-    },
-    other_folders: others.map(place => place.folder),
-    loops: Finding { ..finding, scenarios }.loops().map(outcome => outcome.what),
-    moves: moved,
+  effect = effect_in(scenarios, own_inbox)
+  loops = loops_left(Finding { ..finding, scenarios })
+  prove every message: Message {
+    every real: List<Stop> {
+      if is_covered(scenarios, message) and is_delivery(fixed.company, message, real) {
+        is_borne_out(effect, fixed.caller, real) and has_circles_from(followed, real, loops)
+      }
+    }
+  } by {
+    holds_of_the_real_message(fixed, followed, scenarios, effect, loops, message, real)
+  }
+
+  Preview { fix, effect, other_folders: others.map(place => place.folder), loops, moves: moved }
+}
+
+fn effect_in(scenarios: [Scenario], own_inbox: Place) -> Effect {
+  claim (result == :works) == every scenario in scenarios { lands_in(scenario.stops, own_inbox) }
+  claim (result == :fails_to_work)
+    == (result != :works and not any scenario in scenarios { lands_in(scenario.stops, own_inbox) })
+
+  arrivals = scenarios.count(scenario => lands_in(scenario.stops, own_inbox))
+  if arrivals == scenarios.size {
+    :works
+  } else if arrivals > 0 {
+    :may_work
+  } else {
+    :fails_to_work
+  }
+}
+
+fn loops_left(after: Finding) -> List<List<Address>> {
+  claim every scenario in after.scenarios { has_every_circle(scenario.stops, result) }
+
+  after.loops().map(outcome => outcome.what)
+}
+
+// With too many scenarios to work out, any loop in the settings might be gone round.
+fn loops_in_settings(company: Company, followed: [Address]) -> List<List<Address>> {
+  claim every message: Message {
+    every real: List<Stop> {
+      if is_delivery(company, message, real) { has_circles_from(followed, real, result) }
+    }
+  }
+
+  company.possible_loops().filter(members => members.any(member => followed.has(member)))
+}
+
+spec fn has_circles_from(followed: [Address], real: [Stop], loops: [List<Address>]) -> Bool {
+  every circle: List<Address> {
+    if goes_round(real, circle) and followed.has(circle[0]) {
+      any members in loops { includes(members, circle) }
+    }
+  }
+}
+
+proof fn holds_of_the_real_message(
+  fixed: Interview,
+  followed: [Address],
+  scenarios: [Scenario],
+  effect: Effect,
+  loops: [List<Address>],
+  message: Message,
+  real: List<Stop>,
+) {
+  require are_faithful(fixed, followed, scenarios)
+  require is_covered(scenarios, message) and is_delivery(fixed.company, message, real)
+  require every scenario in scenarios {
+    is_borne_out(effect, fixed.caller, scenario.stops) and has_every_circle(scenario.stops, loops)
+  }
+
+  claim is_borne_out(effect, fixed.caller, real) and has_circles_from(followed, real, loops)
+
+  if scenarios.first_where(scenario => scenario.facts.fits(message)) is some(truth) {
+    prove is_faithful(fixed.company, followed, truth)
+    prove agree(followed, real, truth.stops)
+    lands_alike(followed, real, truth.stops)
+    prove every circle: List<Address> {
+      if goes_round(real, circle) and followed.has(circle[0]) { goes_round(truth.stops, circle) }
+    } by {
+      circles_are_whole(fixed.company, followed, message, real, truth.stops, circle)
+    }
   }
 }
