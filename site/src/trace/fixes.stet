@@ -21,8 +21,23 @@ pub type Fix =
   | accept_outsiders(group: Address)
   | add_member(group: Address, member: Address)
 
+// The address whose settings the fix is for.
+pub spec fn Fix.owner(self) -> Address {
+  match self {
+    :add_exception(id, _) | :move_up(id, _) => id.mailbox
+    :turn_off(id) | :turn_on(id) | :forward_instead(id) | :stop_stopping(id) => id.mailbox
+    :add_first_rule(mailbox, _) | :keep_copy(mailbox) | :stop_forwarding(mailbox) => mailbox
+    :accept_outsiders(group) | :add_member(group, _) => group
+  }
+}
+
 // The company as it would be. The fix has to be one that was suggested for this company.
 pub fn Fix.applied_to(self, take company: Company) -> Company {
+  // Nobody else's settings are touched.
+  claim every address: Address {
+    address == @owner() or result.entries.get(address) == (old company).entries.get(address)
+  }
+
   match self {
     :add_exception(id, test) =>
       rule_at(edit company, id).conditions.push(Condition { test, is_exception: true })

@@ -1,0 +1,48 @@
+import ../demo/harbor_finch { at, original }
+import ../trace/fixes { Fix }
+
+fn rule_of(owner: Str, position: Size) -> RuleId { RuleId { mailbox: at(owner), position } }
+
+// The headline and the story, and then the responsible setting's owner, name and text.
+fn told(caller: Str, cause: Cause, company: Company = original) -> List<Text> {
+  said = verdict(company, at(caller), cause)
+  setting = said.setting else panic("no setting is named")
+  [said.headline, said.story, short(company, setting.owner), setting.name, setting.text]
+}
+
+test "a rule that missed is named, and one that's off says so" {
+  id = rule_of("invoices", 1)
+  expect told("marcus", :missed(id)) == [
+    "Billing’s mailbox never passed it on",
+    "This rule is what passes mail on toward Marcus, but the message didn’t match it.",
+    "invoices@",
+    "Billing’s rule 2, “Invoices to Marcus”",
+    "If the subject contains “invoice”, forward a copy to marcus@.",
+  ]
+  expect told("marcus", :missed(id), Fix.turn_off(id).applied_to(original))[1]
+    == "This rule is what passes mail on toward Marcus, but it’s turned off."
+}
+
+test "a redirect within the company is named, with no talk of an intruder" {
+  expect told("tomas", :redirected(rule_of("tomas", 1))) == [
+    "A rule sent it to lena@",
+    "It did get to Tomás’s mailbox, but a redirect leaves no copy behind.",
+    "tomas@",
+    "Tomás’s rule 2, “Away until March”",
+    "For any message, redirect it to lena@.",
+  ]
+}
+
+test "a setting on the way is named by its own address, and not by the caller's" {
+  expect told("tomas", :forwarded(at("lena"))) == [
+    "Lena’s mail all goes to cover@",
+    "The mailbox keeps no copy, so none of its folders or rules ever saw the message.",
+    "lena@",
+    "Lena’s forwarding",
+    "Forward everything to cover@, and keep no copy.",
+  ]
+  expect told("dana", :refused(at("jobs")))[2..]
+    == ["jobs@", "Who may write to jobs@", "Only people inside the company."]
+  expect told("sam", :left_out(at("sales")))[2..]
+    == ["sales@", "The members of sales@", "Priya and Noor."]
+}
