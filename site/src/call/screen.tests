@@ -1,0 +1,185 @@
+// Plays walk-ins under tangled settings, and reads back every list that the page draws. It has to
+// show all that the trace works out, and trace/model.tests checks that the trace is right.
+import random
+import test_tabs { BrowserTab, css }
+import ../demo/harbor_finch { ines, original }
+import ../demo/samples { samples }
+import ../mail/company { Company, Forwarding }
+import ../mail/delivery { Ending }
+import ../mail/message { Address, Attachments, Detail, Test }
+import ../mail/random_office { pick }
+import ../mail/rules { Action, Condition, Rule }
+import ../trace/interview { Answer }
+import ../trace/preview { Preview, previews }
+import ../trace/questions { addresses_visited, open_questions }
+import ../trace/scenarios { Scenario }
+import ../words/asking { prompt }
+import ../words/names { ending_name, listed, local_part, noun, place_name, short }
+import ../words/remedies { fix_title }
+import ../words/verdicts { caveat, verdict }
+import ./steps { open_with }
+
+test "the page shows every folder, finding, loop, fix and moved sample" with test_tabs {
+  set_time_limit(120s)
+  var rng = random.new(each(0..24))
+  caller = pick(edit rng, original.mailboxes())
+  var call = Interview { company: tangled(edit rng, caller), caller }
+  tab = open_with(call.company, "/callers/{local_part(caller)}")
+  loop {
+    found = survey(call) else panic("too many")
+    match stage_of(call, found) {
+      :ask(question) => {
+        expect tab.texts(css("#step")) == [prompt(question.detail)]
+        call.answer(give_answer(tab, edit rng, call.company, found, question.detail))
+      }
+      :look(places) => {
+        read_rules(tab, call.company, found.remaining)
+        expect tab.texts(css(".folders strong")) == places.map(it => place_name(call.company, it))
+        (place, is_there) = (pick(edit rng, places), rng.below(2) == 0)
+        tab.click(
+          "{if is_there { "It’s" } else { "It isn’t" }} in {place_name(call.company, place)}"
+        )
+        call.look(place, is_there)
+      }
+      :conclude(findings) => return read_findings(tab, call, findings)
+      :dead_end => {
+        expect tab.texts(css("#step")) == ["No setting explains that"]
+        return
+      }
+    }
+  }
+}
+
+// The company, with more forwards and rules than anyone should have. The caller has the most.
+fn tangled(edit rng: random.Rng, caller: Address) -> Company {
+  var company = original
+  tests: List<Test> = [
+    :from(ines),
+    :sent_to(at("everyone")),
+    :subject_has("sale"),
+    :has_attachments,
+    :has_large_attachments,
+  ]
+
+  for number in 0..10 {
+    edit mailbox =
+      company.known_mailbox(if number < 4 { caller } else { pick(edit rng, original.mailboxes()) })
+    to = pick(edit rng, original.entries.keys())
+    if rng.below(5) == 0 {
+      mailbox.forwarding = Forwarding { to, keeps_copy: rng.below(4) > 0 }
+      continue
+    }
+
+    action: Action = match rng.below(5) {
+      0 | 1 => :forward(to)
+      2 => :redirect(to)
+      else => :move("Later")
+    }
+
+    conditions: List<Condition> = [Condition { test: pick(edit rng, tests) }]
+    mailbox.rules.push(Rule { name: "Rule {number}", conditions, action, stops: rng.below(4) == 0 })
+  }
+
+  company
+}
+
+// Most answers are "Don't know", since that leaves the longest lists.
+fn give_answer(
+  tab: BrowserTab,
+  edit rng: random.Rng,
+  company: Company,
+  found: Survey,
+  detail: Detail,
+) -> Answer {
+  if detail == :address and not found.remaining.is_empty() {
+    expect tab.texts(css(".choices:not(.others) button"))
+      == found.ways.map(it => short(company, it))
+  }
+
+  if found.remaining.is_empty() or rng.below(3) > 0 {
+    tab.click("Don’t know")
+    return :unknown(detail)
+  }
+
+  match detail {
+    :address => {
+      address = pick(edit rng, found.ways)
+      tab.click(short(company, address))
+      :address(address)
+    }
+    :sender => {
+      tab.type("Sender", "ines")
+      tab.press("enter")
+      :sender(ines)
+    }
+    :subject => {
+      tab.type("Subject", "Wholesale")
+      tab.press("enter")
+      :subject("Wholesale")
+    }
+    :attachments => {
+      kind = pick(edit rng, Attachments.all)
+      tab.click(kind.label)
+      :attachments(kind)
+    }
+  }
+}
+
+fn read_rules(tab: BrowserTab, company: Company, scenarios: [Scenario]) {
+  met = addresses_visited(scenarios).filter(address => company.mailbox(address) is not none)
+  expect tab.texts(css(".path-rule strong"))
+    == met.flat_map(address => company.known_mailbox(address).rules.map(rule => rule.name))
+}
+
+fn read_findings(tab: BrowserTab, call: Interview, findings: [Finding]) {
+  if findings.size == 1 { return read_finding(tab, call, findings[0]) }
+
+  open = open_questions(call.company, findings.flat_map(finding => finding.scenarios))
+  for detail in Detail.all {
+    expect tab.is_visible("Ask about the {noun(detail)} again")
+      == open.any(it => it.detail == detail)
+  }
+
+  for at, finding in findings {
+    tab.click("Explanation {at + 1}")
+    read_finding(tab, call, finding)
+  }
+}
+
+fn read_finding(tab: BrowserTab, call: Interview, finding: Finding) {
+  company = call.company
+  expect tab.texts(css(".culprit strong")).first()
+    == verdict(company, call.caller, finding.cause).setting?.name
+  expect tab.texts(css(".caveat")).first() == caveat(call)
+  expect tab.count(css(".loop")) == finding.loops().size
+  expect tab.texts(css(".loop li"))
+    == finding.loops().flat_map(circle => circle.what.map(address => short(company, address)))
+  expect tab.texts(css(".endings li")) == finding.endings(company)
+    .map(it => "{ending_name(company, it.what)}{if it.is_certain { "" } else { " (perhaps)" }}")
+  read_rules(tab, company, finding.scenarios)
+
+  all = previews(call, finding, samples)
+  expect tab.texts(css(".fix label strong")) == all.map(tried => fix_title(company, tried.fix))
+  for tried in all {
+    tab.click(fix_title(company, tried.fix))
+    read_preview(tab, company, tried)
+  }
+}
+
+fn read_preview(tab: BrowserTab, company: Company, tried: Preview) {
+  expect tab.texts(css(".preview .alert")) == tried.loops.map(
+    members => "It could still loop through {listed(members.map(it => short(company, it)))}."
+  )
+
+  moved = tried.moves.map(move => samples[move.sample])
+  expect tab.texts(css(".moves strong")) == moved.map(sample => sample.subject.line)
+  expect tab.texts(css(".moves strong + small"))
+    == moved.map(it => "From {company.name_of(it.sender)} to {short(company, it.address)}")
+  expect tab.texts(css(".moves del")) == tried.moves.filter_map(move => spelled(company, move.lost))
+  expect tab.texts(css(".moves ins"))
+    == tried.moves.filter_map(move => spelled(company, move.gained))
+}
+
+fn spelled(company: Company, endings: [Ending]) -> Text? {
+  if endings.is_empty() { none } else { endings.map(it => ending_name(company, it)).join(", ") }
+}
