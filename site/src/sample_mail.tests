@@ -1,4 +1,5 @@
 import test_tabs { becomes_true, css, open_tab }
+import ./call/steps { open_with, two_loops }
 
 test "each sample shows every copy's ending, and follows the settings" with test_tabs {
   tab = open_tab("/samples")
@@ -11,6 +12,14 @@ test "each sample shows every copy's ending, and follows the settings" with test
 
   open_tab("/settings/lena").type("Forward everything to", "Don’t forward")
   expect tab.texts(css(".outcomes li")).filter(text => text.starts_with("L")) == ["Lena › Inbox"]
+}
+
+test "a sample that goes round two loops shows them both" with test_tabs {
+  tab = open_with(two_loops(), "/samples")
+  tab.type(css("input[type=search]"), "fire drill")
+  expect becomes_true(2s, () => tab.count(css(".outcomes")) == 1)
+  expect tab.texts(css(".outcomes li")).filter(text => text.starts_with("Loops"))
+    == ["Loops through roastery@ and owen@", "Loops through lena@, cover@ and tomas@"]
 }
 
 // The table knows a row by its subject.

@@ -72,9 +72,15 @@ test "a rule that can't run, since its mailbox keeps no copy, is in no loop" {
   expect tab.count(css(".loop-warning")) == 0
 }
 
-test "each loop has a warning of its own" {
-  expect open_with(two_loops(), "/settings").texts(css(".loop-warning")) == [
+test "each loop has a warning of its own, and loops that touch share one" {
+  tab = open_with(two_loops(), "/settings/elif")
+  expect tab.texts(css(".loop-warning")) == [
     "Mail may go round a loop through lena@, cover@ and tomas@.",
     "Mail may go round a loop through owen@ and roastery@.",
+  ]
+  tab.type("Forward everything to", "everyone@")
+  expect tab.texts(css(".loop-warning")) == [
+    "Mail may go round a loop through lena@, cover@ and tomas@.",
+    "Mail may go round a loop through owen@, roastery@, elif@ and everyone@.",
   ]
 }

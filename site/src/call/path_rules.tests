@@ -22,3 +22,11 @@ test "the stop rule is marked as responsible, and not the rule that it hid" {
   expect tab.texts(css(".path-rule .badge")) == ["Runs", "Hidden by a stop"]
   expect tab.texts(css(".path-rule.is-blamed strong")) == ["Park big files"]
 }
+
+test "a rule that's skipped by its mailbox's forwarding isn't said to miss" {
+  tab = open_tab("/settings/dana")
+  tab.type("Forward everything to", "sam@")
+  tab.click("Keep a copy")
+  tab.click("Take a call from Dana")
+  expect tab.texts(css(".path-rule .badge")) == ["Doesn’t run"]
+}

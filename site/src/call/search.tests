@@ -55,3 +55,11 @@ test "a caller who knows nothing leaves every folder open" {
   expect tab.texts(css(".folders strong")).sorted()
     == ["Elif › Deleted Items", "Elif › Inbox", "Elif › Paperwork", "Elif › Tracking"]
 }
+
+test "a folder that two rules fill names them both" {
+  tab = open_tab("/callers/marcus")
+  tab.click("marcus@")
+  for _ in 0..2 { tab.click("Don’t know") }
+  expect tab.texts(css(".folders small"))
+    == ["Put there by “Statements” or by “Bank mail”", "Put there by default"]
+}

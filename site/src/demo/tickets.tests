@@ -55,3 +55,16 @@ test "every message is from someone whom the interview can name" {
 test "the subject alone is always enough to bring the cases under the limit" {
   expect original.entries.size * original.senders().size * Attachments.all.size <= 3000
 }
+
+test "a caller's answers are true of the ticket's message" {
+  for ticket in tickets {
+    var call = Interview { company: original, caller: ticket.caller }
+    for detail in Detail.all {
+      call.answer(Ticket { ..ticket, forgotten: [] }.reply(detail))
+    }
+
+    message = ticket.message
+    expect call.address == message.address and call.sender == message.sender
+    expect call.subject == message.subject and call.attachments == message.attachments
+  }
+}

@@ -84,3 +84,27 @@ test "a redirect out of the company can only be turned off" {
     expect fixes.size == count and fixes[0] == :turn_off(at("ada@in", 0))
   }
 }
+
+test "a rule that missed is answered with a new one, for the sender if that's known" {
+  picky = rule([:from("yan@out")], :forward("ada@in"))
+  entries: List<(Address, Entry)> = [("desk@in", mailbox([picky])), ("ada@in", mailbox())]
+  for_xi = Rule { ..rule([:from("xi@out")], :forward("ada@in")), name: "From xi@out" }
+  expect suggested(entries, [:address("desk@in"), :sender("xi@out")])
+    == [:add_first_rule("desk@in", for_xi)]
+}
+
+test "each link of a long loop can be broken, but a rule that never runs isn't one" {
+  fixes = suggested(
+    [
+      ("ada@in", away("bo@in", rules: [rule([], :forward("cy@in"))])),
+      ("bo@in", away("cy@in")),
+      ("cy@in", away("di@in")),
+      ("di@in", away("ada@in")),
+    ],
+    [],
+  )
+  expect fixes == [
+    :stop_forwarding("ada@in"), :keep_copy("ada@in"), :stop_forwarding("bo@in"),
+    :stop_forwarding("cy@in"), :stop_forwarding("di@in"),
+  ]
+}

@@ -116,7 +116,10 @@ fn check_honest_interview(edit rng: random.Rng, forgotten: [Detail]) {
         for finding in findings {
           its_cases = cases.filter(case => is_about(finding, case))
           check_finding(call, found, finding, its_cases)
-          for tried in previews(call, finding, samples) {
+          all = previews(call, finding, samples)
+          ranks = all.map(tried => (Int(tried.effect), tried.loops.size, tried.moves.size))
+          expect ranks == ranks.sorted()
+          for tried in all {
             fixed = tried.fix.applied_to(company)
             check_effect(tried, finding, its_cases.map(case => model(fixed, case.message)))
             check_moves(tried, company, fixed, samples)

@@ -86,3 +86,9 @@ test "the subject is asked for when there are too many scenarios without it" {
   call.answer(:subject("<3> <7>"))
   expect stage(call) == :look([adas("7")])
 }
+
+test "when it's nowhere and there's no other group, the address isn't asked for" {
+  var call = call_from_ada([("ada@in", mailbox()), ("all@in", group(["ada@in"]))])
+  call.look(adas("Inbox"), false)
+  expect stage(call) == :dead_end
+}

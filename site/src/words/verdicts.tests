@@ -1,4 +1,5 @@
 import ../demo/harbor_finch { at, original }
+import ../mail/delivery { Place }
 import ../trace/fixes { Fix }
 
 fn rule_of(owner: Str, position: Size) -> RuleId { RuleId { mailbox: at(owner), position } }
@@ -45,4 +46,15 @@ test "a setting on the way is named by its own address, and not by the caller's"
     == ["jobs@", "Who may write to jobs@", "Only people inside the company."]
   expect told("sam", :left_out(at("sales")))[2..]
     == ["sales@", "The members of sales@", "Priya and Noor."]
+}
+
+test "a finding by elimination says so, until the address is known or the message is seen" {
+  call = Interview { company: original, caller: at("dana") }
+  warning = caveat(call) else panic("there's no caveat")
+  expect summary(call, Finding { cause: :refused(at("jobs")), scenarios: [] }).ends_with(warning)
+
+  var addressed = copy call, seen = copy call
+  addressed.answer(:address(at("jobs")))
+  seen.look(Place { mailbox: at("dana"), folder: "Inbox" }, true)
+  expect caveat(addressed) is none and caveat(seen) is none
 }
