@@ -1,5 +1,7 @@
 import test_tabs { css, open_tab }
-import ./steps { hear_out, look_in, trace_two_loops }
+import ../demo/harbor_finch { at, original }
+import ../mail/office { rule }
+import ./steps { hear_out, look_in, open_with, trace_two_loops }
 
 with test_tabs
 
@@ -153,4 +155,23 @@ test "every loop is shown, drawn and copied, and one that isn't certain says so"
     "May have ended up: Elif › Paperwork",
     "May have ended up: Elif › Inbox",
   ]
+}
+
+test "each of three explanations has its own loops, and says that it's by elimination" {
+  var company = original
+  company.known_group(at("everyone")).members.retain(member => member != at("sam"))
+  company.known_mailbox(at("sam")).rules = [
+    rule([:has_large_attachments], :redirect("sam@home.example"), stops: true),
+    rule([:has_attachments], :redirect(at("lena")), stops: true),
+    rule([], :redirect("sam@away.example")),
+  ]
+
+  tab = open_with(company, "/callers/sam")
+  tab.click("Don’t know")
+  tab.click("It had none")
+  for (number, loops) in [(1, 0), (2, 1), (3, 0)] {
+    tab.click("Explanation {number}")
+    expect tab.texts(css(".culprit strong")) == ["Sam’s rule {number}, “A rule”"]
+    expect tab.count(css(".loop")) == loops and tab.count(css(".caveat")) == 1
+  }
 }
