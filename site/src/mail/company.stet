@@ -167,7 +167,6 @@ pub fn Company.possible_loops(self) -> List<List<Address>> {
       }
     }
   } by {
-    prove every stop in stops { obeys_settings(self, message, stop) }
     takes_links_in_force(self, message, stops)
     prove is_circle(links, circle)
     prove addresses.has(circle[0]) by { cases circle.size == 1 }

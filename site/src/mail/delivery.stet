@@ -1,7 +1,7 @@
 // The journey of one message through a company.
 import ./company { Company, Stop }
 import ./graph { Graph, has_link, leads_to }
-import ./loops { is_circle, no_address_is_left_out }
+import ./loops { no_address_is_left_out }
 import ./message { Address, Message }
 
 // The stops are at the address that was written to, wherever a stop passes the message on, and
@@ -37,6 +37,7 @@ pub fn deliver(company: Company, message: Message) -> List<Stop> {
   var stops: List<Stop> = [company.handle(message.address, message)]
   var done: Size = 0
   while done < stops.size {
+    // Each stop so far is a true one, which an earlier stop led to.
     invariant done <= stops.size and is_under_way(company, message, stops)
 
     // Whatever the first `done` stops pass the message on to has been visited.
@@ -196,9 +197,6 @@ pub fn loops_in(stops: [Stop]) -> List<List<Address>> {
       any members in found { includes(members, circle) }
     }
   } by {
-    prove is_circle(links, circle)
-    prove visits(stops, circle[0]) by { cases circle.size == 1 }
-    prove addresses.has(circle[0])
     no_address_is_left_out(links, addresses, circle)
   }
 

@@ -152,13 +152,12 @@ pub proof fn followed_stops_are_enough(
   prove every way: Address {
     if is_untried_way(company, caller, stops, way) { is_untried_way(company, caller, real, way) }
   } by {
-    prove followed.has(way)
     prove every ways: List<Address> {
       if ways.has(caller) and has_untried_ways_in(company, real, ways) { ways.has(way) }
     } by {
+      // Only a followed address leads to a followed one, so the others can be dropped.
       spec near: List<Address> = ways.filter(address => followed.has(address))
       prove near.has(caller) and has_untried_ways_in(company, stops, near)
-      prove near.has(way)
     }
   }
 }

@@ -1,14 +1,14 @@
 // Which setting kept a message out of someone's Inbox.
 import ../mail/company { Company, Mailbox, Stop, is_sent_on, mentions, obeys_settings }
-import ../mail/delivery { is_delivery, visits }
+import ../mail/delivery { visits }
 import ../mail/graph { upstream }
 import ../mail/message { Address, Message }
 import ../mail/rules { are_verdicts, inbox, last_word }
 import ./blame {
-  blocks, explains, explains_arrival, has_untried_ways_in, holds_back, is_cut_off,
-  is_part_of_delivery, is_untried_way, outsiders_are_cut_off,
+  blocks, explains, has_untried_ways_in, holds_back, is_cut_off, is_part_of_delivery,
+  is_untried_way, outsiders_are_cut_off,
 }
-import ./scenarios { agree, is_sealed }
+import ./scenarios { is_sealed }
 
 // A rule, by its mailbox and its position in the list, from 0.
 pub data RuleId { mailbox: Address, position: Size }

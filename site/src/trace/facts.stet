@@ -149,12 +149,6 @@ fn Facts.fork_on_sender(self, test: Test) -> Fork? {
   }
 
   prove fork.passing.senders.size + fork.failing.senders.size == @senders.size
-  prove every phrases: List<Phrase> { adds_no_cases(self, fork, phrases) } by {
-    prove phrases.count(phrase => fork.passing.is_open(phrase))
-      == phrases.count(phrase => @is_open(phrase))
-    prove phrases.count(phrase => fork.failing.is_open(phrase))
-      == phrases.count(phrase => @is_open(phrase))
-  }
 
   fork
 }
@@ -211,8 +205,6 @@ proof fn settling_halves_the_cases(was: Facts, now: Facts, settled: Phrase, phra
 
   require phrases.has(settled) and was.is_open(settled) and not now.is_open(settled)
   claim 2 * now.most_cases(phrases) <= was.most_cases(phrases)
-
-  prove phrases.count(phrase => now.is_open(phrase)) < phrases.count(phrase => was.is_open(phrase))
 
   powers_grow(
     phrases.count(phrase => now.is_open(phrase)),

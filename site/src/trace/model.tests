@@ -1,12 +1,12 @@
 // Plays whole interviews in generated companies, and holds all that they say to the slow model.
 import random
 import ../mail/company { Company }
-import ../mail/delivery { Ending, Place, deliver, endings, loops_in }
+import ../mail/delivery { Ending, deliver, endings, loops_in }
 import ../mail/message { Address, Attachments, Detail, Message }
 import ../mail/office { mail }
 import ../mail/random_office { addresses, pick, random_company, random_mail, senders, subjects }
 import ./interview { Answer, Interview }
-import ./preview { Effect, Preview, previews }
+import ./preview { Preview, previews }
 import ./slow_model { Trail, could_get, last_address, model }
 import ./stage { Finding, Outcome, stage_of }
 import ./survey { Survey, survey }

@@ -10,7 +10,7 @@ import ./causes { ways_to }
 import ./fixes { Fix }
 import ./interview { Interview }
 import ./questions { addresses_visited }
-import ./scenarios { Scenario, agree, circles_are_whole, explore, is_covered, is_faithful }
+import ./scenarios { Scenario, circles_are_whole, explore, is_covered }
 import ./stage { Finding }
 import ./survey { are_faithful, follow, lands_alike }
 
@@ -249,8 +249,6 @@ proof fn holds_of_the_real_message(
   claim is_borne_out(effect, fixed.caller, real) and has_circles_from(followed, real, loops)
 
   if scenarios.first_where(scenario => scenario.facts.fits(message)) is some(truth) {
-    prove is_faithful(fixed.company, followed, truth)
-    prove agree(followed, real, truth.stops)
     lands_alike(followed, real, truth.stops)
     prove every circle: List<Address> {
       if goes_round(real, circle) and followed.has(circle[0]) { goes_round(truth.stops, circle) }

@@ -93,8 +93,6 @@ pub fn open_questions(company: Company, scenarios: [Scenario]) -> List<Question>
       question.owner() is some(owner)
         and any scenario in scenarios { visits(scenario.stops, owner) }
     }
-  } by {
-    cases question.reason
   }
 
   questions
@@ -137,10 +135,6 @@ fn about_rules(company: Company, scenarios: [Scenario], address: Address) -> Lis
   mailbox = company.mailbox(address) else return []
   var questions = List<Question>()
   for position, rule in mailbox.rules {
-    invariant every question in questions {
-      is_justified(company, scenarios, question) and question.owner() == address
-    }
-
     invariant every question: Question {
       if is_justified(company, scenarios, question)
           and question.reason is :rule(done)

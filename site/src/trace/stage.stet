@@ -9,7 +9,7 @@ import ./blame { explains, followed_stops_are_enough, is_part_of_delivery }
 import ./causes { Cause, cause_of }
 import ./interview { Interview }
 import ./questions { Question, has_asked_enough, is_justified, next_question }
-import ./scenarios { Scenario, agree, circles_are_whole, is_covered, is_faithful, is_sealed }
+import ./scenarios { Scenario, circles_are_whole, is_covered, is_faithful, is_sealed }
 import ./survey { Survey, are_faithful, is_candidate }
 
 pub type Stage =
@@ -129,7 +129,6 @@ fn findings_in(interview: Interview, survey: Survey) -> List<Finding> {
     invariant are_findings(interview, survey.remaining[..at], findings)
 
     cause = cause_of(interview.company, interview.caller, scenario.facts.address, scenario.stops)
-    prove is_cause_in(interview, scenario, cause)
     if edit findings.first_where(finding => finding.cause == cause) is some(finding) {
       finding.scenarios.push(scenario)
     } else {
@@ -190,9 +189,6 @@ proof fn causes_are_true(
       }
     }
   } by {
-    prove found.remaining.has(scenario) and is_cause_in(interview, scenario, finding.cause)
-    prove is_faithful(interview.company, found.followed, scenario)
-    prove agree(found.followed, real, scenario.stops)
     followed_stops_are_enough(
       interview.company, interview.caller, found.followed, message, real, scenario.stops,
       finding.cause,
@@ -240,7 +236,6 @@ pub fn Finding.loops(self) -> List<Outcome<List<Address>>> {
   all = met.flat_map(loops => loops)
   named = met.map(loops => as_first_met(loops, all))
   prove every at, scenario in @scenarios { are_loops_in(scenario.stops, named[at]) } by {
-    prove are_loops_in(scenario.stops, met[at])
     order_is_no_matter(scenario.stops, met[at], named[at])
   }
 
@@ -266,8 +261,6 @@ pub proof fn real_loops_are_reported(
   }
 
   if finding.scenarios.first_where(scenario => scenario.facts.fits(message)) is some(truth) {
-    prove is_faithful(company, followed, truth)
-    prove agree(followed, real, truth.stops)
     circles_are_whole(company, followed, message, real, truth.stops, circle)
   }
 }

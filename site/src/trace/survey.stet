@@ -175,6 +175,7 @@ pub fn survey(interview: Interview) -> Survey? {
 
 // A group gives the caller's colleagues copies of their own, which are beside the point. So this is
 // just the mailboxes on the way to the caller, wherever those send mail, and whatever leads there.
+// Any addresses in `also` are followed too.
 pub fn follow(interview: Interview, ways: [Address], also: [Address] = []) -> List<Address> {
   claim is_sealed(interview.company, result) and result.has(interview.caller)
   claim every look in interview.looks { result.has(look.place.mailbox) }
@@ -257,7 +258,8 @@ fn add_places(edit places: List<Place>, stops: [Stop]) {
   }
 }
 
-// So honest looks never rule out the scenario that really happened.
+// A scenario lands where the real message does, so honest looks never rule out the scenario that
+// really happened.
 pub proof fn lands_alike(followed: [Address], real: [Stop], listed: [Stop]) {
   require agree(followed, real, listed)
   claim every place: Place {
