@@ -32,22 +32,24 @@ The brief leaves these open, so they're this page's own choices.
 - An unknown sender is any of the company's people or listed contacts, one of whom is "Anyone else outside". An unknown address is any that leads to the caller. If the message turns up nowhere, the page asks about the other groups.
 - Copies that a group gives to colleagues are ignored, unless those colleagues are on the way to or from the caller.
 - If an unknown subject leaves more than 3,000 cases, the page insists on the subject. That takes about ten rules on one path that look for different phrases and don't stop.
+- If a message never got to the caller's mailbox, the blame goes to a setting that kept it from an address that leads there by a way it hadn't tried. Others may be in the way too, and a rule that a stop hid is reported whether or not it would have matched. A fix's preview says whether that fix is enough.
+- If a fix uncovers more than 3,000 cases, its preview says only that it might work, and warns of every loop in the settings of the addresses that it follows.
 - A ticket counts as fixed when its message, sent again, would get to the caller's Inbox.
 
 ## The rules, and what's proved
 
-The proofs are for any company and any message, and cover the calls that return. They don't show that the code never panics.
+The proofs are for any company and any message, and cover the calls that return. They don't show that the code never panics. They run up to the functions that the call screen draws from: `survey`, `stage_of`, `Finding.loops`, `Finding.endings` and `previews`.
 
 | Rule | Proved | Only tested |
 |-|-|-|
-| Rules run in their listed order, and a stop rule hides all later ones. | A rule runs just when it matches and no stop rule above it does. Nothing below a matching stop rule decides the folder or sends the message on. | Whether a condition matches, and what a group or a mailbox's forwarding does. |
-| An unknown detail keeps both paths open. | If the answers and looks are true, the caller's folder that really holds the message is among those that the page works out, and so is any folder in another mailbox that it follows. A folder that was searched in vain never is. | That no impossible folder is listed, which other mailboxes are followed, and that the page gives up only past 3,000 cases. |
-| It asks only when a setting on the path depends on the answer. | A question about a rule is asked only if that rule runs in one remaining case, and fails on that detail in another. One about a closed group is asked only if it refuses in one and accepts in another. None of these is repeated. | That it asks enough to reach one cause, when the address is worth asking, and the two last resorts above. |
-| Forwarding loops are reported with every address involved. | In the links that a message took, every circle is inside one reported loop, and a loop has only addresses that lead to each other. | Merging the loops of several cases, and the warning in Settings. |
-| A fix lists each sample message that it would also move. | A sample is listed just when its endings differ before and after, with exactly those that it loses and gains. | That a fix makes the change that its title says, naming each copy's ending, and whether the fix brings the missing message back. |
-| The conclusion names the responsible rule. | The rule that decides a message's folder is the last that ran and moved or redirected it. | Choosing the cause, and its wording. |
+| Rules run in their listed order, and a stop rule hides all later ones. | At each mailbox, a rule runs just when it matches, no stop rule above it does, and the forwarding hasn't skipped the rules. The last that runs and moves or redirects the message decides its folder. It goes on just where the forwarding and the rules that ran send it. A group passes it to all its members, unless it's closed and the sender is outside. | Whether a rule's conditions match, and reading an address's domain. |
+| An unknown detail keeps both paths open. | The cases that stay open cover exactly the messages that fit the answers and looks. The folders that are left to search are the unsearched ones that those messages land in, in the caller's mailbox and any other that's followed. The page gives up only if there are over 3,000 ways to fill in what's unknown. | Which other mailboxes are followed, whether a look agrees with a case, and that some real subject fits each case. |
+| It asks only when a setting on the path depends on the answer. | A rule justifies a question if it runs in one open case, and fails on that detail in another. A closed group does if it refuses in one and accepts in another. The address is justified if only some of the possible ones go by a mailbox or a refusing group. The page asks only those, never twice, and doesn't move on while one is left. Its two last resorts come only when it has given up, or no case is left. | The order of the questions, that full answers leave one cause, and that it does ask about other groups when the message is nowhere. |
+| The conclusion names the responsible rule. | If the answers and looks are true, the call isn't a dead end, and one of a conclusion's explanations is true of the real message. A message that arrived is in the Inbox, or is put down to the rule or forwarding that decided it. For one that didn't, the blamed setting was on its path and kept it from an untried way to the caller. Nobody is called left out if any setting leads to them. There's no conclusion while one of the caller's own folders is left to search. | The wording, that a call does get to a conclusion, and which setting is named if several were in the way. |
+| Forwarding loops are reported with every address involved. | Every circle that the message goes round through a followed address is inside one of the conclusion's loops. A loop's addresses all lead to each other in one of the explanation's cases, or in all of them if it's called certain. A fix warns of every circle that it leaves through the caller, or anywhere that the conclusion followed the message. Settings warns of every circle that any message could go round. | That each loop is listed once, and called certain whenever it is. That a fix and Settings warn of no others. |
+| A fix lists each sample message that it would also move. | Each suggested fix has a preview. It lists a sample just when its endings differ before and after, with exactly those that it loses and gains, and a bounce or a copy that leaves the company counts. "Fixes it" and "Not enough" are true of every message that the explanation covers. A fix changes only one address's settings. | Which fixes are suggested, that each makes the change that its title says, the other folders that it names, and that "Might fix it" is said only when it's in doubt. |
 
-Nothing that's drawn is proved. Page tests play all seven tickets and read back the questions, folders, map and previews. trace/model.tests plays interviews in random companies beside a slow model of delivery.
+Nothing that's drawn is proved, and nor is saving, applying or undoing a change. Page tests play all seven tickets. call/screen.tests plays calls under tangled settings, and reads back every folder, explanation, loop, fix and moved sample. trace/model.tests plays interviews in random companies, and holds the folders, causes, endings, loops and previews to a slow model that shares no code with them.
 
 ## The code
 
@@ -56,7 +58,7 @@ It's in site/src.
 | | |
 |-|-|
 | mail/ | Messages, rules, delivery and loops |
-| trace/ | The interview: the cases that are open, questions, causes, fixes and previews |
+| trace/ | The interview: the cases that are open, questions, causes, fixes and previews. blame.stet says what it takes for a cause to be true |
 | demo/ | The company, its sample mail and the tickets |
 | words/ | The sentences that the page says about all of those |
 | call/, map/, admin/ | The call screen, its map, and the settings screen |
