@@ -1,5 +1,5 @@
 import test_tabs { css, open_tab }
-import ../demo/harbor_finch { at, original }
+import ../demo/harbor_finch { at, bank, original }
 import ../mail/office { rule }
 import ./steps { hear_out, look_in, open_with, trace_two_loops }
 
@@ -23,6 +23,48 @@ test "the stop rule is blamed for the forward that it hid" {
   look_in(tab, "Billing › Large files", true)
   expect tab.texts(css(".culprit strong")) == ["Billing’s rule 1, “Park big files”"]
   expect tab.has_text(css(".story"), "Rule 2, “Invoices to Marcus”")
+}
+
+test "a stop rule isn't blamed for hiding a rule that the message is known not to match" {
+  tab = open_tab("/callers/marcus")
+  tab.click("invoices@")
+  tab.click("Don’t know")
+  tab.type("Subject", "Photos from the harvest")
+  tab.press("enter")
+  tab.click("It’s in Billing › Large files")
+  expect tab.texts(css(".culprit strong")) == ["Billing’s rule 2, “Invoices to Marcus”"]
+  expect tab.has_text(css(".story"), "the message didn’t match it")
+}
+
+test "a stop rule is blamed with a caveat if the rule that it hid may not have matched" {
+  tab = open_tab("/callers/marcus")
+  tab.click("invoices@")
+  tab.click("Attachments, over 10 MB")
+  tab.click("It’s in Billing › Large files")
+  expect tab.texts(css(".culprit strong")) == ["Billing’s rule 1, “Park big files”"]
+  expect tab.texts(css(".caveat")) == [
+    "Rule 2 might not have matched even without the stop. That depends on details that aren’t known.",
+  ]
+}
+
+test "a rule for other mail doesn't take the blame from a stop, or from a rule that's off" {
+  is_on = each(true, false)
+  var company = original
+  edit listed = company.known_mailbox(at("invoices")).rules
+  listed[1].is_on = is_on
+  listed.insert(0, rule([:from(bank)], :forward(at("marcus"))))
+
+  tab = open_with(company, "/tickets/102")
+  hear_out(tab)
+  look_in(tab, "Billing › Large files", true)
+  expect tab.texts(css(".culprit strong")) == [
+    if is_on {
+      "Billing’s rule 2, “Park big files”"
+    } else {
+      "Billing’s rule 3, “Invoices to Marcus”"
+    },
+  ]
+  expect tab.count(css(".caveat")) == 0
 }
 
 test "a loop is reported with its three addresses, and not the group that led into it" {

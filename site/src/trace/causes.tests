@@ -78,3 +78,12 @@ test "a rule isn't blamed if it would only have sent the message round to where 
     ("ada@in", mailbox()),
   ]) == :missed(at("desk@in", 1))
 }
+
+test "a closed group is blamed before a colleague's rule for other mail" {
+  expect cause([
+    ("all@in", group(["desk@in", "team@in"])),
+    ("desk@in", mailbox([rule([:from("yan@out")], :forward("ada@in"))])),
+    ("team@in", group(["ada@in"], accepts_outsiders: false)),
+    ("ada@in", mailbox()),
+  ]) == :refused("team@in")
+}
