@@ -5,6 +5,7 @@ import ../mail/delivery { Place, is_delivery, lands_in, visits }
 import ../mail/message { Address, Message, domain_of }
 import ../mail/rules { Rule, decides, inbox, runs }
 import ./causes { Cause, RuleId }
+import ./facts { Facts }
 import ./scenarios { agree, is_sealed }
 
 // The cause is true of this message, which made these stops.
@@ -83,6 +84,59 @@ pub spec fn holds_back(mailbox: Mailbox, message: Message, cause: Cause, to: Add
 
 spec fn sends_to(listed: [Rule], id: RuleId, to: Address) -> Bool {
   id.position < listed.size and listed[id.position].action.target() == to
+}
+
+// Of the causes that are true of the message, this is a fair one to name, given the facts.
+pub spec fn is_fair(
+  company: Company,
+  caller: Address,
+  facts: Facts,
+  message: Message,
+  stops: [Stop],
+  cause: Cause,
+) -> Bool {
+  opaque
+
+  // A stop rule isn't blamed for hiding a rule that's known not to match.
+  (if cause is :hidden(id, _) {
+    company.entries.get(id.mailbox) is some(:mailbox(mailbox))
+      and id.position < mailbox.rules.size
+      and could_match(facts, mailbox.rules[id.position])
+  })
+    // If the message was meant to go on and was held up, the blame goes where that could be so.
+    and if not visits(stops, caller)
+        and any stop in stops { is_held_up_at(company, caller, stops, stop.address, message) } {
+          cause is not :missed(_) and cause.owner() is some(owner) and any like: Message {
+            facts.fits(like) and is_held_up_at(company, caller, stops, owner, like)
+          }
+        }
+}
+
+pub spec fn could_match(facts: Facts, rule: Rule) -> Bool {
+  any message: Message { facts.fits(message) and rule.matches(message) }
+}
+
+// A group's members, or a rule that matches the message, would have taken it to an untried way.
+pub spec fn is_held_up_at(
+  company: Company,
+  caller: Address,
+  stops: [Stop],
+  address: Address,
+  message: Message,
+) -> Bool {
+  any to: Address {
+    is_untried_way(company, caller, stops, to) and is_meant_for(company, address, message, to)
+  }
+}
+
+pub spec fn is_meant_for(company: Company, from: Address, message: Message, to: Address) -> Bool {
+  match company.entries.get(from) {
+    some(:group(group)) => group.members.has(to)
+    some(:mailbox(mailbox)) => any rule in mailbox.rules {
+      rule.action.target() == to and rule.matches(message)
+    }
+    none => false
+  }
 }
 
 // The message never got to this address, and from there the settings lead to the caller without

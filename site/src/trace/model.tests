@@ -10,6 +10,7 @@ import ./preview { Preview, previews }
 import ./slow_model { Trail, could_get, last_address, model }
 import ./stage { Finding, Outcome, stage_of }
 import ./survey { Survey, survey }
+import ./causes { Cause }
 
 // Most random companies are dull, so each generated seed tries a batch of them.
 const batch = 25
@@ -160,6 +161,7 @@ fn check_finding(call: Interview, found: Survey, finding: Finding, cases: [Case]
     expect case.trail.causes(call.company, "ada@in").has(finding.cause)
   }
 
+  check_blame(call.company, finding.cause, cases)
   check_outcomes(
     finding.endings(call.company),
     cases.map(case => case.trail.endings.filter(it => found.followed.has(last_address(it)))),
@@ -168,6 +170,14 @@ fn check_finding(call: Interview, found: Survey, finding: Finding, cases: [Case]
     finding.loops().map(it => Outcome { what: it.what.sorted(), is_certain: it.is_certain }),
     cases.map(case => case.trail.loops().filter(it => found.followed.has(it[0]))),
   )
+}
+
+// No setting in the way is a better one to blame than the named one could be.
+fn check_blame(company: Company, cause: Cause, cases: [Case]) {
+  blocks = cases.flat_map(case => case.trail.in_the_way(company, "ada@in"))
+  best = blocks.filter(block => block.cause == cause).min_by(block => Int(block.intent)) else return
+  expect blocks.all(block => Int(block.intent) >= Int(best.intent))
+  if cause is :hidden(_, _) { expect best.intent == :meant }
 }
 
 // Whatever happens in some case is listed once, and it's certain just if it happens in them all.

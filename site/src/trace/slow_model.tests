@@ -17,7 +17,15 @@ pub data Trail {
 }
 
 // A setting kept a copy from going on to this address.
-data Block { cause: Cause, to: Address }
+pub data Block { cause: Cause, to: Address, intent: Intent }
+
+// Whether the copy was meant to go on, or would have been if a rule were on, or neither.
+pub type Intent = meant | meant_but_off | not_meant
+
+fn intent_of(rule: Rule, message: Message) -> Intent {
+  if not applies(Rule { ..rule, is_on: true }, message) { return :not_meant }
+  if rule.is_on { :meant } else { :meant_but_off }
+}
 
 pub fn model(company: Company, message: Message) -> Trail {
   var trail = Trail {}
@@ -46,9 +54,13 @@ pub fn Trail.loops(self) -> List<List<Address>> {
 pub fn Trail.causes(self, company: Company, caller: Address) -> List<Cause> {
   if @fates.get(caller) is some(fate) { return [fate] }
 
+  blocks = @in_the_way(company, caller)
+  if blocks.is_empty() { [:left_out(@paths[0][0])] } else { blocks.map(block => block.cause) }
+}
+
+pub fn Trail.in_the_way(self, company: Company, caller: Address) -> List<Block> {
   been = @paths.flat_map(path => path)
-  blocks = @blocks.filter(block => could_get(company, block.to, caller, been))
-  if blocks.is_empty() { [:left_out(been[0])] } else { blocks.map(block => block.cause) }
+  @blocks.filter(block => could_get(company, block.to, caller, been))
 }
 
 // Follows each copy by itself, until it lands or comes back to somewhere that it has been.
@@ -66,7 +78,9 @@ fn send(company: Company, message: Message, to: Address, been: List<Address>, ed
       onward = copy group.members
     } else {
       trail.endings.push(:refused(to))
-      for member in group.members { trail.blocks.push(Block { cause: :refused(to), to: member }) }
+      for member in group.members {
+        trail.blocks.push(Block { cause: :refused(to), to: member, intent: :meant })
+      }
     }
     some(:mailbox(mailbox)) => onward = open_mail(mailbox, to, message, edit trail)
     none =>
@@ -88,8 +102,9 @@ fn open_mail(
     onward.push(forwarding.to)
     if not forwarding.keeps_copy {
       trail.fates[owner] = :forwarded(owner)
-      for to in mailbox.rules.filter_map(rule => target_of(rule)) {
-        trail.blocks.push(Block { cause: :forwarded(owner), to })
+      for rule in mailbox.rules {
+        to = target_of(rule) else continue
+        trail.blocks.push(Block { cause: :forwarded(owner), to, intent: intent_of(rule, message) })
       }
 
       return onward
@@ -101,13 +116,12 @@ fn open_mail(
   for position, rule in mailbox.rules {
     id = RuleId { mailbox: owner, position }
     if stopped_at is not none or not applies(rule, message) {
-      cause: Cause = if rule.is_on and stopped_at is some(stop) {
-        :hidden(id, stop)
-      } else {
-        :missed(id)
+      (to, intent) = (target_of(rule) else continue, intent_of(rule, message))
+      if intent != :meant { trail.blocks.push(Block { cause: :missed(id), to, intent }) }
+      if rule.is_on and stopped_at is some(stop) {
+        trail.blocks.push(Block { cause: :hidden(id, stop), to, intent })
       }
 
-      if target_of(rule) is some(to) { trail.blocks.push(Block { cause, to }) }
       continue
     }
 

@@ -5,7 +5,7 @@ import ../mail/delivery {
   loops_in,
 }
 import ../mail/message { Address, Message }
-import ./blame { explains, followed_stops_are_enough, is_part_of_delivery }
+import ./blame { explains, followed_stops_are_enough, is_fair, is_part_of_delivery }
 import ./causes { Cause, cause_of }
 import ./interview { Interview }
 import ./questions { Question, has_asked_enough, is_justified, next_question }
@@ -75,6 +75,7 @@ pub spec fn is_cause_in(interview: Interview, scenario: Scenario, cause: Cause) 
     if scenario.facts.fits(message)
         and is_part_of_delivery(company, caller, message, scenario.stops) {
       explains(company, caller, message, scenario.stops, cause)
+        and is_fair(company, caller, scenario.facts, message, scenario.stops, cause)
     }
   }
 }
