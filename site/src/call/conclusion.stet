@@ -11,7 +11,7 @@ import ../trace/interview { Interview }
 import ../trace/questions { open_questions }
 import ../trace/stage { Finding }
 import ../words/names { ending_name, listed, local_part, noun, short }
-import ../words/verdicts { caveat, summary, verdict }
+import ../words/verdicts { caveats, summary, verdict }
 
 pub view Conclusion(
   line: Line,
@@ -84,7 +84,7 @@ view Explanation(interview: Interview, finding: Finding, is_only: Bool) {
   }
   <Loops company={interview.company} finding={finding}/>
   <Endings company={interview.company} finding={finding}/>
-  if caveat(interview) is some(text) { <p class="caveat">{text}</p> }
+  for text in caveats(interview, finding) { <p class="caveat">{text}</p> }
   <button class="small copy" on.click={copy_out(summary(interview, finding))}>
     <Icon name={icons.copy_icon}/>"Copy a summary"
   </button>

@@ -16,7 +16,7 @@ import ../trace/scenarios { Scenario }
 import ../words/asking { prompt }
 import ../words/names { ending_name, listed, local_part, noun, place_name, short }
 import ../words/remedies { fix_title }
-import ../words/verdicts { caveat, verdict }
+import ../words/verdicts { caveats, verdict }
 import ./steps { open_with }
 
 test "the page shows every folder, finding, loop, fix and moved sample" with test_tabs {
@@ -150,7 +150,7 @@ fn read_finding(tab: BrowserTab, call: Interview, finding: Finding) {
   company = call.company
   expect tab.texts(css(".culprit strong")).first()
     == verdict(company, call.caller, finding.cause).setting?.name
-  expect tab.texts(css(".caveat")).first() == caveat(call)
+  expect tab.texts(css(".caveat")) == caveats(call, finding)
   expect tab.count(css(".loop")) == finding.loops().size
   expect tab.texts(css(".loop li"))
     == finding.loops().flat_map(circle => circle.what.map(address => short(company, address)))

@@ -3,11 +3,13 @@ import ../mail/company { Company, Mailbox, Stop, is_sent_on, mentions, obeys_set
 import ../mail/delivery { visits }
 import ../mail/graph { upstream }
 import ../mail/message { Address, Message }
-import ../mail/rules { are_verdicts, inbox, last_word }
+import ../mail/rules { Rule, Verdict, are_verdicts, inbox, last_word }
 import ./blame {
-  blocks, explains, has_untried_ways_in, holds_back, is_cut_off, is_part_of_delivery,
-  is_untried_way, outsiders_are_cut_off,
+  blocks, could_match, is_fair, is_meant_for, explains, has_untried_ways_in, holds_back, is_cut_off,
+  is_part_of_delivery, is_untried_way, outsiders_are_cut_off,
 }
+import ./facts { Facts }
+import ./forks { example_meeting }
 import ./scenarios { is_sealed }
 
 // A rule, by its mailbox and its position in the list, from 0.
@@ -50,12 +52,24 @@ pub fn ways_to(company: Company, caller: Address) -> List<Address> {
   upstream(company.wiring(), [caller])
 }
 
-// `stops` is the delivery of a message that was sent to `address`, or at least its stops on the
-// ways to the caller.
-pub fn cause_of(company: Company, caller: Address, address: Address, stops: [Stop]) -> Cause {
+// Whether the message was meant to go on from where a setting kept it. They're in order from the
+// best reason to blame that setting to the worst.
+type Intent = meant | meant_but_off | not_meant | not_meant_and_off
+
+data Obstacle { cause: Cause, intent: Intent }
+
+// `stops` is the delivery of a message that fits the facts, or at least its stops on the ways to
+// the caller.
+pub fn cause_of(company: Company, caller: Address, facts: Facts, stops: [Stop]) -> Cause {
   claim every message: Message {
-    if message.address == address and is_part_of_delivery(company, caller, message, stops) {
+    if facts.fits(message) and is_part_of_delivery(company, caller, message, stops) {
       explains(company, caller, message, stops, result)
+    }
+  }
+
+  claim every message: Message {
+    if facts.fits(message) and is_part_of_delivery(company, caller, message, stops) {
+      is_fair(company, caller, facts, message, stops, result)
     }
   }
 
@@ -65,21 +79,20 @@ pub fn cause_of(company: Company, caller: Address, address: Address, stops: [Sto
   }
 
   untried = untried_ways(company, caller, stops)
-  for stop in stops {
-    if cause_at(company, stop, untried) is some(cause) { return cause }
-  }
+  obstacles = stops.filter_map(stop => obstacle_at(company, facts, stop, untried))
+  if obstacles.min_by(it => Int(it.intent)) is some(best) { return best.cause }
 
   prove every message: Message {
     if is_part_of_delivery(company, caller, message, stops) { is_sealed(company, untried) }
   }
 
-  prove if is_sealed(company, untried) and not untried.has(address) {
-    is_cut_off(company, address, caller)
+  prove if is_sealed(company, untried) and not untried.has(facts.address) {
+    is_cut_off(company, facts.address, caller)
   } by {
     outsiders_are_cut_off(company, caller, untried)
   }
 
-  :left_out(address)
+  :left_out(facts.address)
 }
 
 // The addresses that lead to the caller without going back to one of the stops. A setting that kept
@@ -97,14 +110,37 @@ fn untried_ways(company: Company, caller: Address, stops: [Stop]) -> List<Addres
 }
 
 // The setting at this stop that kept the message from an untried way, if one did.
-fn cause_at(company: Company, stop: Stop, untried: [Address]) -> Cause? {
+fn obstacle_at(company: Company, facts: Facts, stop: Stop, untried: [Address]) -> Obstacle? {
   claim every message: Message {
-    if result is some(cause)
+    if result is some(Obstacle { cause, .. })
+        and facts.fits(message)
         and obeys_settings(company, message, stop)
         and every to in untried { not stop.onward.has(to) } {
       cause is not :left_out(_)
         and cause.owner() == stop.address
         and any to in untried { blocks(company, message, cause, to) }
+    }
+  }
+
+  claim if result is some(Obstacle { cause: :hidden(id, _), .. }) {
+    company.entries.get(id.mailbox) is some(:mailbox(mailbox))
+      and id.position < mailbox.rules.size
+      and could_match(facts, mailbox.rules[id.position])
+  }
+
+  claim if result is some(Obstacle { cause, intent: :meant }) {
+    cause is not :missed(_) and any like: Message {
+      facts.fits(like) and any to in untried { is_meant_for(company, stop.address, like, to) }
+    }
+  }
+
+  claim every message: Message {
+    every to in untried {
+      if facts.fits(message)
+          and obeys_settings(company, message, stop)
+          and is_meant_for(company, stop.address, message, to) {
+        result is some(Obstacle { intent: :meant, .. })
+      }
     }
   }
 
@@ -118,10 +154,16 @@ fn cause_at(company: Company, stop: Stop, untried: [Address]) -> Cause? {
     }
   }
 
+  // A group is meant to pass on any message, so the example will do.
+  prove facts.fits(facts.example())
+
   match try company.entries.get(stop.address) {
-    :group(group) if group.members.any(member => untried.has(member)) => :refused(stop.address)
+    :group(group) if group.members.any(member => untried.has(member)) => Obstacle {
+      cause: :refused(stop.address),
+      intent: :meant,
+    }
     :group(_) => none
-    :mailbox(mailbox) => cause_on_the_way(mailbox, stop, untried)
+    :mailbox(mailbox) => obstacle_in(mailbox, facts, stop, untried)
   }
 }
 
@@ -135,11 +177,12 @@ fn cause_on_arrival(mailbox: Mailbox, stop: Stop) -> Cause {
 }
 
 // Looks for a rule here that could have sent the message toward the caller, and says why it didn't.
-fn cause_on_the_way(mailbox: Mailbox, stop: Stop, untried: [Address]) -> Cause? {
+fn obstacle_in(mailbox: Mailbox, facts: Facts, stop: Stop, untried: [Address]) -> Obstacle? {
   claim (result is none)
     == every rule in mailbox.rules { not (rule.action.target() is some(to) and untried.has(to)) }
   claim every message: Message {
-    if result is some(cause)
+    if result is some(Obstacle { cause, .. })
+        and facts.fits(message)
         and (not mailbox.runs_rules() or are_verdicts(mailbox.rules, message, stop.verdicts))
         and is_sent_on(mailbox, message, stop.onward)
         and every to in untried { not stop.onward.has(to) } {
@@ -148,16 +191,34 @@ fn cause_on_the_way(mailbox: Mailbox, stop: Stop, untried: [Address]) -> Cause? 
     }
   }
 
-  onward = List
-    .filled_by(mailbox.rules.size, at => Size(at))
-    .filter(at => mailbox.rules[at].action.target() is some(to) and untried.has(to))
-  position = onward.first_where(at => mailbox.rules[at].is_on) else try onward.first()
-  if not mailbox.runs_rules() { return :forwarded(stop.address) }
-
-  rule = RuleId { mailbox: stop.address, position }
-  if stop.verdicts[position] == :missed or not mailbox.rules[position].is_on {
-    return :missed(rule)
+  claim if result is some(Obstacle { intent: :meant, .. }) {
+    any rule in mailbox.rules {
+      rule.action.target() is some(to) and untried.has(to) and could_match(facts, rule)
+    }
   }
 
-  :hidden(rule, stop.verdicts.find_last_where(verdict => verdict == :ran) else panic("a stop ran"))
+  position = try List
+    .filled_by(mailbox.rules.size, at => Size(at))
+    .filter(at => mailbox.rules[at].action.target() is some(to) and untried.has(to))
+    .min_by(at => Int(intent_of(mailbox.rules[at], stop.verdicts.get(at), facts)))
+  intent = intent_of(mailbox.rules[position], stop.verdicts.get(position), facts)
+  if not mailbox.runs_rules() { return Obstacle { cause: :forwarded(stop.address), intent } }
+
+  rule = RuleId { mailbox: stop.address, position }
+  if intent != :meant { return Obstacle { cause: :missed(rule), intent } }
+
+  last_run = stop.verdicts.find_last_where(verdict => verdict == :ran) else panic("a stop ran")
+  Obstacle { cause: :hidden(rule, last_run), intent }
+}
+
+// A rule that was never tried on the message is judged by the facts.
+fn intent_of(rule: Rule, verdict: Verdict?, facts: Facts) -> Intent {
+  claim (result == :meant) == (verdict != :missed and could_match(facts, rule))
+
+  could_meet = example_meeting(facts, rule.conditions) is not none
+  if not rule.is_on {
+    return if could_meet { :meant_but_off } else { :not_meant_and_off }
+  }
+
+  if could_meet and verdict != :missed { :meant } else { :not_meant }
 }

@@ -6,8 +6,10 @@ import ../mail/rules { Rule }
 // Why Ada didn't get a message with an attachment that was sent to the first of these addresses.
 fn cause(entries: [(Address, Entry)]) -> Cause {
   company = office(entries)
-  stops = deliver(company, mail(entries[0].0, attachments: :small))
-  cause_of(company, "ada@in", entries[0].0, stops)
+  sent = mail(entries[0].0, attachments: :small)
+  facts =
+    Facts.of(sent.address, [sent.sender], [sent.attachments], sent.subject) else panic("it fits")
+  cause_of(company, "ada@in", facts, deliver(company, sent))
 }
 
 fn at(mailbox: Address, position: Size) -> RuleId { RuleId { mailbox, position } }

@@ -79,6 +79,12 @@ pub spec fn divides(facts: Facts, fork: Fork) -> Bool {
   }
 }
 
+// Each path has only the messages that go its way.
+pub spec fn sorts_by(test: Test, fork: Fork) -> Bool {
+  every message: Message { not fork.passing.fits(message) or message.passes(test) }
+    and every message: Message { not fork.failing.fits(message) or not message.passes(test) }
+}
+
 // The most cases that forks can make of these facts, if the subject is searched only for these
 // phrases.
 pub spec fn Facts.most_cases(self, phrases: [Phrase]) -> Int {
@@ -117,7 +123,7 @@ pub spec fn adds_no_cases(facts: Facts, fork: Fork, phrases: [Phrase]) -> Bool {
 
 // Gives none if all the messages that fit would pass the test, or all would fail it.
 pub fn Facts.fork(self, test: Test) -> Fork? {
-  claim if result is some(fork) { divides(self, fork) }
+  claim if result is some(fork) { divides(self, fork) and sorts_by(test, fork) }
   claim every message: Message {
     if result is none and @fits(message) { message.passes(test) == @example().passes(test) }
   }
@@ -171,7 +177,7 @@ fn Facts.fork_on_attachments(self, test: Test) -> Fork? {
 // One phrase may be part of another. A subject that has "wholesale" has "sale" too, and one that
 // lacks "sale" lacks "wholesale".
 fn Facts.fork_on_subject(self, phrase: Phrase) -> Fork? {
-  claim if result is some(fork) { divides(self, fork) }
+  claim if result is some(fork) { divides(self, fork) and sorts_by(:subject_has(phrase), fork) }
   claim every message: Message {
     if result is none and @fits(message) { message.subject.has(phrase) == @subject.has(phrase) }
   }

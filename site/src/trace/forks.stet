@@ -1,7 +1,7 @@
 // Finds the first setting on a message's path that could go either way.
 import ../mail/company { Company, Stop }
 import ../mail/message { Address, Message }
-import ../mail/rules { Rule }
+import ../mail/rules { Condition, Rule }
 import ../mail/subject { Phrase }
 import ./facts { Facts, Fork, adds_no_cases, divides }
 
@@ -123,4 +123,40 @@ fn fork_in_rule(facts: Facts, rule: Rule) -> Fork? {
   }
 
   none
+}
+
+// A message that fits the facts and meets all of the conditions, if there can be one.
+pub fn example_meeting(facts: Facts, conditions: [Condition]) -> Message? {
+  claim if result is some(message) { facts.fits(message) and meets(message, conditions) }
+  claim every message: Message {
+    if result is none and facts.fits(message) { not meets(message, conditions) }
+  }
+
+  var left = facts
+  for at, condition in conditions {
+    invariant every message: Message {
+      left.fits(message) == (facts.fits(message) and meets(message, conditions[..at]))
+    }
+
+    if left.fork(condition.test) is some(fork) {
+      left = if condition.is_exception { fork.failing } else { fork.passing }
+    } else if not condition.is_met(left.example()) {
+      return none
+    }
+  }
+
+  left.example()
+}
+
+pub spec fn meets(message: Message, conditions: [Condition]) -> Bool {
+  every condition in conditions { condition.is_met(message) }
+}
+
+// Every message that fits the facts matches the rule.
+pub fn must_match(facts: Facts, rule: Rule) -> Bool {
+  claim every message: Message {
+    if result and facts.fits(message) { rule.matches(message) }
+  }
+
+  rule.matches(facts.example()) and fork_in_rule(facts, rule) is none
 }

@@ -129,7 +129,7 @@ fn findings_in(interview: Interview, survey: Survey) -> List<Finding> {
   for at, scenario in survey.remaining {
     invariant are_findings(interview, survey.remaining[..at], findings)
 
-    cause = cause_of(interview.company, interview.caller, scenario.facts.address, scenario.stops)
+    cause = cause_of(interview.company, interview.caller, scenario.facts, scenario.stops)
     if edit findings.first_where(finding => finding.cause == cause) is some(finding) {
       finding.scenarios.push(scenario)
     } else {

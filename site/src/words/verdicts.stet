@@ -3,6 +3,7 @@ import ../mail/company { Company }
 import ../mail/message { Address }
 import ../trace/causes { Cause, RuleId }
 import ../trace/fixes { rule_at }
+import ../trace/forks { must_match }
 import ../trace/interview { Interview }
 import ../trace/stage { Finding }
 import ./names { ending_name, listed, rule_name, short, who, whose }
@@ -30,8 +31,20 @@ pub fn verdict(company: Company, caller: Address, cause: Cause) -> Verdict {
   }
 }
 
+// What a finding takes for granted.
+pub fn caveats(interview: Interview, finding: Finding) -> List<Text> {
+  [doubt_of_match(interview.company, finding), doubt_of_address(interview)].filter_map(it => it)
+}
+
+// A hidden rule's details aren't asked about, so it may not be known to match.
+fn doubt_of_match(company: Company, finding: Finding) -> Text? {
+  :hidden(id, _) = finding.cause else return none
+  if finding.scenarios.all(it => must_match(it.facts, rule_at(company, id))) { return none }
+  "Rule {id.position + 1} might not have matched even without the stop. That depends on details that aren’t known."
+}
+
 // With no address and no sighting, a finding rests on the message having been sent this way at all.
-pub fn caveat(interview: Interview) -> Text? {
+fn doubt_of_address(interview: Interview) -> Text? {
   if interview.address is not none or interview.has_found_it() { return none }
   "Nobody has seen the message, so this assumes that it was sent to an address that leads to {who(interview.company, interview.caller)}."
 }
@@ -54,7 +67,7 @@ pub fn summary(interview: Interview, finding: Finding) -> Text {
     )
   }
 
-  if caveat(interview) is some(text) { lines.push(text) }
+  lines.append(caveats(interview, finding))
   lines.join("\n")
 }
 

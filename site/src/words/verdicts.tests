@@ -50,11 +50,12 @@ test "a setting on the way is named by its own address, and not by the caller's"
 
 test "a finding by elimination says so, until the address is known or the message is seen" {
   call = Interview { company: original, caller: at("dana") }
-  warning = caveat(call) else panic("there's no caveat")
-  expect summary(call, Finding { cause: :refused(at("jobs")), scenarios: [] }).ends_with(warning)
+  finding = Finding { cause: :refused(at("jobs")), scenarios: [] }
+  [warning] = caveats(call, finding) else panic("there isn't one caveat")
+  expect summary(call, finding).ends_with(warning)
 
   var addressed = copy call, seen = copy call
   addressed.answer(:address(at("jobs")))
   seen.look(Place { mailbox: at("dana"), folder: "Inbox" }, true)
-  expect caveat(addressed) is none and caveat(seen) is none
+  expect caveats(addressed, finding).is_empty() and caveats(seen, finding).is_empty()
 }
