@@ -217,3 +217,24 @@ test "each of three explanations has its own loops, and says that it's by elimin
     expect tab.count(css(".loop")) == loops and tab.count(css(".caveat")) == 1
   }
 }
+
+test "a message that colleagues got isn't said to have ended up nowhere" {
+  var company = original
+  company.known_group(at("support")).members.push(at("sam"))
+  tab = open_with(company, "/tickets/103")
+  hear_out(tab)
+  expect tab.texts(css(".endings p"))
+    == ["It was also passed to sam@ (perhaps), but isn’t followed there."]
+}
+
+test "the endings say which colleagues' copies they leave out" {
+  tab = open_tab("/callers/noor")
+  tab.click("everyone@")
+  tab.type("Subject", "Payment run")
+  tab.press("enter")
+  left_out = "It was also passed to support@, roastery@, marcus@, dana@, sam@ and priya@, but isn’t followed there."
+  expect tab.texts(css(".endings li")) == ["Sent outside to nh.backup@quickmail.example"]
+  expect tab.texts(css(".endings p")) == [left_out]
+  tab.click("Copy a summary")
+  expect (tab.copied() else "").ends_with(left_out)
+}
