@@ -5,7 +5,8 @@ import test_tabs { BrowserTab, css }
 import ../demo/harbor_finch { ines, original }
 import ../demo/samples { samples }
 import ../mail/company { Company, Forwarding }
-import ../mail/delivery { Ending }
+import ../mail/delivery { Ending, deliver, ending, route }
+import ../mail/graph { reach }
 import ../mail/message { Address, Attachments, Detail, Test }
 import ../mail/random_office { pick }
 import ../mail/rules { Action, Condition, Rule }
@@ -156,6 +157,7 @@ fn read_finding(tab: BrowserTab, call: Interview, finding: Finding) {
     == finding.loops().flat_map(circle => circle.what.map(address => short(company, address)))
   expect tab.texts(css(".endings li")) == finding.endings(company)
     .map(it => "{ending_name(company, it.what)}{if it.is_certain { "" } else { " (perhaps)" }}")
+  check_no_copy_is_hidden(tab, company, finding.scenarios)
   read_rules(tab, company, finding.scenarios)
 
   all = previews(call, finding, samples)
@@ -163,6 +165,21 @@ fn read_finding(tab: BrowserTab, call: Interview, finding: Finding) {
   for tried in all {
     tab.click(fix_title(company, tried.fix))
     read_preview(tab, company, tried)
+  }
+}
+
+// Wherever a copy really ends up, the page lists that, or names an address that it went on from.
+fn check_no_copy_is_hidden(tab: BrowserTab, company: Company, scenarios: [Scenario]) {
+  (shown, remarks) = (tab.texts(css(".endings li")), tab.texts(css(".endings p")).join(" "))
+  for scenario in scenarios {
+    real = deliver(company, scenario.facts.example())
+    named = real.map(stop => stop.address).filter(it => remarks.contains(" {short(company, it)}"))
+    beyond = reach(route(real), named)
+    for stop in real {
+      name = ending_name(company, ending(company, stop) else continue)
+      expect shown.has(name) or shown.has("{name} (perhaps)") or beyond.has(stop.address)
+      expect not remarks.contains("Nowhere")
+    }
   }
 }
 
