@@ -30,7 +30,7 @@ The brief leaves these open, so they're this page's own choices.
 - The address is the one that the sender wrote to, however the message was passed on.
 - An address handles a message once and drops any later copy, which is what ends a loop. Loops that share an address are reported as one.
 - An unknown sender is any of the company's people or listed contacts, one of whom is "Anyone else outside". An unknown address is any that leads to the caller. If the message turns up nowhere, the page asks about the other groups.
-- Copies that a group gives to colleagues are ignored, unless those colleagues are on the way to or from the caller.
+- Copies that a group gives to colleagues aren't followed, unless those colleagues are on the way to or from the caller. The conclusion names the addresses where it left off, and reports no loop beyond them.
 - If an unknown subject leaves more than 3,000 cases, the page insists on the subject. That takes about ten rules on one path that look for different phrases and don't stop.
 - If a message never got to the caller's mailbox, the blame goes to a setting that kept it from an address that leads there by a way it hadn't tried. Of several, it goes first to a closed group, or to a stop rule or forwarding that skipped a rule which could match. Next comes a rule that could match but is off, and last one that's for other mail. A hidden rule's details aren't asked about, so the conclusion says when it might not have matched. A fix's preview says whether that fix is enough.
 - If a fix uncovers more than 3,000 cases, its preview says only that it might work, and warns of every loop in the settings of the addresses that it follows.
@@ -38,7 +38,7 @@ The brief leaves these open, so they're this page's own choices.
 
 ## The rules, and what's proved
 
-The proofs are for any company and any message, and cover the calls that return. They don't show that the code never panics. They run up to the functions that the call screen draws from: `survey`, `stage_of`, `Finding.loops`, `Finding.endings` and `previews`.
+The proofs are for any company and any message, and cover the calls that return. They don't show that the code never panics. They run up to the functions that the call screen draws from: `survey`, `stage_of`, `Finding.loops`, `Finding.endings`, `Finding.unfollowed` and `previews`.
 
 | Rule | Proved | Only tested |
 |-|-|-|

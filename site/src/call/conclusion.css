@@ -31,5 +31,5 @@ li { margin: 0 }
 .loop p { color: var(--muted-foreground) }
 
 .endings li { display: flex; gap: 0.4rem; align-items: center; font-weight: 600 }
-.caveat { font-size: 0.9rem; color: var(--muted-foreground) }
+.caveat, .endings p { font-size: 0.9rem; color: var(--muted-foreground) }
 .culprit a, .copy { justify-self: start; font-size: 0.9rem }

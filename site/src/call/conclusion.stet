@@ -11,7 +11,7 @@ import ../trace/interview { Interview }
 import ../trace/questions { open_questions }
 import ../trace/stage { Finding }
 import ../words/names { ending_name, listed, local_part, noun, short }
-import ../words/verdicts { caveats, summary, verdict }
+import ../words/verdicts { about_endings, caveats, summary, verdict }
 
 pub view Conclusion(
   line: Line,
@@ -120,13 +120,10 @@ view Loops(company: Company, finding: Finding) {
 }
 
 view Endings(company: Company, finding: Finding) {
-  live endings = finding.endings(company)
-
   <div class="endings">
     <small>"Where it ended up"</small>
-    if @endings.is_empty() { <p>"Nowhere. No mailbox on its path kept a copy."</p> }
     <ul>
-      for ending in @endings key ending.what {
+      for ending in finding.endings(company) key ending.what {
         <li>
           <Icon name={if ending.what is :landed(_) { icons.folder } else { icons.mail_x }}/>
           {ending_name(company, ending.what)}
@@ -134,6 +131,7 @@ view Endings(company: Company, finding: Finding) {
         </li>
       }
     </ul>
+    if about_endings(company, finding) is some(text) { <p>{text}</p> }
   </div>
 }
 

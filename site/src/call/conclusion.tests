@@ -72,7 +72,17 @@ test "a loop is reported with its three addresses, and not the group that led in
   hear_out(tab)
   expect tab.texts(css(".culprit strong")) == ["Lena’s forwarding"]
   expect tab.texts(css(".loop li")) == ["lena@", "cover@", "tomas@"]
-  expect tab.is_visible("Nowhere. No mailbox on its path kept a copy.")
+  expect tab.texts(css(".endings p")) == [
+    "No mailbox on the route that’s shown kept a copy. It may also have gone to sales@, roastery@, marcus@, dana@ and sam@. Colleagues’ copies aren’t followed.",
+  ]
+}
+
+test "a message that only went round a loop ended up nowhere" {
+  var company = original
+  company.known_group(at("everyone")).members.retain(member => member != at("support"))
+  tab = open_with(company, "/tickets/103")
+  hear_out(tab)
+  expect tab.texts(css(".endings p")) == ["Nowhere. No mailbox on its path kept a copy."]
 }
 
 test "an empty Inbox leaves only the bounce" {
@@ -157,6 +167,7 @@ test "the summary can be copied, and the setting is a click away" {
     A rule moved it to Promotions. It did get to Priya’s mailbox, and this was the last rule to move it.
     Responsible: Priya’s rule 2, “Shop offers”. If the subject contains “sale”, move it to Promotions.
     Ended up: Priya › Promotions
+    It may also have gone to noor@. Colleagues’ copies aren’t followed.
     """
 
   tab.click("See it in the settings")
@@ -223,8 +234,9 @@ test "a message that colleagues got isn't said to have ended up nowhere" {
   company.known_group(at("support")).members.push(at("sam"))
   tab = open_with(company, "/tickets/103")
   hear_out(tab)
-  expect tab.texts(css(".endings p"))
-    == ["It was also passed to sam@ (perhaps), but isn’t followed there."]
+  expect tab.texts(css(".endings p")) == [
+    "No mailbox on the route that’s shown kept a copy. It may also have gone to sam@, sales@, roastery@, marcus@ and dana@. Colleagues’ copies aren’t followed.",
+  ]
 }
 
 test "the endings say which colleagues' copies they leave out" {
@@ -232,7 +244,7 @@ test "the endings say which colleagues' copies they leave out" {
   tab.click("everyone@")
   tab.type("Subject", "Payment run")
   tab.press("enter")
-  left_out = "It was also passed to support@, roastery@, marcus@, dana@, sam@ and priya@, but isn’t followed there."
+  left_out = "It also went to support@, roastery@, marcus@, dana@, sam@ and priya@. Colleagues’ copies aren’t followed."
   expect tab.texts(css(".endings li")) == ["Sent outside to nh.backup@quickmail.example"]
   expect tab.texts(css(".endings p")) == [left_out]
   tab.click("Copy a summary")

@@ -2,7 +2,7 @@
 import ../mail/company { Company, Stop }
 import ../mail/delivery {
   Ending, Place, are_loops_in, endings, goes_round, has_ending, includes, is_delivery, is_loop_in,
-  loops_in,
+  loops_in, visits,
 }
 import ../mail/message { Address, Message }
 import ./blame { explains, followed_stops_are_enough, is_fair, is_part_of_delivery }
@@ -212,6 +212,27 @@ pub fn Finding.endings(self, company: Company) -> List<Outcome<Ending>> {
   }
 
   outcomes(@scenarios.map(scenario => endings(company, scenario.stops)))
+}
+
+// The addresses that got a copy which isn't followed, and so has no part in the endings.
+pub fn Finding.unfollowed(self) -> List<Outcome<Address>> {
+  claim every address: Address {
+    (any outcome in result { outcome.what == address })
+      == any scenario in @scenarios {
+        not visits(scenario.stops, address) and any stop in scenario.stops { stop.onward.has(address) }
+      }
+  }
+
+  outcomes(@scenarios.map(scenario => loose_ends(scenario.stops)))
+}
+
+fn loose_ends(stops: [Stop]) -> List<Address> {
+  claim every address: Address {
+    result.has(address)
+      == (not visits(stops, address) and any stop in stops { stop.onward.has(address) })
+  }
+
+  stops.flat_map(stop => stop.onward).filter(to => not visits(stops, to))
 }
 
 // A loop is the same wherever the message enters it, so it's listed as it was first met.

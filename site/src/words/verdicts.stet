@@ -49,6 +49,22 @@ fn doubt_of_address(interview: Interview) -> Text? {
   "Nobody has seen the message, so this assumes that it was sent to an address that leads to {who(interview.company, interview.caller)}."
 }
 
+// What the list of endings doesn't say for itself: that it leaves copies out, or why it's empty.
+pub fn about_endings(company: Company, finding: Finding) -> Text? {
+  (has_none, others) = (finding.endings(company).is_empty(), finding.unfollowed())
+  if others.is_empty() {
+    return if has_none { "Nowhere. No mailbox on its path kept a copy." } else { none }
+  }
+
+  var text = if has_none { "No mailbox on the route that’s shown kept a copy. " } else { "" }
+  for (is_certain, went) in [(true, "also went"), (false, "may also have gone")] {
+    names = others.filter(it => it.is_certain == is_certain).map(it => short(company, it.what))
+    if not names.is_empty() { text.add("It {went} to {listed(names)}. ") }
+  }
+
+  text + "Colleagues’ copies aren’t followed."
+}
+
 // The conclusion as plain text, to paste into a real ticket.
 pub fn summary(interview: Interview, finding: Finding) -> Text {
   company = interview.company
@@ -67,6 +83,7 @@ pub fn summary(interview: Interview, finding: Finding) -> Text {
     )
   }
 
+  if about_endings(company, finding) is some(text) { lines.push(text) }
   lines.append(caveats(interview, finding))
   lines.join("\n")
 }
