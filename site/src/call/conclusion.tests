@@ -1,5 +1,6 @@
 import test_tabs { css, open_tab }
 import ../demo/harbor_finch { at, bank, original }
+import ../mail/company { Forwarding }
 import ../mail/office { rule }
 import ./steps { hear_out, look_in, open_with, trace_two_loops }
 
@@ -249,4 +250,24 @@ test "the endings say which colleagues' copies they leave out" {
   expect tab.texts(css(".endings p")) == [left_out]
   tab.click("Copy a summary")
   expect (tab.copied() else "").ends_with(left_out)
+}
+
+test "a copy that could have come another way doesn't prove where the message was sent" {
+  var company = original
+  company.known_mailbox(at("sam")).forwarding = Forwarding { to: at("owen"), keeps_copy: false }
+  tab = open_with(company, "/tickets/105")
+  look_in(tab, "Owen › Inbox", true)
+  expect tab.texts(css(".caveat")) == [
+    "It was found only in a colleague’s mailbox, so this assumes that it was sent to an address that leads to Sam.",
+  ]
+}
+
+test "a message that's in the caller's own folder isn't sought in other groups" {
+  tab = open_tab("/callers/elif")
+  for _ in 0..3 { tab.click("Don’t know") }
+  tab.click("It’s in Elif › Paperwork")
+  tab.click("Change the sender")
+  tab.type("Sender", "owen")
+  tab.press("enter")
+  expect tab.texts(css("#step")) == ["No setting explains that"]
 }
