@@ -7,9 +7,11 @@ import ../mail/office { mail }
 import ../mail/random_office { addresses, pick, random_company, random_mail, senders, subjects }
 import ./interview { Answer, Interview }
 import ./preview { Preview, previews }
+import ./questions { Question }
 import ./slow_model { Trail, could_get, last_address, model }
 import ./stage { Finding, Outcome, stage_of }
 import ./survey { Survey, survey }
+import ../words/verdicts { caveats }
 import ./causes { Cause }
 
 // Most random companies are dull, so each generated seed tries a batch of them.
@@ -26,6 +28,11 @@ test "an honest interview lists just the possible folders, and ends on the true 
 test "a caller who knows every answer gets one cause" (seed: u32) {
   var rng = random.new(seed)
   for _ in 0..batch { check_full_answers(edit rng) }
+}
+
+test "a conclusion that supposes the wrong address says that it's supposing" (seed: u32) {
+  var rng = random.new(seed)
+  for _ in 0..batch { check_unknown_address(edit rng) }
 }
 
 test "a message has the endings and the loops that its copies have" (seed: u32) {
@@ -235,6 +242,27 @@ fn check_full_answers(edit rng: random.Rng) {
         return
       }
       :dead_end => panic("the truth was ruled out")
+    }
+  }
+}
+
+// The message never came near Ada, and she doesn't know where it was sent.
+fn check_unknown_address(edit rng: random.Rng) {
+  var call = Interview { company: random_company(edit rng), caller: "ada@in" }
+  others = addresses.filter(address => not could_get(call.company, address, "ada@in"))
+  if others.is_empty() { return }
+
+  truth = random_mail(edit rng, others)
+  loop {
+    match stage_of(call, survey(call)) {
+      :ask(Question { detail: :address, .. }) => call.answer(:unknown(:address))
+      :ask(question) => call.answer(honest_answer(truth, question.detail))
+      :look(places) => call.look(places[0], model(call.company, truth).places().has(places[0]))
+      :conclude(findings) => {
+        expect findings.all(it => caveats(call, it).any(text => text.contains("this assumes")))
+        return
+      }
+      :dead_end => return
     }
   }
 }

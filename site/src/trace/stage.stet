@@ -30,6 +30,7 @@ pub spec fn is_due(interview: Interview, survey: Survey, stage: Stage) -> Bool {
     :ask(question) => not asked.has(question.detail)
       and if remaining.is_empty() {
         question == Question { detail: :address, reason: :nowhere_else }
+          and could_be_other_group(interview, survey)
       } else {
         is_justified(company, remaining, question)
       }
@@ -45,7 +46,14 @@ pub spec fn is_due(interview: Interview, survey: Survey, stage: Stage) -> Bool {
           or (place.mailbox != interview.caller and interview.has_found_it() and findings.size == 1)
       }
     :dead_end => remaining.is_empty()
+      and (asked.has(:address) or not could_be_other_group(interview, survey))
   }
+}
+
+// There's a group that doesn't lead to the caller, and no copy was found where its mail can't go.
+pub spec fn could_be_other_group(interview: Interview, survey: Survey) -> Bool {
+  (any address, entry in interview.company.entries { entry is :group(_) and not survey.ways.has(address) })
+    and every look in interview.looks { not (look.is_there and survey.ways.has(look.place.mailbox)) }
 }
 
 pub spec fn is_unsearched(interview: Interview, survey: Survey, place: Place) -> Bool {
