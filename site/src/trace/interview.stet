@@ -106,4 +106,8 @@ pub fn Interview.has_looked_in(self, place: Place) -> Bool {
 
 pub fn Interview.has_found_it(self) -> Bool { @looks.any(look => look.is_there) }
 
+pub fn Interview.has_found_it_at(self, addresses: [Address]) -> Bool {
+  @looks.any(look => look.is_there and addresses.has(look.place.mailbox))
+}
+
 pub fn Interview.is_fresh(self) -> Bool { @asked.is_empty() and @looks.is_empty() }

@@ -45,15 +45,19 @@ pub spec fn is_due(interview: Interview, survey: Survey, stage: Stage) -> Bool {
         interview.has_looked_in(place)
           or (place.mailbox != interview.caller and interview.has_found_it() and findings.size == 1)
       }
-    :dead_end => remaining.is_empty()
-      and (asked.has(:address) or not could_be_other_group(interview, survey))
+    :dead_end =>
+      remaining.is_empty() and (asked.has(:address) or not could_be_other_group(interview, survey))
   }
 }
 
 // There's a group that doesn't lead to the caller, and no copy was found where its mail can't go.
 pub spec fn could_be_other_group(interview: Interview, survey: Survey) -> Bool {
-  (any address, entry in interview.company.entries { entry is :group(_) and not survey.ways.has(address) })
-    and every look in interview.looks { not (look.is_there and survey.ways.has(look.place.mailbox)) }
+  (any address, entry in interview.company.entries {
+    entry is :group(_) and not survey.ways.has(address)
+  })
+    and every look in interview.looks {
+      not (look.is_there and survey.ways.has(look.place.mailbox))
+    }
 }
 
 pub spec fn is_unsearched(interview: Interview, survey: Survey, place: Place) -> Bool {
@@ -96,7 +100,9 @@ pub fn stage_of(interview: Interview, surveyed: Survey?) -> Stage {
 
   survey = surveyed else return :ask(Question { detail: :subject, reason: :too_many_scenarios })
   if survey.remaining.is_empty() {
-    if interview.asked.has(:address) or other_groups(interview.company, survey).is_empty() {
+    if interview.asked.has(:address)
+        or interview.has_found_it_at(survey.ways)
+        or other_groups(interview.company, survey).is_empty() {
       return :dead_end
     }
 
@@ -225,10 +231,10 @@ pub fn Finding.endings(self, company: Company) -> List<Outcome<Ending>> {
 // The addresses that got a copy which isn't followed, and so has no part in the endings.
 pub fn Finding.unfollowed(self) -> List<Outcome<Address>> {
   claim every address: Address {
-    (any outcome in result { outcome.what == address })
-      == any scenario in @scenarios {
-        not visits(scenario.stops, address) and any stop in scenario.stops { stop.onward.has(address) }
-      }
+    (any outcome in result { outcome.what == address }) == any scenario in @scenarios {
+      not visits(scenario.stops, address)
+        and any stop in scenario.stops { stop.onward.has(address) }
+    }
   }
 
   outcomes(@scenarios.map(scenario => loose_ends(scenario.stops)))

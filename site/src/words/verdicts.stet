@@ -1,7 +1,7 @@
 // The words of a conclusion.
 import ../mail/company { Company }
 import ../mail/message { Address }
-import ../trace/causes { Cause, RuleId }
+import ../trace/causes { Cause, RuleId, ways_to }
 import ../trace/fixes { rule_at }
 import ../trace/forks { must_match }
 import ../trace/interview { Interview }
@@ -43,10 +43,21 @@ fn doubt_of_match(company: Company, finding: Finding) -> Text? {
   "Rule {id.position + 1} might not have matched even without the stop. That depends on details that aren’t known."
 }
 
-// With no address and no sighting, a finding rests on the message having been sent this way at all.
+// With no address, a finding rests on the message having been sent this way at all. Only a copy in
+// a mailbox that leads to the caller shows that it was.
 fn doubt_of_address(interview: Interview) -> Text? {
-  if interview.address is not none or interview.has_found_it() { return none }
-  "Nobody has seen the message, so this assumes that it was sent to an address that leads to {who(interview.company, interview.caller)}."
+  (company, caller) = (interview.company, interview.caller)
+  if interview.address is not none or interview.has_found_it_at(ways_to(company, caller)) {
+    return none
+  }
+
+  seen = if interview.has_found_it() {
+    "It was found only in a colleague’s mailbox"
+  } else {
+    "Nobody has seen the message"
+  }
+
+  "{seen}, so this assumes that it was sent to an address that leads to {who(company, caller)}."
 }
 
 // What the list of endings doesn't say for itself: that it leaves copies out, or why it's empty.
