@@ -271,3 +271,28 @@ test "a message that's in the caller's own folder isn't sought in other groups" 
   tab.press("enter")
   expect tab.texts(css("#step")) == ["No setting explains that"]
 }
+
+test "explanations that no question could part don't offer one" {
+  var company = original
+  for name in ["everyone", "roastery", "jobs"] { company.known_group(at(name)).members.clear() }
+  for (one, other) in [("owen", "dana"), ("dana", "owen")] {
+    company.known_mailbox(at(one)).rules = [
+      rule([], :forward(at(other))),
+      rule([:has_attachments], :forward(at("sam"))),
+    ]
+  }
+
+  tab = open_with(company, "/callers/sam")
+  for step in [
+    "Don’t know",
+    "No attachments",
+    "It isn’t in Sam › Inbox",
+    "It’s in Owen › Inbox",
+    "It’s in Dana › Inbox",
+  ] {
+    tab.click(step)
+  }
+
+  expect tab.texts(css("#step")) == ["There are 2 possible explanations"]
+  expect tab.texts(css(".step > .muted")) == ["They all fit what’s known."]
+}
