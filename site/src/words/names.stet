@@ -47,6 +47,8 @@ pub table noun(detail: Detail) -> Str {
 
 // As in "a, b or c".
 pub fn listed(items: [Text], conjunction: Str = "and") -> Text {
-  last = items.last() else return ""
+  require not items.is_empty()
+
+  last = items[items.size - 1]
   if items.size == 1 { last } else { "{items[..items.size - 1].join(", ")} {conjunction} {last}" }
 }
