@@ -53,7 +53,10 @@ view AskAgain(line: Line, interview: Interview, findings: List<Finding>) {
   live details = Detail.all.filter(detail => @open.any(question => question.detail == detail))
 
   <p class="muted">
-    "They all fit what’s known. Finding out the {listed(@details.map(detail => Text(noun(detail))))} could settle it."
+    "They all fit what’s known."
+    if not @details.is_empty() {
+      " Finding out the {listed(@details.map(detail => Text(noun(detail))))} could settle it."
+    }
   </p>
   <div class="row">
     for detail in @details {

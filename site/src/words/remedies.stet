@@ -39,15 +39,14 @@ fn quoted(company: Company, id: RuleId) -> Text { "“{rule_at(company, id).name
 
 pub fn effect_text(company: Company, caller: Address, preview: Preview) -> Text {
   inbox = "{whose(company, caller)} Inbox"
-  elsewhere = listed(preview.other_folders, "or")
+  elsewhere = preview.other_folders
   match preview.effect {
     :works => "A message like this one would get to {inbox}."
     :may_work if elsewhere.is_empty() =>
       "Whether it would get to {inbox} depends on details that aren’t known."
-    :may_work =>
-      "It might get to {inbox}, or go to {elsewhere}. That depends on details that aren’t known."
+    :may_work => "It might get to {inbox}, or go to {listed(elsewhere, "or")}. That depends on details that aren’t known."
     :fails_to_work if elsewhere.is_empty() => "It still wouldn’t get to {inbox}."
-    :fails_to_work => "It still wouldn’t get to {inbox}, but could go to {elsewhere}."
+    :fails_to_work => "It still wouldn’t get to {inbox}, but could go to {listed(elsewhere, "or")}."
   }
 }
 
