@@ -98,3 +98,13 @@ test said {
   :may_work, ["A", "B"] => "It might get to Lena’s Inbox, or go to A or B. That depends on details that aren’t known."
   :fails_to_work, []    => "It still wouldn’t get to Lena’s Inbox."
 }
+
+test "a fix says which of two rules that share a name it's for" {
+  var company = original
+  company.known_mailbox(at("marcus")).rules[1].name = "Bank mail"
+  expect [0, 1].map(position => fix_title(company, :turn_off(rule_of("marcus", Size(position)))))
+    == [
+      "Turn off Marcus’s rule “Bank mail” (number 1)",
+      "Turn off Marcus’s rule “Bank mail” (number 2)",
+    ]
+}
