@@ -11,6 +11,7 @@ import ./questions { Question }
 import ./slow_model { Trail, could_get, last_address, model }
 import ./stage { Finding, Outcome, stage_of }
 import ./survey { Survey, survey }
+import ../words/remedies { fix_title }
 import ../words/verdicts { caveats }
 import ./causes { Cause }
 
@@ -125,6 +126,7 @@ fn check_honest_interview(edit rng: random.Rng, forgotten: [Detail]) {
           its_cases = cases.filter(case => is_about(finding, case))
           check_finding(call, found, finding, its_cases)
           all = previews(call, finding, samples)
+          expect Set.of(all.map(tried => fix_title(company, tried.fix))).size == all.size
           ranks = all.map(tried => (Int(tried.effect), tried.loops.size, tried.moves.size))
           expect ranks == ranks.sorted()
           for tried in all {
