@@ -35,7 +35,12 @@ pub fn rule_after(company: Company, fix: Fix) -> Text? {
   }
 }
 
-fn quoted(company: Company, id: RuleId) -> Text { "“{rule_at(company, id).name}”" }
+// A rule's name, and its number too if another in that mailbox has the same name.
+fn quoted(company: Company, id: RuleId) -> Text {
+  name = rule_at(company, id).name
+  namesakes = company.known_mailbox(id.mailbox).rules.count(rule => rule.name == name)
+  if namesakes > 1 { "“{name}” (number {id.position + 1})" } else { "“{name}”" }
+}
 
 pub fn effect_text(company: Company, caller: Address, preview: Preview) -> Text {
   inbox = "{whose(company, caller)} Inbox"
