@@ -57,6 +57,15 @@ test "a deleted rule comes back where it was, even from another screen" {
   expect tab.texts(css(".rule strong")) == ["1. From the boss", "2. Shop offers", "3. Company news"]
 }
 
+test "two deleted rules come back in their order, even if the first is undone first" {
+  tab = open_tab("/settings/priya")
+  tab.click("Delete From the boss")
+  tab.click("Delete Shop offers")
+  tab.click(css("[data-kind]:last-child button", text: "Undo"))
+  tab.click("Undo")
+  expect tab.texts(css(".rule strong")) == ["1. From the boss", "2. Shop offers", "3. Company news"]
+}
+
 test "undoing a deletion after a reset doesn't double the rule" {
   tab = open_tab("/settings/priya")
   tab.click("Delete Shop offers")
