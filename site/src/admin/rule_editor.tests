@@ -1,5 +1,8 @@
+import random
 import test_tabs { css, open_tab }
 import ../call/steps { everything_to_sam, open_with }
+import ../demo/harbor_finch { at, original }
+import ../mail/office { rule }
 
 with test_tabs
 
@@ -64,6 +67,32 @@ test "two deleted rules come back in their order, even if the first is undone fi
   tab.click(css("[data-kind]:last-child button", text: "Undo"))
   tab.click("Undo")
   expect tab.texts(css(".rule strong")) == ["1. From the boss", "2. Shop offers", "3. Company news"]
+}
+
+test "however deletions and undos are mixed, the rules that are left keep their order" {
+  set_time_limit(120s)
+  var rng = random.new(each(0..8)), company = original
+  names = List.filled_by(4, _ => "Rule {rng.below(4)}")
+  company.known_mailbox(at("sam")).rules =
+    names.map(name => Rule { ..rule([], :move("Old")), name })
+  tab = open_with(company, "/settings/sam")
+
+  // These are positions in the original list. The newest toast is the first.
+  var kept = List.filled_by(names.size, position => position), toasts = List<Int>()
+  for _ in 0..10 {
+    step = rng.below(names.size)
+    if step < kept.size {
+      tab.click(css(".rules li:nth-child({step + 1}) [data-tip=Delete]"))
+      toasts.insert(0, kept.remove(step))
+    } else {
+      tab.click(css("[data-kind]:nth-child({step - kept.size + 1}) button", text: "Undo"))
+      kept.push(toasts.remove(step - kept.size))
+      kept.sort()
+    }
+
+    expect tab.texts(css(".rule strong"))
+      == List.filled_by(kept.size, i => "{i + 1}. {names[kept[i]]}")
+  }
 }
 
 test "undoing a deletion after a reset doesn't double the rule" {
