@@ -10,6 +10,7 @@ import ../settings
 import ../words/names { local_part, who }
 import ../words/settings as wording
 import ./address_select { AddressSelect }
+import ./bin { Bin }
 
 // Two rules may share a name, so a row's id also counts the earlier ones that have it.
 data Row { id: Text, position: Size, rule: Rule }
@@ -22,21 +23,23 @@ fn rows_of(rules: [Rule]) -> List<Row> {
   })
 }
 
+var bins = Map<Address, Bin>()
+var deletions = 0
+
 action delete(address: Address, picked: Picked) {
   overlap if running
 
-  before = copy settings.company.known_mailbox(address).rules
-  at = picked.find_in(before) else return
-  settings.change(it => _ = it.known_mailbox(address).rules.remove(at))
-  if not await toasts.show_with_button("Deleted “{picked.rule.name}”", "Undo") { return }
-
-  // A reset may have brought the rule back already.
-  settings.change(it => {
-    edit listed = it.known_mailbox(address).rules
-    if listed.count(rule => rule == picked.rule) < before.count(rule => rule == picked.rule) {
-      listed.insert(min(at, listed.size), picked.rule)
-    }
-  })
+  at = picked.find_in(settings.company.known_mailbox(address).rules) else return
+  @deletions += 1
+  id = @deletions
+  settings.change(
+    it => @bins.get_or_insert(address, Bin()).take_out(edit it.known_mailbox(address).rules, at, id)
+  )
+  if await toasts.show_with_button("Deleted “{picked.rule.name}”", "Undo") {
+    settings.change(it => @bins[address].put_back(edit it.known_mailbox(address).rules, id))
+  } else {
+    @bins[address].let_go(id)
+  }
 }
 
 type Editing = new_rule | existing(Picked)
