@@ -1,5 +1,6 @@
 import json
 import test_tabs { BrowserTab, css, open_blank_tab, open_tab }
+import ./call/steps { hear_out }
 import ./demo/harbor_finch { at }
 import ./mail/office { rule }
 
@@ -19,21 +20,66 @@ test "saved settings that make no sense are ignored" with test_tabs {
 }
 
 // Another tab gives Owen a rule, and this one hasn't heard yet, as when it has been asleep.
-fn save_unheard(tab: BrowserTab) {
-  var theirs = original
+// Gives the text that was saved.
+fn save_unheard(tab: BrowserTab) -> Text {
+  before = tab.stored(:local, "settings") else "\{}"
+  var theirs = with_changes(json.decode<Changes>(before))
   theirs.known_mailbox(at("owen")).rules = [rule([], :move("Mine"))]
-  tab.store(:local, "settings", json.encode(Changes { entries: theirs.entries }), is_heard: false)
+  var changes = Changes { entries: theirs.entries }
+  changes.entries.retain((address, entry) => original.entries.get(address) != entry)
+  text = json.encode(changes)
+  tab.store(:local, "settings", text, is_heard: false)
+  text
 }
 
 fn owens_rule_is_saved() -> Bool { open_tab("/settings/owen").count(css(".rule")) == 1 }
 
 test "a change doesn't erase one that another tab has just saved" with test_tabs {
   tab = open_tab("/settings/priya")
-  save_unheard(tab)
+  _ = save_unheard(tab)
   tab.click("Shop offers is on")
   expect owens_rule_is_saved()
   expect tab.is_checked("Shop offers is on") and tab.has_text(css("[data-kind]"), "another tab")
 
   tab.click("Shop offers is on")
   expect owens_rule_is_saved() and not open_tab("/settings/priya").is_checked("Shop offers is on")
+}
+
+test "no button saves over another tab's work, and each works when it's pressed again"
+    with test_tabs {
+  (path, earlier, button) = each<(Text, List<Text>, Text)>(
+    ("/settings/priya", [], "Delete Shop offers"),
+    ("/settings/priya", ["Delete Shop offers"], "Undo"),
+    ("/settings/priya", ["Edit Shop offers", "Stop, and run no later rules"], "Save the rule"),
+    ("/settings/priya", ["Shop offers is on"], "Company news is on"),
+    ("/settings/lena", [], "Keep a copy"),
+    ("/settings/jobs", [], "Accept mail from outside the company"),
+    ("/tickets/103", [], "Apply this fix"),
+  )
+  tab = open_tab(path)
+  hear_out(tab)
+  for step in earlier { tab.click(step) }
+  theirs = save_unheard(tab)
+  tab.click(button)
+  expect tab.stored(:local, "settings") == theirs
+
+  tab.click(button)
+  expect owens_rule_is_saved() and tab.stored(:local, "settings") != theirs
+}
+
+test "undoing a fix doesn't erase what another tab has just saved" with test_tabs {
+  tab = open_tab("/tickets/103")
+  hear_out(tab)
+  tab.click("Apply this fix")
+  theirs = save_unheard(tab)
+  tab.click("Undo the fix")
+  expect tab.stored(:local, "settings") == theirs and tab.is_visible("Fix applied")
+}
+
+test "with no room to save, changes still add up until the page is reloaded" with test_tabs {
+  tab = open_tab("/settings/priya")
+  tab.set_storage_full(true)
+  tab.click("Shop offers is on")
+  tab.click("Company news is on")
+  expect tab.count(css(".rule.is-off")) == 2
 }
