@@ -18,7 +18,7 @@ A host has to serve index.html for every path, such as /tickets/101.
 3. **Look in the folders** that are left, and say whether it's there. Any answer or look can be taken back.
 4. **Try a fix.** Each says whether it would work, and lists the sample messages that it would also move.
 
-In **Settings** you can write, reorder and turn off rules, forward a mailbox, and change a group. Changes are kept in the browser. A call's notes last until the page is reloaded.
+In **Settings** you can write, reorder and turn off rules, forward a mailbox, and change a group. Changes are kept in the browser, and one that would erase another tab's is refused. A call's notes last until the page is reloaded.
 
 ## How mail works here
 

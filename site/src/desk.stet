@@ -40,8 +40,9 @@ pub fn update(line: Line, change: fn(edit Interview)) {
 pub fn apply(line: Line, fix: Fix) {
   call = call_on(line)
   if call.applied is not none { return }
-  @calls[line.id()] = Call { interview: call.interview, applied: fix }
-  settings.replace(fix.applied_to(call.interview.company))
+  if settings.replace(fix.applied_to(call.interview.company)) {
+    @calls[line.id()] = Call { interview: call.interview, applied: fix }
+  }
 }
 
 // Undoing puts back the interview's settings, which would lose any change made since the fix.
@@ -51,14 +52,13 @@ pub fn can_undo(call: Call) -> Bool {
 
 pub fn undo(line: Line) {
   call = call_on(line)
-  if not can_undo(call) { return }
-  @calls[line.id()] = Call { interview: call.interview }
-  settings.replace(call.interview.company)
+  if can_undo(call) and settings.replace(call.interview.company) {
+    @calls[line.id()] = Call { interview: call.interview }
+  }
 }
 
 pub fn start_over(line: Line) { _ = @calls.swap_remove(line.id()) }
 
 pub fn reset() {
-  @calls.clear()
-  settings.replace(original)
+  if settings.replace(original) { @calls.clear() }
 }

@@ -1,6 +1,7 @@
 // The company's settings, which are kept in the browser.
 import json { Json }
 import storage
+import widgets/toasts
 import ./demo/harbor_finch { original }
 import ./mail/company { Company, Entry }
 import ./mail/message { Address }
@@ -13,16 +14,32 @@ live saved = storage.slot("settings", Changes {})
 
 pub live company = with_changes(@saved.value)
 
-pub fn replace(next: Company) {
-  var changes = Changes { entries: next.entries }
-  changes.entries.retain((address, entry) => original.entries.get(address) != entry)
-  @saved.set(changes)
+// A change is made to the settings that were on the screen. So it's refused if another tab has
+// saved others, which it would erase, and then this tab shows those and gives false.
+pub fn try_change(make_change: fn(edit Company)) -> Bool {
+  var next = copy @company
+  @saved.read_again()
+  if @company != next {
+    toasts.show(
+      "That wasn’t saved, as the settings had just changed in another tab.",
+      kind: :warning,
+    )
+    return false
+  }
+
+  make_change(edit next)
+  @saved.set(changes_in(next))
+  true
 }
 
-pub fn change(make_change: fn(edit Company)) {
-  var next = copy @company
-  make_change(edit next)
-  replace(next)
+pub fn change(make_change: fn(edit Company)) { _ = try_change(make_change) }
+
+pub fn replace(next: Company) -> Bool { try_change(it => it = next) }
+
+fn changes_in(next: Company) -> Changes {
+  var changes = Changes { entries: next.entries }
+  changes.entries.retain((address, entry) => original.entries.get(address) != entry)
+  changes
 }
 
 // What's saved may have been edited by hand. It can't add an address, or turn a person into a

@@ -25,9 +25,7 @@ fn save_unheard(tab: BrowserTab) -> Text {
   before = tab.stored(:local, "settings") else "\{}"
   var theirs = with_changes(json.decode<Changes>(before))
   theirs.known_mailbox(at("owen")).rules = [rule([], :move("Mine"))]
-  var changes = Changes { entries: theirs.entries }
-  changes.entries.retain((address, entry) => original.entries.get(address) != entry)
-  text = json.encode(changes)
+  text = json.encode(changes_in(theirs))
   tab.store(:local, "settings", text, is_heard: false)
   text
 }

@@ -32,14 +32,21 @@ action delete(address: Address, picked: Picked) {
   at = picked.find_in(settings.company.known_mailbox(address).rules) else return
   @deletions += 1
   id = @deletions
-  settings.change(
+  is_deleted = settings.try_change(
     it => @bins.get_or_insert(address, Bin()).take_out(edit it.known_mailbox(address).rules, at, id)
   )
-  if await toasts.show_with_button("Deleted “{picked.rule.name}”", "Undo") {
-    settings.change(it => @bins[address].put_back(edit it.known_mailbox(address).rules, id))
-  } else {
-    @bins[address].let_go(id)
+  if not is_deleted { return }
+
+  // An undo that can't be saved is offered again.
+  while await toasts.show_with_button("Deleted “{picked.rule.name}”", "Undo") {
+    if settings.try_change(
+      it => @bins[address].put_back(edit it.known_mailbox(address).rules, id)
+    ) {
+      return
+    }
   }
+
+  @bins[address].let_go(id)
 }
 
 type Editing = new_rule | existing(Picked)

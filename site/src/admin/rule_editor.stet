@@ -41,8 +41,7 @@ pub view RuleEditor(address: Address, replacing: Picked?, on.close) {
 
   fn save() {
     @has_tried = true
-    settings.replace(@changed else return)
-    on.close()
+    if settings.replace(@changed else return) { on.close() }
   }
 
   title = if replacing is none { "New rule" } else { "Edit rule" }
