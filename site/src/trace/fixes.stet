@@ -34,6 +34,7 @@ pub spec fn Fix.owner(self) -> Address {
 // The company as it would be. The fix has to be one that was suggested for this company.
 pub fn Fix.applied_to(self, take company: Company) -> Company {
   // Nobody else's settings are touched.
+  claim result.domain == (old company).domain and result.contacts == (old company).contacts
   claim every address: Address {
     address == @owner() or result.entries.get(address) == (old company).entries.get(address)
   }

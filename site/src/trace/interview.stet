@@ -11,6 +11,16 @@ pub type Answer =
   | attachments(Attachments)
   | unknown(Detail)
 
+fn Answer.detail(self) -> Detail {
+  match self {
+    :address(_) => :address
+    :sender(_) => :sender
+    :subject(_) => :subject
+    :attachments(_) => :attachments
+    :unknown(detail) => detail
+  }
+}
+
 pub data Look { place: Place, is_there: Bool }
 
 // A detail that's none is unknown, whether or not it has been asked about.
@@ -43,6 +53,8 @@ spec fn is_same_but_for(detail: Detail, now: Interview, was: Interview) -> Bool 
       other == detail or now.asked.has(other) == was.asked.has(other)
     })
     and now.looks == was.looks
+    and now.caller == was.caller
+    and identical(now.company, was.company)
 }
 
 pub fn Interview.answer(edit self, answer: Answer) {
@@ -54,16 +66,11 @@ pub fn Interview.answer(edit self, answer: Answer) {
     :unknown(detail) => is_unknown(detail, self) and is_same_but_for(detail, self, old self)
   }
 
-  detail: Detail = match answer {
-    :address(_) => :address
-    :sender(_) => :sender
-    :subject(_) => :subject
-    :attachments(_) => :attachments
-    :unknown(detail) => detail
-  }
+  // Even "Don't know" counts as an answer, so that the question isn't asked twice.
+  claim @asked.has(answer.detail())
 
-  @forget(detail)
-  @asked.push(detail)
+  @forget(answer.detail())
+  @asked.push(answer.detail())
   match answer {
     :address(address) => @address = address
     :sender(sender) => @sender = sender
@@ -89,6 +96,7 @@ pub fn Interview.forget(edit self, detail: Detail) {
 }
 
 pub fn Interview.look(edit self, place: Place, is_there: Bool) {
+  claim identical(self, Interview { ..old self, looks: @looks })
   claim every look: Look {
     @looks.has(look)
       == if look.place == place { look.is_there == is_there } else { (old @looks).has(look) }
