@@ -1,5 +1,6 @@
 import ../mail/company { Entry }
 import ../mail/office { away, group, mailbox, office, rule }
+import ../mail/rules { Condition, Rule }
 import ./causes { RuleId }
 import ./survey { survey }
 
@@ -91,4 +92,19 @@ test "when it's nowhere and there's no other group, the address isn't asked for"
   var call = call_from_ada([("ada@in", mailbox()), ("all@in", group(["ada@in"]))])
   call.look(adas("Inbox"), false)
   expect stage(call) == :dead_end
+}
+
+test "a rule that contradicts itself doesn't split the conclusion" {
+  no_sale = Condition { test: :subject_has("sale"), is_exception: true }
+  off = Rule { ..rule([], :forward("ada@in")), conditions: [no_sale], is_on: false }
+  impossible = Rule {
+    ..off,
+    conditions: [no_sale, Condition { test: :subject_has("wholesale") }],
+    is_on: true,
+  }
+
+  var call = call_from_ada([("ada@in", mailbox()), ("desk@in", mailbox([off, impossible]))])
+  call.answer(:address("desk@in"))
+  call.look(Place { mailbox: "desk@in", folder: "Inbox" }, true)
+  expect findings(call).map(it => it.cause) == [:missed(RuleId { mailbox: "desk@in", position: 0 })]
 }
