@@ -112,14 +112,11 @@ fn fork_in_rule(facts: Facts, rule: Rule) -> Fork? {
 
   if not rule.is_on { return none }
 
-  // One condition that's sure to fail settles the rule, whatever the others would do.
-  example = facts.example()
   for condition in rule.conditions {
-    if not condition.is_met(example) and facts.fork(condition.test) is none { return none }
-  }
-
-  for condition in rule.conditions {
-    if facts.fork(condition.test) is some(fork) { return fork }
+    if facts.fork(condition.test) is some(fork) {
+      // A rule whose conditions can't all be met is settled, whatever this one would do.
+      return if example_meeting(facts, rule.conditions) is none { none } else { fork }
+    }
   }
 
   none
