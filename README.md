@@ -32,7 +32,7 @@ The brief leaves these open, so they're this page's own choices.
 - An unknown sender is any of the company's people or listed contacts, one of whom is "Anyone else outside". An unknown address is any that leads to the caller. The conclusion says that it assumes so, unless a copy was found on the way to the caller. If no such copy turns up and nothing fits, the page asks about the other groups.
 - Copies that a group gives to colleagues aren't followed, unless those colleagues are on the way to or from the caller. The conclusion names the addresses where it left off, and reports no loop beyond them.
 - If an unknown subject leaves more than 3,000 cases, the page insists on the subject. That takes about ten rules on one path that look for different phrases and don't stop.
-- If a message never got to the caller's mailbox, the blame goes to a setting that kept it from an address that leads there by a way it hadn't tried. Of several, it goes first to a closed group, or to a stop rule or forwarding that skipped a rule which could match. Next comes a rule that could match but is off, and last one that's for other mail. A hidden rule's details aren't asked about, so the conclusion says when it might not have matched. A fix's preview says whether that fix is enough.
+- If a message never got to the caller's mailbox, the blame goes to a setting that kept it from an address that leads there by a way it hadn't tried. Of several, it goes first to a closed group, or to a stop rule or forwarding that skipped a rule which could match. Next comes a rule that could match but is off, and last one that's for other mail. The details of a rule that's hidden or off aren't asked about, so the conclusion says when it might not have matched. A fix's preview says whether that fix is enough.
 - If a fix uncovers more than 3,000 cases, its preview says only that it might work, and warns of every loop in the settings of the addresses that it follows.
 - A ticket counts as fixed when its message, sent again, would get to the caller's Inbox.
 

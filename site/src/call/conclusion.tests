@@ -43,9 +43,16 @@ test "a stop rule is blamed with a caveat if the rule that it hid may not have m
   tab.click("Attachments, over 10 MB")
   tab.click("It’s in Billing › Large files")
   expect tab.texts(css(".culprit strong")) == ["Billing’s rule 1, “Park big files”"]
-  expect tab.texts(css(".caveat")) == [
-    "Rule 2 might not have matched even without the stop. That depends on details that aren’t known.",
-  ]
+  expect tab.texts(css(".caveat")) == ["Rule 2 might not have matched even without the stop."]
+}
+
+test "a rule that's off is blamed with a caveat if it may not have matched" {
+  tab = open_tab("/settings/invoices")
+  tab.click("Invoices to Marcus is on")
+  tab.visit("/callers/marcus")
+  for step in ["invoices@", "No attachments", "It’s in Billing › Inbox"] { tab.click(step) }
+  expect tab.texts(css(".culprit strong")) == ["Billing’s rule 2, “Invoices to Marcus”"]
+  expect tab.texts(css(".caveat")) == ["Rule 2 might not have matched even if it were on."]
 }
 
 test "a rule for other mail doesn't take the blame from a stop, or from a rule that's off" {
@@ -65,7 +72,9 @@ test "a rule for other mail doesn't take the blame from a stop, or from a rule t
       "Billing’s rule 3, “Invoices to Marcus”"
     },
   ]
-  expect tab.count(css(".caveat")) == 0
+
+  // With the rule off, nothing asks for the subject.
+  expect tab.count(css(".caveat")) == if is_on { 0 } else { 1 }
 }
 
 test "a loop is reported with its three addresses, and not the group that led into it" {

@@ -1,6 +1,7 @@
 // The words of a conclusion.
 import ../mail/company { Company }
 import ../mail/message { Address }
+import ../mail/rules { Rule }
 import ../trace/causes { Cause, RuleId, ways_to }
 import ../trace/fixes { rule_at }
 import ../trace/forks { must_match }
@@ -36,11 +37,17 @@ pub fn caveats(interview: Interview, finding: Finding) -> List<Text> {
   [doubt_of_match(interview.company, finding), doubt_of_address(interview)].filter_map(it => it)
 }
 
-// A hidden rule's details aren't asked about, so it may not be known to match.
+// The details of a rule that's hidden or off aren't asked about, so it may not be known to match.
 fn doubt_of_match(company: Company, finding: Finding) -> Text? {
-  :hidden(id, _) = finding.cause else return none
-  if finding.scenarios.all(it => must_match(it.facts, rule_at(company, id))) { return none }
-  "Rule {id.position + 1} might not have matched even without the stop. That depends on details that aren’t known."
+  (id, even_so) = match finding.cause {
+    :hidden(rule, _) => (rule, "without the stop")
+    :missed(rule) if not rule_at(company, rule).is_on => (rule, "if it were on")
+    else => return none
+  }
+
+  turned_on = Rule { ..rule_at(company, id), is_on: true }
+  if finding.scenarios.all(it => must_match(it.facts, turned_on)) { return none }
+  "Rule {id.position + 1} might not have matched even {even_so}."
 }
 
 // With no address, a finding rests on the message having been sent this way at all. Only a copy in
