@@ -11,6 +11,19 @@ It's written in Stet, whose pages are experimental and have been tried mostly in
 
 A host has to serve index.html for every path, such as /tickets/101.
 
+## Questions for the owner
+
+The brief doesn't settle these. Each says what the page does today.
+
+1. **Should a call outlast a reload?** Its notes and its "Undo the fix" are lost, and so is a half-written rule. Any change to the settings drops a call's looks. They could be saved.
+2. **Should a sender be any address?** Only listed people can be chosen. For a stranger at the bank the page suggests "Anyone else outside", whom the bank rule doesn't match, so Marcus's Bank folder is missed.
+3. **Should the address always be on offer?** It's asked only if a setting depends on it, so with Sam's mail forwarded, ticket 105 blames the forwarding, with a caveat. Nor can a walk-in name a mailbox that doesn't lead to the caller.
+4. **Who's to blame if the caller isn't in a group, but a member has a rule that forwards them other mail?** That rule is, and joining the group isn't offered.
+5. **Should a redirect be final?** A later rule can still file the message, which is then in both places.
+6. **Should colleagues' copies be followed?** Their folders and loops are left out of a conclusion, which keeps the questions few.
+7. **Past 3,000 cases, should "Don't know" still do for the subject?** It doesn't, even where knowing the address or the sender would bring the cases under the limit.
+8. **Should an edit replace a rule that another tab has changed meanwhile?** It's saved as a second rule, at the end.
+
 ## How to use it
 
 1. **Take a ticket.** There are seven, each with a real message behind it. Or take a walk-in from anyone, and make up the message yourself.
@@ -49,7 +62,7 @@ The proofs are for any company and any message, and cover the calls that return.
 | Forwarding loops are reported with every address involved. | Every circle that the message goes round through a followed address is inside one of the conclusion's loops. A loop's addresses all lead to each other in one of the explanation's cases, or in all of them if it's called certain. A fix warns of every circle that it leaves through the caller, or anywhere that the conclusion followed the message. Settings warns of every circle that any message could go round. | That each loop is listed once, and called certain whenever it is. That a fix and Settings warn of no others. |
 | A fix lists each sample message that it would also move. | Each suggested fix has a preview. It lists a sample just when its endings differ before and after, with exactly those that it loses and gains, and a bounce or a copy that leaves the company counts. "Fixes it" and "Not enough" are true of every message that the explanation covers. A fix changes only one address's settings. | Which fixes are suggested, that each makes the change that its title says, the other folders that it names, and that "Might fix it" is said only when it's in doubt. |
 
-Nothing that's drawn is proved, and nor is saving, applying or undoing a change. Page tests play all seven tickets. call/screen.tests plays calls under tangled settings, and reads back every folder, explanation, loop, fix and moved sample. trace/model.tests plays interviews in random companies, and holds the folders, causes, endings, loops and previews to a slow model that shares no code with them.
+Nothing that's drawn is proved, and nor is saving, applying or undoing a change. Page tests play all seven tickets. call/screen.tests plays calls under tangled settings, reads back every folder, explanation, loop, fix and moved sample, and checks that every real copy is accounted for. trace/model.tests plays interviews in random companies, and holds the folders, causes, endings, loops and previews to a slow model that shares no code with them.
 
 ## The code
 
@@ -58,7 +71,7 @@ It's in site/src.
 | | |
 |-|-|
 | mail/ | Messages, rules, delivery and loops |
-| trace/ | The interview: the cases that are open, questions, causes, fixes and previews. blame.stet says what it takes for a cause to be true |
+| trace/ | The interview: the cases that are open, questions, causes, fixes and previews. blame.stet says what it takes for a cause to be true, and fair to name |
 | demo/ | The company, its sample mail and the tickets |
 | words/ | The sentences that the page says about all of those |
 | call/, map/, admin/ | The call screen, its map, and the settings screen |
