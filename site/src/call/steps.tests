@@ -19,6 +19,11 @@ pub fn hear_out(tab: BrowserTab) {
   while tab.is_visible("Note that down") { tab.click("Note that down") }
 }
 
+pub fn enter(tab: BrowserTab, field: Str, text: Str) {
+  tab.type(field, text)
+  tab.press("enter")
+}
+
 pub fn look_in(tab: BrowserTab, folder: Str, is_there: Bool) {
   tab.click("Open {folder}")
   tab.click(if is_there { "It’s here" } else { "Not here" })
