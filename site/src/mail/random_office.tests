@@ -7,12 +7,15 @@ import ./rules { Action, Condition, Rule }
 
 const people: List<Address> = ["ada@in", "bo@in", "cy@in"]
 pub const addresses: List<Address> = ["ada@in", "bo@in", "cy@in", "all@in", "team@in"]
-pub const senders: List<Address> = ["xi@out", "yan@out", "zoe@far", "bo@in"]
+
+// There's one of each kind that the tests below can tell apart. Nobody at "away" is listed.
+pub const senders: List<Address> = ["xi@out", "yan@out", "zoe@far", "bo@in", "uma@away", "vi@away"]
 pub const subjects: List<Text> = ["Hi", "Sale", "Wholesale", "Bill", "Sale bill", "Wholesale bill"]
 
 const tests: List<Test> = [
   :from("xi@out"), :from_domain("out"), :sent_to("all@in"), :subject_has("sale"),
   :subject_has("wholesale"), :subject_has("bill"), :has_attachments, :has_large_attachments,
+  :from("uma@away"), :from_domain("away"),
 ]
 
 pub fn pick<T: Copy + Owned>(edit rng: random.Rng, items: [T]) -> T { items[rng.below(items.size)] }

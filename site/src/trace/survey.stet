@@ -1,5 +1,5 @@
 // Where the message could be, given what an interview has found out so far.
-import ../mail/company { Stop }
+import ../mail/company { Company, Stop }
 import ../mail/delivery { Place, is_delivery, lands_in }
 import ../mail/graph { reach, upstream }
 import ../mail/message { Address, Attachments, Message }
@@ -171,6 +171,36 @@ pub fn survey(interview: Interview) -> Survey? {
   }
 
   Survey { ways, followed, scenarios, remaining, places }
+}
+
+// Whoever sent the message, and to whatever address, true answers and looks never rule out the
+// caller's folder that it's in.
+pub proof fn the_callers_folder_stays_open(
+  interview: Interview,
+  message: Message,
+  real: List<Stop>,
+  place: Place,
+) {
+  require interview.address is none or interview.address == message.address
+  require interview.sender is none or interview.sender == message.sender
+  require interview.subject is none or interview.subject == message.subject
+  require interview.attachments is none or interview.attachments == message.attachments
+  require is_delivery(interview.company, message, real) and fits_looks(interview.looks, real)
+  require place.mailbox == interview.caller and lands_in(real, place)
+  claim if survey(interview) returns some(found) { found.places.has(place) }
+
+  if survey(interview) returns some(found) {
+    starts_on_the_way(interview.company, found.ways, message, real)
+    prove is_candidate(interview, found, message, real)
+  }
+}
+
+// A message gets to one of the ways only if it was sent to one.
+proof fn starts_on_the_way(company: Company, ways: [Address], message: Message, real: [Stop]) {
+  require is_sealed(company, ways) and is_delivery(company, message, real)
+  claim every at in 0..real.size {
+    if ways.has(real[at].address) { ways.has(message.address) }
+  }
 }
 
 // A group gives the caller's colleagues copies of their own, which are beside the point. So this is
