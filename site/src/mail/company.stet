@@ -238,7 +238,7 @@ pub fn Company.groups(self) -> List<Address> {
   @entries.keys().filter(address => @group(address) is not none)
 }
 
-// Everyone whom a message could be from.
+// The senders who are listed by name.
 pub fn Company.senders(self) -> List<Address> {
   claim every sender: Address {
     result.has(sender)

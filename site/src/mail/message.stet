@@ -34,15 +34,18 @@ pub fn Test.detail(self) -> Detail {
   }
 }
 
-// The test looks for no phrase but these.
-pub spec fn Test.needs_only(self, phrases: [Phrase]) -> Bool {
-  if self is :subject_has(phrase) { phrases.has(phrase) }
+// It's a test of the sender, and mail from this one passes it.
+pub fn Test.admits(self, sender: Address) -> Bool {
+  match self {
+    :from(address) => sender == address
+    :from_domain(domain) => domain_of(sender) == domain
+    else => false
+  }
 }
 
 pub fn Message.passes(self, test: Test) -> Bool {
   match test {
-    :from(sender) => @sender == sender
-    :from_domain(domain) => domain_of(@sender) == domain
+    :from(_) | :from_domain(_) => test.admits(@sender)
     :sent_to(address) => @address == address
     :subject_has(phrase) => @subject.has(phrase)
     :has_attachments => @attachments != :nothing

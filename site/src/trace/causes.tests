@@ -2,13 +2,14 @@ import ../mail/company { Entry }
 import ../mail/delivery { deliver }
 import ../mail/office { away, group, mail, mailbox, office, rule }
 import ../mail/rules { Rule }
+import ./senders { Senders }
 
 // Why Ada didn't get a message with an attachment that was sent to the first of these addresses.
 fn cause(entries: [(Address, Entry)]) -> Cause {
   company = office(entries)
   sent = mail(entries[0].0, attachments: :small)
-  facts =
-    Facts.of(sent.address, [sent.sender], [sent.attachments], sent.subject) else panic("it fits")
+  facts = Facts.of(sent.address, Senders.only(sent.sender), [sent.attachments], sent.subject)
+    else panic("it fits")
   cause_of(company, "ada@in", facts, deliver(company, sent))
 }
 

@@ -1,24 +1,25 @@
 // What's known, or supposed, about a message that nobody has seen.
-import ../mail/message { Address, Attachments, Message, Test }
+import ../mail/message { Address, Attachments, Detail, Message, Test }
 import ../mail/subject { Phrase, Subject }
+import ./senders { Senders }
 
 // The message is from one of these senders, has one of these kinds of attachments, and so on.
 pub type Facts {
   pub readonly address: Address,
-  pub readonly senders: List<Address>,
+  pub readonly senders: Senders,
   pub readonly attachments: List<Attachments>,
   // Either the whole subject, or just phrases that it has. Then it has none of `lacks`.
   pub readonly subject: Subject,
   pub readonly is_subject_whole: Bool,
   pub readonly lacks: List<Phrase> = [],
 }
-  claim @senders.size > 0 and @attachments.size > 0
+  claim @attachments.size > 0
   claim every phrase in @lacks { not @subject.has(phrase) }
 
 // Gives none if no message could fit.
 pub fn Facts.of(
   address: Address,
-  senders: [Address],
+  senders: Senders,
   attachments: [Attachments],
   subject: Subject?,
 ) -> Facts? {
@@ -30,15 +31,15 @@ pub fn Facts.of(
         and (subject is none or subject == message.subject))
   }
 
-  claim every phrases: List<Phrase> {
+  claim every tests: List<Test> {
     if result is some(facts) {
-      facts.most_cases(phrases)
-        <= senders.size * attachments.size
-          * if subject is none { two_to_the(phrases.size) } else { 1 }
+      facts.most_cases(tests)
+        <= senders.most_cases(tests) * attachments.size
+          * if subject is none { two_to_the(how_many(tests, :subject)) } else { 1 }
     }
   }
 
-  if senders.is_empty() or attachments.is_empty() { return none }
+  if attachments.is_empty() { return none }
   Facts {
     address,
     senders,
@@ -62,7 +63,7 @@ pub fn Facts.example(self) -> Message {
   claim @fits(result)
 
   Message {
-    sender: @senders[0],
+    sender: @senders.example,
     address: @address,
     subject: @subject,
     attachments: @attachments[0],
@@ -85,18 +86,23 @@ pub spec fn sorts_by(test: Test, fork: Fork) -> Bool {
     and every message: Message { not fork.failing.fits(message) or not message.passes(test) }
 }
 
-// The most cases that forks can make of these facts, if the subject is searched only for these
-// phrases.
-pub spec fn Facts.most_cases(self, phrases: [Phrase]) -> Int {
+// The most cases that forks can make of these facts, if the rules make only these tests.
+pub spec fn Facts.most_cases(self, tests: [Test]) -> Int {
   opaque
 
   claim result >= 1
 
-  @senders.size * @attachments.size * two_to_the(phrases.count(phrase => @is_open(phrase)))
+  @senders.most_cases(tests) * @attachments.size * two_to_the(tests.count(test => @is_open(test)))
 }
 
-pub spec fn Facts.is_open(self, phrase: Phrase) -> Bool {
-  not @is_subject_whole
+pub spec fn how_many(tests: [Test], detail: Detail) -> Int {
+  tests.count(test => test.detail() == detail)
+}
+
+// It looks for a phrase that the subject may or may not have.
+pub spec fn Facts.is_open(self, test: Test) -> Bool {
+  test is :subject_has(phrase)
+    and not @is_subject_whole
     and not @subject.has(phrase)
     and every lacked in @lacks { not phrase.contains(lacked) }
 }
@@ -117,8 +123,8 @@ pub proof fn powers_grow(low: Int, high: Int) {
 }
 
 // The two paths have no more cases between them than the facts had.
-pub spec fn adds_no_cases(facts: Facts, fork: Fork, phrases: [Phrase]) -> Bool {
-  fork.passing.most_cases(phrases) + fork.failing.most_cases(phrases) <= facts.most_cases(phrases)
+pub spec fn adds_no_cases(facts: Facts, fork: Fork, tests: [Test]) -> Bool {
+  fork.passing.most_cases(tests) + fork.failing.most_cases(tests) <= facts.most_cases(tests)
 }
 
 // Gives none if all the messages that fit would pass the test, or all would fail it.
@@ -128,8 +134,8 @@ pub fn Facts.fork(self, test: Test) -> Fork? {
     if result is none and @fits(message) { message.passes(test) == @example().passes(test) }
   }
 
-  claim every phrases: List<Phrase> {
-    if result is some(fork) and test.needs_only(phrases) { adds_no_cases(self, fork, phrases) }
+  claim every tests: List<Test> {
+    if result is some(fork) and tests.has(test) { adds_no_cases(self, fork, tests) }
   }
 
   match test {
@@ -141,27 +147,17 @@ pub fn Facts.fork(self, test: Test) -> Fork? {
 }
 
 fn Facts.fork_on_sender(self, test: Test) -> Fork? {
-  claim every phrases: List<Phrase> {
-    if result is some(fork) { adds_no_cases(self, fork, phrases) }
+  claim every tests: List<Test> {
+    if result is some(fork) and tests.has(test) { adds_no_cases(self, fork, tests) }
   }
 
-  example = @example()
-  passing = @senders.filter(sender => Message { ..example, sender }.passes(test))
-  failing = @senders.filter(sender => not Message { ..example, sender }.passes(test))
-  if passing.is_empty() or failing.is_empty() { return none }
-  fork = Fork {
-    passing: Facts { ..self, senders: passing },
-    failing: Facts { ..self, senders: failing },
-  }
-
-  prove fork.passing.senders.size + fork.failing.senders.size == @senders.size
-
-  fork
+  (passing, failing) = try @senders.split(test)
+  Fork { passing: Facts { ..self, senders: passing }, failing: Facts { ..self, senders: failing } }
 }
 
 fn Facts.fork_on_attachments(self, test: Test) -> Fork? {
-  claim every phrases: List<Phrase> {
-    if result is some(fork) { adds_no_cases(self, fork, phrases) }
+  claim every tests: List<Test> {
+    if result is some(fork) { adds_no_cases(self, fork, tests) }
   }
 
   example = @example()
@@ -182,8 +178,8 @@ fn Facts.fork_on_subject(self, phrase: Phrase) -> Fork? {
     if result is none and @fits(message) { message.subject.has(phrase) == @subject.has(phrase) }
   }
 
-  claim every phrases: List<Phrase> {
-    if result is some(fork) and phrases.has(phrase) { adds_no_cases(self, fork, phrases) }
+  claim every tests: List<Test> {
+    if result is some(fork) and tests.has(:subject_has(phrase)) { adds_no_cases(self, fork, tests) }
   }
 
   if @is_subject_whole or @subject.has(phrase) { return none }
@@ -193,27 +189,24 @@ fn Facts.fork_on_subject(self, phrase: Phrase) -> Fork? {
     failing: Facts { ..self, lacks: @lacks + [phrase] },
   }
 
-  prove every phrases: List<Phrase> {
-    if phrases.has(phrase) { adds_no_cases(self, fork, phrases) }
+  prove every tests: List<Test> {
+    if tests.has(:subject_has(phrase)) { adds_no_cases(self, fork, tests) }
   } by {
-    settling_halves_the_cases(self, fork.passing, phrase, phrases)
-    settling_halves_the_cases(self, fork.failing, phrase, phrases)
+    settling_halves_the_cases(self, fork.passing, :subject_has(phrase), tests)
+    settling_halves_the_cases(self, fork.failing, :subject_has(phrase), tests)
   }
 
   fork
 }
 
-proof fn settling_halves_the_cases(was: Facts, now: Facts, settled: Phrase, phrases: [Phrase]) {
-  require now.senders.size == was.senders.size and now.attachments.size == was.attachments.size
-  require every phrase in phrases {
-    if now.is_open(phrase) { was.is_open(phrase) }
+proof fn settling_halves_the_cases(was: Facts, now: Facts, settled: Test, tests: [Test]) {
+  require now.senders == was.senders and now.attachments.size == was.attachments.size
+  require every test in tests {
+    if now.is_open(test) { was.is_open(test) }
   }
 
-  require phrases.has(settled) and was.is_open(settled) and not now.is_open(settled)
-  claim 2 * now.most_cases(phrases) <= was.most_cases(phrases)
+  require tests.has(settled) and was.is_open(settled) and not now.is_open(settled)
+  claim 2 * now.most_cases(tests) <= was.most_cases(tests)
 
-  powers_grow(
-    phrases.count(phrase => now.is_open(phrase)),
-    phrases.count(phrase => was.is_open(phrase)),
-  )
+  powers_grow(tests.count(test => now.is_open(test)), tests.count(test => was.is_open(test)))
 }

@@ -1,12 +1,14 @@
 fn unknown() -> Facts {
-  Facts.of("ada@in", ["xi@out", "yan@out", "bo@in"], Attachments.all, none) else panic("no facts")
+  Facts.of("ada@in", Senders.anyone(), Attachments.all, none) else panic("no facts")
 }
 
 fn forked(facts: Facts, test: Test) -> Fork { facts.fork(test) else panic("it's settled") }
 
 test "a fork on a domain shares out the senders" {
   fork = forked(unknown(), :from_domain("out"))
-  expect fork.passing.senders == ["xi@out", "yan@out"] and fork.failing.senders == ["bo@in"]
+  people: List<Address> = ["xi@out", "yan@out", "bo@in"]
+  expect people.filter(it => fork.passing.senders.has(it)) == ["xi@out", "yan@out"]
+  expect people.filter(it => fork.failing.senders.has(it)) == ["bo@in"]
   expect fork.failing.fork(:from("xi@out")) is none
 }
 
@@ -24,6 +26,7 @@ test "a phrase settles the phrases that are part of it, and that it's part of" {
 }
 
 test "a known subject settles every phrase" {
-  facts = Facts.of("ada@in", ["xi@out"], [:small], Subject("Hello")) else panic("no facts")
+  facts =
+    Facts.of("ada@in", Senders.only("xi@out"), [:small], Subject("Hello")) else panic("no facts")
   expect facts.fork(:subject_has("hell")) is none and facts.fork(:subject_has("sale")) is none
 }

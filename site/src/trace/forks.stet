@@ -1,8 +1,7 @@
 // Finds the first setting on a message's path that could go either way.
 import ../mail/company { Company, Stop }
-import ../mail/message { Address, Message }
+import ../mail/message { Address, Message, Test }
 import ../mail/rules { Condition, Rule }
-import ../mail/subject { Phrase }
 import ./facts { Facts, Fork, adds_no_cases, divides }
 
 // The two messages can't be handled differently at this address.
@@ -18,22 +17,24 @@ pub spec fn is_settled_at(company: Company, facts: Facts, address: Address) -> B
   }
 }
 
-// The rules at this address look for no phrase but these.
-pub spec fn needs_only(company: Company, address: Address, phrases: [Phrase]) -> Bool {
-  if company.entries.get(address) is some(:mailbox(mailbox)) {
-    every rule in mailbox.rules { rule_needs_only(rule, phrases) }
+// The settings at this address make no test but these.
+pub spec fn needs_only(company: Company, address: Address, tests: [Test]) -> Bool {
+  match company.entries.get(address) {
+    some(:group(group)) => group.accepts_outsiders or tests.has(:from_domain(company.domain))
+    some(:mailbox(mailbox)) => every rule in mailbox.rules { rule_needs_only(rule, tests) }
+    none => true
   }
 }
 
-spec fn rule_needs_only(rule: Rule, phrases: [Phrase]) -> Bool {
-  every condition in rule.conditions { not rule.is_on or condition.test.needs_only(phrases) }
+spec fn rule_needs_only(rule: Rule, tests: [Test]) -> Bool {
+  every condition in rule.conditions { not rule.is_on or tests.has(condition.test) }
 }
 
 pub fn first_fork(company: Company, facts: Facts, stops: [Stop]) -> Fork? {
   claim if result is some(fork) { divides(facts, fork) }
-  claim every phrases: List<Phrase> {
-    if result is some(fork) and every stop in stops { needs_only(company, stop.address, phrases) } {
-      adds_no_cases(facts, fork, phrases)
+  claim every tests: List<Test> {
+    if result is some(fork) and every stop in stops { needs_only(company, stop.address, tests) } {
+      adds_no_cases(facts, fork, tests)
     }
   }
 
@@ -50,9 +51,9 @@ pub fn first_fork(company: Company, facts: Facts, stops: [Stop]) -> Fork? {
 
 fn fork_at(company: Company, facts: Facts, address: Address) -> Fork? {
   claim if result is some(fork) { divides(facts, fork) }
-  claim every phrases: List<Phrase> {
-    if result is some(fork) and needs_only(company, address, phrases) {
-      adds_no_cases(facts, fork, phrases)
+  claim every tests: List<Test> {
+    if result is some(fork) and needs_only(company, address, tests) {
+      adds_no_cases(facts, fork, tests)
     }
   }
 
@@ -67,9 +68,9 @@ fn fork_at(company: Company, facts: Facts, address: Address) -> Fork? {
 
 fn fork_in_rules(facts: Facts, listed: [Rule]) -> Fork? {
   claim if result is some(fork) { divides(facts, fork) }
-  claim every phrases: List<Phrase> {
-    if result is some(fork) and every rule in listed { rule_needs_only(rule, phrases) } {
-      adds_no_cases(facts, fork, phrases)
+  claim every tests: List<Test> {
+    if result is some(fork) and every rule in listed { rule_needs_only(rule, tests) } {
+      adds_no_cases(facts, fork, tests)
     }
   }
 
@@ -98,10 +99,8 @@ fn fork_in_rules(facts: Facts, listed: [Rule]) -> Fork? {
 
 fn fork_in_rule(facts: Facts, rule: Rule) -> Fork? {
   claim if result is some(fork) { divides(facts, fork) }
-  claim every phrases: List<Phrase> {
-    if result is some(fork) and rule_needs_only(rule, phrases) {
-      adds_no_cases(facts, fork, phrases)
-    }
+  claim every tests: List<Test> {
+    if result is some(fork) and rule_needs_only(rule, tests) { adds_no_cases(facts, fork, tests) }
   }
 
   claim every message: Message {

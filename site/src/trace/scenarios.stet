@@ -1,8 +1,7 @@
 // Every way that a partly known message could have gone.
 import ../mail/company { Company, Stop, mentions }
 import ../mail/delivery { deliver, goes_round, is_delivery, is_handled, passes_on, visits }
-import ../mail/message { Address, Message }
-import ../mail/subject { Phrase }
+import ../mail/message { Address, Message, Test }
 import ./facts { Facts, Fork, adds_no_cases, divides }
 import ./forks { first_fork, needs_only, treats_alike }
 
@@ -47,14 +46,14 @@ pub spec fn is_covered(scenarios: [Scenario], message: Message) -> Bool {
   any scenario in scenarios { scenario.facts.fits(message) }
 }
 
-pub spec fn has_every_phrase(company: Company, followed: [Address], phrases: [Phrase]) -> Bool {
-  every address in followed { needs_only(company, address, phrases) }
+pub spec fn has_every_test(company: Company, followed: [Address], tests: [Test]) -> Bool {
+  every address in followed { needs_only(company, address, tests) }
 }
 
-pub spec fn most_cases(all: [Facts], phrases: [Phrase]) -> Int {
+pub spec fn most_cases(all: [Facts], tests: [Test]) -> Int {
   claim result >= all.size
 
-  all.sum(facts => facts.most_cases(phrases))
+  all.sum(facts => facts.most_cases(tests))
 }
 
 // Takes both paths at each fork, until none is left. Gives none if there are too many scenarios.
@@ -70,9 +69,9 @@ pub fn explore(
       and every scenario in scenarios { is_faithful(company, followed, scenario) }
   }
 
-  claim every phrases: List<Phrase> {
-    if result is none and has_every_phrase(company, followed, phrases) {
-      most_cases(starts, phrases) > limit
+  claim every tests: List<Test> {
+    if result is none and has_every_test(company, followed, tests) {
+      most_cases(starts, tests) > limit
     }
   }
 
@@ -83,9 +82,9 @@ pub fn explore(
       (is_covered(scenarios, message) or fits_any(open, message)) == fits_any(starts, message)
     }
 
-    invariant every phrases: List<Phrase> {
-      if has_every_phrase(company, followed, phrases) {
-        scenarios.size + most_cases(open, phrases) <= most_cases(starts, phrases)
+    invariant every tests: List<Test> {
+      if has_every_test(company, followed, tests) {
+        scenarios.size + most_cases(open, tests) <= most_cases(starts, tests)
       }
     }
 
@@ -113,9 +112,9 @@ fn try_out(company: Company, followed: [Address], facts: Facts) -> Trial {
     :settled(scenario) => scenario.facts == facts and is_faithful(company, followed, scenario)
   }
 
-  claim every phrases: List<Phrase> {
-    if result is :forks(fork) and has_every_phrase(company, followed, phrases) {
-      adds_no_cases(facts, fork, phrases)
+  claim every tests: List<Test> {
+    if result is :forks(fork) and has_every_test(company, followed, tests) {
+      adds_no_cases(facts, fork, tests)
     }
   }
 

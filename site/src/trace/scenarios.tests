@@ -1,10 +1,11 @@
 import ../mail/message { Attachments }
 import ../mail/office { mailbox, office, rule }
 import ../mail/rules { Rule }
+import ./senders { Senders }
 
 fn explore_rules(rules: List<Rule>, limit: Size = max_scenarios) -> List<Scenario>? {
   company = office([("ada@in", mailbox(rules))])
-  facts = Facts.of("ada@in", company.senders(), Attachments.all, none) else panic("no facts")
+  facts = Facts.of("ada@in", Senders.anyone(), Attachments.all, none) else panic("no facts")
   explore(company, ["ada@in"], [facts], limit)
 }
 

@@ -2,15 +2,15 @@
 import ../mail/company { Company, Stop }
 import ../mail/delivery { Place, is_delivery, lands_in }
 import ../mail/graph { reach, upstream }
-import ../mail/message { Address, Attachments, Message }
-import ../mail/subject { Phrase }
+import ../mail/message { Address, Attachments, Message, Test }
 import ./causes { ways_to }
-import ./facts { Facts, two_to_the }
+import ./facts { Facts, how_many, two_to_the }
 import ./interview { Interview, Look }
 import ./scenarios {
-  Scenario, agree, explore, fits_any, has_every_phrase, is_covered, is_faithful, is_sealed,
+  Scenario, agree, explore, fits_any, has_every_test, is_covered, is_faithful, is_sealed,
   most_cases,
 }
+import ./senders { Senders }
 
 pub data Survey {
   // The addresses that lead to the caller.
@@ -25,37 +25,24 @@ pub data Survey {
 }
 
 // The message is as the caller said. If the address isn't known, it's one of `ways`.
-pub spec fn fits_answers(
-  interview: Interview,
-  ways: [Address],
-  senders: [Address],
-  message: Message,
-) -> Bool {
+pub spec fn fits_answers(interview: Interview, ways: [Address], message: Message) -> Bool {
   (if interview.address is some(address) {
     message.address == address
   } else {
     ways.has(message.address)
   })
-    and (if interview.sender is some(sender) {
-      message.sender == sender
-    } else {
-      senders.has(message.sender)
-    })
+    and (interview.sender is none or interview.sender == message.sender)
     and (interview.subject is none or interview.subject == message.subject)
     and (interview.attachments is none or interview.attachments == message.attachments)
 }
 
-// How many ways there are to fill in what isn't known. A subject either has or lacks each phrase.
-pub spec fn combinations(
-  interview: Interview,
-  ways: [Address],
-  senders: [Address],
-  phrases: [Phrase],
-) -> Int {
+// How many ways there are to fill in what isn't known. A subject either has or lacks each phrase,
+// and there's a kind of sender for each test of the sender, and one for everyone else.
+pub spec fn combinations(interview: Interview, ways: [Address], tests: [Test]) -> Int {
   (if interview.address is none { ways.size } else { 1 }) * (
-    (if interview.sender is none { senders.size } else { 1 })
+    (if interview.sender is none { 1 + how_many(tests, :sender) } else { 1 })
       * (if interview.attachments is none { 3 } else { 1 })
-      * (if interview.subject is none { two_to_the(phrases.size) } else { 1 })
+      * (if interview.subject is none { two_to_the(how_many(tests, :subject)) } else { 1 })
   )
 }
 
@@ -70,7 +57,7 @@ pub spec fn is_candidate(
   message: Message,
   real: [Stop],
 ) -> Bool {
-  fits_answers(interview, found.ways, interview.company.senders(), message)
+  fits_answers(interview, found.ways, message)
     and is_delivery(interview.company, message, real)
     and fits_looks(interview.looks, real)
 }
@@ -123,19 +110,17 @@ pub fn survey(interview: Interview) -> Survey? {
     if result is some(found) and found.places.has(look.place) { look.is_there }
   }
 
-  // It gives up only past 3,000 cases, even counting just the phrases of the followed mailboxes.
+  // It gives up only past 3,000 cases, even counting just the tests of the followed mailboxes.
   spec its_ways = ways_to(interview.company, interview.caller)
-  claim every phrases: List<Phrase> {
-    if result is none
-        and has_every_phrase(interview.company, follow(interview, its_ways), phrases) {
-      combinations(interview, its_ways, interview.company.senders(), phrases) > 3000
+  claim every tests: List<Test> {
+    if result is none and has_every_test(interview.company, follow(interview, its_ways), tests) {
+      combinations(interview, its_ways, tests) > 3000
     }
   }
 
   ways = ways_to(interview.company, interview.caller)
   followed = follow(interview, ways)
-  senders = interview.company.senders()
-  scenarios = try explore(interview.company, followed, starting_facts(interview, ways, senders))
+  scenarios = try explore(interview.company, followed, starting_facts(interview, ways))
   remaining = scenarios.filter(scenario => fits_looks(interview.looks, scenario.stops))
   places = places_in(remaining)
 
@@ -225,17 +210,17 @@ pub fn follow(interview: Interview, ways: [Address], also: [Address] = []) -> Li
   upstream(wiring, ends)
 }
 
-fn starting_facts(interview: Interview, ways: [Address], everyone: [Address]) -> List<Facts> {
+fn starting_facts(interview: Interview, ways: [Address]) -> List<Facts> {
   claim every message: Message {
-    fits_any(result, message) == fits_answers(interview, ways, everyone, message)
+    fits_any(result, message) == fits_answers(interview, ways, message)
   }
 
-  claim every phrases: List<Phrase> {
-    most_cases(result, phrases) <= combinations(interview, ways, everyone, phrases)
+  claim every tests: List<Test> {
+    most_cases(result, tests) <= combinations(interview, ways, tests)
   }
 
   addresses: List<Address> = if interview.address is some(address) { [address] } else { copy ways }
-  senders: List<Address> = if interview.sender is some(sender) { [sender] } else { copy everyone }
+  senders = if interview.sender is some(sender) { Senders.only(sender) } else { Senders.anyone() }
   kinds: List<Attachments> = if interview.attachments is some(kind) {
     [kind]
   } else {
@@ -252,11 +237,11 @@ fn starting_facts(interview: Interview, ways: [Address], everyone: [Address]) ->
           and (interview.subject is none or interview.subject == message.subject))
     }
 
-    invariant every phrases: List<Phrase> {
-      most_cases(starts, phrases)
+    invariant every tests: List<Test> {
+      most_cases(starts, tests)
         <= at * (
-          senders.size * kinds.size
-            * if interview.subject is none { two_to_the(phrases.size) } else { 1 }
+          senders.most_cases(tests) * kinds.size
+            * if interview.subject is none { two_to_the(how_many(tests, :subject)) } else { 1 }
         )
     }
 
