@@ -1,4 +1,5 @@
 // A field for the address that mail is sent on to.
+import ../demo/harbor_finch { elsewhere }
 import ../mail/message { Address }
 import ../settings
 import ../words/names { short }
@@ -12,7 +13,7 @@ pub view AddressSelect(
   on.choose: Address,
 ) {
   live inside = settings.company.entries.keys().filter(address => address != owner)
-  live outside = settings.company.contacts.map(contact => contact.address)
+  live outside = settings.company.contacts.map(contact => contact.address) + [elsewhere]
 
   <select aria-label={label} value={chosen} on.change={on.choose(value)}>
     if blank is some(words) { <option value="">{words}</option> }

@@ -3,6 +3,7 @@ import icons { Icon }
 import text_search
 import widgets/combobox { Combobox }
 import widgets/dialog { AlertDialog }
+import ../demo/harbor_finch { elsewhere }
 import ../demo/samples { samples }
 import ../mail/company { Company }
 import ../mail/message { Address, domain_of }
@@ -125,7 +126,7 @@ view ClauseFields(number: Int, edit clause: Clause, on.remove) {
 fn choices_for(company: Company, kind: TestKind) -> List<(Text, Text)> {
   match kind {
     :from => company.senders().map(sender => (sender, company.name_of(sender)))
-    :from_domain => Set.of(company.senders().map(sender => Text(domain_of(sender))))
+    :from_domain => Set.of((company.senders() + [elsewhere]).map(sender => Text(domain_of(sender))))
       .keys()
       .map(domain => (domain, domain))
     :sent_to => company.entries.keys().map(address => (address, short(company, address)))

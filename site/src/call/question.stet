@@ -6,12 +6,12 @@ import widgets/combobox { Combobox }
 import ../desk { Line }
 import ../mail/company { Company }
 import ../mail/message { Address, Attachments }
-import ../trace/interview { Answer, Interview }
+import ../trace/interview { Answer, Interview, Sender }
 import ../trace/questions { Question }
 import ../trace/stage { other_groups }
 import ../trace/survey { Survey }
 import ../words/asking { if_unknown, prompt, spoken, why }
-import ../words/names { short, who }
+import ../words/names { sender_name, short, who }
 
 pub view QuestionCard(line: Line, interview: Interview, question: Question, survey: Survey?) {
   fn record(answer: Answer) { desk.update(line, it => it.answer(answer)) }
@@ -36,7 +36,10 @@ pub view QuestionCard(line: Line, interview: Interview, question: Question, surv
       :address => if survey is some(found) {
         <Addresses interview={interview} survey={found} on.pick={record(:address(value))}/>
       }
-      :sender => <SenderField company={interview.company} on.pick={record(:sender(value))}/>
+      :sender => <SenderField
+        company={interview.company}
+        on.pick={record(if value is :known(address) { :sender(address) } else { :stranger })}
+      />
       :subject => <SubjectField on.pick={record(:subject(value))}/>
       :attachments => <div class="choices">
         for kind in Attachments.all {
@@ -77,10 +80,9 @@ view Addresses(interview: Interview, survey: Survey, on.pick: Address) {
   }
 }
 
-view SenderField(company: Company, on.pick: Address) {
+view SenderField(company: Company, on.pick: Sender) {
   var typed = ""
-  live matches = company.senders()
-    .filter(sender => text_search.contains("{company.name_of(sender)} {sender}", @typed.trim()))
+  live matches = senders_matching(company, @typed.trim())
 
   <Combobox
     aria-label="Sender"
@@ -93,9 +95,30 @@ view SenderField(company: Company, on.pick: Address) {
     on.pick={on.pick(value)}
   >
     view row(sender) {
-      <span>{company.name_of(sender)}</span><small class="muted">{short(company, sender)}</small>
+      <span>{sender_name(company, sender)}</span>
+      <small class="muted">
+        if sender is :known(address) {
+          {short(company, address)}
+        } else {
+          "at a domain that no rule names"
+        }
+      </small>
     }
   </Combobox>
+}
+
+fn senders_matching(company: Company, typed: Str) -> List<Sender> {
+  var found = company.senders()
+    .filter(sender => text_search.contains("{company.name_of(sender)} {sender}", typed))
+    .map(sender => Sender.known(sender))
+  if text_search.contains(sender_name(company, :stranger), typed) {
+    found.insert(
+      found.count(it => it is :known(address) and not company.is_inside(address)),
+      :stranger,
+    )
+  }
+
+  found
 }
 
 view SubjectField(on.pick: Text) {

@@ -1,6 +1,7 @@
 // Calls about mail from people whom the company doesn't list.
 import test_tabs { css, open_tab }
 import ../demo/harbor_finch { at, bank, original }
+import ../mail/office { rule }
 import ../mail/rules { Condition }
 import ./steps { enter, open_with }
 
@@ -84,4 +85,15 @@ test "no fix is made from “Anyone else outside”" {
   tab.click("It’s in Priya › Promotions")
   expect tab.texts(css(".notes strong"))[1] == "Anyone else outside"
   expect tab.texts(css(".fix label strong")) == ["Turn off Priya’s rule “Shop offers”"]
+}
+
+test "“Anyone else outside” is matched by no rule, even one that an old fix made for it" {
+  var company = original
+  company.known_mailbox(at("sam")).rules = [
+    rule([:from("someone@elsewhere.example")], :move("Someone")),
+    rule([:from_domain("elsewhere.example")], :move("Elsewhere")),
+  ]
+  tab = open_with(company, "/callers/sam")
+  enter(tab, "Sender", "anyone")
+  expect tab.texts(css(".folders strong")) == ["Sam › Inbox"]
 }

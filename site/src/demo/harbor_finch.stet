@@ -18,6 +18,9 @@ pub const job_board = "matches@jobharbor.example"
 pub const yusuf = "yusuf.demir@postbox.example"
 pub const greta = "greta.lind@postbox.example"
 
+// Nobody is listed at this address, but Settings offers it, and its domain, to try things with.
+pub const elsewhere = "someone@elsewhere.example"
+
 const contacts: List<Contact> = [
   Contact { name: "Inês Duarte", address: ines },
   Contact { name: "Mateo Quispe", address: mateo },
@@ -28,7 +31,6 @@ const contacts: List<Contact> = [
   Contact { name: "JobHarbor", address: job_board },
   Contact { name: "Yusuf Demir", address: yusuf },
   Contact { name: "Greta Lind", address: greta },
-  Contact { name: "Anyone else outside", address: "someone@elsewhere.example" },
 ]
 
 pub const original = Company {

@@ -1,6 +1,6 @@
 import ../mail/message { Attachments }
 import ../trace/causes { RuleId }
-import ../trace/interview { Interview }
+import ../trace/interview { Interview, Sender }
 import ../trace/preview { previews }
 import ../trace/stage { Finding, stage_of }
 import ../trace/survey { survey }
@@ -64,7 +64,7 @@ test "a caller's answers are true of the ticket's message" {
     }
 
     message = ticket.message
-    expect call.address == message.address and call.sender == message.sender
+    expect call.address == message.address and call.sender == Sender.known(message.sender)
     expect call.subject == message.subject and call.attachments == message.attachments
   }
 }

@@ -3,7 +3,7 @@ import json { Json }
 import ./delivery { goes_round, includes, is_delivery, passes_on }
 import ./graph { Graph, has_link }
 import ./loops { is_circle, loops, no_address_is_left_out }
-import ./message { Address, Message, domain_of }
+import ./message { Address, Message, Test, domain_of }
 import ./rules { Rule, Verdict, are_verdicts, decides, inbox, runs }
 
 pub data Group { name: Text, members: List<Address>, accepts_outsiders: Bool = true }
@@ -221,7 +221,7 @@ pub fn Company.known_group(self, address: Address) -> edit Group {
   @group(address) else panic("there's no such group")
 }
 
-// A stranger's name is their address.
+// Someone who isn't listed goes by their address.
 pub fn Company.name_of(self, address: Address) -> Text {
   match @entries.get(address) {
     some(:group(group)) => group.name
@@ -250,6 +250,32 @@ pub fn Company.senders(self) -> List<Address> {
 }
 
 pub fn Company.is_inside(self, address: Address) -> Bool { domain_of(address) == @domain }
+
+// They're outside, and no rule names them or their domain, not even one that's off.
+pub spec fn Company.is_stranger(self, sender: Address) -> Bool {
+  not @is_inside(sender) and every _, entry in @entries {
+    if entry is :mailbox(mailbox) {
+      every rule in mailbox.rules {
+        every condition in rule.conditions { not condition.test.admits(sender) }
+      }
+    }
+  }
+}
+
+// The tests that pick out everyone who isn't a stranger.
+pub fn Company.sender_tests(self) -> List<Test> {
+  claim every sender: Address {
+    @is_stranger(sender) == every test in result { not test.admits(sender) }
+  }
+
+  var tests: List<Test> = [:from_domain(@domain)]
+  for _, entry in @entries {
+    :mailbox(mailbox) = entry else continue
+    tests.append(mailbox.rules.flat_map(rule => rule.conditions.map(it => it.test)))
+  }
+
+  tests.filter(test => test.detail() == :sender)
+}
 
 pub Group is Json
 pub Forwarding is Json

@@ -6,7 +6,7 @@ import ../mail/company { Company }
 import ../mail/message { Address }
 import ../trace/interview { Interview }
 import ../trace/survey { Survey }
-import ../words/names { local_part, whose }
+import ../words/names { local_part, sender_name, whose }
 import ./layout { Link, Point, arrowhead, box_height, box_width, curve, lay_out }
 import ./routes { Hop, Odds, Spot, routes }
 
@@ -110,7 +110,7 @@ fn is_in_loop(loops: [List<Address>], hop: Hop) -> Bool {
 fn label(interview: Interview, spot: Spot) -> (Text, Text) {
   company = interview.company
   match spot {
-    :sender => (interview.sender.map(sender => company.name_of(sender)) else "Someone", "sender")
+    :sender => (interview.sender.map(sender => sender_name(company, sender)) else "Someone", "sender")
     :folder(place) => (place.folder, "{whose(company, place.mailbox)} folder")
     :bounce(_) => ("Bounced", "to the sender")
     :address(address) => ("{local_part(address)}@", kind_of(interview, address))

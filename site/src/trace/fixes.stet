@@ -113,7 +113,7 @@ fn leaks(company: Company, id: RuleId) -> Bool {
 
 // A rule for this sender that comes before all the others.
 fn first_rule(interview: Interview, mailbox: Address, action: Action) -> List<Fix> {
-  sender = interview.sender else return []
+  some(:known(sender)) = interview.sender else return []
   conditions: List<Condition> = [Condition { test: :from(sender) }]
   rule = Rule {
     name: "From {interview.company.name_of(sender)}",
@@ -144,7 +144,8 @@ fn exceptions(interview: Interview, id: RuleId) -> List<Fix> {
   }
 
   // To make an exception of a rule's only sender is just to turn it off.
-  if interview.sender is some(sender) and not conditions.has(Condition { test: :from(sender) }) {
+  if interview.sender is some(:known(sender))
+      and not conditions.has(Condition { test: :from(sender) }) {
     fixes.push(:add_exception(id, :from(sender)))
   }
 

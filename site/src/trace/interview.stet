@@ -4,9 +4,13 @@ import ../mail/delivery { Place }
 import ../mail/message { Address, Attachments, Detail }
 import ../mail/subject { Subject }
 
+// A stranger is someone outside whose address nobody gave, at a domain that no rule names.
+pub type Sender = known(Address) | stranger
+
 pub type Answer =
   | address(Address)
   | sender(Address)
+  | stranger
   | subject(Text)
   | attachments(Attachments)
   | unknown(Detail)
@@ -14,7 +18,7 @@ pub type Answer =
 fn Answer.detail(self) -> Detail {
   match self {
     :address(_) => :address
-    :sender(_) => :sender
+    :sender(_) | :stranger => :sender
     :subject(_) => :subject
     :attachments(_) => :attachments
     :unknown(detail) => detail
@@ -29,7 +33,7 @@ pub data Interview {
   caller: Address,
   asked: List<Detail> = [],
   address: Address? = none,
-  sender: Address? = none,
+  sender: Sender? = none,
   subject: Subject? = none,
   attachments: Attachments? = none,
   looks: List<Look> = [],
@@ -60,7 +64,8 @@ spec fn is_same_but_for(detail: Detail, now: Interview, was: Interview) -> Bool 
 pub fn Interview.answer(edit self, answer: Answer) {
   claim match answer {
     :address(address) => @address == address and is_same_but_for(:address, self, old self)
-    :sender(sender) => @sender == sender and is_same_but_for(:sender, self, old self)
+    :sender(sender) => @sender == Sender.known(sender) and is_same_but_for(:sender, self, old self)
+    :stranger => @sender == Sender.stranger and is_same_but_for(:sender, self, old self)
     :subject(line) => @subject == Subject(line) and is_same_but_for(:subject, self, old self)
     :attachments(kind) => @attachments == kind and is_same_but_for(:attachments, self, old self)
     :unknown(detail) => is_unknown(detail, self) and is_same_but_for(detail, self, old self)
@@ -73,7 +78,8 @@ pub fn Interview.answer(edit self, answer: Answer) {
   @asked.push(answer.detail())
   match answer {
     :address(address) => @address = address
-    :sender(sender) => @sender = sender
+    :sender(sender) => @sender = :known(sender)
+    :stranger => @sender = :stranger
     :subject(line) => @subject = Subject(line)
     :attachments(attachments) => @attachments = attachments
     :unknown(_) => {}

@@ -2,13 +2,14 @@
 import random
 import ../mail/company { Company }
 import ../mail/delivery { Ending, deliver, endings, loops_in }
-import ../mail/message { Address, Attachments, Detail, Message }
+import ../mail/message { Address, Attachments, Detail, Message, Test }
 import ../mail/office { mail }
 import ../mail/random_office { addresses, pick, random_company, random_mail, senders, subjects }
+import ./fixes { Fix }
 import ./interview { Answer, Interview }
 import ./preview { Preview, previews }
 import ./questions { Question }
-import ./slow_model { Trail, could_get, last_address, model }
+import ./slow_model { Trail, could_get, is_stranger, last_address, model }
 import ./stage { Finding, Outcome, stage_of }
 import ./survey { Survey, survey }
 import ../words/remedies { fix_title }
@@ -71,7 +72,8 @@ fn lookalikes(call: Interview) -> List<Case> {
     if call.address is some(known) and known != address { continue }
     if call.address is none and not could_get(call.company, address, "ada@in") { continue }
     for sender in senders {
-      if call.sender is some(known) and known != sender { continue }
+      if call.sender is some(:known(known)) and known != sender { continue }
+      if call.sender is some(:stranger) and not is_stranger(call.company, sender) { continue }
       for subject in subjects {
         if call.subject is some(known) and known.line != subject { continue }
         for attachments in Attachments.all {
@@ -109,6 +111,10 @@ fn check_honest_interview(edit rng: random.Rng, forgotten: [Detail]) {
         call.answer(
           if forgotten.has(question.detail) {
             :unknown(question.detail)
+          } else if question.detail == :sender
+              and is_stranger(company, truth.sender)
+              and rng.below(2) == 0 {
+            :stranger
           } else {
             honest_answer(truth, question.detail)
           }
@@ -130,6 +136,7 @@ fn check_honest_interview(edit rng: random.Rng, forgotten: [Detail]) {
           ranks = all.map(tried => (Int(tried.effect), tried.loops.size, tried.moves.size))
           expect ranks == ranks.sorted()
           for tried in all {
+            check_sender_was_given(call, tried.fix)
             fixed = tried.fix.applied_to(company)
             check_effect(tried, finding, its_cases.map(case => model(fixed, case.message)))
             check_moves(tried, company, fixed, samples)
@@ -198,6 +205,18 @@ fn check_outcomes<T: Equal + Copy + Owned>(listed: [Outcome<T>], by_case: [List<
   for outcome in listed {
     times = by_case.count(happened => happened.has(outcome.what))
     expect times > 0 and outcome.is_certain == (times == by_case.size)
+  }
+}
+
+fn check_sender_was_given(call: Interview, fix: Fix) {
+  tests: List<Test> = match fix {
+    :add_exception(_, test) => [test]
+    :add_first_rule(_, rule) => rule.conditions.map(condition => condition.test)
+    else => []
+  }
+
+  for test in tests.filter(it => it.detail() == :sender) {
+    expect call.sender is some(:known(given)) and test == :from(given)
   }
 }
 

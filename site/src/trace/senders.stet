@@ -18,7 +18,7 @@ pub fn Senders.only(sender: Address) -> Senders {
   Senders { example: sender, passed: :from(sender), failed: [] }
 }
 
-pub fn Senders.anyone() -> Senders { with_stand_in(none, []) }
+pub fn Senders.anyone(except: [Test] = []) -> Senders { with_stand_in(none, except) }
 
 // Makes up an example, at this domain if there is one. The name grows until no test names it.
 fn with_stand_in(domain: Text?, take failed: List<Test>) -> Senders {

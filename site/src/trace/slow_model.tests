@@ -163,6 +163,19 @@ fn passes(message: Message, test: Test) -> Bool {
   }
 }
 
+// They're outside the company, and no rule names them or their domain.
+pub fn is_stranger(company: Company, sender: Address) -> Bool {
+  for _, entry in company.entries {
+    :mailbox(mailbox) = entry else continue
+    for condition in mailbox.rules.flat_map(rule => rule.conditions) {
+      if condition.test is :from(named) and named == sender { return false }
+      if condition.test is :from_domain(named) and sender.ends_with("@{named}") { return false }
+    }
+  }
+
+  not sender.ends_with("@in")
+}
+
 // Some chain of settings, on or off, runs from one address to the other and keeps out of `avoided`.
 pub fn could_get(company: Company, from: Address, to: Address, avoided: [Address] = []) -> Bool {
   if avoided.has(from) { return false }

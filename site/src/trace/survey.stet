@@ -31,16 +31,24 @@ pub spec fn fits_answers(interview: Interview, ways: [Address], message: Message
   } else {
     ways.has(message.address)
   })
-    and (interview.sender is none or interview.sender == message.sender)
+    and could_be_from(interview, message.sender)
     and (interview.subject is none or interview.subject == message.subject)
     and (interview.attachments is none or interview.attachments == message.attachments)
+}
+
+pub spec fn could_be_from(interview: Interview, sender: Address) -> Bool {
+  match interview.sender {
+    some(:known(address)) => sender == address
+    some(:stranger) => interview.company.is_stranger(sender)
+    none => true
+  }
 }
 
 // How many ways there are to fill in what isn't known. A subject either has or lacks each phrase,
 // and there's a kind of sender for each test of the sender, and one for everyone else.
 pub spec fn combinations(interview: Interview, ways: [Address], tests: [Test]) -> Int {
   (if interview.address is none { ways.size } else { 1 }) * (
-    (if interview.sender is none { 1 + how_many(tests, :sender) } else { 1 })
+    (if interview.sender is some(:known(_)) { 1 } else { 1 + how_many(tests, :sender) })
       * (if interview.attachments is none { 3 } else { 1 })
       * (if interview.subject is none { two_to_the(how_many(tests, :subject)) } else { 1 })
   )
@@ -167,7 +175,7 @@ pub proof fn the_callers_folder_stays_open(
   place: Place,
 ) {
   require interview.address is none or interview.address == message.address
-  require interview.sender is none or interview.sender == message.sender
+  require could_be_from(interview, message.sender)
   require interview.subject is none or interview.subject == message.subject
   require interview.attachments is none or interview.attachments == message.attachments
   require is_delivery(interview.company, message, real) and fits_looks(interview.looks, real)
@@ -220,7 +228,7 @@ fn starting_facts(interview: Interview, ways: [Address]) -> List<Facts> {
   }
 
   addresses: List<Address> = if interview.address is some(address) { [address] } else { copy ways }
-  senders = if interview.sender is some(sender) { Senders.only(sender) } else { Senders.anyone() }
+  senders = possible_senders(interview)
   kinds: List<Attachments> = if interview.attachments is some(kind) {
     [kind]
   } else {
@@ -249,6 +257,16 @@ fn starting_facts(interview: Interview, ways: [Address]) -> List<Facts> {
   }
 
   starts
+}
+
+fn possible_senders(interview: Interview) -> Senders {
+  claim every sender: Address { result.has(sender) == could_be_from(interview, sender) }
+
+  match interview.sender {
+    some(:known(address)) => Senders.only(address)
+    some(:stranger) => Senders.anyone(except: interview.company.sender_tests())
+    none => Senders.anyone()
+  }
 }
 
 pub fn places_in(scenarios: [Scenario]) -> List<Place> {

@@ -6,7 +6,7 @@ import ../trace/scenarios { Scenario }
 import ../mail/message { Detail }
 import ../trace/interview { Answer, Interview }
 import ../trace/questions { Question }
-import ./names { listed, noun, rule_name, short, who, whose }
+import ./names { listed, noun, rule_name, sender_name, short, who, whose }
 
 pub table prompt(detail: Detail) -> Str {
   :address     => "Which address was it sent to?"
@@ -41,7 +41,7 @@ pub fn if_unknown(interview: Interview, question: Question) -> Text {
 pub fn noted(interview: Interview, detail: Detail) -> Text {
   known: Text? = match detail {
     :address => interview.address.map(address => short(interview.company, address))
-    :sender => interview.sender.map(sender => interview.company.name_of(sender))
+    :sender => interview.sender.map(sender => sender_name(interview.company, sender))
     :subject => interview.subject.map(subject => if subject.line.is_empty() {
       "No subject"
     } else {
@@ -69,6 +69,7 @@ pub fn spoken(company: Company, answer: Answer) -> Text {
   match answer {
     :address(address) => "It was sent to {short(company, address)}, I’m told."
     :sender(sender) => "It was from {company.name_of(sender)}."
+    :stranger => "It was from someone outside."
     :subject(line) => "They say the subject was “{line}”."
     :attachments(:nothing) => "No, there was nothing attached."
     :attachments(:small) => "Yes, but only something small."

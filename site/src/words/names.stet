@@ -4,6 +4,7 @@ import ../mail/delivery { Ending, Place }
 import ../mail/message { Address, Detail }
 import ../trace/causes { RuleId }
 import ../trace/fixes { rule_at }
+import ../trace/interview { Sender }
 
 pub fn local_part(address: Str) -> Str { address.cut('@').0 }
 
@@ -19,6 +20,10 @@ pub fn who(company: Company, address: Address) -> Text {
 }
 
 pub fn whose(company: Company, address: Address) -> Text { "{who(company, address)}’s" }
+
+pub fn sender_name(company: Company, sender: Sender) -> Text {
+  if sender is :known(address) { company.name_of(address) } else { "Anyone else outside" }
+}
 
 pub fn place_name(company: Company, place: Place) -> Text {
   "{who(company, place.mailbox)} › {place.folder}"
