@@ -1,8 +1,10 @@
 // A rule while it's being written, and what's missing from it.
 import unicode
+import ../mail/company { Company }
 import ../mail/message { Address, Test }
 import ../mail/rules { Action, Condition, Rule, inbox }
 import ../mail/subject { phrase_of }
+import ../words/names { address_advice }
 
 pub table TestKind      | label: Str {
   subject_has           | "the subject contains"
@@ -37,6 +39,7 @@ pub data RuleDraft {
 pub table Gap | advice: Str {
   name        | "Give the rule a name."
   clause      | "Fill in each condition, or remove it."
+  sender      | address_advice
   folder      | "Name the folder to move it to."
   address     | "Choose the address to send it to."
 }
@@ -69,10 +72,10 @@ fn clause_of(condition: Condition) -> Clause {
 }
 
 // `folders` are those that the mailbox has already, so that "inbox" doesn't make a second Inbox.
-pub fn RuleDraft.finish(self, folders: [Text]) -> Rule fails Gap {
+pub fn RuleDraft.finish(self, company: Company, folders: [Text]) -> Rule fails Gap {
   name = filled(@name, :name)
   conditions = @clauses.map(clause => Condition {
-    test: test_of(clause),
+    test: test_of(company, clause),
     is_exception: clause.sense == :unless,
   })
 
@@ -88,10 +91,10 @@ pub fn RuleDraft.finish(self, folders: [Text]) -> Rule fails Gap {
   Rule { name, conditions, action, stops: @stops, is_on: @is_on }
 }
 
-fn test_of(clause: Clause) -> Test fails Gap {
+fn test_of(company: Company, clause: Clause) -> Test fails Gap {
   match clause.kind {
     :subject_has => :subject_has(phrase_of(filled(clause.text, :clause)))
-    :from => :from(filled(clause.text, :clause))
+    :from => :from(company.parse_sender(filled(clause.text, :clause)) else fail Gap.sender)
     :from_domain => :from_domain(filled(clause.text, :clause))
     :sent_to => :sent_to(filled(clause.text, :clause))
     :has_attachments => :has_attachments

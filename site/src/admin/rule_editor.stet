@@ -10,7 +10,7 @@ import ../mail/message { Address, domain_of }
 import ../mail/rules { Rule }
 import ../settings
 import ../trace/preview { moves }
-import ../words/names { short }
+import ../words/names { senders_matching, short }
 import ./address_select { AddressSelect }
 import ./draft { ActionKind, Clause, RuleDraft, TestKind, folders_of }
 
@@ -33,7 +33,7 @@ pub view RuleEditor(address: Address, replacing: Picked?, on.close) {
   var form = replacing.map(picked => RuleDraft.of(picked.rule)) else RuleDraft {}
   var has_tried = false
   live folders = folders_of(settings.company.known_mailbox(address).rules)
-  live finished = rule_or_advice(@form, @folders)
+  live finished = rule_or_advice(settings.company, @form, @folders)
   live changed = if @finished is :rule(rule) {
     with_rule(settings.company, address, replacing, rule)
   } else {
@@ -84,8 +84,8 @@ pub view RuleEditor(address: Address, replacing: Picked?, on.close) {
 
 type Finished = rule(Rule) | advice(Text)
 
-fn rule_or_advice(form: RuleDraft, folders: [Text]) -> Finished {
-  :rule(form.finish(folders) catch gap { return :advice(gap.advice) })
+fn rule_or_advice(company: Company, form: RuleDraft, folders: [Text]) -> Finished {
+  :rule(form.finish(company, folders) catch gap { return :advice(gap.advice) })
 }
 
 view ClauseFields(number: Int, edit clause: Clause, on.remove) {
@@ -105,6 +105,22 @@ view ClauseFields(number: Int, edit clause: Clause, on.remove) {
     </select>
     if @clause.kind == :subject_has {
       <input aria-label="Condition {number}: phrase" autocomplete="off" value={edit @clause.text}/>
+    } else if @clause.kind == :from {
+      <Combobox
+        aria-label="Condition {number}: value"
+        placeholder="A name, or any address"
+        text={@clause.text}
+        options={senders_matching(settings.company, @clause.text)}
+        mode={if @clause.text.has('@') { :suggest } else { :auto_highlight }}
+        no_options=""
+        on.input={@clause.text = value}
+        on.pick={@clause.text = value}
+      >
+        view row(sender) {
+          <span>{settings.company.name_of(sender)}</span>
+          <small class="muted">{short(settings.company, sender)}</small>
+        }
+      </Combobox>
     } else if not @choices.is_empty() {
       <select key={@clause.kind} aria-label="Condition {number}: value" value={edit @clause.text}>
         <option value="">"Choose…"</option>
@@ -125,7 +141,6 @@ view ClauseFields(number: Int, edit clause: Clause, on.remove) {
 // Each value that a test can look for, and what it's called.
 fn choices_for(company: Company, kind: TestKind) -> List<(Text, Text)> {
   match kind {
-    :from => company.senders().map(sender => (sender, company.name_of(sender)))
     :from_domain => Set.of((company.senders() + [elsewhere]).map(sender => Text(domain_of(sender))))
       .keys()
       .map(domain => (domain, domain))

@@ -1,6 +1,6 @@
 import random
 import test_tabs { css, open_tab }
-import ../call/steps { everything_to_sam, open_with }
+import ../call/steps { enter, everything_to_sam, open_with }
 import ../demo/harbor_finch { at, original }
 import ../mail/office { rule }
 
@@ -23,6 +23,22 @@ test "a new rule is previewed, saved last, and then asked about on a call" {
 
   tab.click("Take a call from Owen")
   expect tab.texts(css(".why")) == ["Owen’s rule 1, “Tasting”, depends on the subject."]
+}
+
+test "a rule can be for any address, or for someone who's picked by name" {
+  tab = open_tab("/settings/marcus")
+  tab.click("Edit Bank mail")
+  tab.type("Condition 1: test", "it’s from")
+  enter(tab, "Condition 1: value", "loans")
+  expect tab.texts(css("dialog .alert"))
+    == ["An address needs one @, with text on both sides and no spaces."]
+  enter(tab, "Condition 1: value", " Lind@Postbox.example")
+  expect tab.texts(css(".rule p"))[0] == "If it’s from lind@postbox.example, move it to Bank."
+
+  tab.click("Edit Bank mail")
+  enter(tab, "Condition 1: value", "greta")
+  tab.click("Save the rule")
+  expect tab.texts(css(".rule p"))[0] == "If it’s from Greta Lind, move it to Bank."
 }
 
 test "a half-filled rule isn't saved, and canceling forgets it" {

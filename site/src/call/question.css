@@ -17,6 +17,7 @@
 
 h3 { margin-bottom: -0.3rem; font: 500 0.85rem var(--font-sans); color: var(--muted-foreground) }
 .choices, .subject { display: flex; flex-flow: row wrap; gap: 0.4rem; align-items: center }
+.sender { display: grid; gap: 0.5rem; max-width: none }
 .subject input { flex: 1 1 100% }
 .others small, footer small { color: var(--muted-foreground) }
 footer { display: flex; gap: 0.75rem; align-items: center; padding-top: 0.85rem; border-top: 1px dashed var(--border) }

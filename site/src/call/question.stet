@@ -5,13 +5,13 @@ import unicode
 import widgets/combobox { Combobox }
 import ../desk { Line }
 import ../mail/company { Company }
-import ../mail/message { Address, Attachments }
+import ../mail/message { Address, Attachments, parse_address }
 import ../trace/interview { Answer, Interview, Sender }
 import ../trace/questions { Question }
 import ../trace/stage { other_groups }
 import ../trace/survey { Survey }
 import ../words/asking { if_unknown, prompt, spoken, why }
-import ../words/names { sender_name, short, who }
+import ../words/names { address_advice, sender_name, senders_matching, short, who }
 
 pub view QuestionCard(line: Line, interview: Interview, question: Question, survey: Survey?) {
   fn record(answer: Answer) { desk.update(line, it => it.answer(answer)) }
@@ -80,45 +80,59 @@ view Addresses(interview: Interview, survey: Survey, on.pick: Address) {
   }
 }
 
+// Enter picks the first name that matches. But text with an @ is meant as it's typed, even if it's
+// part of a listed address.
 view SenderField(company: Company, on.pick: Sender) {
   var typed = ""
-  live matches = senders_matching(company, @typed.trim())
+  var is_refused = false
 
-  <Combobox
-    aria-label="Sender"
-    placeholder="Pick or type a name"
-    text={@typed}
-    options={@matches}
-    mode={:auto_highlight}
-    no_options="Nobody by that name. Try “Anyone else outside”."
-    on.input={@typed = value}
-    on.pick={on.pick(value)}
-  >
-    view row(sender) {
-      <span>{sender_name(company, sender)}</span>
-      <small class="muted">
-        if sender is :known(address) {
-          {short(company, address)}
-        } else {
-          "at a domain that no rule names"
-        }
-      </small>
+  fn submit() {
+    if company.parse_sender(@typed) is some(address) {
+      on.pick(:known(address))
+    } else {
+      @is_refused = true
     }
-  </Combobox>
-}
-
-fn senders_matching(company: Company, typed: Str) -> List<Sender> {
-  var found = company.senders()
-    .filter(sender => text_search.contains("{company.name_of(sender)} {sender}", typed))
-    .map(sender => Sender.known(sender))
-  if text_search.contains(sender_name(company, :stranger), typed) {
-    found.insert(
-      found.count(it => it is :known(address) and not company.is_inside(address)),
-      :stranger,
-    )
   }
 
-  found
+  <form class="sender" on.submit={submit()}>
+    <Combobox
+      aria-label="Sender"
+      placeholder="Pick a name, or type any address"
+      text={@typed}
+      options={sender_options(company, @typed)}
+      mode={if @typed.has('@') { :suggest } else { :auto_highlight }}
+      no_options={if @is_refused { "" } else { "Nobody by that name. Type their whole address." }}
+      on.input={
+        @typed = value
+        @is_refused = false
+      }
+      on.pick={on.pick(value)}
+    >
+      view row(sender) {
+        <span>{sender_name(company, sender)}</span>
+        <small class="muted">
+          match sender {
+            :known(address) if company.senders().has(address) => "{short(company, address)}"
+            :known(_) => "not listed"
+            :stranger => "at a domain that no rule names"
+          }
+        </small>
+      }
+    </Combobox>
+    if @is_refused { <p class="alert danger" role="alert">{address_advice}</p> }
+  </form>
+}
+
+fn sender_options(company: Company, typed: Str) -> List<Sender> {
+  var addresses = senders_matching(company, typed)
+  if parse_address(typed) is some(address) { addresses = Set.of([address] + addresses).keys() }
+
+  var options = addresses.map(address => Sender.known(address))
+  if text_search.contains(sender_name(company, :stranger), typed.trim()) {
+    options.insert(addresses.count(address => not company.is_inside(address)), :stranger)
+  }
+
+  options
 }
 
 view SubjectField(on.pick: Text) {

@@ -1,9 +1,10 @@
 // A company's groups and mailboxes, and what each does with a message.
 import json { Json }
+import unicode
 import ./delivery { goes_round, includes, is_delivery, passes_on }
 import ./graph { Graph, has_link }
 import ./loops { is_circle, loops, no_address_is_left_out }
-import ./message { Address, Message, Test, domain_of }
+import ./message { Address, Message, Test, domain_of, parse_address }
 import ./rules { Rule, Verdict, are_verdicts, decides, inbox, runs }
 
 pub data Group { name: Text, members: List<Address>, accepts_outsiders: Bool = true }
@@ -247,6 +248,13 @@ pub fn Company.senders(self) -> List<Address> {
   }
 
   @contacts.map(contact => contact.address) + @mailboxes()
+}
+
+// The sender that was typed: any address, or the whole name of someone who's listed.
+pub fn Company.parse_sender(self, typed: Str) -> Address? {
+  name = unicode.trim(typed)
+  parse_address(typed)
+    else try @senders().first_where(sender => unicode.equals_no_case(@name_of(sender), name))
 }
 
 pub fn Company.is_inside(self, address: Address) -> Bool { domain_of(address) == @domain }

@@ -1,9 +1,18 @@
 // A message, and the tests that a rule can make of one.
 import json { Json }
+import unicode
 import ./subject { Phrase, Subject }
 
 // An email address, in lower case.
 pub type Address = Text
+
+// Reads an address as someone typed it. It needs one @, text on both sides, and no spaces.
+pub fn parse_address(typed: Str) -> Address? {
+  [word] = unicode.words(typed) else return none
+  (name, some(domain)) = word.cut('@') else return none
+  if name.is_empty() or domain.is_empty() or domain.has('@') { return none }
+  unicode.fold_simple(word)
+}
 
 pub table Attachments | label: Str {
   nothing             | "No attachments"

@@ -34,3 +34,16 @@ test "large attachments are attachments too" {
   expect messages.map(message => message.passes(:has_attachments)) == [false, true, true]
   expect messages.map(message => message.passes(:has_large_attachments)) == [false, false, true]
 }
+
+test parse_address {
+  " Loans@TidewaterBank.example " => "loans@tidewaterbank.example"
+  "\u{a0}INÊS@café\t"             => "inês@café"
+  "a@b"                           => "a@b"
+  ""                              => none
+  "loans"                         => none
+  "loans@"                        => none
+  "@c.example"                    => none
+  "a@b@c.example"                 => none
+  "two words@c.example"           => none
+  "a@c.\u{a0}example"             => none
+}

@@ -1,10 +1,13 @@
 // What the page calls addresses, folders and rules.
+import text_search
 import ../mail/company { Company }
 import ../mail/delivery { Ending, Place }
 import ../mail/message { Address, Detail }
 import ../trace/causes { RuleId }
 import ../trace/fixes { rule_at }
 import ../trace/interview { Sender }
+
+pub const address_advice = "An address needs one @, with text on both sides and no spaces."
 
 pub fn local_part(address: Str) -> Str { address.cut('@').0 }
 
@@ -23,6 +26,12 @@ pub fn whose(company: Company, address: Address) -> Text { "{who(company, addres
 
 pub fn sender_name(company: Company, sender: Sender) -> Text {
   if sender is :known(address) { company.name_of(address) } else { "Anyone else outside" }
+}
+
+// The listed senders whose name or address has this text in it.
+pub fn senders_matching(company: Company, typed: Str) -> List<Address> {
+  company.senders()
+    .filter(sender => text_search.contains("{company.name_of(sender)} {sender}", typed.trim()))
 }
 
 pub fn place_name(company: Company, place: Place) -> Text {
