@@ -1,4 +1,3 @@
-import ../mail/message { Attachments }
 import ../trace/causes { RuleId }
 import ../trace/interview { Interview, Sender }
 import ../trace/preview { previews }
@@ -48,12 +47,6 @@ test "every message is from someone whom the interview can name" {
   expect messages.all(
     message => original.senders().has(message.sender) and original.entries.has(message.address)
   )
-}
-
-// The survey is proved not to give up within this bound, and no setting adds an address or a
-// sender.
-test "the subject alone is always enough to bring the cases under the limit" {
-  expect original.entries.size * original.senders().size * Attachments.all.size <= 3000
 }
 
 test "a caller's answers are true of the ticket's message" {

@@ -31,6 +31,7 @@ pub fn Facts.of(
         and (subject is none or subject == message.subject))
   }
 
+  claim if result is some(facts) { facts.is_subject_whole == (subject is not none) }
   claim every tests: List<Test> {
     if result is some(facts) {
       facts.most_cases(tests)
@@ -58,6 +59,11 @@ pub fn Facts.fits(self, message: Message) -> Bool {
     and @lacks.all(phrase => not message.subject.has(phrase))
 }
 
+// These facts came of a fork on the subject.
+pub fn Facts.has_guessed_subject(self) -> Bool {
+  not @is_subject_whole and not (@subject.pieces.is_empty() and @lacks.is_empty())
+}
+
 // One message that fits, which can stand in for the others wherever the facts settle a test.
 pub fn Facts.example(self) -> Message {
   claim @fits(result)
@@ -75,9 +81,11 @@ pub data Fork { passing: Facts, failing: Facts }
 
 // The fork shares out the messages that fit, and neither loses nor adds any.
 pub spec fn divides(facts: Facts, fork: Fork) -> Bool {
-  every message: Message {
-    facts.fits(message) == (fork.passing.fits(message) or fork.failing.fits(message))
-  }
+  fork.passing.is_subject_whole == facts.is_subject_whole
+    and fork.failing.is_subject_whole == facts.is_subject_whole
+    and every message: Message {
+      facts.fits(message) == (fork.passing.fits(message) or fork.failing.fits(message))
+    }
 }
 
 // Each path has only the messages that go its way.

@@ -56,7 +56,8 @@ pub spec fn most_cases(all: [Facts], tests: [Test]) -> Int {
   all.sum(facts => facts.most_cases(tests))
 }
 
-// Takes both paths at each fork, until none is left. Gives none if there are too many scenarios.
+// Takes both paths at each fork, until none is left. Gives none if there are too many scenarios,
+// and the subject is among the reasons. Without it they only grow in step with the rules.
 pub fn explore(
   company: Company,
   followed: [Address],
@@ -75,7 +76,11 @@ pub fn explore(
     }
   }
 
-  var open = starts.reversed(), scenarios = List<Scenario>()
+  claim if result is none {
+    any facts in starts { not facts.is_subject_whole }
+  }
+
+  var open = starts.reversed(), scenarios = List<Scenario>(), is_limited = false
   while open.pop() is some(facts) {
     // Every message that fits is still accounted for, in a scenario or in facts that are open.
     invariant every message: Message {
@@ -88,7 +93,8 @@ pub fn explore(
       }
     }
 
-    if scenarios.size + open.size >= limit { return none }
+    if facts.has_guessed_subject() { is_limited = true }
+    if is_limited and scenarios.size + open.size >= limit { return none }
     match try_out(company, followed, facts) {
       :forks(fork) => {
         open.push(fork.failing)

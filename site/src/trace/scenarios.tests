@@ -39,3 +39,9 @@ test "too many scenarios are refused, and not cut short" {
   expect explore_rules(rules, limit: 8)?.size == 8
   expect explore_rules(rules, limit: 7) is none
 }
+
+test "senders alone are never too many, since knowing the subject wouldn't help" {
+  rules = ["a@out", "b@out", "c@far"].map(sender => rule([:from(sender)], :move(sender)))
+  expect explore_rules(rules, limit: 2)?.size == 4
+  expect explore_rules(rules + [rule([:subject_has("sale")], :move("Sales"))], limit: 7) is none
+}

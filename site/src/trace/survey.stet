@@ -118,6 +118,9 @@ pub fn survey(interview: Interview) -> Survey? {
     if result is some(found) and found.places.has(look.place) { look.is_there }
   }
 
+  // The page insists on the subject when it gives up, so that has to be enough.
+  claim result is not none or interview.subject is none
+
   // It gives up only past 3,000 cases, even counting just the tests of the followed mailboxes.
   spec its_ways = ways_to(interview.company, interview.caller)
   claim every tests: List<Test> {
