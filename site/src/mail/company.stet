@@ -276,13 +276,20 @@ pub fn Company.sender_tests(self) -> List<Test> {
     @is_stranger(sender) == every test in result { not test.admits(sender) }
   }
 
-  var tests: List<Test> = [:from_domain(@domain)]
-  for _, entry in @entries {
-    :mailbox(mailbox) = entry else continue
-    tests.append(mailbox.rules.flat_map(rule => rule.conditions.map(it => it.test)))
+  tests = @entries.values().flat_map(entry => entry.tests())
+  tests.filter(test => test.detail() == :sender) + [:from_domain(@domain)]
+}
+
+fn Entry.tests(self) -> List<Test> {
+  claim every test: Test {
+    result.has(test)
+      == (self is :mailbox(mailbox) and any rule in mailbox.rules {
+        any condition in rule.conditions { condition.test == test }
+      })
   }
 
-  tests.filter(test => test.detail() == :sender)
+  :mailbox(mailbox) = self else return []
+  mailbox.rules.flat_map(rule => rule.conditions.map(condition => condition.test))
 }
 
 pub Group is Json

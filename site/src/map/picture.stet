@@ -110,7 +110,8 @@ fn is_in_loop(loops: [List<Address>], hop: Hop) -> Bool {
 fn label(interview: Interview, spot: Spot) -> (Text, Text) {
   company = interview.company
   match spot {
-    :sender => (interview.sender.map(sender => sender_name(company, sender)) else "Someone", "sender")
+    :sender =>
+      (interview.sender.map(sender => sender_name(company, sender)) else "Someone", "sender")
     :folder(place) => (place.folder, "{whose(company, place.mailbox)} folder")
     :bounce(_) => ("Bounced", "to the sender")
     :address(address) => ("{local_part(address)}@", kind_of(interview, address))

@@ -172,10 +172,18 @@ fn Facts.fork_on_attachments(self, test: Test) -> Fork? {
   passing = @attachments.filter(attachments => Message { ..example, attachments }.passes(test))
   failing = @attachments.filter(attachments => not Message { ..example, attachments }.passes(test))
   if passing.is_empty() or failing.is_empty() { return none }
-  Fork {
+  fork = Fork {
     passing: Facts { ..self, attachments: passing },
     failing: Facts { ..self, attachments: failing },
   }
+
+  prove fork.passing.attachments.size + fork.failing.attachments.size == @attachments.size
+  prove every tests: List<Test> { adds_no_cases(self, fork, tests) } by {
+    prove tests.count(it => fork.passing.is_open(it)) == tests.count(it => @is_open(it))
+    prove tests.count(it => fork.failing.is_open(it)) == tests.count(it => @is_open(it))
+  }
+
+  fork
 }
 
 // One phrase may be part of another. A subject that has "wholesale" has "sale" too, and one that

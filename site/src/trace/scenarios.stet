@@ -93,6 +93,11 @@ pub fn explore(
       }
     }
 
+    // A subject that's known is never guessed at.
+    invariant if every start in starts { start.is_subject_whole } {
+      not is_limited and every other in open { other.is_subject_whole }
+    }
+
     if facts.has_guessed_subject() { is_limited = true }
     if is_limited and scenarios.size + open.size >= limit { return none }
     match try_out(company, followed, facts) {

@@ -1,6 +1,6 @@
 // Where the message could be, given what an interview has found out so far.
 import ../mail/company { Company, Stop }
-import ../mail/delivery { Place, is_delivery, lands_in }
+import ../mail/delivery { Place, is_delivery, is_handled, lands_in }
 import ../mail/graph { reach, upstream }
 import ../mail/message { Address, Attachments, Message, Test }
 import ./causes { ways_to }
@@ -185,17 +185,30 @@ pub proof fn the_callers_folder_stays_open(
   require place.mailbox == interview.caller and lands_in(real, place)
   claim if survey(interview) returns some(found) { found.places.has(place) }
 
-  if survey(interview) returns some(found) {
-    starts_on_the_way(interview.company, found.ways, message, real)
+  if survey(interview) returns some(found)
+      and real.find_where(stop => stop.address == interview.caller) is some(at) {
+    starts_on_the_way(interview.company, found.ways, message, real, at)
     prove is_candidate(interview, found, message, real)
   }
 }
 
 // A message gets to one of the ways only if it was sent to one.
-proof fn starts_on_the_way(company: Company, ways: [Address], message: Message, real: [Stop]) {
+proof fn starts_on_the_way(
+  company: Company,
+  ways: [Address],
+  message: Message,
+  real: [Stop],
+  at: Int,
+) {
   require is_sealed(company, ways) and is_delivery(company, message, real)
-  claim every at in 0..real.size {
-    if ways.has(real[at].address) { ways.has(message.address) }
+  require 0 <= at < real.size and ways.has(real[at].address)
+  claim ways.has(message.address)
+  decreases at
+
+  address = real[at].address
+  if at > 0 and real[..at].find_where(stop => stop.onward.has(address)) is some(earlier) {
+    prove is_handled(company, message, real[earlier])
+    starts_on_the_way(company, ways, message, real, earlier)
   }
 }
 
@@ -229,6 +242,8 @@ fn starting_facts(interview: Interview, ways: [Address]) -> List<Facts> {
   claim every tests: List<Test> {
     most_cases(result, tests) <= combinations(interview, ways, tests)
   }
+
+  claim every facts in result { facts.is_subject_whole == (interview.subject is not none) }
 
   addresses: List<Address> = if interview.address is some(address) { [address] } else { copy ways }
   senders = possible_senders(interview)
