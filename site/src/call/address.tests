@@ -1,0 +1,63 @@
+// Calls in which the technician gives the address without being asked for it.
+import test_tabs { css, open_tab }
+import ./steps { enter, hear_out }
+
+with test_tabs
+
+test "the address can be given at a conclusion, and overturns it" {
+  tab = open_tab("/callers/tomas")
+  enter(tab, "Subject", "Gift boxes")
+  expect tab.texts(css(".culprit strong")) == ["Tomás’s rule 2, “Away until March”"]
+  expect tab.count(css(".loop")) == 1 and tab.has_text(css(".caveat"), "leads to Tomás")
+
+  tab.click("Give the address")
+  tab.click("sales@")
+  enter(tab, "Sender", "Greta Lind")
+  expect tab.texts(css(".notes strong")) == ["“Gift boxes”", "sales@", "Greta Lind"]
+  expect tab.texts(css(".folders strong")) == ["Priya › Inbox", "Noor › Sales"]
+  tab.click("It’s in Priya › Inbox")
+  expect tab.texts(css("#step")) == ["Tomás isn’t in sales@"]
+  expect tab.count(css(".loop")) == 0 and tab.count(css(".caveat")) == 0
+}
+
+test "a mailbox that doesn't lead to the caller can be given, and taken back" {
+  tab = open_tab("/callers/sam")
+  expect tab.texts(css(".folders strong")) == ["Sam › Inbox"]
+  tab.click("Give the address")
+  tab.click("owen@")
+  expect tab.texts(css(".folders strong")) == ["Owen › Inbox"]
+  tab.click("It’s in Owen › Inbox")
+  expect tab.texts(css("#step")) == ["It went to owen@, and not to Sam"]
+  expect not tab.is_visible("Give the address")
+
+  tab.click("Change the address")
+  expect tab.texts(css(".notes strong")) == ["It’s there"]
+}
+
+test "on a ticket the offer shows what the caller says, and the step stays where it is" {
+  tab = open_tab("/tickets/105")
+  expect tab.count(css(".reply")) == 0
+  tab.click("Give the address")
+  expect tab.texts(css(".reply span")) == ["It was sent to roastery@, I’m told."]
+  expect tab.texts(css(".folders strong")) == ["Sam › Inbox"]
+  tab.click("Note that down")
+  expect tab.texts(css(".notes strong")) == ["roastery@"] and tab.is_focused(css("#step"))
+}
+
+test "after “Don’t know” and “No trace”, the address takes that note's place, and the look stays" {
+  tab = open_tab("/callers/sam")
+  for step in ["It isn’t in Sam › Inbox", "Don’t know"] { tab.click(step) }
+  expect tab.texts(css(".stamp")) == ["No trace"]
+  for step in ["Give the address", "owen@"] { tab.click(step) }
+  expect tab.texts(css(".notes strong")) == ["owen@", "Not there"]
+  expect tab.texts(css(".folders strong")) == ["Owen › Inbox"]
+}
+
+test "the offer goes once a fix is applied, and comes back if that's undone" {
+  tab = open_tab("/tickets/103")
+  hear_out(tab)
+  tab.click("Apply this fix")
+  expect not tab.is_visible("Give the address")
+  tab.click("Undo the fix")
+  expect tab.is_visible("Give the address")
+}
