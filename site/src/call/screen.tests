@@ -12,7 +12,7 @@ import ../mail/random_office { pick }
 import ../mail/rules { Action, Condition, Rule }
 import ../trace/interview { Answer }
 import ../trace/preview { Preview, previews }
-import ../trace/questions { addresses_visited, open_questions }
+import ../trace/questions { Question, addresses_visited, open_questions }
 import ../trace/scenarios { Scenario }
 import ../words/asking { prompt }
 import ../words/names { ending_name, listed, local_part, noun, place_name, short }
@@ -28,7 +28,9 @@ test "the page shows every folder, finding, loop, fix and moved sample" with tes
   tab = open_with(call.company, "/callers/{local_part(caller)}")
   loop {
     found = survey(call) else panic("too many")
-    match stage_of(call, found) {
+    stage = stage_of(call, found)
+    check_any_address_can_be_given(tab, call, stage)
+    match stage {
       :ask(question) => {
         expect tab.texts(css("#step")) == [prompt(question.detail)]
         call.answer(give_answer(tab, edit rng, call.company, found, question.detail))
@@ -49,6 +51,21 @@ test "the page shows every folder, finding, loop, fix and moved sample" with tes
       }
     }
   }
+}
+
+// Until the address is known, every step has a button for each of the company's, in the question or
+// behind the offer.
+fn check_any_address_can_be_given(tab: BrowserTab, call: Interview, stage: Stage) {
+  is_asked = stage is :ask(Question { detail: :address, .. })
+  is_offered = call.address is none and not is_asked
+  expect tab.is_visible("Give the address") == is_offered
+  if is_offered { tab.click("Give the address") }
+  if is_offered or is_asked {
+    expect tab.texts(css(".addresses button")).sorted()
+      == call.company.entries.keys().map(it => short(call.company, it)).sorted()
+  }
+
+  if is_offered { tab.click("Give the address") }
 }
 
 // The company, with more forwards and rules than anyone should have. The caller has the most.
@@ -92,19 +109,19 @@ fn give_answer(
   found: Survey,
   detail: Detail,
 ) -> Answer {
-  if detail == :address and not found.remaining.is_empty() {
+  if detail == :address {
     expect tab.texts(css(".choices:not(.others) button"))
       == found.ways.map(it => short(company, it))
   }
 
-  if found.remaining.is_empty() or rng.below(3) > 0 {
+  if rng.below(3) > 0 {
     tab.click("Don’t know")
     return :unknown(detail)
   }
 
   match detail {
     :address => {
-      address = pick(edit rng, found.ways)
+      address = pick(edit rng, if rng.below(3) > 0 { found.ways } else { company.entries.keys() })
       tab.click(short(company, address))
       :address(address)
     }
