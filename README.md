@@ -16,7 +16,6 @@ A host has to serve index.html for every path, such as /tickets/101.
 The brief doesn't settle these. Each says what the page does today.
 
 1. **Should a call outlast a reload?** Its notes and its "Undo the fix" are lost, and so is a half-written rule. Any change to the settings drops a call's looks. They could be saved.
-3. **Should the address always be on offer?** It's asked only if a setting depends on it, so with Sam's mail forwarded, ticket 105 blames the forwarding, with a caveat. Nor can a walk-in name a mailbox that doesn't lead to the caller.
 4. **Who's to blame if the caller isn't in a group, but a member has a rule that forwards them other mail?** That rule is, and joining the group isn't offered.
 5. **Should a redirect be final?** A later rule can still file the message, which is then in both places.
 6. **Should colleagues' copies be followed?** Their folders and loops are left out of a conclusion, which keeps the questions few.
@@ -26,7 +25,7 @@ The brief doesn't settle these. Each says what the page does today.
 ## How to use it
 
 1. **Take a ticket.** There are seven, each with a real message behind it. Or take a walk-in from anyone, and make up the message yourself.
-2. **Answer the questions.** Each says which setting it's for, and "Don't know" is an answer. The map and the list of rules narrow as you go.
+2. **Answer the questions.** Each says which setting it's for, and "Don't know" is an answer. The map and the list of rules narrow as you go. If you know the address, you can give it at any step.
 3. **Look in the folders** that are left, and say whether it's there. Any answer or look can be taken back.
 4. **Try a fix.** Each says whether it would work, and lists the sample messages that it would also move.
 
@@ -44,6 +43,7 @@ The brief leaves these open, so they're this page's own choices.
 - A sender can be any address, on a call or in a rule's "it's from". It's trimmed, its case is ignored, and it needs one @, text on both sides and no spaces. A listed person can also be picked by name, and their address means them. Any address at the company's domain is inside.
 - An unknown sender is anyone at all. "Anyone else outside" is a stranger at a domain that no rule names, so no rule's test of the sender matches it, and a rule can't name it. A fix is made only from a sender whose address was given.
 - An unknown address is any that leads to the caller. The conclusion says that it assumes so, unless a copy was found on the way to the caller. If no such copy turns up and nothing fits, the page asks about the other groups.
+- While the address is unasked or not known, every step offers to take it, until a fix is applied. The call never waits for that. Wherever it's asked or offered, it can be any of the company's mailboxes and groups. It's an answer like any other, and earlier answers and looks stay.
 - Copies that a group gives to colleagues aren't followed, unless those colleagues are on the way to or from the caller. The conclusion names the addresses where it left off, and reports no loop beyond them.
 - If an unknown subject leaves more than 3,000 cases, the page insists on the subject. That takes about ten rules on one path that look for different phrases and don't stop. Nothing else limits the cases.
 - If a message never got to the caller's mailbox, the blame goes to a setting that kept it from an address that leads there by a way it hadn't tried. Of several, it goes first to a closed group, or to a stop rule or forwarding that skipped a rule which could match. Next comes a rule that could match but is off, and last one that's for other mail. The details of a rule that's hidden or off aren't asked about, so the conclusion says when it might not have matched. A fix's preview says whether that fix is enough.
@@ -59,7 +59,7 @@ The proofs are for any company and any message, and cover the calls that return.
 | Rules run in their listed order, and a stop rule hides all later ones. | At each mailbox, a rule runs just when it matches, no stop rule above it does, and the forwarding hasn't skipped the rules. The last that runs and moves or redirects the message decides its folder. It goes on just where the forwarding and the rules that ran send it. A group passes it to all its members, unless it's closed and the sender is outside. | Whether a rule's conditions match, reading a typed address, and reading its domain. |
 | An unknown detail keeps both paths open. | The cases that stay open cover exactly the messages that fit the answers and looks. The folders that are left to search are the unsearched ones that those messages land in, in the caller's mailbox and any other that's followed. Whoever sent it, listed or not, true answers and looks never rule out the caller's folder that it's in. The page gives up only if the subject is unknown, and there are over 3,000 ways to fill in what's unknown. | Which other mailboxes are followed, whether a look agrees with a case, and that some real subject fits each case. |
 | It asks only when a setting on the path depends on the answer. | A rule justifies a question if it runs in one open case, and fails on that detail in another. A closed group does if it refuses in one and accepts in another. The address is justified if only some of the possible ones go by a mailbox or a refusing group. The page asks only those, never twice, and doesn't move on while one is left. It has two last resorts: the subject when it has given up, and the address when no case is left and another group could be the answer. | The order of the questions, and that full answers leave one cause. |
-| The conclusion names the responsible rule. | If the answers and looks are true, and an unknown address does lead to the caller, the call isn't a dead end, and one of a conclusion's explanations is true of the real message. A message that arrived is in the Inbox, or is put down to the rule or forwarding that decided it. For one that didn't, the blamed setting was on its path and kept it from an untried way to the caller. A stop rule is blamed only for hiding a rule that could match. If a group or a matching rule was held up, the blame goes to an address where that could be so, and not to a rule that missed or is off. The caller is called left out only if no settings lead to them from the address that it was sent to. There's no conclusion while one of the caller's own folders is left to search. | The wording and the caveats, that a call does get to a conclusion, and the rest of the order in which settings are blamed. |
+| The conclusion names the responsible rule. | If the answers and looks are true, and the address was given or does lead to the caller, the call isn't a dead end, and one of a conclusion's explanations is true of the real message. A message that arrived is in the Inbox, or is put down to the rule or forwarding that decided it. For one that didn't, the blamed setting was on its path and kept it from an untried way to the caller. A stop rule is blamed only for hiding a rule that could match. If a group or a matching rule was held up, the blame goes to an address where that could be so, and not to a rule that missed or is off. The caller is called left out only if no settings lead to them from the address that it was sent to. There's no conclusion while one of the caller's own folders is left to search. | The wording and the caveats, that a call does get to a conclusion, and the rest of the order in which settings are blamed. |
 | Forwarding loops are reported with every address involved. | Every circle that the message goes round through a followed address is inside one of the conclusion's loops. A loop's addresses all lead to each other in one of the explanation's cases, or in all of them if it's called certain. A fix warns of every circle that it leaves through the caller, or anywhere that the conclusion followed the message. Settings warns of every circle that any message could go round. | That each loop is listed once, and called certain whenever it is. That a fix and Settings warn of no others. |
 | A fix lists each sample message that it would also move. | Each suggested fix has a preview. It lists a sample just when its endings differ before and after, with exactly those that it loses and gains, and a bounce or a copy that leaves the company counts. "Fixes it" and "Not enough" are true of every message that the explanation covers. A fix changes only one address's settings. | Which fixes are suggested, that none names a sender whom nobody gave, that each makes the change that its title says, the other folders that it names, and that "Might fix it" is said only when it's in doubt. |
 

@@ -14,7 +14,7 @@ test "the address can be given at a conclusion, and overturns it" {
   tab.click("sales@")
   enter(tab, "Sender", "Greta Lind")
   expect tab.texts(css(".notes strong")) == ["“Gift boxes”", "sales@", "Greta Lind"]
-  expect tab.texts(css(".folders strong")) == ["Priya › Inbox", "Noor › Sales"]
+  expect tab.texts(css(".folders strong")) == ["Noor › Sales", "Priya › Inbox"]
   tab.click("It’s in Priya › Inbox")
   expect tab.texts(css("#step")) == ["Tomás isn’t in sales@"]
   expect tab.count(css(".loop")) == 0 and tab.count(css(".caveat")) == 0

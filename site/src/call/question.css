@@ -17,6 +17,9 @@
 
 h3 { margin-bottom: -0.3rem; font: 500 0.85rem var(--font-sans); color: var(--muted-foreground) }
 .choices, .subject { display: flex; flex-flow: row wrap; gap: 0.4rem; align-items: center }
+.addresses, .offer { display: grid; grid-template-columns: minmax(0, 1fr); gap: 0.85rem }
+.offer { padding: 0.75rem 1.25rem; border: 1px dashed var(--border); border-radius: var(--radius) }
+.offer header { display: flex; flex-wrap: wrap; gap: 0.4rem 0.75rem; align-items: center; justify-content: space-between }
 .sender { display: grid; gap: 0.5rem; max-width: none }
 .subject input { flex: 1 1 100% }
 .others small, footer small { color: var(--muted-foreground) }

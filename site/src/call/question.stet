@@ -1,4 +1,4 @@
-// The card that asks one question.
+// The card that asks one question, and the offer to take the address unasked.
 import icons { Icon }
 import text_search
 import unicode
@@ -6,9 +6,9 @@ import widgets/combobox { Combobox }
 import ../desk { Line }
 import ../mail/company { Company }
 import ../mail/message { Address, Attachments, parse_address }
+import ../trace/causes { ways_to }
 import ../trace/interview { Answer, Interview, Sender }
 import ../trace/questions { Question }
-import ../trace/stage { other_groups }
 import ../trace/survey { Survey }
 import ../words/asking { if_unknown, prompt, spoken, why }
 import ../words/names { address_advice, sender_name, senders_matching, short, who }
@@ -21,21 +21,15 @@ pub view QuestionCard(line: Line, interview: Interview, question: Question, surv
     <p class="why"><Icon name={icons.split}/><span>{why(interview, question)}</span></p>
     if line.ticket is some(ticket) {
       reply = ticket.reply(question.detail)
-      <blockquote class="reply">
-        <p>
-          <small>"{who(interview.company, line.caller)} says"</small>
-          <span>{spoken(interview.company, reply)}</span>
-        </p>
-        if survey is not none or reply is not :unknown(_) {
-          <button class="primary" on.click={record(reply)}>"Note that down"</button>
-        }
-      </blockquote>
-      <h3>"Or try another answer"</h3>
+      <Reply
+        interview={interview}
+        reply={reply}
+        can_note={survey is not none or reply is not :unknown(_)}
+        on.note={record(reply)}
+      />
     }
     match question.detail {
-      :address => if survey is some(found) {
-        <Addresses interview={interview} survey={found} on.pick={record(:address(value))}/>
-      }
+      :address => <Addresses interview={interview} on.pick={record(:address(value))}/>
       :sender => <SenderField
         company={interview.company}
         on.pick={record(if value is :known(address) { :sender(address) } else { :stranger })}
@@ -58,26 +52,71 @@ pub view QuestionCard(line: Line, interview: Interview, question: Question, surv
   </section>
 }
 
-view Addresses(interview: Interview, survey: Survey, on.pick: Address) {
-  company = interview.company
-  others = other_groups(company, survey)
+// It isn't a question, so it sits below the step, and the call goes on without it.
+pub view AddressOffer(line: Line, interview: Interview) {
+  var is_open = false
 
-  // If the message has been sought wherever the caller's own addresses lead, it isn't one of those.
-  if not survey.remaining.is_empty() {
+  fn record(answer: Answer) {
+    @is_open = false
+    desk.update(line, it => it.answer(answer))
+    Window.focus("step")
+  }
+
+  <section class="offer" aria-label="The address">
+    <header>
+      <span class="muted">"Know where it was sent?"</span>
+      <button class="small" aria-expanded={@is_open} on.click={@is_open = not @is_open}>
+        <Icon name={icons.at_sign}/>"Give the address"
+      </button>
+    </header>
+    if @is_open {
+      if line.ticket?.reply(:address) is some(reply) {
+        <Reply interview={interview} reply={reply} can_note on.note={record(reply)}/>
+      }
+      <Addresses interview={interview} on.pick={record(:address(value))}/>
+    }
+  </section>
+}
+
+view Reply(interview: Interview, reply: Answer, can_note: Bool, on.note) {
+  <blockquote class="reply">
+    <p>
+      <small>"{who(interview.company, interview.caller)} says"</small>
+      <span>{spoken(interview.company, reply)}</span>
+    </p>
+    if can_note {
+      <button class="primary" on.click={on.note()}>"Note that down"</button>
+    }
+  </blockquote>
+  <h3>"Or try another answer"</h3>
+}
+
+// Those that lead to the caller come first.
+view Addresses(interview: Interview, on.pick: Address) {
+  company = interview.company
+  ways = ways_to(company, interview.caller)
+  kinds: List<(Text, List<Address>)> = [
+    ("Groups that {who(company, interview.caller)} isn’t in:", company.groups()),
+    ("Other mailboxes:", company.mailboxes()),
+  ]
+
+  <div class="addresses">
     <div class="choices">
-      for address in survey.ways {
+      for address in ways {
         <button on.click={on.pick(address)}>{short(company, address)}</button>
       }
     </div>
-  }
-  if not others.is_empty() {
-    <div class="choices others">
-      <small>"Groups that {who(company, interview.caller)} isn’t in:"</small>
-      for address in others {
-        <button class="small" on.click={on.pick(address)}>{short(company, address)}</button>
-      }
-    </div>
-  }
+    for (title, all) in kinds key title {
+      others = all.filter(address => not ways.has(address))
+      if others.is_empty() { continue }
+      <div class="choices others">
+        <small>{title}</small>
+        for address in others {
+          <button class="small" on.click={on.pick(address)}>{short(company, address)}</button>
+        }
+      </div>
+    }
+  </div>
 }
 
 // Enter picks the first name that matches. But text with an @ is meant as it's typed, even if it's

@@ -72,6 +72,7 @@ test "with too many cases to list, the subject has to be given" {
   tab.store(:local, "settings", phrase_rules(12))
   tab.visit("/callers/sam")
   expect tab.has_text(css(".why"), "too many cases") and not tab.is_visible("Don’t know")
+  expect tab.is_visible("Give the address")
   tab.type("Subject", "<7> and <3>")
   tab.press("enter")
   expect tab.texts(css(".folders strong")) == ["Sam › F7"]

@@ -15,7 +15,7 @@ import ../trace/survey { Survey, survey }
 import ./conclusion { Conclusion, DeadEnd }
 import ./notes { Notes }
 import ./path_rules { PathRules }
-import ./question { QuestionCard }
+import ./question { AddressOffer, QuestionCard }
 import ./remedy { Applied, Remedies }
 import ./search { SearchCard }
 
@@ -77,6 +77,11 @@ view Call(line: Line) {
           />
         }
         :dead_end => <DeadEnd interview={@interview}/>
+      }
+      if @interview.address is none
+          and @call.applied is none
+          and @stage is not :ask(Question { detail: :address, .. }) {
+        <AddressOffer line={line} interview={@interview}/>
       }
     </div>
     if @finding is some(shown) {

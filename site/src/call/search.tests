@@ -46,7 +46,8 @@ test "someone who has no rules is asked nothing" {
   tab = open_tab("/callers/sam")
   expect tab.texts(css(".folders strong")) == ["Sam › Inbox"]
   tab.click("It isn’t in Sam › Inbox")
-  expect tab.texts(css(".choices button")) == ["sales@", "support@", "cover@", "roastery@", "jobs@"]
+  expect tab.texts(css(".choices:nth-child(2) button"))
+    == ["sales@", "support@", "cover@", "roastery@", "jobs@"]
 }
 
 test "a caller who knows nothing leaves every folder open" {

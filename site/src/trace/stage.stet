@@ -132,7 +132,7 @@ pub fn left_to_search(interview: Interview, survey: Survey) -> List<Place> {
 }
 
 // The groups whose mail never gets to the caller.
-pub fn other_groups(company: Company, survey: Survey) -> List<Address> {
+fn other_groups(company: Company, survey: Survey) -> List<Address> {
   company.groups().filter(group => not survey.ways.has(group))
 }
 
