@@ -1,8 +1,9 @@
 import test_tabs { css, open_tab }
 import ../demo/harbor_finch { at, bank, original }
-import ../mail/company { Forwarding }
+import ../mail/company { Company, Forwarding }
 import ../mail/office { rule }
-import ./steps { hear_out, look_in, open_with, trace_two_loops }
+import ../mail/rules { Rule }
+import ./steps { enter, hear_out, look_in, open_with, trace_two_loops }
 
 with test_tabs
 
@@ -304,4 +305,32 @@ test "explanations that no question could part don't offer one" {
 
   expect tab.texts(css("#step")) == ["There are 2 possible explanations"]
   expect tab.texts(css(".step > .muted")) == ["They all fit what’s known."]
+}
+
+fn cupping_for_sam() -> Company {
+  var company = original
+  company.known_mailbox(at("owen")).rules = [
+    Rule { ..rule([:subject_has("cupping")], :forward(at("sam"))), name: "Cupping for Sam" },
+  ]
+  company
+}
+
+test "a member's rule for other mail isn't blamed when the caller isn't in the group" {
+  tab = open_with(cupping_for_sam(), "/tickets/105")
+  hear_out(tab)
+  look_in(tab, "Owen › Inbox", true)
+  expect tab.texts(css("#step")) == ["Sam isn’t in roastery@"]
+  expect tab.texts(css(".story"))
+    == ["Mail to that address gets to Sam only by way of a rule that this message doesn’t match."]
+  expect tab.texts(css(".fix label strong")) == ["Add Sam to roastery@"]
+  expect tab.texts(css(".fixes .badge")) == ["Fixes it"]
+  expect tab.texts(css(".moves strong")) == ["Twelve sacks arrive on Tuesday"]
+}
+
+test "that rule is still blamed for mail that was sent to its own mailbox" {
+  tab = open_with(cupping_for_sam(), "/callers/sam")
+  tab.click("owen@")
+  enter(tab, "Subject", "Roast schedule: we start at six")
+  tab.click("It’s in Owen › Inbox")
+  expect tab.texts(css(".culprit strong")) == ["Owen’s rule 1, “Cupping for Sam”"]
 }
