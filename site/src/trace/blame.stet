@@ -1,11 +1,12 @@
 // What it takes for a cause to be true. It's worded from the settings and the message, and not from
 // the way that causes.stet picks one.
-import ../mail/company { Company, Mailbox, Stop, mentions, obeys_settings }
+import ../mail/company { Company, Entry, Mailbox, Stop, mentions, obeys_settings }
 import ../mail/delivery { Place, is_delivery, lands_in, visits }
 import ../mail/message { Address, Message, domain_of }
 import ../mail/rules { Rule, decides, inbox, runs }
 import ./causes { Cause, RuleId }
 import ./facts { Facts }
+import ./forks { meets }
 import ./scenarios { agree, is_sealed }
 
 // The cause is true of this message, which made these stops.
@@ -22,7 +23,9 @@ pub spec fn explains(
     company.entries.get(caller) is some(:mailbox(mailbox))
       and explains_arrival(mailbox, caller, message, stops, cause)
   } else if cause is :left_out(address) {
-    address == message.address and is_cut_off(company, address, caller)
+    address == message.address
+      and (is_cut_off(company, address, caller)
+        or (company.entries.get(address) is some(:group(_)) and is_not_for(company, message, caller)))
   } else {
     cause.owner() is some(owner) and visits(stops, owner) and any to: Address {
       is_untried_way(company, caller, stops, to) and blocks(company, message, cause, to)
@@ -110,6 +113,70 @@ pub spec fn is_fair(
             facts.fits(like) and is_held_up_at(company, caller, stops, owner, like)
           }
         }
+    // Nobody's rule for other mail is blamed when the caller just isn't in the group.
+    and (visits(stops, caller)
+      or not meets_only_other_rules(company, caller, facts, stops)
+      or cause == :left_out(facts.address))
+}
+
+// It was sent to a group, and all that lay between it and the caller were rules that couldn't match
+// it, in mailboxes that no rule had to pass it on to.
+pub spec fn meets_only_other_rules(
+  company: Company,
+  caller: Address,
+  facts: Facts,
+  stops: [Stop],
+) -> Bool {
+  company.entries.get(facts.address) is some(:group(_)) and every stop in stops {
+    every to: Address {
+      if is_untried_way(company, caller, stops, to)
+          and company.entries.get(stop.address) is some(entry)
+          and mentions(entry, to) {
+        needs_no_rule(company, stops, facts.address, stop.address)
+          and every like: Message { not (facts.fits(like) and would_send(entry, like, to)) }
+      }
+    }
+  }
+}
+
+// Groups and forwarding alone took the message from one address to the other.
+pub spec fn needs_no_rule(company: Company, stops: [Stop], from: Address, to: Address) -> Bool {
+  every closed: List<Address> {
+    if closed.has(from) and every stop in stops {
+      every next in stop.onward {
+        if closed.has(stop.address) and hands_on(company, stop.address, next) { closed.has(next) }
+      }
+    } {
+      closed.has(to)
+    }
+  }
+}
+
+pub spec fn hands_on(company: Company, from: Address, to: Address) -> Bool {
+  match company.entries.get(from) {
+    some(:mailbox(mailbox)) => mailbox.forwarding is some(forwarding) and forwarding.to == to
+    else => true
+  }
+}
+
+// It wouldn't get to the caller even if every group were open, and every rule were on and unhidden.
+pub spec fn is_not_for(company: Company, message: Message, caller: Address) -> Bool {
+  any ways: List<Address> {
+    ways.has(caller) and not ways.has(message.address) and every from, entry in company.entries {
+      every to in ways {
+        if would_send(entry, message, to) { ways.has(from) }
+      }
+    }
+  }
+}
+
+// It would go on to this address, if nothing were closed, off or hidden.
+pub spec fn would_send(entry: Entry, message: Message, to: Address) -> Bool {
+  match entry {
+    :group(group) => group.members.has(to)
+    :mailbox(mailbox) => (mailbox.forwarding is some(forwarding) and forwarding.to == to)
+      or any rule in mailbox.rules { rule.action.target() == to and meets(message, rule.conditions) }
+  }
 }
 
 pub spec fn could_match(facts: Facts, rule: Rule) -> Bool {

@@ -13,7 +13,7 @@ import ./slow_model { Trail, could_get, is_stranger, last_address, model }
 import ./stage { Finding, Outcome, stage_of }
 import ./survey { Survey, survey }
 import ../words/remedies { fix_title }
-import ../words/verdicts { caveats }
+import ../words/verdicts { caveats, verdict }
 import ./causes { Cause }
 
 // Most random companies are dull, so each generated seed tries a batch of them.
@@ -134,7 +134,16 @@ fn check_honest_interview(edit rng: random.Rng, forgotten: [Detail]) {
           all = previews(call, finding, samples)
           expect Set.of(all.map(tried => fix_title(company, tried.fix))).size == all.size
           ranks = all.map(tried => (Int(tried.effect), tried.loops.size, tried.moves.size))
-          expect ranks == ranks.sorted()
+          if finding.cause is :left_out(group) and company.group(group) is not none {
+            expect all[0].fix == :add_member(group, "ada@in") and ranks[1..] == ranks[1..].sorted()
+          } else {
+            expect ranks == ranks.sorted()
+          }
+
+          if verdict(company, "ada@in", finding.cause).story.contains("Nothing leads") {
+            expect its_cases.all(case => not ways.has(case.message.address))
+          }
+
           for tried in all {
             check_sender_was_given(call, tried.fix)
             fixed = tried.fix.applied_to(company)
@@ -178,6 +187,13 @@ fn check_finding(call: Interview, found: Survey, finding: Finding, cases: [Case]
   }
 
   check_blame(call.company, finding.cause, cases)
+  for scenario in finding.scenarios {
+    alike = cases.filter(case => scenario.facts.fits(case.message))
+    if alike.all(case => case.trail.is_not_in_group(call.company, "ada@in")) {
+      expect finding.cause == :left_out(scenario.facts.address)
+    }
+  }
+
   check_outcomes(
     finding.endings(call.company),
     cases.map(case => case.trail.endings.filter(it => found.followed.has(last_address(it)))),

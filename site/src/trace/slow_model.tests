@@ -16,8 +16,8 @@ pub data Trail {
   blocks: List<Block> = [],
 }
 
-// A setting kept a copy from going on to this address.
-pub data Block { cause: Cause, to: Address, intent: Intent }
+// A setting kept a copy from going on from one address to another.
+pub data Block { cause: Cause, from: Address, to: Address, intent: Intent }
 
 // Whether the copy was meant to go on, or would have been if a rule were on, or neither.
 pub type Intent = meant | meant_but_off | not_meant
@@ -55,7 +55,28 @@ pub fn Trail.causes(self, company: Company, caller: Address) -> List<Cause> {
   if @fates.get(caller) is some(fate) { return [fate] }
 
   blocks = @in_the_way(company, caller)
-  if blocks.is_empty() { [:left_out(@paths[0][0])] } else { blocks.map(block => block.cause) }
+  var causes = blocks.map(block => block.cause)
+  if blocks.is_empty() or @is_not_in_group(company, caller) { causes.push(:left_out(@paths[0][0])) }
+  causes
+}
+
+// It was sent to a group, never got to the caller, wasn't refused on its way to them, and met no
+// rule toward them that matches it. A rule that it took to get as far as it did is such a one.
+pub fn Trail.is_not_in_group(self, company: Company, caller: Address) -> Bool {
+  unaided = @paths.filter(path => not takes_a_rule(company, path)).flat_map(path => path)
+  company.entries.get(@paths[0][0]) is some(:group(_))
+    and not @fates.has(caller)
+    and @in_the_way(company, caller).all(block => block.intent == :not_meant and unaided.has(block.from))
+}
+
+fn takes_a_rule(company: Company, path: [Address]) -> Bool {
+  for at in 1..path.size {
+    if company.entries.get(path[at - 1]) is some(:mailbox(mailbox)) and mailbox.forwarding?.to != path[at] {
+      return true
+    }
+  }
+
+  false
 }
 
 pub fn Trail.in_the_way(self, company: Company, caller: Address) -> List<Block> {
@@ -79,7 +100,7 @@ fn send(company: Company, message: Message, to: Address, been: List<Address>, ed
     } else {
       trail.endings.push(:refused(to))
       for member in group.members {
-        trail.blocks.push(Block { cause: :refused(to), to: member, intent: :meant })
+        trail.blocks.push(Block { cause: :refused(to), from: to, to: member, intent: :meant })
       }
     }
     some(:mailbox(mailbox)) => onward = open_mail(mailbox, to, message, edit trail)
@@ -104,7 +125,7 @@ fn open_mail(
       trail.fates[owner] = :forwarded(owner)
       for rule in mailbox.rules {
         to = target_of(rule) else continue
-        trail.blocks.push(Block { cause: :forwarded(owner), to, intent: intent_of(rule, message) })
+        trail.blocks.push(Block { cause: :forwarded(owner), from: owner, to, intent: intent_of(rule, message) })
       }
 
       return onward
@@ -117,9 +138,9 @@ fn open_mail(
     id = RuleId { mailbox: owner, position }
     if stopped_at is not none or not applies(rule, message) {
       (to, intent) = (target_of(rule) else continue, intent_of(rule, message))
-      if intent != :meant { trail.blocks.push(Block { cause: :missed(id), to, intent }) }
+      if intent != :meant { trail.blocks.push(Block { cause: :missed(id), from: owner, to, intent }) }
       if rule.is_on and stopped_at is some(stop) {
-        trail.blocks.push(Block { cause: :hidden(id, stop), to, intent })
+        trail.blocks.push(Block { cause: :hidden(id, stop), from: owner, to, intent })
       }
 
       continue
