@@ -16,7 +16,6 @@ A host has to serve index.html for every path, such as /tickets/101.
 The brief doesn't settle these. Each says what the page does today.
 
 1. **Should a call outlast a reload?** Its notes and its "Undo the fix" are lost, and so is a half-written rule. Any change to the settings drops a call's looks. They could be saved.
-4. **Who's to blame if the caller isn't in a group, but a member has a rule that forwards them other mail?** That rule is, and joining the group isn't offered.
 5. **Should a redirect be final?** A later rule can still file the message, which is then in both places.
 6. **Should colleagues' copies be followed?** Their folders and loops are left out of a conclusion, which keeps the questions few.
 7. **Past 3,000 cases, should "Don't know" still do for the subject?** It doesn't, even where knowing the address or the sender would bring the cases under the limit.
@@ -46,7 +45,8 @@ The brief leaves these open, so they're this page's own choices.
 - While the address is unasked or not known, every step offers to take it, until a fix is applied. The call never waits for that. Wherever it's asked or offered, it can be any of the company's mailboxes and groups. It's an answer like any other, and earlier answers and looks stay.
 - Copies that a group gives to colleagues aren't followed, unless those colleagues are on the way to or from the caller. The conclusion names the addresses where it left off, and reports no loop beyond them.
 - If an unknown subject leaves more than 3,000 cases, the page insists on the subject. That takes about ten rules on one path that look for different phrases and don't stop. Nothing else limits the cases.
-- If a message never got to the caller's mailbox, the blame goes to a setting that kept it from an address that leads there by a way it hadn't tried. Of several, it goes first to a closed group, or to a stop rule or forwarding that skipped a rule which could match. Next comes a rule that could match but is off, and last one that's for other mail. The details of a rule that's hidden or off aren't asked about, so the conclusion says when it might not have matched. A fix's preview says whether that fix is enough.
+- If a message was sent to a group, never got to the caller, wasn't refused on its way to them, and met no rule toward them that could match it, the caller "isn't in" that group, and the first fix adds them to it. A rule that did match counts if the message needed it to get to a mailbox with a rule toward the caller. A refusal doesn't count if the way on from that group was tried anyway.
+- Otherwise, if it never got to the caller's mailbox, the blame goes to a setting that kept it from an address that leads there by a way it hadn't tried. Of several, it goes first to a closed group, or to a stop rule or forwarding that skipped a rule which could match. Next comes a rule that could match but is off, and last one that's for other mail. The details of a rule that's hidden or off aren't asked about, so the conclusion says when it might not have matched. A fix's preview says whether that fix is enough.
 - If a fix uncovers more than 3,000 cases of an unknown subject, its preview says only that it might work, and warns of every loop in the settings of the addresses that it follows.
 - A ticket counts as fixed when its message, sent again, would get to the caller's Inbox.
 
@@ -59,7 +59,7 @@ The proofs are for any company and any message, and cover the calls that return.
 | Rules run in their listed order, and a stop rule hides all later ones. | At each mailbox, a rule runs just when it matches, no stop rule above it does, and the forwarding hasn't skipped the rules. The last that runs and moves or redirects the message decides its folder. It goes on just where the forwarding and the rules that ran send it. A group passes it to all its members, unless it's closed and the sender is outside. | Whether a rule's conditions match, reading a typed address, and reading its domain. |
 | An unknown detail keeps both paths open. | The cases that stay open cover exactly the messages that fit the answers and looks. The folders that are left to search are the unsearched ones that those messages land in, in the caller's mailbox and any other that's followed. Whoever sent it, listed or not, true answers and looks never rule out the caller's folder that it's in. The page gives up only if the subject is unknown, and there are over 3,000 ways to fill in what's unknown. | Which other mailboxes are followed, whether a look agrees with a case, and that some real subject fits each case. |
 | It asks only when a setting on the path depends on the answer. | A rule justifies a question if it runs in one open case, and fails on that detail in another. A closed group does if it refuses in one and accepts in another. The address is justified if only some of the possible ones go by a mailbox or a refusing group. The page asks only those, never twice, and doesn't move on while one is left. It has two last resorts: the subject when it has given up, and the address when no case is left and another group could be the answer. | The order of the questions, and that full answers leave one cause. |
-| The conclusion names the responsible rule. | If the answers and looks are true, and the address was given or does lead to the caller, the call isn't a dead end, and one of a conclusion's explanations is true of the real message. A message that arrived is in the Inbox, or is put down to the rule or forwarding that decided it. For one that didn't, the blamed setting was on its path and kept it from an untried way to the caller. A stop rule is blamed only for hiding a rule that could match. If a group or a matching rule was held up, the blame goes to an address where that could be so, and not to a rule that missed or is off. The caller is called left out only if no settings lead to them from the address that it was sent to. There's no conclusion while one of the caller's own folders is left to search. | The wording and the caveats, that a call does get to a conclusion, and the rest of the order in which settings are blamed. |
+| The conclusion names the responsible rule. | If the answers and looks are true, and the address was given or does lead to the caller, the call isn't a dead end, and one of a conclusion's explanations is true of the real message. A message that arrived is in the Inbox, or is put down to the rule or forwarding that decided it. For one that didn't, the blamed setting was on its path and kept it from an untried way to the caller. A stop rule is blamed only for hiding a rule that could match. If a group or a matching rule was held up, the blame goes to an address where that could be so, and not to a rule that missed or is off. The caller is called left out only if no settings lead to them from the address that it was sent to, or that's a group and the message wouldn't get to them even with every group open and every rule on and unhidden. They're always called so if it was sent to a group, and all that lay in the way were rules that couldn't match, in mailboxes that it needed no rule to get to. There's no conclusion while one of the caller's own folders is left to search. | The wording and the caveats, that a call does get to a conclusion, and the rest of the order in which settings are blamed. |
 | Forwarding loops are reported with every address involved. | Every circle that the message goes round through a followed address is inside one of the conclusion's loops. A loop's addresses all lead to each other in one of the explanation's cases, or in all of them if it's called certain. A fix warns of every circle that it leaves through the caller, or anywhere that the conclusion followed the message. Settings warns of every circle that any message could go round. | That each loop is listed once, and called certain whenever it is. That a fix and Settings warn of no others. |
 | A fix lists each sample message that it would also move. | Each suggested fix has a preview. It lists a sample just when its endings differ before and after, with exactly those that it loses and gains, and a bounce or a copy that leaves the company counts. "Fixes it" and "Not enough" are true of every message that the explanation covers. A fix changes only one address's settings. | Which fixes are suggested, that none names a sender whom nobody gave, that each makes the change that its title says, the other folders that it names, and that "Might fix it" is said only when it's in doubt. |
 

@@ -25,7 +25,8 @@ pub spec fn explains(
   } else if cause is :left_out(address) {
     address == message.address
       and (is_cut_off(company, address, caller)
-        or (company.entries.get(address) is some(:group(_)) and is_not_for(company, message, caller)))
+        or (company.entries.get(address) is some(:group(_))
+          and is_not_for(company, message, caller)))
   } else {
     cause.owner() is some(owner) and visits(stops, owner) and any to: Address {
       is_untried_way(company, caller, stops, to) and blocks(company, message, cause, to)
@@ -175,7 +176,9 @@ pub spec fn would_send(entry: Entry, message: Message, to: Address) -> Bool {
   match entry {
     :group(group) => group.members.has(to)
     :mailbox(mailbox) => (mailbox.forwarding is some(forwarding) and forwarding.to == to)
-      or any rule in mailbox.rules { rule.action.target() == to and meets(message, rule.conditions) }
+      or any rule in mailbox.rules {
+        rule.action.target() == to and meets(message, rule.conditions)
+      }
   }
 }
 
@@ -246,6 +249,25 @@ pub spec fn is_part_of_delivery(
 pub proof fn outsiders_are_cut_off(company: Company, caller: Address, ways: List<Address>) {
   require is_sealed(company, ways) and ways.has(caller)
   claim every address: Address { ways.has(address) or is_cut_off(company, address, caller) }
+}
+
+// If no stop would send the message to an untried way, nothing takes it to the caller.
+pub proof fn is_kept_out(company: Company, caller: Address, message: Message, stops: [Stop], untried: List<Address>) {
+  require untried.has(caller) and not untried.has(message.address)
+  require has_untried_ways_in(company, stops, untried)
+  require every stop in stops {
+    every to in untried {
+      if company.entries.get(stop.address) is some(entry) { not would_send(entry, message, to) }
+    }
+  }
+
+  claim is_not_for(company, message, caller)
+
+  prove every from, entry in company.entries {
+    every to in untried {
+      if would_send(entry, message, to) { untried.has(from) }
+    }
+  }
 }
 
 // A scenario has only the followed stops, but a cause that's true of those is true of them all.

@@ -1,15 +1,16 @@
 // Which setting kept a message out of someone's Inbox.
 import ../mail/company { Company, Mailbox, Stop, is_sent_on, mentions, obeys_settings }
-import ../mail/delivery { visits }
-import ../mail/graph { upstream }
+import ../mail/delivery { route, visits }
+import ../mail/graph { has_link, reach, upstream }
 import ../mail/message { Address, Message }
 import ../mail/rules { Rule, Verdict, are_verdicts, inbox, last_word }
 import ./blame {
   blocks, could_match, is_fair, is_meant_for, explains, has_untried_ways_in, holds_back, is_cut_off,
-  is_part_of_delivery, is_untried_way, outsiders_are_cut_off,
+  is_part_of_delivery, is_untried_way, needs_no_rule, outsiders_are_cut_off, would_send,
+  is_kept_out, hands_on, is_not_for, meets_only_other_rules,
 }
 import ./facts { Facts }
-import ./forks { example_meeting }
+import ./forks { example_meeting, meets }
 import ./scenarios { is_sealed }
 
 // A rule, by its mailbox and its position in the list, from 0.
@@ -26,7 +27,8 @@ pub type Cause =
   | hidden(rule: RuleId, stop: Size)
   // The rule that would have passed it on didn't match, or is turned off.
   | missed(RuleId)
-  // Nothing leads from the address that it was sent to, to the caller.
+  // Nothing leads from the address that it was sent to, to the caller. Or it's a group, and only
+  // rules for other mail do.
   | left_out(Address)
 
 // The address whose settings are responsible.
@@ -56,6 +58,8 @@ pub fn ways_to(company: Company, caller: Address) -> List<Address> {
 // best reason to blame that setting to the worst.
 type Intent = meant | meant_but_off | not_meant | not_meant_and_off
 
+fn Intent.is_for_other_mail(self) -> Bool { self is :not_meant | :not_meant_and_off }
+
 data Obstacle { cause: Cause, intent: Intent }
 
 // `stops` is the delivery of a message that fits the facts, or at least its stops on the ways to
@@ -80,7 +84,28 @@ pub fn cause_of(company: Company, caller: Address, facts: Facts, stops: [Stop]) 
 
   untried = untried_ways(company, caller, stops)
   obstacles = stops.filter_map(stop => obstacle_at(company, facts, stop, untried))
-  if obstacles.min_by(it => Int(it.intent)) is some(best) { return best.cause }
+  if obstacles.min_by(it => Int(it.intent)) is some(best) {
+    if not is_not_in_group(company, facts.address, stops, obstacles) {
+      prove not meets_only_other_rules(company, caller, facts, stops)
+      return best.cause
+    }
+
+    prove every message: Message {
+      if facts.fits(message) and is_part_of_delivery(company, caller, message, stops) {
+        is_not_for(company, message, caller)
+      }
+    } by {
+      prove every stop in stops {
+        every to in untried {
+          if company.entries.get(stop.address) is some(entry) { not would_send(entry, message, to) }
+        }
+      }
+
+      is_kept_out(company, caller, message, stops, untried)
+    }
+
+    return :left_out(facts.address)
+  }
 
   prove every message: Message {
     if is_part_of_delivery(company, caller, message, stops) { is_sealed(company, untried) }
@@ -93,6 +118,46 @@ pub fn cause_of(company: Company, caller: Address, facts: Facts, stops: [Stop]) 
   }
 
   :left_out(facts.address)
+}
+
+// It was sent to a group, and met no rule toward the caller that could match it. If it took a rule
+// to get as far as an obstacle, then it did meet one.
+fn is_not_in_group(
+  company: Company,
+  address: Address,
+  stops: [Stop],
+  obstacles: [Obstacle],
+) -> Bool {
+  if company.group(address) is none { return false }
+
+  unaided = reached_without_rules(company, address, stops)
+  obstacles.all(
+    it => it.intent.is_for_other_mail() and it.cause.owner() is some(owner) and unaided.has(owner)
+  )
+}
+
+// Where groups and forwarding alone took the message.
+fn reached_without_rules(company: Company, address: Address, stops: [Stop]) -> List<Address> {
+  claim every to: Address {
+    if needs_no_rule(company, stops, address, to) { result.has(to) }
+  }
+
+  links = route(stops.map(stop => without_rules(company, stop)))
+  found = reach(links, [address])
+  prove every stop in stops {
+    every next in stop.onward {
+      if found.has(stop.address) and hands_on(company, stop.address, next) { found.has(next) }
+    }
+  } by {
+    prove has_link(links, stop.address, next) or not hands_on(company, stop.address, next)
+  }
+
+  found
+}
+
+fn without_rules(company: Company, stop: Stop) -> Stop {
+  mailbox = company.mailbox(stop.address) else return stop
+  Stop { ..stop, onward: stop.onward.filter(to => mailbox.forwarding?.to == to) }
 }
 
 // The addresses that lead to the caller without going back to one of the stops. A setting that kept
@@ -154,6 +219,27 @@ fn obstacle_at(company: Company, facts: Facts, stop: Stop, untried: [Address]) -
     }
   }
 
+  claim if result is some(Obstacle { cause, intent }) {
+    cause.owner() == stop.address
+      and company.entries.get(stop.address) is some(entry)
+      and (any to in untried { mentions(entry, to) })
+      and (intent.is_for_other_mail() or any like: Message {
+        facts.fits(like) and any to in untried { would_send(entry, like, to) }
+      })
+  }
+
+  claim every message: Message {
+    every to in untried {
+      if facts.fits(message)
+          and obeys_settings(company, message, stop)
+          and company.entries.get(stop.address) is some(entry)
+          and would_send(entry, message, to)
+          and not stop.onward.has(to) {
+        result is some(obstacle) and not obstacle.intent.is_for_other_mail()
+      }
+    }
+  }
+
   // A group is meant to pass on any message, so the example will do.
   prove facts.fits(facts.example())
 
@@ -197,6 +283,21 @@ fn obstacle_in(mailbox: Mailbox, facts: Facts, stop: Stop, untried: [Address]) -
     }
   }
 
+  claim if result is some(obstacle) and not obstacle.intent.is_for_other_mail() {
+    any rule in mailbox.rules {
+      rule.action.target() is some(to) and untried.has(to) and could_meet(facts, rule)
+    }
+  }
+
+  claim every at, rule in mailbox.rules {
+    if rule.action.target() is some(to)
+        and untried.has(to)
+        and could_meet(facts, rule)
+        and not (rule.is_on and stop.verdicts.get(at) == :missed) {
+      result is some(obstacle) and not obstacle.intent.is_for_other_mail()
+    }
+  }
+
   position = try List
     .filled_by(mailbox.rules.size, at => Size(at))
     .filter(at => mailbox.rules[at].action.target() is some(to) and untried.has(to))
@@ -211,14 +312,21 @@ fn obstacle_in(mailbox: Mailbox, facts: Facts, stop: Stop, untried: [Address]) -
   Obstacle { cause: :hidden(rule, last_run), intent }
 }
 
+// A message that fits the facts meets the rule's conditions, whether or not the rule is on.
+spec fn could_meet(facts: Facts, rule: Rule) -> Bool {
+  any message: Message { facts.fits(message) and meets(message, rule.conditions) }
+}
+
 // A rule that was never tried on the message is judged by the facts.
 fn intent_of(rule: Rule, verdict: Verdict?, facts: Facts) -> Intent {
   claim (result == :meant) == (verdict != :missed and could_match(facts, rule))
+  claim result.is_for_other_mail()
+    == (not could_meet(facts, rule) or (rule.is_on and verdict == :missed))
 
-  could_meet = example_meeting(facts, rule.conditions) is not none
+  can_meet = example_meeting(facts, rule.conditions) is not none
   if not rule.is_on {
-    return if could_meet { :meant_but_off } else { :not_meant_and_off }
+    return if can_meet { :meant_but_off } else { :not_meant_and_off }
   }
 
-  if could_meet and verdict != :missed { :meant } else { :not_meant }
+  if can_meet and verdict != :missed { :meant } else { :not_meant }
 }

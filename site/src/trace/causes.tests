@@ -62,12 +62,15 @@ test "a rule that would pass the message on may be hidden, unmatched, off or ski
 }
 
 test "a closed group isn't blamed if its members got the message anyway" {
-  expect cause([
+  entries: List<(Address, Entry)> = [
+    ("front@in", away("all@in")),
     ("all@in", group(["team@in", "desk@in"])),
     ("team@in", group(["desk@in"], accepts_outsiders: false)),
     ("desk@in", mailbox([rule([:has_large_attachments], :forward("ada@in"))])),
     ("ada@in", mailbox()),
-  ]) == :missed(at("desk@in", 0))
+  ]
+  expect cause(entries) == :missed(at("desk@in", 0))
+  expect cause(entries[1..]) == :left_out("all@in")
 }
 
 test "a rule isn't blamed if it would only have sent the message round to where it has been" {
@@ -89,4 +92,37 @@ test "a closed group is blamed before a colleague's rule for other mail" {
     ("team@in", group(["ada@in"], accepts_outsiders: false)),
     ("ada@in", mailbox()),
   ]) == :refused("team@in")
+}
+
+test "a group's mail is put down to a member's rule only if that could match it" {
+  team = ("team@in", group(["bo@in"]))
+  ada = ("ada@in", mailbox())
+  (other, matching) =
+    (rule([:from("yan@out")], :forward("ada@in")), rule([:has_attachments], :forward("ada@in")))
+  stop = rule([], :move("All"), stops: true)
+
+  for bo in [
+    mailbox([other]),
+    mailbox([stop, other]),
+    mailbox([Rule { ..other, is_on: false }]),
+    mailbox([rule([], :forward("team@in")), other]),
+    away("bo@home", rules: [other]),
+  ] {
+    expect cause([team, ("bo@in", bo), ada]) == :left_out("team@in")
+  }
+
+  expect cause([team, ("bo@in", mailbox([other, stop, matching])), ada])
+    == :hidden(at("bo@in", 2), 1)
+  expect cause([team, ("bo@in", mailbox([other, Rule { ..matching, is_on: false }])), ada])
+    == :missed(at("bo@in", 1))
+  expect cause([team, ("bo@in", away("bo@home", rules: [matching])), ada]) == :forwarded("bo@in")
+}
+
+test "a group's mail that a rule sent toward the caller is put down to the rule that missed it" {
+  team = ("team@in", group(["bo@in"]))
+  ada = ("ada@in", mailbox())
+  desk = ("desk@in", mailbox([rule([:from("yan@out")], :forward("ada@in"))]))
+  expect cause([team, ("bo@in", mailbox([rule([], :forward("desk@in"))])), desk, ada])
+    == :missed(at("desk@in", 0))
+  expect cause([team, ("bo@in", away("desk@in")), desk, ada]) == :left_out("team@in")
 }

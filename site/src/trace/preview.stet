@@ -139,18 +139,25 @@ spec fn warns_of_loops(
   }
 }
 
-// The fixes that work come first, and among those, the ones that disturb the least mail.
+// Joining the group comes first, for a caller who isn't in it. Then come the fixes that work, and
+// among those, the ones that disturb the least mail.
 pub fn previews(interview: Interview, finding: Finding, samples: [Message]) -> List<Preview> {
   claim every tried in result { is_true_preview(interview, finding, samples, tried) }
   claim every fix in fixes.suggest(interview, finding) {
     any tried in result { tried.fix == fix }
   }
 
-  claim every at in 1..result.size { Int(result[at - 1].effect) <= Int(result[at].effect) }
+  claim every at in 1..result.size {
+    result[at - 1].fix is :add_member(_, _)
+      or (result[at].fix is not :add_member(_, _)
+        and Int(result[at - 1].effect) <= Int(result[at].effect))
+  }
 
   fixes.suggest(interview, finding)
     .map(fix => preview(interview, finding, fix, samples))
-    .sorted_by(it => (Int(it.effect), it.loops.size, it.moves.size))
+    .sorted_by(
+      it => (it.fix is not :add_member(_, _), Int(it.effect), it.loops.size, it.moves.size)
+    )
 }
 
 fn preview(interview: Interview, finding: Finding, fix: Fix, samples: [Message]) -> Preview {

@@ -96,3 +96,13 @@ test "a fix that uncovers too many cases still lists what it moves, and the loop
   expect all.all(it => it.effect == :may_work and it.moves.size == 1)
   expect all[0].loops.is_empty() and all[1].loops == [["ada@in", "team@in"]]
 }
+
+test "joining the group is the first fix, even if it isn't enough and leaves a loop" {
+  entries: List<(Address, Entry)> = [
+    ("team@in", group(["bo@in"])),
+    ("bo@in", away("team@in", keeps_copy: true)),
+    ("ada@in", mailbox([rule([], :move("Old"))])),
+  ]
+  expect previewed(entries, [:address("team@in")]).map(it => it.fix)
+    == [:add_member("team@in", "ada@in"), :stop_forwarding("bo@in")]
+}

@@ -66,12 +66,14 @@ pub fn Trail.is_not_in_group(self, company: Company, caller: Address) -> Bool {
   unaided = @paths.filter(path => not takes_a_rule(company, path)).flat_map(path => path)
   company.entries.get(@paths[0][0]) is some(:group(_))
     and not @fates.has(caller)
-    and @in_the_way(company, caller).all(block => block.intent == :not_meant and unaided.has(block.from))
+    and @in_the_way(company, caller)
+      .all(block => block.intent == :not_meant and unaided.has(block.from))
 }
 
 fn takes_a_rule(company: Company, path: [Address]) -> Bool {
   for at in 1..path.size {
-    if company.entries.get(path[at - 1]) is some(:mailbox(mailbox)) and mailbox.forwarding?.to != path[at] {
+    if company.entries.get(path[at - 1]) is some(:mailbox(mailbox))
+        and mailbox.forwarding?.to != path[at] {
       return true
     }
   }
@@ -125,7 +127,12 @@ fn open_mail(
       trail.fates[owner] = :forwarded(owner)
       for rule in mailbox.rules {
         to = target_of(rule) else continue
-        trail.blocks.push(Block { cause: :forwarded(owner), from: owner, to, intent: intent_of(rule, message) })
+        trail.blocks.push(Block {
+          cause: :forwarded(owner),
+          from: owner,
+          to,
+          intent: intent_of(rule, message),
+        })
       }
 
       return onward
@@ -138,7 +145,10 @@ fn open_mail(
     id = RuleId { mailbox: owner, position }
     if stopped_at is not none or not applies(rule, message) {
       (to, intent) = (target_of(rule) else continue, intent_of(rule, message))
-      if intent != :meant { trail.blocks.push(Block { cause: :missed(id), from: owner, to, intent }) }
+      if intent != :meant {
+        trail.blocks.push(Block { cause: :missed(id), from: owner, to, intent })
+      }
+
       if rule.is_on and stopped_at is some(stop) {
         trail.blocks.push(Block { cause: :hidden(id, stop), from: owner, to, intent })
       }

@@ -195,7 +195,12 @@ fn missed(company: Company, caller: Address, id: RuleId) -> Verdict {
 
 fn left_out(company: Company, caller: Address, address: Address) -> Verdict {
   (name, list) = (who(company, caller), short(company, address))
-  story = "Nothing leads from that address to {whose(company, caller)} mailbox."
+  story = if ways_to(company, caller).has(address) {
+    "Mail to that address gets to {name} only by way of a rule that this message doesn’t match."
+  } else {
+    "Nothing leads from that address to {whose(company, caller)} mailbox."
+  }
+
   group = company.group(address) else return Verdict {
     stamp: "Wrong address",
     headline: "It went to {list}, and not to {name}",
