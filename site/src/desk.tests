@@ -1,5 +1,7 @@
+import random
 import test_tabs { BrowserTab, css, open_tab }
-import ./call/steps { hear_out, look_in }
+import ./call/steps { enter, hear_out, look_in }
+import ./mail/random_office { pick }
 
 with test_tabs
 
@@ -61,4 +63,50 @@ test "“Start over” clears one call for good, and a reset clears them all" {
   tab.visit("/tickets/101")
   tab.reload()
   expect tab.count(css(".notes")) == 0
+}
+
+const senders: List<Text> = ["ines", "anyone", "Loans@tidewaterbank.example"]
+const subjects: List<Text> = ["Wholesale \"invoice\"", "Statement ✓"]
+
+// Presses any of the call's buttons, or now and then changes the settings from another tab.
+fn take_a_step(tab: BrowserTab, other: BrowserTab, edit rng: random.Rng) {
+  if rng.below(10) == 0 { return other.click("Job boards is on") }
+  if tab.count(css("[aria-label=Sender]")) == 1 and rng.below(3) > 0 {
+    return enter(tab, "Sender", pick(edit rng, senders))
+  }
+
+  if tab.count(css("[aria-label=Subject]")) == 1 and rng.below(2) == 0 {
+    return enter(tab, "Subject", pick(edit rng, subjects))
+  }
+
+  if rng.below(6) == 0 and tab.is_visible("Give the address") {
+    tab.click("Give the address")
+    return tab.click(pick(edit rng, tab.texts(css(".addresses button"))))
+  }
+
+  forward = tab.texts(
+    css(
+      ".step footer button, .step .choices:not(.others) button, [role=tab], .preview button, .applied button"
+    )
+  ) + tab.texts(css(".folders strong")).flat_map(it => ["It’s in {it}", "It isn’t in {it}"])
+  if forward.is_empty() or (rng.below(8) == 0 and tab.is_visible("Change")) {
+    return tab.click(
+      if tab.is_visible("Change") { css(".notes li:first-child button") } else { "Start over" }
+    )
+  }
+
+  tab.click(pick(edit rng, forward))
+}
+
+test "whatever has been done on a call, a reload changes nothing that it shows" {
+  set_time_limit(120s)
+  name = each("marcus", "priya", "tomas", "dana", "sam")
+  var rng = random.new(name.size + Int(name[0]))
+  (other, tab) = (open_tab("/settings/dana"), open_tab("/callers/{name}"))
+  for _ in 0..16 {
+    take_a_step(tab, other, edit rng)
+    before = tab.texts(css("main"))
+    tab.reload()
+    expect tab.texts(css("main")) == before
+  }
 }
