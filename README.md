@@ -11,16 +11,6 @@ It's written in Stet, whose pages are experimental and have been tried mostly in
 
 A host has to serve index.html for every path, such as /tickets/101.
 
-## Questions for the owner
-
-The brief doesn't settle these. Each says what the page does today.
-
-1. **Should a call outlast a reload?** Its notes and its "Undo the fix" are lost, and so is a half-written rule. Any change to the settings drops a call's looks. They could be saved.
-5. **Should a redirect be final?** A later rule can still file the message, which is then in both places.
-6. **Should colleagues' copies be followed?** Their folders and loops are left out of a conclusion, which keeps the questions few.
-7. **Past 3,000 cases, should "Don't know" still do for the subject?** It doesn't, even where knowing the address or the sender would bring the cases under the limit.
-8. **Should an edit replace a rule that another tab has changed meanwhile?** It's saved as a second rule, at the end.
-
 ## How to use it
 
 1. **Take a ticket.** There are seven, each with a real message behind it. Or take a walk-in from anyone, and make up the message yourself.
@@ -28,13 +18,15 @@ The brief doesn't settle these. Each says what the page does today.
 3. **Look in the folders** that are left, and say whether it's there. Any answer or look can be taken back.
 4. **Try a fix.** Each says whether it would work, and lists the sample messages that it would also move.
 
-In **Settings** you can write, reorder and turn off rules, forward a mailbox, and change a group. Changes are kept in the browser, and one that would erase another tab's is refused. A call's notes last until the page is reloaded.
+In **Settings** you can write, reorder and turn off rules, forward a mailbox, and change a group. Changes are kept in the browser, and one that would erase another tab's is refused. A rule that another tab changes while it's being edited here is saved as a second rule, at the end.
+
+Each tab keeps its own calls, through a reload and until it's closed: their answers, their looks, the explanation on show, and an applied fix with its Undo. A half-written rule isn't kept. While the settings differ from those that a call was left under, its answers stay and its folders need another look. A call whose fix was applied stays as a record, and has its Undo only if nothing else has changed. "Start over" clears one call for good, and resetting the company clears all of that tab's. A kept call that can't be read starts afresh.
 
 ## How mail works here
 
-The brief leaves these open, so they're this page's own choices.
+The brief leaves these open. Some are this page's own choices, and the owner has settled the rest.
 
-- Each rule acts on what the earlier ones left, so the last one to move or redirect a message decides where it is. A forward sends a copy, and a redirect leaves none.
+- Each rule acts on what the earlier ones left, so the last one to move or redirect a message decides where it is. A forward sends a copy, and a redirect leaves none. A redirect isn't final, so a later rule can still file the message, which is then in both places.
 - A mailbox's forwarding comes before its rules, which don't run if it keeps no copy.
 - A rule's phrase ignores case, and may be part of a word: "sale" is in "Wholesale".
 - The address is the one that the sender wrote to, however the message was passed on.
@@ -44,7 +36,7 @@ The brief leaves these open, so they're this page's own choices.
 - An unknown address is any that leads to the caller. The conclusion says that it assumes so, unless a copy was found on the way to the caller. If no such copy turns up and nothing fits, the page asks about the other groups.
 - While the address is unasked or not known, every step offers to take it, until a fix is applied. The call never waits for that. Wherever it's asked or offered, it can be any of the company's mailboxes and groups. It's an answer like any other, and earlier answers and looks stay.
 - Copies that a group gives to colleagues aren't followed, unless those colleagues are on the way to or from the caller. The conclusion names the addresses where it left off, and reports no loop beyond them.
-- If an unknown subject leaves more than 3,000 cases, the page insists on the subject. That takes about ten rules on one path that look for different phrases and don't stop. Nothing else limits the cases.
+- If an unknown subject leaves more than 3,000 cases, the page insists on the subject, and "Don't know" won't do, even where knowing the address or the sender would bring the cases under the limit. That takes about ten rules on one path that look for different phrases and don't stop. Nothing else limits the cases.
 - If a message was sent to a group, never got to the caller, wasn't refused on its way to them, and met no rule toward them that could match it, the caller "isn't in" that group, and the first fix adds them to it. A rule that did match counts if the message needed it to get to a mailbox with a rule toward the caller. A refusal doesn't count if the way on from that group was tried anyway.
 - Otherwise, if it never got to the caller's mailbox, the blame goes to a setting that kept it from an address that leads there by a way it hadn't tried. Of several, it goes first to a closed group, or to a stop rule or forwarding that skipped a rule which could match. Next comes a rule that could match but is off, and last one that's for other mail. The details of a rule that's hidden or off aren't asked about, so the conclusion says when it might not have matched. A fix's preview says whether that fix is enough.
 - If a fix uncovers more than 3,000 cases of an unknown subject, its preview says only that it might work, and warns of every loop in the settings of the addresses that it follows.
@@ -63,7 +55,7 @@ The proofs are for any company and any message, and cover the calls that return.
 | Forwarding loops are reported with every address involved. | Every circle that the message goes round through a followed address is inside one of the conclusion's loops. A loop's addresses all lead to each other in one of the explanation's cases, or in all of them if it's called certain. A fix warns of every circle that it leaves through the caller, or anywhere that the conclusion followed the message. Settings warns of every circle that any message could go round. | That each loop is listed once, and called certain whenever it is. That a fix and Settings warn of no others. |
 | A fix lists each sample message that it would also move. | Each suggested fix has a preview. It lists a sample just when its endings differ before and after, with exactly those that it loses and gains, and a bounce or a copy that leaves the company counts. "Fixes it" and "Not enough" are true of every message that the explanation covers. A fix changes only one address's settings. | Which fixes are suggested, that none names a sender whom nobody gave, that each makes the change that its title says, the other folders that it names, and that "Might fix it" is said only when it's in doubt. |
 
-Nothing that's drawn is proved, and nor is saving, applying or undoing a change. Page tests play all seven tickets. call/screen.tests plays calls under tangled settings, reads back every folder, explanation, loop, fix and moved sample, and checks that every real copy is accounted for. trace/model.tests plays interviews in random companies, and holds the folders, causes, endings, loops and previews to a slow model that shares no code with them.
+Nothing that's drawn is proved, and nor is saving, applying or undoing a change, or keeping a call through a reload. Page tests play all seven tickets. desk.tests reloads after every step of random calls, and compares the screens. call/screen.tests plays calls under tangled settings, reads back every folder, explanation, loop, fix and moved sample, and checks that every real copy is accounted for, and that any address can be given at every step. trace/model.tests plays interviews in random companies, and holds the folders, causes, endings, loops and previews to a slow model that shares no code with them.
 
 ## The code
 
@@ -76,6 +68,6 @@ It's in site/src.
 | demo/ | The company, its sample mail and the tickets |
 | words/ | The sentences that the page says about all of those |
 | call/, map/, admin/ | The call screen, its map, and the settings screen |
-| desk.stet, settings.stet | The state: calls under way, and the saved settings |
+| desk.stet, kept_call.stet, settings.stet | The state: calls under way, how they're kept, and the saved settings |
 
 The page uses Stet's look, icons, avatar, dialog, tabs, toasts, tooltips, combobox, sortable, zoomable and data_table. It leaves tree_view, since routes join and loop and so aren't a tree, and extra/undo, since any one answer can be taken back and not just the latest.

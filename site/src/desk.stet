@@ -1,8 +1,12 @@
-// The calls that are under way.
+// The calls that are under way in this tab.
+import json { Json }
+import storage
 import ./demo/harbor_finch { original }
 import ./demo/tickets { Ticket }
+import ./kept_call { Call }
 import ./mail/message { Address }
 import ./settings
+import ./trace/causes { Cause }
 import ./trace/fixes { Fix }
 import ./trace/interview { Interview }
 
@@ -13,35 +17,54 @@ fn Line.id(self) -> Text {
   if @ticket is some(ticket) { "{ticket.number}" } else { @caller }
 }
 
-// Once a fix is applied, the interview keeps the settings that lost the message, as a record.
-pub data Call { interview: Interview, applied: Fix? = none, has_lost_looks: Bool = false }
+// Each call is a text of its own, so that one that can't be read doesn't take the others with it.
+data Calls { texts: Map<Text, Text> = Map() }
+Calls is Json
 
-var calls = Map<Text, Call>()
+// Calls are always read from here, so the page shows just what a reload would.
+live calls = storage.slot("calls", Calls {}, area: :session)
+
+// The call as it was left, whatever has happened to the settings since.
+fn as_kept(line: Line) -> Call {
+  if @calls.value.texts.get(line.id()) is some(text)
+      and Call.from_text(line.caller, text) is some(call) {
+    return call
+  }
+
+  Call { interview: Interview { company: settings.company, caller: line.caller } }
+}
+
+fn keep(line: Line, call: Call) {
+  (id, text) = (line.id(), call.to_text())
+  @calls.change(it => it.texts[id] = text)
+}
 
 pub fn call_on(line: Line) -> Call {
-  call = @calls.get(line.id())
-    else return Call { interview: Interview { company: settings.company, caller: line.caller } }
-  if call.interview.company == settings.company { return Call { interview: call.interview } }
+  call = as_kept(line)
+  if call.interview.company == settings.company { return Call { ..call, applied: none } }
   if call.applied is not none { return call }
 
   // The answers are still true of the message, but other settings would have put it elsewhere.
   Call {
+    ..call,
     interview: Interview { ..call.interview, company: settings.company, looks: [] },
     has_lost_looks: not call.interview.looks.is_empty(),
   }
 }
 
 pub fn update(line: Line, change: fn(edit Interview)) {
-  var interview = call_on(line).interview
-  change(edit interview)
-  @calls[line.id()] = Call { interview }
+  var call = Call { ..call_on(line), applied: none }
+  change(edit call.interview)
+  keep(line, call)
 }
+
+pub fn choose(line: Line, cause: Cause) { keep(line, Call { ..as_kept(line), chosen: cause }) }
 
 pub fn apply(line: Line, fix: Fix) {
   call = call_on(line)
   if call.applied is not none { return }
   if settings.replace(fix.applied_to(call.interview.company)) {
-    @calls[line.id()] = Call { interview: call.interview, applied: fix }
+    keep(line, Call { ..call, applied: fix })
   }
 }
 
@@ -53,12 +76,12 @@ pub fn can_undo(call: Call) -> Bool {
 pub fn undo(line: Line) {
   call = call_on(line)
   if can_undo(call) and settings.replace(call.interview.company) {
-    @calls[line.id()] = Call { interview: call.interview }
+    keep(line, Call { ..call, applied: none })
   }
 }
 
-pub fn start_over(line: Line) { _ = @calls.swap_remove(line.id()) }
+pub fn start_over(line: Line) { @calls.change(it => _ = it.texts.swap_remove(line.id())) }
 
 pub fn reset() {
-  if settings.replace(original) { @calls.clear() }
+  if settings.replace(original) { @calls.set(Calls {}) }
 }

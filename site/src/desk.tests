@@ -89,10 +89,9 @@ fn take_a_step(tab: BrowserTab, other: BrowserTab, edit rng: random.Rng) {
       ".step footer button, .step .choices:not(.others) button, [role=tab], .preview button, .applied button"
     )
   ) + tab.texts(css(".folders strong")).flat_map(it => ["It’s in {it}", "It isn’t in {it}"])
-  if forward.is_empty() or (rng.below(8) == 0 and tab.is_visible("Change")) {
-    return tab.click(
-      if tab.is_visible("Change") { css(".notes li:first-child button") } else { "Start over" }
-    )
+  if forward.is_empty() { return tab.click("Start over") }
+  if rng.below(8) == 0 and tab.is_visible("Change") {
+    return tab.click(css(".notes li:first-child button"))
   }
 
   tab.click(pick(edit rng, forward))
@@ -100,13 +99,80 @@ fn take_a_step(tab: BrowserTab, other: BrowserTab, edit rng: random.Rng) {
 
 test "whatever has been done on a call, a reload changes nothing that it shows" {
   set_time_limit(120s)
-  name = each("marcus", "priya", "tomas", "dana", "sam")
+  name = each("marcus", "priya", "tomas", "dana", "elif")
   var rng = random.new(name.size + Int(name[0]))
   (other, tab) = (open_tab("/settings/dana"), open_tab("/callers/{name}"))
-  for _ in 0..16 {
+
+  // It goes on for a little after a fix, which may be undone or outdated.
+  var steps_left = 4, has_fixed = false
+  while steps_left > 0 {
     take_a_step(tab, other, edit rng)
+    if tab.is_visible("Fix applied") { has_fixed = true }
+    if has_fixed { steps_left -= 1 }
     before = tab.texts(css("main"))
     tab.reload()
     expect tab.texts(css("main")) == before
   }
+}
+
+test "a kept call that can't be read starts afresh, and the others stay" {
+  (whole, damaged) = each<(Text, Text)>(
+    ("answers", "answer"),
+    (`position\":1`, `position\":7`),
+    (`mailbox\":\"priya`, `mailbox\":\"nobody`),
+    (`{\"unknown\":\"address\"}`, `{\"address\":\"gone@harborfinch.example\"}`),
+  )
+  tab = fix_priyas()
+  kept = tab.stored(:session, "calls") else panic("the call is kept")
+  expect kept.contains(whole)
+  tab.store(:session, "calls", kept.replace(whole, damaged))
+  tab.visit("/callers/noor")
+  tab.click("noor@")
+
+  tab.visit("/tickets/101")
+  expect tab.count(css(".notes")) == 0 and not tab.is_visible("Undo the fix")
+  tab.click("Note that down")
+  tab.reload()
+  expect tab.texts(css(".notes strong")) == ["Not known"]
+  tab.visit("/callers/noor")
+  expect tab.texts(css(".notes strong")) == ["noor@"]
+}
+
+test "calls start afresh if nothing that's kept makes sense" {
+  tab = fix_priyas()
+  tab.store(:session, "calls", each("not JSON", "[1]"))
+  tab.reload()
+  expect tab.count(css(".notes")) == 0
+  tab.click("Note that down")
+  expect tab.count(css(".notes li")) == 1
+}
+
+test "a kept call's looks come back if the settings do, as an open call's do" {
+  tab = open_tab("/tickets/101")
+  hear_out(tab)
+  look_in(tab, "Priya › Promotions", true)
+  other = open_tab("/settings/dana")
+  for notes in [3, 4] {
+    other.click("Job boards is on")
+    tab.reload()
+    expect tab.count(css(".notes li")) == notes
+  }
+}
+
+test "each tab has calls of its own" {
+  tab = fix_priyas()
+  other = open_tab("/tickets/101")
+  other.click("sales@")
+  tab.reload()
+  other.reload()
+  expect tab.count(css(".notes li")) == 4 and other.texts(css(".notes strong")) == ["sales@"]
+}
+
+test "with no room to keep it, a call still goes on until the page is reloaded" {
+  tab = open_tab("/tickets/101")
+  tab.set_storage_full(true)
+  hear_out(tab)
+  look_in(tab, "Priya › Promotions", true)
+  tab.click("Apply this fix")
+  expect tab.count(css(".notes li")) == 4 and tab.is_visible("Undo the fix")
 }

@@ -7,8 +7,8 @@ import ./mail/company { Company, Entry }
 import ./mail/message { Address }
 
 // Only the entries that differ from the original company's are saved.
-data Changes { entries: Map<Address, Entry> = Map() }
-Changes is Json
+pub data Changes { entries: Map<Address, Entry> = Map() }
+pub Changes is Json
 
 live saved = storage.slot("settings", Changes {})
 
@@ -36,7 +36,7 @@ pub fn change(make_change: fn(edit Company)) { _ = try_change(make_change) }
 
 pub fn replace(next: Company) -> Bool { try_change(it => it = next) }
 
-fn changes_in(next: Company) -> Changes {
+pub fn changes_in(next: Company) -> Changes {
   var changes = Changes { entries: next.entries }
   changes.entries.retain((address, entry) => original.entries.get(address) != entry)
   changes
@@ -44,7 +44,7 @@ fn changes_in(next: Company) -> Changes {
 
 // What's saved may have been edited by hand. It can't add an address, or turn a person into a
 // group.
-fn with_changes(changes: Changes) -> Company {
+pub fn with_changes(changes: Changes) -> Company {
   var changed = original
   for address, entry in changes.entries {
     if original.entries.get(address) is some(was) and (was is :group(_)) == (entry is :group(_)) {

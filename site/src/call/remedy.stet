@@ -2,7 +2,8 @@
 import icons { Icon }
 import ../demo/samples { samples }
 import ../demo/tickets { tickets }
-import ../desk { Call, Line }
+import ../desk { Line }
+import ../kept_call { Call }
 import ../mail/company { Company }
 import ../settings
 import ../trace/fixes { Fix }

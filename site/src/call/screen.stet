@@ -7,7 +7,6 @@ import ../demo/tickets { tickets }
 import ../desk { Line }
 import ../map/picture { RouteMap }
 import ../settings
-import ../trace/causes { Cause }
 import ../trace/interview { Interview }
 import ../trace/questions { Question }
 import ../trace/stage { Finding, Stage, stage_of }
@@ -42,9 +41,8 @@ view Call(line: Line) {
   live stage = stage_of(@interview, @surveyed)
 
   // Where several findings are open, the page shows one of them at a time.
-  var chosen: Cause? = none
   live findings = if @stage is :conclude(all) { all } else { [] }
-  live finding = @findings.get(@findings.find_where(it => it.cause == @chosen) else 0)
+  live finding = @findings.get(@findings.find_where(it => it.cause == @call.chosen) else 0)
 
   <main class="call" class.is-concluded={@finding is not none}>
     <Caller line={line} has_begun={not @interview.is_fresh() or @call.applied is not none}/>
@@ -73,7 +71,7 @@ view Call(line: Line) {
             findings={all}
             shown={shown}
             is_closed={@call.applied is not none}
-            on.choose={@chosen = value}
+            on.choose={desk.choose(line, value)}
           />
         }
         :dead_end => <DeadEnd interview={@interview}/>

@@ -1,4 +1,5 @@
 // The journey of one message through a company.
+import json { Json }
 import ./company { Company, Stop }
 import ./graph { Graph, has_link, leads_to }
 import ./loops { no_address_is_left_out }
@@ -220,3 +221,5 @@ pub fn loops_in(stops: [Stop]) -> List<List<Address>> {
 
   found
 }
+
+pub Place is Json

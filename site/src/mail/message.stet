@@ -64,4 +64,6 @@ pub fn Message.passes(self, test: Test) -> Bool {
 
 pub fn domain_of(address: Str) -> Str { address.cut('@').1 else "" }
 
+pub Attachments is Json
+pub Detail is Json
 pub Test is Json

@@ -1,4 +1,5 @@
 // Which setting kept a message out of someone's Inbox.
+import json { Json }
 import ../mail/company { Company, Mailbox, Stop, is_sent_on, mentions, obeys_settings }
 import ../mail/delivery { route, visits }
 import ../mail/graph { has_link, reach, upstream }
@@ -330,3 +331,6 @@ fn intent_of(rule: Rule, verdict: Verdict?, facts: Facts) -> Intent {
 
   if can_meet and verdict != :missed { :meant } else { :not_meant }
 }
+
+pub RuleId is Json
+pub Cause is Json

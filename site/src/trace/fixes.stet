@@ -1,4 +1,5 @@
 // Changes to the settings that might bring a missing message back.
+import json { Json }
 import unicode
 import ../mail/company { Company }
 import ../mail/message { Address, Test }
@@ -179,3 +180,5 @@ fn loop_breakers(company: Company, members: [Address]) -> List<Fix> {
 
   fixes
 }
+
+pub Fix is Json

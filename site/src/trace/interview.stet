@@ -1,4 +1,5 @@
 // What the caller has said, and where the technician has looked.
+import json { Json }
 import ../mail/company { Company }
 import ../mail/delivery { Place }
 import ../mail/message { Address, Attachments, Detail }
@@ -101,6 +102,20 @@ pub fn Interview.forget(edit self, detail: Detail) {
   }
 }
 
+// In the order that they were given.
+pub fn Interview.answers(self) -> List<Answer> {
+  @asked.map(detail => @answer_to(detail) else :unknown(detail))
+}
+
+fn Interview.answer_to(self, detail: Detail) -> Answer? {
+  match detail {
+    :address => :address(try @address)
+    :sender => if (try @sender) is :known(address) { :sender(address) } else { :stranger }
+    :subject => :subject((try @subject).line)
+    :attachments => :attachments(try @attachments)
+  }
+}
+
 pub fn Interview.look(edit self, place: Place, is_there: Bool) {
   claim identical(self, Interview { ..old self, looks: @looks })
   claim every look: Look {
@@ -125,3 +140,6 @@ pub fn Interview.has_found_it_at(self, addresses: [Address]) -> Bool {
 }
 
 pub fn Interview.is_fresh(self) -> Bool { @asked.is_empty() and @looks.is_empty() }
+
+pub Answer is Json
+pub Look is Json

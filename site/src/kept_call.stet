@@ -1,0 +1,58 @@
+// A call as text, which is how a tab keeps it through a reload.
+import json { Json }
+import ./mail/message { Address }
+import ./settings { Changes, changes_in, with_changes }
+import ./trace/causes { Cause }
+import ./trace/fixes { Fix, suggest }
+import ./trace/interview { Answer, Interview, Look }
+import ./trace/stage { stage_of }
+import ./trace/survey { survey }
+
+pub data Call {
+  // Once a fix is applied, the interview keeps the settings that lost the message, as a record.
+  interview: Interview,
+  applied: Fix? = none,
+  // The explanation that's on show, if there are several.
+  chosen: Cause? = none,
+  has_lost_looks: Bool = false,
+}
+
+// `settings` are those that the looks were made under, so that a later change is noticed.
+data Kept {
+  settings: Changes,
+  answers: List<Answer>,
+  looks: List<Look>,
+  applied: Fix?,
+  chosen: Cause?,
+}
+
+Kept is Json { is_saved = true }
+
+pub fn Call.to_text(self) -> Text {
+  json.encode(Kept {
+    settings: changes_in(@interview.company),
+    answers: @interview.answers(),
+    looks: @interview.looks,
+    applied: @applied,
+    chosen: @chosen,
+  })
+}
+
+// Gives none if the text is damaged, or has something that no call could have come to.
+pub fn Call.from_text(caller: Address, text: Str) -> Call? {
+  kept = try json.try_decode<Kept>(text)
+  company = with_changes(kept.settings)
+  var interview = Interview { company, caller }
+  for answer in kept.answers { interview.answer(answer) }
+  for look in kept.looks { interview.look(look.place, look.is_there) }
+
+  if interview.address is some(address) and not company.entries.has(address) { return none }
+  if kept.looks.any(look => company.mailbox(look.place.mailbox) is none) { return none }
+  if kept.applied is some(fix) and not is_on_offer(interview, fix) { return none }
+  Call { interview, applied: kept.applied, chosen: kept.chosen }
+}
+
+fn is_on_offer(interview: Interview, fix: Fix) -> Bool {
+  stage_of(interview, survey(interview)) is :conclude(findings)
+    and findings.any(finding => suggest(interview, finding).has(fix))
+}
