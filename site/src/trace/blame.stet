@@ -252,7 +252,13 @@ pub proof fn outsiders_are_cut_off(company: Company, caller: Address, ways: List
 }
 
 // If no stop would send the message to an untried way, nothing takes it to the caller.
-pub proof fn is_kept_out(company: Company, caller: Address, message: Message, stops: [Stop], untried: List<Address>) {
+pub proof fn is_kept_out(
+  company: Company,
+  caller: Address,
+  message: Message,
+  stops: [Stop],
+  untried: List<Address>,
+) {
   require untried.has(caller) and not untried.has(message.address)
   require has_untried_ways_in(company, stops, untried)
   require every stop in stops {
