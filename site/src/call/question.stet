@@ -138,7 +138,7 @@ view SenderField(company: Company, on.pick: Sender) {
       aria-label="Sender"
       placeholder="Pick a name, or type any address"
       text={@typed}
-      options={sender_options(company, @typed)}
+      options={if @is_refused { [] } else { sender_options(company, @typed) }}
       mode={if @typed.has('@') { :suggest } else { :auto_highlight }}
       no_options={if @is_refused { "" } else { "Nobody by that name. Type their whole address." }}
       on.input={

@@ -55,6 +55,9 @@ test "what isn't an address is refused with a sentence, and isn't noted" {
     expect tab.texts(css(".step [role=alert]"))
       == ["An address needs one @, with text on both sides and no spaces."]
     expect tab.texts(css(".notes strong")) == ["jobs@"]
+
+    // A list of suggestions would cover the sentence.
+    expect tab.texts(css("[role=option]")).is_empty()
   }
 }
 
