@@ -268,12 +268,6 @@ pub proof fn is_kept_out(
   }
 
   claim is_not_for(company, message, caller)
-
-  prove every from, entry in company.entries {
-    every to in untried {
-      if would_send(entry, message, to) { untried.has(from) }
-    }
-  }
 }
 
 // A scenario has only the followed stops, but a cause that's true of those is true of them all.

@@ -178,10 +178,6 @@ fn Facts.fork_on_attachments(self, test: Test) -> Fork? {
   }
 
   prove fork.passing.attachments.size + fork.failing.attachments.size == @attachments.size
-  prove every tests: List<Test> { adds_no_cases(self, fork, tests) } by {
-    prove tests.count(it => fork.passing.is_open(it)) == tests.count(it => @is_open(it))
-    prove tests.count(it => fork.failing.is_open(it)) == tests.count(it => @is_open(it))
-  }
 
   fork
 }

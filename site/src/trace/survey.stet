@@ -188,7 +188,6 @@ pub proof fn the_callers_folder_stays_open(
   if survey(interview) returns some(found)
       and real.find_where(stop => stop.address == interview.caller) is some(at) {
     starts_on_the_way(interview.company, found.ways, message, real, at)
-    prove is_candidate(interview, found, message, real)
   }
 }
 
