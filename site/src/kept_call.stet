@@ -3,10 +3,8 @@ import json { Json }
 import ./mail/message { Address }
 import ./settings { Changes, changes_in, with_changes }
 import ./trace/causes { Cause }
-import ./trace/fixes { Fix, suggest }
+import ./trace/fixes { Fix }
 import ./trace/interview { Answer, Interview, Look }
-import ./trace/stage { stage_of }
-import ./trace/survey { survey }
 
 pub data Call {
   // Once a fix is applied, the interview keeps the settings that lost the message, as a record.
@@ -38,7 +36,7 @@ pub fn Call.to_text(self) -> Text {
   })
 }
 
-// Gives none if the text is damaged, or has something that no call could have come to.
+// Gives none if the text is damaged, or names an address or a rule that isn't there.
 pub fn Call.from_text(caller: Address, text: Str) -> Call? {
   kept = try json.try_decode<Kept>(text)
   company = with_changes(kept.settings)
@@ -48,11 +46,6 @@ pub fn Call.from_text(caller: Address, text: Str) -> Call? {
 
   if interview.address is some(address) and not company.entries.has(address) { return none }
   if kept.looks.any(look => company.mailbox(look.place.mailbox) is none) { return none }
-  if kept.applied is some(fix) and not is_on_offer(interview, fix) { return none }
+  if kept.applied is some(fix) and not fix.fits(company) { return none }
   Call { interview, applied: kept.applied, chosen: kept.chosen }
-}
-
-fn is_on_offer(interview: Interview, fix: Fix) -> Bool {
-  stage_of(interview, survey(interview)) is :conclude(findings)
-    and findings.any(finding => suggest(interview, finding).has(fix))
 }

@@ -2,6 +2,8 @@ import ./demo/harbor_finch { at, original }
 import ./mail/delivery { Place }
 import ./mail/message { Detail }
 import ./mail/rules { Rule }
+import ./trace/causes { RuleId }
+import ./words/remedies { fix_title }
 
 type Step = answer(Answer) | forget(Detail) | look(folder: Text, is_there: Bool) | add_rule(Rule)
 
@@ -24,4 +26,31 @@ test "a call reads back as it was, whatever was noted or taken back" (
 
   call = Call { interview, chosen }
   expect Call.from_text(at("sam"), call.to_text()) == call
+}
+
+test "a kept fix is read only if the page can name it and undo it" {
+  owner = at(each("tomas", "lena", "jobs", "nobody"))
+  id = RuleId { mailbox: owner, position: each<Size>(0, 1, 2) }
+  fixes: List<Fix> = [
+    :add_exception(id, :has_attachments),
+    :turn_off(id),
+    :turn_on(id),
+    :forward_instead(id),
+    :move_up(id, 0),
+    :move_up(id, 2),
+    :stop_stopping(id),
+    :keep_copy(owner),
+    :stop_forwarding(owner),
+    :add_first_rule(owner, Rule { name: "A", conditions: [], action: :move("B") }),
+    :accept_outsiders(owner),
+    :add_member(owner, at("sam")),
+  ]
+  for fix in fixes {
+    call = Call { interview: Interview { company: original, caller: at("sam") }, applied: fix }
+    if Call.from_text(at("sam"), call.to_text()) is none { continue }
+
+    // Either of these panics if the fix's setting isn't there.
+    _ = fix.applied_to(original)
+    expect not fix_title(original, fix).is_empty()
+  }
 }

@@ -32,7 +32,22 @@ pub spec fn Fix.owner(self) -> Address {
   }
 }
 
-// The company as it would be. The fix has to be one that was suggested for this company.
+// The company has the setting that the fix is for, as it does for any that was suggested for it.
+pub fn Fix.fits(self, company: Company) -> Bool {
+  match self {
+    :add_exception(id, _) | :turn_off(id) | :turn_on(id) | :stop_stopping(id) => has_rule(company, id)
+    :forward_instead(id) => has_rule(company, id) and rule_at(company, id).action is :redirect(_)
+    :move_up(id, to) => has_rule(company, id) and to < id.position
+    :add_first_rule(mailbox, _) | :keep_copy(mailbox) | :stop_forwarding(mailbox) => company.mailbox(mailbox) is not none
+    :accept_outsiders(group) | :add_member(group, _) => company.group(group) is not none
+  }
+}
+
+fn has_rule(company: Company, id: RuleId) -> Bool {
+  company.mailbox(id.mailbox) is some(mailbox) and id.position < mailbox.rules.size
+}
+
+// The company as it would be. The fix has to fit it.
 pub fn Fix.applied_to(self, take company: Company) -> Company {
   // Nobody else's settings are touched.
   claim result.domain == (old company).domain and result.contacts == (old company).contacts

@@ -145,6 +145,7 @@ fn check_honest_interview(edit rng: random.Rng, forgotten: [Detail]) {
           }
 
           for tried in all {
+            expect tried.fix.fits(company)
             check_sender_was_given(call, tried.fix)
             fixed = tried.fix.applied_to(company)
             check_effect(tried, finding, its_cases.map(case => model(fixed, case.message)))
