@@ -18,7 +18,7 @@ A host has to serve index.html for every path, such as /tickets/101.
 3. **Look in the folders** that are left, and say whether it's there. Any answer or look can be taken back.
 4. **Try a fix.** Each says whether it would work, and lists the sample messages that it would also move.
 
-In **Settings** you can write, reorder and turn off rules, forward a mailbox, and change a group. Changes are kept in the browser, and one that would erase another tab's is refused. A rule that another tab changes while it's being edited here is saved as a second rule, at the end.
+In **Settings** you can write, reorder and turn off rules, forward a mailbox, and change a group. Changes are kept in the browser, and one that would erase another tab's is refused. If another tab changes a rule while you're editing it, your edit is saved as a second rule, at the end.
 
 Each tab keeps its own calls, through a reload and until it's closed: their answers, their looks, the explanation on show, and an applied fix with its Undo. A half-written rule isn't kept. While the settings differ from those that a call was left under, its answers stay and its folders need another look. A call whose fix was applied stays as a record, and has its Undo only if nothing else has changed. "Start over" clears one call for good, and resetting the company clears all of that tab's. A kept call that can't be read starts afresh.
 
