@@ -42,6 +42,18 @@ The brief leaves these open. Some are this page's own choices, and the owner has
 - If a fix uncovers more than 3,000 cases of an unknown subject, its preview says only that it might work, and warns of every loop in the settings of the addresses that it follows.
 - A ticket counts as fixed when its message, sent again, would get to the caller's Inbox.
 
+### Junk and Quarantine
+
+- The company filter sees only mail from outside, once, before any group or mailbox. Its first rule that matches decides, and hides the later ones. A quarantined message stays in Quarantine, is nowhere else, and never bounces. A marked one travels as usual, and every copy keeps the mark.
+- Each mailbox has blocked and safe senders. An entry is an address, or a domain: text with a dot, and no @ or spaces. It's trimmed and its case is ignored. Anything else is refused, even a listed person's name, and so are the company's own domain and addresses. Adding an entry to one list takes it off the other.
+- A domain doesn't cover its subdomains, and an address's entry beats its domain's. No entry touches mail from inside.
+- In a mailbox, a message is junk if its sender is blocked, or if it's marked and its sender isn't safe. Junk goes to the Junk folder, and runs no rules. Forwarding still comes first, and the next mailbox judges its copy by its own lists.
+- Quarantine is a place to look in, and is listed first. Finding a message there doesn't settle the address.
+- A filter rule justifies a question as an inbox rule does, and makes the sender matter too, since it skips mail from inside. A blocked entry justifies asking the sender. A safe entry does so only where the message could otherwise be junk. "Anyone else outside" is named by no filter rule and no entry.
+- A quarantined message is always blamed on its filter rule, even if the caller isn't in the group. Junk in the caller's mailbox is blamed on the blocked entry if one applies, and else on the filter rule. Where junk in another mailbox skipped a rule toward the caller, the entry or filter rule is blamed just when a stop rule would be for hiding it.
+- A filter rule's fixes are an inbox rule's exceptions, and turning it off. A blocked entry's is to remove it. For a mark or a blocked domain, a sender whose address was given can also be made safe in the mailbox that took it for junk.
+- Settings and calls that were saved before there was a filter still load, and gain the original company's filter and lists.
+
 ## The rules, and what's proved
 
 The proofs are for any company and any message, and cover the calls that return. They don't show that the code never panics. They run up to the functions that the call screen draws from: `survey`, `stage_of`, `Finding.loops`, `Finding.endings`, `Finding.unfollowed` and `previews`.
