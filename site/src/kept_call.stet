@@ -1,5 +1,7 @@
 // A call as text, which is how a tab keeps it through a reload.
 import json { Json }
+import ./mail/company { Company }
+import ./mail/delivery { Place, quarantine }
 import ./mail/message { Address }
 import ./settings { Changes, changes_in, with_changes }
 import ./trace/causes { Cause }
@@ -45,7 +47,15 @@ pub fn Call.from_text(caller: Address, text: Str) -> Call? {
   for look in kept.looks { interview.look(look.place, look.is_there) }
 
   if interview.address is some(address) and not company.entries.has(address) { return none }
-  if kept.looks.any(look => company.mailbox(look.place.mailbox) is none) { return none }
+  if not kept.looks.all(look => is_place_in(company, look.place)) { return none }
   if kept.applied is some(fix) and not fix.fits(company) { return none }
   Call { interview, applied: kept.applied, chosen: kept.chosen }
+}
+
+fn is_place_in(company: Company, place: Place) -> Bool {
+  if place.mailbox is some(owner) {
+    company.mailbox(owner) is not none
+  } else {
+    place == quarantine
+  }
 }

@@ -2,6 +2,7 @@
 import json { Json }
 import unicode
 import ./delivery { goes_round, includes, is_delivery, passes_on }
+import ./filter { FilterRule, is_first_match }
 import ./graph { Graph, has_link }
 import ./loops { is_circle, loops, no_address_is_left_out }
 import ./message { Address, Message, Test, domain_of, parse_address }
@@ -21,7 +22,38 @@ pub type Entry = group(Group) | mailbox(Mailbox)
 // Someone who writes to the company from outside.
 pub data Contact { name: Text, address: Address }
 
-pub data Company { domain: Text, entries: Map<Address, Entry>, contacts: List<Contact> }
+pub data Company {
+  domain: Text,
+  entries: Map<Address, Entry>,
+  contacts: List<Contact>,
+  filter: List<FilterRule> = [],
+}
+
+// The message is from outside, and the filter rule at this position is the first that matches it.
+pub spec fn catches(company: Company, position: Int, message: Message) -> Bool {
+  domain_of(message.sender) != company.domain and is_first_match(company.filter, position, message)
+}
+
+pub spec fn is_quarantined(company: Company, message: Message) -> Bool {
+  any at, rule in company.filter { catches(company, at, message) and rule.action == :quarantine }
+}
+
+// The position of the filter rule that decides what becomes of the message, if one does.
+pub fn Company.catcher(self, message: Message) -> Size? {
+  claim if result is some(at) { catches(self, at, message) }
+  claim every at in 0..@filter.size {
+    if catches(self, at, message) { result is some(found) and found == at }
+  }
+
+  if @is_inside(message.sender) { return none }
+  @filter.find_where(rule => rule.matches(message))
+}
+
+pub fn Company.quarantines(self, message: Message) -> Bool {
+  claim result == is_quarantined(self, message)
+
+  @catcher(message) is some(at) and @filter[at].action == :quarantine
+}
 
 // What happened to a message at one address.
 pub data Stop {

@@ -1,15 +1,19 @@
 // The journey of one message through a company.
 import json { Json }
-import ./company { Company, Stop }
+import ./company { Company, Stop, is_quarantined }
 import ./graph { Graph, has_link, leads_to }
 import ./loops { no_address_is_left_out }
 import ./message { Address, Message }
 
-// The stops are at the address that was written to, wherever a stop passes the message on, and
-// nowhere else.
+// A quarantined message makes no stops. Any other's are at the address that was written to,
+// wherever a stop passes the message on, and nowhere else.
 pub spec fn is_delivery(company: Company, message: Message, stops: [Stop]) -> Bool {
-  is_under_way(company, message, stops) and every stop in stops {
-    every to in stop.onward { visits(stops, to) }
+  if is_quarantined(company, message) {
+    stops.is_empty()
+  } else {
+    is_under_way(company, message, stops) and every stop in stops {
+      every to in stop.onward { visits(stops, to) }
+    }
   }
 }
 
@@ -34,6 +38,8 @@ pub fn visits(stops: [Stop], address: Address) -> Bool {
 // loop.
 pub fn deliver(company: Company, message: Message) -> List<Stop> {
   claim is_delivery(company, message, result)
+
+  if company.quarantines(message) { return [] }
 
   var stops: List<Stop> = [company.handle(message.address, message)]
   var done: Size = 0
@@ -61,8 +67,10 @@ pub fn deliver(company: Company, message: Message) -> List<Stop> {
   stops
 }
 
-// A folder in someone's mailbox.
-pub data Place { mailbox: Address, folder: Text }
+// A folder in someone's mailbox, or Quarantine, which is in nobody's.
+pub data Place { mailbox: Address?, folder: Text }
+
+pub const quarantine = Place { mailbox: none, folder: "Quarantine" }
 
 // Where a copy of a message ends up.
 pub type Ending =
@@ -93,6 +101,7 @@ spec fn is_dead_letter(company: Company, stops: [Stop], address: Address) -> Boo
 pub fn endings(company: Company, stops: [Stop]) -> List<Ending> {
   claim every one: Ending { result.has(one) == has_ending(company, stops, one) }
 
+  if stops.is_empty() { return [:landed(quarantine)] }
   stops.filter_map(stop => ending(company, stop))
 }
 
@@ -108,7 +117,20 @@ pub fn ending(company: Company, stop: Stop) -> Ending? {
 }
 
 pub fn lands_in(stops: [Stop], place: Place) -> Bool {
+  if stops.is_empty() { return place == quarantine }
   stops.any(stop => stop.address == place.mailbox and stop.folder == place.folder)
+}
+
+// A quarantined message is in Quarantine and nowhere else, whatever any mailbox's settings say, and
+// no other message is there.
+pub proof fn quarantine_is_the_only_ending(company: Company, message: Message, stops: List<Stop>) {
+  require is_delivery(company, message, stops)
+  claim lands_in(stops, quarantine) == is_quarantined(company, message)
+  claim every one: Ending {
+    if is_quarantined(company, message) and has_ending(company, stops, one) {
+      one == :landed(quarantine)
+    }
+  }
 }
 
 // The links that the message took.

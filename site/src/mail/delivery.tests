@@ -1,4 +1,5 @@
-import ./office { away, group, mail, mailbox, office, rule }
+import ./filter { FilterRule }
+import ./office { away, filter_rule, group, mail, mailbox, office, rule }
 
 fn ends(company: Company, message: Message) -> List<Ending> {
   endings(company, deliver(company, message))
@@ -46,4 +47,24 @@ test "a loop through a forward, a group and a rule names all three" {
   expect loops_in(stops) == [["ada@in", "cover@in", "bo@in"]]
   expect endings(company, stops).is_empty()
   expect loops_in(deliver(company, mail("front@in"))).is_empty()
+}
+
+test "a quarantined message gets to no group or mailbox, and doesn't bounce" {
+  company = office(
+    [("team@in", group(["ada@in"], accepts_outsiders: false)), ("ada@in", away("ada@home"))],
+    [filter_rule([:subject_has("password")], :quarantine)],
+  )
+  for address in ["team@in", "ada@in", "gone@in"] {
+    expect ends(company, mail(address, subject: "Password")) == [:landed(quarantine)]
+  }
+
+  expect ends(company, mail("team@in")) == [:refused("team@in")]
+  expect ends(company, mail("team@in", "bo@in", "Password")) == [:left_company("ada@home")]
+}
+
+test "the first filter rule that's on and matches decides" {
+  (hold, mark) = (filter_rule([], :quarantine), filter_rule([], :mark))
+  others = [FilterRule { ..mark, is_on: false }, filter_rule([:has_attachments], :mark)]
+  expect office([], others + [hold, mark]).quarantines(mail("ada@in"))
+  expect not office([], others + [mark, hold]).quarantines(mail("ada@in"))
 }

@@ -1,11 +1,13 @@
 // Short ways to write a small company and its mail, for tests.
 import ./company { Company, Contact, Entry, Forwarding, Group, Mailbox }
+import ./filter { FilterAction, FilterRule }
 import ./message { Address, Attachments, Message, Test }
 import ./rules { Action, Condition, Rule }
 import ./subject { Subject }
 
-pub fn office(entries: [(Address, Entry)]) -> Company {
+pub fn office(entries: [(Address, Entry)], filter: List<FilterRule> = []) -> Company {
   Company {
+    filter,
     domain: "in",
     entries: Map.of(entries, entry => entry),
     contacts: ["xi@out", "yan@out", "zoe@far"].map(address => Contact { name: address, address }),
@@ -26,6 +28,10 @@ pub fn away(to: Address, keeps_copy: Bool = false, rules: List<Rule> = []) -> En
 
 pub fn rule(tests: [Test], action: Action, stops: Bool = false) -> Rule {
   Rule { name: "A rule", conditions: tests.map(test => Condition { test }), action, stops }
+}
+
+pub fn filter_rule(tests: [Test], action: FilterAction) -> FilterRule {
+  FilterRule { name: "A filter rule", conditions: tests.map(test => Condition { test }), action }
 }
 
 pub fn mail(

@@ -3,6 +3,7 @@ import icons { Icon }
 import unicode
 import extra/zoomable { Zoomable }
 import ../mail/company { Company }
+import ../mail/delivery { Place }
 import ../mail/message { Address }
 import ../trace/interview { Interview }
 import ../trace/survey { Survey }
@@ -112,7 +113,8 @@ fn label(interview: Interview, spot: Spot) -> (Text, Text) {
   match spot {
     :sender =>
       (interview.sender.map(sender => sender_name(company, sender)) else "Someone", "sender")
-    :folder(place) => (place.folder, "{whose(company, place.mailbox)} folder")
+    :folder(Place { mailbox: some(owner), folder }) => (folder, "{whose(company, owner)} folder")
+    :folder(place) => (place.folder, "in no mailbox")
     :bounce(_) => ("Bounced", "to the sender")
     :address(address) => ("{local_part(address)}@", kind_of(interview, address))
   }

@@ -35,10 +35,12 @@ pub spec fn Fix.owner(self) -> Address {
 // The company has the setting that the fix is for, as it does for any that was suggested for it.
 pub fn Fix.fits(self, company: Company) -> Bool {
   match self {
-    :add_exception(id, _) | :turn_off(id) | :turn_on(id) | :stop_stopping(id) => has_rule(company, id)
+    :add_exception(id, _) | :turn_off(id) | :turn_on(id) | :stop_stopping(id) =>
+      has_rule(company, id)
     :forward_instead(id) => has_rule(company, id) and rule_at(company, id).action is :redirect(_)
     :move_up(id, to) => has_rule(company, id) and to < id.position
-    :add_first_rule(mailbox, _) | :keep_copy(mailbox) | :stop_forwarding(mailbox) => company.mailbox(mailbox) is not none
+    :add_first_rule(mailbox, _) | :keep_copy(mailbox) | :stop_forwarding(mailbox) =>
+      company.mailbox(mailbox) is not none
     :accept_outsiders(group) | :add_member(group, _) => company.group(group) is not none
   }
 }

@@ -135,8 +135,9 @@ pub fn Interview.has_looked_in(self, place: Place) -> Bool {
 
 pub fn Interview.has_found_it(self) -> Bool { @looks.any(look => look.is_there) }
 
+// Quarantine is at no address.
 pub fn Interview.has_found_it_at(self, addresses: [Address]) -> Bool {
-  @looks.any(look => look.is_there and addresses.has(look.place.mailbox))
+  @looks.any(look => look.is_there and look.place.mailbox is some(owner) and addresses.has(owner))
 }
 
 pub fn Interview.is_fresh(self) -> Bool { @asked.is_empty() and @looks.is_empty() }

@@ -164,12 +164,17 @@ fn is_about(finding: Finding, case: Case) -> Bool {
   finding.scenarios.any(scenario => scenario.facts.fits(case.message))
 }
 
+// Quarantine has no address, and is never left out.
+fn is_followed(found: Survey, address: Address?) -> Bool {
+  address.map(it => found.followed.has(it)) else true
+}
+
 fn check_survey(call: Interview, found: Survey, cases: [Case]) {
   ways = ways_to_ada(call.company)
   expect found.ways.sorted() == ways.sorted()
 
   possible =
-    cases.flat_map(case => case.trail.places()).filter(place => found.followed.has(place.mailbox))
+    cases.flat_map(case => case.trail.places()).filter(place => is_followed(found, place.mailbox))
   expect Set.of(found.places) == Set.of(possible)
 
   // The only copies that may be ignored are those that a group gives to colleagues.
@@ -197,7 +202,7 @@ fn check_finding(call: Interview, found: Survey, finding: Finding, cases: [Case]
 
   check_outcomes(
     finding.endings(call.company),
-    cases.map(case => case.trail.endings.filter(it => found.followed.has(last_address(it)))),
+    cases.map(case => case.trail.endings.filter(it => is_followed(found, last_address(it)))),
   )
   check_outcomes(
     finding.loops().map(it => Outcome { what: it.what.sorted(), is_certain: it.is_certain }),

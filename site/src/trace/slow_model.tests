@@ -224,8 +224,8 @@ fn target_of(rule: Rule) -> Address? {
   if rule.action is :forward(to) | :redirect(to) { to } else { none }
 }
 
-// The address at which a copy ends.
-pub fn last_address(ending: Ending) -> Address {
+// The address at which a copy ends, unless that's in Quarantine.
+pub fn last_address(ending: Ending) -> Address? {
   match ending {
     :landed(place) => place.mailbox
     :refused(address) | :left_company(address) | :no_such_address(address) => address

@@ -2,7 +2,7 @@
 import ../mail/company { Company, Stop }
 import ../mail/delivery {
   Ending, Place, are_loops_in, endings, goes_round, has_ending, includes, is_delivery, is_loop_in,
-  loops_in, visits,
+  loops_in, quarantine, visits,
 }
 import ../mail/message { Address, Message }
 import ./blame { explains, followed_stops_are_enough, is_fair, is_part_of_delivery }
@@ -56,7 +56,7 @@ pub spec fn could_be_other_group(interview: Interview, survey: Survey) -> Bool {
     entry is :group(_) and not survey.ways.has(address)
   })
     and every look in interview.looks {
-      not (look.is_there and survey.ways.has(look.place.mailbox))
+      not (look.is_there and look.place.mailbox is some(owner) and survey.ways.has(owner))
     }
 }
 
@@ -122,13 +122,15 @@ pub fn stage_of(interview: Interview, surveyed: Survey?) -> Stage {
   if is_explained or places.is_empty() { :conclude(findings) } else { :look(places) }
 }
 
-// The caller's own folders come first.
+// Quarantine comes first, and then the caller's own folders.
 pub fn left_to_search(interview: Interview, survey: Survey) -> List<Place> {
   claim every place: Place { result.has(place) == is_unsearched(interview, survey, place) }
 
   survey.places
     .filter(place => not interview.has_looked_in(place))
-    .sorted_by(place => (place.mailbox != interview.caller, place.mailbox[..]))
+    .sorted_by(
+      place => (place != quarantine, place.mailbox != interview.caller, Text(place.mailbox else ""))
+    )
 }
 
 // The groups whose mail never gets to the caller.

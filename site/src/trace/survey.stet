@@ -1,6 +1,6 @@
 // Where the message could be, given what an interview has found out so far.
 import ../mail/company { Company, Stop }
-import ../mail/delivery { Place, is_delivery, is_handled, lands_in }
+import ../mail/delivery { Place, is_delivery, is_handled, lands_in, quarantine }
 import ../mail/graph { reach, upstream }
 import ../mail/message { Address, Attachments, Message, Test }
 import ./causes { ways_to }
@@ -54,6 +54,11 @@ pub spec fn combinations(interview: Interview, ways: [Address], tests: [Test]) -
   )
 }
 
+// It's Quarantine, or a folder at one of the followed addresses.
+spec fn is_in_view(followed: [Address], place: Place) -> Bool {
+  if place.mailbox is some(owner) { followed.has(owner) }
+}
+
 pub fn fits_looks(looks: [Look], stops: [Stop]) -> Bool {
   looks.all(look => lands_in(stops, look.place) == look.is_there)
 }
@@ -102,7 +107,7 @@ pub fn survey(interview: Interview) -> Survey? {
     every real: List<Stop> {
       if result is some(found) and is_candidate(interview, found, message, real) {
         every place: Place {
-          if lands_in(real, place) and found.followed.has(place.mailbox) { found.places.has(place) }
+          if lands_in(real, place) and is_in_view(found.followed, place) { found.places.has(place) }
         }
       }
     }
@@ -157,7 +162,7 @@ pub fn survey(interview: Interview) -> Survey? {
       every scenario in remaining {
         if scenario.facts.fits(message) and is_delivery(interview.company, message, real) {
           every place: Place {
-            if lands_in(real, place) and followed.has(place.mailbox) { places.has(place) }
+            if lands_in(real, place) and is_in_view(followed, place) { places.has(place) }
           }
         }
       }
@@ -216,7 +221,7 @@ proof fn starts_on_the_way(
 // Any addresses in `also` are followed too.
 pub fn follow(interview: Interview, ways: [Address], also: [Address] = []) -> List<Address> {
   claim is_sealed(interview.company, result) and result.has(interview.caller)
-  claim every look in interview.looks { result.has(look.place.mailbox) }
+  claim every look in interview.looks { is_in_view(result, look.place) }
   claim every address in also { result.has(address) }
 
   wiring = interview.company.wiring()
@@ -227,7 +232,7 @@ pub fn follow(interview: Interview, ways: [Address], also: [Address] = []) -> Li
   }
 
   var ends = reach(wiring, roots)
-  ends.append(interview.looks.map(look => look.place.mailbox))
+  ends.append(interview.looks.filter_map(look => look.place.mailbox))
   ends.extend(also)
   ends.push(interview.caller)
   upstream(wiring, ends)
@@ -302,6 +307,7 @@ fn add_places(edit places: List<Place>, stops: [Stop]) {
     places.has(place) == ((old places).has(place) or lands_in(stops, place))
   }
 
+  if stops.is_empty() and not places.has(quarantine) { places.push(quarantine) }
   for stop in stops {
     place = Place { mailbox: stop.address, folder: stop.folder else continue }
     if not places.has(place) { places.push(place) }
@@ -313,6 +319,6 @@ fn add_places(edit places: List<Place>, stops: [Stop]) {
 pub proof fn lands_alike(followed: [Address], real: [Stop], listed: [Stop]) {
   require agree(followed, real, listed)
   claim every place: Place {
-    lands_in(listed, place) == (lands_in(real, place) and followed.has(place.mailbox))
+    lands_in(listed, place) == (lands_in(real, place) and is_in_view(followed, place))
   }
 }

@@ -19,7 +19,7 @@ fn interview() -> Interview {
 
 fn places(interview: Interview) -> List<Text> {
   found = survey(interview) else panic("too many")
-  found.places.map(place => "{place.mailbox} {place.folder}")
+  found.places.map(place => "{place.mailbox else "-"} {place.folder}")
 }
 
 test "each answer narrows the folders, and not knowing doesn't" {

@@ -83,7 +83,8 @@ pub fn spoken(company: Company, answer: Answer) -> Text {
 
 // Names the rules that could have put the message in this folder.
 pub fn how_it_gets_there(company: Company, scenarios: [Scenario], place: Place) -> Text {
-  listed_rules = company.known_mailbox(place.mailbox).rules
+  owner = place.mailbox else return "Put there by the company filter"
+  listed_rules = company.known_mailbox(owner).rules
   var deciders = Set<Size?>()
   for scenario in scenarios {
     stop = scenario.stops.first_where(

@@ -35,7 +35,8 @@ pub fn senders_matching(company: Company, typed: Str) -> List<Address> {
 }
 
 pub fn place_name(company: Company, place: Place) -> Text {
-  "{who(company, place.mailbox)} › {place.folder}"
+  mailbox = place.mailbox else return place.folder
+  "{who(company, mailbox)} › {place.folder}"
 }
 
 pub fn ending_name(company: Company, ending: Ending) -> Text {
