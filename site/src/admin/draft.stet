@@ -1,6 +1,7 @@
 // A rule while it's being written, and what's missing from it.
 import unicode
 import ../mail/company { Company }
+import ../mail/junk { junk_folder }
 import ../mail/message { Address, Test }
 import ../mail/rules { Action, Condition, Rule, inbox }
 import ../mail/subject { phrase_of }
@@ -109,7 +110,7 @@ fn filled(text: Str, gap: Gap) -> Text fails Gap {
 }
 
 pub fn folders_of(rules: [Rule]) -> List<Text> {
-  var folders: List<Text> = [inbox, "Deleted Items", "Junk"]
+  var folders: List<Text> = [inbox, "Deleted Items", junk_folder]
   for rule in rules {
     if rule.action is :move(folder) and not folders.has(folder) { folders.push(folder) }
   }

@@ -4,16 +4,23 @@ import unicode
 import ./delivery { goes_round, includes, is_delivery, passes_on }
 import ./filter { FilterRule, is_first_match }
 import ./graph { Graph, has_link }
+import ./junk { Judgment, Junk, Lists, Party, judge, junk_folder, speaks_for }
 import ./loops { is_circle, loops, no_address_is_left_out }
 import ./message { Address, Message, Test, domain_of, parse_address }
 import ./rules { Rule, Verdict, are_verdicts, decides, inbox, runs }
 
 pub data Group { name: Text, members: List<Address>, accepts_outsiders: Bool = true }
 
-// Forwarding comes before the rules, which only run if the mailbox keeps a copy.
+// Forwarding comes before the lists and the rules, which only see a copy that the mailbox keeps.
 pub data Forwarding { to: Address, keeps_copy: Bool }
 
-pub data Mailbox { name: Text, role: Text, forwarding: Forwarding? = none, rules: List<Rule> = [] }
+pub data Mailbox {
+  name: Text,
+  role: Text,
+  forwarding: Forwarding? = none,
+  rules: List<Rule> = [],
+  lists: Lists = Map(),
+}
 
 pub fn Mailbox.runs_rules(self) -> Bool { @forwarding?.keeps_copy else true }
 
@@ -55,6 +62,33 @@ pub fn Company.quarantines(self, message: Message) -> Bool {
   @catcher(message) is some(at) and @filter[at].action == :quarantine
 }
 
+// The position of the filter rule that marks the message as junk, if one does.
+pub fn Company.mark_on(self, message: Message) -> Size? {
+  at = try @catcher(message)
+  if @filter[at].action == :mark { at } else { none }
+}
+
+// A mailbox that keeps a copy takes it for junk, for this reason: its sender is blocked, or else
+// it's marked and its sender isn't safe.
+pub spec fn is_junk_for(company: Company, mailbox: Mailbox, message: Message, why: Junk) -> Bool {
+  mailbox.runs_rules() and domain_of(message.sender) != company.domain and match why {
+    :blocked(party) =>
+      speaks_for(mailbox.lists, party, message.sender) and mailbox.lists[party] == :blocked
+    :marked(at) => catches(company, at, message)
+      and company.filter[at].action == :mark
+      and every party: Party { not speaks_for(mailbox.lists, party, message.sender) }
+  }
+}
+
+fn Company.judge(self, mailbox: Mailbox, message: Message) -> Judgment {
+  claim every why: Junk {
+    (result.junk == why) == is_junk_for(self, mailbox, message, why)
+  }
+
+  if not mailbox.runs_rules() or @is_inside(message.sender) { return Judgment {} }
+  judge(mailbox.lists, message.sender, @mark_on(message))
+}
+
 // What happened to a message at one address.
 pub data Stop {
   address: Address,
@@ -62,6 +96,7 @@ pub data Stop {
   folder: Text? = none,
   onward: List<Address> = [],
   is_refused: Bool = false,
+  judgment: Judgment = Judgment {},
 }
 
 // The stop is what the settings at its address call for.
@@ -75,9 +110,14 @@ pub spec fn obeys_settings(company: Company, message: Message, stop: Stop) -> Bo
         == (not group.accepts_outsiders and domain_of(message.sender) != company.domain)
       and if stop.is_refused { stop.onward.is_empty() } else { stop.onward == group.members }
     some(:mailbox(mailbox)) => not stop.is_refused
-      and is_sent_on(mailbox, message, stop.onward)
+      and (every why: Junk {
+        (stop.judgment.junk == why) == is_junk_for(company, mailbox, message, why)
+      })
+      and is_sent_on(mailbox, message, stop)
       and if mailbox.forwarding is some(forwarding) and not forwarding.keeps_copy {
         stop.folder is none and stop.verdicts.is_empty()
+      } else if stop.judgment.junk is not none {
+        stop.folder == junk_folder and stop.verdicts.is_empty()
       } else {
         are_verdicts(mailbox.rules, message, stop.verdicts)
           and is_filed(mailbox.rules, message, stop.folder)
@@ -87,11 +127,11 @@ pub spec fn obeys_settings(company: Company, message: Message, stop: Stop) -> Bo
 }
 
 // It goes to the forwarding address and wherever a rule that runs sends it, and nowhere else.
-pub spec fn is_sent_on(mailbox: Mailbox, message: Message, onward: [Address]) -> Bool {
+pub spec fn is_sent_on(mailbox: Mailbox, message: Message, stop: Stop) -> Bool {
   every to: Address {
-    onward.has(to)
+    stop.onward.has(to)
       == ((mailbox.forwarding is some(forwarding) and forwarding.to == to)
-        or (mailbox.runs_rules() and any at, rule in mailbox.rules {
+        or (mailbox.runs_rules() and stop.judgment.junk is none and any at, rule in mailbox.rules {
           runs(mailbox.rules, at, message) and rule.action.target() == to
         }))
   }
@@ -117,19 +157,41 @@ pub fn Company.handle(self, address: Address, message: Message) -> Stop {
         onward: group.members,
       }
     some(:group(_)) => Stop { address, is_refused: true }
-    some(:mailbox(mailbox)) => receive(mailbox, address, message)
+    some(:mailbox(mailbox)) => receive(mailbox, address, message, @judge(mailbox, message))
     none => Stop { address }
   }
 }
 
-fn receive(mailbox: Mailbox, address: Address, message: Message) -> Stop {
+fn receive(mailbox: Mailbox, address: Address, message: Message, judgment: Judgment) -> Stop {
   var onward = List<Address>()
   if mailbox.forwarding is some(forwarding) { onward.push(forwarding.to) }
   if not mailbox.runs_rules() { return Stop { address, onward } }
+  if judgment.junk is not none {
+    return Stop { address, folder: junk_folder, onward, judgment }
+  }
 
   verdicts = rules.run(mailbox.rules, message)
   onward.append(rules.targets(mailbox.rules, verdicts))
-  Stop { address, folder: rules.final_folder(mailbox.rules, verdicts), verdicts, onward }
+  Stop { address, folder: rules.final_folder(mailbox.rules, verdicts), verdicts, onward, judgment }
+}
+
+// Mail from inside isn't quarantined, and is handled as if there were no filter and no lists.
+pub proof fn inside_mail_is_untouched(company: Company, address: Address, message: Message) {
+  require domain_of(message.sender) == company.domain
+  claim not is_quarantined(company, message)
+  claim if company.handle(address, message) returns stop {
+    stop.judgment == Judgment {}
+      and if company.entries.get(address) is some(:mailbox(mailbox)) {
+        if receive(
+          Mailbox { ..mailbox, lists: Map() },
+          address,
+          message,
+          Judgment {},
+        ) returns plain {
+          stop == plain
+        }
+      }
+  }
 }
 
 // Some setting names this address, if only in a rule that's turned off.

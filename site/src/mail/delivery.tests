@@ -1,5 +1,6 @@
+import ./company { Forwarding }
 import ./filter { FilterRule }
-import ./office { away, filter_rule, group, mail, mailbox, office, rule }
+import ./office { away, filter_rule, group, lists_of, mail, mailbox, office, rule }
 
 fn ends(company: Company, message: Message) -> List<Ending> {
   endings(company, deliver(company, message))
@@ -67,4 +68,34 @@ test "the first filter rule that's on and matches decides" {
   others = [FilterRule { ..mark, is_on: false }, filter_rule([:has_attachments], :mark)]
   expect office([], others + [hold, mark]).quarantines(mail("ada@in"))
   expect not office([], others + [mark, hold]).quarantines(mail("ada@in"))
+}
+
+test "junk runs no rules, but is forwarded first, and the next mailbox judges its own copy" {
+  var company = office(
+    [
+      ("ada@in", away("bo@in", keeps_copy: true, rules: [rule([], :forward("ada@home"))])),
+      ("bo@in", mailbox([rule([], :forward("cy@in"))], lists_of(safe: ["out"]))),
+      ("cy@in", mailbox()),
+    ],
+    [filter_rule([], :mark)],
+  )
+  others: List<Ending> = [landed("bo@in", "Inbox"), landed("cy@in", "Junk")]
+  expect ends(company, mail("ada@in")) == [landed("ada@in", "Junk")] + others
+
+  company.known_mailbox("ada@in").forwarding = Forwarding { to: "bo@in", keeps_copy: false }
+  expect ends(company, mail("ada@in")) == others
+}
+
+test "a safe sender's mail is quarantined all the same" {
+  company =
+    office([("ada@in", mailbox([], lists_of(safe: ["xi@out"])))], [filter_rule([], :quarantine)])
+  expect ends(company, mail("ada@in")) == [:landed(quarantine)]
+}
+
+test "mail from inside is untouched, even by entries that Settings would refuse" {
+  company = office(
+    [("ada@in", mailbox([], lists_of(blocked: ["in", "bo@in"])))],
+    [filter_rule([], each(:quarantine, :mark))],
+  )
+  expect ends(company, mail("ada@in", each("bo@in", "cy@in"))) == [landed("ada@in", "Inbox")]
 }

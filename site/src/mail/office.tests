@@ -1,6 +1,7 @@
 // Short ways to write a small company and its mail, for tests.
 import ./company { Company, Contact, Entry, Forwarding, Group, Mailbox }
 import ./filter { FilterAction, FilterRule }
+import ./junk { Lists, Party }
 import ./message { Address, Attachments, Message, Test }
 import ./rules { Action, Condition, Rule }
 import ./subject { Subject }
@@ -18,8 +19,19 @@ pub fn group(members: List<Address>, accepts_outsiders: Bool = true) -> Entry {
   :group(Group { name: "A group", members, accepts_outsiders })
 }
 
-pub fn mailbox(rules: List<Rule> = []) -> Entry {
-  :mailbox(Mailbox { name: "Someone", role: "", rules })
+pub fn mailbox(rules: List<Rule> = [], lists: Lists = Map()) -> Entry {
+  :mailbox(Mailbox { name: "Someone", role: "", rules, lists })
+}
+
+pub fn party(text: Str) -> Party {
+  if text.has('@') { :address(text) } else { :domain(text) }
+}
+
+pub fn lists_of(blocked: [Str] = [], safe: [Str] = []) -> Lists {
+  var lists = Lists()
+  for text in blocked { lists[party(text)] = :blocked }
+  for text in safe { lists[party(text)] = :safe }
+  lists
 }
 
 pub fn away(to: Address, keeps_copy: Bool = false, rules: List<Rule> = []) -> Entry {

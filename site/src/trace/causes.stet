@@ -271,7 +271,7 @@ fn obstacle_in(mailbox: Mailbox, facts: Facts, stop: Stop, untried: [Address]) -
     if result is some(Obstacle { cause, .. })
         and facts.fits(message)
         and (not mailbox.runs_rules() or are_verdicts(mailbox.rules, message, stop.verdicts))
-        and is_sent_on(mailbox, message, stop.onward)
+        and is_sent_on(mailbox, message, stop)
         and every to in untried { not stop.onward.has(to) } {
       cause.owner() == stop.address
         and any to in untried { holds_back(mailbox, message, cause, to) }
