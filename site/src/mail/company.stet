@@ -80,7 +80,7 @@ pub spec fn is_junk_for(company: Company, mailbox: Mailbox, message: Message, wh
   }
 }
 
-fn Company.judge(self, mailbox: Mailbox, message: Message) -> Judgment {
+pub fn Company.judge(self, mailbox: Mailbox, message: Message) -> Judgment {
   claim every why: Junk {
     (result.junk == why) == is_junk_for(self, mailbox, message, why)
   }
@@ -353,15 +353,20 @@ pub fn Company.parse_sender(self, typed: Str) -> Address? {
 
 pub fn Company.is_inside(self, address: Address) -> Bool { domain_of(address) == @domain }
 
-// They're outside, and no rule names them or their domain, not even one that's off.
+// They're outside, and no list or rule names them or their domain, not even a rule that's off.
 pub spec fn Company.is_stranger(self, sender: Address) -> Bool {
-  not @is_inside(sender) and every _, entry in @entries {
-    if entry is :mailbox(mailbox) {
-      every rule in mailbox.rules {
-        every condition in rule.conditions { not condition.test.admits(sender) }
+  not @is_inside(sender)
+    and (every rule in @filter {
+      every condition in rule.conditions { not condition.test.admits(sender) }
+    })
+    and every _, entry in @entries {
+      if entry is :mailbox(mailbox) {
+        (every party, _ in mailbox.lists { not party.test().admits(sender) })
+          and every rule in mailbox.rules {
+            every condition in rule.conditions { not condition.test.admits(sender) }
+          }
       }
     }
-  }
 }
 
 // The tests that pick out everyone who isn't a stranger.
@@ -370,20 +375,23 @@ pub fn Company.sender_tests(self) -> List<Test> {
     @is_stranger(sender) == every test in result { not test.admits(sender) }
   }
 
-  tests = @entries.values().flat_map(entry => entry.tests())
+  tests = @filter.flat_map(rule => rule.conditions.map(condition => condition.test))
+    + @entries.values().flat_map(entry => entry.tests())
   tests.filter(test => test.detail() == :sender) + [:from_domain(@domain)]
 }
 
 fn Entry.tests(self) -> List<Test> {
   claim every test: Test {
     result.has(test)
-      == (self is :mailbox(mailbox) and any rule in mailbox.rules {
-        any condition in rule.conditions { condition.test == test }
-      })
+      == (self is :mailbox(mailbox)
+        and ((any party, _ in mailbox.lists { party.test() == test }) or any rule in mailbox.rules {
+          any condition in rule.conditions { condition.test == test }
+        }))
   }
 
   :mailbox(mailbox) = self else return []
-  mailbox.rules.flat_map(rule => rule.conditions.map(condition => condition.test))
+  mailbox.lists.keys().map(party => party.test())
+    + mailbox.rules.flat_map(rule => rule.conditions.map(condition => condition.test))
 }
 
 pub Group is Json

@@ -5,7 +5,7 @@ import ../mail/delivery { Place }
 import ../mail/message { Address, Attachments, Detail }
 import ../mail/subject { Subject }
 
-// A stranger is someone outside whose address nobody gave, at a domain that no rule names.
+// A stranger is someone outside whose address nobody gave, at a domain that no setting names.
 pub type Sender = known(Address) | stranger
 
 pub type Answer =

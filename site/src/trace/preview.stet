@@ -168,8 +168,12 @@ fn preview(interview: Interview, finding: Finding, fix: Fix, samples: [Message])
 
   // The fix may uncover rules that nobody has asked about, so the scenarios are explored afresh.
   // Wherever the message went is still followed, even if the fix cuts it off from the caller.
-  followed =
-    follow(fixed, ways_to(fixed.company, fixed.caller), also: addresses_visited(finding.scenarios))
+  sent_to = finding.scenarios.map(scenario => scenario.facts.address)
+  followed = follow(
+    fixed,
+    ways_to(fixed.company, fixed.caller),
+    also: addresses_visited(finding.scenarios) + sent_to,
+  )
   explored = explore(fixed.company, followed, finding.scenarios.map(scenario => scenario.facts))
   scenarios = explored else {
     loops = loops_in_settings(fixed.company, followed)

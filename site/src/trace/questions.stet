@@ -1,13 +1,17 @@
 // What's worth asking next.
 import ../mail/company { Company }
 import ../mail/delivery { visits }
-import ../mail/message { Address, Detail }
-import ../mail/rules { Verdict }
+import ../mail/junk { Judgment, Junk, Party }
+import ../mail/message { Address, Detail, Message }
+import ../mail/rules { Condition, Verdict }
 import ./causes { RuleId }
 import ./scenarios { Scenario }
 
 pub type Reason =
   | rule(RuleId)
+  | filter_rule(position: Size)
+  // An entry among a mailbox's blocked or safe senders.
+  | entry(mailbox: Address, party: Party)
   | closed_group(Address)
   // Only some of the possible addresses pass through this mailbox or closed group.
   | detour(Address)
@@ -32,12 +36,30 @@ pub spec fn is_justified(company: Company, scenarios: [Scenario], question: Ques
               and not condition.is_met(scenario.facts.example())
           }
       }
+    :filter_rule(position) => position < company.filter.size
+      and (any scenario in scenarios { scenario.catcher == position })
+      and any scenario in scenarios {
+        filter_verdict(scenario, position) == :missed
+          and slips_by_on(company, position, scenario.facts.example(), question.detail)
+      }
+    :entry(address, party) => question.detail == :sender
+      and company.mailbox(address) is some(mailbox)
+      and mailbox.lists.has(party)
+      and is_entry_open(scenarios, address, party)
     :closed_group(group) => question.detail == :sender and is_refusal_open(scenarios, group)
     :detour(address) => question.detail == :address
       and can_hold_back(company, scenarios, address)
       and is_detour(scenarios, address)
     else => false
   }
+}
+
+// This detail is a reason why the filter rule doesn't catch the message.
+spec fn slips_by_on(company: Company, position: Size, message: Message, detail: Detail) -> Bool {
+  (detail == :sender and company.is_inside(message.sender))
+    or any condition in company.filter[position].conditions {
+      condition.test.detail() == detail and not condition.is_met(message)
+    }
 }
 
 // No setting on the path depends on a detail that hasn't been asked about.
@@ -51,7 +73,7 @@ pub spec fn has_asked_enough(company: Company, scenarios: [Scenario], asked: [De
 spec fn Question.owner(self) -> Address? {
   match @reason {
     :rule(id) => id.mailbox
-    :closed_group(address) | :detour(address) => address
+    :entry(address, _) | :closed_group(address) | :detour(address) => address
     else => none
   }
 }
@@ -75,21 +97,23 @@ pub fn open_questions(company: Company, scenarios: [Scenario]) -> List<Question>
     result.has(question) == is_justified(company, scenarios, question)
   }
 
-  var questions = List<Question>()
+  var questions = about_filter(company, scenarios)
   visited = addresses_visited(scenarios)
   for at, address in visited {
     invariant every question: Question {
       questions.has(question)
         == (is_justified(company, scenarios, question)
-          and any done in 0..at { question.owner() == visited[done] })
+          and (question.reason is :filter_rule(_)
+            or any done in 0..at { question.owner() == visited[done] }))
     }
 
     questions.append(about_arrival(company, scenarios, address))
+    questions.append(about_lists(company, scenarios, address))
     questions.append(about_rules(company, scenarios, address))
   }
 
   prove every question: Question {
-    if is_justified(company, scenarios, question) {
+    if is_justified(company, scenarios, question) and question.reason is not :filter_rule(_) {
       question.owner() is some(owner)
         and any scenario in scenarios { visits(scenario.stops, owner) }
     }
@@ -98,13 +122,99 @@ pub fn open_questions(company: Company, scenarios: [Scenario]) -> List<Question>
   questions
 }
 
+fn about_filter(company: Company, scenarios: [Scenario]) -> List<Question> {
+  claim every question: Question {
+    result.has(question)
+      == (is_justified(company, scenarios, question) and question.reason is :filter_rule(_))
+  }
+
+  var questions = List<Question>()
+  for position, _ in company.filter {
+    invariant every question: Question {
+      questions.has(question)
+        == (is_justified(company, scenarios, question)
+          and question.reason is :filter_rule(done)
+          and done < position)
+    }
+
+    if not scenarios.any(scenario => scenario.catcher == position) { continue }
+    details = details_missed_on(company, scenarios, position)
+    questions.append(details.map(detail => Question { detail, reason: :filter_rule(position) }))
+  }
+
+  questions
+}
+
+// The sender comes first if the message may be from inside, since that would settle the whole
+// filter.
+fn details_missed_on(company: Company, scenarios: [Scenario], position: Size) -> List<Detail> {
+  require position < company.filter.size
+  claim every detail: Detail {
+    result.has(detail) == any scenario in scenarios {
+      filter_verdict(scenario, position) == :missed
+        and slips_by_on(company, position, scenario.facts.example(), detail)
+    }
+  }
+
+  is_outside = Condition { test: :from_domain(company.domain), is_exception: true }
+  var conditions = copy company.filter[position].conditions
+  conditions.insert(0, is_outside)
+  conditions
+    .filter(
+      condition => scenarios.any(
+        scenario => filter_verdict(scenario, position) == :missed
+          and not condition.is_met(scenario.facts.example())
+      )
+    )
+    .map(condition => condition.test.detail())
+}
+
+// Mail from inside misses every rule.
+pub fn filter_verdict(scenario: Scenario, position: Size) -> Verdict {
+  match scenario.catcher {
+    some(catcher) if catcher == position => :ran
+    some(catcher) if catcher < position => :hidden
+    else => :missed
+  }
+}
+
+fn about_lists(company: Company, scenarios: [Scenario], address: Address) -> List<Question> {
+  claim every question: Question {
+    result.has(question)
+      == (is_justified(company, scenarios, question)
+        and question.reason is :entry(mailbox, _)
+        and mailbox == address)
+  }
+
+  mailbox = company.mailbox(address) else return []
+  mailbox.lists.keys()
+    .filter(party => is_entry_open(scenarios, address, party))
+    .map(party => Question { detail: :sender, reason: :entry(address, party) })
+}
+
+// The entry decides the matter in one scenario, and in another the mailbox comes to the opposite
+// view, or takes the message for junk for some other reason.
+fn is_entry_open(scenarios: [Scenario], address: Address, party: Party) -> Bool {
+  (is_judged(scenarios, address, it => it.junk == Junk.blocked(party))
+      and is_judged(scenarios, address, it => it.junk != Junk.blocked(party)))
+    or (is_judged(scenarios, address, it => it.spared_by == party)
+      and is_judged(scenarios, address, it => it.junk is not none))
+}
+
+// In some scenario, the message gets to this mailbox and is judged this way.
+fn is_judged(scenarios: [Scenario], address: Address, is_so: fn(Judgment) -> Bool) -> Bool {
+  scenarios.any(
+    scenario => scenario.stops.any(stop => stop.address == address and is_so(stop.judgment))
+  )
+}
+
 // Whether the message comes by this address at all, and whether it's let in.
 fn about_arrival(company: Company, scenarios: [Scenario], address: Address) -> List<Question> {
   claim every question: Question {
     result.has(question)
       == (is_justified(company, scenarios, question)
         and question.owner() == address
-        and question.reason is not :rule(_))
+        and question.reason is :detour(_) | :closed_group(_))
   }
 
   var questions = List<Question>()

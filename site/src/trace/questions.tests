@@ -1,12 +1,17 @@
 import ../mail/company { Entry }
-import ../mail/office { away, group, mailbox, office, rule }
+import ../mail/filter { FilterRule }
+import ../mail/office { away, filter_rule, group, lists_of, mailbox, office, rule }
 import ../mail/rules { Rule }
 import ./interview { Answer, Interview }
 import ./survey { survey }
 
 // The question that Ada is asked after she has given these answers.
-fn asked_after(entries: [(Address, Entry)], answers: [Answer] = []) -> Question? {
-  var call = Interview { company: office(entries), caller: "ada@in" }
+fn asked_after(
+  entries: [(Address, Entry)],
+  answers: [Answer] = [],
+  filter: List<FilterRule> = [],
+) -> Question? {
+  var call = Interview { company: office(entries, filter), caller: "ada@in" }
   for answer in answers { call.answer(answer) }
   found = survey(call) else panic("too many")
   next_question(call.company, found.remaining, call.asked)
@@ -98,4 +103,51 @@ test "a mailbox on the way is asked about before the caller's own" {
     ("desk@in", mailbox([rule([:has_attachments], :forward("ada@in"))])),
   ]
   expect asked_after(entries, [:unknown(:address)])?.detail == :attachments
+}
+
+test "a filter rule makes the sender matter, and its conditions only for mail from outside" {
+  entries: List<(Address, Entry)> = [("ada@in", mailbox())]
+  filter: List<FilterRule> = [
+    filter_rule([:subject_has("password")], :quarantine),
+    filter_rule([:has_attachments], :mark),
+  ]
+  expect asked_after(entries, [], filter) == Question { detail: :sender, reason: :filter_rule(0) }
+  expect asked_after(entries, [:sender("bo@in")], filter) is none
+  expect asked_after(entries, [:unknown(:sender)], filter)?.detail == :subject
+  expect asked_after(entries, [:stranger, :subject("Password")], filter) is none
+  expect asked_after(entries, [:stranger, :subject("Hi")], filter)
+    == Question { detail: :attachments, reason: :filter_rule(1) }
+}
+
+test "a filter that couldn't catch the message asks nothing" {
+  filter: List<FilterRule> = [
+    FilterRule { ..filter_rule([], :quarantine), is_on: false },
+    filter_rule([:from("bo@in"), :has_attachments], :quarantine),
+    filter_rule([:subject_has("free")], :mark),
+  ]
+  expect asked_after([("ada@in", mailbox())], [:subject("Hi")], filter) is none
+}
+
+test "a blocked entry makes the sender matter, and junk's inbox rules aren't asked about" {
+  files = rule([:has_attachments], :move("Files"))
+  entries: List<(Address, Entry)> = [("ada@in", mailbox([files], lists_of(blocked: ["out"])))]
+  expect asked_after(entries)
+    == Question { detail: :sender, reason: :entry("ada@in", :domain("out")) }
+  expect asked_after(entries, [:sender("xi@out")]) is none
+  expect asked_after(entries, [:stranger])?.detail == :attachments
+}
+
+test "a safe entry makes the sender matter only for a message that could be junk" {
+  entries: List<(Address, Entry)> = [
+    ("ada@in", mailbox([], lists_of(safe: ["out"]))),
+    ("desk@in", mailbox([rule([], :forward("ada@in"))], lists_of(safe: ["out", "far"]))),
+  ]
+  expect asked_after(entries, [:address("desk@in")]) is none
+
+  // Among the marked cases, the filter itself no longer depends on the sender.
+  var call = Interview { company: office(entries, [filter_rule([], :mark)]), caller: "ada@in" }
+  call.answer(:address("desk@in"))
+  marked = (survey(call) else panic("too many")).remaining.filter(it => it.catcher == 0)
+  expect next_question(call.company, marked, call.asked)
+    == Question { detail: :sender, reason: :entry("desk@in", :domain("out")) }
 }

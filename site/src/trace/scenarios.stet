@@ -3,14 +3,15 @@ import ../mail/company { Company, Stop, mentions }
 import ../mail/delivery { deliver, goes_round, is_delivery, is_handled, passes_on, visits }
 import ../mail/message { Address, Message, Test }
 import ./facts { Facts, Fork, adds_no_cases, divides }
-import ./forks { first_fork, needs_only, treats_alike }
+import ./forks { filter_needs_only, first_fork, fork_in_filter, needs_only, treats_alike }
 
 // Each phrase that the rules look for can double the scenarios, if the subject isn't known. The
 // page asks for the subject when there are more than this, since working them out would freeze it.
 pub const max_scenarios = 3000
 
-// One way that things could have gone. It has only the stops at the addresses being followed.
-pub data Scenario { facts: Facts, stops: List<Stop> }
+// One way that things could have gone. It has only the stops at the addresses being followed, and
+// none if the message was quarantined. `catcher` is the position of the filter rule that matched.
+pub data Scenario { facts: Facts, catcher: Size?, stops: List<Stop> }
 
 // Nothing that isn't followed can pass mail to an address that is, so it's safe to ignore.
 pub spec fn is_sealed(company: Company, followed: [Address]) -> Bool {
@@ -21,19 +22,20 @@ pub spec fn is_sealed(company: Company, followed: [Address]) -> Bool {
   }
 }
 
-// At the followed addresses, any message that fits the scenario makes exactly the scenario's stops.
+// Any message that fits the scenario meets the filter as it says, and at the followed addresses
+// makes exactly its stops.
 pub spec fn is_faithful(company: Company, followed: [Address], scenario: Scenario) -> Bool {
   every message: Message {
     every real: List<Stop> {
       if scenario.facts.fits(message) and is_delivery(company, message, real) {
-        agree(followed, real, scenario.stops)
+        company.catcher(message) == scenario.catcher and agree(followed, real, scenario.stops)
       }
     }
   }
 }
 
 pub spec fn agree(followed: [Address], real: [Stop], listed: [Stop]) -> Bool {
-  every stop: Stop {
+  listed.is_empty() == real.is_empty() and every stop: Stop {
     listed.has(stop) == (real.has(stop) and followed.has(stop.address))
   }
 }
@@ -47,7 +49,8 @@ pub spec fn is_covered(scenarios: [Scenario], message: Message) -> Bool {
 }
 
 pub spec fn has_every_test(company: Company, followed: [Address], tests: [Test]) -> Bool {
-  every address in followed { needs_only(company, address, tests) }
+  filter_needs_only(company, tests)
+    and every address in followed { needs_only(company, address, tests) }
 }
 
 pub spec fn most_cases(all: [Facts], tests: [Test]) -> Int {
@@ -65,6 +68,7 @@ pub fn explore(
   limit: Size = max_scenarios,
 ) -> List<Scenario>? {
   proved require is_sealed(company, followed)
+  proved require every start in starts { followed.has(start.address) }
   claim if result is some(scenarios) {
     (every message: Message { is_covered(scenarios, message) == fits_any(starts, message) })
       and every scenario in scenarios { is_faithful(company, followed, scenario) }
@@ -117,7 +121,7 @@ type Trial = forks(Fork) | settled(Scenario)
 // Sends the facts' example through the company, to see if it meets a setting that they don't
 // settle.
 fn try_out(company: Company, followed: [Address], facts: Facts) -> Trial {
-  proved require is_sealed(company, followed)
+  proved require is_sealed(company, followed) and followed.has(facts.address)
   claim match result {
     :forks(fork) => divides(facts, fork)
     :settled(scenario) => scenario.facts == facts and is_faithful(company, followed, scenario)
@@ -128,6 +132,8 @@ fn try_out(company: Company, followed: [Address], facts: Facts) -> Trial {
       adds_no_cases(facts, fork, tests)
     }
   }
+
+  if fork_in_filter(company, facts) is some(fork) { return :forks(fork) }
 
   all_stops = deliver(company, facts.example())
   stops = all_stops.filter(stop => followed.has(stop.address))
@@ -143,7 +149,7 @@ fn try_out(company: Company, followed: [Address], facts: Facts) -> Trial {
     go_the_same_way(company, followed, facts.example(), all_stops, message, real)
   }
 
-  :settled(Scenario { facts, stops })
+  :settled(Scenario { facts, catcher: company.catcher(facts.example()), stops })
 }
 
 // If a message is handled as the example is wherever that went, it can't go anywhere else.

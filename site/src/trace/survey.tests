@@ -1,4 +1,4 @@
-import ../mail/office { group, mailbox, office, rule }
+import ../mail/office { filter_rule, group, lists_of, mailbox, office, rule }
 
 fn interview() -> Interview {
   company = office([
@@ -52,4 +52,25 @@ test "a colleague's copy is followed only if the caller can't have had one" {
   var call = interview()
   call.answer(:address("bo@in"))
   expect places(call) == ["bo@in Lunch", "bo@in Inbox"]
+}
+
+test "an unknown detail keeps Quarantine and Junk open, and a look in Quarantine settles it" {
+  filter = [
+    filter_rule([:has_large_attachments], :quarantine),
+    filter_rule([:has_attachments], :mark),
+  ]
+  var call = Interview { company: office([("ada@in", mailbox())], filter), caller: "ada@in" }
+  expect places(call) == ["ada@in Inbox", "- Quarantine", "ada@in Junk"]
+  call.look(quarantine, true)
+  expect places(call) == ["- Quarantine"]
+  call.look(quarantine, false)
+  expect places(call) == ["ada@in Inbox", "ada@in Junk"]
+}
+
+test "a stranger is named by no filter rule and no entry" {
+  company = office(
+    [("ada@in", mailbox([], lists_of(blocked: ["someone", "xi@out"], safe: ["far"])))],
+    [filter_rule([:from_domain("away")], :quarantine), filter_rule([], :mark)],
+  )
+  expect places(Interview { company, caller: "ada@in", sender: :stranger }) == ["ada@in Junk"]
 }

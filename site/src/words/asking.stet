@@ -6,7 +6,9 @@ import ../trace/scenarios { Scenario }
 import ../mail/message { Detail }
 import ../trace/interview { Answer, Interview }
 import ../trace/questions { Question }
-import ./names { listed, noun, rule_name, sender_name, short, who, whose }
+import ./names {
+  entry_name, filter_rule_name, listed, noun, rule_name, sender_name, short, who, whose,
+}
 
 pub table prompt(detail: Detail) -> Str {
   :address     => "Which address was it sent to?"
@@ -19,6 +21,10 @@ pub fn why(interview: Interview, question: Question) -> Text {
   (company, caller) = (interview.company, interview.caller)
   match question.reason {
     :rule(id) => "{rule_name(company, id)}, depends on the {noun(question.detail)}."
+    :filter_rule(position) if question.detail == :sender => "{filter_rule_name(company, position)}, depends on the sender. The filter sees only mail from outside."
+    :filter_rule(position) =>
+      "{filter_rule_name(company, position)}, depends on the {noun(question.detail)}."
+    :entry(mailbox, party) => "It matters whether it’s from {entry_name(company, mailbox, party)}."
     :closed_group(group) =>
       "The group {short(company, group)} takes mail only from inside the company."
     :detour(address) if address == caller =>

@@ -2,6 +2,7 @@
 import text_search
 import ../mail/company { Company }
 import ../mail/delivery { Ending, Place }
+import ../mail/junk { Party }
 import ../mail/message { Address, Detail }
 import ../trace/causes { RuleId }
 import ../trace/fixes { rule_at }
@@ -51,6 +52,16 @@ pub fn ending_name(company: Company, ending: Ending) -> Text {
 // As in: Priya’s rule 2, “Shop offers”
 pub fn rule_name(company: Company, id: RuleId) -> Text {
   "{whose(company, id.mailbox)} rule {id.position + 1}, “{rule_at(company, id).name}”"
+}
+
+// As in: Filter rule 2, “Too good to be true”
+pub fn filter_rule_name(company: Company, position: Size) -> Text {
+  "Filter rule {position + 1}, “{company.filter[position].name}”"
+}
+
+// As in: Billing’s blocked cafelumen.example
+pub fn entry_name(company: Company, mailbox: Address, party: Party) -> Text {
+  "{whose(company, mailbox)} {company.known_mailbox(mailbox).lists[party].name} {party.text()}"
 }
 
 pub table noun(detail: Detail) -> Str {
