@@ -82,7 +82,9 @@ view Explanation(interview: Interview, finding: Finding, is_only: Bool) {
       <small>"Responsible"</small>
       <strong>{setting.name}</strong>
       <p>{setting.text}</p>
-      <a href="/settings/{local_part(setting.owner)}">"See it in the settings"</a>
+      <a href="/settings/{setting.owner.map(owner => Text(local_part(owner))) else "filter"}">
+        "See it in the settings"
+      </a>
     </div>
   }
   <Loops company={interview.company} finding={finding}/>

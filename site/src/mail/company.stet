@@ -109,25 +109,34 @@ pub spec fn obeys_settings(company: Company, message: Message, stop: Stop) -> Bo
       and stop.is_refused
         == (not group.accepts_outsiders and domain_of(message.sender) != company.domain)
       and if stop.is_refused { stop.onward.is_empty() } else { stop.onward == group.members }
-    some(:mailbox(mailbox)) => not stop.is_refused
-      and (every why: Junk {
-        (stop.judgment.junk == why) == is_junk_for(company, mailbox, message, why)
-      })
-      and is_sent_on(mailbox, message, stop)
-      and if mailbox.forwarding is some(forwarding) and not forwarding.keeps_copy {
-        stop.folder is none and stop.verdicts.is_empty()
-      } else if stop.judgment.junk is not none {
-        stop.folder == junk_folder and stop.verdicts.is_empty()
-      } else {
-        are_verdicts(mailbox.rules, message, stop.verdicts)
-          and is_filed(mailbox.rules, message, stop.folder)
-      }
+    some(:mailbox(mailbox)) => obeys_mailbox(company, mailbox, message, stop)
     none => stop == Stop { address: stop.address }
   }
 }
 
+pub spec fn obeys_mailbox(
+  company: Company,
+  mailbox: Mailbox,
+  message: Message,
+  stop: Stop,
+) -> Bool {
+  not stop.is_refused
+    and (every why: Junk {
+      (stop.judgment.junk == why) == is_junk_for(company, mailbox, message, why)
+    })
+    and is_sent_on(mailbox, message, stop)
+    and if mailbox.forwarding is some(forwarding) and not forwarding.keeps_copy {
+      stop.folder is none and stop.verdicts.is_empty()
+    } else if stop.judgment.junk is not none {
+      stop.folder == junk_folder and stop.verdicts.is_empty()
+    } else {
+      are_verdicts(mailbox.rules, message, stop.verdicts)
+        and is_filed(mailbox.rules, message, stop.folder)
+    }
+}
+
 // It goes to the forwarding address and wherever a rule that runs sends it, and nowhere else.
-pub spec fn is_sent_on(mailbox: Mailbox, message: Message, stop: Stop) -> Bool {
+spec fn is_sent_on(mailbox: Mailbox, message: Message, stop: Stop) -> Bool {
   every to: Address {
     stop.onward.has(to)
       == ((mailbox.forwarding is some(forwarding) and forwarding.to == to)

@@ -1,7 +1,10 @@
 // What it takes for a cause to be true. It's worded from the settings and the message, and not from
 // the way that causes.stet picks one.
-import ../mail/company { Company, Entry, Mailbox, Stop, mentions, obeys_settings }
+import ../mail/company {
+  Company, Entry, Mailbox, Stop, catches, is_junk_for, is_quarantined, mentions, obeys_settings,
+}
 import ../mail/delivery { Place, is_delivery, lands_in, visits }
+import ../mail/junk { Junk, junk_folder }
 import ../mail/message { Address, Message, domain_of }
 import ../mail/rules { Rule, decides, inbox, runs }
 import ./causes { Cause, RuleId }
@@ -19,9 +22,11 @@ pub spec fn explains(
 ) -> Bool {
   opaque
 
-  if visits(stops, caller) {
+  if is_quarantined(company, message) {
+    cause is :quarantined(position) and catches(company, position, message)
+  } else if visits(stops, caller) {
     company.entries.get(caller) is some(:mailbox(mailbox))
-      and explains_arrival(mailbox, caller, message, stops, cause)
+      and explains_arrival(company, mailbox, caller, message, stops, cause)
   } else if cause is :left_out(address) {
     address == message.address
       and (is_cut_off(company, address, caller)
@@ -36,6 +41,7 @@ pub spec fn explains(
 
 // The message got to the caller's mailbox, and this is what became of it there.
 pub spec fn explains_arrival(
+  company: Company,
   mailbox: Mailbox,
   caller: Address,
   message: Message,
@@ -44,18 +50,27 @@ pub spec fn explains_arrival(
 ) -> Bool {
   match cause {
     :in_inbox => lands_in(stops, Place { mailbox: caller, folder: inbox })
+    :junked(address, why) => address == caller
+      and is_junk_for(company, mailbox, message, why)
+      and lands_in(stops, Place { mailbox: caller, folder: junk_folder })
     :filed(id) => id.mailbox == caller
+      and gets_to_rules(company, mailbox, message)
       and decides(mailbox.rules, id.position, message)
       and mailbox.rules[id.position].action is :move(folder)
       and folder != inbox
       and lands_in(stops, Place { mailbox: caller, folder })
     :redirected(id) => id.mailbox == caller
-      and mailbox.runs_rules()
+      and gets_to_rules(company, mailbox, message)
       and decides(mailbox.rules, id.position, message)
       and mailbox.rules[id.position].action is :redirect(_)
     :forwarded(address) => address == caller and not mailbox.runs_rules()
     else => false
   }
+}
+
+// The mailbox keeps a copy, and doesn't take it for junk.
+spec fn gets_to_rules(company: Company, mailbox: Mailbox, message: Message) -> Bool {
+  mailbox.runs_rules() and every why: Junk { not is_junk_for(company, mailbox, message, why) }
 }
 
 // The blamed setting keeps the message from going on to this address.
@@ -65,16 +80,25 @@ pub spec fn blocks(company: Company, message: Message, cause: Cause, to: Address
       and group.members.has(to)
       and not group.accepts_outsiders
       and domain_of(message.sender) != company.domain
-    some(:mailbox(mailbox)) => holds_back(mailbox, message, cause, to)
+    some(:mailbox(mailbox)) => holds_back(company, mailbox, message, cause, to)
     none => false
   }
 }
 
-pub spec fn holds_back(mailbox: Mailbox, message: Message, cause: Cause, to: Address) -> Bool {
+pub spec fn holds_back(
+  company: Company,
+  mailbox: Mailbox,
+  message: Message,
+  cause: Cause,
+  to: Address,
+) -> Bool {
   listed = mailbox.rules
   match cause {
     :forwarded(_) => not mailbox.runs_rules() and any rule in listed { rule.action.target() == to }
-    :hidden(id, stop) => mailbox.runs_rules()
+    :skipped(id, why) => is_junk_for(company, mailbox, message, why)
+      and sends_to(listed, id, to)
+      and listed[id.position].is_on
+    :hidden(id, stop) => gets_to_rules(company, mailbox, message)
       and sends_to(listed, id, to)
       and listed[id.position].is_on
       and stop < id.position
@@ -101,8 +125,8 @@ pub spec fn is_fair(
 ) -> Bool {
   opaque
 
-  // A stop rule isn't blamed for hiding a rule that's known not to match.
-  (if cause is :hidden(id, _) {
+  // Neither a stop rule nor junk is blamed for hiding a rule that's known not to match.
+  (if cause is :hidden(id, _) | :skipped(id, _) {
     company.entries.get(id.mailbox) is some(:mailbox(mailbox))
       and id.position < mailbox.rules.size
       and could_match(facts, mailbox.rules[id.position])
@@ -232,14 +256,16 @@ pub spec fn is_cut_off(company: Company, address: Address, caller: Address) -> B
   }
 }
 
-// The stops are the message's own, and any that are missing have no way to the caller.
+// The message got past the filter. The stops are its own, and any that are missing have no way to
+// the caller.
 pub spec fn is_part_of_delivery(
   company: Company,
   caller: Address,
   message: Message,
   stops: [Stop],
 ) -> Bool {
-  (every stop in stops { obeys_settings(company, message, stop) })
+  not is_quarantined(company, message)
+    and (every stop in stops { obeys_settings(company, message, stop) })
     and (visits(stops, message.address) or is_cut_off(company, message.address, caller))
     and every stop in stops {
       every to in stop.onward { visits(stops, to) or is_cut_off(company, to, caller) }
@@ -282,6 +308,7 @@ pub proof fn followed_stops_are_enough(
 ) {
   require is_sealed(company, followed) and followed.has(caller)
   require is_delivery(company, message, real) and agree(followed, real, stops)
+  require not is_quarantined(company, message)
   claim is_part_of_delivery(company, caller, message, stops)
   claim if explains(company, caller, message, stops, cause) {
     explains(company, caller, message, real, cause)

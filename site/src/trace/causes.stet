@@ -1,10 +1,11 @@
 // Which setting kept a message out of someone's Inbox.
 import json { Json }
-import ../mail/company { Company, Mailbox, Stop, is_sent_on, mentions, obeys_settings }
+import ../mail/company { Company, Mailbox, Stop, mentions, obeys_mailbox, obeys_settings }
 import ../mail/delivery { route, visits }
 import ../mail/graph { has_link, reach, upstream }
+import ../mail/junk { Junk }
 import ../mail/message { Address, Message }
-import ../mail/rules { Rule, Verdict, are_verdicts, inbox, last_word }
+import ../mail/rules { Rule, Verdict, inbox, last_word }
 import ./blame {
   blocks, could_match, is_fair, is_meant_for, explains, has_untried_ways_in, holds_back, is_cut_off,
   is_part_of_delivery, is_untried_way, needs_no_rule, outsiders_are_cut_off, would_send,
@@ -19,6 +20,10 @@ pub data RuleId { mailbox: Address, position: Size }
 
 pub type Cause =
   | in_inbox
+  // The filter rule at this position kept it from every group and mailbox.
+  | quarantined(position: Size)
+  // The caller's own mailbox took it for junk.
+  | junked(mailbox: Address, why: Junk)
   | filed(RuleId)
   | redirected(RuleId)
   // The mailbox forwards everything and keeps no copy, so its rules never ran.
@@ -26,22 +31,24 @@ pub type Cause =
   | refused(group: Address)
   // The rule that would have passed the message on is below a stop rule.
   | hidden(rule: RuleId, stop: Size)
+  // The rule that would have passed it on never ran, as its mailbox took the message for junk.
+  | skipped(rule: RuleId, why: Junk)
   // The rule that would have passed it on didn't match, or is turned off.
   | missed(RuleId)
   // Nothing leads from the address that it was sent to, to the caller. Or it's a group, and only
   // rules for other mail do.
   | left_out(Address)
 
-// The address whose settings are responsible.
+// The address at which the message went astray, if it got as far as one.
 pub fn Cause.owner(self) -> Address? {
   match self {
-    :in_inbox => none
-    :filed(id) | :redirected(id) | :hidden(id, _) | :missed(id) => id.mailbox
-    :forwarded(address) | :refused(address) | :left_out(address) => address
+    :in_inbox | :quarantined(_) => none
+    :filed(id) | :redirected(id) | :hidden(id, _) | :skipped(id, _) | :missed(id) => id.mailbox
+    :junked(address, _) | :forwarded(address) | :refused(address) | :left_out(address) => address
   }
 }
 
-// The rule that's responsible, if it's a rule.
+// The inbox rule that's responsible, if it's one of those.
 pub fn Cause.rule(self) -> RuleId? {
   match self {
     :filed(id) | :redirected(id) | :missed(id) => id
@@ -63,8 +70,8 @@ fn Intent.is_for_other_mail(self) -> Bool { self is :not_meant | :not_meant_and_
 
 data Obstacle { cause: Cause, intent: Intent }
 
-// `stops` is the delivery of a message that fits the facts, or at least its stops on the ways to
-// the caller.
+// `stops` is the delivery of a message that fits the facts and wasn't quarantined, or at least its
+// stops on the ways to the caller.
 pub fn cause_of(company: Company, caller: Address, facts: Facts, stops: [Stop]) -> Cause {
   claim every message: Message {
     if facts.fits(message) and is_part_of_delivery(company, caller, message, stops) {
@@ -188,7 +195,7 @@ fn obstacle_at(company: Company, facts: Facts, stop: Stop, untried: [Address]) -
     }
   }
 
-  claim if result is some(Obstacle { cause: :hidden(id, _), .. }) {
+  claim if result is some(Obstacle { cause: :hidden(id, _) | :skipped(id, _), .. }) {
     company.entries.get(id.mailbox) is some(:mailbox(mailbox))
       and id.position < mailbox.rules.size
       and could_match(facts, mailbox.rules[id.position])
@@ -250,13 +257,14 @@ fn obstacle_at(company: Company, facts: Facts, stop: Stop, untried: [Address]) -
       intent: :meant,
     }
     :group(_) => none
-    :mailbox(mailbox) => obstacle_in(mailbox, facts, stop, untried)
+    :mailbox(mailbox) => obstacle_in(company, mailbox, facts, stop, untried)
   }
 }
 
 fn cause_on_arrival(mailbox: Mailbox, stop: Stop) -> Cause {
   if stop.folder == inbox { return :in_inbox }
   if not mailbox.runs_rules() { return :forwarded(stop.address) }
+  if stop.judgment.junk is some(why) { return :junked(stop.address, why) }
 
   position = last_word(mailbox.rules, stop.verdicts) else panic("only a rule moves a message")
   rule = RuleId { mailbox: stop.address, position }
@@ -264,17 +272,22 @@ fn cause_on_arrival(mailbox: Mailbox, stop: Stop) -> Cause {
 }
 
 // Looks for a rule here that could have sent the message toward the caller, and says why it didn't.
-fn obstacle_in(mailbox: Mailbox, facts: Facts, stop: Stop, untried: [Address]) -> Obstacle? {
+fn obstacle_in(
+  company: Company,
+  mailbox: Mailbox,
+  facts: Facts,
+  stop: Stop,
+  untried: [Address],
+) -> Obstacle? {
   claim (result is none)
     == every rule in mailbox.rules { not (rule.action.target() is some(to) and untried.has(to)) }
   claim every message: Message {
     if result is some(Obstacle { cause, .. })
         and facts.fits(message)
-        and (not mailbox.runs_rules() or are_verdicts(mailbox.rules, message, stop.verdicts))
-        and is_sent_on(mailbox, message, stop)
+        and obeys_mailbox(company, mailbox, message, stop)
         and every to in untried { not stop.onward.has(to) } {
       cause.owner() == stop.address
-        and any to in untried { holds_back(mailbox, message, cause, to) }
+        and any to in untried { holds_back(company, mailbox, message, cause, to) }
     }
   }
 
@@ -308,6 +321,7 @@ fn obstacle_in(mailbox: Mailbox, facts: Facts, stop: Stop, untried: [Address]) -
 
   rule = RuleId { mailbox: stop.address, position }
   if intent != :meant { return Obstacle { cause: :missed(rule), intent } }
+  if stop.judgment.junk is some(why) { return Obstacle { cause: :skipped(rule, why), intent } }
 
   last_run = stop.verdicts.find_last_where(verdict => verdict == :ran) else panic("a stop ran")
   Obstacle { cause: :hidden(rule, last_run), intent }

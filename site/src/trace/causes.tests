@@ -1,12 +1,13 @@
 import ../mail/company { Entry }
 import ../mail/delivery { deliver }
-import ../mail/office { away, group, mail, mailbox, office, rule }
+import ../mail/filter { FilterRule }
+import ../mail/office { away, filter_rule, group, lists_of, mail, mailbox, office, rule }
 import ../mail/rules { Rule }
 import ./senders { Senders }
 
 // Why Ada didn't get a message with an attachment that was sent to the first of these addresses.
-fn cause(entries: [(Address, Entry)]) -> Cause {
-  company = office(entries)
+fn cause(entries: [(Address, Entry)], filter: List<FilterRule> = []) -> Cause {
+  company = office(entries, filter)
   sent = mail(entries[0].0, attachments: :small)
   facts = Facts.of(sent.address, Senders.only(sent.sender), [sent.attachments], sent.subject)
     else panic("it fits")
@@ -125,4 +126,30 @@ test "a group's mail that a rule sent toward the caller is put down to the rule 
   expect cause([team, ("bo@in", mailbox([rule([], :forward("desk@in"))])), desk, ada])
     == :missed(at("desk@in", 0))
   expect cause([team, ("bo@in", away("desk@in")), desk, ada]) == :left_out("team@in")
+}
+
+test "the caller's junk is put down to a blocked entry, or else the mark, or else an inbox rule" {
+  filter: List<FilterRule> = [filter_rule([:from("yan@out")], :quarantine), filter_rule([], :mark)]
+  to_junk = rule([], :move("Junk"))
+  expect cause([("ada@in", mailbox([to_junk], lists_of(blocked: ["out", "xi@out"])))], filter)
+    == :junked("ada@in", :blocked(:address("xi@out")))
+  expect cause([("ada@in", mailbox([to_junk]))], filter) == :junked("ada@in", :marked(1))
+  expect cause([("ada@in", mailbox([to_junk], lists_of(safe: ["out"])))], filter)
+    == :filed(at("ada@in", 0))
+}
+
+test "junk in another mailbox is blamed just where a stop rule would be" {
+  team = ("team@in", group(["desk@in"]))
+  ada = ("ada@in", mailbox())
+  pass_on = rule([], :forward("ada@in"))
+  (off, picky) = (Rule { ..pass_on, is_on: false }, rule([:from("yan@out")], :forward("ada@in")))
+  blocked = lists_of(blocked: ["out"])
+
+  expect cause([team, ("desk@in", mailbox([picky, pass_on], blocked)), ada])
+    == :skipped(at("desk@in", 1), :blocked(:domain("out")))
+  expect cause([("desk@in", mailbox([pass_on])), ada], [filter_rule([], :mark)])
+    == :skipped(at("desk@in", 0), :marked(0))
+  expect cause([("desk@in", mailbox([off], blocked)), ada]) == :missed(at("desk@in", 0))
+  expect cause([("desk@in", mailbox([picky], blocked)), ada]) == :missed(at("desk@in", 0))
+  expect cause([team, ("desk@in", mailbox([picky], blocked)), ada]) == :left_out("team@in")
 }

@@ -99,7 +99,7 @@ pub fn suggest(interview: Interview, finding: Finding) -> List<Fix> {
 
 fn for_cause(interview: Interview, finding: Finding) -> List<Fix> {
   match finding.cause {
-    :in_inbox => []
+    :in_inbox | :quarantined(_) | :junked(_, _) | :skipped(_, _) => []
     :filed(id) => exceptions(interview, id)
       + first_rule(interview, id.mailbox, :move(inbox))
       + [Fix.turn_off(id)]

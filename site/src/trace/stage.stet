@@ -1,5 +1,5 @@
 // How far an interview has got: asking, looking or concluding.
-import ../mail/company { Company, Stop }
+import ../mail/company { Company, Stop, is_quarantined }
 import ../mail/delivery {
   Ending, Place, are_loops_in, endings, goes_round, has_ending, includes, is_delivery, is_loop_in,
   loops_in, quarantine, visits,
@@ -84,10 +84,13 @@ pub spec fn is_cause_in(interview: Interview, scenario: Scenario, cause: Cause) 
 
   (company, caller) = (interview.company, interview.caller)
   every message: Message {
-    if scenario.facts.fits(message)
-        and is_part_of_delivery(company, caller, message, scenario.stops) {
-      explains(company, caller, message, scenario.stops, cause)
-        and is_fair(company, caller, scenario.facts, message, scenario.stops, cause)
+    if scenario.facts.fits(message) and company.catcher(message) == scenario.catcher {
+      if is_quarantined(company, message) {
+        cause is :quarantined(position) and position == scenario.catcher
+      } else if is_part_of_delivery(company, caller, message, scenario.stops) {
+        explains(company, caller, message, scenario.stops, cause)
+          and is_fair(company, caller, scenario.facts, message, scenario.stops, cause)
+      }
     }
   }
 }
@@ -145,7 +148,7 @@ fn findings_in(interview: Interview, survey: Survey) -> List<Finding> {
   for at, scenario in survey.remaining {
     invariant are_findings(interview, survey.remaining[..at], findings)
 
-    cause = cause_of(interview.company, interview.caller, scenario.facts, scenario.stops)
+    cause = cause_in(interview, scenario)
     if edit findings.first_where(finding => finding.cause == cause) is some(finding) {
       finding.scenarios.push(scenario)
     } else {
@@ -154,6 +157,17 @@ fn findings_in(interview: Interview, survey: Survey) -> List<Finding> {
   }
 
   findings
+}
+
+fn cause_in(interview: Interview, scenario: Scenario) -> Cause {
+  claim is_cause_in(interview, scenario, result)
+
+  company = interview.company
+  if scenario.catcher is some(position) and company.filter[position].action == :quarantine {
+    return :quarantined(position)
+  }
+
+  cause_of(company, interview.caller, scenario.facts, scenario.stops)
 }
 
 // Whatever the missing message was, if the answers and looks are true of it, the call isn't a dead
@@ -206,10 +220,12 @@ proof fn causes_are_true(
       }
     }
   } by {
-    followed_stops_are_enough(
-      interview.company, interview.caller, found.followed, message, real, scenario.stops,
-      finding.cause,
-    )
+    if not is_quarantined(interview.company, message) {
+      followed_stops_are_enough(
+        interview.company, interview.caller, found.followed, message, real, scenario.stops,
+        finding.cause,
+      )
+    }
   }
 }
 

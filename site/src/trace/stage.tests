@@ -1,5 +1,5 @@
 import ../mail/company { Entry }
-import ../mail/office { away, group, mailbox, office, rule }
+import ../mail/office { away, filter_rule, group, mailbox, office, rule }
 import ../mail/rules { Condition, Rule }
 import ./causes { RuleId }
 import ./survey { survey }
@@ -107,4 +107,22 @@ test "a rule that contradicts itself doesn't split the conclusion" {
   call.answer(:address("desk@in"))
   call.look(Place { mailbox: "desk@in", folder: "Inbox" }, true)
   expect findings(call).map(it => it.cause) == [:missed(RuleId { mailbox: "desk@in", position: 0 })]
+}
+
+test "a quarantined message is blamed on its filter rule, even if the caller isn't in the group" {
+  var call = call_from_ada([("ada@in", mailbox()), ("team@in", group([]))])
+  call.company.filter = [filter_rule([:has_attachments], :mark), filter_rule([], :quarantine)]
+  call.answer(:stranger)
+  call.answer(:attachments(:nothing))
+  call.answer(:address("team@in"))
+  expect stage(call) == :look([quarantine])
+  call.look(quarantine, true)
+  expect findings(call).map(it => it.cause) == [:quarantined(1)]
+}
+
+test "a message in Quarantine that no way to the caller explains is sought in other groups" {
+  var call = call_from_ada([("ada@in", mailbox()), ("team@in", group([]))])
+  call.company.filter = [filter_rule([:sent_to("team@in")], :quarantine)]
+  call.look(quarantine, true)
+  expect stage(call) == :ask(Question { detail: :address, reason: :nowhere_else })
 }

@@ -1,9 +1,10 @@
 // The words of the questions and answers.
 import ../mail/company { Company }
-import ../mail/delivery { Place }
+import ../mail/delivery { Place, lands_in }
+import ../mail/junk { Party }
 import ../mail/rules { last_word }
 import ../trace/scenarios { Scenario }
-import ../mail/message { Detail }
+import ../mail/message { Address, Detail }
 import ../trace/interview { Answer, Interview }
 import ../trace/questions { Question }
 import ./names {
@@ -87,19 +88,31 @@ pub fn spoken(company: Company, answer: Answer) -> Text {
   }
 }
 
-// Names the rules that could have put the message in this folder.
-pub fn how_it_gets_there(company: Company, scenarios: [Scenario], place: Place) -> Text {
-  owner = place.mailbox else return "Put there by the company filter"
-  listed_rules = company.known_mailbox(owner).rules
-  var deciders = Set<Size?>()
-  for scenario in scenarios {
-    stop = scenario.stops.first_where(
-      it => it.address == place.mailbox and it.folder == place.folder
-    ) else continue
-    deciders.add(last_word(listed_rules, stop.verdicts))
-  }
+// What put a message where it is. `rule` is none if it was left in the Inbox.
+type Decider = inbox_rule(mailbox: Address, rule: Size?) | filter_rule(Size) | blocked(Party)
 
-  ways = deciders.keys()
-    .map(decider => if decider is some(at) { "by “{listed_rules[at].name}”" } else { "by default" })
+// Names the settings that could have put the message in this place.
+pub fn how_it_gets_there(company: Company, scenarios: [Scenario], place: Place) -> Text {
+  deciders = scenarios
+    .filter(scenario => lands_in(scenario.stops, place))
+    .map(scenario => decider_in(company, scenario, place))
+  ways = Set.of(deciders).keys().map(decider => match decider {
+    :inbox_rule(mailbox, some(at)) => "by “{company.known_mailbox(mailbox).rules[at].name}”"
+    :inbox_rule(_, none) => "by default"
+    :filter_rule(at) => "by the filter rule “{company.filter[at].name}”"
+    :blocked(party) => "by the blocked {party.text()}"
+  })
+
   "Put there {listed(ways, "or")}"
+}
+
+fn decider_in(company: Company, scenario: Scenario, place: Place) -> Decider {
+  stop = scenario.stops.first_where(it => it.address == place.mailbox)
+    else return :filter_rule(scenario.catcher else panic("only the filter quarantines a message"))
+  match stop.judgment.junk {
+    some(:blocked(party)) => :blocked(party)
+    some(:marked(at)) => :filter_rule(at)
+    none =>
+      :inbox_rule(stop.address, last_word(company.known_mailbox(stop.address).rules, stop.verdicts))
+  }
 }

@@ -1,7 +1,9 @@
 // Rules and other settings, as sentences.
 import ../mail/company { Company, Forwarding }
+import ../mail/filter { FilterAction, FilterRule }
+import ../mail/junk { Party, Standing }
 import ../mail/message { Test }
-import ../mail/rules { Action, Rule }
+import ../mail/rules { Action, Condition, Rule }
 import ./names { listed, short }
 
 pub fn test_text(company: Company, test: Test) -> Text {
@@ -24,16 +26,32 @@ fn action_text(company: Company, action: Action) -> Text {
   }
 }
 
-pub fn rule_text(company: Company, rule: Rule) -> Text {
-  conditions =
-    rule.conditions.filter(it => not it.is_exception).map(it => test_text(company, it.test))
-  exceptions = rule.conditions.filter(it => it.is_exception).map(it => test_text(company, it.test))
+table filter_action_text(action: FilterAction) -> Str {
+  :quarantine => "quarantine it"
+  :mark       => "mark it as junk"
+}
+
+fn conditions_text(company: Company, all: [Condition]) -> Text {
+  conditions = all.filter(it => not it.is_exception).map(it => test_text(company, it.test))
+  exceptions = all.filter(it => it.is_exception).map(it => test_text(company, it.test))
 
   var text = if conditions.is_empty() { "For any message" } else { "If {listed(conditions)}" }
   if not exceptions.is_empty() { text.add(", unless {listed(exceptions, "or")}") }
-  text.add(", {action_text(company, rule.action)}")
-  text.add(if rule.stops { ", and stop." } else { "." })
   text
+}
+
+pub fn rule_text(company: Company, rule: Rule) -> Text {
+  end = if rule.stops { ", and stop." } else { "." }
+  "{conditions_text(company, rule.conditions)}, {action_text(company, rule.action)}{end}"
+}
+
+pub fn filter_rule_text(company: Company, rule: FilterRule) -> Text {
+  "{conditions_text(company, rule.conditions)}, {filter_action_text(rule.action)}."
+}
+
+pub fn entry_text(company: Company, party: Party, standing: Standing) -> Text {
+  judged = if standing == :blocked { "it’s junk" } else { "it isn’t junk" }
+  "If {test_text(company, party.test())}, {judged}."
 }
 
 pub fn forwarding_text(company: Company, forwarding: Forwarding) -> Text {

@@ -1,17 +1,19 @@
 // The words of a conclusion.
 import ../mail/company { Company }
+import ../mail/delivery { quarantine }
+import ../mail/junk { Junk }
 import ../mail/message { Address }
 import ../mail/rules { Rule }
 import ../trace/causes { Cause, RuleId, ways_to }
 import ../trace/fixes { rule_at }
 import ../trace/forks { must_match }
-import ../trace/interview { Interview }
+import ../trace/interview { Interview, Look }
 import ../trace/stage { Finding }
-import ./names { ending_name, listed, rule_name, short, who, whose }
-import ./settings { forwarding_text, rule_text }
+import ./names { ending_name, entry_name, filter_rule_name, listed, rule_name, short, who, whose }
+import ./settings { entry_text, filter_rule_text, forwarding_text, rule_text }
 
-// The setting that's responsible, and what it says.
-pub data Setting { owner: Address, name: Text, text: Text }
+// The setting that's responsible, and what it says. A filter rule has no owner.
+pub data Setting { owner: Address?, name: Text, text: Text }
 
 pub data Verdict { stamp: Text, headline: Text, story: Text, setting: Setting? = none }
 
@@ -22,11 +24,14 @@ pub fn verdict(company: Company, caller: Address, cause: Cause) -> Verdict {
       headline: "It’s in {whose(company, caller)} Inbox",
       story: "No setting got in its way. Check that the Inbox isn’t filtered, or sorted in some odd order.",
     }
+    :quarantined(position) => quarantined(company, position)
+    :junked(mailbox, why) => junked(company, mailbox, why)
     :filed(id) => filed(company, id)
     :redirected(id) => redirected(company, id)
     :forwarded(mailbox) => forwarded(company, mailbox)
     :refused(group) => refused(company, caller, group)
     :hidden(id, stop) => hidden(company, caller, id, RuleId { ..id, position: stop })
+    :skipped(id, why) => skipped(company, caller, id, why)
     :missed(id) => missed(company, caller, id)
     :left_out(address) => left_out(company, caller, address)
   }
@@ -41,6 +46,7 @@ pub fn caveats(interview: Interview, finding: Finding) -> List<Text> {
 fn doubt_of_match(company: Company, finding: Finding) -> Text? {
   (id, even_so) = match finding.cause {
     :hidden(rule, _) => (rule, "without the stop")
+    :skipped(rule, _) => (rule, "if the message weren’t junk")
     :missed(rule) if not rule_at(company, rule).is_on => (rule, "if it were on")
     else => return none
   }
@@ -58,7 +64,9 @@ fn doubt_of_address(interview: Interview) -> Text? {
     return none
   }
 
-  seen = if interview.has_found_it() {
+  seen = if interview.looks.has(Look { place: quarantine, is_there: true }) {
+    "It was found only in Quarantine"
+  } else if interview.has_found_it() {
     "It was found only in a colleague’s mailbox"
   } else {
     "Nobody has seen the message"
@@ -111,6 +119,57 @@ fn rule_setting(company: Company, id: RuleId) -> Setting {
     owner: id.mailbox,
     name: rule_name(company, id),
     text: rule_text(company, rule_at(company, id)),
+  }
+}
+
+fn filter_setting(company: Company, position: Size) -> Setting {
+  Setting {
+    owner: none,
+    name: filter_rule_name(company, position),
+    text: filter_rule_text(company, company.filter[position]),
+  }
+}
+
+fn junk_setting(company: Company, mailbox: Address, why: Junk) -> Setting {
+  match why {
+    :marked(position) => filter_setting(company, position)
+    :blocked(party) => Setting {
+      owner: mailbox,
+      name: entry_name(company, mailbox, party),
+      text: entry_text(company, party, :blocked),
+    }
+  }
+}
+
+fn quarantined(company: Company, position: Size) -> Verdict {
+  Verdict {
+    stamp: "Quarantined",
+    headline: "The company filter quarantined it",
+    story: "It came from outside, and this was the first filter rule to match. It got to no group or mailbox, and the sender got no bounce.",
+    setting: filter_setting(company, position),
+  }
+}
+
+fn junked(company: Company, mailbox: Address, why: Junk) -> Verdict {
+  (headline, reason) = match why {
+    :blocked(_) => ("{who(company, mailbox)} has blocked its sender", "blocked")
+    :marked(_) => ("The company filter marked it as junk", "not on the safe list")
+  }
+
+  Verdict {
+    stamp: "Junk",
+    headline,
+    story: "It did get to {whose(company, mailbox)} mailbox, where its sender is {reason}. So it went to Junk, and ran no rules.",
+    setting: junk_setting(company, mailbox, why),
+  }
+}
+
+fn skipped(company: Company, caller: Address, id: RuleId, why: Junk) -> Verdict {
+  Verdict {
+    stamp: "Held up",
+    headline: "{whose(company, id.mailbox)} mailbox took it for junk",
+    story: "Rule {id.position + 1}, “{rule_at(company, id).name}”, is what passes mail on toward {who(company, caller)}. It never ran, because junk runs no rules.",
+    setting: junk_setting(company, id.mailbox, why),
   }
 }
 

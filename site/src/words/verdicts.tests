@@ -1,5 +1,6 @@
 import ../demo/harbor_finch { at, original }
 import ../mail/delivery { Place }
+import ../mail/office { filter_rule, lists_of }
 import ../trace/fixes { Fix }
 
 fn rule_of(owner: Str, position: Size) -> RuleId { RuleId { mailbox: at(owner), position } }
@@ -8,7 +9,13 @@ fn rule_of(owner: Str, position: Size) -> RuleId { RuleId { mailbox: at(owner), 
 fn told(caller: Str, cause: Cause, company: Company = original) -> List<Text> {
   said = verdict(company, at(caller), cause)
   setting = said.setting else panic("no setting is named")
-  [said.headline, said.story, short(company, setting.owner), setting.name, setting.text]
+  [
+    said.headline,
+    said.story,
+    setting.owner.map(it => short(company, it)) else "the filter",
+    setting.name,
+    setting.text,
+  ]
 }
 
 test "a rule that missed is named, and one that's off says so" {
@@ -58,4 +65,41 @@ test "a finding by elimination says so, until the address is known or the messag
   addressed.answer(:address(at("jobs")))
   seen.look(Place { mailbox: at("dana"), folder: "Inbox" }, true)
   expect caveats(addressed, finding).is_empty() and caveats(seen, finding).is_empty()
+}
+
+fn wary() -> Company {
+  var company = Company {
+    ..original,
+    filter: [filter_rule([], :mark), filter_rule([], :quarantine)],
+  }
+
+  company.known_mailbox(at("invoices")).lists = lists_of(blocked: ["out.example"])
+  company
+}
+
+test "Quarantine and Junk are put down to a filter rule or a blocked entry" {
+  expect told("sam", :quarantined(1), wary())[2..]
+    == ["the filter", "Filter rule 2, “A filter rule”", "For any message, quarantine it."]
+  expect told("sam", :junked(at("sam"), :marked(0)), wary())[1..] == [
+    "It did get to Sam’s mailbox, where its sender is not on the safe list. So it went to Junk, and ran no rules.",
+    "the filter",
+    "Filter rule 1, “A filter rule”",
+    "For any message, mark it as junk.",
+  ]
+  expect told("marcus", :skipped(rule_of("invoices", 1), :blocked(:domain("out.example"))), wary())
+    == [
+      "Billing’s mailbox took it for junk",
+      "Rule 2, “Invoices to Marcus”, is what passes mail on toward Marcus. It never ran, because junk runs no rules.",
+      "invoices@",
+      "Billing’s blocked out.example",
+      "If it’s from anyone at out.example, it’s junk.",
+    ]
+}
+
+test "finding it in Quarantine doesn't settle the address" {
+  var call = Interview { company: wary(), caller: at("sam") }
+  call.look(quarantine, true)
+  expect caveats(call, Finding { cause: :quarantined(1), scenarios: [] }) == [
+    "It was found only in Quarantine, so this assumes that it was sent to an address that leads to Sam.",
+  ]
 }
