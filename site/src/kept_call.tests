@@ -44,6 +44,10 @@ test "a kept fix is read only if the page can name it and undo it" {
     :add_first_rule(owner, Rule { name: "A", conditions: [], action: :move("B") }),
     :accept_outsiders(owner),
     :add_member(owner, at("sam")),
+    :add_filter_exception(id.position, :has_attachments),
+    :turn_off_filter_rule(id.position),
+    :unblock(owner, :domain("a.example")),
+    :make_safe(owner, "xi@a.example"),
   ]
   for fix in fixes {
     call = Call { interview: Interview { company: original, caller: at("sam") }, applied: fix }

@@ -2,6 +2,7 @@
 import json { Json }
 import unicode
 import ../mail/company { Company }
+import ../mail/junk { Junk, Party }
 import ../mail/message { Address, Test }
 import ../mail/rules { Action, Condition, Rule, inbox }
 import ../mail/subject { Phrase }
@@ -21,14 +22,20 @@ pub type Fix =
   | stop_forwarding(mailbox: Address)
   | accept_outsiders(group: Address)
   | add_member(group: Address, member: Address)
+  | add_filter_exception(position: Size, test: Test)
+  | turn_off_filter_rule(position: Size)
+  | unblock(mailbox: Address, party: Party)
+  | make_safe(mailbox: Address, sender: Address)
 
-// The address whose settings the fix is for.
-pub spec fn Fix.owner(self) -> Address {
+// The address whose settings the fix is for, or none if it's for the filter.
+pub spec fn Fix.owner(self) -> Address? {
   match self {
     :add_exception(id, _) | :move_up(id, _) => id.mailbox
     :turn_off(id) | :turn_on(id) | :forward_instead(id) | :stop_stopping(id) => id.mailbox
     :add_first_rule(mailbox, _) | :keep_copy(mailbox) | :stop_forwarding(mailbox) => mailbox
     :accept_outsiders(group) | :add_member(group, _) => group
+    :unblock(mailbox, _) | :make_safe(mailbox, _) => mailbox
+    :add_filter_exception(_, _) | :turn_off_filter_rule(_) => none
   }
 }
 
@@ -42,6 +49,9 @@ pub fn Fix.fits(self, company: Company) -> Bool {
     :add_first_rule(mailbox, _) | :keep_copy(mailbox) | :stop_forwarding(mailbox) =>
       company.mailbox(mailbox) is not none
     :accept_outsiders(group) | :add_member(group, _) => company.group(group) is not none
+    :unblock(mailbox, _) | :make_safe(mailbox, _) => company.mailbox(mailbox) is not none
+    :add_filter_exception(position, _) | :turn_off_filter_rule(position) =>
+      position < company.filter.size
   }
 }
 
@@ -53,6 +63,7 @@ fn has_rule(company: Company, id: RuleId) -> Bool {
 pub fn Fix.applied_to(self, take company: Company) -> Company {
   // Nobody else's settings are touched.
   claim result.domain == (old company).domain and result.contacts == (old company).contacts
+  claim @owner() is none or result.filter == (old company).filter
   claim every address: Address {
     address == @owner() or result.entries.get(address) == (old company).entries.get(address)
   }
@@ -82,6 +93,12 @@ pub fn Fix.applied_to(self, take company: Company) -> Company {
     :stop_forwarding(mailbox) => company.known_mailbox(mailbox).forwarding = none
     :accept_outsiders(group) => company.known_group(group).accepts_outsiders = true
     :add_member(group, member) => company.known_group(group).members.push(member)
+    :add_filter_exception(position, test) =>
+      company.filter[position].conditions.push(Condition { test, is_exception: true })
+    :turn_off_filter_rule(position) => company.filter[position].is_on = false
+    :unblock(mailbox, party) =>
+      company.known_mailbox(mailbox).lists.retain((other, _) => other != party)
+    :make_safe(mailbox, sender) => company.known_mailbox(mailbox).lists[:address(sender)] = :safe
   }
 
   company
@@ -99,7 +116,10 @@ pub fn suggest(interview: Interview, finding: Finding) -> List<Fix> {
 
 fn for_cause(interview: Interview, finding: Finding) -> List<Fix> {
   match finding.cause {
-    :in_inbox | :quarantined(_) | :junked(_, _) | :skipped(_, _) => []
+    :in_inbox => []
+    :quarantined(position) => for_filter_rule(interview, position)
+    :junked(mailbox, why) => for_junk(interview, mailbox, why)
+    :skipped(id, why) => for_junk(interview, id.mailbox, why)
     :filed(id) => exceptions(interview, id)
       + first_rule(interview, id.mailbox, :move(inbox))
       + [Fix.turn_off(id)]
@@ -122,6 +142,25 @@ fn for_cause(interview: Interview, finding: Finding) -> List<Fix> {
     ]
     :left_out(_) => []
   }
+}
+
+fn for_filter_rule(interview: Interview, position: Size) -> List<Fix> {
+  tests_to_spare(interview, interview.company.filter[position].conditions)
+      .map(test => Fix.add_filter_exception(position, test))
+    + [Fix.turn_off_filter_rule(position)]
+}
+
+fn for_junk(interview: Interview, mailbox: Address, why: Junk) -> List<Fix> {
+  var fixes: List<Fix> = match why {
+    :marked(position) => for_filter_rule(interview, position)
+    :blocked(party) => [:unblock(mailbox, party)]
+  }
+
+  if why is not :blocked(:address(_)) and interview.sender is some(:known(sender)) {
+    fixes.push(:make_safe(mailbox, sender))
+  }
+
+  fixes
 }
 
 // A rule that sends mail out of the company may be an intruder's, so no fix leaves it running.
@@ -150,24 +189,28 @@ fn pass_on(interview: Interview, mailbox: Address) -> Fix {
     else :add_first_rule(mailbox, Rule { name: "Pass everything on", conditions: [], action })
 }
 
-// Exceptions that would spare this message, made from what's known of it.
 fn exceptions(interview: Interview, id: RuleId) -> List<Fix> {
-  conditions = rule_at(interview.company, id).conditions
-  var fixes = List<Fix>()
+  tests_to_spare(interview, rule_at(interview.company, id).conditions)
+    .map(test => Fix.add_exception(id, test))
+}
+
+// Exceptions to these conditions that would spare this message, made from what's known of it.
+fn tests_to_spare(interview: Interview, conditions: [Condition]) -> List<Test> {
+  var tests = List<Test>()
   for condition in conditions {
     :subject_has(phrase) = condition.test else continue
     if not condition.is_exception and longer_word(interview, phrase) is some(word) {
-      fixes.push(:add_exception(id, :subject_has(word)))
+      tests.push(:subject_has(word))
     }
   }
 
   // To make an exception of a rule's only sender is just to turn it off.
   if interview.sender is some(:known(sender))
       and not conditions.has(Condition { test: :from(sender) }) {
-    fixes.push(:add_exception(id, :from(sender)))
+    tests.push(:from(sender))
   }
 
-  fixes
+  tests
 }
 
 // The word in the subject that a phrase was only part of, as "sale" is of "wholesale".

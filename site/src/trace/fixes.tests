@@ -1,12 +1,17 @@
 import ../mail/company { Entry }
-import ../mail/office { away, group, mailbox, office, rule }
+import ../mail/filter { FilterRule }
+import ../mail/office { away, filter_rule, group, lists_of, mailbox, office, rule }
 import ./interview { Answer }
 import ./stage { stage_of }
 import ./survey { survey }
 
 // What's suggested once Ada has given these answers, and the message is wherever it's first sought.
-fn suggested(entries: [(Address, Entry)], answers: [Answer]) -> List<Fix> {
-  var call = Interview { company: office(entries), caller: "ada@in" }
+fn suggested(
+  entries: [(Address, Entry)],
+  answers: [Answer],
+  filter: List<FilterRule> = [],
+) -> List<Fix> {
+  var call = Interview { company: office(entries, filter), caller: "ada@in" }
   for answer in answers { call.answer(answer) }
   if stage_of(call, survey(call)) is :look(places) { call.look(places[0], true) }
   :conclude([finding]) = stage_of(call, survey(call)) else panic("there isn't one finding")
@@ -107,4 +112,28 @@ test "each link of a long loop can be broken, but a rule that never runs isn't o
     :stop_forwarding("ada@in"), :keep_copy("ada@in"), :stop_forwarding("bo@in"),
     :stop_forwarding("cy@in"), :stop_forwarding("di@in"),
   ]
+}
+
+test "a filter rule gets an inbox rule's exceptions, and a mark can be met with a safe sender" {
+  entries: List<(Address, Entry)> = [("ada@in", mailbox())]
+  answers: List<Answer> = [:sender("xi@out"), :subject("Freeze")]
+  (hold, mark) =
+    (filter_rule([:subject_has("free")], :quarantine), filter_rule([:subject_has("free")], :mark))
+  for_rule: List<Fix> = [
+    :add_filter_exception(0, :subject_has("freeze")),
+    :add_filter_exception(0, :from("xi@out")),
+    :turn_off_filter_rule(0),
+  ]
+  expect suggested(entries, answers, [hold]) == for_rule
+  expect suggested(entries, answers, [mark]) == for_rule + [Fix.make_safe("ada@in", "xi@out")]
+  expect suggested(entries, [:stranger, :subject("Free")], [mark]) == [:turn_off_filter_rule(0)]
+}
+
+test "a blocked entry can be removed, and a domain's can be overruled in its own mailbox" {
+  desk = mailbox([rule([], :forward("ada@in"))], lists_of(blocked: ["out", "yan@out"]))
+  entries: List<(Address, Entry)> = [("desk@in", desk), ("ada@in", mailbox())]
+  expect suggested(entries, [:address("desk@in"), :sender("xi@out")])
+    == [:unblock("desk@in", :domain("out")), :make_safe("desk@in", "xi@out")]
+  expect suggested(entries, [:address("desk@in"), :sender("yan@out")])
+    == [:unblock("desk@in", :address("yan@out"))]
 }

@@ -2,7 +2,7 @@
 import ../mail/company { Company, Stop }
 import ../mail/delivery {
   Ending, Place, deliver, endings, goes_round, has_ending, has_every_circle, includes, is_delivery,
-  lands_in, visits,
+  lands_in, quarantine, visits,
 }
 import ../mail/message { Address, Message }
 import ../mail/rules { inbox }
@@ -89,7 +89,7 @@ pub type Effect = works | may_work | fails_to_work
 pub data Preview {
   fix: Fix,
   effect: Effect,
-  // The caller's other folders that it could go to.
+  // The caller's other folders that it could go to, and Quarantine if it could be held there.
   other_folders: List<Text>,
   // The loops that it could still go round.
   loops: List<List<Address>>,
@@ -186,7 +186,7 @@ fn preview(interview: Interview, finding: Finding, fix: Fix, samples: [Message])
 
   own_inbox = Place { mailbox: fixed.caller, folder: inbox }
   others = survey.places_in(scenarios)
-    .filter(place => place.mailbox == fixed.caller and place != own_inbox)
+    .filter(place => place == quarantine or (place.mailbox == fixed.caller and place != own_inbox))
   effect = effect_in(scenarios, own_inbox)
   loops = loops_left(Finding { ..finding, scenarios })
   prove every message: Message {

@@ -6,7 +6,7 @@ import ../trace/causes { RuleId }
 import ../trace/fixes { Fix, rule_at }
 import ../trace/preview { Preview }
 import ./names { ending_name, listed, short, who, whose }
-import ./settings { rule_text, test_text }
+import ./settings { filter_rule_text, rule_text, test_text }
 
 pub fn fix_title(company: Company, fix: Fix) -> Text {
   match fix {
@@ -22,6 +22,14 @@ pub fn fix_title(company: Company, fix: Fix) -> Text {
     :stop_forwarding(mailbox) => "Turn off {whose(company, mailbox)} forwarding"
     :accept_outsiders(group) => "Let anyone write to {short(company, group)}"
     :add_member(group, member) => "Add {who(company, member)} to {short(company, group)}"
+    :add_filter_exception(position, test) =>
+      "Skip {quoted_in_filter(company, position)} when {test_text(company, test)}"
+    :turn_off_filter_rule(position) =>
+      "Turn off the filter rule {quoted_in_filter(company, position)}"
+    :unblock(mailbox, party) =>
+      "Remove {party.text()} from {whose(company, mailbox)} blocked senders"
+    :make_safe(mailbox, sender) =>
+      "Make {company.name_of(sender)} a safe sender for {who(company, mailbox)}"
   }
 }
 
@@ -31,15 +39,25 @@ pub fn rule_after(company: Company, fix: Fix) -> Text? {
     :add_first_rule(_, rule) => rule_text(company, rule)
     :add_exception(id, _) | :forward_instead(id) | :stop_stopping(id) =>
       rule_text(company, rule_at(fix.applied_to(company), id))
+    :add_filter_exception(position, _) =>
+      filter_rule_text(company, fix.applied_to(company).filter[position])
     else => none
   }
 }
 
-// A rule's name, and its number too if another in that mailbox has the same name.
 fn quoted(company: Company, id: RuleId) -> Text {
-  name = rule_at(company, id).name
-  namesakes = company.known_mailbox(id.mailbox).rules.count(rule => rule.name == name)
-  if namesakes > 1 { "“{name}” (number {id.position + 1})" } else { "“{name}”" }
+  quoted_among(company.known_mailbox(id.mailbox).rules.map(rule => rule.name), id.position)
+}
+
+fn quoted_in_filter(company: Company, position: Size) -> Text {
+  quoted_among(company.filter.map(rule => rule.name), position)
+}
+
+// A rule's name, and its number too if another in its list has the same name.
+fn quoted_among(names: [Text], position: Size) -> Text {
+  name = names[position]
+  namesakes = names.count(other => other == name)
+  if namesakes > 1 { "“{name}” (number {position + 1})" } else { "“{name}”" }
 }
 
 pub fn effect_text(company: Company, caller: Address, preview: Preview) -> Text {

@@ -1,4 +1,5 @@
 import ../demo/harbor_finch { at, ines, original }
+import ../mail/office { filter_rule, lists_of }
 import ../mail/rules { Condition, Rule }
 import ../trace/preview { Effect }
 import ./settings { forwarding_text }
@@ -107,4 +108,27 @@ test "a fix says which of two rules that share a name it's for" {
       "Turn off Marcus’s rule “Bank mail” (number 1)",
       "Turn off Marcus’s rule “Bank mail” (number 2)",
     ]
+}
+
+test "a fix to the filter does what its title says, and leaves the other rule" {
+  company = Company { ..original, filter: [filter_rule([], :quarantine), filter_rule([], :mark)] }
+  (skip, off) = (Fix.add_filter_exception(1, :from(ines)), Fix.turn_off_filter_rule(1))
+  expect fix_title(company, skip) == "Skip “A filter rule” (number 2) when it’s from Inês Duarte"
+  expect rule_after(company, skip)
+    == "For any message, unless it’s from Inês Duarte, mark it as junk."
+  expect skip.applied_to(company).filter[0] == company.filter[0]
+  expect fix_title(company, off) == "Turn off the filter rule “A filter rule” (number 2)"
+  expect off.applied_to(company).filter.map(rule => rule.is_on) == [true, false]
+}
+
+test "a fix to a mailbox's lists does what its title says" {
+  var company = original
+  company.known_mailbox(at("sam")).lists = lists_of(blocked: ["a.example", "b.example"])
+  (unblock, trust) = (Fix.unblock(at("sam"), :domain("a.example")), Fix.make_safe(at("sam"), ines))
+  expect fix_title(company, unblock) == "Remove a.example from Sam’s blocked senders"
+  expect unblock.applied_to(company).known_mailbox(at("sam")).lists
+    == lists_of(blocked: ["b.example"])
+  expect fix_title(company, trust) == "Make Inês Duarte a safe sender for Sam"
+  expect trust.applied_to(company).known_mailbox(at("sam")).lists
+    == lists_of(blocked: ["a.example", "b.example"], safe: [ines])
 }
