@@ -27,6 +27,17 @@ test "an honest interview lists just the possible folders, and ends on the true 
   for _ in 0..batch { check_honest_interview(edit rng, forgotten) }
 }
 
+test "the filter and the lists never touch mail from inside" (seed: u32) {
+  var rng = random.new(seed)
+  for _ in 0..batch {
+    company = random_company(edit rng)
+    message = Message { ..random_mail(edit rng, addresses), sender: "bo@in" }
+    var bare = Company { ..company, filter: [] }
+    for address in bare.mailboxes() { bare.known_mailbox(address).lists.clear() }
+    expect deliver(company, message) == deliver(bare, message)
+  }
+}
+
 test "a caller who knows every answer gets one cause" (seed: u32) {
   var rng = random.new(seed)
   for _ in 0..batch { check_full_answers(edit rng) }
@@ -215,7 +226,7 @@ fn check_blame(company: Company, cause: Cause, cases: [Case]) {
   blocks = cases.flat_map(case => case.trail.in_the_way(company, "ada@in"))
   best = blocks.filter(block => block.cause == cause).min_by(block => Int(block.intent)) else return
   expect blocks.all(block => Int(block.intent) >= Int(best.intent))
-  if cause is :hidden(_, _) { expect best.intent == :meant }
+  if cause is :hidden(_, _) | :skipped(_, _) { expect best.intent == :meant }
 }
 
 // Whatever happens in some case is listed once, and it's certain just if it happens in them all.
@@ -232,7 +243,8 @@ fn check_outcomes<T: Equal + Copy + Owned>(listed: [Outcome<T>], by_case: [List<
 
 fn check_sender_was_given(call: Interview, fix: Fix) {
   tests: List<Test> = match fix {
-    :add_exception(_, test) => [test]
+    :add_exception(_, test) | :add_filter_exception(_, test) => [test]
+    :make_safe(_, sender) => [:from(sender)]
     :add_first_rule(_, rule) => rule.conditions.map(condition => condition.test)
     else => []
   }
@@ -244,8 +256,10 @@ fn check_sender_was_given(call: Interview, fix: Fix) {
 
 // `trails` are those of the finding's cases, once the fix is made.
 fn check_effect(tried: Preview, finding: Finding, trails: [Trail]) {
-  folders =
-    trails.map(trail => trail.places().first_where(place => place.mailbox == "ada@in")?.folder)
+  // Quarantine counts among the caller's folders here.
+  folders = trails.map(
+    trail => trail.places().first_where(place => (place.mailbox else "ada@in") == "ada@in")?.folder
+  )
   arrivals = folders.count(folder => folder == "Inbox")
   expect (tried.effect == :works) == (arrivals == trails.size)
   expect (tried.effect == :fails_to_work) == (arrivals == 0)

@@ -1,12 +1,16 @@
 // A slow, plain model of delivery. It shares only types with the code that it checks.
 import ../mail/company { Company, Mailbox }
 import ../mail/delivery { Ending, Place }
+import ../mail/junk { Junk, Party }
 import ../mail/message { Address, Message, Test }
-import ../mail/rules { Rule }
+import ../mail/rules { Condition, Rule }
 import ./causes { Cause, RuleId }
 
 // What every copy of a message did.
 pub data Trail {
+  // The filter rule that quarantined the message, or that marked it.
+  held_by: Size? = none,
+  marked_by: Size? = none,
   // The addresses that each copy had been to, each time that it came to a new one.
   paths: List<List<Address>> = [],
   endings: List<Ending> = [],
@@ -29,6 +33,20 @@ fn intent_of(rule: Rule, message: Message) -> Intent {
 
 pub fn model(company: Company, message: Message) -> Trail {
   var trail = Trail {}
+  for position, rule in company.filter {
+    if message.sender.ends_with("@in") or not rule.is_on or not meets(message, rule.conditions) {
+      continue
+    }
+
+    if rule.action == :quarantine {
+      place = Place { mailbox: none, folder: "Quarantine" }
+      return Trail { held_by: position, endings: [:landed(place)] }
+    }
+
+    trail.marked_by = position
+    break
+  }
+
   send(company, message, message.address, [], edit trail)
   trail
 }
@@ -52,6 +70,7 @@ pub fn Trail.loops(self) -> List<List<Address>> {
 // Each cause that it would be fair to name. If the message never came, that's any setting that kept
 // it from an address where it would have had a new chance of getting to the caller.
 pub fn Trail.causes(self, company: Company, caller: Address) -> List<Cause> {
+  if @held_by is some(position) { return [:quarantined(position)] }
   if @fates.get(caller) is some(fate) { return [fate] }
 
   blocks = @in_the_way(company, caller)
@@ -64,7 +83,8 @@ pub fn Trail.causes(self, company: Company, caller: Address) -> List<Cause> {
 // rule toward them that matches it. A rule that it took to get as far as it did is such a one.
 pub fn Trail.is_not_in_group(self, company: Company, caller: Address) -> Bool {
   unaided = @paths.filter(path => not takes_a_rule(company, path)).flat_map(path => path)
-  company.entries.get(@paths[0][0]) is some(:group(_))
+  @held_by is none
+    and company.entries.get(@paths[0][0]) is some(:group(_))
     and not @fates.has(caller)
     and @in_the_way(company, caller)
       .all(block => block.intent == :not_meant and unaided.has(block.from))
@@ -139,6 +159,24 @@ fn open_mail(
     }
   }
 
+  if why_junk(mailbox, message.sender, trail.marked_by) is some(why) {
+    trail.fates[owner] = :junked(owner, why)
+    trail.endings.push(:landed(Place { mailbox: owner, folder: "Junk" }))
+    for position, rule in mailbox.rules {
+      id = RuleId { mailbox: owner, position }
+      (to, intent) = (target_of(rule) else continue, intent_of(rule, message))
+      if intent != :meant {
+        trail.blocks.push(Block { cause: :missed(id), from: owner, to, intent })
+      }
+
+      if rule.is_on {
+        trail.blocks.push(Block { cause: :skipped(id, why), from: owner, to, intent })
+      }
+    }
+
+    return onward
+  }
+
   var folder: Text? = "Inbox", stopped_at: Size? = none
   trail.fates[owner] = :in_inbox
   for position, rule in mailbox.rules {
@@ -179,8 +217,36 @@ fn open_mail(
   onward
 }
 
-fn applies(rule: Rule, message: Message) -> Bool {
-  rule.is_on and not rule.conditions.any(it => passes(message, it.test) == it.is_exception)
+// It's junk if its sender is blocked, or if it's marked and its sender isn't safe.
+fn why_junk(mailbox: Mailbox, sender: Address, marked_by: Size?) -> Junk? {
+  if sender.ends_with("@in") { return none }
+
+  var blocked_by: Party? = none, is_safe = false
+  for is_address in [false, true] {
+    // Addresses are read last, so that theirs beats a domain's entry.
+    for party, standing in mailbox.lists {
+      if (party is :address(_)) == is_address and names(party, sender) {
+        is_safe = standing == :safe
+        blocked_by = if is_safe { none } else { party }
+      }
+    }
+  }
+
+  if blocked_by is some(party) { return :blocked(party) }
+  if marked_by is some(position) and not is_safe { :marked(position) } else { none }
+}
+
+fn names(party: Party, sender: Address) -> Bool {
+  match party {
+    :address(address) => sender == address
+    :domain(domain) => sender.ends_with("@{domain}")
+  }
+}
+
+fn applies(rule: Rule, message: Message) -> Bool { rule.is_on and meets(message, rule.conditions) }
+
+fn meets(message: Message, conditions: [Condition]) -> Bool {
+  not conditions.any(it => passes(message, it.test) == it.is_exception)
 }
 
 fn passes(message: Message, test: Test) -> Bool {
@@ -194,14 +260,18 @@ fn passes(message: Message, test: Test) -> Bool {
   }
 }
 
-// They're outside the company, and no rule names them or their domain.
+// They're outside the company, and no rule or list names them or their domain.
 pub fn is_stranger(company: Company, sender: Address) -> Bool {
+  var conditions = company.filter.flat_map(rule => rule.conditions)
   for _, entry in company.entries {
     :mailbox(mailbox) = entry else continue
-    for condition in mailbox.rules.flat_map(rule => rule.conditions) {
-      if condition.test is :from(named) and named == sender { return false }
-      if condition.test is :from_domain(named) and sender.ends_with("@{named}") { return false }
-    }
+    if mailbox.lists.any((party, _) => names(party, sender)) { return false }
+    conditions.append(mailbox.rules.flat_map(rule => rule.conditions))
+  }
+
+  for condition in conditions {
+    if condition.test is :from(named) and named == sender { return false }
+    if condition.test is :from_domain(named) and sender.ends_with("@{named}") { return false }
   }
 
   not sender.ends_with("@in")
