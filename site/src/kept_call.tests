@@ -1,11 +1,16 @@
 import ./demo/harbor_finch { at, original }
-import ./mail/delivery { Place }
+import ./mail/delivery { Place, quarantine }
 import ./mail/message { Detail }
 import ./mail/rules { Rule }
 import ./trace/causes { RuleId }
 import ./words/remedies { fix_title }
 
-type Step = answer(Answer) | forget(Detail) | look(folder: Text, is_there: Bool) | add_rule(Rule)
+type Step =
+  | answer(Answer)
+  | forget(Detail)
+  | look(folder: Text, is_there: Bool)
+  | look_in_quarantine(is_there: Bool)
+  | add_rule(Rule)
 
 test "a call reads back as it was, whatever was noted or taken back" (
   steps: List<Step>,
@@ -20,6 +25,7 @@ test "a call reads back as it was, whatever was noted or taken back" (
       :answer(answer) => interview.answer(answer)
       :forget(detail) => interview.forget(detail)
       :look(folder, is_there) => interview.look(Place { mailbox: at("owen"), folder }, is_there)
+      :look_in_quarantine(is_there) => interview.look(quarantine, is_there)
       :add_rule(rule) => interview.company.known_mailbox(at("owen")).rules.push(rule)
     }
   }

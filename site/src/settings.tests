@@ -2,6 +2,7 @@ import json
 import test_tabs { BrowserTab, css, open_blank_tab, open_tab }
 import ./call/steps { hear_out }
 import ./demo/harbor_finch { at }
+import ./mail/junk { Lists }
 import ./mail/office { rule }
 
 test "saved settings that make no sense are ignored" with test_tabs {
@@ -17,6 +18,15 @@ test "saved settings that make no sense are ignored" with test_tabs {
   )
   tab.visit("/tickets/101")
   expect tab.texts(css("#step")) == ["Which address was it sent to?"]
+}
+
+test "a filter and lists read back as they were saved, even empty ones" (
+  filter: List<FilterRule>,
+  lists: Lists,
+) {
+  var next = Company { ..original, filter }
+  next.known_mailbox(at("invoices")).lists = lists
+  expect with_changes(json.decode<Changes>(json.encode(changes_in(next)))) == next
 }
 
 // Another tab gives Owen a rule, and this one hasn't heard yet, as when it has been asleep.

@@ -4,12 +4,13 @@ import test_tabs { BrowserTab, open_blank_tab }
 import ../demo/harbor_finch { at, original }
 import ../mail/company { Company, Forwarding }
 import ../mail/rules { Condition, Rule }
+import ../settings { changes_in }
 
 // Opens the page in a browser that has this company's settings saved.
 pub fn open_with(company: Company, path: Str) -> BrowserTab {
   tab = open_blank_tab()
   tab.visit("/")
-  tab.store(:local, "settings", "\{\"entries\":{json.encode(company.entries)}}")
+  tab.store(:local, "settings", json.encode(changes_in(company)))
   tab.visit(path)
   tab
 }
