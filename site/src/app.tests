@@ -1,11 +1,11 @@
 import test_tabs { BrowserTab, css, open_tab }
-import ./call/steps { hear_out, look_in }
+import ./call/steps { hear_out, look_in, rule_out }
 
 with test_tabs
 
 test "the first screen lists the tickets, and each leads to its caller" {
   tab = open_tab("/")
-  expect tab.count(css(".ticket")) == 7
+  expect tab.count(css(".ticket")) == 10
   tab.click("An invoice is overdue")
   expect tab.address() == "/tickets/102" and tab.has_text(css("h1"), "Marcus Bell")
 }
@@ -24,7 +24,7 @@ test "the whole queue can be cleared, one call after another" {
   look_in(tab, "Billing › Large files", true)
   fix_and_go_on(tab)
   fix_and_go_on(tab)
-  look_in(tab, "Dana › Inbox", false)
+  rule_out(tab, "Dana")
   fix_and_go_on(tab)
   look_in(tab, "Sam › Inbox", false)
   hear_out(tab)
@@ -32,10 +32,16 @@ test "the whole queue can be cleared, one call after another" {
   fix_and_go_on(tab)
   look_in(tab, "Elif › Deleted Items", true)
   fix_and_go_on(tab)
-  look_in(tab, "Noor › Inbox", false)
+  rule_out(tab, "Noor")
+  fix_and_go_on(tab)
+  look_in(tab, "Quarantine", true)
+  fix_and_go_on(tab)
+  look_in(tab, "Owen › Junk", true)
+  fix_and_go_on(tab)
+  look_in(tab, "Billing › Junk", true)
   tab.click("Apply this fix")
   tab.click("Back to the help desk")
-  expect tab.texts(css(".progress")) == ["7 of 7 fixed"] and tab.count(css(".all-clear")) == 1
+  expect tab.texts(css(".progress")) == ["10 of 10 fixed"] and tab.count(css(".all-clear")) == 1
 }
 
 fn fix_and_go_on(tab: BrowserTab) {

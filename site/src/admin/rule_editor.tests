@@ -22,6 +22,7 @@ test "a new rule is previewed, saved last, and then asked about on a call" {
     == ["If the subject contains “cupping”, unless it’s from Elif Kaya, move it to Lab."]
 
   tab.click("Take a call from Owen")
+  enter(tab, "Sender", "Dana Okafor")
   expect tab.texts(css(".why")) == ["Owen’s rule 1, “Tasting”, depends on the subject."]
 }
 
@@ -124,6 +125,6 @@ test "an edit that would move every sample lists them all" {
   tab = open_with(everything_to_sam(), "/settings/sam")
   tab.click("Edit Put off")
   tab.type("Folder", "Never")
-  expect tab.texts(css(".impact strong")) == ["Saving would move 33 of the 33 sample messages."]
+  expect tab.texts(css(".impact strong")) == ["Saving would move 36 of the 36 sample messages."]
   expect tab.texts(css(".impact li")) == samples.map(sample => sample.subject.line)
 }

@@ -1,5 +1,5 @@
 import test_tabs { css, open_tab }
-import ../call/steps { hear_out, open_with, two_loops }
+import ../call/steps { hear_out, open_with, two_loops, unfiltered }
 
 with test_tabs
 
@@ -14,7 +14,8 @@ test "moving the forward above the stop rule fixes its ticket" {
 }
 
 test "a rule that's turned off is no longer asked about" {
-  tab = open_tab("/settings/dana")
+  // The filter would ask for the sender too.
+  tab = open_with(unfiltered(), "/settings/dana")
   tab.click("Job boards is on")
   tab.click("Take a call from Dana")
   tab.click("dana@")
@@ -61,7 +62,7 @@ test "resetting asks first, and then reopens the tickets and their calls" {
   tab.click("Put them back")
   expect tab.is_disabled("Reset the company")
   tab.back()
-  expect tab.texts(css("#step")) == ["What was the subject?"]
+  expect tab.texts(css("#step")) == ["Who sent it?"]
 }
 
 test "a rule that can't run, since its mailbox keeps no copy, is in no loop" {

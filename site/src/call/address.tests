@@ -6,14 +6,14 @@ with test_tabs
 
 test "the address can be given at a conclusion, and overturns it" {
   tab = open_tab("/callers/tomas")
+  enter(tab, "Sender", "Greta Lind")
   enter(tab, "Subject", "Gift boxes")
   expect tab.texts(css(".culprit strong")) == ["Tomás’s rule 2, “Away until March”"]
   expect tab.count(css(".loop")) == 1 and tab.has_text(css(".caveat"), "leads to Tomás")
 
   tab.click("Give the address")
   tab.click("sales@")
-  enter(tab, "Sender", "Greta Lind")
-  expect tab.texts(css(".notes strong")) == ["“Gift boxes”", "sales@", "Greta Lind"]
+  expect tab.texts(css(".notes strong")) == ["Greta Lind", "“Gift boxes”", "sales@"]
   expect tab.texts(css(".folders strong")) == ["Noor › Sales", "Priya › Inbox"]
   tab.click("It’s in Priya › Inbox")
   expect tab.texts(css("#step")) == ["Tomás isn’t in sales@"]
@@ -22,6 +22,7 @@ test "the address can be given at a conclusion, and overturns it" {
 
 test "a mailbox that doesn't lead to the caller can be given, and taken back" {
   tab = open_tab("/callers/sam")
+  enter(tab, "Sender", "Dana Okafor")
   expect tab.texts(css(".folders strong")) == ["Sam › Inbox"]
   tab.click("Give the address")
   tab.click("owen@")
@@ -31,25 +32,28 @@ test "a mailbox that doesn't lead to the caller can be given, and taken back" {
   expect not tab.is_visible("Give the address")
 
   tab.click("Change the address")
-  expect tab.texts(css(".notes strong")) == ["It’s there"]
+  expect tab.texts(css(".notes strong")) == ["Dana Okafor", "It’s there"]
 }
 
 test "on a ticket the offer shows what the caller says, and the step stays where it is" {
   tab = open_tab("/tickets/105")
+  hear_out(tab)
   expect tab.count(css(".reply")) == 0
   tab.click("Give the address")
   expect tab.texts(css(".reply span")) == ["It was sent to roastery@, I’m told."]
   expect tab.texts(css(".folders strong")) == ["Sam › Inbox"]
   tab.click("Note that down")
-  expect tab.texts(css(".notes strong")) == ["roastery@"] and tab.is_focused(css("#step"))
+  expect tab.texts(css(".notes strong")) == ["Owen Pryce", "roastery@"]
+    and tab.is_focused(css("#step"))
 }
 
 test "after “Don’t know” and “No trace”, the address takes that note's place, and the look stays" {
   tab = open_tab("/callers/sam")
+  enter(tab, "Sender", "Dana Okafor")
   for step in ["It isn’t in Sam › Inbox", "Don’t know"] { tab.click(step) }
   expect tab.texts(css(".stamp")) == ["No trace"]
   for step in ["Give the address", "owen@"] { tab.click(step) }
-  expect tab.texts(css(".notes strong")) == ["owen@", "Not there"]
+  expect tab.texts(css(".notes strong")) == ["Dana Okafor", "owen@", "Not there"]
   expect tab.texts(css(".folders strong")) == ["Owen › Inbox"]
 }
 

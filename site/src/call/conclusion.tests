@@ -3,7 +3,7 @@ import ../demo/harbor_finch { at, bank, original }
 import ../mail/company { Company, Forwarding }
 import ../mail/office { rule }
 import ../mail/rules { Rule }
-import ./steps { enter, hear_out, look_in, open_with, trace_two_loops }
+import ./steps { enter, hear_out, look_in, open_with, rule_out, trace_two_loops }
 
 with test_tabs
 
@@ -31,8 +31,8 @@ test "a stop rule isn't blamed for hiding a rule that the message is known not t
   tab = open_tab("/callers/marcus")
   tab.click("invoices@")
   tab.click("Don’t know")
-  tab.type("Subject", "Photos from the harvest")
-  tab.press("enter")
+  enter(tab, "Subject", "Photos from the harvest")
+  tab.click("Don’t know")
   tab.click("It’s in Billing › Large files")
   expect tab.texts(css(".culprit strong")) == ["Billing’s rule 2, “Invoices to Marcus”"]
   expect tab.has_text(css(".story"), "the message didn’t match it")
@@ -41,6 +41,7 @@ test "a stop rule isn't blamed for hiding a rule that the message is known not t
 test "a stop rule is blamed with a caveat if the rule that it hid may not have matched" {
   tab = open_tab("/callers/marcus")
   tab.click("invoices@")
+  enter(tab, "Sender", "Owen Pryce")
   tab.click("Attachments, over 10 MB")
   tab.click("It’s in Billing › Large files")
   expect tab.texts(css(".culprit strong")) == ["Billing’s rule 1, “Park big files”"]
@@ -51,7 +52,9 @@ test "a rule that's off is blamed with a caveat if it may not have matched" {
   tab = open_tab("/settings/invoices")
   tab.click("Invoices to Marcus is on")
   tab.visit("/callers/marcus")
-  for step in ["invoices@", "No attachments", "It’s in Billing › Inbox"] { tab.click(step) }
+  tab.click("invoices@")
+  enter(tab, "Sender", "Owen Pryce")
+  for step in ["No attachments", "It’s in Billing › Inbox"] { tab.click(step) }
   expect tab.texts(css(".culprit strong")) == ["Billing’s rule 2, “Invoices to Marcus”"]
   expect tab.texts(css(".caveat")) == ["Rule 2 might not have matched even if it were on."]
 }
@@ -74,8 +77,8 @@ test "a rule for other mail doesn't take the blame from a stop, or from a rule t
     },
   ]
 
-  // With the rule off, nothing asks for the subject.
-  expect tab.count(css(".caveat")) == if is_on { 0 } else { 1 }
+  // Even with the rule off, the filter has asked for the subject.
+  expect tab.count(css(".caveat")) == 0
 }
 
 test "a loop is reported with its three addresses, and not the group that led into it" {
@@ -96,10 +99,10 @@ test "a message that only went round a loop ended up nowhere" {
   expect tab.texts(css(".endings p")) == ["Nowhere. No mailbox on its path kept a copy."]
 }
 
-test "an empty Inbox leaves only the bounce" {
+test "an empty Quarantine, Junk and Inbox leave only the bounce" {
   tab = open_tab("/tickets/104")
   hear_out(tab)
-  look_in(tab, "Dana › Inbox", false)
+  rule_out(tab, "Dana")
   expect tab.texts(css("#step")) == ["jobs@ turned it away"]
   expect tab.texts(css(".endings li")) == ["Bounced by jobs@"]
   expect tab.has_text(css(".caveat"), "an address that leads to Dana")
@@ -107,6 +110,7 @@ test "an empty Inbox leaves only the bounce" {
 
 test "a message for a group that the caller isn't in is found with its members" {
   tab = open_tab("/tickets/105")
+  hear_out(tab)
   look_in(tab, "Sam › Inbox", false)
   hear_out(tab)
   look_in(tab, "Owen › Inbox", true)
@@ -118,28 +122,31 @@ test "a message for a group that the caller isn't in is found with its members" 
 test "a redirect out of the company comes with a warning" {
   tab = open_tab("/tickets/107")
   hear_out(tab)
-  look_in(tab, "Noor › Inbox", false)
+  rule_out(tab, "Noor")
   expect tab.texts(css(".endings li")) == ["Sent outside to nh.backup@quickmail.example"]
   expect tab.has_text(css(".story"), "someone else has the password")
 }
 
 test "looking is enough to settle it when nothing is known" {
   tab = open_tab("/callers/noor")
-  tab.click("Don’t know")
-  tab.click("Don’t know")
+  for _ in 0..3 { tab.click("Don’t know") }
   tab.click("It’s in Noor › Inbox")
   expect tab.texts(css("#step")) == ["It’s in Noor’s Inbox"] and tab.count(css(".culprit")) == 0
 
   tab.visit("/callers/tomas")
   while tab.is_visible("Don’t know") { tab.click("Don’t know") }
-  tab.click("It isn’t in Tomás › Refunds")
+  for place in ["Quarantine", "Tomás › Junk", "Tomás › Refunds"] {
+    tab.click("It isn’t in {place}")
+  }
+
   expect tab.texts(css(".culprit strong")) == ["Tomás’s rule 2, “Away until March”"]
 }
 
 test "a look that no setting explains is a dead end, until it's taken back" {
   tab = open_tab("/tickets/106")
   hear_out(tab)
-  for folder in ["Tracking", "Paperwork", "Deleted Items"] {
+  look_in(tab, "Quarantine", false)
+  for folder in ["Junk", "Tracking", "Paperwork", "Deleted Items"] {
     look_in(tab, "Elif › {folder}", false)
   }
 
@@ -191,6 +198,7 @@ test "a mailbox that has lost its forward to the caller isn't called a group" {
   tab = open_tab("/callers/marcus")
   tab.click("invoices@")
   open_tab("/settings/invoices").click("Delete Invoices to Marcus")
+  enter(tab, "Sender", "Owen Pryce")
   tab.click("No attachments")
   tab.click("It’s in Billing › Inbox")
   expect tab.texts(css("#step")) == ["It went to invoices@, and not to Marcus"]
@@ -233,6 +241,7 @@ test "each of three explanations has its own loops, and says that it's by elimin
   tab = open_with(company, "/callers/sam")
   tab.click("Don’t know")
   tab.click("It had none")
+  tab.click("Don’t know")
   for (number, loops) in [(1, 0), (2, 1), (3, 0)] {
     tab.click("Explanation {number}")
     expect tab.texts(css(".culprit strong")) == ["Sam’s rule {number}, “A rule”"]
@@ -253,6 +262,7 @@ test "a message that colleagues got isn't said to have ended up nowhere" {
 test "the endings say which colleagues' copies they leave out" {
   tab = open_tab("/callers/noor")
   tab.click("everyone@")
+  tab.click("Don’t know")
   tab.type("Subject", "Payment run")
   tab.press("enter")
   left_out = "It also went to support@, roastery@, marcus@, dana@, sam@ and priya@. Colleagues’ copies aren’t followed."
@@ -266,6 +276,7 @@ test "a copy that could have come another way doesn't prove where the message wa
   var company = original
   company.known_mailbox(at("sam")).forwarding = Forwarding { to: at("owen"), keeps_copy: false }
   tab = open_with(company, "/tickets/105")
+  hear_out(tab)
   look_in(tab, "Owen › Inbox", true)
   expect tab.texts(css(".caveat")) == [
     "It was found only in a colleague’s mailbox, so this assumes that it was sent to an address that leads to Sam.",
@@ -293,8 +304,9 @@ test "explanations that no question could part don't offer one" {
   }
 
   tab = open_with(company, "/callers/sam")
+  tab.click("Don’t know")
+  enter(tab, "Sender", "Priya Raman")
   for step in [
-    "Don’t know",
     "No attachments",
     "It isn’t in Sam › Inbox",
     "It’s in Owen › Inbox",
@@ -330,6 +342,7 @@ test "a member's rule for other mail isn't blamed when the caller isn't in the g
 test "that rule is still blamed for mail that was sent to its own mailbox" {
   tab = open_with(cupping_for_sam(), "/callers/sam")
   tab.click("owen@")
+  enter(tab, "Sender", "Elif Kaya")
   enter(tab, "Subject", "Roast schedule: we start at six")
   tab.click("It’s in Owen › Inbox")
   expect tab.texts(css(".culprit strong")) == ["Owen’s rule 1, “Cupping for Sam”"]

@@ -7,7 +7,9 @@ test "a ticket's caller answers, and each question says why it's asked" {
   expect tab.texts(css(".step h2")) == ["Which address was it sent to?"]
   expect tab.texts(css(".why")) == ["Priya’s rule 3, “Company news”, depends on the address."]
   tab.click("Note that down")
-  expect tab.texts(css(".why")) == ["Priya’s rule 1, “From the boss”, depends on the sender."]
+  expect tab.texts(css(".why")) == [
+    "Filter rule 1, “Fake password resets”, depends on the sender. The filter sees only mail from outside.",
+  ]
   expect tab.texts(css(".reply span")) == ["It was from Inês Duarte."]
   tab.click("Note that down")
   expect tab.is_focused(css(".step h2"))
@@ -31,11 +33,12 @@ test "the subject isn't asked for once a stop rule hides the rule that reads it"
 test "a blank subject has to be chosen on purpose" {
   tab = open_tab("/callers/noor")
   tab.click("noor@")
+  tab.click("Don’t know")
   tab.type("Subject", "  ")
   tab.press("enter")
   expect tab.is_disabled("Use this subject")
   tab.click("It had none")
-  expect tab.texts(css(".notes strong")) == ["noor@", "No subject"]
+  expect tab.texts(css(".notes strong")) == ["noor@", "Not known", "No subject"]
 }
 
 test "each call keeps its own notes until it's started over" {

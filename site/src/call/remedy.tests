@@ -1,6 +1,6 @@
 import test_tabs { BrowserTab, css, open_tab }
 import ../demo/samples { samples }
-import ./steps { everything_to_sam, hear_out, look_in, open_with, trace_two_loops }
+import ./steps { everything_to_sam, hear_out, look_in, open_with, rule_out, trace_two_loops }
 
 with test_tabs
 
@@ -21,7 +21,7 @@ test "each fix lists the samples that it would move, and the gentlest comes firs
   ]
   expect tab.texts(css(".fix label small"))
     == ["Moves 0 samples", "Moves 0 samples", "Moves 1 sample", "Moves 4 samples"]
-  expect tab.texts(css(".preview h3")) == ["None of the 33 sample messages would move"]
+  expect tab.texts(css(".preview h3")) == ["None of the 36 sample messages would move"]
 
   // Noor's "Sales targets for spring" stays put, since a stop rule already kept it in the Inbox.
   tab.click("Turn off Priya’s rule “Shop offers”")
@@ -31,7 +31,7 @@ test "each fix lists the samples that it would move, and the gentlest comes firs
     "Wholesale prices on lids, this week only",
     "Sales figures for December",
   ]
-  expect tab.texts(css(".preview h3")) == ["4 of the 33 sample messages would also move"]
+  expect tab.texts(css(".preview h3")) == ["4 of the 36 sample messages would also move"]
   expect tab.texts(css(".moves del")) == List.filled(4, Text("Priya › Promotions"))
   expect tab.texts(css(".moves ins")) == List.filled(4, Text("Priya › Inbox"))
 }
@@ -47,11 +47,11 @@ test "the chosen fix is the one applied, and it lasts through a reload" {
 
   tab.visit("/")
   tab.reload()
-  expect tab.texts(css(".progress")) == ["1 of 7 fixed"]
+  expect tab.texts(css(".progress")) == ["1 of 10 fixed"]
   tab.visit("/callers/priya")
   tab.click("priya@")
-  tab.click("Don’t know")
-  expect tab.texts(css(".folders strong")) == ["Priya › Inbox"]
+  for _ in 0..2 { tab.click("Don’t know") }
+  expect tab.texts(css(".folders strong")) == ["Quarantine", "Priya › Inbox", "Priya › Junk"]
 }
 
 test "a fix can be undone, but not over a later change" {
@@ -59,14 +59,14 @@ test "a fix can be undone, but not over a later change" {
   tab.click("Apply this fix")
   tab.click("Undo the fix")
   expect tab.is_visible("Apply this fix") and tab.is_visible("Change the sender")
-  expect open_tab("/").texts(css(".progress")) == ["0 of 7 fixed"]
+  expect open_tab("/").texts(css(".progress")) == ["0 of 10 fixed"]
 
   tab.click("Apply this fix")
   other = open_tab("/tickets/103")
   hear_out(other)
   other.click("Apply this fix")
   expect tab.is_visible("Fix applied") and not tab.is_visible("Undo the fix")
-  expect open_tab("/").texts(css(".progress")) == ["2 of 7 fixed"]
+  expect open_tab("/").texts(css(".progress")) == ["2 of 10 fixed"]
 }
 
 test "a fix that isn't enough says so, before and after it's applied" {
@@ -101,8 +101,8 @@ test "a fix that moves every sample lists them all" {
   tab = open_with(everything_to_sam(), "/callers/sam")
   tab.click("sam@")
   tab.click("It’s in Sam › Later")
-  expect tab.texts(css(".fix label small")) == ["Moves 33 samples"]
-  expect tab.texts(css(".preview h3")) == ["33 of the 33 sample messages would also move"]
+  expect tab.texts(css(".fix label small")) == ["Moves 36 samples"]
+  expect tab.texts(css(".preview h3")) == ["36 of the 36 sample messages would also move"]
   expect tab.texts(css(".moves strong")) == samples.map(sample => sample.subject.line)
 }
 
@@ -120,14 +120,14 @@ test "a fix warns of each loop that it leaves, even one that isn't certain" {
 test "a sample that would stop bouncing, or stop leaving the company, is listed" {
   tab = open_tab("/tickets/104")
   hear_out(tab)
-  look_in(tab, "Dana › Inbox", false)
+  rule_out(tab, "Dana")
   expect tab.texts(css(".moves strong")) == ["Promote your listing today", "Weekend barista role"]
   expect tab.texts(css(".moves del")) == ["Bounced by jobs@", "Bounced by jobs@"]
   expect tab.texts(css(".moves ins")) == ["Dana › Job boards", "Dana › Inbox"]
 
   tab.visit("/tickets/107")
   hear_out(tab)
-  look_in(tab, "Noor › Inbox", false)
+  rule_out(tab, "Noor")
   expect tab.texts(css(".moves strong"))
     == ["Payment sent to Finca Clara", "Payment run for Friday"]
   expect tab.texts(css(".moves del"))

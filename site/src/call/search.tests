@@ -1,4 +1,5 @@
 import test_tabs { css, open_tab }
+import ./steps { open_with, unfiltered }
 
 with test_tabs
 
@@ -42,8 +43,8 @@ test "closing a folder records nothing, and a look can be taken back" {
   expect tab.count(css(".notes li")) == 3 and tab.count(css(".folders li")) == 2
 }
 
-test "someone who has no rules is asked nothing" {
-  tab = open_tab("/callers/sam")
+test "with no filter, someone who has no rules is asked nothing" {
+  tab = open_with(unfiltered(), "/callers/sam")
   expect tab.texts(css(".folders strong")) == ["Sam › Inbox"]
   tab.click("It isn’t in Sam › Inbox")
   expect tab.texts(css(".choices:nth-child(2) button"))
@@ -53,14 +54,24 @@ test "someone who has no rules is asked nothing" {
 test "a caller who knows nothing leaves every folder open" {
   tab = open_tab("/callers/elif")
   for _ in 0..3 { tab.click("Don’t know") }
-  expect tab.texts(css(".folders strong")).sorted()
-    == ["Elif › Deleted Items", "Elif › Inbox", "Elif › Paperwork", "Elif › Tracking"]
+  expect tab.texts(css(".folders strong")).sorted() == [
+    "Elif › Deleted Items",
+    "Elif › Inbox",
+    "Elif › Junk",
+    "Elif › Paperwork",
+    "Elif › Tracking",
+    "Quarantine",
+  ]
 }
 
 test "a folder that two rules fill names them both" {
   tab = open_tab("/callers/marcus")
   tab.click("marcus@")
   for _ in 0..2 { tab.click("Don’t know") }
-  expect tab.texts(css(".folders small"))
-    == ["Put there by “Statements” or by “Bank mail”", "Put there by default"]
+  expect tab.texts(css(".folders small")) == [
+    "Put there by the filter rule “Fake password resets”",
+    "Put there by “Statements” or by “Bank mail”",
+    "Put there by default",
+    "Put there by the filter rule “Too good to be true”",
+  ]
 }

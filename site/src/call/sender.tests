@@ -66,6 +66,7 @@ test "a listed address means that person, and any at the company's domain is ins
   tab.click("jobs@")
   enter(tab, "Sender", "ALERTS@tidewaterbank.example")
   expect tab.texts(css(".notes strong")) == ["jobs@", "Tidewater Bank"]
+  tab.click("It had none")
   expect tab.texts(css("#step")) == ["jobs@ turned it away"]
 
   tab.click("Change the sender")
@@ -98,5 +99,6 @@ test "“Anyone else outside” is matched by no rule, even one that an old fix 
   ]
   tab = open_with(company, "/callers/sam")
   enter(tab, "Sender", "anyone")
+  tab.click("It had none")
   expect tab.texts(css(".folders strong")) == ["Sam › Inbox"]
 }

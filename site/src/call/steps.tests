@@ -30,6 +30,11 @@ pub fn look_in(tab: BrowserTab, folder: Str, is_there: Bool) {
   tab.click(if is_there { "It’s here" } else { "Not here" })
 }
 
+// Looks in Quarantine, and in this person's Junk and Inbox, in vain.
+pub fn rule_out(tab: BrowserTab, name: Str) {
+  for place in ["Quarantine", "{name} › Junk", "{name} › Inbox"] { look_in(tab, place, false) }
+}
+
 // Sam files everything. He also sends it into Lena's loop, and any attachments into one of Owen's.
 pub fn two_loops() -> Company {
   var company = original
@@ -57,9 +62,11 @@ pub fn trace_two_loops() -> BrowserTab {
   tab
 }
 
+pub fn unfiltered() -> Company { Company { ..original, filter: [] } }
+
 // Every sample gets to Sam, who files it.
 pub fn everything_to_sam() -> Company {
-  var company = original
+  var company = unfiltered()
   for address in original.mailboxes() {
     company.known_mailbox(address).forwarding = Forwarding { to: at("sam"), keeps_copy: true }
   }

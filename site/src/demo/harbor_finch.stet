@@ -1,5 +1,6 @@
 // The made-up company: a coffee roaster whose mail settings have been left to grow wild.
 import ../mail/company { Company, Contact, Entry, Forwarding, Group, Mailbox }
+import ../mail/filter { FilterAction, FilterRule }
 import ../mail/message { Address, Test }
 import ../mail/rules { Action, Condition, Rule }
 
@@ -33,10 +34,22 @@ const contacts: List<Contact> = [
   Contact { name: "Greta Lind", address: greta },
 ]
 
-pub const original = Company {
-  domain,
-  contacts,
-  entries: Map.of(mailboxes() + groups(), entry => entry),
+pub const original = set_up()
+
+fn set_up() -> Company {
+  var company = Company {
+    domain,
+    contacts,
+    entries: Map.of(mailboxes() + groups(), entry => entry),
+    filter: [
+      filter_rule("Fake password resets", :subject_has("password"), :quarantine),
+      filter_rule("Too good to be true", :subject_has("free"), :mark),
+    ],
+  }
+
+  company.known_mailbox(at("elif")).lists[:domain("fincaclara.example")] = :safe
+  company.known_mailbox(at("invoices")).lists[:domain("cafelumen.example")] = :blocked
+  company
 }
 
 fn mailboxes() -> List<(Address, Entry)> {
@@ -123,4 +136,8 @@ fn rule(title: Str, test: Test, action: Action) -> Rule {
 
 fn stop_rule(title: Str, test: Test, action: Action) -> Rule {
   Rule { ..rule(title, test, action), stops: true }
+}
+
+fn filter_rule(title: Str, test: Test, action: FilterAction) -> FilterRule {
+  FilterRule { name: title, conditions: [Condition { test }], action }
 }

@@ -46,4 +46,7 @@ pub const samples: List<Message> = [
   letter(bank, "noor", "Payment sent to Finca Clara"),
   letter(at("marcus"), "noor", "Payment run for Friday", :small),
   letter(yusuf, "noor", "Good to meet you at the fair"),
+  letter("help@secure-login.example", "marcus", "Your password expires today"),
+  letter(offers, "owen", "Free lids with every order"),
+  letter("news@cafelumen.example", "invoices", "Our spring menu"),
 ]

@@ -72,6 +72,27 @@ pub const tickets: List<Ticket> = [
     message: letter(bank, "noor", "Please confirm a payment of $18,400"),
     forgotten: [:subject],
   },
+  Ticket {
+    number: 108,
+    caller: at("sam"),
+    title: "Locked out of class",
+    complaint: "My roasting course starts tonight. The school says it sent me my login, but nothing’s come.",
+    message: letter("courses@roastschool.example", "sam", "Your password for the roasting course"),
+  },
+  Ticket {
+    number: 109,
+    caller: at("owen"),
+    title: "Left out in the cold",
+    complaint: "Our grower warned the roastery about the weather. Elif got it, and I never heard a thing.",
+    message: letter(mateo, "roastery", "Freeze warning for the harvest"),
+  },
+  Ticket {
+    number: 110,
+    caller: at("marcus"),
+    title: "Another unpaid bill",
+    complaint: "Café Lumen say we owe them for our half of the market stall. I’ve had no invoice from them.",
+    message: letter(ines, "invoices", "Invoice 310 for the market stall", :small),
+  },
 ]
 
 pub fn Ticket.reply(self, detail: Detail) -> Answer {

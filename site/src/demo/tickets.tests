@@ -1,6 +1,6 @@
 import ../trace/causes { RuleId }
 import ../trace/interview { Interview, Sender }
-import ../trace/preview { previews }
+import ../trace/preview { Effect, previews }
 import ../trace/stage { Finding, stage_of }
 import ../trace/survey { survey }
 import ./harbor_finch { original }
@@ -29,6 +29,9 @@ test "each ticket ends on the cause that it was written for" {
     :left_out(at("roastery")),
     :filed(rule_of("elif", 2)),
     :redirected(rule_of("noor", 0)),
+    :quarantined(0),
+    :junked(at("owen"), :marked(1)),
+    :skipped(rule_of("invoices", 1), :blocked(:domain("cafelumen.example"))),
   ]
 }
 
@@ -37,7 +40,9 @@ test "each ticket's best fix brings its message back, and closes no other ticket
     (call, finding) = play(ticket)
     best = previews(call, finding, samples.samples)[0]
     fixed = best.fix.applied_to(original)
-    expect best.effect == :works
+
+    // Dana can't say whether it was marked as junk, and nobody asks Marcus about the attachments.
+    expect best.effect == if ticket.number is 104 | 110 { Effect.may_work } else { Effect.works }
     expect tickets.filter(other => other.is_fixed(fixed)) == [ticket]
   }
 }
@@ -45,7 +50,8 @@ test "each ticket's best fix brings its message back, and closes no other ticket
 test "every message is from someone whom the interview can name" {
   messages = samples.samples + tickets.map(ticket => ticket.message)
   expect messages.all(
-    message => original.senders().has(message.sender) and original.entries.has(message.address)
+    message => original.parse_sender(message.sender) == message.sender
+      and original.entries.has(message.address)
   )
 }
 

@@ -1,13 +1,13 @@
 import test_tabs { css, open_tab }
-import ../call/steps { hear_out, look_in }
+import ../call/steps { hear_out, look_in, open_with, unfiltered }
 
 with test_tabs
 
 test "the map narrows with each answer, and crosses out an empty folder" {
   tab = open_tab("/tickets/101")
-  expect tab.texts(css(".box.is-certain .name")) == ["Someone", "priya@"]
+  expect tab.texts(css(".box.is-certain .name")) == ["Someone"]
   expect tab.texts(css(".box.is-possible .name")).sorted()
-    == ["Announcements", "Inbox", "Promotions", "everyone@", "sales@"]
+    == ["Announcements", "Inbox", "Junk", "Promotions", "everyone@", "priya@", "sales@"]
 
   hear_out(tab)
   look_in(tab, "Priya › Promotions", true)
@@ -36,11 +36,11 @@ test "a way back to the caller that starts from the caller's own disabled rule i
   tab.click("Away until March is on")
   tab.visit("/callers/tomas")
   tab.click("tomas@")
-  expect tab.texts(css(".box .name")) == ["Someone", "tomas@", "Refunds", "Inbox"]
+  expect tab.texts(css(".box .name")) == ["Someone", "tomas@", "Refunds", "Inbox", "Junk"]
 }
 
 test "a link is drawn from the bottom of one box to the top of the next" {
-  tab = open_tab("/callers/marcus")
+  tab = open_with(unfiltered(), "/callers/marcus")
   tab.click("marcus@")
 
   // The two folders make the map 310 wide, so the sender and the mailbox are centered on 155.
