@@ -6,6 +6,7 @@ import ../demo/harbor_finch { at }
 import ../demo/tickets { tickets }
 import ../desk { Line }
 import ../map/picture { RouteMap }
+import ../map/routes { spot_to_blame }
 import ../settings
 import ../trace/interview { Interview }
 import ../trace/questions { Question }
@@ -101,10 +102,11 @@ view Call(line: Line) {
 view Evidence(interview: Interview, survey: Survey, stage: Stage, finding: Finding?) {
   live shown = Survey { ..survey, remaining: finding?.scenarios else survey.remaining }
   live loops = finding?.loops().map(outcome => outcome.what) else []
+  live blamed = if finding is some(found) { spot_to_blame(found.cause) } else { none }
   live asked = if stage is :ask(Question { reason: :rule(id), .. }) { id } else { none }
 
   <div class="evidence">
-    <RouteMap interview={interview} survey={@shown} blamed={finding?.cause.owner()} loops={@loops}/>
+    <RouteMap interview={interview} survey={@shown} blamed={@blamed} loops={@loops}/>
     if not @shown.remaining.is_empty() {
       <PathRules
         company={interview.company}

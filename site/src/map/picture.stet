@@ -20,13 +20,8 @@ table odds_label(odds: Odds) -> Str {
   :ruled_out => "ruled out"
 }
 
-// `blamed` is the address whose setting is responsible, once that's known.
-pub view RouteMap(
-  interview: Interview,
-  survey: Survey,
-  blamed: Address?,
-  loops: List<List<Address>>,
-) {
+// `blamed` is the spot whose setting is responsible, once that's known.
+pub view RouteMap(interview: Interview, survey: Survey, blamed: Spot?, loops: List<List<Address>>) {
   live drawn = routes(interview, survey)
   live spots = @drawn.spots.keys()
   live hops = @drawn.hops.keys()
@@ -69,7 +64,7 @@ pub view RouteMap(
             spot={spot}
             odds={@drawn.spots[spot]}
             center={@plan.centers[at]}
-            is_blamed={spot is :address(address) and address == blamed}
+            is_blamed={spot == blamed}
           />
         }
       </svg>
@@ -113,6 +108,9 @@ fn label(interview: Interview, spot: Spot) -> (Text, Text) {
   match spot {
     :sender =>
       (interview.sender.map(sender => sender_name(company, sender)) else "Someone", "sender")
+    :filter => ("Filter", "for outside mail")
+    :list(mailbox, standing) =>
+      (if standing == :blocked { "Blocked" } else { "Safe" }, "{whose(company, mailbox)} list")
     :folder(Place { mailbox: some(owner), folder }) => (folder, "{whose(company, owner)} folder")
     :folder(place) => (place.folder, "in no mailbox")
     :bounce(_) => ("Bounced", "to the sender")
@@ -133,6 +131,9 @@ fn kind_of(interview: Interview, address: Address) -> Text {
 fn icon(company: Company, spot: Spot, is_found: Bool) -> icons.Drawing {
   match spot {
     :sender => icons.mail
+    :filter => icons.funnel
+    :list(_, :blocked) => icons.ban
+    :list(_, :safe) => icons.shield_check
     :folder(_) => if is_found { icons.folder_check } else { icons.folder }
     :bounce(_) => icons.mail_x
     :address(address) if company.group(address) is not none => icons.users

@@ -1,20 +1,22 @@
 import test_tabs { css, open_tab }
-import ../call/steps { hear_out, look_in, open_with, unfiltered }
+import ../call/steps { enter, hear_out, look_in, open_with, unfiltered }
 
 with test_tabs
 
 test "the map narrows with each answer, and crosses out an empty folder" {
   tab = open_tab("/tickets/101")
   expect tab.texts(css(".box.is-certain .name")) == ["Someone"]
-  expect tab.texts(css(".box.is-possible .name")).sorted()
-    == ["Announcements", "Inbox", "Junk", "Promotions", "everyone@", "priya@", "sales@"]
+  expect tab.texts(css(".box.is-possible .name")).sorted() == [
+    "Announcements", "Filter", "Inbox", "Junk", "Promotions", "Quarantine", "everyone@", "priya@",
+    "sales@",
+  ]
 
   hear_out(tab)
   look_in(tab, "Priya › Promotions", true)
   expect tab.texts(css(".box.is-found .name")) == ["Promotions"]
   expect tab.texts(css(".box.is-blamed .name")) == ["priya@"]
   expect tab.texts(css(".box.is-ruled_out .name")) == ["everyone@", "Announcements"]
-  expect tab.count(css(".hop.is-certain")) == 1 and tab.count(css(".hop.is-possible")) == 3
+  expect tab.count(css(".hop.is-certain")) == 2 and tab.count(css(".hop.is-possible")) == 3
 }
 
 test "the links of a loop stand out from those that lead into it" {
@@ -27,7 +29,8 @@ test "the map shows where the way to the caller breaks off" {
   tab = open_tab("/tickets/102")
   hear_out(tab)
   look_in(tab, "Billing › Large files", true)
-  expect tab.texts(css(".box.is-certain .name")) == ["Mateo Quispe", "invoices@", "Large files"]
+  expect tab.texts(css(".box.is-certain .name"))
+    == ["Mateo Quispe", "Filter", "invoices@", "Large files"]
   expect tab.texts(css(".box.is-ruled_out .name")) == ["Inbox", "marcus@", "Inbox"]
 }
 
@@ -36,7 +39,8 @@ test "a way back to the caller that starts from the caller's own disabled rule i
   tab.click("Away until March is on")
   tab.visit("/callers/tomas")
   tab.click("tomas@")
-  expect tab.texts(css(".box .name")) == ["Someone", "tomas@", "Refunds", "Inbox", "Junk"]
+  expect tab.texts(css(".box .name"))
+    == ["Someone", "tomas@", "Refunds", "Inbox", "Filter", "Quarantine", "Junk"]
 }
 
 test "a link is drawn from the bottom of one box to the top of the next" {
@@ -48,4 +52,38 @@ test "a link is drawn from the bottom of one box to the top of the next" {
     == "M155.0 62.0 C155.0 80.0 155.0 80.0 155.0 98.0"
   expect tab.attribute(css(".hop.is-certain + .hop .line"), "d")?.starts_with("M129.8 144.0")
     == true
+}
+
+test "only mail from outside goes by the filter, so an unknown sender's may or may not" {
+  tab = open_tab("/callers/sam")
+  enter(tab, "Sender", "Owen Pryce")
+  expect not tab.texts(css(".box .name")).has("Filter")
+  for step in ["Change the sender", "Don’t know", "It had none"] { tab.click(step) }
+  expect tab.texts(css(".box.is-possible .name")) == ["Filter", "everyone@"]
+}
+
+test "a quarantined message's way breaks off at the filter, which is blamed" {
+  tab = open_tab("/tickets/108")
+  hear_out(tab)
+  for step in ["Give the address", "sam@"] { tab.click(step) }
+  look_in(tab, "Quarantine", true)
+  expect tab.texts(css(".box.is-found .name")) == ["Quarantine"]
+  expect tab.texts(css(".box.is-blamed .name")) == ["Filter"]
+  expect tab.texts(css(".box.is-ruled_out .name")) == ["sam@"]
+}
+
+test "a list is drawn where it decides the folder" {
+  tab = open_tab("/tickets/110")
+  hear_out(tab)
+  look_in(tab, "Billing › Junk", true)
+  expect tab.texts(css(".box.is-certain .name"))
+    == ["Inês Duarte", "Filter", "invoices@", "Blocked", "Junk"]
+  expect tab.texts(css(".box.is-blamed .detail")) == ["Billing’s list"]
+
+  tab.visit("/callers/elif")
+  enter(tab, "Sender", "Mateo Quispe")
+  enter(tab, "Subject", "Freeze warning")
+  tab.click("No attachments")
+  expect tab.texts(css(".box.is-certain .name"))
+    == ["Mateo Quispe", "Filter", "elif@", "Safe", "Inbox"]
 }

@@ -1,13 +1,21 @@
 // What the map shows: every route that's still possible, and those that have been ruled out.
-import ../mail/company
-import ../mail/delivery { Place }
+import ../mail/company { Company, Stop }
+import ../mail/delivery { Place, quarantine }
 import ../mail/graph { reach }
+import ../mail/junk { Standing }
 import ../mail/message { Address }
+import ../trace/causes { Cause }
 import ../trace/interview { Interview }
-import ../trace/scenarios { Scenario }
+import ../trace/scenarios { Scenario, meets_filter }
 import ../trace/survey { Survey }
 
-pub type Spot = sender | address(Address) | folder(Place) | bounce(group: Address)
+pub type Spot =
+  | sender
+  | filter
+  | address(Address)
+  | list(mailbox: Address, standing: Standing)
+  | folder(Place)
+  | bounce(group: Address)
 
 // Whether something is in all of the remaining scenarios, in some, or in none.
 pub type Odds = certain | possible | ruled_out
@@ -22,58 +30,95 @@ pub data Hop { from: Spot, to: Spot }
 pub data Routes { spots: Map<Spot, Odds>, hops: Map<Hop, Odds> }
 
 pub fn routes(interview: Interview, survey: Survey) -> Routes {
+  company = interview.company
+  remaining = survey.remaining.flat_map(scenario => journeys(company, scenario))
+  taken = survey.scenarios.flat_map(scenario => journeys(company, scenario)).flat_map(hops => hops)
+
   var hop_counts = Map<Hop, Int>(), spot_counts = Map<Spot, Int>()
-  spot_counts[:sender] = survey.remaining.size
-  for hop in survey.scenarios.flat_map(scenario => hops_in(scenario))
-      + hops_not_taken(interview, survey) {
+  spot_counts[:sender] = remaining.size
+  for hop in taken + hops_not_taken(interview, survey) {
     hop_counts[hop] = 0
     spot_counts[hop.to] = 0
   }
 
-  for scenario in survey.remaining {
-    hops = Set.of(hops_in(scenario))
+  for journey in remaining {
+    hops = Set.of(journey)
     for hop in hops { hop_counts.get_or_insert(hop, 0) += 1 }
     for spot in Set.of(hops.keys().map(hop => hop.to)) { spot_counts.get_or_insert(spot, 0) += 1 }
   }
 
   var found = Routes { spots: Map(), hops: Map() }
-  for spot, count in spot_counts { found.spots[spot] = odds(count, survey.remaining.size) }
-  for hop, count in hop_counts { found.hops[hop] = odds(count, survey.remaining.size) }
+  for spot, count in spot_counts { found.spots[spot] = odds(count, remaining.size) }
+  for hop, count in hop_counts { found.hops[hop] = odds(count, remaining.size) }
+  found
+}
+
+// Only mail from outside goes by the filter. A scenario that no rule of the filter could catch may
+// have senders of both kinds, and then has two journeys.
+fn journeys(company: Company, scenario: Scenario) -> List<List<Hop>> {
+  (senders, address) = (scenario.facts.senders, Spot.address(scenario.facts.address))
+  rest = hops_from_stops(scenario.stops)
+  var found = List<List<Hop>>()
+  if company.filter.is_empty() or senders.could_be_at(company.domain) {
+    found.push([Hop { from: :sender, to: address }] + rest)
+  }
+
+  if meets_filter(company, scenario) {
+    next = if scenario.stops.is_empty() { Spot.folder(quarantine) } else { address }
+    found.push([Hop { from: :sender, to: :filter }, Hop { from: :filter, to: next }] + rest)
+  }
+
   found
 }
 
 // A group's other members aren't followed, so they have no stops and get no hops.
-fn hops_in(scenario: Scenario) -> List<Hop> {
-  var hops: List<Hop> = [Hop { from: :sender, to: :address(scenario.facts.address) }]
-  for stop in scenario.stops {
+fn hops_from_stops(stops: [Stop]) -> List<Hop> {
+  var hops = List<Hop>()
+  for stop in stops {
     from = Spot.address(stop.address)
+    list = list_that_decided(stop)
+    if list is some(to) { hops.push(Hop { from, to }) }
     if stop.folder is some(folder) {
-      hops.push(Hop { from, to: :folder(Place { mailbox: stop.address, folder }) })
+      hops.push(Hop { from: list else from, to: :folder(Place { mailbox: stop.address, folder }) })
     }
 
     if stop.is_refused { hops.push(Hop { from, to: :bounce(stop.address) }) }
     for to in stop.onward {
-      if scenario.stops.any(other => other.address == to) {
-        hops.push(Hop { from, to: :address(to) })
-      }
+      if stops.any(other => other.address == to) { hops.push(Hop { from, to: :address(to) }) }
     }
   }
 
   hops
 }
 
+fn list_that_decided(stop: Stop) -> Spot? {
+  if stop.judgment.junk is some(:blocked(_)) { return :list(stop.address, :blocked) }
+  if stop.judgment.spared_by is none { none } else { :list(stop.address, :safe) }
+}
+
+// Where the setting is that's responsible.
+pub fn spot_to_blame(cause: Cause) -> Spot? {
+  if cause.filter_rule() is not none { return :filter }
+  owner = try cause.owner()
+  if cause.entry() is none { :address(owner) } else { :list(owner, :blocked) }
+}
+
 // The way that it should have gone to the caller, so that the map shows where that breaks off.
 fn hops_not_taken(interview: Interview, survey: Survey) -> List<Hop> {
   address = interview.address else return []
+  var hops = List<Hop>()
+  if survey.scenarios.any(scenario => scenario.stops.is_empty()) {
+    hops.push(Hop { from: :filter, to: :address(address) })
+  }
+
   if not survey.ways.has(address) {
-    return [Hop { from: :address(address), to: :address(interview.caller) }]
+    return hops + [Hop { from: :address(address), to: :address(interview.caller) }]
   }
 
   // The way ends at the caller, whatever their own settings might do next.
   var wiring = interview.company.wiring()
   wiring[interview.caller] = []
 
-  var hops = List<Hop>()
   for from in reach(wiring, [address]) {
     if not survey.ways.has(from) { continue }
     for to in wiring.get(from) else [] {

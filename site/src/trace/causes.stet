@@ -3,7 +3,7 @@ import json { Json }
 import ../mail/company { Company, Mailbox, Stop, mentions, obeys_mailbox, obeys_settings }
 import ../mail/delivery { route, visits }
 import ../mail/graph { has_link, reach, upstream }
-import ../mail/junk { Junk }
+import ../mail/junk { Junk, Party }
 import ../mail/message { Address, Message }
 import ../mail/rules { Rule, Verdict, inbox, last_word }
 import ./blame {
@@ -55,6 +55,20 @@ pub fn Cause.rule(self) -> RuleId? {
     :hidden(id, stop) => RuleId { ..id, position: stop }
     else => none
   }
+}
+
+// The position of the filter rule that's responsible, if it's one of those.
+pub fn Cause.filter_rule(self) -> Size? {
+  match self {
+    :quarantined(position) | :junked(_, :marked(position)) | :skipped(_, :marked(position)) =>
+      position
+    else => none
+  }
+}
+
+// The blocked entry that's responsible, if it's one of those. It's in the owner's mailbox.
+pub fn Cause.entry(self) -> Party? {
+  if self is :junked(_, :blocked(party)) | :skipped(_, :blocked(party)) { party } else { none }
 }
 
 // The caller's own address, and each one whose mail could be passed on to it.

@@ -13,6 +13,11 @@ pub const max_scenarios = 3000
 // none if the message was quarantined. `catcher` is the position of the filter rule that matched.
 pub data Scenario { facts: Facts, catcher: Size?, stops: List<Stop> }
 
+// The company has a filter, and the message could be from outside.
+pub fn meets_filter(company: Company, scenario: Scenario) -> Bool {
+  not company.filter.is_empty() and scenario.facts.senders.could_be_outside(company.domain)
+}
+
 // Nothing that isn't followed can pass mail to an address that is, so it's safe to ignore.
 pub spec fn is_sealed(company: Company, followed: [Address]) -> Bool {
   every address, entry in company.entries {

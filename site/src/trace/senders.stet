@@ -40,6 +40,14 @@ pub fn Senders.is_open(self, test: Test) -> Bool {
   }
 }
 
+pub fn Senders.could_be_at(self, domain: Str) -> Bool {
+  Test.from_domain(domain).admits(@example) or @is_open(:from_domain(domain))
+}
+
+pub fn Senders.could_be_outside(self, domain: Str) -> Bool {
+  not Test.from_domain(domain).admits(@example) or @is_open(:from_domain(domain))
+}
+
 // The most kinds of sender that these tests can tell apart. Each that's open splits off one more.
 pub spec fn Senders.most_cases(self, tests: [Test]) -> Int {
   claim result >= 1
