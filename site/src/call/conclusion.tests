@@ -167,7 +167,8 @@ test "two rules that share a folder both stay open, until a detail parts them" {
   expect tab.texts(css(".culprit strong")) == ["Marcus’s rule 2, “Statements”"]
   tab.click("Explanation 2")
   expect tab.texts(css(".culprit strong")) == ["Marcus’s rule 1, “Bank mail”"]
-  expect tab.texts(css(".path-rule .badge")) == ["Runs", "Doesn’t match"]
+  expect tab.texts(css(".path-rule .badge"))
+    == ["Doesn’t match", "Doesn’t match", "Runs", "Doesn’t match"]
 
   tab.click("Ask about the subject again")
   tab.type("Subject", "Your statement")
@@ -346,4 +347,50 @@ test "that rule is still blamed for mail that was sent to its own mailbox" {
   enter(tab, "Subject", "Roast schedule: we start at six")
   tab.click("It’s in Owen › Inbox")
   expect tab.texts(css(".culprit strong")) == ["Owen’s rule 1, “Cupping for Sam”"]
+}
+
+test "the summary names the mark and the safe entry, though neither is responsible" {
+  tab = open_tab("/callers/elif")
+  enter(tab, "Sender", "Mateo Quispe")
+  enter(tab, "Subject", "Freeze warning")
+  for step in ["Attachments, up to 10 MB", "It’s in Elif › Paperwork", "Copy a summary"] {
+    tab.click(step)
+  }
+
+  expect (tab.copied() else "").lines()[2..5] == [
+    "Marked as junk by: Filter rule 2, “Too good to be true”",
+    "Matched: Elif’s safe fincaclara.example",
+    "Ended up: Elif › Paperwork",
+  ]
+
+  for step in ["Change the subject", "Don’t know", "Copy a summary"] { tab.click(step) }
+  expect (tab.copied() else "").lines()[2..4] == [
+    "May have been marked as junk by: Filter rule 2, “Too good to be true”",
+    "May have matched: Elif’s safe fincaclara.example",
+  ]
+}
+
+test "the summary names a responsible filter rule or entry just once" {
+  (number, place, responsible) = each<(Int, Text, Text)>(
+    (
+      108,
+      "Quarantine",
+      "Filter rule 1, “Fake password resets”. If the subject contains “password”, quarantine it.",
+    ),
+    (
+      109,
+      "Owen › Junk",
+      "Filter rule 2, “Too good to be true”. If the subject contains “free”, mark it as junk.",
+    ),
+    (
+      110,
+      "Billing › Junk",
+      "Billing’s blocked cafelumen.example. If it’s from anyone at cafelumen.example, it’s junk.",
+    ),
+  )
+  tab = open_tab("/tickets/{number}")
+  hear_out(tab)
+  look_in(tab, place, true)
+  tab.click("Copy a summary")
+  expect (tab.copied() else "").lines()[1..3] == ["Responsible: {responsible}", "Ended up: {place}"]
 }

@@ -22,7 +22,7 @@ ol:empty { display: none }
 .path-rule p { grid-column: 2 / -1; font-size: 0.93rem }
 .position { color: var(--muted-foreground); font-variant-numeric: tabular-nums }
 
-.is-misses, .is-hidden, .is-off, .is-wont_run { color: var(--muted-foreground) }
-.is-hidden { background: repeating-linear-gradient(135deg, transparent 0 7px, var(--paper) 0 14px) }
+.is-misses, .is-hidden, .is-off, .is-wont_run, .is-preempted, .is-no_effect { color: var(--muted-foreground) }
+.is-hidden, .is-preempted { background: repeating-linear-gradient(135deg, transparent 0 7px, var(--paper) 0 14px) }
 .is-asked { border-color: var(--route); background: var(--route-tint) }
 .is-blamed { border-color: var(--blame); background: var(--blame-tint) }

@@ -1,22 +1,27 @@
-// The rules of each mailbox on the message's path, and whether each one runs.
+// The filter, and the lists and rules of each mailbox on the message's path, with what each does.
 import icons { Icon }
 import ../mail/company { Company }
 import ../mail/delivery { visits }
+import ../mail/junk { Party }
 import ../mail/message { Address }
-import ../trace/causes { RuleId }
+import ../trace/causes { Cause, RuleId }
 import ../trace/fixes { rule_at }
-import ../trace/questions { addresses_visited, has_verdict }
-import ../trace/scenarios { Scenario }
+import ../trace/questions { Reason, addresses_visited, filter_verdict, has_verdict }
+import ../trace/scenarios { Scenario, meets_filter }
 import ../words/names { whose }
-import ../words/settings { forwarding_text, rule_text }
+import ../words/settings { entry_text, filter_rule_text, forwarding_text, rule_text }
 
-table Fate | label: Str         | tone: Literal {
-  runs     | "Runs"             | "badge primary"
-  may_run  | "May run"          | "badge warning"
-  misses   | "Doesn’t match"    | "badge"
-  hidden   | "Hidden by a stop" | "badge"
-  off      | "Off"              | "badge"
-  wont_run | "Doesn’t run"      | "badge"
+table Fate  | label: Str            | tone: Literal {
+  runs      | "Runs"                | "badge primary"
+  may_run   | "May run"             | "badge warning"
+  misses    | "Doesn’t match"       | "badge"
+  hidden    | "Hidden by a stop"    | "badge"
+  off       | "Off"                 | "badge"
+  wont_run  | "Doesn’t run"         | "badge"
+  preempted | "Hidden by one above" | "badge"
+  applies   | "Applies"             | "badge primary"
+  may_apply | "May apply"           | "badge warning"
+  no_effect | "No effect"           | "badge"
 }
 
 fn fate(company: Company, scenarios: [Scenario], id: RuleId) -> Fate {
@@ -33,12 +38,46 @@ fn fate(company: Company, scenarios: [Scenario], id: RuleId) -> Fate {
   :wont_run
 }
 
-// `asked` is the rule that the question is about, and `blamed` the one that's responsible.
-pub view PathRules(company: Company, scenarios: List<Scenario>, asked: RuleId?, blamed: RuleId?) {
+fn fate_in_filter(company: Company, scenarios: [Scenario], position: Size) -> Fate {
+  if not company.filter[position].is_on { return :off }
+
+  verdicts = scenarios.map(scenario => filter_verdict(scenario, position))
+  if verdicts.all(verdict => verdict == :ran) { return :runs }
+  if verdicts.has(:ran) { return :may_run }
+  if not verdicts.has(:missed) { return :preempted }
+  if verdicts.has(:hidden) { :wont_run } else { :misses }
+}
+
+fn fate_of_entry(scenarios: [Scenario], address: Address, party: Party) -> Fate {
+  times = scenarios.count(
+    scenario => scenario.stops.any(
+      stop => stop.address == address and stop.judgment.entry() == party
+    )
+  )
+  if times == 0 { :no_effect } else if times == scenarios.size { :applies } else { :may_apply }
+}
+
+// `asked` is what the question is about, and `blamed` is the cause that's on show.
+pub view PathRules(company: Company, scenarios: List<Scenario>, asked: Reason?, blamed: Cause?) {
   live mailboxes = addresses_visited(scenarios).filter(address => has_settings(company, address))
 
   <section class="panel">
     <header><h2>"Rules on its path"</h2></header>
+    if scenarios.any(scenario => meets_filter(company, scenario)) {
+      <h3>"The company filter, for mail from outside"</h3>
+      <ol>
+        for position, rule in company.filter key position {
+          <Line
+            position={position}
+            name={rule.name}
+            text={filter_rule_text(company, rule)}
+            its_fate={fate_in_filter(company, scenarios, position)}
+            is_asked={asked == Reason.filter_rule(position)}
+            is_blamed={blamed?.filter_rule() == position}
+          />
+        }
+      </ol>
+    }
     if @mailboxes.is_empty() { <p class="muted">"It meets no inbox rules or forwards."</p> }
     for address in @mailboxes {
       mailbox = company.known_mailbox(address)
@@ -47,26 +86,43 @@ pub view PathRules(company: Company, scenarios: List<Scenario>, asked: RuleId?, 
         <p class="forwarding"><Icon name={icons.forward}/>{forwarding_text(company, forwarding)}</p>
       }
       <ol>
+        for party, standing in mailbox.lists key party {
+          <Line
+            position={none}
+            name="{standing.label}: {party.text()}"
+            text={entry_text(company, party, standing)}
+            its_fate={fate_of_entry(scenarios, address, party)}
+            is_asked={asked == Reason.entry(address, party)}
+            is_blamed={blamed?.owner() == address and blamed?.entry() == party}
+          />
+        }
         for position, rule in mailbox.rules key position {
           id = RuleId { mailbox: address, position }
-          its_fate = fate(company, scenarios, id)
-          <li
-            class="path-rule is-{its_fate.name}"
-            class.is-asked={id == asked}
-            class.is-blamed={id == blamed}
-          >
-            <span class="position">{position + 1}</span>
-            <strong>{rule.name}</strong>
-            <span class={its_fate.tone}>{its_fate.label}</span>
-            <p>{rule_text(company, rule)}</p>
-          </li>
+          <Line
+            position={position}
+            name={rule.name}
+            text={rule_text(company, rule)}
+            its_fate={fate(company, scenarios, id)}
+            is_asked={asked == Reason.rule(id)}
+            is_blamed={blamed?.rule() == id}
+          />
         }
       </ol>
     }
   </section>
 }
 
+// An entry has no position, since the order of a list doesn't matter.
+view Line(position: Size?, name: Str, text: Str, its_fate: Fate, is_asked: Bool, is_blamed: Bool) {
+  <li class="path-rule is-{its_fate.name}" class.is-asked={is_asked} class.is-blamed={is_blamed}>
+    <span class="position">{position.map(at => "{at + 1}") else "•"}</span>
+    <strong>{name}</strong>
+    <span class={its_fate.tone}>{its_fate.label}</span>
+    <p>{text}</p>
+  </li>
+}
+
 fn has_settings(company: Company, address: Address) -> Bool {
   company.mailbox(address) is some(mailbox)
-    and (mailbox.forwarding is not none or not mailbox.rules.is_empty())
+    and (mailbox.forwarding is not none or mailbox.rules.size + mailbox.lists.size > 0)
 }

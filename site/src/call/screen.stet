@@ -103,7 +103,7 @@ view Evidence(interview: Interview, survey: Survey, stage: Stage, finding: Findi
   live shown = Survey { ..survey, remaining: finding?.scenarios else survey.remaining }
   live loops = finding?.loops().map(outcome => outcome.what) else []
   live blamed = if finding is some(found) { spot_to_blame(found.cause) } else { none }
-  live asked = if stage is :ask(Question { reason: :rule(id), .. }) { id } else { none }
+  live asked = if stage is :ask(question) { question.reason } else { none }
 
   <div class="evidence">
     <RouteMap interview={interview} survey={@shown} blamed={@blamed} loops={@loops}/>
@@ -112,7 +112,7 @@ view Evidence(interview: Interview, survey: Survey, stage: Stage, finding: Findi
         company={interview.company}
         scenarios={@shown.remaining}
         asked={@asked}
-        blamed={finding?.cause.rule()}
+        blamed={finding?.cause}
       />
     }
   </div>

@@ -145,8 +145,15 @@ fn give_answer(
 
 fn read_rules(tab: BrowserTab, company: Company, scenarios: [Scenario]) {
   met = addresses_visited(scenarios).filter(address => company.mailbox(address) is not none)
-  expect tab.texts(css(".path-rule strong"))
-    == met.flat_map(address => company.known_mailbox(address).rules.map(rule => rule.name))
+  is_inside = scenarios.all(scenario => company.is_inside(scenario.facts.example().sender))
+  var names: List<Text> = if is_inside { [] } else { company.filter.map(rule => rule.name) }
+  for address in met {
+    mailbox = company.known_mailbox(address)
+    names.append(mailbox.lists.map((party, standing) => "{standing.label}: {party.text()}"))
+    names.append(mailbox.rules.map(rule => rule.name))
+  }
+
+  expect tab.texts(css(".path-rule strong")) == names
 }
 
 fn read_findings(tab: BrowserTab, call: Interview, findings: [Finding]) {
@@ -192,6 +199,7 @@ fn check_no_copy_is_hidden(tab: BrowserTab, company: Company, scenarios: [Scenar
     real = deliver(company, scenario.facts.example())
     named = real.map(stop => stop.address).filter(it => remarks.contains(" {short(company, it)}"))
     beyond = reach(route(real), named)
+    if real.is_empty() { expect shown == ["Quarantine"] }
     for stop in real {
       name = ending_name(company, ending(company, stop) else continue)
       expect shown.has(name) or shown.has("{name} (perhaps)") or beyond.has(stop.address)

@@ -42,7 +42,10 @@ pub fn parse_party(typed: Str, own_domain: Str) -> Party fails EntryRefusal {
   :domain(domain)
 }
 
-pub type Standing = blocked | safe
+pub table Standing | label: Str {
+  blocked | "Blocked"
+  safe | "Safe"
+}
 
 // Both lists are in one map, so that nobody can be on both.
 pub type Lists = Map<Party, Standing>
@@ -70,8 +73,9 @@ pub fn entry_for(lists: Lists, sender: Address) -> Party? {
 // been junk.
 pub data Judgment { junk: Junk? = none, spared_by: Party? = none }
 
-pub fn Judgment.rests_on(self, party: Party) -> Bool {
-  @junk == Junk.blocked(party) or @spared_by == party
+// The entry that decided it, if one did.
+pub fn Judgment.entry(self) -> Party? {
+  if @junk is some(:blocked(party)) { party } else { @spared_by }
 }
 
 // The sender is outside the company. `mark` is the position of the filter rule that marked it.

@@ -109,8 +109,7 @@ fn label(interview: Interview, spot: Spot) -> (Text, Text) {
     :sender =>
       (interview.sender.map(sender => sender_name(company, sender)) else "Someone", "sender")
     :filter => ("Filter", "for outside mail")
-    :list(mailbox, standing) =>
-      (if standing == :blocked { "Blocked" } else { "Safe" }, "{whose(company, mailbox)} list")
+    :list(mailbox, standing) => (standing.label, "{whose(company, mailbox)} list")
     :folder(Place { mailbox: some(owner), folder }) => (folder, "{whose(company, owner)} folder")
     :folder(place) => (place.folder, "in no mailbox")
     :bounce(_) => ("Bounced", "to the sender")

@@ -4,6 +4,7 @@ import ../mail/delivery {
   Ending, Place, are_loops_in, endings, goes_round, has_ending, includes, is_delivery, is_loop_in,
   loops_in, quarantine, visits,
 }
+import ../mail/junk { Party }
 import ../mail/message { Address, Message }
 import ./blame { explains, followed_stops_are_enough, is_fair, is_part_of_delivery }
 import ./causes { Cause, cause_of }
@@ -244,6 +245,18 @@ pub fn Finding.endings(self, company: Company) -> List<Outcome<Ending>> {
   }
 
   outcomes(@scenarios.map(scenario => endings(company, scenario.stops)))
+}
+
+// The positions of the filter rules that caught the message.
+pub fn Finding.catchers(self) -> List<Outcome<Size>> {
+  outcomes(@scenarios.map(scenario => [scenario.catcher].filter_map(it => it)))
+}
+
+// The blocked and safe entries that decided whether a copy was junk, each with its mailbox.
+pub fn Finding.entries(self) -> List<Outcome<(Address, Party)>> {
+  outcomes(@scenarios.map(
+    scenario => scenario.stops.filter_map(stop => (Address(stop.address), try stop.judgment.entry()))
+  ))
 }
 
 // The addresses that got a copy which isn't followed, and so has no part in the endings.

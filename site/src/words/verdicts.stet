@@ -8,7 +8,7 @@ import ../trace/causes { Cause, RuleId, ways_to }
 import ../trace/fixes { rule_at }
 import ../trace/forks { must_match }
 import ../trace/interview { Interview, Look }
-import ../trace/stage { Finding }
+import ../trace/stage { Finding, Outcome }
 import ./names { ending_name, entry_name, filter_rule_name, listed, rule_name, short, who, whose }
 import ./settings { entry_text, filter_rule_text, forwarding_text, rule_text }
 
@@ -97,6 +97,7 @@ pub fn summary(interview: Interview, finding: Finding) -> Text {
   said = verdict(company, interview.caller, finding.cause)
   var lines: List<Text> = ["{said.headline}. {said.story}"]
   if said.setting is some(setting) { lines.push("Responsible: {setting.name}. {setting.text}") }
+  lines.append(other_junk_settings(company, finding))
   for circle in finding.loops() {
     lines.push(
       "{if circle.is_certain { "Looped" } else { "May have looped" }} through: {circle.what.join(", ")}"
@@ -112,6 +113,23 @@ pub fn summary(interview: Interview, finding: Finding) -> Text {
   if about_endings(company, finding) is some(text) { lines.push(text) }
   lines.append(caveats(interview, finding))
   lines.join("\n")
+}
+
+// The filter rules and entries that acted on the message, apart from the one that's responsible.
+fn other_junk_settings(company: Company, finding: Finding) -> List<Text> {
+  cause = finding.cause
+  var lines = List<Text>()
+  for Outcome { what: position, is_certain } in finding.catchers() {
+    if position == cause.filter_rule() { continue }
+    lines.push("{if is_certain { "Marked" } else { "May have been marked" }} as junk by: {filter_rule_name(company, position)}")
+  }
+
+  for Outcome { what: (mailbox, party), is_certain } in finding.entries() {
+    if mailbox == cause.owner() and party == cause.entry() { continue }
+    lines.push("{if is_certain { "Matched" } else { "May have matched" }}: {entry_name(company, mailbox, party)}")
+  }
+
+  lines
 }
 
 fn rule_setting(company: Company, id: RuleId) -> Setting {
