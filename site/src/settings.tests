@@ -60,6 +60,7 @@ test "no button saves over another tab's work, and each works when it's pressed 
     ("/settings/priya", ["Delete Shop offers"], "Undo"),
     ("/settings/priya", ["Edit Shop offers", "Stop, and run no later rules"], "Save the rule"),
     ("/settings/priya", ["Shop offers is on"], "Company news is on"),
+    ("/settings/filter", [], "Too good to be true is on"),
     ("/settings/lena", [], "Keep a copy"),
     ("/settings/jobs", [], "Accept mail from outside the company"),
     ("/tickets/103", [], "Apply this fix"),

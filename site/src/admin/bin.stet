@@ -1,16 +1,16 @@
-// A mailbox's deleted rules, for as long as they can be put back where they were.
-import ../mail/rules { Rule }
+// A list's deleted rules, for as long as they can be put back where they were.
+import ./book { AnyRule }
 
 // `position` counts the rules above it that haven't been deleted. `copies` is how many rules just
-// like it the mailbox would have with all of them back.
-data Deleted { id: Int, rule: Rule, position: Int, copies: Int }
+// like it the list would have with all of them back.
+data Deleted { id: Int, rule: AnyRule, position: Int, copies: Int }
 
-// The deleted rules are in the order that they had in the mailbox.
+// The deleted rules are in the order that they had in the list.
 pub type Bin { waiting: List<Deleted> = [] }
 
 pub fn Bin.new() -> Bin { Bin {} }
 
-pub fn Bin.take_out(edit self, edit listed: List<Rule>, position: Size, id: Int) {
+pub fn Bin.take_out(edit self, edit listed: List<AnyRule>, position: Size, id: Int) {
   rule = listed.remove(position)
   copies =
     @waiting.first_where(it => it.rule == rule)?.copies else listed.count(it => it == rule) + 1
@@ -19,7 +19,7 @@ pub fn Bin.take_out(edit self, edit listed: List<Rule>, position: Size, id: Int)
   @waiting.insert(above, Deleted { id, rule, position, copies })
 }
 
-pub fn Bin.put_back(edit self, edit listed: List<Rule>, id: Int) {
+pub fn Bin.put_back(edit self, edit listed: List<AnyRule>, id: Int) {
   at = @waiting.find_where(it => it.id == id) else panic("a rule is put back only once")
   deleted = @waiting.remove(at)
 

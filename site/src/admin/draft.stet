@@ -1,11 +1,13 @@
 // A rule while it's being written, and what's missing from it.
 import unicode
 import ../mail/company { Company }
+import ../mail/filter { FilterAction, FilterRule }
 import ../mail/junk { junk_folder }
 import ../mail/message { Address, Test }
 import ../mail/rules { Action, Condition, Rule, inbox }
 import ../mail/subject { phrase_of }
 import ../words/names { address_advice }
+import ./book { AnyRule, Book }
 
 pub table TestKind      | label: Str {
   subject_has           | "the subject contains"
@@ -35,6 +37,8 @@ pub data RuleDraft {
   to: Address = "",
   stops: Bool = false,
   is_on: Bool = true,
+  // A filter rule has this in place of the action, its folder or address, and the stop.
+  filter_action: FilterAction? = none,
 }
 
 pub table Gap | advice: Str {
@@ -45,7 +49,23 @@ pub table Gap | advice: Str {
   address     | "Choose the address to send it to."
 }
 
-pub fn RuleDraft.of(rule: Rule) -> RuleDraft {
+pub fn RuleDraft.blank(book: Book) -> RuleDraft {
+  RuleDraft { filter_action: if book == :filter { :quarantine } else { none } }
+}
+
+pub fn RuleDraft.of(written: AnyRule) -> RuleDraft {
+  match written {
+    :inbox(rule) => draft_of(rule)
+    :filter(rule) => RuleDraft {
+      name: rule.name,
+      clauses: rule.conditions.map(it => clause_of(it)),
+      is_on: rule.is_on,
+      filter_action: rule.action,
+    }
+  }
+}
+
+fn draft_of(rule: Rule) -> RuleDraft {
   draft = RuleDraft {
     name: rule.name,
     clauses: rule.conditions.map(it => clause_of(it)),
@@ -73,12 +93,16 @@ fn clause_of(condition: Condition) -> Clause {
 }
 
 // `folders` are those that the mailbox has already, so that "inbox" doesn't make a second Inbox.
-pub fn RuleDraft.finish(self, company: Company, folders: [Text]) -> Rule fails Gap {
+pub fn RuleDraft.finish(self, company: Company, folders: [Text]) -> AnyRule fails Gap {
   name = filled(@name, :name)
   conditions = @clauses.map(clause => Condition {
     test: test_of(company, clause),
     is_exception: clause.sense == :unless,
   })
+
+  if @filter_action is some(chosen) {
+    return :filter(FilterRule { name, conditions, action: chosen, is_on: @is_on })
+  }
 
   action: Action = match @action {
     :move => {
@@ -89,7 +113,7 @@ pub fn RuleDraft.finish(self, company: Company, folders: [Text]) -> Rule fails G
     :redirect => :redirect(filled(@to, :address))
   }
 
-  Rule { name, conditions, action, stops: @stops, is_on: @is_on }
+  :inbox(Rule { name, conditions, action, stops: @stops, is_on: @is_on })
 }
 
 fn test_of(company: Company, clause: Clause) -> Test fails Gap {

@@ -4,9 +4,11 @@ test "opening a rule and saving it changes nothing" {
   for address in original.mailboxes() {
     listed = original.known_mailbox(address).rules
     for rule in listed {
-      expect RuleDraft.of(rule).finish(original, folders_of(listed)) == rule
+      expect RuleDraft.of(:inbox(rule)).finish(original, folders_of(listed)) == :inbox(rule)
     }
   }
+
+  for rule in Book.filter.rules(original) { expect RuleDraft.of(rule).finish(original, []) == rule }
 }
 
 test "what's typed is trimmed, and its case doesn't matter" {
@@ -16,11 +18,11 @@ test "what's typed is trimmed, and its case doesn't matter" {
     folder: "inbox ",
   }
 
-  expect draft.finish(original, folders_of([])) == Rule {
+  expect draft.finish(original, folders_of([])) == :inbox(Rule {
     name: "Bills",
     conditions: [Condition { test: :subject_has("paid"), is_exception: true }],
     action: :move("Inbox"),
-  }
+  })
 }
 
 test "the first gap is the one that's reported" {
@@ -35,7 +37,8 @@ test "the first gap is the one that's reported" {
 
 fn from_typed(text: Str) -> Test fails Gap {
   draft = RuleDraft { name: "A", clauses: [Clause { kind: :from, text }], folder: "B" }
-  draft.finish(original, []).conditions[0].test
+  :inbox(rule) = draft.finish(original, []) else panic("it's an inbox rule")
+  rule.conditions[0].test
 }
 
 test "a rule's sender is any address, or a listed person's whole name" {

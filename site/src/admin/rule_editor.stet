@@ -6,36 +6,45 @@ import widgets/dialog { AlertDialog }
 import ../demo/harbor_finch { elsewhere }
 import ../demo/samples { samples }
 import ../mail/company { Company }
+import ../mail/filter { FilterAction }
 import ../mail/message { Address, domain_of }
-import ../mail/rules { Rule }
 import ../settings
 import ../trace/preview { moves }
 import ../words/names { senders_matching, short }
+import ../words/settings as wording
 import ./address_select { AddressSelect }
+import ./book { AnyRule, Book }
 import ./draft { ActionKind, Clause, RuleDraft, TestKind, folders_of }
 
 // A rule, and where it was in its list when it was picked.
-pub data Picked { position: Size, rule: Rule }
+pub data Picked { position: Size, rule: AnyRule }
 
 // Another tab may have moved or deleted the rule since it was picked.
-pub fn Picked.find_in(self, listed: [Rule]) -> Size? {
+pub fn Picked.find_in(self, listed: [AnyRule]) -> Size? {
   if listed.get(@position) == @rule { @position } else { listed.find(@rule) }
 }
 
-fn with_rule(take company: Company, address: Address, replacing: Picked?, rule: Rule) -> Company {
-  edit listed = company.known_mailbox(address).rules
-  if replacing?.find_in(listed) is some(at) { listed[at] = rule } else { listed.push(rule) }
+fn with_rule(take company: Company, book: Book, replacing: Picked?, rule: AnyRule) -> Company {
+  book.change(edit company, listed => {
+    if replacing?.find_in(listed) is some(at) { listed[at] = rule } else { listed.push(rule) }
+  })
+
   company
 }
 
 // A click outside doesn't close it, since that would lose what has been typed.
-pub view RuleEditor(address: Address, replacing: Picked?, on.close) {
-  var form = replacing.map(picked => RuleDraft.of(picked.rule)) else RuleDraft {}
+pub view RuleEditor(book: Book, replacing: Picked?, on.close) {
+  var form = replacing.map(picked => RuleDraft.of(picked.rule)) else RuleDraft.blank(book)
   var has_tried = false
-  live folders = folders_of(settings.company.known_mailbox(address).rules)
+  live folders = if book is :inbox(address) {
+    folders_of(settings.company.known_mailbox(address).rules)
+  } else {
+    []
+  }
+
   live finished = rule_or_advice(settings.company, @form, @folders)
   live changed = if @finished is :rule(rule) {
-    with_rule(settings.company, address, replacing, rule)
+    with_rule(settings.company, book, replacing, rule)
   } else {
     none
   }
@@ -66,10 +75,14 @@ pub view RuleEditor(address: Address, replacing: Picked?, on.close) {
           <Icon name={icons.plus}/>"Add a condition"
         </button>
       </div>
-      <ActionFields owner={address} folders={@folders} form={edit @form}/>
-      <label>
-        <input type="checkbox" checked={edit @form.stops}/>"Stop, and run no later rules"
-      </label>
+      if book is :inbox(address) {
+        <ActionFields owner={address} folders={@folders} form={edit @form}/>
+        <label>
+          <input type="checkbox" checked={edit @form.stops}/>"Stop, and run no later rules"
+        </label>
+      } else if @form.filter_action is some(chosen) {
+        <FilterActionField chosen={chosen} on.choose={@form.filter_action = value}/>
+      }
       if @changed is some(company) { <Impact after={company}/> }
       if @has_tried and @finished is :advice(advice) {
         <p class="alert danger" role="alert">{advice}</p>
@@ -82,7 +95,7 @@ pub view RuleEditor(address: Address, replacing: Picked?, on.close) {
   </AlertDialog>
 }
 
-type Finished = rule(Rule) | advice(Text)
+type Finished = rule(AnyRule) | advice(Text)
 
 fn rule_or_advice(company: Company, form: RuleDraft, folders: [Text]) -> Finished {
   :rule(form.finish(company, folders) catch gap { return :advice(gap.advice) })
@@ -174,6 +187,17 @@ view ActionFields(owner: Address, folders: List<Text>, edit form: RuleDraft) {
         on.choose={@form.to = value}
       />
     }
+  </div>
+}
+
+view FilterActionField(chosen: FilterAction, on.choose: FilterAction) {
+  <div class="fields">
+    <span class="sense">"Then"</span>
+    <select aria-label="Action" value={chosen} on.change={on.choose(value)}>
+      for kind in FilterAction.all {
+        <option value={kind.name}>{wording.filter_action_text(kind)}</option>
+      }
+    </select>
   </div>
 }
 

@@ -3,6 +3,7 @@ import test_tabs { css, open_tab }
 import ../call/steps { enter, everything_to_sam, open_with }
 import ../demo/harbor_finch { at, original }
 import ../mail/office { rule }
+import ../mail/rules { Rule }
 
 with test_tabs
 
@@ -127,4 +128,35 @@ test "an edit that would move every sample lists them all" {
   tab.type("Folder", "Never")
   expect tab.texts(css(".impact strong")) == ["Saving would move 36 of the 36 sample messages."]
   expect tab.texts(css(".impact li")) == samples.map(sample => sample.subject.line)
+}
+
+test "a filter rule is written with the same conditions, previewed, and saved last" {
+  tab = open_tab("/settings/filter")
+  tab.click("Add a rule")
+  expect not tab.is_visible("Stop, and run no later rules")
+  tab.type("Name", "Customs")
+  tab.type("Condition 1: test", "it’s from")
+  tab.type("Condition 1: value", "Northstar Customs Desk")
+  expect tab.texts(css(".impact li")) == ["Entry summary for container 4410"]
+  tab.click("Save the rule")
+  expect tab.texts(css(".rule p"))[2] == "If it’s from Northstar Customs Desk, quarantine it."
+
+  tab.click("Edit Customs")
+  tab.type("Action", "mark it as junk")
+  tab.click("Save the rule")
+  tab.reload()
+  expect tab.texts(css(".rule p"))[2..] == ["If it’s from Northstar Customs Desk, mark it as junk."]
+  expect tab.texts(css(".admin nav a:has(small)")) == ["Filter changed"]
+}
+
+test "a filter that's emptied stays empty, and a deleted filter rule can come back" {
+  tab = open_tab("/settings/filter")
+  for step in ["Delete Fake password resets", "Undo"] { tab.click(step) }
+  expect tab.is_disabled("Reset the company")
+
+  for step in ["Delete Fake password resets", "Delete Too good to be true"] { tab.click(step) }
+  tab.reload()
+  expect tab.is_visible("The filter has no rules.")
+  for step in ["Reset the company", "Put them back"] { tab.click(step) }
+  expect tab.texts(css(".rule strong")) == ["1. Fake password resets", "2. Too good to be true"]
 }

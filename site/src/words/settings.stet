@@ -26,7 +26,7 @@ fn action_text(company: Company, action: Action) -> Text {
   }
 }
 
-table filter_action_text(action: FilterAction) -> Str {
+pub table filter_action_text(action: FilterAction) -> Str {
   :quarantine => "quarantine it"
   :mark       => "mark it as junk"
 }
