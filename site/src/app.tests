@@ -51,7 +51,17 @@ fn fix_and_go_on(tab: BrowserTab) {
 }
 
 test "no screen is wider than a phone" {
-  tab = open_tab(each("/", "/tickets/103", "/callers/marcus", "/settings/noor", "/samples"))
+  tab = open_tab(
+    each(
+      "/",
+      "/tickets/103",
+      "/callers/marcus",
+      "/settings/invoices",
+      "/settings/noor",
+      "/settings/filter",
+      "/samples",
+    )
+  )
   tab.resize(360, 740)
   hear_out(tab)
   expect not tab.overflows_horizontally(css("html"))
@@ -59,6 +69,8 @@ test "no screen is wider than a phone" {
 
 test "nothing that's clicked or typed at random breaks the page" {
   set_time_limit(120s)
-  tab = open_tab(each("/tickets/102", "/tickets/105", "/callers/lena", "/settings/tomas"))
+  tab = open_tab(
+    each("/tickets/102", "/tickets/105", "/callers/lena", "/settings/tomas", "/settings/filter")
+  )
   tab.run_random_steps(60)
 }

@@ -1,6 +1,6 @@
 import json
 import test_tabs { BrowserTab, css, open_blank_tab, open_tab }
-import ./call/steps { hear_out }
+import ./call/steps { enter, hear_out }
 import ./demo/harbor_finch { at }
 import ./mail/junk { Lists }
 import ./mail/office { rule }
@@ -61,6 +61,7 @@ test "no button saves over another tab's work, and each works when it's pressed 
     ("/settings/priya", ["Edit Shop offers", "Stop, and run no later rules"], "Save the rule"),
     ("/settings/priya", ["Shop offers is on"], "Company news is on"),
     ("/settings/filter", [], "Too good to be true is on"),
+    ("/settings/elif", [], "Remove fincaclara.example"),
     ("/settings/lena", [], "Keep a copy"),
     ("/settings/jobs", [], "Accept mail from outside the company"),
     ("/tickets/103", [], "Apply this fix"),
@@ -74,6 +75,15 @@ test "no button saves over another tab's work, and each works when it's pressed 
 
   tab.click(button)
   expect owens_rule_is_saved() and tab.stored(:local, "settings") != theirs
+}
+
+test "an entry doesn't erase another tab's work, and stays typed to be added again" with test_tabs {
+  tab = open_tab("/settings/dana")
+  theirs = save_unheard(tab)
+  enter(tab, "New safe sender", "postbox.example")
+  expect tab.stored(:local, "settings") == theirs
+  tab.click("Add to the safe senders")
+  expect owens_rule_is_saved() and tab.is_visible("Remove postbox.example")
 }
 
 test "undoing a fix doesn't erase what another tab has just saved" with test_tabs {

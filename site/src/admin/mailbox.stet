@@ -1,15 +1,17 @@
-// A mailbox's forwarding, and its rules in their order.
+// A mailbox's forwarding, its lists of senders, and its rules in their order.
 import ../mail/company { Forwarding, Mailbox }
 import ../mail/message { Address }
 import ../settings
 import ../words/names { local_part, who }
 import ./address_select { AddressSelect }
 import ./rule_list { RuleList }
+import ./sender_lists { SenderLists }
 
 pub view MailboxSettings(address: Address, current: Mailbox) {
   name = who(settings.company, address)
 
   <ForwardingField address={address} current={current.forwarding}/>
+  <SenderLists address={address} current={current.lists}/>
   <div>
     <h3>"Inbox rules"</h3>
     <p class="muted">

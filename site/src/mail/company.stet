@@ -24,6 +24,8 @@ pub data Mailbox {
 
 pub fn Mailbox.runs_rules(self) -> Bool { @forwarding?.keeps_copy else true }
 
+pub fn Mailbox.unlist(edit self, party: Party) { @lists.retain((other, _) => other != party) }
+
 pub type Entry = group(Group) | mailbox(Mailbox)
 
 // Someone who writes to the company from outside.

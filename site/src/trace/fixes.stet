@@ -96,8 +96,7 @@ pub fn Fix.applied_to(self, take company: Company) -> Company {
     :add_filter_exception(position, test) =>
       company.filter[position].conditions.push(Condition { test, is_exception: true })
     :turn_off_filter_rule(position) => company.filter[position].is_on = false
-    :unblock(mailbox, party) =>
-      company.known_mailbox(mailbox).lists.retain((other, _) => other != party)
+    :unblock(mailbox, party) => company.known_mailbox(mailbox).unlist(party)
     :make_safe(mailbox, sender) => company.known_mailbox(mailbox).lists[:address(sender)] = :safe
   }
 
