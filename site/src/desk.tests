@@ -176,3 +176,21 @@ test "with no room to keep it, a call still goes on until the page is reloaded" 
   tab.click("Apply this fix")
   expect tab.count(css(".notes li")) == 4 and tab.is_visible("Undo the fix")
 }
+
+// These are as the page saved them before there was a filter, once ticket 104 had been fixed.
+const old_settings = `{"entries":{"jobs@harborfinch.example":{"group":{"name":"Jobs","members":["dana@harborfinch.example"],"accepts_outsiders":true}}}}`
+const old_calls = `{"texts":{"104":"{\"settings\":{\"entries\":{}},\"answers\":[{\"unknown\":\"address\"},{\"sender\":\"yusuf.demir@postbox.example\"}],\"looks\":[{\"place\":{\"mailbox\":\"dana@harborfinch.example\",\"folder\":\"Inbox\"},\"is_there\":false}],\"applied\":{\"accept_outsiders\":\"jobs@harborfinch.example\"}}"}}`
+
+test "a call that was kept before there was a filter has its Undo, and then goes on" {
+  tab = open_tab("/")
+  tab.store(:local, "settings", old_settings)
+  tab.store(:session, "calls", old_calls)
+  tab.visit("/tickets/104")
+  expect tab.texts(css(".notes strong")) == ["Not known", "Yusuf Demir", "Not there"]
+  expect tab.is_visible("Fix applied") and tab.count(css("#step")) == 0
+
+  tab.click("Undo the fix")
+  expect tab.texts(css("#step")) == ["What was the subject?"]
+  hear_out(tab)
+  expect tab.texts(css(".folders strong")) == ["Quarantine", "Dana › Junk"]
+}

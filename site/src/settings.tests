@@ -29,6 +29,26 @@ test "a filter and lists read back as they were saved, even empty ones" (
   expect with_changes(json.decode<Changes>(json.encode(changes_in(next)))) == next
 }
 
+test "settings that were saved before there was a filter load, and gain it and the lists"
+    with test_tabs {
+  tab = open_tab("/")
+  tab.store(
+    :local,
+    "settings",
+    `{"entries":{"invoices@harborfinch.example":{"mailbox":{"name":"Billing desk","role":"Shared mailbox","rules":[{"name":"Park big files","conditions":[{"test":"has_large_attachments","is_exception":false}],"action":{"move":"Large files"},"stops":true,"is_on":false},{"name":"Invoices to Marcus","conditions":[{"test":{"subject_has":"invoice"},"is_exception":false}],"action":{"forward":"marcus@harborfinch.example"},"stops":false,"is_on":true}]}}}}`,
+  )
+  tab.visit("/settings/filter")
+  expect tab.texts(css(".rule strong")) == ["1. Fake password resets", "2. Too good to be true"]
+
+  // They're still there once the settings have been saved afresh.
+  for _ in 0..2 {
+    tab.visit("/settings/invoices")
+    expect not tab.is_checked("Park big files is on")
+    expect tab.texts(css(".blocked li span")) == ["cafelumen.example"]
+    tab.click("Invoices to Marcus is on")
+  }
+}
+
 // Another tab gives Owen a rule, and this one hasn't heard yet, as when it has been asleep.
 // Gives the text that was saved.
 fn save_unheard(tab: BrowserTab) -> Text {

@@ -45,7 +45,7 @@ view Call(line: Line) {
   live findings = if @stage is :conclude(all) { all } else { [] }
   live finding = @findings.get(@findings.find_where(it => it.cause == @call.chosen) else 0)
 
-  <main class="call" class.is-concluded={@finding is not none}>
+  <main class="call" class.is-concluded={@finding is not none or @call.applied is not none}>
     <Caller line={line} has_begun={not @interview.is_fresh() or @call.applied is not none}/>
     <div class="conversation">
       if @call.has_lost_looks {
@@ -55,6 +55,8 @@ view Call(line: Line) {
       }
       <Notes line={line} interview={@interview} is_closed={@call.applied is not none}/>
       match @stage {
+        // A call that was fixed before there was a filter may lack answers, but is still a record.
+        :ask(_) | :look(_) | :dead_end if @call.applied is not none => {}
         :ask(question) => <QuestionCard
           key={question.detail}
           line={line}
@@ -83,13 +85,11 @@ view Call(line: Line) {
         <AddressOffer line={line} interview={@interview}/>
       }
     </div>
-    if @finding is some(shown) {
+    if @call.applied is some(fix) {
+      <div class="remedy"><Applied line={line} call={@call} fix={fix}/></div>
+    } else if @finding is some(shown) {
       <div class="remedy">
-        if @call.applied is some(fix) {
-          <Applied line={line} call={@call} fix={fix}/>
-        } else {
-          <Remedies key={shown.cause} line={line} interview={@interview} finding={shown}/>
-        }
+        <Remedies key={shown.cause} line={line} interview={@interview} finding={shown}/>
       </div>
     }
     if @surveyed is some(found) {
