@@ -22,5 +22,16 @@ test "a sample that goes round two loops shows them both" with test_tabs {
     == ["Loops through roastery@ and owen@", "Loops through lena@, cover@ and tomas@"]
 }
 
+test "a sample can end in Quarantine, or in Junk" with test_tabs {
+  (search, ending) = each<(Text, Text)>(
+    ("password", "Quarantine"),
+    ("free lids", "Owen › Junk"),
+    ("spring menu", "Billing › Junk"),
+  )
+  tab = open_tab("/samples")
+  tab.type(css("input[type=search]"), search)
+  expect becomes_true(2s, () => tab.texts(css(".outcomes li")) == [ending])
+}
+
 // The table knows a row by its subject.
 expect Set.of(samples.map(sample => sample.subject.line)).size == samples.size

@@ -1,6 +1,6 @@
 import ../trace/causes { RuleId }
 import ../trace/interview { Interview, Sender }
-import ../trace/preview { Effect, previews }
+import ../trace/preview { Effect, moves, previews }
 import ../trace/stage { Finding, stage_of }
 import ../trace/survey { survey }
 import ./harbor_finch { original }
@@ -45,6 +45,12 @@ test "each ticket's best fix brings its message back, and closes no other ticket
     expect best.effect == if ticket.number is 104 | 110 { Effect.may_work } else { Effect.works }
     expect tickets.filter(other => other.is_fixed(fixed)) == [ticket]
   }
+}
+
+test "the filter and the lists move none of the 33 samples from before them" {
+  var bare = Company { ..original, filter: [] }
+  for address in bare.mailboxes() { bare.known_mailbox(address).lists.clear() }
+  expect moves(bare, original, samples.samples).map(move => move.sample) == [33, 34, 35]
 }
 
 test "every message is from someone whom the interview can name" {
