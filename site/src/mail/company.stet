@@ -367,17 +367,24 @@ pub fn Company.is_inside(self, address: Address) -> Bool { domain_of(address) ==
 // They're outside, and no list or rule names them or their domain, not even a rule that's off.
 pub spec fn Company.is_stranger(self, sender: Address) -> Bool {
   not @is_inside(sender)
-    and (every rule in @filter {
-      every condition in rule.conditions { not condition.test.admits(sender) }
-    })
-    and every _, entry in @entries {
-      if entry is :mailbox(mailbox) {
-        (every party, _ in mailbox.lists { not party.test().admits(sender) })
-          and every rule in mailbox.rules {
-            every condition in rule.conditions { not condition.test.admits(sender) }
-          }
-      }
-    }
+    and not filter_names(@filter, sender)
+    and every _, entry in @entries { not entry.names(sender) }
+}
+
+spec fn filter_names(filter: [FilterRule], sender: Address) -> Bool {
+  any rule in filter {
+    any condition in rule.conditions { condition.test.admits(sender) }
+  }
+}
+
+spec fn Entry.names(self, sender: Address) -> Bool {
+  opaque
+
+  self is :mailbox(mailbox)
+    and ((any party, _ in mailbox.lists { party.test().admits(sender) })
+      or any rule in mailbox.rules {
+        any condition in rule.conditions { condition.test.admits(sender) }
+      })
 }
 
 // The tests that pick out everyone who isn't a stranger.
@@ -386,9 +393,24 @@ pub fn Company.sender_tests(self) -> List<Test> {
     @is_stranger(sender) == every test in result { not test.admits(sender) }
   }
 
-  tests = @filter.flat_map(rule => rule.conditions.map(condition => condition.test))
-    + @entries.values().flat_map(entry => entry.tests())
-  tests.filter(test => test.detail() == :sender) + [:from_domain(@domain)]
+  (@filter_tests() + @mailbox_tests()).filter(test => test.detail() == :sender)
+    + [:from_domain(@domain)]
+}
+
+fn Company.filter_tests(self) -> List<Test> {
+  claim every sender: Address {
+    filter_names(@filter, sender) == any test in result { test.admits(sender) }
+  }
+
+  @filter.flat_map(rule => rule.conditions.map(condition => condition.test))
+}
+
+fn Company.mailbox_tests(self) -> List<Test> {
+  claim every sender: Address {
+    (any _, entry in @entries { entry.names(sender) }) == any test in result { test.admits(sender) }
+  }
+
+  @entries.values().flat_map(entry => entry.tests())
 }
 
 fn Entry.tests(self) -> List<Test> {
@@ -398,6 +420,10 @@ fn Entry.tests(self) -> List<Test> {
         and ((any party, _ in mailbox.lists { party.test() == test }) or any rule in mailbox.rules {
           any condition in rule.conditions { condition.test == test }
         }))
+  }
+
+  claim every sender: Address {
+    @names(sender) == any test in result { test.admits(sender) }
   }
 
   :mailbox(mailbox) = self else return []

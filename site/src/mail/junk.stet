@@ -43,8 +43,8 @@ pub fn parse_party(typed: Str, own_domain: Str) -> Party fails EntryRefusal {
 }
 
 pub table Standing | label: Str {
-  blocked | "Blocked"
-  safe | "Safe"
+  blocked          | "Blocked"
+  safe             | "Safe"
 }
 
 // Both lists are in one map, so that nobody can be on both.

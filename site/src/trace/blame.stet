@@ -69,7 +69,7 @@ pub spec fn explains_arrival(
 }
 
 // The mailbox keeps a copy, and doesn't take it for junk.
-spec fn gets_to_rules(company: Company, mailbox: Mailbox, message: Message) -> Bool {
+pub spec fn gets_to_rules(company: Company, mailbox: Mailbox, message: Message) -> Bool {
   mailbox.runs_rules() and every why: Junk { not is_junk_for(company, mailbox, message, why) }
 }
 
@@ -315,6 +315,11 @@ pub proof fn followed_stops_are_enough(
   }
 
   outsiders_are_cut_off(company, caller, followed)
+  prove every folder: Text {
+    lands_in(stops, Place { mailbox: caller, folder })
+      == lands_in(real, Place { mailbox: caller, folder })
+  }
+
   prove every address: Address {
     visits(stops, address) == (visits(real, address) and followed.has(address))
   }

@@ -5,11 +5,11 @@ import ../mail/delivery { route, visits }
 import ../mail/graph { has_link, reach, upstream }
 import ../mail/junk { Junk, Party }
 import ../mail/message { Address, Message }
-import ../mail/rules { Rule, Verdict, inbox, last_word }
+import ../mail/rules { Rule, Verdict, inbox, is_hidden, last_word, runs }
 import ./blame {
   blocks, could_match, is_fair, is_meant_for, explains, has_untried_ways_in, holds_back, is_cut_off,
   is_part_of_delivery, is_untried_way, needs_no_rule, outsiders_are_cut_off, would_send,
-  is_kept_out, hands_on, is_not_for, meets_only_other_rules,
+  is_kept_out, gets_to_rules, hands_on, is_not_for, meets_only_other_rules,
 }
 import ./facts { Facts }
 import ./forks { example_meeting, meets }
@@ -338,6 +338,17 @@ fn obstacle_in(
   if stop.judgment.junk is some(why) { return Obstacle { cause: :skipped(rule, why), intent } }
 
   last_run = stop.verdicts.find_last_where(verdict => verdict == :ran) else panic("a stop ran")
+  prove every message: Message {
+    if obeys_mailbox(company, mailbox, message, stop)
+        and every to in untried { not stop.onward.has(to) } {
+      gets_to_rules(company, mailbox, message)
+        and is_hidden(mailbox.rules, position, message)
+        and runs(mailbox.rules, last_run, message)
+        and last_run < position
+        and mailbox.rules[last_run].stops
+    }
+  }
+
   Obstacle { cause: :hidden(rule, last_run), intent }
 }
 

@@ -1,5 +1,5 @@
 // Every way that a partly known message could have gone.
-import ../mail/company { Company, Stop, mentions }
+import ../mail/company { Company, Stop, is_quarantined, mentions }
 import ../mail/delivery { deliver, goes_round, is_delivery, is_handled, passes_on, visits }
 import ../mail/message { Address, Message, Test }
 import ./facts { Facts, Fork, adds_no_cases, divides }
@@ -168,6 +168,7 @@ proof fn go_the_same_way(
 ) {
   require is_sealed(company, followed) and message.address == example.address
   require is_delivery(company, example, stops) and is_delivery(company, message, real)
+  require is_quarantined(company, message) == is_quarantined(company, example)
   require every stop in stops {
     if followed.has(stop.address) { treats_alike(company, stop.address, message, example) }
   }
@@ -205,7 +206,7 @@ proof fn is_shared(
 ) {
   require is_sealed(company, followed) and one.address == other.address
   require is_delivery(company, one, stops) and is_delivery(company, other, others)
-  require 0 <= at < stops.size and followed.has(stops[at].address)
+  require 0 <= at < stops.size and followed.has(stops[at].address) and not others.is_empty()
   require every stop in stops {
     if followed.has(stop.address) and visits(others, stop.address) { others.has(stop) }
   }

@@ -254,9 +254,13 @@ pub fn Finding.catchers(self) -> List<Outcome<Size>> {
 
 // The blocked and safe entries that decided whether a copy was junk, each with its mailbox.
 pub fn Finding.entries(self) -> List<Outcome<(Address, Party)>> {
-  outcomes(@scenarios.map(
-    scenario => scenario.stops.filter_map(stop => (Address(stop.address), try stop.judgment.entry()))
-  ))
+  outcomes(
+    @scenarios.map(
+      scenario => scenario.stops.filter_map(
+        stop => (Address(stop.address), try stop.judgment.entry())
+      )
+    )
+  )
 }
 
 // The addresses that got a copy which isn't followed, and so has no part in the endings.

@@ -1,8 +1,9 @@
 // Where the message could be, given what an interview has found out so far.
-import ../mail/company { Company, Stop }
+import ../mail/company { Company, Stop, is_quarantined }
 import ../mail/delivery { Place, is_delivery, is_handled, lands_in, quarantine }
 import ../mail/graph { reach, upstream }
 import ../mail/message { Address, Attachments, Message, Test }
+import ./blame { is_cut_off }
 import ./causes { ways_to }
 import ./facts { Facts, how_many, two_to_the }
 import ./interview { Interview, Look }
@@ -193,6 +194,28 @@ pub proof fn the_callers_folder_stays_open(
   if survey(interview) returns some(found)
       and real.find_where(stop => stop.address == interview.caller) is some(at) {
     starts_on_the_way(interview.company, found.ways, message, real, at)
+  }
+}
+
+// If the address was given or leads to the caller, true answers and looks never rule out Quarantine
+// when the message is there, whatever isn't known.
+pub proof fn quarantine_stays_open(interview: Interview, message: Message) {
+  require if interview.address is some(address) {
+    message.address == address
+  } else {
+    not is_cut_off(interview.company, message.address, interview.caller)
+  }
+
+  require could_be_from(interview, message.sender)
+  require interview.subject is none or interview.subject == message.subject
+  require interview.attachments is none or interview.attachments == message.attachments
+  require is_quarantined(interview.company, message)
+  require every look in interview.looks { look.is_there == (look.place == quarantine) }
+  claim if survey(interview) returns some(found) { found.places.has(quarantine) }
+
+  spec no_stops: List<Stop> = []
+  if survey(interview) returns some(found) {
+    prove is_candidate(interview, found, message, no_stops)
   }
 }
 

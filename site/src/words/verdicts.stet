@@ -121,12 +121,16 @@ fn other_junk_settings(company: Company, finding: Finding) -> List<Text> {
   var lines = List<Text>()
   for Outcome { what: position, is_certain } in finding.catchers() {
     if position == cause.filter_rule() { continue }
-    lines.push("{if is_certain { "Marked" } else { "May have been marked" }} as junk by: {filter_rule_name(company, position)}")
+    lines.push(
+      "{if is_certain { "Marked" } else { "May have been marked" }} as junk by: {filter_rule_name(company, position)}"
+    )
   }
 
   for Outcome { what: (mailbox, party), is_certain } in finding.entries() {
     if mailbox == cause.owner() and party == cause.entry() { continue }
-    lines.push("{if is_certain { "Matched" } else { "May have matched" }}: {entry_name(company, mailbox, party)}")
+    lines.push(
+      "{if is_certain { "Matched" } else { "May have matched" }}: {entry_name(company, mailbox, party)}"
+    )
   }
 
   lines
