@@ -275,7 +275,7 @@ pub fn Company.possible_loops(self) -> List<List<Address>> {
   } by {
     takes_links_in_force(self, message, stops)
     prove is_circle(links, circle)
-    prove addresses.has(circle[0]) by { cases circle.size == 1 }
+    prove addresses.has(circle[0])
     no_address_is_left_out(links, addresses, circle)
   }
 

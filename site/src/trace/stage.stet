@@ -147,6 +147,7 @@ fn findings_in(interview: Interview, survey: Survey) -> List<Finding> {
 
   var findings = List<Finding>()
   for at, scenario in survey.remaining {
+    // The scenarios so far are shared out by their causes.
     invariant are_findings(interview, survey.remaining[..at], findings)
 
     cause = cause_in(interview, scenario)
