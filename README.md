@@ -1,6 +1,6 @@
 # Where Did That Email Go
 
-An employee insists that a message never arrived. This page is the help desk interview that finds it. It follows the message through a made-up company's groups, forwards and inbox rules, says where it landed and which setting sent it there, and previews a fix on sample mail.
+An employee insists that a message never arrived. This page is the help desk interview that finds it. It follows the message through a made-up company's filter, groups, forwards, junk lists and inbox rules, says where it landed and which setting sent it there, and previews a fix on sample mail.
 
 It's written in Stet, whose pages are experimental and have been tried mostly in Chromium. It runs in the browser, with no server.
 
@@ -13,12 +13,12 @@ A host has to serve index.html for every path, such as /tickets/101.
 
 ## How to use it
 
-1. **Take a ticket.** There are seven, each with a real message behind it. Or take a walk-in from anyone, and make up the message yourself.
+1. **Take a ticket.** There are ten, each with a real message behind it. Or take a walk-in from anyone, and make up the message yourself.
 2. **Answer the questions.** Each says which setting it's for, and "Don't know" is an answer. The map and the list of rules narrow as you go. If you know the address, you can give it at any step.
-3. **Look in the folders** that are left, and say whether it's there. Any answer or look can be taken back.
+3. **Look in the folders** that are left, and in Quarantine, and say whether it's there. Any answer or look can be taken back.
 4. **Try a fix.** Each says whether it would work, and lists the sample messages that it would also move.
 
-In **Settings** you can write, reorder and turn off rules, forward a mailbox, and change a group. Changes are kept in the browser, and one that would erase another tab's is refused. If another tab changes a rule while you're editing it, your edit is saved as a second rule, at the end.
+In **Settings** you can write, reorder and turn off inbox rules and the company filter's rules, forward a mailbox, block senders or make them safe, and change a group. Changes are kept in the browser, and one that would erase another tab's is refused. If another tab changes a rule while you're editing it, your edit is saved as a second rule, at the end.
 
 Each tab keeps its own calls, through a reload and until it's closed: their answers, their looks, the explanation on show, and an applied fix with its Undo. A half-written rule isn't kept. While the settings differ from those that a call was left under, its answers stay and its folders need another look. A call whose fix was applied stays as a record, and has its Undo only if nothing else has changed. "Start over" clears one call for good, and resetting the company clears all of that tab's. A kept call that can't be read starts afresh.
 
@@ -36,9 +36,9 @@ The brief leaves these open. Some are this page's own choices, and the owner has
 - An unknown address is any that leads to the caller. The conclusion says that it assumes so, unless a copy was found on the way to the caller. If no such copy turns up and nothing fits, the page asks about the other groups.
 - While the address is unasked or not known, every step offers to take it, until a fix is applied. The call never waits for that. Wherever it's asked or offered, it can be any of the company's mailboxes and groups. It's an answer like any other, and earlier answers and looks stay.
 - Copies that a group gives to colleagues aren't followed, unless those colleagues are on the way to or from the caller. The conclusion names the addresses where it left off, and reports no loop beyond them.
-- If an unknown subject leaves more than 3,000 cases, the page insists on the subject, and "Don't know" won't do, even where knowing the address or the sender would bring the cases under the limit. That takes about ten rules on one path that look for different phrases and don't stop. Nothing else limits the cases.
+- If an unknown subject leaves more than 3,000 cases, the page insists on the subject, and "Don't know" won't do, even where knowing the address or the sender would bring the cases under the limit. That takes about ten rules on one path that look for different phrases and don't stop, or fewer if the filter marks some of the mail or the lists are long. Nothing else limits the cases.
 - If a message was sent to a group, never got to the caller, wasn't refused on its way to them, and met no rule toward them that could match it, the caller "isn't in" that group, and the first fix adds them to it. A rule that did match counts if the message needed it to get to a mailbox with a rule toward the caller. A refusal doesn't count if the way on from that group was tried anyway.
-- Otherwise, if it never got to the caller's mailbox, the blame goes to a setting that kept it from an address that leads there by a way it hadn't tried. Of several, it goes first to a closed group, or to a stop rule or forwarding that skipped a rule which could match. Next comes a rule that could match but is off, and last one that's for other mail. The details of a rule that's hidden or off aren't asked about, so the conclusion says when it might not have matched. A fix's preview says whether that fix is enough.
+- Otherwise, if it never got to the caller's mailbox, the blame goes to a setting that kept it from an address that leads there by a way it hadn't tried. Of several, it goes first to a closed group, or to a stop rule, forwarding or junk that skipped a rule which could match. Next comes a rule that could match but is off, and last one that's for other mail. The details of a rule that's hidden or off aren't asked about, so the conclusion says when it might not have matched. A fix's preview says whether that fix is enough.
 - If a fix uncovers more than 3,000 cases of an unknown subject, its preview says only that it might work, and warns of every loop in the settings of the addresses that it follows.
 - A ticket counts as fixed when its message, sent again, would get to the caller's Inbox.
 
@@ -52,7 +52,8 @@ The brief leaves these open. Some are this page's own choices, and the owner has
 - A filter rule justifies a question as an inbox rule does, and makes the sender matter too, since it skips mail from inside. A blocked entry justifies asking the sender. A safe entry does so only where the message could otherwise be junk. "Anyone else outside" is named by no filter rule and no entry.
 - A quarantined message is always blamed on its filter rule, even if the caller isn't in the group. Junk in the caller's mailbox is blamed on the blocked entry if one applies, and else on the filter rule. Where junk in another mailbox skipped a rule toward the caller, the entry or filter rule is blamed just when a stop rule would be for hiding it.
 - A filter rule's fixes are an inbox rule's exceptions, and turning it off. A blocked entry's is to remove it. For a mark or a blocked domain, a sender whose address was given can also be made safe in the mailbox that took it for junk.
-- Settings and calls that were saved before there was a filter still load, and gain the original company's filter and lists.
+- The map draws the filter for mail that could be from outside, and a mailbox's blocked or safe list where an entry decides the matter. The summary names any mark or entry that acted on the message, responsible or not.
+- Settings and calls that were saved before there was a filter still load, and gain the original company's filter and lists. Such a call keeps its looks, and may ask more. If it had been fixed, it keeps its Undo, and shows no conclusion unless its answers still reach one.
 
 ## The rules, and what's proved
 
@@ -60,14 +61,15 @@ The proofs are for any company and any message, and cover the calls that return.
 
 | Rule | Proved | Only tested |
 |-|-|-|
-| Rules run in their listed order, and a stop rule hides all later ones. | At each mailbox, a rule runs just when it matches, no stop rule above it does, and the forwarding hasn't skipped the rules. The last that runs and moves or redirects the message decides its folder. It goes on just where the forwarding and the rules that ran send it. A group passes it to all its members, unless it's closed and the sender is outside. | Whether a rule's conditions match, reading a typed address, and reading its domain. |
-| An unknown detail keeps both paths open. | The cases that stay open cover exactly the messages that fit the answers and looks. The folders that are left to search are the unsearched ones that those messages land in, in the caller's mailbox and any other that's followed. Whoever sent it, listed or not, true answers and looks never rule out the caller's folder that it's in. The page gives up only if the subject is unknown, and there are over 3,000 ways to fill in what's unknown. | Which other mailboxes are followed, whether a look agrees with a case, and that some real subject fits each case. |
-| It asks only when a setting on the path depends on the answer. | A rule justifies a question if it runs in one open case, and fails on that detail in another. A closed group does if it refuses in one and accepts in another. The address is justified if only some of the possible ones go by a mailbox or a refusing group. The page asks only those, never twice, and doesn't move on while one is left. It has two last resorts: the subject when it has given up, and the address when no case is left and another group could be the answer. | The order of the questions, and that full answers leave one cause. |
-| The conclusion names the responsible rule. | If the answers and looks are true, and the address was given or does lead to the caller, the call isn't a dead end, and one of a conclusion's explanations is true of the real message. A message that arrived is in the Inbox, or is put down to the rule or forwarding that decided it. For one that didn't, the blamed setting was on its path and kept it from an untried way to the caller. A stop rule is blamed only for hiding a rule that could match. If a group or a matching rule was held up, the blame goes to an address where that could be so, and not to a rule that missed or is off. The caller is called left out only if no settings lead to them from the address that it was sent to, or that's a group and the message wouldn't get to them even with every group open and every rule on and unhidden. They're always called so if it was sent to a group, and all that lay in the way were rules that couldn't match, in mailboxes that it needed no rule to get to. There's no conclusion while one of the caller's own folders is left to search. | The wording and the caveats, that a call does get to a conclusion, and the rest of the order in which settings are blamed. |
+| Rules run in their listed order, and a stop rule hides all later ones. | At each mailbox, a rule runs just when it matches, no stop rule above it does, the forwarding hasn't skipped the rules, and the message isn't junk there. The last that runs and moves or redirects the message decides its folder. It goes on just where the forwarding and the rules that ran send it. A group passes it to all its members, unless it's closed and the sender is outside. | Whether a rule's conditions match, reading a typed address, and reading its domain. |
+| The filter and the lists decide what's quarantined, and what's junk. | A message is quarantined just when it's from outside and the first filter rule that matches says so. It's then in Quarantine and has no other ending, whatever any list says. A mailbox that keeps a copy takes it for junk just when it's from outside and is blocked, or is marked and not safe, and an address's entry beats its domain's. Junk is in the Junk folder, and goes on only by forwarding. Mail from inside is never quarantined, and is handled as if there were no filter and no lists. No entry that's accepted covers a sender inside the company. | Whether a filter rule's conditions match, the rest of reading a typed entry, and which safe entry is said to have spared a message. |
+| An unknown detail keeps both paths open. | The cases that stay open cover exactly the messages that fit the answers and looks. The folders that are left to search are the unsearched ones that those messages land in, in Quarantine, the caller's mailbox and any other that's followed. Whoever sent it, listed or not, true answers and looks never rule out the caller's folder that it's in. Nor do they rule out Quarantine when it's there, if the address was given or leads to the caller. The page gives up only if the subject is unknown, and there are over 3,000 ways to fill in what's unknown. | Which other mailboxes are followed, whether a look agrees with a case, and that some real subject fits each case. |
+| It asks only when a setting on the path depends on the answer. | A rule justifies a question if it runs in one open case, and fails on that detail in another. A filter rule does likewise, and mail from inside fails it on the sender. A blocked entry justifies the sender if it makes junk in one case and doesn't in another, and a safe one if it's said to spare the message in one and it's junk in another. A closed group does if it refuses in one and accepts in another. The address is justified if only some of the possible ones go by a mailbox or a refusing group. The page asks only those, never twice, and doesn't move on while one is left. It has two last resorts: the subject when it has given up, and the address when no case is left and another group could be the answer. | The order of the questions, and that full answers leave one cause. |
+| The conclusion names the responsible rule. | If the answers and looks are true, and the address was given or does lead to the caller, the call isn't a dead end, and one of a conclusion's explanations is true of the real message. A quarantined message is put down to the filter rule that caught it. A message that arrived is in the Inbox, or is put down to the blocked entry, mark, rule or forwarding that decided it. For any other, the blamed setting was on its path and kept it from an untried way to the caller. A stop rule or junk is blamed only for hiding a rule that could match. If a group or a matching rule was held up, the blame goes to an address where that could be so, and not to a rule that missed or is off. The caller is called left out only if no settings lead to them from the address that it was sent to, or that's a group and the message wouldn't get to them even with every group open and every rule on and unhidden. They're always called so if it was sent to a group and not quarantined, and all that lay in the way were rules that couldn't match, in mailboxes that it needed no rule to get to. There's no conclusion while one of the caller's own folders is left to search. | The wording and the caveats, that a call does get to a conclusion, and the rest of the order in which settings are blamed. |
 | Forwarding loops are reported with every address involved. | Every circle that the message goes round through a followed address is inside one of the conclusion's loops. A loop's addresses all lead to each other in one of the explanation's cases, or in all of them if it's called certain. A fix warns of every circle that it leaves through the caller, or anywhere that the conclusion followed the message. Settings warns of every circle that any message could go round. | That each loop is listed once, and called certain whenever it is. That a fix and Settings warn of no others. |
-| A fix lists each sample message that it would also move. | Each suggested fix has a preview. It lists a sample just when its endings differ before and after, with exactly those that it loses and gains, and a bounce or a copy that leaves the company counts. "Fixes it" and "Not enough" are true of every message that the explanation covers. A fix changes only one address's settings. | Which fixes are suggested, that none names a sender whom nobody gave, that each makes the change that its title says, the other folders that it names, and that "Might fix it" is said only when it's in doubt. |
+| A fix lists each sample message that it would also move. | Each suggested fix has a preview. It lists a sample just when its endings differ before and after, with exactly those that it loses and gains, and Quarantine, a bounce or a copy that leaves the company counts. "Fixes it" and "Not enough" are true of every message that the explanation covers. A fix changes only one address's settings, or only the filter. | Which fixes are suggested, that none names a sender whom nobody gave, that each makes the change that its title says, the other folders that it names, and that "Might fix it" is said only when it's in doubt. |
 
-Nothing that's drawn is proved, and nor is saving, applying or undoing a change, or keeping a call through a reload. Page tests play all seven tickets. desk.tests reloads after every step of random calls, and compares the screens. call/screen.tests plays calls under tangled settings, reads back every folder, explanation, loop, fix and moved sample, and checks that every real copy is accounted for, and that any address can be given at every step. trace/model.tests plays interviews in random companies, and holds the folders, causes, endings, loops and previews to a slow model that shares no code with them.
+Nothing that's drawn is proved, and nor is saving, applying or undoing a change, or keeping a call through a reload. Page tests play all ten tickets, and load settings and a call as they were saved before there was a filter. desk.tests reloads after every step of random calls, and compares the screens. call/screen.tests plays calls under tangled settings, reads back every folder, explanation, loop, fix and moved sample, and checks that every real copy is accounted for, and that any address can be given at every step. trace/model.tests plays interviews in random companies, and holds the folders, causes, endings, loops and previews to a slow model that shares no code with them.
 
 ## The code
 
@@ -75,11 +77,11 @@ It's in site/src.
 
 | | |
 |-|-|
-| mail/ | Messages, rules, delivery and loops |
+| mail/ | Messages, rules, the filter, junk, delivery and loops |
 | trace/ | The interview: the cases that are open, questions, causes, fixes and previews. blame.stet says what it takes for a cause to be true, and fair to name |
 | demo/ | The company, its sample mail and the tickets |
 | words/ | The sentences that the page says about all of those |
 | call/, map/, admin/ | The call screen, its map, and the settings screen |
 | desk.stet, kept_call.stet, settings.stet | The state: calls under way, how they're kept, and the saved settings |
 
-The page uses Stet's look, icons, avatar, dialog, tabs, toasts, tooltips, combobox, sortable, zoomable and data_table. It leaves tree_view, since routes join and loop and so aren't a tree, and extra/undo, since any one answer can be taken back and not just the latest.
+The page uses Stet's look, icons, avatar, dialog, tabs, toasts, tooltips, combobox, sortable, zoomable and data_table. It leaves tree_view, since routes join and loop and so aren't a tree, and extra/undo, since any one answer can be taken back and not just the latest. The lists of senders leave MultiSelect, which makes a chip of whatever is typed, since a refused entry has to stay in its field to be corrected.
