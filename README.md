@@ -14,7 +14,7 @@ A host has to serve index.html for every path, such as /tickets/101.
 ## How to use it
 
 1. **Take a ticket.** There are ten, each with a real message behind it. Or take a walk-in from anyone, and make up the message yourself.
-2. **Answer the questions.** Each says which setting it's for, and "Don't know" is an answer. The map and the list of rules narrow as you go. If you know the address, you can give it at any step.
+2. **Answer the questions.** Each says which setting it's for, and "Don't know" is an answer. The map and the list of rules narrow as you go. If you know the address, you can give it at any step. If the caller remembers only part of the subject, type that and press "It had these words".
 3. **Look in the folders** that are left, and in Quarantine, and say whether it's there. Any answer or look can be taken back.
 4. **Try a fix.** Each says whether it would work, and lists the sample messages that it would also move.
 
@@ -36,11 +36,19 @@ The brief leaves these open. Some are this page's own choices, and the owner has
 - An unknown address is any that leads to the caller. The conclusion says that it assumes so, unless a copy was found on the way to the caller. If no such copy turns up and nothing fits, the page asks about the other groups.
 - While the address is unasked or not known, every step offers to take it, until a fix is applied. The call never waits for that. Wherever it's asked or offered, it can be any of the company's mailboxes and groups. It's an answer like any other, and earlier answers and looks stay.
 - Copies that a group gives to colleagues aren't followed, unless those colleagues are on the way to or from the caller. The conclusion names the addresses where it left off, and reports no loop beyond them.
-- If an unknown subject leaves more than 3,000 cases, the page insists on the subject, and "Don't know" won't do, even where knowing the address or the sender would bring the cases under the limit. That takes about ten rules on one path that look for different phrases and don't stop, or fewer if the filter marks some of the mail or the lists are long. Nothing else limits the cases.
+- If a subject that's unknown, or known only by a few words, leaves more than 3,000 cases, the page insists on the subject, and "Don't know" won't do, even where knowing the address or the sender would bring the cases under the limit. That takes about ten rules on one path that look for different phrases and don't stop, or fewer if the filter marks some of the mail or the lists are long. Nothing else limits the cases.
 - If a message was sent to a group, never got to the caller, wasn't refused on its way to them, and met no rule toward them that could match it, the caller "isn't in" that group, and the first fix adds them to it. A rule that did match counts if the message needed it to get to a mailbox with a rule toward the caller. A refusal doesn't count if the way on from that group was tried anyway.
 - Otherwise, if it never got to the caller's mailbox, the blame goes to a setting that kept it from an address that leads there by a way it hadn't tried. Of several, it goes first to a closed group, or to a stop rule, forwarding or junk that skipped a rule which could match. Next comes a rule that could match but is off, and last one that's for other mail. The details of a rule that's hidden or off aren't asked about, so the conclusion says when it might not have matched. A fix's preview says whether that fix is enough.
 - If a fix uncovers more than 3,000 cases of an unknown subject, its preview says only that it might work, and warns of every loop in the settings of the addresses that it follows.
 - A ticket counts as fixed when its message, sent again, would get to the caller's Inbox.
+
+### A few words of the subject
+
+- "It had these words" takes what's typed, trimmed, as one unbroken piece of the subject. It's off while the field is blank, and Enter means "Use this subject".
+- A rule's phrase that's in the words is in the subject. Any other phrase may be in the rest of it, so both paths stay open: "sale" from an outsider could still be in Quarantine.
+- The words are an answer like any other, and are never shown as the whole subject. The notes say: Includes “sale”.
+- A fix that skips a rule for a longer word can take that word from them, as far as it was typed.
+- If the words still leave too many cases, they stay in the notes, and the page says so and asks for the subject again. The next answer replaces them.
 
 ### Junk and Quarantine
 
