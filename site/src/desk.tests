@@ -194,3 +194,20 @@ test "a call that was kept before there was a filter has its Undo, and then goes
   hear_out(tab)
   expect tab.texts(css(".folders strong")) == ["Quarantine", "Dana › Junk"]
 }
+
+// This is as the page saved it before it took a few words of a subject.
+const call_with_subject = `{"texts":{"priya@harborfinch.example":"{\"settings\":{\"entries\":{},\"has_lists\":true},\"answers\":[{\"address\":\"priya@harborfinch.example\"},{\"sender\":\"marcus@harborfinch.example\"},{\"subject\":\"Sales figures\"}],\"looks\":[{\"place\":{\"mailbox\":\"priya@harborfinch.example\",\"folder\":\"Promotions\"},\"is_there\":true}]}"}}`
+
+test "a subject that was kept before a few words could be given is the whole subject" {
+  tab = open_tab("/")
+  tab.store(:session, "calls", call_with_subject)
+  tab.visit("/callers/priya")
+  expect tab.texts(css(".notes strong"))
+    == ["priya@", "Marcus Bell", "“Sales figures”", "It’s there"]
+  expect tab.texts(css(".culprit strong")) == ["Priya’s rule 2, “Shop offers”"]
+
+  // The filter's phrases aren't in it, so an outsider's message is nowhere else either.
+  for step in ["Look again in Priya › Promotions", "Change the sender"] { tab.click(step) }
+  enter(tab, "Sender", "ines")
+  expect tab.texts(css(".folders strong")) == ["Priya › Promotions"]
+}

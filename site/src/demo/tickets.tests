@@ -3,16 +3,24 @@ import ../trace/interview { Interview, Sender }
 import ../trace/preview { Effect, moves, previews }
 import ../trace/stage { Finding, stage_of }
 import ../trace/survey { survey }
+import ../words/names { place_name }
+import ../words/remedies { fix_title }
 import ./harbor_finch { original }
 
-fn play(ticket: Ticket) -> (Interview, Finding) {
-  var call = Interview { company: original, caller: ticket.caller }
+// The last part has each question, and each list of places, on the way to the finding.
+fn play(ticket: Ticket) -> (Interview, Finding, List<Text>) {
+  var call = Interview { company: original, caller: ticket.caller }, steps = List<Text>()
   loop {
     match stage_of(call, survey(call)) {
-      :ask(question) => call.answer(ticket.reply(question.detail))
-      :look(places) =>
+      :ask(question) => {
+        steps.push("{question.detail.name}?")
+        call.answer(ticket.reply(question.detail))
+      }
+      :look(places) => {
+        steps.push(places.map(place => place_name(original, place)).join(", "))
         call.look(places[0], ticket.folder_contents(original, places[0]).has(ticket.message))
-      :conclude([finding]) => return (call, finding)
+      }
+      :conclude([finding]) => return (call, finding, steps)
       else => panic("there isn't one finding")
     }
   }
@@ -35,9 +43,108 @@ test "each ticket ends on the cause that it was written for" {
   ]
 }
 
+test "each ticket asks these questions, lists these places and offers these fixes" {
+  expected: List<List<Text>> = [
+    [
+      "address?",
+      "sender?",
+      "subject?",
+      "Priya › Promotions, Priya › Announcements",
+      "Skip “Shop offers” when it’s from Inês Duarte",
+      "Give Priya a new first rule, “From Inês Duarte”",
+      "Skip “Shop offers” when the subject contains “wholesale”",
+      "Turn off Priya’s rule “Shop offers”",
+    ],
+    [
+      "address?",
+      "sender?",
+      "subject?",
+      "attachments?",
+      "Marcus › Inbox, Billing › Large files, Billing › Inbox",
+      "Billing › Large files",
+      "Move “Invoices to Marcus” above “Park big files”",
+      "Let later rules run after “Park big files”",
+      "Give Billing a new first rule, “From Mateo Quispe”",
+    ],
+    [
+      "sender?",
+      "subject?",
+      "Turn off Lena’s forwarding",
+      "Keep a copy in Lena’s mailbox",
+      "Turn off Tomás’s rule “Away until March”",
+    ],
+    [
+      "address?",
+      "sender?",
+      "subject?",
+      "Quarantine, Dana › Junk, Dana › Inbox",
+      "Dana › Junk, Dana › Inbox",
+      "Dana › Inbox",
+      "Let anyone write to jobs@",
+    ],
+    [
+      "sender?",
+      "Sam › Inbox",
+      "address?",
+      "subject?",
+      "Elif › Inbox, Owen › Inbox",
+      "Add Sam to roastery@",
+    ],
+    [
+      "sender?",
+      "subject?",
+      "attachments?",
+      "Quarantine, Elif › Junk, Elif › Deleted Items, Elif › Paperwork, Elif › Tracking",
+      "Elif › Junk, Elif › Deleted Items, Elif › Paperwork, Elif › Tracking",
+      "Elif › Deleted Items, Elif › Paperwork, Elif › Tracking",
+      "Give Elif a new first rule, “From Northstar Customs Desk”",
+      "Skip “Automatic notices” when it’s from Northstar Customs Desk",
+      "Turn off Elif’s rule “Automatic notices”",
+    ],
+    [
+      "address?",
+      "sender?",
+      "subject?",
+      "Quarantine, Noor › Junk, Noor › Inbox",
+      "Noor › Junk, Noor › Inbox",
+      "Noor › Inbox",
+      "Turn off Noor’s rule “Backup”",
+    ],
+    [
+      "sender?",
+      "subject?",
+      "Quarantine",
+      "Skip “Fake password resets” when it’s from courses@roastschool.example",
+      "Turn off the filter rule “Fake password resets”",
+    ],
+    [
+      "sender?",
+      "subject?",
+      "Owen › Junk",
+      "Skip “Too good to be true” when the subject contains “freeze”",
+      "Skip “Too good to be true” when it’s from Mateo Quispe",
+      "Make Mateo Quispe a safe sender for Owen",
+      "Turn off the filter rule “Too good to be true”",
+    ],
+    [
+      "address?",
+      "sender?",
+      "subject?",
+      "Billing › Junk",
+      "Make Inês Duarte a safe sender for Billing",
+      "Remove cafelumen.example from Billing’s blocked senders",
+    ],
+  ]
+  for position, ticket in tickets {
+    (call, finding, steps) = play(ticket)
+    titles = previews(call, finding, samples.samples).map(tried => fix_title(original, tried.fix))
+    expect steps + titles == expected[position]
+  }
+}
+
 test "each ticket's best fix brings its message back, and closes no other ticket" {
   for ticket in tickets {
-    (call, finding) = play(ticket)
+    (call, finding, _) = play(ticket)
     best = previews(call, finding, samples.samples)[0]
     fixed = best.fix.applied_to(original)
 
