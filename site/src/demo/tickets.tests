@@ -1,3 +1,4 @@
+import ../mail/subject { Wording }
 import ../trace/causes { RuleId }
 import ../trace/interview { Interview, Sender }
 import ../trace/preview { Effect, moves, previews }
@@ -177,6 +178,7 @@ test "a caller's answers are true of the ticket's message" {
 
     message = ticket.message
     expect call.address == message.address and call.sender == Sender.known(message.sender)
-    expect call.subject == message.subject and call.attachments == message.attachments
+    expect call.subject == Wording.whole(message.subject)
+      and call.attachments == message.attachments
   }
 }

@@ -14,3 +14,22 @@ pub fn Subject.new(line: Str) -> Subject { Subject { line, pieces: [phrase_of(li
 
 // As in most mail programs, a phrase may be part of a longer word.
 pub fn Subject.has(self, phrase: Str) -> Bool { @pieces.any(piece => piece.contains(phrase)) }
+
+// What a caller can tell of a subject: all of it, or one unbroken piece as it was typed.
+pub type Wording = whole(Subject) | words(Text)
+
+// Words say nothing about the rest of the subject.
+pub fn Wording.fits(self, subject: Subject) -> Bool {
+  match self {
+    :whole(whole) => subject == whole
+    :words(words) => subject.has(phrase_of(words))
+  }
+}
+
+// The least that a subject with this wording could have in it.
+pub fn Wording.least(self) -> Subject {
+  match self {
+    :whole(whole) => whole
+    :words(words) => Subject { pieces: [phrase_of(words)] }
+  }
+}

@@ -9,8 +9,12 @@ import ./senders { Senders }
 fn cause(entries: [(Address, Entry)], filter: List<FilterRule> = []) -> Cause {
   company = office(entries, filter)
   sent = mail(entries[0].0, attachments: :small)
-  facts = Facts.of(sent.address, Senders.only(sent.sender), [sent.attachments], sent.subject)
-    else panic("it fits")
+  facts = Facts.of(
+    sent.address,
+    Senders.only(sent.sender),
+    [sent.attachments],
+    :whole(sent.subject),
+  ) else panic("it fits")
   cause_of(company, "ada@in", facts, deliver(company, sent))
 }
 

@@ -1,6 +1,6 @@
 // What's known, or supposed, about a message that nobody has seen.
 import ../mail/message { Address, Attachments, Detail, Message, Test }
-import ../mail/subject { Phrase, Subject }
+import ../mail/subject { Phrase, Subject, Wording, phrase_of }
 import ./senders { Senders }
 
 // The message is from one of these senders, has one of these kinds of attachments, and so on.
@@ -12,7 +12,10 @@ pub type Facts {
   pub readonly subject: Subject,
   pub readonly is_subject_whole: Bool,
   pub readonly lacks: List<Phrase> = [],
+  // These facts came of a fork on the subject, and not just of what the caller said.
+  pub readonly has_guessed_subject: Bool = false,
 }
+  claim not (@is_subject_whole and @has_guessed_subject)
   claim @attachments.size > 0
   claim every phrase in @lacks { not @subject.has(phrase) }
 
@@ -21,22 +24,21 @@ pub fn Facts.of(
   address: Address,
   senders: Senders,
   attachments: [Attachments],
-  subject: Subject?,
+  subject: Wording?,
 ) -> Facts? {
   claim every message: Message {
     (result is some(facts) and facts.fits(message))
       == (message.address == address
         and senders.has(message.sender)
         and attachments.has(message.attachments)
-        and (subject is none or subject == message.subject))
+        and could_be_worded(subject, message.subject))
   }
 
-  claim if result is some(facts) { facts.is_subject_whole == (subject is not none) }
+  claim if result is some(facts) { facts.is_subject_whole == (subject is some(:whole(_))) }
   claim every tests: List<Test> {
     if result is some(facts) {
       facts.most_cases(tests)
-        <= senders.most_cases(tests) * attachments.size
-          * if subject is none { two_to_the(how_many(tests, :subject)) } else { 1 }
+        <= senders.most_cases(tests) * attachments.size * two_to_the(phrases_left(subject, tests))
     }
   }
 
@@ -45,9 +47,24 @@ pub fn Facts.of(
     address,
     senders,
     attachments,
-    is_subject_whole: subject is not none,
-    subject: subject else Subject {},
+    is_subject_whole: subject is some(:whole(_)),
+    subject: subject?.least() else Subject {},
   }
+}
+
+pub spec fn could_be_worded(wording: Wording?, subject: Subject) -> Bool {
+  if wording is some(known) { known.fits(subject) }
+}
+
+// How many of the tests look for a phrase that the wording doesn't settle.
+pub spec fn phrases_left(wording: Wording?, tests: [Test]) -> Int {
+  tests.count(
+    test => test is :subject_has(phrase) and match wording {
+      some(:whole(_)) => false
+      some(:words(words)) => not phrase_of(words).contains(phrase)
+      none => true
+    }
+  )
 }
 
 pub fn Facts.fits(self, message: Message) -> Bool {
@@ -57,11 +74,6 @@ pub fn Facts.fits(self, message: Message) -> Bool {
     and (not @is_subject_whole or message.subject == @subject)
     and (@is_subject_whole or @subject.pieces.all(phrase => message.subject.has(phrase)))
     and @lacks.all(phrase => not message.subject.has(phrase))
-}
-
-// These facts came of a fork on the subject.
-pub fn Facts.has_guessed_subject(self) -> Bool {
-  not @is_subject_whole and not (@subject.pieces.is_empty() and @lacks.is_empty())
 }
 
 // One message that fits, which can stand in for the others wherever the facts settle a test.
@@ -197,8 +209,12 @@ fn Facts.fork_on_subject(self, phrase: Phrase) -> Fork? {
   if @is_subject_whole or @subject.has(phrase) { return none }
   if @lacks.any(lacked => phrase.contains(lacked)) { return none }
   fork = Fork {
-    passing: Facts { ..self, subject: Subject { pieces: @subject.pieces + [phrase] } },
-    failing: Facts { ..self, lacks: @lacks + [phrase] },
+    passing: Facts {
+      ..self,
+      subject: Subject { pieces: @subject.pieces + [phrase] },
+      has_guessed_subject: true,
+    },
+    failing: Facts { ..self, lacks: @lacks + [phrase], has_guessed_subject: true },
   }
 
   prove every tests: List<Test> {

@@ -26,7 +26,19 @@ test "a phrase settles the phrases that are part of it, and that it's part of" {
 }
 
 test "a known subject settles every phrase" {
-  facts =
-    Facts.of("ada@in", Senders.only("xi@out"), [:small], Subject("Hello")) else panic("no facts")
+  facts = Facts.of("ada@in", Senders.only("xi@out"), [:small], :whole(Subject("Hello")))
+    else panic("no facts")
   expect facts.fork(:subject_has("hell")) is none and facts.fork(:subject_has("sale")) is none
+}
+
+test "a few words settle just the phrases that are in them" {
+  facts = Facts.of("ada@in", Senders.only("xi@out"), [:small], :words("WHOLESALE order"))
+    else panic("no facts")
+  for phrase in ["sale", "wholesale order", "e o"] {
+    expect facts.fork(:subject_has(phrase)) is none and facts.example().subject.has(phrase)
+  }
+
+  for phrase in ["bill", "orders", "order wholesale"] {
+    expect facts.fork(:subject_has(phrase)) is not none
+  }
 }

@@ -212,9 +212,10 @@ fn tests_to_spare(interview: Interview, conditions: [Condition]) -> List<Test> {
   tests
 }
 
-// The word in the subject that a phrase was only part of, as "sale" is of "wholesale".
+// The word that a phrase was only part of, as "sale" is of "wholesale", in as much of the subject
+// as was given.
 fn longer_word(interview: Interview, phrase: Phrase) -> Phrase? {
-  subject = try interview.subject
+  subject = try interview.subject?.least()
   words = subject.pieces.flat_map(
     piece => unicode.split_where(piece, c => not unicode.is_word_char(c)).map(word => Text(word))
   )

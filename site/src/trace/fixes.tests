@@ -28,6 +28,9 @@ test "a phrase that matched inside a word gets an exception for that word" {
   expect suggested(entries, [:subject("Re: Wholesale, please")])
     == [:add_exception(id, :subject_has("wholesale")), :turn_off(id)]
   expect suggested(entries, [:subject("Big sale!")]) == [:turn_off(id)]
+  expect suggested(entries, [:words("Wholesale, pl")])
+    == [:add_exception(id, :subject_has("wholesale")), :turn_off(id)]
+  expect suggested(entries, [:words("sale")]) == [:turn_off(id)]
 }
 
 test "each forward and rule of a loop is offered once" {

@@ -3,7 +3,7 @@ import json { Json }
 import ../mail/company { Company }
 import ../mail/delivery { Place }
 import ../mail/message { Address, Attachments, Detail }
-import ../mail/subject { Subject }
+import ../mail/subject { Subject, Wording }
 
 // A stranger is someone outside whose address nobody gave, at a domain that no setting names.
 pub type Sender = known(Address) | stranger
@@ -13,6 +13,8 @@ pub type Answer =
   | sender(Address)
   | stranger
   | subject(Text)
+  // Just a part of the subject.
+  | words(Text)
   | attachments(Attachments)
   | unknown(Detail)
 
@@ -20,7 +22,7 @@ fn Answer.detail(self) -> Detail {
   match self {
     :address(_) => :address
     :sender(_) | :stranger => :sender
-    :subject(_) => :subject
+    :subject(_) | :words(_) => :subject
     :attachments(_) => :attachments
     :unknown(detail) => detail
   }
@@ -35,7 +37,7 @@ pub data Interview {
   asked: List<Detail> = [],
   address: Address? = none,
   sender: Sender? = none,
-  subject: Subject? = none,
+  subject: Wording? = none,
   attachments: Attachments? = none,
   looks: List<Look> = [],
 }
@@ -67,7 +69,9 @@ pub fn Interview.answer(edit self, answer: Answer) {
     :address(address) => @address == address and is_same_but_for(:address, self, old self)
     :sender(sender) => @sender == Sender.known(sender) and is_same_but_for(:sender, self, old self)
     :stranger => @sender == Sender.stranger and is_same_but_for(:sender, self, old self)
-    :subject(line) => @subject == Subject(line) and is_same_but_for(:subject, self, old self)
+    :subject(line) =>
+      @subject == Wording.whole(Subject(line)) and is_same_but_for(:subject, self, old self)
+    :words(words) => @subject == Wording.words(words) and is_same_but_for(:subject, self, old self)
     :attachments(kind) => @attachments == kind and is_same_but_for(:attachments, self, old self)
     :unknown(detail) => is_unknown(detail, self) and is_same_but_for(detail, self, old self)
   }
@@ -81,7 +85,8 @@ pub fn Interview.answer(edit self, answer: Answer) {
     :address(address) => @address = address
     :sender(sender) => @sender = :known(sender)
     :stranger => @sender = :stranger
-    :subject(line) => @subject = Subject(line)
+    :subject(line) => @subject = :whole(Subject(line))
+    :words(words) => @subject = :words(words)
     :attachments(attachments) => @attachments = attachments
     :unknown(_) => {}
   }
@@ -111,7 +116,10 @@ fn Interview.answer_to(self, detail: Detail) -> Answer? {
   match detail {
     :address => :address(try @address)
     :sender => if (try @sender) is :known(address) { :sender(address) } else { :stranger }
-    :subject => :subject((try @subject).line)
+    :subject => match try @subject {
+      :whole(subject) => :subject(subject.line)
+      :words(words) => :words(words)
+    }
     :attachments => :attachments(try @attachments)
   }
 }

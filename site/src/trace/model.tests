@@ -76,6 +76,28 @@ fn honest_answer(truth: Message, detail: Detail) -> Answer {
 // A message, and what the model says becomes of it.
 data Case { message: Message, trail: Trail }
 
+// Any unbroken piece of the subject, in either case. It may begin or end inside a word.
+fn some_words(edit rng: random.Rng, line: Str) -> Text {
+  piece = line[pick(edit rng, [0, rng.below(line.size)])..]
+  words = piece[..pick(edit rng, [piece.size, 1 + rng.below(piece.size)])].trim()
+  if words.is_empty() { line } else if rng.below(2) == 0 { words.upper_ascii() } else { words }
+}
+
+// Besides a few words, the subject may have anything else in it.
+fn possible_subjects(call: Interview) -> List<Text> {
+  match call.subject {
+    some(:whole(known)) => [known.line]
+    some(:words(words)) => subjects.map(
+      line => if line.lower_ascii().contains(words.lower_ascii()) {
+        line
+      } else {
+        "{line}: {words}"
+      }
+    )
+    none => subjects
+  }
+}
+
 // Every message that would have got the same answers and looks, as far as the model can tell.
 fn lookalikes(call: Interview) -> List<Case> {
   var cases = List<Case>()
@@ -85,8 +107,7 @@ fn lookalikes(call: Interview) -> List<Case> {
     for sender in senders {
       if call.sender is some(:known(known)) and known != sender { continue }
       if call.sender is some(:stranger) and not is_stranger(call.company, sender) { continue }
-      for subject in subjects {
-        if call.subject is some(known) and known.line != subject { continue }
+      for subject in possible_subjects(call) {
         for attachments in Attachments.all {
           if call.attachments is some(known) and known != attachments { continue }
           message = mail(address, sender, subject, attachments)
@@ -126,6 +147,8 @@ fn check_honest_interview(edit rng: random.Rng, forgotten: [Detail]) {
               and is_stranger(company, truth.sender)
               and rng.below(2) == 0 {
             :stranger
+          } else if question.detail == :subject and rng.below(2) == 0 {
+            :words(some_words(edit rng, truth.subject.line))
           } else {
             honest_answer(truth, question.detail)
           }

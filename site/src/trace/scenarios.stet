@@ -5,8 +5,9 @@ import ../mail/message { Address, Message, Test }
 import ./facts { Facts, Fork, adds_no_cases, divides }
 import ./forks { filter_needs_only, first_fork, fork_in_filter, needs_only, treats_alike }
 
-// Each phrase that the rules look for can double the scenarios, if the subject isn't known. The
-// page asks for the subject when there are more than this, since working them out would freeze it.
+// Each phrase that the rules look for can double the scenarios, if the subject isn't known in
+// full. The page asks for the subject when there are more than this, since working them out would
+// freeze it.
 pub const max_scenarios = 3000
 
 // One way that things could have gone. It has only the stops at the addresses being followed, and
@@ -102,12 +103,12 @@ pub fn explore(
       }
     }
 
-    // A subject that's known is never guessed at.
+    // A whole subject is never guessed at.
     invariant if every start in starts { start.is_subject_whole } {
       not is_limited and every other in open { other.is_subject_whole }
     }
 
-    if facts.has_guessed_subject() { is_limited = true }
+    if facts.has_guessed_subject { is_limited = true }
     if is_limited and scenarios.size + open.size >= limit { return none }
     match try_out(company, followed, facts) {
       :forks(fork) => {

@@ -1,11 +1,16 @@
 import ../mail/message { Attachments }
 import ../mail/office { mailbox, office, rule }
 import ../mail/rules { Rule }
+import ../mail/subject { Wording }
 import ./senders { Senders }
 
-fn explore_rules(rules: List<Rule>, limit: Size = max_scenarios) -> List<Scenario>? {
+fn explore_rules(
+  rules: List<Rule>,
+  limit: Size = max_scenarios,
+  subject: Wording? = none,
+) -> List<Scenario>? {
   company = office([("ada@in", mailbox(rules))])
-  facts = Facts.of("ada@in", Senders.anyone(), Attachments.all, none) else panic("no facts")
+  facts = Facts.of("ada@in", Senders.anyone(), Attachments.all, subject) else panic("no facts")
   explore(company, ["ada@in"], [facts], limit)
 }
 
@@ -44,4 +49,12 @@ test "senders alone are never too many, since knowing the subject wouldn't help"
   rules = ["a@out", "b@out", "c@far"].map(sender => rule([:from(sender)], :move(sender)))
   expect explore_rules(rules, limit: 2)?.size == 4
   expect explore_rules(rules + [rule([:subject_has("sale")], :move("Sales"))], limit: 7) is none
+}
+
+test "a few words limit the scenarios only if they leave a phrase open" {
+  rules = ["a@out", "b@out", "c@far"].map(sender => rule([:from(sender)], :move(sender)))
+    + [rule([:subject_has("sale")], :move("Sales"))]
+  expect explore_rules(rules, limit: 2, subject: :words("Sale"))?.size == 4
+  expect explore_rules(rules, limit: 8, subject: :words("Bill"))?.size == 8
+  expect explore_rules(rules, limit: 7, subject: :words("Bill")) is none
 }

@@ -5,7 +5,7 @@ import ../mail/graph { reach, upstream }
 import ../mail/message { Address, Attachments, Message, Test }
 import ./blame { is_cut_off }
 import ./causes { ways_to }
-import ./facts { Facts, how_many, two_to_the }
+import ./facts { Facts, could_be_worded, how_many, phrases_left, two_to_the }
 import ./interview { Interview, Look }
 import ./scenarios {
   Scenario, agree, explore, fits_any, has_every_test, is_covered, is_faithful, is_sealed,
@@ -33,7 +33,7 @@ pub spec fn fits_answers(interview: Interview, ways: [Address], message: Message
     ways.has(message.address)
   })
     and could_be_from(interview, message.sender)
-    and (interview.subject is none or interview.subject == message.subject)
+    and could_be_worded(interview.subject, message.subject)
     and (interview.attachments is none or interview.attachments == message.attachments)
 }
 
@@ -45,13 +45,13 @@ pub spec fn could_be_from(interview: Interview, sender: Address) -> Bool {
   }
 }
 
-// How many ways there are to fill in what isn't known. A subject either has or lacks each phrase,
-// and there's a kind of sender for each test of the sender, and one for everyone else.
+// How many ways there are to fill in what isn't known. A subject either has or lacks each phrase
+// that's left, and there's a kind of sender for each test of the sender, and one for everyone else.
 pub spec fn combinations(interview: Interview, ways: [Address], tests: [Test]) -> Int {
   (if interview.address is none { ways.size } else { 1 }) * (
     (if interview.sender is some(:known(_)) { 1 } else { 1 + how_many(tests, :sender) })
       * (if interview.attachments is none { 3 } else { 1 })
-      * (if interview.subject is none { two_to_the(how_many(tests, :subject)) } else { 1 })
+      * two_to_the(phrases_left(interview.subject, tests))
   )
 }
 
@@ -124,8 +124,8 @@ pub fn survey(interview: Interview) -> Survey? {
     if result is some(found) and found.places.has(look.place) { look.is_there }
   }
 
-  // The page insists on the subject when it gives up, so that has to be enough.
-  claim result is not none or interview.subject is none
+  // The page insists on the subject when it gives up, so the whole of that has to be enough.
+  claim result is not none or interview.subject is not some(:whole(_))
 
   // It gives up only past 3,000 cases, even counting just the tests of the followed mailboxes.
   spec its_ways = ways_to(interview.company, interview.caller)
@@ -185,7 +185,7 @@ pub proof fn the_callers_folder_stays_open(
 ) {
   require interview.address is none or interview.address == message.address
   require could_be_from(interview, message.sender)
-  require interview.subject is none or interview.subject == message.subject
+  require could_be_worded(interview.subject, message.subject)
   require interview.attachments is none or interview.attachments == message.attachments
   require is_delivery(interview.company, message, real) and fits_looks(interview.looks, real)
   require place.mailbox == interview.caller and lands_in(real, place)
@@ -207,7 +207,7 @@ pub proof fn quarantine_stays_open(interview: Interview, message: Message) {
   }
 
   require could_be_from(interview, message.sender)
-  require interview.subject is none or interview.subject == message.subject
+  require could_be_worded(interview.subject, message.subject)
   require interview.attachments is none or interview.attachments == message.attachments
   require is_quarantined(interview.company, message)
   require every look in interview.looks { look.is_there == (look.place == quarantine) }
@@ -270,7 +270,9 @@ fn starting_facts(interview: Interview, ways: [Address]) -> List<Facts> {
     most_cases(result, tests) <= combinations(interview, ways, tests)
   }
 
-  claim every facts in result { facts.is_subject_whole == (interview.subject is not none) }
+  claim every facts in result {
+    facts.is_subject_whole == (interview.subject is some(:whole(_)))
+  }
 
   addresses: List<Address> = if interview.address is some(address) { [address] } else { copy ways }
   senders = possible_senders(interview)
@@ -287,14 +289,14 @@ fn starting_facts(interview: Interview, ways: [Address]) -> List<Facts> {
         == (addresses[..at].has(message.address)
           and senders.has(message.sender)
           and kinds.has(message.attachments)
-          and (interview.subject is none or interview.subject == message.subject))
+          and could_be_worded(interview.subject, message.subject))
     }
 
     invariant every tests: List<Test> {
       most_cases(starts, tests)
         <= at * (
           senders.most_cases(tests) * kinds.size
-            * if interview.subject is none { two_to_the(how_many(tests, :subject)) } else { 1 }
+            * two_to_the(phrases_left(interview.subject, tests))
         )
     }
 

@@ -49,10 +49,10 @@ pub fn noted(interview: Interview, detail: Detail) -> Text {
   known: Text? = match detail {
     :address => interview.address.map(address => short(interview.company, address))
     :sender => interview.sender.map(sender => sender_name(interview.company, sender))
-    :subject => interview.subject.map(subject => if subject.line.is_empty() {
-      "No subject"
-    } else {
-      "“{subject.line}”"
+    :subject => interview.subject.map(wording => match wording {
+      :whole(subject) if subject.line.is_empty() => "No subject"
+      :whole(subject) => "“{subject.line}”"
+      :words(words) => "Includes “{words}”"
     })
     :attachments => interview.attachments.map(kind => Text(kind.label))
   }
@@ -64,8 +64,11 @@ pub fn noted(interview: Interview, detail: Detail) -> Text {
 pub fn wanted(interview: Interview) -> Text {
   var text = "Is it here?"
   if interview.sender is not none { text.add(" It’s from {noted(interview, :sender)}.") }
-  if interview.subject is some(subject) and not subject.line.is_empty() {
-    text.add(" Its subject is {noted(interview, :subject)}.")
+  match interview.subject {
+    some(:whole(subject)) if not subject.line.is_empty() =>
+      text.add(" Its subject is “{subject.line}”.")
+    some(:words(words)) => text.add(" Its subject includes “{words}”.")
+    else => {}
   }
 
   text
@@ -78,6 +81,7 @@ pub fn spoken(company: Company, answer: Answer) -> Text {
     :sender(sender) => "It was from {company.name_of(sender)}."
     :stranger => "It was from someone outside."
     :subject(line) => "They say the subject was “{line}”."
+    :words(words) => "They say the subject had “{words}” in it."
     :attachments(:nothing) => "No, there was nothing attached."
     :attachments(:small) => "Yes, but only something small."
     :attachments(:large) => "Yes, and it was huge. Well over 10 MB."
