@@ -1,6 +1,6 @@
 import random
 import test_tabs { BrowserTab, css, open_tab }
-import ./call/steps { enter, hear_out, look_in }
+import ./call/steps { enter, give_words, hear_out, look_in }
 import ./mail/random_office { pick }
 
 with test_tabs
@@ -76,7 +76,8 @@ fn take_a_step(tab: BrowserTab, other: BrowserTab, edit rng: random.Rng) {
   }
 
   if tab.count(css("[aria-label=Subject]")) == 1 and rng.below(2) == 0 {
-    return enter(tab, "Subject", pick(edit rng, subjects))
+    subject = pick(edit rng, subjects)
+    return if rng.below(2) == 0 { enter(tab, "Subject", subject) } else { give_words(tab, subject) }
   }
 
   if rng.below(6) == 0 and tab.is_visible("Give the address") {

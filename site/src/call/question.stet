@@ -34,7 +34,7 @@ pub view QuestionCard(line: Line, interview: Interview, question: Question, surv
         company={interview.company}
         on.pick={record(if value is :known(address) { :sender(address) } else { :stranger })}
       />
-      :subject => <SubjectField on.pick={record(:subject(value))}/>
+      :subject => <SubjectField on.pick={record(value)}/>
       :attachments => <div class="choices">
         for kind in Attachments.all {
           <button on.click={record(:attachments(kind))}>{kind.label}</button>
@@ -174,17 +174,27 @@ fn sender_options(company: Company, typed: Str) -> List<Sender> {
   options
 }
 
-view SubjectField(on.pick: Text) {
+view SubjectField(on.pick: Answer) {
   var typed = ""
 
-  <form class="subject" on.submit={if not @typed.is_blank() { on.pick(unicode.trim(@typed)) }}>
+  <form
+    class="subject"
+    on.submit={if not @typed.is_blank() { on.pick(:subject(unicode.trim(@typed))) }}
+  >
     <input
       aria-label="Subject"
-      placeholder="The whole subject line"
+      placeholder="The subject, or part of it"
       autocomplete="off"
       value={edit @typed}
     />
     <button disabled={@typed.is_blank()}>"Use this subject"</button>
-    <button type="button" class="ghost" on.click={on.pick("")}>"It had none"</button>
+    <button
+      type="button"
+      disabled={@typed.is_blank()}
+      on.click={on.pick(:words(unicode.trim(@typed)))}
+    >
+      "It had these words"
+    </button>
+    <button type="button" class="ghost" on.click={on.pick(:subject(""))}>"It had none"</button>
   </form>
 }

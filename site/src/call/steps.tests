@@ -25,6 +25,11 @@ pub fn enter(tab: BrowserTab, field: Str, text: Str) {
   tab.press("enter")
 }
 
+pub fn give_words(tab: BrowserTab, words: Str) {
+  tab.type("Subject", words)
+  tab.click("It had these words")
+}
+
 pub fn look_in(tab: BrowserTab, folder: Str, is_there: Bool) {
   tab.click("Open {folder}")
   tab.click(if is_there { "It’s here" } else { "Not here" })

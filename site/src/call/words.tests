@@ -1,0 +1,111 @@
+// Calls in which the caller remembers only a few words of the subject.
+import test_tabs { BrowserTab, css, open_tab }
+import ./steps { enter, give_words }
+
+with test_tabs
+
+const shop_offers = "Priya’s rule 2, “Shop offers”"
+
+fn notes(tab: BrowserTab) -> List<Text> { tab.texts(css(".notes strong")) }
+fn places(tab: BrowserTab) -> List<Text> { tab.texts(css(".folders strong")) }
+fn blamed(tab: BrowserTab) -> List<Text> { tab.texts(css(".culprit strong")) }
+fn badges(tab: BrowserTab) -> List<Text> { tab.texts(css(".fix label .badge")) }
+
+// A walk-in about mail to the caller's own address.
+fn walk_in(caller: Str, sender: Str, words: Str) -> BrowserTab {
+  tab = open_tab("/callers/{caller}")
+  if tab.is_visible("Give the address") { tab.click("Give the address") }
+  tab.click("{caller}@")
+  enter(tab, "Sender", sender)
+  give_words(tab, words)
+  tab
+}
+
+test "a few words are noted as a part of the subject, and lead to the rule that has one of them" {
+  tab = walk_in("priya", "marcus", " SALE ")
+  expect notes(tab) == ["priya@", "Marcus Bell", "Includes “SALE”"]
+  expect places(tab) == ["Priya › Promotions"]
+  tab.click("It’s in Priya › Promotions")
+  expect blamed(tab) == [shop_offers] and badges(tab) == ["Fixes it", "Fixes it", "Fixes it"]
+}
+
+test "a fix takes its longer word from them, and both outlast a reload" {
+  tab = walk_in("priya", "marcus", "Wholesale order")
+  tab.click("It’s in Priya › Promotions")
+  expect badges(tab) == ["Fixes it", "Fixes it", "Fixes it", "Fixes it"]
+  tab.click("Skip “Shop offers” when the subject contains “wholesale”")
+  expect tab.texts(css(".moves strong")) == ["Wholesale prices on lids, this week only"]
+
+  tab.click("Apply this fix")
+  tab.reload()
+  expect notes(tab)[2] == "Includes “Wholesale order”"
+  expect open_tab("/settings/priya").texts(css(".rule p"))[1]
+    == "If the subject contains “sale”, unless the subject contains “wholesale”, move it to Promotions."
+  for step in ["Undo the fix", "See it in the settings"] { tab.click(step) }
+  expect tab.texts(css(".rule p"))[1] == "If the subject contains “sale”, move it to Promotions."
+}
+
+test "words that a redirect looks for leave no folder to look in" {
+  tab = walk_in("noor", "marcus", "payment run")
+  expect places(tab).is_empty() and blamed(tab) == ["Noor’s rule 1, “Backup”"]
+  expect tab.texts(css(".endings li")) == ["Sent outside to nh.backup@quickmail.example"]
+  expect tab.texts(css(".fix label strong")) == ["Turn off Noor’s rule “Backup”"]
+  expect badges(tab) == ["Fixes it"] and tab.count(css(".moves li")) == 2
+}
+
+test "words that a stop rule looks for rule out the loop below it" {
+  tab = walk_in("tomas", "owen", "refund")
+  expect places(tab) == ["Tomás › Refunds"]
+  tab.click("It’s in Tomás › Refunds")
+  expect blamed(tab) == ["Tomás’s rule 1, “I handle refunds”"] and tab.count(css(".loop")) == 0
+}
+
+test "the button needs some words, and an opened folder recalls them" {
+  tab = open_tab("/tickets/108")
+  tab.click("Note that down")
+  expect tab.attribute("Subject", "placeholder") == "The subject, or part of it"
+  expect tab.is_disabled("It had these words")
+  for blank in ["   ", "\u{a0}\u{3000}\u{85}\u{feff}"] {
+    tab.type("Subject", blank)
+    expect tab.is_disabled("It had these words")
+  }
+
+  give_words(tab, "free password")
+  expect places(tab) == ["Quarantine"]
+  tab.click("Open Quarantine")
+  expect tab.texts(css(".wanted"))
+    == ["Is it here? It’s from courses@roastschool.example. Its subject includes “free password”."]
+}
+
+test "the rest of the subject stays unknown, so a phrase that isn't in the words may be there" {
+  tab = walk_in("priya", "ines", "sale")
+  expect places(tab) == ["Quarantine", "Priya › Junk", "Priya › Promotions"]
+  tab.click("Change the subject")
+  give_words(tab, "order")
+  expect places(tab).sorted()
+    == ["Priya › Inbox", "Priya › Junk", "Priya › Promotions", "Quarantine"]
+  tab.click("Change the subject")
+  enter(tab, "Subject", "order")
+  expect places(tab) == ["Priya › Inbox"]
+}
+
+test "if the words leave two explanations, the page offers to ask about the subject again" {
+  tab = walk_in("marcus", "alerts@tidewaterbank.example", "January")
+  tab.click("It’s in Marcus › Bank")
+  expect tab.texts(css("#step")) == ["There are 2 possible explanations"]
+  tab.click("Ask about the subject again")
+  give_words(tab, "January statement")
+  expect blamed(tab) == ["Marcus’s rule 2, “Statements”"]
+}
+
+test "the card fits a phone, and so do the longest words" {
+  tab = open_tab("/tickets/108")
+  tab.resize(320, 740)
+  tab.click("Note that down")
+  expect not tab.overflows_horizontally(css("html"))
+  expect not tab.overflows_horizontally(css("form.subject"))
+  give_words(tab, "password".repeat(20))
+  expect not tab.overflows_horizontally(css("html"))
+  tab.click("Open Quarantine")
+  expect not tab.overflows_horizontally(css(".wanted"))
+}
