@@ -47,6 +47,7 @@ The brief leaves these open. Some are this page's own choices, and the owner has
 - "It had these words" takes what's typed, trimmed, as one unbroken piece of the subject. It's off while the field is blank, and Enter means "Use this subject".
 - A rule's phrase that's in the words is in the subject. Any other phrase may be in the rest of it, so both paths stay open: "sale" from an outsider could still be in Quarantine.
 - The words are an answer like any other, and are never shown as the whole subject. The notes say: Includes “sale”.
+- "Change" takes the words back. If nothing that's left depends on the subject, as when a look has settled it, it isn't asked again. Its field is then offered under the notes, until it's used or a fix is applied, and the call doesn't wait for it. A whole subject that's taken back gets no such offer.
 - A fix that skips a rule for a longer word can take that word from them, as far as it was typed.
 - If the words still leave too many cases, they stay in the notes, and the page says so and asks for the subject again. The next answer replaces them.
 

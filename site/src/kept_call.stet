@@ -15,6 +15,8 @@ pub data Call {
   // The explanation that's on show, if there are several.
   chosen: Cause? = none,
   has_lost_looks: Bool = false,
+  // A few words of the subject were taken back, and no answer has replaced them.
+  is_rewording: Bool = false,
 }
 
 // `settings` are those that the looks were made under, so that a later change is noticed.
@@ -24,6 +26,7 @@ data Kept {
   looks: List<Look>,
   applied: Fix?,
   chosen: Cause?,
+  is_rewording: Bool = false,
 }
 
 Kept is Json { is_saved = true }
@@ -35,6 +38,7 @@ pub fn Call.to_text(self) -> Text {
     looks: @interview.looks,
     applied: @applied,
     chosen: @chosen,
+    is_rewording: @is_rewording,
   })
 }
 
@@ -49,7 +53,7 @@ pub fn Call.from_text(caller: Address, text: Str) -> Call? {
   if interview.address is some(address) and not company.entries.has(address) { return none }
   if not kept.looks.all(look => is_place_in(company, look.place)) { return none }
   if kept.applied is some(fix) and not fix.fits(company) { return none }
-  Call { interview, applied: kept.applied, chosen: kept.chosen }
+  Call { interview, applied: kept.applied, chosen: kept.chosen, is_rewording: kept.is_rewording }
 }
 
 fn is_place_in(company: Company, place: Place) -> Bool {

@@ -15,6 +15,7 @@ type Step =
 test "a call reads back as it was, whatever was noted or taken back" (
   steps: List<Step>,
   chosen: Cause?,
+  is_rewording: Bool,
 ) {
   var interview = Interview { company: original, caller: at("sam") }
   for step in steps {
@@ -30,7 +31,7 @@ test "a call reads back as it was, whatever was noted or taken back" (
     }
   }
 
-  call = Call { interview, chosen }
+  call = Call { interview, chosen, is_rewording }
   expect Call.from_text(at("sam"), call.to_text()) == call
 }
 

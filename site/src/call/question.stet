@@ -1,4 +1,4 @@
-// The card that asks one question, and the offer to take the address unasked.
+// The card that asks one question, and the offers to take the address or the subject unasked.
 import icons { Icon }
 import text_search
 import unicode
@@ -75,6 +75,23 @@ pub view AddressOffer(line: Line, interview: Interview) {
       }
       <Addresses interview={interview} on.pick={record(:address(value))}/>
     }
+  </section>
+}
+
+// A look may have settled every rule that reads the subject, so that it isn't asked again. Words that
+// were taken back can still be replaced here.
+pub view SubjectOffer(line: Line, interview: Interview) {
+  fn record(answer: Answer) {
+    desk.update(line, it => it.answer(answer))
+    Window.focus("step")
+  }
+
+  <section class="offer" aria-label="The subject">
+    <span class="muted">"Know more of the subject? The call can go on without it."</span>
+    if line.ticket?.reply(:subject) is some(reply) {
+      <Reply interview={interview} reply={reply} can_note on.note={record(reply)}/>
+    }
+    <SubjectField takes_focus on.pick={record(value)}/>
   </section>
 }
 
@@ -174,7 +191,7 @@ fn sender_options(company: Company, typed: Str) -> List<Sender> {
   options
 }
 
-view SubjectField(on.pick: Answer) {
+view SubjectField(takes_focus: Bool = false, on.pick: Answer) {
   var typed = ""
 
   <form
@@ -185,6 +202,7 @@ view SubjectField(on.pick: Answer) {
       aria-label="Subject"
       placeholder="The subject, or part of it"
       autocomplete="off"
+      autofocus={takes_focus}
       value={edit @typed}
     />
     <button disabled={@typed.is_blank()}>"Use this subject"</button>

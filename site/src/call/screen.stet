@@ -15,7 +15,7 @@ import ../trace/survey { Survey, survey }
 import ./conclusion { Conclusion, DeadEnd }
 import ./notes { Notes }
 import ./path_rules { PathRules }
-import ./question { AddressOffer, QuestionCard }
+import ./question { AddressOffer, QuestionCard, SubjectOffer }
 import ./remedy { Applied, Remedies }
 import ./search { SearchCard }
 
@@ -54,6 +54,9 @@ view Call(line: Line) {
         </p>
       }
       <Notes line={line} interview={@interview} is_closed={@call.applied is not none}/>
+      if @call.is_rewording and @call.applied is none and @stage is not :ask(_) {
+        <SubjectOffer line={line} interview={@interview}/>
+      }
       match @stage {
         // A call that was fixed before there was a filter may lack answers, but is still a record.
         :ask(_) | :look(_) | :dead_end if @call.applied is not none => {}
