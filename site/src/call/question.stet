@@ -78,8 +78,8 @@ pub view AddressOffer(line: Line, interview: Interview) {
   </section>
 }
 
-// A look may have settled every rule that reads the subject, so that it isn't asked again. Words that
-// were taken back can still be replaced here.
+// A look may have settled every rule that reads the subject, so that it isn't asked again. Words
+// that were taken back can still be replaced here.
 pub view SubjectOffer(line: Line, interview: Interview) {
   fn record(answer: Answer) {
     desk.update(line, it => it.answer(answer))

@@ -1,4 +1,5 @@
 import test_tabs { css, open_tab }
+import ./steps { enter, give_words }
 
 with test_tabs
 
@@ -79,4 +80,21 @@ test "with too many cases to list, the subject has to be given" {
   tab.type("Subject", "<7> and <3>")
   tab.press("enter")
   expect tab.texts(css(".folders strong")) == ["Sam › F7"]
+}
+
+test "words that still leave too many cases are noted, and the page asks for more" {
+  set_time_limit(120s)
+  tab = open_tab("/")
+  tab.store(:local, "settings", phrase_rules(12))
+  tab.visit("/callers/sam")
+  give_words(tab, "lunch")
+  expect tab.texts(css(".notes strong")) == ["Includes “lunch”"]
+  expect tab.has_text(css(".why"), "Even with those words") and not tab.is_visible("Don’t know")
+  expect tab.value("Subject") == "" and tab.is_focused(css("#step"))
+
+  give_words(tab, "<0> <1> <2> <3> <4> <5> <6> <7> <8> <9>")
+  enter(tab, "Sender", "owen")
+  expect tab.texts(css(".notes strong"))
+    == ["Includes “<0> <1> <2> <3> <4> <5> <6> <7> <8> <9>”", "Owen Pryce"]
+  expect tab.texts(css(".folders strong")).sorted() == ["Sam › F10", "Sam › F11", "Sam › F9"]
 }

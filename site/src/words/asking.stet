@@ -33,6 +33,7 @@ pub fn why(interview: Interview, question: Question) -> Text {
     :detour(address) if company.group(address) is not none => "Only some mail for {who(company, caller)} comes by way of {short(company, address)}, which refuses outsiders."
     :detour(address) => "Only some mail for {who(company, caller)} goes through {whose(company, address)} mailbox, which has settings of its own."
     :nowhere_else => "It isn’t anywhere that mail for {who(company, caller)} could land. Perhaps it went to a group that {who(company, caller)} isn’t in."
+    :too_many_scenarios if interview.subject is some(:words(_)) => "Even with those words, there are too many cases to list. Give more of the subject, or all of it."
     :too_many_scenarios =>
       "The rules look for so many phrases that there are too many cases to list without it."
   }
