@@ -60,7 +60,8 @@ view Call(line: Line) {
       match @stage {
         // A call that was fixed before there was a filter may lack answers, but is still a record.
         :ask(_) | :look(_) | :dead_end if @call.applied is not none => {}
-        // Words that leave too many cases get a fresh card, so that Enter can't make them the subject.
+        // Words that leave too many cases get a fresh card, so that Enter can't make them the
+        // subject.
         :ask(question) => <QuestionCard
           key={(question.detail, @interview.subject)}
           line={line}

@@ -19,10 +19,10 @@ pub fn Subject.has(self, phrase: Str) -> Bool { @pieces.any(piece => piece.conta
 pub type Wording = whole(Subject) | words(Text)
 
 // Words say nothing about the rest of the subject.
-pub fn Wording.fits(self, subject: Subject) -> Bool {
+pub spec fn Wording.fits(self, subject: Subject) -> Bool {
   match self {
     :whole(whole) => subject == whole
-    :words(words) => subject.has(phrase_of(words))
+    :words(words) => subject.pieces.any(piece => piece.bytes.contains(unicode.folded(words)))
   }
 }
 

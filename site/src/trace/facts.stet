@@ -1,6 +1,7 @@
 // What's known, or supposed, about a message that nobody has seen.
+import unicode
 import ../mail/message { Address, Attachments, Detail, Message, Test }
-import ../mail/subject { Phrase, Subject, Wording, phrase_of }
+import ../mail/subject { Phrase, Subject, Wording }
 import ./senders { Senders }
 
 // The message is from one of these senders, has one of these kinds of attachments, and so on.
@@ -61,7 +62,7 @@ pub spec fn phrases_left(wording: Wording?, tests: [Test]) -> Int {
   tests.count(
     test => test is :subject_has(phrase) and match wording {
       some(:whole(_)) => false
-      some(:words(words)) => not phrase_of(words).contains(phrase)
+      some(:words(words)) => not unicode.folded(words).contains(phrase)
       none => true
     }
   )

@@ -42,3 +42,8 @@ test "a few words settle just the phrases that are in them" {
     expect facts.fork(:subject_has(phrase)) is not none
   }
 }
+
+test "words fit any subject that they're a piece of" (before: Text, words: Text, after: Text) {
+  facts = Facts.of("ada@in", Senders.anyone(), [:small], :words(words)) else panic("no facts")
+  expect facts.fits(Message { ..facts.example(), subject: Subject(before + words + after) })
+}

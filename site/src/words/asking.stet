@@ -47,6 +47,11 @@ pub fn if_unknown(interview: Interview, question: Question) -> Text {
 
 // An answer as the notes have it.
 pub fn noted(interview: Interview, detail: Detail) -> Text {
+  // A few words are never passed off as the whole subject.
+  claim if detail == :subject and interview.subject is some(:words(words)) {
+    result == "Includes “{words}”"
+  }
+
   known: Text? = match detail {
     :address => interview.address.map(address => short(interview.company, address))
     :sender => interview.sender.map(sender => sender_name(interview.company, sender))
@@ -63,6 +68,10 @@ pub fn noted(interview: Interview, detail: Detail) -> Text {
 
 // Reminds the technician what to look for.
 pub fn wanted(interview: Interview) -> Text {
+  claim if interview.subject is some(:words(words)) {
+    result.ends_with(" Its subject includes “{words}”.")
+  }
+
   var text = "Is it here?"
   if interview.sender is not none { text.add(" It’s from {noted(interview, :sender)}.") }
   match interview.subject {
