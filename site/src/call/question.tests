@@ -98,3 +98,15 @@ test "words that still leave too many cases are noted, and the page asks for mor
     == ["Includes “<0> <1> <2> <3> <4> <5> <6> <7> <8> <9>”", "Owen Pryce"]
   expect tab.texts(css(".folders strong")).sorted() == ["Sam › F10", "Sam › F11", "Sam › F9"]
 }
+
+test "taking back the subject leaves a half-typed sender in its field" {
+  tab = open_tab("/callers/priya")
+  tab.click("priya@")
+  enter(tab, "Sender", "ines")
+  enter(tab, "Subject", "Sale")
+  tab.click("Change the sender")
+  tab.type("Sender", "xi@")
+  tab.press("escape")
+  tab.click("Change the subject")
+  expect tab.value("Sender") == "xi@"
+}
