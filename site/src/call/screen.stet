@@ -63,7 +63,9 @@ view Call(line: Line) {
         // Words that leave too many cases get a fresh card, so that Enter can't make them the
         // subject.
         :ask(question) => <QuestionCard
-          key={(question.detail, if question.detail == :subject { @interview.subject } else { none })}
+          key={
+            (question.detail, if question.detail == :subject { @interview.subject } else { none })
+          }
           line={line}
           interview={@interview}
           question={question}
