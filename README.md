@@ -66,20 +66,111 @@ The brief leaves these open. Some are this page's own choices, and the owner has
 
 ## The rules, and what's proved
 
-The proofs are for any company and any message, and cover the calls that return. They don't show that the code never panics. They run up to the functions that the call screen draws from: `survey`, `stage_of`, `Finding.loops`, `Finding.endings`, `Finding.unfollowed` and `previews`.
+The proofs are for any company and any message. A *case* is one way that the message could have gone, given what isn't known. An address is *followed* if the call traces the message there. The caller's always is, and so is any that leads to it.
 
-| Rule | Proved | Only tested |
-|-|-|-|
-| Rules run in their listed order, and a stop rule hides all later ones. | At each mailbox, a rule runs just when it matches, no stop rule above it does, the forwarding hasn't skipped the rules, and the message isn't junk there. The last that runs and moves or redirects the message decides its folder. It goes on just where the forwarding and the rules that ran send it. A group passes it to all its members, unless it's closed and the sender is outside. | Whether a rule's conditions match, reading a typed address, and reading its domain. |
-| The filter and the lists decide what's quarantined, and what's junk. | A message is quarantined just when it's from outside and the first filter rule that matches says so. It's then in Quarantine and has no other ending, whatever any list says. A mailbox that keeps a copy takes it for junk just when it's from outside and is blocked, or is marked and not safe, and an address's entry beats its domain's. Junk is in the Junk folder, and goes on only by forwarding. Mail from inside is never quarantined, and is handled as if there were no filter and no lists. No entry that's accepted covers a sender inside the company. | Whether a filter rule's conditions match, the rest of reading a typed entry, and which safe entry is said to have spared a message. |
-| An unknown detail keeps both paths open. | The cases that stay open cover exactly the messages that fit the answers and looks. The folders that are left to search are the unsearched ones that those messages land in, in Quarantine, the caller's mailbox and any other that's followed. Whoever sent it, listed or not, true answers and looks never rule out the caller's folder that it's in. Nor do they rule out Quarantine when it's there, if the address was given or leads to the caller. The page gives up only if the whole subject isn't known, and there are over 3,000 ways to fill in what's unknown. | Which other mailboxes are followed, whether a look agrees with a case, and that some real subject fits each case. |
-| A few words are only a part of the subject. | They fit just the subjects that contain them, once case is folded, so all of the row above holds for them too. They're recorded as words, and leave the other answers and the looks alone. The text for the notes says "Includes", and a folder's reminder ends "Its subject includes". | Trimming them, that folding case keeps a piece of a subject inside it, the longer word that a fix takes from them, and the offer to replace them. |
-| It asks only when a setting on the path depends on the answer. | A rule justifies a question if it runs in one open case, and fails on that detail in another. A filter rule does likewise, and mail from inside fails it on the sender. A blocked entry justifies the sender if it makes junk in one case and doesn't in another, and a safe one if it's said to spare the message in one and it's junk in another. A closed group does if it refuses in one and accepts in another. The address is justified if only some of the possible ones go by a mailbox or a refusing group. The page asks only those, never twice, and doesn't move on while one is left. It has two last resorts: the subject when it has given up, and the address when no case is left and another group could be the answer. | The order of the questions, and that full answers leave one cause. |
-| The conclusion names the responsible rule. | If the answers and looks are true, and the address was given or does lead to the caller, the call isn't a dead end, and one of a conclusion's explanations is true of the real message. A quarantined message is put down to the filter rule that caught it. A message that arrived is in the Inbox, or is put down to the blocked entry, mark, rule or forwarding that decided it. For any other, the blamed setting was on its path and kept it from an untried way to the caller. A stop rule or junk is blamed only for hiding a rule that could match. If a group or a matching rule was held up, the blame goes to an address where that could be so, and not to a rule that missed or is off. The caller is called left out only if no settings lead to them from the address that it was sent to, or that's a group and the message wouldn't get to them even with every group open and every rule on and unhidden. They're always called so if it was sent to a group and not quarantined, and all that lay in the way were rules that couldn't match, in mailboxes that it needed no rule to get to. There's no conclusion while one of the caller's own folders is left to search. | The wording and the caveats, that a call does get to a conclusion, and the rest of the order in which settings are blamed. |
-| Forwarding loops are reported with every address involved. | Every circle that the message goes round through a followed address is inside one of the conclusion's loops. A loop's addresses all lead to each other in one of the explanation's cases, or in all of them if it's called certain. A fix warns of every circle that it leaves through the caller, or anywhere that the conclusion followed the message. Settings warns of every circle that any message could go round. | That each loop is listed once, and called certain whenever it is. That a fix and Settings warn of no others. |
-| A fix lists each sample message that it would also move. | Each suggested fix has a preview. It lists a sample just when its endings differ before and after, with exactly those that it loses and gains, and Quarantine, a bounce or a copy that leaves the company counts. "Fixes it" and "Not enough" are true of every message that the explanation covers. A fix changes only one address's settings, or only the filter. | Which fixes are suggested, that none names a sender whom nobody gave, that each makes the change that its title says, the other folders that it names, and that "Might fix it" is said only when it's in doubt. |
+These gaps are shared by all the rules:
 
-Nothing that's drawn is proved, and nor is saving, applying or undoing a change, or keeping a call through a reload. Page tests play all ten tickets, and load settings and calls as they were saved before there was a filter, or a button for a few words. desk.tests reloads after every step of random calls, and compares the screens. call/screen.tests plays calls under tangled settings, reads back every folder, explanation, loop, fix and moved sample, and checks that every real copy is accounted for, and that any address can be given at every step. trace/model.tests plays interviews in random companies, some with only a piece of the subject, and holds the folders, causes, endings, loops and previews to a slow model that shares no code with them.
+- Nothing that's drawn is proved. The proofs stop at the functions that the call screen draws from: `survey`, `stage_of`, `Finding.loops`, `Finding.endings`, `Finding.unfollowed` and `previews`. They don't show that the code never panics.
+- Saving, applying and undoing a change are only tested. So is keeping a call, which every answer and look goes through, even with no reload.
+- Whether a message meets a rule's conditions is only tested, for inbox and filter rules alike. So is reading what's typed, and finding an address's domain.
+
+### Rules run in their listed order, and a stop rule hides all later ones
+
+Proved:
+
+- A rule runs just when it matches and nothing skips it. It's skipped by a stop rule above it that matches, by forwarding that keeps no copy, and for junk.
+- The last rule to move or redirect the message decides its folder.
+- A mailbox sends it on only where its forwarding and the rules that ran say to, and to all of those.
+- A group passes it to all its members, unless the group is closed and the sender is outside.
+
+### The filter and the lists decide what's quarantined, and what's junk
+
+Proved:
+
+- A message is quarantined just when it's from outside, and the first filter rule that matches says so. It's then in Quarantine and nowhere else.
+- A mailbox that keeps a copy takes mail from outside for junk just when its sender is blocked, or it's marked and its sender isn't safe. An address's entry beats its domain's.
+- Junk is in the Junk folder, and goes on only by forwarding.
+- The filter and the lists never touch mail from inside, and an entry that would cover an insider is refused.
+
+Only tested: which safe entry is said to have spared a message.
+
+### An unknown detail keeps both paths open
+
+Proved:
+
+- The open cases cover exactly the messages that fit the answers and looks. An unknown address counts as any that leads to the caller.
+- The places left to search are the unsearched ones where those cases put the message, in Quarantine or a followed mailbox.
+- Whoever sent it, true answers and looks never rule out the caller's folder that it's in. Nor do they rule out Quarantine when it's there, if the address was given or leads to the caller.
+- The page insists on the subject only if the whole of it isn't known, and there are over 3,000 ways to fill in what's unknown. That count doubles for each phrase, even a stop rule's, so it can be far more than the cases.
+
+Only tested: which other mailboxes are followed, whether a look agrees with a case, and that some real subject fits each case.
+
+### A few words are only a part of the subject
+
+Proved:
+
+- Words fit just the subjects that contain them, ignoring case. So the rule above holds for them too.
+- Giving them leaves the other answers and the looks alone.
+- The sentences for the notes and for a folder's reminder say that the subject includes them.
+
+Only tested: that ignoring case treats a piece of a subject as it does the whole, the longer word that a fix takes from them, and the offer to replace them.
+
+### It asks only when a setting on the path depends on the answer
+
+Proved:
+
+- It asks about a detail only for one of these reasons:
+  - An inbox or filter rule runs in one open case, and fails on that detail in another. Mail from inside fails a filter rule on its sender.
+  - For the sender, a blocked entry, a safe entry or a closed group decides the matter in one case, and it goes otherwise in another.
+  - For the address, only some of the possible ones go by way of a mailbox, or of a group that refuses the message.
+- It doesn't move on while such a question is left, and doesn't ask one twice.
+- There are two last resorts. It asks for the subject when there are too many cases, even if that was answered. It asks for the address when no case is left, and another group could be the answer.
+
+Only tested: the order of the questions, and that full answers leave one cause.
+
+### The conclusion names the responsible rule
+
+Proved, if the answers and looks are true, and the address was given or does lead to the caller:
+
+- The call doesn't end on "No trace", and doesn't conclude while one of the caller's own folders is left to search.
+- One of a conclusion's explanations fits the real message, in the way that the next lines say.
+- If it was quarantined, the filter rule that caught it is blamed.
+- If it got to the caller's mailbox, it's in the Inbox, or the blame goes to the blocked entry, mark, rule or forwarding that decided where it went.
+- If it didn't, the blamed setting was on its path, and closed off a way toward the caller that it hadn't tried. Or else the caller is called left out.
+- If a closed group or a skipped rule that matches held it up, the blame goes to an address where that could have happened. It doesn't go to a rule that missed or is off.
+- The caller is called left out only if nothing leads to them from the address, or it's a group whose mail would miss them even with every group open and every rule on and unhidden.
+- They're always called so if a group's mail got past the filter, and only rules that couldn't match led on to them, from mailboxes that it got to without any rule's help.
+
+It isn't proved that the message would have arrived but for the blamed setting. A stop rule or junk is blamed for skipping a rule that *could* match, given what's known. For forwarding, not even that is proved: see bug 1 in REVIEWS.md.
+
+Only tested: the wording and the caveats, that a call does get to a conclusion, and the rest of the order in which settings are blamed.
+
+### Forwarding loops are reported with every address involved
+
+Proved:
+
+- Whenever the message goes round through a followed address, one of the conclusion's loops names every address that it passes.
+- Each loop that's listed is gone round in one of the explanation's cases, and in all of them if it's called certain.
+- A fix warns of every loop that it leaves through the caller, or anywhere that the conclusion followed the message.
+- Settings warns of every loop that any message could go round.
+
+Only tested: that a fix warns of no others, unless it has too many cases. Settings ignores conditions and stops, so it can warn of a loop that no message goes round.
+
+It isn't proved that loops which share an address are reported as one, or that a certain loop is called so. Both can fail when a detail is unknown: see bug 2 in REVIEWS.md.
+
+### A fix lists each sample message that it would also move
+
+Proved:
+
+- Each suggested fix has a preview. It lists just the samples that would end up somewhere else, with each place that they lose and gain. Quarantine, a bounce and a copy that leaves the company all count.
+- "Fixes it" means that every message which the explanation covers would get to the caller's Inbox, and "Not enough" means that none would.
+- A fix changes only one address's settings, or only the filter.
+
+Only tested: which fixes are suggested, that none names a sender whom nobody gave, that each makes the change that its title says, the other folders that it names, and that "Might fix it" is said only when it's in doubt.
+
+### The tests
+
+Page tests play all ten tickets, and load settings and calls as they were saved before there was a filter, or a button for a few words. desk.tests reloads after every step of random calls, and compares the screens. call/screen.tests plays calls under tangled settings, reads back every folder, explanation, loop, fix and moved sample, and checks that every real copy is accounted for, and that any address can be given at every step. trace/model.tests plays interviews in random companies, some with only a piece of the subject, and holds the folders, causes, endings, loops and previews to a slow model that shares no code with them.
 
 ## The code
 
