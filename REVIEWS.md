@@ -33,3 +33,34 @@ README.md allows or leaves open each of these, but each could mislead a technici
 3. **Should a call still say "Fix applied" once its fix is gone?** Apply "Turn off Priya's rule “Shop offers”", then turn the rule back on, or reset the company in another tab. The call reopens. Change any other setting, and it closes again and says "Fix applied", though the rule is on. A walk-in has no warning.
 4. **Should Settings warn of a loop that no message can go round?** Remove the condition from Tomás's stop rule, so that it always hides "Away until March". The warning about lena@, cover@ and tomas@ stays.
 5. **Is the limit on cases still wanted as it is?** You settled it before the filter, which brings it closer. Seven more phrase rules for Elif are enough. Ticket 106 then opens by insisting on a subject that she doesn't know, so the technician has to make one up.
+
+## 2027-01-09, second review, at 3bca6ed
+
+Two more bugs were found, numbered on from those above, which are still open. Each example starts from the original company, and was seen in the built page in Chromium.
+
+**What was tried.** I looked where the last review didn't. I played 1,744 honest calls in 218 random companies against a model written from README.md, which judges blame, the rules' badges, the map's odds and, where every question was answered, the loops. It disagreed only on bug 1 and bug 4. About 10,000 random clicks across calls and Settings, with fixes, undos and edits in mid-call, gave no panic. By hand I tried the rule editor, dragging, group members, double clicks, Back with a dialog open, Back to a cached page, blocked storage, and long text on a phone.
+
+### Bug 3. The copied summary gives one of several explanations as fact
+
+**Input.** Take a walk-in from Lena: Greta Lind, "Refund for a torn bag", and "Don't know" for the address. Find it in Tomás › Refunds. The page says "There are 2 possible explanations". Press "Copy a summary".
+
+**Right answer.** The summary should say that this is only one of two explanations. SPEC.md says that an unknown detail keeps both paths open, and the summary is read away from the page. If Greta wrote to tomas@, the message never got to Lena's mailbox, and the page itself blames "I handle refunds".
+
+**What it did.** It copied "Lena's mail all goes to cover@. […] Responsible: Lena's forwarding", with no word of the other explanation or of the unknown address. Those lines are the same as when support@ is given and the cause is certain. Copying Explanation 2 gives "Responsible: Tomás's rule 1", just as flatly. The summary does hedge its loops, marks and endings, so a reader would take this for settled.
+
+### Bug 4. The address is asked because of settings that don't exist
+
+**Input.** Fix ticket 103 with its first fix, "Turn off Lena's forwarding". Lena now has no forwarding, rules or lists. Take a walk-in from Tomás: Greta Lind, "Refund for a torn bag".
+
+**Right answer.** It should go straight to Tomás › Refunds. SPEC.md asks for a detail "only when a rule on the message's path depends on" it, and README.md says that each question names its setting. All four addresses that lead to Tomás give the same folder of his, the same blame and the same fixes. If the question is wanted, to find Lena's own copy, its reason at least has to be true.
+
+**What it did.** It asked the address, and said "Only some mail for Tomás goes through Lena's mailbox, which has settings of its own". She has none, and nothing goes through her mailbox to his. If "Away until March" is turned off too, every call from Tomás opens with that question. The claim on questions allows this, since any followed mailbox counts as a reason.
+
+### More on bug 2
+
+It can also freeze the page. Empty the filter, and replace Tomás's rules with eleven that each forward a different phrase to a mailbox or group that passes everything back to him. A walk-in from him, to tomas@, with an unknown subject, is under the limit on cases. Finding it in his Inbox took 22 s and drew 2,047 loops, and a reload took as long again. Nine rules took 1.5 s.
+
+### For the owner to decide
+
+6. **Should "Change" always let a new answer be given?** On ticket 108, find the message in Quarantine, and press "Change" beside the sender, as one would to mend a typo. The sender is erased and isn't asked again, since the look has settled the filter. The only fix left turns off "Fake password resets" for everyone. "Look again" brings the question back, but nothing says so. README.md gives this behavior for a whole subject, and doesn't mention the sender.
+7. **Should removing a group's member have an Undo?** In the members of everyone@, type "ow" and press Backspace three times. The third removes Sam, and that's saved at once, with no Undo. A deleted rule has one.
