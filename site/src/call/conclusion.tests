@@ -1,4 +1,4 @@
-import test_tabs { css, open_tab }
+import test_tabs { BrowserTab, css, open_tab }
 import ../demo/harbor_finch { at, bank, original }
 import ../mail/company { Company, Forwarding }
 import ../mail/office { rule }
@@ -347,6 +347,60 @@ test "that rule is still blamed for mail that was sent to its own mailbox" {
   enter(tab, "Subject", "Roast schedule: we start at six")
   tab.click("It’s in Owen › Inbox")
   expect tab.texts(css(".culprit strong")) == ["Owen’s rule 1, “Cupping for Sam”"]
+}
+
+fn forwarded_to_dana(take company: Company, name: Str) -> Company {
+  company.known_mailbox(at(name)).forwarding = Forwarding { to: at("dana"), keeps_copy: false }
+  company
+}
+
+// Marcus asks after Mateo's mail to Billing, whose mail all goes to Dana.
+fn trace_past_billing(subject: Str, is_rule_on: Bool) -> BrowserTab {
+  var company = forwarded_to_dana(original, "invoices")
+  company.known_mailbox(at("invoices")).rules[1].is_on = is_rule_on
+  tab = open_with(company, "/callers/marcus")
+  tab.click("invoices@")
+  enter(tab, "Sender", "Mateo Quispe")
+  enter(tab, "Subject", subject)
+  tab.click("It’s in Dana › Inbox")
+  tab
+}
+
+test "forwarding isn't blamed for skipping a rule that doesn't match, or is off" {
+  (subject, is_rule_on, trouble) = each<(Text, Bool, Text)>(
+    ("Photos from the harvest", true, "the message didn’t match it"),
+    ("Invoice 12", false, "it’s turned off"),
+  )
+  tab = trace_past_billing(subject, is_rule_on)
+  expect tab.texts(css(".culprit strong")) == ["Billing’s rule 2, “Invoices to Marcus”"]
+  expect tab.has_text(css(".story"), trouble) and tab.count(css(".caveat")) == 0
+}
+
+test "forwarding that skipped a rule which matches is blamed, and the rule is named" {
+  tab = trace_past_billing("Invoice 12", true)
+  expect tab.texts(css("#step")) == ["Billing’s mail all goes to dana@"]
+  expect tab.texts(css(".culprit strong")) == ["Billing’s forwarding"]
+  expect tab.texts(css(".story")) == [
+    "Rule 2, “Invoices to Marcus”, is what passes mail on toward Marcus. It never ran, because forwarding that keeps no copy skips every rule.",
+  ]
+  expect tab.count(css(".caveat")) == 0
+  expect tab.texts(css(".fix label strong")).sorted()
+    == ["Keep a copy in Billing’s mailbox", "Turn off Billing’s forwarding"]
+}
+
+test "forwarding is blamed with a caveat if the rule that it skipped may not have matched" {
+  tab = open_with(forwarded_to_dana(cupping_for_sam(), "owen"), "/tickets/105")
+  hear_out(tab)
+  look_in(tab, "Dana › Inbox", true)
+  expect tab.texts(css(".notes strong")) == ["roastery@", "Owen Pryce", "It’s there"]
+  expect tab.texts(css(".culprit strong")) == ["Owen’s forwarding"]
+
+  caveat = "Rule 1 might not have matched even without the forwarding."
+  expect tab.has_text(css(".story"), "Rule 1, “Cupping for Sam”")
+  expect tab.texts(css(".caveat")) == [caveat]
+  tab.click("Copy a summary")
+  copied = tab.copied() else ""
+  expect copied.contains("Rule 1, “Cupping for Sam”") and copied.ends_with(caveat)
 }
 
 test "the summary names the mark and the safe entry, though neither is responsible" {
