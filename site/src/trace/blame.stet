@@ -131,12 +131,16 @@ pub spec fn is_fair(
       and id.position < mailbox.rules.size
       and could_match(facts, mailbox.rules[id.position])
   })
-    // If the message was meant to go on and was held up, the blame goes where that could be so.
+    // Whatever kind of setting is blamed for holding it up, it could have been meant to go on there.
+    and (visits(stops, caller)
+      or cause is :missed(_) | :left_out(_)
+      or (cause.owner() is some(owner) and any like: Message {
+        facts.fits(like) and is_held_up_at(company, caller, stops, owner, like)
+      }))
+    // If the message was meant to go on and was held up, the blame goes to such a setting.
     and if not visits(stops, caller)
         and any stop in stops { is_held_up_at(company, caller, stops, stop.address, message) } {
-          cause is not :missed(_) and cause.owner() is some(owner) and any like: Message {
-            facts.fits(like) and is_held_up_at(company, caller, stops, owner, like)
-          }
+          cause is not :missed(_) | :left_out(_)
         }
     // Nobody's rule for other mail is blamed when the caller just isn't in the group.
     and (visits(stops, caller)

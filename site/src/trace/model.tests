@@ -1,9 +1,9 @@
 // Plays whole interviews in generated companies, and holds all that they say to the slow model.
 import random
-import ../mail/company { Company }
+import ../mail/company { Company, Forwarding }
 import ../mail/delivery { Ending, deliver, endings, loops_in }
 import ../mail/message { Address, Attachments, Detail, Message, Test }
-import ../mail/office { mail }
+import ../mail/office { mail, rule }
 import ../mail/random_office { addresses, pick, random_company, random_mail, senders, subjects }
 import ./fixes { Fix }
 import ./interview { Answer, Interview }
@@ -14,7 +14,7 @@ import ./stage { Finding, Outcome, stage_of }
 import ./survey { Survey, survey }
 import ../words/remedies { fix_title }
 import ../words/verdicts { caveats, verdict }
-import ./causes { Cause }
+import ./causes { Cause, cause_of }
 
 // Most random companies are dull, so each generated seed tries a batch of them.
 const batch = 25
@@ -41,6 +41,14 @@ test "the filter and the lists never touch mail from inside" (seed: u32) {
 test "a caller who knows every answer gets one cause" (seed: u32) {
   var rng = random.new(seed)
   for _ in 0..batch { check_full_answers(edit rng) }
+}
+
+test "forwarding that keeps no copy is blamed just when a stop rule in its place would be" (
+  seed: u32,
+  forgotten: List<Detail>,
+) {
+  var rng = random.new(seed)
+  for _ in 0..batch { check_like_a_stop(edit rng, forgotten) }
 }
 
 test "a conclusion that supposes the wrong address says that it's supposing" (seed: u32) {
@@ -249,7 +257,7 @@ fn check_blame(company: Company, cause: Cause, cases: [Case]) {
   blocks = cases.flat_map(case => case.trail.in_the_way(company, "ada@in"))
   best = blocks.filter(block => block.cause == cause).min_by(block => Int(block.intent)) else return
   expect blocks.all(block => Int(block.intent) >= Int(best.intent))
-  if cause is :hidden(_, _) | :skipped(_, _) { expect best.intent == :meant }
+  if cause is not :missed(_) { expect best.intent == :meant }
 }
 
 // Whatever happens in some case is listed once, and it's certain just if it happens in them all.
@@ -323,6 +331,33 @@ fn check_full_answers(edit rng: random.Rng) {
       }
       :dead_end => panic("the truth was ruled out")
     }
+  }
+}
+
+// Bo's mail all goes elsewhere, by forwarding in one company and by his first rule in the other.
+// Nothing is junk, since junk would skip that rule too.
+fn check_like_a_stop(edit rng: random.Rng, forgotten: [Detail]) {
+  var stopping = Company { ..random_company(edit rng), filter: [] }
+  to = pick(edit rng, addresses)
+  edit bo = stopping.known_mailbox("bo@in")
+  (bo.forwarding, bo.lists) = (none, Map())
+  bo.rules.insert(0, rule([], :redirect(to), stops: true))
+  var forwarding = copy stopping
+  forwarding.known_mailbox("bo@in").forwarding = Forwarding { to, keeps_copy: false }
+
+  truth = random_mail(edit rng, ["bo@in"])
+  var call = Interview { company: stopping, caller: "ada@in" }
+  for detail in Detail.all {
+    if not forgotten.has(detail) { call.answer(honest_answer(truth, detail)) }
+  }
+
+  for scenario in (survey(call) else panic("too many")).scenarios {
+    (facts, example) = (scenario.facts, scenario.facts.example())
+    expect cause_of(forwarding, "ada@in", facts, deliver(forwarding, example))
+      == match cause_of(stopping, "ada@in", facts, deliver(stopping, example)) {
+        :hidden(id, _) if id.mailbox == "bo@in" => Cause.forwarded(id.mailbox)
+        other => other
+      }
   }
 }
 
