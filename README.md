@@ -38,7 +38,7 @@ The brief leaves these open. Some are this page's own choices, and the owner has
 - Copies that a group gives to colleagues aren't followed, unless those colleagues are on the way to or from the caller. The conclusion names the addresses where it left off, and reports no loop beyond them.
 - If a subject that's unknown, or known only by a few words, leaves more than 3,000 cases, the page insists on the subject, and "Don't know" won't do, even where knowing the address or the sender would bring the cases under the limit. That takes about ten rules on one path that look for different phrases and don't stop, or fewer if the filter marks some of the mail or the lists are long. Nothing else limits the cases.
 - If a message was sent to a group, never got to the caller, wasn't refused on its way to them, and met no rule toward them that could match it, the caller "isn't in" that group, and the first fix adds them to it. A rule that did match counts if the message needed it to get to a mailbox with a rule toward the caller. A refusal doesn't count if the way on from that group was tried anyway.
-- Otherwise, if it never got to the caller's mailbox, the blame goes to a setting that kept it from an address that leads there by a way it hadn't tried. Of several, it goes first to a closed group, or to a stop rule, forwarding or junk that skipped a rule which could match. Next comes a rule that could match but is off, and last one that's for other mail. The details of a rule that's hidden or off aren't asked about, so the conclusion says when it might not have matched. A fix's preview says whether that fix is enough.
+- Otherwise, if it never got to the caller's mailbox, the blame goes to a setting that kept it from an address that leads there by a way it hadn't tried. Of several, it goes first to a closed group, or to a stop rule, forwarding or junk that skipped a rule which is on and could match. The conclusion then names that rule too. Next comes a rule that could match but is off, and last one that's for other mail, even if something would have skipped it anyway. The details of a rule that's skipped or off aren't asked about, so the conclusion says when it might not have matched. A fix's preview says whether that fix is enough.
 - If a fix uncovers more than 3,000 cases of an unknown subject, its preview says only that it might work, and warns of every loop in the settings of the addresses that it follows.
 - A ticket counts as fixed when its message, sent again, would get to the caller's Inbox.
 
@@ -137,13 +137,14 @@ Proved, if the answers and looks are true, and the address was given or does lea
 - If it was quarantined, the filter rule that caught it is blamed.
 - If it got to the caller's mailbox, it's in the Inbox, or the blame goes to the blocked entry, mark, rule or forwarding that decided where it went.
 - If it didn't, the blamed setting was on its path, and closed off a way toward the caller that it hadn't tried. Or else the caller is called left out.
+- A stop rule, forwarding or junk is blamed for skipping a rule only if that rule is on, and could match given what's known.
 - If a closed group or a skipped rule that matches held it up, the blame goes to an address where that could have happened. It doesn't go to a rule that missed or is off.
 - The caller is called left out only if nothing leads to them from the address, or it's a group whose mail would miss them even with every group open and every rule on and unhidden.
 - They're always called so if a group's mail got past the filter, and only rules that couldn't match led on to them, from mailboxes that it got to without any rule's help.
 
-It isn't proved that the message would have arrived but for the blamed setting. A stop rule or junk is blamed for skipping a rule that *could* match, given what's known. For forwarding, not even that is proved: see bug 1 in REVIEWS.md.
+It isn't proved that the message would have arrived but for the blamed setting.
 
-Only tested: the wording and the caveats, that a call does get to a conclusion, and the rest of the order in which settings are blamed.
+Only tested: the wording and the caveats, that a call does get to a conclusion, that forwarding is blamed just when a stop rule in its place would be, and the rest of the order in which settings are blamed.
 
 ### Forwarding loops are reported with every address involved
 

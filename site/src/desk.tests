@@ -1,6 +1,8 @@
 import random
 import test_tabs { BrowserTab, css, open_tab }
-import ./call/steps { enter, give_words, hear_out, look_in }
+import ./call/steps { enter, give_words, hear_out, look_in, open_with }
+import ./demo/harbor_finch { at, original }
+import ./mail/company { Forwarding }
 import ./mail/random_office { pick }
 
 with test_tabs
@@ -211,4 +213,24 @@ test "a subject that was kept before a few words could be given is the whole sub
   for step in ["Look again in Priya › Promotions", "Change the sender"] { tab.click(step) }
   enter(tab, "Sender", "ines")
   expect tab.texts(css(".folders strong")) == ["Priya › Promotions"]
+}
+
+test "a call that was kept on a colleague's forwarding, with no rule named, shows that explanation" {
+  var company = original
+  for name in ["invoices", "marcus"] {
+    company.known_mailbox(at(name)).forwarding = Forwarding { to: at("dana"), keeps_copy: false }
+  }
+
+  tab = open_with(company, "/callers/marcus")
+  tab.click("Don’t know")
+  enter(tab, "Sender", "Owen Pryce")
+  for step in ["It’s in Dana › Inbox", "Explanation 2"] { tab.click(step) }
+
+  kept = tab.stored(:session, "calls") else panic("the call is kept")
+  chosen = `{\"bypassed\":{\"mailbox\":\"invoices@harborfinch.example\",\"position\":1}}`
+  as_it_was = `{\"forwarded\":\"invoices@harborfinch.example\"}`
+  expect kept.contains(chosen)
+  tab.store(:session, "calls", kept.replace(chosen, as_it_was))
+  tab.reload()
+  expect tab.texts(css(".culprit strong")) == ["Billing’s forwarding"]
 }

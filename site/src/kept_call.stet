@@ -19,6 +19,12 @@ pub data Call {
   is_rewording: Bool = false,
 }
 
+// A call that an older page kept may name a colleague's forwarding, and not the rule behind it.
+pub fn Call.has_chosen(self, cause: Cause) -> Bool {
+  @chosen == cause
+    or (cause is :bypassed(id) | :missed(id) and @chosen == Cause.forwarded(id.mailbox))
+}
+
 // `settings` are those that the looks were made under, so that a later change is noticed.
 data Kept {
   settings: Changes,

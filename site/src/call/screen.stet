@@ -43,7 +43,7 @@ view Call(line: Line) {
 
   // Where several findings are open, the page shows one of them at a time.
   live findings = if @stage is :conclude(all) { all } else { [] }
-  live finding = @findings.get(@findings.find_where(it => it.cause == @call.chosen) else 0)
+  live finding = @findings.get(@findings.find_where(it => @call.has_chosen(it.cause)) else 0)
 
   <main class="call" class.is-concluded={@finding is not none or @call.applied is not none}>
     <Caller line={line} has_begun={not @interview.is_fresh() or @call.applied is not none}/>

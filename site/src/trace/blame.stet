@@ -94,7 +94,8 @@ pub spec fn holds_back(
 ) -> Bool {
   listed = mailbox.rules
   match cause {
-    :forwarded(_) => not mailbox.runs_rules() and any rule in listed { rule.action.target() == to }
+    :bypassed(id) =>
+      not mailbox.runs_rules() and sends_to(listed, id, to) and listed[id.position].is_on
     :skipped(id, why) => is_junk_for(company, mailbox, message, why)
       and sends_to(listed, id, to)
       and listed[id.position].is_on
@@ -104,8 +105,7 @@ pub spec fn holds_back(
       and stop < id.position
       and listed[stop].stops
       and runs(listed, stop, message)
-    :missed(id) =>
-      mailbox.runs_rules() and sends_to(listed, id, to) and not listed[id.position].matches(message)
+    :missed(id) => sends_to(listed, id, to) and not listed[id.position].matches(message)
     else => false
   }
 }
@@ -125,13 +125,14 @@ pub spec fn is_fair(
 ) -> Bool {
   opaque
 
-  // Neither a stop rule nor junk is blamed for hiding a rule that's known not to match.
-  (if cause is :hidden(id, _) | :skipped(id, _) {
+  // No setting is blamed for skipping a rule that's off, or known not to match.
+  (if cause is :hidden(id, _) | :skipped(id, _) | :bypassed(id) {
     company.entries.get(id.mailbox) is some(:mailbox(mailbox))
       and id.position < mailbox.rules.size
       and could_match(facts, mailbox.rules[id.position])
   })
-    // Whatever kind of setting is blamed for holding it up, it could have been meant to go on there.
+    // Whatever kind of setting is blamed for holding it up, it could have been meant to go on
+    // there.
     and (visits(stops, caller)
       or cause is :missed(_) | :left_out(_)
       or (cause.owner() is some(owner) and any like: Message {

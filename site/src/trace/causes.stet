@@ -26,13 +26,15 @@ pub type Cause =
   | junked(mailbox: Address, why: Junk)
   | filed(RuleId)
   | redirected(RuleId)
-  // The mailbox forwards everything and keeps no copy, so its rules never ran.
+  // The caller's own mailbox forwards everything, and keeps no copy.
   | forwarded(mailbox: Address)
   | refused(group: Address)
   // The rule that would have passed the message on is below a stop rule.
   | hidden(rule: RuleId, stop: Size)
   // The rule that would have passed it on never ran, as its mailbox took the message for junk.
   | skipped(rule: RuleId, why: Junk)
+  // The rule that would have passed it on never ran, as its mailbox's forwarding keeps no copy.
+  | bypassed(RuleId)
   // The rule that would have passed it on didn't match, or is turned off.
   | missed(RuleId)
   // Nothing leads from the address that it was sent to, to the caller. Or it's a group, and only
@@ -43,7 +45,8 @@ pub type Cause =
 pub fn Cause.owner(self) -> Address? {
   match self {
     :in_inbox | :quarantined(_) => none
-    :filed(id) | :redirected(id) | :hidden(id, _) | :skipped(id, _) | :missed(id) => id.mailbox
+    :filed(id) | :redirected(id) | :missed(id) => id.mailbox
+    :hidden(id, _) | :skipped(id, _) | :bypassed(id) => id.mailbox
     :junked(address, _) | :forwarded(address) | :refused(address) | :left_out(address) => address
   }
 }
@@ -209,7 +212,8 @@ fn obstacle_at(company: Company, facts: Facts, stop: Stop, untried: [Address]) -
     }
   }
 
-  claim if result is some(Obstacle { cause: :hidden(id, _) | :skipped(id, _), .. }) {
+  claim if result
+      is some(Obstacle { cause: :hidden(id, _) | :skipped(id, _) | :bypassed(id), .. }) {
     company.entries.get(id.mailbox) is some(:mailbox(mailbox))
       and id.position < mailbox.rules.size
       and could_match(facts, mailbox.rules[id.position])
@@ -331,10 +335,9 @@ fn obstacle_in(
     .filter(at => mailbox.rules[at].action.target() is some(to) and untried.has(to))
     .min_by(at => Int(intent_of(mailbox.rules[at], stop.verdicts.get(at), facts)))
   intent = intent_of(mailbox.rules[position], stop.verdicts.get(position), facts)
-  if not mailbox.runs_rules() { return Obstacle { cause: :forwarded(stop.address), intent } }
-
   rule = RuleId { mailbox: stop.address, position }
   if intent != :meant { return Obstacle { cause: :missed(rule), intent } }
+  if not mailbox.runs_rules() { return Obstacle { cause: :bypassed(rule), intent } }
   if stop.judgment.junk is some(why) { return Obstacle { cause: :skipped(rule, why), intent } }
 
   last_run = stop.verdicts.find_last_where(verdict => verdict == :ran) else panic("a stop ran")

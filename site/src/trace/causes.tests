@@ -63,7 +63,7 @@ test "a rule that would pass the message on may be hidden, unmatched, off or ski
   expect cause([("desk@in", mailbox([picky, stop])), ada]) == :missed(at("desk@in", 0))
   expect cause([("desk@in", mailbox([stop, off])), ada]) == :missed(at("desk@in", 1))
   expect cause([("desk@in", mailbox([off, stop, pass_on])), ada]) == :hidden(at("desk@in", 2), 1)
-  expect cause([("desk@in", away("bo@in", rules: [pass_on])), ada]) == :forwarded("desk@in")
+  expect cause([("desk@in", away("bo@in", rules: [pass_on])), ada]) == :bypassed(at("desk@in", 0))
 }
 
 test "a closed group isn't blamed if its members got the message anyway" {
@@ -120,7 +120,8 @@ test "a group's mail is put down to a member's rule only if that could match it"
     == :hidden(at("bo@in", 2), 1)
   expect cause([team, ("bo@in", mailbox([other, Rule { ..matching, is_on: false }])), ada])
     == :missed(at("bo@in", 1))
-  expect cause([team, ("bo@in", away("bo@home", rules: [matching])), ada]) == :forwarded("bo@in")
+  expect cause([team, ("bo@in", away("bo@home", rules: [matching])), ada])
+    == :bypassed(at("bo@in", 0))
 }
 
 test "a group's mail that a rule sent toward the caller is put down to the rule that missed it" {

@@ -124,7 +124,10 @@ fn for_cause(interview: Interview, finding: Finding) -> List<Fix> {
       + [Fix.turn_off(id)]
     :redirected(id) if leaks(interview.company, id) => [:turn_off(id)]
     :redirected(id) => [Fix.turn_off(id), Fix.forward_instead(id)] + exceptions(interview, id)
-    :forwarded(mailbox) => [:stop_forwarding(mailbox), :keep_copy(mailbox)]
+    :forwarded(mailbox) | :bypassed(RuleId { mailbox, .. }) => [
+      :stop_forwarding(mailbox),
+      :keep_copy(mailbox),
+    ]
     :refused(group) => [:accept_outsiders(group)]
     :hidden(id, stop) => [
       :move_up(id, stop),

@@ -334,14 +334,14 @@ fn check_full_answers(edit rng: random.Rng) {
   }
 }
 
-// Bo's mail all goes elsewhere, by forwarding in one company and by his first rule in the other.
-// Nothing is junk, since junk would skip that rule too.
+// Bo forwards everything. In one company he keeps no copy, and in the other his first rule stops
+// it. Nothing is junk, since junk would skip that rule too.
 fn check_like_a_stop(edit rng: random.Rng, forgotten: [Detail]) {
   var stopping = Company { ..random_company(edit rng), filter: [] }
   to = pick(edit rng, addresses)
   edit bo = stopping.known_mailbox("bo@in")
-  (bo.forwarding, bo.lists) = (none, Map())
-  bo.rules.insert(0, rule([], :redirect(to), stops: true))
+  (bo.forwarding, bo.lists) = (Forwarding { to, keeps_copy: true }, Map())
+  bo.rules.insert(0, rule([], :move("Held"), stops: true))
   var forwarding = copy stopping
   forwarding.known_mailbox("bo@in").forwarding = Forwarding { to, keeps_copy: false }
 
@@ -355,7 +355,7 @@ fn check_like_a_stop(edit rng: random.Rng, forgotten: [Detail]) {
     (facts, example) = (scenario.facts, scenario.facts.example())
     expect cause_of(forwarding, "ada@in", facts, deliver(forwarding, example))
       == match cause_of(stopping, "ada@in", facts, deliver(stopping, example)) {
-        :hidden(id, _) if id.mailbox == "bo@in" => Cause.forwarded(id.mailbox)
+        :hidden(id, _) if id.mailbox == "bo@in" => Cause.bypassed(id)
         other => other
       }
   }

@@ -145,14 +145,16 @@ fn open_mail(
     onward.push(forwarding.to)
     if not forwarding.keeps_copy {
       trail.fates[owner] = :forwarded(owner)
-      for rule in mailbox.rules {
-        to = target_of(rule) else continue
-        trail.blocks.push(Block {
-          cause: :forwarded(owner),
-          from: owner,
-          to,
-          intent: intent_of(rule, message),
-        })
+      for position, rule in mailbox.rules {
+        id = RuleId { mailbox: owner, position }
+        (to, intent) = (target_of(rule) else continue, intent_of(rule, message))
+        if intent != :meant {
+          trail.blocks.push(Block { cause: :missed(id), from: owner, to, intent })
+        }
+
+        if rule.is_on {
+          trail.blocks.push(Block { cause: :bypassed(id), from: owner, to, intent })
+        }
       }
 
       return onward

@@ -32,6 +32,7 @@ pub fn verdict(company: Company, caller: Address, cause: Cause) -> Verdict {
     :refused(group) => refused(company, caller, group)
     :hidden(id, stop) => hidden(company, caller, id, RuleId { ..id, position: stop })
     :skipped(id, why) => skipped(company, caller, id, why)
+    :bypassed(id) => bypassed(company, caller, id)
     :missed(id) => missed(company, caller, id)
     :left_out(address) => left_out(company, caller, address)
   }
@@ -47,6 +48,7 @@ fn doubt_of_match(company: Company, finding: Finding) -> Text? {
   (id, even_so) = match finding.cause {
     :hidden(rule, _) => (rule, "without the stop")
     :skipped(rule, _) => (rule, "if the message weren’t junk")
+    :bypassed(rule) => (rule, "without the forwarding")
     :missed(rule) if not rule_at(company, rule).is_on => (rule, "if it were on")
     else => return none
   }
@@ -186,11 +188,15 @@ fn junked(company: Company, mailbox: Address, why: Junk) -> Verdict {
   }
 }
 
+fn never_ran(company: Company, caller: Address, id: RuleId, reason: Str) -> Text {
+  "Rule {id.position + 1}, “{rule_at(company, id).name}”, is what passes mail on toward {who(company, caller)}. It never ran, because {reason}."
+}
+
 fn skipped(company: Company, caller: Address, id: RuleId, why: Junk) -> Verdict {
   Verdict {
     stamp: "Held up",
     headline: "{whose(company, id.mailbox)} mailbox took it for junk",
-    story: "Rule {id.position + 1}, “{rule_at(company, id).name}”, is what passes mail on toward {who(company, caller)}. It never ran, because junk runs no rules.",
+    story: never_ran(company, caller, id, "junk runs no rules"),
     setting: junk_setting(company, id.mailbox, why),
   }
 }
@@ -237,6 +243,13 @@ fn forwarded(company: Company, mailbox: Address) -> Verdict {
   }
 }
 
+fn bypassed(company: Company, caller: Address, id: RuleId) -> Verdict {
+  Verdict {
+    ..forwarded(company, id.mailbox),
+    story: never_ran(company, caller, id, "forwarding that keeps no copy skips every rule"),
+  }
+}
+
 fn refused(company: Company, caller: Address, group: Address) -> Verdict {
   Verdict {
     stamp: "Bounced",
@@ -254,7 +267,7 @@ fn hidden(company: Company, caller: Address, id: RuleId, stop: RuleId) -> Verdic
   Verdict {
     stamp: "Held up",
     headline: "A stop rule held it in {whose(company, id.mailbox)} mailbox",
-    story: "Rule {id.position + 1}, “{rule_at(company, id).name}”, is what passes mail on toward {who(company, caller)}. It never ran, because a rule above it said to stop.",
+    story: never_ran(company, caller, id, "a rule above it said to stop"),
     setting: rule_setting(company, stop),
   }
 }
