@@ -157,6 +157,7 @@ fn read_rules(tab: BrowserTab, company: Company, scenarios: [Scenario]) {
 }
 
 fn read_findings(tab: BrowserTab, call: Interview, findings: [Finding]) {
+  check_summaries_keep_every_doubt(tab)
   if findings.size == 1 { return read_finding(tab, call, findings[0]) }
 
   open = open_questions(call.company, findings.flat_map(finding => finding.scenarios))
@@ -169,6 +170,44 @@ fn read_findings(tab: BrowserTab, call: Interview, findings: [Finding]) {
     tab.click("Explanation {at + 1}")
     read_finding(tab, call, finding)
   }
+}
+
+// It goes by the page alone: whatever that leaves open, each explanation's summary does too.
+fn check_summaries_keep_every_doubt(tab: BrowserTab) {
+  labels = tab.texts(css("[role=tab]"))
+  if labels.is_empty() {
+    expect not summary_of_shown(tab).contains("explanation")
+    return
+  }
+
+  advice = tab.texts(css(".step > .muted"))[0].replace("They all fit what’s known.", "")
+  var copies = List<Text>(), names = List<Text>()
+  for label in labels {
+    tab.click(label)
+    copies.push(summary_of_shown(tab))
+    names.extend(tab.texts(css(".headline, .culprit strong")))
+  }
+
+  for copied in copies {
+    expect copied.starts_with("This is one of {labels.size} possible explanations.{advice}\n")
+    expect names.all(name => copied.contains(name))
+  }
+}
+
+// Copies the summary, which has to have each doubt of the explanation on show.
+fn summary_of_shown(tab: BrowserTab) -> Text {
+  tab.click("Copy a summary")
+  copied = tab.copied() else panic("nothing was copied")
+  lines = copied.lines()
+  for remark in tab.texts(css(".caveat, .endings p")) { expect lines.has(remark) }
+  for place in tab.texts(css(".endings li")) {
+    name = place.strip_suffix(" (perhaps)") else continue
+    expect lines.has("May have ended up: {name}") and not lines.has("Ended up: {name}")
+  }
+
+  expect lines.count(line => line.starts_with("Looped"))
+    == tab.texts(css(".loop strong")).count(title => title.starts_with("It went"))
+  copied
 }
 
 fn read_finding(tab: BrowserTab, call: Interview, finding: Finding) {
