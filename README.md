@@ -39,6 +39,7 @@ The brief leaves these open. Some are this page's own choices, and the owner has
 - If a subject that's unknown, or known only by a few words, leaves more than 3,000 cases, the page insists on the subject, and "Don't know" won't do, even where knowing the address or the sender would bring the cases under the limit. That takes about ten rules on one path that look for different phrases and don't stop, or fewer if the filter marks some of the mail or the lists are long. Nothing else limits the cases.
 - If a message was sent to a group, never got to the caller, wasn't refused on its way to them, and met no rule toward them that could match it, the caller "isn't in" that group, and the first fix adds them to it. A rule that did match counts if the message needed it to get to a mailbox with a rule toward the caller. A refusal doesn't count if the way on from that group was tried anyway.
 - Otherwise, if it never got to the caller's mailbox, the blame goes to a setting that kept it from an address that leads there by a way it hadn't tried. Of several, it goes first to a closed group, or to a stop rule, forwarding or junk that skipped a rule which is on and could match. The conclusion then names that rule too. Next comes a rule that could match but is off, and last one that's for other mail, even if something would have skipped it anyway. The details of a rule that's skipped or off aren't asked about, so the conclusion says when it might not have matched. A fix's preview says whether that fix is enough.
+- With several explanations, a copied summary opens by saying that it's one of so many, and which details could settle it. It ends with each other explanation's headline, and its responsible setting if it has one.
 - If a fix uncovers more than 3,000 cases of an unknown subject, its preview says only that it might work, and warns of every loop in the settings of the addresses that it follows.
 - A ticket counts as fixed when its message, sent again, would get to the caller's Inbox.
 
@@ -70,7 +71,7 @@ The proofs are for any company and any message. A *case* is one way that the mes
 
 These gaps are shared by all the rules:
 
-- Nothing that's drawn is proved. The proofs stop at the functions that the call screen draws from: `survey`, `stage_of`, `Finding.loops`, `Finding.endings`, `Finding.unfollowed` and `previews`. They don't show that the code never panics.
+- Nothing that's drawn is proved. The proofs stop at the functions that the call screen draws from: `survey`, `stage_of`, `Finding.loops`, `Finding.endings`, `Finding.unfollowed`, `summary` and `previews`. They don't show that the code never panics.
 - Saving, applying and undoing a change are only tested. So is keeping a call, which every answer and look goes through, even with no reload.
 - Whether a message meets a rule's conditions is only tested, for inbox and filter rules alike. So is reading what's typed, and finding an address's domain.
 
@@ -145,6 +146,12 @@ Proved, if the answers and looks are true, and the address was given or does lea
 It isn't proved that the message would have arrived but for the blamed setting.
 
 Only tested: the wording and the caveats, that a call does get to a conclusion, that forwarding is blamed just when a stop rule in its place would be, and the rest of the order in which settings are blamed.
+
+### The copied summary is never surer than the page
+
+Proved: with several explanations, it opens by saying that it's one of so many.
+
+Only tested: that it names the others and what could settle it, and has each of the page's caveats and perhapses.
 
 ### Forwarding loops are reported with every address involved
 

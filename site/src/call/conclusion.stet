@@ -5,13 +5,11 @@ import widgets/tabs
 import widgets/toasts
 import ../desk { Line }
 import ../mail/company { Company }
-import ../mail/message { Detail }
 import ../trace/causes { Cause }
 import ../trace/interview { Interview }
-import ../trace/questions { open_questions }
-import ../trace/stage { Finding }
-import ../words/names { ending_name, listed, local_part, noun, short }
-import ../words/verdicts { about_endings, caveats, summary, verdict }
+import ../trace/stage { Finding, open_details }
+import ../words/names { ending_name, local_part, noun, short }
+import ../words/verdicts { about_endings, caveats, how_to_settle, summary, verdict }
 
 pub view Conclusion(
   line: Line,
@@ -25,7 +23,7 @@ pub view Conclusion(
 
   <section class="step">
     if findings.size == 1 {
-      <Explanation interview={interview} finding={shown} is_only/>
+      <Explanation interview={interview} findings={findings} finding={shown}/>
     } else {
       <h2 id="step" tabindex="-1" autofocus>"There are {findings.size} possible explanations"</h2>
       if not is_closed {
@@ -41,7 +39,7 @@ pub view Conclusion(
         view label(cause) { "Explanation {@causes.find(cause).map(at => at + 1) else 0}" }
       </tabs.Tabs>
       <tabs.Panel id="findings" class="explanation">
-        <Explanation key={shown.cause} interview={interview} finding={shown} is_only={false}/>
+        <Explanation key={shown.cause} interview={interview} findings={findings} finding={shown}/>
       </tabs.Panel>
     }
   </section>
@@ -49,15 +47,9 @@ pub view Conclusion(
 
 // Offers the unknown details that could still tell the findings apart.
 view AskAgain(line: Line, interview: Interview, findings: List<Finding>) {
-  live open = open_questions(interview.company, findings.flat_map(finding => finding.scenarios))
-  live details = Detail.all.filter(detail => @open.any(question => question.detail == detail))
+  live details = open_details(interview.company, findings)
 
-  <p class="muted">
-    "They all fit what’s known."
-    if not @details.is_empty() {
-      " Finding out the {listed(@details.map(detail => Text(noun(detail))))} could settle it."
-    }
-  </p>
+  <p class="muted">"They all fit what’s known.{how_to_settle(@details)}"</p>
   <div class="row">
     for detail in @details {
       <button on.click={desk.update(line, it => it.forget(detail))}>
@@ -67,11 +59,11 @@ view AskAgain(line: Line, interview: Interview, findings: List<Finding>) {
   </div>
 }
 
-view Explanation(interview: Interview, finding: Finding, is_only: Bool) {
+view Explanation(interview: Interview, findings: List<Finding>, finding: Finding) {
   live said = verdict(interview.company, interview.caller, finding.cause)
 
   <p class="stamp" class.is-fine={finding.cause == :in_inbox}>{@said.stamp}</p>
-  if is_only {
+  if findings.size == 1 {
     <h2 id="step" tabindex="-1" autofocus>{@said.headline}</h2>
   } else {
     <h3 class="headline">{@said.headline}</h3>
@@ -90,7 +82,7 @@ view Explanation(interview: Interview, finding: Finding, is_only: Bool) {
   <Loops company={interview.company} finding={finding}/>
   <Endings company={interview.company} finding={finding}/>
   for text in caveats(interview, finding) { <p class="caveat">{text}</p> }
-  <button class="small copy" on.click={copy_out(summary(interview, finding))}>
+  <button class="small copy" on.click={copy_out(summary(interview, findings, finding))}>
     <Icon name={icons.copy_icon}/>"Copy a summary"
   </button>
 }

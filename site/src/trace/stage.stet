@@ -5,11 +5,11 @@ import ../mail/delivery {
   loops_in, quarantine, visits,
 }
 import ../mail/junk { Party }
-import ../mail/message { Address, Message }
+import ../mail/message { Address, Detail, Message }
 import ./blame { explains, followed_stops_are_enough, is_fair, is_part_of_delivery }
 import ./causes { Cause, cause_of }
 import ./interview { Interview }
-import ./questions { Question, has_asked_enough, is_justified, next_question }
+import ./questions { Question, has_asked_enough, is_justified, next_question, open_questions }
 import ./scenarios { Scenario, circles_are_whole, is_covered, is_faithful, is_sealed }
 import ./survey { Survey, are_faithful, is_candidate }
 
@@ -170,6 +170,12 @@ fn cause_in(interview: Interview, scenario: Scenario) -> Cause {
   }
 
   cause_of(company, interview.caller, scenario.facts, scenario.stops)
+}
+
+// The unknown details that could still tell the findings apart.
+pub fn open_details(company: Company, findings: [Finding]) -> List<Detail> {
+  open = open_questions(company, findings.flat_map(finding => finding.scenarios))
+  Detail.all.filter(detail => open.any(question => question.detail == detail))
 }
 
 // Whatever the missing message was, if the answers and looks are true of it, the call isn't a dead

@@ -2,14 +2,16 @@
 import ../mail/company { Company }
 import ../mail/delivery { quarantine }
 import ../mail/junk { Junk }
-import ../mail/message { Address }
+import ../mail/message { Address, Detail }
 import ../mail/rules { Rule }
 import ../trace/causes { Cause, RuleId, ways_to }
 import ../trace/fixes { rule_at }
 import ../trace/forks { must_match }
 import ../trace/interview { Interview, Look }
-import ../trace/stage { Finding, Outcome }
-import ./names { ending_name, entry_name, filter_rule_name, listed, rule_name, short, who, whose }
+import ../trace/stage { Finding, Outcome, open_details }
+import ./names {
+  ending_name, entry_name, filter_rule_name, listed, noun, rule_name, short, who, whose,
+}
 import ./settings { entry_text, filter_rule_text, forwarding_text, rule_text }
 
 // The setting that's responsible, and what it says. A filter rule has no owner.
@@ -93,8 +95,33 @@ pub fn about_endings(company: Company, finding: Finding) -> Text? {
   text + "Colleagues’ copies aren’t followed."
 }
 
-// The conclusion as plain text, to paste into a real ticket.
-pub fn summary(interview: Interview, finding: Finding) -> Text {
+// What to find out, if there are several explanations. It follows another sentence.
+pub fn how_to_settle(details: [Detail]) -> Text {
+  if details.is_empty() { return "" }
+  " Finding out the {listed(details.map(detail => Text(noun(detail))))} could settle it."
+}
+
+// The conclusion as plain text, to paste into a real ticket. `shown` is one of the findings.
+pub fn summary(interview: Interview, findings: [Finding], shown: Finding) -> Text {
+  claim if findings.size > 1 {
+    result.starts_with("This is one of {findings.size} possible explanations.")
+  }
+
+  var text = account_of(interview, shown)
+  if findings.size == 1 { return text }
+
+  for other in findings {
+    if other.cause == shown.cause { continue }
+    said = verdict(interview.company, interview.caller, other.cause)
+    text.add("\nOr else: {said.headline}.")
+    if said.setting is some(setting) { text.add(" Responsible in that case: {setting.name}.") }
+  }
+
+  advice = how_to_settle(open_details(interview.company, findings))
+  "This is one of {findings.size} possible explanations.{advice}\n{text}"
+}
+
+fn account_of(interview: Interview, finding: Finding) -> Text {
   company = interview.company
   said = verdict(company, interview.caller, finding.cause)
   var lines: List<Text> = ["{said.headline}. {said.story}"]

@@ -59,12 +59,21 @@ test "a finding by elimination says so, until the address is known or the messag
   call = Interview { company: original, caller: at("dana") }
   finding = Finding { cause: :refused(at("jobs")), scenarios: [] }
   [warning] = caveats(call, finding) else panic("there isn't one caveat")
-  expect summary(call, finding).ends_with(warning)
+  expect summary(call, [finding], finding).ends_with(warning)
 
   var addressed = copy call, seen = copy call
   addressed.answer(:address(at("jobs")))
   seen.look(Place { mailbox: at("dana"), folder: "Inbox" }, true)
   expect caveats(addressed, finding).is_empty() and caveats(seen, finding).is_empty()
+}
+
+test "a summary names another explanation that has no setting, by its headline alone" {
+  call = Interview { company: original, caller: at("priya"), address: at("priya") }
+  findings =
+    [Cause.filed(rule_of("priya", 1)), :in_inbox].map(cause => Finding { cause, scenarios: [] })
+  text = summary(call, findings, findings[0])
+  expect text.starts_with("This is one of 2 possible explanations.\nA rule moved it to Promotions.")
+  expect text.ends_with("\nOr else: It’s in Priya’s Inbox.")
 }
 
 fn wary() -> Company {
