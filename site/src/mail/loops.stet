@@ -57,6 +57,11 @@ pub fn loops(graph: Graph, addresses: [Address]) -> List<List<Address>> {
   found
 }
 
+// No two of the loops share an address.
+pub spec fn are_apart(listed: [List<Address>]) -> Bool {
+  every address: Address { listed.count(members => members.has(address)) <= 1 }
+}
+
 // Each address has a link to the next, and the last has one to the first.
 pub spec fn is_circle(graph: Graph, circle: [Address]) -> Bool {
   circle.size > 0

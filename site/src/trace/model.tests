@@ -9,7 +9,7 @@ import ./fixes { Fix }
 import ./interview { Answer, Interview }
 import ./preview { Preview, previews }
 import ./questions { Question }
-import ./slow_model { Trail, could_get, is_stranger, last_address, model }
+import ./slow_model { Trail, as_loops, could_get, is_stranger, last_address, model }
 import ./stage { Finding, Outcome, stage_of }
 import ./survey { Survey, survey }
 import ../words/remedies { fix_title }
@@ -246,10 +246,21 @@ fn check_finding(call: Interview, found: Survey, finding: Finding, cases: [Case]
     finding.endings(call.company),
     cases.map(case => case.trail.endings.filter(it => is_followed(found, last_address(it)))),
   )
-  check_outcomes(
-    finding.loops().map(it => Outcome { what: it.what.sorted(), is_certain: it.is_certain }),
-    cases.map(case => case.trail.loops().filter(it => found.followed.has(it[0]))),
+  check_loops(
+    finding,
+    cases.map(case => case.trail.circles.filter(it => found.followed.has(it[0]))),
   )
+}
+
+// Circles that share an address are one loop, whichever cases they come from. It's certain just if
+// every case goes round some part of it.
+fn check_loops(finding: Finding, by_case: [List<List<Address>>]) {
+  listed = finding.loops()
+  expect listed.map(it => it.what.sorted()).sorted()
+    == as_loops(by_case.flat_map(it => it)).sorted()
+  for whole in listed {
+    expect whole.is_certain == by_case.all(circles => circles.any(it => whole.what.has(it[0])))
+  }
 }
 
 // No setting in the way is a better one to blame than the named one could be.
@@ -297,7 +308,7 @@ fn check_effect(tried: Preview, finding: Finding, trails: [Trail]) {
   expect tried.other_folders.sorted()
     == Set.of(folders.filter_map(it => it)).keys().filter(it => it != "Inbox").sorted()
 
-  left = trails.flat_map(trail => trail.loops())
+  left = as_loops(trails.flat_map(trail => trail.circles))
   warned = tried.loops.map(members => members.sorted())
   expect warned.all(members => left.has(members))
 

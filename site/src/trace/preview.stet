@@ -4,6 +4,7 @@ import ../mail/delivery {
   Ending, Place, deliver, endings, goes_round, has_ending, has_every_circle, includes, is_delivery,
   lands_in, quarantine, visits,
 }
+import ../mail/loops { are_apart }
 import ../mail/message { Address, Message }
 import ../mail/rules { inbox }
 import ./causes { ways_to }
@@ -143,6 +144,7 @@ spec fn warns_of_loops(
 // among those, the ones that disturb the least mail.
 pub fn previews(interview: Interview, finding: Finding, samples: [Message]) -> List<Preview> {
   claim every tried in result { is_true_preview(interview, finding, samples, tried) }
+  claim every tried in result { are_apart(tried.loops) }
   claim every fix in fixes.suggest(interview, finding) {
     any tried in result { tried.fix == fix }
   }

@@ -55,10 +55,12 @@ pub fn Trail.places(self) -> List<Place> {
   @endings.filter_map(ending => if ending is :landed(place) { place } else { none })
 }
 
+pub fn Trail.loops(self) -> List<List<Address>> { as_loops(@circles) }
+
 // Circles that share an address are one loop. Each loop's addresses are sorted.
-pub fn Trail.loops(self) -> List<List<Address>> {
+pub fn as_loops(circles: [List<Address>]) -> List<List<Address>> {
   var loops = List<List<Address>>()
-  for circle in @circles {
+  for circle in circles {
     touching = loops.filter(members => members.any(member => circle.has(member)))
     loops.retain(members => not touching.has(members))
     loops.push(Set.of(circle + touching.flat_map(members => members)).keys().sorted())

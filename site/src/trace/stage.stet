@@ -5,6 +5,7 @@ import ../mail/delivery {
   loops_in, quarantine, visits,
 }
 import ../mail/junk { Party }
+import ../mail/loops { are_apart }
 import ../mail/message { Address, Detail, Message }
 import ./blame { explains, followed_stops_are_enough, is_fair, is_part_of_delivery }
 import ./causes { Cause, cause_of }
@@ -301,6 +302,8 @@ pub fn Finding.loops(self) -> List<Outcome<List<Address>>> {
       }
     }
   }
+
+  claim are_apart(result.map(outcome => outcome.what))
 
   // Each is gone round in some scenario, and a certain one in them all.
   claim every outcome in result {
