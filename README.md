@@ -30,7 +30,8 @@ The brief leaves these open. Some are this page's own choices, and the owner has
 - A mailbox's forwarding comes before its rules, which don't run if it keeps no copy.
 - A rule's phrase ignores case, and may be part of a word: "sale" is in "Wholesale".
 - The address is the one that the sender wrote to, however the message was passed on.
-- An address handles a message once and drops any later copy, which is what ends a loop. Loops that share an address are reported as one.
+- An address handles a message once and drops any later copy, which is what ends a loop.
+- Within an explanation, loops that share an address are reported as one, whichever cases they come from, and so are a fix's warnings. A loop is certain if the message goes round some part of it in every case. In a certain loop, an address that's in it in only some cases is marked "perhaps", on the page and in the summary's one line for it.
 - A sender can be any address, on a call or in a rule's "it's from". It's trimmed, its case is ignored, and it needs one @, text on both sides and no spaces. A listed person can also be picked by name, and their address means them. Any address at the company's domain is inside.
 - An unknown sender is anyone at all. "Anyone else outside" is a stranger at a domain that no rule names, so no rule's test of the sender matches it, and a rule can't name it. A fix is made only from a sender whose address was given.
 - An unknown address is any that leads to the caller. The conclusion says that it assumes so, unless a copy was found on the way to the caller. If no such copy turns up and nothing fits, the page asks about the other groups.
@@ -158,13 +159,13 @@ Only tested: that it names the others and what could settle it, and has each of 
 Proved:
 
 - Whenever the message goes round through a followed address, one of the conclusion's loops names every address that it passes.
-- Each loop that's listed is gone round in one of the explanation's cases, and in all of them if it's called certain.
+- No two loops of an explanation share an address, and nor do two of a fix's warnings about the message, or two in Settings.
+- Each address that an explanation lists is in a loop in one of its cases. Loops are joined only through addresses that they share.
+- A loop is called certain just when every case goes round some part of it. An address in it is then a perhaps just when some case leaves it out.
 - A fix warns of every loop that it leaves through the caller, or anywhere that the conclusion followed the message.
 - Settings warns of every loop that any message could go round.
 
 Only tested: that a fix warns of no others, unless it has too many cases. Settings ignores conditions and stops, so it can warn of a loop that no message goes round.
-
-It isn't proved that loops which share an address are reported as one, or that a certain loop is called so. Both can fail when a detail is unknown: see bug 2 in REVIEWS.md.
 
 ### A fix lists each sample message that it would also move
 

@@ -109,7 +109,12 @@ view Loops(company: Company, finding: Finding) {
         }
       </strong>
       <ul aria-label="Addresses in the loop">
-        for address in circle.what { <li>{short(company, address)}</li> }
+        for address in circle.members {
+          <li>
+            {short(company, address)}
+            if circle.doubtful.has(address) { " (perhaps)" }
+          </li>
+        }
       </ul>
       <p>"The copy that came back round was dropped."</p>
     </div>

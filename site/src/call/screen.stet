@@ -108,7 +108,7 @@ view Call(line: Line) {
 // Once there's a finding on show, the map and the rules are those of its scenarios alone.
 view Evidence(interview: Interview, survey: Survey, stage: Stage, finding: Finding?) {
   live shown = Survey { ..survey, remaining: finding?.scenarios else survey.remaining }
-  live loops = finding?.loops().map(outcome => outcome.what) else []
+  live loops = finding?.parts_of_loops() else []
   live blamed = if finding is some(found) { spot_to_blame(found.cause) } else { none }
   live asked = if stage is :ask(question) { question.reason } else { none }
 

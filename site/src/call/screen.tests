@@ -207,6 +207,11 @@ fn summary_of_shown(tab: BrowserTab) -> Text {
 
   expect lines.count(line => line.starts_with("Looped"))
     == tab.texts(css(".loop strong")).count(title => title.starts_with("It went"))
+  for member in tab.texts(css(".loop li")) {
+    name = member.strip_suffix(" (perhaps)") else continue
+    expect copied.contains(" {name}{original.domain} (perhaps)")
+  }
+
   copied
 }
 
@@ -216,8 +221,11 @@ fn read_finding(tab: BrowserTab, call: Interview, finding: Finding) {
     == verdict(company, call.caller, finding.cause).setting?.name
   expect tab.texts(css(".caveat")) == caveats(call, finding)
   expect tab.count(css(".loop")) == finding.loops().size
-  expect tab.texts(css(".loop li"))
-    == finding.loops().flat_map(circle => circle.what.map(address => short(company, address)))
+  expect tab.texts(css(".loop li")) == finding.loops().flat_map(
+    circle => circle.members.map(
+      it => "{short(company, it)}{if circle.doubtful.has(it) { " (perhaps)" } else { "" }}"
+    )
+  )
   expect tab.texts(css(".endings li")) == finding.endings(company)
     .map(it => "{ending_name(company, it.what)}{if it.is_certain { "" } else { " (perhaps)" }}")
   check_no_copy_is_hidden(tab, company, finding.scenarios)

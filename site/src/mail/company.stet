@@ -1,11 +1,11 @@
 // A company's groups and mailboxes, and what each does with a message.
 import json { Json }
 import unicode
-import ./delivery { goes_round, includes, is_delivery, passes_on }
+import ./delivery { goes_round, is_delivery, passes_on }
 import ./filter { FilterRule, is_first_match }
 import ./graph { Graph, has_link }
 import ./junk { Judgment, Junk, Lists, Party, judge, junk_folder, speaks_for }
-import ./loops { is_circle, loops, no_address_is_left_out }
+import ./loops { are_apart, includes, is_circle, loops, no_address_is_left_out }
 import ./message { Address, Message, Test, domain_of, parse_address }
 import ./rules { Rule, Verdict, are_verdicts, decides, inbox, runs }
 
@@ -243,6 +243,8 @@ pub fn Company.wiring(self) -> Graph {
 // The loops among the settings that are in force. It takes no account of the rules' conditions, so
 // there may be no message that goes all the way round.
 pub fn Company.possible_loops(self) -> List<List<Address>> {
+  claim are_apart(result)
+
   // No message can go round a circle that isn't inside one of them.
   claim every message: Message {
     every stops: List<Stop> {

@@ -2,7 +2,7 @@
 import json { Json }
 import ./company { Company, Stop, is_quarantined }
 import ./graph { Graph, has_link, leads_to }
-import ./loops { no_address_is_left_out }
+import ./loops { includes, no_address_is_left_out }
 import ./message { Address, Message }
 
 // A quarantined message makes no stops. Any other's are at the address that was written to,
@@ -191,10 +191,6 @@ pub spec fn is_loop_in(stops: [Stop], members: [Address]) -> Bool {
     and every from in members {
       every to in members { gets_to(stops, from, to) }
     }
-}
-
-pub spec fn includes(members: [Address], circle: [Address]) -> Bool {
-  every address in circle { members.has(address) }
 }
 
 // However the message goes round, one of the loops names every address that it passes.

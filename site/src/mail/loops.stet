@@ -48,6 +48,8 @@ pub fn loops(graph: Graph, addresses: [Address]) -> List<List<Address>> {
     }
   }
 
+  claim are_apart(result)
+
   var found = List<List<Address>>()
   for address in addresses {
     if found.any(members => members.has(address)) { continue }
@@ -57,9 +59,115 @@ pub fn loops(graph: Graph, addresses: [Address]) -> List<List<Address>> {
   found
 }
 
+pub spec fn includes(members: [Address], circle: [Address]) -> Bool {
+  every address in circle { members.has(address) }
+}
+
 // No two of the loops share an address.
 pub spec fn are_apart(listed: [List<Address>]) -> Bool {
   every address: Address { listed.count(members => members.has(address)) <= 1 }
+}
+
+// Each loop is wholly among these addresses, or has none of them.
+spec fn splits_none(side: [Address], listed: [List<Address>]) -> Bool {
+  every members in listed { not is_split(side, members) }
+}
+
+pub spec fn is_split(side: [Address], members: [Address]) -> Bool {
+  (any address in members { side.has(address) })
+    and any address in members { not side.has(address) }
+}
+
+pub fn is_listed(listed: [List<Address>], address: Address) -> Bool {
+  listed.any(members => members.has(address))
+}
+
+// Makes one loop of any that share an address. Loops and addresses stay in the order that they're
+// first met.
+pub fn joined(parts: [List<Address>]) -> List<List<Address>> {
+  claim are_apart(result)
+  claim every part in parts {
+    any members in result { includes(members, part) }
+  }
+
+  claim every address: Address { is_listed(result, address) == is_listed(parts, address) }
+
+  // Nothing else is joined.
+  claim every side: List<Address> {
+    if splits_none(side, parts) { splits_none(side, result) }
+  }
+
+  var found = List<List<Address>>()
+  for at, part in parts {
+    invariant are_apart(found)
+    invariant every done in parts[..at] {
+      any members in found { includes(members, done) }
+    }
+
+    invariant every address: Address {
+      is_listed(found, address) == is_listed(parts[..at], address)
+    }
+
+    invariant every side: List<Address> {
+      if splits_none(side, parts) { splits_none(side, found) }
+    }
+
+    join(edit found, part)
+  }
+
+  found
+}
+
+fn join(edit found: List<List<Address>>, part: [Address]) {
+  claim if are_apart(old found) { are_apart(found) }
+  claim any members in found { includes(members, part) }
+  claim every was in old found {
+    any members in found { includes(members, was) }
+  }
+
+  claim every address: Address {
+    is_listed(found, address) == (is_listed(old found, address) or part.has(address))
+  }
+
+  claim every side: List<Address> {
+    if splits_none(side, old found) and not is_split(side, part) { splits_none(side, found) }
+  }
+
+  spec before = found
+  whole = with_all_it_touches(part, found)
+  at = found.find_where(members => touches(members, part)) else found.size
+  found.retain(members => not touches(members, part))
+  prove every address: Address {
+    if are_apart(before) {
+      found.count(members => members.has(address)) + Int(whole.has(address)) <= 1
+    }
+  } by {
+    counts_overlap_not(before, part, address)
+  }
+
+  found.insert(at, whole)
+  prove includes(found[at], part)
+}
+
+proof fn counts_overlap_not(listed: [List<Address>], part: [Address], address: Address) {
+  claim listed.filter(members => not touches(members, part)).count(members => members.has(address))
+      + listed.count(members => touches(members, part) and members.has(address))
+    == listed.count(members => members.has(address))
+}
+
+fn with_all_it_touches(part: [Address], listed: [List<Address>]) -> List<Address> {
+  claim every address: Address {
+    result.has(address)
+      == (part.has(address)
+        or any members in listed { touches(members, part) and members.has(address) })
+  }
+
+  met = listed.filter(members => touches(members, part)).flat_map(members => members)
+  met + part.filter(address => not met.has(address))
+}
+
+fn touches(members: [Address], others: [Address]) -> Bool {
+  members.any(address => others.has(address))
 }
 
 // Each address has a link to the next, and the last has one to the first.

@@ -22,3 +22,8 @@ test "loops that touch are one, and others are separate" {
 test "a loop that the mail never enters isn't reported" {
   expect loops_from_a("ab cd dc da").is_empty()
 }
+
+test "a loop that touches two others joins them, in the place of the first" {
+  parts: List<List<Address>> = [["a", "b"], ["x"], ["c", "d"], ["e", "d", "b"], ["y", "x"]]
+  expect joined(parts).map(found => found.join("")) == ["abcde", "xy"]
+}

@@ -109,7 +109,7 @@ pub fn rule_at(company: Company, id: RuleId) -> edit Rule {
 
 // These are only proposals. The preview says which of them would work.
 pub fn suggest(interview: Interview, finding: Finding) -> List<Fix> {
-  breakers = finding.loops().flat_map(circle => loop_breakers(interview.company, circle.what))
+  breakers = finding.parts_of_loops().flat_map(members => loop_breakers(interview.company, members))
   Set.of(for_cause(interview, finding) + breakers).keys()
 }
 

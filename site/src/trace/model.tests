@@ -253,13 +253,16 @@ fn check_finding(call: Interview, found: Survey, finding: Finding, cases: [Case]
 }
 
 // Circles that share an address are one loop, whichever cases they come from. It's certain just if
-// every case goes round some part of it.
+// every case goes round some part of it, and then an address that some case leaves out is in doubt.
 fn check_loops(finding: Finding, by_case: [List<List<Address>>]) {
   listed = finding.loops()
-  expect listed.map(it => it.what.sorted()).sorted()
+  expect listed.map(it => it.members.sorted()).sorted()
     == as_loops(by_case.flat_map(it => it)).sorted()
   for whole in listed {
-    expect whole.is_certain == by_case.all(circles => circles.any(it => whole.what.has(it[0])))
+    expect whole.is_certain == by_case.all(circles => circles.any(it => whole.members.has(it[0])))
+    expect whole.doubtful == whole.members.filter(
+      member => whole.is_certain and by_case.any(circles => not circles.any(it => it.has(member)))
+    )
   }
 }
 

@@ -1,10 +1,10 @@
 // What a fix would do, to the missing message and to the sample mail.
 import ../mail/company { Company, Stop }
 import ../mail/delivery {
-  Ending, Place, deliver, endings, goes_round, has_ending, has_every_circle, includes, is_delivery,
-  lands_in, quarantine, visits,
+  Ending, Place, deliver, endings, goes_round, has_ending, has_every_circle, is_delivery, lands_in,
+  quarantine, visits,
 }
-import ../mail/loops { are_apart }
+import ../mail/loops { are_apart, includes }
 import ../mail/message { Address, Message }
 import ../mail/rules { inbox }
 import ./causes { ways_to }
@@ -164,6 +164,7 @@ pub fn previews(interview: Interview, finding: Finding, samples: [Message]) -> L
 
 fn preview(interview: Interview, finding: Finding, fix: Fix, samples: [Message]) -> Preview {
   claim result.fix == fix and is_true_preview(interview, finding, samples, result)
+  claim are_apart(result.loops)
 
   fixed = Interview { ..interview, company: fix.applied_to(interview.company) }
   moved = moves(interview.company, fixed.company, samples)
@@ -222,7 +223,7 @@ fn effect_in(scenarios: [Scenario], own_inbox: Place) -> Effect {
 fn loops_left(after: Finding) -> List<List<Address>> {
   claim every scenario in after.scenarios { has_every_circle(scenario.stops, result) }
 
-  after.loops().map(outcome => outcome.what)
+  after.loops().map(whole => whole.members)
 }
 
 // With too many scenarios to work out, any loop in the settings might be gone round.

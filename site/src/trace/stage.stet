@@ -1,15 +1,15 @@
 // How far an interview has got: asking, looking or concluding.
 import ../mail/company { Company, Stop, is_quarantined }
 import ../mail/delivery {
-  Ending, Place, are_loops_in, endings, goes_round, has_ending, includes, is_delivery, is_loop_in,
-  loops_in, quarantine, visits,
+  Ending, Place, endings, goes_round, has_ending, is_delivery, loops_in, quarantine, visits,
 }
 import ../mail/junk { Party }
-import ../mail/loops { are_apart }
+import ../mail/loops { includes }
 import ../mail/message { Address, Detail, Message }
 import ./blame { explains, followed_stops_are_enough, is_fair, is_part_of_delivery }
 import ./causes { Cause, cause_of }
 import ./interview { Interview }
+import ./joined_loops { Loop, loops_across }
 import ./questions { Question, has_asked_enough, is_justified, next_question, open_questions }
 import ./scenarios { Scenario, circles_are_whole, is_covered, is_faithful, is_sealed }
 import ./survey { Survey, are_faithful, is_candidate }
@@ -292,35 +292,11 @@ fn loose_ends(stops: [Stop]) -> List<Address> {
   stops.flat_map(stop => stop.onward).filter(to => not visits(stops, to))
 }
 
-// A loop is the same wherever the message enters it, so it's listed as it was first met.
-pub fn Finding.loops(self) -> List<Outcome<List<Address>>> {
-  // However the message goes round, in any scenario, one loop names every address that it passes.
-  claim every scenario in @scenarios {
-    every circle: List<Address> {
-      if goes_round(scenario.stops, circle) {
-        any outcome in result { includes(outcome.what, circle) }
-      }
-    }
-  }
+pub fn Finding.loops(self) -> List<Loop> { loops_across(@scenarios) }
 
-  claim are_apart(result.map(outcome => outcome.what))
-
-  // Each is gone round in some scenario, and a certain one in them all.
-  claim every outcome in result {
-    (any scenario in @scenarios { is_loop_in(scenario.stops, outcome.what) })
-      and if outcome.is_certain {
-        every scenario in @scenarios { is_loop_in(scenario.stops, outcome.what) }
-      }
-  }
-
-  met = @scenarios.map(scenario => loops_in(scenario.stops))
-  all = met.flat_map(loops => loops)
-  named = met.map(loops => as_first_met(loops, all))
-  prove every at, scenario in @scenarios { are_loops_in(scenario.stops, named[at]) } by {
-    order_is_no_matter(scenario.stops, met[at], named[at])
-  }
-
-  outcomes(named)
+// Each scenario's own loops. Two members of a joined loop may never be in one of these together.
+pub fn Finding.parts_of_loops(self) -> List<List<Address>> {
+  Set.of(@scenarios.flat_map(scenario => loops_in(scenario.stops))).keys()
 }
 
 // Any circle that the real message went round, from a followed address, is in a finding's loop.
@@ -338,29 +314,12 @@ pub proof fn real_loops_are_reported(
     and goes_round(real, circle)
     and followed.has(circle[0])
   claim if finding.loops() returns reported {
-    any outcome in reported { includes(outcome.what, circle) }
+    any whole in reported { includes(whole.members, circle) }
   }
 
   if finding.scenarios.first_where(scenario => scenario.facts.fits(message)) is some(truth) {
     circles_are_whole(company, followed, message, real, truth.stops, circle)
   }
-}
-
-fn as_first_met(loops: [List<Address>], all: [List<Address>]) -> List<List<Address>> {
-  claim have_same_members(loops, result)
-
-  loops.map(members => all.first_where(other => other.sorted() == members.sorted()) else members)
-}
-
-spec fn have_same_members(loops: [List<Address>], others: [List<Address>]) -> Bool {
-  loops.size == others.size and every at in 0..loops.size {
-    includes(loops[at], others[at]) and includes(others[at], loops[at])
-  }
-}
-
-proof fn order_is_no_matter(stops: [Stop], loops: [List<Address>], others: [List<Address>]) {
-  require are_loops_in(stops, loops) and have_same_members(loops, others)
-  claim are_loops_in(stops, others)
 }
 
 fn outcomes<T: Equal + Copy + Owned>(by_scenario: [List<T>]) -> List<Outcome<T>> {

@@ -62,7 +62,7 @@ test "when it's nowhere, the address is asked for once" {
 test "a loop that can be entered at either end is reported once" {
   var call = call_from_ada([("ada@in", away("bo@in")), ("bo@in", away("ada@in"))])
   [finding] = findings(call) else panic("there's one cause")
-  expect finding.loops() == [Outcome<List<Address>> { what: ["ada@in", "bo@in"], is_certain: true }]
+  expect finding.loops() == [Loop { members: ["ada@in", "bo@in"], is_certain: true }]
   expect finding.endings(call.company).is_empty()
 }
 

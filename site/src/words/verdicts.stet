@@ -128,8 +128,9 @@ fn account_of(interview: Interview, finding: Finding) -> Text {
   if said.setting is some(setting) { lines.push("Responsible: {setting.name}. {setting.text}") }
   lines.append(other_junk_settings(company, finding))
   for circle in finding.loops() {
+    members = circle.members.map(it => if circle.doubtful.has(it) { "{it} (perhaps)" } else { it })
     lines.push(
-      "{if circle.is_certain { "Looped" } else { "May have looped" }} through: {circle.what.join(", ")}"
+      "{if circle.is_certain { "Looped" } else { "May have looped" }} through: {members.join(", ")}"
     )
   }
 
