@@ -1,6 +1,8 @@
 import test_tabs { BrowserTab, css, open_tab }
+import ../demo/harbor_finch { at, original }
 import ../demo/samples { samples }
-import ./steps { everything_to_sam, hear_out, look_in, open_with, rule_out, trace_two_loops }
+import ../mail/office { rule }
+import ./steps { enter, everything_to_sam, hear_out, look_in, open_with, rule_out, trace_two_loops }
 
 with test_tabs
 
@@ -86,6 +88,36 @@ test "a fix that leaves a loop names its addresses" {
   hear_out(tab)
   tab.click("Keep a copy in Lena’s mailbox")
   expect tab.is_visible("It could still loop through lena@, cover@ and tomas@.")
+}
+
+test "a fix that moves no sample warns of those that it would send round a loop" {
+  tab = open_tab("/callers/tomas")
+  for step in ["Give the address", "sales@"] { tab.click(step) }
+  enter(tab, "Sender", "Noor Haddad")
+  enter(tab, "Subject", "Refund")
+  tab.click("It’s in Priya › Inbox")
+  expect tab.texts(css(".fix label strong")) == ["Add Tomás to sales@"]
+  expect tab.texts(css(".preview h3")) == ["None of the 36 sample messages would move"]
+  expect tab.texts(css(".preview .alert li")) == [
+    "“Sales targets for spring” would go round tomas@, lena@ and cover@.",
+    "“Do you do gift boxes?” would go round tomas@, lena@ and cover@.",
+  ]
+}
+
+test "a sample that a fix both moves and sends round a loop is named for each" {
+  var company = original
+  company.known_mailbox(at("marcus")).rules
+    .push(rule([:subject_has("statement")], :forward(at("invoices"))))
+  tab = open_with(company, "/callers/marcus")
+  for step in ["Give the address", "invoices@"] { tab.click(step) }
+  enter(tab, "Sender", "Northstar Tracking")
+  enter(tab, "Subject", "Freight bill")
+  for step in ["Attachments, up to 10 MB", "It’s in Billing › Inbox"] { tab.click(step) }
+  expect tab.texts(css(".fix label strong"))
+    == ["Give Billing a new first rule, “From Northstar Tracking”"]
+  expect tab.texts(css(".moves strong")) == ["Statement of account"]
+  expect tab.texts(css(".preview .alert li"))
+    == ["“Statement of account” would go round invoices@ and marcus@."]
 }
 
 test "when the settings change under a call, its answers stay and its looks go" {
