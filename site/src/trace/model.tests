@@ -192,6 +192,7 @@ fn check_honest_interview(edit rng: random.Rng, forgotten: [Detail]) {
             fixed = tried.fix.applied_to(company)
             check_effect(tried, finding, its_cases.map(case => model(fixed, case.message)))
             check_moves(tried, company, fixed, samples)
+            check_sample_loops(tried, company, fixed, samples)
           }
         }
 
@@ -330,6 +331,20 @@ fn check_moves(tried: Preview, before: Company, after: Company, samples: [Messag
 
   expect tried.moves.map(move => (Int(move.sample), Set.of(move.lost), Set.of(move.gained)))
     == expected
+}
+
+// A loop is new or larger unless one of the sample's old loops had all of its addresses.
+fn check_sample_loops(tried: Preview, before: Company, after: Company, samples: [Message]) {
+  var expected = List<(Int, List<Address>)>()
+  for at, sample in samples {
+    was = model(before, sample).loops()
+    for members in model(after, sample).loops() {
+      if was.all(other => members.any(it => not other.has(it))) { expected.push((at, members)) }
+    }
+  }
+
+  expect tried.sample_loops.map(it => (Int(it.sample), it.members.sorted())).sorted()
+    == expected.sorted()
 }
 
 fn check_full_answers(edit rng: random.Rng) {

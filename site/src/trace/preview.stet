@@ -1,7 +1,7 @@
 // What a fix would do, to the missing message and to the sample mail.
 import ../mail/company { Company, Stop }
 import ../mail/delivery {
-  Ending, Place, deliver, endings, goes_round, has_ending, has_every_circle, is_delivery, lands_in,
+  Ending, Place, deliver, endings, goes_round, has_ending, has_every_circle, is_delivery, is_loop_in, lands_in,
   quarantine, visits,
 }
 import ../mail/loops { are_apart, includes }
@@ -83,6 +83,34 @@ fn difference(sample: Size, was: [Ending], now: [Ending]) -> Move? {
   if lost.is_empty() and gained.is_empty() { none } else { Move { sample, lost, gained } }
 }
 
+// A sample message, by its position, and a loop that a fix would send it round.
+pub data SampleLoop { sample: Size, members: List<Address> }
+
+// Just the loops that are new or larger are listed, for each sample.
+spec fn are_the_new_loops(before: Company, after: Company, samples: [Message], listed: [SampleLoop]) -> Bool {
+  (every at, sample in samples {
+    every circle: List<Address> {
+      if goes_round(deliver(after, sample), circle) {
+        was_in_one_loop(deliver(before, sample), circle)
+          or any warning in listed { warning.sample == at and includes(warning.members, circle) }
+      }
+    }
+  })
+    and every warning in listed {
+      warning.sample < samples.size
+        and is_new_loop(deliver(before, samples[warning.sample]), deliver(after, samples[warning.sample]), warning.members)
+    }
+}
+
+spec fn was_in_one_loop(was: [Stop], circle: [Address]) -> Bool {
+  any members: List<Address> { is_loop_in(was, members) and includes(members, circle) }
+}
+
+// The message goes round these addresses now, and didn't go round them all before.
+spec fn is_new_loop(was: [Stop], now: [Stop], members: [Address]) -> Bool {
+  is_loop_in(now, members) and every circle: List<Address> { not (goes_round(was, circle) and includes(circle, members)) }
+}
+
 // Whether a message like the missing one would get to the caller's Inbox. They're in order from
 // best to worst.
 pub type Effect = works | may_work | fails_to_work
@@ -95,6 +123,7 @@ pub data Preview {
   // The loops that it could still go round.
   loops: List<List<Address>>,
   moves: List<Move>,
+  sample_loops: List<SampleLoop> = [],
 }
 
 // The preview is true of the samples, and of any message that the finding covers.
@@ -107,7 +136,9 @@ pub spec fn is_true_preview(
   opaque
 
   if tried.fix.applied_to(interview.company) returns fixed {
-    are_the_moves(interview.company, fixed, samples, tried.moves) and every message: Message {
+    are_the_moves(interview.company, fixed, samples, tried.moves)
+      and are_the_new_loops(interview.company, fixed, samples, tried.sample_loops)
+      and every message: Message {
       every real: List<Stop> {
         if is_covered(finding.scenarios, message) and is_delivery(fixed, message, real) {
           is_borne_out(tried.effect, interview.caller, real)
