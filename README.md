@@ -16,7 +16,7 @@ A host has to serve index.html for every path, such as /tickets/101.
 1. **Take a ticket.** There are ten, each with a real message behind it. Or take a walk-in from anyone, and make up the message yourself.
 2. **Answer the questions.** Each says which setting it's for, and "Don't know" is an answer. The map and the list of rules narrow as you go. If you know the address, you can give it at any step. If the caller remembers only part of the subject, type that and press "It had these words".
 3. **Look in the folders** that are left, and in Quarantine, and say whether it's there. Any answer or look can be taken back.
-4. **Try a fix.** Each says whether it would work, and lists the sample messages that it would also move.
+4. **Try a fix.** Each says whether it would work, and lists the sample messages that it would also move, or send round a loop.
 
 In **Settings** you can write, reorder and turn off inbox rules and the company filter's rules, forward a mailbox, block senders or make them safe, and change a group. Changes are kept in the browser, and one that would erase another tab's is refused. If another tab changes a rule while you're editing it, your edit is saved as a second rule, at the end.
 
@@ -41,6 +41,7 @@ The brief leaves these open. Some are this page's own choices, and the owner has
 - If a message was sent to a group, never got to the caller, wasn't refused on its way to them, and met no rule toward them that could match it, the caller "isn't in" that group, and the first fix adds them to it. A rule that did match counts if the message needed it to get to a mailbox with a rule toward the caller. A refusal doesn't count if the way on from that group was tried anyway.
 - Otherwise, if it never got to the caller's mailbox, the blame goes to a setting that kept it from an address that leads there by a way it hadn't tried. Of several, it goes first to a closed group, or to a stop rule, forwarding or junk that skipped a rule which is on and could match. The conclusion then names that rule too. Next comes a rule that could match but is off, and last one that's for other mail, even if something would have skipped it anyway. The details of a rule that's skipped or off aren't asked about, so the conclusion says when it might not have matched. A fix's preview says whether that fix is enough.
 - With several explanations, a copied summary opens by saying that it's one of so many, and which details could settle it. It ends with each other explanation's headline, and its responsible setting if it has one.
+- A fix's preview names each sample that it would send round a new or larger loop, with all of that loop's addresses. That's any loop whose addresses weren't all in one of the sample's loops before. It doesn't count as a move, or change the order of the fixes.
 - If a fix uncovers more than 3,000 cases of an unknown subject, its preview says only that it might work, and warns of every loop in the settings of the addresses that it follows.
 - A ticket counts as fixed when its message, sent again, would get to the caller's Inbox.
 
@@ -162,7 +163,7 @@ Proved:
 - No two loops of an explanation share an address, and nor do two of a fix's warnings about the message, or two in Settings.
 - Each address that an explanation lists is in a loop in one of its cases. Loops are joined only through addresses that they share.
 - A loop is called certain just when every case goes round some part of it. An address in it is then a perhaps just when some case leaves it out.
-- A fix warns of every loop that it leaves through the caller, or anywhere that the conclusion followed the message.
+- For the missing message, a fix warns of every loop that it leaves through the caller, or anywhere that the conclusion followed the message.
 - Settings warns of every loop that any message could go round.
 
 Only tested: that a fix warns of no others, unless it has too many cases. Settings ignores conditions and stops, so it can warn of a loop that no message goes round.
@@ -172,6 +173,7 @@ Only tested: that a fix warns of no others, unless it has too many cases. Settin
 Proved:
 
 - Each suggested fix has a preview. It lists just the samples that would end up somewhere else, with each place that they lose and gain. Quarantine, a bounce and a copy that leaves the company all count.
+- It names just the samples that would go round a new or larger loop, with every address that they'd pass on it. That includes a colleague's loop.
 - "Fixes it" means that every message which the explanation covers would get to the caller's Inbox, and "Not enough" means that none would.
 - A fix changes only one address's settings, or only the filter.
 

@@ -13,6 +13,9 @@ small { color: var(--muted-foreground) }
 .preview > button { justify-self: start }
 .new-rule { font: italic 1.05rem/1.35 var(--font-heading) }
 h3 { font-size: 1em; text-wrap: wrap }
+.sample-loops { display: grid; gap: 0.3rem }
+.sample-loops ul { margin: 0; padding-inline-start: 1.1rem }
+.sample-loops li { margin: 0 }
 .moves:empty { display: none }
 
 .moves { margin: 0; padding: 0; list-style: none }

@@ -5,6 +5,7 @@ import ../demo/tickets { tickets }
 import ../desk { Line }
 import ../kept_call { Call }
 import ../mail/company { Company }
+import ../mail/message { Address }
 import ../settings
 import ../trace/fixes { Fix }
 import ../trace/interview { Interview }
@@ -74,9 +75,18 @@ view Consequences(interview: Interview, tried: Preview) {
   if rule_after(company, tried.fix) is some(text) { <p class="new-rule">{text}</p> }
   <p class="effect">{effect_text(company, interview.caller, tried)}</p>
   for at, circle in tried.loops key at {
-    <p class="alert warning">
-      "It could still loop through {listed(circle.map(address => short(company, address)))}."
-    </p>
+    <p class="alert warning">"It could still loop through {spelled_out(company, circle)}."</p>
+  }
+  if not tried.sample_loops.is_empty() {
+    <div class="alert warning sample-loops">
+      <strong>"It would send sample mail round a new or larger loop"</strong>
+      <ul>
+        for at, circle in tried.sample_loops key at {
+          subject = samples[circle.sample].subject.line
+          <li>"“{subject}” would go round {spelled_out(company, circle.members)}."</li>
+        }
+      </ul>
+    </div>
   }
   <h3>
     if tried.moves.is_empty() {
@@ -88,6 +98,10 @@ view Consequences(interview: Interview, tried: Preview) {
   <ul class="moves">
     for move in tried.moves key move.sample { <MovedSample company={company} move={move}/> }
   </ul>
+}
+
+fn spelled_out(company: Company, members: [Address]) -> Text {
+  listed(members.map(address => short(company, address)))
 }
 
 view MovedSample(company: Company, move: Move) {

@@ -256,8 +256,12 @@ fn check_no_copy_is_hidden(tab: BrowserTab, company: Company, scenarios: [Scenar
 }
 
 fn read_preview(tab: BrowserTab, company: Company, tried: Preview) {
-  expect tab.texts(css(".preview .alert")) == tried.loops.map(
+  expect tab.texts(css(".preview p.alert")) == tried.loops.map(
     members => "It could still loop through {listed(members.map(it => short(company, it)))}."
+  )
+
+  expect tab.texts(css(".preview .alert li")) == tried.sample_loops.map(
+    circle => "“{samples[circle.sample].subject.line}” would go round {listed(circle.members.map(it => short(company, it)))}."
   )
 
   moved = tried.moves.map(move => samples[move.sample])

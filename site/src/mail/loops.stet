@@ -59,8 +59,8 @@ pub fn loops(graph: Graph, addresses: [Address]) -> List<List<Address>> {
   found
 }
 
-pub spec fn includes(members: [Address], circle: [Address]) -> Bool {
-  every address in circle { members.has(address) }
+pub fn includes(members: [Address], circle: [Address]) -> Bool {
+  circle.all(address => members.has(address))
 }
 
 // No two of the loops share an address.

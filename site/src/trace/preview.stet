@@ -1,8 +1,8 @@
 // What a fix would do, to the missing message and to the sample mail.
 import ../mail/company { Company, Stop }
 import ../mail/delivery {
-  Ending, Place, deliver, endings, goes_round, has_ending, has_every_circle, is_delivery, is_loop_in, lands_in,
-  quarantine, visits,
+  Ending, Place, deliver, endings, goes_round, has_ending, has_every_circle, is_delivery,
+  is_loop_in, lands_in, loops_in, quarantine, visits,
 }
 import ../mail/loops { are_apart, includes }
 import ../mail/message { Address, Message }
@@ -87,7 +87,12 @@ fn difference(sample: Size, was: [Ending], now: [Ending]) -> Move? {
 pub data SampleLoop { sample: Size, members: List<Address> }
 
 // Just the loops that are new or larger are listed, for each sample.
-spec fn are_the_new_loops(before: Company, after: Company, samples: [Message], listed: [SampleLoop]) -> Bool {
+spec fn are_the_new_loops(
+  before: Company,
+  after: Company,
+  samples: [Message],
+  listed: [SampleLoop],
+) -> Bool {
   (every at, sample in samples {
     every circle: List<Address> {
       if goes_round(deliver(after, sample), circle) {
@@ -98,7 +103,11 @@ spec fn are_the_new_loops(before: Company, after: Company, samples: [Message], l
   })
     and every warning in listed {
       warning.sample < samples.size
-        and is_new_loop(deliver(before, samples[warning.sample]), deliver(after, samples[warning.sample]), warning.members)
+        and is_new_loop(
+          deliver(before, samples[warning.sample]),
+          deliver(after, samples[warning.sample]),
+          warning.members,
+        )
     }
 }
 
@@ -108,7 +117,35 @@ spec fn was_in_one_loop(was: [Stop], circle: [Address]) -> Bool {
 
 // The message goes round these addresses now, and didn't go round them all before.
 spec fn is_new_loop(was: [Stop], now: [Stop], members: [Address]) -> Bool {
-  is_loop_in(now, members) and every circle: List<Address> { not (goes_round(was, circle) and includes(circle, members)) }
+  is_loop_in(now, members)
+    and every circle: List<Address> { not (goes_round(was, circle) and includes(circle, members)) }
+}
+
+// A copy that dies in a loop has no ending, so a sample can be listed here and not move.
+fn new_loops(before: Company, after: Company, samples: [Message]) -> List<SampleLoop> {
+  claim are_the_new_loops(before, after, samples, result)
+
+  var found = List<SampleLoop>()
+  for at, sample in samples {
+    grown = loops_gained(deliver(before, sample), deliver(after, sample))
+    found.append(grown.map(members => SampleLoop { sample: at, members }))
+  }
+
+  found
+}
+
+fn loops_gained(was: [Stop], now: [Stop]) -> List<List<Address>> {
+  claim every members in result { is_new_loop(was, now, members) }
+  claim every circle: List<Address> {
+    if goes_round(now, circle) {
+      was_in_one_loop(was, circle) or any members in result { includes(members, circle) }
+    }
+  }
+
+  (earlier, later) = (loops_in(was), loops_in(now))
+  gained = later.filter(members => not earlier.any(other => includes(other, members)))
+  prove every members in later { gained.has(members) or was_in_one_loop(was, members) }
+  gained
 }
 
 // Whether a message like the missing one would get to the caller's Inbox. They're in order from
@@ -123,7 +160,7 @@ pub data Preview {
   // The loops that it could still go round.
   loops: List<List<Address>>,
   moves: List<Move>,
-  sample_loops: List<SampleLoop> = [],
+  sample_loops: List<SampleLoop>,
 }
 
 // The preview is true of the samples, and of any message that the finding covers.
@@ -139,13 +176,13 @@ pub spec fn is_true_preview(
     are_the_moves(interview.company, fixed, samples, tried.moves)
       and are_the_new_loops(interview.company, fixed, samples, tried.sample_loops)
       and every message: Message {
-      every real: List<Stop> {
-        if is_covered(finding.scenarios, message) and is_delivery(fixed, message, real) {
-          is_borne_out(tried.effect, interview.caller, real)
-            and warns_of_loops(tried.loops, interview.caller, finding, real)
+        every real: List<Stop> {
+          if is_covered(finding.scenarios, message) and is_delivery(fixed, message, real) {
+            is_borne_out(tried.effect, interview.caller, real)
+              and warns_of_loops(tried.loops, interview.caller, finding, real)
+          }
         }
       }
-    }
   }
 }
 
@@ -199,6 +236,7 @@ fn preview(interview: Interview, finding: Finding, fix: Fix, samples: [Message])
 
   fixed = Interview { ..interview, company: fix.applied_to(interview.company) }
   moved = moves(interview.company, fixed.company, samples)
+  sample_loops = new_loops(interview.company, fixed.company, samples)
 
   // The fix may uncover rules that nobody has asked about, so the scenarios are explored afresh.
   // Wherever the message went is still followed, even if the fix cuts it off from the caller.
@@ -211,7 +249,7 @@ fn preview(interview: Interview, finding: Finding, fix: Fix, samples: [Message])
   explored = explore(fixed.company, followed, finding.scenarios.map(scenario => scenario.facts))
   scenarios = explored else {
     loops = loops_in_settings(fixed.company, followed)
-    return Preview { fix, effect: :may_work, other_folders: [], loops, moves: moved }
+    return Preview { fix, effect: :may_work, other_folders: [], loops, moves: moved, sample_loops }
   }
 
   prove every message: Message {
@@ -233,7 +271,14 @@ fn preview(interview: Interview, finding: Finding, fix: Fix, samples: [Message])
     holds_of_the_real_message(fixed, followed, scenarios, effect, loops, message, real)
   }
 
-  Preview { fix, effect, other_folders: others.map(place => place.folder), loops, moves: moved }
+  Preview {
+    fix,
+    effect,
+    other_folders: others.map(place => place.folder),
+    loops,
+    moves: moved,
+    sample_loops,
+  }
 }
 
 fn effect_in(scenarios: [Scenario], own_inbox: Place) -> Effect {

@@ -90,7 +90,14 @@ test "a rewritten rule is shown as it would be, and not as it was" {
 
 fn said(effect: Effect, other_folders: List<Text>) -> Text {
   fix = Fix.stop_forwarding(at("lena"))
-  effect_text(original, at("lena"), Preview { fix, effect, other_folders, loops: [], moves: [] })
+  effect_text(original, at("lena"), Preview {
+    fix,
+    effect,
+    other_folders,
+    loops: [],
+    moves: [],
+    sample_loops: [],
+  })
 }
 
 test said {
