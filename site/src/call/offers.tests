@@ -1,6 +1,10 @@
 // Calls in which an answer is taken back, and isn't asked again.
+import random
 import test_tabs { BrowserTab, css, open_tab }
-import ./steps { enter, hear_out, look_in }
+import ../mail/message { Attachments, Detail }
+import ../mail/random_office { pick }
+import ../words/names { noun }
+import ./steps { enter, give_words, hear_out, look_in }
 
 with test_tabs
 
@@ -56,4 +60,60 @@ test "attachments that are taken back are offered" {
   tab.click(large)
   expect notes(tab) == ["invoices@", "Mateo Quispe", "“Invoice 12”", large, "It’s there"]
   expect tab.count(css(".offer")) == 0
+}
+
+fn is_noted(tab: BrowserTab, detail: Detail) -> Bool { tab.is_visible("Change the {noun(detail)}") }
+
+// How many places there are on the page to give this detail, asked or not.
+fn fields_for(tab: BrowserTab, detail: Detail) -> Int {
+  match detail {
+    :sender => tab.count(css("form.sender"))
+    :subject => tab.count(css("form.subject"))
+    :attachments => tab.count(css("button", text: "No attachments"))
+    :address => tab.count(css(".addresses")) + tab.count(css("button", text: "Give the address"))
+  }
+}
+
+fn give(tab: BrowserTab, edit rng: random.Rng, detail: Detail) {
+  subject = pick<Text>(edit rng, ["Password", "Free sale", "Invoice notice"])
+  match detail {
+    :sender => enter(tab, "Sender", pick<Text>(edit rng, ["Mateo Quispe", "Noor Haddad"]))
+    :subject => if rng.below(2) == 0 {
+      enter(tab, "Subject", subject)
+    } else {
+      give_words(tab, subject)
+    }
+    :attachments => tab.click(pick(edit rng, Attachments.all).label)
+    :address => panic("the address has an offer of its own")
+  }
+}
+
+test "whatever has been answered is in the notes, or has one field to give it again" {
+  set_time_limit(120s)
+  var rng = random.new(each(0..6))
+  tab = open_tab("/callers/{pick<Text>(edit rng, ["priya", "marcus", "elif"])}")
+  details: List<Detail> = [:sender, :subject, :attachments]
+  var answered = Set<Detail>()
+  for _ in 0..24 {
+    (noted, folders) = (details.filter(it => is_noted(tab, it)), tab.texts(css(".folders strong")))
+    open = details.filter(it => fields_for(tab, it) > 0)
+    for detail in noted { answered.add(detail) }
+    for detail in answered {
+      expect fields_for(tab, detail) == if noted.has(detail) { 0 } else { 1 }
+    }
+
+    if tab.is_visible("Don’t know") and (open.is_empty() or rng.below(4) == 0) {
+      tab.click("Don’t know")
+    } else if not folders.is_empty() and rng.below(4) > 0 {
+      tab.click("It’s in {pick(edit rng, folders)}")
+    } else if not open.is_empty() and (noted.is_empty() or rng.below(2) == 0) {
+      (detail, before) = (pick(edit rng, open), notes(tab))
+      give(tab, edit rng, detail)
+      expect is_noted(tab, detail) and before.all(note => notes(tab).has(note))
+    } else if rng.below(6) == 0 {
+      tab.reload()
+    } else {
+      tab.click("Change the {noun(pick(edit rng, noted))}")
+    }
+  }
 }
