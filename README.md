@@ -20,7 +20,7 @@ A host has to serve index.html for every path, such as /tickets/101.
 
 In **Settings** you can write, reorder and turn off inbox rules and the company filter's rules, forward a mailbox, block senders or make them safe, and change a group. Changes are kept in the browser, and one that would erase another tab's is refused. If another tab changes a rule while you're editing it, your edit is saved as a second rule, at the end.
 
-Each tab keeps its own calls, through a reload and until it's closed: their answers, their looks, the explanation on show, and an applied fix with its Undo. A half-written rule isn't kept. While the settings differ from those that a call was left under, its answers stay and its folders need another look. A call whose fix was applied stays as a record, and has its Undo only if nothing else has changed. "Start over" clears one call for good, and resetting the company clears all of that tab's. A kept call that can't be read starts afresh.
+Each tab keeps its own calls, through a reload and until it's closed: their answers, their looks, their offers, the explanation on show, and an applied fix with its Undo. A half-written rule isn't kept. While the settings differ from those that a call was left under, its answers stay and its folders need another look. A call whose fix was applied stays as a record, and has its Undo only if nothing else has changed. "Start over" clears one call for good, and resetting the company clears all of that tab's. A kept call that can't be read starts afresh.
 
 ## How mail works here
 
@@ -36,6 +36,7 @@ The brief leaves these open. Some are this page's own choices, and the owner has
 - An unknown sender is anyone at all. "Anyone else outside" is a stranger at a domain that no rule names, so no rule's test of the sender matches it, and a rule can't name it. A fix is made only from a sender whose address was given.
 - An unknown address is any that leads to the caller. The conclusion says that it assumes so, unless a copy was found on the way to the caller. If no such copy turns up and nothing fits, the page asks about the other groups.
 - While the address is unasked or not known, every step offers to take it, until a fix is applied. The call never waits for that. Wherever it's asked or offered, it can be any of the company's mailboxes and groups. It's an answer like any other, and earlier answers and looks stay.
+- "Change" takes an answer back, even "Don't know". If nothing that's left depends on it, as when a look has settled it, it isn't asked again. So the sender, subject or attachments that were taken back are offered under the notes, whenever they aren't the question on show. The offer stays until it's used or a fix is applied, and comes back if that's undone. The call doesn't wait for it, and using it keeps the other answers and the looks.
 - Copies that a group gives to colleagues aren't followed, unless those colleagues are on the way to or from the caller. The conclusion names the addresses where it left off, and reports no loop beyond them.
 - If a subject that's unknown, or known only by a few words, leaves more than 3,000 cases, the page insists on the subject, and "Don't know" won't do, even where knowing the address or the sender would bring the cases under the limit. That takes about ten rules on one path that look for different phrases and don't stop, or fewer if the filter marks some of the mail or the lists are long. Nothing else limits the cases.
 - If a message was sent to a group, never got to the caller, wasn't refused on its way to them, and met no rule toward them that could match it, the caller "isn't in" that group, and the first fix adds them to it. A rule that did match counts if the message needed it to get to a mailbox with a rule toward the caller. A refusal doesn't count if the way on from that group was tried anyway.
@@ -50,7 +51,6 @@ The brief leaves these open. Some are this page's own choices, and the owner has
 - "It had these words" takes what's typed, trimmed, as one unbroken piece of the subject. It's off while the field is blank, and Enter means "Use this subject".
 - A rule's phrase that's in the words is in the subject. Any other phrase may be in the rest of it, so both paths stay open: "sale" from an outsider could still be in Quarantine.
 - The words are an answer like any other, and are never shown as the whole subject. The notes say: Includes “sale”.
-- "Change" takes the words back. If nothing that's left depends on the subject, as when a look has settled it, it isn't asked again. Its field is then offered under the notes, until it's used or a fix is applied, and the call doesn't wait for it. A whole subject that's taken back gets no such offer.
 - A fix that skips a rule for a longer word can take that word from them, as far as it was typed.
 - If the words still leave too many cases, they stay in the notes, and the page says so and asks for the subject again. The next answer replaces them.
 
@@ -116,7 +116,7 @@ Proved:
 - Giving them leaves the other answers and the looks alone.
 - The sentences for the notes and for a folder's reminder say that the subject includes them.
 
-Only tested: that ignoring case treats a piece of a subject as it does the whole, the longer word that a fix takes from them, and the offer to replace them.
+Only tested: that ignoring case treats a piece of a subject as it does the whole, and the longer word that a fix takes from them.
 
 ### It asks only when a setting on the path depends on the answer
 
@@ -129,7 +129,7 @@ Proved:
 - It doesn't move on while such a question is left, and doesn't ask one twice.
 - There are two last resorts. It asks for the subject when there are too many cases, even if that was answered. It asks for the address when no case is left, and another group could be the answer.
 
-Only tested: the order of the questions, and that full answers leave one cause.
+Only tested: the order of the questions, that full answers leave one cause, and that an answer which is taken back is asked or offered again.
 
 ### The conclusion names the responsible rule
 

@@ -54,9 +54,9 @@ pub fn call_on(line: Line) -> Call {
 
 pub fn update(line: Line, change: fn(edit Interview)) {
   var call = Call { ..call_on(line), applied: none }
-  had_words = call.is_rewording or call.interview.subject is some(:words(_))
+  answered = call.taken_back + call.interview.asked
   change(edit call.interview)
-  call.is_rewording = had_words and not call.interview.asked.has(:subject)
+  call.taken_back = answered.filter(detail => not call.interview.asked.has(detail))
   keep(line, call)
 }
 

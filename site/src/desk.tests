@@ -234,3 +234,17 @@ test "a call that was kept on a colleague's forwarding, with no rule named, show
   tab.reload()
   expect tab.texts(css(".culprit strong")) == ["Billing’s forwarding"]
 }
+
+// This is as the page saved it when only a few words of a subject were offered again.
+const call_with_words_taken_back = `{"texts":{"priya@harborfinch.example":"{\"settings\":{\"entries\":{},\"has_lists\":true},\"answers\":[{\"address\":\"priya@harborfinch.example\"},{\"sender\":\"marcus@harborfinch.example\"}],\"looks\":[{\"place\":{\"mailbox\":\"priya@harborfinch.example\",\"folder\":\"Promotions\"},\"is_there\":true}],\"is_rewording\":true}"}}`
+
+test "a call that was kept with its words taken back still offers the subject" {
+  tab = open_tab("/")
+  tab.store(:session, "calls", call_with_words_taken_back)
+  tab.visit("/callers/priya")
+  tab.click("Change the address")
+  expect tab.count(css(".offer form.subject")) == 1
+  enter(tab, "Subject", "Sales figures")
+  tab.reload()
+  expect tab.count(css("form.subject")) == 0
+}

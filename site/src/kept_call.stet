@@ -2,7 +2,7 @@
 import json { Json }
 import ./mail/company { Company }
 import ./mail/delivery { Place, quarantine }
-import ./mail/message { Address }
+import ./mail/message { Address, Detail }
 import ./settings { Changes, changes_in, with_changes }
 import ./trace/causes { Cause }
 import ./trace/fixes { Fix }
@@ -15,8 +15,8 @@ pub data Call {
   // The explanation that's on show, if there are several.
   chosen: Cause? = none,
   has_lost_looks: Bool = false,
-  // A few words of the subject were taken back, and no answer has replaced them.
-  is_rewording: Bool = false,
+  // The answers that were taken back, and haven't been replaced.
+  taken_back: List<Detail> = [],
 }
 
 // A call that an older page kept may name a colleague's forwarding, and not the rule behind it.
@@ -32,6 +32,8 @@ data Kept {
   looks: List<Look>,
   applied: Fix?,
   chosen: Cause?,
+  taken_back: List<Detail> = [],
+  // An older page set this when a few words of the subject were taken back.
   is_rewording: Bool = false,
 }
 
@@ -44,7 +46,7 @@ pub fn Call.to_text(self) -> Text {
     looks: @interview.looks,
     applied: @applied,
     chosen: @chosen,
-    is_rewording: @is_rewording,
+    taken_back: @taken_back,
   })
 }
 
@@ -59,7 +61,8 @@ pub fn Call.from_text(caller: Address, text: Str) -> Call? {
   if interview.address is some(address) and not company.entries.has(address) { return none }
   if not kept.looks.all(look => is_place_in(company, look.place)) { return none }
   if kept.applied is some(fix) and not fix.fits(company) { return none }
-  Call { interview, applied: kept.applied, chosen: kept.chosen, is_rewording: kept.is_rewording }
+  taken_back: List<Detail> = if kept.is_rewording { [:subject] } else { copy kept.taken_back }
+  Call { interview, applied: kept.applied, chosen: kept.chosen, taken_back }
 }
 
 fn is_place_in(company: Company, place: Place) -> Bool {

@@ -15,7 +15,7 @@ type Step =
 test "a call reads back as it was, whatever was noted or taken back" (
   steps: List<Step>,
   chosen: Cause?,
-  is_rewording: Bool,
+  taken_back: List<Detail>,
 ) {
   var interview = Interview { company: original, caller: at("sam") }
   for step in steps {
@@ -31,7 +31,7 @@ test "a call reads back as it was, whatever was noted or taken back" (
     }
   }
 
-  call = Call { interview, chosen, is_rewording }
+  call = Call { interview, chosen, taken_back }
   expect Call.from_text(at("sam"), call.to_text()) == call
 }
 

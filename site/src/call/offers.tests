@@ -62,6 +62,32 @@ test "attachments that are taken back are offered" {
   expect tab.count(css(".offer")) == 0
 }
 
+test "each offer takes the focus, and stays until it's used or a fix is applied" {
+  tab = find_in_quarantine()
+  tab.click("Change the subject")
+  expect tab.is_focused("Subject")
+  tab.click("Change the sender")
+  expect tab.is_focused("Sender") and tab.count(css(".offer form")) == 2
+  tab.click("Apply this fix")
+  expect tab.count(css(".offer")) == 0
+
+  // While the sender is asked again, its question has the focus, and the subject is still offered.
+  for step in ["Undo the fix", "Look again in Quarantine"] { tab.click(step) }
+  expect tab.texts(css("#step")) == ["Who sent it?"] and tab.is_focused(css("#step"))
+  expect tab.count(css("form.sender")) == 1 and tab.count(css(".offer form.subject")) == 1
+  enter(tab, "Sender", "Owen Pryce")
+  expect tab.texts(css(".folders strong")) == ["Sam › Inbox"]
+  expect tab.count(css(".offer form.subject")) == 1
+}
+
+test "a question keeps the focus from an offer that appears with it" {
+  tab = open_tab("/tickets/108")
+  hear_out(tab)
+  for step in ["Change the subject", "Change the sender"] { tab.click(step) }
+  expect tab.texts(css("#step")) == ["Who sent it?"] and tab.count(css(".offer form.subject")) == 1
+  expect tab.is_focused(css("#step"))
+}
+
 fn is_noted(tab: BrowserTab, detail: Detail) -> Bool { tab.is_visible("Change the {noun(detail)}") }
 
 // How many places there are on the page to give this detail, asked or not.

@@ -1,17 +1,17 @@
-// The card that asks one question, and the offers to take the address or the subject unasked.
+// The card that asks one question, and the offers to take an answer unasked.
 import icons { Icon }
 import text_search
 import unicode
 import widgets/combobox { Combobox }
 import ../desk { Line }
 import ../mail/company { Company }
-import ../mail/message { Address, Attachments, parse_address }
+import ../mail/message { Address, Attachments, Detail, parse_address }
 import ../trace/causes { ways_to }
 import ../trace/interview { Answer, Interview, Sender }
 import ../trace/questions { Question }
 import ../trace/survey { Survey }
-import ../words/asking { if_unknown, prompt, spoken, why }
-import ../words/names { address_advice, sender_name, senders_matching, short, who }
+import ../words/asking { if_unknown, invitation, prompt, spoken, why }
+import ../words/names { address_advice, noun, sender_name, senders_matching, short, who }
 
 pub view QuestionCard(line: Line, interview: Interview, question: Question, survey: Survey?) {
   fn record(answer: Answer) { desk.update(line, it => it.answer(answer)) }
@@ -28,19 +28,7 @@ pub view QuestionCard(line: Line, interview: Interview, question: Question, surv
         on.note={record(reply)}
       />
     }
-    match question.detail {
-      :address => <Addresses interview={interview} on.pick={record(:address(value))}/>
-      :sender => <SenderField
-        company={interview.company}
-        on.pick={record(if value is :known(address) { :sender(address) } else { :stranger })}
-      />
-      :subject => <SubjectField on.pick={record(value)}/>
-      :attachments => <div class="choices">
-        for kind in Attachments.all {
-          <button on.click={record(:attachments(kind))}>{kind.label}</button>
-        }
-      </div>
-    }
+    <AnswerField interview={interview} detail={question.detail} on.pick={record(value)}/>
 
     // With too many scenarios there's no survey, and no going on without the subject.
     if survey is not none {
@@ -64,7 +52,7 @@ pub view AddressOffer(line: Line, interview: Interview) {
 
   <section class="offer" aria-label="The address">
     <header>
-      <span class="muted">"Know where it was sent?"</span>
+      <span class="muted">{invitation(:address)}</span>
       <button class="small" aria-expanded={@is_open} on.click={@is_open = not @is_open}>
         <Icon name={icons.at_sign}/>"Give the address"
       </button>
@@ -78,21 +66,40 @@ pub view AddressOffer(line: Line, interview: Interview) {
   </section>
 }
 
-// A look may have settled every rule that reads the subject, so that it isn't asked again. Words
-// that were taken back can still be replaced here.
-pub view SubjectOffer(line: Line, interview: Interview) {
+// A look may have settled every setting that reads a detail, so that it isn't asked again. An
+// answer that was taken back can still be replaced here.
+pub view AnswerOffer(line: Line, interview: Interview, detail: Detail) {
   fn record(answer: Answer) {
     desk.update(line, it => it.answer(answer))
     Window.focus("step")
   }
 
-  <section class="offer" aria-label="The subject">
-    <span class="muted">"Know more of the subject? The call can go on without it."</span>
-    if line.ticket?.reply(:subject) is some(reply) {
+  <section class="offer" aria-label="The {noun(detail)}">
+    <span class="muted">"{invitation(detail)} The call can go on without it."</span>
+    if line.ticket?.reply(detail) is some(reply) {
       <Reply interview={interview} reply={reply} can_note on.note={record(reply)}/>
     }
-    <SubjectField takes_focus on.pick={record(value)}/>
+    <AnswerField interview={interview} detail={detail} takes_focus on.pick={record(value)}/>
   </section>
+}
+
+view AnswerField(interview: Interview, detail: Detail, takes_focus: Bool = false, on.pick: Answer) {
+  match detail {
+    :address => <Addresses interview={interview} on.pick={on.pick(:address(value))}/>
+    :sender => <SenderField
+      company={interview.company}
+      takes_focus={takes_focus}
+      on.pick={on.pick(if value is :known(address) { :sender(address) } else { :stranger })}
+    />
+    :subject => <SubjectField takes_focus={takes_focus} on.pick={on.pick(value)}/>
+    :attachments => <div class="choices">
+      for at, kind in Attachments.all key kind {
+        <button autofocus={takes_focus and at == 0} on.click={on.pick(:attachments(kind))}>
+          {kind.label}
+        </button>
+      }
+    </div>
+  }
 }
 
 view Reply(interview: Interview, reply: Answer, can_note: Bool, on.note) {
@@ -138,7 +145,7 @@ view Addresses(interview: Interview, on.pick: Address) {
 
 // Enter picks the first name that matches. But text with an @ is meant as it's typed, even if it's
 // part of a listed address.
-view SenderField(company: Company, on.pick: Sender) {
+view SenderField(company: Company, takes_focus: Bool, on.pick: Sender) {
   var typed = ""
   var is_refused = false
 
@@ -154,6 +161,7 @@ view SenderField(company: Company, on.pick: Sender) {
     <Combobox
       aria-label="Sender"
       placeholder="Pick a name, or type any address"
+      autofocus={takes_focus}
       text={@typed}
       options={if @is_refused { [] } else { sender_options(company, @typed) }}
       mode={if @typed.has('@') { :suggest } else { :auto_highlight }}
@@ -191,7 +199,7 @@ fn sender_options(company: Company, typed: Str) -> List<Sender> {
   options
 }
 
-view SubjectField(takes_focus: Bool = false, on.pick: Answer) {
+view SubjectField(takes_focus: Bool, on.pick: Answer) {
   var typed = ""
 
   <form

@@ -5,17 +5,17 @@ import ../app { Frame, NotFound }
 import ../demo/harbor_finch { at }
 import ../demo/tickets { tickets }
 import ../desk { Line }
+import ../mail/message { Detail }
 import ../map/picture { RouteMap }
 import ../map/routes { spot_to_blame }
 import ../settings
 import ../trace/interview { Interview }
-import ../trace/questions { Question }
 import ../trace/stage { Finding, Stage, stage_of }
 import ../trace/survey { Survey, survey }
 import ./conclusion { Conclusion, DeadEnd }
 import ./notes { Notes }
 import ./path_rules { PathRules }
-import ./question { AddressOffer, QuestionCard, SubjectOffer }
+import ./question { AddressOffer, AnswerOffer, QuestionCard }
 import ./remedy { Applied, Remedies }
 import ./search { SearchCard }
 
@@ -40,6 +40,7 @@ view Call(line: Line) {
   live interview = @call.interview
   live surveyed = survey(@interview)
   live stage = stage_of(@interview, @surveyed)
+  live being_asked = if @stage is :ask(question) { question.detail } else { none }
 
   // Where several findings are open, the page shows one of them at a time.
   live findings = if @stage is :conclude(all) { all } else { [] }
@@ -54,8 +55,10 @@ view Call(line: Line) {
         </p>
       }
       <Notes line={line} interview={@interview} is_closed={@call.applied is not none}/>
-      if @call.is_rewording and @call.applied is none and @stage is not :ask(_) {
-        <SubjectOffer line={line} interview={@interview}/>
+      for detail in [Detail.sender, :subject, :attachments] {
+        if @call.taken_back.has(detail) and @call.applied is none and @being_asked != detail {
+          <AnswerOffer line={line} interview={@interview} detail={detail}/>
+        }
       }
       match @stage {
         // A call that was fixed before there was a filter may lack answers, but is still a record.
@@ -86,9 +89,7 @@ view Call(line: Line) {
         }
         :dead_end => <DeadEnd interview={@interview}/>
       }
-      if @interview.address is none
-          and @call.applied is none
-          and @stage is not :ask(Question { detail: :address, .. }) {
+      if @interview.address is none and @call.applied is none and @being_asked != Detail.address {
         <AddressOffer line={line} interview={@interview}/>
       }
     </div>

@@ -76,7 +76,7 @@ test "the offer to replace them isn't a question, and the call goes on without i
   expect tab.count(css("form.subject")) == 0
 }
 
-test "a ticket's caller can replace them, but a whole subject that's taken back gets no offer" {
+test "a ticket's caller can replace them, and a whole subject that's taken back is offered too" {
   tab = open_tab("/tickets/108")
   tab.click("Note that down")
   give_words(tab, "password")
@@ -85,7 +85,7 @@ test "a ticket's caller can replace them, but a whole subject that's taken back 
   expect notes(tab)
     == ["courses@roastschool.example", "“Your password for the roasting course”", "It’s there"]
   tab.click("Change the subject")
-  expect tab.count(css("form.subject")) == 0
+  expect tab.count(css(".offer form.subject")) == 1
 }
 
 test "words that a redirect looks for leave no folder to look in" {

@@ -18,6 +18,14 @@ pub table prompt(detail: Detail) -> Str {
   :attachments => "Did it have attachments?"
 }
 
+// How a detail is offered, when it isn't asked.
+pub table invitation(detail: Detail) -> Str {
+  :address     => "Know where it was sent?"
+  :sender      => "Know who sent it?"
+  :subject     => "Know more of the subject?"
+  :attachments => "Know whether it had attachments?"
+}
+
 pub fn why(interview: Interview, question: Question) -> Text {
   (company, caller) = (interview.company, interview.caller)
   match question.reason {
