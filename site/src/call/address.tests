@@ -65,3 +65,18 @@ test "the offer goes once a fix is applied, and comes back if that's undone" {
   tab.click("Undo the fix")
   expect tab.is_visible("Give the address")
 }
+
+test "a mailbox that's left with no settings isn't a reason to ask the address" {
+  tab = open_tab("/tickets/103")
+  hear_out(tab)
+  for step in ["Turn off Lena’s forwarding", "Apply this fix"] { tab.click(step) }
+  tab.visit("/callers/tomas")
+  enter(tab, "Sender", "Greta Lind")
+  enter(tab, "Subject", "Refund for a torn bag")
+  expect tab.texts(css(".why")) == [] and tab.is_visible("Give the address")
+
+  tab.click("It’s in Tomás › Refunds")
+  expect tab.texts(css(".notes strong")) == ["Greta Lind", "“Refund for a torn bag”", "It’s there"]
+  expect tab.texts(css(".culprit strong")) == ["Tomás’s rule 1, “I handle refunds”"]
+  expect tab.is_visible("Give the address")
+}
