@@ -1,6 +1,6 @@
 // Plays whole interviews in generated companies, and holds all that they say to the slow model.
 import random
-import ../mail/company { Company, Forwarding }
+import ../mail/company { Company, Forwarding, Mailbox }
 import ../mail/delivery { Ending, deliver, endings, loops_in }
 import ../mail/message { Address, Attachments, Detail, Message, Test }
 import ../mail/office { mail, rule }
@@ -148,6 +148,7 @@ fn check_honest_interview(edit rng: random.Rng, forgotten: [Detail]) {
     match stage_of(call, found) {
       :ask(question) => {
         expect not call.asked.has(question.detail)
+        check_reason(company, question)
         call.answer(
           if forgotten.has(question.detail) {
             :unknown(question.detail)
@@ -201,6 +202,18 @@ fn check_honest_interview(edit rng: random.Rng, forgotten: [Detail]) {
       :dead_end => panic("the truth was ruled out")
     }
   }
+}
+
+// A question is never put down to a mailbox that's as it was on its first day.
+fn check_reason(company: Company, question: Question) {
+  owner = match question.reason {
+    :rule(id) => id.mailbox
+    :entry(address, _) | :closed_group(address) | :detour(address) => address
+    :filter_rule(_) | :nowhere_else | :too_many_scenarios => return
+  }
+
+  mailbox = company.mailbox(owner) else return
+  expect mailbox != Mailbox { name: mailbox.name, role: mailbox.role }
 }
 
 fn is_about(finding: Finding, case: Case) -> Bool {

@@ -78,6 +78,15 @@ spec fn Question.owner(self) -> Address? {
   }
 }
 
+// Whatever the reason, nobody is asked anything on account of a mailbox with no forwarding, rules or
+// list entries. A group's reasons are about its refusals, which no mailbox makes.
+pub proof fn a_bare_mailbox_is_no_reason(company: Company, scenarios: [Scenario], question: Question) {
+  require is_justified(company, scenarios, question) and question.reason is not :closed_group(_)
+  claim if question.owner() is some(owner) and company.mailbox(owner) is some(mailbox) {
+    mailbox.forwarding is not none or not mailbox.rules.is_empty() or not mailbox.lists.is_empty()
+  }
+}
+
 // The address comes first, since it says where the path begins. The rest are asked in the order
 // that the message meets them, so that one answer can make the later questions needless.
 pub fn next_question(company: Company, scenarios: [Scenario], asked: [Detail]) -> Question? {
