@@ -35,6 +35,7 @@ The brief leaves these open. Some are this page's own choices, and the owner has
 - A sender can be any address, on a call or in a rule's "it's from". It's trimmed, its case is ignored, and it needs one @, text on both sides and no spaces. A listed person can also be picked by name, and their address means them. Any address at the company's domain is inside.
 - An unknown sender is anyone at all. "Anyone else outside" is a stranger at a domain that no rule names, so no rule's test of the sender matches it, and a rule can't name it. A fix is made only from a sender whose address was given.
 - An unknown address is any that leads to the caller. The conclusion says that it assumes so, unless a copy was found on the way to the caller. If no such copy turns up and nothing fits, the page asks about the other groups.
+- A mailbox with no forwarding, rules or list entries is never a reason to ask the address, not even the caller's own.
 - While the address is unasked or not known, every step offers to take it, until a fix is applied. The call never waits for that. Wherever it's asked or offered, it can be any of the company's mailboxes and groups. It's an answer like any other, and earlier answers and looks stay.
 - "Change" takes an answer back, even "Don't know". If nothing that's left depends on it, as when a look has settled it, it isn't asked again. So the sender, subject or attachments that were taken back are offered under the notes, whenever they aren't the question on show. The offer stays until it's used or a fix is applied, and comes back if that's undone. The call doesn't wait for it, and using it keeps the other answers and the looks.
 - Copies that a group gives to colleagues aren't followed, unless those colleagues are on the way to or from the caller. The conclusion names the addresses where it left off, and reports no loop beyond them.
@@ -125,7 +126,7 @@ Proved:
 - It asks about a detail only for one of these reasons:
   - An inbox or filter rule runs in one open case, and fails on that detail in another. Mail from inside fails a filter rule on its sender.
   - For the sender, a blocked entry, a safe entry or a closed group decides the matter in one case, and it goes otherwise in another.
-  - For the address, only some of the possible ones go by way of a mailbox, or of a group that refuses the message.
+  - For the address, only some of the possible ones go by way of a mailbox that has forwarding, rules or list entries, or of a group that refuses the message.
 - It doesn't move on while such a question is left, and doesn't ask one twice.
 - There are two last resorts. It asks for the subject when there are too many cases, even if that was answered. It asks for the address when no case is left, and another group could be the answer.
 

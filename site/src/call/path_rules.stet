@@ -59,7 +59,8 @@ fn fate_of_entry(scenarios: [Scenario], address: Address, party: Party) -> Fate 
 
 // `asked` is what the question is about, and `blamed` is the cause that's on show.
 pub view PathRules(company: Company, scenarios: List<Scenario>, asked: Reason?, blamed: Cause?) {
-  live mailboxes = addresses_visited(scenarios).filter(address => has_settings(company, address))
+  live mailboxes = addresses_visited(scenarios)
+    .filter(address => company.mailbox(address)?.has_settings() else false)
 
   <section class="panel">
     <header><h2>"Rules on its path"</h2></header>
@@ -120,9 +121,4 @@ view Line(position: Size?, name: Str, text: Str, its_fate: Fate, is_asked: Bool,
     <span class={its_fate.tone}>{its_fate.label}</span>
     <p>{text}</p>
   </li>
-}
-
-fn has_settings(company: Company, address: Address) -> Bool {
-  company.mailbox(address) is some(mailbox)
-    and (mailbox.forwarding is not none or mailbox.rules.size + mailbox.lists.size > 0)
 }

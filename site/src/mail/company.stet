@@ -24,6 +24,10 @@ pub data Mailbox {
 
 pub fn Mailbox.runs_rules(self) -> Bool { @forwarding?.keeps_copy else true }
 
+pub fn Mailbox.has_settings(self) -> Bool {
+  @forwarding is not none or not @rules.is_empty() or not @lists.is_empty()
+}
+
 pub fn Mailbox.unlist(edit self, party: Party) { @lists.retain((other, _) => other != party) }
 
 pub type Entry = group(Group) | mailbox(Mailbox)

@@ -78,9 +78,13 @@ spec fn Question.owner(self) -> Address? {
   }
 }
 
-// Whatever the reason, nobody is asked anything on account of a mailbox with no forwarding, rules or
-// list entries. A group's reasons are about its refusals, which no mailbox makes.
-pub proof fn a_bare_mailbox_is_no_reason(company: Company, scenarios: [Scenario], question: Question) {
+// Whatever the reason, nobody is asked anything on account of a mailbox with no forwarding, rules
+// or list entries. A group's reasons are about its refusals, which no mailbox makes.
+pub proof fn a_bare_mailbox_is_no_reason(
+  company: Company,
+  scenarios: [Scenario],
+  question: Question,
+) {
   require is_justified(company, scenarios, question) and question.reason is not :closed_group(_)
   claim if question.owner() is some(owner) and company.mailbox(owner) is some(mailbox) {
     mailbox.forwarding is not none or not mailbox.rules.is_empty() or not mailbox.lists.is_empty()
@@ -312,10 +316,11 @@ fn is_refusal_open(scenarios: [Scenario], group: Address) -> Bool {
     and scenarios.any(scenario => is_refused(scenario, group, false))
 }
 
-// An open group passes everything on, so it makes no difference whether the message went by one.
+// It makes no difference whether the message went by an open group, which passes everything on, or
+// by a mailbox with no settings, which only keeps a copy.
 fn can_hold_back(company: Company, scenarios: [Scenario], address: Address) -> Bool {
-  company.mailbox(address) is not none
-    or scenarios.any(scenario => is_refused(scenario, address, true))
+  if company.mailbox(address) is some(mailbox) { return mailbox.has_settings() }
+  scenarios.any(scenario => is_refused(scenario, address, true))
 }
 
 // Mail to one of the possible addresses can come by here, and mail to another never does.

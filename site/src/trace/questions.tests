@@ -97,6 +97,21 @@ test "the address is asked if mail to one of them can't get to the caller at all
     == Question { detail: :address, reason: :detour("ada@in") }
 }
 
+test "a mailbox that only some of the mail gets to is a reason just if it has a setting" {
+  ada = ("ada@in", mailbox([rule([:from("xi@out")], :forward("bo@in"))]))
+  all = ("all@in", group(["ada@in", "bo@in"]))
+  answers: List<Answer> = [:sender("yan@out")]
+  expect asked_after([ada, all, ("bo@in", mailbox())], answers) is none
+  for bo in [
+    away("bo@home"),
+    mailbox([rule([], :move("All"))]),
+    mailbox([], lists_of(safe: ["out"])),
+  ] {
+    expect asked_after([ada, all, ("bo@in", bo)], answers)
+      == Question { detail: :address, reason: :detour("bo@in") }
+  }
+}
+
 test "a mailbox on the way is asked about before the caller's own" {
   entries: List<(Address, Entry)> = [
     ("ada@in", mailbox([rule([:from("xi@out")], :move("Xi"))])),
