@@ -99,17 +99,8 @@ pub fn joined(parts: [List<Address>]) -> List<List<Address>> {
 
   var found = List<List<Address>>()
   for at, part in parts {
-    invariant are_apart(found)
     invariant every done in parts[..at] {
       any members in found { includes(members, done) }
-    }
-
-    invariant every address: Address {
-      is_listed(found, address) == is_listed(parts[..at], address)
-    }
-
-    invariant every side: List<Address> {
-      if splits_none(side, parts) { splits_none(side, found) }
     }
 
     join(edit found, part)
@@ -142,14 +133,14 @@ fn join(edit found: List<List<Address>>, part: [Address]) {
       found.count(members => members.has(address)) + Int(whole.has(address)) <= 1
     }
   } by {
-    counts_overlap_not(before, part, address)
+    each_loop_is_kept_or_taken_in(before, part, address)
   }
 
   found.insert(at, whole)
   prove includes(found[at], part)
 }
 
-proof fn counts_overlap_not(listed: [List<Address>], part: [Address], address: Address) {
+proof fn each_loop_is_kept_or_taken_in(listed: [List<Address>], part: [Address], address: Address) {
   claim listed.filter(members => not touches(members, part)).count(members => members.has(address))
       + listed.count(members => touches(members, part) and members.has(address))
     == listed.count(members => members.has(address))

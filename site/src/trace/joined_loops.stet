@@ -60,7 +60,7 @@ pub fn loops_across(all: [Scenario]) -> List<Loop> {
     }
   }
 
-  // Loops that no scenario's loops connect aren't joined.
+  // Nothing else is joined: if no scenario's loop crosses a dividing line, none of these does.
   claim every side: List<Address> {
     if every scenario in all {
       every part: List<Address> {
@@ -92,15 +92,7 @@ pub fn loops_across(all: [Scenario]) -> List<Loop> {
     every member in members { is_listed(parts, member) }
   }
 
-  prove every members in wholes {
-    every member in members {
-      any scenario in all { is_in_loop(scenario.stops, member) }
-    }
-  }
-
-  found = wholes.map(members => judged(members, by_scenario))
-  prove found.map(whole => whole.members) == wholes
-  found
+  wholes.map(members => judged(members, by_scenario))
 }
 
 proof fn joining_keeps_circles(stops: [Stop], parts: [List<Address>], wholes: [List<Address>]) {

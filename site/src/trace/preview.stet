@@ -144,6 +144,16 @@ fn loops_gained(was: [Stop], now: [Stop]) -> List<List<Address>> {
 
   (earlier, later) = (loops_in(was), loops_in(now))
   gained = later.filter(members => not earlier.any(other => includes(other, members)))
+  prove every members in gained {
+    every other in earlier { not includes(other, members) }
+  }
+
+  prove every circle: List<Address> {
+    every members in gained {
+      if goes_round(was, circle) { not includes(circle, members) }
+    }
+  }
+
   prove every members in later { gained.has(members) or was_in_one_loop(was, members) }
   gained
 }
