@@ -88,6 +88,15 @@ test "a question keeps the focus from an offer that appears with it" {
   expect tab.is_focused(css("#step"))
 }
 
+test "“Start over” clears an offer, even if it's all that's left of the call" {
+  tab = open_tab("/tickets/108")
+  hear_out(tab)
+  for step in ["Change the subject", "Change the sender"] { tab.click(step) }
+  expect notes(tab).is_empty() and tab.count(css("form.subject")) == 1
+  tab.click("Start over")
+  expect tab.count(css("form.subject")) == 0
+}
+
 fn is_noted(tab: BrowserTab, detail: Detail) -> Bool { tab.is_visible("Change the {noun(detail)}") }
 
 // How many places there are on the page to give this detail, asked or not.

@@ -42,12 +42,18 @@ view Call(line: Line) {
   live stage = stage_of(@interview, @surveyed)
   live being_asked = if @stage is :ask(question) { question.detail } else { none }
 
+  // The address has an offer of its own, whether or not it was ever given.
+  live offered = [Detail.sender, :subject, :attachments].filter(
+    detail => @call.taken_back.has(detail) and @call.applied is none and @being_asked != detail
+  )
+  live has_begun = not @interview.is_fresh() or @call.applied is not none or not @offered.is_empty()
+
   // Where several findings are open, the page shows one of them at a time.
   live findings = if @stage is :conclude(all) { all } else { [] }
   live finding = @findings.get(@findings.find_where(it => @call.has_chosen(it.cause)) else 0)
 
   <main class="call" class.is-concluded={@finding is not none or @call.applied is not none}>
-    <Caller line={line} has_begun={not @interview.is_fresh() or @call.applied is not none}/>
+    <Caller line={line} has_begun={@has_begun}/>
     <div class="conversation">
       if @call.has_lost_looks {
         <p class="alert" role="status">
@@ -55,11 +61,7 @@ view Call(line: Line) {
         </p>
       }
       <Notes line={line} interview={@interview} is_closed={@call.applied is not none}/>
-      for detail in [Detail.sender, :subject, :attachments] {
-        if @call.taken_back.has(detail) and @call.applied is none and @being_asked != detail {
-          <AnswerOffer line={line} interview={@interview} detail={detail}/>
-        }
-      }
+      for detail in @offered { <AnswerOffer line={line} interview={@interview} detail={detail}/> }
       match @stage {
         // A call that was fixed before there was a filter may lack answers, but is still a record.
         :ask(_) | :look(_) | :dead_end if @call.applied is not none => {}
