@@ -15,12 +15,12 @@ A host has to serve index.html for every path, such as /tickets/101.
 
 1. **Take a ticket.** There are ten, each with a real message behind it. Or take a walk-in from anyone, and make up the message yourself.
 2. **Answer the questions.** Each says which setting it's for, and "Don't know" is an answer. The map and the list of rules narrow as you go. If you know the address, you can give it at any step. If the caller remembers only part of the subject, type that and press "It had these words".
-3. **Look in the folders** that are left, and in Quarantine, and say whether it's there. Any answer or look can be taken back.
+3. **Look in the folders** that are left, and in Quarantine, and say whether it's there. Any answer or look can be taken back, and given again.
 4. **Try a fix.** Each says whether it would work, and lists the sample messages that it would also move, or send round a loop.
 
-In **Settings** you can write, reorder and turn off inbox rules and the company filter's rules, forward a mailbox, block senders or make them safe, and change a group. Changes are kept in the browser, and one that would erase another tab's is refused. If another tab changes a rule while you're editing it, your edit is saved as a second rule, at the end.
+In **Settings** you can write, reorder and turn off inbox rules and the company filter's rules, forward a mailbox, block senders or make them safe, and change a group. Removing a group's member is saved at once, and has no Undo. Changes are kept in the browser, and one that would erase another tab's is refused. If another tab changes a rule while you're editing it, your edit is saved as a second rule, at the end.
 
-Each tab keeps its own calls, through a reload and until it's closed: their answers, their looks, their offers, the explanation on show, and an applied fix with its Undo. A half-written rule isn't kept. While the settings differ from those that a call was left under, its answers stay and its folders need another look. A call whose fix was applied stays as a record, and has its Undo only if nothing else has changed. "Start over" clears one call for good, and resetting the company clears all of that tab's. A kept call that can't be read starts afresh.
+Each tab keeps its own calls, through a reload and until it's closed: their answers, their looks, their offers, the explanation on show, and an applied fix with its Undo. A half-written rule isn't kept. While the settings differ from those that a call was left under, its answers stay and its folders need another look. A call whose fix was applied stays as a record, and has its Undo only if nothing else has changed. It reopens while the settings are just as they were before the fix, and otherwise says "Fix applied", even if the fix has since been reversed. "Start over" clears one call for good, and resetting the company clears all of that tab's. A kept call that can't be read starts afresh.
 
 ## How mail works here
 
@@ -32,7 +32,7 @@ The brief leaves these open. Some are this page's own choices, and the owner has
 - The address is the one that the sender wrote to, however the message was passed on.
 - An address handles a message once and drops any later copy, which is what ends a loop.
 - Within an explanation, loops that share an address are reported as one, whichever cases they come from, and so are a fix's warnings. A loop is certain if the message goes round some part of it in every case. In a certain loop, an address that's in it in only some cases is marked "perhaps", on the page and in the summary's one line for it.
-- A sender can be any address, on a call or in a rule's "it's from". It's trimmed, its case is ignored, and it needs one @, text on both sides and no spaces. A listed person can also be picked by name, and their address means them. Any address at the company's domain is inside.
+- A sender can be any address, on a call or in a rule's "it's from". It's trimmed, its case is ignored, and it needs one @, text on both sides and no spaces. Brackets or a full stop that are pasted with it count as part of it. A listed person can also be picked by name, and their address means them. Any address at the company's domain is inside.
 - An unknown sender is anyone at all. "Anyone else outside" is a stranger at a domain that no rule names, so no rule's test of the sender matches it, and a rule can't name it. A fix is made only from a sender whose address was given.
 - An unknown address is any that leads to the caller. The conclusion says that it assumes so, unless a copy was found on the way to the caller. If no such copy turns up and nothing fits, the page asks about the other groups.
 - A mailbox with no forwarding, rules or list entries is never a reason to ask the address, not even the caller's own.
@@ -41,10 +41,11 @@ The brief leaves these open. Some are this page's own choices, and the owner has
 - Copies that a group gives to colleagues aren't followed, unless those colleagues are on the way to or from the caller. The conclusion names the addresses where it left off, and reports no loop beyond them.
 - If a subject that's unknown, or known only by a few words, leaves more than 3,000 cases, the page insists on the subject, and "Don't know" won't do, even where knowing the address or the sender would bring the cases under the limit. That takes about ten rules on one path that look for different phrases and don't stop, or fewer if the filter marks some of the mail or the lists are long. Nothing else limits the cases.
 - If a message was sent to a group, never got to the caller, wasn't refused on its way to them, and met no rule toward them that could match it, the caller "isn't in" that group, and the first fix adds them to it. A rule that did match counts if the message needed it to get to a mailbox with a rule toward the caller. A refusal doesn't count if the way on from that group was tried anyway.
-- Otherwise, if it never got to the caller's mailbox, the blame goes to a setting that kept it from an address that leads there by a way it hadn't tried. Of several, it goes first to a closed group, or to a stop rule, forwarding or junk that skipped a rule which is on and could match. The conclusion then names that rule too. Next comes a rule that could match but is off, and last one that's for other mail, even if something would have skipped it anyway. The details of a rule that's skipped or off aren't asked about, so the conclusion says when it might not have matched. A fix's preview says whether that fix is enough.
+- Otherwise, if it never got to the caller's mailbox, the blame goes to a setting that kept it from an address that leads there by a way it hadn't tried. Of several, it goes first to a closed group, or to a stop rule, forwarding or junk that skipped a rule which is on and could match. The conclusion then names that rule too. Next comes a rule that could match but is off, and last one that's for other mail, even if something would have skipped it anyway. The details of a rule that's skipped or off aren't asked about or offered, unless they were taken back, so the conclusion says when it might not have matched. A fix's preview says whether that fix is enough.
 - With several explanations, a copied summary opens by saying that it's one of so many, and which details could settle it. It ends with each other explanation's headline, and its responsible setting if it has one.
 - A fix's preview names each sample that it would send round a new or larger loop, with all of that loop's addresses. That's any loop whose addresses weren't all in one of the sample's loops before. It doesn't count as a move, or change the order of the fixes.
 - If a fix uncovers more than 3,000 cases of an unknown subject, its preview says only that it might work, and warns of every loop in the settings of the addresses that it follows.
+- Settings' own warning ignores conditions and stops, so it can name a loop that no message goes round.
 - A ticket counts as fixed when its message, sent again, would get to the caller's Inbox.
 
 ### A few words of the subject
@@ -59,7 +60,7 @@ The brief leaves these open. Some are this page's own choices, and the owner has
 
 - The company filter sees only mail from outside, once, before any group or mailbox. Its first rule that matches decides, and hides the later ones. A quarantined message stays in Quarantine, is nowhere else, and never bounces. A marked one travels as usual, and every copy keeps the mark.
 - Each mailbox has blocked and safe senders. An entry is an address, or a domain: text with a dot, and no @ or spaces. It's trimmed and its case is ignored. Anything else is refused, even a listed person's name, and so are the company's own domain and addresses. Adding an entry to one list takes it off the other.
-- A domain doesn't cover its subdomains, and an address's entry beats its domain's. No entry touches mail from inside.
+- An entry has no wildcards and isn't a link, so `*.cupdepot.example` is accepted and blocks nobody. A domain doesn't cover its subdomains, and an address's entry beats its domain's. No entry touches mail from inside.
 - In a mailbox, a message is junk if its sender is blocked, or if it's marked and its sender isn't safe. Junk goes to the Junk folder, and runs no rules. Forwarding still comes first, and the next mailbox judges its copy by its own lists.
 - Quarantine is a place to look in, and is listed first. Finding a message there doesn't settle the address.
 - A filter rule justifies a question as an inbox rule does, and makes the sender matter too, since it skips mail from inside. A blocked entry justifies asking the sender. A safe entry does so only where the message could otherwise be junk. "Anyone else outside" is named by no filter rule and no entry.
@@ -167,7 +168,7 @@ Proved:
 - For the missing message, a fix warns of every loop that it leaves through the caller, or anywhere that the conclusion followed the message.
 - Settings warns of every loop that any message could go round.
 
-Only tested: that a fix warns of no others, unless it has too many cases. Settings ignores conditions and stops, so it can warn of a loop that no message goes round.
+Only tested: that a fix's warnings about the message name no others, unless it has too many cases.
 
 ### A fix lists each sample message that it would also move
 
@@ -182,7 +183,7 @@ Only tested: which fixes are suggested, that none names a sender whom nobody gav
 
 ### The tests
 
-Page tests play all ten tickets, and load settings and calls as they were saved before there was a filter, or a button for a few words. desk.tests reloads after every step of random calls, and compares the screens. call/screen.tests plays calls under tangled settings, reads back every folder, explanation, loop, fix and moved sample, and checks that every real copy is accounted for, and that any address can be given at every step. trace/model.tests plays interviews in random companies, some with only a piece of the subject, and holds the folders, causes, endings, loops and previews to a slow model that shares no code with them.
+Page tests play all ten tickets, and load settings and calls as they were saved before there was a filter, or a button for a few words. desk.tests reloads after every step of random calls, and compares the screens. call/screen.tests plays calls under tangled settings, reads back every folder, explanation, loop, fix and moved or looping sample, holds each copied summary to the page, and checks that every real copy is accounted for, and that any address can be given at every step. call/offers.tests takes answers back at random. trace/model.tests plays interviews in random companies, some with only a piece of the subject, and holds the folders, causes, endings, loops and previews to a slow model that shares no code with them.
 
 ## The code
 
@@ -191,7 +192,7 @@ It's in site/src.
 | | |
 |-|-|
 | mail/ | Messages, rules, the filter, junk, delivery and loops |
-| trace/ | The interview: the cases that are open, questions, causes, fixes and previews. blame.stet says what it takes for a cause to be true, and fair to name |
+| trace/ | The interview: the cases that are open, questions, causes, joined loops, fixes and previews. blame.stet says what it takes for a cause to be true, and fair to name |
 | demo/ | The company, its sample mail and the tickets |
 | words/ | The sentences that the page says about all of those |
 | call/, map/, admin/ | The call screen, its map, and the settings screen |

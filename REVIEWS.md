@@ -1,5 +1,7 @@
 # Reviews
 
+Bugs 1 to 4 have since been fixed, and a sender, subject or attachments that are taken back can now be given again (question 6). The owner settled the other questions as the page stood. README.md says what holds today.
+
 ## 2027-01-09, at 7e56638
 
 Two bugs were found. Each example starts from the original company, and was seen in the built page in Chromium.
