@@ -61,7 +61,9 @@ view Call(line: Line) {
         </p>
       }
       <Notes line={line} interview={@interview} is_closed={@call.applied is not none}/>
-      for detail in @offered { <AnswerOffer line={line} interview={@interview} detail={detail}/> }
+      for detail in @offered {
+        <AnswerOffer line={line} interview={@interview} detail={detail}/>
+      }
       match @stage {
         // A call that was fixed before there was a filter may lack answers, but is still a record.
         :ask(_) | :look(_) | :dead_end if @call.applied is not none => {}
