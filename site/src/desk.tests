@@ -1,5 +1,6 @@
 import random
 import test_tabs { BrowserTab, css, open_tab }
+import ./call/page
 import ./call/steps { enter, give_words, hear_out, look_in, open_with }
 import ./demo/harbor_finch { at, original }
 import ./mail/company { Forwarding }
@@ -19,8 +20,8 @@ test "a reload keeps the notes, the conclusion and the Undo, and the settings st
   tab = fix_priyas()
   tab.reload()
   notes: List<Text> = ["Not known", "Inês Duarte", "“Wholesale order for February”", "It’s there"]
-  expect tab.texts(css(".notes strong")) == notes
-  expect tab.texts(css("#step")) == ["A rule moved it to Promotions"]
+  expect page.notes(tab) == notes
+  expect page.heading(tab) == ["A rule moved it to Promotions"]
   tab.click("Undo the fix")
   tab.visit("/settings/priya")
   expect tab.texts(css(".rule p"))[1] == "If the subject contains “sale”, move it to Promotions."
@@ -29,7 +30,7 @@ test "a reload keeps the notes, the conclusion and the Undo, and the settings st
   tab.click("Job boards is on")
   tab.visit("/tickets/101")
   tab.reload()
-  expect tab.texts(css(".notes strong")) == notes[..3] and tab.count(css(".folders li")) == 2
+  expect page.notes(tab) == notes[..3] and page.places(tab).size == 2
   expect tab.is_visible("The settings have changed, so the folders need another look.")
 }
 
@@ -47,7 +48,7 @@ test "a reload keeps the explanation that a fix was applied for" {
   }
 
   tab.reload()
-  expect tab.texts(css(".culprit strong")) == ["Marcus’s rule 1, “Bank mail”"]
+  expect page.blamed(tab) == ["Marcus’s rule 1, “Bank mail”"]
   expect tab.is_visible("Undo the fix")
 }
 
@@ -59,7 +60,7 @@ test "“Start over” clears one call for good, and a reset clears them all" {
   tab.reload()
   expect tab.count(css(".notes")) == 0
   tab.visit("/tickets/101")
-  expect tab.count(css(".notes li")) == 4
+  expect page.notes(tab).size == 4
 
   for step in ["Settings", "Reset the company", "Put them back"] { tab.click(step) }
   tab.visit("/tickets/101")
@@ -91,7 +92,7 @@ fn take_a_step(tab: BrowserTab, other: BrowserTab, edit rng: random.Rng) {
     css(
       ".step footer button, .step .choices:not(.others) button, [role=tab], .preview button, .applied button"
     )
-  ) + tab.texts(css(".folders strong")).flat_map(it => ["It’s in {it}", "It isn’t in {it}"])
+  ) + page.places(tab).flat_map(it => ["It’s in {it}", "It isn’t in {it}"])
   if forward.is_empty() { return tab.click("Start over") }
   if rng.below(8) == 0 and tab.is_visible("Change") {
     return tab.click(css(".notes li:first-child button"))
@@ -136,9 +137,9 @@ test "a kept call that can't be read starts afresh, and the others stay" {
   expect tab.count(css(".notes")) == 0 and not tab.is_visible("Undo the fix")
   tab.click("Note that down")
   tab.reload()
-  expect tab.texts(css(".notes strong")) == ["Not known"]
+  expect page.notes(tab) == ["Not known"]
   tab.visit("/callers/noor")
-  expect tab.texts(css(".notes strong")) == ["noor@"]
+  expect page.notes(tab) == ["noor@"]
 }
 
 test "calls start afresh if nothing that's kept makes sense" {
@@ -147,7 +148,7 @@ test "calls start afresh if nothing that's kept makes sense" {
   tab.reload()
   expect tab.count(css(".notes")) == 0
   tab.click("Note that down")
-  expect tab.count(css(".notes li")) == 1
+  expect page.notes(tab).size == 1
 }
 
 test "a kept call's looks come back if the settings do, as an open call's do" {
@@ -158,7 +159,7 @@ test "a kept call's looks come back if the settings do, as an open call's do" {
   for notes in [3, 4] {
     other.click("Job boards is on")
     tab.reload()
-    expect tab.count(css(".notes li")) == notes
+    expect page.notes(tab).size == notes
   }
 }
 
@@ -168,7 +169,7 @@ test "each tab has calls of its own" {
   other.click("sales@")
   tab.reload()
   other.reload()
-  expect tab.count(css(".notes li")) == 4 and other.texts(css(".notes strong")) == ["sales@"]
+  expect page.notes(tab).size == 4 and page.notes(other) == ["sales@"]
 }
 
 test "with no room to keep it, a call still goes on until the page is reloaded" {
@@ -177,7 +178,7 @@ test "with no room to keep it, a call still goes on until the page is reloaded" 
   hear_out(tab)
   look_in(tab, "Priya › Promotions", true)
   tab.click("Apply this fix")
-  expect tab.count(css(".notes li")) == 4 and tab.is_visible("Undo the fix")
+  expect page.notes(tab).size == 4 and tab.is_visible("Undo the fix")
 }
 
 // These are as the page saved them before there was a filter, once ticket 104 had been fixed.
@@ -189,13 +190,13 @@ test "a call that was kept before there was a filter has its Undo, and then goes
   tab.store(:local, "settings", old_settings)
   tab.store(:session, "calls", old_calls)
   tab.visit("/tickets/104")
-  expect tab.texts(css(".notes strong")) == ["Not known", "Yusuf Demir", "Not there"]
+  expect page.notes(tab) == ["Not known", "Yusuf Demir", "Not there"]
   expect tab.is_visible("Fix applied") and tab.count(css("#step")) == 0
 
   tab.click("Undo the fix")
-  expect tab.texts(css("#step")) == ["What was the subject?"]
+  expect page.heading(tab) == ["What was the subject?"]
   hear_out(tab)
-  expect tab.texts(css(".folders strong")) == ["Quarantine", "Dana › Junk"]
+  expect page.places(tab) == ["Quarantine", "Dana › Junk"]
 }
 
 // This is as the page saved it before it took a few words of a subject.
@@ -205,14 +206,13 @@ test "a subject that was kept before a few words could be given is the whole sub
   tab = open_tab("/")
   tab.store(:session, "calls", call_with_subject)
   tab.visit("/callers/priya")
-  expect tab.texts(css(".notes strong"))
-    == ["priya@", "Marcus Bell", "“Sales figures”", "It’s there"]
-  expect tab.texts(css(".culprit strong")) == ["Priya’s rule 2, “Shop offers”"]
+  expect page.notes(tab) == ["priya@", "Marcus Bell", "“Sales figures”", "It’s there"]
+  expect page.blamed(tab) == ["Priya’s rule 2, “Shop offers”"]
 
   // The filter's phrases aren't in it, so an outsider's message is nowhere else either.
   for step in ["Look again in Priya › Promotions", "Change the sender"] { tab.click(step) }
   enter(tab, "Sender", "ines")
-  expect tab.texts(css(".folders strong")) == ["Priya › Promotions"]
+  expect page.places(tab) == ["Priya › Promotions"]
 }
 
 test "a call that was kept on a colleague's forwarding, with no rule named, shows that explanation" {
@@ -232,7 +232,7 @@ test "a call that was kept on a colleague's forwarding, with no rule named, show
   expect kept.contains(chosen)
   tab.store(:session, "calls", kept.replace(chosen, as_it_was))
   tab.reload()
-  expect tab.texts(css(".culprit strong")) == ["Billing’s forwarding"]
+  expect page.blamed(tab) == ["Billing’s forwarding"]
 }
 
 // This is as the page saved it when only a few words of a subject were offered again.

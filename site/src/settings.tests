@@ -1,5 +1,6 @@
 import json
 import test_tabs { BrowserTab, css, open_blank_tab, open_tab }
+import ./call/page
 import ./call/steps { enter, hear_out }
 import ./demo/harbor_finch { at }
 import ./mail/junk { Lists }
@@ -17,7 +18,7 @@ test "saved settings that make no sense are ignored" with test_tabs {
     ),
   )
   tab.visit("/tickets/101")
-  expect tab.texts(css("#step")) == ["Which address was it sent to?"]
+  expect page.heading(tab) == ["Which address was it sent to?"]
 }
 
 test "a filter and lists read back as they were saved, even empty ones" (

@@ -1,5 +1,6 @@
 import random
 import test_tabs { css, open_tab }
+import ../call/page
 import ../call/steps { enter, everything_to_sam, open_with }
 import ../demo/harbor_finch { at, original }
 import ../mail/office { rule }
@@ -24,7 +25,7 @@ test "a new rule is previewed, saved last, and then asked about on a call" {
 
   tab.click("Take a call from Owen")
   enter(tab, "Sender", "Dana Okafor")
-  expect tab.texts(css(".why")) == ["Owen’s rule 1, “Tasting”, depends on the subject."]
+  expect page.reason(tab) == ["Owen’s rule 1, “Tasting”, depends on the subject."]
 }
 
 test "a rule can be for any address, or for someone who's picked by name" {

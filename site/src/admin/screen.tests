@@ -1,4 +1,5 @@
 import test_tabs { css, open_tab }
+import ../call/page
 import ../call/steps { hear_out, open_with, two_loops, unfiltered }
 
 with test_tabs
@@ -19,8 +20,8 @@ test "a rule that's turned off is no longer asked about" {
   tab.click("Job boards is on")
   tab.click("Take a call from Dana")
   tab.click("dana@")
-  expect tab.texts(css(".folders strong")) == ["Dana › Inbox"]
-  expect tab.texts(css(".path-rule .badge")) == ["Off"]
+  expect page.places(tab) == ["Dana › Inbox"]
+  expect page.rule_badges(tab) == ["Off"]
 }
 
 test "loops are reported as they're made and broken" {
@@ -62,7 +63,7 @@ test "resetting asks first, and then reopens the tickets and their calls" {
   tab.click("Put them back")
   expect tab.is_disabled("Reset the company")
   tab.back()
-  expect tab.texts(css("#step")) == ["Who sent it?"]
+  expect page.heading(tab) == ["Who sent it?"]
 }
 
 test "a rule that can't run, since its mailbox keeps no copy, is in no loop" {

@@ -3,6 +3,7 @@ import ../demo/harbor_finch { at, bank, original }
 import ../mail/company { Company, Forwarding }
 import ../mail/office { rule }
 import ../mail/rules { Rule }
+import ./page
 import ./steps { enter, hear_out, look_in, open_with, rule_out, trace_two_loops }
 
 with test_tabs
@@ -11,11 +12,10 @@ test "a misfiled message names the rule, and says what it does" {
   tab = open_tab("/tickets/101")
   hear_out(tab)
   look_in(tab, "Priya › Promotions", true)
-  expect tab.texts(css("#step")) == ["A rule moved it to Promotions"]
-    and tab.is_focused(css("#step"))
-  expect tab.texts(css(".culprit strong")) == ["Priya’s rule 2, “Shop offers”"]
+  expect page.heading(tab) == ["A rule moved it to Promotions"] and tab.is_focused(css("#step"))
+  expect page.blamed(tab) == ["Priya’s rule 2, “Shop offers”"]
   expect tab.texts(css(".culprit p")) == ["If the subject contains “sale”, move it to Promotions."]
-  expect tab.texts(css(".endings li")) == ["Priya › Promotions"]
+  expect page.endings(tab) == ["Priya › Promotions"]
 }
 
 test "the stop rule is blamed for the forward that it hid" {
@@ -23,7 +23,7 @@ test "the stop rule is blamed for the forward that it hid" {
   hear_out(tab)
   look_in(tab, "Marcus › Inbox", false)
   look_in(tab, "Billing › Large files", true)
-  expect tab.texts(css(".culprit strong")) == ["Billing’s rule 1, “Park big files”"]
+  expect page.blamed(tab) == ["Billing’s rule 1, “Park big files”"]
   expect tab.has_text(css(".story"), "Rule 2, “Invoices to Marcus”")
 }
 
@@ -34,7 +34,7 @@ test "a stop rule isn't blamed for hiding a rule that the message is known not t
   enter(tab, "Subject", "Photos from the harvest")
   tab.click("Don’t know")
   tab.click("It’s in Billing › Large files")
-  expect tab.texts(css(".culprit strong")) == ["Billing’s rule 2, “Invoices to Marcus”"]
+  expect page.blamed(tab) == ["Billing’s rule 2, “Invoices to Marcus”"]
   expect tab.has_text(css(".story"), "the message didn’t match it")
 }
 
@@ -44,8 +44,8 @@ test "a stop rule is blamed with a caveat if the rule that it hid may not have m
   enter(tab, "Sender", "Owen Pryce")
   tab.click("Attachments, over 10 MB")
   tab.click("It’s in Billing › Large files")
-  expect tab.texts(css(".culprit strong")) == ["Billing’s rule 1, “Park big files”"]
-  expect tab.texts(css(".caveat")) == ["Rule 2 might not have matched even without the stop."]
+  expect page.blamed(tab) == ["Billing’s rule 1, “Park big files”"]
+  expect page.caveats(tab) == ["Rule 2 might not have matched even without the stop."]
 }
 
 test "a rule that's off is blamed with a caveat if it may not have matched" {
@@ -55,8 +55,8 @@ test "a rule that's off is blamed with a caveat if it may not have matched" {
   tab.click("invoices@")
   enter(tab, "Sender", "Owen Pryce")
   for step in ["No attachments", "It’s in Billing › Inbox"] { tab.click(step) }
-  expect tab.texts(css(".culprit strong")) == ["Billing’s rule 2, “Invoices to Marcus”"]
-  expect tab.texts(css(".caveat")) == ["Rule 2 might not have matched even if it were on."]
+  expect page.blamed(tab) == ["Billing’s rule 2, “Invoices to Marcus”"]
+  expect page.caveats(tab) == ["Rule 2 might not have matched even if it were on."]
 }
 
 test "a rule for other mail doesn't take the blame from a stop, or from a rule that's off" {
@@ -69,7 +69,7 @@ test "a rule for other mail doesn't take the blame from a stop, or from a rule t
   tab = open_with(company, "/tickets/102")
   hear_out(tab)
   look_in(tab, "Billing › Large files", true)
-  expect tab.texts(css(".culprit strong")) == [
+  expect page.blamed(tab) == [
     if is_on {
       "Billing’s rule 2, “Park big files”"
     } else {
@@ -84,9 +84,9 @@ test "a rule for other mail doesn't take the blame from a stop, or from a rule t
 test "a loop is reported with its three addresses, and not the group that led into it" {
   tab = open_tab("/tickets/103")
   hear_out(tab)
-  expect tab.texts(css(".culprit strong")) == ["Lena’s forwarding"]
-  expect tab.texts(css(".loop li")) == ["lena@", "cover@", "tomas@"]
-  expect tab.texts(css(".endings p")) == [
+  expect page.blamed(tab) == ["Lena’s forwarding"]
+  expect page.loop_members(tab) == ["lena@", "cover@", "tomas@"]
+  expect page.about_endings(tab) == [
     "No mailbox on the route that’s shown kept a copy. It may also have gone to sales@, roastery@, marcus@, dana@ and sam@. Colleagues’ copies aren’t followed.",
   ]
 }
@@ -96,15 +96,15 @@ test "a message that only went round a loop ended up nowhere" {
   company.known_group(at("everyone")).members.retain(member => member != at("support"))
   tab = open_with(company, "/tickets/103")
   hear_out(tab)
-  expect tab.texts(css(".endings p")) == ["Nowhere. No mailbox on its path kept a copy."]
+  expect page.about_endings(tab) == ["Nowhere. No mailbox on its path kept a copy."]
 }
 
 test "an empty Quarantine, Junk and Inbox leave only the bounce" {
   tab = open_tab("/tickets/104")
   hear_out(tab)
   rule_out(tab, "Dana")
-  expect tab.texts(css("#step")) == ["jobs@ turned it away"]
-  expect tab.texts(css(".endings li")) == ["Bounced by jobs@"]
+  expect page.heading(tab) == ["jobs@ turned it away"]
+  expect page.endings(tab) == ["Bounced by jobs@"]
   expect tab.has_text(css(".caveat"), "an address that leads to Dana")
 }
 
@@ -114,16 +114,16 @@ test "a message for a group that the caller isn't in is found with its members" 
   look_in(tab, "Sam › Inbox", false)
   hear_out(tab)
   look_in(tab, "Owen › Inbox", true)
-  expect tab.texts(css("#step")) == ["Sam isn’t in roastery@"]
+  expect page.heading(tab) == ["Sam isn’t in roastery@"]
   expect tab.texts(css(".culprit p")) == ["Owen and Elif."]
-  expect tab.texts(css(".endings li")) == ["Owen › Inbox", "Elif › Inbox"]
+  expect page.endings(tab) == ["Owen › Inbox", "Elif › Inbox"]
 }
 
 test "a redirect out of the company comes with a warning" {
   tab = open_tab("/tickets/107")
   hear_out(tab)
   rule_out(tab, "Noor")
-  expect tab.texts(css(".endings li")) == ["Sent outside to nh.backup@quickmail.example"]
+  expect page.endings(tab) == ["Sent outside to nh.backup@quickmail.example"]
   expect tab.has_text(css(".story"), "someone else has the password")
 }
 
@@ -131,7 +131,7 @@ test "looking is enough to settle it when nothing is known" {
   tab = open_tab("/callers/noor")
   for _ in 0..3 { tab.click("Don’t know") }
   tab.click("It’s in Noor › Inbox")
-  expect tab.texts(css("#step")) == ["It’s in Noor’s Inbox"] and tab.count(css(".culprit")) == 0
+  expect page.heading(tab) == ["It’s in Noor’s Inbox"] and tab.count(css(".culprit")) == 0
 
   tab.visit("/callers/tomas")
   while tab.is_visible("Don’t know") { tab.click("Don’t know") }
@@ -139,7 +139,7 @@ test "looking is enough to settle it when nothing is known" {
     tab.click("It isn’t in {place}")
   }
 
-  expect tab.texts(css(".culprit strong")) == ["Tomás’s rule 2, “Away until March”"]
+  expect page.blamed(tab) == ["Tomás’s rule 2, “Away until March”"]
 }
 
 test "a look that no setting explains is a dead end, until it's taken back" {
@@ -150,12 +150,12 @@ test "a look that no setting explains is a dead end, until it's taken back" {
     look_in(tab, "Elif › {folder}", false)
   }
 
-  expect tab.texts(css("#step")) == ["Which address was it sent to?"]
+  expect page.heading(tab) == ["Which address was it sent to?"]
   tab.click("Note that down")
-  expect tab.texts(css("#step")) == ["No setting explains that"]
+  expect page.heading(tab) == ["No setting explains that"]
   tab.click("Look again in Elif › Deleted Items")
   look_in(tab, "Elif › Deleted Items", true)
-  expect tab.texts(css(".culprit strong")) == ["Elif’s rule 3, “Automatic notices”"]
+  expect page.blamed(tab) == ["Elif’s rule 3, “Automatic notices”"]
 }
 
 test "two rules that share a folder both stay open, until a detail parts them" {
@@ -163,18 +163,17 @@ test "two rules that share a folder both stay open, until a detail parts them" {
   tab.click("marcus@")
   for _ in 0..2 { tab.click("Don’t know") }
   tab.click("It’s in Marcus › Bank")
-  expect tab.texts(css("#step")) == ["There are 2 possible explanations"]
-  expect tab.texts(css(".culprit strong")) == ["Marcus’s rule 2, “Statements”"]
+  expect page.heading(tab) == ["There are 2 possible explanations"]
+  expect page.blamed(tab) == ["Marcus’s rule 2, “Statements”"]
   tab.click("Explanation 2")
-  expect tab.texts(css(".culprit strong")) == ["Marcus’s rule 1, “Bank mail”"]
-  expect tab.texts(css(".path-rule .badge"))
-    == ["Doesn’t match", "Doesn’t match", "Runs", "Doesn’t match"]
+  expect page.blamed(tab) == ["Marcus’s rule 1, “Bank mail”"]
+  expect page.rule_badges(tab) == ["Doesn’t match", "Doesn’t match", "Runs", "Doesn’t match"]
 
   tab.click("Ask about the subject again")
   tab.type("Subject", "Your statement")
   tab.press("enter")
-  expect tab.texts(css(".culprit strong")) == ["Marcus’s rule 2, “Statements”"]
-  expect tab.texts(css("#step")) == ["A rule moved it to Bank"]
+  expect page.blamed(tab) == ["Marcus’s rule 2, “Statements”"]
+  expect page.heading(tab) == ["A rule moved it to Bank"]
 }
 
 test "the summary can be copied, and the setting is a click away" {
@@ -192,7 +191,7 @@ test "the summary can be copied, and the setting is a click away" {
   tab.click("See it in the settings")
   expect tab.address() == "/settings/priya"
   tab.back()
-  expect tab.texts(css("#step")) == ["A rule moved it to Promotions"]
+  expect page.heading(tab) == ["A rule moved it to Promotions"]
 }
 
 test "a mailbox that has lost its forward to the caller isn't called a group" {
@@ -202,21 +201,21 @@ test "a mailbox that has lost its forward to the caller isn't called a group" {
   enter(tab, "Sender", "Owen Pryce")
   tab.click("No attachments")
   tab.click("It’s in Billing › Inbox")
-  expect tab.texts(css("#step")) == ["It went to invoices@, and not to Marcus"]
+  expect page.heading(tab) == ["It went to invoices@, and not to Marcus"]
 }
 
 test "a copy that depends on an unknown detail is only a perhaps" {
   tab = open_tab("/callers/marcus")
   while tab.is_visible("Don’t know") { tab.click("Don’t know") }
   tab.click("It’s in Marcus › Inbox")
-  expect tab.texts(css(".endings li")) == ["Marcus › Inbox", "Billing › Inbox (perhaps)"]
+  expect page.endings(tab) == ["Marcus › Inbox", "Billing › Inbox (perhaps)"]
 }
 
 test "every loop is shown, drawn and copied, and one that isn't certain says so" {
   tab = trace_two_loops()
-  expect tab.texts(css(".loop strong"))
+  expect page.loop_titles(tab)
     == ["It went round a forwarding loop", "It may have gone round a forwarding loop"]
-  expect tab.texts(css(".loop li")) == ["lena@", "cover@", "tomas@", "owen@", "roastery@"]
+  expect page.loop_members(tab) == ["lena@", "cover@", "tomas@", "owen@", "roastery@"]
   expect tab.count(css(".hop.in-loop")) == 5
 
   tab.click("Copy a summary")
@@ -245,7 +244,7 @@ test "each of three explanations has its own loops, and says that it's by elimin
   tab.click("Don’t know")
   for (number, loops) in [(1, 0), (2, 1), (3, 0)] {
     tab.click("Explanation {number}")
-    expect tab.texts(css(".culprit strong")) == ["Sam’s rule {number}, “A rule”"]
+    expect page.blamed(tab) == ["Sam’s rule {number}, “A rule”"]
     expect tab.count(css(".loop")) == loops and tab.count(css(".caveat")) == 1
   }
 }
@@ -255,7 +254,7 @@ test "a message that colleagues got isn't said to have ended up nowhere" {
   company.known_group(at("support")).members.push(at("sam"))
   tab = open_with(company, "/tickets/103")
   hear_out(tab)
-  expect tab.texts(css(".endings p")) == [
+  expect page.about_endings(tab) == [
     "No mailbox on the route that’s shown kept a copy. It may also have gone to sam@, sales@, roastery@, marcus@ and dana@. Colleagues’ copies aren’t followed.",
   ]
 }
@@ -267,8 +266,8 @@ test "the endings say which colleagues' copies they leave out" {
   tab.type("Subject", "Payment run")
   tab.press("enter")
   left_out = "It also went to support@, roastery@, marcus@, dana@, sam@ and priya@. Colleagues’ copies aren’t followed."
-  expect tab.texts(css(".endings li")) == ["Sent outside to nh.backup@quickmail.example"]
-  expect tab.texts(css(".endings p")) == [left_out]
+  expect page.endings(tab) == ["Sent outside to nh.backup@quickmail.example"]
+  expect page.about_endings(tab) == [left_out]
   tab.click("Copy a summary")
   expect (tab.copied() else "").ends_with(left_out)
 }
@@ -279,7 +278,7 @@ test "a copy that could have come another way doesn't prove where the message wa
   tab = open_with(company, "/tickets/105")
   hear_out(tab)
   look_in(tab, "Owen › Inbox", true)
-  expect tab.texts(css(".caveat")) == [
+  expect page.caveats(tab) == [
     "It was found only in a colleague’s mailbox, so this assumes that it was sent to an address that leads to Sam.",
   ]
 }
@@ -291,7 +290,7 @@ test "a message that's in the caller's own folder isn't sought in other groups" 
   tab.click("Change the sender")
   tab.type("Sender", "owen")
   tab.press("enter")
-  expect tab.texts(css("#step")) == ["No setting explains that"]
+  expect page.heading(tab) == ["No setting explains that"]
 }
 
 test "explanations that no question could part don't offer one" {
@@ -316,7 +315,7 @@ test "explanations that no question could part don't offer one" {
     tab.click(step)
   }
 
-  expect tab.texts(css("#step")) == ["There are 2 possible explanations"]
+  expect page.heading(tab) == ["There are 2 possible explanations"]
   expect tab.texts(css(".step > .muted")) == ["They all fit what’s known."]
 }
 
@@ -332,12 +331,12 @@ test "a member's rule for other mail isn't blamed when the caller isn't in the g
   tab = open_with(cupping_for_sam(), "/tickets/105")
   hear_out(tab)
   look_in(tab, "Owen › Inbox", true)
-  expect tab.texts(css("#step")) == ["Sam isn’t in roastery@"]
+  expect page.heading(tab) == ["Sam isn’t in roastery@"]
   expect tab.texts(css(".story"))
     == ["Mail to that address gets to Sam only by way of a rule that this message doesn’t match."]
-  expect tab.texts(css(".fix label strong")) == ["Add Sam to roastery@"]
-  expect tab.texts(css(".fixes .badge")) == ["Fixes it"]
-  expect tab.texts(css(".moves strong")) == ["Twelve sacks arrive on Tuesday"]
+  expect page.fixes(tab) == ["Add Sam to roastery@"]
+  expect page.fix_badges(tab) == ["Fixes it"]
+  expect page.moved(tab) == ["Twelve sacks arrive on Tuesday"]
 }
 
 test "that rule is still blamed for mail that was sent to its own mailbox" {
@@ -346,7 +345,7 @@ test "that rule is still blamed for mail that was sent to its own mailbox" {
   enter(tab, "Sender", "Elif Kaya")
   enter(tab, "Subject", "Roast schedule: we start at six")
   tab.click("It’s in Owen › Inbox")
-  expect tab.texts(css(".culprit strong")) == ["Owen’s rule 1, “Cupping for Sam”"]
+  expect page.blamed(tab) == ["Owen’s rule 1, “Cupping for Sam”"]
 }
 
 fn forwarded_to_dana(take company: Company, name: Str) -> Company {
@@ -372,19 +371,19 @@ test "forwarding isn't blamed for skipping a rule that doesn't match, or is off"
     ("Invoice 12", false, "it’s turned off"),
   )
   tab = trace_past_billing(subject, is_rule_on)
-  expect tab.texts(css(".culprit strong")) == ["Billing’s rule 2, “Invoices to Marcus”"]
+  expect page.blamed(tab) == ["Billing’s rule 2, “Invoices to Marcus”"]
   expect tab.has_text(css(".story"), trouble) and tab.count(css(".caveat")) == 0
 }
 
 test "forwarding that skipped a rule which matches is blamed, and the rule is named" {
   tab = trace_past_billing("Invoice 12", true)
-  expect tab.texts(css("#step")) == ["Billing’s mail all goes to dana@"]
-  expect tab.texts(css(".culprit strong")) == ["Billing’s forwarding"]
+  expect page.heading(tab) == ["Billing’s mail all goes to dana@"]
+  expect page.blamed(tab) == ["Billing’s forwarding"]
   expect tab.texts(css(".story")) == [
     "Rule 2, “Invoices to Marcus”, is what passes mail on toward Marcus. It never ran, because forwarding that keeps no copy skips every rule.",
   ]
   expect tab.count(css(".caveat")) == 0
-  expect tab.texts(css(".fix label strong")).sorted()
+  expect page.fixes(tab).sorted()
     == ["Keep a copy in Billing’s mailbox", "Turn off Billing’s forwarding"]
 }
 
@@ -392,12 +391,12 @@ test "forwarding is blamed with a caveat if the rule that it skipped may not hav
   tab = open_with(forwarded_to_dana(cupping_for_sam(), "owen"), "/tickets/105")
   hear_out(tab)
   look_in(tab, "Dana › Inbox", true)
-  expect tab.texts(css(".notes strong")) == ["roastery@", "Owen Pryce", "It’s there"]
-  expect tab.texts(css(".culprit strong")) == ["Owen’s forwarding"]
+  expect page.notes(tab) == ["roastery@", "Owen Pryce", "It’s there"]
+  expect page.blamed(tab) == ["Owen’s forwarding"]
 
   caveat = "Rule 1 might not have matched even without the forwarding."
   expect tab.has_text(css(".story"), "Rule 1, “Cupping for Sam”")
-  expect tab.texts(css(".caveat")) == [caveat]
+  expect page.caveats(tab) == [caveat]
   tab.click("Copy a summary")
   copied = tab.copied() else ""
   expect copied.contains("Rule 1, “Cupping for Sam”") and copied.ends_with(caveat)

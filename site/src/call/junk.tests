@@ -1,13 +1,12 @@
 // Calls about mail that the filter or a mailbox's lists caught.
 import test_tabs { BrowserTab, css, open_tab }
+import ./page
 import ./steps { enter, hear_out, look_in }
 
 with test_tabs
 
 const fake_resets = "Filter rule 1, “Fake password resets”"
 const too_good = "Filter rule 2, “Too good to be true”"
-
-fn places(tab: BrowserTab) -> List<Text> { tab.texts(css(".folders strong")) }
 
 // Starts a walk-in, and says all that's asked about a message with no attachments.
 fn walk_in(tab: BrowserTab, caller: Str, sender: Str, address: Str, subject: Str) {
@@ -21,9 +20,9 @@ fn walk_in(tab: BrowserTab, caller: Str, sender: Str, address: Str, subject: Str
 }
 
 // Each fix's title and badge, and then each sample that it moves, from where and to where.
-fn fixes(tab: BrowserTab) -> List<Text> {
+fn try_each_fix(tab: BrowserTab) -> List<Text> {
   var lines = List<Text>()
-  for title in tab.texts(css(".fix label strong")) {
+  for title in page.fixes(tab) {
     tab.click(title)
     parts = tab.texts(css(".is-chosen .badge, .moves strong, .moves del, .moves ins"))
     lines.push("{title} | {parts.join(" | ")}")
@@ -35,15 +34,15 @@ fn fixes(tab: BrowserTab) -> List<Text> {
 test "a quarantined message is found there, and its fix outlasts a reload and can be undone" {
   tab = open_tab("/tickets/108")
   hear_out(tab)
-  expect places(tab) == ["Quarantine"]
+  expect page.places(tab) == ["Quarantine"]
   tab.click("Open Quarantine")
   expect tab.texts(css(".mail .subject"))
     == ["Your password expires today", "Your password for the roasting course"]
   tab.click("It’s here")
-  expect tab.texts(css(".culprit strong")) == [fake_resets]
+  expect page.blamed(tab) == [fake_resets]
 
   skip = "Skip “Fake password resets” when it’s from courses@roastschool.example"
-  expect fixes(tab) == [
+  expect try_each_fix(tab) == [
     "{skip} | Fixes it",
     "Turn off the filter rule “Fake password resets” | Fixes it | Your password expires today | Quarantine | Marcus › Inbox",
   ]
@@ -58,31 +57,31 @@ test "a quarantined message is found there, and its fix outlasts a reload and ca
 
 test "the filter asks for the sender first, and its first rule that matches decides" {
   tab = open_tab("/callers/sam")
-  expect tab.texts(css("#step")) == ["Who sent it?"]
+  expect page.heading(tab) == ["Who sent it?"]
   enter(tab, "Sender", "Owen Pryce")
-  expect places(tab) == ["Sam › Inbox"]
+  expect page.places(tab) == ["Sam › Inbox"]
 
   tab.click("Change the sender")
   enter(tab, "Sender", "Anyone else outside")
   tab.click("Don’t know")
-  expect places(tab) == ["Quarantine", "Sam › Junk", "Sam › Inbox"]
+  expect page.places(tab) == ["Quarantine", "Sam › Junk", "Sam › Inbox"]
   tab.click("Change the subject")
   enter(tab, "Subject", "Free password check")
-  expect places(tab) == ["Quarantine"]
+  expect page.places(tab) == ["Quarantine"]
 
   other = open_tab("/settings/filter")
   other.focus(css(".rules li:last-child > button"))
   for key in ["space", "up", "space"] { other.press(key) }
-  expect places(tab) == ["Sam › Junk"]
+  expect page.places(tab) == ["Sam › Junk"]
 }
 
 test "a mark is blamed for junk, unless the sender is safe in that mailbox" {
   tab = open_tab("/tickets/109")
   hear_out(tab)
-  expect places(tab) == ["Owen › Junk"]
+  expect page.places(tab) == ["Owen › Junk"]
   look_in(tab, "Owen › Junk", true)
-  expect tab.texts(css(".culprit strong")) == [too_good]
-  expect fixes(tab) == [
+  expect page.blamed(tab) == [too_good]
+  expect try_each_fix(tab) == [
     "Skip “Too good to be true” when the subject contains “freeze” | Fixes it",
     "Skip “Too good to be true” when it’s from Mateo Quispe | Fixes it",
     "Make Mateo Quispe a safe sender for Owen | Fixes it",
@@ -90,7 +89,7 @@ test "a mark is blamed for junk, unless the sender is safe in that mailbox" {
   ]
 
   walk_in(tab, "elif", "Mateo Quispe", "roastery@", "Freeze warning for the harvest")
-  expect places(tab) == ["Elif › Inbox"]
+  expect page.places(tab) == ["Elif › Inbox"]
 }
 
 test "a blocked entry is blamed for the forward that junk skipped, and either fix closes the ticket" {
@@ -98,12 +97,12 @@ test "a blocked entry is blamed for the forward that junk skipped, and either fi
   hear_out(tab)
   expect tab.texts(css(".folders small")) == ["Put there by the blocked cafelumen.example"]
   look_in(tab, "Billing › Junk", true)
-  expect tab.texts(css(".culprit strong")) == ["Billing’s blocked cafelumen.example"]
+  expect page.blamed(tab) == ["Billing’s blocked cafelumen.example"]
   expect not tab.is_visible("Did it have attachments?")
 
   trust = "Make Inês Duarte a safe sender for Billing"
   unblock = "Remove cafelumen.example from Billing’s blocked senders"
-  expect fixes(tab) == [
+  expect try_each_fix(tab) == [
     "{trust} | Might fix it",
     "{unblock} | Might fix it | Our spring menu | Billing › Junk | Billing › Inbox",
   ]
@@ -123,7 +122,7 @@ test "a safe address beats its blocked domain, but not the filter's Quarantine" 
     ("Greta Lind", "My password", "Quarantine"),
   ] {
     walk_in(tab, "dana", sender, "dana@", subject)
-    expect places(tab) == [place]
+    expect page.places(tab) == [place]
   }
 }
 
@@ -132,43 +131,42 @@ test "forwarding comes before junk, and the next mailbox judges its own copy" {
   settings.type("Forward everything to", "elif@")
   tab = open_tab("/")
   walk_in(tab, "owen", "Mateo Quispe", "owen@", "Free samples")
-  expect places(tab) == ["Owen › Junk", "Elif › Inbox"]
+  expect page.places(tab) == ["Owen › Junk", "Elif › Inbox"]
 
   settings.click("Keep a copy")
-  expect places(tab) == ["Elif › Inbox"]
+  expect page.places(tab) == ["Elif › Inbox"]
   tab.click("It’s in Elif › Inbox")
-  expect tab.texts(css(".culprit strong")) == ["Owen’s forwarding"]
+  expect page.blamed(tab) == ["Owen’s forwarding"]
 }
 
 test "junk goes round no loop, and a fix that would let it warns of that" {
   tab = open_tab("/")
   walk_in(tab, "tomas", "Greta Lind", "support@", "Free refill?")
   tab.click("It’s in Tomás › Junk")
-  expect tab.texts(css(".culprit strong")) == [too_good] and tab.count(css(".loop")) == 0
+  expect page.blamed(tab) == [too_good] and tab.count(css(".loop")) == 0
 
   tab.click("Make Greta Lind a safe sender for Tomás")
   expect tab.texts(css(".is-chosen .badge")) == ["Not enough"]
-  expect tab.texts(css(".preview .alert"))
-    == ["It could still loop through lena@, cover@ and tomas@."]
+  expect page.warnings(tab) == ["It could still loop through lena@, cover@ and tomas@."]
 }
 
 test "a closed group bounces a marked message, but never sees a quarantined one" {
   tab = open_tab("/")
   walk_in(tab, "dana", "Yusuf Demir", "jobs@", "Password")
-  expect places(tab) == ["Quarantine"]
+  expect page.places(tab) == ["Quarantine"]
   tab.click("It’s in Quarantine")
-  expect tab.texts(css(".endings li")) == ["Quarantine"] and not tab.is_visible("Bounced")
+  expect page.endings(tab) == ["Quarantine"] and not tab.is_visible("Bounced")
 
   walk_in(tab, "dana", "Yusuf Demir", "jobs@", "Free to start in May")
-  expect tab.texts(css("#step")) == ["jobs@ turned it away"]
+  expect page.heading(tab) == ["jobs@ turned it away"]
 }
 
 test "Quarantine is blamed though the caller isn't in the group, and its fixes aren't enough" {
   tab = open_tab("/")
   walk_in(tab, "sam", "Greta Lind", "sales@", "Password")
   tab.click("It’s in Quarantine")
-  expect tab.texts(css(".culprit strong")) == [fake_resets]
-  expect tab.texts(css(".fixes .badge")) == ["Not enough", "Not enough"]
+  expect page.blamed(tab) == [fake_resets]
+  expect page.fix_badges(tab) == ["Not enough", "Not enough"]
 }
 
 test "a fix that leaves it to a later filter rule says where it would go" {

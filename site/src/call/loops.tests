@@ -3,6 +3,7 @@ import test_tabs { BrowserTab, css }
 import ../demo/harbor_finch { at, original }
 import ../mail/company { Company, Forwarding }
 import ../mail/office { rule }
+import ./page
 import ./steps { enter, open_with, unfiltered }
 
 with test_tabs
@@ -19,14 +20,13 @@ test "a loop that's certain is shown once, and an address that may be in it is a
   enter(tab, "Sender", "Dana Okafor")
   enter(tab, "Subject", "Welcome back")
   tab.click("Don’t know")
-  expect tab.texts(css(".loop strong")) == ["It went round a forwarding loop"]
-  expect tab.texts(css(".loop li")) == ["lena@", "cover@", "tomas@", "support@ (perhaps)"]
+  expect page.loop_titles(tab) == ["It went round a forwarding loop"]
+  expect page.loop_members(tab) == ["lena@", "cover@", "tomas@", "support@ (perhaps)"]
   expect looped_lines(tab)
     == ["Looped through: {at("lena")}, {at("cover")}, {at("tomas")}, {at("support")} (perhaps)"]
 
   tab.click("Keep a copy in Lena’s mailbox")
-  expect tab.texts(css(".preview .alert"))
-    == ["It could still loop through lena@, cover@, tomas@ and support@."]
+  expect page.warnings(tab) == ["It could still loop through lena@, cover@, tomas@ and support@."]
 }
 
 const colleagues: List<Text> = [
@@ -56,7 +56,7 @@ test "many loops through one address are shown as one" {
   }
 
   expect tab.count(css(".loop")) == 1
-  expect tab.texts(css(".loop strong")) == ["It may have gone round a forwarding loop"]
-  expect tab.texts(css(".loop li")) == ["tomas@"] + targets.map(name => "{name}@")
+  expect page.loop_titles(tab) == ["It may have gone round a forwarding loop"]
+  expect page.loop_members(tab) == ["tomas@"] + targets.map(name => "{name}@")
   expect looped_lines(tab).size == 1 and tab.count(css(".preview .alert")) == 1
 }

@@ -4,12 +4,10 @@ import test_tabs { BrowserTab, css, open_tab }
 import ../mail/message { Attachments, Detail }
 import ../mail/random_office { pick }
 import ../words/names { noun }
+import ./page
 import ./steps { enter, give_words, hear_out, look_in }
 
 with test_tabs
-
-fn notes(tab: BrowserTab) -> List<Text> { tab.texts(css(".notes strong")) }
-fn fixes(tab: BrowserTab) -> List<Text> { tab.texts(css(".fix label strong")) }
 
 fn find_in_quarantine() -> BrowserTab {
   tab = open_tab("/tickets/108")
@@ -20,15 +18,15 @@ fn find_in_quarantine() -> BrowserTab {
 
 test "a sender that's taken back is offered through a reload, and brings its fix back" {
   tab = find_in_quarantine()
-  (noted, offered) = (notes(tab), fixes(tab))
+  (noted, offered) = (page.notes(tab), page.fixes(tab))
   tab.click("Change the sender")
   tab.reload()
-  expect tab.texts(css("#step")) == ["The company filter quarantined it"] and fixes(tab).size == 1
+  expect page.heading(tab) == ["The company filter quarantined it"] and page.fixes(tab).size == 1
   expect tab.count(css(".offer form.sender")) == 1
 
   enter(tab, "Sender", "courses@roastschool.example")
-  expect notes(tab) == [noted[1], noted[0], "It’s there"]
-  expect fixes(tab) == offered and offered.size == 2
+  expect page.notes(tab) == [noted[1], noted[0], "It’s there"]
+  expect page.fixes(tab) == offered and offered.size == 2
   expect tab.count(css("form.sender")) == 0 and tab.is_focused(css("#step"))
 }
 
@@ -41,9 +39,9 @@ test "a whole subject that's taken back is offered, so a typo can be mended" {
   expect tab.count(css(".offer form.subject")) == 1
 
   enter(tab, "Subject", "Wholesale order")
-  expect notes(tab) == ["priya@", "Marcus Bell", "“Wholesale order”", "It’s there"]
-  expect fixes(tab).size == 4
-    and fixes(tab).has("Skip “Shop offers” when the subject contains “wholesale”")
+  expect page.notes(tab) == ["priya@", "Marcus Bell", "“Wholesale order”", "It’s there"]
+  expect page.fixes(tab).size == 4
+    and page.fixes(tab).has("Skip “Shop offers” when the subject contains “wholesale”")
 }
 
 test "attachments that are taken back are offered" {
@@ -53,12 +51,12 @@ test "attachments that are taken back are offered" {
   enter(tab, "Subject", "Invoice 12")
   large = "Attachments, over 10 MB"
   for step in [large, "It’s in Billing › Large files", "Change the attachments"] { tab.click(step) }
-  expect tab.texts(css(".culprit strong")) == ["Billing’s rule 1, “Park big files”"]
+  expect page.blamed(tab) == ["Billing’s rule 1, “Park big files”"]
   expect tab.texts(css(".offer .choices button"))
     == ["No attachments", "Attachments, up to 10 MB", large]
 
   tab.click(large)
-  expect notes(tab) == ["invoices@", "Mateo Quispe", "“Invoice 12”", large, "It’s there"]
+  expect page.notes(tab) == ["invoices@", "Mateo Quispe", "“Invoice 12”", large, "It’s there"]
   expect tab.count(css(".offer")) == 0
 }
 
@@ -73,10 +71,10 @@ test "each offer takes the focus, and stays until it's used or a fix is applied"
 
   // While the sender is asked again, its question has the focus, and the subject is still offered.
   for step in ["Undo the fix", "Look again in Quarantine"] { tab.click(step) }
-  expect tab.texts(css("#step")) == ["Who sent it?"] and tab.is_focused(css("#step"))
+  expect page.heading(tab) == ["Who sent it?"] and tab.is_focused(css("#step"))
   expect tab.count(css("form.sender")) == 1 and tab.count(css(".offer form.subject")) == 1
   enter(tab, "Sender", "Owen Pryce")
-  expect tab.texts(css(".folders strong")) == ["Sam › Inbox"]
+  expect page.places(tab) == ["Sam › Inbox"]
   expect tab.count(css(".offer form.subject")) == 1
 }
 
@@ -84,7 +82,7 @@ test "a question keeps the focus from an offer that appears with it" {
   tab = open_tab("/tickets/108")
   hear_out(tab)
   for step in ["Change the subject", "Change the sender"] { tab.click(step) }
-  expect tab.texts(css("#step")) == ["Who sent it?"] and tab.count(css(".offer form.subject")) == 1
+  expect page.heading(tab) == ["Who sent it?"] and tab.count(css(".offer form.subject")) == 1
   expect tab.is_focused(css("#step"))
 }
 
@@ -92,7 +90,7 @@ test "“Start over” clears an offer, even if it's all that's left of the call
   tab = open_tab("/tickets/108")
   hear_out(tab)
   for step in ["Change the subject", "Change the sender"] { tab.click(step) }
-  expect notes(tab).is_empty() and tab.count(css("form.subject")) == 1
+  expect page.notes(tab).is_empty() and tab.count(css("form.subject")) == 1
   tab.click("Start over")
   expect tab.count(css("form.subject")) == 0
 }
@@ -130,7 +128,7 @@ test "whatever has been answered is in the notes, or has one field to give it ag
   details: List<Detail> = [:sender, :subject, :attachments]
   var answered = Set<Detail>()
   for _ in 0..24 {
-    (noted, folders) = (details.filter(it => is_noted(tab, it)), tab.texts(css(".folders strong")))
+    (noted, folders) = (details.filter(it => is_noted(tab, it)), page.places(tab))
     open = details.filter(it => fields_for(tab, it) > 0)
     for detail in noted { answered.add(detail) }
     for detail in answered {
@@ -142,9 +140,9 @@ test "whatever has been answered is in the notes, or has one field to give it ag
     } else if not folders.is_empty() and rng.below(4) > 0 {
       tab.click("It’s in {pick(edit rng, folders)}")
     } else if not open.is_empty() and (noted.is_empty() or rng.below(2) == 0) {
-      (detail, before) = (pick(edit rng, open), notes(tab))
+      (detail, before) = (pick(edit rng, open), page.notes(tab))
       give(tab, edit rng, detail)
-      expect is_noted(tab, detail) and before.all(note => notes(tab).has(note))
+      expect is_noted(tab, detail) and before.all(note => page.notes(tab).has(note))
     } else if rng.below(6) == 0 {
       tab.reload()
     } else {

@@ -1,4 +1,5 @@
 import test_tabs { css, open_tab }
+import ./page
 import ./steps { enter, give_words }
 
 with test_tabs
@@ -6,17 +7,16 @@ with test_tabs
 test "a ticket's caller answers, and each question says why it's asked" {
   tab = open_tab("/tickets/101")
   expect tab.texts(css(".step h2")) == ["Which address was it sent to?"]
-  expect tab.texts(css(".why")) == ["Priya’s rule 3, “Company news”, depends on the address."]
+  expect page.reason(tab) == ["Priya’s rule 3, “Company news”, depends on the address."]
   tab.click("Note that down")
-  expect tab.texts(css(".why")) == [
+  expect page.reason(tab) == [
     "Filter rule 1, “Fake password resets”, depends on the sender. The filter sees only mail from outside.",
   ]
   expect tab.texts(css(".reply span")) == ["It was from Inês Duarte."]
   tab.click("Note that down")
   expect tab.is_focused(css(".step h2"))
   tab.click("Note that down")
-  expect tab.texts(css(".notes strong"))
-    == ["Not known", "Inês Duarte", "“Wholesale order for February”"]
+  expect page.notes(tab) == ["Not known", "Inês Duarte", "“Wholesale order for February”"]
 }
 
 test "the subject isn't asked for once a stop rule hides the rule that reads it" {
@@ -39,7 +39,7 @@ test "a blank subject has to be chosen on purpose" {
   tab.press("enter")
   expect tab.is_disabled("Use this subject")
   tab.click("It had none")
-  expect tab.texts(css(".notes strong")) == ["noor@", "Not known", "No subject"]
+  expect page.notes(tab) == ["noor@", "Not known", "No subject"]
 }
 
 test "each call keeps its own notes until it's started over" {
@@ -50,7 +50,7 @@ test "each call keeps its own notes until it's started over" {
   expect tab.count(css(".notes")) == 0 and tab.is_disabled("Start over")
   tab.back()
   tab.back()
-  expect tab.texts(css(".notes strong")) == ["sales@"]
+  expect page.notes(tab) == ["sales@"]
   tab.click("Start over")
   expect tab.count(css(".notes")) == 0
 }
@@ -79,7 +79,7 @@ test "with too many cases to list, the subject has to be given" {
   expect tab.is_visible("Give the address")
   tab.type("Subject", "<7> and <3>")
   tab.press("enter")
-  expect tab.texts(css(".folders strong")) == ["Sam › F7"]
+  expect page.places(tab) == ["Sam › F7"]
 }
 
 test "words that still leave too many cases are noted, and the page asks for more" {
@@ -88,15 +88,14 @@ test "words that still leave too many cases are noted, and the page asks for mor
   tab.store(:local, "settings", phrase_rules(12))
   tab.visit("/callers/sam")
   give_words(tab, "lunch")
-  expect tab.texts(css(".notes strong")) == ["Includes “lunch”"]
+  expect page.notes(tab) == ["Includes “lunch”"]
   expect tab.has_text(css(".why"), "Even with those words") and not tab.is_visible("Don’t know")
   expect tab.value("Subject") == "" and tab.is_focused(css("#step"))
 
   give_words(tab, "<0> <1> <2> <3> <4> <5> <6> <7> <8> <9>")
   enter(tab, "Sender", "owen")
-  expect tab.texts(css(".notes strong"))
-    == ["Includes “<0> <1> <2> <3> <4> <5> <6> <7> <8> <9>”", "Owen Pryce"]
-  expect tab.texts(css(".folders strong")).sorted() == ["Sam › F10", "Sam › F11", "Sam › F9"]
+  expect page.notes(tab) == ["Includes “<0> <1> <2> <3> <4> <5> <6> <7> <8> <9>”", "Owen Pryce"]
+  expect page.places(tab).sorted() == ["Sam › F10", "Sam › F11", "Sam › F9"]
 }
 
 test "taking back the subject leaves a half-typed sender in its field" {

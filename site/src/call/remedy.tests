@@ -2,6 +2,7 @@ import test_tabs { BrowserTab, css, open_tab }
 import ../demo/harbor_finch { at, original }
 import ../demo/samples { samples }
 import ../mail/office { rule }
+import ./page
 import ./steps { enter, everything_to_sam, hear_out, look_in, open_with, rule_out, trace_two_loops }
 
 with test_tabs
@@ -15,7 +16,7 @@ fn solve_priyas() -> BrowserTab {
 
 test "each fix lists the samples that it would move, and the gentlest comes first" {
   tab = solve_priyas()
-  expect tab.texts(css(".fix label strong")) == [
+  expect page.fixes(tab) == [
     "Skip “Shop offers” when it’s from Inês Duarte",
     "Give Priya a new first rule, “From Inês Duarte”",
     "Skip “Shop offers” when the subject contains “wholesale”",
@@ -27,15 +28,15 @@ test "each fix lists the samples that it would move, and the gentlest comes firs
 
   // Noor's "Sales targets for spring" stays put, since a stop rule already kept it in the Inbox.
   tab.click("Turn off Priya’s rule “Shop offers”")
-  expect tab.texts(css(".moves strong")) == [
+  expect page.moved(tab) == [
     "Flash sale: 40% off paper cups",
     "Last day of our winter sale",
     "Wholesale prices on lids, this week only",
     "Sales figures for December",
   ]
   expect tab.texts(css(".preview h3")) == ["4 of the 36 sample messages would also move"]
-  expect tab.texts(css(".moves del")) == List.filled(4, Text("Priya › Promotions"))
-  expect tab.texts(css(".moves ins")) == List.filled(4, Text("Priya › Inbox"))
+  expect page.lost(tab) == List.filled(4, Text("Priya › Promotions"))
+  expect page.gained(tab) == List.filled(4, Text("Priya › Inbox"))
 }
 
 test "the chosen fix is the one applied, and it lasts through a reload" {
@@ -53,7 +54,7 @@ test "the chosen fix is the one applied, and it lasts through a reload" {
   tab.visit("/callers/priya")
   tab.click("priya@")
   for _ in 0..2 { tab.click("Don’t know") }
-  expect tab.texts(css(".folders strong")) == ["Quarantine", "Priya › Inbox", "Priya › Junk"]
+  expect page.places(tab) == ["Quarantine", "Priya › Inbox", "Priya › Junk"]
 }
 
 test "a fix can be undone, but not over a later change" {
@@ -75,7 +76,7 @@ test "a fix that isn't enough says so, before and after it's applied" {
   tab = open_tab("/tickets/106")
   hear_out(tab)
   look_in(tab, "Elif › Deleted Items", true)
-  expect tab.texts(css(".fixes .badge")) == ["Fixes it", "Not enough", "Not enough"]
+  expect page.fix_badges(tab) == ["Fixes it", "Not enough", "Not enough"]
   tab.click("Turn off Elif’s rule “Automatic notices”")
   expect tab.texts(css(".effect"))
     == ["It still wouldn’t get to Elif’s Inbox, but could go to Paperwork or Tracking."]
@@ -96,7 +97,7 @@ test "a fix that moves no sample warns of those that it would send round a loop"
   enter(tab, "Sender", "Noor Haddad")
   enter(tab, "Subject", "Refund")
   tab.click("It’s in Priya › Inbox")
-  expect tab.texts(css(".fix label strong")) == ["Add Tomás to sales@"]
+  expect page.fixes(tab) == ["Add Tomás to sales@"]
   expect tab.texts(css(".preview h3")) == ["None of the 36 sample messages would move"]
   expect tab.texts(css(".preview .alert li")) == [
     "“Sales targets for spring” would go round tomas@, lena@ and cover@.",
@@ -113,9 +114,8 @@ test "a sample that a fix both moves and sends round a loop is named for each" {
   enter(tab, "Sender", "Northstar Tracking")
   enter(tab, "Subject", "Freight bill")
   for step in ["Attachments, up to 10 MB", "It’s in Billing › Inbox"] { tab.click(step) }
-  expect tab.texts(css(".fix label strong"))
-    == ["Give Billing a new first rule, “From Northstar Tracking”"]
-  expect tab.texts(css(".moves strong")) == ["Statement of account"]
+  expect page.fixes(tab) == ["Give Billing a new first rule, “From Northstar Tracking”"]
+  expect page.moved(tab) == ["Statement of account"]
   expect tab.texts(css(".preview .alert li"))
     == ["“Statement of account” would go round invoices@ and marcus@."]
 }
@@ -126,7 +126,7 @@ test "when the settings change under a call, its answers stay and its looks go" 
   hear_out(other)
   other.click("Apply this fix")
   expect tab.is_visible("The settings have changed, so the folders need another look.")
-  expect tab.count(css(".notes li")) == 3 and tab.count(css(".folders li")) == 2
+  expect page.notes(tab).size == 3 and page.places(tab).size == 2
 }
 
 test "a fix that moves every sample lists them all" {
@@ -135,33 +135,31 @@ test "a fix that moves every sample lists them all" {
   tab.click("It’s in Sam › Later")
   expect tab.texts(css(".fix label small")) == ["Moves 36 samples"]
   expect tab.texts(css(".preview h3")) == ["36 of the 36 sample messages would also move"]
-  expect tab.texts(css(".moves strong")) == samples.map(sample => sample.subject.line)
+  expect page.moved(tab) == samples.map(sample => sample.subject.line)
 }
 
 test "a fix warns of each loop that it leaves, even one that isn't certain" {
   tab = trace_two_loops()
   tab.click("Turn off Sam’s rule “Put off”")
-  expect tab.texts(css(".preview .alert")) == [
+  expect page.warnings(tab) == [
     "It could still loop through lena@, cover@ and tomas@.",
     "It could still loop through owen@ and roastery@.",
   ]
   tab.click("Turn off Lena’s forwarding")
-  expect tab.texts(css(".preview .alert")) == ["It could still loop through owen@ and roastery@."]
+  expect page.warnings(tab) == ["It could still loop through owen@ and roastery@."]
 }
 
 test "a sample that would stop bouncing, or stop leaving the company, is listed" {
   tab = open_tab("/tickets/104")
   hear_out(tab)
   rule_out(tab, "Dana")
-  expect tab.texts(css(".moves strong")) == ["Promote your listing today", "Weekend barista role"]
-  expect tab.texts(css(".moves del")) == ["Bounced by jobs@", "Bounced by jobs@"]
-  expect tab.texts(css(".moves ins")) == ["Dana › Job boards", "Dana › Inbox"]
+  expect page.moved(tab) == ["Promote your listing today", "Weekend barista role"]
+  expect page.lost(tab) == ["Bounced by jobs@", "Bounced by jobs@"]
+  expect page.gained(tab) == ["Dana › Job boards", "Dana › Inbox"]
 
   tab.visit("/tickets/107")
   hear_out(tab)
   rule_out(tab, "Noor")
-  expect tab.texts(css(".moves strong"))
-    == ["Payment sent to Finca Clara", "Payment run for Friday"]
-  expect tab.texts(css(".moves del"))
-    == List.filled(2, Text("Sent outside to nh.backup@quickmail.example"))
+  expect page.moved(tab) == ["Payment sent to Finca Clara", "Payment run for Friday"]
+  expect page.lost(tab) == List.filled(2, Text("Sent outside to nh.backup@quickmail.example"))
 }

@@ -18,6 +18,7 @@ import ../words/asking { prompt }
 import ../words/names { ending_name, listed, local_part, noun, place_name, short }
 import ../words/remedies { fix_title }
 import ../words/verdicts { caveats, verdict }
+import ./page
 import ./steps { open_with }
 
 test "the page shows every folder, finding, loop, fix and moved sample" with test_tabs {
@@ -32,12 +33,12 @@ test "the page shows every folder, finding, loop, fix and moved sample" with tes
     check_any_address_can_be_given(tab, call, stage)
     match stage {
       :ask(question) => {
-        expect tab.texts(css("#step")) == [prompt(question.detail)]
+        expect page.heading(tab) == [prompt(question.detail)]
         call.answer(give_answer(tab, edit rng, call.company, found, question.detail))
       }
       :look(places) => {
         read_rules(tab, call.company, found.remaining)
-        expect tab.texts(css(".folders strong")) == places.map(it => place_name(call.company, it))
+        expect page.places(tab) == places.map(it => place_name(call.company, it))
         (place, is_there) = (pick(edit rng, places), rng.below(2) == 0)
         tab.click(
           "{if is_there { "It’s" } else { "It isn’t" }} in {place_name(call.company, place)}"
@@ -46,7 +47,7 @@ test "the page shows every folder, finding, loop, fix and moved sample" with tes
       }
       :conclude(findings) => return read_findings(tab, call, findings)
       :dead_end => {
-        expect tab.texts(css("#step")) == ["No setting explains that"]
+        expect page.heading(tab) == ["No setting explains that"]
         return
       }
     }
@@ -200,14 +201,14 @@ fn summary_of_shown(tab: BrowserTab) -> Text {
   copied = tab.copied() else panic("nothing was copied")
   lines = copied.lines()
   for remark in tab.texts(css(".caveat, .endings p")) { expect lines.has(remark) }
-  for place in tab.texts(css(".endings li")) {
+  for place in page.endings(tab) {
     name = place.strip_suffix(" (perhaps)") else continue
     expect lines.has("May have ended up: {name}") and not lines.has("Ended up: {name}")
   }
 
   expect lines.count(line => line.starts_with("Looped"))
-    == tab.texts(css(".loop strong")).count(title => title.starts_with("It went"))
-  for member in tab.texts(css(".loop li")) {
+    == page.loop_titles(tab).count(title => title.starts_with("It went"))
+  for member in page.loop_members(tab) {
     name = member.strip_suffix(" (perhaps)") else continue
     expect copied.contains(" {name}{original.domain} (perhaps)")
   }
@@ -217,22 +218,21 @@ fn summary_of_shown(tab: BrowserTab) -> Text {
 
 fn read_finding(tab: BrowserTab, call: Interview, finding: Finding) {
   company = call.company
-  expect tab.texts(css(".culprit strong")).first()
-    == verdict(company, call.caller, finding.cause).setting?.name
-  expect tab.texts(css(".caveat")) == caveats(call, finding)
+  expect page.blamed(tab).first() == verdict(company, call.caller, finding.cause).setting?.name
+  expect page.caveats(tab) == caveats(call, finding)
   expect tab.count(css(".loop")) == finding.loops().size
-  expect tab.texts(css(".loop li")) == finding.loops().flat_map(
+  expect page.loop_members(tab) == finding.loops().flat_map(
     circle => circle.members.map(
       it => "{short(company, it)}{if circle.doubtful.has(it) { " (perhaps)" } else { "" }}"
     )
   )
-  expect tab.texts(css(".endings li")) == finding.endings(company)
+  expect page.endings(tab) == finding.endings(company)
     .map(it => "{ending_name(company, it.what)}{if it.is_certain { "" } else { " (perhaps)" }}")
   check_no_copy_is_hidden(tab, company, finding.scenarios)
   read_rules(tab, company, finding.scenarios)
 
   all = previews(call, finding, samples)
-  expect tab.texts(css(".fix label strong")) == all.map(tried => fix_title(company, tried.fix))
+  expect page.fixes(tab) == all.map(tried => fix_title(company, tried.fix))
   for tried in all {
     tab.click(fix_title(company, tried.fix))
     read_preview(tab, company, tried)
@@ -241,7 +241,7 @@ fn read_finding(tab: BrowserTab, call: Interview, finding: Finding) {
 
 // Wherever a copy really ends up, the page lists that, or names an address that it went on from.
 fn check_no_copy_is_hidden(tab: BrowserTab, company: Company, scenarios: [Scenario]) {
-  (shown, remarks) = (tab.texts(css(".endings li")), tab.texts(css(".endings p")).join(" "))
+  (shown, remarks) = (page.endings(tab), page.about_endings(tab).join(" "))
   for scenario in scenarios {
     real = deliver(company, scenario.facts.example())
     named = real.map(stop => stop.address).filter(it => remarks.contains(" {short(company, it)}"))
@@ -265,12 +265,11 @@ fn read_preview(tab: BrowserTab, company: Company, tried: Preview) {
   )
 
   moved = tried.moves.map(move => samples[move.sample])
-  expect tab.texts(css(".moves strong")) == moved.map(sample => sample.subject.line)
+  expect page.moved(tab) == moved.map(sample => sample.subject.line)
   expect tab.texts(css(".moves strong + small"))
     == moved.map(it => "From {company.name_of(it.sender)} to {short(company, it.address)}")
-  expect tab.texts(css(".moves del")) == tried.moves.filter_map(move => spelled(company, move.lost))
-  expect tab.texts(css(".moves ins"))
-    == tried.moves.filter_map(move => spelled(company, move.gained))
+  expect page.lost(tab) == tried.moves.filter_map(move => spelled(company, move.lost))
+  expect page.gained(tab) == tried.moves.filter_map(move => spelled(company, move.gained))
 }
 
 fn spelled(company: Company, endings: [Ending]) -> Text? {

@@ -1,4 +1,5 @@
 import test_tabs { css, open_tab }
+import ./page
 import ./steps { open_with, unfiltered }
 
 with test_tabs
@@ -7,7 +8,7 @@ test "an unknown address leaves two folders, which hold the mail that lands in t
   tab = open_tab("/tickets/101")
   for _ in 0..3 { tab.click("Note that down") }
   expect tab.texts(css(".step h2")) == ["It could be in 2 folders"]
-  expect tab.texts(css(".folders strong")) == ["Priya › Promotions", "Priya › Announcements"]
+  expect page.places(tab) == ["Priya › Promotions", "Priya › Announcements"]
   expect tab.texts(css(".folders small"))
     == ["Put there by “Shop offers”", "Put there by “Company news”"]
 
@@ -16,8 +17,7 @@ test "an unknown address leaves two folders, which hold the mail that lands in t
   expect tab.texts(css(".wanted"))
     == ["Is it here? It’s from Inês Duarte. Its subject is “Wholesale order for February”."]
   tab.click("Not here")
-  expect tab.texts(css(".folders strong")) == ["Priya › Promotions"]
-    and tab.is_focused(css(".step h2"))
+  expect page.places(tab) == ["Priya › Promotions"] and tab.is_focused(css(".step h2"))
 
   tab.click("Open Priya › Promotions")
   expect tab.texts(css(".mail .subject")) == [
@@ -34,18 +34,18 @@ test "closing a folder records nothing, and a look can be taken back" {
   for _ in 0..3 { tab.click("Note that down") }
   tab.click("Open Priya › Promotions")
   tab.press("escape")
-  expect tab.count(css(".notes li")) == 3 and tab.count(css(".folders li")) == 2
+  expect page.notes(tab).size == 3 and page.places(tab).size == 2
 
   tab.click("Open Priya › Promotions")
   tab.click("Not here")
-  expect tab.count(css(".folders li")) == 1
+  expect page.places(tab).size == 1
   tab.click("Look again in Priya › Promotions")
-  expect tab.count(css(".notes li")) == 3 and tab.count(css(".folders li")) == 2
+  expect page.notes(tab).size == 3 and page.places(tab).size == 2
 }
 
 test "with no filter, someone who has no rules is asked nothing" {
   tab = open_with(unfiltered(), "/callers/sam")
-  expect tab.texts(css(".folders strong")) == ["Sam › Inbox"]
+  expect page.places(tab) == ["Sam › Inbox"]
   tab.click("It isn’t in Sam › Inbox")
   expect tab.texts(css(".choices:nth-child(2) button"))
     == ["sales@", "support@", "cover@", "roastery@", "jobs@"]
@@ -54,7 +54,7 @@ test "with no filter, someone who has no rules is asked nothing" {
 test "a caller who knows nothing leaves every folder open" {
   tab = open_tab("/callers/elif")
   for _ in 0..3 { tab.click("Don’t know") }
-  expect tab.texts(css(".folders strong")).sorted() == [
+  expect page.places(tab).sorted() == [
     "Elif › Deleted Items",
     "Elif › Inbox",
     "Elif › Junk",

@@ -3,6 +3,7 @@ import test_tabs { css, open_tab }
 import ../demo/harbor_finch { at, bank, original }
 import ../mail/office { rule }
 import ../mail/rules { Condition }
+import ./page
 import ./steps { enter, open_with }
 
 with test_tabs
@@ -12,11 +13,11 @@ test "mail from an unlisted sender is found, and the exception for them survives
   tab.click("marcus@")
   enter(tab, "Sender", " Loans@TidewaterBank.example ")
   enter(tab, "Subject", "Your loan review")
-  expect tab.texts(css(".notes strong"))[1] == "loans@tidewaterbank.example"
-  expect tab.texts(css(".folders strong")) == ["Marcus › Bank"]
+  expect page.notes(tab)[1] == "loans@tidewaterbank.example"
+  expect page.places(tab) == ["Marcus › Bank"]
 
   tab.click("It’s in Marcus › Bank")
-  expect tab.texts(css(".culprit strong")) == ["Marcus’s rule 1, “Bank mail”"]
+  expect page.blamed(tab) == ["Marcus’s rule 1, “Bank mail”"]
   tab.click("Skip “Bank mail” when it’s from loans@tidewaterbank.example")
   expect tab.texts(css(".is-chosen .badge")) == ["Fixes it"]
   expect tab.texts(css(".is-chosen label small")) == ["Moves 0 samples"]
@@ -37,14 +38,14 @@ test "an unknown sender may be an unlisted person at a domain that a rule names"
     .push(Condition { test: :from(bank), is_exception: true })
   tab = open_with(company, "/callers/marcus")
   tab.click("marcus@")
-  expect tab.texts(css("#step")) == ["Who sent it?"]
+  expect page.heading(tab) == ["Who sent it?"]
   tab.click("Don’t know")
   enter(tab, "Subject", "Your loan review")
-  expect tab.texts(css(".folders strong")) == ["Marcus › Inbox", "Marcus › Bank"]
+  expect page.places(tab) == ["Marcus › Inbox", "Marcus › Bank"]
 
   tab.click("It’s in Marcus › Bank")
-  expect tab.texts(css(".culprit strong")) == ["Marcus’s rule 1, “Bank mail”"]
-  expect tab.texts(css(".fix label strong")) == ["Turn off Marcus’s rule “Bank mail”"]
+  expect page.blamed(tab) == ["Marcus’s rule 1, “Bank mail”"]
+  expect page.fixes(tab) == ["Turn off Marcus’s rule “Bank mail”"]
 }
 
 test "what isn't an address is refused with a sentence, and isn't noted" {
@@ -54,7 +55,7 @@ test "what isn't an address is refused with a sentence, and isn't noted" {
     enter(tab, "Sender", typed)
     expect tab.texts(css(".step [role=alert]"))
       == ["An address needs one @, with text on both sides and no spaces."]
-    expect tab.texts(css(".notes strong")) == ["jobs@"]
+    expect page.notes(tab) == ["jobs@"]
 
     // A list of suggestions would cover the sentence.
     expect tab.texts(css("[role=option]")).is_empty()
@@ -65,20 +66,20 @@ test "a listed address means that person, and any at the company's domain is ins
   tab = open_tab("/callers/dana")
   tab.click("jobs@")
   enter(tab, "Sender", "ALERTS@tidewaterbank.example")
-  expect tab.texts(css(".notes strong")) == ["jobs@", "Tidewater Bank"]
+  expect page.notes(tab) == ["jobs@", "Tidewater Bank"]
   tab.click("It had none")
-  expect tab.texts(css("#step")) == ["jobs@ turned it away"]
+  expect page.heading(tab) == ["jobs@ turned it away"]
 
   tab.click("Change the sender")
   enter(tab, "Sender", "printer@harborfinch.example")
-  expect tab.texts(css(".folders strong")) == ["Dana › Inbox"]
+  expect page.places(tab) == ["Dana › Inbox"]
 }
 
 test "an address that's part of a listed one isn't taken for it" {
   tab = open_tab("/callers/dana")
   tab.click("jobs@")
   enter(tab, "Sender", "lind@postbox.example")
-  expect tab.texts(css(".notes strong")) == ["jobs@", "lind@postbox.example"]
+  expect page.notes(tab) == ["jobs@", "lind@postbox.example"]
 }
 
 test "no fix is made from “Anyone else outside”" {
@@ -87,8 +88,8 @@ test "no fix is made from “Anyone else outside”" {
   enter(tab, "Sender", "Anyone else outside")
   enter(tab, "Subject", "Sale of the old van")
   tab.click("It’s in Priya › Promotions")
-  expect tab.texts(css(".notes strong"))[1] == "Anyone else outside"
-  expect tab.texts(css(".fix label strong")) == ["Turn off Priya’s rule “Shop offers”"]
+  expect page.notes(tab)[1] == "Anyone else outside"
+  expect page.fixes(tab) == ["Turn off Priya’s rule “Shop offers”"]
 }
 
 test "“Anyone else outside” is matched by no rule, even one that an old fix made for it" {
@@ -100,5 +101,5 @@ test "“Anyone else outside” is matched by no rule, even one that an old fix 
   tab = open_with(company, "/callers/sam")
   enter(tab, "Sender", "anyone")
   tab.click("It had none")
-  expect tab.texts(css(".folders strong")) == ["Sam › Inbox"]
+  expect page.places(tab) == ["Sam › Inbox"]
 }

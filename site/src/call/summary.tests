@@ -1,5 +1,6 @@
 // The copied summary is read away from the page, so it has to be no surer than the page is.
 import test_tabs { BrowserTab, css, open_tab }
+import ./page
 import ./steps { enter }
 
 with test_tabs
@@ -14,7 +15,7 @@ test "one of two explanations says so, and names the other, until the address se
   enter(tab, "Sender", "Greta Lind")
   enter(tab, "Subject", "Refund for a torn bag")
   for step in ["Don’t know", "It’s in Tomás › Refunds"] { tab.click(step) }
-  expect tab.texts(css("#step")) == ["There are 2 possible explanations"]
+  expect page.heading(tab) == ["There are 2 possible explanations"]
 
   opening = "This is one of 2 possible explanations. Finding out the address could settle it."
   forwarded: List<Text> = [

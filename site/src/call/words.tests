@@ -1,15 +1,11 @@
 // Calls in which the caller remembers only a few words of the subject.
 import test_tabs { BrowserTab, css, open_tab }
+import ./page
 import ./steps { enter, give_words, look_in }
 
 with test_tabs
 
 const shop_offers = "Priya’s rule 2, “Shop offers”"
-
-fn notes(tab: BrowserTab) -> List<Text> { tab.texts(css(".notes strong")) }
-fn places(tab: BrowserTab) -> List<Text> { tab.texts(css(".folders strong")) }
-fn blamed(tab: BrowserTab) -> List<Text> { tab.texts(css(".culprit strong")) }
-fn badges(tab: BrowserTab) -> List<Text> { tab.texts(css(".fix label .badge")) }
 
 // A walk-in about mail to the caller's own address.
 fn walk_in(caller: Str, sender: Str, words: Str) -> BrowserTab {
@@ -23,22 +19,23 @@ fn walk_in(caller: Str, sender: Str, words: Str) -> BrowserTab {
 
 test "a few words are noted as a part of the subject, and lead to the rule that has one of them" {
   tab = walk_in("priya", "marcus", " SALE ")
-  expect notes(tab) == ["priya@", "Marcus Bell", "Includes “SALE”"]
-  expect places(tab) == ["Priya › Promotions"]
+  expect page.notes(tab) == ["priya@", "Marcus Bell", "Includes “SALE”"]
+  expect page.places(tab) == ["Priya › Promotions"]
   tab.click("It’s in Priya › Promotions")
-  expect blamed(tab) == [shop_offers] and badges(tab) == ["Fixes it", "Fixes it", "Fixes it"]
+  expect page.blamed(tab) == [shop_offers]
+    and page.fix_badges(tab) == ["Fixes it", "Fixes it", "Fixes it"]
 }
 
 test "a fix takes its longer word from them, and both outlast a reload" {
   tab = walk_in("priya", "marcus", "Wholesale order")
   tab.click("It’s in Priya › Promotions")
-  expect badges(tab) == ["Fixes it", "Fixes it", "Fixes it", "Fixes it"]
+  expect page.fix_badges(tab) == ["Fixes it", "Fixes it", "Fixes it", "Fixes it"]
   tab.click("Skip “Shop offers” when the subject contains “wholesale”")
-  expect tab.texts(css(".moves strong")) == ["Wholesale prices on lids, this week only"]
+  expect page.moved(tab) == ["Wholesale prices on lids, this week only"]
 
   tab.click("Apply this fix")
   tab.reload()
-  expect notes(tab)[2] == "Includes “Wholesale order”"
+  expect page.notes(tab)[2] == "Includes “Wholesale order”"
   expect open_tab("/settings/priya").texts(css(".rule p"))[1]
     == "If the subject contains “sale”, unless the subject contains “wholesale”, move it to Promotions."
   for step in ["Undo the fix", "See it in the settings"] { tab.click(step) }
@@ -55,8 +52,8 @@ test "they can be changed to the whole subject, and the look and the blame stay"
   tab.click("Change the subject")
   expect tab.is_focused("Subject")
   enter(tab, "Subject", "Sales figures")
-  expect notes(tab) == ["priya@", "Marcus Bell", "“Sales figures”", "It’s there"]
-  expect tab.is_visible("Looked in Priya › Promotions") and blamed(tab) == [shop_offers]
+  expect page.notes(tab) == ["priya@", "Marcus Bell", "“Sales figures”", "It’s there"]
+  expect tab.is_visible("Looked in Priya › Promotions") and page.blamed(tab) == [shop_offers]
   expect tab.count(css("form.subject")) == 0 and tab.is_focused(css("#step"))
 }
 
@@ -64,7 +61,8 @@ test "the offer to replace them isn't a question, and the call goes on without i
   tab = walk_in("priya", "marcus", "sale")
   for step in ["It’s in Priya › Promotions", "Change the subject"] { tab.click(step) }
   tab.reload()
-  expect notes(tab) == ["priya@", "Marcus Bell", "It’s there"] and blamed(tab) == [shop_offers]
+  expect page.notes(tab) == ["priya@", "Marcus Bell", "It’s there"]
+    and page.blamed(tab) == [shop_offers]
   expect tab.count(css(".offer form.subject")) == 1 and not tab.is_visible("What was the subject?")
   tab.click("Apply this fix")
   expect tab.count(css("form.subject")) == 0
@@ -82,7 +80,7 @@ test "a ticket's caller can replace them, and a whole subject that's taken back 
   give_words(tab, "password")
   look_in(tab, "Quarantine", true)
   for step in ["Change the subject", "Note that down"] { tab.click(step) }
-  expect notes(tab)
+  expect page.notes(tab)
     == ["courses@roastschool.example", "“Your password for the roasting course”", "It’s there"]
   tab.click("Change the subject")
   expect tab.count(css(".offer form.subject")) == 1
@@ -90,17 +88,17 @@ test "a ticket's caller can replace them, and a whole subject that's taken back 
 
 test "words that a redirect looks for leave no folder to look in" {
   tab = walk_in("noor", "marcus", "payment run")
-  expect places(tab).is_empty() and blamed(tab) == ["Noor’s rule 1, “Backup”"]
-  expect tab.texts(css(".endings li")) == ["Sent outside to nh.backup@quickmail.example"]
-  expect tab.texts(css(".fix label strong")) == ["Turn off Noor’s rule “Backup”"]
-  expect badges(tab) == ["Fixes it"] and tab.count(css(".moves li")) == 2
+  expect page.places(tab).is_empty() and page.blamed(tab) == ["Noor’s rule 1, “Backup”"]
+  expect page.endings(tab) == ["Sent outside to nh.backup@quickmail.example"]
+  expect page.fixes(tab) == ["Turn off Noor’s rule “Backup”"]
+  expect page.fix_badges(tab) == ["Fixes it"] and tab.count(css(".moves li")) == 2
 }
 
 test "words that a stop rule looks for rule out the loop below it" {
   tab = walk_in("tomas", "owen", "refund")
-  expect places(tab) == ["Tomás › Refunds"]
+  expect page.places(tab) == ["Tomás › Refunds"]
   tab.click("It’s in Tomás › Refunds")
-  expect blamed(tab) == ["Tomás’s rule 1, “I handle refunds”"] and tab.count(css(".loop")) == 0
+  expect page.blamed(tab) == ["Tomás’s rule 1, “I handle refunds”"] and tab.count(css(".loop")) == 0
 }
 
 test "the button needs some words, and an opened folder recalls them" {
@@ -114,7 +112,7 @@ test "the button needs some words, and an opened folder recalls them" {
   }
 
   give_words(tab, "free password")
-  expect places(tab) == ["Quarantine"]
+  expect page.places(tab) == ["Quarantine"]
   tab.click("Open Quarantine")
   expect tab.texts(css(".wanted"))
     == ["Is it here? It’s from courses@roastschool.example. Its subject includes “free password”."]
@@ -122,23 +120,23 @@ test "the button needs some words, and an opened folder recalls them" {
 
 test "the rest of the subject stays unknown, so a phrase that isn't in the words may be there" {
   tab = walk_in("priya", "ines", "sale")
-  expect places(tab) == ["Quarantine", "Priya › Junk", "Priya › Promotions"]
+  expect page.places(tab) == ["Quarantine", "Priya › Junk", "Priya › Promotions"]
   tab.click("Change the subject")
   give_words(tab, "order")
-  expect places(tab).sorted()
+  expect page.places(tab).sorted()
     == ["Priya › Inbox", "Priya › Junk", "Priya › Promotions", "Quarantine"]
   tab.click("Change the subject")
   enter(tab, "Subject", "order")
-  expect places(tab) == ["Priya › Inbox"]
+  expect page.places(tab) == ["Priya › Inbox"]
 }
 
 test "if the words leave two explanations, the page offers to ask about the subject again" {
   tab = walk_in("marcus", "alerts@tidewaterbank.example", "January")
   tab.click("It’s in Marcus › Bank")
-  expect tab.texts(css("#step")) == ["There are 2 possible explanations"]
+  expect page.heading(tab) == ["There are 2 possible explanations"]
   tab.click("Ask about the subject again")
   give_words(tab, "January statement")
-  expect blamed(tab) == ["Marcus’s rule 2, “Statements”"]
+  expect page.blamed(tab) == ["Marcus’s rule 2, “Statements”"]
 }
 
 test "the card fits a phone, and so do the longest words" {
