@@ -1,7 +1,7 @@
 import random
 import test_tabs { BrowserTab, css, open_tab }
 import ./call/page
-import ./call/steps { enter, give_words, hear_out, look_in, open_with }
+import ./call/steps { enter, give_words, hear_out, look_in, open_with, solve }
 import ./demo/harbor_finch { at, original }
 import ./mail/company { Forwarding }
 import ./mail/random_office { pick }
@@ -9,9 +9,7 @@ import ./mail/random_office { pick }
 with test_tabs
 
 fn fix_priyas() -> BrowserTab {
-  tab = open_tab("/tickets/101")
-  hear_out(tab)
-  look_in(tab, "Priya › Promotions", true)
+  tab = solve(101, "Priya › Promotions")
   tab.click("Apply this fix")
   tab
 }
@@ -152,9 +150,7 @@ test "calls start afresh if nothing that's kept makes sense" {
 }
 
 test "a kept call's looks come back if the settings do, as an open call's do" {
-  tab = open_tab("/tickets/101")
-  hear_out(tab)
-  look_in(tab, "Priya › Promotions", true)
+  tab = solve(101, "Priya › Promotions")
   other = open_tab("/settings/dana")
   for notes in [3, 4] {
     other.click("Job boards is on")

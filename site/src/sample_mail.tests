@@ -1,5 +1,6 @@
 import test_tabs { becomes_true, css, open_tab }
-import ./call/steps { open_with, two_loops }
+import ./call/steps { open_with }
+import ./demo/variants { two_loops }
 
 test "each sample shows every copy's ending, and follows the settings" with test_tabs {
   tab = open_tab("/samples")

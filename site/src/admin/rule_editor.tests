@@ -1,8 +1,9 @@
 import random
 import test_tabs { css, open_tab }
 import ../call/page
-import ../call/steps { enter, everything_to_sam, open_with }
+import ../call/steps { enter, open_with }
 import ../demo/harbor_finch { at, original }
+import ../demo/variants { everything_to_sam }
 import ../mail/office { rule }
 import ../mail/rules { Rule }
 

@@ -1,14 +1,14 @@
 import test_tabs { css, open_tab }
 import ../call/page
-import ../call/steps { hear_out, open_with, two_loops, unfiltered }
+import ../call/steps { hear_out, open_with, raise_last_rule }
+import ../demo/variants { two_loops, unfiltered }
 
 with test_tabs
 
 test "moving the forward above the stop rule fixes its ticket" {
   tab = open_tab("/settings/invoices")
   expect tab.texts(css(".rule strong")) == ["1. Park big files", "2. Invoices to Marcus"]
-  tab.focus(css(".rules li:last-child > button"))
-  for key in ["space", "up", "space"] { tab.press(key) }
+  raise_last_rule(tab)
   expect tab.texts(css(".rule strong")) == ["1. Invoices to Marcus", "2. Park big files"]
   tab.click("Help desk")
   expect tab.texts(css(".ticket:has(.badge) h3")) == ["An invoice is overdue"]

@@ -4,14 +4,14 @@ import ../mail/company { Company, Forwarding }
 import ../mail/office { rule }
 import ../mail/rules { Rule }
 import ./page
-import ./steps { enter, hear_out, look_in, open_with, rule_out, trace_two_loops }
+import ./steps {
+  copy_summary, enter, hear_out, look_in, open_with, rule_out, solve, trace_two_loops,
+}
 
 with test_tabs
 
 test "a misfiled message names the rule, and says what it does" {
-  tab = open_tab("/tickets/101")
-  hear_out(tab)
-  look_in(tab, "Priya › Promotions", true)
+  tab = solve(101, "Priya › Promotions")
   expect page.heading(tab) == ["A rule moved it to Promotions"] and tab.is_focused(css("#step"))
   expect page.blamed(tab) == ["Priya’s rule 2, “Shop offers”"]
   expect tab.texts(css(".culprit p")) == ["If the subject contains “sale”, move it to Promotions."]
@@ -177,11 +177,8 @@ test "two rules that share a folder both stay open, until a detail parts them" {
 }
 
 test "the summary can be copied, and the setting is a click away" {
-  tab = open_tab("/tickets/101")
-  hear_out(tab)
-  look_in(tab, "Priya › Promotions", true)
-  tab.click("Copy a summary")
-  expect tab.copied() == """
+  tab = solve(101, "Priya › Promotions")
+  expect copy_summary(tab).join("\n") == """
     A rule moved it to Promotions. It did get to Priya’s mailbox, and this was the last rule to move it.
     Responsible: Priya’s rule 2, “Shop offers”. If the subject contains “sale”, move it to Promotions.
     Ended up: Priya › Promotions
@@ -218,8 +215,7 @@ test "every loop is shown, drawn and copied, and one that isn't certain says so"
   expect page.loop_members(tab) == ["lena@", "cover@", "tomas@", "owen@", "roastery@"]
   expect tab.count(css(".hop.in-loop")) == 5
 
-  tab.click("Copy a summary")
-  expect (tab.copied() else "").lines()[2..] == [
+  expect copy_summary(tab)[2..] == [
     "Looped through: lena@harborfinch.example, cover@harborfinch.example, tomas@harborfinch.example",
     "May have looped through: owen@harborfinch.example, roastery@harborfinch.example",
     "Ended up: Sam › Later",
@@ -268,8 +264,7 @@ test "the endings say which colleagues' copies they leave out" {
   left_out = "It also went to support@, roastery@, marcus@, dana@, sam@ and priya@. Colleagues’ copies aren’t followed."
   expect page.endings(tab) == ["Sent outside to nh.backup@quickmail.example"]
   expect page.about_endings(tab) == [left_out]
-  tab.click("Copy a summary")
-  expect (tab.copied() else "").ends_with(left_out)
+  expect copy_summary(tab).last() == left_out
 }
 
 test "a copy that could have come another way doesn't prove where the message was sent" {
@@ -397,27 +392,23 @@ test "forwarding is blamed with a caveat if the rule that it skipped may not hav
   caveat = "Rule 1 might not have matched even without the forwarding."
   expect tab.has_text(css(".story"), "Rule 1, “Cupping for Sam”")
   expect page.caveats(tab) == [caveat]
-  tab.click("Copy a summary")
-  copied = tab.copied() else ""
-  expect copied.contains("Rule 1, “Cupping for Sam”") and copied.ends_with(caveat)
+  lines = copy_summary(tab)
+  expect lines[0].contains("Rule 1, “Cupping for Sam”") and lines.last() == caveat
 }
 
 test "the summary names the mark and the safe entry, though neither is responsible" {
   tab = open_tab("/callers/elif")
   enter(tab, "Sender", "Mateo Quispe")
   enter(tab, "Subject", "Freeze warning")
-  for step in ["Attachments, up to 10 MB", "It’s in Elif › Paperwork", "Copy a summary"] {
-    tab.click(step)
-  }
-
-  expect (tab.copied() else "").lines()[2..5] == [
+  for step in ["Attachments, up to 10 MB", "It’s in Elif › Paperwork"] { tab.click(step) }
+  expect copy_summary(tab)[2..5] == [
     "Marked as junk by: Filter rule 2, “Too good to be true”",
     "Matched: Elif’s safe fincaclara.example",
     "Ended up: Elif › Paperwork",
   ]
 
-  for step in ["Change the subject", "Don’t know", "Copy a summary"] { tab.click(step) }
-  expect (tab.copied() else "").lines()[2..4] == [
+  for step in ["Change the subject", "Don’t know"] { tab.click(step) }
+  expect copy_summary(tab)[2..4] == [
     "May have been marked as junk by: Filter rule 2, “Too good to be true”",
     "May have matched: Elif’s safe fincaclara.example",
   ]
@@ -441,9 +432,6 @@ test "the summary names a responsible filter rule or entry just once" {
       "Billing’s blocked cafelumen.example. If it’s from anyone at cafelumen.example, it’s junk.",
     ),
   )
-  tab = open_tab("/tickets/{number}")
-  hear_out(tab)
-  look_in(tab, place, true)
-  tab.click("Copy a summary")
-  expect (tab.copied() else "").lines()[1..3] == ["Responsible: {responsible}", "Ended up: {place}"]
+  tab = solve(number, place)
+  expect copy_summary(tab)[1..3] == ["Responsible: {responsible}", "Ended up: {place}"]
 }

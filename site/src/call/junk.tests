@@ -1,23 +1,12 @@
 // Calls about mail that the filter or a mailbox's lists caught.
 import test_tabs { BrowserTab, css, open_tab }
 import ./page
-import ./steps { enter, hear_out, look_in }
+import ./steps { enter, hear_out, look_in, raise_last_rule, walk_in }
 
 with test_tabs
 
 const fake_resets = "Filter rule 1, “Fake password resets”"
 const too_good = "Filter rule 2, “Too good to be true”"
-
-// Starts a walk-in, and says all that's asked about a message with no attachments.
-fn walk_in(tab: BrowserTab, caller: Str, sender: Str, address: Str, subject: Str) {
-  tab.visit("/callers/{caller}")
-  if not tab.is_disabled("Start over") { tab.click("Start over") }
-  if tab.is_visible("Give the address") { tab.click("Give the address") }
-  tab.click(address)
-  enter(tab, "Sender", sender)
-  enter(tab, "Subject", subject)
-  if tab.is_visible("No attachments") { tab.click("No attachments") }
-}
 
 // Each fix's title and badge, and then each sample that it moves, from where and to where.
 fn try_each_fix(tab: BrowserTab) -> List<Text> {
@@ -69,9 +58,7 @@ test "the filter asks for the sender first, and its first rule that matches deci
   enter(tab, "Subject", "Free password check")
   expect page.places(tab) == ["Quarantine"]
 
-  other = open_tab("/settings/filter")
-  other.focus(css(".rules li:last-child > button"))
-  for key in ["space", "up", "space"] { other.press(key) }
+  raise_last_rule(open_tab("/settings/filter"))
   expect page.places(tab) == ["Sam › Junk"]
 }
 
@@ -88,8 +75,8 @@ test "a mark is blamed for junk, unless the sender is safe in that mailbox" {
     "Turn off the filter rule “Too good to be true” | Fixes it | Free lids with every order | Owen › Junk | Owen › Inbox",
   ]
 
-  walk_in(tab, "elif", "Mateo Quispe", "roastery@", "Freeze warning for the harvest")
-  expect page.places(tab) == ["Elif › Inbox"]
+  elifs = walk_in("elif", "roastery@", "Mateo Quispe", "Freeze warning for the harvest")
+  expect page.places(elifs) == ["Elif › Inbox"]
 }
 
 test "a blocked entry is blamed for the forward that junk skipped, and either fix closes the ticket" {
@@ -112,16 +99,16 @@ test "a blocked entry is blamed for the forward that junk skipped, and either fi
 }
 
 test "a safe address beats its blocked domain, but not the filter's Quarantine" {
-  tab = open_tab("/settings/dana")
-  enter(tab, "New blocked sender", " PostBox.example ")
-  enter(tab, "New safe sender", "greta.lind@postbox.example")
+  settings = open_tab("/settings/dana")
+  enter(settings, "New blocked sender", " PostBox.example ")
+  enter(settings, "New safe sender", "greta.lind@postbox.example")
   for (sender, subject, place) in [
     ("Yusuf Demir", "Hello", "Dana › Junk"),
     ("Greta Lind", "Hello", "Dana › Inbox"),
     ("kai@mail.postbox.example", "Hello", "Dana › Inbox"),
     ("Greta Lind", "My password", "Quarantine"),
   ] {
-    walk_in(tab, "dana", sender, "dana@", subject)
+    tab = walk_in("dana", "dana@", sender, subject)
     expect page.places(tab) == [place]
   }
 }
@@ -129,8 +116,7 @@ test "a safe address beats its blocked domain, but not the filter's Quarantine" 
 test "forwarding comes before junk, and the next mailbox judges its own copy" {
   settings = open_tab("/settings/owen")
   settings.type("Forward everything to", "elif@")
-  tab = open_tab("/")
-  walk_in(tab, "owen", "Mateo Quispe", "owen@", "Free samples")
+  tab = walk_in("owen", "owen@", "Mateo Quispe", "Free samples")
   expect page.places(tab) == ["Owen › Junk", "Elif › Inbox"]
 
   settings.click("Keep a copy")
@@ -140,8 +126,7 @@ test "forwarding comes before junk, and the next mailbox judges its own copy" {
 }
 
 test "junk goes round no loop, and a fix that would let it warns of that" {
-  tab = open_tab("/")
-  walk_in(tab, "tomas", "Greta Lind", "support@", "Free refill?")
+  tab = walk_in("tomas", "support@", "Greta Lind", "Free refill?")
   tab.click("It’s in Tomás › Junk")
   expect page.blamed(tab) == [too_good] and tab.count(css(".loop")) == 0
 
@@ -151,29 +136,25 @@ test "junk goes round no loop, and a fix that would let it warns of that" {
 }
 
 test "a closed group bounces a marked message, but never sees a quarantined one" {
-  tab = open_tab("/")
-  walk_in(tab, "dana", "Yusuf Demir", "jobs@", "Password")
+  tab = walk_in("dana", "jobs@", "Yusuf Demir", "Password")
   expect page.places(tab) == ["Quarantine"]
   tab.click("It’s in Quarantine")
   expect page.endings(tab) == ["Quarantine"] and not tab.is_visible("Bounced")
 
-  walk_in(tab, "dana", "Yusuf Demir", "jobs@", "Free to start in May")
-  expect page.heading(tab) == ["jobs@ turned it away"]
+  marked = walk_in("dana", "jobs@", "Yusuf Demir", "Free to start in May")
+  expect page.heading(marked) == ["jobs@ turned it away"]
 }
 
 test "Quarantine is blamed though the caller isn't in the group, and its fixes aren't enough" {
-  tab = open_tab("/")
-  walk_in(tab, "sam", "Greta Lind", "sales@", "Password")
+  tab = walk_in("sam", "sales@", "Greta Lind", "Password")
   tab.click("It’s in Quarantine")
   expect page.blamed(tab) == [fake_resets]
   expect page.fix_badges(tab) == ["Not enough", "Not enough"]
 }
 
 test "a fix that leaves it to a later filter rule says where it would go" {
-  tab = open_tab("/settings/filter")
-  tab.focus(css(".rules li:last-child > button"))
-  for key in ["space", "up", "space"] { tab.press(key) }
-  walk_in(tab, "sam", "Anyone else outside", "sam@", "Free password check")
+  raise_last_rule(open_tab("/settings/filter"))
+  tab = walk_in("sam", "sam@", "Anyone else outside", "Free password check")
   tab.click("It’s in Sam › Junk")
   expect tab.texts(css(".effect"))
     == ["It still wouldn’t get to Sam’s Inbox, but could go to Quarantine."]

@@ -1,16 +1,16 @@
 // Calls in which an unknown detail decides how far a loop goes.
 import test_tabs { BrowserTab, css }
 import ../demo/harbor_finch { at, original }
+import ../demo/variants { unfiltered }
 import ../mail/company { Company, Forwarding }
 import ../mail/office { rule }
 import ./page
-import ./steps { enter, open_with, unfiltered }
+import ./steps { copy_summary, enter, open_with }
 
 with test_tabs
 
 fn looped_lines(tab: BrowserTab) -> List<Text> {
-  tab.click("Copy a summary")
-  (tab.copied() else "").lines().filter(line => line.contains(" through: ")).map(line => Text(line))
+  copy_summary(tab).filter(line => line.contains(" through: "))
 }
 
 test "a loop that's certain is shown once, and an address that may be in it is a perhaps" {

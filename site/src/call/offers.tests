@@ -5,19 +5,12 @@ import ../mail/message { Attachments, Detail }
 import ../mail/random_office { pick }
 import ../words/names { noun }
 import ./page
-import ./steps { enter, give_words, hear_out, look_in }
+import ./steps { enter, give_words, hear_out, solve }
 
 with test_tabs
 
-fn find_in_quarantine() -> BrowserTab {
-  tab = open_tab("/tickets/108")
-  hear_out(tab)
-  look_in(tab, "Quarantine", true)
-  tab
-}
-
 test "a sender that's taken back is offered through a reload, and brings its fix back" {
-  tab = find_in_quarantine()
+  tab = solve(108, "Quarantine")
   (noted, offered) = (page.notes(tab), page.fixes(tab))
   tab.click("Change the sender")
   tab.reload()
@@ -61,7 +54,7 @@ test "attachments that are taken back are offered" {
 }
 
 test "each offer takes the focus, and stays until it's used or a fix is applied" {
-  tab = find_in_quarantine()
+  tab = solve(108, "Quarantine")
   tab.click("Change the subject")
   expect tab.is_focused("Subject")
   tab.click("Change the sender")

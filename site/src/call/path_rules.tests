@@ -1,6 +1,7 @@
 import test_tabs { css, open_tab }
+import ../demo/variants { unfiltered }
 import ./page
-import ./steps { enter, hear_out, look_in, open_with, unfiltered }
+import ./steps { enter, hear_out, look_in, open_with }
 
 with test_tabs
 

@@ -1,21 +1,15 @@
-import test_tabs { BrowserTab, css, open_tab }
+import test_tabs { css, open_tab }
 import ../demo/harbor_finch { at, original }
 import ../demo/samples { samples }
+import ../demo/variants { everything_to_sam }
 import ../mail/office { rule }
 import ./page
-import ./steps { enter, everything_to_sam, hear_out, look_in, open_with, rule_out, trace_two_loops }
+import ./steps { enter, hear_out, open_with, rule_out, solve, trace_two_loops }
 
 with test_tabs
 
-fn solve_priyas() -> BrowserTab {
-  tab = open_tab("/tickets/101")
-  hear_out(tab)
-  look_in(tab, "Priya › Promotions", true)
-  tab
-}
-
 test "each fix lists the samples that it would move, and the gentlest comes first" {
-  tab = solve_priyas()
+  tab = solve(101, "Priya › Promotions")
   expect page.fixes(tab) == [
     "Skip “Shop offers” when it’s from Inês Duarte",
     "Give Priya a new first rule, “From Inês Duarte”",
@@ -40,7 +34,7 @@ test "each fix lists the samples that it would move, and the gentlest comes firs
 }
 
 test "the chosen fix is the one applied, and it lasts through a reload" {
-  tab = solve_priyas()
+  tab = solve(101, "Priya › Promotions")
   tab.click("Turn off Priya’s rule “Shop offers”")
   tab.click("Apply this fix")
   expect tab.is_visible("Turn off Priya’s rule “Shop offers”.")
@@ -58,7 +52,7 @@ test "the chosen fix is the one applied, and it lasts through a reload" {
 }
 
 test "a fix can be undone, but not over a later change" {
-  tab = solve_priyas()
+  tab = solve(101, "Priya › Promotions")
   tab.click("Apply this fix")
   tab.click("Undo the fix")
   expect tab.is_visible("Apply this fix") and tab.is_visible("Change the sender")
@@ -73,9 +67,7 @@ test "a fix can be undone, but not over a later change" {
 }
 
 test "a fix that isn't enough says so, before and after it's applied" {
-  tab = open_tab("/tickets/106")
-  hear_out(tab)
-  look_in(tab, "Elif › Deleted Items", true)
+  tab = solve(106, "Elif › Deleted Items")
   expect page.fix_badges(tab) == ["Fixes it", "Not enough", "Not enough"]
   tab.click("Turn off Elif’s rule “Automatic notices”")
   expect tab.texts(css(".effect"))
@@ -121,7 +113,7 @@ test "a sample that a fix both moves and sends round a loop is named for each" {
 }
 
 test "when the settings change under a call, its answers stay and its looks go" {
-  tab = solve_priyas()
+  tab = solve(101, "Priya › Promotions")
   other = open_tab("/tickets/103")
   hear_out(other)
   other.click("Apply this fix")

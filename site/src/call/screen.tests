@@ -19,7 +19,7 @@ import ../words/names { ending_name, listed, local_part, noun, place_name, short
 import ../words/remedies { fix_title }
 import ../words/verdicts { caveats, verdict }
 import ./page
-import ./steps { open_with }
+import ./steps { copy_summary, open_with }
 
 test "the page shows every folder, finding, loop, fix and moved sample" with test_tabs {
   set_time_limit(120s)
@@ -177,7 +177,9 @@ fn read_findings(tab: BrowserTab, call: Interview, findings: [Finding]) {
 fn check_summaries_keep_every_doubt(tab: BrowserTab) {
   labels = tab.texts(css("[role=tab]"))
   if labels.is_empty() {
-    expect not summary_of_shown(tab).contains("explanation")
+    copied = copy_summary(tab).join("\n")
+    check_doubts(tab, copied)
+    expect not copied.contains("explanation")
     return
   }
 
@@ -185,7 +187,9 @@ fn check_summaries_keep_every_doubt(tab: BrowserTab) {
   var copies = List<Text>(), names = List<Text>()
   for label in labels {
     tab.click(label)
-    copies.push(summary_of_shown(tab))
+    copied = copy_summary(tab).join("\n")
+    check_doubts(tab, copied)
+    copies.push(copied)
     names.extend(tab.texts(css(".headline, .culprit strong")))
   }
 
@@ -195,10 +199,8 @@ fn check_summaries_keep_every_doubt(tab: BrowserTab) {
   }
 }
 
-// Copies the summary, which has to have each doubt of the explanation on show.
-fn summary_of_shown(tab: BrowserTab) -> Text {
-  tab.click("Copy a summary")
-  copied = tab.copied() else panic("nothing was copied")
+// The summary has each doubt of the explanation on show.
+fn check_doubts(tab: BrowserTab, copied: Str) {
   lines = copied.lines()
   for remark in tab.texts(css(".caveat, .endings p")) { expect lines.has(remark) }
   for place in page.endings(tab) {
@@ -212,8 +214,6 @@ fn summary_of_shown(tab: BrowserTab) -> Text {
     name = member.strip_suffix(" (perhaps)") else continue
     expect copied.contains(" {name}{original.domain} (perhaps)")
   }
-
-  copied
 }
 
 fn read_finding(tab: BrowserTab, call: Interview, finding: Finding) {

@@ -1,6 +1,7 @@
 import test_tabs { css, open_tab }
+import ../demo/variants { unfiltered }
 import ./page
-import ./steps { open_with, unfiltered }
+import ./steps { open_with }
 
 with test_tabs
 

@@ -1,9 +1,8 @@
 // What a technician does, for the page's tests.
 import json
-import test_tabs { BrowserTab, open_blank_tab }
-import ../demo/harbor_finch { at, original }
-import ../mail/company { Company, Forwarding }
-import ../mail/rules { Condition, Rule }
+import test_tabs { BrowserTab, css, open_blank_tab, open_tab }
+import ../demo/variants { two_loops }
+import ../mail/company { Company }
 import ../settings { changes_in }
 
 // Opens the page in a browser that has this company's settings saved.
@@ -30,6 +29,21 @@ pub fn give_words(tab: BrowserTab, words: Str) {
   tab.click("It had these words")
 }
 
+// Takes a walk-in in a new tab, and gives the address, asked or not, and the sender. With a
+// subject, it says all that's asked about a message that has no attachments.
+pub fn walk_in(caller: Str, address: Str, sender: Str, subject: Str? = none) -> BrowserTab {
+  tab = open_tab("/callers/{caller}")
+  if tab.is_visible("Give the address") { tab.click("Give the address") }
+  tab.click(address)
+  enter(tab, "Sender", sender)
+  if subject is some(line) {
+    enter(tab, "Subject", line)
+    if tab.is_visible("No attachments") { tab.click("No attachments") }
+  }
+
+  tab
+}
+
 pub fn look_in(tab: BrowserTab, folder: Str, is_there: Bool) {
   tab.click("Open {folder}")
   tab.click(if is_there { "It’s here" } else { "Not here" })
@@ -40,21 +54,24 @@ pub fn rule_out(tab: BrowserTab, name: Str) {
   for place in ["Quarantine", "{name} › Junk", "{name} › Inbox"] { look_in(tab, place, false) }
 }
 
-// Sam files everything. He also sends it into Lena's loop, and any attachments into one of Owen's.
-pub fn two_loops() -> Company {
-  var company = original
-  company.known_group(at("everyone")).members.retain(member => member != at("sam"))
-  company.known_mailbox(at("owen")).forwarding = Forwarding { to: at("roastery"), keeps_copy: true }
-  company.known_mailbox(at("sam")).rules = [
-    Rule { name: "To Lena", conditions: [], action: :forward(at("lena")) },
-    Rule {
-      name: "To Owen",
-      conditions: [Condition { test: :has_attachments }],
-      action: :forward(at("owen")),
-    },
-    Rule { name: "Put off", conditions: [], action: :move("Later") },
-  ]
-  company
+// Takes a ticket, notes down what the caller says, and finds the message in this folder.
+pub fn solve(ticket: Int, folder: Str) -> BrowserTab {
+  tab = open_tab("/tickets/{ticket}")
+  hear_out(tab)
+  look_in(tab, folder, true)
+  tab
+}
+
+// Gives the lines that were copied.
+pub fn copy_summary(tab: BrowserTab) -> List<Text> {
+  tab.click("Copy a summary")
+  (tab.copied() else panic("nothing was copied")).split('\n').list().map(line => Text(line))
+}
+
+// Moves the last rule in Settings up one place, by the keyboard.
+pub fn raise_last_rule(tab: BrowserTab) {
+  tab.focus(css(".rules li:last-child > button"))
+  for key in ["space", "up", "space"] { tab.press(key) }
 }
 
 // Concludes a call in which one loop is certain, and the other depends on the attachments.
@@ -65,20 +82,4 @@ pub fn trace_two_loops() -> BrowserTab {
   tab.click("Don’t know")
   tab.click("It’s in Sam › Later")
   tab
-}
-
-pub fn unfiltered() -> Company { Company { ..original, filter: [] } }
-
-// Every sample gets to Sam, who files it.
-pub fn everything_to_sam() -> Company {
-  var company = unfiltered()
-  for address in original.mailboxes() {
-    company.known_mailbox(address).forwarding = Forwarding { to: at("sam"), keeps_copy: true }
-  }
-
-  company.known_group(at("jobs")).accepts_outsiders = true
-  edit sam = company.known_mailbox(at("sam"))
-  sam.forwarding = none
-  sam.rules = [Rule { name: "Put off", conditions: [], action: :move("Later") }]
-  company
 }

@@ -1,14 +1,9 @@
 // The copied summary is read away from the page, so it has to be no surer than the page is.
-import test_tabs { BrowserTab, css, open_tab }
+import test_tabs { open_tab }
 import ./page
-import ./steps { enter }
+import ./steps { copy_summary, enter }
 
 with test_tabs
-
-fn copy_summary(tab: BrowserTab) -> List<Text> {
-  tab.click("Copy a summary")
-  (tab.copied() else "").lines().map(line => Text(line))
-}
 
 test "one of two explanations says so, and names the other, until the address settles it" {
   tab = open_tab("/callers/lena")

@@ -1,24 +1,15 @@
 // Calls in which the caller remembers only a few words of the subject.
-import test_tabs { BrowserTab, css, open_tab }
+import test_tabs { css, open_tab }
 import ./page
-import ./steps { enter, give_words, look_in }
+import ./steps { enter, give_words, look_in, walk_in }
 
 with test_tabs
 
 const shop_offers = "Priya’s rule 2, “Shop offers”"
 
-// A walk-in about mail to the caller's own address.
-fn walk_in(caller: Str, sender: Str, words: Str) -> BrowserTab {
-  tab = open_tab("/callers/{caller}")
-  if tab.is_visible("Give the address") { tab.click("Give the address") }
-  tab.click("{caller}@")
-  enter(tab, "Sender", sender)
-  give_words(tab, words)
-  tab
-}
-
 test "a few words are noted as a part of the subject, and lead to the rule that has one of them" {
-  tab = walk_in("priya", "marcus", " SALE ")
+  tab = walk_in("priya", "priya@", "marcus")
+  give_words(tab, " SALE ")
   expect page.notes(tab) == ["priya@", "Marcus Bell", "Includes “SALE”"]
   expect page.places(tab) == ["Priya › Promotions"]
   tab.click("It’s in Priya › Promotions")
@@ -27,7 +18,8 @@ test "a few words are noted as a part of the subject, and lead to the rule that 
 }
 
 test "a fix takes its longer word from them, and both outlast a reload" {
-  tab = walk_in("priya", "marcus", "Wholesale order")
+  tab = walk_in("priya", "priya@", "marcus")
+  give_words(tab, "Wholesale order")
   tab.click("It’s in Priya › Promotions")
   expect page.fix_badges(tab) == ["Fixes it", "Fixes it", "Fixes it", "Fixes it"]
   tab.click("Skip “Shop offers” when the subject contains “wholesale”")
@@ -43,7 +35,8 @@ test "a fix takes its longer word from them, and both outlast a reload" {
 }
 
 test "they can be changed to the whole subject, and the look and the blame stay" {
-  tab = walk_in("priya", "marcus", " SALE ")
+  tab = walk_in("priya", "priya@", "marcus")
+  give_words(tab, " SALE ")
   tab.click("It’s in Priya › Promotions")
   before = tab.texts(css("main"))
   tab.reload()
@@ -58,7 +51,8 @@ test "they can be changed to the whole subject, and the look and the blame stay"
 }
 
 test "the offer to replace them isn't a question, and the call goes on without it" {
-  tab = walk_in("priya", "marcus", "sale")
+  tab = walk_in("priya", "priya@", "marcus")
+  give_words(tab, "sale")
   for step in ["It’s in Priya › Promotions", "Change the subject"] { tab.click(step) }
   tab.reload()
   expect page.notes(tab) == ["priya@", "Marcus Bell", "It’s there"]
@@ -87,7 +81,8 @@ test "a ticket's caller can replace them, and a whole subject that's taken back 
 }
 
 test "words that a redirect looks for leave no folder to look in" {
-  tab = walk_in("noor", "marcus", "payment run")
+  tab = walk_in("noor", "noor@", "marcus")
+  give_words(tab, "payment run")
   expect page.places(tab).is_empty() and page.blamed(tab) == ["Noor’s rule 1, “Backup”"]
   expect page.endings(tab) == ["Sent outside to nh.backup@quickmail.example"]
   expect page.fixes(tab) == ["Turn off Noor’s rule “Backup”"]
@@ -95,7 +90,8 @@ test "words that a redirect looks for leave no folder to look in" {
 }
 
 test "words that a stop rule looks for rule out the loop below it" {
-  tab = walk_in("tomas", "owen", "refund")
+  tab = walk_in("tomas", "tomas@", "owen")
+  give_words(tab, "refund")
   expect page.places(tab) == ["Tomás › Refunds"]
   tab.click("It’s in Tomás › Refunds")
   expect page.blamed(tab) == ["Tomás’s rule 1, “I handle refunds”"] and tab.count(css(".loop")) == 0
@@ -119,7 +115,8 @@ test "the button needs some words, and an opened folder recalls them" {
 }
 
 test "the rest of the subject stays unknown, so a phrase that isn't in the words may be there" {
-  tab = walk_in("priya", "ines", "sale")
+  tab = walk_in("priya", "priya@", "ines")
+  give_words(tab, "sale")
   expect page.places(tab) == ["Quarantine", "Priya › Junk", "Priya › Promotions"]
   tab.click("Change the subject")
   give_words(tab, "order")
@@ -131,7 +128,8 @@ test "the rest of the subject stays unknown, so a phrase that isn't in the words
 }
 
 test "if the words leave two explanations, the page offers to ask about the subject again" {
-  tab = walk_in("marcus", "alerts@tidewaterbank.example", "January")
+  tab = walk_in("marcus", "marcus@", "alerts@tidewaterbank.example")
+  give_words(tab, "January")
   tab.click("It’s in Marcus › Bank")
   expect page.heading(tab) == ["There are 2 possible explanations"]
   tab.click("Ask about the subject again")

@@ -1,5 +1,6 @@
 import test_tabs { css, open_tab }
-import ../call/steps { enter, hear_out, look_in, open_with, unfiltered }
+import ../call/steps { enter, hear_out, look_in, open_with, solve }
+import ../demo/variants { unfiltered }
 
 with test_tabs
 
@@ -26,9 +27,7 @@ test "the links of a loop stand out from those that lead into it" {
 }
 
 test "the map shows where the way to the caller breaks off" {
-  tab = open_tab("/tickets/102")
-  hear_out(tab)
-  look_in(tab, "Billing › Large files", true)
+  tab = solve(102, "Billing › Large files")
   expect tab.texts(css(".box.is-certain .name"))
     == ["Mateo Quispe", "Filter", "invoices@", "Large files"]
   expect tab.texts(css(".box.is-ruled_out .name")) == ["Inbox", "marcus@", "Inbox"]
@@ -73,9 +72,7 @@ test "a quarantined message's way breaks off at the filter, which is blamed" {
 }
 
 test "a list is drawn where it decides the folder" {
-  tab = open_tab("/tickets/110")
-  hear_out(tab)
-  look_in(tab, "Billing › Junk", true)
+  tab = solve(110, "Billing › Junk")
   expect tab.texts(css(".box.is-certain .name"))
     == ["Inês Duarte", "Filter", "invoices@", "Blocked", "Junk"]
   expect tab.texts(css(".box.is-blamed .detail")) == ["Billing’s list"]
