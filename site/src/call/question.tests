@@ -1,6 +1,8 @@
-import test_tabs { css, open_tab }
+import test_tabs { BrowserTab, css, open_tab }
+import ../demo/harbor_finch { at, original }
+import ../mail/office { phrase_rules }
 import ./page
-import ./steps { enter, give_words }
+import ./steps { enter, give_words, open_with }
 
 with test_tabs
 
@@ -55,26 +57,16 @@ test "each call keeps its own notes until it's started over" {
   expect tab.count(css(".notes")) == 0
 }
 
-// Saved settings that give Sam this many rules, each of which looks for a different phrase.
-fn phrase_rules(count: Int) -> Text {
-  listed = List.filled_by(
-    count,
-    at => `{"name":"R","conditions":[{"test":{"subject_has":"<N>"}}],"action":{"move":"FN"}}`.replace(
-      "N",
-      "{at}",
-    ),
-  )
-  `{"entries":{"sam@harborfinch.example":{"mailbox":{"name":"Sam","role":"","rules":[?]}}}}`.replace(
-    "?",
-    listed.join(","),
-  )
+// Sam's rules look for so many phrases that an unknown subject leaves too many cases.
+fn call_from_busy_sam() -> BrowserTab {
+  var company = original
+  company.known_mailbox(at("sam")).rules = phrase_rules(12)
+  open_with(company, "/callers/sam")
 }
 
 test "with too many cases to list, the subject has to be given" {
   set_time_limit(120s)
-  tab = open_tab("/")
-  tab.store(:local, "settings", phrase_rules(12))
-  tab.visit("/callers/sam")
+  tab = call_from_busy_sam()
   expect tab.has_text(css(".why"), "too many cases") and not tab.is_visible("Don’t know")
   expect tab.is_visible("Give the address")
   tab.type("Subject", "<7> and <3>")
@@ -84,9 +76,7 @@ test "with too many cases to list, the subject has to be given" {
 
 test "words that still leave too many cases are noted, and the page asks for more" {
   set_time_limit(120s)
-  tab = open_tab("/")
-  tab.store(:local, "settings", phrase_rules(12))
-  tab.visit("/callers/sam")
+  tab = call_from_busy_sam()
   give_words(tab, "lunch")
   expect page.notes(tab) == ["Includes “lunch”"]
   expect tab.has_text(css(".why"), "Even with those words") and not tab.is_visible("Don’t know")

@@ -1,5 +1,5 @@
+import ../mail/office { rule_id }
 import ../mail/subject { Wording }
-import ../trace/causes { RuleId }
 import ../trace/interview { Interview, Sender }
 import ../trace/preview { Effect, moves, previews }
 import ../trace/stage { Finding, stage_of }
@@ -27,20 +27,18 @@ fn play(ticket: Ticket) -> (Interview, Finding, List<Text>) {
   }
 }
 
-fn rule_of(owner: Str, position: Size) -> RuleId { RuleId { mailbox: at(owner), position } }
-
 test "each ticket ends on the cause that it was written for" {
   expect tickets.map(ticket => play(ticket).1.cause) == [
-    :filed(rule_of("priya", 1)),
-    :hidden(rule_of("invoices", 1), 0),
+    :filed(rule_id(at("priya"), 1)),
+    :hidden(rule_id(at("invoices"), 1), 0),
     :forwarded(at("lena")),
     :refused(at("jobs")),
     :left_out(at("roastery")),
-    :filed(rule_of("elif", 2)),
-    :redirected(rule_of("noor", 0)),
+    :filed(rule_id(at("elif"), 2)),
+    :redirected(rule_id(at("noor"), 0)),
     :quarantined(0),
     :junked(at("owen"), :marked(1)),
-    :skipped(rule_of("invoices", 1), :blocked(:domain("cafelumen.example"))),
+    :skipped(rule_id(at("invoices"), 1), :blocked(:domain("cafelumen.example"))),
   ]
 }
 

@@ -1,12 +1,10 @@
 import ./company { Forwarding }
 import ./filter { FilterRule }
-import ./office { away, filter_rule, group, lists_of, mail, mailbox, office, rule }
+import ./office { away, filter_rule, group, landed, lists_of, mail, mailbox, office, rule }
 
 fn ends(company: Company, message: Message) -> List<Ending> {
   endings(company, deliver(company, message))
 }
-
-fn landed(mailbox: Address, folder: Str) -> Ending { :landed(Place { mailbox, folder }) }
 
 test "someone who's in a group twice gets one copy" {
   company = office([

@@ -1,5 +1,7 @@
 // Short ways to write a small company and its mail, for tests.
+import ../trace/causes { RuleId }
 import ./company { Company, Contact, Entry, Forwarding, Group, Mailbox }
+import ./delivery { Ending, Place }
 import ./filter { FilterAction, FilterRule }
 import ./junk { Lists, Party }
 import ./message { Address, Attachments, Message, Test }
@@ -42,6 +44,14 @@ pub fn rule(tests: [Test], action: Action, stops: Bool = false) -> Rule {
   Rule { name: "A rule", conditions: tests.map(test => Condition { test }), action, stops }
 }
 
+// Each of these rules looks for a phrase of its own, "<7>", and moves the message to its "F7". So
+// each doubles the ways that an unknown subject could go.
+pub fn phrase_rules(count: Size) -> List<Rule> {
+  List.filled_by(count, n => rule([:subject_has("<{n}>")], :move("F{n}")))
+}
+
+pub fn rule_id(owner: Address, position: Size) -> RuleId { RuleId { mailbox: owner, position } }
+
 pub fn filter_rule(tests: [Test], action: FilterAction) -> FilterRule {
   FilterRule { name: "A filter rule", conditions: tests.map(test => Condition { test }), action }
 }
@@ -54,3 +64,5 @@ pub fn mail(
 ) -> Message {
   Message { sender, address, subject: Subject(subject), attachments }
 }
+
+pub fn landed(owner: Address, folder: Str) -> Ending { :landed(Place { mailbox: owner, folder }) }

@@ -1,7 +1,7 @@
 import ../mail/company { Entry }
 import ../mail/delivery { deliver }
 import ../mail/filter { FilterRule }
-import ../mail/office { away, filter_rule, group, lists_of, mail, mailbox, office, rule }
+import ../mail/office { away, filter_rule, group, lists_of, mail, mailbox, office, rule, rule_id }
 import ../mail/rules { Rule }
 import ./senders { Senders }
 
@@ -18,11 +18,9 @@ fn cause(entries: [(Address, Entry)], filter: List<FilterRule> = []) -> Cause {
   cause_of(company, "ada@in", facts, deliver(company, sent))
 }
 
-fn at(mailbox: Address, position: Size) -> RuleId { RuleId { mailbox, position } }
-
 test "the last rule to move a message is responsible, and not a later forward" {
   rules = [rule([], :move("First")), rule([], :move("Second")), rule([], :forward("bo@in"))]
-  expect cause([("ada@in", mailbox(rules))]) == :filed(at("ada@in", 1))
+  expect cause([("ada@in", mailbox(rules))]) == :filed(rule_id("ada@in", 1))
 }
 
 test "nothing is blamed for a message that's in the Inbox" {
@@ -34,7 +32,7 @@ test "nothing is blamed for a message that's in the Inbox" {
 
 test "a message can be sent away by forwarding or by a rule" {
   redirect = rule([], :redirect("bo@in"))
-  expect cause([("ada@in", mailbox([redirect]))]) == :redirected(at("ada@in", 0))
+  expect cause([("ada@in", mailbox([redirect]))]) == :redirected(rule_id("ada@in", 0))
   expect cause([("ada@in", away("bo@in", rules: [redirect]))]) == :forwarded("ada@in")
 }
 
@@ -59,11 +57,13 @@ test "a rule that would pass the message on may be hidden, unmatched, off or ski
   picky = rule([:has_large_attachments], :forward("ada@in"))
 
   expect cause([("desk@in", mailbox([rule([], :move("All")), stop, pass_on])), ada])
-    == :hidden(at("desk@in", 2), 1)
-  expect cause([("desk@in", mailbox([picky, stop])), ada]) == :missed(at("desk@in", 0))
-  expect cause([("desk@in", mailbox([stop, off])), ada]) == :missed(at("desk@in", 1))
-  expect cause([("desk@in", mailbox([off, stop, pass_on])), ada]) == :hidden(at("desk@in", 2), 1)
-  expect cause([("desk@in", away("bo@in", rules: [pass_on])), ada]) == :bypassed(at("desk@in", 0))
+    == :hidden(rule_id("desk@in", 2), 1)
+  expect cause([("desk@in", mailbox([picky, stop])), ada]) == :missed(rule_id("desk@in", 0))
+  expect cause([("desk@in", mailbox([stop, off])), ada]) == :missed(rule_id("desk@in", 1))
+  expect cause([("desk@in", mailbox([off, stop, pass_on])), ada])
+    == :hidden(rule_id("desk@in", 2), 1)
+  expect cause([("desk@in", away("bo@in", rules: [pass_on])), ada])
+    == :bypassed(rule_id("desk@in", 0))
 }
 
 test "a closed group isn't blamed if its members got the message anyway" {
@@ -74,7 +74,7 @@ test "a closed group isn't blamed if its members got the message anyway" {
     ("desk@in", mailbox([rule([:has_large_attachments], :forward("ada@in"))])),
     ("ada@in", mailbox()),
   ]
-  expect cause(entries) == :missed(at("desk@in", 0))
+  expect cause(entries) == :missed(rule_id("desk@in", 0))
   expect cause(entries[1..]) == :left_out("all@in")
 }
 
@@ -87,7 +87,7 @@ test "a rule isn't blamed if it would only have sent the message round to where 
     ("desk@in", mailbox([round, pass_on])),
     ("bo@in", away("desk@in")),
     ("ada@in", mailbox()),
-  ]) == :missed(at("desk@in", 1))
+  ]) == :missed(rule_id("desk@in", 1))
 }
 
 test "a closed group is blamed before a colleague's rule for other mail" {
@@ -117,11 +117,11 @@ test "a group's mail is put down to a member's rule only if that could match it"
   }
 
   expect cause([team, ("bo@in", mailbox([other, stop, matching])), ada])
-    == :hidden(at("bo@in", 2), 1)
+    == :hidden(rule_id("bo@in", 2), 1)
   expect cause([team, ("bo@in", mailbox([other, Rule { ..matching, is_on: false }])), ada])
-    == :missed(at("bo@in", 1))
+    == :missed(rule_id("bo@in", 1))
   expect cause([team, ("bo@in", away("bo@home", rules: [matching])), ada])
-    == :bypassed(at("bo@in", 0))
+    == :bypassed(rule_id("bo@in", 0))
 }
 
 test "a group's mail that a rule sent toward the caller is put down to the rule that missed it" {
@@ -129,7 +129,7 @@ test "a group's mail that a rule sent toward the caller is put down to the rule 
   ada = ("ada@in", mailbox())
   desk = ("desk@in", mailbox([rule([:from("yan@out")], :forward("ada@in"))]))
   expect cause([team, ("bo@in", mailbox([rule([], :forward("desk@in"))])), desk, ada])
-    == :missed(at("desk@in", 0))
+    == :missed(rule_id("desk@in", 0))
   expect cause([team, ("bo@in", away("desk@in")), desk, ada]) == :left_out("team@in")
 }
 
@@ -140,7 +140,7 @@ test "the caller's junk is put down to a blocked entry, or else the mark, or els
     == :junked("ada@in", :blocked(:address("xi@out")))
   expect cause([("ada@in", mailbox([to_junk]))], filter) == :junked("ada@in", :marked(1))
   expect cause([("ada@in", mailbox([to_junk], lists_of(safe: ["out"])))], filter)
-    == :filed(at("ada@in", 0))
+    == :filed(rule_id("ada@in", 0))
 }
 
 test "junk in another mailbox is blamed just where a stop rule would be" {
@@ -151,10 +151,10 @@ test "junk in another mailbox is blamed just where a stop rule would be" {
   blocked = lists_of(blocked: ["out"])
 
   expect cause([team, ("desk@in", mailbox([picky, pass_on], blocked)), ada])
-    == :skipped(at("desk@in", 1), :blocked(:domain("out")))
+    == :skipped(rule_id("desk@in", 1), :blocked(:domain("out")))
   expect cause([("desk@in", mailbox([pass_on])), ada], [filter_rule([], :mark)])
-    == :skipped(at("desk@in", 0), :marked(0))
-  expect cause([("desk@in", mailbox([off], blocked)), ada]) == :missed(at("desk@in", 0))
-  expect cause([("desk@in", mailbox([picky], blocked)), ada]) == :missed(at("desk@in", 0))
+    == :skipped(rule_id("desk@in", 0), :marked(0))
+  expect cause([("desk@in", mailbox([off], blocked)), ada]) == :missed(rule_id("desk@in", 0))
+  expect cause([("desk@in", mailbox([picky], blocked)), ada]) == :missed(rule_id("desk@in", 0))
   expect cause([team, ("desk@in", mailbox([picky], blocked)), ada]) == :left_out("team@in")
 }

@@ -1,30 +1,23 @@
 import ../mail/company { Entry }
 import ../mail/filter { FilterRule }
-import ../mail/office { away, filter_rule, group, lists_of, mailbox, office, rule }
+import ../mail/office { away, filter_rule, group, lists_of, mailbox, office, rule, rule_id }
+import ./ada { call_from_ada, concluded }
 import ./interview { Answer }
-import ./stage { stage_of }
-import ./survey { survey }
 
-// What's suggested once Ada has given these answers, and the message is wherever it's first sought.
 fn suggested(
   entries: [(Address, Entry)],
   answers: [Answer],
   filter: List<FilterRule> = [],
 ) -> List<Fix> {
-  var call = Interview { company: office(entries, filter), caller: "ada@in" }
-  for answer in answers { call.answer(answer) }
-  if stage_of(call, survey(call)) is :look(places) { call.look(places[0], true) }
-  :conclude([finding]) = stage_of(call, survey(call)) else panic("there isn't one finding")
+  (call, finding) = concluded(call_from_ada(entries, answers, filter))
   suggest(call, finding)
 }
-
-fn at(mailbox: Address, position: Size) -> RuleId { RuleId { mailbox, position } }
 
 test "a phrase that matched inside a word gets an exception for that word" {
   entries: List<(Address, Entry)> = [
     ("ada@in", mailbox([rule([:subject_has("sale")], :move("Offers"))])),
   ]
-  id = at("ada@in", 0)
+  id = rule_id("ada@in", 0)
   expect suggested(entries, [:subject("Re: Wholesale, please")])
     == [:add_exception(id, :subject_has("wholesale")), :turn_off(id)]
   expect suggested(entries, [:subject("Big sale!")]) == [:turn_off(id)]
@@ -36,7 +29,7 @@ test "a phrase that matched inside a word gets an exception for that word" {
 test "each forward and rule of a loop is offered once" {
   fixes =
     suggested([("ada@in", away("bo@in")), ("bo@in", mailbox([rule([], :redirect("ada@in"))]))], [])
-  expect fixes == [:stop_forwarding("ada@in"), :keep_copy("ada@in"), :turn_off(at("bo@in", 0))]
+  expect fixes == [:stop_forwarding("ada@in"), :keep_copy("ada@in"), :turn_off(rule_id("bo@in", 0))]
 }
 
 test "a hidden rule can move above the stop, which keeps the others in order" {
@@ -52,8 +45,8 @@ test "a hidden rule can move above the stop, which keeps the others in order" {
   ]
   fixes = suggested(entries, [:address("desk@in")])
   expect fixes == [
-    :move_up(at("desk@in", 3), 1),
-    :stop_stopping(at("desk@in", 1)),
+    :move_up(rule_id("desk@in", 3), 1),
+    :stop_stopping(rule_id("desk@in", 1)),
     :add_first_rule("desk@in", Rule { ..pass_on, name: "Pass everything on" }),
   ]
   expect fixes[0].applied_to(office(entries)).known_mailbox("desk@in").rules
@@ -65,7 +58,7 @@ test "a rule that's off can be turned on" {
   entries: List<(Address, Entry)> = [("desk@in", mailbox([off])), ("ada@in", mailbox())]
   fixes = suggested(entries, [:address("desk@in")])
   everything = Rule { ..rule([], :forward("ada@in")), name: "Pass everything on" }
-  expect fixes == [:turn_on(at("desk@in", 0)), :add_first_rule("desk@in", everything)]
+  expect fixes == [:turn_on(rule_id("desk@in", 0)), :add_first_rule("desk@in", everything)]
   expect fixes[0].applied_to(office(entries)).known_mailbox("desk@in").rules[0].is_on
 }
 
@@ -89,7 +82,7 @@ test "two phrases in one word get one exception" {
 test "a redirect out of the company can only be turned off" {
   for (to, count) in [("bo@in", 3), ("ada@home", 1)] {
     fixes = suggested([("ada@in", mailbox([rule([], :redirect(to))]))], [:sender("xi@out")])
-    expect fixes.size == count and fixes[0] == :turn_off(at("ada@in", 0))
+    expect fixes.size == count and fixes[0] == :turn_off(rule_id("ada@in", 0))
   }
 }
 

@@ -1,21 +1,16 @@
 import ../mail/company { Entry }
-import ../mail/office { away, group, mail, mailbox, office, rule }
+import ../mail/office { away, group, landed, mail, mailbox, phrase_rules, rule }
+import ./ada { call_from_ada, concluded }
 import ./interview { Answer }
-import ./stage { stage_of }
 
 fn previewed(
   entries: [(Address, Entry)],
   answers: [Answer],
   samples: [Message] = [],
 ) -> List<Preview> {
-  var call = Interview { company: office(entries), caller: "ada@in" }
-  for answer in answers { call.answer(answer) }
-  if stage_of(call, survey.survey(call)) is :look(places) { call.look(places[0], true) }
-  :conclude([finding]) = stage_of(call, survey.survey(call)) else panic("there isn't one finding")
+  (call, finding) = concluded(call_from_ada(entries, answers))
   previews(call, finding, samples)
 }
-
-fn landed(mailbox: Address, folder: Str) -> Ending { :landed(Place { mailbox, folder }) }
 
 test "the fix that moves less comes first, and each lists what it moves" {
   samples =
@@ -84,9 +79,8 @@ test "a loop that a fix only shortens is warned of, though it no longer leads to
 
 test "a fix that uncovers too many cases still lists what it moves, and the loops it may leave" {
   set_time_limit(120s)
-  phrases = List.filled_by(12, i => rule([:subject_has("<{i}>")], :move("{i}")))
   entries: List<(Address, Entry)> = [
-    ("ada@in", away("team@in", rules: phrases)),
+    ("ada@in", away("team@in", rules: phrase_rules(12))),
     ("team@in", group(["ada@in"])),
     ("bo@in", away("cy@in")),
     ("cy@in", away("bo@in")),

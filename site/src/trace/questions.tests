@@ -1,8 +1,9 @@
 import ../mail/company { Entry }
 import ../mail/filter { FilterRule }
-import ../mail/office { away, filter_rule, group, lists_of, mailbox, office, rule }
+import ../mail/office { away, filter_rule, group, lists_of, mailbox, rule, rule_id }
 import ../mail/rules { Rule }
-import ./interview { Answer, Interview }
+import ./ada { call_from_ada }
+import ./interview { Answer }
 import ./survey { survey }
 
 // The question that Ada is asked after she has given these answers.
@@ -11,8 +12,7 @@ fn asked_after(
   answers: [Answer] = [],
   filter: List<FilterRule> = [],
 ) -> Question? {
-  var call = Interview { company: office(entries, filter), caller: "ada@in" }
-  for answer in answers { call.answer(answer) }
+  call = call_from_ada(entries, answers, filter)
   found = survey(call) else panic("too many")
   next_question(call.company, found.remaining, call.asked)
 }
@@ -85,7 +85,7 @@ test "the rules of a mailbox that mail is forwarded to are asked about" {
     ("bo@in", mailbox([rule([:has_attachments], :move("Files"))])),
   ]
   expect asked_after(entries)
-    == Question { detail: :attachments, reason: :rule(RuleId { mailbox: "bo@in", position: 0 }) }
+    == Question { detail: :attachments, reason: :rule(rule_id("bo@in", 0)) }
 }
 
 test "the address is asked if mail to one of them can't get to the caller at all" {
@@ -160,8 +160,7 @@ test "a safe entry makes the sender matter only for a message that could be junk
   expect asked_after(entries, [:address("desk@in")]) is none
 
   // Among the marked cases, the filter itself no longer depends on the sender.
-  var call = Interview { company: office(entries, [filter_rule([], :mark)]), caller: "ada@in" }
-  call.answer(:address("desk@in"))
+  call = call_from_ada(entries, [:address("desk@in")], [filter_rule([], :mark)])
   marked = (survey(call) else panic("too many")).remaining.filter(it => it.catcher == 0)
   expect next_question(call.company, marked, call.asked)
     == Question { detail: :sender, reason: :entry("desk@in", :domain("out")) }

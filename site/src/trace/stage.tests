@@ -1,23 +1,8 @@
-import ../mail/company { Entry }
-import ../mail/office { away, filter_rule, group, mailbox, office, rule }
+import ../mail/office { away, filter_rule, group, mailbox, phrase_rules, rule, rule_id }
 import ../mail/rules { Condition, Rule }
-import ./causes { RuleId }
-import ./survey { survey }
+import ./ada { adas, call_from_ada, findings_of, stage_in }
 
-fn call_from_ada(entries: [(Address, Entry)]) -> Interview {
-  Interview { company: office(entries), caller: "ada@in" }
-}
-
-fn stage(call: Interview) -> Stage { stage_of(call, survey(call)) }
-
-fn findings(call: Interview) -> List<Finding> {
-  :conclude(found) = stage(call) else panic("it isn't over")
-  found
-}
-
-fn adas(folder: Str) -> Place { Place { mailbox: "ada@in", folder } }
-
-fn filed_by(position: Size) -> Cause { :filed(RuleId { mailbox: "ada@in", position }) }
+fn filed_by(position: Size) -> Cause { :filed(rule_id("ada@in", position)) }
 
 test "two rules that share a folder both stay open until the detail is known" {
   var call = call_from_ada([
@@ -27,13 +12,13 @@ test "two rules that share a folder both stay open until the detail is known" {
     ),
   ])
   call.answer(:unknown(:sender))
-  expect stage(call) == :look([adas("Old"), adas("Inbox")])
+  expect stage_in(call) == :look([adas("Old"), adas("Inbox")])
   call.look(adas("Old"), true)
-  expect findings(call).map(finding => finding.cause) == [filed_by(0), filed_by(1)]
+  expect findings_of(call).map(finding => finding.cause) == [filed_by(0), filed_by(1)]
   call.forget(:sender)
-  expect stage(call) is :ask(Question { detail: :sender, .. })
+  expect stage_in(call) is :ask(Question { detail: :sender, .. })
   call.answer(:sender("yan@out"))
-  expect findings(call).map(finding => finding.cause) == [filed_by(1)]
+  expect findings_of(call).map(finding => finding.cause) == [filed_by(1)]
 }
 
 test "a colleague's copy doesn't end the search" {
@@ -42,26 +27,26 @@ test "a colleague's copy doesn't end the search" {
     ("abe@in", mailbox()),
   ])
   abes = Place { mailbox: "abe@in", folder: "Inbox" }
-  expect stage(call) == :look([adas("Old"), abes])
+  expect stage_in(call) == :look([adas("Old"), abes])
   call.look(abes, true)
-  expect stage(call) == :look([adas("Old")])
+  expect stage_in(call) == :look([adas("Old")])
 }
 
 test "when it's nowhere, the address is asked for once" {
   var call =
     call_from_ada([("ada@in", mailbox()), ("bo@in", mailbox()), ("team@in", group(["bo@in"]))])
   call.look(adas("Inbox"), false)
-  expect stage(call) == :ask(Question { detail: :address, reason: :nowhere_else })
+  expect stage_in(call) == :ask(Question { detail: :address, reason: :nowhere_else })
   call.answer(:unknown(:address))
-  expect stage(call) == :dead_end
+  expect stage_in(call) == :dead_end
   call.answer(:address("team@in"))
   call.look(Place { mailbox: "bo@in", folder: "Inbox" }, true)
-  expect findings(call)[0].cause == :left_out("team@in")
+  expect findings_of(call)[0].cause == :left_out("team@in")
 }
 
 test "a loop that can be entered at either end is reported once" {
   var call = call_from_ada([("ada@in", away("bo@in")), ("bo@in", away("ada@in"))])
-  [finding] = findings(call) else panic("there's one cause")
+  [finding] = findings_of(call) else panic("there's one cause")
   expect finding.loops() == [Loop { members: ["ada@in", "bo@in"], is_certain: true }]
   expect finding.endings(call.company).is_empty()
 }
@@ -72,7 +57,7 @@ test "an ending that depends on an unknown detail isn't called certain" {
   ])
   call.answer(:unknown(:attachments))
   call.look(adas("Old"), true)
-  expect findings(call)[0].endings(call.company) == [
+  expect findings_of(call)[0].endings(call.company) == [
     Outcome<Ending> { what: :landed(adas("Old")), is_certain: true },
     Outcome<Ending> { what: :left_company("ada@home"), is_certain: false },
   ]
@@ -80,18 +65,16 @@ test "an ending that depends on an unknown detail isn't called certain" {
 
 test "the subject is asked for when there are too many scenarios without it" {
   set_time_limit(120s)
-  var call = call_from_ada([
-    ("ada@in", mailbox(List.filled_by(12, i => rule([:subject_has("<{i}>")], :move("{i}"))))),
-  ])
-  expect stage(call) == :ask(Question { detail: :subject, reason: :too_many_scenarios })
+  var call = call_from_ada([("ada@in", mailbox(phrase_rules(12)))])
+  expect stage_in(call) == :ask(Question { detail: :subject, reason: :too_many_scenarios })
   call.answer(:subject("<3> <7>"))
-  expect stage(call) == :look([adas("7")])
+  expect stage_in(call) == :look([adas("F7")])
 }
 
 test "when it's nowhere and there's no other group, the address isn't asked for" {
   var call = call_from_ada([("ada@in", mailbox()), ("all@in", group(["ada@in"]))])
   call.look(adas("Inbox"), false)
-  expect stage(call) == :dead_end
+  expect stage_in(call) == :dead_end
 }
 
 test "a rule that contradicts itself doesn't split the conclusion" {
@@ -106,7 +89,7 @@ test "a rule that contradicts itself doesn't split the conclusion" {
   var call = call_from_ada([("ada@in", mailbox()), ("desk@in", mailbox([off, impossible]))])
   call.answer(:address("desk@in"))
   call.look(Place { mailbox: "desk@in", folder: "Inbox" }, true)
-  expect findings(call).map(it => it.cause) == [:missed(RuleId { mailbox: "desk@in", position: 0 })]
+  expect findings_of(call).map(it => it.cause) == [:missed(rule_id("desk@in", 0))]
 }
 
 test "a quarantined message is blamed on its filter rule, even if the caller isn't in the group" {
@@ -115,14 +98,14 @@ test "a quarantined message is blamed on its filter rule, even if the caller isn
   call.answer(:stranger)
   call.answer(:attachments(:nothing))
   call.answer(:address("team@in"))
-  expect stage(call) == :look([quarantine])
+  expect stage_in(call) == :look([quarantine])
   call.look(quarantine, true)
-  expect findings(call).map(it => it.cause) == [:quarantined(1)]
+  expect findings_of(call).map(it => it.cause) == [:quarantined(1)]
 }
 
 test "a message in Quarantine that no way to the caller explains is sought in other groups" {
   var call = call_from_ada([("ada@in", mailbox()), ("team@in", group([]))])
   call.company.filter = [filter_rule([:sent_to("team@in")], :quarantine)]
   call.look(quarantine, true)
-  expect stage(call) == :ask(Question { detail: :address, reason: :nowhere_else })
+  expect stage_in(call) == :ask(Question { detail: :address, reason: :nowhere_else })
 }

@@ -1,10 +1,8 @@
 import ../demo/harbor_finch { at, ines, original }
-import ../mail/office { filter_rule, lists_of }
+import ../mail/office { filter_rule, lists_of, rule_id }
 import ../mail/rules { Condition, Rule }
 import ../trace/preview { Effect }
 import ./settings { forwarding_text }
-
-fn rule_of(owner: Str, position: Size) -> RuleId { RuleId { mailbox: at(owner), position } }
 
 // An address's settings, a line for each.
 fn read_out(company: Company, owner: Str) -> List<Text> {
@@ -31,7 +29,7 @@ const parking = "If its attachments are over 10 MB, move it to Large files, and 
 const passing_on = "If the subject contains “invoice”, forward a copy to marcus@."
 
 test "a fix to one rule does what its title says, and leaves the other" {
-  (first, second) = (rule_of("invoices", 0), rule_of("invoices", 1))
+  (first, second) = (rule_id(at("invoices"), 0), rule_id(at("invoices"), 1))
   expect tried(:add_exception(second, :from(ines)), "invoices") == [
     "Skip “Invoices to Marcus” when it’s from Inês Duarte",
     parking,
@@ -42,7 +40,7 @@ test "a fix to one rule does what its title says, and leaves the other" {
     "If its attachments are over 10 MB, move it to Large files.",
     passing_on,
   ]
-  expect tried(:forward_instead(rule_of("tomas", 1)), "tomas") == [
+  expect tried(:forward_instead(rule_id(at("tomas"), 1)), "tomas") == [
     "Have “Away until March” forward a copy instead",
     "If the subject contains “refund”, move it to Refunds, and stop.",
     "For any message, forward a copy to lena@.",
@@ -56,7 +54,7 @@ test "a fix to one rule does what its title says, and leaves the other" {
 }
 
 test "a fix to the order of the rules does what its title says" {
-  expect tried(:move_up(rule_of("invoices", 1), 0), "invoices")
+  expect tried(:move_up(rule_id(at("invoices"), 1), 0), "invoices")
     == ["Move “Invoices to Marcus” above “Park big files”", passing_on, parking]
 
   rule = Rule {
@@ -84,7 +82,7 @@ test "a fix to a forward or a group does what its title says" {
 }
 
 test "a rewritten rule is shown as it would be, and not as it was" {
-  expect rule_after(original, :stop_stopping(rule_of("invoices", 0)))
+  expect rule_after(original, :stop_stopping(rule_id(at("invoices"), 0)))
     == "If its attachments are over 10 MB, move it to Large files."
 }
 
@@ -110,7 +108,9 @@ test said {
 test "a fix says which of two rules that share a name it's for" {
   var company = original
   company.known_mailbox(at("marcus")).rules[1].name = "Bank mail"
-  expect [0, 1].map(position => fix_title(company, :turn_off(rule_of("marcus", Size(position)))))
+  expect [0, 1].map(
+    position => fix_title(company, :turn_off(rule_id(at("marcus"), Size(position))))
+  )
     == [
       "Turn off Marcus’s rule “Bank mail” (number 1)",
       "Turn off Marcus’s rule “Bank mail” (number 2)",

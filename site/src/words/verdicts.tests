@@ -1,9 +1,7 @@
 import ../demo/harbor_finch { at, original }
 import ../mail/delivery { Place }
-import ../mail/office { filter_rule, lists_of }
+import ../mail/office { filter_rule, lists_of, rule_id }
 import ../trace/fixes { Fix }
-
-fn rule_of(owner: Str, position: Size) -> RuleId { RuleId { mailbox: at(owner), position } }
 
 // The headline and the story, and then the responsible setting's owner, name and text.
 fn told(caller: Str, cause: Cause, company: Company = original) -> List<Text> {
@@ -19,7 +17,7 @@ fn told(caller: Str, cause: Cause, company: Company = original) -> List<Text> {
 }
 
 test "a rule that missed is named, and one that's off says so" {
-  id = rule_of("invoices", 1)
+  id = rule_id(at("invoices"), 1)
   expect told("marcus", :missed(id)) == [
     "Billing’s mailbox never passed it on",
     "This rule is what passes mail on toward Marcus, but the message didn’t match it.",
@@ -32,7 +30,7 @@ test "a rule that missed is named, and one that's off says so" {
 }
 
 test "a redirect within the company is named, with no talk of an intruder" {
-  expect told("tomas", :redirected(rule_of("tomas", 1))) == [
+  expect told("tomas", :redirected(rule_id(at("tomas"), 1))) == [
     "A rule sent it to lena@",
     "It did get to Tomás’s mailbox, but a redirect leaves no copy behind.",
     "tomas@",
@@ -70,7 +68,7 @@ test "a finding by elimination says so, until the address is known or the messag
 test "a summary names another explanation that has no setting, by its headline alone" {
   call = Interview { company: original, caller: at("priya"), address: at("priya") }
   findings =
-    [Cause.filed(rule_of("priya", 1)), :in_inbox].map(cause => Finding { cause, scenarios: [] })
+    [Cause.filed(rule_id(at("priya"), 1)), :in_inbox].map(cause => Finding { cause, scenarios: [] })
   text = summary(call, findings, findings[0])
   expect text.starts_with("This is one of 2 possible explanations.\nA rule moved it to Promotions.")
   expect text.ends_with("\nOr else: It’s in Priya’s Inbox.")
@@ -95,7 +93,11 @@ test "Quarantine and Junk are put down to a filter rule or a blocked entry" {
     "Filter rule 1, “A filter rule”",
     "For any message, mark it as junk.",
   ]
-  expect told("marcus", :skipped(rule_of("invoices", 1), :blocked(:domain("out.example"))), wary())
+  expect told(
+    "marcus",
+    :skipped(rule_id(at("invoices"), 1), :blocked(:domain("out.example"))),
+    wary(),
+  )
     == [
       "Billing’s mailbox took it for junk",
       "Rule 2, “Invoices to Marcus”, is what passes mail on toward Marcus. It never ran, because junk runs no rules.",
