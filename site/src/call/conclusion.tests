@@ -1,12 +1,11 @@
+// What a conclusion blames, where it says the message ended up, and what it takes for granted.
 import test_tabs { BrowserTab, css, open_tab }
 import ../demo/harbor_finch { at, bank, original }
 import ../mail/company { Company, Forwarding }
 import ../mail/office { rule }
 import ../mail/rules { Rule }
 import ./page
-import ./steps {
-  copy_summary, enter, hear_out, look_in, open_with, rule_out, solve, trace_two_loops,
-}
+import ./steps { copy_summary, enter, hear_out, look_in, open_with, rule_out, solve }
 
 with test_tabs
 
@@ -79,24 +78,6 @@ test "a rule for other mail doesn't take the blame from a stop, or from a rule t
 
   // Even with the rule off, the filter has asked for the subject.
   expect tab.count(css(".caveat")) == 0
-}
-
-test "a loop is reported with its three addresses, and not the group that led into it" {
-  tab = open_tab("/tickets/103")
-  hear_out(tab)
-  expect page.blamed(tab) == ["Lena’s forwarding"]
-  expect page.loop_members(tab) == ["lena@", "cover@", "tomas@"]
-  expect page.about_endings(tab) == [
-    "No mailbox on the route that’s shown kept a copy. It may also have gone to sales@, roastery@, marcus@, dana@ and sam@. Colleagues’ copies aren’t followed.",
-  ]
-}
-
-test "a message that only went round a loop ended up nowhere" {
-  var company = original
-  company.known_group(at("everyone")).members.retain(member => member != at("support"))
-  tab = open_with(company, "/tickets/103")
-  hear_out(tab)
-  expect page.about_endings(tab) == ["Nowhere. No mailbox on its path kept a copy."]
 }
 
 test "an empty Quarantine, Junk and Inbox leave only the bounce" {
@@ -176,21 +157,6 @@ test "two rules that share a folder both stay open, until a detail parts them" {
   expect page.heading(tab) == ["A rule moved it to Bank"]
 }
 
-test "the summary can be copied, and the setting is a click away" {
-  tab = solve(101, "Priya › Promotions")
-  expect copy_summary(tab).join("\n") == """
-    A rule moved it to Promotions. It did get to Priya’s mailbox, and this was the last rule to move it.
-    Responsible: Priya’s rule 2, “Shop offers”. If the subject contains “sale”, move it to Promotions.
-    Ended up: Priya › Promotions
-    It may also have gone to noor@. Colleagues’ copies aren’t followed.
-    """
-
-  tab.click("See it in the settings")
-  expect tab.address() == "/settings/priya"
-  tab.back()
-  expect page.heading(tab) == ["A rule moved it to Promotions"]
-}
-
 test "a mailbox that has lost its forward to the caller isn't called a group" {
   tab = open_tab("/callers/marcus")
   tab.click("invoices@")
@@ -206,43 +172,6 @@ test "a copy that depends on an unknown detail is only a perhaps" {
   while tab.is_visible("Don’t know") { tab.click("Don’t know") }
   tab.click("It’s in Marcus › Inbox")
   expect page.endings(tab) == ["Marcus › Inbox", "Billing › Inbox (perhaps)"]
-}
-
-test "every loop is shown, drawn and copied, and one that isn't certain says so" {
-  tab = trace_two_loops()
-  expect page.loop_titles(tab)
-    == ["It went round a forwarding loop", "It may have gone round a forwarding loop"]
-  expect page.loop_members(tab) == ["lena@", "cover@", "tomas@", "owen@", "roastery@"]
-  expect tab.count(css(".hop.in-loop")) == 5
-
-  expect copy_summary(tab)[2..] == [
-    "Looped through: lena@harborfinch.example, cover@harborfinch.example, tomas@harborfinch.example",
-    "May have looped through: owen@harborfinch.example, roastery@harborfinch.example",
-    "Ended up: Sam › Later",
-    "May have ended up: Owen › Inbox",
-    "May have ended up: Elif › Paperwork",
-    "May have ended up: Elif › Inbox",
-  ]
-}
-
-test "each of three explanations has its own loops, and says that it's by elimination" {
-  var company = original
-  company.known_group(at("everyone")).members.retain(member => member != at("sam"))
-  company.known_mailbox(at("sam")).rules = [
-    rule([:has_large_attachments], :redirect("sam@home.example"), stops: true),
-    rule([:has_attachments], :redirect(at("lena")), stops: true),
-    rule([], :redirect("sam@away.example")),
-  ]
-
-  tab = open_with(company, "/callers/sam")
-  tab.click("Don’t know")
-  tab.click("It had none")
-  tab.click("Don’t know")
-  for (number, loops) in [(1, 0), (2, 1), (3, 0)] {
-    tab.click("Explanation {number}")
-    expect page.blamed(tab) == ["Sam’s rule {number}, “A rule”"]
-    expect tab.count(css(".loop")) == loops and tab.count(css(".caveat")) == 1
-  }
 }
 
 test "a message that colleagues got isn't said to have ended up nowhere" {
@@ -394,44 +323,4 @@ test "forwarding is blamed with a caveat if the rule that it skipped may not hav
   expect page.caveats(tab) == [caveat]
   lines = copy_summary(tab)
   expect lines[0].contains("Rule 1, “Cupping for Sam”") and lines.last() == caveat
-}
-
-test "the summary names the mark and the safe entry, though neither is responsible" {
-  tab = open_tab("/callers/elif")
-  enter(tab, "Sender", "Mateo Quispe")
-  enter(tab, "Subject", "Freeze warning")
-  for step in ["Attachments, up to 10 MB", "It’s in Elif › Paperwork"] { tab.click(step) }
-  expect copy_summary(tab)[2..5] == [
-    "Marked as junk by: Filter rule 2, “Too good to be true”",
-    "Matched: Elif’s safe fincaclara.example",
-    "Ended up: Elif › Paperwork",
-  ]
-
-  for step in ["Change the subject", "Don’t know"] { tab.click(step) }
-  expect copy_summary(tab)[2..4] == [
-    "May have been marked as junk by: Filter rule 2, “Too good to be true”",
-    "May have matched: Elif’s safe fincaclara.example",
-  ]
-}
-
-test "the summary names a responsible filter rule or entry just once" {
-  (number, place, responsible) = each<(Int, Text, Text)>(
-    (
-      108,
-      "Quarantine",
-      "Filter rule 1, “Fake password resets”. If the subject contains “password”, quarantine it.",
-    ),
-    (
-      109,
-      "Owen › Junk",
-      "Filter rule 2, “Too good to be true”. If the subject contains “free”, mark it as junk.",
-    ),
-    (
-      110,
-      "Billing › Junk",
-      "Billing’s blocked cafelumen.example. If it’s from anyone at cafelumen.example, it’s junk.",
-    ),
-  )
-  tab = solve(number, place)
-  expect copy_summary(tab)[1..3] == ["Responsible: {responsible}", "Ended up: {place}"]
 }

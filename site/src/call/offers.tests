@@ -5,9 +5,11 @@ import ../mail/message { Attachments, Detail }
 import ../mail/random_office { pick }
 import ../words/names { noun }
 import ./page
-import ./steps { enter, give_words, hear_out, solve }
+import ./steps { enter, give_words, hear_out, look_in, solve, walk_in }
 
 with test_tabs
+
+const shop_offers = "Priya’s rule 2, “Shop offers”"
 
 test "a sender that's taken back is offered through a reload, and brings its fix back" {
   tab = solve(108, "Quarantine")
@@ -35,6 +37,52 @@ test "a whole subject that's taken back is offered, so a typo can be mended" {
   expect page.notes(tab) == ["priya@", "Marcus Bell", "“Wholesale order”", "It’s there"]
   expect page.fixes(tab).size == 4
     and page.fixes(tab).has("Skip “Shop offers” when the subject contains “wholesale”")
+}
+
+test "a few words can be changed to the whole subject, and the look and the blame stay" {
+  tab = walk_in("priya", "priya@", "marcus")
+  give_words(tab, " SALE ")
+  tab.click("It’s in Priya › Promotions")
+  before = tab.texts(css("main"))
+  tab.reload()
+  expect tab.texts(css("main")) == before
+
+  tab.click("Change the subject")
+  expect tab.is_focused("Subject")
+  enter(tab, "Subject", "Sales figures")
+  expect page.notes(tab) == ["priya@", "Marcus Bell", "“Sales figures”", "It’s there"]
+  expect tab.is_visible("Looked in Priya › Promotions") and page.blamed(tab) == [shop_offers]
+  expect tab.count(css("form.subject")) == 0 and tab.is_focused(css("#step"))
+}
+
+test "the offer to replace a few words isn't a question, and the call goes on without it" {
+  tab = walk_in("priya", "priya@", "marcus")
+  give_words(tab, "sale")
+  for step in ["It’s in Priya › Promotions", "Change the subject"] { tab.click(step) }
+  tab.reload()
+  expect page.notes(tab) == ["priya@", "Marcus Bell", "It’s there"]
+    and page.blamed(tab) == [shop_offers]
+  expect tab.count(css(".offer form.subject")) == 1 and not tab.is_visible("What was the subject?")
+  tab.click("Apply this fix")
+  expect tab.count(css("form.subject")) == 0
+
+  // Once the subject is asked, the question's field is the only one.
+  for step in ["Undo the fix", "Look again in Priya › Promotions"] { tab.click(step) }
+  expect tab.is_visible("What was the subject?") and tab.count(css("form.subject")) == 1
+  tab.click("Don’t know")
+  expect tab.count(css("form.subject")) == 0
+}
+
+test "a ticket's caller can replace a few words, and a whole subject that's taken back is offered too" {
+  tab = open_tab("/tickets/108")
+  tab.click("Note that down")
+  give_words(tab, "password")
+  look_in(tab, "Quarantine", true)
+  for step in ["Change the subject", "Note that down"] { tab.click(step) }
+  expect page.notes(tab)
+    == ["courses@roastschool.example", "“Your password for the roasting course”", "It’s there"]
+  tab.click("Change the subject")
+  expect tab.count(css(".offer form.subject")) == 1
 }
 
 test "attachments that are taken back are offered" {

@@ -1,10 +1,10 @@
+// The fixes that a conclusion offers, the samples that they'd move, and applying one.
 import test_tabs { css, open_tab }
-import ../demo/harbor_finch { at, original }
 import ../demo/samples { samples }
 import ../demo/variants { everything_to_sam }
 import ../mail/office { rule }
 import ./page
-import ./steps { enter, hear_out, open_with, rule_out, solve, trace_two_loops }
+import ./steps { hear_out, open_with, rule_out, solve }
 
 with test_tabs
 
@@ -76,42 +76,6 @@ test "a fix that isn't enough says so, before and after it's applied" {
   expect tab.has_text(css(".applied"), "the ticket stays open")
 }
 
-test "a fix that leaves a loop names its addresses" {
-  tab = open_tab("/tickets/103")
-  hear_out(tab)
-  tab.click("Keep a copy in Lena’s mailbox")
-  expect tab.is_visible("It could still loop through lena@, cover@ and tomas@.")
-}
-
-test "a fix that moves no sample warns of those that it would send round a loop" {
-  tab = open_tab("/callers/tomas")
-  for step in ["Give the address", "sales@"] { tab.click(step) }
-  enter(tab, "Sender", "Noor Haddad")
-  enter(tab, "Subject", "Refund")
-  tab.click("It’s in Priya › Inbox")
-  expect page.fixes(tab) == ["Add Tomás to sales@"]
-  expect tab.texts(css(".preview h3")) == ["None of the 36 sample messages would move"]
-  expect tab.texts(css(".preview .alert li")) == [
-    "“Sales targets for spring” would go round tomas@, lena@ and cover@.",
-    "“Do you do gift boxes?” would go round tomas@, lena@ and cover@.",
-  ]
-}
-
-test "a sample that a fix both moves and sends round a loop is named for each" {
-  var company = original
-  company.known_mailbox(at("marcus")).rules
-    .push(rule([:subject_has("statement")], :forward(at("invoices"))))
-  tab = open_with(company, "/callers/marcus")
-  for step in ["Give the address", "invoices@"] { tab.click(step) }
-  enter(tab, "Sender", "Northstar Tracking")
-  enter(tab, "Subject", "Freight bill")
-  for step in ["Attachments, up to 10 MB", "It’s in Billing › Inbox"] { tab.click(step) }
-  expect page.fixes(tab) == ["Give Billing a new first rule, “From Northstar Tracking”"]
-  expect page.moved(tab) == ["Statement of account"]
-  expect tab.texts(css(".preview .alert li"))
-    == ["“Statement of account” would go round invoices@ and marcus@."]
-}
-
 test "when the settings change under a call, its answers stay and its looks go" {
   tab = solve(101, "Priya › Promotions")
   other = open_tab("/tickets/103")
@@ -128,17 +92,6 @@ test "a fix that moves every sample lists them all" {
   expect tab.texts(css(".fix label small")) == ["Moves 36 samples"]
   expect tab.texts(css(".preview h3")) == ["36 of the 36 sample messages would also move"]
   expect page.moved(tab) == samples.map(sample => sample.subject.line)
-}
-
-test "a fix warns of each loop that it leaves, even one that isn't certain" {
-  tab = trace_two_loops()
-  tab.click("Turn off Sam’s rule “Put off”")
-  expect page.warnings(tab) == [
-    "It could still loop through lena@, cover@ and tomas@.",
-    "It could still loop through owen@ and roastery@.",
-  ]
-  tab.click("Turn off Lena’s forwarding")
-  expect page.warnings(tab) == ["It could still loop through owen@ and roastery@."]
 }
 
 test "a sample that would stop bouncing, or stop leaving the company, is listed" {

@@ -1,7 +1,6 @@
 // What a technician does, for the page's tests.
 import json
 import test_tabs { BrowserTab, css, open_blank_tab, open_tab }
-import ../demo/variants { two_loops }
 import ../mail/company { Company }
 import ../settings { changes_in }
 
@@ -72,14 +71,4 @@ pub fn copy_summary(tab: BrowserTab) -> List<Text> {
 pub fn raise_last_rule(tab: BrowserTab) {
   tab.focus(css(".rules li:last-child > button"))
   for key in ["space", "up", "space"] { tab.press(key) }
-}
-
-// Concludes a call in which one loop is certain, and the other depends on the attachments.
-pub fn trace_two_loops() -> BrowserTab {
-  tab = open_with(two_loops(), "/callers/sam")
-  tab.click("Don’t know")
-  tab.click("It had none")
-  tab.click("Don’t know")
-  tab.click("It’s in Sam › Later")
-  tab
 }

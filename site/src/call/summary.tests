@@ -1,9 +1,64 @@
 // The copied summary is read away from the page, so it has to be no surer than the page is.
 import test_tabs { open_tab }
 import ./page
-import ./steps { copy_summary, enter }
+import ./steps { copy_summary, enter, solve }
 
 with test_tabs
+
+test "the summary can be copied, and the setting is a click away" {
+  tab = solve(101, "Priya › Promotions")
+  expect copy_summary(tab).join("\n") == """
+    A rule moved it to Promotions. It did get to Priya’s mailbox, and this was the last rule to move it.
+    Responsible: Priya’s rule 2, “Shop offers”. If the subject contains “sale”, move it to Promotions.
+    Ended up: Priya › Promotions
+    It may also have gone to noor@. Colleagues’ copies aren’t followed.
+    """
+
+  tab.click("See it in the settings")
+  expect tab.address() == "/settings/priya"
+  tab.back()
+  expect page.heading(tab) == ["A rule moved it to Promotions"]
+}
+
+test "the summary names the mark and the safe entry, though neither is responsible" {
+  tab = open_tab("/callers/elif")
+  enter(tab, "Sender", "Mateo Quispe")
+  enter(tab, "Subject", "Freeze warning")
+  for step in ["Attachments, up to 10 MB", "It’s in Elif › Paperwork"] { tab.click(step) }
+  expect copy_summary(tab)[2..5] == [
+    "Marked as junk by: Filter rule 2, “Too good to be true”",
+    "Matched: Elif’s safe fincaclara.example",
+    "Ended up: Elif › Paperwork",
+  ]
+
+  for step in ["Change the subject", "Don’t know"] { tab.click(step) }
+  expect copy_summary(tab)[2..4] == [
+    "May have been marked as junk by: Filter rule 2, “Too good to be true”",
+    "May have matched: Elif’s safe fincaclara.example",
+  ]
+}
+
+test "the summary names a responsible filter rule or entry just once" {
+  (number, place, responsible) = each<(Int, Text, Text)>(
+    (
+      108,
+      "Quarantine",
+      "Filter rule 1, “Fake password resets”. If the subject contains “password”, quarantine it.",
+    ),
+    (
+      109,
+      "Owen › Junk",
+      "Filter rule 2, “Too good to be true”. If the subject contains “free”, mark it as junk.",
+    ),
+    (
+      110,
+      "Billing › Junk",
+      "Billing’s blocked cafelumen.example. If it’s from anyone at cafelumen.example, it’s junk.",
+    ),
+  )
+  tab = solve(number, place)
+  expect copy_summary(tab)[1..3] == ["Responsible: {responsible}", "Ended up: {place}"]
+}
 
 test "one of two explanations says so, and names the other, until the address settles it" {
   tab = open_tab("/callers/lena")

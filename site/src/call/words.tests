@@ -1,11 +1,9 @@
 // Calls in which the caller remembers only a few words of the subject.
 import test_tabs { css, open_tab }
 import ./page
-import ./steps { enter, give_words, look_in, walk_in }
+import ./steps { enter, give_words, walk_in }
 
 with test_tabs
-
-const shop_offers = "Priya’s rule 2, “Shop offers”"
 
 test "a few words are noted as a part of the subject, and lead to the rule that has one of them" {
   tab = walk_in("priya", "priya@", "marcus")
@@ -13,7 +11,7 @@ test "a few words are noted as a part of the subject, and lead to the rule that 
   expect page.notes(tab) == ["priya@", "Marcus Bell", "Includes “SALE”"]
   expect page.places(tab) == ["Priya › Promotions"]
   tab.click("It’s in Priya › Promotions")
-  expect page.blamed(tab) == [shop_offers]
+  expect page.blamed(tab) == ["Priya’s rule 2, “Shop offers”"]
     and page.fix_badges(tab) == ["Fixes it", "Fixes it", "Fixes it"]
 }
 
@@ -32,52 +30,6 @@ test "a fix takes its longer word from them, and both outlast a reload" {
     == "If the subject contains “sale”, unless the subject contains “wholesale”, move it to Promotions."
   for step in ["Undo the fix", "See it in the settings"] { tab.click(step) }
   expect tab.texts(css(".rule p"))[1] == "If the subject contains “sale”, move it to Promotions."
-}
-
-test "they can be changed to the whole subject, and the look and the blame stay" {
-  tab = walk_in("priya", "priya@", "marcus")
-  give_words(tab, " SALE ")
-  tab.click("It’s in Priya › Promotions")
-  before = tab.texts(css("main"))
-  tab.reload()
-  expect tab.texts(css("main")) == before
-
-  tab.click("Change the subject")
-  expect tab.is_focused("Subject")
-  enter(tab, "Subject", "Sales figures")
-  expect page.notes(tab) == ["priya@", "Marcus Bell", "“Sales figures”", "It’s there"]
-  expect tab.is_visible("Looked in Priya › Promotions") and page.blamed(tab) == [shop_offers]
-  expect tab.count(css("form.subject")) == 0 and tab.is_focused(css("#step"))
-}
-
-test "the offer to replace them isn't a question, and the call goes on without it" {
-  tab = walk_in("priya", "priya@", "marcus")
-  give_words(tab, "sale")
-  for step in ["It’s in Priya › Promotions", "Change the subject"] { tab.click(step) }
-  tab.reload()
-  expect page.notes(tab) == ["priya@", "Marcus Bell", "It’s there"]
-    and page.blamed(tab) == [shop_offers]
-  expect tab.count(css(".offer form.subject")) == 1 and not tab.is_visible("What was the subject?")
-  tab.click("Apply this fix")
-  expect tab.count(css("form.subject")) == 0
-
-  // Once the subject is asked, the question's field is the only one.
-  for step in ["Undo the fix", "Look again in Priya › Promotions"] { tab.click(step) }
-  expect tab.is_visible("What was the subject?") and tab.count(css("form.subject")) == 1
-  tab.click("Don’t know")
-  expect tab.count(css("form.subject")) == 0
-}
-
-test "a ticket's caller can replace them, and a whole subject that's taken back is offered too" {
-  tab = open_tab("/tickets/108")
-  tab.click("Note that down")
-  give_words(tab, "password")
-  look_in(tab, "Quarantine", true)
-  for step in ["Change the subject", "Note that down"] { tab.click(step) }
-  expect page.notes(tab)
-    == ["courses@roastschool.example", "“Your password for the roasting course”", "It’s there"]
-  tab.click("Change the subject")
-  expect tab.count(css(".offer form.subject")) == 1
 }
 
 test "words that a redirect looks for leave no folder to look in" {
