@@ -1,6 +1,6 @@
 import test_tabs { becomes_true, css, open_tab }
 import ./call/steps { open_with }
-import ./demo/variants { two_loops }
+import ./demo/variants { empty_roastery, two_loops }
 
 test "each sample shows every copy's ending, and follows the settings" with test_tabs {
   tab = open_tab("/samples")
@@ -32,6 +32,14 @@ test "a sample can end in Quarantine, or in Junk" with test_tabs {
   tab = open_tab("/samples")
   tab.type(css("input[type=search]"), search)
   expect becomes_true(2s, () => tab.texts(css(".outcomes li")) == [ending])
+}
+
+test "just the samples for a group with no members end up nowhere" with test_tabs {
+  tab = open_with(empty_roastery(), "/samples")
+  tab.type(css("input[type=search]"), "nowhere")
+  expect becomes_true(2s, () => tab.texts(css(".outcomes li")) == ["Nowhere", "Nowhere"])
+  expect tab.is_visible("Twelve sacks arrive on Tuesday")
+  expect tab.is_visible("Cupping scores for the new lots")
 }
 
 // The table knows a row by its subject.

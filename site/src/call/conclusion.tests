@@ -1,6 +1,7 @@
 // What a conclusion blames, where it says the message ended up, and what it takes for granted.
 import test_tabs { BrowserTab, css, open_tab }
 import ../demo/harbor_finch { at, bank, original }
+import ../demo/variants { empty_roastery }
 import ../mail/company { Company, Forwarding }
 import ../mail/office { rule }
 import ../mail/rules { Rule }
@@ -98,6 +99,17 @@ test "a message for a group that the caller isn't in is found with its members" 
   expect page.heading(tab) == ["Sam isn’t in roastery@"]
   expect tab.texts(css(".culprit p")) == ["Owen and Elif."]
   expect page.endings(tab) == ["Owen › Inbox", "Elif › Inbox"]
+}
+
+test "a group with no members needs no look, and joining it only gives the caller copies" {
+  tab = open_with(empty_roastery(), "/callers/owen")
+  for step in ["Give the address", "roastery@"] { tab.click(step) }
+  enter(tab, "Sender", "Dana Okafor")
+  expect page.heading(tab) == ["Owen isn’t in roastery@"]
+  expect tab.texts(css(".culprit p")) == ["Nobody."]
+  expect page.fixes(tab) == ["Add Owen to roastery@"] and page.fix_badges(tab) == ["Fixes it"]
+  expect page.moved(tab).size == 4 and page.lost(tab).is_empty()
+  expect page.gained(tab) == List.filled(4, Text("Owen › Inbox"))
 }
 
 test "a redirect out of the company comes with a warning" {

@@ -1,7 +1,8 @@
 // Calls about mail that the filter or a mailbox's lists caught.
 import test_tabs { BrowserTab, css, open_tab }
+import ../demo/variants { unfiltered }
 import ./page
-import ./steps { enter, hear_out, look_in, raise_last_rule, walk_in }
+import ./steps { copy_summary, enter, hear_out, look_in, open_with, raise_last_rule, walk_in }
 
 with test_tabs
 
@@ -62,6 +63,21 @@ test "the filter asks for the sender first, and its first rule that matches deci
   expect page.places(tab) == ["Sam › Junk"]
 }
 
+test "a filter rule that's off lets the message through, and nothing is blamed" {
+  tab = open_tab("/settings/filter")
+  tab.click("Fake password resets is on")
+  tab.visit("/tickets/108")
+  hear_out(tab)
+  expect page.places(tab) == ["Sam › Inbox"]
+  expect tab.texts(css(".path-rule strong")) == ["Fake password resets", "Too good to be true"]
+  expect page.rule_badges(tab) == ["Off", "Doesn’t match"]
+
+  look_in(tab, "Sam › Inbox", true)
+  lines = copy_summary(tab)
+  expect lines[0].starts_with("It’s in Sam’s Inbox. No setting got in its way.")
+  expect not lines.any(line => line.contains("Responsible"))
+}
+
 test "a mark is blamed for junk, unless the sender is safe in that mailbox" {
   tab = open_tab("/tickets/109")
   hear_out(tab)
@@ -96,6 +112,32 @@ test "a blocked entry is blamed for the forward that junk skipped, and either fi
 
   for step in [each(trust, unblock), "Apply this fix", "Help desk"] { tab.click(step) }
   expect tab.texts(css(".ticket:has(.badge) h3")) == ["Another unpaid bill"]
+}
+
+test "junk is blamed with a caveat if the rule that it skipped may not have matched" {
+  tab = open_with(unfiltered(), "/callers/marcus")
+  expect page.reason(tab)
+    == ["Only some mail for Marcus goes through Billing’s mailbox, which has settings of its own."]
+  tab.click("invoices@")
+  enter(tab, "Sender", "Inês Duarte")
+  expect page.heading(tab) == ["There’s one folder to look in"]
+
+  tab.click("It’s in Billing › Junk")
+  caveat = "Rule 2 might not have matched even if the message weren’t junk."
+  expect page.blamed(tab) == ["Billing’s blocked cafelumen.example"]
+  expect page.caveats(tab) == [caveat] and copy_summary(tab).last() == caveat
+}
+
+test "a sender whom the caller has blocked can be made safe, which moves less than unblocking" {
+  tab = open_tab("/callers/invoices")
+  enter(tab, "Sender", "Inês Duarte")
+  enter(tab, "Subject", "Hello")
+  tab.click("It’s in Billing › Junk")
+  expect page.heading(tab) == ["Billing has blocked its sender"]
+  expect try_each_fix(tab) == [
+    "Make Inês Duarte a safe sender for Billing | Might fix it",
+    "Remove cafelumen.example from Billing’s blocked senders | Might fix it | Our spring menu | Billing › Junk | Billing › Inbox",
+  ]
 }
 
 test "a safe address beats its blocked domain, but not the filter's Quarantine" {

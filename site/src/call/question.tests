@@ -1,5 +1,6 @@
 import test_tabs { BrowserTab, css, open_tab }
 import ../demo/harbor_finch { at, original }
+import ../demo/variants { unfiltered }
 import ../mail/office { phrase_rules }
 import ./page
 import ./steps { enter, give_words, open_with }
@@ -31,6 +32,20 @@ test "the subject isn't asked for once a stop rule hides the rule that reads it"
   tab.type("Sender", "ines")
   tab.press("enter")
   expect tab.is_visible("What was the subject?")
+}
+
+test "a closed group is the reason for two questions, and each says what not knowing leaves open" {
+  tab = open_with(unfiltered(), "/callers/dana")
+  expect page.reason(tab)
+    == ["Only some mail for Dana comes by way of jobs@, which refuses outsiders."]
+  expect tab.texts(css(".step footer small")) == ["Every way to Dana stays open."]
+
+  tab.click("jobs@")
+  expect page.reason(tab) == ["The group jobs@ takes mail only from inside the company."]
+  expect tab.texts(css(".step footer small")) == ["Every possibility stays open."]
+
+  enter(tab, "Sender", "Yusuf Demir")
+  expect page.heading(tab) == ["jobs@ turned it away"]
 }
 
 test "a blank subject has to be chosen on purpose" {

@@ -1,7 +1,7 @@
 import test_tabs { css, open_tab }
 import ../demo/variants { unfiltered }
 import ./page
-import ./steps { open_with }
+import ./steps { hear_out, open_with, walk_in }
 
 with test_tabs
 
@@ -42,6 +42,29 @@ test "closing a folder records nothing, and a look can be taken back" {
   expect page.places(tab).size == 1
   tab.click("Look again in Priya › Promotions")
   expect page.notes(tab).size == 3 and page.places(tab).size == 2
+}
+
+test "an empty folder says so, and the message can't be found there" {
+  tab = open_tab("/tickets/104")
+  hear_out(tab)
+  tab.click("Open Dana › Junk")
+  expect tab.is_visible("This folder is empty.") and tab.is_disabled("It’s here")
+  tab.click("Not here")
+  expect page.places(tab) == ["Quarantine", "Dana › Inbox"]
+}
+
+test "a colleague's copy leaves the caller's own to look for, and it may have been delivered" {
+  settings = open_tab("/settings/owen")
+  settings.type("Forward everything to", "sam@")
+  expect settings.is_checked("Keep a copy")
+  tab = walk_in("owen", "owen@", "Dana Okafor")
+  tab.click("It’s in Sam › Inbox")
+  expect page.heading(tab) == ["There may be another copy"] and page.places(tab) == ["Owen › Inbox"]
+
+  tab.click("It’s in Owen › Inbox")
+  expect tab.texts(css(".stamp")) == ["Delivered"]
+  expect page.endings(tab) == ["Owen › Inbox", "Sam › Inbox"]
+  expect page.blamed(tab).is_empty() and page.fixes(tab).is_empty()
 }
 
 test "with no filter, someone who has no rules is asked nothing" {

@@ -5,6 +5,12 @@ import ./harbor_finch { at, original }
 
 pub fn unfiltered() -> Company { Company { ..original, filter: [] } }
 
+pub fn empty_roastery() -> Company {
+  var company = original
+  company.known_group(at("roastery")).members.clear()
+  company
+}
+
 // Sam files everything. He also sends it into Lena's loop, and any attachments into one of Owen's.
 pub fn two_loops() -> Company {
   var company = original
