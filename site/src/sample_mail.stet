@@ -13,10 +13,10 @@ data Row { subject: Text, sender: Text, address: Text, attachments: Text, ending
 pub Row is fields.Fields
 
 fn row_of(company: Company, sample: Message) -> Row {
-  stops = deliver(company, sample)
-  circles = loops_in(stops)
+  visits = deliver(company, sample)
+  circles = loops_in(visits)
     .map(members => "Loops through {listed(members.map(member => short(company, member)))}")
-  outcomes = endings(company, stops).map(ending => ending_name(company, ending)) + circles
+  outcomes = endings(company, visits).map(ending => ending_name(company, ending)) + circles
   Row {
     subject: sample.subject.line,
     sender: company.name_of(sample.sender),

@@ -1,7 +1,7 @@
 // The filter, and the lists and rules of each mailbox on the message's path, with what each does.
 import icons { Icon }
 import ../mail/company { Company }
-import ../mail/delivery { visits }
+import ../mail/delivery { has_visited }
 import ../mail/junk { Party }
 import ../mail/message { Address }
 import ../trace/causes { Cause, RuleId }
@@ -32,7 +32,7 @@ fn fate(company: Company, scenarios: [Scenario], id: RuleId) -> Fate {
     return if runs == scenarios.size { :runs } else { :may_run }
   }
 
-  arrivals = scenarios.count(scenario => visits(scenario.stops, id.mailbox))
+  arrivals = scenarios.count(scenario => has_visited(scenario.visits, id.mailbox))
   if scenarios.count(scenario => has_verdict(scenario, id, :hidden)) == arrivals { return :hidden }
   if scenarios.count(scenario => has_verdict(scenario, id, :missed)) == arrivals { return :misses }
   :wont_run
@@ -50,8 +50,8 @@ fn fate_in_filter(company: Company, scenarios: [Scenario], position: Size) -> Fa
 
 fn fate_of_entry(scenarios: [Scenario], address: Address, party: Party) -> Fate {
   times = scenarios.count(
-    scenario => scenario.stops.any(
-      stop => stop.address == address and stop.judgment.entry() == party
+    scenario => scenario.visits.any(
+      visit => visit.address == address and visit.judgment.entry() == party
     )
   )
   if times == 0 { :no_effect } else if times == scenarios.size { :applies } else { :may_apply }

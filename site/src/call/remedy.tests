@@ -2,7 +2,6 @@
 import test_tabs { css, open_tab }
 import ../demo/samples { samples }
 import ../demo/variants { everything_to_sam }
-import ../mail/office { rule }
 import ./page
 import ./steps { hear_out, open_with, rule_out, solve }
 

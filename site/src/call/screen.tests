@@ -244,12 +244,12 @@ fn check_no_copy_is_hidden(tab: BrowserTab, company: Company, scenarios: [Scenar
   (shown, remarks) = (page.endings(tab), page.about_endings(tab).join(" "))
   for scenario in scenarios {
     real = deliver(company, scenario.facts.example())
-    named = real.map(stop => stop.address).filter(it => remarks.contains(" {short(company, it)}"))
+    named = real.map(visit => visit.address).filter(it => remarks.contains(" {short(company, it)}"))
     beyond = reach(route(real), named)
     if real.is_empty() { expect shown == ["Quarantine"] }
-    for stop in real {
-      name = ending_name(company, ending(company, stop) else continue)
-      expect shown.has(name) or shown.has("{name} (perhaps)") or beyond.has(stop.address)
+    for visit in real {
+      name = ending_name(company, ending(company, visit) else continue)
+      expect shown.has(name) or shown.has("{name} (perhaps)") or beyond.has(visit.address)
       expect not remarks.contains("Nowhere")
     }
   }

@@ -95,8 +95,8 @@ pub fn Company.judge(self, mailbox: Mailbox, message: Message) -> Judgment {
   judge(mailbox.lists, message.sender, @mark_on(message))
 }
 
-// What happened to a message at one address.
-pub data Stop {
+// A message's visit to one address, and what happened to it there.
+pub data Visit {
   address: Address,
   verdicts: List<Verdict> = [],
   folder: Text? = none,
@@ -105,18 +105,18 @@ pub data Stop {
   judgment: Judgment = Judgment {},
 }
 
-// The stop is what the settings at its address call for.
-pub spec fn obeys_settings(company: Company, message: Message, stop: Stop) -> Bool {
+// The visit is what the settings at its address call for.
+pub spec fn obeys_settings(company: Company, message: Message, visit: Visit) -> Bool {
   opaque
 
-  match company.entries.get(stop.address) {
-    some(:group(group)) => stop.folder is none
-      and stop.verdicts.is_empty()
-      and stop.is_refused
+  match company.entries.get(visit.address) {
+    some(:group(group)) => visit.folder is none
+      and visit.verdicts.is_empty()
+      and visit.is_refused
         == (not group.accepts_outsiders and domain_of(message.sender) != company.domain)
-      and if stop.is_refused { stop.onward.is_empty() } else { stop.onward == group.members }
-    some(:mailbox(mailbox)) => obeys_mailbox(company, mailbox, message, stop)
-    none => stop == Stop { address: stop.address }
+      and if visit.is_refused { visit.onward.is_empty() } else { visit.onward == group.members }
+    some(:mailbox(mailbox)) => obeys_mailbox(company, mailbox, message, visit)
+    none => visit == Visit { address: visit.address }
   }
 }
 
@@ -124,29 +124,29 @@ pub spec fn obeys_mailbox(
   company: Company,
   mailbox: Mailbox,
   message: Message,
-  stop: Stop,
+  visit: Visit,
 ) -> Bool {
-  not stop.is_refused
+  not visit.is_refused
     and (every why: Junk {
-      (stop.judgment.junk == why) == is_junk_for(company, mailbox, message, why)
+      (visit.judgment.junk == why) == is_junk_for(company, mailbox, message, why)
     })
-    and is_sent_on(mailbox, message, stop)
+    and is_sent_on(mailbox, message, visit)
     and if mailbox.forwarding is some(forwarding) and not forwarding.keeps_copy {
-      stop.folder is none and stop.verdicts.is_empty()
-    } else if stop.judgment.junk is not none {
-      stop.folder == junk_folder and stop.verdicts.is_empty()
+      visit.folder is none and visit.verdicts.is_empty()
+    } else if visit.judgment.junk is not none {
+      visit.folder == junk_folder and visit.verdicts.is_empty()
     } else {
-      are_verdicts(mailbox.rules, message, stop.verdicts)
-        and is_filed(mailbox.rules, message, stop.folder)
+      are_verdicts(mailbox.rules, message, visit.verdicts)
+        and is_filed(mailbox.rules, message, visit.folder)
     }
 }
 
 // It goes to the forwarding address and wherever a rule that runs sends it, and nowhere else.
-spec fn is_sent_on(mailbox: Mailbox, message: Message, stop: Stop) -> Bool {
+spec fn is_sent_on(mailbox: Mailbox, message: Message, visit: Visit) -> Bool {
   every to: Address {
-    stop.onward.has(to)
+    visit.onward.has(to)
       == ((mailbox.forwarding is some(forwarding) and forwarding.to == to)
-        or (mailbox.runs_rules() and stop.judgment.junk is none and any at, rule in mailbox.rules {
+        or (mailbox.runs_rules() and visit.judgment.junk is none and any at, rule in mailbox.rules {
           runs(mailbox.rules, at, message) and rule.action.target() == to
         }))
   }
@@ -161,41 +161,41 @@ pub spec fn is_filed(listed: [Rule], message: Message, folder: Text?) -> Bool {
   }) and (folder == inbox or any at in 0..listed.size { decides(listed, at, message) })
 }
 
-pub fn Company.handle(self, address: Address, message: Message) -> Stop {
+pub fn Company.handle(self, address: Address, message: Message) -> Visit {
   claim result.address == address and obeys_settings(self, message, result)
   claim every to in result.onward { @entries.get(address) is some(entry) and mentions(entry, to) }
 
   match @entries.get(address) {
     some(:group(group))
-      if group.accepts_outsiders or message.passes(:from_domain(@domain)) => Stop {
+      if group.accepts_outsiders or message.passes(:from_domain(@domain)) => Visit {
         address,
         onward: group.members,
       }
-    some(:group(_)) => Stop { address, is_refused: true }
+    some(:group(_)) => Visit { address, is_refused: true }
     some(:mailbox(mailbox)) => receive(mailbox, address, message, @judge(mailbox, message))
-    none => Stop { address }
+    none => Visit { address }
   }
 }
 
-fn receive(mailbox: Mailbox, address: Address, message: Message, judgment: Judgment) -> Stop {
+fn receive(mailbox: Mailbox, address: Address, message: Message, judgment: Judgment) -> Visit {
   var onward = List<Address>()
   if mailbox.forwarding is some(forwarding) { onward.push(forwarding.to) }
-  if not mailbox.runs_rules() { return Stop { address, onward } }
+  if not mailbox.runs_rules() { return Visit { address, onward } }
   if judgment.junk is not none {
-    return Stop { address, folder: junk_folder, onward, judgment }
+    return Visit { address, folder: junk_folder, onward, judgment }
   }
 
   verdicts = rules.run(mailbox.rules, message)
   onward.append(rules.targets(mailbox.rules, verdicts))
-  Stop { address, folder: rules.final_folder(mailbox.rules, verdicts), verdicts, onward, judgment }
+  Visit { address, folder: rules.final_folder(mailbox.rules, verdicts), verdicts, onward, judgment }
 }
 
 // Mail from inside isn't quarantined, and is handled as if there were no filter and no lists.
 pub proof fn inside_mail_is_untouched(company: Company, address: Address, message: Message) {
   require domain_of(message.sender) == company.domain
   claim not is_quarantined(company, message)
-  claim if company.handle(address, message) returns stop {
-    stop.judgment == Judgment {}
+  claim if company.handle(address, message) returns visit {
+    visit.judgment == Judgment {}
       and if company.entries.get(address) is some(:mailbox(mailbox)) {
         if receive(
           Mailbox { ..mailbox, lists: Map() },
@@ -203,7 +203,7 @@ pub proof fn inside_mail_is_untouched(company: Company, address: Address, messag
           message,
           Judgment {},
         ) returns plain {
-          stop == plain
+          visit == plain
         }
       }
   }
@@ -251,9 +251,9 @@ pub fn Company.possible_loops(self) -> List<List<Address>> {
 
   // No message can go round a circle that isn't inside one of them.
   claim every message: Message {
-    every stops: List<Stop> {
+    every visits: List<Visit> {
       every circle: List<Address> {
-        if is_delivery(self, message, stops) and goes_round(stops, circle) {
+        if is_delivery(self, message, visits) and goes_round(visits, circle) {
           any members in result { includes(members, circle) }
         }
       }
@@ -271,15 +271,15 @@ pub fn Company.possible_loops(self) -> List<List<Address>> {
   }
 
   prove every message: Message {
-    every stops: List<Stop> {
+    every visits: List<Visit> {
       every circle: List<Address> {
-        if is_delivery(self, message, stops) and goes_round(stops, circle) {
+        if is_delivery(self, message, visits) and goes_round(visits, circle) {
           any members in found { includes(members, circle) }
         }
       }
     }
   } by {
-    takes_links_in_force(self, message, stops)
+    takes_links_in_force(self, message, visits)
     prove is_circle(links, circle)
     prove addresses.has(circle[0])
     no_address_is_left_out(links, addresses, circle)
@@ -306,11 +306,11 @@ fn Entry.targets_in_force(self) -> List<Address> {
   Entry.mailbox(Mailbox { ..mailbox, rules: in_force }).targets()
 }
 
-proof fn takes_links_in_force(company: Company, message: Message, stops: [Stop]) {
-  require every stop in stops { obeys_settings(company, message, stop) }
+proof fn takes_links_in_force(company: Company, message: Message, visits: [Visit]) {
+  require every visit in visits { obeys_settings(company, message, visit) }
   claim every from: Address {
     every to: Address {
-      if passes_on(stops, from, to) {
+      if passes_on(visits, from, to) {
         company.entries.get(from) is some(entry) and is_in_force(entry, to)
       }
     }

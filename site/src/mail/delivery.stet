@@ -1,70 +1,71 @@
 // The journey of one message through a company.
 import json { Json }
-import ./company { Company, Stop, is_quarantined }
+import ./company { Company, Visit, is_quarantined }
 import ./graph { Graph, has_link, leads_to }
 import ./loops { includes, no_address_is_left_out }
 import ./message { Address, Message }
 
-// A quarantined message makes no stops. Any other's are at the address that was written to,
-// wherever a stop passes the message on, and nowhere else.
-pub spec fn is_delivery(company: Company, message: Message, stops: [Stop]) -> Bool {
+// A quarantined message makes no visits. Any other's are at the address that was written to,
+// wherever a visit passes the message on, and nowhere else.
+pub spec fn is_delivery(company: Company, message: Message, visits: [Visit]) -> Bool {
   if is_quarantined(company, message) {
-    stops.is_empty()
+    visits.is_empty()
   } else {
-    is_under_way(company, message, stops) and every stop in stops {
-      every to in stop.onward { visits(stops, to) }
+    is_under_way(company, message, visits) and every visit in visits {
+      every to in visit.onward { has_visited(visits, to) }
     }
   }
 }
 
-spec fn is_under_way(company: Company, message: Message, stops: [Stop]) -> Bool {
-  stops.size > 0
-    and stops[0].address == message.address
-    and (every stop in stops { is_handled(company, message, stop) })
-    and every at in 1..stops.size {
-      any earlier in 0..at { stops[earlier].onward.has(stops[at].address) }
+spec fn is_under_way(company: Company, message: Message, visits: [Visit]) -> Bool {
+  visits.size > 0
+    and visits[0].address == message.address
+    and (every visit in visits { is_handled(company, message, visit) })
+    and every at in 1..visits.size {
+      any earlier in 0..at { visits[earlier].onward.has(visits[at].address) }
     }
 }
 
-pub spec fn is_handled(company: Company, message: Message, stop: Stop) -> Bool {
-  company.handle(stop.address, message) returns _ and stop == company.handle(stop.address, message)
+pub spec fn is_handled(company: Company, message: Message, visit: Visit) -> Bool {
+  company.handle(visit.address, message) returns _
+    and visit == company.handle(visit.address, message)
 }
 
-pub fn visits(stops: [Stop], address: Address) -> Bool {
-  stops.any(stop => stop.address == address)
+pub fn has_visited(visits: [Visit], address: Address) -> Bool {
+  visits.any(visit => visit.address == address)
 }
 
 // An address handles a message once, and drops any copy that comes to it again. That's what ends a
 // loop.
-pub fn deliver(company: Company, message: Message) -> List<Stop> {
+pub fn deliver(company: Company, message: Message) -> List<Visit> {
   claim is_delivery(company, message, result)
 
   if company.quarantines(message) { return [] }
 
-  var stops: List<Stop> = [company.handle(message.address, message)]
+  var visits: List<Visit> = [company.handle(message.address, message)]
   var done: Size = 0
-  while done < stops.size {
-    // Each stop so far is a true one, which an earlier stop led to.
-    invariant done <= stops.size and is_under_way(company, message, stops)
+  while done < visits.size {
+    // Each visit so far is a true one, which an earlier visit led to.
+    invariant done <= visits.size and is_under_way(company, message, visits)
 
-    // Whatever the first `done` stops pass the message on to has been visited.
+    // Whatever the first `done` visits pass the message on to has been visited.
     invariant every at in 0..done {
-      every to in stops[at].onward { visits(stops, to) }
+      every to in visits[at].onward { has_visited(visits, to) }
     }
 
-    spec before = stops
-    onward = copy stops[done].onward
+    spec before = visits
+    onward = copy visits[done].onward
     for at, to in onward {
-      invariant before.is_prefix_of(stops) and is_under_way(company, message, stops)
-      invariant every earlier in 0..at { visits(stops, onward[earlier]) }
+      invariant before.is_prefix_of(visits) and is_under_way(company, message, visits)
+      invariant every earlier in 0..at { has_visited(visits, onward[earlier]) }
 
-      if not visits(stops, to) { stops.push(company.handle(to, message)) }
+      if not has_visited(visits, to) { visits.push(company.handle(to, message)) }
     }
 
     done += 1
   }
 
-  stops
+  visits
 }
 
 // A folder in someone's mailbox, or Quarantine, which is in nobody's.
@@ -79,140 +80,144 @@ pub type Ending =
   | left_company(to: Address)
   | no_such_address(Address)
 
-// A copy ends this way at one of the stops.
-pub spec fn has_ending(company: Company, stops: [Stop], ending: Ending) -> Bool {
+// A copy ends this way at one of the visits.
+pub spec fn has_ending(company: Company, visits: [Visit], ending: Ending) -> Bool {
   match ending {
-    :landed(place) => lands_in(stops, place)
-    :refused(group) => any stop in stops {
-      stop.address == group and stop.is_refused and stop.folder is none
+    :landed(place) => lands_in(visits, place)
+    :refused(group) => any visit in visits {
+      visit.address == group and visit.is_refused and visit.folder is none
     }
-    :left_company(to) => is_dead_letter(company, stops, to) and not company.is_inside(to)
-    :no_such_address(to) => is_dead_letter(company, stops, to) and company.is_inside(to)
+    :left_company(to) => is_dead_letter(company, visits, to) and not company.is_inside(to)
+    :no_such_address(to) => is_dead_letter(company, visits, to) and company.is_inside(to)
   }
 }
 
 // A copy was passed to this address, which is neither a group nor a mailbox.
-spec fn is_dead_letter(company: Company, stops: [Stop], address: Address) -> Bool {
-  not company.entries.has(address) and any stop in stops {
-    stop.address == address and not stop.is_refused and stop.folder is none
+spec fn is_dead_letter(company: Company, visits: [Visit], address: Address) -> Bool {
+  not company.entries.has(address) and any visit in visits {
+    visit.address == address and not visit.is_refused and visit.folder is none
   }
 }
 
-pub fn endings(company: Company, stops: [Stop]) -> List<Ending> {
-  claim every one: Ending { result.has(one) == has_ending(company, stops, one) }
+pub fn endings(company: Company, visits: [Visit]) -> List<Ending> {
+  claim every one: Ending { result.has(one) == has_ending(company, visits, one) }
 
-  if stops.is_empty() { return [:landed(quarantine)] }
-  stops.filter_map(stop => ending(company, stop))
+  if visits.is_empty() { return [:landed(quarantine)] }
+  visits.filter_map(visit => ending(company, visit))
 }
 
-pub fn ending(company: Company, stop: Stop) -> Ending? {
-  if stop.folder is some(folder) { return :landed(Place { mailbox: stop.address, folder }) }
-  if stop.is_refused { return :refused(stop.address) }
-  if company.entries.has(stop.address) { return none }
-  if company.is_inside(stop.address) {
-    :no_such_address(stop.address)
+pub fn ending(company: Company, visit: Visit) -> Ending? {
+  if visit.folder is some(folder) { return :landed(Place { mailbox: visit.address, folder }) }
+  if visit.is_refused { return :refused(visit.address) }
+  if company.entries.has(visit.address) { return none }
+  if company.is_inside(visit.address) {
+    :no_such_address(visit.address)
   } else {
-    :left_company(stop.address)
+    :left_company(visit.address)
   }
 }
 
-pub fn lands_in(stops: [Stop], place: Place) -> Bool {
-  if stops.is_empty() { return place == quarantine }
-  stops.any(stop => stop.address == place.mailbox and stop.folder == place.folder)
+pub fn lands_in(visits: [Visit], place: Place) -> Bool {
+  if visits.is_empty() { return place == quarantine }
+  visits.any(visit => visit.address == place.mailbox and visit.folder == place.folder)
 }
 
 // A quarantined message is in Quarantine and nowhere else, whatever any mailbox's settings say, and
 // no other message is there.
-pub proof fn quarantine_is_the_only_ending(company: Company, message: Message, stops: List<Stop>) {
-  require is_delivery(company, message, stops)
-  claim lands_in(stops, quarantine) == is_quarantined(company, message)
+pub proof fn quarantine_is_the_only_ending(
+  company: Company,
+  message: Message,
+  visits: List<Visit>,
+) {
+  require is_delivery(company, message, visits)
+  claim lands_in(visits, quarantine) == is_quarantined(company, message)
   claim every one: Ending {
-    if is_quarantined(company, message) and has_ending(company, stops, one) {
+    if is_quarantined(company, message) and has_ending(company, visits, one) {
       one == :landed(quarantine)
     }
   }
 }
 
 // The links that the message took.
-pub fn route(stops: [Stop]) -> Graph {
+pub fn route(visits: [Visit]) -> Graph {
   claim every from: Address {
     every to: Address {
       has_link(result, from, to)
-        == any stop in stops { stop.address == from and stop.onward.has(to) }
+        == any visit in visits { visit.address == from and visit.onward.has(to) }
     }
   }
 
   var links = Graph()
-  for at, stop in stops {
+  for at, visit in visits {
     invariant every from: Address {
       every to: Address {
         has_link(links, from, to)
-          == any done in 0..at { stops[done].address == from and stops[done].onward.has(to) }
+          == any done in 0..at { visits[done].address == from and visits[done].onward.has(to) }
       }
     }
 
-    links.get_or_insert(stop.address, []).extend(stop.onward)
+    links.get_or_insert(visit.address, []).extend(visit.onward)
   }
 
   links
 }
 
-pub spec fn passes_on(stops: [Stop], from: Address, to: Address) -> Bool {
-  any stop in stops { stop.address == from and stop.onward.has(to) }
+pub spec fn passes_on(visits: [Visit], from: Address, to: Address) -> Bool {
+  any visit in visits { visit.address == from and visit.onward.has(to) }
 }
 
 // Each address passed the message to the next, and the last passed it to the first.
-pub spec fn goes_round(stops: [Stop], circle: [Address]) -> Bool {
+pub spec fn goes_round(visits: [Visit], circle: [Address]) -> Bool {
   circle.size > 0
-    and passes_on(stops, circle[circle.size - 1], circle[0])
-    and every at in 1..circle.size { passes_on(stops, circle[at - 1], circle[at]) }
+    and passes_on(visits, circle[circle.size - 1], circle[0])
+    and every at in 1..circle.size { passes_on(visits, circle[at - 1], circle[at]) }
 }
 
 // The message got from one address to the other, in any number of steps.
-pub spec fn gets_to(stops: [Stop], from: Address, to: Address) -> Bool {
+pub spec fn gets_to(visits: [Visit], from: Address, to: Address) -> Bool {
   every closed: List<Address> {
-    if closed.has(from) and stays_within(stops, closed) { closed.has(to) }
+    if closed.has(from) and stays_within(visits, closed) { closed.has(to) }
   }
 }
 
-spec fn stays_within(stops: [Stop], addresses: [Address]) -> Bool {
-  every stop in stops {
-    every to in stop.onward {
-      if addresses.has(stop.address) { addresses.has(to) }
+spec fn stays_within(visits: [Visit], addresses: [Address]) -> Bool {
+  every visit in visits {
+    every to in visit.onward {
+      if addresses.has(visit.address) { addresses.has(to) }
     }
   }
 }
 
 // The message was passed among these addresses, and got from each of them to every other.
-pub spec fn is_loop_in(stops: [Stop], members: [Address]) -> Bool {
+pub spec fn is_loop_in(visits: [Visit], members: [Address]) -> Bool {
   (any from in members {
-    any to in members { passes_on(stops, from, to) }
+    any to in members { passes_on(visits, from, to) }
   })
     and every from in members {
-      every to in members { gets_to(stops, from, to) }
+      every to in members { gets_to(visits, from, to) }
     }
 }
 
 // However the message goes round, one of the loops names every address that it passes.
-pub spec fn has_every_circle(stops: [Stop], listed: [List<Address>]) -> Bool {
+pub spec fn has_every_circle(visits: [Visit], listed: [List<Address>]) -> Bool {
   every circle: List<Address> {
-    if goes_round(stops, circle) {
+    if goes_round(visits, circle) {
       any members in listed { includes(members, circle) }
     }
   }
 }
 
-pub spec fn are_loops_in(stops: [Stop], listed: [List<Address>]) -> Bool {
-  has_every_circle(stops, listed) and every members in listed { is_loop_in(stops, members) }
+pub spec fn are_loops_in(visits: [Visit], listed: [List<Address>]) -> Bool {
+  has_every_circle(visits, listed) and every members in listed { is_loop_in(visits, members) }
 }
 
-pub fn loops_in(stops: [Stop]) -> List<List<Address>> {
-  claim are_loops_in(stops, result)
+pub fn loops_in(visits: [Visit]) -> List<List<Address>> {
+  claim are_loops_in(visits, result)
 
-  (links, addresses) = (route(stops), stops.map(stop => stop.address))
+  (links, addresses) = (route(visits), visits.map(visit => visit.address))
   found = loops.loops(links, addresses)
   prove every circle: List<Address> {
-    if goes_round(stops, circle) {
+    if goes_round(visits, circle) {
       any members in found { includes(members, circle) }
     }
   } by {
@@ -221,7 +226,7 @@ pub fn loops_in(stops: [Stop]) -> List<List<Address>> {
 
   prove every from: Address {
     every to: Address {
-      if leads_to(links, from, to) { gets_to(stops, from, to) }
+      if leads_to(links, from, to) { gets_to(visits, from, to) }
     }
   }
 

@@ -42,9 +42,9 @@ test "a loop through a forward, a group and a rule names all three" {
     ("cover@in", group(["bo@in"])),
     ("bo@in", mailbox([rule([:has_attachments], :redirect("ada@in"))])),
   ])
-  stops = deliver(company, mail("front@in", attachments: :small))
-  expect loops_in(stops) == [["ada@in", "cover@in", "bo@in"]]
-  expect endings(company, stops).is_empty()
+  visits = deliver(company, mail("front@in", attachments: :small))
+  expect loops_in(visits) == [["ada@in", "cover@in", "bo@in"]]
+  expect endings(company, visits).is_empty()
   expect loops_in(deliver(company, mail("front@in"))).is_empty()
 }
 

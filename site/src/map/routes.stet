@@ -1,5 +1,5 @@
 // What the map shows: every route that's still possible, and those that have been ruled out.
-import ../mail/company { Company, Stop }
+import ../mail/company { Company, Visit }
 import ../mail/delivery { Place, quarantine }
 import ../mail/graph { reach }
 import ../mail/junk { Standing }
@@ -57,43 +57,43 @@ pub fn routes(interview: Interview, survey: Survey) -> Routes {
 // have senders of both kinds, and then has two journeys.
 fn journeys(company: Company, scenario: Scenario) -> List<List<Hop>> {
   (senders, address) = (scenario.facts.senders, Spot.address(scenario.facts.address))
-  rest = hops_from_stops(scenario.stops)
+  rest = hops_from_visits(scenario.visits)
   var found = List<List<Hop>>()
   if company.filter.is_empty() or senders.could_be_at(company.domain) {
     found.push([Hop { from: :sender, to: address }] + rest)
   }
 
   if meets_filter(company, scenario) {
-    next = if scenario.stops.is_empty() { Spot.folder(quarantine) } else { address }
+    next = if scenario.visits.is_empty() { Spot.folder(quarantine) } else { address }
     found.push([Hop { from: :sender, to: :filter }, Hop { from: :filter, to: next }] + rest)
   }
 
   found
 }
 
-// A group's other members aren't followed, so they have no stops and get no hops.
-fn hops_from_stops(stops: [Stop]) -> List<Hop> {
+// A group's other members aren't followed, so they have no visits and get no hops.
+fn hops_from_visits(visits: [Visit]) -> List<Hop> {
   var hops = List<Hop>()
-  for stop in stops {
-    from = Spot.address(stop.address)
-    list = list_that_decided(stop)
+  for visit in visits {
+    from = Spot.address(visit.address)
+    list = list_that_decided(visit)
     if list is some(to) { hops.push(Hop { from, to }) }
-    if stop.folder is some(folder) {
-      hops.push(Hop { from: list else from, to: :folder(Place { mailbox: stop.address, folder }) })
+    if visit.folder is some(folder) {
+      hops.push(Hop { from: list else from, to: :folder(Place { mailbox: visit.address, folder }) })
     }
 
-    if stop.is_refused { hops.push(Hop { from, to: :bounce(stop.address) }) }
-    for to in stop.onward {
-      if stops.any(other => other.address == to) { hops.push(Hop { from, to: :address(to) }) }
+    if visit.is_refused { hops.push(Hop { from, to: :bounce(visit.address) }) }
+    for to in visit.onward {
+      if visits.any(other => other.address == to) { hops.push(Hop { from, to: :address(to) }) }
     }
   }
 
   hops
 }
 
-fn list_that_decided(stop: Stop) -> Spot? {
-  if stop.judgment.junk is some(:blocked(_)) { return :list(stop.address, :blocked) }
-  if stop.judgment.spared_by is none { none } else { :list(stop.address, :safe) }
+fn list_that_decided(visit: Visit) -> Spot? {
+  if visit.judgment.junk is some(:blocked(_)) { return :list(visit.address, :blocked) }
+  if visit.judgment.spared_by is none { none } else { :list(visit.address, :safe) }
 }
 
 // Where the setting is that's responsible.
@@ -107,7 +107,7 @@ pub fn spot_to_blame(cause: Cause) -> Spot? {
 fn hops_not_taken(interview: Interview, survey: Survey) -> List<Hop> {
   address = interview.address else return []
   var hops = List<Hop>()
-  if survey.scenarios.any(scenario => scenario.stops.is_empty()) {
+  if survey.scenarios.any(scenario => scenario.visits.is_empty()) {
     hops.push(Hop { from: :filter, to: :address(address) })
   }
 

@@ -1,9 +1,9 @@
 // What it takes for a cause to be true. It's worded from the settings and the message, and not from
 // the way that causes.stet picks one.
 import ../mail/company {
-  Company, Entry, Mailbox, Stop, catches, is_junk_for, is_quarantined, mentions, obeys_settings,
+  Company, Entry, Mailbox, Visit, catches, is_junk_for, is_quarantined, mentions, obeys_settings,
 }
-import ../mail/delivery { Place, is_delivery, lands_in, visits }
+import ../mail/delivery { Place, has_visited, is_delivery, lands_in }
 import ../mail/junk { Junk, junk_folder }
 import ../mail/message { Address, Message, domain_of }
 import ../mail/rules { Rule, decides, inbox, runs }
@@ -12,29 +12,29 @@ import ./facts { Facts }
 import ./forks { meets }
 import ./scenarios { agree, is_sealed }
 
-// The cause is true of this message, which made these stops.
+// The cause is true of this message, which made these visits.
 pub spec fn explains(
   company: Company,
   caller: Address,
   message: Message,
-  stops: [Stop],
+  visits: [Visit],
   cause: Cause,
 ) -> Bool {
   opaque
 
   if is_quarantined(company, message) {
     cause is :quarantined(position) and catches(company, position, message)
-  } else if visits(stops, caller) {
+  } else if has_visited(visits, caller) {
     company.entries.get(caller) is some(:mailbox(mailbox))
-      and explains_arrival(company, mailbox, caller, message, stops, cause)
+      and explains_arrival(company, mailbox, caller, message, visits, cause)
   } else if cause is :left_out(address) {
     address == message.address
       and (is_cut_off(company, address, caller)
         or (company.entries.get(address) is some(:group(_))
           and is_not_for(company, message, caller)))
   } else {
-    cause.owner() is some(owner) and visits(stops, owner) and any to: Address {
-      is_untried_way(company, caller, stops, to) and blocks(company, message, cause, to)
+    cause.owner() is some(owner) and has_visited(visits, owner) and any to: Address {
+      is_untried_way(company, caller, visits, to) and blocks(company, message, cause, to)
     }
   }
 }
@@ -45,20 +45,20 @@ pub spec fn explains_arrival(
   mailbox: Mailbox,
   caller: Address,
   message: Message,
-  stops: [Stop],
+  visits: [Visit],
   cause: Cause,
 ) -> Bool {
   match cause {
-    :in_inbox => lands_in(stops, Place { mailbox: caller, folder: inbox })
+    :in_inbox => lands_in(visits, Place { mailbox: caller, folder: inbox })
     :junked(address, why) => address == caller
       and is_junk_for(company, mailbox, message, why)
-      and lands_in(stops, Place { mailbox: caller, folder: junk_folder })
+      and lands_in(visits, Place { mailbox: caller, folder: junk_folder })
     :filed(id) => id.mailbox == caller
       and gets_to_rules(company, mailbox, message)
       and decides(mailbox.rules, id.position, message)
       and mailbox.rules[id.position].action is :move(folder)
       and folder != inbox
-      and lands_in(stops, Place { mailbox: caller, folder })
+      and lands_in(visits, Place { mailbox: caller, folder })
     :redirected(id) => id.mailbox == caller
       and gets_to_rules(company, mailbox, message)
       and decides(mailbox.rules, id.position, message)
@@ -120,7 +120,7 @@ pub spec fn is_fair(
   caller: Address,
   facts: Facts,
   message: Message,
-  stops: [Stop],
+  visits: [Visit],
   cause: Cause,
 ) -> Bool {
   opaque
@@ -133,19 +133,20 @@ pub spec fn is_fair(
   })
     // Whatever kind of setting is blamed for holding it up, it could have been meant to go on
     // there.
-    and (visits(stops, caller)
+    and (has_visited(visits, caller)
       or cause is :missed(_) | :left_out(_)
       or (cause.owner() is some(owner) and any like: Message {
-        facts.fits(like) and is_held_up_at(company, caller, stops, owner, like)
+        facts.fits(like) and is_held_up_at(company, caller, visits, owner, like)
       }))
     // If the message was meant to go on and was held up, the blame goes to such a setting.
-    and if not visits(stops, caller)
-        and any stop in stops { is_held_up_at(company, caller, stops, stop.address, message) } {
-          cause is not :missed(_) | :left_out(_)
-        }
+    and if not has_visited(visits, caller) and any visit in visits {
+      is_held_up_at(company, caller, visits, visit.address, message)
+    } {
+      cause is not :missed(_) | :left_out(_)
+    }
     // Nobody's rule for other mail is blamed when the caller just isn't in the group.
-    and (visits(stops, caller)
-      or not meets_only_other_rules(company, caller, facts, stops)
+    and (has_visited(visits, caller)
+      or not meets_only_other_rules(company, caller, facts, visits)
       or cause == :left_out(facts.address))
 }
 
@@ -155,14 +156,14 @@ pub spec fn meets_only_other_rules(
   company: Company,
   caller: Address,
   facts: Facts,
-  stops: [Stop],
+  visits: [Visit],
 ) -> Bool {
-  company.entries.get(facts.address) is some(:group(_)) and every stop in stops {
+  company.entries.get(facts.address) is some(:group(_)) and every visit in visits {
     every to: Address {
-      if is_untried_way(company, caller, stops, to)
-          and company.entries.get(stop.address) is some(entry)
+      if is_untried_way(company, caller, visits, to)
+          and company.entries.get(visit.address) is some(entry)
           and mentions(entry, to) {
-        needs_no_rule(company, stops, facts.address, stop.address)
+        needs_no_rule(company, visits, facts.address, visit.address)
           and every like: Message { not (facts.fits(like) and would_send(entry, like, to)) }
       }
     }
@@ -170,11 +171,11 @@ pub spec fn meets_only_other_rules(
 }
 
 // Groups and forwarding alone took the message from one address to the other.
-pub spec fn needs_no_rule(company: Company, stops: [Stop], from: Address, to: Address) -> Bool {
+pub spec fn needs_no_rule(company: Company, visits: [Visit], from: Address, to: Address) -> Bool {
   every closed: List<Address> {
-    if closed.has(from) and every stop in stops {
-      every next in stop.onward {
-        if closed.has(stop.address) and hands_on(company, stop.address, next) { closed.has(next) }
+    if closed.has(from) and every visit in visits {
+      every next in visit.onward {
+        if closed.has(visit.address) and hands_on(company, visit.address, next) { closed.has(next) }
       }
     } {
       closed.has(to)
@@ -219,12 +220,12 @@ pub spec fn could_match(facts: Facts, rule: Rule) -> Bool {
 pub spec fn is_held_up_at(
   company: Company,
   caller: Address,
-  stops: [Stop],
+  visits: [Visit],
   address: Address,
   message: Message,
 ) -> Bool {
   any to: Address {
-    is_untried_way(company, caller, stops, to) and is_meant_for(company, address, message, to)
+    is_untried_way(company, caller, visits, to) and is_meant_for(company, address, message, to)
   }
 }
 
@@ -239,17 +240,22 @@ pub spec fn is_meant_for(company: Company, from: Address, message: Message, to: 
 }
 
 // The message never got to this address, and from there the settings lead to the caller without
-// going back to a stop. So it's in every set that has the caller and all such ways into itself.
-pub spec fn is_untried_way(company: Company, caller: Address, stops: [Stop], way: Address) -> Bool {
-  not visits(stops, way) and every ways: List<Address> {
-    if ways.has(caller) and has_untried_ways_in(company, stops, ways) { ways.has(way) }
+// going back to where it has been. So it's in every set that has the caller and all such ways into itself.
+pub spec fn is_untried_way(
+  company: Company,
+  caller: Address,
+  visits: [Visit],
+  way: Address,
+) -> Bool {
+  not has_visited(visits, way) and every ways: List<Address> {
+    if ways.has(caller) and has_untried_ways_in(company, visits, ways) { ways.has(way) }
   }
 }
 
-pub spec fn has_untried_ways_in(company: Company, stops: [Stop], ways: [Address]) -> Bool {
+pub spec fn has_untried_ways_in(company: Company, visits: [Visit], ways: [Address]) -> Bool {
   every from, entry in company.entries {
     every to in ways {
-      if mentions(entry, to) and not visits(stops, from) { ways.has(from) }
+      if mentions(entry, to) and not has_visited(visits, from) { ways.has(from) }
     }
   }
 }
@@ -261,19 +267,19 @@ pub spec fn is_cut_off(company: Company, address: Address, caller: Address) -> B
   }
 }
 
-// The message got past the filter. The stops are its own, and any that are missing have no way to
+// The message got past the filter. The visits are its own, and any that are missing have no way to
 // the caller.
 pub spec fn is_part_of_delivery(
   company: Company,
   caller: Address,
   message: Message,
-  stops: [Stop],
+  visits: [Visit],
 ) -> Bool {
   not is_quarantined(company, message)
-    and (every stop in stops { obeys_settings(company, message, stop) })
-    and (visits(stops, message.address) or is_cut_off(company, message.address, caller))
-    and every stop in stops {
-      every to in stop.onward { visits(stops, to) or is_cut_off(company, to, caller) }
+    and (every visit in visits { obeys_settings(company, message, visit) })
+    and (has_visited(visits, message.address) or is_cut_off(company, message.address, caller))
+    and every visit in visits {
+      every to in visit.onward { has_visited(visits, to) or is_cut_off(company, to, caller) }
     }
 }
 
@@ -282,62 +288,62 @@ pub proof fn outsiders_are_cut_off(company: Company, caller: Address, ways: List
   claim every address: Address { ways.has(address) or is_cut_off(company, address, caller) }
 }
 
-// If no stop would send the message to an untried way, nothing takes it to the caller.
+// If no visit would send the message to an untried way, nothing takes it to the caller.
 pub proof fn is_kept_out(
   company: Company,
   caller: Address,
   message: Message,
-  stops: [Stop],
+  visits: [Visit],
   untried: List<Address>,
 ) {
   require untried.has(caller) and not untried.has(message.address)
-  require has_untried_ways_in(company, stops, untried)
-  require every stop in stops {
+  require has_untried_ways_in(company, visits, untried)
+  require every visit in visits {
     every to in untried {
-      if company.entries.get(stop.address) is some(entry) { not would_send(entry, message, to) }
+      if company.entries.get(visit.address) is some(entry) { not would_send(entry, message, to) }
     }
   }
 
   claim is_not_for(company, message, caller)
 }
 
-// A scenario has only the followed stops, but a cause that's true of those is true of them all.
-pub proof fn followed_stops_are_enough(
+// A scenario has only the followed visits, but a cause that's true of those is true of them all.
+pub proof fn followed_visits_are_enough(
   company: Company,
   caller: Address,
   followed: List<Address>,
   message: Message,
-  real: [Stop],
-  stops: [Stop],
+  real: [Visit],
+  visits: [Visit],
   cause: Cause,
 ) {
   require is_sealed(company, followed) and followed.has(caller)
-  require is_delivery(company, message, real) and agree(followed, real, stops)
+  require is_delivery(company, message, real) and agree(followed, real, visits)
   require not is_quarantined(company, message)
-  claim is_part_of_delivery(company, caller, message, stops)
-  claim if explains(company, caller, message, stops, cause) {
+  claim is_part_of_delivery(company, caller, message, visits)
+  claim if explains(company, caller, message, visits, cause) {
     explains(company, caller, message, real, cause)
   }
 
   outsiders_are_cut_off(company, caller, followed)
   prove every folder: Text {
-    lands_in(stops, Place { mailbox: caller, folder })
+    lands_in(visits, Place { mailbox: caller, folder })
       == lands_in(real, Place { mailbox: caller, folder })
   }
 
   prove every address: Address {
-    visits(stops, address) == (visits(real, address) and followed.has(address))
+    has_visited(visits, address) == (has_visited(real, address) and followed.has(address))
   }
 
   prove every way: Address {
-    if is_untried_way(company, caller, stops, way) { is_untried_way(company, caller, real, way) }
+    if is_untried_way(company, caller, visits, way) { is_untried_way(company, caller, real, way) }
   } by {
     prove every ways: List<Address> {
       if ways.has(caller) and has_untried_ways_in(company, real, ways) { ways.has(way) }
     } by {
       // Only a followed address leads to a followed one, so the others can be dropped.
       spec near: List<Address> = ways.filter(address => followed.has(address))
-      prove near.has(caller) and has_untried_ways_in(company, stops, near)
+      prove near.has(caller) and has_untried_ways_in(company, visits, near)
     }
   }
 }

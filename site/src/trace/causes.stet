@@ -1,7 +1,7 @@
 // Which setting kept a message out of someone's Inbox.
 import json { Json }
-import ../mail/company { Company, Mailbox, Stop, mentions, obeys_mailbox, obeys_settings }
-import ../mail/delivery { route, visits }
+import ../mail/company { Company, Mailbox, Visit, mentions, obeys_mailbox, obeys_settings }
+import ../mail/delivery { has_visited, route }
 import ../mail/graph { has_link, reach, upstream }
 import ../mail/junk { Junk, Party }
 import ../mail/message { Address, Message }
@@ -87,53 +87,55 @@ fn Intent.is_for_other_mail(self) -> Bool { self is :not_meant | :not_meant_and_
 
 data Obstacle { cause: Cause, intent: Intent }
 
-// `stops` is the delivery of a message that fits the facts and wasn't quarantined, or at least its
-// stops on the ways to the caller.
-pub fn cause_of(company: Company, caller: Address, facts: Facts, stops: [Stop]) -> Cause {
+// `visits` is the delivery of a message that fits the facts and wasn't quarantined, or at least its
+// visits on the ways to the caller.
+pub fn cause_of(company: Company, caller: Address, facts: Facts, visits: [Visit]) -> Cause {
   claim every message: Message {
-    if facts.fits(message) and is_part_of_delivery(company, caller, message, stops) {
-      explains(company, caller, message, stops, result)
+    if facts.fits(message) and is_part_of_delivery(company, caller, message, visits) {
+      explains(company, caller, message, visits, result)
     }
   }
 
   claim every message: Message {
-    if facts.fits(message) and is_part_of_delivery(company, caller, message, stops) {
-      is_fair(company, caller, facts, message, stops, result)
+    if facts.fits(message) and is_part_of_delivery(company, caller, message, visits) {
+      is_fair(company, caller, facts, message, visits, result)
     }
   }
 
-  if stops.first_where(stop => stop.address == caller) is some(own) {
+  if visits.first_where(visit => visit.address == caller) is some(own) {
     mailbox = company.mailbox(caller) else panic("a caller has a mailbox")
     return cause_on_arrival(mailbox, own)
   }
 
-  untried = untried_ways(company, caller, stops)
-  obstacles = stops.filter_map(stop => obstacle_at(company, facts, stop, untried))
+  untried = untried_ways(company, caller, visits)
+  obstacles = visits.filter_map(visit => obstacle_at(company, facts, visit, untried))
   if obstacles.min_by(it => Int(it.intent)) is some(best) {
-    if not is_not_in_group(company, facts.address, stops, obstacles) {
-      prove not meets_only_other_rules(company, caller, facts, stops)
+    if not is_not_in_group(company, facts.address, visits, obstacles) {
+      prove not meets_only_other_rules(company, caller, facts, visits)
       return best.cause
     }
 
     prove every message: Message {
-      if facts.fits(message) and is_part_of_delivery(company, caller, message, stops) {
+      if facts.fits(message) and is_part_of_delivery(company, caller, message, visits) {
         is_not_for(company, message, caller)
       }
     } by {
-      prove every stop in stops {
+      prove every visit in visits {
         every to in untried {
-          if company.entries.get(stop.address) is some(entry) { not would_send(entry, message, to) }
+          if company.entries.get(visit.address) is some(entry) {
+            not would_send(entry, message, to)
+          }
         }
       }
 
-      is_kept_out(company, caller, message, stops, untried)
+      is_kept_out(company, caller, message, visits, untried)
     }
 
     return :left_out(facts.address)
   }
 
   prove every message: Message {
-    if is_part_of_delivery(company, caller, message, stops) { is_sealed(company, untried) }
+    if is_part_of_delivery(company, caller, message, visits) { is_sealed(company, untried) }
   }
 
   prove if is_sealed(company, untried) and not untried.has(facts.address) {
@@ -150,64 +152,64 @@ pub fn cause_of(company: Company, caller: Address, facts: Facts, stops: [Stop]) 
 fn is_not_in_group(
   company: Company,
   address: Address,
-  stops: [Stop],
+  visits: [Visit],
   obstacles: [Obstacle],
 ) -> Bool {
   if company.group(address) is none { return false }
 
-  unaided = reached_without_rules(company, address, stops)
+  unaided = reached_without_rules(company, address, visits)
   obstacles.all(
     it => it.intent.is_for_other_mail() and it.cause.owner() is some(owner) and unaided.has(owner)
   )
 }
 
 // Where groups and forwarding alone took the message.
-fn reached_without_rules(company: Company, address: Address, stops: [Stop]) -> List<Address> {
+fn reached_without_rules(company: Company, address: Address, visits: [Visit]) -> List<Address> {
   claim every to: Address {
-    if needs_no_rule(company, stops, address, to) { result.has(to) }
+    if needs_no_rule(company, visits, address, to) { result.has(to) }
   }
 
-  links = route(stops.map(stop => without_rules(company, stop)))
+  links = route(visits.map(visit => without_rules(company, visit)))
   found = reach(links, [address])
-  prove every stop in stops {
-    every next in stop.onward {
-      if found.has(stop.address) and hands_on(company, stop.address, next) { found.has(next) }
+  prove every visit in visits {
+    every next in visit.onward {
+      if found.has(visit.address) and hands_on(company, visit.address, next) { found.has(next) }
     }
   } by {
-    prove has_link(links, stop.address, next) or not hands_on(company, stop.address, next)
+    prove has_link(links, visit.address, next) or not hands_on(company, visit.address, next)
   }
 
   found
 }
 
-fn without_rules(company: Company, stop: Stop) -> Stop {
-  mailbox = company.mailbox(stop.address) else return stop
-  Stop { ..stop, onward: stop.onward.filter(to => mailbox.forwarding?.to == to) }
+fn without_rules(company: Company, visit: Visit) -> Visit {
+  mailbox = company.mailbox(visit.address) else return visit
+  Visit { ..visit, onward: visit.onward.filter(to => mailbox.forwarding?.to == to) }
 }
 
-// The addresses that lead to the caller without going back to one of the stops. A setting that kept
-// the message from any other address changed nothing, since a stop drops a second copy.
-fn untried_ways(company: Company, caller: Address, stops: [Stop]) -> List<Address> {
-  proved require not visits(stops, caller)
-  claim result.has(caller) and has_untried_ways_in(company, stops, result)
+// The addresses that lead to the caller without going back to one that was visited. A setting that
+// kept the message from any other address changed nothing, since an address drops a second copy.
+fn untried_ways(company: Company, caller: Address, visits: [Visit]) -> List<Address> {
+  proved require not has_visited(visits, caller)
+  claim result.has(caller) and has_untried_ways_in(company, visits, result)
   claim every way in result {
-    is_untried_way(company, caller, stops, way) and not is_cut_off(company, way, caller)
+    is_untried_way(company, caller, visits, way) and not is_cut_off(company, way, caller)
   }
 
   var wiring = company.wiring()
-  wiring.retain((from, _) => not visits(stops, from))
+  wiring.retain((from, _) => not has_visited(visits, from))
   upstream(wiring, [caller])
 }
 
-// The setting at this stop that kept the message from an untried way, if one did.
-fn obstacle_at(company: Company, facts: Facts, stop: Stop, untried: [Address]) -> Obstacle? {
+// The setting at this visit that kept the message from an untried way, if one did.
+fn obstacle_at(company: Company, facts: Facts, visit: Visit, untried: [Address]) -> Obstacle? {
   claim every message: Message {
     if result is some(Obstacle { cause, .. })
         and facts.fits(message)
-        and obeys_settings(company, message, stop)
-        and every to in untried { not stop.onward.has(to) } {
+        and obeys_settings(company, message, visit)
+        and every to in untried { not visit.onward.has(to) } {
       cause is not :left_out(_)
-        and cause.owner() == stop.address
+        and cause.owner() == visit.address
         and any to in untried { blocks(company, message, cause, to) }
     }
   }
@@ -221,15 +223,15 @@ fn obstacle_at(company: Company, facts: Facts, stop: Stop, untried: [Address]) -
 
   claim if result is some(Obstacle { cause, intent: :meant }) {
     cause is not :missed(_) and any like: Message {
-      facts.fits(like) and any to in untried { is_meant_for(company, stop.address, like, to) }
+      facts.fits(like) and any to in untried { is_meant_for(company, visit.address, like, to) }
     }
   }
 
   claim every message: Message {
     every to in untried {
       if facts.fits(message)
-          and obeys_settings(company, message, stop)
-          and is_meant_for(company, stop.address, message, to) {
+          and obeys_settings(company, message, visit)
+          and is_meant_for(company, visit.address, message, to) {
         result is some(Obstacle { intent: :meant, .. })
       }
     }
@@ -237,17 +239,17 @@ fn obstacle_at(company: Company, facts: Facts, stop: Stop, untried: [Address]) -
 
   claim every message: Message {
     if result is none
-        and obeys_settings(company, message, stop)
-        and company.entries.get(stop.address) is some(entry) {
+        and obeys_settings(company, message, visit)
+        and company.entries.get(visit.address) is some(entry) {
       every to in untried {
-        if mentions(entry, to) { stop.onward.has(to) }
+        if mentions(entry, to) { visit.onward.has(to) }
       }
     }
   }
 
   claim if result is some(Obstacle { cause, intent }) {
-    cause.owner() == stop.address
-      and company.entries.get(stop.address) is some(entry)
+    cause.owner() == visit.address
+      and company.entries.get(visit.address) is some(entry)
       and (any to in untried { mentions(entry, to) })
       and (intent.is_for_other_mail() or any like: Message {
         facts.fits(like) and any to in untried { would_send(entry, like, to) }
@@ -257,10 +259,10 @@ fn obstacle_at(company: Company, facts: Facts, stop: Stop, untried: [Address]) -
   claim every message: Message {
     every to in untried {
       if facts.fits(message)
-          and obeys_settings(company, message, stop)
-          and company.entries.get(stop.address) is some(entry)
+          and obeys_settings(company, message, visit)
+          and company.entries.get(visit.address) is some(entry)
           and would_send(entry, message, to)
-          and not stop.onward.has(to) {
+          and not visit.onward.has(to) {
         result is some(obstacle) and not obstacle.intent.is_for_other_mail()
       }
     }
@@ -269,24 +271,24 @@ fn obstacle_at(company: Company, facts: Facts, stop: Stop, untried: [Address]) -
   // A group is meant to pass on any message, so the example will do.
   prove facts.fits(facts.example())
 
-  match try company.entries.get(stop.address) {
+  match try company.entries.get(visit.address) {
     :group(group) if group.members.any(member => untried.has(member)) => Obstacle {
-      cause: :refused(stop.address),
+      cause: :refused(visit.address),
       intent: :meant,
     }
     :group(_) => none
-    :mailbox(mailbox) => obstacle_in(company, mailbox, facts, stop, untried)
+    :mailbox(mailbox) => obstacle_in(company, mailbox, facts, visit, untried)
   }
 }
 
-fn cause_on_arrival(mailbox: Mailbox, stop: Stop) -> Cause {
-  if stop.folder == inbox { return :in_inbox }
-  if not mailbox.runs_rules() { return :forwarded(stop.address) }
-  if stop.judgment.junk is some(why) { return :junked(stop.address, why) }
+fn cause_on_arrival(mailbox: Mailbox, visit: Visit) -> Cause {
+  if visit.folder == inbox { return :in_inbox }
+  if not mailbox.runs_rules() { return :forwarded(visit.address) }
+  if visit.judgment.junk is some(why) { return :junked(visit.address, why) }
 
-  position = last_word(mailbox.rules, stop.verdicts) else panic("only a rule moves a message")
-  rule = RuleId { mailbox: stop.address, position }
-  if stop.folder is none { :redirected(rule) } else { :filed(rule) }
+  position = last_word(mailbox.rules, visit.verdicts) else panic("only a rule moves a message")
+  rule = RuleId { mailbox: visit.address, position }
+  if visit.folder is none { :redirected(rule) } else { :filed(rule) }
 }
 
 // Looks for a rule here that could have sent the message toward the caller, and says why it didn't.
@@ -294,7 +296,7 @@ fn obstacle_in(
   company: Company,
   mailbox: Mailbox,
   facts: Facts,
-  stop: Stop,
+  visit: Visit,
   untried: [Address],
 ) -> Obstacle? {
   claim (result is none)
@@ -302,9 +304,9 @@ fn obstacle_in(
   claim every message: Message {
     if result is some(Obstacle { cause, .. })
         and facts.fits(message)
-        and obeys_mailbox(company, mailbox, message, stop)
-        and every to in untried { not stop.onward.has(to) } {
-      cause.owner() == stop.address
+        and obeys_mailbox(company, mailbox, message, visit)
+        and every to in untried { not visit.onward.has(to) } {
+      cause.owner() == visit.address
         and any to in untried { holds_back(company, mailbox, message, cause, to) }
     }
   }
@@ -325,7 +327,7 @@ fn obstacle_in(
     if rule.action.target() is some(to)
         and untried.has(to)
         and could_meet(facts, rule)
-        and not (rule.is_on and stop.verdicts.get(at) == :missed) {
+        and not (rule.is_on and visit.verdicts.get(at) == :missed) {
       result is some(obstacle) and not obstacle.intent.is_for_other_mail()
     }
   }
@@ -333,17 +335,17 @@ fn obstacle_in(
   position = try List
     .filled_by(mailbox.rules.size, at => Size(at))
     .filter(at => mailbox.rules[at].action.target() is some(to) and untried.has(to))
-    .min_by(at => Int(intent_of(mailbox.rules[at], stop.verdicts.get(at), facts)))
-  intent = intent_of(mailbox.rules[position], stop.verdicts.get(position), facts)
-  rule = RuleId { mailbox: stop.address, position }
+    .min_by(at => Int(intent_of(mailbox.rules[at], visit.verdicts.get(at), facts)))
+  intent = intent_of(mailbox.rules[position], visit.verdicts.get(position), facts)
+  rule = RuleId { mailbox: visit.address, position }
   if intent != :meant { return Obstacle { cause: :missed(rule), intent } }
   if not mailbox.runs_rules() { return Obstacle { cause: :bypassed(rule), intent } }
-  if stop.judgment.junk is some(why) { return Obstacle { cause: :skipped(rule, why), intent } }
+  if visit.judgment.junk is some(why) { return Obstacle { cause: :skipped(rule, why), intent } }
 
-  last_run = stop.verdicts.find_last_where(verdict => verdict == :ran) else panic("a stop ran")
+  last_run = visit.verdicts.find_last_where(verdict => verdict == :ran) else panic("a stop ran")
   prove every message: Message {
-    if obeys_mailbox(company, mailbox, message, stop)
-        and every to in untried { not stop.onward.has(to) } {
+    if obeys_mailbox(company, mailbox, message, visit)
+        and every to in untried { not visit.onward.has(to) } {
       gets_to_rules(company, mailbox, message)
         and is_hidden(mailbox.rules, position, message)
         and runs(mailbox.rules, last_run, message)

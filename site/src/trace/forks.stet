@@ -1,5 +1,5 @@
 // Finds the first setting on a message's path that could go either way.
-import ../mail/company { Company, Mailbox, Stop }
+import ../mail/company { Company, Mailbox, Visit }
 import ../mail/junk { Lists, makes_a_difference }
 import ../mail/message { Address, Message, Test }
 import ../mail/rules { Condition, Rule }
@@ -90,21 +90,22 @@ pub fn fork_in_filter(company: Company, facts: Facts) -> Fork? {
   none
 }
 
-pub fn first_fork(company: Company, facts: Facts, stops: [Stop]) -> Fork? {
+pub fn first_fork(company: Company, facts: Facts, visits: [Visit]) -> Fork? {
   proved require is_filter_settled(company, facts)
   claim if result is some(fork) { divides(facts, fork) }
   claim every tests: List<Test> {
-    if result is some(fork) and every stop in stops { needs_only(company, stop.address, tests) } {
+    if result is some(fork)
+        and every visit in visits { needs_only(company, visit.address, tests) } {
       adds_no_cases(facts, fork, tests)
     }
   }
 
   claim if result is none {
-    every stop in stops { is_settled_at(company, facts, stop.address) }
+    every visit in visits { is_settled_at(company, facts, visit.address) }
   }
 
-  for stop in stops {
-    if fork_at(company, facts, stop.address) is some(fork) { return fork }
+  for visit in visits {
+    if fork_at(company, facts, visit.address) is some(fork) { return fork }
   }
 
   none

@@ -330,7 +330,7 @@ fn check_effect(tried: Preview, finding: Finding, trails: [Trail]) {
   expect warned.all(members => left.has(members))
 
   // A colleague's loop may be left out, unless the conclusion followed the message there.
-  in_view = finding.scenarios.flat_map(it => it.stops.map(stop => stop.address)) + ["ada@in"]
+  in_view = finding.scenarios.flat_map(it => it.visits.map(visit => visit.address)) + ["ada@in"]
   expect left.all(members => warned.has(members) or not members.any(it => in_view.has(it)))
 }
 
@@ -427,10 +427,10 @@ fn check_unknown_address(edit rng: random.Rng) {
 fn check_delivery(edit rng: random.Rng) {
   company = random_company(edit rng)
   message = random_mail(edit rng, addresses)
-  (stops, trail) = (deliver(company, message), model(company, message))
-  ends = endings(company, stops)
+  (visits, trail) = (deliver(company, message), model(company, message))
+  ends = endings(company, visits)
   expect Set.of(ends) == Set.of(trail.endings) and ends.size == Set.of(ends).size
-  expect loops_in(stops).map(members => members.sorted()).sorted() == trail.loops().sorted()
+  expect loops_in(visits).map(members => members.sorted()).sorted() == trail.loops().sorted()
 }
 
 fn check_warnings(company: Company) {

@@ -1,8 +1,8 @@
 // What a fix would do, to the missing message and to the sample mail.
-import ../mail/company { Company, Stop }
+import ../mail/company { Company, Visit }
 import ../mail/delivery {
-  Ending, Place, deliver, endings, goes_round, has_ending, has_every_circle, is_delivery,
-  is_loop_in, lands_in, loops_in, quarantine, visits,
+  Ending, Place, deliver, endings, goes_round, has_ending, has_every_circle, has_visited,
+  is_delivery, is_loop_in, lands_in, loops_in, quarantine,
 }
 import ../mail/loops { are_apart, includes }
 import ../mail/message { Address, Message }
@@ -19,9 +19,9 @@ import ./survey { are_faithful, follow, lands_alike }
 pub data Move { sample: Size, lost: List<Ending>, gained: List<Ending> }
 
 pub fn ends_up(company: Company, message: Message) -> List<Ending> {
-  claim any stops: List<Stop> {
-    is_delivery(company, message, stops)
-      and every ending: Ending { result.has(ending) == has_ending(company, stops, ending) }
+  claim any visits: List<Visit> {
+    is_delivery(company, message, visits)
+      and every ending: Ending { result.has(ending) == has_ending(company, visits, ending) }
   }
 
   endings(company, deliver(company, message))
@@ -111,12 +111,12 @@ spec fn are_the_new_loops(
     }
 }
 
-spec fn was_in_one_loop(was: [Stop], circle: [Address]) -> Bool {
+spec fn was_in_one_loop(was: [Visit], circle: [Address]) -> Bool {
   any members: List<Address> { is_loop_in(was, members) and includes(members, circle) }
 }
 
 // The message goes round these addresses now, and didn't go round them all before.
-spec fn is_new_loop(was: [Stop], now: [Stop], members: [Address]) -> Bool {
+spec fn is_new_loop(was: [Visit], now: [Visit], members: [Address]) -> Bool {
   is_loop_in(now, members)
     and every circle: List<Address> { not (goes_round(was, circle) and includes(circle, members)) }
 }
@@ -134,7 +134,7 @@ fn new_loops(before: Company, after: Company, samples: [Message]) -> List<Sample
   found
 }
 
-fn loops_gained(was: [Stop], now: [Stop]) -> List<List<Address>> {
+fn loops_gained(was: [Visit], now: [Visit]) -> List<List<Address>> {
   claim every members in result { is_new_loop(was, now, members) }
   claim every circle: List<Address> {
     if goes_round(now, circle) {
@@ -186,7 +186,7 @@ pub spec fn is_true_preview(
     are_the_moves(interview.company, fixed, samples, tried.moves)
       and are_the_new_loops(interview.company, fixed, samples, tried.sample_loops)
       and every message: Message {
-        every real: List<Stop> {
+        every real: List<Visit> {
           if is_covered(finding.scenarios, message) and is_delivery(fixed, message, real) {
             is_borne_out(tried.effect, interview.caller, real)
               and warns_of_loops(tried.loops, interview.caller, finding, real)
@@ -196,7 +196,7 @@ pub spec fn is_true_preview(
   }
 }
 
-spec fn is_borne_out(effect: Effect, caller: Address, real: [Stop]) -> Bool {
+spec fn is_borne_out(effect: Effect, caller: Address, real: [Visit]) -> Bool {
   effect == :may_work
     or (effect == :works) == lands_in(real, Place { mailbox: caller, folder: inbox })
 }
@@ -207,12 +207,12 @@ spec fn warns_of_loops(
   loops: [List<Address>],
   caller: Address,
   finding: Finding,
-  real: [Stop],
+  real: [Visit],
 ) -> Bool {
   every circle: List<Address> {
     if goes_round(real, circle)
         and (circle[0] == caller
-          or any scenario in finding.scenarios { visits(scenario.stops, circle[0]) }) {
+          or any scenario in finding.scenarios { has_visited(scenario.visits, circle[0]) }) {
       any members in loops { includes(members, circle) }
     }
   }
@@ -272,7 +272,7 @@ fn preview(interview: Interview, finding: Finding, fix: Fix, samples: [Message])
   effect = effect_in(scenarios, own_inbox)
   loops = loops_left(Finding { ..finding, scenarios })
   prove every message: Message {
-    every real: List<Stop> {
+    every real: List<Visit> {
       if is_covered(scenarios, message) and is_delivery(fixed.company, message, real) {
         is_borne_out(effect, fixed.caller, real) and has_circles_from(followed, real, loops)
       }
@@ -292,11 +292,11 @@ fn preview(interview: Interview, finding: Finding, fix: Fix, samples: [Message])
 }
 
 fn effect_in(scenarios: [Scenario], own_inbox: Place) -> Effect {
-  claim (result == :works) == every scenario in scenarios { lands_in(scenario.stops, own_inbox) }
+  claim (result == :works) == every scenario in scenarios { lands_in(scenario.visits, own_inbox) }
   claim (result == :fails_to_work)
-    == (result != :works and not any scenario in scenarios { lands_in(scenario.stops, own_inbox) })
+    == (result != :works and not any scenario in scenarios { lands_in(scenario.visits, own_inbox) })
 
-  arrivals = scenarios.count(scenario => lands_in(scenario.stops, own_inbox))
+  arrivals = scenarios.count(scenario => lands_in(scenario.visits, own_inbox))
   if arrivals == scenarios.size {
     :works
   } else if arrivals > 0 {
@@ -307,7 +307,7 @@ fn effect_in(scenarios: [Scenario], own_inbox: Place) -> Effect {
 }
 
 fn loops_left(after: Finding) -> List<List<Address>> {
-  claim every scenario in after.scenarios { has_every_circle(scenario.stops, result) }
+  claim every scenario in after.scenarios { has_every_circle(scenario.visits, result) }
 
   after.loops().map(whole => whole.members)
 }
@@ -315,7 +315,7 @@ fn loops_left(after: Finding) -> List<List<Address>> {
 // With too many scenarios to work out, any loop in the settings might be gone round.
 fn loops_in_settings(company: Company, followed: [Address]) -> List<List<Address>> {
   claim every message: Message {
-    every real: List<Stop> {
+    every real: List<Visit> {
       if is_delivery(company, message, real) { has_circles_from(followed, real, result) }
     }
   }
@@ -323,7 +323,7 @@ fn loops_in_settings(company: Company, followed: [Address]) -> List<List<Address
   company.possible_loops().filter(members => members.any(member => followed.has(member)))
 }
 
-spec fn has_circles_from(followed: [Address], real: [Stop], loops: [List<Address>]) -> Bool {
+spec fn has_circles_from(followed: [Address], real: [Visit], loops: [List<Address>]) -> Bool {
   every circle: List<Address> {
     if goes_round(real, circle) and followed.has(circle[0]) {
       any members in loops { includes(members, circle) }
@@ -338,22 +338,22 @@ proof fn holds_of_the_real_message(
   effect: Effect,
   loops: [List<Address>],
   message: Message,
-  real: List<Stop>,
+  real: List<Visit>,
 ) {
   require are_faithful(fixed, followed, scenarios)
   require is_covered(scenarios, message) and is_delivery(fixed.company, message, real)
   require every scenario in scenarios {
-    is_borne_out(effect, fixed.caller, scenario.stops) and has_every_circle(scenario.stops, loops)
+    is_borne_out(effect, fixed.caller, scenario.visits) and has_every_circle(scenario.visits, loops)
   }
 
   claim is_borne_out(effect, fixed.caller, real) and has_circles_from(followed, real, loops)
 
   if scenarios.first_where(scenario => scenario.facts.fits(message)) is some(truth) {
-    lands_alike(followed, real, truth.stops)
+    lands_alike(followed, real, truth.visits)
     prove every circle: List<Address> {
-      if goes_round(real, circle) and followed.has(circle[0]) { goes_round(truth.stops, circle) }
+      if goes_round(real, circle) and followed.has(circle[0]) { goes_round(truth.visits, circle) }
     } by {
-      circles_are_whole(fixed.company, followed, message, real, truth.stops, circle)
+      circles_are_whole(fixed.company, followed, message, real, truth.visits, circle)
     }
   }
 }

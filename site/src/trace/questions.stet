@@ -1,6 +1,6 @@
 // What's worth asking next.
 import ../mail/company { Company }
-import ../mail/delivery { visits }
+import ../mail/delivery { has_visited }
 import ../mail/junk { Judgment, Junk, Party }
 import ../mail/message { Address, Detail, Message }
 import ../mail/rules { Condition, Verdict }
@@ -128,7 +128,7 @@ pub fn open_questions(company: Company, scenarios: [Scenario]) -> List<Question>
   prove every question: Question {
     if is_justified(company, scenarios, question) and question.reason is not :filter_rule(_) {
       question.owner() is some(owner)
-        and any scenario in scenarios { visits(scenario.stops, owner) }
+        and any scenario in scenarios { has_visited(scenario.visits, owner) }
     }
   }
 
@@ -217,7 +217,7 @@ fn is_entry_open(scenarios: [Scenario], address: Address, party: Party) -> Bool 
 // In some scenario, the message gets to this mailbox and is judged this way.
 fn is_judged(scenarios: [Scenario], address: Address, is_so: fn(Judgment) -> Bool) -> Bool {
   scenarios.any(
-    scenario => scenario.stops.any(stop => stop.address == address and is_so(stop.judgment))
+    scenario => scenario.visits.any(visit => visit.address == address and is_so(visit.judgment))
   )
 }
 
@@ -301,13 +301,13 @@ fn about_rules(company: Company, scenarios: [Scenario], address: Address) -> Lis
 }
 
 pub fn has_verdict(scenario: Scenario, id: RuleId, verdict: Verdict) -> Bool {
-  scenario.stops.any(
-    stop => stop.address == id.mailbox and stop.verdicts.get(id.position) == verdict
+  scenario.visits.any(
+    visit => visit.address == id.mailbox and visit.verdicts.get(id.position) == verdict
   )
 }
 
 fn is_refused(scenario: Scenario, group: Address, is_it: Bool) -> Bool {
-  scenario.stops.any(stop => stop.address == group and stop.is_refused == is_it)
+  scenario.visits.any(visit => visit.address == group and visit.is_refused == is_it)
 }
 
 // The group refuses the message in one scenario, and accepts it in another.
@@ -326,15 +326,18 @@ fn can_hold_back(company: Company, scenarios: [Scenario], address: Address) -> B
 // Mail to one of the possible addresses can come by here, and mail to another never does.
 fn is_detour(scenarios: [Scenario], address: Address) -> Bool {
   claim result
-    == ((any scenario in scenarios { visits(scenario.stops, address) }) and any other in scenarios {
-      every scenario in scenarios {
-        if scenario.facts.address == other.facts.address { not visits(scenario.stops, address) }
-      }
-    })
+    == ((any scenario in scenarios { has_visited(scenario.visits, address) })
+      and any other in scenarios {
+        every scenario in scenarios {
+          if scenario.facts.address == other.facts.address {
+            not has_visited(scenario.visits, address)
+          }
+        }
+      })
 
   starts = Set.of(
     scenarios
-      .filter(scenario => visits(scenario.stops, address))
+      .filter(scenario => has_visited(scenario.visits, address))
       .map(scenario => scenario.facts.address)
   )
   starts.size > 0 and scenarios.any(scenario => not starts.has(scenario.facts.address))
@@ -343,24 +346,25 @@ fn is_detour(scenarios: [Scenario], address: Address) -> Bool {
 // Each goes by the latest that it comes in any scenario, which puts it after those that lead to it.
 pub fn addresses_visited(scenarios: [Scenario]) -> List<Address> {
   claim every address: Address {
-    result.has(address) == any scenario in scenarios { visits(scenario.stops, address) }
+    result.has(address) == any scenario in scenarios { has_visited(scenario.visits, address) }
   }
 
   var latest = Map<Address, Int>()
   for done, scenario in scenarios {
     invariant every address: Address {
-      latest.has(address) == any earlier in 0..done { visits(scenarios[earlier].stops, address) }
+      latest.has(address)
+        == any earlier in 0..done { has_visited(scenarios[earlier].visits, address) }
     }
 
     spec before = latest
-    for at, stop in scenario.stops {
+    for at, visit in scenario.visits {
       invariant every address: Address {
         latest.has(address)
           == (before.has(address)
-            or any earlier in 0..at { scenario.stops[earlier].address == address })
+            or any earlier in 0..at { scenario.visits[earlier].address == address })
       }
 
-      latest[stop.address] = max(at, latest.get(stop.address) else 0)
+      latest[visit.address] = max(at, latest.get(visit.address) else 0)
     }
   }
 

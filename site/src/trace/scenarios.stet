@@ -1,6 +1,6 @@
 // Every way that a partly known message could have gone.
-import ../mail/company { Company, Stop, is_quarantined, mentions }
-import ../mail/delivery { deliver, goes_round, is_delivery, is_handled, passes_on, visits }
+import ../mail/company { Company, Visit, is_quarantined, mentions }
+import ../mail/delivery { deliver, goes_round, has_visited, is_delivery, is_handled, passes_on }
 import ../mail/message { Address, Message, Test }
 import ./facts { Facts, Fork, adds_no_cases, divides }
 import ./forks { filter_needs_only, first_fork, fork_in_filter, needs_only, treats_alike }
@@ -10,9 +10,9 @@ import ./forks { filter_needs_only, first_fork, fork_in_filter, needs_only, trea
 // freeze it.
 pub const max_scenarios = 3000
 
-// One way that things could have gone. It has only the stops at the addresses being followed, and
+// One way that things could have gone. It has only the visits at the addresses being followed, and
 // none if the message was quarantined. `catcher` is the position of the filter rule that matched.
-pub data Scenario { facts: Facts, catcher: Size?, stops: List<Stop> }
+pub data Scenario { facts: Facts, catcher: Size?, visits: List<Visit> }
 
 // The company has a filter, and the message could be from outside.
 pub fn meets_filter(company: Company, scenario: Scenario) -> Bool {
@@ -29,20 +29,20 @@ pub spec fn is_sealed(company: Company, followed: [Address]) -> Bool {
 }
 
 // Any message that fits the scenario meets the filter as it says, and at the followed addresses
-// makes exactly its stops.
+// makes exactly its visits.
 pub spec fn is_faithful(company: Company, followed: [Address], scenario: Scenario) -> Bool {
   every message: Message {
-    every real: List<Stop> {
+    every real: List<Visit> {
       if scenario.facts.fits(message) and is_delivery(company, message, real) {
-        company.catcher(message) == scenario.catcher and agree(followed, real, scenario.stops)
+        company.catcher(message) == scenario.catcher and agree(followed, real, scenario.visits)
       }
     }
   }
 }
 
-pub spec fn agree(followed: [Address], real: [Stop], listed: [Stop]) -> Bool {
-  listed.is_empty() == real.is_empty() and every stop: Stop {
-    listed.has(stop) == (real.has(stop) and followed.has(stop.address))
+pub spec fn agree(followed: [Address], real: [Visit], listed: [Visit]) -> Bool {
+  listed.is_empty() == real.is_empty() and every visit: Visit {
+    listed.has(visit) == (real.has(visit) and followed.has(visit.address))
   }
 }
 
@@ -141,21 +141,21 @@ fn try_out(company: Company, followed: [Address], facts: Facts) -> Trial {
 
   if fork_in_filter(company, facts) is some(fork) { return :forks(fork) }
 
-  all_stops = deliver(company, facts.example())
-  stops = all_stops.filter(stop => followed.has(stop.address))
-  if first_fork(company, facts, stops) is some(fork) { return :forks(fork) }
+  all_visits = deliver(company, facts.example())
+  visits = all_visits.filter(visit => followed.has(visit.address))
+  if first_fork(company, facts, visits) is some(fork) { return :forks(fork) }
 
   prove every message: Message {
-    every real: List<Stop> {
+    every real: List<Visit> {
       if facts.fits(message) and is_delivery(company, message, real) {
-        agree(followed, real, stops)
+        agree(followed, real, visits)
       }
     }
   } by {
-    go_the_same_way(company, followed, facts.example(), all_stops, message, real)
+    go_the_same_way(company, followed, facts.example(), all_visits, message, real)
   }
 
-  :settled(Scenario { facts, catcher: company.catcher(facts.example()), stops })
+  :settled(Scenario { facts, catcher: company.catcher(facts.example()), visits })
 }
 
 // If a message is handled as the example is wherever that went, it can't go anywhere else.
@@ -163,62 +163,62 @@ proof fn go_the_same_way(
   company: Company,
   followed: [Address],
   example: Message,
-  stops: [Stop],
+  visits: [Visit],
   message: Message,
-  real: [Stop],
+  real: [Visit],
 ) {
   require is_sealed(company, followed) and message.address == example.address
-  require is_delivery(company, example, stops) and is_delivery(company, message, real)
+  require is_delivery(company, example, visits) and is_delivery(company, message, real)
   require is_quarantined(company, message) == is_quarantined(company, example)
-  require every stop in stops {
-    if followed.has(stop.address) { treats_alike(company, stop.address, message, example) }
+  require every visit in visits {
+    if followed.has(visit.address) { treats_alike(company, visit.address, message, example) }
   }
 
-  claim every stop in real {
-    if followed.has(stop.address) { stops.has(stop) }
+  claim every visit in real {
+    if followed.has(visit.address) { visits.has(visit) }
   }
 
-  claim every stop in stops {
-    if followed.has(stop.address) { real.has(stop) }
+  claim every visit in visits {
+    if followed.has(visit.address) { real.has(visit) }
   }
 
   prove every at in 0..real.size {
-    if followed.has(real[at].address) { stops.has(real[at]) }
+    if followed.has(real[at].address) { visits.has(real[at]) }
   } by {
-    is_shared(company, followed, message, real, example, stops, at)
+    is_shared(company, followed, message, real, example, visits, at)
   }
 
-  prove every at in 0..stops.size {
-    if followed.has(stops[at].address) { real.has(stops[at]) }
+  prove every at in 0..visits.size {
+    if followed.has(visits[at].address) { real.has(visits[at]) }
   } by {
-    is_shared(company, followed, example, stops, message, real, at)
+    is_shared(company, followed, example, visits, message, real, at)
   }
 }
 
-// A followed stop of one delivery is in the other too, since the stop that it came from is.
+// A followed visit of one delivery is in the other too, since the visit that it came from is.
 proof fn is_shared(
   company: Company,
   followed: [Address],
   one: Message,
-  stops: [Stop],
+  visits: [Visit],
   other: Message,
-  others: [Stop],
+  others: [Visit],
   at: Int,
 ) {
   require is_sealed(company, followed) and one.address == other.address
-  require is_delivery(company, one, stops) and is_delivery(company, other, others)
-  require 0 <= at < stops.size and followed.has(stops[at].address) and not others.is_empty()
-  require every stop in stops {
-    if followed.has(stop.address) and visits(others, stop.address) { others.has(stop) }
+  require is_delivery(company, one, visits) and is_delivery(company, other, others)
+  require 0 <= at < visits.size and followed.has(visits[at].address) and not others.is_empty()
+  require every visit in visits {
+    if followed.has(visit.address) and has_visited(others, visit.address) { others.has(visit) }
   }
 
-  claim others.has(stops[at])
+  claim others.has(visits[at])
   decreases at
 
-  address = stops[at].address
-  if at > 0 and stops[..at].find_where(stop => stop.onward.has(address)) is some(earlier) {
-    prove is_handled(company, one, stops[earlier])
-    is_shared(company, followed, one, stops, other, others, earlier)
+  address = visits[at].address
+  if at > 0 and visits[..at].find_where(visit => visit.onward.has(address)) is some(earlier) {
+    prove is_handled(company, one, visits[earlier])
+    is_shared(company, followed, one, visits, other, others, earlier)
   }
 }
 
@@ -227,8 +227,8 @@ pub proof fn circles_are_whole(
   company: Company,
   followed: [Address],
   message: Message,
-  real: [Stop],
-  listed: [Stop],
+  real: [Visit],
+  listed: [Visit],
   circle: [Address],
 ) {
   require is_sealed(company, followed)

@@ -17,7 +17,7 @@ fn explore_rules(
 // The folder of each scenario, for a message of which only the address is known.
 fn folders(rules: List<Rule>) -> List<Text> {
   scenarios = explore_rules(rules) else panic("too many")
-  scenarios.map(scenario => scenario.stops[0].folder else "")
+  scenarios.map(scenario => scenario.visits[0].folder else "")
 }
 
 test "an unknown detail keeps both paths open" {

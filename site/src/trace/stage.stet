@@ -1,12 +1,12 @@
 // How far an interview has got: asking, looking or concluding.
-import ../mail/company { Company, Stop, is_quarantined }
+import ../mail/company { Company, Visit, is_quarantined }
 import ../mail/delivery {
-  Ending, Place, endings, goes_round, has_ending, is_delivery, loops_in, quarantine, visits,
+  Ending, Place, endings, goes_round, has_ending, has_visited, is_delivery, loops_in, quarantine,
 }
 import ../mail/junk { Party }
 import ../mail/loops { includes }
 import ../mail/message { Address, Detail, Message }
-import ./blame { explains, followed_stops_are_enough, is_fair, is_part_of_delivery }
+import ./blame { explains, followed_visits_are_enough, is_fair, is_part_of_delivery }
 import ./causes { Cause, cause_of }
 import ./interview { Interview }
 import ./joined_loops { Loop, loops_across }
@@ -89,9 +89,9 @@ pub spec fn is_cause_in(interview: Interview, scenario: Scenario, cause: Cause) 
     if scenario.facts.fits(message) and company.catcher(message) == scenario.catcher {
       if is_quarantined(company, message) {
         cause is :quarantined(position) and position == scenario.catcher
-      } else if is_part_of_delivery(company, caller, message, scenario.stops) {
-        explains(company, caller, message, scenario.stops, cause)
-          and is_fair(company, caller, scenario.facts, message, scenario.stops, cause)
+      } else if is_part_of_delivery(company, caller, message, scenario.visits) {
+        explains(company, caller, message, scenario.visits, cause)
+          and is_fair(company, caller, scenario.facts, message, scenario.visits, cause)
       }
     }
   }
@@ -170,7 +170,7 @@ fn cause_in(interview: Interview, scenario: Scenario) -> Cause {
     return :quarantined(position)
   }
 
-  cause_of(company, interview.caller, scenario.facts, scenario.stops)
+  cause_of(company, interview.caller, scenario.facts, scenario.visits)
 }
 
 // The unknown details that could still tell the findings apart.
@@ -184,7 +184,7 @@ pub fn open_details(company: Company, findings: [Finding]) -> List<Detail> {
 pub proof fn an_honest_call_finds_the_truth(
   interview: Interview,
   message: Message,
-  real: List<Stop>,
+  real: List<Visit>,
 ) {
   claim if survey.survey(interview) returns some(found)
       and is_candidate(interview, found, message, real) {
@@ -217,7 +217,7 @@ proof fn causes_are_true(
   found: Survey,
   findings: [Finding],
   message: Message,
-  real: List<Stop>,
+  real: List<Visit>,
 ) {
   require are_faithful(interview, found.followed, found.remaining)
   require are_findings(interview, found.remaining, findings)
@@ -230,8 +230,8 @@ proof fn causes_are_true(
     }
   } by {
     if not is_quarantined(interview.company, message) {
-      followed_stops_are_enough(
-        interview.company, interview.caller, found.followed, message, real, scenario.stops,
+      followed_visits_are_enough(
+        interview.company, interview.caller, found.followed, message, real, scenario.visits,
         finding.cause,
       )
     }
@@ -244,15 +244,15 @@ pub data Outcome<T> { what: T, is_certain: Bool }
 pub fn Finding.endings(self, company: Company) -> List<Outcome<Ending>> {
   claim every ending: Ending {
     (any outcome in result { outcome.what == ending })
-      == any scenario in @scenarios { has_ending(company, scenario.stops, ending) }
+      == any scenario in @scenarios { has_ending(company, scenario.visits, ending) }
   }
 
   claim every outcome in result {
     outcome.is_certain
-      == every scenario in @scenarios { has_ending(company, scenario.stops, outcome.what) }
+      == every scenario in @scenarios { has_ending(company, scenario.visits, outcome.what) }
   }
 
-  outcomes(@scenarios.map(scenario => endings(company, scenario.stops)))
+  outcomes(@scenarios.map(scenario => endings(company, scenario.visits)))
 }
 
 // The positions of the filter rules that caught the message.
@@ -264,8 +264,8 @@ pub fn Finding.catchers(self) -> List<Outcome<Size>> {
 pub fn Finding.entries(self) -> List<Outcome<(Address, Party)>> {
   outcomes(
     @scenarios.map(
-      scenario => scenario.stops.filter_map(
-        stop => (Address(stop.address), try stop.judgment.entry())
+      scenario => scenario.visits.filter_map(
+        visit => (Address(visit.address), try visit.judgment.entry())
       )
     )
   )
@@ -275,28 +275,28 @@ pub fn Finding.entries(self) -> List<Outcome<(Address, Party)>> {
 pub fn Finding.unfollowed(self) -> List<Outcome<Address>> {
   claim every address: Address {
     (any outcome in result { outcome.what == address }) == any scenario in @scenarios {
-      not visits(scenario.stops, address)
-        and any stop in scenario.stops { stop.onward.has(address) }
+      not has_visited(scenario.visits, address)
+        and any visit in scenario.visits { visit.onward.has(address) }
     }
   }
 
-  outcomes(@scenarios.map(scenario => loose_ends(scenario.stops)))
+  outcomes(@scenarios.map(scenario => loose_ends(scenario.visits)))
 }
 
-fn loose_ends(stops: [Stop]) -> List<Address> {
+fn loose_ends(visits: [Visit]) -> List<Address> {
   claim every address: Address {
     result.has(address)
-      == (not visits(stops, address) and any stop in stops { stop.onward.has(address) })
+      == (not has_visited(visits, address) and any visit in visits { visit.onward.has(address) })
   }
 
-  stops.flat_map(stop => stop.onward).filter(to => not visits(stops, to))
+  visits.flat_map(visit => visit.onward).filter(to => not has_visited(visits, to))
 }
 
 pub fn Finding.loops(self) -> List<Loop> { loops_across(@scenarios) }
 
 // Each scenario's own loops. Two members of a joined loop may never be in one of these together.
 pub fn Finding.parts_of_loops(self) -> List<List<Address>> {
-  Set.of(@scenarios.flat_map(scenario => loops_in(scenario.stops))).keys()
+  Set.of(@scenarios.flat_map(scenario => loops_in(scenario.visits))).keys()
 }
 
 // Any circle that the real message went round, from a followed address, is in a finding's loop.
@@ -305,7 +305,7 @@ pub proof fn real_loops_are_reported(
   followed: List<Address>,
   finding: Finding,
   message: Message,
-  real: List<Stop>,
+  real: List<Visit>,
   circle: List<Address>,
 ) {
   require is_sealed(company, followed) and is_covered(finding.scenarios, message)
@@ -318,7 +318,7 @@ pub proof fn real_loops_are_reported(
   }
 
   if finding.scenarios.first_where(scenario => scenario.facts.fits(message)) is some(truth) {
-    circles_are_whole(company, followed, message, real, truth.stops, circle)
+    circles_are_whole(company, followed, message, real, truth.visits, circle)
   }
 }
 

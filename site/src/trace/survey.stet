@@ -1,5 +1,5 @@
 // Where the message could be, given what an interview has found out so far.
-import ../mail/company { Company, Stop, is_quarantined }
+import ../mail/company { Company, Visit, is_quarantined }
 import ../mail/delivery { Place, is_delivery, is_handled, lands_in, quarantine }
 import ../mail/graph { reach, upstream }
 import ../mail/message { Address, Attachments, Message, Test }
@@ -60,8 +60,8 @@ spec fn is_in_view(followed: [Address], place: Place) -> Bool {
   if place.mailbox is some(owner) { followed.has(owner) }
 }
 
-pub fn fits_looks(looks: [Look], stops: [Stop]) -> Bool {
-  looks.all(look => lands_in(stops, look.place) == look.is_there)
+pub fn fits_looks(looks: [Look], visits: [Visit]) -> Bool {
+  looks.all(look => lands_in(visits, look.place) == look.is_there)
 }
 
 // The message could be the missing one: it fits all that has been said and seen.
@@ -69,7 +69,7 @@ pub spec fn is_candidate(
   interview: Interview,
   found: Survey,
   message: Message,
-  real: [Stop],
+  real: [Visit],
 ) -> Bool {
   fits_answers(interview, found.ways, message)
     and is_delivery(interview.company, message, real)
@@ -89,7 +89,7 @@ pub fn survey(interview: Interview) -> Survey? {
 
   // The remaining scenarios cover just the messages that fit the answers and the looks.
   claim every message: Message {
-    every real: List<Stop> {
+    every real: List<Visit> {
       if result is some(found) and is_delivery(interview.company, message, real) {
         is_covered(found.remaining, message) == is_candidate(interview, found, message, real)
       }
@@ -99,13 +99,13 @@ pub fn survey(interview: Interview) -> Survey? {
   // Each folder that's listed holds the message in one of those scenarios.
   claim every place: Place {
     if result is some(found) and found.places.has(place) {
-      any scenario in found.remaining { lands_in(scenario.stops, place) }
+      any scenario in found.remaining { lands_in(scenario.visits, place) }
     }
   }
 
   // The folder that really holds the message is never left off the list, whatever isn't known.
   claim every message: Message {
-    every real: List<Stop> {
+    every real: List<Visit> {
       if result is some(found) and is_candidate(interview, found, message, real) {
         every place: Place {
           if lands_in(real, place) and is_in_view(found.followed, place) { found.places.has(place) }
@@ -138,11 +138,11 @@ pub fn survey(interview: Interview) -> Survey? {
   ways = ways_to(interview.company, interview.caller)
   followed = follow(interview, ways)
   scenarios = try explore(interview.company, followed, starting_facts(interview, ways))
-  remaining = scenarios.filter(scenario => fits_looks(interview.looks, scenario.stops))
+  remaining = scenarios.filter(scenario => fits_looks(interview.looks, scenario.visits))
   places = places_in(remaining)
 
   prove every message: Message {
-    every real: List<Stop> {
+    every real: List<Visit> {
       if is_delivery(interview.company, message, real) {
         is_covered(remaining, message)
           == (is_covered(scenarios, message) and fits_looks(interview.looks, real))
@@ -151,15 +151,15 @@ pub fn survey(interview: Interview) -> Survey? {
   } by {
     prove every scenario in scenarios {
       if scenario.facts.fits(message) {
-        fits_looks(interview.looks, scenario.stops) == fits_looks(interview.looks, real)
+        fits_looks(interview.looks, scenario.visits) == fits_looks(interview.looks, real)
       }
     } by {
-      lands_alike(followed, real, scenario.stops)
+      lands_alike(followed, real, scenario.visits)
     }
   }
 
   prove every message: Message {
-    every real: List<Stop> {
+    every real: List<Visit> {
       every scenario in remaining {
         if scenario.facts.fits(message) and is_delivery(interview.company, message, real) {
           every place: Place {
@@ -169,7 +169,7 @@ pub fn survey(interview: Interview) -> Survey? {
       }
     }
   } by {
-    lands_alike(followed, real, scenario.stops)
+    lands_alike(followed, real, scenario.visits)
   }
 
   Survey { ways, followed, scenarios, remaining, places }
@@ -180,7 +180,7 @@ pub fn survey(interview: Interview) -> Survey? {
 pub proof fn the_callers_folder_stays_open(
   interview: Interview,
   message: Message,
-  real: List<Stop>,
+  real: List<Visit>,
   place: Place,
 ) {
   require interview.address is none or interview.address == message.address
@@ -192,7 +192,7 @@ pub proof fn the_callers_folder_stays_open(
   claim if survey(interview) returns some(found) { found.places.has(place) }
 
   if survey(interview) returns some(found)
-      and real.find_where(stop => stop.address == interview.caller) is some(at) {
+      and real.find_where(visit => visit.address == interview.caller) is some(at) {
     starts_on_the_way(interview.company, found.ways, message, real, at)
   }
 }
@@ -213,9 +213,9 @@ pub proof fn quarantine_stays_open(interview: Interview, message: Message) {
   require every look in interview.looks { look.is_there == (look.place == quarantine) }
   claim if survey(interview) returns some(found) { found.places.has(quarantine) }
 
-  spec no_stops: List<Stop> = []
+  spec no_visits: List<Visit> = []
   if survey(interview) returns some(found) {
-    prove is_candidate(interview, found, message, no_stops)
+    prove is_candidate(interview, found, message, no_visits)
   }
 }
 
@@ -224,7 +224,7 @@ proof fn starts_on_the_way(
   company: Company,
   ways: [Address],
   message: Message,
-  real: [Stop],
+  real: [Visit],
   at: Int,
 ) {
   require is_sealed(company, ways) and is_delivery(company, message, real)
@@ -233,7 +233,7 @@ proof fn starts_on_the_way(
   decreases at
 
   address = real[at].address
-  if at > 0 and real[..at].find_where(stop => stop.onward.has(address)) is some(earlier) {
+  if at > 0 and real[..at].find_where(visit => visit.onward.has(address)) is some(earlier) {
     prove is_handled(company, message, real[earlier])
     starts_on_the_way(company, ways, message, real, earlier)
   }
@@ -318,30 +318,30 @@ fn possible_senders(interview: Interview) -> Senders {
 
 pub fn places_in(scenarios: [Scenario]) -> List<Place> {
   claim every place: Place {
-    result.has(place) == any scenario in scenarios { lands_in(scenario.stops, place) }
+    result.has(place) == any scenario in scenarios { lands_in(scenario.visits, place) }
   }
 
   var places = List<Place>()
-  for scenario in scenarios { add_places(edit places, scenario.stops) }
+  for scenario in scenarios { add_places(edit places, scenario.visits) }
 
   places
 }
 
-fn add_places(edit places: List<Place>, stops: [Stop]) {
+fn add_places(edit places: List<Place>, visits: [Visit]) {
   claim every place: Place {
-    places.has(place) == ((old places).has(place) or lands_in(stops, place))
+    places.has(place) == ((old places).has(place) or lands_in(visits, place))
   }
 
-  if stops.is_empty() and not places.has(quarantine) { places.push(quarantine) }
-  for stop in stops {
-    place = Place { mailbox: stop.address, folder: stop.folder else continue }
+  if visits.is_empty() and not places.has(quarantine) { places.push(quarantine) }
+  for visit in visits {
+    place = Place { mailbox: visit.address, folder: visit.folder else continue }
     if not places.has(place) { places.push(place) }
   }
 }
 
 // A scenario lands where the real message does, so honest looks never rule out the scenario that
 // really happened.
-pub proof fn lands_alike(followed: [Address], real: [Stop], listed: [Stop]) {
+pub proof fn lands_alike(followed: [Address], real: [Visit], listed: [Visit]) {
   require agree(followed, real, listed)
   claim every place: Place {
     lands_in(listed, place) == (lands_in(real, place) and is_in_view(followed, place))

@@ -116,7 +116,7 @@ type Decider = inbox_rule(mailbox: Address, rule: Size?) | filter_rule(Size) | b
 // Names the settings that could have put the message in this place.
 pub fn how_it_gets_there(company: Company, scenarios: [Scenario], place: Place) -> Text {
   deciders = scenarios
-    .filter(scenario => lands_in(scenario.stops, place))
+    .filter(scenario => lands_in(scenario.visits, place))
     .map(scenario => decider_in(company, scenario, place))
   ways = Set.of(deciders).keys().map(decider => match decider {
     :inbox_rule(mailbox, some(at)) => "by “{company.known_mailbox(mailbox).rules[at].name}”"
@@ -129,12 +129,14 @@ pub fn how_it_gets_there(company: Company, scenarios: [Scenario], place: Place) 
 }
 
 fn decider_in(company: Company, scenario: Scenario, place: Place) -> Decider {
-  stop = scenario.stops.first_where(it => it.address == place.mailbox)
+  visit = scenario.visits.first_where(it => it.address == place.mailbox)
     else return :filter_rule(scenario.catcher else panic("only the filter quarantines a message"))
-  match stop.judgment.junk {
+  match visit.judgment.junk {
     some(:blocked(party)) => :blocked(party)
     some(:marked(at)) => :filter_rule(at)
-    none =>
-      :inbox_rule(stop.address, last_word(company.known_mailbox(stop.address).rules, stop.verdicts))
+    none => :inbox_rule(
+      visit.address,
+      last_word(company.known_mailbox(visit.address).rules, visit.verdicts),
+    )
   }
 }
