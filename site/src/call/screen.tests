@@ -5,7 +5,7 @@ import test_tabs { BrowserTab, css }
 import ../demo/harbor_finch { ines, original }
 import ../demo/samples { samples }
 import ../mail/company { Company, Forwarding }
-import ../mail/delivery { Ending, deliver, ending, route }
+import ../mail/delivery { Ending, deliver, ending, ends_in_quarantine, route }
 import ../mail/graph { reach }
 import ../mail/message { Address, Attachments, Detail, Test }
 import ../mail/random_office { pick }
@@ -246,7 +246,7 @@ fn check_no_copy_is_hidden(tab: BrowserTab, company: Company, scenarios: [Scenar
     real = deliver(company, scenario.facts.example())
     named = real.map(visit => visit.address).filter(it => remarks.contains(" {short(company, it)}"))
     beyond = reach(route(real), named)
-    if real.is_empty() { expect shown == ["Quarantine"] }
+    if ends_in_quarantine(real) { expect shown == ["Quarantine"] }
     for visit in real {
       name = ending_name(company, ending(company, visit) else continue)
       expect shown.has(name) or shown.has("{name} (perhaps)") or beyond.has(visit.address)

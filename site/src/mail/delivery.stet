@@ -35,6 +35,18 @@ pub fn has_visited(visits: [Visit], address: Address) -> Bool {
   visits.any(visit => visit.address == address)
 }
 
+// The filter holds a message before it gets to any address, and every other message visits the one
+// that it was sent to. So having made no visits stands for Quarantine.
+pub fn ends_in_quarantine(visits: [Visit]) -> Bool {
+  claim every company: Company {
+    every message: Message {
+      if is_delivery(company, message, visits) { result == is_quarantined(company, message) }
+    }
+  }
+
+  visits.is_empty()
+}
+
 // An address handles a message once, and drops any copy that comes to it again. That's what ends a
 // loop.
 pub fn deliver(company: Company, message: Message) -> List<Visit> {
@@ -102,7 +114,7 @@ spec fn is_dead_letter(company: Company, visits: [Visit], address: Address) -> B
 pub fn endings(company: Company, visits: [Visit]) -> List<Ending> {
   claim every one: Ending { result.has(one) == has_ending(company, visits, one) }
 
-  if visits.is_empty() { return [:landed(quarantine)] }
+  if ends_in_quarantine(visits) { return [:landed(quarantine)] }
   visits.filter_map(visit => ending(company, visit))
 }
 
@@ -118,7 +130,7 @@ pub fn ending(company: Company, visit: Visit) -> Ending? {
 }
 
 pub fn lands_in(visits: [Visit], place: Place) -> Bool {
-  if visits.is_empty() { return place == quarantine }
+  if ends_in_quarantine(visits) { return place == quarantine }
   visits.any(visit => visit.address == place.mailbox and visit.folder == place.folder)
 }
 

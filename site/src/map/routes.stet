@@ -1,6 +1,6 @@
 // What the map shows: every route that's still possible, and those that have been ruled out.
 import ../mail/company { Company, Visit }
-import ../mail/delivery { Place, quarantine }
+import ../mail/delivery { Place, ends_in_quarantine, quarantine }
 import ../mail/graph { reach }
 import ../mail/junk { Standing }
 import ../mail/message { Address }
@@ -64,7 +64,7 @@ fn journeys(company: Company, scenario: Scenario) -> List<List<Hop>> {
   }
 
   if meets_filter(company, scenario) {
-    next = if scenario.visits.is_empty() { Spot.folder(quarantine) } else { address }
+    next = if ends_in_quarantine(scenario.visits) { Spot.folder(quarantine) } else { address }
     found.push([Hop { from: :sender, to: :filter }, Hop { from: :filter, to: next }] + rest)
   }
 
@@ -107,7 +107,7 @@ pub fn spot_to_blame(cause: Cause) -> Spot? {
 fn hops_not_taken(interview: Interview, survey: Survey) -> List<Hop> {
   address = interview.address else return []
   var hops = List<Hop>()
-  if survey.scenarios.any(scenario => scenario.visits.is_empty()) {
+  if survey.scenarios.any(scenario => ends_in_quarantine(scenario.visits)) {
     hops.push(Hop { from: :filter, to: :address(address) })
   }
 

@@ -40,6 +40,7 @@ pub spec fn is_faithful(company: Company, followed: [Address], scenario: Scenari
   }
 }
 
+// Both were quarantined or neither was, and the listed visits are the real ones that are followed.
 pub spec fn agree(followed: [Address], real: [Visit], listed: [Visit]) -> Bool {
   listed.is_empty() == real.is_empty() and every visit: Visit {
     listed.has(visit) == (real.has(visit) and followed.has(visit.address))

@@ -1,6 +1,6 @@
 // Where the message could be, given what an interview has found out so far.
 import ../mail/company { Company, Visit, is_quarantined }
-import ../mail/delivery { Place, is_delivery, is_handled, lands_in, quarantine }
+import ../mail/delivery { Place, ends_in_quarantine, is_delivery, is_handled, lands_in, quarantine }
 import ../mail/graph { reach, upstream }
 import ../mail/message { Address, Attachments, Message, Test }
 import ./blame { is_cut_off }
@@ -332,7 +332,7 @@ fn add_places(edit places: List<Place>, visits: [Visit]) {
     places.has(place) == ((old places).has(place) or lands_in(visits, place))
   }
 
-  if visits.is_empty() and not places.has(quarantine) { places.push(quarantine) }
+  if ends_in_quarantine(visits) and not places.has(quarantine) { places.push(quarantine) }
   for visit in visits {
     place = Place { mailbox: visit.address, folder: visit.folder else continue }
     if not places.has(place) { places.push(place) }
