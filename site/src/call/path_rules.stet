@@ -4,10 +4,10 @@ import ../mail/company { Company }
 import ../mail/delivery { has_visited }
 import ../mail/junk { Party }
 import ../mail/message { Address }
+import ../trace/cases { Case, meets_filter }
 import ../trace/causes { Cause, RuleId }
 import ../trace/fixes { rule_at }
 import ../trace/questions { Reason, addresses_visited, filter_verdict, has_verdict }
-import ../trace/scenarios { Scenario, meets_filter }
 import ../words/names { whose }
 import ../words/settings { entry_text, filter_rule_text, forwarding_text, rule_text }
 
@@ -24,47 +24,45 @@ table Fate  | label: Str            | tone: Literal {
   no_effect | "No effect"           | "badge"
 }
 
-fn fate(company: Company, scenarios: [Scenario], id: RuleId) -> Fate {
+fn fate(company: Company, cases: [Case], id: RuleId) -> Fate {
   if not rule_at(company, id).is_on { return :off }
 
-  runs = scenarios.count(scenario => has_verdict(scenario, id, :ran))
+  runs = cases.count(case => has_verdict(case, id, :ran))
   if runs > 0 {
-    return if runs == scenarios.size { :runs } else { :may_run }
+    return if runs == cases.size { :runs } else { :may_run }
   }
 
-  arrivals = scenarios.count(scenario => has_visited(scenario.visits, id.mailbox))
-  if scenarios.count(scenario => has_verdict(scenario, id, :hidden)) == arrivals { return :hidden }
-  if scenarios.count(scenario => has_verdict(scenario, id, :missed)) == arrivals { return :misses }
+  arrivals = cases.count(case => has_visited(case.visits, id.mailbox))
+  if cases.count(case => has_verdict(case, id, :hidden)) == arrivals { return :hidden }
+  if cases.count(case => has_verdict(case, id, :missed)) == arrivals { return :misses }
   :wont_run
 }
 
-fn fate_in_filter(company: Company, scenarios: [Scenario], position: Size) -> Fate {
+fn fate_in_filter(company: Company, cases: [Case], position: Size) -> Fate {
   if not company.filter[position].is_on { return :off }
 
-  verdicts = scenarios.map(scenario => filter_verdict(scenario, position))
+  verdicts = cases.map(case => filter_verdict(case, position))
   if verdicts.all(verdict => verdict == :ran) { return :runs }
   if verdicts.has(:ran) { return :may_run }
   if not verdicts.has(:missed) { return :preempted }
   if verdicts.has(:hidden) { :wont_run } else { :misses }
 }
 
-fn fate_of_entry(scenarios: [Scenario], address: Address, party: Party) -> Fate {
-  times = scenarios.count(
-    scenario => scenario.visits.any(
-      visit => visit.address == address and visit.judgment.entry() == party
-    )
+fn fate_of_entry(cases: [Case], address: Address, party: Party) -> Fate {
+  times = cases.count(
+    case => case.visits.any(visit => visit.address == address and visit.judgment.entry() == party)
   )
-  if times == 0 { :no_effect } else if times == scenarios.size { :applies } else { :may_apply }
+  if times == 0 { :no_effect } else if times == cases.size { :applies } else { :may_apply }
 }
 
 // `asked` is what the question is about, and `blamed` is the cause that's on show.
-pub view PathRules(company: Company, scenarios: List<Scenario>, asked: Reason?, blamed: Cause?) {
-  live mailboxes = addresses_visited(scenarios)
-    .filter(address => company.mailbox(address)?.has_settings() else false)
+pub view PathRules(company: Company, cases: List<Case>, asked: Reason?, blamed: Cause?) {
+  live mailboxes =
+    addresses_visited(cases).filter(address => company.mailbox(address)?.has_settings() else false)
 
   <section class="panel">
     <header><h2>"Rules on its path"</h2></header>
-    if scenarios.any(scenario => meets_filter(company, scenario)) {
+    if cases.any(case => meets_filter(company, case)) {
       <h3>"The company filter, for mail from outside"</h3>
       <ol>
         for position, rule in company.filter key position {
@@ -72,7 +70,7 @@ pub view PathRules(company: Company, scenarios: List<Scenario>, asked: Reason?, 
             position={position}
             name={rule.name}
             text={filter_rule_text(company, rule)}
-            its_fate={fate_in_filter(company, scenarios, position)}
+            its_fate={fate_in_filter(company, cases, position)}
             is_asked={asked == Reason.filter_rule(position)}
             is_blamed={blamed?.filter_rule() == position}
           />
@@ -92,7 +90,7 @@ pub view PathRules(company: Company, scenarios: List<Scenario>, asked: Reason?, 
             position={none}
             name="{standing.label}: {party.text()}"
             text={entry_text(company, party, standing)}
-            its_fate={fate_of_entry(scenarios, address, party)}
+            its_fate={fate_of_entry(cases, address, party)}
             is_asked={asked == Reason.entry(address, party)}
             is_blamed={blamed?.owner() == address and blamed?.entry() == party}
           />
@@ -103,7 +101,7 @@ pub view PathRules(company: Company, scenarios: List<Scenario>, asked: Reason?, 
             position={position}
             name={rule.name}
             text={rule_text(company, rule)}
-            its_fate={fate(company, scenarios, id)}
+            its_fate={fate(company, cases, id)}
             is_asked={asked == Reason.rule(id)}
             is_blamed={blamed?.rule() == id}
           />

@@ -30,7 +30,7 @@ pub view QuestionCard(line: Line, interview: Interview, question: Question, surv
     }
     <AnswerField interview={interview} detail={question.detail} on.pick={record(value)}/>
 
-    // With too many scenarios there's no survey, and no going on without the subject.
+    // With too many cases there's no survey, and no going on without the subject.
     if survey is not none {
       <footer>
         <button on.click={record(:unknown(question.detail))}>"Don’t know"</button>

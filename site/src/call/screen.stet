@@ -110,9 +110,9 @@ view Call(line: Line) {
   </main>
 }
 
-// Once there's a finding on show, the map and the rules are those of its scenarios alone.
+// Once there's a finding on show, the map and the rules are those of its cases alone.
 view Evidence(interview: Interview, survey: Survey, stage: Stage, finding: Finding?) {
-  live shown = Survey { ..survey, remaining: finding?.scenarios else survey.remaining }
+  live shown = Survey { ..survey, remaining: finding?.cases else survey.remaining }
   live loops = finding?.parts_of_loops() else []
   live blamed = if finding is some(found) { spot_to_blame(found.cause) } else { none }
   live asked = if stage is :ask(question) { question.reason } else { none }
@@ -122,7 +122,7 @@ view Evidence(interview: Interview, survey: Survey, stage: Stage, finding: Findi
     if not @shown.remaining.is_empty() {
       <PathRules
         company={interview.company}
-        scenarios={@shown.remaining}
+        cases={@shown.remaining}
         asked={@asked}
         blamed={finding?.cause}
       />

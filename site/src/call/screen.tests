@@ -10,10 +10,10 @@ import ../mail/graph { reach }
 import ../mail/message { Address, Attachments, Detail, Test }
 import ../mail/random_office { pick }
 import ../mail/rules { Action, Condition, Rule }
+import ../trace/cases { Case }
 import ../trace/interview { Answer }
 import ../trace/preview { Preview, previews }
 import ../trace/questions { Question, addresses_visited, open_questions }
-import ../trace/scenarios { Scenario }
 import ../words/asking { prompt }
 import ../words/names { ending_name, listed, local_part, noun, place_name, short }
 import ../words/remedies { fix_title }
@@ -144,9 +144,9 @@ fn give_answer(
   }
 }
 
-fn read_rules(tab: BrowserTab, company: Company, scenarios: [Scenario]) {
-  met = addresses_visited(scenarios).filter(address => company.mailbox(address) is not none)
-  is_inside = scenarios.all(scenario => company.is_inside(scenario.facts.example().sender))
+fn read_rules(tab: BrowserTab, company: Company, cases: [Case]) {
+  met = addresses_visited(cases).filter(address => company.mailbox(address) is not none)
+  is_inside = cases.all(case => company.is_inside(case.facts.example().sender))
   var names: List<Text> = if is_inside { [] } else { company.filter.map(rule => rule.name) }
   for address in met {
     mailbox = company.known_mailbox(address)
@@ -161,7 +161,7 @@ fn read_findings(tab: BrowserTab, call: Interview, findings: [Finding]) {
   check_summaries_keep_every_doubt(tab)
   if findings.size == 1 { return read_finding(tab, call, findings[0]) }
 
-  open = open_questions(call.company, findings.flat_map(finding => finding.scenarios))
+  open = open_questions(call.company, findings.flat_map(finding => finding.cases))
   for detail in Detail.all {
     expect tab.is_visible("Ask about the {noun(detail)} again")
       == open.any(it => it.detail == detail)
@@ -228,8 +228,8 @@ fn read_finding(tab: BrowserTab, call: Interview, finding: Finding) {
   )
   expect page.endings(tab) == finding.endings(company)
     .map(it => "{ending_name(company, it.what)}{if it.is_certain { "" } else { " (perhaps)" }}")
-  check_no_copy_is_hidden(tab, company, finding.scenarios)
-  read_rules(tab, company, finding.scenarios)
+  check_no_copy_is_hidden(tab, company, finding.cases)
+  read_rules(tab, company, finding.cases)
 
   all = previews(call, finding, samples)
   expect page.fixes(tab) == all.map(tried => fix_title(company, tried.fix))
@@ -240,10 +240,10 @@ fn read_finding(tab: BrowserTab, call: Interview, finding: Finding) {
 }
 
 // Wherever a copy really ends up, the page lists that, or names an address that it went on from.
-fn check_no_copy_is_hidden(tab: BrowserTab, company: Company, scenarios: [Scenario]) {
+fn check_no_copy_is_hidden(tab: BrowserTab, company: Company, cases: [Case]) {
   (shown, remarks) = (page.endings(tab), page.about_endings(tab).join(" "))
-  for scenario in scenarios {
-    real = deliver(company, scenario.facts.example())
+  for case in cases {
+    real = deliver(company, case.facts.example())
     named = real.map(visit => visit.address).filter(it => remarks.contains(" {short(company, it)}"))
     beyond = reach(route(real), named)
     if ends_in_quarantine(real) { expect shown == ["Quarantine"] }

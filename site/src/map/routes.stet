@@ -4,9 +4,9 @@ import ../mail/delivery { Place, ends_in_quarantine, quarantine }
 import ../mail/graph { reach }
 import ../mail/junk { Standing }
 import ../mail/message { Address }
+import ../trace/cases { Case, meets_filter }
 import ../trace/causes { Cause }
 import ../trace/interview { Interview }
-import ../trace/scenarios { Scenario, meets_filter }
 import ../trace/survey { Survey }
 
 pub type Spot =
@@ -17,7 +17,7 @@ pub type Spot =
   | folder(Place)
   | bounce(group: Address)
 
-// Whether something is in all of the remaining scenarios, in some, or in none.
+// Whether something is in all of the remaining cases, in some, or in none.
 pub type Odds = certain | possible | ruled_out
 
 pub fn odds(count: Int, out_of: Int) -> Odds {
@@ -31,8 +31,8 @@ pub data Routes { spots: Map<Spot, Odds>, hops: Map<Hop, Odds> }
 
 pub fn routes(interview: Interview, survey: Survey) -> Routes {
   company = interview.company
-  remaining = survey.remaining.flat_map(scenario => journeys(company, scenario))
-  taken = survey.scenarios.flat_map(scenario => journeys(company, scenario)).flat_map(hops => hops)
+  remaining = survey.remaining.flat_map(case => journeys(company, case))
+  taken = survey.cases.flat_map(case => journeys(company, case)).flat_map(hops => hops)
 
   var hop_counts = Map<Hop, Int>(), spot_counts = Map<Spot, Int>()
   spot_counts[:sender] = remaining.size
@@ -53,18 +53,18 @@ pub fn routes(interview: Interview, survey: Survey) -> Routes {
   found
 }
 
-// Only mail from outside goes by the filter. A scenario that no rule of the filter could catch may
+// Only mail from outside goes by the filter. A case that no rule of the filter could catch may
 // have senders of both kinds, and then has two journeys.
-fn journeys(company: Company, scenario: Scenario) -> List<List<Hop>> {
-  (senders, address) = (scenario.facts.senders, Spot.address(scenario.facts.address))
-  rest = hops_from_visits(scenario.visits)
+fn journeys(company: Company, case: Case) -> List<List<Hop>> {
+  (senders, address) = (case.facts.senders, Spot.address(case.facts.address))
+  rest = hops_from_visits(case.visits)
   var found = List<List<Hop>>()
   if company.filter.is_empty() or senders.could_be_at(company.domain) {
     found.push([Hop { from: :sender, to: address }] + rest)
   }
 
-  if meets_filter(company, scenario) {
-    next = if ends_in_quarantine(scenario.visits) { Spot.folder(quarantine) } else { address }
+  if meets_filter(company, case) {
+    next = if ends_in_quarantine(case.visits) { Spot.folder(quarantine) } else { address }
     found.push([Hop { from: :sender, to: :filter }, Hop { from: :filter, to: next }] + rest)
   }
 
@@ -107,7 +107,7 @@ pub fn spot_to_blame(cause: Cause) -> Spot? {
 fn hops_not_taken(interview: Interview, survey: Survey) -> List<Hop> {
   address = interview.address else return []
   var hops = List<Hop>()
-  if survey.scenarios.any(scenario => ends_in_quarantine(scenario.visits)) {
+  if survey.cases.any(case => ends_in_quarantine(case.visits)) {
     hops.push(Hop { from: :filter, to: :address(address) })
   }
 

@@ -7,10 +7,10 @@ import ../mail/delivery { Place, has_visited, is_delivery, lands_in }
 import ../mail/junk { Junk, junk_folder }
 import ../mail/message { Address, Message, domain_of }
 import ../mail/rules { Rule, decides, inbox, runs }
+import ./cases { agree, is_sealed }
 import ./causes { Cause, RuleId }
 import ./facts { Facts }
 import ./forks { meets }
-import ./scenarios { agree, is_sealed }
 
 // The cause is true of this message, which made these visits.
 pub spec fn explains(
@@ -240,7 +240,8 @@ pub spec fn is_meant_for(company: Company, from: Address, message: Message, to: 
 }
 
 // The message never got to this address, and from there the settings lead to the caller without
-// going back to where it has been. So it's in every set that has the caller and all such ways into itself.
+// going back to where it has been. So it's in every set that has the caller and all such ways into
+// itself.
 pub spec fn is_untried_way(
   company: Company,
   caller: Address,
@@ -307,7 +308,7 @@ pub proof fn is_kept_out(
   claim is_not_for(company, message, caller)
 }
 
-// A scenario has only the followed visits, but a cause that's true of those is true of them all.
+// A case has only the followed visits, but a cause that's true of those is true of them all.
 pub proof fn followed_visits_are_enough(
   company: Company,
   caller: Address,

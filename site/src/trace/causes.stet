@@ -11,9 +11,9 @@ import ./blame {
   is_part_of_delivery, is_untried_way, needs_no_rule, outsiders_are_cut_off, would_send,
   is_kept_out, gets_to_rules, hands_on, is_not_for, meets_only_other_rules,
 }
+import ./cases { is_sealed }
 import ./facts { Facts }
 import ./forks { example_meeting, meets }
-import ./scenarios { is_sealed }
 
 // A rule, by its mailbox and its position in the list, from 0.
 pub data RuleId { mailbox: Address, position: Size }

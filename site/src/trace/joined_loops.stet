@@ -3,28 +3,28 @@ import ../mail/company { Visit }
 import ../mail/delivery { are_loops_in, goes_round, has_every_circle, is_loop_in, loops_in }
 import ../mail/loops { are_apart, includes, is_listed, is_split, joined }
 import ../mail/message { Address }
-import ./scenarios { Scenario }
+import ./cases { Case }
 
-// A loop is certain if the message goes round some part of it in every scenario. Then `doubtful`
+// A loop is certain if the message goes round some part of it in every case. Then `doubtful`
 // has the members that are in it in only some.
 pub data Loop { members: List<Address>, is_certain: Bool, doubtful: List<Address> = [] }
 
 // It's called certain, and a member is called doubtful, just when that's so.
-spec fn is_judged_truly(scenarios: [Scenario], whole: Loop) -> Bool {
+spec fn is_judged_truly(cases: [Case], whole: Loop) -> Bool {
   if whole.is_certain {
-    (every scenario in scenarios {
-      any member in whole.members { is_in_loop(scenario.visits, member) }
+    (every case in cases {
+      any member in whole.members { is_in_loop(case.visits, member) }
     })
       and every member in whole.members {
         if whole.doubtful.has(member) {
-          any scenario in scenarios { is_on_no_circle(scenario.visits, member) }
+          any case in cases { is_on_no_circle(case.visits, member) }
         } else {
-          every scenario in scenarios { is_in_loop(scenario.visits, member) }
+          every case in cases { is_in_loop(case.visits, member) }
         }
       }
   } else {
-    any scenario in scenarios {
-      every member in whole.members { is_on_no_circle(scenario.visits, member) }
+    any case in cases {
+      every member in whole.members { is_on_no_circle(case.visits, member) }
     }
   }
 }
@@ -41,12 +41,12 @@ spec fn is_on_no_circle(visits: [Visit], address: Address) -> Bool {
   every circle: List<Address> { not (goes_round(visits, circle) and circle.has(address)) }
 }
 
-// Loops that share an address are one, whichever scenarios they come from.
-pub fn loops_across(all: [Scenario]) -> List<Loop> {
-  // However the message goes round, in any scenario, one loop names every address that it passes.
-  claim every scenario in all {
+// Loops that share an address are one, whichever cases they come from.
+pub fn loops_across(all: [Case]) -> List<Loop> {
+  // However the message goes round, in any case, one loop names every address that it passes.
+  claim every case in all {
     every circle: List<Address> {
-      if goes_round(scenario.visits, circle) {
+      if goes_round(case.visits, circle) {
         any whole in result { includes(whole.members, circle) }
       }
     }
@@ -56,43 +56,41 @@ pub fn loops_across(all: [Scenario]) -> List<Loop> {
   claim every whole in result { is_judged_truly(all, whole) }
   claim every whole in result {
     every member in whole.members {
-      any scenario in all { is_in_loop(scenario.visits, member) }
+      any case in all { is_in_loop(case.visits, member) }
     }
   }
 
-  // Nothing else is joined: if no scenario's loop crosses a dividing line, none of these does.
+  // Nothing else is joined: if no case's loop crosses a dividing line, none of these does.
   claim every side: List<Address> {
-    if every scenario in all {
-      every part: List<Address> {
-        not (is_loop_in(scenario.visits, part) and is_split(side, part))
-      }
+    if every case in all {
+      every part: List<Address> { not (is_loop_in(case.visits, part) and is_split(side, part)) }
     } {
       every whole in result { not is_split(side, whole.members) }
     }
   }
 
-  by_scenario = all.map(scenario => loops_in(scenario.visits))
-  parts = by_scenario.flat_map(its_loops => its_loops)
-  prove every at, scenario in all { are_loops_in(scenario.visits, by_scenario[at]) }
+  by_case = all.map(case => loops_in(case.visits))
+  parts = by_case.flat_map(its_loops => its_loops)
+  prove every at, case in all { are_loops_in(case.visits, by_case[at]) }
   prove every at, _ in all {
-    every part in by_scenario[at] { parts.has(part) }
+    every part in by_case[at] { parts.has(part) }
   }
 
   prove every part in parts {
-    any scenario in all { is_loop_in(scenario.visits, part) }
+    any case in all { is_loop_in(case.visits, part) }
   }
 
   wholes = joined(parts)
-  prove every scenario in all { has_every_circle(scenario.visits, parts) }
-  prove every scenario in all { has_every_circle(scenario.visits, wholes) } by {
-    joining_keeps_circles(scenario.visits, parts, wholes)
+  prove every case in all { has_every_circle(case.visits, parts) }
+  prove every case in all { has_every_circle(case.visits, wholes) } by {
+    joining_keeps_circles(case.visits, parts, wholes)
   }
 
   prove every members in wholes {
     every member in members { is_listed(parts, member) }
   }
 
-  wholes.map(members => judged(members, by_scenario))
+  wholes.map(members => judged(members, by_case))
 }
 
 proof fn joining_keeps_circles(visits: [Visit], parts: [List<Address>], wholes: [List<Address>]) {
@@ -104,34 +102,34 @@ proof fn joining_keeps_circles(visits: [Visit], parts: [List<Address>], wholes: 
   claim has_every_circle(visits, wholes)
 }
 
-// `by_scenario` has each scenario's own loops.
-fn judged(members: [Address], by_scenario: [List<List<Address>>]) -> Loop {
+// `by_case` has each case's own loops.
+fn judged(members: [Address], by_case: [List<List<Address>>]) -> Loop {
   claim result.members == members
-  claim every scenarios: List<Scenario> {
-    if scenarios.size == by_scenario.size
-        and every at, scenario in scenarios { are_loops_in(scenario.visits, by_scenario[at]) } {
-      is_judged_truly(scenarios, result)
+  claim every cases: List<Case> {
+    if cases.size == by_case.size
+        and every at, case in cases { are_loops_in(case.visits, by_case[at]) } {
+      is_judged_truly(cases, result)
     }
   }
 
-  prove every scenarios: List<Scenario> {
-    every at, scenario in scenarios {
+  prove every cases: List<Case> {
+    every at, case in cases {
       every member in members {
-        if at < by_scenario.size and are_loops_in(scenario.visits, by_scenario[at]) {
-          if is_listed(by_scenario[at], member) {
-            is_in_loop(scenario.visits, member)
+        if at < by_case.size and are_loops_in(case.visits, by_case[at]) {
+          if is_listed(by_case[at], member) {
+            is_in_loop(case.visits, member)
           } else {
-            is_on_no_circle(scenario.visits, member)
+            is_on_no_circle(case.visits, member)
           }
         }
       }
     }
   }
 
-  if not by_scenario.all(parts => members.any(member => is_listed(parts, member))) {
+  if not by_case.all(parts => members.any(member => is_listed(parts, member))) {
     return Loop { members, is_certain: false }
   }
 
-  doubtful = members.filter(member => not by_scenario.all(parts => is_listed(parts, member)))
+  doubtful = members.filter(member => not by_case.all(parts => is_listed(parts, member)))
   Loop { members, is_certain: true, doubtful }
 }

@@ -82,7 +82,7 @@ fn honest_answer(truth: Message, detail: Detail) -> Answer {
 }
 
 // A message, and what the model says becomes of it.
-data Case { message: Message, trail: Trail }
+data Candidate { message: Message, trail: Trail }
 
 // Any unbroken piece of the subject, in either case. It may begin or end inside a word.
 fn some_words(edit rng: random.Rng, line: Str) -> Text {
@@ -107,8 +107,8 @@ fn possible_subjects(call: Interview) -> List<Text> {
 }
 
 // Every message that would have got the same answers and looks, as far as the model can tell.
-fn lookalikes(call: Interview) -> List<Case> {
-  var cases = List<Case>()
+fn candidates_for(call: Interview) -> List<Candidate> {
+  var candidates = List<Candidate>()
   for address in addresses {
     if call.address is some(known) and known != address { continue }
     if call.address is none and not could_get(call.company, address, "ada@in") { continue }
@@ -121,14 +121,14 @@ fn lookalikes(call: Interview) -> List<Case> {
           message = mail(address, sender, subject, attachments)
           trail = model(call.company, message)
           if call.looks.all(look => trail.places().has(look.place) == look.is_there) {
-            cases.push(Case { message, trail })
+            candidates.push(Candidate { message, trail })
           }
         }
       }
     }
   }
 
-  cases
+  candidates
 }
 
 fn check_honest_interview(edit rng: random.Rng, forgotten: [Detail]) {
@@ -142,8 +142,8 @@ fn check_honest_interview(edit rng: random.Rng, forgotten: [Detail]) {
   if not ways.has(truth.address) { call.answer(:address(truth.address)) }
   loop {
     found = survey(call) else panic("too many")
-    cases = lookalikes(call)
-    check_survey(call, found, cases)
+    candidates = candidates_for(call)
+    check_survey(call, found, candidates)
 
     match stage_of(call, found) {
       :ask(question) => {
@@ -169,11 +169,13 @@ fn check_honest_interview(edit rng: random.Rng, forgotten: [Detail]) {
         call.look(place, model(company, truth).places().has(place))
       }
       :conclude(findings) => {
-        expect cases.any(case => case.message == truth)
-        expect cases.all(case => findings.count(finding => is_about(finding, case)) == 1)
+        expect candidates.any(candidate => candidate.message == truth)
+        expect candidates.all(
+          candidate => findings.count(finding => is_about(finding, candidate)) == 1
+        )
         for finding in findings {
-          its_cases = cases.filter(case => is_about(finding, case))
-          check_finding(call, found, finding, its_cases)
+          its_candidates = candidates.filter(candidate => is_about(finding, candidate))
+          check_finding(call, found, finding, its_candidates)
           all = previews(call, finding, samples)
           expect Set.of(all.map(tried => fix_title(company, tried.fix))).size == all.size
           ranks = all.map(tried => (Int(tried.effect), tried.loops.size, tried.moves.size))
@@ -184,14 +186,18 @@ fn check_honest_interview(edit rng: random.Rng, forgotten: [Detail]) {
           }
 
           if verdict(company, "ada@in", finding.cause).story.contains("Nothing leads") {
-            expect its_cases.all(case => not ways.has(case.message.address))
+            expect its_candidates.all(candidate => not ways.has(candidate.message.address))
           }
 
           for tried in all {
             expect tried.fix.fits(company)
             check_sender_was_given(call, tried.fix)
             fixed = tried.fix.applied_to(company)
-            check_effect(tried, finding, its_cases.map(case => model(fixed, case.message)))
+            check_effect(
+              tried,
+              finding,
+              its_candidates.map(candidate => model(fixed, candidate.message)),
+            )
             check_moves(tried, company, fixed, samples)
             check_sample_loops(tried, company, fixed, samples)
           }
@@ -209,15 +215,15 @@ fn check_reason(company: Company, question: Question) {
   owner = match question.reason {
     :rule(id) => id.mailbox
     :entry(address, _) | :closed_group(address) | :detour(address) => address
-    :filter_rule(_) | :nowhere_else | :too_many_scenarios => return
+    :filter_rule(_) | :nowhere_else | :too_many_cases => return
   }
 
   mailbox = company.mailbox(owner) else return
   expect mailbox != Mailbox { name: mailbox.name, role: mailbox.role }
 }
 
-fn is_about(finding: Finding, case: Case) -> Bool {
-  finding.scenarios.any(scenario => scenario.facts.fits(case.message))
+fn is_about(finding: Finding, candidate: Candidate) -> Bool {
+  finding.cases.any(case => case.facts.fits(candidate.message))
 }
 
 // Quarantine has no address, and is never left out.
@@ -225,78 +231,85 @@ fn is_followed(found: Survey, address: Address?) -> Bool {
   address.map(it => found.followed.has(it)) else true
 }
 
-fn check_survey(call: Interview, found: Survey, cases: [Case]) {
+fn check_survey(call: Interview, found: Survey, candidates: [Candidate]) {
   ways = ways_to_ada(call.company)
   expect found.ways.sorted() == ways.sorted()
 
-  possible =
-    cases.flat_map(case => case.trail.places()).filter(place => is_followed(found, place.mailbox))
+  possible = candidates
+    .flat_map(candidate => candidate.trail.places())
+    .filter(place => is_followed(found, place.mailbox))
   expect Set.of(found.places) == Set.of(possible)
 
   // The only copies that may be ignored are those that a group gives to colleagues.
   on_the_way = ways.filter(way => call.company.mailbox(way) is not none)
-  for path in Set.of(cases.flat_map(case => case.trail.paths)) {
+  for path in Set.of(candidates.flat_map(candidate => candidate.trail.paths)) {
     if not ways.has(path[0]) or path.any(address => on_the_way.has(address)) {
       expect path.all(address => found.followed.has(address))
     }
   }
 }
 
-fn check_finding(call: Interview, found: Survey, finding: Finding, cases: [Case]) {
-  expect not cases.is_empty()
-  for case in cases {
-    expect case.trail.causes(call.company, "ada@in").has(finding.cause)
+fn check_finding(call: Interview, found: Survey, finding: Finding, candidates: [Candidate]) {
+  expect not candidates.is_empty()
+  for candidate in candidates {
+    expect candidate.trail.causes(call.company, "ada@in").has(finding.cause)
   }
 
-  check_blame(call.company, finding.cause, cases)
-  for scenario in finding.scenarios {
-    alike = cases.filter(case => scenario.facts.fits(case.message))
-    if alike.all(case => case.trail.is_not_in_group(call.company, "ada@in")) {
-      expect finding.cause == :left_out(scenario.facts.address)
+  check_blame(call.company, finding.cause, candidates)
+  for case in finding.cases {
+    alike = candidates.filter(candidate => case.facts.fits(candidate.message))
+    if alike.all(candidate => candidate.trail.is_not_in_group(call.company, "ada@in")) {
+      expect finding.cause == :left_out(case.facts.address)
     }
   }
 
   check_outcomes(
     finding.endings(call.company),
-    cases.map(case => case.trail.endings.filter(it => is_followed(found, last_address(it)))),
+    candidates.map(
+      candidate => candidate.trail.endings.filter(it => is_followed(found, last_address(it)))
+    ),
   )
   check_loops(
     finding,
-    cases.map(case => case.trail.circles.filter(it => found.followed.has(it[0]))),
+    candidates.map(candidate => candidate.trail.circles.filter(it => found.followed.has(it[0]))),
   )
 }
 
-// Circles that share an address are one loop, whichever cases they come from. It's certain just if
-// every case goes round some part of it, and then an address that some case leaves out is in doubt.
-fn check_loops(finding: Finding, by_case: [List<List<Address>>]) {
+// Circles that share an address are one loop, whichever candidates they come from. It's certain
+// just if every candidate goes round some part of it, and then an address that some candidate
+// leaves out is in doubt.
+fn check_loops(finding: Finding, by_candidate: [List<List<Address>>]) {
   listed = finding.loops()
   expect listed.map(it => it.members.sorted()).sorted()
-    == as_loops(by_case.flat_map(it => it)).sorted()
+    == as_loops(by_candidate.flat_map(it => it)).sorted()
   for whole in listed {
-    expect whole.is_certain == by_case.all(circles => circles.any(it => whole.members.has(it[0])))
+    expect whole.is_certain
+      == by_candidate.all(circles => circles.any(it => whole.members.has(it[0])))
     expect whole.doubtful == whole.members.filter(
-      member => whole.is_certain and by_case.any(circles => not circles.any(it => it.has(member)))
+      member => whole.is_certain
+        and by_candidate.any(circles => not circles.any(it => it.has(member)))
     )
   }
 }
 
 // No setting in the way is a better one to blame than the named one could be.
-fn check_blame(company: Company, cause: Cause, cases: [Case]) {
-  blocks = cases.flat_map(case => case.trail.in_the_way(company, "ada@in"))
+fn check_blame(company: Company, cause: Cause, candidates: [Candidate]) {
+  blocks = candidates.flat_map(candidate => candidate.trail.in_the_way(company, "ada@in"))
   best = blocks.filter(block => block.cause == cause).min_by(block => Int(block.intent)) else return
   expect blocks.all(block => Int(block.intent) >= Int(best.intent))
   if cause is not :missed(_) { expect best.intent == :meant }
 }
 
-// Whatever happens in some case is listed once, and it's certain just if it happens in them all.
-fn check_outcomes<T: Equal + Copy + Owned>(listed: [Outcome<T>], by_case: [List<T>]) {
-  for happened in by_case {
+// Whatever happens to some candidate is listed once, and it's certain just if it happens to them
+// all.
+fn check_outcomes<T: Equal + Copy + Owned>(listed: [Outcome<T>], by_candidate: [List<T>]) {
+  for happened in by_candidate {
     expect happened.all(what => listed.count(outcome => outcome.what == what) == 1)
   }
 
   for outcome in listed {
-    times = by_case.count(happened => happened.has(outcome.what))
-    expect times > 0 and outcome.is_certain == (times == by_case.size)
+    times = by_candidate.count(happened => happened.has(outcome.what))
+    expect times > 0 and outcome.is_certain == (times == by_candidate.size)
   }
 }
 
@@ -313,7 +326,7 @@ fn check_sender_was_given(call: Interview, fix: Fix) {
   }
 }
 
-// `trails` are those of the finding's cases, once the fix is made.
+// `trails` are those of the finding's candidates, once the fix is made.
 fn check_effect(tried: Preview, finding: Finding, trails: [Trail]) {
   // Quarantine counts among the caller's folders here.
   folders = trails.map(
@@ -330,7 +343,7 @@ fn check_effect(tried: Preview, finding: Finding, trails: [Trail]) {
   expect warned.all(members => left.has(members))
 
   // A colleague's loop may be left out, unless the conclusion followed the message there.
-  in_view = finding.scenarios.flat_map(it => it.visits.map(visit => visit.address)) + ["ada@in"]
+  in_view = finding.cases.flat_map(it => it.visits.map(visit => visit.address)) + ["ada@in"]
   expect left.all(members => warned.has(members) or not members.any(it => in_view.has(it)))
 }
 
@@ -393,8 +406,8 @@ fn check_like_a_stop(edit rng: random.Rng, forgotten: [Detail]) {
     if not forgotten.has(detail) { call.answer(honest_answer(truth, detail)) }
   }
 
-  for scenario in (survey(call) else panic("too many")).scenarios {
-    (facts, example) = (scenario.facts, scenario.facts.example())
+  for case in (survey(call) else panic("too many")).cases {
+    (facts, example) = (case.facts, case.facts.example())
     expect cause_of(forwarding, "ada@in", facts, deliver(forwarding, example))
       == match cause_of(stopping, "ada@in", facts, deliver(stopping, example)) {
         :hidden(id, _) if id.mailbox == "bo@in" => Cause.bypassed(id)

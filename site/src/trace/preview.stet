@@ -7,11 +7,11 @@ import ../mail/delivery {
 import ../mail/loops { are_apart, includes }
 import ../mail/message { Address, Message }
 import ../mail/rules { inbox }
+import ./cases { Case, circles_are_whole, explore, is_covered }
 import ./causes { ways_to }
 import ./fixes { Fix }
 import ./interview { Interview }
 import ./questions { addresses_visited }
-import ./scenarios { Scenario, circles_are_whole, explore, is_covered }
 import ./stage { Finding }
 import ./survey { are_faithful, follow, lands_alike }
 
@@ -187,7 +187,7 @@ pub spec fn is_true_preview(
       and are_the_new_loops(interview.company, fixed, samples, tried.sample_loops)
       and every message: Message {
         every real: List<Visit> {
-          if is_covered(finding.scenarios, message) and is_delivery(fixed, message, real) {
+          if is_covered(finding.cases, message) and is_delivery(fixed, message, real) {
             is_borne_out(tried.effect, interview.caller, real)
               and warns_of_loops(tried.loops, interview.caller, finding, real)
           }
@@ -212,7 +212,7 @@ spec fn warns_of_loops(
   every circle: List<Address> {
     if goes_round(real, circle)
         and (circle[0] == caller
-          or any scenario in finding.scenarios { has_visited(scenario.visits, circle[0]) }) {
+          or any case in finding.cases { has_visited(case.visits, circle[0]) }) {
       any members in loops { includes(members, circle) }
     }
   }
@@ -248,37 +248,37 @@ fn preview(interview: Interview, finding: Finding, fix: Fix, samples: [Message])
   moved = moves(interview.company, fixed.company, samples)
   sample_loops = new_loops(interview.company, fixed.company, samples)
 
-  // The fix may uncover rules that nobody has asked about, so the scenarios are explored afresh.
+  // The fix may uncover rules that nobody has asked about, so the cases are explored afresh.
   // Wherever the message went is still followed, even if the fix cuts it off from the caller.
-  sent_to = finding.scenarios.map(scenario => scenario.facts.address)
+  sent_to = finding.cases.map(case => case.facts.address)
   followed = follow(
     fixed,
     ways_to(fixed.company, fixed.caller),
-    also: addresses_visited(finding.scenarios) + sent_to,
+    also: addresses_visited(finding.cases) + sent_to,
   )
-  explored = explore(fixed.company, followed, finding.scenarios.map(scenario => scenario.facts))
-  scenarios = explored else {
+  explored = explore(fixed.company, followed, finding.cases.map(case => case.facts))
+  cases = explored else {
     loops = loops_in_settings(fixed.company, followed)
     return Preview { fix, effect: :may_work, other_folders: [], loops, moves: moved, sample_loops }
   }
 
   prove every message: Message {
-    is_covered(scenarios, message) == is_covered(finding.scenarios, message)
+    is_covered(cases, message) == is_covered(finding.cases, message)
   }
 
   own_inbox = Place { mailbox: fixed.caller, folder: inbox }
-  others = survey.places_in(scenarios)
+  others = survey.places_in(cases)
     .filter(place => place == quarantine or (place.mailbox == fixed.caller and place != own_inbox))
-  effect = effect_in(scenarios, own_inbox)
-  loops = loops_left(Finding { ..finding, scenarios })
+  effect = effect_in(cases, own_inbox)
+  loops = loops_left(Finding { ..finding, cases })
   prove every message: Message {
     every real: List<Visit> {
-      if is_covered(scenarios, message) and is_delivery(fixed.company, message, real) {
+      if is_covered(cases, message) and is_delivery(fixed.company, message, real) {
         is_borne_out(effect, fixed.caller, real) and has_circles_from(followed, real, loops)
       }
     }
   } by {
-    holds_of_the_real_message(fixed, followed, scenarios, effect, loops, message, real)
+    holds_of_the_real_message(fixed, followed, cases, effect, loops, message, real)
   }
 
   Preview {
@@ -291,28 +291,22 @@ fn preview(interview: Interview, finding: Finding, fix: Fix, samples: [Message])
   }
 }
 
-fn effect_in(scenarios: [Scenario], own_inbox: Place) -> Effect {
-  claim (result == :works) == every scenario in scenarios { lands_in(scenario.visits, own_inbox) }
+fn effect_in(cases: [Case], own_inbox: Place) -> Effect {
+  claim (result == :works) == every case in cases { lands_in(case.visits, own_inbox) }
   claim (result == :fails_to_work)
-    == (result != :works and not any scenario in scenarios { lands_in(scenario.visits, own_inbox) })
+    == (result != :works and not any case in cases { lands_in(case.visits, own_inbox) })
 
-  arrivals = scenarios.count(scenario => lands_in(scenario.visits, own_inbox))
-  if arrivals == scenarios.size {
-    :works
-  } else if arrivals > 0 {
-    :may_work
-  } else {
-    :fails_to_work
-  }
+  arrivals = cases.count(case => lands_in(case.visits, own_inbox))
+  if arrivals == cases.size { :works } else if arrivals > 0 { :may_work } else { :fails_to_work }
 }
 
 fn loops_left(after: Finding) -> List<List<Address>> {
-  claim every scenario in after.scenarios { has_every_circle(scenario.visits, result) }
+  claim every case in after.cases { has_every_circle(case.visits, result) }
 
   after.loops().map(whole => whole.members)
 }
 
-// With too many scenarios to work out, any loop in the settings might be gone round.
+// With too many cases to work out, any loop in the settings might be gone round.
 fn loops_in_settings(company: Company, followed: [Address]) -> List<List<Address>> {
   claim every message: Message {
     every real: List<Visit> {
@@ -334,21 +328,21 @@ spec fn has_circles_from(followed: [Address], real: [Visit], loops: [List<Addres
 proof fn holds_of_the_real_message(
   fixed: Interview,
   followed: [Address],
-  scenarios: [Scenario],
+  cases: [Case],
   effect: Effect,
   loops: [List<Address>],
   message: Message,
   real: List<Visit>,
 ) {
-  require are_faithful(fixed, followed, scenarios)
-  require is_covered(scenarios, message) and is_delivery(fixed.company, message, real)
-  require every scenario in scenarios {
-    is_borne_out(effect, fixed.caller, scenario.visits) and has_every_circle(scenario.visits, loops)
+  require are_faithful(fixed, followed, cases)
+  require is_covered(cases, message) and is_delivery(fixed.company, message, real)
+  require every case in cases {
+    is_borne_out(effect, fixed.caller, case.visits) and has_every_circle(case.visits, loops)
   }
 
   claim is_borne_out(effect, fixed.caller, real) and has_circles_from(followed, real, loops)
 
-  if scenarios.first_where(scenario => scenario.facts.fits(message)) is some(truth) {
+  if cases.first_where(case => case.facts.fits(message)) is some(truth) {
     lands_alike(followed, real, truth.visits)
     prove every circle: List<Address> {
       if goes_round(real, circle) and followed.has(circle[0]) { goes_round(truth.visits, circle) }

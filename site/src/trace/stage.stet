@@ -7,11 +7,11 @@ import ../mail/junk { Party }
 import ../mail/loops { includes }
 import ../mail/message { Address, Detail, Message }
 import ./blame { explains, followed_visits_are_enough, is_fair, is_part_of_delivery }
+import ./cases { Case, circles_are_whole, is_covered, is_faithful, is_sealed }
 import ./causes { Cause, cause_of }
 import ./interview { Interview }
 import ./joined_loops { Loop, loops_across }
 import ./questions { Question, has_asked_enough, is_justified, next_question, open_questions }
-import ./scenarios { Scenario, circles_are_whole, is_covered, is_faithful, is_sealed }
 import ./survey { Survey, are_faithful, is_candidate }
 
 pub type Stage =
@@ -19,11 +19,11 @@ pub type Stage =
   | look(List<Place>)
   // There are several findings if what's unknown keeps them all open.
   | conclude(List<Finding>)
-  // No scenario fits both the answers and the looks.
+  // No case fits both the answers and the looks.
   | dead_end
 
-// A cause, and the scenarios in which it's the one.
-pub data Finding { cause: Cause, scenarios: List<Scenario> }
+// A cause, and the cases in which it's the one.
+pub data Finding { cause: Cause, cases: List<Case> }
 
 // The stage is the one that this survey calls for.
 pub spec fn is_due(interview: Interview, survey: Survey, stage: Stage) -> Bool {
@@ -66,32 +66,32 @@ pub spec fn is_unsearched(interview: Interview, survey: Survey, place: Place) ->
   survey.places.has(place) and every look in interview.looks { look.place != place }
 }
 
-// The findings share out the scenarios by their causes.
-pub spec fn are_findings(interview: Interview, scenarios: [Scenario], findings: [Finding]) -> Bool {
-  (every scenario in scenarios {
-    any finding in findings { finding.scenarios.has(scenario) }
+// The findings share out the cases by their causes.
+pub spec fn are_findings(interview: Interview, cases: [Case], findings: [Finding]) -> Bool {
+  (every case in cases {
+    any finding in findings { finding.cases.has(case) }
   })
     and (every at, finding in findings {
       every earlier in 0..at { findings[earlier].cause != finding.cause }
     })
     and every finding in findings {
-      not finding.scenarios.is_empty() and every scenario in finding.scenarios {
-        scenarios.has(scenario) and is_cause_in(interview, scenario, finding.cause)
+      not finding.cases.is_empty() and every case in finding.cases {
+        cases.has(case) and is_cause_in(interview, case, finding.cause)
       }
     }
 }
 
-pub spec fn is_cause_in(interview: Interview, scenario: Scenario, cause: Cause) -> Bool {
+pub spec fn is_cause_in(interview: Interview, case: Case, cause: Cause) -> Bool {
   opaque
 
   (company, caller) = (interview.company, interview.caller)
   every message: Message {
-    if scenario.facts.fits(message) and company.catcher(message) == scenario.catcher {
+    if case.facts.fits(message) and company.catcher(message) == case.catcher {
       if is_quarantined(company, message) {
-        cause is :quarantined(position) and position == scenario.catcher
-      } else if is_part_of_delivery(company, caller, message, scenario.visits) {
-        explains(company, caller, message, scenario.visits, cause)
-          and is_fair(company, caller, scenario.facts, message, scenario.visits, cause)
+        cause is :quarantined(position) and position == case.catcher
+      } else if is_part_of_delivery(company, caller, message, case.visits) {
+        explains(company, caller, message, case.visits, cause)
+          and is_fair(company, caller, case.facts, message, case.visits, cause)
       }
     }
   }
@@ -100,10 +100,10 @@ pub spec fn is_cause_in(interview: Interview, scenario: Scenario, cause: Cause) 
 pub fn stage_of(interview: Interview, surveyed: Survey?) -> Stage {
   claim match surveyed {
     some(found) => is_due(interview, found, result)
-    none => result == :ask(Question { detail: :subject, reason: :too_many_scenarios })
+    none => result == :ask(Question { detail: :subject, reason: :too_many_cases })
   }
 
-  survey = surveyed else return :ask(Question { detail: :subject, reason: :too_many_scenarios })
+  survey = surveyed else return :ask(Question { detail: :subject, reason: :too_many_cases })
   if survey.remaining.is_empty() {
     if interview.asked.has(:address)
         or interview.has_found_it_at(survey.ways)
@@ -147,35 +147,35 @@ fn findings_in(interview: Interview, survey: Survey) -> List<Finding> {
   claim are_findings(interview, survey.remaining, result)
 
   var findings = List<Finding>()
-  for at, scenario in survey.remaining {
-    // The scenarios so far are shared out by their causes.
+  for at, case in survey.remaining {
+    // The cases so far are shared out by their causes.
     invariant are_findings(interview, survey.remaining[..at], findings)
 
-    cause = cause_in(interview, scenario)
+    cause = cause_in(interview, case)
     if edit findings.first_where(finding => finding.cause == cause) is some(finding) {
-      finding.scenarios.push(scenario)
+      finding.cases.push(case)
     } else {
-      findings.push(Finding { cause, scenarios: [scenario] })
+      findings.push(Finding { cause, cases: [case] })
     }
   }
 
   findings
 }
 
-fn cause_in(interview: Interview, scenario: Scenario) -> Cause {
-  claim is_cause_in(interview, scenario, result)
+fn cause_in(interview: Interview, case: Case) -> Cause {
+  claim is_cause_in(interview, case, result)
 
   company = interview.company
-  if scenario.catcher is some(position) and company.filter[position].action == :quarantine {
+  if case.catcher is some(position) and company.filter[position].action == :quarantine {
     return :quarantined(position)
   }
 
-  cause_of(company, interview.caller, scenario.facts, scenario.visits)
+  cause_of(company, interview.caller, case.facts, case.visits)
 }
 
 // The unknown details that could still tell the findings apart.
 pub fn open_details(company: Company, findings: [Finding]) -> List<Detail> {
-  open = open_questions(company, findings.flat_map(finding => finding.scenarios))
+  open = open_questions(company, findings.flat_map(finding => finding.cases))
   Detail.all.filter(detail => open.any(question => question.detail == detail))
 }
 
@@ -191,9 +191,9 @@ pub proof fn an_honest_call_finds_the_truth(
     if stage_of(interview, found) returns stage {
       stage is not :dead_end
         and if stage is :conclude(findings) {
-          any finding in findings { is_covered(finding.scenarios, message) }
+          any finding in findings { is_covered(finding.cases, message) }
             and every finding in findings {
-              if is_covered(finding.scenarios, message) {
+              if is_covered(finding.cases, message) {
                 explains(interview.company, interview.caller, message, real, finding.cause)
               }
             }
@@ -223,50 +223,47 @@ proof fn causes_are_true(
   require are_findings(interview, found.remaining, findings)
   require is_delivery(interview.company, message, real)
   claim every finding in findings {
-    every scenario in finding.scenarios {
-      if scenario.facts.fits(message) {
+    every case in finding.cases {
+      if case.facts.fits(message) {
         explains(interview.company, interview.caller, message, real, finding.cause)
       }
     }
   } by {
     if not is_quarantined(interview.company, message) {
       followed_visits_are_enough(
-        interview.company, interview.caller, found.followed, message, real, scenario.visits,
+        interview.company, interview.caller, found.followed, message, real, case.visits,
         finding.cause,
       )
     }
   }
 }
 
-// Something that happened in all of a finding's scenarios, or just in some.
+// Something that happened in all of a finding's cases, or just in some.
 pub data Outcome<T> { what: T, is_certain: Bool }
 
 pub fn Finding.endings(self, company: Company) -> List<Outcome<Ending>> {
   claim every ending: Ending {
     (any outcome in result { outcome.what == ending })
-      == any scenario in @scenarios { has_ending(company, scenario.visits, ending) }
+      == any case in @cases { has_ending(company, case.visits, ending) }
   }
 
   claim every outcome in result {
-    outcome.is_certain
-      == every scenario in @scenarios { has_ending(company, scenario.visits, outcome.what) }
+    outcome.is_certain == every case in @cases { has_ending(company, case.visits, outcome.what) }
   }
 
-  outcomes(@scenarios.map(scenario => endings(company, scenario.visits)))
+  outcomes(@cases.map(case => endings(company, case.visits)))
 }
 
 // The positions of the filter rules that caught the message.
 pub fn Finding.catchers(self) -> List<Outcome<Size>> {
-  outcomes(@scenarios.map(scenario => [scenario.catcher].filter_map(it => it)))
+  outcomes(@cases.map(case => [case.catcher].filter_map(it => it)))
 }
 
 // The blocked and safe entries that decided whether a copy was junk, each with its mailbox.
 pub fn Finding.entries(self) -> List<Outcome<(Address, Party)>> {
   outcomes(
-    @scenarios.map(
-      scenario => scenario.visits.filter_map(
-        visit => (Address(visit.address), try visit.judgment.entry())
-      )
+    @cases.map(
+      case => case.visits.filter_map(visit => (Address(visit.address), try visit.judgment.entry()))
     )
   )
 }
@@ -274,13 +271,13 @@ pub fn Finding.entries(self) -> List<Outcome<(Address, Party)>> {
 // The addresses that got a copy which isn't followed, and so has no part in the endings.
 pub fn Finding.unfollowed(self) -> List<Outcome<Address>> {
   claim every address: Address {
-    (any outcome in result { outcome.what == address }) == any scenario in @scenarios {
-      not has_visited(scenario.visits, address)
-        and any visit in scenario.visits { visit.onward.has(address) }
+    (any outcome in result { outcome.what == address }) == any case in @cases {
+      not has_visited(case.visits, address)
+        and any visit in case.visits { visit.onward.has(address) }
     }
   }
 
-  outcomes(@scenarios.map(scenario => loose_ends(scenario.visits)))
+  outcomes(@cases.map(case => loose_ends(case.visits)))
 }
 
 fn loose_ends(visits: [Visit]) -> List<Address> {
@@ -292,11 +289,11 @@ fn loose_ends(visits: [Visit]) -> List<Address> {
   visits.flat_map(visit => visit.onward).filter(to => not has_visited(visits, to))
 }
 
-pub fn Finding.loops(self) -> List<Loop> { loops_across(@scenarios) }
+pub fn Finding.loops(self) -> List<Loop> { loops_across(@cases) }
 
-// Each scenario's own loops. Two members of a joined loop may never be in one of these together.
+// Each case's own loops. Two members of a joined loop may never be in one of these together.
 pub fn Finding.parts_of_loops(self) -> List<List<Address>> {
-  Set.of(@scenarios.flat_map(scenario => loops_in(scenario.visits))).keys()
+  Set.of(@cases.flat_map(case => loops_in(case.visits))).keys()
 }
 
 // Any circle that the real message went round, from a followed address, is in a finding's loop.
@@ -308,8 +305,8 @@ pub proof fn real_loops_are_reported(
   real: List<Visit>,
   circle: List<Address>,
 ) {
-  require is_sealed(company, followed) and is_covered(finding.scenarios, message)
-  require every scenario in finding.scenarios { is_faithful(company, followed, scenario) }
+  require is_sealed(company, followed) and is_covered(finding.cases, message)
+  require every case in finding.cases { is_faithful(company, followed, case) }
   require is_delivery(company, message, real)
     and goes_round(real, circle)
     and followed.has(circle[0])
@@ -317,28 +314,28 @@ pub proof fn real_loops_are_reported(
     any whole in reported { includes(whole.members, circle) }
   }
 
-  if finding.scenarios.first_where(scenario => scenario.facts.fits(message)) is some(truth) {
+  if finding.cases.first_where(case => case.facts.fits(message)) is some(truth) {
     circles_are_whole(company, followed, message, real, truth.visits, circle)
   }
 }
 
-fn outcomes<T: Equal + Copy + Owned>(by_scenario: [List<T>]) -> List<Outcome<T>> {
-  claim every happened in by_scenario {
+fn outcomes<T: Equal + Copy + Owned>(by_case: [List<T>]) -> List<Outcome<T>> {
+  claim every happened in by_case {
     every what in happened {
       any outcome in result { outcome.what == what }
     }
   }
 
   claim every outcome in result {
-    (any happened in by_scenario { happened.has(outcome.what) })
-      and outcome.is_certain == every happened in by_scenario { happened.has(outcome.what) }
+    (any happened in by_case { happened.has(outcome.what) })
+      and outcome.is_certain == every happened in by_case { happened.has(outcome.what) }
   }
 
   var found = List<Outcome<T>>()
-  for happened in by_scenario {
+  for happened in by_case {
     for what in happened {
       if found.any(outcome => outcome.what == what) { continue }
-      found.push(Outcome { what, is_certain: by_scenario.all(other => other.has(what)) })
+      found.push(Outcome { what, is_certain: by_case.all(other => other.has(what)) })
     }
   }
 

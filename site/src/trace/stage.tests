@@ -63,10 +63,10 @@ test "an ending that depends on an unknown detail isn't called certain" {
   ]
 }
 
-test "the subject is asked for when there are too many scenarios without it" {
+test "the subject is asked for when there are too many cases without it" {
   set_time_limit(120s)
   var call = call_from_ada([("ada@in", mailbox(phrase_rules(12)))])
-  expect stage_in(call) == :ask(Question { detail: :subject, reason: :too_many_scenarios })
+  expect stage_in(call) == :ask(Question { detail: :subject, reason: :too_many_cases })
   call.answer(:subject("<3> <7>"))
   expect stage_in(call) == :look([adas("F7")])
 }

@@ -4,13 +4,12 @@ import ../mail/delivery { Place, ends_in_quarantine, is_delivery, is_handled, la
 import ../mail/graph { reach, upstream }
 import ../mail/message { Address, Attachments, Message, Test }
 import ./blame { is_cut_off }
+import ./cases {
+  Case, agree, explore, fits_any, has_every_test, is_covered, is_faithful, is_sealed, most_cases,
+}
 import ./causes { ways_to }
 import ./facts { Facts, could_be_worded, how_many, phrases_left, two_to_the }
 import ./interview { Interview, Look }
-import ./scenarios {
-  Scenario, agree, explore, fits_any, has_every_test, is_covered, is_faithful, is_sealed,
-  most_cases,
-}
 import ./senders { Senders }
 
 pub data Survey {
@@ -18,10 +17,10 @@ pub data Survey {
   ways: List<Address>,
   // The addresses whose settings could matter.
   followed: List<Address>,
-  // The scenarios that fit the answers, and those of them that fit the looks too.
-  scenarios: List<Scenario>,
-  remaining: List<Scenario>,
-  // The folders that hold the message in some remaining scenario.
+  // The cases that fit the answers, and those of them that fit the looks too.
+  cases: List<Case>,
+  remaining: List<Case>,
+  // The folders that hold the message in some remaining case.
   places: List<Place>,
 }
 
@@ -76,18 +75,18 @@ pub spec fn is_candidate(
     and fits_looks(interview.looks, real)
 }
 
-// The scenarios are true to the settings, for the caller and for every address that's followed.
-pub spec fn are_faithful(interview: Interview, followed: [Address], scenarios: [Scenario]) -> Bool {
+// The cases are true to the settings, for the caller and for every address that's followed.
+pub spec fn are_faithful(interview: Interview, followed: [Address], cases: [Case]) -> Bool {
   is_sealed(interview.company, followed)
     and followed.has(interview.caller)
-    and every scenario in scenarios { is_faithful(interview.company, followed, scenario) }
+    and every case in cases { is_faithful(interview.company, followed, case) }
 }
 
-// Gives none if there are too many scenarios to work out.
+// Gives none if there are too many cases to work out.
 pub fn survey(interview: Interview) -> Survey? {
   claim if result is some(found) { are_faithful(interview, found.followed, found.remaining) }
 
-  // The remaining scenarios cover just the messages that fit the answers and the looks.
+  // The remaining cases cover just the messages that fit the answers and the looks.
   claim every message: Message {
     every real: List<Visit> {
       if result is some(found) and is_delivery(interview.company, message, real) {
@@ -96,10 +95,10 @@ pub fn survey(interview: Interview) -> Survey? {
     }
   }
 
-  // Each folder that's listed holds the message in one of those scenarios.
+  // Each folder that's listed holds the message in one of those cases.
   claim every place: Place {
     if result is some(found) and found.places.has(place) {
-      any scenario in found.remaining { lands_in(scenario.visits, place) }
+      any case in found.remaining { lands_in(case.visits, place) }
     }
   }
 
@@ -137,31 +136,31 @@ pub fn survey(interview: Interview) -> Survey? {
 
   ways = ways_to(interview.company, interview.caller)
   followed = follow(interview, ways)
-  scenarios = try explore(interview.company, followed, starting_facts(interview, ways))
-  remaining = scenarios.filter(scenario => fits_looks(interview.looks, scenario.visits))
+  cases = try explore(interview.company, followed, starting_facts(interview, ways))
+  remaining = cases.filter(case => fits_looks(interview.looks, case.visits))
   places = places_in(remaining)
 
   prove every message: Message {
     every real: List<Visit> {
       if is_delivery(interview.company, message, real) {
         is_covered(remaining, message)
-          == (is_covered(scenarios, message) and fits_looks(interview.looks, real))
+          == (is_covered(cases, message) and fits_looks(interview.looks, real))
       }
     }
   } by {
-    prove every scenario in scenarios {
-      if scenario.facts.fits(message) {
-        fits_looks(interview.looks, scenario.visits) == fits_looks(interview.looks, real)
+    prove every case in cases {
+      if case.facts.fits(message) {
+        fits_looks(interview.looks, case.visits) == fits_looks(interview.looks, real)
       }
     } by {
-      lands_alike(followed, real, scenario.visits)
+      lands_alike(followed, real, case.visits)
     }
   }
 
   prove every message: Message {
     every real: List<Visit> {
-      every scenario in remaining {
-        if scenario.facts.fits(message) and is_delivery(interview.company, message, real) {
+      every case in remaining {
+        if case.facts.fits(message) and is_delivery(interview.company, message, real) {
           every place: Place {
             if lands_in(real, place) and is_in_view(followed, place) { places.has(place) }
           }
@@ -169,10 +168,10 @@ pub fn survey(interview: Interview) -> Survey? {
       }
     }
   } by {
-    lands_alike(followed, real, scenario.visits)
+    lands_alike(followed, real, case.visits)
   }
 
-  Survey { ways, followed, scenarios, remaining, places }
+  Survey { ways, followed, cases, remaining, places }
 }
 
 // Whoever sent the message, and to whatever address, true answers and looks never rule out the
@@ -316,13 +315,13 @@ fn possible_senders(interview: Interview) -> Senders {
   }
 }
 
-pub fn places_in(scenarios: [Scenario]) -> List<Place> {
+pub fn places_in(cases: [Case]) -> List<Place> {
   claim every place: Place {
-    result.has(place) == any scenario in scenarios { lands_in(scenario.visits, place) }
+    result.has(place) == any case in cases { lands_in(case.visits, place) }
   }
 
   var places = List<Place>()
-  for scenario in scenarios { add_places(edit places, scenario.visits) }
+  for case in cases { add_places(edit places, case.visits) }
 
   places
 }
@@ -339,7 +338,7 @@ fn add_places(edit places: List<Place>, visits: [Visit]) {
   }
 }
 
-// A scenario lands where the real message does, so honest looks never rule out the scenario that
+// A case lands where the real message does, so honest looks never rule out the case that
 // really happened.
 pub proof fn lands_alike(followed: [Address], real: [Visit], listed: [Visit]) {
   require agree(followed, real, listed)

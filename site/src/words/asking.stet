@@ -3,8 +3,8 @@ import ../mail/company { Company }
 import ../mail/delivery { Place, lands_in }
 import ../mail/junk { Party }
 import ../mail/rules { last_word }
-import ../trace/scenarios { Scenario }
 import ../mail/message { Address, Detail }
+import ../trace/cases { Case }
 import ../trace/interview { Answer, Interview }
 import ../trace/questions { Question }
 import ./names {
@@ -41,8 +41,8 @@ pub fn why(interview: Interview, question: Question) -> Text {
     :detour(address) if company.group(address) is not none => "Only some mail for {who(company, caller)} comes by way of {short(company, address)}, which refuses outsiders."
     :detour(address) => "Only some mail for {who(company, caller)} goes through {whose(company, address)} mailbox, which has settings of its own."
     :nowhere_else => "It isn’t anywhere that mail for {who(company, caller)} could land. Perhaps it went to a group that {who(company, caller)} isn’t in."
-    :too_many_scenarios if interview.subject is some(:words(_)) => "Even with those words, there are too many cases to list. Give more of the subject, or all of it."
-    :too_many_scenarios =>
+    :too_many_cases if interview.subject is some(:words(_)) => "Even with those words, there are too many cases to list. Give more of the subject, or all of it."
+    :too_many_cases =>
       "The rules look for so many phrases that there are too many cases to list without it."
   }
 }
@@ -114,10 +114,9 @@ pub fn spoken(company: Company, answer: Answer) -> Text {
 type Decider = inbox_rule(mailbox: Address, rule: Size?) | filter_rule(Size) | blocked(Party)
 
 // Names the settings that could have put the message in this place.
-pub fn how_it_gets_there(company: Company, scenarios: [Scenario], place: Place) -> Text {
-  deciders = scenarios
-    .filter(scenario => lands_in(scenario.visits, place))
-    .map(scenario => decider_in(company, scenario, place))
+pub fn how_it_gets_there(company: Company, cases: [Case], place: Place) -> Text {
+  deciders =
+    cases.filter(case => lands_in(case.visits, place)).map(case => decider_in(company, case, place))
   ways = Set.of(deciders).keys().map(decider => match decider {
     :inbox_rule(mailbox, some(at)) => "by “{company.known_mailbox(mailbox).rules[at].name}”"
     :inbox_rule(_, none) => "by default"
@@ -128,9 +127,9 @@ pub fn how_it_gets_there(company: Company, scenarios: [Scenario], place: Place) 
   "Put there {listed(ways, "or")}"
 }
 
-fn decider_in(company: Company, scenario: Scenario, place: Place) -> Decider {
-  visit = scenario.visits.first_where(it => it.address == place.mailbox)
-    else return :filter_rule(scenario.catcher else panic("only the filter quarantines a message"))
+fn decider_in(company: Company, case: Case, place: Place) -> Decider {
+  visit = case.visits.first_where(it => it.address == place.mailbox)
+    else return :filter_rule(case.catcher else panic("only the filter quarantines a message"))
   match visit.judgment.junk {
     some(:blocked(party)) => :blocked(party)
     some(:marked(at)) => :filter_rule(at)

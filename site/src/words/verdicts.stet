@@ -56,7 +56,7 @@ fn doubt_of_match(company: Company, finding: Finding) -> Text? {
   }
 
   turned_on = Rule { ..rule_at(company, id), is_on: true }
-  if finding.scenarios.all(it => must_match(it.facts, turned_on)) { return none }
+  if finding.cases.all(it => must_match(it.facts, turned_on)) { return none }
   "Rule {id.position + 1} might not have matched even {even_so}."
 }
 

@@ -55,7 +55,7 @@ test "a setting on the way is named by its own address, and not by the caller's"
 
 test "a finding by elimination says so, until the address is known or the message is seen" {
   call = Interview { company: original, caller: at("dana") }
-  finding = Finding { cause: :refused(at("jobs")), scenarios: [] }
+  finding = Finding { cause: :refused(at("jobs")), cases: [] }
   [warning] = caveats(call, finding) else panic("there isn't one caveat")
   expect summary(call, [finding], finding).ends_with(warning)
 
@@ -68,7 +68,7 @@ test "a finding by elimination says so, until the address is known or the messag
 test "a summary names another explanation that has no setting, by its headline alone" {
   call = Interview { company: original, caller: at("priya"), address: at("priya") }
   findings =
-    [Cause.filed(rule_id(at("priya"), 1)), :in_inbox].map(cause => Finding { cause, scenarios: [] })
+    [Cause.filed(rule_id(at("priya"), 1)), :in_inbox].map(cause => Finding { cause, cases: [] })
   text = summary(call, findings, findings[0])
   expect text.starts_with("This is one of 2 possible explanations.\nA rule moved it to Promotions.")
   expect text.ends_with("\nOr else: It’s in Priya’s Inbox.")
@@ -110,7 +110,7 @@ test "Quarantine and Junk are put down to a filter rule or a blocked entry" {
 test "finding it in Quarantine doesn't settle the address" {
   var call = Interview { company: wary(), caller: at("sam") }
   call.look(quarantine, true)
-  expect caveats(call, Finding { cause: :quarantined(1), scenarios: [] }) == [
+  expect caveats(call, Finding { cause: :quarantined(1), cases: [] }) == [
     "It was found only in Quarantine, so this assumes that it was sent to an address that leads to Sam.",
   ]
 }

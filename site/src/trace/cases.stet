@@ -5,18 +5,18 @@ import ../mail/message { Address, Message, Test }
 import ./facts { Facts, Fork, adds_no_cases, divides }
 import ./forks { filter_needs_only, first_fork, fork_in_filter, needs_only, treats_alike }
 
-// Each phrase that the rules look for can double the scenarios, if the subject isn't known in
+// Each phrase that the rules look for can double the cases, if the subject isn't known in
 // full. The page asks for the subject when there are more than this, since working them out would
 // freeze it.
-pub const max_scenarios = 3000
+pub const max_cases = 3000
 
 // One way that things could have gone. It has only the visits at the addresses being followed, and
 // none if the message was quarantined. `catcher` is the position of the filter rule that matched.
-pub data Scenario { facts: Facts, catcher: Size?, visits: List<Visit> }
+pub data Case { facts: Facts, catcher: Size?, visits: List<Visit> }
 
 // The company has a filter, and the message could be from outside.
-pub fn meets_filter(company: Company, scenario: Scenario) -> Bool {
-  not company.filter.is_empty() and scenario.facts.senders.could_be_outside(company.domain)
+pub fn meets_filter(company: Company, case: Case) -> Bool {
+  not company.filter.is_empty() and case.facts.senders.could_be_outside(company.domain)
 }
 
 // Nothing that isn't followed can pass mail to an address that is, so it's safe to ignore.
@@ -28,13 +28,13 @@ pub spec fn is_sealed(company: Company, followed: [Address]) -> Bool {
   }
 }
 
-// Any message that fits the scenario meets the filter as it says, and at the followed addresses
+// Any message that fits the case meets the filter as it says, and at the followed addresses
 // makes exactly its visits.
-pub spec fn is_faithful(company: Company, followed: [Address], scenario: Scenario) -> Bool {
+pub spec fn is_faithful(company: Company, followed: [Address], case: Case) -> Bool {
   every message: Message {
     every real: List<Visit> {
-      if scenario.facts.fits(message) and is_delivery(company, message, real) {
-        company.catcher(message) == scenario.catcher and agree(followed, real, scenario.visits)
+      if case.facts.fits(message) and is_delivery(company, message, real) {
+        company.catcher(message) == case.catcher and agree(followed, real, case.visits)
       }
     }
   }
@@ -51,8 +51,8 @@ pub spec fn fits_any(all: [Facts], message: Message) -> Bool {
   any facts in all { facts.fits(message) }
 }
 
-pub spec fn is_covered(scenarios: [Scenario], message: Message) -> Bool {
-  any scenario in scenarios { scenario.facts.fits(message) }
+pub spec fn is_covered(cases: [Case], message: Message) -> Bool {
+  any case in cases { case.facts.fits(message) }
 }
 
 pub spec fn has_every_test(company: Company, followed: [Address], tests: [Test]) -> Bool {
@@ -66,19 +66,19 @@ pub spec fn most_cases(all: [Facts], tests: [Test]) -> Int {
   all.sum(facts => facts.most_cases(tests))
 }
 
-// Takes both paths at each fork, until none is left. Gives none if there are too many scenarios,
+// Takes both paths at each fork, until none is left. Gives none if there are too many cases,
 // and the subject is among the reasons. Without it they only grow in step with the rules.
 pub fn explore(
   company: Company,
   followed: [Address],
   starts: [Facts],
-  limit: Size = max_scenarios,
-) -> List<Scenario>? {
+  limit: Size = max_cases,
+) -> List<Case>? {
   proved require is_sealed(company, followed)
   proved require every start in starts { followed.has(start.address) }
-  claim if result is some(scenarios) {
-    (every message: Message { is_covered(scenarios, message) == fits_any(starts, message) })
-      and every scenario in scenarios { is_faithful(company, followed, scenario) }
+  claim if result is some(cases) {
+    (every message: Message { is_covered(cases, message) == fits_any(starts, message) })
+      and every case in cases { is_faithful(company, followed, case) }
   }
 
   claim every tests: List<Test> {
@@ -91,16 +91,16 @@ pub fn explore(
     any facts in starts { not facts.is_subject_whole }
   }
 
-  var open = starts.reversed(), scenarios = List<Scenario>(), is_limited = false
+  var open = starts.reversed(), cases = List<Case>(), is_limited = false
   while open.pop() is some(facts) {
-    // Every message that fits is still accounted for, in a scenario or in facts that are open.
+    // Every message that fits is still accounted for, in a case or in facts that are open.
     invariant every message: Message {
-      (is_covered(scenarios, message) or fits_any(open, message)) == fits_any(starts, message)
+      (is_covered(cases, message) or fits_any(open, message)) == fits_any(starts, message)
     }
 
     invariant every tests: List<Test> {
       if has_every_test(company, followed, tests) {
-        scenarios.size + most_cases(open, tests) <= most_cases(starts, tests)
+        cases.size + most_cases(open, tests) <= most_cases(starts, tests)
       }
     }
 
@@ -110,20 +110,20 @@ pub fn explore(
     }
 
     if facts.has_guessed_subject { is_limited = true }
-    if is_limited and scenarios.size + open.size >= limit { return none }
+    if is_limited and cases.size + open.size >= limit { return none }
     match try_out(company, followed, facts) {
       :forks(fork) => {
         open.push(fork.failing)
         open.push(fork.passing)
       }
-      :settled(scenario) => scenarios.push(scenario)
+      :settled(case) => cases.push(case)
     }
   }
 
-  scenarios
+  cases
 }
 
-type Trial = forks(Fork) | settled(Scenario)
+type Trial = forks(Fork) | settled(Case)
 
 // Sends the facts' example through the company, to see if it meets a setting that they don't
 // settle.
@@ -131,7 +131,7 @@ fn try_out(company: Company, followed: [Address], facts: Facts) -> Trial {
   proved require is_sealed(company, followed) and followed.has(facts.address)
   claim match result {
     :forks(fork) => divides(facts, fork)
-    :settled(scenario) => scenario.facts == facts and is_faithful(company, followed, scenario)
+    :settled(case) => case.facts == facts and is_faithful(company, followed, case)
   }
 
   claim every tests: List<Test> {
@@ -156,7 +156,7 @@ fn try_out(company: Company, followed: [Address], facts: Facts) -> Trial {
     go_the_same_way(company, followed, facts.example(), all_visits, message, real)
   }
 
-  :settled(Scenario { facts, catcher: company.catcher(facts.example()), visits })
+  :settled(Case { facts, catcher: company.catcher(facts.example()), visits })
 }
 
 // If a message is handled as the example is wherever that went, it can't go anywhere else.

@@ -6,18 +6,18 @@ import ./senders { Senders }
 
 fn explore_rules(
   rules: List<Rule>,
-  limit: Size = max_scenarios,
+  limit: Size = max_cases,
   subject: Wording? = none,
-) -> List<Scenario>? {
+) -> List<Case>? {
   company = office([("ada@in", mailbox(rules))])
   facts = Facts.of("ada@in", Senders.anyone(), Attachments.all, subject) else panic("no facts")
   explore(company, ["ada@in"], [facts], limit)
 }
 
-// The folder of each scenario, for a message of which only the address is known.
+// The folder of each case, for a message of which only the address is known.
 fn folders(rules: List<Rule>) -> List<Text> {
-  scenarios = explore_rules(rules) else panic("too many")
-  scenarios.map(scenario => scenario.visits[0].folder else "")
+  cases = explore_rules(rules) else panic("too many")
+  cases.map(case => case.visits[0].folder else "")
 }
 
 test "an unknown detail keeps both paths open" {
@@ -39,7 +39,7 @@ test "a rule that's sure to miss makes no fork" {
   expect folders([rule([:has_attachments, :sent_to("bo@in")], :move("Files"))]) == ["Inbox"]
 }
 
-test "too many scenarios are refused, and not cut short" {
+test "too many cases are refused, and not cut short" {
   rules = ["a", "b", "c"].map(phrase => rule([:subject_has(phrase)], :move(phrase)))
   expect explore_rules(rules, limit: 8)?.size == 8
   expect explore_rules(rules, limit: 7) is none
@@ -51,7 +51,7 @@ test "senders alone are never too many, since knowing the subject wouldn't help"
   expect explore_rules(rules + [rule([:subject_has("sale")], :move("Sales"))], limit: 7) is none
 }
 
-test "a few words limit the scenarios only if they leave a phrase open" {
+test "a few words limit the cases only if they leave a phrase open" {
   rules = ["a@out", "b@out", "c@far"].map(sender => rule([:from(sender)], :move(sender)))
     + [rule([:subject_has("sale")], :move("Sales"))]
   expect explore_rules(rules, limit: 2, subject: :words("Sale"))?.size == 4
