@@ -7,30 +7,32 @@ import ../desk { Line }
 import ../mail/company { Company }
 import ../trace/causes { Cause }
 import ../trace/interview { Interview }
-import ../trace/stage { Finding, open_details }
+import ../trace/stage { Explanation, open_details }
 import ../words/names { ending_name, local_part, noun, short }
 import ../words/verdicts { about_endings, caveats, how_to_settle, summary, verdict }
 
 pub view Conclusion(
   line: Line,
   interview: Interview,
-  findings: List<Finding>,
-  shown: Finding,
+  explanations: List<Explanation>,
+  shown: Explanation,
   is_closed: Bool,
   on.choose: Cause,
 ) {
-  live causes = findings.map(finding => finding.cause)
+  live causes = explanations.map(explanation => explanation.cause)
 
   <section class="step">
-    if findings.size == 1 {
-      <Explanation interview={interview} findings={findings} finding={shown}/>
+    if explanations.size == 1 {
+      <ShownExplanation interview={interview} explanations={explanations} explanation={shown}/>
     } else {
-      <h2 id="step" tabindex="-1" autofocus>"There are {findings.size} possible explanations"</h2>
+      <h2 id="step" tabindex="-1" autofocus>
+        "There are {explanations.size} possible explanations"
+      </h2>
       if not is_closed {
-        <AskAgain line={line} interview={interview} findings={findings}/>
+        <AskAgain line={line} interview={interview} explanations={explanations}/>
       }
       <tabs.Tabs
-        id="findings"
+        id="explanations"
         aria-label="Explanations"
         items={@causes}
         selected={shown.cause}
@@ -38,16 +40,21 @@ pub view Conclusion(
       >
         view label(cause) { "Explanation {@causes.find(cause).map(at => at + 1) else 0}" }
       </tabs.Tabs>
-      <tabs.Panel id="findings" class="explanation">
-        <Explanation key={shown.cause} interview={interview} findings={findings} finding={shown}/>
+      <tabs.Panel id="explanations" class="explanation">
+        <ShownExplanation
+          key={shown.cause}
+          interview={interview}
+          explanations={explanations}
+          explanation={shown}
+        />
       </tabs.Panel>
     }
   </section>
 }
 
-// Offers the unknown details that could still tell the findings apart.
-view AskAgain(line: Line, interview: Interview, findings: List<Finding>) {
-  live details = open_details(interview.company, findings)
+// Offers the unknown details that could still tell the explanations apart.
+view AskAgain(line: Line, interview: Interview, explanations: List<Explanation>) {
+  live details = open_details(interview.company, explanations)
 
   <p class="muted">"They all fit what’s known.{how_to_settle(@details)}"</p>
   <div class="row">
@@ -59,11 +66,15 @@ view AskAgain(line: Line, interview: Interview, findings: List<Finding>) {
   </div>
 }
 
-view Explanation(interview: Interview, findings: List<Finding>, finding: Finding) {
-  live said = verdict(interview.company, interview.caller, finding.cause)
+view ShownExplanation(
+  interview: Interview,
+  explanations: List<Explanation>,
+  explanation: Explanation,
+) {
+  live said = verdict(interview.company, interview.caller, explanation.cause)
 
-  <p class="stamp" class.is-fine={finding.cause == :in_inbox}>{@said.stamp}</p>
-  if findings.size == 1 {
+  <p class="stamp" class.is-fine={explanation.cause == :in_inbox}>{@said.stamp}</p>
+  if explanations.size == 1 {
     <h2 id="step" tabindex="-1" autofocus>{@said.headline}</h2>
   } else {
     <h3 class="headline">{@said.headline}</h3>
@@ -79,10 +90,10 @@ view Explanation(interview: Interview, findings: List<Finding>, finding: Finding
       </a>
     </div>
   }
-  <Loops company={interview.company} finding={finding}/>
-  <Endings company={interview.company} finding={finding}/>
-  for text in caveats(interview, finding) { <p class="caveat">{text}</p> }
-  <button class="small copy" on.click={copy_out(summary(interview, findings, finding))}>
+  <Loops company={interview.company} explanation={explanation}/>
+  <Endings company={interview.company} explanation={explanation}/>
+  for text in caveats(interview, explanation) { <p class="caveat">{text}</p> }
+  <button class="small copy" on.click={copy_out(summary(interview, explanations, explanation))}>
     <Icon name={icons.copy_icon}/>"Copy a summary"
   </button>
 }
@@ -97,8 +108,8 @@ action copy_out(text: Text) {
   }
 }
 
-view Loops(company: Company, finding: Finding) {
-  for at, circle in finding.loops() key at {
+view Loops(company: Company, explanation: Explanation) {
+  for at, circle in explanation.loops() key at {
     <div class="loop">
       <strong>
         <Icon name={icons.repeat}/>
@@ -121,11 +132,11 @@ view Loops(company: Company, finding: Finding) {
   }
 }
 
-view Endings(company: Company, finding: Finding) {
+view Endings(company: Company, explanation: Explanation) {
   <div class="endings">
     <small>"Where it ended up"</small>
     <ul>
-      for ending in finding.endings(company) key ending.what {
+      for ending in explanation.endings(company) key ending.what {
         <li>
           <Icon name={if ending.what is :landed(_) { icons.folder } else { icons.mail_x }}/>
           {ending_name(company, ending.what)}
@@ -133,7 +144,7 @@ view Endings(company: Company, finding: Finding) {
         </li>
       }
     </ul>
-    if about_endings(company, finding) is some(text) { <p>{text}</p> }
+    if about_endings(company, explanation) is some(text) { <p>{text}</p> }
   </div>
 }
 

@@ -1,4 +1,4 @@
-// The fixes for a finding, each with what it would do to the sample mail.
+// The fixes for an explanation, each with what it would do to the sample mail.
 import icons { Icon }
 import ../demo/samples { samples }
 import ../demo/tickets { tickets }
@@ -10,7 +10,7 @@ import ../settings
 import ../trace/fixes { Fix }
 import ../trace/interview { Interview }
 import ../trace/preview { Effect, Move, Preview, previews }
-import ../trace/stage { Finding }
+import ../trace/stage { Explanation }
 import ../words/names { listed, short }
 import ../words/remedies { effect_text, endings_text, fix_title, rule_after }
 
@@ -20,8 +20,8 @@ table effect_badge(effect: Effect) -> (Str, Literal) {
   :fails_to_work => ("Not enough", "badge danger")
 }
 
-pub view Remedies(line: Line, interview: Interview, finding: Finding) {
-  live all = previews(interview, finding, samples)
+pub view Remedies(line: Line, interview: Interview, explanation: Explanation) {
+  live all = previews(interview, explanation, samples)
   var chosen: Fix? = none
   live shown = @all.get(@all.find_where(it => it.fix == @chosen) else 0)
 

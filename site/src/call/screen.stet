@@ -10,7 +10,7 @@ import ../map/picture { RouteMap }
 import ../map/routes { spot_to_blame }
 import ../settings
 import ../trace/interview { Interview }
-import ../trace/stage { Finding, Stage, stage_of }
+import ../trace/stage { Explanation, Stage, stage_of }
 import ../trace/survey { Survey, survey }
 import ./conclusion { Conclusion, DeadEnd }
 import ./notes { Notes }
@@ -48,11 +48,12 @@ view Call(line: Line) {
   )
   live has_begun = not @interview.is_fresh() or @call.applied is not none or not @offered.is_empty()
 
-  // Where several findings are open, the page shows one of them at a time.
-  live findings = if @stage is :conclude(all) { all } else { [] }
-  live finding = @findings.get(@findings.find_where(it => @call.has_chosen(it.cause)) else 0)
+  // Where several explanations are open, the page shows one of them at a time.
+  live explanations = if @stage is :conclude(all) { all } else { [] }
+  live explanation =
+    @explanations.get(@explanations.find_where(it => @call.has_chosen(it.cause)) else 0)
 
-  <main class="call" class.is-concluded={@finding is not none or @call.applied is not none}>
+  <main class="call" class.is-concluded={@explanation is not none or @call.applied is not none}>
     <Caller line={line} has_begun={@has_begun}/>
     <div class="conversation">
       if @call.has_lost_looks {
@@ -81,11 +82,11 @@ view Call(line: Line) {
         :look(places) => if @surveyed is some(found) {
           <SearchCard line={line} interview={@interview} survey={found} places={places}/>
         }
-        :conclude(all) => if @finding is some(shown) {
+        :conclude(all) => if @explanation is some(shown) {
           <Conclusion
             line={line}
             interview={@interview}
-            findings={all}
+            explanations={all}
             shown={shown}
             is_closed={@call.applied is not none}
             on.choose={desk.choose(line, value)}
@@ -99,22 +100,22 @@ view Call(line: Line) {
     </div>
     if @call.applied is some(fix) {
       <div class="remedy"><Applied line={line} call={@call} fix={fix}/></div>
-    } else if @finding is some(shown) {
+    } else if @explanation is some(shown) {
       <div class="remedy">
-        <Remedies key={shown.cause} line={line} interview={@interview} finding={shown}/>
+        <Remedies key={shown.cause} line={line} interview={@interview} explanation={shown}/>
       </div>
     }
     if @surveyed is some(found) {
-      <Evidence interview={@interview} survey={found} stage={@stage} finding={@finding}/>
+      <Evidence interview={@interview} survey={found} stage={@stage} explanation={@explanation}/>
     }
   </main>
 }
 
-// Once there's a finding on show, the map and the rules are those of its cases alone.
-view Evidence(interview: Interview, survey: Survey, stage: Stage, finding: Finding?) {
-  live shown = Survey { ..survey, remaining: finding?.cases else survey.remaining }
-  live loops = finding?.parts_of_loops() else []
-  live blamed = if finding is some(found) { spot_to_blame(found.cause) } else { none }
+// Once there's an explanation on show, the map and the rules are those of its cases alone.
+view Evidence(interview: Interview, survey: Survey, stage: Stage, explanation: Explanation?) {
+  live shown = Survey { ..survey, remaining: explanation?.cases else survey.remaining }
+  live loops = explanation?.parts_of_loops() else []
+  live blamed = if explanation is some(found) { spot_to_blame(found.cause) } else { none }
   live asked = if stage is :ask(question) { question.reason } else { none }
 
   <div class="evidence">
@@ -124,7 +125,7 @@ view Evidence(interview: Interview, survey: Survey, stage: Stage, finding: Findi
         company={interview.company}
         cases={@shown.remaining}
         asked={@asked}
-        blamed={finding?.cause}
+        blamed={explanation?.cause}
       />
     }
   </div>

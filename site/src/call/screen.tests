@@ -21,7 +21,7 @@ import ../words/verdicts { caveats, verdict }
 import ./page
 import ./steps { copy_summary, open_with }
 
-test "the page shows every folder, finding, loop, fix and moved sample" with test_tabs {
+test "the page shows every folder, explanation, loop, fix and moved sample" with test_tabs {
   set_time_limit(120s)
   var rng = random.new(each(0..24))
   caller = pick(edit rng, original.mailboxes())
@@ -45,7 +45,7 @@ test "the page shows every folder, finding, loop, fix and moved sample" with tes
         )
         call.look(place, is_there)
       }
-      :conclude(findings) => return read_findings(tab, call, findings)
+      :conclude(explanations) => return read_explanations(tab, call, explanations)
       :dead_end => {
         expect page.heading(tab) == ["No setting explains that"]
         return
@@ -157,19 +157,19 @@ fn read_rules(tab: BrowserTab, company: Company, cases: [Case]) {
   expect tab.texts(css(".path-rule strong")) == names
 }
 
-fn read_findings(tab: BrowserTab, call: Interview, findings: [Finding]) {
+fn read_explanations(tab: BrowserTab, call: Interview, explanations: [Explanation]) {
   check_summaries_keep_every_doubt(tab)
-  if findings.size == 1 { return read_finding(tab, call, findings[0]) }
+  if explanations.size == 1 { return read_explanation(tab, call, explanations[0]) }
 
-  open = open_questions(call.company, findings.flat_map(finding => finding.cases))
+  open = open_questions(call.company, explanations.flat_map(explanation => explanation.cases))
   for detail in Detail.all {
     expect tab.is_visible("Ask about the {noun(detail)} again")
       == open.any(it => it.detail == detail)
   }
 
-  for at, finding in findings {
+  for at, explanation in explanations {
     tab.click("Explanation {at + 1}")
-    read_finding(tab, call, finding)
+    read_explanation(tab, call, explanation)
   }
 }
 
@@ -216,22 +216,22 @@ fn check_doubts(tab: BrowserTab, copied: Str) {
   }
 }
 
-fn read_finding(tab: BrowserTab, call: Interview, finding: Finding) {
+fn read_explanation(tab: BrowserTab, call: Interview, explanation: Explanation) {
   company = call.company
-  expect page.blamed(tab).first() == verdict(company, call.caller, finding.cause).setting?.name
-  expect page.caveats(tab) == caveats(call, finding)
-  expect tab.count(css(".loop")) == finding.loops().size
-  expect page.loop_members(tab) == finding.loops().flat_map(
+  expect page.blamed(tab).first() == verdict(company, call.caller, explanation.cause).setting?.name
+  expect page.caveats(tab) == caveats(call, explanation)
+  expect tab.count(css(".loop")) == explanation.loops().size
+  expect page.loop_members(tab) == explanation.loops().flat_map(
     circle => circle.members.map(
       it => "{short(company, it)}{if circle.doubtful.has(it) { " (perhaps)" } else { "" }}"
     )
   )
-  expect page.endings(tab) == finding.endings(company)
+  expect page.endings(tab) == explanation.endings(company)
     .map(it => "{ending_name(company, it.what)}{if it.is_certain { "" } else { " (perhaps)" }}")
-  check_no_copy_is_hidden(tab, company, finding.cases)
-  read_rules(tab, company, finding.cases)
+  check_no_copy_is_hidden(tab, company, explanation.cases)
+  read_rules(tab, company, explanation.cases)
 
-  all = previews(call, finding, samples)
+  all = previews(call, explanation, samples)
   expect page.fixes(tab) == all.map(tried => fix_title(company, tried.fix))
   for tried in all {
     tab.click(fix_title(company, tried.fix))

@@ -2,14 +2,14 @@ import ../mail/office { rule_id }
 import ../mail/subject { Wording }
 import ../trace/interview { Interview, Sender }
 import ../trace/preview { Effect, moves, previews }
-import ../trace/stage { Finding, stage_of }
+import ../trace/stage { Explanation, stage_of }
 import ../trace/survey { survey }
 import ../words/names { place_name }
 import ../words/remedies { fix_title }
 import ./harbor_finch { original }
 
-// The last part has each question, and each list of places, on the way to the finding.
-fn play(ticket: Ticket) -> (Interview, Finding, List<Text>) {
+// The last part has each question, and each list of places, on the way to the explanation.
+fn play(ticket: Ticket) -> (Interview, Explanation, List<Text>) {
   var call = Interview { company: original, caller: ticket.caller }, steps = List<Text>()
   loop {
     match stage_of(call, survey(call)) {
@@ -21,8 +21,8 @@ fn play(ticket: Ticket) -> (Interview, Finding, List<Text>) {
         steps.push(places.map(place => place_name(original, place)).join(", "))
         call.look(places[0], ticket.folder_contents(original, places[0]).has(ticket.message))
       }
-      :conclude([finding]) => return (call, finding, steps)
-      else => panic("there isn't one finding")
+      :conclude([explanation]) => return (call, explanation, steps)
+      else => panic("there isn't one explanation")
     }
   }
 }
@@ -135,16 +135,17 @@ test "each ticket asks these questions, lists these places and offers these fixe
     ],
   ]
   for position, ticket in tickets {
-    (call, finding, steps) = play(ticket)
-    titles = previews(call, finding, samples.samples).map(tried => fix_title(original, tried.fix))
+    (call, explanation, steps) = play(ticket)
+    titles =
+      previews(call, explanation, samples.samples).map(tried => fix_title(original, tried.fix))
     expect steps + titles == expected[position]
   }
 }
 
 test "each ticket's best fix brings its message back, and closes no other ticket" {
   for ticket in tickets {
-    (call, finding, _) = play(ticket)
-    best = previews(call, finding, samples.samples)[0]
+    (call, explanation, _) = play(ticket)
+    best = previews(call, explanation, samples.samples)[0]
     fixed = best.fix.applied_to(original)
 
     // Dana can't say whether it was marked as junk, and nobody asks Marcus about the attachments.

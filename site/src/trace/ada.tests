@@ -5,7 +5,7 @@ import ../mail/filter { FilterRule }
 import ../mail/message { Address }
 import ../mail/office { office }
 import ./interview { Answer, Interview }
-import ./stage { Finding, Stage, stage_of }
+import ./stage { Explanation, Stage, stage_of }
 import ./survey { survey }
 
 pub fn call_from_ada(
@@ -22,14 +22,14 @@ pub fn adas(folder: Str) -> Place { Place { mailbox: "ada@in", folder } }
 
 pub fn stage_in(call: Interview) -> Stage { stage_of(call, survey(call)) }
 
-pub fn findings_of(call: Interview) -> List<Finding> {
+pub fn explanations_of(call: Interview) -> List<Explanation> {
   :conclude(found) = stage_in(call) else panic("it isn't over")
   found
 }
 
-// Finds the message wherever it's first sought, which has to leave just one finding.
-pub fn concluded(take call: Interview) -> (Interview, Finding) {
+// Finds the message wherever it's first sought, which has to leave just one explanation.
+pub fn concluded(take call: Interview) -> (Interview, Explanation) {
   if stage_in(call) is :look(places) { call.look(places[0], true) }
-  [finding] = findings_of(call) else panic("there isn't one finding")
-  (call, finding)
+  [explanation] = explanations_of(call) else panic("there isn't one explanation")
+  (call, explanation)
 }

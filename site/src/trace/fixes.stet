@@ -8,7 +8,7 @@ import ../mail/rules { Action, Condition, Rule, inbox }
 import ../mail/subject { Phrase }
 import ./causes { RuleId }
 import ./interview { Interview }
-import ./stage { Finding }
+import ./stage { Explanation }
 
 pub type Fix =
   | add_exception(RuleId, Test)
@@ -108,13 +108,14 @@ pub fn rule_at(company: Company, id: RuleId) -> edit Rule {
 }
 
 // These are only proposals. The preview says which of them would work.
-pub fn suggest(interview: Interview, finding: Finding) -> List<Fix> {
-  breakers = finding.parts_of_loops().flat_map(members => loop_breakers(interview.company, members))
-  Set.of(for_cause(interview, finding) + breakers).keys()
+pub fn suggest(interview: Interview, explanation: Explanation) -> List<Fix> {
+  breakers =
+    explanation.parts_of_loops().flat_map(members => loop_breakers(interview.company, members))
+  Set.of(for_cause(interview, explanation) + breakers).keys()
 }
 
-fn for_cause(interview: Interview, finding: Finding) -> List<Fix> {
-  match finding.cause {
+fn for_cause(interview: Interview, explanation: Explanation) -> List<Fix> {
+  match explanation.cause {
     :in_inbox => []
     :quarantined(position) => for_filter_rule(interview, position)
     :junked(mailbox, why) => for_junk(interview, mailbox, why)

@@ -9,8 +9,8 @@ fn suggested(
   answers: [Answer],
   filter: List<FilterRule> = [],
 ) -> List<Fix> {
-  (call, finding) = concluded(call_from_ada(entries, answers, filter))
-  suggest(call, finding)
+  (call, explanation) = concluded(call_from_ada(entries, answers, filter))
+  suggest(call, explanation)
 }
 
 test "a phrase that matched inside a word gets an exception for that word" {

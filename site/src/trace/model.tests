@@ -10,7 +10,7 @@ import ./interview { Answer, Interview }
 import ./preview { Preview, previews }
 import ./questions { Question }
 import ./slow_model { Trail, as_loops, could_get, is_stranger, last_address, model }
-import ./stage { Finding, Outcome, stage_of }
+import ./stage { Explanation, Outcome, stage_of }
 import ./survey { Survey, survey }
 import ../words/remedies { fix_title }
 import ../words/verdicts { caveats, verdict }
@@ -168,24 +168,24 @@ fn check_honest_interview(edit rng: random.Rng, forgotten: [Detail]) {
         place = pick(edit rng, places)
         call.look(place, model(company, truth).places().has(place))
       }
-      :conclude(findings) => {
+      :conclude(explanations) => {
         expect candidates.any(candidate => candidate.message == truth)
         expect candidates.all(
-          candidate => findings.count(finding => is_about(finding, candidate)) == 1
+          candidate => explanations.count(explanation => is_about(explanation, candidate)) == 1
         )
-        for finding in findings {
-          its_candidates = candidates.filter(candidate => is_about(finding, candidate))
-          check_finding(call, found, finding, its_candidates)
-          all = previews(call, finding, samples)
+        for explanation in explanations {
+          its_candidates = candidates.filter(candidate => is_about(explanation, candidate))
+          check_explanation(call, found, explanation, its_candidates)
+          all = previews(call, explanation, samples)
           expect Set.of(all.map(tried => fix_title(company, tried.fix))).size == all.size
           ranks = all.map(tried => (Int(tried.effect), tried.loops.size, tried.moves.size))
-          if finding.cause is :left_out(group) and company.group(group) is not none {
+          if explanation.cause is :left_out(group) and company.group(group) is not none {
             expect all[0].fix == :add_member(group, "ada@in") and ranks[1..] == ranks[1..].sorted()
           } else {
             expect ranks == ranks.sorted()
           }
 
-          if verdict(company, "ada@in", finding.cause).story.contains("Nothing leads") {
+          if verdict(company, "ada@in", explanation.cause).story.contains("Nothing leads") {
             expect its_candidates.all(candidate => not ways.has(candidate.message.address))
           }
 
@@ -195,7 +195,7 @@ fn check_honest_interview(edit rng: random.Rng, forgotten: [Detail]) {
             fixed = tried.fix.applied_to(company)
             check_effect(
               tried,
-              finding,
+              explanation,
               its_candidates.map(candidate => model(fixed, candidate.message)),
             )
             check_moves(tried, company, fixed, samples)
@@ -222,8 +222,8 @@ fn check_reason(company: Company, question: Question) {
   expect mailbox != Mailbox { name: mailbox.name, role: mailbox.role }
 }
 
-fn is_about(finding: Finding, candidate: Candidate) -> Bool {
-  finding.cases.any(case => case.facts.fits(candidate.message))
+fn is_about(explanation: Explanation, candidate: Candidate) -> Bool {
+  explanation.cases.any(case => case.facts.fits(candidate.message))
 }
 
 // Quarantine has no address, and is never left out.
@@ -249,28 +249,33 @@ fn check_survey(call: Interview, found: Survey, candidates: [Candidate]) {
   }
 }
 
-fn check_finding(call: Interview, found: Survey, finding: Finding, candidates: [Candidate]) {
+fn check_explanation(
+  call: Interview,
+  found: Survey,
+  explanation: Explanation,
+  candidates: [Candidate],
+) {
   expect not candidates.is_empty()
   for candidate in candidates {
-    expect candidate.trail.causes(call.company, "ada@in").has(finding.cause)
+    expect candidate.trail.causes(call.company, "ada@in").has(explanation.cause)
   }
 
-  check_blame(call.company, finding.cause, candidates)
-  for case in finding.cases {
+  check_blame(call.company, explanation.cause, candidates)
+  for case in explanation.cases {
     alike = candidates.filter(candidate => case.facts.fits(candidate.message))
     if alike.all(candidate => candidate.trail.is_not_in_group(call.company, "ada@in")) {
-      expect finding.cause == :left_out(case.facts.address)
+      expect explanation.cause == :left_out(case.facts.address)
     }
   }
 
   check_outcomes(
-    finding.endings(call.company),
+    explanation.endings(call.company),
     candidates.map(
       candidate => candidate.trail.endings.filter(it => is_followed(found, last_address(it)))
     ),
   )
   check_loops(
-    finding,
+    explanation,
     candidates.map(candidate => candidate.trail.circles.filter(it => found.followed.has(it[0]))),
   )
 }
@@ -278,8 +283,8 @@ fn check_finding(call: Interview, found: Survey, finding: Finding, candidates: [
 // Circles that share an address are one loop, whichever candidates they come from. It's certain
 // just if every candidate goes round some part of it, and then an address that some candidate
 // leaves out is in doubt.
-fn check_loops(finding: Finding, by_candidate: [List<List<Address>>]) {
-  listed = finding.loops()
+fn check_loops(explanation: Explanation, by_candidate: [List<List<Address>>]) {
+  listed = explanation.loops()
   expect listed.map(it => it.members.sorted()).sorted()
     == as_loops(by_candidate.flat_map(it => it)).sorted()
   for whole in listed {
@@ -326,8 +331,8 @@ fn check_sender_was_given(call: Interview, fix: Fix) {
   }
 }
 
-// `trails` are those of the finding's candidates, once the fix is made.
-fn check_effect(tried: Preview, finding: Finding, trails: [Trail]) {
+// `trails` are those of the explanation's candidates, once the fix is made.
+fn check_effect(tried: Preview, explanation: Explanation, trails: [Trail]) {
   // Quarantine counts among the caller's folders here.
   folders = trails.map(
     trail => trail.places().first_where(place => (place.mailbox else "ada@in") == "ada@in")?.folder
@@ -343,7 +348,7 @@ fn check_effect(tried: Preview, finding: Finding, trails: [Trail]) {
   expect warned.all(members => left.has(members))
 
   // A colleague's loop may be left out, unless the conclusion followed the message there.
-  in_view = finding.cases.flat_map(it => it.visits.map(visit => visit.address)) + ["ada@in"]
+  in_view = explanation.cases.flat_map(it => it.visits.map(visit => visit.address)) + ["ada@in"]
   expect left.all(members => warned.has(members) or not members.any(it => in_view.has(it)))
 }
 
@@ -380,8 +385,8 @@ fn check_full_answers(edit rng: random.Rng) {
     match stage_of(call, survey(call)) {
       :ask(question) => call.answer(honest_answer(truth, question.detail))
       :look(places) => call.look(places[0], model(call.company, truth).places().has(places[0]))
-      :conclude(findings) => {
-        expect findings.size == 1
+      :conclude(explanations) => {
+        expect explanations.size == 1
         return
       }
       :dead_end => panic("the truth was ruled out")
@@ -428,8 +433,8 @@ fn check_unknown_address(edit rng: random.Rng) {
       :ask(Question { detail: :address, .. }) => call.answer(:unknown(:address))
       :ask(question) => call.answer(honest_answer(truth, question.detail))
       :look(places) => call.look(places[0], model(call.company, truth).places().has(places[0]))
-      :conclude(findings) => {
-        expect findings.all(it => caveats(call, it).any(text => text.contains("this assumes")))
+      :conclude(explanations) => {
+        expect explanations.all(it => caveats(call, it).any(text => text.contains("this assumes")))
         return
       }
       :dead_end => return

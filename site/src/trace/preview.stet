@@ -12,7 +12,7 @@ import ./causes { ways_to }
 import ./fixes { Fix }
 import ./interview { Interview }
 import ./questions { addresses_visited }
-import ./stage { Finding }
+import ./stage { Explanation }
 import ./survey { are_faithful, follow, lands_alike }
 
 // A sample message, by its position, and the endings that a fix takes from it and gives it.
@@ -173,10 +173,10 @@ pub data Preview {
   sample_loops: List<SampleLoop>,
 }
 
-// The preview is true of the samples, and of any message that the finding covers.
+// The preview is true of the samples, and of any message that the explanation covers.
 pub spec fn is_true_preview(
   interview: Interview,
-  finding: Finding,
+  explanation: Explanation,
   samples: [Message],
   tried: Preview,
 ) -> Bool {
@@ -187,9 +187,9 @@ pub spec fn is_true_preview(
       and are_the_new_loops(interview.company, fixed, samples, tried.sample_loops)
       and every message: Message {
         every real: List<Visit> {
-          if is_covered(finding.cases, message) and is_delivery(fixed, message, real) {
+          if is_covered(explanation.cases, message) and is_delivery(fixed, message, real) {
             is_borne_out(tried.effect, interview.caller, real)
-              and warns_of_loops(tried.loops, interview.caller, finding, real)
+              and warns_of_loops(tried.loops, interview.caller, explanation, real)
           }
         }
       }
@@ -201,18 +201,18 @@ spec fn is_borne_out(effect: Effect, caller: Address, real: [Visit]) -> Bool {
     or (effect == :works) == lands_in(real, Place { mailbox: caller, folder: inbox })
 }
 
-// Every circle is inside one of the loops, if it's through the caller or anywhere that the finding
-// followed the message.
+// Every circle is inside one of the loops, if it's through the caller or anywhere that the
+// explanation followed the message.
 spec fn warns_of_loops(
   loops: [List<Address>],
   caller: Address,
-  finding: Finding,
+  explanation: Explanation,
   real: [Visit],
 ) -> Bool {
   every circle: List<Address> {
     if goes_round(real, circle)
         and (circle[0] == caller
-          or any case in finding.cases { has_visited(case.visits, circle[0]) }) {
+          or any case in explanation.cases { has_visited(case.visits, circle[0]) }) {
       any members in loops { includes(members, circle) }
     }
   }
@@ -220,10 +220,14 @@ spec fn warns_of_loops(
 
 // Joining the group comes first, for a caller who isn't in it. Then come the fixes that work, and
 // among those, the ones that disturb the least mail.
-pub fn previews(interview: Interview, finding: Finding, samples: [Message]) -> List<Preview> {
-  claim every tried in result { is_true_preview(interview, finding, samples, tried) }
+pub fn previews(
+  interview: Interview,
+  explanation: Explanation,
+  samples: [Message],
+) -> List<Preview> {
+  claim every tried in result { is_true_preview(interview, explanation, samples, tried) }
   claim every tried in result { are_apart(tried.loops) }
-  claim every fix in fixes.suggest(interview, finding) {
+  claim every fix in fixes.suggest(interview, explanation) {
     any tried in result { tried.fix == fix }
   }
 
@@ -233,15 +237,20 @@ pub fn previews(interview: Interview, finding: Finding, samples: [Message]) -> L
         and Int(result[at - 1].effect) <= Int(result[at].effect))
   }
 
-  fixes.suggest(interview, finding)
-    .map(fix => preview(interview, finding, fix, samples))
+  fixes.suggest(interview, explanation)
+    .map(fix => preview(interview, explanation, fix, samples))
     .sorted_by(
       it => (it.fix is not :add_member(_, _), Int(it.effect), it.loops.size, it.moves.size)
     )
 }
 
-fn preview(interview: Interview, finding: Finding, fix: Fix, samples: [Message]) -> Preview {
-  claim result.fix == fix and is_true_preview(interview, finding, samples, result)
+fn preview(
+  interview: Interview,
+  explanation: Explanation,
+  fix: Fix,
+  samples: [Message],
+) -> Preview {
+  claim result.fix == fix and is_true_preview(interview, explanation, samples, result)
   claim are_apart(result.loops)
 
   fixed = Interview { ..interview, company: fix.applied_to(interview.company) }
@@ -250,27 +259,27 @@ fn preview(interview: Interview, finding: Finding, fix: Fix, samples: [Message])
 
   // The fix may uncover rules that nobody has asked about, so the cases are explored afresh.
   // Wherever the message went is still followed, even if the fix cuts it off from the caller.
-  sent_to = finding.cases.map(case => case.facts.address)
+  sent_to = explanation.cases.map(case => case.facts.address)
   followed = follow(
     fixed,
     ways_to(fixed.company, fixed.caller),
-    also: addresses_visited(finding.cases) + sent_to,
+    also: addresses_visited(explanation.cases) + sent_to,
   )
-  explored = explore(fixed.company, followed, finding.cases.map(case => case.facts))
+  explored = explore(fixed.company, followed, explanation.cases.map(case => case.facts))
   cases = explored else {
     loops = loops_in_settings(fixed.company, followed)
     return Preview { fix, effect: :may_work, other_folders: [], loops, moves: moved, sample_loops }
   }
 
   prove every message: Message {
-    is_covered(cases, message) == is_covered(finding.cases, message)
+    is_covered(cases, message) == is_covered(explanation.cases, message)
   }
 
   own_inbox = Place { mailbox: fixed.caller, folder: inbox }
   others = survey.places_in(cases)
     .filter(place => place == quarantine or (place.mailbox == fixed.caller and place != own_inbox))
   effect = effect_in(cases, own_inbox)
-  loops = loops_left(Finding { ..finding, cases })
+  loops = loops_left(Explanation { ..explanation, cases })
   prove every message: Message {
     every real: List<Visit> {
       if is_covered(cases, message) and is_delivery(fixed.company, message, real) {
@@ -300,7 +309,7 @@ fn effect_in(cases: [Case], own_inbox: Place) -> Effect {
   if arrivals == cases.size { :works } else if arrivals > 0 { :may_work } else { :fails_to_work }
 }
 
-fn loops_left(after: Finding) -> List<List<Address>> {
+fn loops_left(after: Explanation) -> List<List<Address>> {
   claim every case in after.cases { has_every_circle(case.visits, result) }
 
   after.loops().map(whole => whole.members)

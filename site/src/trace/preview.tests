@@ -8,8 +8,8 @@ fn previewed(
   answers: [Answer],
   samples: [Message] = [],
 ) -> List<Preview> {
-  (call, finding) = concluded(call_from_ada(entries, answers))
-  previews(call, finding, samples)
+  (call, explanation) = concluded(call_from_ada(entries, answers))
+  previews(call, explanation, samples)
 }
 
 test "the fix that moves less comes first, and each lists what it moves" {

@@ -17,13 +17,13 @@ import ./survey { Survey, are_faithful, is_candidate }
 pub type Stage =
   | ask(Question)
   | look(List<Place>)
-  // There are several findings if what's unknown keeps them all open.
-  | conclude(List<Finding>)
+  // There are several explanations if what's unknown keeps them all open.
+  | conclude(List<Explanation>)
   // No case fits both the answers and the looks.
   | dead_end
 
 // A cause, and the cases in which it's the one.
-pub data Finding { cause: Cause, cases: List<Case> }
+pub data Explanation { cause: Cause, cases: List<Case> }
 
 // The stage is the one that this survey calls for.
 pub spec fn is_due(interview: Interview, survey: Survey, stage: Stage) -> Bool {
@@ -39,13 +39,15 @@ pub spec fn is_due(interview: Interview, survey: Survey, stage: Stage) -> Bool {
     :look(places) => has_asked_enough(company, remaining, asked)
       and not places.is_empty()
       and every place: Place { places.has(place) == is_unsearched(interview, survey, place) }
-    :conclude(findings) => has_asked_enough(company, remaining, asked)
-      and not findings.is_empty()
-      and are_findings(interview, remaining, findings)
+    :conclude(explanations) => has_asked_enough(company, remaining, asked)
+      and not explanations.is_empty()
+      and are_explanations(interview, remaining, explanations)
       and every place in survey.places {
         // A folder goes unsearched only if it's a colleague's, and can't change the answer.
         interview.has_looked_in(place)
-          or (place.mailbox != interview.caller and interview.has_found_it() and findings.size == 1)
+          or (place.mailbox != interview.caller
+            and interview.has_found_it()
+            and explanations.size == 1)
       }
     :dead_end =>
       remaining.is_empty() and (asked.has(:address) or not could_be_other_group(interview, survey))
@@ -66,17 +68,21 @@ pub spec fn is_unsearched(interview: Interview, survey: Survey, place: Place) ->
   survey.places.has(place) and every look in interview.looks { look.place != place }
 }
 
-// The findings share out the cases by their causes.
-pub spec fn are_findings(interview: Interview, cases: [Case], findings: [Finding]) -> Bool {
+// The explanations share out the cases by their causes.
+pub spec fn are_explanations(
+  interview: Interview,
+  cases: [Case],
+  explanations: [Explanation],
+) -> Bool {
   (every case in cases {
-    any finding in findings { finding.cases.has(case) }
+    any explanation in explanations { explanation.cases.has(case) }
   })
-    and (every at, finding in findings {
-      every earlier in 0..at { findings[earlier].cause != finding.cause }
+    and (every at, explanation in explanations {
+      every earlier in 0..at { explanations[earlier].cause != explanation.cause }
     })
-    and every finding in findings {
-      not finding.cases.is_empty() and every case in finding.cases {
-        cases.has(case) and is_cause_in(interview, case, finding.cause)
+    and every explanation in explanations {
+      not explanation.cases.is_empty() and every case in explanation.cases {
+        cases.has(case) and is_cause_in(interview, case, explanation.cause)
       }
     }
 }
@@ -119,12 +125,12 @@ pub fn stage_of(interview: Interview, surveyed: Survey?) -> Stage {
   }
 
   // A copy in a colleague's mailbox doesn't end the search while the caller may have one too.
-  findings = findings_in(interview, survey)
+  explanations = explanations_in(interview, survey)
   places = left_to_search(interview, survey)
-  is_explained = findings.size == 1
+  is_explained = explanations.size == 1
     and interview.has_found_it()
     and places.all(place => place.mailbox != interview.caller)
-  if is_explained or places.is_empty() { :conclude(findings) } else { :look(places) }
+  if is_explained or places.is_empty() { :conclude(explanations) } else { :look(places) }
 }
 
 // Quarantine comes first, and then the caller's own folders.
@@ -143,23 +149,24 @@ fn other_groups(company: Company, survey: Survey) -> List<Address> {
   company.groups().filter(group => not survey.ways.has(group))
 }
 
-fn findings_in(interview: Interview, survey: Survey) -> List<Finding> {
-  claim are_findings(interview, survey.remaining, result)
+fn explanations_in(interview: Interview, survey: Survey) -> List<Explanation> {
+  claim are_explanations(interview, survey.remaining, result)
 
-  var findings = List<Finding>()
+  var explanations = List<Explanation>()
   for at, case in survey.remaining {
     // The cases so far are shared out by their causes.
-    invariant are_findings(interview, survey.remaining[..at], findings)
+    invariant are_explanations(interview, survey.remaining[..at], explanations)
 
     cause = cause_in(interview, case)
-    if edit findings.first_where(finding => finding.cause == cause) is some(finding) {
-      finding.cases.push(case)
+    if edit explanations.first_where(explanation => explanation.cause == cause)
+        is some(explanation) {
+      explanation.cases.push(case)
     } else {
-      findings.push(Finding { cause, cases: [case] })
+      explanations.push(Explanation { cause, cases: [case] })
     }
   }
 
-  findings
+  explanations
 }
 
 fn cause_in(interview: Interview, case: Case) -> Cause {
@@ -173,14 +180,14 @@ fn cause_in(interview: Interview, case: Case) -> Cause {
   cause_of(company, interview.caller, case.facts, case.visits)
 }
 
-// The unknown details that could still tell the findings apart.
-pub fn open_details(company: Company, findings: [Finding]) -> List<Detail> {
-  open = open_questions(company, findings.flat_map(finding => finding.cases))
+// The unknown details that could still tell the explanations apart.
+pub fn open_details(company: Company, explanations: [Explanation]) -> List<Detail> {
+  open = open_questions(company, explanations.flat_map(explanation => explanation.cases))
   Detail.all.filter(detail => open.any(question => question.detail == detail))
 }
 
 // Whatever the missing message was, if the answers and looks are true of it, the call isn't a dead
-// end, and a conclusion has a finding whose cause is true of that message.
+// end, and a conclusion has an explanation whose cause is true of that message.
 pub proof fn an_honest_call_finds_the_truth(
   interview: Interview,
   message: Message,
@@ -190,11 +197,11 @@ pub proof fn an_honest_call_finds_the_truth(
       and is_candidate(interview, found, message, real) {
     if stage_of(interview, found) returns stage {
       stage is not :dead_end
-        and if stage is :conclude(findings) {
-          any finding in findings { is_covered(finding.cases, message) }
-            and every finding in findings {
-              if is_covered(finding.cases, message) {
-                explains(interview.company, interview.caller, message, real, finding.cause)
+        and if stage is :conclude(explanations) {
+          any explanation in explanations { is_covered(explanation.cases, message) }
+            and every explanation in explanations {
+              if is_covered(explanation.cases, message) {
+                explains(interview.company, interview.caller, message, real, explanation.cause)
               }
             }
         }
@@ -203,11 +210,11 @@ pub proof fn an_honest_call_finds_the_truth(
 
   if survey.survey(interview) returns some(found)
       and is_candidate(interview, found, message, real) {
-    if stage_of(interview, found) returns :conclude(findings) {
-      prove is_due(interview, found, :conclude(findings))
+    if stage_of(interview, found) returns :conclude(explanations) {
+      prove is_due(interview, found, :conclude(explanations))
       prove are_faithful(interview, found.followed, found.remaining)
-      prove are_findings(interview, found.remaining, findings)
-      causes_are_true(interview, found, findings, message, real)
+      prove are_explanations(interview, found.remaining, explanations)
+      causes_are_true(interview, found, explanations, message, real)
     }
   }
 }
@@ -215,33 +222,33 @@ pub proof fn an_honest_call_finds_the_truth(
 proof fn causes_are_true(
   interview: Interview,
   found: Survey,
-  findings: [Finding],
+  explanations: [Explanation],
   message: Message,
   real: List<Visit>,
 ) {
   require are_faithful(interview, found.followed, found.remaining)
-  require are_findings(interview, found.remaining, findings)
+  require are_explanations(interview, found.remaining, explanations)
   require is_delivery(interview.company, message, real)
-  claim every finding in findings {
-    every case in finding.cases {
+  claim every explanation in explanations {
+    every case in explanation.cases {
       if case.facts.fits(message) {
-        explains(interview.company, interview.caller, message, real, finding.cause)
+        explains(interview.company, interview.caller, message, real, explanation.cause)
       }
     }
   } by {
     if not is_quarantined(interview.company, message) {
       followed_visits_are_enough(
         interview.company, interview.caller, found.followed, message, real, case.visits,
-        finding.cause,
+        explanation.cause,
       )
     }
   }
 }
 
-// Something that happened in all of a finding's cases, or just in some.
+// Something that happened in all of an explanation's cases, or just in some.
 pub data Outcome<T> { what: T, is_certain: Bool }
 
-pub fn Finding.endings(self, company: Company) -> List<Outcome<Ending>> {
+pub fn Explanation.endings(self, company: Company) -> List<Outcome<Ending>> {
   claim every ending: Ending {
     (any outcome in result { outcome.what == ending })
       == any case in @cases { has_ending(company, case.visits, ending) }
@@ -255,12 +262,12 @@ pub fn Finding.endings(self, company: Company) -> List<Outcome<Ending>> {
 }
 
 // The positions of the filter rules that caught the message.
-pub fn Finding.catchers(self) -> List<Outcome<Size>> {
+pub fn Explanation.catchers(self) -> List<Outcome<Size>> {
   outcomes(@cases.map(case => [case.catcher].filter_map(it => it)))
 }
 
 // The blocked and safe entries that decided whether a copy was junk, each with its mailbox.
-pub fn Finding.entries(self) -> List<Outcome<(Address, Party)>> {
+pub fn Explanation.entries(self) -> List<Outcome<(Address, Party)>> {
   outcomes(
     @cases.map(
       case => case.visits.filter_map(visit => (Address(visit.address), try visit.judgment.entry()))
@@ -269,7 +276,7 @@ pub fn Finding.entries(self) -> List<Outcome<(Address, Party)>> {
 }
 
 // The addresses that got a copy which isn't followed, and so has no part in the endings.
-pub fn Finding.unfollowed(self) -> List<Outcome<Address>> {
+pub fn Explanation.unfollowed(self) -> List<Outcome<Address>> {
   claim every address: Address {
     (any outcome in result { outcome.what == address }) == any case in @cases {
       not has_visited(case.visits, address)
@@ -289,32 +296,33 @@ fn loose_ends(visits: [Visit]) -> List<Address> {
   visits.flat_map(visit => visit.onward).filter(to => not has_visited(visits, to))
 }
 
-pub fn Finding.loops(self) -> List<Loop> { loops_across(@cases) }
+pub fn Explanation.loops(self) -> List<Loop> { loops_across(@cases) }
 
 // Each case's own loops. Two members of a joined loop may never be in one of these together.
-pub fn Finding.parts_of_loops(self) -> List<List<Address>> {
+pub fn Explanation.parts_of_loops(self) -> List<List<Address>> {
   Set.of(@cases.flat_map(case => loops_in(case.visits))).keys()
 }
 
-// Any circle that the real message went round, from a followed address, is in a finding's loop.
+// Any circle that the real message went round, from a followed address, is in an explanation's
+// loop.
 pub proof fn real_loops_are_reported(
   company: Company,
   followed: List<Address>,
-  finding: Finding,
+  explanation: Explanation,
   message: Message,
   real: List<Visit>,
   circle: List<Address>,
 ) {
-  require is_sealed(company, followed) and is_covered(finding.cases, message)
-  require every case in finding.cases { is_faithful(company, followed, case) }
+  require is_sealed(company, followed) and is_covered(explanation.cases, message)
+  require every case in explanation.cases { is_faithful(company, followed, case) }
   require is_delivery(company, message, real)
     and goes_round(real, circle)
     and followed.has(circle[0])
-  claim if finding.loops() returns reported {
+  claim if explanation.loops() returns reported {
     any whole in reported { includes(whole.members, circle) }
   }
 
-  if finding.cases.first_where(case => case.facts.fits(message)) is some(truth) {
+  if explanation.cases.first_where(case => case.facts.fits(message)) is some(truth) {
     circles_are_whole(company, followed, message, real, truth.visits, circle)
   }
 }

@@ -1,6 +1,6 @@
 import ../mail/office { away, filter_rule, group, mailbox, phrase_rules, rule, rule_id }
 import ../mail/rules { Condition, Rule }
-import ./ada { adas, call_from_ada, findings_of, stage_in }
+import ./ada { adas, call_from_ada, explanations_of, stage_in }
 
 fn filed_by(position: Size) -> Cause { :filed(rule_id("ada@in", position)) }
 
@@ -14,11 +14,11 @@ test "two rules that share a folder both stay open until the detail is known" {
   call.answer(:unknown(:sender))
   expect stage_in(call) == :look([adas("Old"), adas("Inbox")])
   call.look(adas("Old"), true)
-  expect findings_of(call).map(finding => finding.cause) == [filed_by(0), filed_by(1)]
+  expect explanations_of(call).map(explanation => explanation.cause) == [filed_by(0), filed_by(1)]
   call.forget(:sender)
   expect stage_in(call) is :ask(Question { detail: :sender, .. })
   call.answer(:sender("yan@out"))
-  expect findings_of(call).map(finding => finding.cause) == [filed_by(1)]
+  expect explanations_of(call).map(explanation => explanation.cause) == [filed_by(1)]
 }
 
 test "a colleague's copy doesn't end the search" {
@@ -41,14 +41,14 @@ test "when it's nowhere, the address is asked for once" {
   expect stage_in(call) == :dead_end
   call.answer(:address("team@in"))
   call.look(Place { mailbox: "bo@in", folder: "Inbox" }, true)
-  expect findings_of(call)[0].cause == :left_out("team@in")
+  expect explanations_of(call)[0].cause == :left_out("team@in")
 }
 
 test "a loop that can be entered at either end is reported once" {
   var call = call_from_ada([("ada@in", away("bo@in")), ("bo@in", away("ada@in"))])
-  [finding] = findings_of(call) else panic("there's one cause")
-  expect finding.loops() == [Loop { members: ["ada@in", "bo@in"], is_certain: true }]
-  expect finding.endings(call.company).is_empty()
+  [explanation] = explanations_of(call) else panic("there's one cause")
+  expect explanation.loops() == [Loop { members: ["ada@in", "bo@in"], is_certain: true }]
+  expect explanation.endings(call.company).is_empty()
 }
 
 test "an ending that depends on an unknown detail isn't called certain" {
@@ -57,7 +57,7 @@ test "an ending that depends on an unknown detail isn't called certain" {
   ])
   call.answer(:unknown(:attachments))
   call.look(adas("Old"), true)
-  expect findings_of(call)[0].endings(call.company) == [
+  expect explanations_of(call)[0].endings(call.company) == [
     Outcome<Ending> { what: :landed(adas("Old")), is_certain: true },
     Outcome<Ending> { what: :left_company("ada@home"), is_certain: false },
   ]
@@ -89,7 +89,7 @@ test "a rule that contradicts itself doesn't split the conclusion" {
   var call = call_from_ada([("ada@in", mailbox()), ("desk@in", mailbox([off, impossible]))])
   call.answer(:address("desk@in"))
   call.look(Place { mailbox: "desk@in", folder: "Inbox" }, true)
-  expect findings_of(call).map(it => it.cause) == [:missed(rule_id("desk@in", 0))]
+  expect explanations_of(call).map(it => it.cause) == [:missed(rule_id("desk@in", 0))]
 }
 
 test "a quarantined message is blamed on its filter rule, even if the caller isn't in the group" {
@@ -100,7 +100,7 @@ test "a quarantined message is blamed on its filter rule, even if the caller isn
   call.answer(:address("team@in"))
   expect stage_in(call) == :look([quarantine])
   call.look(quarantine, true)
-  expect findings_of(call).map(it => it.cause) == [:quarantined(1)]
+  expect explanations_of(call).map(it => it.cause) == [:quarantined(1)]
 }
 
 test "a message in Quarantine that no way to the caller explains is sought in other groups" {

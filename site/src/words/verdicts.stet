@@ -8,7 +8,7 @@ import ../trace/causes { Cause, RuleId, ways_to }
 import ../trace/fixes { rule_at }
 import ../trace/forks { must_match }
 import ../trace/interview { Interview, Look }
-import ../trace/stage { Finding, Outcome, open_details }
+import ../trace/stage { Explanation, Outcome, open_details }
 import ./names {
   ending_name, entry_name, filter_rule_name, listed, noun, rule_name, short, who, whose,
 }
@@ -40,14 +40,14 @@ pub fn verdict(company: Company, caller: Address, cause: Cause) -> Verdict {
   }
 }
 
-// What a finding takes for granted.
-pub fn caveats(interview: Interview, finding: Finding) -> List<Text> {
-  [doubt_of_match(interview.company, finding), doubt_of_address(interview)].filter_map(it => it)
+// What an explanation takes for granted.
+pub fn caveats(interview: Interview, explanation: Explanation) -> List<Text> {
+  [doubt_of_match(interview.company, explanation), doubt_of_address(interview)].filter_map(it => it)
 }
 
 // The details of a rule that's hidden or off aren't asked about, so it may not be known to match.
-fn doubt_of_match(company: Company, finding: Finding) -> Text? {
-  (id, even_so) = match finding.cause {
+fn doubt_of_match(company: Company, explanation: Explanation) -> Text? {
+  (id, even_so) = match explanation.cause {
     :hidden(rule, _) => (rule, "without the stop")
     :skipped(rule, _) => (rule, "if the message weren’t junk")
     :bypassed(rule) => (rule, "without the forwarding")
@@ -56,12 +56,12 @@ fn doubt_of_match(company: Company, finding: Finding) -> Text? {
   }
 
   turned_on = Rule { ..rule_at(company, id), is_on: true }
-  if finding.cases.all(it => must_match(it.facts, turned_on)) { return none }
+  if explanation.cases.all(it => must_match(it.facts, turned_on)) { return none }
   "Rule {id.position + 1} might not have matched even {even_so}."
 }
 
-// With no address, a finding rests on the message having been sent this way at all. Only a copy in
-// a mailbox that leads to the caller shows that it was.
+// With no address, an explanation rests on the message having been sent this way at all. Only a
+// copy in a mailbox that leads to the caller shows that it was.
 fn doubt_of_address(interview: Interview) -> Text? {
   (company, caller) = (interview.company, interview.caller)
   if interview.address is not none or interview.has_found_it_at(ways_to(company, caller)) {
@@ -80,8 +80,8 @@ fn doubt_of_address(interview: Interview) -> Text? {
 }
 
 // What the list of endings doesn't say for itself: that it leaves copies out, or why it's empty.
-pub fn about_endings(company: Company, finding: Finding) -> Text? {
-  (has_none, others) = (finding.endings(company).is_empty(), finding.unfollowed())
+pub fn about_endings(company: Company, explanation: Explanation) -> Text? {
+  (has_none, others) = (explanation.endings(company).is_empty(), explanation.unfollowed())
   if others.is_empty() {
     return if has_none { "Nowhere. No mailbox on its path kept a copy." } else { none }
   }
@@ -101,62 +101,62 @@ pub fn how_to_settle(details: [Detail]) -> Text {
   " Finding out the {listed(details.map(detail => Text(noun(detail))))} could settle it."
 }
 
-// The conclusion as plain text, to paste into a real ticket. `shown` is one of the findings.
-pub fn summary(interview: Interview, findings: [Finding], shown: Finding) -> Text {
-  claim if findings.size > 1 {
-    result.starts_with("This is one of {findings.size} possible explanations.")
+// The conclusion as plain text, to paste into a real ticket. `shown` is one of the explanations.
+pub fn summary(interview: Interview, explanations: [Explanation], shown: Explanation) -> Text {
+  claim if explanations.size > 1 {
+    result.starts_with("This is one of {explanations.size} possible explanations.")
   }
 
   var text = account_of(interview, shown)
-  if findings.size == 1 { return text }
+  if explanations.size == 1 { return text }
 
-  for other in findings {
+  for other in explanations {
     if other.cause == shown.cause { continue }
     said = verdict(interview.company, interview.caller, other.cause)
     text.add("\nOr else: {said.headline}.")
     if said.setting is some(setting) { text.add(" Responsible in that case: {setting.name}.") }
   }
 
-  advice = how_to_settle(open_details(interview.company, findings))
-  "This is one of {findings.size} possible explanations.{advice}\n{text}"
+  advice = how_to_settle(open_details(interview.company, explanations))
+  "This is one of {explanations.size} possible explanations.{advice}\n{text}"
 }
 
-fn account_of(interview: Interview, finding: Finding) -> Text {
+fn account_of(interview: Interview, explanation: Explanation) -> Text {
   company = interview.company
-  said = verdict(company, interview.caller, finding.cause)
+  said = verdict(company, interview.caller, explanation.cause)
   var lines: List<Text> = ["{said.headline}. {said.story}"]
   if said.setting is some(setting) { lines.push("Responsible: {setting.name}. {setting.text}") }
-  lines.append(other_junk_settings(company, finding))
-  for circle in finding.loops() {
+  lines.append(other_junk_settings(company, explanation))
+  for circle in explanation.loops() {
     members = circle.members.map(it => if circle.doubtful.has(it) { "{it} (perhaps)" } else { it })
     lines.push(
       "{if circle.is_certain { "Looped" } else { "May have looped" }} through: {members.join(", ")}"
     )
   }
 
-  for ending in finding.endings(company) {
+  for ending in explanation.endings(company) {
     lines.push(
       "{if ending.is_certain { "Ended" } else { "May have ended" }} up: {ending_name(company, ending.what)}"
     )
   }
 
-  if about_endings(company, finding) is some(text) { lines.push(text) }
-  lines.append(caveats(interview, finding))
+  if about_endings(company, explanation) is some(text) { lines.push(text) }
+  lines.append(caveats(interview, explanation))
   lines.join("\n")
 }
 
 // The filter rules and entries that acted on the message, apart from the one that's responsible.
-fn other_junk_settings(company: Company, finding: Finding) -> List<Text> {
-  cause = finding.cause
+fn other_junk_settings(company: Company, explanation: Explanation) -> List<Text> {
+  cause = explanation.cause
   var lines = List<Text>()
-  for Outcome { what: position, is_certain } in finding.catchers() {
+  for Outcome { what: position, is_certain } in explanation.catchers() {
     if position == cause.filter_rule() { continue }
     lines.push(
       "{if is_certain { "Marked" } else { "May have been marked" }} as junk by: {filter_rule_name(company, position)}"
     )
   }
 
-  for Outcome { what: (mailbox, party), is_certain } in finding.entries() {
+  for Outcome { what: (mailbox, party), is_certain } in explanation.entries() {
     if mailbox == cause.owner() and party == cause.entry() { continue }
     lines.push(
       "{if is_certain { "Matched" } else { "May have matched" }}: {entry_name(company, mailbox, party)}"

@@ -53,23 +53,23 @@ test "a setting on the way is named by its own address, and not by the caller's"
     == ["sales@", "The members of sales@", "Priya and Noor."]
 }
 
-test "a finding by elimination says so, until the address is known or the message is seen" {
+test "an explanation by elimination says so, until the address is known or the message is seen" {
   call = Interview { company: original, caller: at("dana") }
-  finding = Finding { cause: :refused(at("jobs")), cases: [] }
-  [warning] = caveats(call, finding) else panic("there isn't one caveat")
-  expect summary(call, [finding], finding).ends_with(warning)
+  explanation = Explanation { cause: :refused(at("jobs")), cases: [] }
+  [warning] = caveats(call, explanation) else panic("there isn't one caveat")
+  expect summary(call, [explanation], explanation).ends_with(warning)
 
   var addressed = copy call, seen = copy call
   addressed.answer(:address(at("jobs")))
   seen.look(Place { mailbox: at("dana"), folder: "Inbox" }, true)
-  expect caveats(addressed, finding).is_empty() and caveats(seen, finding).is_empty()
+  expect caveats(addressed, explanation).is_empty() and caveats(seen, explanation).is_empty()
 }
 
 test "a summary names another explanation that has no setting, by its headline alone" {
   call = Interview { company: original, caller: at("priya"), address: at("priya") }
-  findings =
-    [Cause.filed(rule_id(at("priya"), 1)), :in_inbox].map(cause => Finding { cause, cases: [] })
-  text = summary(call, findings, findings[0])
+  explanations =
+    [Cause.filed(rule_id(at("priya"), 1)), :in_inbox].map(cause => Explanation { cause, cases: [] })
+  text = summary(call, explanations, explanations[0])
   expect text.starts_with("This is one of 2 possible explanations.\nA rule moved it to Promotions.")
   expect text.ends_with("\nOr else: It’s in Priya’s Inbox.")
 }
@@ -110,7 +110,7 @@ test "Quarantine and Junk are put down to a filter rule or a blocked entry" {
 test "finding it in Quarantine doesn't settle the address" {
   var call = Interview { company: wary(), caller: at("sam") }
   call.look(quarantine, true)
-  expect caveats(call, Finding { cause: :quarantined(1), cases: [] }) == [
+  expect caveats(call, Explanation { cause: :quarantined(1), cases: [] }) == [
     "It was found only in Quarantine, so this assumes that it was sent to an address that leads to Sam.",
   ]
 }
