@@ -9,7 +9,7 @@ import ../trace/causes { Cause }
 import ../trace/interview { Interview }
 import ../trace/stage { Explanation, open_details }
 import ../words/names { ending_name, local_part, noun, short }
-import ../words/verdicts { about_endings, caveats, how_to_settle, summary, verdict }
+import ../words/reports { about_endings, caveats, how_to_settle, report_on, summary }
 
 pub view Conclusion(
   line: Line,
@@ -71,16 +71,16 @@ view ShownExplanation(
   explanations: List<Explanation>,
   explanation: Explanation,
 ) {
-  live said = verdict(interview.company, interview.caller, explanation.cause)
+  live report = report_on(interview.company, interview.caller, explanation.cause)
 
-  <p class="stamp" class.is-fine={explanation.cause == :in_inbox}>{@said.stamp}</p>
+  <p class="stamp" class.is-fine={explanation.cause == :in_inbox}>{@report.stamp}</p>
   if explanations.size == 1 {
-    <h2 id="step" tabindex="-1" autofocus>{@said.headline}</h2>
+    <h2 id="step" tabindex="-1" autofocus>{@report.headline}</h2>
   } else {
-    <h3 class="headline">{@said.headline}</h3>
+    <h3 class="headline">{@report.headline}</h3>
   }
-  <p class="story">{@said.story}</p>
-  if @said.setting is some(setting) {
+  <p class="story">{@report.story}</p>
+  if @report.setting is some(setting) {
     <div class="culprit">
       <small>"Responsible"</small>
       <strong>{setting.name}</strong>

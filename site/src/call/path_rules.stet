@@ -66,7 +66,7 @@ pub view PathRules(company: Company, cases: List<Case>, asked: Reason?, blamed: 
       <h3>"The company filter, for mail from outside"</h3>
       <ol>
         for position, rule in company.filter key position {
-          <Line
+          <PathRule
             position={position}
             name={rule.name}
             text={filter_rule_text(company, rule)}
@@ -86,7 +86,7 @@ pub view PathRules(company: Company, cases: List<Case>, asked: Reason?, blamed: 
       }
       <ol>
         for party, standing in mailbox.lists key party {
-          <Line
+          <PathRule
             position={none}
             name="{standing.label}: {party.text()}"
             text={entry_text(company, party, standing)}
@@ -97,7 +97,7 @@ pub view PathRules(company: Company, cases: List<Case>, asked: Reason?, blamed: 
         }
         for position, rule in mailbox.rules key position {
           id = RuleId { mailbox: address, position }
-          <Line
+          <PathRule
             position={position}
             name={rule.name}
             text={rule_text(company, rule)}
@@ -112,7 +112,14 @@ pub view PathRules(company: Company, cases: List<Case>, asked: Reason?, blamed: 
 }
 
 // An entry has no position, since the order of a list doesn't matter.
-view Line(position: Size?, name: Str, text: Str, its_fate: Fate, is_asked: Bool, is_blamed: Bool) {
+view PathRule(
+  position: Size?,
+  name: Str,
+  text: Str,
+  its_fate: Fate,
+  is_asked: Bool,
+  is_blamed: Bool,
+) {
   <li class="path-rule is-{its_fate.name}" class.is-asked={is_asked} class.is-blamed={is_blamed}>
     <span class="position">{position.map(at => "{at + 1}") else "•"}</span>
     <strong>{name}</strong>

@@ -21,7 +21,7 @@ import ./search { SearchCard }
 
 view TicketCall(number: Int) at "/tickets/{number}" in Frame {
   if tickets.first_where(ticket => ticket.number == number) is some(ticket) {
-    <Call line={Line { caller: ticket.caller, ticket }}/>
+    <CallScreen line={Line { caller: ticket.caller, ticket }}/>
   } else {
     <NotFound/>
   }
@@ -31,11 +31,11 @@ view WalkIn(name: Text) at "/callers/{name}" in Frame {
   if settings.company.mailbox(at(name)) is none {
     <NotFound/>
   } else {
-    <Call line={Line { caller: at(name) }}/>
+    <CallScreen line={Line { caller: at(name) }}/>
   }
 }
 
-view Call(line: Line) {
+view CallScreen(line: Line) {
   live call = desk.call_on(line)
   live interview = @call.interview
   live surveyed = survey(@interview)

@@ -13,7 +13,7 @@ import ./slow_model { Trail, as_loops, could_get, is_stranger, last_address, mod
 import ./stage { Explanation, Outcome, stage_of }
 import ./survey { Survey, survey }
 import ../words/remedies { fix_title }
-import ../words/verdicts { caveats, verdict }
+import ../words/reports { caveats, report_on }
 import ./causes { Cause, cause_of }
 
 // Most random companies are dull, so each generated seed tries a batch of them.
@@ -185,7 +185,7 @@ fn check_honest_interview(edit rng: random.Rng, forgotten: [Detail]) {
             expect ranks == ranks.sorted()
           }
 
-          if verdict(company, "ada@in", explanation.cause).story.contains("Nothing leads") {
+          if report_on(company, "ada@in", explanation.cause).story.contains("Nothing leads") {
             expect its_candidates.all(candidate => not ways.has(candidate.message.address))
           }
 

@@ -17,11 +17,12 @@ import ./settings { entry_text, filter_rule_text, forwarding_text, rule_text }
 // The setting that's responsible, and what it says. A filter rule has no owner.
 pub data Setting { owner: Address?, name: Text, text: Text }
 
-pub data Verdict { stamp: Text, headline: Text, story: Text, setting: Setting? = none }
+// How a conclusion tells of its cause.
+pub data Report { stamp: Text, headline: Text, story: Text, setting: Setting? = none }
 
-pub fn verdict(company: Company, caller: Address, cause: Cause) -> Verdict {
+pub fn report_on(company: Company, caller: Address, cause: Cause) -> Report {
   match cause {
-    :in_inbox => Verdict {
+    :in_inbox => Report {
       stamp: "Delivered",
       headline: "It’s in {whose(company, caller)} Inbox",
       story: "No setting got in its way. Check that the Inbox isn’t filtered, or sorted in some odd order.",
@@ -112,9 +113,9 @@ pub fn summary(interview: Interview, explanations: [Explanation], shown: Explana
 
   for other in explanations {
     if other.cause == shown.cause { continue }
-    said = verdict(interview.company, interview.caller, other.cause)
-    text.add("\nOr else: {said.headline}.")
-    if said.setting is some(setting) { text.add(" Responsible in that case: {setting.name}.") }
+    report = report_on(interview.company, interview.caller, other.cause)
+    text.add("\nOr else: {report.headline}.")
+    if report.setting is some(setting) { text.add(" Responsible in that case: {setting.name}.") }
   }
 
   advice = how_to_settle(open_details(interview.company, explanations))
@@ -123,9 +124,9 @@ pub fn summary(interview: Interview, explanations: [Explanation], shown: Explana
 
 fn account_of(interview: Interview, explanation: Explanation) -> Text {
   company = interview.company
-  said = verdict(company, interview.caller, explanation.cause)
-  var lines: List<Text> = ["{said.headline}. {said.story}"]
-  if said.setting is some(setting) { lines.push("Responsible: {setting.name}. {setting.text}") }
+  report = report_on(company, interview.caller, explanation.cause)
+  var lines: List<Text> = ["{report.headline}. {report.story}"]
+  if report.setting is some(setting) { lines.push("Responsible: {setting.name}. {setting.text}") }
   lines.append(other_junk_settings(company, explanation))
   for circle in explanation.loops() {
     members = circle.members.map(it => if circle.doubtful.has(it) { "{it} (perhaps)" } else { it })
@@ -193,8 +194,8 @@ fn junk_setting(company: Company, mailbox: Address, why: Junk) -> Setting {
   }
 }
 
-fn quarantined(company: Company, position: Size) -> Verdict {
-  Verdict {
+fn quarantined(company: Company, position: Size) -> Report {
+  Report {
     stamp: "Quarantined",
     headline: "The company filter quarantined it",
     story: "It came from outside, and this was the first filter rule to match. It got to no group or mailbox, and the sender got no bounce.",
@@ -202,13 +203,13 @@ fn quarantined(company: Company, position: Size) -> Verdict {
   }
 }
 
-fn junked(company: Company, mailbox: Address, why: Junk) -> Verdict {
+fn junked(company: Company, mailbox: Address, why: Junk) -> Report {
   (headline, reason) = match why {
     :blocked(_) => ("{who(company, mailbox)} has blocked its sender", "blocked")
     :marked(_) => ("The company filter marked it as junk", "not on the safe list")
   }
 
-  Verdict {
+  Report {
     stamp: "Junk",
     headline,
     story: "It did get to {whose(company, mailbox)} mailbox, where its sender is {reason}. So it went to Junk, and ran no rules.",
@@ -220,8 +221,8 @@ fn never_ran(company: Company, caller: Address, id: RuleId, reason: Str) -> Text
   "Rule {id.position + 1}, “{rule_at(company, id).name}”, is what passes mail on toward {who(company, caller)}. It never ran, because {reason}."
 }
 
-fn skipped(company: Company, caller: Address, id: RuleId, why: Junk) -> Verdict {
-  Verdict {
+fn skipped(company: Company, caller: Address, id: RuleId, why: Junk) -> Report {
+  Report {
     stamp: "Held up",
     headline: "{whose(company, id.mailbox)} mailbox took it for junk",
     story: never_ran(company, caller, id, "junk runs no rules"),
@@ -229,9 +230,9 @@ fn skipped(company: Company, caller: Address, id: RuleId, why: Junk) -> Verdict 
   }
 }
 
-fn filed(company: Company, id: RuleId) -> Verdict {
+fn filed(company: Company, id: RuleId) -> Report {
   :move(folder) = rule_at(company, id).action else panic("only a move files a message")
-  Verdict {
+  Report {
     stamp: "Misfiled",
     headline: "A rule moved it to {folder}",
     story: "It did get to {whose(company, id.mailbox)} mailbox, and this was the last rule to move it.",
@@ -239,7 +240,7 @@ fn filed(company: Company, id: RuleId) -> Verdict {
   }
 }
 
-fn redirected(company: Company, id: RuleId) -> Verdict {
+fn redirected(company: Company, id: RuleId) -> Report {
   to = rule_at(company, id).action.target() else panic("a redirect has a target")
   var story =
     "It did get to {whose(company, id.mailbox)} mailbox, but a redirect leaves no copy behind."
@@ -249,7 +250,7 @@ fn redirected(company: Company, id: RuleId) -> Verdict {
     )
   }
 
-  Verdict {
+  Report {
     stamp: "Redirected",
     headline: "A rule sent it to {short(company, to)}",
     story,
@@ -257,9 +258,9 @@ fn redirected(company: Company, id: RuleId) -> Verdict {
   }
 }
 
-fn forwarded(company: Company, mailbox: Address) -> Verdict {
+fn forwarded(company: Company, mailbox: Address) -> Report {
   forwarding = company.known_mailbox(mailbox).forwarding else panic("the mailbox is forwarded")
-  Verdict {
+  Report {
     stamp: "Forwarded",
     headline: "{whose(company, mailbox)} mail all goes to {short(company, forwarding.to)}",
     story: "The mailbox keeps no copy, so none of its folders or rules ever saw the message.",
@@ -271,15 +272,15 @@ fn forwarded(company: Company, mailbox: Address) -> Verdict {
   }
 }
 
-fn bypassed(company: Company, caller: Address, id: RuleId) -> Verdict {
-  Verdict {
+fn bypassed(company: Company, caller: Address, id: RuleId) -> Report {
+  Report {
     ..forwarded(company, id.mailbox),
     story: never_ran(company, caller, id, "forwarding that keeps no copy skips every rule"),
   }
 }
 
-fn refused(company: Company, caller: Address, group: Address) -> Verdict {
-  Verdict {
+fn refused(company: Company, caller: Address, group: Address) -> Report {
+  Report {
     stamp: "Bounced",
     headline: "{short(company, group)} turned it away",
     story: "The sender is outside the company, so they got a bounce and {who(company, caller)} got nothing.",
@@ -291,8 +292,8 @@ fn refused(company: Company, caller: Address, group: Address) -> Verdict {
   }
 }
 
-fn hidden(company: Company, caller: Address, id: RuleId, stop: RuleId) -> Verdict {
-  Verdict {
+fn hidden(company: Company, caller: Address, id: RuleId, stop: RuleId) -> Report {
+  Report {
     stamp: "Held up",
     headline: "A stop rule held it in {whose(company, id.mailbox)} mailbox",
     story: never_ran(company, caller, id, "a rule above it said to stop"),
@@ -300,14 +301,14 @@ fn hidden(company: Company, caller: Address, id: RuleId, stop: RuleId) -> Verdic
   }
 }
 
-fn missed(company: Company, caller: Address, id: RuleId) -> Verdict {
+fn missed(company: Company, caller: Address, id: RuleId) -> Report {
   trouble = if rule_at(company, id).is_on {
     "the message didn’t match it"
   } else {
     "it’s turned off"
   }
 
-  Verdict {
+  Report {
     stamp: "Held up",
     headline: "{whose(company, id.mailbox)} mailbox never passed it on",
     story: "This rule is what passes mail on toward {who(company, caller)}, but {trouble}.",
@@ -315,7 +316,7 @@ fn missed(company: Company, caller: Address, id: RuleId) -> Verdict {
   }
 }
 
-fn left_out(company: Company, caller: Address, address: Address) -> Verdict {
+fn left_out(company: Company, caller: Address, address: Address) -> Report {
   (name, list) = (who(company, caller), short(company, address))
   story = if ways_to(company, caller).has(address) {
     "Mail to that address gets to {name} only by way of a rule that this message doesn’t match."
@@ -323,14 +324,14 @@ fn left_out(company: Company, caller: Address, address: Address) -> Verdict {
     "Nothing leads from that address to {whose(company, caller)} mailbox."
   }
 
-  group = company.group(address) else return Verdict {
+  group = company.group(address) else return Report {
     stamp: "Wrong address",
     headline: "It went to {list}, and not to {name}",
     story,
   }
 
   members = group.members.map(member => who(company, member))
-  Verdict {
+  Report {
     stamp: "Not on the list",
     headline: "{name} isn’t in {list}",
     story,

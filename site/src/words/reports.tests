@@ -5,11 +5,11 @@ import ../trace/fixes { Fix }
 
 // The headline and the story, and then the responsible setting's owner, name and text.
 fn told(caller: Str, cause: Cause, company: Company = original) -> List<Text> {
-  said = verdict(company, at(caller), cause)
-  setting = said.setting else panic("no setting is named")
+  report = report_on(company, at(caller), cause)
+  setting = report.setting else panic("no setting is named")
   [
-    said.headline,
-    said.story,
+    report.headline,
+    report.story,
     setting.owner.map(it => short(company, it)) else "the filter",
     setting.name,
     setting.text,
