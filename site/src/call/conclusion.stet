@@ -6,10 +6,12 @@ import widgets/toasts
 import ../desk { Line }
 import ../mail/company { Company }
 import ../trace/causes { Cause }
+import ../trace/explanations { Explanation, open_details }
 import ../trace/interview { Interview }
-import ../trace/stage { Explanation, open_details }
+import ../words/caveats { about_endings, caveats, how_to_settle }
 import ../words/names { ending_name, local_part, noun, short }
-import ../words/reports { about_endings, caveats, how_to_settle, report_on, summary }
+import ../words/reports { report_on }
+import ../words/summary { summary }
 
 pub view Conclusion(
   line: Line,

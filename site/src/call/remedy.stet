@@ -7,10 +7,10 @@ import ../kept_call { Call }
 import ../mail/company { Company }
 import ../mail/message { Address }
 import ../settings
+import ../trace/explanations { Explanation }
 import ../trace/fixes { Fix }
 import ../trace/interview { Interview }
 import ../trace/preview { Effect, Move, Preview, previews }
-import ../trace/stage { Explanation }
 import ../words/names { listed, short }
 import ../words/remedies { effect_text, endings_text, fix_title, rule_after }
 

@@ -9,8 +9,9 @@ import ../mail/message { Detail }
 import ../map/picture { RouteMap }
 import ../map/routes { spot_to_blame }
 import ../settings
+import ../trace/explanations { Explanation }
 import ../trace/interview { Interview }
-import ../trace/stage { Explanation, Stage, stage_of }
+import ../trace/stage { Stage, stage_of }
 import ../trace/survey { Survey, survey }
 import ./conclusion { Conclusion, DeadEnd }
 import ./notes { Notes }

@@ -15,9 +15,10 @@ import ../trace/interview { Answer }
 import ../trace/preview { Preview, previews }
 import ../trace/questions { Question, addresses_visited, open_questions }
 import ../words/asking { prompt }
+import ../words/caveats { caveats }
 import ../words/names { ending_name, listed, local_part, noun, place_name, short }
 import ../words/remedies { fix_title }
-import ../words/reports { caveats, report_on }
+import ../words/reports { report_on }
 import ./page
 import ./steps { copy_summary, open_with }
 
@@ -218,7 +219,8 @@ fn check_doubts(tab: BrowserTab, copied: Str) {
 
 fn read_explanation(tab: BrowserTab, call: Interview, explanation: Explanation) {
   company = call.company
-  expect page.blamed(tab).first() == report_on(company, call.caller, explanation.cause).setting?.name
+  expect page.blamed(tab).first()
+    == report_on(company, call.caller, explanation.cause).setting?.name
   expect page.caveats(tab) == caveats(call, explanation)
   expect tab.count(css(".loop")) == explanation.loops().size
   expect page.loop_members(tab) == explanation.loops().flat_map(

@@ -1,8 +1,9 @@
 import ../mail/office { rule_id }
 import ../mail/subject { Wording }
+import ../trace/explanations { Explanation }
 import ../trace/interview { Interview, Sender }
 import ../trace/preview { Effect, moves, previews }
-import ../trace/stage { Explanation, stage_of }
+import ../trace/stage { stage_of }
 import ../trace/survey { survey }
 import ../words/names { place_name }
 import ../words/remedies { fix_title }

@@ -4,8 +4,9 @@ import ../mail/delivery { Place }
 import ../mail/filter { FilterRule }
 import ../mail/message { Address }
 import ../mail/office { office }
+import ./explanations { Explanation }
 import ./interview { Answer, Interview }
-import ./stage { Explanation, Stage, stage_of }
+import ./stage { Stage, stage_of }
 import ./survey { survey }
 
 pub fn call_from_ada(

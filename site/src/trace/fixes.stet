@@ -7,8 +7,8 @@ import ../mail/message { Address, Test }
 import ../mail/rules { Action, Condition, Rule, inbox }
 import ../mail/subject { Phrase }
 import ./causes { RuleId }
+import ./explanations { Explanation }
 import ./interview { Interview }
-import ./stage { Explanation }
 
 pub type Fix =
   | add_exception(RuleId, Test)

@@ -5,15 +5,17 @@ import ../mail/delivery { Ending, deliver, endings, loops_in }
 import ../mail/message { Address, Attachments, Detail, Message, Test }
 import ../mail/office { mail, rule }
 import ../mail/random_office { addresses, pick, random_company, random_mail, senders, subjects }
+import ../words/caveats { caveats }
+import ./explanations { Explanation, Outcome }
 import ./fixes { Fix }
 import ./interview { Answer, Interview }
 import ./preview { Preview, previews }
 import ./questions { Question }
 import ./slow_model { Trail, as_loops, could_get, is_stranger, last_address, model }
-import ./stage { Explanation, Outcome, stage_of }
+import ./stage { stage_of }
 import ./survey { Survey, survey }
 import ../words/remedies { fix_title }
-import ../words/reports { caveats, report_on }
+import ../words/reports { report_on }
 import ./causes { Cause, cause_of }
 
 // Most random companies are dull, so each generated seed tries a batch of them.

@@ -9,10 +9,10 @@ import ../mail/message { Address, Message }
 import ../mail/rules { inbox }
 import ./cases { Case, circles_are_whole, explore, is_covered }
 import ./causes { ways_to }
+import ./explanations { Explanation }
 import ./fixes { Fix }
 import ./interview { Interview }
 import ./questions { addresses_visited }
-import ./stage { Explanation }
 import ./survey { are_faithful, follow, lands_alike }
 
 // A sample message, by its position, and the endings that a fix takes from it and gives it.

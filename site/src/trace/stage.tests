@@ -1,6 +1,7 @@
-import ../mail/office { away, filter_rule, group, mailbox, phrase_rules, rule, rule_id }
+import ../mail/office { filter_rule, group, mailbox, phrase_rules, rule, rule_id }
 import ../mail/rules { Condition, Rule }
 import ./ada { adas, call_from_ada, explanations_of, stage_in }
+import ./causes { Cause }
 
 fn filed_by(position: Size) -> Cause { :filed(rule_id("ada@in", position)) }
 
@@ -42,25 +43,6 @@ test "when it's nowhere, the address is asked for once" {
   call.answer(:address("team@in"))
   call.look(Place { mailbox: "bo@in", folder: "Inbox" }, true)
   expect explanations_of(call)[0].cause == :left_out("team@in")
-}
-
-test "a loop that can be entered at either end is reported once" {
-  var call = call_from_ada([("ada@in", away("bo@in")), ("bo@in", away("ada@in"))])
-  [explanation] = explanations_of(call) else panic("there's one cause")
-  expect explanation.loops() == [Loop { members: ["ada@in", "bo@in"], is_certain: true }]
-  expect explanation.endings(call.company).is_empty()
-}
-
-test "an ending that depends on an unknown detail isn't called certain" {
-  var call = call_from_ada([
-    ("ada@in", mailbox([rule([:has_attachments], :forward("ada@home")), rule([], :move("Old"))])),
-  ])
-  call.answer(:unknown(:attachments))
-  call.look(adas("Old"), true)
-  expect explanations_of(call)[0].endings(call.company) == [
-    Outcome<Ending> { what: :landed(adas("Old")), is_certain: true },
-    Outcome<Ending> { what: :left_company("ada@home"), is_certain: false },
-  ]
 }
 
 test "the subject is asked for when there are too many cases without it" {

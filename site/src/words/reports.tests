@@ -1,5 +1,4 @@
 import ../demo/harbor_finch { at, original }
-import ../mail/delivery { Place }
 import ../mail/office { filter_rule, lists_of, rule_id }
 import ../trace/fixes { Fix }
 
@@ -53,27 +52,6 @@ test "a setting on the way is named by its own address, and not by the caller's"
     == ["sales@", "The members of sales@", "Priya and Noor."]
 }
 
-test "an explanation by elimination says so, until the address is known or the message is seen" {
-  call = Interview { company: original, caller: at("dana") }
-  explanation = Explanation { cause: :refused(at("jobs")), cases: [] }
-  [warning] = caveats(call, explanation) else panic("there isn't one caveat")
-  expect summary(call, [explanation], explanation).ends_with(warning)
-
-  var addressed = copy call, seen = copy call
-  addressed.answer(:address(at("jobs")))
-  seen.look(Place { mailbox: at("dana"), folder: "Inbox" }, true)
-  expect caveats(addressed, explanation).is_empty() and caveats(seen, explanation).is_empty()
-}
-
-test "a summary names another explanation that has no setting, by its headline alone" {
-  call = Interview { company: original, caller: at("priya"), address: at("priya") }
-  explanations =
-    [Cause.filed(rule_id(at("priya"), 1)), :in_inbox].map(cause => Explanation { cause, cases: [] })
-  text = summary(call, explanations, explanations[0])
-  expect text.starts_with("This is one of 2 possible explanations.\nA rule moved it to Promotions.")
-  expect text.ends_with("\nOr else: It’s in Priya’s Inbox.")
-}
-
 fn wary() -> Company {
   var company = Company {
     ..original,
@@ -105,12 +83,4 @@ test "Quarantine and Junk are put down to a filter rule or a blocked entry" {
       "Billing’s blocked out.example",
       "If it’s from anyone at out.example, it’s junk.",
     ]
-}
-
-test "finding it in Quarantine doesn't settle the address" {
-  var call = Interview { company: wary(), caller: at("sam") }
-  call.look(quarantine, true)
-  expect caveats(call, Explanation { cause: :quarantined(1), cases: [] }) == [
-    "It was found only in Quarantine, so this assumes that it was sent to an address that leads to Sam.",
-  ]
 }
