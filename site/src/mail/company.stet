@@ -1,13 +1,14 @@
-// A company's groups and mailboxes, and what each does with a message.
+// A company's settings: its groups, its mailboxes and its filter, and which addresses they link.
 import json { Json }
 import unicode
 import ./delivery { goes_round, is_delivery, passes_on }
-import ./filter { FilterRule, is_first_match }
+import ./filter { FilterRule }
 import ./graph { Graph, has_link }
-import ./junk { Judgment, Junk, Lists, Party, judge, junk_folder, speaks_for }
+import ./handling { Visit, obeys_settings }
+import ./junk { Lists, Party }
 import ./loops { are_apart, includes, is_circle, loops, no_address_is_left_out }
-import ./message { Address, Message, Test, domain_of, parse_address }
-import ./rules { Rule, Verdict, are_verdicts, decides, inbox, runs }
+import ./message { Address, Message, domain_of, parse_address }
+import ./rules { Rule }
 
 pub data Group { name: Text, members: List<Address>, accepts_outsiders: Bool = true }
 
@@ -40,173 +41,6 @@ pub data Company {
   entries: Map<Address, Entry>,
   contacts: List<Contact>,
   filter: List<FilterRule> = [],
-}
-
-// The message is from outside, and the filter rule at this position is the first that matches it.
-pub spec fn catches(company: Company, position: Int, message: Message) -> Bool {
-  domain_of(message.sender) != company.domain and is_first_match(company.filter, position, message)
-}
-
-pub spec fn is_quarantined(company: Company, message: Message) -> Bool {
-  any at, rule in company.filter { catches(company, at, message) and rule.action == :quarantine }
-}
-
-// The position of the filter rule that decides what becomes of the message, if one does.
-pub fn Company.catcher(self, message: Message) -> Size? {
-  claim if result is some(at) { catches(self, at, message) }
-  claim every at in 0..@filter.size {
-    if catches(self, at, message) { result is some(found) and found == at }
-  }
-
-  if @is_inside(message.sender) { return none }
-  @filter.find_where(rule => rule.matches(message))
-}
-
-pub fn Company.quarantines(self, message: Message) -> Bool {
-  claim result == is_quarantined(self, message)
-
-  @catcher(message) is some(at) and @filter[at].action == :quarantine
-}
-
-// The position of the filter rule that marks the message as junk, if one does.
-pub fn Company.mark_on(self, message: Message) -> Size? {
-  at = try @catcher(message)
-  if @filter[at].action == :mark { at } else { none }
-}
-
-// A mailbox that keeps a copy takes it for junk, for this reason: its sender is blocked, or else
-// it's marked and its sender isn't safe.
-pub spec fn is_junk_for(company: Company, mailbox: Mailbox, message: Message, why: Junk) -> Bool {
-  mailbox.runs_rules() and domain_of(message.sender) != company.domain and match why {
-    :blocked(party) =>
-      speaks_for(mailbox.lists, party, message.sender) and mailbox.lists[party] == :blocked
-    :marked(at) => catches(company, at, message)
-      and company.filter[at].action == :mark
-      and every party: Party { not speaks_for(mailbox.lists, party, message.sender) }
-  }
-}
-
-pub fn Company.judge(self, mailbox: Mailbox, message: Message) -> Judgment {
-  claim every why: Junk {
-    (result.junk == why) == is_junk_for(self, mailbox, message, why)
-  }
-
-  if not mailbox.runs_rules() or @is_inside(message.sender) { return Judgment {} }
-  judge(mailbox.lists, message.sender, @mark_on(message))
-}
-
-// A message's visit to one address, and what happened to it there.
-pub data Visit {
-  address: Address,
-  verdicts: List<Verdict> = [],
-  folder: Text? = none,
-  onward: List<Address> = [],
-  is_refused: Bool = false,
-  judgment: Judgment = Judgment {},
-}
-
-// The visit is what the settings at its address call for.
-pub spec fn obeys_settings(company: Company, message: Message, visit: Visit) -> Bool {
-  opaque
-
-  match company.entries.get(visit.address) {
-    some(:group(group)) => visit.folder is none
-      and visit.verdicts.is_empty()
-      and visit.is_refused
-        == (not group.accepts_outsiders and domain_of(message.sender) != company.domain)
-      and if visit.is_refused { visit.onward.is_empty() } else { visit.onward == group.members }
-    some(:mailbox(mailbox)) => obeys_mailbox(company, mailbox, message, visit)
-    none => visit == Visit { address: visit.address }
-  }
-}
-
-pub spec fn obeys_mailbox(
-  company: Company,
-  mailbox: Mailbox,
-  message: Message,
-  visit: Visit,
-) -> Bool {
-  not visit.is_refused
-    and (every why: Junk {
-      (visit.judgment.junk == why) == is_junk_for(company, mailbox, message, why)
-    })
-    and is_sent_on(mailbox, message, visit)
-    and if mailbox.forwarding is some(forwarding) and not forwarding.keeps_copy {
-      visit.folder is none and visit.verdicts.is_empty()
-    } else if visit.judgment.junk is not none {
-      visit.folder == junk_folder and visit.verdicts.is_empty()
-    } else {
-      are_verdicts(mailbox.rules, message, visit.verdicts)
-        and is_filed(mailbox.rules, message, visit.folder)
-    }
-}
-
-// It goes to the forwarding address and wherever a rule that runs sends it, and nowhere else.
-spec fn is_sent_on(mailbox: Mailbox, message: Message, visit: Visit) -> Bool {
-  every to: Address {
-    visit.onward.has(to)
-      == ((mailbox.forwarding is some(forwarding) and forwarding.to == to)
-        or (mailbox.runs_rules() and visit.judgment.junk is none and any at, rule in mailbox.rules {
-          runs(mailbox.rules, at, message) and rule.action.target() == to
-        }))
-  }
-}
-
-// It's where the deciding rule put it, or in the Inbox if no rule moved or redirected it.
-pub spec fn is_filed(listed: [Rule], message: Message, folder: Text?) -> Bool {
-  (every at, rule in listed {
-    if decides(listed, at, message) {
-      if rule.action is :move(name) { folder == name } else { folder is none }
-    }
-  }) and (folder == inbox or any at in 0..listed.size { decides(listed, at, message) })
-}
-
-pub fn Company.handle(self, address: Address, message: Message) -> Visit {
-  claim result.address == address and obeys_settings(self, message, result)
-  claim every to in result.onward { @entries.get(address) is some(entry) and mentions(entry, to) }
-
-  match @entries.get(address) {
-    some(:group(group))
-      if group.accepts_outsiders or message.passes(:from_domain(@domain)) => Visit {
-        address,
-        onward: group.members,
-      }
-    some(:group(_)) => Visit { address, is_refused: true }
-    some(:mailbox(mailbox)) => receive(mailbox, address, message, @judge(mailbox, message))
-    none => Visit { address }
-  }
-}
-
-fn receive(mailbox: Mailbox, address: Address, message: Message, judgment: Judgment) -> Visit {
-  var onward = List<Address>()
-  if mailbox.forwarding is some(forwarding) { onward.push(forwarding.to) }
-  if not mailbox.runs_rules() { return Visit { address, onward } }
-  if judgment.junk is not none {
-    return Visit { address, folder: junk_folder, onward, judgment }
-  }
-
-  verdicts = rules.run(mailbox.rules, message)
-  onward.append(rules.targets(mailbox.rules, verdicts))
-  Visit { address, folder: rules.final_folder(mailbox.rules, verdicts), verdicts, onward, judgment }
-}
-
-// Mail from inside isn't quarantined, and is handled as if there were no filter and no lists.
-pub proof fn inside_mail_is_untouched(company: Company, address: Address, message: Message) {
-  require domain_of(message.sender) == company.domain
-  claim not is_quarantined(company, message)
-  claim if company.handle(address, message) returns visit {
-    visit.judgment == Judgment {}
-      and if company.entries.get(address) is some(:mailbox(mailbox)) {
-        if receive(
-          Mailbox { ..mailbox, lists: Map() },
-          address,
-          message,
-          Judgment {},
-        ) returns plain {
-          visit == plain
-        }
-      }
-  }
 }
 
 // Some setting names this address, if only in a rule that's turned off.
@@ -369,73 +203,6 @@ pub fn Company.parse_sender(self, typed: Str) -> Address? {
 }
 
 pub fn Company.is_inside(self, address: Address) -> Bool { domain_of(address) == @domain }
-
-// They're outside, and no list or rule names them or their domain, not even a rule that's off.
-pub spec fn Company.is_stranger(self, sender: Address) -> Bool {
-  not @is_inside(sender)
-    and not filter_names(@filter, sender)
-    and every _, entry in @entries { not entry.names(sender) }
-}
-
-spec fn filter_names(filter: [FilterRule], sender: Address) -> Bool {
-  any rule in filter {
-    any condition in rule.conditions { condition.test.admits(sender) }
-  }
-}
-
-spec fn Entry.names(self, sender: Address) -> Bool {
-  opaque
-
-  self is :mailbox(mailbox)
-    and ((any party, _ in mailbox.lists { party.test().admits(sender) })
-      or any rule in mailbox.rules {
-        any condition in rule.conditions { condition.test.admits(sender) }
-      })
-}
-
-// The tests that pick out everyone who isn't a stranger.
-pub fn Company.sender_tests(self) -> List<Test> {
-  claim every sender: Address {
-    @is_stranger(sender) == every test in result { not test.admits(sender) }
-  }
-
-  (@filter_tests() + @mailbox_tests()).filter(test => test.detail() == :sender)
-    + [:from_domain(@domain)]
-}
-
-fn Company.filter_tests(self) -> List<Test> {
-  claim every sender: Address {
-    filter_names(@filter, sender) == any test in result { test.admits(sender) }
-  }
-
-  @filter.flat_map(rule => rule.conditions.map(condition => condition.test))
-}
-
-fn Company.mailbox_tests(self) -> List<Test> {
-  claim every sender: Address {
-    (any _, entry in @entries { entry.names(sender) }) == any test in result { test.admits(sender) }
-  }
-
-  @entries.values().flat_map(entry => entry.tests())
-}
-
-fn Entry.tests(self) -> List<Test> {
-  claim every test: Test {
-    result.has(test)
-      == (self is :mailbox(mailbox)
-        and ((any party, _ in mailbox.lists { party.test() == test }) or any rule in mailbox.rules {
-          any condition in rule.conditions { condition.test == test }
-        }))
-  }
-
-  claim every sender: Address {
-    @names(sender) == any test in result { test.admits(sender) }
-  }
-
-  :mailbox(mailbox) = self else return []
-  mailbox.lists.keys().map(party => party.test())
-    + mailbox.rules.flat_map(rule => rule.conditions.map(condition => condition.test))
-}
 
 pub Group is Json
 pub Forwarding is Json

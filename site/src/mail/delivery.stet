@@ -1,7 +1,9 @@
 // The journey of one message through a company.
 import json { Json }
-import ./company { Company, Visit, is_quarantined }
+import ./company { Company }
+import ./filter { is_quarantined, quarantines }
 import ./graph { Graph, has_link, leads_to }
+import ./handling { Visit, handle }
 import ./loops { includes, no_address_is_left_out }
 import ./message { Address, Message }
 
@@ -27,8 +29,8 @@ spec fn is_under_way(company: Company, message: Message, visits: [Visit]) -> Boo
 }
 
 pub spec fn is_handled(company: Company, message: Message, visit: Visit) -> Bool {
-  company.handle(visit.address, message) returns _
-    and visit == company.handle(visit.address, message)
+  handle(company, visit.address, message) returns _
+    and visit == handle(company, visit.address, message)
 }
 
 pub fn has_visited(visits: [Visit], address: Address) -> Bool {
@@ -52,9 +54,9 @@ pub fn ends_in_quarantine(visits: [Visit]) -> Bool {
 pub fn deliver(company: Company, message: Message) -> List<Visit> {
   claim is_delivery(company, message, result)
 
-  if company.quarantines(message) { return [] }
+  if quarantines(company, message) { return [] }
 
-  var visits: List<Visit> = [company.handle(message.address, message)]
+  var visits: List<Visit> = [handle(company, message.address, message)]
   var done: Size = 0
   while done < visits.size {
     // Each visit so far is a true one, which an earlier visit led to.
@@ -71,7 +73,7 @@ pub fn deliver(company: Company, message: Message) -> List<Visit> {
       invariant before.is_prefix_of(visits) and is_under_way(company, message, visits)
       invariant every earlier in 0..at { has_visited(visits, onward[earlier]) }
 
-      if not has_visited(visits, to) { visits.push(company.handle(to, message)) }
+      if not has_visited(visits, to) { visits.push(handle(company, to, message)) }
     }
 
     done += 1

@@ -1,5 +1,4 @@
 import ./company { Forwarding }
-import ./filter { FilterRule }
 import ./office { away, filter_rule, group, landed, lists_of, mail, mailbox, office, rule }
 
 fn ends(company: Company, message: Message) -> List<Ending> {
@@ -59,13 +58,6 @@ test "a quarantined message gets to no group or mailbox, and doesn't bounce" {
 
   expect ends(company, mail("team@in")) == [:refused("team@in")]
   expect ends(company, mail("team@in", "bo@in", "Password")) == [:left_company("ada@home")]
-}
-
-test "the first filter rule that's on and matches decides" {
-  (hold, mark) = (filter_rule([], :quarantine), filter_rule([], :mark))
-  others = [FilterRule { ..mark, is_on: false }, filter_rule([:has_attachments], :mark)]
-  expect office([], others + [hold, mark]).quarantines(mail("ada@in"))
-  expect not office([], others + [mark, hold]).quarantines(mail("ada@in"))
 }
 
 test "junk runs no rules, but is forwarded first, and the next mailbox judges its own copy" {

@@ -1,7 +1,8 @@
 // What the map shows: every route that's still possible, and those that have been ruled out.
-import ../mail/company { Company, Visit }
+import ../mail/company { Company }
 import ../mail/delivery { Place, ends_in_quarantine, quarantine }
 import ../mail/graph { reach }
+import ../mail/handling { Visit }
 import ../mail/junk { Standing }
 import ../mail/message { Address }
 import ../trace/cases { Case, meets_filter }

@@ -1,9 +1,9 @@
 // What it takes for a cause to be true. It's worded from the settings and the message, and not from
 // the way that causes.stet picks one.
-import ../mail/company {
-  Company, Entry, Mailbox, Visit, catches, is_junk_for, is_quarantined, mentions, obeys_settings,
-}
+import ../mail/company { Company, Entry, Mailbox, mentions }
 import ../mail/delivery { Place, has_visited, is_delivery, lands_in }
+import ../mail/filter { catches, is_quarantined }
+import ../mail/handling { Visit, is_junk_for, obeys_settings }
 import ../mail/junk { Junk, junk_folder }
 import ../mail/message { Address, Message, domain_of }
 import ../mail/rules { Rule, decides, inbox, runs }

@@ -1,6 +1,8 @@
 // Every way that a partly known message could have gone.
-import ../mail/company { Company, Visit, is_quarantined, mentions }
+import ../mail/company { Company, mentions }
 import ../mail/delivery { deliver, goes_round, has_visited, is_delivery, is_handled, passes_on }
+import ../mail/filter { catcher_of, is_quarantined }
+import ../mail/handling { Visit }
 import ../mail/message { Address, Message, Test }
 import ./facts { Facts, Fork, adds_no_cases, divides }
 import ./forks { filter_needs_only, first_fork, fork_in_filter, needs_only, treats_alike }
@@ -34,7 +36,7 @@ pub spec fn is_faithful(company: Company, followed: [Address], case: Case) -> Bo
   every message: Message {
     every real: List<Visit> {
       if case.facts.fits(message) and is_delivery(company, message, real) {
-        company.catcher(message) == case.catcher and agree(followed, real, case.visits)
+        catcher_of(company, message) == case.catcher and agree(followed, real, case.visits)
       }
     }
   }
@@ -156,7 +158,7 @@ fn try_out(company: Company, followed: [Address], facts: Facts) -> Trial {
     go_the_same_way(company, followed, facts.example(), all_visits, message, real)
   }
 
-  :settled(Case { facts, catcher: company.catcher(facts.example()), visits })
+  :settled(Case { facts, catcher: catcher_of(company, facts.example()), visits })
 }
 
 // If a message is handled as the example is wherever that went, it can't go anywhere else.

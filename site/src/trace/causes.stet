@@ -1,8 +1,9 @@
 // Which setting kept a message out of someone's Inbox.
 import json { Json }
-import ../mail/company { Company, Mailbox, Visit, mentions, obeys_mailbox, obeys_settings }
+import ../mail/company { Company, Mailbox, mentions }
 import ../mail/delivery { has_visited, route }
 import ../mail/graph { has_link, reach, upstream }
+import ../mail/handling { Visit, obeys_mailbox, obeys_settings }
 import ../mail/junk { Junk, Party }
 import ../mail/message { Address, Message }
 import ../mail/rules { Rule, Verdict, inbox, is_hidden, last_word, runs }

@@ -1,8 +1,10 @@
 // An explanation of where the message went, and what it reports of the cases that it covers.
-import ../mail/company { Company, Visit, is_quarantined }
+import ../mail/company { Company }
 import ../mail/delivery {
   Ending, endings, goes_round, has_ending, has_visited, is_delivery, loops_in,
 }
+import ../mail/filter { catcher_of, is_quarantined }
+import ../mail/handling { Visit }
 import ../mail/junk { Party }
 import ../mail/loops { includes }
 import ../mail/message { Address, Detail, Message }
@@ -41,7 +43,7 @@ pub spec fn is_cause_in(interview: Interview, case: Case, cause: Cause) -> Bool 
 
   (company, caller) = (interview.company, interview.caller)
   every message: Message {
-    if case.facts.fits(message) and company.catcher(message) == case.catcher {
+    if case.facts.fits(message) and catcher_of(company, message) == case.catcher {
       if is_quarantined(company, message) {
         cause is :quarantined(position) and position == case.catcher
       } else if is_part_of_delivery(company, caller, message, case.visits) {

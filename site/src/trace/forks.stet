@@ -1,5 +1,7 @@
 // Finds the first setting on a message's path that could go either way.
-import ../mail/company { Company, Mailbox, Visit }
+import ../mail/company { Company, Mailbox }
+import ../mail/filter { catcher_of, mark_on }
+import ../mail/handling { Visit, handle, judgment_in }
 import ../mail/junk { Lists, makes_a_difference }
 import ../mail/message { Address, Message, Test }
 import ../mail/rules { Condition, Rule }
@@ -7,8 +9,8 @@ import ./facts { Facts, Fork, adds_no_cases, divides }
 
 // The two messages can't be handled differently at this address.
 pub spec fn treats_alike(company: Company, address: Address, one: Message, other: Message) -> Bool {
-  if company.handle(address, one) returns first {
-    if company.handle(address, other) returns second { first == second }
+  if handle(company, address, one) returns first {
+    if handle(company, address, other) returns second { first == second }
   }
 }
 
@@ -21,7 +23,9 @@ pub spec fn is_settled_at(company: Company, facts: Facts, address: Address) -> B
 // The same filter rule catches every message that fits the facts, or none catches any.
 pub spec fn is_filter_settled(company: Company, facts: Facts) -> Bool {
   every message: Message {
-    if facts.fits(message) { company.catcher(message) == company.catcher(facts.example()) }
+    if facts.fits(message) {
+      catcher_of(company, message) == catcher_of(company, facts.example())
+    }
   }
 }
 
@@ -126,8 +130,11 @@ fn fork_at(company: Company, facts: Facts, address: Address) -> Fork? {
     some(:group(group)) if not group.accepts_outsiders => facts.fork(:from_domain(company.domain))
     some(:mailbox(mailbox)) if mailbox.runs_rules() => {
       example = facts.example()
-      if fork_in_lists(facts, mailbox.lists, company.mark_on(example)) is some(fork) { return fork }
-      if company.judge(mailbox, example).junk is not none { return none }
+      if fork_in_lists(facts, mailbox.lists, mark_on(company, example)) is some(fork) {
+        return fork
+      }
+
+      if judgment_in(company, mailbox, example).junk is not none { return none }
       fork_in_rules(facts, mailbox.rules)
     }
     else => none

@@ -1,6 +1,6 @@
 // The loops that a partly known message went round, or may have.
-import ../mail/company { Visit }
 import ../mail/delivery { are_loops_in, goes_round, has_every_circle, is_loop_in, loops_in }
+import ../mail/handling { Visit }
 import ../mail/loops { are_apart, includes, is_listed, is_split, joined }
 import ../mail/message { Address }
 import ./cases { Case }

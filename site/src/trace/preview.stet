@@ -1,9 +1,10 @@
 // What a fix would do, to the missing message and to the sample mail.
-import ../mail/company { Company, Visit }
+import ../mail/company { Company }
 import ../mail/delivery {
   Ending, Place, deliver, endings, goes_round, has_ending, has_every_circle, has_visited,
   is_delivery, is_loop_in, lands_in, loops_in, quarantine,
 }
+import ../mail/handling { Visit }
 import ../mail/loops { are_apart, includes }
 import ../mail/message { Address, Message }
 import ../mail/rules { inbox }

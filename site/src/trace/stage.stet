@@ -1,6 +1,8 @@
 // How far an interview has got: asking, looking or concluding.
-import ../mail/company { Company, Visit, is_quarantined }
+import ../mail/company { Company }
 import ../mail/delivery { Place, is_delivery, quarantine }
+import ../mail/filter { is_quarantined }
+import ../mail/handling { Visit }
 import ../mail/message { Address, Message }
 import ./blame { explains, followed_visits_are_enough }
 import ./cases { is_covered }

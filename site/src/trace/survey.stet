@@ -1,8 +1,11 @@
 // Where the message could be, given what an interview has found out so far.
-import ../mail/company { Company, Visit, is_quarantined }
+import ../mail/company { Company }
 import ../mail/delivery { Place, ends_in_quarantine, is_delivery, is_handled, lands_in, quarantine }
+import ../mail/filter { is_quarantined }
 import ../mail/graph { reach, upstream }
+import ../mail/handling { Visit }
 import ../mail/message { Address, Attachments, Message, Test }
+import ../mail/strangers { is_stranger, sender_tests }
 import ./blame { is_cut_off }
 import ./cases {
   Case, agree, explore, fits_any, has_every_test, is_covered, is_faithful, is_sealed, most_cases,
@@ -39,7 +42,7 @@ pub spec fn fits_answers(interview: Interview, ways: [Address], message: Message
 pub spec fn could_be_from(interview: Interview, sender: Address) -> Bool {
   match interview.sender {
     some(:known(address)) => sender == address
-    some(:stranger) => interview.company.is_stranger(sender)
+    some(:stranger) => is_stranger(interview.company, sender)
     none => true
   }
 }
@@ -310,7 +313,7 @@ fn possible_senders(interview: Interview) -> Senders {
 
   match interview.sender {
     some(:known(address)) => Senders.only(address)
-    some(:stranger) => Senders.anyone(except: interview.company.sender_tests())
+    some(:stranger) => Senders.anyone(except: sender_tests(interview.company))
     none => Senders.anyone()
   }
 }
