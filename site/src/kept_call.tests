@@ -1,8 +1,7 @@
 import ./demo/harbor_finch { at, original }
 import ./mail/delivery { Place, quarantine }
 import ./mail/message { Detail }
-import ./mail/rules { Rule }
-import ./trace/causes { RuleId }
+import ./mail/rules { Rule, RuleId }
 import ./words/remedies { fix_title }
 
 type Step =

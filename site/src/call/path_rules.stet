@@ -1,13 +1,13 @@
 // The filter, and the lists and rules of each mailbox on the message's path, with what each does.
 import icons { Icon }
-import ../mail/company { Company }
+import ../mail/company { Company, rule_at }
 import ../mail/delivery { has_visited }
 import ../mail/junk { Party }
 import ../mail/message { Address }
-import ../trace/cases { Case, meets_filter }
-import ../trace/causes { Cause, RuleId }
-import ../trace/fixes { rule_at }
-import ../trace/questions { Reason, addresses_visited, filter_verdict, has_verdict }
+import ../mail/rules { RuleId }
+import ../trace/cases { Case, addresses_visited, filter_verdict, has_verdict, meets_filter }
+import ../trace/causes { Cause }
+import ../trace/questions { Reason }
 import ../words/names { whose }
 import ../words/settings { entry_text, filter_rule_text, forwarding_text, rule_text }
 

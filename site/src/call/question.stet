@@ -4,9 +4,8 @@ import text_search
 import unicode
 import widgets/combobox { Combobox }
 import ../desk { Line }
-import ../mail/company { Company }
+import ../mail/company { Company, ways_to }
 import ../mail/message { Address, Attachments, Detail, parse_address }
-import ../trace/causes { ways_to }
 import ../trace/interview { Answer, Interview, Sender }
 import ../trace/questions { Question }
 import ../trace/survey { Survey }

@@ -10,10 +10,10 @@ import ../mail/graph { reach }
 import ../mail/message { Address, Attachments, Detail, Test }
 import ../mail/random_office { pick }
 import ../mail/rules { Action, Condition, Rule }
-import ../trace/cases { Case }
+import ../trace/cases { Case, addresses_visited }
 import ../trace/interview { Answer }
 import ../trace/preview { Preview, previews }
-import ../trace/questions { Question, addresses_visited, open_questions }
+import ../trace/questions { Question, open_questions }
 import ../words/asking { prompt }
 import ../words/caveats { caveats }
 import ../words/names { ending_name, listed, local_part, noun, place_name, short }

@@ -3,12 +3,12 @@ import json { Json }
 import unicode
 import ./delivery { goes_round, is_delivery, passes_on }
 import ./filter { FilterRule }
-import ./graph { Graph, has_link }
+import ./graph { Graph, has_link, upstream }
 import ./handling { Visit, obeys_settings }
 import ./junk { Lists, Party }
 import ./loops { are_apart, includes, is_circle, loops, no_address_is_left_out }
 import ./message { Address, Message, domain_of, parse_address }
-import ./rules { Rule }
+import ./rules { Rule, RuleId }
 
 pub data Group { name: Text, members: List<Address>, accepts_outsiders: Bool = true }
 
@@ -76,6 +76,11 @@ pub fn Company.wiring(self) -> Graph {
   var links = Graph()
   for address, entry in @entries { links[address] = entry.targets() }
   links
+}
+
+// The caller's own address, and each one whose mail could be passed on to it.
+pub fn ways_to(company: Company, caller: Address) -> List<Address> {
+  upstream(company.wiring(), [caller])
 }
 
 // The loops among the settings that are in force. It takes no account of the rules' conditions, so
@@ -165,6 +170,14 @@ pub fn Company.known_mailbox(self, address: Address) -> edit Mailbox {
 
 pub fn Company.known_group(self, address: Address) -> edit Group {
   @group(address) else panic("there's no such group")
+}
+
+pub fn has_rule(company: Company, id: RuleId) -> Bool {
+  company.mailbox(id.mailbox) is some(mailbox) and id.position < mailbox.rules.size
+}
+
+pub fn rule_at(company: Company, id: RuleId) -> edit Rule {
+  company.known_mailbox(id.mailbox).rules[id.position]
 }
 
 // Someone who isn't listed goes by their address.

@@ -1,11 +1,10 @@
 // Short ways to write a small company and its mail, for tests.
-import ../trace/causes { RuleId }
 import ./company { Company, Contact, Entry, Forwarding, Group, Mailbox }
 import ./delivery { Ending, Place }
 import ./filter { FilterAction, FilterRule }
 import ./junk { Lists, Party }
 import ./message { Address, Attachments, Message, Test }
-import ./rules { Action, Condition, Rule }
+import ./rules { Action, Condition, Rule, RuleId }
 import ./subject { Subject }
 
 pub fn office(entries: [(Address, Entry)], filter: List<FilterRule> = []) -> Company {

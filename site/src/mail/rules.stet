@@ -31,6 +31,9 @@ pub fn Rule.matches(self, message: Message) -> Bool {
   @is_on and @conditions.all(condition => condition.is_met(message))
 }
 
+// A rule, by its mailbox and its position in the list, from 0.
+pub data RuleId { mailbox: Address, position: Size }
+
 // What became of a rule when a message arrived.
 pub type Verdict = ran | missed | hidden
 
@@ -146,3 +149,4 @@ pub proof fn nothing_gets_past_a_stop(rules: [Rule], stop: Size, message: Messag
 pub Condition is Json
 pub Action is Json
 pub Rule is Json
+pub RuleId is Json

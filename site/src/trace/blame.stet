@@ -6,9 +6,9 @@ import ../mail/filter { catches, is_quarantined }
 import ../mail/handling { Visit, is_junk_for, obeys_settings }
 import ../mail/junk { Junk, junk_folder }
 import ../mail/message { Address, Message, domain_of }
-import ../mail/rules { Rule, decides, inbox, runs }
+import ../mail/rules { Rule, RuleId, decides, inbox, runs }
 import ./cases { agree, is_sealed }
-import ./causes { Cause, RuleId }
+import ./causes { Cause }
 import ./facts { Facts }
 import ./forks { meets }
 

@@ -4,6 +4,7 @@ import ../mail/delivery { deliver, goes_round, has_visited, is_delivery, is_hand
 import ../mail/filter { catcher_of, is_quarantined }
 import ../mail/handling { Visit }
 import ../mail/message { Address, Message, Test }
+import ../mail/rules { RuleId, Verdict }
 import ./facts { Facts, Fork, adds_no_cases, divides }
 import ./forks { filter_needs_only, first_fork, fork_in_filter, needs_only, treats_alike }
 
@@ -19,6 +20,48 @@ pub data Case { facts: Facts, catcher: Size?, visits: List<Visit> }
 // The company has a filter, and the message could be from outside.
 pub fn meets_filter(company: Company, case: Case) -> Bool {
   not company.filter.is_empty() and case.facts.senders.could_be_outside(company.domain)
+}
+
+// Mail from inside misses every rule.
+pub fn filter_verdict(case: Case, position: Size) -> Verdict {
+  match case.catcher {
+    some(catcher) if catcher == position => :ran
+    some(catcher) if catcher < position => :hidden
+    else => :missed
+  }
+}
+
+pub fn has_verdict(case: Case, id: RuleId, verdict: Verdict) -> Bool {
+  case.visits.any(
+    visit => visit.address == id.mailbox and visit.verdicts.get(id.position) == verdict
+  )
+}
+
+// Each goes by the latest that it comes in any case, which puts it after those that lead to it.
+pub fn addresses_visited(cases: [Case]) -> List<Address> {
+  claim every address: Address {
+    result.has(address) == any case in cases { has_visited(case.visits, address) }
+  }
+
+  var latest = Map<Address, Int>()
+  for done, case in cases {
+    invariant every address: Address {
+      latest.has(address) == any earlier in 0..done { has_visited(cases[earlier].visits, address) }
+    }
+
+    spec before = latest
+    for at, visit in case.visits {
+      invariant every address: Address {
+        latest.has(address)
+          == (before.has(address)
+            or any earlier in 0..at { case.visits[earlier].address == address })
+      }
+
+      latest[visit.address] = max(at, latest.get(visit.address) else 0)
+    }
+  }
+
+  latest.keys().sorted_by(address => latest[address])
 }
 
 // Nothing that isn't followed can pass mail to an address that is, so it's safe to ignore.

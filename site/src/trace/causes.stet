@@ -6,7 +6,7 @@ import ../mail/graph { has_link, reach, upstream }
 import ../mail/handling { Visit, obeys_mailbox, obeys_settings }
 import ../mail/junk { Junk, Party }
 import ../mail/message { Address, Message }
-import ../mail/rules { Rule, Verdict, inbox, is_hidden, last_word, runs }
+import ../mail/rules { Rule, RuleId, Verdict, inbox, is_hidden, last_word, runs }
 import ./blame {
   blocks, could_match, is_fair, is_meant_for, explains, has_untried_ways_in, holds_back, is_cut_off,
   is_part_of_delivery, is_untried_way, needs_no_rule, outsiders_are_cut_off, would_send,
@@ -15,9 +15,6 @@ import ./blame {
 import ./cases { is_sealed }
 import ./facts { Facts }
 import ./forks { example_meeting, meets }
-
-// A rule, by its mailbox and its position in the list, from 0.
-pub data RuleId { mailbox: Address, position: Size }
 
 pub type Cause =
   | in_inbox
@@ -73,11 +70,6 @@ pub fn Cause.filter_rule(self) -> Size? {
 // The blocked entry that's responsible, if it's one of those. It's in the owner's mailbox.
 pub fn Cause.entry(self) -> Party? {
   if self is :junked(_, :blocked(party)) | :skipped(_, :blocked(party)) { party } else { none }
-}
-
-// The caller's own address, and each one whose mail could be passed on to it.
-pub fn ways_to(company: Company, caller: Address) -> List<Address> {
-  upstream(company.wiring(), [caller])
 }
 
 // Whether the message was meant to go on from where a setting kept it. They're in order from the
@@ -377,5 +369,4 @@ fn intent_of(rule: Rule, verdict: Verdict?, facts: Facts) -> Intent {
   if can_meet and verdict != :missed { :meant } else { :not_meant }
 }
 
-pub RuleId is Json
 pub Cause is Json

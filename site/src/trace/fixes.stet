@@ -1,12 +1,11 @@
 // Changes to the settings that might bring a missing message back.
 import json { Json }
 import unicode
-import ../mail/company { Company }
+import ../mail/company { Company, has_rule, rule_at }
 import ../mail/junk { Junk, Party }
 import ../mail/message { Address, Test }
-import ../mail/rules { Action, Condition, Rule, inbox }
+import ../mail/rules { Action, Condition, Rule, RuleId, inbox }
 import ../mail/subject { Phrase }
-import ./causes { RuleId }
 import ./explanations { Explanation }
 import ./interview { Interview }
 
@@ -55,10 +54,6 @@ pub fn Fix.fits(self, company: Company) -> Bool {
   }
 }
 
-fn has_rule(company: Company, id: RuleId) -> Bool {
-  company.mailbox(id.mailbox) is some(mailbox) and id.position < mailbox.rules.size
-}
-
 // The company as it would be. The fix has to fit it.
 pub fn Fix.applied_to(self, take company: Company) -> Company {
   // Nobody else's settings are touched.
@@ -101,10 +96,6 @@ pub fn Fix.applied_to(self, take company: Company) -> Company {
   }
 
   company
-}
-
-pub fn rule_at(company: Company, id: RuleId) -> edit Rule {
-  company.known_mailbox(id.mailbox).rules[id.position]
 }
 
 // These are only proposals. The preview says which of them would work.

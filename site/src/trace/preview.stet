@@ -1,5 +1,5 @@
 // What a fix would do, to the missing message and to the sample mail.
-import ../mail/company { Company }
+import ../mail/company { Company, ways_to }
 import ../mail/delivery {
   Ending, Place, deliver, endings, goes_round, has_ending, has_every_circle, has_visited,
   is_delivery, is_loop_in, lands_in, loops_in, quarantine,
@@ -8,12 +8,10 @@ import ../mail/handling { Visit }
 import ../mail/loops { are_apart, includes }
 import ../mail/message { Address, Message }
 import ../mail/rules { inbox }
-import ./cases { Case, circles_are_whole, explore, is_covered }
-import ./causes { ways_to }
+import ./cases { Case, addresses_visited, circles_are_whole, explore, is_covered }
 import ./explanations { Explanation }
 import ./fixes { Fix }
 import ./interview { Interview }
-import ./questions { addresses_visited }
 import ./survey { are_faithful, follow, lands_alike }
 
 // A sample message, by its position, and the endings that a fix takes from it and gives it.

@@ -3,9 +3,8 @@ import ../mail/company { Company }
 import ../mail/delivery { has_visited }
 import ../mail/junk { Judgment, Junk, Party }
 import ../mail/message { Address, Detail, Message }
-import ../mail/rules { Condition, Verdict }
-import ./cases { Case }
-import ./causes { RuleId }
+import ../mail/rules { Condition, RuleId }
+import ./cases { Case, addresses_visited, filter_verdict, has_verdict }
 
 pub type Reason =
   | rule(RuleId)
@@ -175,15 +174,6 @@ fn details_missed_on(company: Company, cases: [Case], position: Size) -> List<De
     .map(condition => condition.test.detail())
 }
 
-// Mail from inside misses every rule.
-pub fn filter_verdict(case: Case, position: Size) -> Verdict {
-  match case.catcher {
-    some(catcher) if catcher == position => :ran
-    some(catcher) if catcher < position => :hidden
-    else => :missed
-  }
-}
-
 fn about_lists(company: Company, cases: [Case], address: Address) -> List<Question> {
   claim every question: Question {
     result.has(question)
@@ -290,12 +280,6 @@ fn about_rules(company: Company, cases: [Case], address: Address) -> List<Questi
   questions
 }
 
-pub fn has_verdict(case: Case, id: RuleId, verdict: Verdict) -> Bool {
-  case.visits.any(
-    visit => visit.address == id.mailbox and visit.verdicts.get(id.position) == verdict
-  )
-}
-
 fn is_refused(case: Case, group: Address, is_it: Bool) -> Bool {
   case.visits.any(visit => visit.address == group and visit.is_refused == is_it)
 }
@@ -325,31 +309,4 @@ fn is_detour(cases: [Case], address: Address) -> Bool {
   starts =
     Set.of(cases.filter(case => has_visited(case.visits, address)).map(case => case.facts.address))
   starts.size > 0 and cases.any(case => not starts.has(case.facts.address))
-}
-
-// Each goes by the latest that it comes in any case, which puts it after those that lead to it.
-pub fn addresses_visited(cases: [Case]) -> List<Address> {
-  claim every address: Address {
-    result.has(address) == any case in cases { has_visited(case.visits, address) }
-  }
-
-  var latest = Map<Address, Int>()
-  for done, case in cases {
-    invariant every address: Address {
-      latest.has(address) == any earlier in 0..done { has_visited(cases[earlier].visits, address) }
-    }
-
-    spec before = latest
-    for at, visit in case.visits {
-      invariant every address: Address {
-        latest.has(address)
-          == (before.has(address)
-            or any earlier in 0..at { case.visits[earlier].address == address })
-      }
-
-      latest[visit.address] = max(at, latest.get(visit.address) else 0)
-    }
-  }
-
-  latest.keys().sorted_by(address => latest[address])
 }

@@ -3,8 +3,8 @@ import ../mail/company { Company, Mailbox }
 import ../mail/delivery { Ending, Place }
 import ../mail/junk { Junk, Party }
 import ../mail/message { Address, Message, Test }
-import ../mail/rules { Condition, Rule }
-import ./causes { Cause, RuleId }
+import ../mail/rules { Condition, Rule, RuleId }
+import ./causes { Cause }
 
 // What every copy of a message did.
 pub data Trail {

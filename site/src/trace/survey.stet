@@ -1,5 +1,5 @@
 // Where the message could be, given what an interview has found out so far.
-import ../mail/company { Company }
+import ../mail/company { Company, ways_to }
 import ../mail/delivery { Place, ends_in_quarantine, is_delivery, is_handled, lands_in, quarantine }
 import ../mail/filter { is_quarantined }
 import ../mail/graph { reach, upstream }
@@ -10,7 +10,6 @@ import ./blame { is_cut_off }
 import ./cases {
   Case, agree, explore, fits_any, has_every_test, is_covered, is_faithful, is_sealed, most_cases,
 }
-import ./causes { ways_to }
 import ./facts { Facts, could_be_worded, how_many, phrases_left, two_to_the }
 import ./interview { Interview, Look }
 import ./senders { Senders }

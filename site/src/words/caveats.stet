@@ -1,11 +1,9 @@
 // What a conclusion isn't sure of. The page and the copied summary both say all of it.
-import ../mail/company { Company }
+import ../mail/company { Company, rule_at, ways_to }
 import ../mail/delivery { quarantine }
 import ../mail/message { Detail }
 import ../mail/rules { Rule }
-import ../trace/causes { ways_to }
 import ../trace/explanations { Explanation }
-import ../trace/fixes { rule_at }
 import ../trace/forks { must_match }
 import ../trace/interview { Interview, Look }
 import ./names { listed, noun, short, who }

@@ -1,11 +1,10 @@
 // What the page calls addresses, folders and rules.
 import text_search
-import ../mail/company { Company }
+import ../mail/company { Company, rule_at }
 import ../mail/delivery { Ending, Place }
 import ../mail/junk { Party }
 import ../mail/message { Address, Detail }
-import ../trace/causes { RuleId }
-import ../trace/fixes { rule_at }
+import ../mail/rules { RuleId }
 import ../trace/interview { Sender }
 
 pub const address_advice = "An address needs one @, with text on both sides and no spaces."

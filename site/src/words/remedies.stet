@@ -1,9 +1,9 @@
 // The words of a fix and its preview.
-import ../mail/company { Company }
+import ../mail/company { Company, rule_at }
 import ../mail/delivery { Ending }
 import ../mail/message { Address }
-import ../trace/causes { RuleId }
-import ../trace/fixes { Fix, rule_at }
+import ../mail/rules { RuleId }
+import ../trace/fixes { Fix }
 import ../trace/preview { Preview }
 import ./names { ending_name, listed, short, who, whose }
 import ./settings { filter_rule_text, rule_text, test_text }

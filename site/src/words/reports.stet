@@ -1,10 +1,9 @@
 // What a conclusion says of each cause, and of the setting that's responsible.
-import ../mail/company { Company }
+import ../mail/company { Company, rule_at, ways_to }
 import ../mail/junk { Junk }
 import ../mail/message { Address }
-import ../mail/rules { Rule }
-import ../trace/causes { Cause, RuleId, ways_to }
-import ../trace/fixes { rule_at }
+import ../mail/rules { Rule, RuleId }
+import ../trace/causes { Cause }
 import ./names { entry_name, filter_rule_name, listed, rule_name, short, who, whose }
 import ./settings { entry_text, filter_rule_text, forwarding_text, rule_text }
 
