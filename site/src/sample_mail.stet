@@ -3,8 +3,9 @@ import fields
 import extra/data_table { DataTable, column }
 import ./app { Frame }
 import ./demo/samples { samples }
+import ./loops/search { loops_in }
 import ./mail/company { Company }
-import ./mail/delivery { deliver, endings, loops_in }
+import ./mail/delivery { deliver, endings }
 import ./mail/message { Message }
 import ./settings
 import ./words/names { ending_name, listed, short }

@@ -4,6 +4,7 @@ import widgets/dialog
 import ../app { Frame, NotFound }
 import ../demo/harbor_finch { at, original }
 import ../desk
+import ../loops/search { possible_loops }
 import ../mail/message { Address }
 import ../settings
 import ../words/names { listed, local_part, short }
@@ -23,7 +24,7 @@ view NamedSettings(name: Text) at "/settings/{name}" in Frame {
 
 // With no address, it shows the filter.
 view Settings(address: Address?) {
-  live loops = settings.company.possible_loops()
+  live loops = possible_loops(settings.company)
 
   fn reset() {
     if await dialog.confirm(

@@ -1,13 +1,10 @@
 // A company's settings: its groups, its mailboxes and its filter, and which addresses they link.
 import json { Json }
 import unicode
-import ./delivery { goes_round, is_delivery, passes_on }
 import ./filter { FilterRule }
 import ./graph { Graph, has_link, upstream }
-import ./handling { Visit, obeys_settings }
 import ./junk { Lists, Party }
-import ./loops { are_apart, includes, is_circle, loops, no_address_is_left_out }
-import ./message { Address, Message, domain_of, parse_address }
+import ./message { Address, domain_of, parse_address }
 import ./rules { Rule, RuleId }
 
 pub data Group { name: Text, members: List<Address>, accepts_outsiders: Bool = true }
@@ -52,7 +49,7 @@ pub spec fn mentions(entry: Entry, to: Address) -> Bool {
   }
 }
 
-fn Entry.targets(self) -> List<Address> {
+pub fn Entry.targets(self) -> List<Address> {
   claim every to: Address { result.has(to) == mentions(self, to) }
 
   match self {
@@ -81,79 +78,6 @@ pub fn Company.wiring(self) -> Graph {
 // The caller's own address, and each one whose mail could be passed on to it.
 pub fn ways_to(company: Company, caller: Address) -> List<Address> {
   upstream(company.wiring(), [caller])
-}
-
-// The loops among the settings that are in force. It takes no account of the rules' conditions, so
-// there may be no message that goes all the way round.
-pub fn Company.possible_loops(self) -> List<List<Address>> {
-  claim are_apart(result)
-
-  // No message can go round a circle that isn't inside one of them.
-  claim every message: Message {
-    every visits: List<Visit> {
-      every circle: List<Address> {
-        if is_delivery(self, message, visits) and goes_round(visits, circle) {
-          any members in result { includes(members, circle) }
-        }
-      }
-    }
-  }
-
-  var links = Graph()
-  for address, entry in @entries { links[address] = entry.targets_in_force() }
-  addresses = @entries.keys()
-  found = loops(links, addresses)
-  prove every from, entry in @entries {
-    every to: Address {
-      if is_in_force(entry, to) { has_link(links, from, to) }
-    }
-  }
-
-  prove every message: Message {
-    every visits: List<Visit> {
-      every circle: List<Address> {
-        if is_delivery(self, message, visits) and goes_round(visits, circle) {
-          any members in found { includes(members, circle) }
-        }
-      }
-    }
-  } by {
-    takes_links_in_force(self, message, visits)
-    prove is_circle(links, circle)
-    prove addresses.has(circle[0])
-    no_address_is_left_out(links, addresses, circle)
-  }
-
-  found
-}
-
-// A setting that names this address is turned on, and isn't skipped by the mailbox's forwarding.
-spec fn is_in_force(entry: Entry, to: Address) -> Bool {
-  match entry {
-    :group(group) => group.members.has(to)
-    :mailbox(mailbox) => (mailbox.forwarding is some(forwarding) and forwarding.to == to)
-      or (mailbox.runs_rules()
-        and any rule in mailbox.rules { rule.is_on and rule.action.target() == to })
-  }
-}
-
-fn Entry.targets_in_force(self) -> List<Address> {
-  claim every to: Address { result.has(to) == is_in_force(self, to) }
-
-  :mailbox(mailbox) = self else return @targets()
-  in_force = mailbox.rules.filter(rule => mailbox.runs_rules() and rule.is_on)
-  Entry.mailbox(Mailbox { ..mailbox, rules: in_force }).targets()
-}
-
-proof fn takes_links_in_force(company: Company, message: Message, visits: [Visit]) {
-  require every visit in visits { obeys_settings(company, message, visit) }
-  claim every from: Address {
-    every to: Address {
-      if passes_on(visits, from, to) {
-        company.entries.get(from) is some(entry) and is_in_force(entry, to)
-      }
-    }
-  }
 }
 
 pub fn Company.mailbox(self, address: Address) -> edit Mailbox? {

@@ -2,9 +2,8 @@
 import json { Json }
 import ./company { Company }
 import ./filter { is_quarantined, quarantines }
-import ./graph { Graph, has_link, leads_to }
+import ./graph { Graph, has_link }
 import ./handling { Visit, handle }
-import ./loops { includes, no_address_is_left_out }
 import ./message { Address, Message }
 
 // A quarantined message makes no visits. Any other's are at the address that was written to,
@@ -174,89 +173,6 @@ pub fn route(visits: [Visit]) -> Graph {
   }
 
   links
-}
-
-pub spec fn passes_on(visits: [Visit], from: Address, to: Address) -> Bool {
-  any visit in visits { visit.address == from and visit.onward.has(to) }
-}
-
-// Each address passed the message to the next, and the last passed it to the first.
-pub spec fn goes_round(visits: [Visit], circle: [Address]) -> Bool {
-  circle.size > 0
-    and passes_on(visits, circle[circle.size - 1], circle[0])
-    and every at in 1..circle.size { passes_on(visits, circle[at - 1], circle[at]) }
-}
-
-// The message got from one address to the other, in any number of steps.
-pub spec fn gets_to(visits: [Visit], from: Address, to: Address) -> Bool {
-  every closed: List<Address> {
-    if closed.has(from) and stays_within(visits, closed) { closed.has(to) }
-  }
-}
-
-spec fn stays_within(visits: [Visit], addresses: [Address]) -> Bool {
-  every visit in visits {
-    every to in visit.onward {
-      if addresses.has(visit.address) { addresses.has(to) }
-    }
-  }
-}
-
-// The message was passed among these addresses, and got from each of them to every other.
-pub spec fn is_loop_in(visits: [Visit], members: [Address]) -> Bool {
-  (any from in members {
-    any to in members { passes_on(visits, from, to) }
-  })
-    and every from in members {
-      every to in members { gets_to(visits, from, to) }
-    }
-}
-
-// However the message goes round, one of the loops names every address that it passes.
-pub spec fn has_every_circle(visits: [Visit], listed: [List<Address>]) -> Bool {
-  every circle: List<Address> {
-    if goes_round(visits, circle) {
-      any members in listed { includes(members, circle) }
-    }
-  }
-}
-
-pub spec fn are_loops_in(visits: [Visit], listed: [List<Address>]) -> Bool {
-  has_every_circle(visits, listed) and every members in listed { is_loop_in(visits, members) }
-}
-
-pub fn loops_in(visits: [Visit]) -> List<List<Address>> {
-  claim are_loops_in(visits, result)
-
-  (links, addresses) = (route(visits), visits.map(visit => visit.address))
-  found = loops.loops(links, addresses)
-  prove every circle: List<Address> {
-    if goes_round(visits, circle) {
-      any members in found { includes(members, circle) }
-    }
-  } by {
-    no_address_is_left_out(links, addresses, circle)
-  }
-
-  prove every from: Address {
-    every to: Address {
-      if leads_to(links, from, to) { gets_to(visits, from, to) }
-    }
-  }
-
-  prove every members in found {
-    any from in members {
-      any to in members { has_link(links, from, to) }
-    }
-  }
-
-  prove every members in found {
-    every from in members {
-      every to in members { leads_to(links, from, to) }
-    }
-  }
-
-  found
 }
 
 pub Place is Json

@@ -1,3 +1,4 @@
+import ../loops/search { loops_in }
 import ./company { Forwarding }
 import ./office { away, filter_rule, group, landed, lists_of, mail, mailbox, office, rule }
 
@@ -32,19 +33,6 @@ test "a forwarded mailbox runs its rules only if it keeps a copy" {
   kept = office([("ada@in", away("ada@home", keeps_copy: true, rules: rules))])
   expect ends(kept, mail("ada@in"))
     == [landed("ada@in", "Kept"), :left_company("ada@home"), :no_such_address("cy@in")]
-}
-
-test "a loop through a forward, a group and a rule names all three" {
-  company = office([
-    ("front@in", group(["ada@in"])),
-    ("ada@in", away("cover@in")),
-    ("cover@in", group(["bo@in"])),
-    ("bo@in", mailbox([rule([:has_attachments], :redirect("ada@in"))])),
-  ])
-  visits = deliver(company, mail("front@in", attachments: :small))
-  expect loops_in(visits) == [["ada@in", "cover@in", "bo@in"]]
-  expect endings(company, visits).is_empty()
-  expect loops_in(deliver(company, mail("front@in"))).is_empty()
 }
 
 test "a quarantined message gets to no group or mailbox, and doesn't bounce" {

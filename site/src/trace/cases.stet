@@ -1,6 +1,6 @@
 // Every way that a partly known message could have gone.
 import ../mail/company { Company, mentions }
-import ../mail/delivery { deliver, goes_round, has_visited, is_delivery, is_handled, passes_on }
+import ../mail/delivery { deliver, has_visited, is_delivery, is_handled }
 import ../mail/filter { catcher_of, is_quarantined }
 import ../mail/handling { Visit }
 import ../mail/message { Address, Message, Test }
@@ -265,33 +265,5 @@ proof fn is_shared(
   if at > 0 and visits[..at].find_where(visit => visit.onward.has(address)) is some(earlier) {
     prove is_handled(company, one, visits[earlier])
     is_shared(company, followed, one, visits, other, others, earlier)
-  }
-}
-
-// Whatever leads to a followed address is followed, so a circle that starts at one is all there.
-pub proof fn circles_are_whole(
-  company: Company,
-  followed: [Address],
-  message: Message,
-  real: [Visit],
-  listed: [Visit],
-  circle: [Address],
-) {
-  require is_sealed(company, followed)
-    and is_delivery(company, message, real)
-    and agree(followed, real, listed)
-  require goes_round(real, circle) and followed.has(circle[0])
-  claim goes_round(listed, circle)
-
-  prove every from: Address {
-    every to in followed {
-      if passes_on(real, from, to) { followed.has(from) and passes_on(listed, from, to) }
-    }
-  }
-
-  last = circle.size - 1
-  prove every back in 0..circle.size { followed.has(circle[last - back]) }
-  prove every at in 0..circle.size { followed.has(circle[at]) } by {
-    prove followed.has(circle[last - (last - at)])
   }
 }

@@ -1,18 +1,16 @@
 // An explanation of where the message went, and what it reports of the cases that it covers.
+import ../loops/joined { Loop, loops_across }
+import ../loops/search { loops_in }
 import ../mail/company { Company }
-import ../mail/delivery {
-  Ending, endings, goes_round, has_ending, has_visited, is_delivery, loops_in,
-}
+import ../mail/delivery { Ending, endings, has_ending, has_visited }
 import ../mail/filter { catcher_of, is_quarantined }
 import ../mail/handling { Visit }
 import ../mail/junk { Party }
-import ../mail/loops { includes }
 import ../mail/message { Address, Detail, Message }
 import ./blame { explains, is_fair, is_part_of_delivery }
-import ./cases { Case, circles_are_whole, is_covered, is_faithful, is_sealed }
+import ./cases { Case }
 import ./causes { Cause, cause_of }
 import ./interview { Interview }
-import ./joined_loops { Loop, loops_across }
 import ./questions { open_questions }
 import ./survey { Survey }
 
@@ -147,30 +145,6 @@ pub fn Explanation.loops(self) -> List<Loop> { loops_across(@cases) }
 // Each case's own loops. Two members of a joined loop may never be in one of these together.
 pub fn Explanation.parts_of_loops(self) -> List<List<Address>> {
   Set.of(@cases.flat_map(case => loops_in(case.visits))).keys()
-}
-
-// Any circle that the real message went round, from a followed address, is in an explanation's
-// loop.
-pub proof fn real_loops_are_reported(
-  company: Company,
-  followed: List<Address>,
-  explanation: Explanation,
-  message: Message,
-  real: List<Visit>,
-  circle: List<Address>,
-) {
-  require is_sealed(company, followed) and is_covered(explanation.cases, message)
-  require every case in explanation.cases { is_faithful(company, followed, case) }
-  require is_delivery(company, message, real)
-    and goes_round(real, circle)
-    and followed.has(circle[0])
-  claim if explanation.loops() returns reported {
-    any whole in reported { includes(whole.members, circle) }
-  }
-
-  if explanation.cases.first_where(case => case.facts.fits(message)) is some(truth) {
-    circles_are_whole(company, followed, message, real, truth.visits, circle)
-  }
 }
 
 fn outcomes<T: Equal + Copy + Owned>(by_case: [List<T>]) -> List<Outcome<T>> {

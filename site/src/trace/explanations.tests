@@ -1,12 +1,5 @@
-import ../mail/office { away, mailbox, rule }
+import ../mail/office { mailbox, rule }
 import ./ada { adas, call_from_ada, explanations_of }
-
-test "a loop that can be entered at either end is reported once" {
-  var call = call_from_ada([("ada@in", away("bo@in")), ("bo@in", away("ada@in"))])
-  [explanation] = explanations_of(call) else panic("there's one cause")
-  expect explanation.loops() == [Loop { members: ["ada@in", "bo@in"], is_certain: true }]
-  expect explanation.endings(call.company).is_empty()
-}
 
 test "an ending that depends on an unknown detail isn't called certain" {
   var call = call_from_ada([

@@ -1,7 +1,8 @@
 // Plays whole interviews in generated companies, and holds all that they say to the slow model.
 import random
+import ../loops/search { loops_in, possible_loops }
 import ../mail/company { Company, Forwarding, Mailbox }
-import ../mail/delivery { Ending, deliver, endings, loops_in }
+import ../mail/delivery { Ending, deliver, endings }
 import ../mail/message { Address, Attachments, Detail, Message, Test }
 import ../mail/office { mail, rule }
 import ../mail/random_office { addresses, pick, random_company, random_mail, senders, subjects }
@@ -465,6 +466,6 @@ fn check_warnings(company: Company) {
   }
 
   loops = addresses.flat_map(address => model(eager, mail(address, "bo@in")).loops())
-  expect company.possible_loops().map(members => members.sorted()).sorted()
+  expect possible_loops(company).map(members => members.sorted()).sorted()
     == Set.of(loops).keys().sorted()
 }

@@ -1,14 +1,17 @@
 // What a fix would do, to the missing message and to the sample mail.
+import ../loops/circles { are_apart, circles_are_whole, goes_round, has_every_circle }
+import ../loops/warnings {
+  SampleLoop, are_the_new_loops, has_circles_from, loops_in_settings, loops_left, new_loops,
+  warns_of_loops,
+}
 import ../mail/company { Company, ways_to }
 import ../mail/delivery {
-  Ending, Place, deliver, endings, goes_round, has_ending, has_every_circle, has_visited,
-  is_delivery, is_loop_in, lands_in, loops_in, quarantine,
+  Ending, Place, deliver, endings, has_ending, is_delivery, lands_in, quarantine,
 }
 import ../mail/handling { Visit }
-import ../mail/loops { are_apart, includes }
 import ../mail/message { Address, Message }
 import ../mail/rules { inbox }
-import ./cases { Case, addresses_visited, circles_are_whole, explore, is_covered }
+import ./cases { Case, addresses_visited, explore, is_covered }
 import ./explanations { Explanation }
 import ./fixes { Fix }
 import ./interview { Interview }
@@ -82,81 +85,6 @@ fn difference(sample: Size, was: [Ending], now: [Ending]) -> Move? {
   if lost.is_empty() and gained.is_empty() { none } else { Move { sample, lost, gained } }
 }
 
-// A sample message, by its position, and a loop that a fix would send it round.
-pub data SampleLoop { sample: Size, members: List<Address> }
-
-// Just the loops that are new or larger are listed, for each sample.
-spec fn are_the_new_loops(
-  before: Company,
-  after: Company,
-  samples: [Message],
-  listed: [SampleLoop],
-) -> Bool {
-  (every at, sample in samples {
-    every circle: List<Address> {
-      if goes_round(deliver(after, sample), circle) {
-        was_in_one_loop(deliver(before, sample), circle)
-          or any warning in listed { warning.sample == at and includes(warning.members, circle) }
-      }
-    }
-  })
-    and every warning in listed {
-      warning.sample < samples.size
-        and is_new_loop(
-          deliver(before, samples[warning.sample]),
-          deliver(after, samples[warning.sample]),
-          warning.members,
-        )
-    }
-}
-
-spec fn was_in_one_loop(was: [Visit], circle: [Address]) -> Bool {
-  any members: List<Address> { is_loop_in(was, members) and includes(members, circle) }
-}
-
-// The message goes round these addresses now, and didn't go round them all before.
-spec fn is_new_loop(was: [Visit], now: [Visit], members: [Address]) -> Bool {
-  is_loop_in(now, members)
-    and every circle: List<Address> { not (goes_round(was, circle) and includes(circle, members)) }
-}
-
-// A copy that dies in a loop has no ending, so a sample can be listed here and not move.
-fn new_loops(before: Company, after: Company, samples: [Message]) -> List<SampleLoop> {
-  claim are_the_new_loops(before, after, samples, result)
-
-  var found = List<SampleLoop>()
-  for at, sample in samples {
-    grown = loops_gained(deliver(before, sample), deliver(after, sample))
-    found.append(grown.map(members => SampleLoop { sample: at, members }))
-  }
-
-  found
-}
-
-fn loops_gained(was: [Visit], now: [Visit]) -> List<List<Address>> {
-  claim every members in result { is_new_loop(was, now, members) }
-  claim every circle: List<Address> {
-    if goes_round(now, circle) {
-      was_in_one_loop(was, circle) or any members in result { includes(members, circle) }
-    }
-  }
-
-  (earlier, later) = (loops_in(was), loops_in(now))
-  gained = later.filter(members => not earlier.any(other => includes(other, members)))
-  prove every members in gained {
-    every other in earlier { not includes(other, members) }
-  }
-
-  prove every circle: List<Address> {
-    every members in gained {
-      if goes_round(was, circle) { not includes(circle, members) }
-    }
-  }
-
-  prove every members in later { gained.has(members) or was_in_one_loop(was, members) }
-  gained
-}
-
 // Whether a message like the missing one would get to the caller's Inbox. They're in order from
 // best to worst.
 pub type Effect = works | may_work | fails_to_work
@@ -198,23 +126,6 @@ pub spec fn is_true_preview(
 spec fn is_borne_out(effect: Effect, caller: Address, real: [Visit]) -> Bool {
   effect == :may_work
     or (effect == :works) == lands_in(real, Place { mailbox: caller, folder: inbox })
-}
-
-// Every circle is inside one of the loops, if it's through the caller or anywhere that the
-// explanation followed the message.
-spec fn warns_of_loops(
-  loops: [List<Address>],
-  caller: Address,
-  explanation: Explanation,
-  real: [Visit],
-) -> Bool {
-  every circle: List<Address> {
-    if goes_round(real, circle)
-        and (circle[0] == caller
-          or any case in explanation.cases { has_visited(case.visits, circle[0]) }) {
-      any members in loops { includes(members, circle) }
-    }
-  }
 }
 
 // Joining the group comes first, for a caller who isn't in it. Then come the fixes that work, and
@@ -306,31 +217,6 @@ fn effect_in(cases: [Case], own_inbox: Place) -> Effect {
 
   arrivals = cases.count(case => lands_in(case.visits, own_inbox))
   if arrivals == cases.size { :works } else if arrivals > 0 { :may_work } else { :fails_to_work }
-}
-
-fn loops_left(after: Explanation) -> List<List<Address>> {
-  claim every case in after.cases { has_every_circle(case.visits, result) }
-
-  after.loops().map(whole => whole.members)
-}
-
-// With too many cases to work out, any loop in the settings might be gone round.
-fn loops_in_settings(company: Company, followed: [Address]) -> List<List<Address>> {
-  claim every message: Message {
-    every real: List<Visit> {
-      if is_delivery(company, message, real) { has_circles_from(followed, real, result) }
-    }
-  }
-
-  company.possible_loops().filter(members => members.any(member => followed.has(member)))
-}
-
-spec fn has_circles_from(followed: [Address], real: [Visit], loops: [List<Address>]) -> Bool {
-  every circle: List<Address> {
-    if goes_round(real, circle) and followed.has(circle[0]) {
-      any members in loops { includes(members, circle) }
-    }
-  }
 }
 
 proof fn holds_of_the_real_message(

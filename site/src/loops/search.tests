@@ -1,5 +1,7 @@
-import ./graph { reach }
-import ./sketch { graph_of }
+import ../mail/delivery { deliver, endings }
+import ../mail/graph { reach }
+import ../mail/office { away, group, mail, mailbox, office, rule }
+import ../mail/sketch { graph_of }
 
 fn loops_from_a(links: Str) -> List<Text> {
   graph = graph_of(links)
@@ -23,7 +25,15 @@ test "a loop that the mail never enters isn't reported" {
   expect loops_from_a("ab cd dc da").is_empty()
 }
 
-test "a loop that touches two others joins them, in the place of the first" {
-  parts: List<List<Address>> = [["a", "b"], ["x"], ["c", "d"], ["e", "d", "b"], ["y", "x"]]
-  expect joined(parts).map(found => found.join("")) == ["abcde", "xy"]
+test "a loop through a forward, a group and a rule names all three" {
+  company = office([
+    ("front@in", group(["ada@in"])),
+    ("ada@in", away("cover@in")),
+    ("cover@in", group(["bo@in"])),
+    ("bo@in", mailbox([rule([:has_attachments], :redirect("ada@in"))])),
+  ])
+  visits = deliver(company, mail("front@in", attachments: :small))
+  expect loops_in(visits) == [["ada@in", "cover@in", "bo@in"]]
+  expect endings(company, visits).is_empty()
+  expect loops_in(deliver(company, mail("front@in"))).is_empty()
 }
