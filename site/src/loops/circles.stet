@@ -42,16 +42,19 @@ pub spec fn is_loop_in(visits: [Visit], members: [Address]) -> Bool {
     }
 }
 
-pub fn includes(members: [Address], circle: [Address]) -> Bool {
-  circle.all(address => members.has(address))
+pub spec fn includes(members: [Address], others: [Address]) -> Bool {
+  every address in others { members.has(address) }
+}
+
+// One of the loops has all of these addresses.
+pub spec fn some_loop_includes(listed: [List<Address>], addresses: [Address]) -> Bool {
+  any members in listed { includes(members, addresses) }
 }
 
 // However the message goes round, one of the loops names every address that it passes.
 pub spec fn has_every_circle(visits: [Visit], listed: [List<Address>]) -> Bool {
   every circle: List<Address> {
-    if goes_round(visits, circle) {
-      any members in listed { includes(members, circle) }
-    }
+    if goes_round(visits, circle) { some_loop_includes(listed, circle) }
   }
 }
 

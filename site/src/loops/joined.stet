@@ -7,6 +7,7 @@ import ../trace/cases { Case, is_covered, is_faithful, is_sealed }
 import ../trace/explanations { Explanation }
 import ./circles {
   are_apart, are_loops_in, circles_are_whole, goes_round, has_every_circle, includes, is_loop_in,
+  some_loop_includes,
 }
 import ./search { loops_in }
 
@@ -14,8 +15,15 @@ import ./search { loops_in }
 // has the members that are in it in only some.
 pub data Loop { members: List<Address>, is_certain: Bool, doubtful: List<Address> = [] }
 
+pub spec fn members_of(listed: [Loop]) -> [List<Address>] { listed.map(whole => whole.members) }
+
+// However the message goes round, in any case, one loop names every address that it passes.
+pub spec fn names_every_circle(cases: [Case], listed: [Loop]) -> Bool {
+  every case in cases { has_every_circle(case.visits, members_of(listed)) }
+}
+
 // It's called certain, and a member is called doubtful, just when that's so.
-spec fn is_judged_truly(cases: [Case], whole: Loop) -> Bool {
+pub spec fn is_judged_truly(cases: [Case], whole: Loop) -> Bool {
   if whole.is_certain {
     (every case in cases {
       any member in whole.members { is_in_loop(case.visits, member) }
@@ -34,6 +42,24 @@ spec fn is_judged_truly(cases: [Case], whole: Loop) -> Bool {
   }
 }
 
+// Each member is in a loop in one of the cases.
+pub spec fn has_no_bystander(cases: [Case], whole: Loop) -> Bool {
+  every member in whole.members {
+    any case in cases { is_in_loop(case.visits, member) }
+  }
+}
+
+// If no case's loop crosses a dividing line, none of these does.
+pub spec fn joins_nothing_else(cases: [Case], listed: [Loop]) -> Bool {
+  every side: List<Address> {
+    if every case in cases {
+      every part: List<Address> { not (is_loop_in(case.visits, part) and is_split(side, part)) }
+    } {
+      every whole in listed { not is_split(side, whole.members) }
+    }
+  }
+}
+
 spec fn is_in_loop(visits: [Visit], address: Address) -> Bool {
   opaque
 
@@ -48,31 +74,11 @@ spec fn is_on_no_circle(visits: [Visit], address: Address) -> Bool {
 
 // Loops that share an address are one, whichever cases they come from.
 pub fn loops_across(all: [Case]) -> List<Loop> {
-  // However the message goes round, in any case, one loop names every address that it passes.
-  claim every case in all {
-    every circle: List<Address> {
-      if goes_round(case.visits, circle) {
-        any whole in result { includes(whole.members, circle) }
-      }
-    }
-  }
-
-  claim are_apart(result.map(whole => whole.members))
+  claim names_every_circle(all, result)
+  claim are_apart(members_of(result))
   claim every whole in result { is_judged_truly(all, whole) }
-  claim every whole in result {
-    every member in whole.members {
-      any case in all { is_in_loop(case.visits, member) }
-    }
-  }
-
-  // Nothing else is joined: if no case's loop crosses a dividing line, none of these does.
-  claim every side: List<Address> {
-    if every case in all {
-      every part: List<Address> { not (is_loop_in(case.visits, part) and is_split(side, part)) }
-    } {
-      every whole in result { not is_split(side, whole.members) }
-    }
-  }
+  claim every whole in result { has_no_bystander(all, whole) }
+  claim joins_nothing_else(all, result)
 
   by_case = all.map(case => loops_in(case.visits))
   parts = by_case.flat_map(its_loops => its_loops)
@@ -100,9 +106,7 @@ pub fn loops_across(all: [Case]) -> List<Loop> {
 
 proof fn joining_keeps_circles(visits: [Visit], parts: [List<Address>], wholes: [List<Address>]) {
   require has_every_circle(visits, parts)
-  require every part in parts {
-    any members in wholes { includes(members, part) }
-  }
+  require every part in parts { some_loop_includes(wholes, part) }
 
   claim has_every_circle(visits, wholes)
 }
@@ -157,9 +161,7 @@ fn is_listed(listed: [List<Address>], address: Address) -> Bool {
 // first met.
 fn joined(parts: [List<Address>]) -> List<List<Address>> {
   claim are_apart(result)
-  claim every part in parts {
-    any members in result { includes(members, part) }
-  }
+  claim every part in parts { some_loop_includes(result, part) }
 
   claim every address: Address { is_listed(result, address) == is_listed(parts, address) }
 
@@ -170,9 +172,7 @@ fn joined(parts: [List<Address>]) -> List<List<Address>> {
 
   var found = List<List<Address>>()
   for at, part in parts {
-    invariant every done in parts[..at] {
-      any members in found { includes(members, done) }
-    }
+    invariant every done in parts[..at] { some_loop_includes(found, done) }
 
     join(edit found, part)
   }
@@ -182,10 +182,8 @@ fn joined(parts: [List<Address>]) -> List<List<Address>> {
 
 fn join(edit found: List<List<Address>>, part: [Address]) {
   claim if are_apart(old found) { are_apart(found) }
-  claim any members in found { includes(members, part) }
-  claim every was in old found {
-    any members in found { includes(members, was) }
-  }
+  claim some_loop_includes(found, part)
+  claim every was in old found { some_loop_includes(found, was) }
 
   claim every address: Address {
     is_listed(found, address) == (is_listed(old found, address) or part.has(address))
@@ -247,9 +245,7 @@ pub proof fn real_loops_are_reported(
   require is_delivery(company, message, real)
     and goes_round(real, circle)
     and followed.has(circle[0])
-  claim if explanation.loops() returns reported {
-    any whole in reported { includes(whole.members, circle) }
-  }
+  claim if explanation.loops() returns reported { some_loop_includes(members_of(reported), circle) }
 
   if explanation.cases.first_where(case => case.facts.fits(message)) is some(truth) {
     circles_are_whole(company, followed, message, real, truth.visits, circle)

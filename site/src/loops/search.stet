@@ -4,7 +4,7 @@ import ../mail/delivery { is_delivery, route }
 import ../mail/graph { Graph, downstream, has_link, leads_to }
 import ../mail/handling { Visit, obeys_settings }
 import ../mail/message { Address, Message }
-import ./circles { are_apart, are_loops_in, gets_to, goes_round, includes, passes_on }
+import ./circles { are_apart, are_loops_in, gets_to, goes_round, passes_on, some_loop_includes }
 
 pub fn loops_in(visits: [Visit]) -> List<List<Address>> {
   claim are_loops_in(visits, result)
@@ -12,9 +12,7 @@ pub fn loops_in(visits: [Visit]) -> List<List<Address>> {
   (links, addresses) = (route(visits), visits.map(visit => visit.address))
   found = loops(links, addresses)
   prove every circle: List<Address> {
-    if goes_round(visits, circle) {
-      any members in found { includes(members, circle) }
-    }
+    if goes_round(visits, circle) { some_loop_includes(found, circle) }
   } by {
     no_address_is_left_out(links, addresses, circle)
   }
@@ -50,7 +48,7 @@ pub fn possible_loops(company: Company) -> List<List<Address>> {
     every visits: List<Visit> {
       every circle: List<Address> {
         if is_delivery(company, message, visits) and goes_round(visits, circle) {
-          any members in result { includes(members, circle) }
+          some_loop_includes(result, circle)
         }
       }
     }
@@ -70,7 +68,7 @@ pub fn possible_loops(company: Company) -> List<List<Address>> {
     every visits: List<Visit> {
       every circle: List<Address> {
         if is_delivery(company, message, visits) and goes_round(visits, circle) {
-          any members in found { includes(members, circle) }
+          some_loop_includes(found, circle)
         }
       }
     }
@@ -180,9 +178,7 @@ spec fn is_circle(graph: Graph, circle: [Address]) -> Bool {
 // However mail goes round, one of the reported loops names every address that it passes.
 pub proof fn no_address_is_left_out(graph: Graph, addresses: [Address], circle: [Address]) {
   require is_circle(graph, circle) and addresses.has(circle[0])
-  claim any members in loops(graph, addresses) {
-    every address in circle { members.has(address) }
-  }
+  claim some_loop_includes(loops(graph, addresses), circle)
 
   // The first address leads to each of the others, and counting backward, each leads to it.
   last = circle.size - 1

@@ -3,8 +3,10 @@ import ../mail/company { Company }
 import ../mail/delivery { deliver, has_visited, is_delivery }
 import ../mail/handling { Visit }
 import ../mail/message { Address, Message }
+import ../trace/cases { Case }
 import ../trace/explanations { Explanation }
-import ./circles { goes_round, has_every_circle, includes, is_loop_in }
+import ./circles { goes_round, has_every_circle, includes, is_loop_in, some_loop_includes }
+import ./joined { loops_across }
 import ./search { loops_in, possible_loops }
 
 // Every circle is inside one of the loops, if it's through the caller or anywhere that the
@@ -19,23 +21,22 @@ pub spec fn warns_of_loops(
     if goes_round(real, circle)
         and (circle[0] == caller
           or any case in explanation.cases { has_visited(case.visits, circle[0]) }) {
-      any members in loops { includes(members, circle) }
+      some_loop_includes(loops, circle)
     }
   }
 }
 
 pub spec fn has_circles_from(followed: [Address], real: [Visit], loops: [List<Address>]) -> Bool {
   every circle: List<Address> {
-    if goes_round(real, circle) and followed.has(circle[0]) {
-      any members in loops { includes(members, circle) }
-    }
+    if goes_round(real, circle) and followed.has(circle[0]) { some_loop_includes(loops, circle) }
   }
 }
 
-pub fn loops_left(after: Explanation) -> List<List<Address>> {
-  claim every case in after.cases { has_every_circle(case.visits, result) }
+// `cases` are the ways that the message could go once the fix is made.
+pub fn loops_left(cases: [Case]) -> List<List<Address>> {
+  claim every case in cases { has_every_circle(case.visits, result) }
 
-  after.loops().map(whole => whole.members)
+  loops_across(cases).map(whole => whole.members)
 }
 
 // With too many cases to work out, any loop in the settings might be gone round.
@@ -104,12 +105,12 @@ fn loops_gained(was: [Visit], now: [Visit]) -> List<List<Address>> {
   claim every members in result { is_new_loop(was, now, members) }
   claim every circle: List<Address> {
     if goes_round(now, circle) {
-      was_in_one_loop(was, circle) or any members in result { includes(members, circle) }
+      was_in_one_loop(was, circle) or some_loop_includes(result, circle)
     }
   }
 
   (earlier, later) = (loops_in(was), loops_in(now))
-  gained = later.filter(members => not earlier.any(other => includes(other, members)))
+  gained = later.filter(members => not earlier.any(other => members.all(it => other.has(it))))
   prove every members in gained {
     every other in earlier { not includes(other, members) }
   }

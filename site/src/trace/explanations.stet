@@ -1,5 +1,9 @@
 // An explanation of where the message went, and what it reports of the cases that it covers.
-import ../loops/joined { Loop, loops_across }
+import ../loops/circles { are_apart }
+import ../loops/joined {
+  Loop, has_no_bystander, is_judged_truly, joins_nothing_else, loops_across, members_of,
+  names_every_circle,
+}
 import ../loops/search { loops_in }
 import ../mail/company { Company }
 import ../mail/delivery { Ending, endings, has_ending, has_visited }
@@ -140,7 +144,16 @@ fn loose_ends(visits: [Visit]) -> List<Address> {
   visits.flat_map(visit => visit.onward).filter(to => not has_visited(visits, to))
 }
 
-pub fn Explanation.loops(self) -> List<Loop> { loops_across(@cases) }
+// The page and the summary draw from this, so it claims each rule for itself.
+pub fn Explanation.loops(self) -> List<Loop> {
+  claim names_every_circle(@cases, result)
+  claim are_apart(members_of(result))
+  claim every whole in result { is_judged_truly(@cases, whole) }
+  claim every whole in result { has_no_bystander(@cases, whole) }
+  claim joins_nothing_else(@cases, result)
+
+  loops_across(@cases)
+}
 
 // Each case's own loops. Two members of a joined loop may never be in one of these together.
 pub fn Explanation.parts_of_loops(self) -> List<List<Address>> {

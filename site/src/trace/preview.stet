@@ -189,7 +189,7 @@ fn preview(
   others = survey.places_in(cases)
     .filter(place => place == quarantine or (place.mailbox == fixed.caller and place != own_inbox))
   effect = effect_in(cases, own_inbox)
-  loops = loops_left(Explanation { ..explanation, cases })
+  loops = loops_left(cases)
   prove every message: Message {
     every real: List<Visit> {
       if is_covered(cases, message) and is_delivery(fixed.company, message, real) {
