@@ -8,16 +8,15 @@ import ./mail/company { Company }
 import ./mail/delivery { deliver, endings }
 import ./mail/message { Message }
 import ./settings
-import ./words/names { ending_name, listed, short }
+import ./words/names { ending_name, loop_name, short }
 
 data Row { subject: Text, sender: Text, address: Text, attachments: Text, endings: Text }
 pub Row is fields.Fields
 
 fn row_of(company: Company, sample: Message) -> Row {
   visits = deliver(company, sample)
-  circles = loops_in(visits)
-    .map(members => "Loops through {listed(members.map(member => short(company, member)))}")
-  outcomes = endings(company, visits).map(ending => ending_name(company, ending)) + circles
+  looped = loops_in(visits).map(members => "Loops through {loop_name(company, members)}")
+  outcomes = endings(company, visits).map(ending => ending_name(company, ending)) + looped
   Row {
     subject: sample.subject.line,
     sender: company.name_of(sample.sender),

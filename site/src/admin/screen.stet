@@ -7,7 +7,7 @@ import ../desk
 import ../loops/search { possible_loops }
 import ../mail/message { Address }
 import ../settings
-import ../words/names { listed, local_part, short }
+import ../words/names { local_part, loop_name, short }
 import ./group { GroupSettings }
 import ./mailbox { MailboxSettings }
 import ./rule_list { RuleList }
@@ -54,7 +54,7 @@ view Settings(address: Address?) {
     </header>
     for members in @loops key members {
       <p class="alert warning loop-warning">
-        "Mail may go round a loop through {listed(members.map(member => short(settings.company, member)))}."
+        "Mail may go round a loop through {loop_name(settings.company, members)}."
       </p>
     }
     <nav aria-label="Addresses">

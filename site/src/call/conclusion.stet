@@ -111,21 +111,21 @@ action copy_out(text: Text) {
 }
 
 view Loops(company: Company, explanation: Explanation) {
-  for at, circle in explanation.loops() key at {
+  for at, its_loop in explanation.loops() key at {
     <div class="loop">
       <strong>
         <Icon name={icons.repeat}/>
-        if circle.is_certain {
+        if its_loop.is_certain {
           "It went round a forwarding loop"
         } else {
           "It may have gone round a forwarding loop"
         }
       </strong>
       <ul aria-label="Addresses in the loop">
-        for address in circle.members {
+        for address in its_loop.members {
           <li>
             {short(company, address)}
-            if circle.doubtful.has(address) { " (perhaps)" }
+            if its_loop.doubtful.has(address) { " (perhaps)" }
           </li>
         }
       </ul>

@@ -5,13 +5,12 @@ import ../demo/tickets { tickets }
 import ../desk { Line }
 import ../kept_call { Call }
 import ../mail/company { Company }
-import ../mail/message { Address }
 import ../settings
 import ../trace/explanations { Explanation }
 import ../trace/fixes { Fix }
 import ../trace/interview { Interview }
 import ../trace/preview { Effect, Move, Preview, previews }
-import ../words/names { listed, short }
+import ../words/names { loop_name, short }
 import ../words/remedies { effect_text, endings_text, fix_title, rule_after }
 
 table effect_badge(effect: Effect) -> (Str, Literal) {
@@ -74,16 +73,16 @@ view Consequences(interview: Interview, tried: Preview) {
 
   if rule_after(company, tried.fix) is some(text) { <p class="new-rule">{text}</p> }
   <p class="effect">{effect_text(company, interview.caller, tried)}</p>
-  for at, circle in tried.loops key at {
-    <p class="alert warning">"It could still loop through {spelled_out(company, circle)}."</p>
+  for at, members in tried.loops key at {
+    <p class="alert warning">"It could still loop through {loop_name(company, members)}."</p>
   }
   if not tried.sample_loops.is_empty() {
     <div class="alert warning sample-loops">
       <strong>"It would send sample mail round a new or larger loop"</strong>
       <ul>
-        for at, circle in tried.sample_loops key at {
-          subject = samples[circle.sample].subject.line
-          <li>"“{subject}” would go round {spelled_out(company, circle.members)}."</li>
+        for at, warning in tried.sample_loops key at {
+          subject = samples[warning.sample].subject.line
+          <li>"“{subject}” would go round {loop_name(company, warning.members)}."</li>
         }
       </ul>
     </div>
@@ -98,10 +97,6 @@ view Consequences(interview: Interview, tried: Preview) {
   <ul class="moves">
     for move in tried.moves key move.sample { <MovedSample company={company} move={move}/> }
   </ul>
-}
-
-fn spelled_out(company: Company, members: [Address]) -> Text {
-  listed(members.map(address => short(company, address)))
 }
 
 view MovedSample(company: Company, move: Move) {

@@ -224,8 +224,8 @@ fn read_explanation(tab: BrowserTab, call: Interview, explanation: Explanation) 
   expect page.caveats(tab) == caveats(call, explanation)
   expect tab.count(css(".loop")) == explanation.loops().size
   expect page.loop_members(tab) == explanation.loops().flat_map(
-    circle => circle.members.map(
-      it => "{short(company, it)}{if circle.doubtful.has(it) { " (perhaps)" } else { "" }}"
+    its_loop => its_loop.members.map(
+      it => "{short(company, it)}{if its_loop.doubtful.has(it) { " (perhaps)" } else { "" }}"
     )
   )
   expect page.endings(tab) == explanation.endings(company)
@@ -263,7 +263,7 @@ fn read_preview(tab: BrowserTab, company: Company, tried: Preview) {
   )
 
   expect tab.texts(css(".preview .alert li")) == tried.sample_loops.map(
-    circle => "“{samples[circle.sample].subject.line}” would go round {listed(circle.members.map(it => short(company, it)))}."
+    warning => "“{samples[warning.sample].subject.line}” would go round {listed(warning.members.map(it => short(company, it)))}."
   )
 
   moved = tried.moves.map(move => samples[move.sample])

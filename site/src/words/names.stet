@@ -48,6 +48,11 @@ pub fn ending_name(company: Company, ending: Ending) -> Text {
   }
 }
 
+// A loop goes by its addresses, as in: lena@, cover@ and tomas@
+pub fn loop_name(company: Company, members: [Address]) -> Text {
+  listed(members.map(member => short(company, member)))
+}
+
 // As in: Priya’s rule 2, “Shop offers”
 pub fn rule_name(company: Company, id: RuleId) -> Text {
   "{whose(company, id.mailbox)} rule {id.position + 1}, “{rule_at(company, id).name}”"

@@ -32,10 +32,10 @@ fn account_of(interview: Interview, explanation: Explanation) -> Text {
   var lines: List<Text> = ["{report.headline}. {report.story}"]
   if report.setting is some(setting) { lines.push("Responsible: {setting.name}. {setting.text}") }
   lines.append(other_junk_settings(company, explanation))
-  for circle in explanation.loops() {
-    members = circle.members.map(it => if circle.doubtful.has(it) { "{it} (perhaps)" } else { it })
+  for its_loop in explanation.loops() {
+    members = its_loop.members.map(it => if its_loop.doubtful.has(it) { "{it} (perhaps)" } else { it })
     lines.push(
-      "{if circle.is_certain { "Looped" } else { "May have looped" }} through: {members.join(", ")}"
+      "{if its_loop.is_certain { "Looped" } else { "May have looped" }} through: {members.join(", ")}"
     )
   }
 
