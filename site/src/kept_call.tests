@@ -1,6 +1,7 @@
 import ./demo/harbor_finch { at, original }
 import ./mail/delivery { Place, quarantine }
 import ./mail/message { Detail }
+import ./mail/office { rule_id }
 import ./mail/rules { Rule, RuleId }
 import ./words/remedies { fix_title }
 
@@ -32,6 +33,23 @@ test "a call reads back as it was, whatever was noted or taken back" (
 
   call = Call { interview, chosen, taken_back }
   expect Call.from_text(at("sam"), call.to_text()) == call
+}
+
+test "a skipped rule's explanation is kept as it always was, and is the only one chosen" {
+  id = rule_id(at("invoices"), 1)
+  rule = `{"mailbox":"invoices@harborfinch.example","position":1}`
+  forms: List<(Cause, Text)> = [
+    (:hidden(id, 0), `{"hidden":[RULE,0]}`),
+    (:skipped(id, :marked(1)), `{"skipped":[RULE,{"marked":1}]}`),
+    (:bypassed(id), `{"bypassed":RULE}`),
+  ]
+  for (cause, form) in forms {
+    chosen = `"chosen":` + form.replace("RULE", rule)
+    text = `{"settings":{"entries":{},"has_lists":true},"answers":[],"looks":[],` + chosen + "}"
+    call = Call.from_text(at("marcus"), text) else panic("it can be read")
+    expect forms.map(it => it.0).filter(it => call.has_chosen(it)) == [cause]
+    expect call.to_text().contains(chosen)
+  }
 }
 
 test "a kept fix is read only if the page can name it and undo it" {
