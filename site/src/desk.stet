@@ -4,6 +4,7 @@ import storage
 import ./demo/harbor_finch { original }
 import ./demo/tickets { Ticket }
 import ./kept_call { Call }
+import ./kept_cause { KeptCause }
 import ./mail/message { Address }
 import ./settings
 import ./trace/causes { Cause }
@@ -60,7 +61,9 @@ pub fn update(line: Line, change: fn(edit Interview)) {
   keep(line, call)
 }
 
-pub fn choose(line: Line, cause: Cause) { keep(line, Call { ..as_kept(line), chosen: cause }) }
+pub fn choose(line: Line, cause: Cause) {
+  keep(line, Call { ..as_kept(line), chosen: KeptCause.of(cause) })
+}
 
 pub fn apply(line: Line, fix: Fix) {
   call = call_on(line)

@@ -1,5 +1,6 @@
 // A call as text, which is how a tab keeps it through a reload.
 import json { Json }
+import ./kept_cause { KeptCause }
 import ./mail/company { Company }
 import ./mail/delivery { Place, quarantine }
 import ./mail/message { Address, Detail }
@@ -13,7 +14,7 @@ pub data Call {
   interview: Interview,
   applied: Fix? = none,
   // The explanation that's on show, if there are several.
-  chosen: Cause? = none,
+  chosen: KeptCause? = none,
   has_lost_looks: Bool = false,
   // The answers that were taken back, and haven't been replaced.
   taken_back: List<Detail> = [],
@@ -21,8 +22,9 @@ pub data Call {
 
 // A call that an older page kept may name a colleague's forwarding, and not the rule behind it.
 pub fn Call.has_chosen(self, cause: Cause) -> Bool {
-  @chosen == cause
-    or (cause is :bypassed(id) | :missed(id) and @chosen == Cause.forwarded(id.mailbox))
+  @chosen == KeptCause.of(cause)
+    or (cause is :skipped(id, :forwarding) | :missed(id)
+      and @chosen == KeptCause.forwarded(id.mailbox))
 }
 
 // `settings` are those that the looks were made under, so that a later change is noticed.
@@ -31,7 +33,7 @@ data Kept {
   answers: List<Answer>,
   looks: List<Look>,
   applied: Fix?,
-  chosen: Cause?,
+  chosen: KeptCause?,
   taken_back: List<Detail> = [],
   // An older page set this when a few words of the subject were taken back.
   is_rewording: Bool = false,

@@ -14,7 +14,7 @@ type Step =
 
 test "a call reads back as it was, whatever was noted or taken back" (
   steps: List<Step>,
-  chosen: Cause?,
+  chosen: KeptCause?,
   taken_back: List<Detail>,
 ) {
   var interview = Interview { company: original, caller: at("sam") }
@@ -39,9 +39,9 @@ test "a skipped rule's explanation is kept as it always was, and is the only one
   id = rule_id(at("invoices"), 1)
   rule = `{"mailbox":"invoices@harborfinch.example","position":1}`
   forms: List<(Cause, Text)> = [
-    (:hidden(id, 0), `{"hidden":[RULE,0]}`),
-    (:skipped(id, :marked(1)), `{"skipped":[RULE,{"marked":1}]}`),
-    (:bypassed(id), `{"bypassed":RULE}`),
+    (:skipped(id, :stop_rule(0)), `{"hidden":[RULE,0]}`),
+    (:skipped(id, :junk(:marked(1))), `{"skipped":[RULE,{"marked":1}]}`),
+    (:skipped(id, :forwarding), `{"bypassed":RULE}`),
   ]
   for (cause, form) in forms {
     chosen = `"chosen":` + form.replace("RULE", rule)

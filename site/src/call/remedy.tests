@@ -2,7 +2,6 @@
 import test_tabs { css, open_tab }
 import ../demo/samples { samples }
 import ../demo/variants { everything_to_sam }
-import ../words/names { listed }
 import ./page
 import ./steps { hear_out, open_with, rule_out, solve }
 

@@ -31,7 +31,7 @@ fn play(ticket: Ticket) -> (Interview, Explanation, List<Text>) {
 test "each ticket ends on the cause that it was written for" {
   expect tickets.map(ticket => play(ticket).1.cause) == [
     :filed(rule_id(at("priya"), 1)),
-    :hidden(rule_id(at("invoices"), 1), 0),
+    :skipped(rule_id(at("invoices"), 1), :stop_rule(0)),
     :forwarded(at("lena")),
     :refused(at("jobs")),
     :left_out(at("roastery")),
@@ -39,7 +39,7 @@ test "each ticket ends on the cause that it was written for" {
     :redirected(rule_id(at("noor"), 0)),
     :quarantined(0),
     :junked(at("owen"), :marked(1)),
-    :skipped(rule_id(at("invoices"), 1), :blocked(:domain("cafelumen.example"))),
+    :skipped(rule_id(at("invoices"), 1), :junk(:blocked(:domain("cafelumen.example")))),
   ]
 }
 

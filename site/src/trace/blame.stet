@@ -8,7 +8,7 @@ import ../mail/junk { Junk, junk_folder }
 import ../mail/message { Address, Message, domain_of }
 import ../mail/rules { Rule, RuleId, decides, inbox, runs }
 import ./cases { agree, is_sealed }
-import ./causes { Cause }
+import ./causes { Cause, Skipper }
 import ./facts { Facts }
 import ./forks { meets }
 
@@ -94,19 +94,29 @@ pub spec fn holds_back(
 ) -> Bool {
   listed = mailbox.rules
   match cause {
-    :bypassed(id) =>
-      not mailbox.runs_rules() and sends_to(listed, id, to) and listed[id.position].is_on
-    :skipped(id, why) => is_junk_for(company, mailbox, message, why)
-      and sends_to(listed, id, to)
+    :skipped(id, by) => sends_to(listed, id, to)
       and listed[id.position].is_on
-    :hidden(id, stop) => gets_to_rules(company, mailbox, message)
-      and sends_to(listed, id, to)
-      and listed[id.position].is_on
-      and stop < id.position
-      and listed[stop].stops
-      and runs(listed, stop, message)
+      and skips(company, mailbox, message, by, id.position)
     :missed(id) => sends_to(listed, id, to) and not listed[id.position].matches(message)
     else => false
+  }
+}
+
+// This setting keeps the mailbox from trying the rule at this position on the message.
+spec fn skips(
+  company: Company,
+  mailbox: Mailbox,
+  message: Message,
+  by: Skipper,
+  position: Size,
+) -> Bool {
+  match by {
+    :stop_rule(stop) => gets_to_rules(company, mailbox, message)
+      and stop < position
+      and mailbox.rules[stop].stops
+      and runs(mailbox.rules, stop, message)
+    :junk(why) => is_junk_for(company, mailbox, message, why)
+    :forwarding => not mailbox.runs_rules()
   }
 }
 
@@ -126,7 +136,7 @@ pub spec fn is_fair(
   opaque
 
   // No setting is blamed for skipping a rule that's off, or known not to match.
-  (if cause is :hidden(id, _) | :skipped(id, _) | :bypassed(id) {
+  (if cause is :skipped(id, _) {
     company.entries.get(id.mailbox) is some(:mailbox(mailbox))
       and id.position < mailbox.rules.size
       and could_match(facts, mailbox.rules[id.position])

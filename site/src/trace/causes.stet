@@ -1,5 +1,4 @@
 // Which setting kept a message out of someone's Inbox.
-import json { Json }
 import ../mail/company { Company, Mailbox, mentions }
 import ../mail/delivery { has_visited, route }
 import ../mail/graph { has_link, reach, upstream }
@@ -27,24 +26,28 @@ pub type Cause =
   // The caller's own mailbox forwards everything, and keeps no copy.
   | forwarded(mailbox: Address)
   | refused(group: Address)
-  // The rule that would have passed the message on is below a stop rule.
-  | hidden(rule: RuleId, stop: Size)
-  // The rule that would have passed it on never ran, as its mailbox took the message for junk.
-  | skipped(rule: RuleId, why: Junk)
-  // The rule that would have passed it on never ran, as its mailbox's forwarding keeps no copy.
-  | bypassed(RuleId)
+  // The rule that would have passed the message on never ran, because of another setting.
+  | skipped(rule: RuleId, by: Skipper)
   // The rule that would have passed it on didn't match, or is turned off.
   | missed(RuleId)
   // Nothing leads from the address that it was sent to, to the caller. Or it's a group, and only
   // rules for other mail do.
   | left_out(Address)
 
+// What can keep a mailbox from trying one of its rules.
+pub type Skipper =
+  // The rule at this position is above it, and ran, and said to stop.
+  | stop_rule(position: Size)
+  // The mailbox took the message for junk, which runs no rules.
+  | junk(Junk)
+  // The mailbox's forwarding keeps no copy for the rules to see.
+  | forwarding
+
 // The address at which the message went astray, if it got as far as one.
 pub fn Cause.owner(self) -> Address? {
   match self {
     :in_inbox | :quarantined(_) => none
-    :filed(id) | :redirected(id) | :missed(id) => id.mailbox
-    :hidden(id, _) | :skipped(id, _) | :bypassed(id) => id.mailbox
+    :filed(id) | :redirected(id) | :skipped(id, _) | :missed(id) => id.mailbox
     :junked(address, _) | :forwarded(address) | :refused(address) | :left_out(address) => address
   }
 }
@@ -53,23 +56,25 @@ pub fn Cause.owner(self) -> Address? {
 pub fn Cause.rule(self) -> RuleId? {
   match self {
     :filed(id) | :redirected(id) | :missed(id) => id
-    :hidden(id, stop) => RuleId { ..id, position: stop }
+    :skipped(id, :stop_rule(position)) => RuleId { ..id, position }
     else => none
   }
+}
+
+// Why the message was junk, if that's what is responsible.
+fn Cause.junk(self) -> Junk? {
+  if self is :junked(_, why) | :skipped(_, :junk(why)) { why } else { none }
 }
 
 // The position of the filter rule that's responsible, if it's one of those.
 pub fn Cause.filter_rule(self) -> Size? {
-  match self {
-    :quarantined(position) | :junked(_, :marked(position)) | :skipped(_, :marked(position)) =>
-      position
-    else => none
-  }
+  if self is :quarantined(position) { return position }
+  if @junk() is some(:marked(position)) { position } else { none }
 }
 
 // The blocked entry that's responsible, if it's one of those. It's in the owner's mailbox.
 pub fn Cause.entry(self) -> Party? {
-  if self is :junked(_, :blocked(party)) | :skipped(_, :blocked(party)) { party } else { none }
+  if @junk() is some(:blocked(party)) { party } else { none }
 }
 
 // Whether the message was meant to go on from where a setting kept it. They're in order from the
@@ -207,8 +212,7 @@ fn obstacle_at(company: Company, facts: Facts, visit: Visit, untried: [Address])
     }
   }
 
-  claim if result
-      is some(Obstacle { cause: :hidden(id, _) | :skipped(id, _) | :bypassed(id), .. }) {
+  claim if result is some(Obstacle { cause: :skipped(id, _), .. }) {
     company.entries.get(id.mailbox) is some(:mailbox(mailbox))
       and id.position < mailbox.rules.size
       and could_match(facts, mailbox.rules[id.position])
@@ -332,8 +336,13 @@ fn obstacle_in(
   intent = intent_of(mailbox.rules[position], visit.verdicts.get(position), facts)
   rule = RuleId { mailbox: visit.address, position }
   if intent != :meant { return Obstacle { cause: :missed(rule), intent } }
-  if not mailbox.runs_rules() { return Obstacle { cause: :bypassed(rule), intent } }
-  if visit.judgment.junk is some(why) { return Obstacle { cause: :skipped(rule, why), intent } }
+  if not mailbox.runs_rules() {
+    return Obstacle { cause: :skipped(rule, :forwarding), intent }
+  }
+
+  if visit.judgment.junk is some(why) {
+    return Obstacle { cause: :skipped(rule, :junk(why)), intent }
+  }
 
   last_run = visit.verdicts.find_last_where(verdict => verdict == :ran) else panic("a stop ran")
   prove every message: Message {
@@ -347,7 +356,7 @@ fn obstacle_in(
     }
   }
 
-  Obstacle { cause: :hidden(rule, last_run), intent }
+  Obstacle { cause: :skipped(rule, :stop_rule(last_run)), intent }
 }
 
 // A message that fits the facts meets the rule's conditions, whether or not the rule is on.
@@ -368,5 +377,3 @@ fn intent_of(rule: Rule, verdict: Verdict?, facts: Facts) -> Intent {
 
   if can_meet and verdict != :missed { :meant } else { :not_meant }
 }
-
-pub Cause is Json

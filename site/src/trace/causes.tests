@@ -49,7 +49,7 @@ test "a group may simply not have the caller in it" {
   expect cause([("team@in", group(["bo@in"])), ("ada@in", mailbox())]) == :left_out("team@in")
 }
 
-test "a rule that would pass the message on may be hidden, unmatched, off or skipped" {
+test "a rule that would pass the message on may be unmatched, off, or skipped by a stop or forwarding" {
   ada = ("ada@in", mailbox())
   (pass_on, stop) =
     (rule([], :forward("ada@in")), rule([:has_attachments], :move("Files"), stops: true))
@@ -57,13 +57,13 @@ test "a rule that would pass the message on may be hidden, unmatched, off or ski
   picky = rule([:has_large_attachments], :forward("ada@in"))
 
   expect cause([("desk@in", mailbox([rule([], :move("All")), stop, pass_on])), ada])
-    == :hidden(rule_id("desk@in", 2), 1)
+    == :skipped(rule_id("desk@in", 2), :stop_rule(1))
   expect cause([("desk@in", mailbox([picky, stop])), ada]) == :missed(rule_id("desk@in", 0))
   expect cause([("desk@in", mailbox([stop, off])), ada]) == :missed(rule_id("desk@in", 1))
   expect cause([("desk@in", mailbox([off, stop, pass_on])), ada])
-    == :hidden(rule_id("desk@in", 2), 1)
+    == :skipped(rule_id("desk@in", 2), :stop_rule(1))
   expect cause([("desk@in", away("bo@in", rules: [pass_on])), ada])
-    == :bypassed(rule_id("desk@in", 0))
+    == :skipped(rule_id("desk@in", 0), :forwarding)
 }
 
 test "a closed group isn't blamed if its members got the message anyway" {
@@ -117,11 +117,11 @@ test "a group's mail is put down to a member's rule only if that could match it"
   }
 
   expect cause([team, ("bo@in", mailbox([other, stop, matching])), ada])
-    == :hidden(rule_id("bo@in", 2), 1)
+    == :skipped(rule_id("bo@in", 2), :stop_rule(1))
   expect cause([team, ("bo@in", mailbox([other, Rule { ..matching, is_on: false }])), ada])
     == :missed(rule_id("bo@in", 1))
   expect cause([team, ("bo@in", away("bo@home", rules: [matching])), ada])
-    == :bypassed(rule_id("bo@in", 0))
+    == :skipped(rule_id("bo@in", 0), :forwarding)
 }
 
 test "a group's mail that a rule sent toward the caller is put down to the rule that missed it" {
@@ -151,9 +151,9 @@ test "junk in another mailbox is blamed just where a stop rule would be" {
   blocked = lists_of(blocked: ["out"])
 
   expect cause([team, ("desk@in", mailbox([picky, pass_on], blocked)), ada])
-    == :skipped(rule_id("desk@in", 1), :blocked(:domain("out")))
+    == :skipped(rule_id("desk@in", 1), :junk(:blocked(:domain("out"))))
   expect cause([("desk@in", mailbox([pass_on])), ada], [filter_rule([], :mark)])
-    == :skipped(rule_id("desk@in", 0), :marked(0))
+    == :skipped(rule_id("desk@in", 0), :junk(:marked(0)))
   expect cause([("desk@in", mailbox([off], blocked)), ada]) == :missed(rule_id("desk@in", 0))
   expect cause([("desk@in", mailbox([picky], blocked)), ada]) == :missed(rule_id("desk@in", 0))
   expect cause([team, ("desk@in", mailbox([picky], blocked)), ada]) == :left_out("team@in")

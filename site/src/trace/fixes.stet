@@ -110,18 +110,18 @@ fn for_cause(interview: Interview, explanation: Explanation) -> List<Fix> {
     :in_inbox => []
     :quarantined(position) => for_filter_rule(interview, position)
     :junked(mailbox, why) => for_junk(interview, mailbox, why)
-    :skipped(id, why) => for_junk(interview, id.mailbox, why)
+    :skipped(id, :junk(why)) => for_junk(interview, id.mailbox, why)
     :filed(id) => exceptions(interview, id)
       + first_rule(interview, id.mailbox, :move(inbox))
       + [Fix.turn_off(id)]
     :redirected(id) if leaks(interview.company, id) => [:turn_off(id)]
     :redirected(id) => [Fix.turn_off(id), Fix.forward_instead(id)] + exceptions(interview, id)
-    :forwarded(mailbox) | :bypassed(RuleId { mailbox, .. }) => [
+    :forwarded(mailbox) | :skipped(RuleId { mailbox, .. }, :forwarding) => [
       :stop_forwarding(mailbox),
       :keep_copy(mailbox),
     ]
     :refused(group) => [:accept_outsiders(group)]
-    :hidden(id, stop) => [
+    :skipped(id, :stop_rule(stop)) => [
       :move_up(id, stop),
       :stop_stopping(RuleId { ..id, position: stop }),
       pass_on(interview, id.mailbox),

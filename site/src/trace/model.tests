@@ -418,7 +418,7 @@ fn check_like_a_stop(edit rng: random.Rng, forgotten: [Detail]) {
     (facts, example) = (case.facts, case.facts.example())
     expect cause_of(forwarding, "ada@in", facts, deliver(forwarding, example))
       == match cause_of(stopping, "ada@in", facts, deliver(stopping, example)) {
-        :hidden(id, _) if id.mailbox == "bo@in" => Cause.bypassed(id)
+        :skipped(id, :stop_rule(_)) if id.mailbox == "bo@in" => Cause.skipped(id, :forwarding)
         other => other
       }
   }

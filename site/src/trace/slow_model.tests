@@ -4,7 +4,7 @@ import ../mail/delivery { Ending, Place }
 import ../mail/junk { Junk, Party }
 import ../mail/message { Address, Message, Test }
 import ../mail/rules { Condition, Rule, RuleId }
-import ./causes { Cause }
+import ./causes { Cause, Skipper }
 
 // What every copy of a message did.
 pub data Trail {
@@ -148,15 +148,7 @@ fn open_mail(
     if not forwarding.keeps_copy {
       trail.fates[owner] = :forwarded(owner)
       for position, rule in mailbox.rules {
-        id = RuleId { mailbox: owner, position }
-        (to, intent) = (target_of(rule) else continue, intent_of(rule, message))
-        if intent != :meant {
-          trail.blocks.push(Block { cause: :missed(id), from: owner, to, intent })
-        }
-
-        if rule.is_on {
-          trail.blocks.push(Block { cause: :bypassed(id), from: owner, to, intent })
-        }
+        trail.pass_over(rule, RuleId { mailbox: owner, position }, :forwarding, message)
       }
 
       return onward
@@ -167,15 +159,7 @@ fn open_mail(
     trail.fates[owner] = :junked(owner, why)
     trail.endings.push(:landed(Place { mailbox: owner, folder: "Junk" }))
     for position, rule in mailbox.rules {
-      id = RuleId { mailbox: owner, position }
-      (to, intent) = (target_of(rule) else continue, intent_of(rule, message))
-      if intent != :meant {
-        trail.blocks.push(Block { cause: :missed(id), from: owner, to, intent })
-      }
-
-      if rule.is_on {
-        trail.blocks.push(Block { cause: :skipped(id, why), from: owner, to, intent })
-      }
+      trail.pass_over(rule, RuleId { mailbox: owner, position }, :junk(why), message)
     }
 
     return onward
@@ -186,15 +170,7 @@ fn open_mail(
   for position, rule in mailbox.rules {
     id = RuleId { mailbox: owner, position }
     if stopped_at is not none or not applies(rule, message) {
-      (to, intent) = (target_of(rule) else continue, intent_of(rule, message))
-      if intent != :meant {
-        trail.blocks.push(Block { cause: :missed(id), from: owner, to, intent })
-      }
-
-      if rule.is_on and stopped_at is some(stop) {
-        trail.blocks.push(Block { cause: :hidden(id, stop), from: owner, to, intent })
-      }
-
+      trail.pass_over(rule, id, stopped_at.map(stop => Skipper.stop_rule(stop)), message)
       continue
     }
 
@@ -219,6 +195,16 @@ fn open_mail(
   }
 
   onward
+}
+
+// A rule didn't run. If it sends mail on, the rule itself is in the way unless it's on and matches,
+// and so is whatever skipped it, unless it's off.
+fn Trail.pass_over(edit self, rule: Rule, id: RuleId, skipper: Skipper?, message: Message) {
+  (from, to, intent) = (id.mailbox, target_of(rule) else return, intent_of(rule, message))
+  if intent != :meant { @blocks.push(Block { cause: :missed(id), from, to, intent }) }
+  if rule.is_on and skipper is some(by) {
+    @blocks.push(Block { cause: :skipped(id, by), from, to, intent })
+  }
 }
 
 // It's junk if its sender is blocked, or if it's marked and its sender isn't safe.

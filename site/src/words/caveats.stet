@@ -13,12 +13,13 @@ pub fn caveats(interview: Interview, explanation: Explanation) -> List<Text> {
   [doubt_of_match(interview.company, explanation), doubt_of_address(interview)].filter_map(it => it)
 }
 
-// The details of a rule that's hidden or off aren't asked about, so it may not be known to match.
+// A rule's details aren't asked about if it's skipped by a stop rule, as junk or by forwarding, or
+// if it's off. So it may not be known to match.
 fn doubt_of_match(company: Company, explanation: Explanation) -> Text? {
   (id, even_so) = match explanation.cause {
-    :hidden(rule, _) => (rule, "without the stop")
-    :skipped(rule, _) => (rule, "if the message weren’t junk")
-    :bypassed(rule) => (rule, "without the forwarding")
+    :skipped(rule, :stop_rule(_)) => (rule, "without the stop")
+    :skipped(rule, :junk(_)) => (rule, "if the message weren’t junk")
+    :skipped(rule, :forwarding) => (rule, "without the forwarding")
     :missed(rule) if not rule_at(company, rule).is_on => (rule, "if it were on")
     else => return none
   }

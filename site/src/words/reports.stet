@@ -3,7 +3,7 @@ import ../mail/company { Company, rule_at, ways_to }
 import ../mail/junk { Junk }
 import ../mail/message { Address }
 import ../mail/rules { Rule, RuleId }
-import ../trace/causes { Cause }
+import ../trace/causes { Cause, Skipper }
 import ./names { entry_name, filter_rule_name, listed, rule_name, short, who, whose }
 import ./settings { entry_text, filter_rule_text, forwarding_text, rule_text }
 
@@ -25,9 +25,7 @@ pub fn report_on(company: Company, caller: Address, cause: Cause) -> Report {
     :redirected(id) => redirected(company, id)
     :forwarded(mailbox) => forwarded(company, mailbox)
     :refused(group) => refused(company, caller, group)
-    :hidden(id, stop) => hidden(company, caller, id, RuleId { ..id, position: stop })
-    :skipped(id, why) => skipped(company, caller, id, why)
-    :bypassed(id) => bypassed(company, caller, id)
+    :skipped(id, by) => skipped(company, caller, id, by)
     :missed(id) => missed(company, caller, id)
     :left_out(address) => left_out(company, caller, address)
   }
@@ -83,19 +81,6 @@ fn junked(company: Company, mailbox: Address, why: Junk) -> Report {
   }
 }
 
-fn never_ran(company: Company, caller: Address, id: RuleId, reason: Str) -> Text {
-  "Rule {id.position + 1}, “{rule_at(company, id).name}”, is what passes mail on toward {who(company, caller)}. It never ran, because {reason}."
-}
-
-fn skipped(company: Company, caller: Address, id: RuleId, why: Junk) -> Report {
-  Report {
-    stamp: "Held up",
-    headline: "{whose(company, id.mailbox)} mailbox took it for junk",
-    story: never_ran(company, caller, id, "junk runs no rules"),
-    setting: junk_setting(company, id.mailbox, why),
-  }
-}
-
 fn filed(company: Company, id: RuleId) -> Report {
   :move(folder) = rule_at(company, id).action else panic("only a move files a message")
   Report {
@@ -138,13 +123,6 @@ fn forwarded(company: Company, mailbox: Address) -> Report {
   }
 }
 
-fn bypassed(company: Company, caller: Address, id: RuleId) -> Report {
-  Report {
-    ..forwarded(company, id.mailbox),
-    story: never_ran(company, caller, id, "forwarding that keeps no copy skips every rule"),
-  }
-}
-
 fn refused(company: Company, caller: Address, group: Address) -> Report {
   Report {
     stamp: "Bounced",
@@ -158,13 +136,29 @@ fn refused(company: Company, caller: Address, group: Address) -> Report {
   }
 }
 
-fn hidden(company: Company, caller: Address, id: RuleId, stop: RuleId) -> Report {
-  Report {
-    stamp: "Held up",
-    headline: "A stop rule held it in {whose(company, id.mailbox)} mailbox",
-    story: never_ran(company, caller, id, "a rule above it said to stop"),
-    setting: rule_setting(company, stop),
+fn skipped(company: Company, caller: Address, id: RuleId, by: Skipper) -> Report {
+  match by {
+    :stop_rule(position) => Report {
+      stamp: "Held up",
+      headline: "A stop rule held it in {whose(company, id.mailbox)} mailbox",
+      story: never_ran(company, caller, id, "a rule above it said to stop"),
+      setting: rule_setting(company, RuleId { ..id, position }),
+    }
+    :junk(why) => Report {
+      stamp: "Held up",
+      headline: "{whose(company, id.mailbox)} mailbox took it for junk",
+      story: never_ran(company, caller, id, "junk runs no rules"),
+      setting: junk_setting(company, id.mailbox, why),
+    }
+    :forwarding => Report {
+      ..forwarded(company, id.mailbox),
+      story: never_ran(company, caller, id, "forwarding that keeps no copy skips every rule"),
+    }
   }
+}
+
+fn never_ran(company: Company, caller: Address, id: RuleId, reason: Str) -> Text {
+  "Rule {id.position + 1}, “{rule_at(company, id).name}”, is what passes mail on toward {who(company, caller)}. It never ran, because {reason}."
 }
 
 fn missed(company: Company, caller: Address, id: RuleId) -> Report {

@@ -73,7 +73,7 @@ test "Quarantine and Junk are put down to a filter rule or a blocked entry" {
   ]
   expect told(
     "marcus",
-    :skipped(rule_id(at("invoices"), 1), :blocked(:domain("out.example"))),
+    :skipped(rule_id(at("invoices"), 1), :junk(:blocked(:domain("out.example")))),
     wary(),
   )
     == [

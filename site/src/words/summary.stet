@@ -33,7 +33,8 @@ fn account_of(interview: Interview, explanation: Explanation) -> Text {
   if report.setting is some(setting) { lines.push("Responsible: {setting.name}. {setting.text}") }
   lines.append(other_junk_settings(company, explanation))
   for its_loop in explanation.loops() {
-    members = its_loop.members.map(it => if its_loop.doubtful.has(it) { "{it} (perhaps)" } else { it })
+    members =
+      its_loop.members.map(it => if its_loop.doubtful.has(it) { "{it} (perhaps)" } else { it })
     lines.push(
       "{if its_loop.is_certain { "Looped" } else { "May have looped" }} through: {members.join(", ")}"
     )
