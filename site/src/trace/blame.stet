@@ -124,7 +124,8 @@ spec fn sends_to(listed: [Rule], id: RuleId, to: Address) -> Bool {
   id.position < listed.size and listed[id.position].action.target() == to
 }
 
-// Of the causes that are true of the message, this is a fair one to name, given the facts.
+// Of the causes that are true of the message, this is a fair one to name, given the facts. The last
+// three rules are for a message that never got to the caller.
 pub spec fn is_fair(
   company: Company,
   caller: Address,
@@ -135,29 +136,59 @@ pub spec fn is_fair(
 ) -> Bool {
   opaque
 
-  // No setting is blamed for skipping a rule that's off, or known not to match.
-  (if cause is :skipped(id, _) {
+  skipped_rule_could_match(company, facts, cause)
+    and if not has_visited(visits, caller) {
+      blames_only_a_hold_up(company, caller, facts, visits, cause)
+        and blames_a_hold_up_first(company, caller, message, visits, cause)
+        and spares_rules_for_other_mail(company, caller, facts, visits, cause)
+    }
+}
+
+// No setting is blamed for skipping a rule that's off, or known not to match.
+pub spec fn skipped_rule_could_match(company: Company, facts: Facts, cause: Cause) -> Bool {
+  if cause is :skipped(id, _) {
     company.entries.get(id.mailbox) is some(:mailbox(mailbox))
       and id.position < mailbox.rules.size
       and could_match(facts, mailbox.rules[id.position])
-  })
-    // Whatever kind of setting is blamed for holding it up, it could have been meant to go on
-    // there.
-    and (has_visited(visits, caller)
-      or cause is :missed(_) | :left_out(_)
-      or (cause.owner() is some(owner) and any like: Message {
-        facts.fits(like) and is_held_up_at(company, caller, visits, owner, like)
-      }))
-    // If the message was meant to go on and was held up, the blame goes to such a setting.
-    and if not has_visited(visits, caller) and any visit in visits {
-      is_held_up_at(company, caller, visits, visit.address, message)
-    } {
-      cause is not :missed(_) | :left_out(_)
-    }
-    // Nobody's rule for other mail is blamed when the caller just isn't in the group.
-    and (has_visited(visits, caller)
-      or not meets_only_other_rules(company, caller, facts, visits)
-      or cause == :left_out(facts.address))
+  }
+}
+
+// Whatever kind of setting is blamed for holding it up, it could have been meant to go on there.
+spec fn blames_only_a_hold_up(
+  company: Company,
+  caller: Address,
+  facts: Facts,
+  visits: [Visit],
+  cause: Cause,
+) -> Bool {
+  cause is :missed(_) | :left_out(_)
+    or (cause.owner() is some(owner) and any like: Message {
+      facts.fits(like) and is_held_up_at(company, caller, visits, owner, like)
+    })
+}
+
+// If the message was meant to go on and was held up, the blame goes to such a setting.
+spec fn blames_a_hold_up_first(
+  company: Company,
+  caller: Address,
+  message: Message,
+  visits: [Visit],
+  cause: Cause,
+) -> Bool {
+  if any visit in visits { is_held_up_at(company, caller, visits, visit.address, message) } {
+    cause is not :missed(_) | :left_out(_)
+  }
+}
+
+// Nobody's rule for other mail is blamed when the caller just isn't in the group.
+spec fn spares_rules_for_other_mail(
+  company: Company,
+  caller: Address,
+  facts: Facts,
+  visits: [Visit],
+  cause: Cause,
+) -> Bool {
+  if meets_only_other_rules(company, caller, facts, visits) { cause == :left_out(facts.address) }
 }
 
 // It was sent to a group, and all that lay between it and the caller were rules that couldn't match

@@ -7,9 +7,10 @@ import ../mail/junk { Junk, Party }
 import ../mail/message { Address, Message }
 import ../mail/rules { Rule, RuleId, Verdict, inbox, is_hidden, last_word, runs }
 import ./blame {
-  blocks, could_match, is_fair, is_meant_for, explains, has_untried_ways_in, holds_back, is_cut_off,
-  is_part_of_delivery, is_untried_way, needs_no_rule, outsiders_are_cut_off, would_send,
-  is_kept_out, gets_to_rules, hands_on, is_not_for, meets_only_other_rules,
+  blocks, could_match, explains, gets_to_rules, hands_on, has_untried_ways_in, holds_back,
+  is_cut_off, is_fair, is_kept_out, is_meant_for, is_not_for, is_part_of_delivery, is_untried_way,
+  meets_only_other_rules, needs_no_rule, outsiders_are_cut_off, skipped_rule_could_match,
+  would_send,
 }
 import ./cases { is_sealed }
 import ./facts { Facts }
@@ -199,8 +200,10 @@ fn untried_ways(company: Company, caller: Address, visits: [Visit]) -> List<Addr
   upstream(wiring, [caller])
 }
 
-// The setting at this visit that kept the message from an untried way, if one did.
+// The setting at this visit that kept the message from an untried way, if one did. Each claim is
+// this visit's share of a rule in blame.stet, which `cause_of` has to keep.
 fn obstacle_at(company: Company, facts: Facts, visit: Visit, untried: [Address]) -> Obstacle? {
+  // For `explains`: the setting is at this address, and did keep the message from an untried way.
   claim every message: Message {
     if result is some(Obstacle { cause, .. })
         and facts.fits(message)
@@ -212,18 +215,17 @@ fn obstacle_at(company: Company, facts: Facts, visit: Visit, untried: [Address])
     }
   }
 
-  claim if result is some(Obstacle { cause: :skipped(id, _), .. }) {
-    company.entries.get(id.mailbox) is some(:mailbox(mailbox))
-      and id.position < mailbox.rules.size
-      and could_match(facts, mailbox.rules[id.position])
-  }
+  // For `is_fair`: a rule that's said to be skipped is on, and could match.
+  claim if result is some(obstacle) { skipped_rule_could_match(company, facts, obstacle.cause) }
 
+  // For `blames_only_a_hold_up`: it's called meant only if it could have been meant to go on.
   claim if result is some(Obstacle { cause, intent: :meant }) {
     cause is not :missed(_) and any like: Message {
       facts.fits(like) and any to in untried { is_meant_for(company, visit.address, like, to) }
     }
   }
 
+  // For `blames_a_hold_up_first`: if it was meant to go on, it's called meant, which ranks first.
   claim every message: Message {
     every to in untried {
       if facts.fits(message)
@@ -234,6 +236,7 @@ fn obstacle_at(company: Company, facts: Facts, visit: Visit, untried: [Address])
     }
   }
 
+  // For `is_cut_off`: there's no obstacle only if no setting here names a way that's still untried.
   claim every message: Message {
     if result is none
         and obeys_settings(company, message, visit)
@@ -244,6 +247,8 @@ fn obstacle_at(company: Company, facts: Facts, visit: Visit, untried: [Address])
     }
   }
 
+  // For `spares_rules_for_other_mail`: an obstacle is a setting here toward an untried way, and is
+  // for other mail unless it would send on a message that fits.
   claim if result is some(Obstacle { cause, intent }) {
     cause.owner() == visit.address
       and company.entries.get(visit.address) is some(entry)
@@ -253,6 +258,7 @@ fn obstacle_at(company: Company, facts: Facts, visit: Visit, untried: [Address])
       })
   }
 
+  // For `is_not_for`: a setting that would have sent this message on is never for other mail.
   claim every message: Message {
     every to in untried {
       if facts.fits(message)
@@ -296,8 +302,11 @@ fn obstacle_in(
   visit: Visit,
   untried: [Address],
 ) -> Obstacle? {
+  // There's an obstacle just if some rule here leads to an untried way.
   claim (result is none)
     == every rule in mailbox.rules { not (rule.action.target() is some(to) and untried.has(to)) }
+
+  // What's blamed is at this address, and did keep the message from such a way.
   claim every message: Message {
     if result is some(Obstacle { cause, .. })
         and facts.fits(message)
@@ -308,18 +317,21 @@ fn obstacle_in(
     }
   }
 
+  // It's called meant only if such a rule is on, and could match.
   claim if result is some(Obstacle { intent: :meant, .. }) {
     any rule in mailbox.rules {
       rule.action.target() is some(to) and untried.has(to) and could_match(facts, rule)
     }
   }
 
+  // It's for other mail if no such rule's conditions could be met.
   claim if result is some(obstacle) and not obstacle.intent.is_for_other_mail() {
     any rule in mailbox.rules {
       rule.action.target() is some(to) and untried.has(to) and could_meet(facts, rule)
     }
   }
 
+  // It isn't for other mail if one's could, unless that rule was tried and missed.
   claim every at, rule in mailbox.rules {
     if rule.action.target() is some(to)
         and untried.has(to)
