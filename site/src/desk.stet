@@ -43,7 +43,7 @@ fn keep(line: Line, call: Call) {
 pub fn call_on(line: Line) -> Call {
   call = as_kept(line)
   if call.interview.company == settings.company { return Call { ..call, applied: none } }
-  if call.applied is not none { return call }
+  if call.is_closed() { return call }
 
   // The answers are still true of the message, but other settings would have put it elsewhere.
   Call {
@@ -67,7 +67,7 @@ pub fn choose(line: Line, cause: Cause) {
 
 pub fn apply(line: Line, fix: Fix) {
   call = call_on(line)
-  if call.applied is not none { return }
+  if call.is_closed() { return }
   if settings.replace(fix.applied_to(call.interview.company)) {
     keep(line, Call { ..call, applied: fix })
   }

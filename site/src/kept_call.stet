@@ -1,9 +1,10 @@
-// A call as text, which is how a tab keeps it through a reload.
+// A call, and the text in which a tab keeps it through a reload.
 import json { Json }
 import ./kept_cause { KeptCause }
 import ./mail/company { Company }
 import ./mail/delivery { Place, quarantine }
 import ./mail/message { Address, Detail }
+import ./old_calls
 import ./settings { Changes, changes_in, with_changes }
 import ./trace/causes { Cause }
 import ./trace/fixes { Fix }
@@ -20,22 +21,22 @@ pub data Call {
   taken_back: List<Detail> = [],
 }
 
-// A call that an older page kept may name a colleague's forwarding, and not the rule behind it.
+// A closed call takes no more answers or looks, unless its fix is undone.
+pub fn Call.is_closed(self) -> Bool { @applied is not none }
+
 pub fn Call.has_chosen(self, cause: Cause) -> Bool {
-  @chosen == KeptCause.of(cause)
-    or (cause is :skipped(id, :forwarding) | :missed(id)
-      and @chosen == KeptCause.forwarded(id.mailbox))
+  @chosen == KeptCause.of(cause) or old_calls.is_old_name_of(cause, @chosen)
 }
 
 // `settings` are those that the looks were made under, so that a later change is noticed.
-data Kept {
+pub data Kept {
   settings: Changes,
   answers: List<Answer>,
   looks: List<Look>,
   applied: Fix?,
   chosen: KeptCause?,
   taken_back: List<Detail> = [],
-  // An older page set this when a few words of the subject were taken back.
+  // Only an older page set this.
   is_rewording: Bool = false,
 }
 
@@ -63,7 +64,7 @@ pub fn Call.from_text(caller: Address, text: Str) -> Call? {
   if interview.address is some(address) and not company.entries.has(address) { return none }
   if not kept.looks.all(look => is_place_in(company, look.place)) { return none }
   if kept.applied is some(fix) and not fix.fits(company) { return none }
-  taken_back: List<Detail> = if kept.is_rewording { [:subject] } else { copy kept.taken_back }
+  taken_back = old_calls.taken_back_in(kept)
   Call { interview, applied: kept.applied, chosen: kept.chosen, taken_back }
 }
 

@@ -5,9 +5,11 @@ import ../app { Frame, NotFound }
 import ../demo/harbor_finch { at }
 import ../demo/tickets { tickets }
 import ../desk { Line }
+import ../kept_call { Call }
 import ../mail/message { Detail }
 import ../map/picture { RouteMap }
 import ../map/routes { spot_to_blame }
+import ../old_calls
 import ../settings
 import ../trace/explanations { Explanation }
 import ../trace/interview { Interview }
@@ -66,34 +68,8 @@ view CallScreen(line: Line) {
       for detail in @offered {
         <AnswerOffer line={line} interview={@interview} detail={detail}/>
       }
-      match @stage {
-        // A call that was fixed before there was a filter may lack answers, but is still a record.
-        :ask(_) | :look(_) | :dead_end if @call.applied is not none => {}
-        // Words that leave too many cases get a fresh card, so that Enter can't make them the
-        // subject.
-        :ask(question) => <QuestionCard
-          key={
-            (question.detail, if question.detail == :subject { @interview.subject } else { none })
-          }
-          line={line}
-          interview={@interview}
-          question={question}
-          survey={@surveyed}
-        />
-        :look(places) => if @surveyed is some(found) {
-          <SearchCard line={line} interview={@interview} survey={found} places={places}/>
-        }
-        :conclude(all) => if @explanation is some(shown) {
-          <Conclusion
-            line={line}
-            interview={@interview}
-            explanations={all}
-            shown={shown}
-            is_closed={@call.applied is not none}
-            on.choose={desk.choose(line, value)}
-          />
-        }
-        :dead_end => <DeadEnd interview={@interview}/>
+      if not old_calls.is_bare_record(@call, @stage) {
+        <Step line={line} call={@call} survey={@surveyed} stage={@stage} shown={@explanation}/>
       }
       if @interview.address is none and @call.applied is none and @being_asked != Detail.address {
         <AddressOffer line={line} interview={@interview}/>
@@ -110,6 +86,36 @@ view CallScreen(line: Line) {
       <Evidence interview={@interview} survey={found} stage={@stage} explanation={@explanation}/>
     }
   </main>
+}
+
+// The card for the stage that the call is at. `shown` is the explanation on show.
+view Step(line: Line, call: Call, survey: Survey?, stage: Stage, shown: Explanation?) {
+  interview = call.interview
+
+  match stage {
+    // Words that leave too many cases get a fresh card, so that Enter can't make them the subject.
+    :ask(question) => <QuestionCard
+      key={(question.detail, if question.detail == :subject { interview.subject } else { none })}
+      line={line}
+      interview={interview}
+      question={question}
+      survey={survey}
+    />
+    :look(places) => if survey is some(found) {
+      <SearchCard line={line} interview={interview} survey={found} places={places}/>
+    }
+    :conclude(all) => if shown is some(explanation) {
+      <Conclusion
+        line={line}
+        interview={interview}
+        explanations={all}
+        shown={explanation}
+        is_closed={call.is_closed()}
+        on.choose={desk.choose(line, value)}
+      />
+    }
+    :dead_end => <DeadEnd interview={interview}/>
+  }
 }
 
 // Once there's an explanation on show, the map and the rules are those of its cases alone.
