@@ -1,6 +1,7 @@
 // The calls that are under way in this tab.
 import json { Json }
 import storage
+import ./call/offers
 import ./demo/harbor_finch { original }
 import ./demo/tickets { Ticket }
 import ./kept_call { Call }
@@ -57,7 +58,7 @@ pub fn update(line: Line, change: fn(edit Interview)) {
   var call = Call { ..call_on(line), applied: none }
   answered = call.taken_back + call.interview.asked
   change(edit call.interview)
-  call.taken_back = answered.filter(detail => not call.interview.asked.has(detail))
+  call.taken_back = offers.taken_back(answered, call.interview)
   keep(line, call)
 }
 

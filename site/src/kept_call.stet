@@ -17,7 +17,7 @@ pub data Call {
   // The explanation that's on show, if there are several.
   chosen: KeptCause? = none,
   has_lost_looks: Bool = false,
-  // The answers that were taken back, and haven't been replaced.
+  // The answers that were taken back, and that call/offers.stet offers to replace.
   taken_back: List<Detail> = [],
 }
 

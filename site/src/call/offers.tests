@@ -1,7 +1,7 @@
 // Calls in which an answer is taken back, and isn't asked again.
 import random
 import test_tabs { BrowserTab, css, open_tab }
-import ../mail/message { Attachments, Detail }
+import ../mail/message { Attachments }
 import ../mail/random_office { pick }
 import ../words/names { noun }
 import ./page

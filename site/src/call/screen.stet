@@ -6,7 +6,6 @@ import ../demo/harbor_finch { at }
 import ../demo/tickets { tickets }
 import ../desk { Line }
 import ../kept_call { Call }
-import ../mail/message { Detail }
 import ../map/picture { RouteMap }
 import ../map/routes { spot_to_blame }
 import ../old_calls
@@ -17,6 +16,7 @@ import ../trace/stage { Stage, stage_of }
 import ../trace/survey { Survey, survey }
 import ./conclusion { Conclusion, DeadEnd }
 import ./notes { Notes }
+import ./offers { offers_on }
 import ./path_rules { PathRules }
 import ./question { AddressOffer, AnswerOffer, QuestionCard }
 import ./remedy { Applied, Remedies }
@@ -43,20 +43,16 @@ view CallScreen(line: Line) {
   live interview = @call.interview
   live surveyed = survey(@interview)
   live stage = stage_of(@interview, @surveyed)
-  live being_asked = if @stage is :ask(question) { question.detail } else { none }
-
-  // The address has an offer of its own, whether or not it was ever given.
-  live offered = [Detail.sender, :subject, :attachments].filter(
-    detail => @call.taken_back.has(detail) and @call.applied is none and @being_asked != detail
-  )
-  live has_begun = not @interview.is_fresh() or @call.applied is not none or not @offered.is_empty()
+  live offered = offers_on(@call, @stage)
+  live is_closed = @call.is_closed()
+  live has_begun = @is_closed or not @interview.is_fresh() or not @offered.replacements.is_empty()
 
   // Where several explanations are open, the page shows one of them at a time.
   live explanations = if @stage is :conclude(all) { all } else { [] }
   live explanation =
     @explanations.get(@explanations.find_where(it => @call.has_chosen(it.cause)) else 0)
 
-  <main class="call" class.is-concluded={@explanation is not none or @call.applied is not none}>
+  <main class="call" class.is-concluded={@explanation is not none or @is_closed}>
     <Caller line={line} has_begun={@has_begun}/>
     <div class="conversation">
       if @call.has_lost_looks {
@@ -64,14 +60,14 @@ view CallScreen(line: Line) {
           "The settings have changed, so the folders need another look."
         </p>
       }
-      <Notes line={line} interview={@interview} is_closed={@call.applied is not none}/>
-      for detail in @offered {
+      <Notes line={line} interview={@interview} is_closed={@is_closed}/>
+      for detail in @offered.replacements {
         <AnswerOffer line={line} interview={@interview} detail={detail}/>
       }
       if not old_calls.is_bare_record(@call, @stage) {
         <Step line={line} call={@call} survey={@surveyed} stage={@stage} shown={@explanation}/>
       }
-      if @interview.address is none and @call.applied is none and @being_asked != Detail.address {
+      if @offered.has_address {
         <AddressOffer line={line} interview={@interview}/>
       }
     </div>
@@ -90,31 +86,31 @@ view CallScreen(line: Line) {
 
 // The card for the stage that the call is at. `shown` is the explanation on show.
 view Step(line: Line, call: Call, survey: Survey?, stage: Stage, shown: Explanation?) {
-  interview = call.interview
+  live interview = call.interview
 
   match stage {
     // Words that leave too many cases get a fresh card, so that Enter can't make them the subject.
     :ask(question) => <QuestionCard
-      key={(question.detail, if question.detail == :subject { interview.subject } else { none })}
+      key={(question.detail, if question.detail == :subject { @interview.subject } else { none })}
       line={line}
-      interview={interview}
+      interview={@interview}
       question={question}
       survey={survey}
     />
     :look(places) => if survey is some(found) {
-      <SearchCard line={line} interview={interview} survey={found} places={places}/>
+      <SearchCard line={line} interview={@interview} survey={found} places={places}/>
     }
     :conclude(all) => if shown is some(explanation) {
       <Conclusion
         line={line}
-        interview={interview}
+        interview={@interview}
         explanations={all}
         shown={explanation}
         is_closed={call.is_closed()}
         on.choose={desk.choose(line, value)}
       />
     }
-    :dead_end => <DeadEnd interview={interview}/>
+    :dead_end => <DeadEnd interview={@interview}/>
   }
 }
 
