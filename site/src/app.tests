@@ -1,4 +1,5 @@
 import test_tabs { BrowserTab, css, open_tab }
+import ./call/page
 import ./call/steps { hear_out, look_in, rule_out }
 
 with test_tabs
@@ -8,6 +9,28 @@ test "the first screen lists the tickets, and each leads to its caller" {
   expect tab.count(css(".ticket")) == 10
   tab.click("An invoice is overdue")
   expect tab.address() == "/tickets/102" and tab.has_text(css("h1"), "Marcus Bell")
+}
+
+test "the first call goes as README.md shows it" {
+  tab = open_tab("/")
+  tab.click("Take the next call")
+  for _ in 0..3 { tab.click("Note that down") }
+  expect page.notes(tab) == ["Not known", "Inês Duarte", "“Wholesale order for February”"]
+  expect page.heading(tab) == ["It could be in 2 folders"]
+
+  look_in(tab, "Priya › Promotions", true)
+  expect page.heading(tab) == ["A rule moved it to Promotions"]
+  expect page.blamed(tab) == ["Priya’s rule 2, “Shop offers”"]
+
+  tab.click("Skip “Shop offers” when the subject contains “wholesale”")
+  expect tab.texts(css(".is-chosen .badge")) == ["Fixes it"]
+  expect page.moved(tab) == ["Wholesale prices on lids, this week only"]
+  expect page.lost(tab) == ["Priya › Promotions"] and page.gained(tab) == ["Priya › Inbox"]
+
+  tab.click("Apply this fix")
+  expect tab.is_visible("Fix applied") and tab.is_visible("Undo the fix")
+  tab.click("Help desk")
+  expect tab.texts(css(".progress")) == ["1 of 10 fixed"]
 }
 
 test "an address that leads nowhere says so" {
