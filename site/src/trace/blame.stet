@@ -175,7 +175,9 @@ spec fn blames_a_hold_up_first(
   visits: [Visit],
   cause: Cause,
 ) -> Bool {
-  if any visit in visits { is_held_up_at(company, caller, visits, visit.address, message) } {
+  if any visit in visits {
+    is_held_up_at(company, caller, visits, visit.address, message)
+  } {
     cause is not :missed(_) | :left_out(_)
   }
 }
