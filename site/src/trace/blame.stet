@@ -233,7 +233,8 @@ pub spec fn hands_on(company: Company, from: Address, to: Address) -> Bool {
   }
 }
 
-// It wouldn't get to the caller even if every group were open, and every rule were on and unhidden.
+// It wouldn't get to the caller even if every group were open, and every rule were on and
+// unskipped.
 pub spec fn is_not_for(company: Company, message: Message, caller: Address) -> Bool {
   any ways: List<Address> {
     ways.has(caller) and not ways.has(message.address) and every from, entry in company.entries {
@@ -244,7 +245,7 @@ pub spec fn is_not_for(company: Company, message: Message, caller: Address) -> B
   }
 }
 
-// It would go on to this address, if nothing were closed, off or hidden.
+// It would go on to this address, if nothing were closed, off or skipped.
 pub spec fn would_send(entry: Entry, message: Message, to: Address) -> Bool {
   match entry {
     :group(group) => group.members.has(to)
